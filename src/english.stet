@@ -1,0 +1,61 @@
+// The little grammar that the teller needs. Words come in here in lower case.
+import unicode
+
+const irregular_plurals: Map<Text, Text> = Map.of_pairs([
+  ("antennae", "antenna"),
+  ("buffaloes", "buffalo"),
+  ("calves", "calf"),
+  ("dodoes", "dodo"),
+  ("elves", "elf"),
+  ("emus", "emu"),
+  ("feet", "foot"),
+  ("flamingoes", "flamingo"),
+  ("geese", "goose"),
+  ("gnus", "gnu"),
+  ("hooves", "hoof"),
+  ("lice", "louse"),
+  ("mice", "mouse"),
+  ("mosquitoes", "mosquito"),
+  ("octopi", "octopus"),
+  ("oxen", "ox"),
+  ("teeth", "tooth"),
+  ("werewolves", "werewolf"),
+  ("wolves", "wolf"),
+])
+
+// Singular nouns whose endings look plural.
+const ending_in_s: List<Text> = [
+  "chamois", "ibis", "iris", "lens", "loris", "mantis", "proboscis", "rhinoceros", "triceratops",
+]
+
+// Nouns that just add an s, though their plurals look as if more had changed.
+const ending_in_e: List<Text> = [
+  "budgie", "collie", "grouse", "louse", "magpie", "moustache", "mouse", "mustache", "pixie",
+  "zombie",
+]
+
+pub fn singular(noun: Str) -> Text {
+  if irregular_plurals.get(noun) is some(one) { return one }
+  if noun.size <= 3 or ending_in_s.has(noun) { return noun }
+  if noun.ends_with("ss") or noun.ends_with("us") { return noun }
+  without_s = noun.strip_suffix("s") else return noun
+  if ending_in_e.has(without_s) { return without_s }
+  if noun.strip_suffix("ies") is some(start) and start.size > 1 { return "{start}y" }
+  without_es = noun.strip_suffix("es") else return without_s
+  hisses = ["ss", "us", "sh", "ch", "x", "zz"].any(ending => without_es.ends_with(ending))
+  if hisses or ending_in_s.has(without_es) { without_es } else { without_s }
+}
+
+pub fn capitalized(text: Str) -> Text {
+  first = text.chars.first() else return ""
+  "{unicode.title_char(first)}{text[first.utf8_size()..]}"
+}
+
+pub fn title_case(text: Str) -> Text { text.words().map(word => capitalized(word)).join(" ") }
+
+// In a tale, an animal stands for all of its kind, as in "the Polar Bear".
+pub fn the(animal: Str) -> Text { "the {title_case(animal)}" }
+
+pub fn with_article(words: Str) -> Text {
+  if words.get(0) is some('a' | 'e' | 'i' | 'o' | 'u') { "an {words}" } else { "a {words}" }
+}

@@ -1,0 +1,85 @@
+// A feature in words, apart from the animal that has it.
+import ./english
+import ./mythology { Feature }
+import ./vocabulary { Cause, Look, Part, is_among }
+
+// How a phrase behaves in a sentence: "is pink", "has a tail", "has horns" or "has fur".
+pub type Form = whole | one | many | mass
+
+// The stem and the look say which feature it is, so they're the same for "fat tummy" and "round
+// belly". The noun and the adjective keep the child's own words.
+pub data Phrase { form: Form, stem: Text, noun: Text, look: Text = "", adjective: Text = "" }
+
+pub const body = Phrase { form: :whole, stem: "body", noun: "body" }
+
+// A part with nothing said about it, such as "tail".
+pub fn part(noun: Str) -> Phrase {
+  one = english.singular(noun)
+  form: Form = if one != noun {
+    :many
+  } else if is_among(noun, "fur hair wool skin armour armor slime blubber") {
+    :mass
+  } else {
+    :one
+  }
+
+  Phrase { form, stem: vocabulary.part_named(one)?.name else one, noun }
+}
+
+pub fn Phrase.described_as(self, adjective: Str) -> Phrase {
+  if @form == :whole and vocabulary.part_meant_by(adjective) is some(noun) { return part(noun) }
+  look: Text = if vocabulary.count_in(adjective) is some(count) {
+    "{count}"
+  } else {
+    vocabulary.look_named(adjective)?.name else adjective
+  }
+
+  // A round cow and a cow with a round belly are the same thing, and have the same origin.
+  stem = if @form == :whole and look == "round" { "belly" } else { @stem }
+  Phrase { ..self, stem, look, adjective }
+}
+
+// The part without its look.
+pub fn Phrase.bare(self) -> Phrase { Phrase { ..self, look: "", adjective: "" } }
+
+pub fn Phrase.of(self, animal: Str) -> Feature { Feature { animal, stem: @stem, look: @look } }
+
+pub fn Phrase.is_count(self) -> Bool { vocabulary.count_in(@look) is not none }
+
+pub fn Phrase.is_inborn(self) -> Bool {
+  @form == :whole or Part.from_name(@stem) is some(known) and known.is_inborn
+}
+
+// Works backward from a feature to the kind of mishap that could cause it.
+pub fn Phrase.cause(self) -> Cause {
+  if @is_count() { return :miscounting }
+  if @look != "" { return Look.from_name(@look)?.cause else :enchantment }
+  match Part.from_name(@stem) {
+    some(:spot) => :spattering
+    some(:stripe) => :striping
+    else => :sticking
+  }
+}
+
+// "long neck", or "horns"
+pub fn Phrase.words(self) -> Text {
+  if @look == "" { @noun } else { "{@adjective} {@noun}" }
+}
+
+// What the animal got: "its long neck", or "pink".
+pub fn Phrase.as_gain(self) -> Text {
+  if @form == :whole and @look != "" { @adjective } else { "its {@words()}" }
+}
+
+// "has a long neck" or "is pink", or the same in the past.
+pub fn Phrase.as_predicate(self, is_past: Bool = false) -> Text {
+  (has, be) = if is_past { ("had", "was") } else { ("has", "is") }
+  if @form == :whole and @look != "" { return "{be} {@adjective}" }
+  needs_article = if @is_count() {
+    is_among(@adjective, "dozen hundred thousand million")
+  } else {
+    @form is :one | :whole
+  }
+
+  if needs_article { "{has} {english.with_article(@words())}" } else { "{has} {@words()}" }
+}

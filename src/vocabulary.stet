@@ -1,0 +1,185 @@
+// What the teller knows about bodies. A word that isn't here still gets a tale, of a general kind.
+
+// The kinds of mishap that can leave an animal with a feature.
+pub type Cause =
+  | stretching
+  | squashing
+  | swelling
+  | shrinking
+  | swallowing_wind
+  | squeezing
+  | scorching
+  | staining
+  | bleaching
+  | gilding
+  | twisting
+  | sharpening
+  | fluffing
+  | wrinkling
+  | sliming
+  | hardening
+  | spattering
+  | striping
+  | miscounting
+  | enchantment
+  | sticking
+
+// `synonyms` are other words for the same look, and `opposites` can't go with it.
+pub table Look | cause: Cause     | synonyms: Str                  | opposites: Str {
+  long         | :stretching      | "lanky"                        | "short"
+  tall         | :stretching      | ""                             | "short small"
+  short        | :squashing       | "stubby stumpy"                | ""
+  flat         | :squashing       | "squashed"                     | "round"
+  big          | :swelling        | "large huge giant enormous gigantic massive" | "small"
+  wide         | :swelling        | "broad"                        | "thin"
+  thick        | :swelling        | ""                             | "thin"
+  small        | :shrinking       | "little tiny teeny"            | ""
+  round        | :swallowing_wind | "fat plump chubby tubby"       | "thin"
+  thin         | :squeezing       | "skinny narrow slim"           | ""
+  black        | :scorching       | "dark"                         | ""
+  brown        | :scorching       | ""                             | ""
+  red          | :staining        | "scarlet"                      | ""
+  orange       | :staining        | "ginger"                       | ""
+  yellow       | :staining        | ""                             | ""
+  green        | :staining        | ""                             | ""
+  blue         | :staining        | ""                             | ""
+  purple       | :staining        | "violet"                       | ""
+  pink         | :staining        | ""                             | ""
+  colourful    | :staining        | "colorful rainbow"             | ""
+  white        | :bleaching       | "pale"                         | ""
+  grey         | :bleaching       | "gray"                         | ""
+  golden       | :gilding         | "gold"                         | ""
+  silver       | :gilding         | "silvery"                      | ""
+  shiny        | :gilding         | "sparkly glittery glowing"     | ""
+  curly        | :twisting        | "curled twisty twisted spiral" | "straight"
+  crooked      | :twisting        | "bent curved hooked"           | "straight"
+  straight     | :stretching      | ""                             | ""
+  sharp        | :sharpening      | "pointy pointed"               | ""
+  prickly      | :sharpening      | "spiky spiny"                  | "smooth"
+  fluffy       | :fluffing        | "bushy fuzzy shaggy"           | "smooth"
+  soft         | :fluffing        | ""                             | "hard"
+  wrinkly      | :wrinkling       | "wrinkled baggy"               | "smooth"
+  floppy       | :wrinkling       | "droopy"                       | ""
+  smooth       | :sliming         | ""                             | ""
+  slimy        | :sliming         | "slippery"                     | ""
+  sticky       | :sliming         | ""                             | ""
+  hard         | :hardening       | "tough"                        | ""
+  spotted      | :spattering      | "spotty speckled dotted"       | ""
+  striped      | :striping        | "stripy stripey"               | ""
+}
+
+// A part that `is_inborn` is taken for granted until someone asks for its origin. `makings` are
+// what the part might once have been.
+pub table Part | is_inborn: Bool | makings: Str              | synonyms: Str {
+  head         | true            | "a ripe pumpkin"          | ""
+  face         | true            | "a painted mask"          | ""
+  neck         | true            | "a length of bamboo"      | "throat"
+  back         | true            | "a curved sheet of bark"  | ""
+  belly        | true            | "an empty gourd"          | "tummy stomach"
+  bottom       | true            | "a plump cushion"         | "bum rump"
+  skin         | true            | "an old blanket"          | ""
+  eye          | true            | "some polished beads"     | ""
+  ear          | true            | "some dock leaves"        | ""
+  nose         | true            | "a button mushroom"       | "snout"
+  mouth        | true            | "an empty pea pod"        | ""
+  tongue       | true            | "a strip of ribbon"       | ""
+  tooth        | true            | "some white pebbles"      | "fang"
+  leg          | true            | "some stout sticks"       | ""
+  foot         | true            | "some old slippers"       | "paw"
+  arm          | true            | "some bendy branches"     | ""
+  hand         | true            | "some lost mittens"       | ""
+  fur          | true            | "a heap of thistledown"   | "hair coat"
+  tail         | false           | "a trailing vine"         | ""
+  trunk        | false           | "a hollow creeper"        | ""
+  beak         | false           | "a split nut"             | "bill"
+  horn         | false           | "some dried parsnips"     | ""
+  antler       | false           | "some forked branches"    | ""
+  tusk         | false           | "some long icicles"       | ""
+  claw         | false           | "some rose thorns"        | "talon pincer"
+  hoof         | false           | "some coconut halves"     | ""
+  whisker      | false           | "some wisps of dry grass" | ""
+  mane         | false           | "a bundle of hay"         | ""
+  beard        | false           | "a tuft of moss"          | ""
+  wing         | false           | "some banana leaves"      | ""
+  feather      | false           | "a heap of fern fronds"   | ""
+  fin          | false           | "some paper fans"         | "flipper"
+  scale        | false           | "a heap of tiny coins"    | ""
+  spike        | false           | "a heap of pine needles"  | "spine quill prickle"
+  wool         | false           | "a low little cloud"      | "fleece"
+  shell        | false           | "an old cooking pot"      | ""
+  hump         | false           | "a sack of dates"         | ""
+  pouch        | false           | "a berry bag"             | "pocket"
+  tentacle     | false           | "some strands of seaweed" | ""
+  spot         | false           | "some blackberries"       | "dot speckle patch"
+  stripe       | false           | "some strips of bark"     | ""
+}
+
+// Adjectives that, said of a whole animal, only mean that it has a part.
+pub table part_meant_by(adjective: Str) -> Str? {
+  "spotted" or "spotty" or "speckled" or "dotted" => "spots"
+  "striped" or "stripy" or "stripey" => "stripes"
+  "prickly" or "spiky" or "spiny"    => "spikes"
+  "furry" or "hairy"                 => "fur"
+  "woolly"                           => "wool"
+  "scaly"                            => "scales"
+  "feathery" or "feathered"          => "feathers"
+  "winged"                           => "wings"
+  "horned"                           => "horns"
+  else                               => none
+}
+
+const numbers: List<Text> = [
+  "zero", "one", "two", "three", "four", "five", "six", "seven", "eight", "nine", "ten", "eleven",
+  "twelve", "thirteen", "fourteen", "fifteen", "sixteen", "seventeen", "eighteen", "nineteen",
+]
+
+const tens: List<Text> = [
+  "twenty", "thirty", "forty", "fifty", "sixty", "seventy", "eighty", "ninety",
+]
+
+table multiplier(word: Str) -> Int? {
+  "dozen"    => 12
+  "hundred"  => 100
+  "thousand" => 1_000
+  "million"  => 1_000_000
+  else       => none
+}
+
+// Reads a count such as "8", "eight", "twenty-one" or "two hundred".
+pub fn count_in(words: Str) -> Int? {
+  if words.parse_digits(10) is some(digits) { return Int.of(digits) }
+  var count = 0
+  for word in words.replace("-", " ").split(' ') {
+    count = if numbers.find(word) is some(units) {
+      try count.checked_add(units)
+    } else if tens.find(word) is some(at) {
+      try count.checked_add(20 + 10 * at)
+    } else {
+      try max(count, 1).checked_mul(try multiplier(word))
+    }
+  }
+
+  count
+}
+
+// Whether the word is one of a list that's separated by spaces.
+pub fn is_among(word: Str, list: Str) -> Bool { list.words().has(word) }
+
+pub fn look_named(word: Str) -> Look? {
+  Look.from_name(word) else Look.all.first_where(look => is_among(word, look.synonyms))
+}
+
+// The noun has to be singular.
+pub fn part_named(noun: Str) -> Part? {
+  Part.from_name(noun) else Part.all.first_where(part => is_among(noun, part.synonyms))
+}
+
+// Whether one part can't have both looks, as with long and short, or two different counts.
+pub fn are_opposites(a: Str, b: Str) -> Bool {
+  if count_in(a) is some(one) and count_in(b) is some(other) { return one != other }
+  rules_out(a, b) or rules_out(b, a)
+}
+
+fn rules_out(a: Str, b: Str) -> Bool {
+  Look.from_name(a) is some(look) and is_among(b, look.opposites)
+}
