@@ -71,15 +71,19 @@ pub fn Phrase.as_gain(self) -> Text {
   if @form == :whole and @look != "" { @adjective } else { "its {@words()}" }
 }
 
-// "has a long neck" or "is pink", or the same in the past.
-pub fn Phrase.as_predicate(self, is_past: Bool = false) -> Text {
-  (has, be) = if is_past { ("had", "was") } else { ("has", "is") }
-  if @form == :whole and @look != "" { return "{be} {@adjective}" }
+// "a long neck", or "horns"
+pub fn Phrase.indefinite(self) -> Text {
   needs_article = if @is_count() {
     is_among(@adjective, "dozen hundred thousand million")
   } else {
     @form is :one | :whole
   }
 
-  if needs_article { "{has} {english.with_article(@words())}" } else { "{has} {@words()}" }
+  if needs_article { english.with_article(@words()) } else { @words() }
+}
+
+// "has a long neck" or "is pink", or the same in the past.
+pub fn Phrase.as_predicate(self, is_past: Bool = false) -> Text {
+  (has, be) = if is_past { ("had", "was") } else { ("has", "is") }
+  if @form == :whole and @look != "" { "{be} {@adjective}" } else { "{has} {@indefinite()}" }
 }

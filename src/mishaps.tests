@@ -1,0 +1,25 @@
+import ./english
+import ./vocabulary
+
+fn every_mishap() -> List<Mishap> {
+  Cause.all.flat_map(cause => caused_by(cause)) + [last_resort_for_look, last_resort_for_part]
+}
+
+test "no mishap names a part of the body" {
+  for mishap in every_mishap() {
+    for word in words_in(mishap.script()) {
+      expect (mishap.name, word, vocabulary.part_named(english.singular(word)))
+        == (mishap.name, word, none)
+    }
+  }
+}
+
+test "the last resorts take nothing of anybody" {
+  expect stems_used_in(each(last_resort_for_look, last_resort_for_part).script()).is_empty()
+}
+
+test "each mishap has its own name" {
+  expect Set.of(every_mishap().map(mishap => mishap.name)).size == every_mishap().size
+}
+
+expect stems_used_in("\"Look!\" said <hero>.") == ["eye", "mouth"]
