@@ -1,5 +1,6 @@
 // The tales in mythical order, and the rules that keep them true to one another. This module knows
 // what happens in a tale, and nothing of how tales are made up.
+import ./narration { Story }
 
 // Something that one animal has. The stem names a part ("tail"), and the look, if there is one,
 // says what the part is like ("long").
@@ -9,7 +10,7 @@ pub data Feature { animal: Text, stem: Text, look: Text = "" }
 // is won from another animal.
 pub data Event { gained: Feature? = none, lost: Feature? = none, used: List<Feature> = [] }
 
-pub data Tale { event: Event, title: Text, paragraphs: List<Text> = [] }
+pub data Tale { event: Event, story: Story }
 
 // The positions from `first` to `last`, including both.
 pub data Window { first: Int, last: Int }

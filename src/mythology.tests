@@ -1,12 +1,22 @@
+import ./phrases
+
+const story = Story {
+  hero: "bear",
+  culprit: "fox",
+  phrase: phrases.body,
+  mishap: "",
+  is_trick: true,
+  title: "",
+  paragraphs: [],
+}
+
 const tail = Feature { animal: "bear", stem: "tail" }
 const long_tail = Feature { animal: "bear", stem: "tail", look: "long" }
 const fox_tail = Feature { animal: "fox", stem: "tail" }
 
 fn mythology_of(events: [Event]) -> Mythology {
   var mythology = Mythology()
-  for at, event in events {
-    expect mythology.insert(at, Tale { event, title: "tale {at}" })
-  }
+  for at, event in events { expect mythology.insert(at, Tale { event, story }) }
 
   mythology
 }
@@ -34,7 +44,7 @@ test "a tail can't be won if the winner needs it before the loser is done with i
 
 test "a second origin is refused wherever it is put" {
   var mythology = mythology_of([Event { gained: tail }, Event { lost: tail }])
-  expect not mythology.insert(each(-1..=3), Tale { event: Event { gained: tail }, title: "again" })
+  expect not mythology.insert(each(-1..=3), Tale { event: Event { gained: tail }, story })
   expect mythology.tales.size == 2
 }
 

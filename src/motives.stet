@@ -1,0 +1,25 @@
+// Why culprits do what they do.
+import random { Rng }
+import ./narration { Motive, pick }
+
+const ill_will: List<Text> = [
+  "One slow afternoon <culprit> was bored, which was always bad news for somebody.",
+  "Now <hero> was a terrible show-off, and one day <culprit> decided that enough was enough.",
+  "One day <hero> took the last ripe mango, the very one that <culprit> had been saving.",
+  "Now <hero> always grabbed the best place in the shade, and <culprit> was tired of being hot.",
+  "One day <hero> had a party, and invited everybody except <culprit>.",
+  "Now <hero> had beaten <culprit> at marbles eleven times, and <culprit> was a bad loser.",
+]
+
+const good_will: List<Text> = [
+  "One year <culprit>, who was kind but never careful, forgot <hero>'s birthday until the very day.",
+  "Now <hero> had been gloomy for a week, and <culprit> simply could not bear it.",
+  "One day <culprit> moved in next door, and wanted very much to make friends.",
+  "Now <hero> had once shared an umbrella with <culprit>, who longed to do something nice in return.",
+  "One day <culprit> broke <hero>'s best teapot, and wanted to make up for it.",
+]
+
+pub fn find(edit rng: Rng) -> Motive {
+  is_trick = rng.below(5) < 3
+  Motive { is_trick, words: pick(edit rng, if is_trick { ill_will } else { good_will }) }
+}

@@ -1,0 +1,106 @@
+// Puts a plot into words.
+import random { Rng }
+import ./english { the }
+import ./mishaps { Mishap }
+import ./phrases { Phrase }
+import ./vocabulary { Part }
+
+// A tale as it's told, and what later tales need to know about it.
+pub data Story {
+  hero: Text,
+  culprit: Text,
+  phrase: Phrase,
+  mishap: Text,
+  is_trick: Bool,
+  title: Text,
+  paragraphs: List<Text>,
+}
+
+// Why the culprit did it.
+pub data Motive { is_trick: Bool, words: Text }
+
+pub data Plot { hero: Text, culprit: Text, phrase: Phrase, mishap: Mishap, motive: Motive }
+
+// None of these says how early it is, since another tale may always be put in ahead.
+const openings: List<Text> = [
+  "Long ago, when the rivers were still deciding where to go,",
+  "Long ago, when the hills were still warm from the oven,",
+  "Once, when the stars hung so low that they needed dusting,",
+  "In the days when the world still had its wrapping on,",
+  "Before your grandmother's grandmother was thought of,",
+  "Once, when Thursday had only just been invented,",
+  "A very long time ago, and a bit before that,",
+  "In the days when the sea was still being filled,",
+  "Once, when the oldest oak was an acorn,",
+]
+
+pub fn pick<T: Copy>(edit rng: Rng, choices: [T]) -> T {
+  require not choices.is_empty()
+
+  choices[rng.below(choices.size)]
+}
+
+pub fn Plot.narrate(self, edit rng: Rng) -> Story {
+  setup = if @motive.is_trick { @mishap.trick } else { @mishap.favour }
+  paragraphs = [
+    "{pick(edit rng, openings)} {@how_things_were()}. {@motive.words}",
+    setup,
+    @mishap.accident,
+    "And that is how {@outcome()}. {@mishap.coda}",
+  ]
+
+  Story {
+    hero: @hero,
+    culprit: @culprit,
+    phrase: @phrase,
+    mishap: @mishap.name,
+    is_trick: @motive.is_trick,
+    title: "How {the(@hero)} Got {english.title_case(@phrase.as_gain())}",
+    paragraphs: paragraphs[..].map(paragraph => @fill(paragraph)),
+  }
+}
+
+fn Plot.how_things_were(self) -> Text {
+  if @phrase.look == "" { return "<hero> had no {@phrase.noun} at all" }
+  if @phrase.is_count() { return "<hero> did not yet have <feature>" }
+  "<target> <was> not a bit <adjective>"
+}
+
+fn Plot.outcome(self) -> Text { "<hero> got {@phrase.as_gain()}" }
+
+// Fills in the <slots>, and makes the text one line. A slot with a capital gets a capital.
+fn Plot.fill(self, template: Str) -> Text {
+  var text = ""
+  for piece in template.words().list().join(" ").split('<') {
+    (name, some(rest)) = piece.cut('>') else {
+      text.add(piece)
+      continue
+    }
+
+    lower = name.lower_ascii()
+    filling = @slot(lower)
+    text.add(if name == lower { filling } else { english.capitalized(filling) })
+    text.add(rest)
+  }
+
+  text
+}
+
+// The target is what the mishap happens to: the part that gets a look, or else the whole hero.
+fn Plot.slot(self, name: Str) -> Text {
+  targets_part = @phrase.look != "" and @phrase.form != :whole
+  is_plural = targets_part and @phrase.form == :many
+  match name {
+    "hero" => the(@hero)
+    "culprit" => the(@culprit)
+    "target" => if targets_part { "{the(@hero)}'s {@phrase.noun}" } else { the(@hero) }
+    "own" => if targets_part { "its {@phrase.noun}" } else { "itself" }
+    "it" => if is_plural { "they" } else { "it" }
+    "was" => if is_plural { "were" } else { "was" }
+    "adjective" => @phrase.adjective
+    "feature" => @phrase.indefinite()
+    "makings" => Part.from_name(@phrase.stem)?.makings else "a lump of river clay"
+    "grip" => ""
+    else => panic("a template has a slot that doesn't exist")
+  }
+}

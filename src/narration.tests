@@ -1,0 +1,31 @@
+import random
+import ./phrases
+import ./vocabulary { Cause }
+
+fn plot_of(phrase: Phrase, mishap: Mishap, is_trick: Bool = true) -> Plot {
+  Plot {
+    hero: "cow",
+    culprit: "polar bear",
+    phrase,
+    mishap,
+    motive: Motive { is_trick, words: "" },
+  }
+}
+
+test "slots agree with the part that the mishap happens to" {
+  template = "<Target> <was> <adjective>,\n and <culprit> knew <it> <was>."
+  mishap = mishaps.last_resort_for_look
+  expect plot_of(phrases.part("ears").described_as("long"), mishap).fill(template)
+    == "The Cow's ears were long, and the Polar Bear knew they were."
+  expect plot_of(phrases.body.described_as("pink"), mishap).fill(template)
+    == "The Cow was pink, and the Polar Bear knew it was."
+}
+
+test "every slot of every mishap is filled" {
+  var rng = random.new(1)
+  is_trick = each(true, false)
+  for mishap in Cause.all.flat_map(cause => mishaps.caused_by(cause)) {
+    story = plot_of(phrases.part("ears").described_as("long"), mishap, is_trick).narrate(edit rng)
+    for paragraph in story.paragraphs { expect not paragraph.has('<') and not paragraph.has('>') }
+  }
+}

@@ -1,0 +1,95 @@
+// Makes up tales, and finds each one a place among those already told.
+import fnv
+import random { Rng }
+import ./mishaps { Mishap }
+import ./motives
+import ./mythology { Event, Feature, Mythology, Tale }
+import ./narration { Plot, pick }
+import ./phrases { Phrase }
+
+pub data Question { animal: Text, phrase: Phrase }
+
+data Draft { at: Int, tale: Tale }
+
+const tricksters: List<Text> = [
+  "monkey", "crow", "hare", "fox", "spider", "goat", "otter", "magpie",
+]
+
+// How many culprits are tried for a mishap before the teller thinks of another.
+const tries_per_mishap = 4
+
+// Returns the position of the tale that answers the question, which is made up if there isn't one.
+pub fn answer(edit mythology: Mythology, question: Question) -> Size {
+  claim result < mythology.tales.size and question.is_answered_by(mythology.tales[result])
+
+  // Asking again changes nothing, and asking anew adds one tale and disturbs no other.
+  claim if (old mythology).tales.any(tale => question.is_answered_by(tale)) {
+    mythology.tales == (old mythology).tales
+  } else {
+    mythology.tales[..result] + mythology.tales[result + 1..] == (old mythology).tales
+  }
+
+  if mythology.tales.find_where(tale => question.is_answered_by(tale)) is some(at) { return at }
+  Draft { at, tale } = take draft(mythology, question)
+  if not question.is_answered_by(tale) or not mythology.insert(at, tale) {
+    panic("a draft is made to fit its question and its place")
+  }
+
+  at
+}
+
+pub fn Question.feature(self) -> Feature { @phrase.of(@animal) }
+
+fn Question.is_answered_by(self, tale: Tale) -> Bool { tale.event.gained == @feature() }
+
+fn draft(mythology: Mythology, question: Question) -> Draft {
+  var rng = rng_for(mythology, question)
+  for mishap in candidates(mythology, question, edit rng) {
+    for _ in 0..tries_per_mishap {
+      culprit = find_culprit(mythology, question.animal, edit rng)
+      event = event_of(question, culprit, mishap)
+      window = mythology.window(event) else continue
+      at = rng.between(window.first, window.last)
+      motive = motives.find(edit rng)
+      plot = Plot { hero: question.animal, culprit, phrase: question.phrase, mishap, motive }
+      return Draft { at, tale: Tale { event, story: plot.narrate(edit rng) } }
+    }
+  }
+
+  // A last resort relies on one part at most, and a part's gain always comes before its loss.
+  panic("a last resort always has a place")
+}
+
+// The same questions in the same order always make the same mythology.
+fn rng_for(mythology: Mythology, question: Question) -> Rng {
+  seed = fnv.hash_64("{question.animal} {question.phrase.words()}")
+  random.stream(seed, mythology.tales.size)
+}
+
+// The mishaps that could explain the feature, with the freshest first.
+fn candidates(mythology: Mythology, question: Question, edit rng: Rng) -> List<Mishap> {
+  var fitting = mishaps.caused_by(question.phrase.cause())
+  rng.shuffle(edit fitting)
+  fitting.sort_by(mishap => mythology.tales.count(tale => tale.story.mishap == mishap.name))
+  is_part = question.phrase.look == ""
+  fitting + [if is_part { mishaps.last_resort_for_part } else { mishaps.last_resort_for_look }]
+}
+
+// Mostly picks an animal that the child has already met, so that the tales hang together.
+fn find_culprit(mythology: Mythology, hero: Str, edit rng: Rng) -> Text {
+  others = mythology.tales.map(tale => tale.story.hero).filter(animal => animal != hero)
+  if not others.is_empty() and rng.below(3) > 0 { return pick(edit rng, others) }
+  pick(edit rng, tricksters.filter(animal => animal != hero))
+}
+
+fn event_of(question: Question, culprit: Str, mishap: Mishap) -> Event {
+  var used = List<Feature>()
+  if question.phrase.look != "" { used.push(question.phrase.bare().of(question.animal)) }
+
+  // A script doesn't say who does each deed, so both of them have to be able to.
+  for stem in mishaps.stems_used_in(mishap.script()) {
+    for animal in [question.animal[..], culprit] { used.push_unique(Feature { animal, stem }) }
+  }
+
+  Event { gained: question.feature(), used }
+}
