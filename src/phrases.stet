@@ -14,6 +14,7 @@ pub const body = Phrase { form: :whole, stem: "body", noun: "body" }
 
 // A part with nothing said about it, such as "tail".
 pub fn part(noun: Str) -> Phrase {
+  if noun == "body" { return body }
   one = english.singular(noun)
   form: Form = if one != noun {
     :many
@@ -28,6 +29,7 @@ pub fn part(noun: Str) -> Phrase {
 
 pub fn Phrase.described_as(self, adjective: Str) -> Phrase {
   if @form == :whole and vocabulary.part_meant_by(adjective) is some(noun) { return part(noun) }
+  if @form == :whole and part_in_compound(adjective) is some(phrase) { return phrase }
   look: Text = if vocabulary.count_in(adjective) is some(count) {
     "{count}"
   } else {
@@ -37,6 +39,16 @@ pub fn Phrase.described_as(self, adjective: Str) -> Phrase {
   // A round cow and a cow with a round belly are the same thing, and have the same origin.
   stem = if @form == :whole and look == "round" { "belly" } else { @stem }
   Phrase { ..self, stem, look, adjective }
+}
+
+// Reads "long-necked" as "long neck".
+fn part_in_compound(adjective: Str) -> Phrase? {
+  (look, rest) = adjective.cut_last('-')
+  ending = try rest
+  known = try Part.all.first_where(known => ending.starts_with(known.name))
+  if not ending.ends_with("ed") { return none }
+  is_paired = known is :eye | :ear | :leg | :arm | :wing | :horn
+  part(if is_paired { "{known.name}s" } else { known.name }).described_as(look)
 }
 
 // The part without its look.

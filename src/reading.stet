@@ -1,0 +1,173 @@
+// Reads what a child says about animals, and finds each feature that it mentions.
+import ./english
+import ./phrases { Phrase }
+import ./sentences { Link, link_of }
+import ./teller { Question }
+import ./vocabulary { is_among }
+
+const determiners = "a an the my our its his her their some"
+const pronouns = "it he she they its his her their"
+const fillers = "lots lot loads many of pair kind sort only also too just lovely do does did"
+const prepositions = "on in at like for over under around from to as than because when"
+const not_animals = "i you we what where when there this these those"
+
+type Reader {
+  animal: Text?,
+  // What "is long" would be about, which is the whole animal unless a part has just been named.
+  topic: Phrase = phrases.body,
+  last_part: Phrase? = none,
+  // The latest verb, which carries on past each "and". It's none until the subject has been read.
+  verb: Link? = none,
+  // Adjectives that are waiting for their noun, as "black" is in "black and white stripes".
+  adjectives: List<Text> = [],
+  questions: List<Question> = [],
+}
+
+// `last_animal` is who "it" means, until the line names another.
+pub fn questions_in(line: Str, last_animal: Text? = none) -> List<Question> {
+  var reader = Reader { animal: last_animal }
+  for words in sentences.split(line) {
+    reader.read_sentence(sentences.as_statement(sentences.without_lead_in(words)))
+  }
+
+  reader.questions
+}
+
+// Returns the name of the animal in words such as "the polar bears".
+pub fn animal_named(words: [Text]) -> Text? {
+  var name = content_of(words)
+  if name.any(word => is_among(word, not_animals) or link_of(word) is not none) { return none }
+  last = try name.pop()
+  (name + [english.singular(last)]).join(" ")
+}
+
+// Leaves out the words that say nothing about which animal or feature is meant.
+fn content_of(words: [Text]) -> List<Text> {
+  words.filter(word => {
+    not [determiners, pronouns, fillers, sentences.intensifiers].any(list => is_among(word, list))
+  })
+}
+
+fn Reader.read_sentence(edit self, words: [Text]) {
+  @verb = none
+  @topic = phrases.body
+  @last_part = none
+  var start = 0
+  for at, word in words {
+    link = link_of(word) else continue
+    piece = words[start..at]
+    start = at + 1
+    if @verb is none or link is :has | :being and not content_of(piece).is_empty() {
+      if link == :also { continue }
+      @read_subject(piece)
+    } else {
+      @read_features(piece)
+    }
+
+    @follow(link)
+  }
+
+  if @verb is not none { @read_features(words[start..]) }
+  @describe(phrases.body)
+}
+
+fn Reader.follow(edit self, link: Link) {
+  match link {
+    :also => {}
+    :which => {
+      @topic = @last_part else phrases.body
+      @verb = :being
+    }
+    :being => {
+      @describe(phrases.body)
+      @verb = :being
+    }
+    :has | :having => {
+      @describe(phrases.body)
+      if @verb is not none { @topic = phrases.body }
+      @verb = :has
+    }
+  }
+}
+
+// Reads "the giraffe", "it", "the giraffe's neck" or "its neck".
+fn Reader.read_subject(edit self, words: [Text]) {
+  @describe(phrases.body)
+  @topic = phrases.body
+  @last_part = none
+  @verb = none
+  var part = List<Text>()
+  if words.find_where(word => word.ends_with("'s")) is some(at) {
+    @animal = animal_named(words[..at] + [words[at].trim_suffix("'s")])
+    part = content_of(words[at + 1..])
+  } else if words.first() is some(first) and is_among(first, pronouns) {
+    part = content_of(words)
+  } else {
+    @animal = animal_named(words)
+  }
+
+  if not part.is_empty() { @topic = @split_noun(part) }
+}
+
+// Reads what lies between two links, such as "a very long neck" or "so round".
+fn Reader.read_features(edit self, piece: [Text]) {
+  var words = content_of(piece)
+  if words.first() is some(first) and is_among(first, prepositions) { _ = words.remove(0) }
+  words.truncate(words.find_where(word => is_among(word, prepositions)) else words.size)
+  if words.is_empty() { return }
+
+  if @verb == :being {
+    // In "is a small bird", only "small" is a feature.
+    if piece.first() is some("a" | "an") and not words.all(is_adjective) { _ = words.pop() }
+    @adjectives.append(words)
+    @describe(@topic)
+  } else if words.all(is_adjective) {
+    @adjectives.append(words)
+    if @topic != phrases.body { @describe(@topic) }
+  } else {
+    part = @split_noun(words)
+    if @adjectives.is_empty() { @note(part) }
+    @describe(part)
+    @last_part = part
+  }
+}
+
+// Returns the part that the words end in, and sets the words before it aside as adjectives.
+fn Reader.split_noun(edit self, words: [Text]) -> Phrase {
+  require not words.is_empty()
+
+  end = (words.find_last_where(word => not is_adjective(word)) else words.size - 1) + 1
+  is_compound = end > 1 and vocabulary.part_named(words[end - 2]) is not none  // "tail feathers"
+  start = if is_compound { end - 2 } else { end - 1 }
+  @adjectives.append(words[..start] + words[end..])
+  phrases.part(words[start..end].join(" "))
+}
+
+// A word that isn't known is guessed at by its ending.
+fn is_adjective(word: Text) -> Bool {
+  if vocabulary.part_named(word) is not none or word == "body" { return false }
+  vocabulary.look_named(word) is not none
+    or vocabulary.count_in(word) is not none
+    or ["y", "ed", "ish", "ful", "ous"].any(ending => word.ends_with(ending))
+}
+
+// Gives the waiting adjectives to the part.
+fn Reader.describe(edit self, take part: Phrase) {
+  words = replace(edit @adjectives, [])
+  for run in words.chunks_by(word => vocabulary.count_in(word) is not none) {
+    together = run.join(" ")
+    if vocabulary.count_in(together) is not none {
+      if part.form != :whole { @note(part.described_as(together)) }
+      continue
+    }
+
+    for at, word in run {
+      is_shade = word is "dark" | "pale" and at + 1 < run.size  // "dark blue"
+      if not is_shade { @note(part.described_as(word)) }
+    }
+  }
+}
+
+fn Reader.note(edit self, phrase: Phrase) {
+  if @animal is some(animal) { @questions.push(Question { animal, phrase }) }
+}

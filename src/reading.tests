@@ -1,0 +1,53 @@
+fn heard(line: Str, last_animal: Text? = none) -> Text {
+  questions_in(line, last_animal)
+    .map(asked => "{asked.animal} {asked.phrase.as_predicate()}")
+    .join("; ")
+}
+
+test "the ways to ask about one feature" {
+  expect heard(
+    each(
+      "Why does the giraffe have a long neck?",
+      "why do giraffes have such long neck",
+      "Why has the giraffe got a very long neck?",
+      "How did the giraffe get its long neck?",
+      "Why is the giraffe's neck so long?",
+      "How did the giraffe's neck get so long?",
+      "How come the giraffe has a long neck?",
+      "Tell me how the giraffe got her long neck",
+      "The giraffe's neck is long.",
+      "giraffe: long neck",
+      "I have a giraffe with a long neck",
+      "The giraffe is long-necked",
+    )
+  ) == "giraffe has a long neck"
+}
+
+expect heard("How did the cow get round?") == "cow is round"
+expect heard("Why are polar bears white?") == "polar bear is white"
+expect heard("Why is the leopard covered in spots?") == "leopard has spots"
+expect heard("why is the zebra stripy") == "zebra has stripes"
+
+expect heard("A zebra has black and white stripes")
+  == "zebra has black stripes; zebra has white stripes"
+
+expect heard("A wug is a small bird with twenty one legs, dark blue tail feathers and a zorble")
+  == "wug is small; wug has twenty one legs; wug has blue tail feathers; wug has a zorble"
+
+expect heard("The wug has a wibbly, long nose") == "wug has a wibbly nose; wug has a long nose"
+expect heard("The wug has a horn on its nose and is pink") == "wug has a horn; wug is pink"
+expect heard("The wug has a tail that is curly") == "wug has a tail; wug has a curly tail"
+
+expect heard("The wug has wings. Its ears are big and floppy.")
+  == "wug has wings; wug has big ears; wug has floppy ears"
+
+expect heard("The cow has spots and the pig has a snout") == "cow has spots; pig has a snout"
+expect heard("Why does it have horns?", "goat") == "goat has horns"
+
+test "a line that names no animal or no feature asks nothing" {
+  expect heard(
+    each("hello", "why does it have horns", "what is your name", "the cow has", "is", "")
+  ) == ""
+}
+
+test "any line can be read" (line: Text) { _ = questions_in(line) }
