@@ -6,6 +6,7 @@ import ./motives
 import ./mythology { Event, Feature, Mythology, Tale }
 import ./narration { Plot, pick }
 import ./phrases { Phrase }
+import ./vocabulary
 
 pub data Question { animal: Text, phrase: Phrase }
 
@@ -40,7 +41,23 @@ pub fn answer(edit mythology: Mythology, question: Question) -> Size {
 
 pub fn Question.feature(self) -> Feature { @phrase.of(@animal) }
 
-fn Question.is_answered_by(self, tale: Tale) -> Bool { tale.event.gained == @feature() }
+pub fn Question.is_answered_by(self, tale: Tale) -> Bool { tale.event.gained == @feature() }
+
+// A long tail takes two tales, since the animal has to get a tail first. A long neck takes one.
+pub fn Question.steps(self) -> List<Question> {
+  if @phrase.look == "" or @phrase.is_inborn() { return [self] }
+  [Question { ..self, phrase: @phrase.bare() }, self]
+}
+
+// Returns the position of a tale that says the opposite, as a long neck's does of a short one.
+pub fn opposite_of(mythology: Mythology, question: Question) -> Size? {
+  part = question.phrase.bare().of(question.animal)
+  mythology.tales.find_where(tale => {
+    tale.event.gained is some(gained)
+      and part.underlies(gained)
+      and vocabulary.are_opposites(gained.look, question.phrase.look)
+  })
+}
 
 fn draft(mythology: Mythology, question: Question) -> Draft {
   var rng = rng_for(mythology, question)

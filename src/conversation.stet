@@ -1,0 +1,83 @@
+// Works out the reply to each line.
+import ./book
+import ./english { the }
+import ./mythology { Mythology }
+import ./reading
+import ./sentences
+import ./teller { Question }
+
+pub const help = """
+  Ask about any animal, real or invented, or describe one:
+    Why does the giraffe have a long neck?
+    How did the cow get round?
+    A snorgle has blue spots, three eyes and a curly tail.
+  Or say:
+    book             to read every tale, in the order that they happened
+    contents         to list their titles
+    about the cow    to list the tales that one animal is in
+    help             to see this again
+    quit             to stop
+  """
+
+const puzzled = """
+  I didn't catch an animal and a feature there. Try "Why does the cow have a
+  round belly?", or say "help".
+  """
+
+// `animal` is the one that was last talked about, which "it" stands for.
+pub type Conversation { animal: Text? = none }
+
+pub fn Conversation.new() -> Conversation { Conversation {} }
+
+// Returns none if the child has said goodbye.
+pub fn Conversation.reply(edit self, edit mythology: Mythology, line: Str) -> Text? {
+  words = sentences.split(line).flat_map(sentence => sentence)
+  match words.join(" ") {
+    "quit" | "exit" | "bye" | "goodbye" | "goodnight" | "good night" => return none
+    "help" | "" => return help
+    "book" | "collection" => return book.collection(mythology)
+    "contents" | "list" => return book.contents(mythology)
+    else => {}
+  }
+
+  questions = reading.questions_in(line, @animal)
+  if questions.last() is some(last) {
+    @animal = last.animal
+    return tell(edit mythology, questions)
+  }
+
+  about = words.find("about") else return puzzled
+  @animal = some(reading.animal_named(words[about + 1..]) else return puzzled)
+  book.contents(mythology, @animal)
+}
+
+// Tells each tale that the questions call for, once, and in mythical order.
+fn tell(edit mythology: Mythology, questions: [Question]) -> Text {
+  var parts = List<Text>(), answered = List<Question>()
+  for question in questions {
+    if teller.opposite_of(mythology, question) is some(at) {
+      told = mythology.tales[at].story
+      parts.push_unique(
+        book.wrapped(
+          "But {the(told.hero)} {told.phrase.as_predicate()}! What has been told stays true."
+        )
+      )
+      answered.push(Question { animal: told.hero, phrase: told.phrase })
+      continue
+    }
+
+    for step in question.steps() {
+      _ = teller.answer(edit mythology, step)
+      answered.push(step)
+    }
+  }
+
+  // Positions are only settled once every new tale is in.
+  for at, tale in mythology.tales {
+    if not answered.any(question => question.is_answered_by(tale)) { continue }
+    parts.push(book.page(tale.story, tale.story.title))
+    if book.placement(mythology, at) is some(place) { parts.push(book.wrapped("({place})")) }
+  }
+
+  parts.join("\n\n")
+}

@@ -1,0 +1,53 @@
+fn last_reply(lines: [Str]) -> Text {
+  var chat = Conversation(), mythology = Mythology(), reply = ""
+  for line in lines { reply = chat.reply(edit mythology, line) else "(goodbye)" }
+  reply
+}
+
+// A title is the line above a rule.
+fn titles(reply: Str) -> List<Text> {
+  lines = reply.lines()
+  var found = List<Text>()
+  for at in 1..lines.size {
+    if lines[at].starts_with("---") { found.push(lines[at - 1]) }
+  }
+
+  found
+}
+
+test "a description brings a tale for each feature" {
+  expect titles(last_reply(["A wug is pink and has big ears and spots"])).sorted()
+    == ["How the Wug Got Its Big Ears", "How the Wug Got Its Spots", "How the Wug Got Pink"]
+}
+
+test "a tail is got before it is curled, and is told just once" {
+  expect titles(last_reply([each("the pig has a curly tail", "the pig has a tail that is curly")]))
+    == ["How the Pig Got Its Tail", "How the Pig Got Its Curly Tail"]
+}
+
+test "the book is in mythical order, and not in the order of asking" {
+  asked = ["why is the giraffe's neck long", "why does it have a neck"]
+  expect titles(last_reply([asked[0], asked[1], "book"]))
+    == ["1. How the Giraffe Got Its Neck", "2. How the Giraffe Got Its Long Neck"]
+  expect last_reply([asked[0], asked[1], "contents"])
+    == "1. How the Giraffe Got Its Neck\n2. How the Giraffe Got Its Long Neck"
+  expect last_reply(asked)
+    .ends_with("(This happened before \"How the Giraffe Got Its Long Neck\".)")
+}
+
+test "the opposite of what has been told is refused" {
+  reply = last_reply(["the giraffe has a long neck", "why is its neck so short"])
+  expect reply.starts_with("But the Giraffe has a long neck!")
+  expect titles(reply) == ["How the Giraffe Got Its Long Neck"]
+}
+
+test "asking about an animal makes it the subject" {
+  expect last_reply(["tell me about wugs"]).starts_with("I have no tales of the Wug yet.")
+  expect last_reply(["tell me about wugs", "it is pink", "about the wug"])
+    == "1. How the Wug Got Pink"
+}
+
+expect last_reply(["hello"]) == puzzled
+expect last_reply(["Help!"]) == help
+expect last_reply(["book"]).starts_with("No tales")
+expect last_reply(["Good night."]) == "(goodbye)"
