@@ -23,3 +23,5 @@ test "each mishap has its own name" {
 }
 
 expect stems_used_in("\"Look!\" said <hero>.") == ["eye", "mouth"]
+
+test "every cause has a mishap of its own" { expect not caused_by(each(Cause.all)).is_empty() }

@@ -96,6 +96,7 @@ fn Plot.slot(self, name: Str) -> Text {
     "target" => if targets_part { "{the(@hero)}'s {@phrase.noun}" } else { the(@hero) }
     "own" => if targets_part { "its {@phrase.noun}" } else { "itself" }
     "it" => if is_plural { "they" } else { "it" }
+    "them" => if is_plural { "them" } else { "it" }
     "was" => if is_plural { "were" } else { "was" }
     "adjective" => @phrase.adjective
     "feature" => @phrase.indefinite()
