@@ -2,7 +2,7 @@
 import unicode
 import unicode/wrapping
 import ./english { the }
-import ./mythology { Mythology }
+import ./mythology { Mythology, Tale }
 import ./narration { Story }
 
 const width = 76.0
@@ -47,4 +47,11 @@ pub fn placement(mythology: Mythology, at: Size) -> Text? {
   if mythology.tales.get(at - 1) is some(earlier) { sides.push("after \"{earlier.story.title}\"") }
   if mythology.tales.get(at + 1) is some(later) { sides.push("before \"{later.story.title}\"") }
   if sides.is_empty() { none } else { "This happened {sides.join(" and ")}." }
+}
+
+// Says what became of the feature that was gained in a tale, if it has since been lost.
+pub fn later_loss(mythology: Mythology, tale: Tale) -> Text? {
+  gained = try tale.event.gained
+  loss = mythology.tales[try mythology.loss_of(gained)].story
+  "But it didn't last, as you can read in \"{loss.title}\"."
 }

@@ -10,6 +10,7 @@ pub const help = """
   Ask about any animal, real or invented, or describe one:
     Why does the giraffe have a long neck?
     How did the cow get round?
+    Why does the frog have no tail?
     A snorgle has blue spots, three eyes and a curly tail.
   Or say:
     book             to read every tale, in the order that they happened
@@ -76,7 +77,10 @@ fn tell(edit mythology: Mythology, questions: [Question]) -> Text {
   for at, tale in mythology.tales {
     if not answered.any(question => question.is_answered_by(tale)) { continue }
     parts.push(book.page(tale.story, tale.story.title))
-    if book.placement(mythology, at) is some(place) { parts.push(book.wrapped("({place})")) }
+    remarks = [book.placement(mythology, at), book.later_loss(mythology, tale)][..].filter_map(
+      remark => remark
+    )
+    if not remarks.is_empty() { parts.push(book.wrapped("({remarks.join(" ")})")) }
   }
 
   parts.join("\n\n")

@@ -51,3 +51,10 @@ expect last_reply(["hello"]) == puzzled
 expect last_reply(["Help!"]) == help
 expect last_reply(["book"]).starts_with("No tales")
 expect last_reply(["Good night."]) == "(goodbye)"
+
+test "a feature that has been lost still has its origin, and the child is told where it went" {
+  reply = last_reply(["the wug has no zorble", "why does it have a zorble"])
+  expect titles(reply) == ["How the Wug Got Its Zorble"]
+  expect reply.replace("\n", " ")
+    .ends_with("But it didn't last, as you can read in \"How the Wug Lost Its Zorble\".)")
+}

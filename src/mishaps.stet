@@ -2,6 +2,7 @@
 //
 // Their words must never name a part of the body, since the animal may not have it yet. Any
 // verb that takes one, as swallowing takes a mouth, has to be listed in `deeds`.
+import ./lore/losses
 import ./lore/parts
 import ./lore/shapes
 import ./lore/surfaces
@@ -10,7 +11,7 @@ import ./vocabulary { Cause, is_among }
 // The culprit brings the accident about by a trick, or by a favour that goes wrong.
 pub data Mishap { name: Text, cause: Cause, trick: Text, favour: Text, accident: Text, coda: Text }
 
-const all: List<Mishap> = shapes.all + surfaces.all + parts.all
+const all: List<Mishap> = shapes.all + surfaces.all + parts.all + losses.all
 
 data Deed { verbs: Text, stems: List<Text> }
 
@@ -82,4 +83,21 @@ pub const last_resort_for_part = Mishap {
     It had turned into <feature>.
     """,
   coda: "The pine tree still drips, in case anybody else would like a turn.",
+}
+
+pub const last_resort_for_loss = Mishap {
+  name: "safe place",
+  cause: :losing,
+  trick: """
+    So one night, when <hero> had left <own> by the side of the bed, <culprit> buried <them> in the
+    wood for a joke.
+    """,
+  favour: """
+    So <culprit> offered to mind <target> for the afternoon, and put <them> in a very safe place.
+    """,
+  accident: """
+    It was such a good place that <culprit> could never find it again. They dug here, and they dug
+    there, and they turned up eleven spoons and a boot, but no sign of <target>.
+    """,
+  coda: "If you ever come across <them>, finders keepers.",
 }

@@ -1,9 +1,13 @@
 import ./english
 import ./vocabulary
 
-fn every_mishap() -> List<Mishap> {
-  Cause.all.flat_map(cause => caused_by(cause)) + [last_resort_for_look, last_resort_for_part]
-}
+const last_resorts: List<Mishap> = [
+  last_resort_for_look,
+  last_resort_for_part,
+  last_resort_for_loss,
+]
+
+fn every_mishap() -> List<Mishap> { all + last_resorts }
 
 test "no mishap names a part of the body" {
   for mishap in every_mishap() {
@@ -15,7 +19,7 @@ test "no mishap names a part of the body" {
 }
 
 test "the last resorts take nothing of anybody" {
-  expect stems_used_in(each(last_resort_for_look, last_resort_for_part).script()).is_empty()
+  expect stems_used_in(each(last_resorts).script()).is_empty()
 }
 
 test "each mishap has its own name" {

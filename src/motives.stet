@@ -19,6 +19,16 @@ const good_will: List<Text> = [
   "One day <culprit> broke <hero>'s best teapot, and wanted to make up for it.",
 ]
 
+const longing: List<Text> = [
+  "<Culprit> wanted <target> so badly that it could think of nothing else.",
+  "<Hero> went about boasting of <own>, until <culprit> was quite sick with envy.",
+  "<Culprit> had a wedding to go to, and felt that <target> would be just the thing.",
+]
+
+pub fn for_contest(edit rng: Rng) -> Motive {
+  Motive { is_trick: rng.below(2) == 0, words: pick(edit rng, longing) }
+}
+
 pub fn find(edit rng: Rng) -> Motive {
   is_trick = rng.below(5) < 3
   Motive { is_trick, words: pick(edit rng, if is_trick { ill_will } else { good_will }) }

@@ -55,18 +55,39 @@ pub fn Plot.narrate(self, edit rng: Rng) -> Story {
     phrase: @phrase,
     mishap: @mishap.name,
     is_trick: @motive.is_trick,
-    title: "How {the(@hero)} Got {english.title_case(@phrase.as_gain())}",
+    title: @title(),
     paragraphs: paragraphs[..].map(paragraph => @fill(paragraph)),
   }
 }
 
+fn Plot.title(self) -> Text {
+  what = english.title_case(@phrase.as_gain())
+  match @mishap.cause {
+    :winning => "How {the(@culprit)} Won {the(@hero)}'s {english.title_case(@phrase.noun)}"
+    :losing => "How {the(@hero)} Lost {what}"
+    else => "How {the(@hero)} Got {what}"
+  }
+}
+
 fn Plot.how_things_were(self) -> Text {
-  if @phrase.look == "" { return "<hero> had no {@phrase.noun} at all" }
+  had = @phrase.as_predicate(is_past: true)
+  if @mishap.cause == :winning {
+    return "<hero> {had}, and <culprit> {@phrase.as_lack()} at all"
+  }
+
+  if @mishap.cause == :losing { return "<hero> still {had}" }
+  if @phrase.look == "" { return "<hero> {@phrase.as_lack()} at all" }
   if @phrase.is_count() { return "<hero> did not yet have <feature>" }
   "<target> <was> not a bit <adjective>"
 }
 
-fn Plot.outcome(self) -> Text { "<hero> got {@phrase.as_gain()}" }
+fn Plot.outcome(self) -> Text {
+  match @mishap.cause {
+    :winning => "<culprit> got {@phrase.as_gain()}, and why <hero> {@phrase.as_lack()} ever after"
+    :losing => "it came about that <hero> {@phrase.as_lack()} ever after"
+    else => "<hero> got {@phrase.as_gain()}"
+  }
+}
 
 // Fills in the <slots>, and makes the text one line. A slot with a capital gets a capital.
 fn Plot.fill(self, template: Str) -> Text {
@@ -86,9 +107,10 @@ fn Plot.fill(self, template: Str) -> Text {
   text
 }
 
-// The target is what the mishap happens to: the part that gets a look, or else the whole hero.
+// The target is what the mishap happens to: the part that changes or goes, or else the whole hero.
 fn Plot.slot(self, name: Str) -> Text {
-  targets_part = @phrase.look != "" and @phrase.form != :whole
+  targets_part =
+    @mishap.cause is :winning | :losing or (@phrase.look != "" and @phrase.form != :whole)
   is_plural = targets_part and @phrase.form == :many
   match name {
     "hero" => the(@hero)

@@ -83,6 +83,9 @@ pub fn Phrase.as_gain(self) -> Text {
   if @form == :whole and @look != "" { @adjective } else { "its {@words()}" }
 }
 
+// "had no tail"
+pub fn Phrase.as_lack(self) -> Text { "had no {@noun}" }
+
 // "a long neck", or "horns"
 pub fn Phrase.indefinite(self) -> Text {
   needs_article = if @is_count() {

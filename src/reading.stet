@@ -7,7 +7,8 @@ import ./vocabulary { is_among }
 
 const determiners = "a an the my our its his her their some"
 const pronouns = "it he she they its his her their"
-const fillers = "lots lot loads many of pair kind sort only also too just lovely do does did"
+const fillers = "lots lot loads many of pair kind sort only also too just lovely any do does did"
+const negatives = "no not never neither zero 0"
 const prepositions = "on in at like for over under around from to as than because when"
 const not_animals = "i you we what where when there this these those"
 
@@ -20,6 +21,7 @@ type Reader {
   verb: Link? = none,
   // Adjectives that are waiting for their noun, as "black" is in "black and white stripes".
   adjectives: List<Text> = [],
+  is_negated: Bool = false,
   questions: List<Question> = [],
 }
 
@@ -44,7 +46,9 @@ pub fn animal_named(words: [Text]) -> Text? {
 // Leaves out the words that say nothing about which animal or feature is meant.
 fn content_of(words: [Text]) -> List<Text> {
   words.filter(word => {
-    not [determiners, pronouns, fillers, sentences.intensifiers].any(list => is_among(word, list))
+    not [determiners, pronouns, fillers, negatives, sentences.intensifiers].any(
+      list => is_among(word, list)
+    )
   })
 }
 
@@ -52,8 +56,10 @@ fn Reader.read_sentence(edit self, words: [Text]) {
   @verb = none
   @topic = phrases.body
   @last_part = none
+  @is_negated = false
   var start = 0
   for at, word in words {
+    if is_among(word, negatives) { @is_negated = true }
     link = link_of(word) else continue
     piece = words[start..at]
     start = at + 1
@@ -62,6 +68,9 @@ fn Reader.read_sentence(edit self, words: [Text]) {
       @read_subject(piece)
     } else {
       @read_features(piece)
+
+      // "No" reaches over "or", as in "no arms or legs", and over the "got" of "has not got".
+      if word is not "or" | "nor" and not content_of(piece).is_empty() { @end_negation() }
     }
 
     @follow(link)
@@ -69,6 +78,11 @@ fn Reader.read_sentence(edit self, words: [Text]) {
 
   if @verb is not none { @read_features(words[start..]) }
   @describe(phrases.body)
+}
+
+fn Reader.end_negation(edit self) {
+  if @is_negated { @describe(phrases.body) }
+  @is_negated = false
 }
 
 fn Reader.follow(edit self, link: Link) {
@@ -169,5 +183,9 @@ fn Reader.describe(edit self, take part: Phrase) {
 }
 
 fn Reader.note(edit self, phrase: Phrase) {
-  if @animal is some(animal) { @questions.push(Question { animal, phrase }) }
+  // "Not pink" isn't a feature, and needs no tale.
+  if @is_negated and phrase.look != "" { return }
+  if @animal is some(animal) {
+    @questions.push(Question { animal, phrase, is_missing: @is_negated })
+  }
 }

@@ -1,6 +1,8 @@
 fn heard(line: Str, last_animal: Text? = none) -> Text {
   questions_in(line, last_animal)
-    .map(asked => "{asked.animal} {asked.phrase.as_predicate()}")
+    .map(asked => {
+      "{asked.animal} {if asked.is_missing { asked.phrase.as_lack() } else { asked.phrase.as_predicate() }}"
+    })
     .join("; ")
 }
 
@@ -43,6 +45,24 @@ expect heard("The wug has wings. Its ears are big and floppy.")
 
 expect heard("The cow has spots and the pig has a snout") == "cow has spots; pig has a snout"
 expect heard("Why does it have horns?", "goat") == "goat has horns"
+
+test "the ways to ask about a missing feature" {
+  expect heard(
+    each(
+      "Why does the frog have no tail?",
+      "Why doesn't the frog have a tail?",
+      "why hasn't the frog got a tail",
+      "Frogs do not have any tail",
+      "How did the frog lose its tail?",
+      "a frog without a tail",
+    )
+  ) == "frog had no tail"
+}
+
+expect heard("The snake has no arms or legs, and a forked tongue")
+  == "snake had no arms; snake had no legs; snake has a forked tongue"
+
+expect heard("The wug is not pink but has spots") == "wug has spots"
 
 test "a line that names no animal or no feature asks nothing" {
   expect heard(

@@ -8,10 +8,10 @@ pub type Link = has | being | having | which | also
 pub table link_of(word: Str) -> Link? {
   "has" or "have" or "had" or "get" or "gets" or "got" or "grow" or "grew" or "become" => :has
   "is" or "are" or "was" or "were" or "turn" or "turned" => :being
-  "with" or "covered" or ":" => :having
-  "that" or "which" or "who" => :which
-  "and" or "but" or ","      => :also
-  else                       => none
+  "with" or "covered" or ":"             => :having
+  "that" or "which" or "who"             => :which
+  "and" or "but" or "or" or "nor" or "," => :also
+  else                                   => none
 }
 
 const lead_ins: List<Text> = [
@@ -51,6 +51,12 @@ fn words_of(sentence: Str) -> List<Text> {
     word = spoken.trim_chars(dashes_and_quotes)
     if word == "it's" {
       words.append(["it", "is"])
+    } else if word.strip_suffix("n't") is some(verb) {
+      words.append([verb, "not"])
+    } else if word is "lose" | "lost" | "lacks" {
+      words.append(["has", "no"])
+    } else if word == "without" {
+      words.append(["with", "no"])
     } else if spoken.trim_chars(dashes) == "{word}'" and word.ends_with("s") {
       words.push("{word}'s")  // as in "the zebras' legs"
     } else if word != "" {

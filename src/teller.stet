@@ -1,14 +1,20 @@
 // Makes up tales, and finds each one a place among those already told.
 import fnv
 import random { Rng }
+import ./lore/losses
 import ./mishaps { Mishap }
 import ./motives
 import ./mythology { Event, Feature, Mythology, Tale }
 import ./narration { Plot, pick }
 import ./phrases { Phrase }
-import ./vocabulary
+import ./vocabulary { Cause }
 
-pub data Question { animal: Text, phrase: Phrase }
+// Asks how an animal got a feature, or how it came to be missing one.
+pub data Question { animal: Text, phrase: Phrase, is_missing: Bool = false }
+  where not is_missing or phrase.look == ""
+
+// The mishap happens to the hero. In a contest, the hero is the one who loses.
+data Cast { hero: Text, culprit: Text }
 
 data Draft { at: Int, tale: Tale }
 
@@ -41,7 +47,9 @@ pub fn answer(edit mythology: Mythology, question: Question) -> Size {
 
 pub fn Question.feature(self) -> Feature { @phrase.of(@animal) }
 
-pub fn Question.is_answered_by(self, tale: Tale) -> Bool { tale.event.gained == @feature() }
+pub fn Question.is_answered_by(self, tale: Tale) -> Bool {
+  @feature() == if @is_missing { tale.event.lost } else { tale.event.gained }
+}
 
 // A long tail takes two tales, since the animal has to get a tail first. A long neck takes one.
 pub fn Question.steps(self) -> List<Question> {
@@ -63,17 +71,30 @@ fn draft(mythology: Mythology, question: Question) -> Draft {
   var rng = rng_for(mythology, question)
   for mishap in candidates(mythology, question, edit rng) {
     for _ in 0..tries_per_mishap {
-      culprit = find_culprit(mythology, question.animal, edit rng)
-      event = event_of(question, culprit, mishap)
+      cast = find_cast(mythology, question, mishap, edit rng) else break
+      event = event_of(question.phrase, cast, mishap)
       window = mythology.window(event) else continue
       at = rng.between(window.first, window.last)
-      motive = motives.find(edit rng)
-      plot = Plot { hero: question.animal, culprit, phrase: question.phrase, mishap, motive }
+      motive = if mishap.cause == :winning {
+        motives.for_contest(edit rng)
+      } else {
+        motives.find(edit rng)
+      }
+
+      plot = Plot {
+        hero: cast.hero,
+        culprit: cast.culprit,
+        phrase: question.phrase,
+        mishap,
+        motive,
+      }
+
       return Draft { at, tale: Tale { event, story: plot.narrate(edit rng) } }
     }
   }
 
-  // A last resort relies on one part at most, and a part's gain always comes before its loss.
+  // A loss can go last of all. Any other last resort relies on one part at most, and a part's gain
+  // always comes before its loss.
   panic("a last resort always has a place")
 }
 
@@ -83,13 +104,59 @@ fn rng_for(mythology: Mythology, question: Question) -> Rng {
   random.stream(seed, mythology.tales.size)
 }
 
-// The mishaps that could explain the feature, with the freshest first.
+// The mishaps that could answer the question, in the order to try them.
 fn candidates(mythology: Mythology, question: Question, edit rng: Rng) -> List<Mishap> {
-  var fitting = mishaps.caused_by(question.phrase.cause())
+  if question.is_missing {
+    return freshest(mythology, :winning, edit rng)
+      + freshest(mythology, :losing, edit rng)
+      + [mishaps.last_resort_for_loss]
+  }
+
+  fitting = freshest(mythology, question.phrase.cause(), edit rng)
+  if question.phrase.look != "" { return fitting + [mishaps.last_resort_for_look] }
+  contests: List<Mishap> = if rng.below(5) < 2 {
+    freshest(mythology, :winning, edit rng)
+  } else {
+    []
+  }
+
+  contests + fitting + [mishaps.last_resort_for_part]
+}
+
+// The mishaps of one kind, with those that have been told least often first.
+fn freshest(mythology: Mythology, cause: Cause, edit rng: Rng) -> List<Mishap> {
+  var fitting = mishaps.caused_by(cause)
   rng.shuffle(edit fitting)
   fitting.sort_by(mishap => mythology.tales.count(tale => tale.story.mishap == mishap.name))
-  is_part = question.phrase.look == ""
-  fitting + [if is_part { mishaps.last_resort_for_part } else { mishaps.last_resort_for_look }]
+  fitting
+}
+
+// Returns none if a contest has nobody to play the other side.
+fn find_cast(mythology: Mythology, question: Question, mishap: Mishap, edit rng: Rng) -> Cast? {
+  asked = question.animal
+  if mishap.cause != :winning {
+    return Cast { hero: asked, culprit: find_culprit(mythology, asked, edit rng) }
+  }
+
+  rivals = losses.rivals_for(question.phrase.stem)
+  if question.is_missing {
+    return Cast {
+      hero: asked,
+      culprit: try rng.choice(rivals.owners.filter(other => other != asked)),
+    }
+  }
+
+  // Nobody is robbed of something that the child has said it has.
+  losers = rivals.without.filter(other => {
+    other != asked and not was_gained(mythology, question.phrase.of(other))
+  })
+
+  Cast { hero: try rng.choice(losers), culprit: asked }
+}
+
+// Whether a tale gives the animal this part, or a look for it.
+fn was_gained(mythology: Mythology, part: Feature) -> Bool {
+  mythology.tales.any(tale => tale.event.gained is some(gained) and part.underlies(gained))
 }
 
 // Mostly picks an animal that the child has already met, so that the tales hang together.
@@ -99,14 +166,18 @@ fn find_culprit(mythology: Mythology, hero: Str, edit rng: Rng) -> Text {
   pick(edit rng, tricksters.filter(animal => animal != hero))
 }
 
-fn event_of(question: Question, culprit: Str, mishap: Mishap) -> Event {
+fn event_of(phrase: Phrase, cast: Cast, mishap: Mishap) -> Event {
   var used = List<Feature>()
-  if question.phrase.look != "" { used.push(question.phrase.bare().of(question.animal)) }
+  if phrase.look != "" { used.push(phrase.bare().of(cast.hero)) }
 
   // A script doesn't say who does each deed, so both of them have to be able to.
   for stem in mishaps.stems_used_in(mishap.script()) {
-    for animal in [question.animal[..], culprit] { used.push_unique(Feature { animal, stem }) }
+    for animal in [cast.hero, cast.culprit] { used.push_unique(Feature { animal, stem }) }
   }
 
-  Event { gained: question.feature(), used }
+  match mishap.cause {
+    :winning => Event { gained: phrase.of(cast.culprit), lost: phrase.of(cast.hero), used }
+    :losing => Event { lost: phrase.of(cast.hero), used }
+    else => Event { gained: phrase.of(cast.hero), used }
+  }
 }

@@ -28,3 +28,26 @@ test "a mishap isn't repeated while another would do" {
   second = ask(edit mythology, "rabbit", part("ears").described_as("long"))
   expect first.story.mishap != second.story.mishap
 }
+
+test "a missing tail was won by another animal, and that is the origin of the winner's" {
+  var mythology = Mythology()
+  at = answer(edit mythology, Question { animal: "bear", phrase: part("tail"), is_missing: true })
+  contest = mythology.tales[at]
+  expect contest.event.lost == Feature { animal: "bear", stem: "tail" }
+  expect ask(edit mythology, contest.story.culprit, part("tail")) == contest
+  expect mythology.tales.size == 1
+}
+
+test "a part that nobody would win is simply lost" {
+  var mythology = Mythology()
+  at = answer(edit mythology, Question { animal: "wug", phrase: part("zorble"), is_missing: true })
+  expect mythology.tales[at].story.title == "How the Wug Lost Its Zorble"
+}
+
+test "tails are won from real animals that have none, but not from one that was said to have one" {
+  var mythology = Mythology()
+  _ = ask(edit mythology, "frog", part("tail").described_as("long"))
+  for n in 0..40 { _ = ask(edit mythology, "wug {n}", part("tail")) }
+  losers = mythology.tales.filter_map(tale => tale.event.lost?.animal)
+  expect losers.sorted() == ["gorilla", "guinea pig"]
+}

@@ -1,6 +1,6 @@
 // What the teller knows about bodies. A word that isn't here still gets a tale, of a general kind.
 
-// The kinds of mishap that can leave an animal with a feature.
+// The kinds of mishap that can leave an animal with a feature, or without one.
 pub type Cause =
   | stretching
   | squashing
@@ -23,6 +23,8 @@ pub type Cause =
   | miscounting
   | enchantment
   | sticking
+  | winning
+  | losing
 
 // `synonyms` are other words for the same look, and `opposites` can't go with it.
 pub table Look | cause: Cause     | synonyms: Str                  | opposites: Str {
