@@ -13,5 +13,5 @@
 2. No tale uses a feature before the tale in which it was gained.
 3. A feature won from another animal is missing from that animal in every later tale.
 4. A tale that has been told is never changed, dropped or moved past another.
-5. Any feature of any animal gets a tale, unless an earlier tale says the opposite.
+5. Any feature of any animal gets a tale, unless the earlier tales rule it out.
 6. The collection prints every tale once, in mythical order.

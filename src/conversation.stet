@@ -11,6 +11,7 @@ pub const help = """
     Why does the giraffe have a long neck?
     How did the cow get round?
     Why does the frog have no tail?
+    Why can the bat fly?
     A snorgle has blue spots, three eyes and a curly tail.
   Or say:
     book             to read every tale, in the order that they happened
@@ -68,7 +69,13 @@ fn tell(edit mythology: Mythology, questions: [Question]) -> Text {
     }
 
     for step in question.steps() {
-      _ = teller.answer(edit mythology, step)
+      if teller.answer(edit mythology, step) is none {
+        claimed = "{the(step.animal)} {step.phrase.as_predicate(is_past: true)}"
+        parts.push_unique(
+          book.wrapped("By the tales told so far, there was never a time when {claimed}.")
+        )
+      }
+
       answered.push(step)
     }
   }

@@ -51,7 +51,9 @@ pub fn capitalized(text: Str) -> Text {
   "{unicode.title_char(first)}{text[first.utf8_size()..]}"
 }
 
-pub fn title_case(text: Str) -> Text { text.words().map(word => capitalized(word)).join(" ") }
+pub fn title_case(text: Str) -> Text {
+  text.words().map(word => if word == "to" { "to" } else { capitalized(word) }).join(" ")
+}
 
 // In a tale, an animal stands for all of its kind, as in "the Polar Bear".
 pub fn the(animal: Str) -> Text { "the {title_case(animal)}" }

@@ -1,7 +1,8 @@
 // The accidents that tales are made of. Most are in lore/, and narration.stet fills in the <slots>.
 //
 // Their words must never name a part of the body, since the animal may not have it yet. Any
-// verb that takes one, as swallowing takes a mouth, has to be listed in `deeds`.
+// verb that takes a part or a knack, as swallowing takes a mouth, has to be listed in `deeds`.
+import ./lore/knacks
 import ./lore/losses
 import ./lore/parts
 import ./lore/shapes
@@ -11,15 +12,21 @@ import ./vocabulary { Cause, is_among }
 // The culprit brings the accident about by a trick, or by a favour that goes wrong.
 pub data Mishap { name: Text, cause: Cause, trick: Text, favour: Text, accident: Text, coda: Text }
 
-const all: List<Mishap> = shapes.all + surfaces.all + parts.all + losses.all
+const all: List<Mishap> = shapes.all + surfaces.all + parts.all + knacks.all + losses.all
 
 data Deed { verbs: Text, stems: List<Text> }
 
 const deeds: List<Deed> = [
-  Deed { verbs: "said told asked called cried shouted promised whispered", stems: ["mouth"] },
-  Deed { verbs: "swallow swallowed gulp yawn yawned drank ate taste blew", stems: ["mouth"] },
-  Deed { verbs: "see saw look looked watch watched peered", stems: ["eye"] },
-  Deed { verbs: "hear heard listen listened", stems: ["ear"] },
+  Deed { verbs: "said told called shouted", stems: ["mouth", "to talk"] },
+  Deed { verbs: "swallowed drank", stems: ["mouth", "to eat"] },
+  Deed { verbs: "yawned", stems: ["mouth"] },
+  Deed { verbs: "see saw look looked watched", stems: ["eye", "to see"] },
+  Deed { verbs: "hear heard listened", stems: ["ear", "to hear"] },
+  Deed { verbs: "smell sneezed", stems: ["nose", "to smell"] },
+  Deed { verbs: "slept dozed", stems: ["to sleep"] },
+  Deed { verbs: "hid hide", stems: ["to hide"] },
+  Deed { verbs: "dug", stems: ["to dig"] },
+  Deed { verbs: "spun", stems: ["to spin"] },
 ]
 
 // What the animals in this text must have, to do what it says that they do.
@@ -53,7 +60,7 @@ pub const last_resort_for_look = Mishap {
   cause: :enchantment,
   trick: """
     So <culprit> scratched the word "<adjective>" on the wishing stone, rolled it into the long grass,
-    and hid.
+    and waited.
     """,
   favour: """
     So <culprit> scratched a wish for something lovely on the wishing stone. But <culprit> was a
@@ -96,8 +103,26 @@ pub const last_resort_for_loss = Mishap {
     So <culprit> offered to mind <target> for the afternoon, and put <them> in a very safe place.
     """,
   accident: """
-    It was such a good place that <culprit> could never find it again. They dug here, and they dug
+    It was such a good place that <culprit> could never find it again. They tried here, and they tried
     there, and they turned up eleven spoons and a boot, but no sign of <target>.
     """,
   coda: "If you ever come across <them>, finders keepers.",
+}
+
+pub const last_resort_for_knack = Mishap {
+  name: "dropped dream",
+  cause: :surprise,
+  trick: """
+    So <culprit> took somebody else's dream out of the Night's basket, and tucked it under <hero>'s
+    pillow.
+    """,
+  favour: """
+    So <culprit> picked the nicest dream out of the Night's basket, for <hero>, and never checked
+    whose name was on it.
+    """,
+  accident: """
+    It was a dream of being able to <verb>, and it was such a tight fit that in the morning it would
+    not come off. <Hero> had a try, just a small one, and found that it really could.
+    """,
+  coda: "The Night keeps a lid on that basket now.",
 }

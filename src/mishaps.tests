@@ -5,6 +5,7 @@ const last_resorts: List<Mishap> = [
   last_resort_for_look,
   last_resort_for_part,
   last_resort_for_loss,
+  last_resort_for_knack,
 ]
 
 fn every_mishap() -> List<Mishap> { all + last_resorts }
@@ -26,6 +27,6 @@ test "each mishap has its own name" {
   expect Set.of(every_mishap().map(mishap => mishap.name)).size == every_mishap().size
 }
 
-expect stems_used_in("\"Look!\" said <hero>.") == ["eye", "mouth"]
+expect stems_used_in("\"Look!\" said <hero>.") == ["eye", "to see", "mouth", "to talk"]
 
 test "every cause has a mishap of its own" { expect not caused_by(each(Cause.all)).is_empty() }

@@ -61,11 +61,11 @@ pub fn Plot.narrate(self, edit rng: Rng) -> Story {
 }
 
 fn Plot.title(self) -> Text {
-  what = english.title_case(@phrase.as_gain())
+  lost = english.title_case(@phrase.as_possession())
   match @mishap.cause {
-    :winning => "How {the(@culprit)} Won {the(@hero)}'s {english.title_case(@phrase.noun)}"
-    :losing => "How {the(@hero)} Lost {what}"
-    else => "How {the(@hero)} Got {what}"
+    :winning => "How {the(@culprit)} Won {the(@hero)}'s {lost}"
+    :losing => "How {the(@hero)} Lost Its {lost}"
+    else => "How {the(@hero)} {english.title_case(@phrase.as_gain())}"
   }
 }
 
@@ -83,9 +83,9 @@ fn Plot.how_things_were(self) -> Text {
 
 fn Plot.outcome(self) -> Text {
   match @mishap.cause {
-    :winning => "<culprit> got {@phrase.as_gain()}, and why <hero> {@phrase.as_lack()} ever after"
+    :winning => "<culprit> {@phrase.as_gain()}, and why <hero> {@phrase.as_lack()} ever after"
     :losing => "it came about that <hero> {@phrase.as_lack()} ever after"
-    else => "<hero> got {@phrase.as_gain()}"
+    else => "<hero> {@phrase.as_gain()}"
   }
 }
 
@@ -115,12 +115,13 @@ fn Plot.slot(self, name: Str) -> Text {
   match name {
     "hero" => the(@hero)
     "culprit" => the(@culprit)
-    "target" => if targets_part { "{the(@hero)}'s {@phrase.noun}" } else { the(@hero) }
-    "own" => if targets_part { "its {@phrase.noun}" } else { "itself" }
+    "target" => if targets_part { "{the(@hero)}'s {@phrase.as_possession()}" } else { the(@hero) }
+    "own" => if targets_part { "its {@phrase.as_possession()}" } else { "itself" }
     "it" => if is_plural { "they" } else { "it" }
     "them" => if is_plural { "them" } else { "it" }
     "was" => if is_plural { "were" } else { "was" }
     "adjective" => @phrase.adjective
+    "verb" => @phrase.noun
     "feature" => @phrase.indefinite()
     "makings" => Part.from_name(@phrase.stem)?.makings else "a lump of river clay"
     "grip" => ""

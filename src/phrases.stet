@@ -1,10 +1,10 @@
 // A feature in words, apart from the animal that has it.
 import ./english
 import ./mythology { Feature }
-import ./vocabulary { Cause, Look, Part, is_among }
+import ./vocabulary { Cause, Knack, Look, Part, is_among }
 
-// How a phrase behaves in a sentence: "is pink", "has a tail", "has horns" or "has fur".
-pub type Form = whole | one | many | mass
+// How a phrase behaves in a sentence: "is pink", "has a tail", "has horns", "has fur" or "can fly".
+pub type Form = whole | one | many | mass | knack
 
 // The stem and the look say which feature it is, so they're the same for "fat tummy" and "round
 // belly". The noun and the adjective keep the child's own words.
@@ -15,8 +15,7 @@ pub const body = Phrase { form: :whole, stem: "body", noun: "body" }
 // A part with nothing said about it, such as "tail".
 pub fn part(noun: Str) -> Phrase {
   if noun == "body" { return body }
-  one = english.singular(noun)
-  form: Form = if one != noun {
+  form: Form = if english.singular(noun) != noun {
     :many
   } else if is_among(noun, "fur hair wool skin armour armor slime blubber") {
     :mass
@@ -24,7 +23,21 @@ pub fn part(noun: Str) -> Phrase {
     :one
   }
 
-  Phrase { form, stem: vocabulary.part_named(one)?.name else one, noun }
+  Phrase { form, stem: stem_of(noun), noun }
+}
+
+// Something that an animal can do, such as "fly" or "breathe fire". Its noun is those words.
+pub fn knack(words: [Text]) -> Phrase {
+  require not words.is_empty()
+
+  verb = vocabulary.knack_named(words[0])?.name else words[0]
+  stem = (["to", verb] + words[1..].map(word => stem_of(word))).join(" ")
+  Phrase { form: :knack, stem, noun: words.join(" ") }
+}
+
+fn stem_of(noun: Str) -> Text {
+  one = english.singular(noun)
+  vocabulary.part_named(one)?.name else one
 }
 
 pub fn Phrase.described_as(self, adjective: Str) -> Phrase {
@@ -47,14 +60,32 @@ fn part_in_compound(adjective: Str) -> Phrase? {
   ending = try rest
   known = try Part.all.first_where(known => ending.starts_with(known.name))
   if not ending.ends_with("ed") { return none }
-  is_paired = known is :eye | :ear | :leg | :arm | :wing | :horn
-  part(if is_paired { "{known.name}s" } else { known.name }).described_as(look)
+  part(if known.is_paired() { "{known.name}s" } else { known.name }).described_as(look)
 }
 
 // The part without its look.
 pub fn Phrase.bare(self) -> Phrase { Phrase { ..self, look: "", adjective: "" } }
 
 pub fn Phrase.of(self, animal: Str) -> Feature { Feature { animal, stem: @stem, look: @look } }
+
+// What an animal must already have, to have this feature. A long tail takes a tail, and so do tail
+// feathers, and wagging it. Running fast takes legs, and being able to run.
+pub fn Phrase.needs(self, animal: Str) -> List<Feature> {
+  var stems = List<Text>()
+  if @look != "" { stems.push(@stem) }
+  words = @stem.words().list()
+  for at, word in words {
+    is_part = Part.from_name(word) is not none or words.get(at - 1) == "its"
+    if is_part and word != @stem { stems.push(word) }
+  }
+
+  if @form == :knack and words.get(1) is some(verb) {
+    if Knack.from_name(verb)?.part is some(needed) { stems.push(needed.name) }
+    if words.size > 2 { stems.push("to {verb}") }
+  }
+
+  stems.map(stem => Feature { animal, stem })
+}
 
 pub fn Phrase.is_count(self) -> Bool { vocabulary.count_in(@look) is not none }
 
@@ -64,6 +95,7 @@ pub fn Phrase.is_inborn(self) -> Bool {
 
 // Works backward from a feature to the kind of mishap that could cause it.
 pub fn Phrase.cause(self) -> Cause {
+  if @form == :knack { return :surprise }
   if @is_count() { return :miscounting }
   if @look != "" { return Look.from_name(@look)?.cause else :enchantment }
   match Part.from_name(@stem) {
@@ -78,13 +110,21 @@ pub fn Phrase.words(self) -> Text {
   if @look == "" { @noun } else { "{@adjective} {@noun}" }
 }
 
-// What the animal got: "its long neck", or "pink".
-pub fn Phrase.as_gain(self) -> Text {
-  if @form == :whole and @look != "" { @adjective } else { "its {@words()}" }
+// What can be owned, and so lost: "tail", or "power to fly".
+pub fn Phrase.as_possession(self) -> Text {
+  if @form == :knack { "power to {@noun}" } else { @noun }
 }
 
-// "had no tail"
-pub fn Phrase.as_lack(self) -> Text { "had no {@noun}" }
+// "got its long neck", "got pink" or "learned to fly"
+pub fn Phrase.as_gain(self) -> Text {
+  if @form == :knack { return "learned to {@noun}" }
+  if @form == :whole and @look != "" { "got {@adjective}" } else { "got its {@words()}" }
+}
+
+// "had no tail", or "could not fly"
+pub fn Phrase.as_lack(self) -> Text {
+  if @form == :knack { "could not {@noun}" } else { "had no {@noun}" }
+}
 
 // "a long neck", or "horns"
 pub fn Phrase.indefinite(self) -> Text {
@@ -97,8 +137,9 @@ pub fn Phrase.indefinite(self) -> Text {
   if needs_article { english.with_article(@words()) } else { @words() }
 }
 
-// "has a long neck" or "is pink", or the same in the past.
+// "has a long neck", "is pink" or "can fly", or the same in the past.
 pub fn Phrase.as_predicate(self, is_past: Bool = false) -> Text {
-  (has, be) = if is_past { ("had", "was") } else { ("has", "is") }
+  (has, be, can) = if is_past { ("had", "was", "could") } else { ("has", "is", "can") }
+  if @form == :knack { return "{can} {@noun}" }
   if @form == :whole and @look != "" { "{be} {@adjective}" } else { "{has} {@indefinite()}" }
 }

@@ -22,3 +22,10 @@ expect part("horn").described_as("one").as_predicate() == "has one horn"
 expect part("legs").described_as("hundred").as_predicate() == "has a hundred legs"
 expect part("fur").as_predicate(is_past: true) == "had fur"
 expect body.described_as("pink").as_predicate() == "is pink"
+
+fn needed(phrase: Phrase) -> List<Text> { phrase.needs("cow").map(feature => feature.stem) }
+
+expect needed(part("tail")).is_empty()
+expect needed(part("tail feathers").described_as("blue")) == ["tail feather", "tail", "feather"]
+expect needed(knack(["run", "fast"])) == ["leg", "to run"]
+expect needed(knack(["wag", "its", "zorbles"])) == ["zorble", "to wag"]

@@ -63,7 +63,7 @@ fn Reader.read_sentence(edit self, words: [Text]) {
     link = link_of(word) else continue
     piece = words[start..at]
     start = at + 1
-    if @verb is none or link is :has | :being and not content_of(piece).is_empty() {
+    if @verb is none or link is :has | :being | :can and not content_of(piece).is_empty() {
       if link == :also { continue }
       @read_subject(piece)
     } else {
@@ -96,6 +96,10 @@ fn Reader.follow(edit self, link: Link) {
       @describe(phrases.body)
       @verb = :being
     }
+    :can => {
+      @describe(phrases.body)
+      @verb = :can
+    }
     :has | :having => {
       @describe(phrases.body)
       if @verb is not none { @topic = phrases.body }
@@ -126,6 +130,13 @@ fn Reader.read_subject(edit self, words: [Text]) {
 // Reads what lies between two links, such as "a very long neck" or "so round".
 fn Reader.read_features(edit self, piece: [Text]) {
   var words = content_of(piece)
+  if words.first() == "to" { _ = words.remove(0) }
+  if words.first() is some(first) and (@verb == :can or sentences.is_verb_form(first)) {
+    @describe(phrases.body)
+    @note(knack_in(piece[piece.find(first) else panic("it came from the piece")..]))
+    return
+  }
+
   if words.first() is some(first) and is_among(first, prepositions) { _ = words.remove(0) }
   words.truncate(words.find_where(word => is_among(word, prepositions)) else words.size)
   if words.is_empty() { return }
@@ -144,6 +155,23 @@ fn Reader.read_features(edit self, piece: [Text]) {
     @describe(part)
     @last_part = part
   }
+}
+
+// Reads "flies", "run so fast" or "wag their tails".
+fn knack_in(words: [Text]) -> Phrase {
+  require not words.is_empty()
+
+  verb = if sentences.is_verb_form(words[0]) { english.singular(words[0]) } else { words[0] }
+  rest = words[1..].filter(word => not is_among(word, "so very really too also well"))
+  owner = rest.find_where(word => word is "its" | "his" | "her" | "their")
+    else return phrases.knack([verb] + rest)
+
+  // Adjectives are left out, since "wag its long tail" would use a look that has no origin yet.
+  noun = rest[owner + 1..].first_where(word => not is_adjective(word))
+    else return phrases.knack([verb] + rest[..owner])
+  one = english.singular(noun)
+  has_one_each = rest[owner] == "their" and not (vocabulary.part_named(one)?.is_paired() else false)
+  phrases.knack([verb] + rest[..owner] + ["its", if has_one_each { one } else { noun }])
 }
 
 // Returns the part that the words end in, and sets the words before it aside as adjectives.

@@ -64,6 +64,32 @@ expect heard("The snake has no arms or legs, and a forked tongue")
 
 expect heard("The wug is not pink but has spots") == "wug has spots"
 
+test "the ways to ask about a knack" {
+  expect heard(
+    each(
+      "Why can the fruit bat fly?",
+      "Why do fruit bats fly?",
+      "How did the fruit bat learn to fly?",
+      "The fruit bat can fly",
+      "The fruit bat flies",
+      "a fruit bat that flies",
+    )
+  ) == "fruit bat can fly"
+}
+
+expect heard("Why can't the penguin fly?") == "penguin could not fly"
+expect heard("why does the wug yodel") == "wug can yodel"
+expect heard("Why do dogs wag their tails?") == "dog can wag its tail"
+
+expect heard("The dragon is green, has wings and breathes fire")
+  == "dragon is green; dragon has wings; dragon can breathe fire"
+
+expect heard("The kiwi can't fly or swim but has a beak")
+  == "kiwi could not fly; kiwi could not swim; kiwi has a beak"
+
+expect heard("The fly has big eyes") == "fly has big eyes"
+expect heard("Why does the house fly have wings?") == "house fly has wings"
+
 test "a line that names no animal or no feature asks nothing" {
   expect heard(
     each("hello", "why does it have horns", "what is your name", "the cow has", "is", "")

@@ -1,13 +1,15 @@
 // Cuts a line into sentences of plain lower-case words, and turns questions into statements.
 import unicode
+import ./english
 import ./vocabulary { is_among }
 
 // The words that join one piece of a sentence to the next.
-pub type Link = has | being | having | which | also
+pub type Link = has | being | can | having | which | also
 
 pub table link_of(word: Str) -> Link? {
   "has" or "have" or "had" or "get" or "gets" or "got" or "grow" or "grew" or "become" => :has
   "is" or "are" or "was" or "were" or "turn" or "turned" => :being
+  "can" or "could" or "learn" or "learned" or "learnt" => :can
   "with" or "covered" or ":"             => :having
   "that" or "which" or "who"             => :which
   "and" or "but" or "or" or "nor" or "," => :also
@@ -51,6 +53,8 @@ fn words_of(sentence: Str) -> List<Text> {
     word = spoken.trim_chars(dashes_and_quotes)
     if word == "it's" {
       words.append(["it", "is"])
+    } else if word is "can't" | "cant" | "cannot" {
+      words.append(["can", "not"])
     } else if word.strip_suffix("n't") is some(verb) {
       words.append([verb, "not"])
     } else if word is "lose" | "lost" | "lacks" {
@@ -81,16 +85,43 @@ fn lead_in_size(words: [Text]) -> Int? {
   none
 }
 
-// Turns "does the cow have spots" into "the cow have spots", and "is the cow so round" into "the
-// cow is so round".
+// Puts the subject first, with a link after it. So "does the cow have spots" becomes "the cow have
+// spots", "is the cow so round" becomes "the cow is so round", and "does the cow moo" becomes "the
+// cow can moo".
 pub fn as_statement(words: [Text]) -> List<Text> {
-  verb = words.first() else return []
-  var rest: List<Text> = copy words[1..]
-  if is_among(verb, "do does did has have") { return rest }
-  if link_of(verb) != :being { return words }
-
-  end = rest.find_where(word => link_of(word) is not none) else rest.size
-  if rest.get(end) == "covered" or end == 0 { return rest }
-  rest.insert(rest[..end].find_where(word => is_among(word, intensifiers)) else end - 1, verb)
-  rest
+  first = words.first() else return []
+  rest = words[1..]
+  if first is "has" | "have" { return rest }
+  if link_of(first) == :being { return with_being(rest, first) }
+  if is_among(first, "do does did can could") { return with_can(rest, has_verb: true) }
+  with_can(words, has_verb: false)
 }
+
+fn first_link(words: [Text]) -> Size {
+  words.find_where(word => link_of(word) is not none) else words.size
+}
+
+fn with_being(words: [Text], verb: Text) -> List<Text> {
+  end = first_link(words)
+  if end == 0 or words.get(end) == "covered" { return words }
+  at = words[..end].find_where(word => is_among(word, intensifiers)) else end - 1
+  words[..at] + [verb] + words[at..]
+}
+
+// Finds where the subject ends in "the polar bear swims". A verb that isn't known can only be
+// found after a name of one word, and only if the sentence is sure to have one.
+fn with_can(words: [Text], has_verb: Bool) -> List<Text> {
+  end = first_link(words)
+  if words.get(end) is some(word) and link_of(word) is some(:has | :being | :can) { return words }
+  name = words[..end].find_where(word => not is_among(word, "a an the my not")) else return words
+  after = words[name + 1..end]
+  verb = if has_verb and after.size == 1 {
+    0
+  } else {
+    after.find_where(is_verb_form) else return words
+  }
+
+  words[..name + 1 + verb] + ["can"] + words[name + 1 + verb..]
+}
+
+pub fn is_verb_form(word: Text) -> Bool { vocabulary.is_verb(english.singular(word)) }

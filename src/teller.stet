@@ -26,18 +26,24 @@ const tricksters: List<Text> = [
 const tries_per_mishap = 4
 
 // Returns the position of the tale that answers the question, which is made up if there isn't one.
-pub fn answer(edit mythology: Mythology, question: Question) -> Size {
-  claim result < mythology.tales.size and question.is_answered_by(mythology.tales[result])
-
-  // Asking again changes nothing, and asking anew adds one tale and disturbs no other.
-  claim if (old mythology).tales.any(tale => question.is_answered_by(tale)) {
-    mythology.tales == (old mythology).tales
-  } else {
-    mythology.tales[..result] + mythology.tales[result + 1..] == (old mythology).tales
+// Returns none if the animal never has all that the feature needs at one time.
+pub fn answer(edit mythology: Mythology, question: Question) -> Size? {
+  claim if result is some(at) {
+    at < mythology.tales.size and question.is_answered_by(mythology.tales[at])
   }
 
+  // Asking again brings the old tale, and changes nothing.
+  claim if (old mythology).tales.any(tale => question.is_answered_by(tale)) {
+    result is not none and mythology.tales == (old mythology).tales
+  }
+
+  // Asking anew adds that one tale at most, and disturbs no other.
+  claim mythology.tales == (old mythology).tales
+    or (result is some(at)
+      and mythology.tales[..at] + mythology.tales[at + 1..] == (old mythology).tales)
+
   if mythology.tales.find_where(tale => question.is_answered_by(tale)) is some(at) { return at }
-  Draft { at, tale } = take draft(mythology, question)
+  Draft { at, tale } = try draft(mythology, question)
   if not question.is_answered_by(tale) or not mythology.insert(at, tale) {
     panic("a draft is made to fit its question and its place")
   }
@@ -67,7 +73,7 @@ pub fn opposite_of(mythology: Mythology, question: Question) -> Size? {
   })
 }
 
-fn draft(mythology: Mythology, question: Question) -> Draft {
+fn draft(mythology: Mythology, question: Question) -> Draft? {
   var rng = rng_for(mythology, question)
   for mishap in candidates(mythology, question, edit rng) {
     for _ in 0..tries_per_mishap {
@@ -93,9 +99,8 @@ fn draft(mythology: Mythology, question: Question) -> Draft {
     }
   }
 
-  // A loss can go last of all. Any other last resort relies on one part at most, and a part's gain
-  // always comes before its loss.
-  panic("a last resort always has a place")
+  // The last resort asked for nothing but the feature's own needs, so no tale could fit.
+  none
 }
 
 // The same questions in the same order always make the same mythology.
@@ -120,7 +125,10 @@ fn candidates(mythology: Mythology, question: Question, edit rng: Rng) -> List<M
     []
   }
 
-  contests + fitting + [mishaps.last_resort_for_part]
+  is_knack = question.phrase.form == :knack
+  contests
+    + fitting
+    + [if is_knack { mishaps.last_resort_for_knack } else { mishaps.last_resort_for_part }]
 }
 
 // The mishaps of one kind, with those that have been told least often first.
@@ -167,8 +175,8 @@ fn find_culprit(mythology: Mythology, hero: Str, edit rng: Rng) -> Text {
 }
 
 fn event_of(phrase: Phrase, cast: Cast, mishap: Mishap) -> Event {
-  var used = List<Feature>()
-  if phrase.look != "" { used.push(phrase.bare().of(cast.hero)) }
+  var used = phrase.needs(cast.hero)
+  if mishap.cause == :winning { used.append(phrase.needs(cast.culprit)) }
 
   // A script doesn't say who does each deed, so both of them have to be able to.
   for stem in mishaps.stems_used_in(mishap.script()) {

@@ -1,7 +1,7 @@
 import ./phrases { part }
 
 fn ask(edit mythology: Mythology, animal: Str, phrase: Phrase) -> Tale {
-  at = answer(edit mythology, Question { animal, phrase })
+  at = answer(edit mythology, Question { animal, phrase }) else panic("no tale")
   mythology.tales[at]
 }
 
@@ -32,6 +32,7 @@ test "a mishap isn't repeated while another would do" {
 test "a missing tail was won by another animal, and that is the origin of the winner's" {
   var mythology = Mythology()
   at = answer(edit mythology, Question { animal: "bear", phrase: part("tail"), is_missing: true })
+    else panic("no tale")
   contest = mythology.tales[at]
   expect contest.event.lost == Feature { animal: "bear", stem: "tail" }
   expect ask(edit mythology, contest.story.culprit, part("tail")) == contest
@@ -41,6 +42,7 @@ test "a missing tail was won by another animal, and that is the origin of the wi
 test "a part that nobody would win is simply lost" {
   var mythology = Mythology()
   at = answer(edit mythology, Question { animal: "wug", phrase: part("zorble"), is_missing: true })
+    else panic("no tale")
   expect mythology.tales[at].story.title == "How the Wug Lost Its Zorble"
 }
 
@@ -50,4 +52,24 @@ test "tails are won from real animals that have none, but not from one that was 
   for n in 0..40 { _ = ask(edit mythology, "wug {n}", part("tail")) }
   losers = mythology.tales.filter_map(tale => tale.event.lost?.animal)
   expect losers.sorted() == ["gorilla", "guinea pig"]
+}
+
+test "an animal gets its wings before it learns to fly, and loses them after" {
+  var mythology = Mythology()
+  _ = answer(edit mythology, Question { animal: "wug", phrase: part("wings"), is_missing: true })
+  _ = ask(edit mythology, "wug", phrases.knack(["fly"]))
+  _ = ask(edit mythology, "wug", part("wings"))
+  expect mythology.tales.map(tale => tale.story.phrase.stem) == ["wing", "to fly", "wing"]
+  expect mythology.loss_of(part("wings").of("wug")) == 2
+}
+
+test "there's no tale if the parts that a knack needs were never had together" {
+  var mythology = Mythology()
+  story = ask(edit mythology, "pig", part("tail")).story
+  for event in [Event { gained: part("tail").of("wug") }, Event { lost: part("eyes").of("wug") }] {
+    expect mythology.insert(0, Tale { event, story })
+  }
+
+  phrase = phrases.knack(["see", "its", "tail"])
+  expect answer(edit mythology, Question { animal: "wug", phrase }) is none
 }

@@ -23,6 +23,7 @@ pub type Cause =
   | miscounting
   | enchantment
   | sticking
+  | surprise
   | winning
   | losing
 
@@ -116,6 +117,33 @@ pub table Part | is_inborn: Bool | makings: Str              | synonyms: Str {
   stripe       | false           | "some strips of bark"     | ""
 }
 
+pub fn Part.is_paired(self) -> Bool {
+  self is :eye | :ear | :leg | :foot | :arm | :hand | :wing | :horn | :tooth | :feather | :spot
+}
+
+// Things that an animal can do, and the part that it takes to do them, if any.
+pub table Knack | part: Part? | synonyms: Str {
+  fly           | :wing       | ""
+  run           | :leg        | ""
+  walk          | :leg        | ""
+  hop           | :leg        | ""
+  jump          | :leg        | "leap"
+  see           | :eye        | ""
+  hear          | :ear        | ""
+  smell         | :nose       | "sniff"
+  talk          | :mouth      | "speak"
+  sing          | :mouth      | ""
+  eat           | :mouth      | ""
+  bite          | :tooth      | ""
+}
+
+// The other verbs that are known to be verbs wherever they turn up.
+const other_verbs = """
+  bark bounce breathe build buzz carry change chase chew climb crawl croak dance dig float glow
+  growl hang hibernate hide hiss hoot howl hunt laugh lay live love make meow moo oink purr quack
+  roar sleep slither spin spit squeak squirt stand sting swim waddle wag whistle
+  """
+
 // Adjectives that, said of a whole animal, only mean that it has a part.
 pub table part_meant_by(adjective: Str) -> Str? {
   "spotted" or "spotty" or "speckled" or "dotted" => "spots"
@@ -175,6 +203,12 @@ pub fn look_named(word: Str) -> Look? {
 pub fn part_named(noun: Str) -> Part? {
   Part.from_name(noun) else Part.all.first_where(part => is_among(noun, part.synonyms))
 }
+
+pub fn knack_named(verb: Str) -> Knack? {
+  Knack.from_name(verb) else Knack.all.first_where(knack => is_among(verb, knack.synonyms))
+}
+
+pub fn is_verb(word: Str) -> Bool { knack_named(word) is not none or is_among(word, other_verbs) }
 
 // Whether one part can't have both looks, as with long and short, or two different counts.
 pub fn are_opposites(a: Str, b: Str) -> Bool {

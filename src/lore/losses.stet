@@ -27,6 +27,11 @@ pub table rivals_for(stem: Str) -> Rivals {
   "spike"   => Rivals { without: ["mole", "toad"], owners: ["hedgehog", "porcupine"] }
   "spot"    => Rivals { without: ["crow", "polar bear"], owners: ["leopard", "ladybird"] }
   "stripe"  => Rivals { without: ["donkey", "mole"], owners: ["zebra", "wasp"] }
+  "to fly"  => Rivals { without: ["penguin", "ostrich", "kiwi"], owners: ["bat", "swallow"] }
+  "to sing" => Rivals { without: ["crow", "peacock"], owners: ["nightingale", "whale"] }
+  "to swim" => Rivals { without: ["gorilla"], owners: ["otter", "duck"] }
+  "to jump" => Rivals { without: ["elephant", "tortoise"], owners: ["flea", "kangaroo"] }
+  "to talk" => Rivals { without: ["giraffe", "goldfish"], owners: ["parrot"] }
   else      => Rivals {}
 }
 
