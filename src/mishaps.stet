@@ -9,7 +9,8 @@ import ./lore/shapes
 import ./lore/surfaces
 import ./vocabulary { Cause, is_among }
 
-// The culprit brings the accident about by a trick, or by a favour that goes wrong.
+// The culprit brings the accident about by a trick, or by a favour that goes wrong. Later tales
+// recall it by its name, as in "that business with the hollow log".
 pub data Mishap { name: Text, cause: Cause, trick: Text, favour: Text, accident: Text, coda: Text }
 
 const all: List<Mishap> = shapes.all + surfaces.all + parts.all + knacks.all + losses.all

@@ -1,6 +1,8 @@
 // Why culprits do what they do.
 import random { Rng }
-import ./narration { Motive, pick }
+import ./mythology { Tale }
+import ./narration { Motive, Story, pick }
+import ./phrases { Phrase }
 
 const ill_will: List<Text> = [
   "One slow afternoon <culprit> was bored, which was always bad news for somebody.",
@@ -32,4 +34,40 @@ pub fn for_contest(edit rng: Rng) -> Motive {
 pub fn find(edit rng: Rng) -> Motive {
   is_trick = rng.below(5) < 3
   Motive { is_trick, words: pick(edit rng, if is_trick { ill_will } else { good_will }) }
+}
+
+// The earlier tale is one in which this tale's hero was the culprit.
+pub fn in_return_for(earlier: Tale) -> Motive {
+  story = earlier.story
+  if story.is_trick or earlier.event.lost is not none {
+    words = "Now <culprit> had never forgiven <hero> for that business with the {story.mishap}."
+    return Motive { is_trick: true, words }
+  }
+
+  Motive {
+    is_trick: false,
+    words: "Now <culprit> had come out of that business with the {story.mishap} rather well, and wanted to thank <hero>.",
+  }
+}
+
+pub fn to_make_up_for(earlier: Story) -> Motive {
+  Motive {
+    is_trick: false,
+    words: "Now <culprit> still felt bad about the {earlier.mishap}, and wanted to make it up to <hero>.",
+  }
+}
+
+pub fn to_pass_on(earlier: Story) -> Motive {
+  Motive {
+    is_trick: true,
+    words: "Ever since its own trouble with the {earlier.mishap}, <culprit> had felt that it was somebody else's turn.",
+  }
+}
+
+pub fn envy_of(feature: Phrase) -> Motive {
+  had = feature.as_predicate(is_past: true)
+  Motive {
+    is_trick: true,
+    words: "Now <hero> {had}, and was so proud of it that <culprit> grew jealous.",
+  }
 }

@@ -19,7 +19,17 @@ pub data Story {
 // Why the culprit did it.
 pub data Motive { is_trick: Bool, words: Text }
 
-pub data Plot { hero: Text, culprit: Text, phrase: Phrase, mishap: Mishap, motive: Motive }
+pub data Plot {
+  hero: Text,
+  culprit: Text,
+  phrase: Phrase,
+  mishap: Mishap,
+  motive: Motive,
+  // These are empty unless other tales give something to say.
+  setting: Text = "",
+  grip: Text = "",
+  reaction: Text = "",
+}
 
 // None of these says how early it is, since another tale may always be put in ahead.
 const openings: List<Text> = [
@@ -43,9 +53,9 @@ pub fn pick<T: Copy>(edit rng: Rng, choices: [T]) -> T {
 pub fn Plot.narrate(self, edit rng: Rng) -> Story {
   setup = if @motive.is_trick { @mishap.trick } else { @mishap.favour }
   paragraphs = [
-    "{pick(edit rng, openings)} {@how_things_were()}. {@motive.words}",
+    "{pick(edit rng, openings)} {@how_things_were()}. {@setting} {@motive.words}",
     setup,
-    @mishap.accident,
+    "{@mishap.accident} {@reaction}",
     "And that is how {@outcome()}. {@mishap.coda}",
   ]
 
@@ -124,7 +134,7 @@ fn Plot.slot(self, name: Str) -> Text {
     "verb" => @phrase.noun
     "feature" => @phrase.indefinite()
     "makings" => Part.from_name(@phrase.stem)?.makings else "a lump of river clay"
-    "grip" => ""
+    "grip" => @grip
     else => panic("a template has a slot that doesn't exist")
   }
 }

@@ -2,6 +2,7 @@
 import fnv
 import random { Rng }
 import ./lore/losses
+import ./memories { Scene }
 import ./mishaps { Mishap }
 import ./motives
 import ./mythology { Event, Feature, Mythology, Tale }
@@ -80,7 +81,9 @@ fn draft(mythology: Mythology, question: Question) -> Draft? {
       cast = find_cast(mythology, question, mishap, edit rng) else break
       event = event_of(question.phrase, cast, mishap)
       window = mythology.window(event) else continue
-      at = rng.between(window.first, window.last)
+
+      // The later of two draws, since a late tale has more of a past to draw on.
+      at = max(rng.between(window.first, window.last), rng.between(window.first, window.last))
       motive = if mishap.cause == :winning {
         motives.for_contest(edit rng)
       } else {
@@ -95,7 +98,9 @@ fn draft(mythology: Mythology, question: Question) -> Draft? {
         motive,
       }
 
-      return Draft { at, tale: Tale { event, story: plot.narrate(edit rng) } }
+      var scene = Scene { mythology, at, plot, event }
+      scene.draw_on_the_past(edit rng)
+      return Draft { at, tale: Tale { event: scene.event, story: scene.plot.narrate(edit rng) } }
     }
   }
 
@@ -169,6 +174,13 @@ fn was_gained(mythology: Mythology, part: Feature) -> Bool {
 
 // Mostly picks an animal that the child has already met, so that the tales hang together.
 fn find_culprit(mythology: Mythology, hero: Str, edit rng: Rng) -> Text {
+  wronged = mythology.tales.filter_map(tale => if tale.story.culprit == hero {
+    tale.story.hero
+  } else {
+    none
+  })
+
+  if not wronged.is_empty() and rng.below(2) == 0 { return pick(edit rng, wronged) }
   others = mythology.tales.map(tale => tale.story.hero).filter(animal => animal != hero)
   if not others.is_empty() and rng.below(3) > 0 { return pick(edit rng, others) }
   pick(edit rng, tricksters.filter(animal => animal != hero))

@@ -71,7 +71,7 @@ pub const all: List<Mishap> = [
     coda: "<Hero> still wants it to be the best of three.",
   },
   Mishap {
-    name: "keeping still",
+    name: "keeping-still match",
     cause: :winning,
     trick: """
       So they played at who could keep still the longest, with <target> for the prize. <Culprit>

@@ -53,7 +53,7 @@ pub const all: List<Mishap> = [
     coda: "The cart is still going, as far as anybody knows.",
   },
   Mishap {
-    name: "sewing night",
+    name: "moonbeam thread",
     cause: :sticking,
     trick: """
       So while <hero> slept, <culprit> crept up with <makings>, a needle, and a reel of moonbeam.

@@ -154,7 +154,7 @@ pub const all: List<Mishap> = [
       """,
     accident: """
       Dusk came. The mountains shuffled closer, and closer, and caught <target> in between.
-      <Culprit> hauled<grip> with all its might, and out <it> came at last, squeezed as <adjective> as a
+      <Culprit> hauled<grip>, and out <it> came at last, squeezed as <adjective> as a
       noodle.
       """,
     coda: "The mountains were so embarrassed that they have not moved since.",

@@ -3,7 +3,7 @@ import ../mishaps { Mishap }
 
 pub const all: List<Mishap> = [
   Mishap {
-    name: "sun's oven",
+    name: "oven",
     cause: :scorching,
     trick: """
       So <culprit> said, "The Sun is baking buns today, and you are just the one to fetch them," and
@@ -89,7 +89,7 @@ pub const all: List<Mishap> = [
     coda: "The berries were made into jam anyway, but nobody wanted any.",
   },
   Mishap {
-    name: "frost",
+    name: "frosty night",
     cause: :bleaching,
     trick: """
       So on the coldest night of the year, <culprit> borrowed <hero>'s blanket, and did not return

@@ -1,0 +1,136 @@
+// Weaves the tales already told into a new one, as old grudges and as features put to use.
+import random { Rng }
+import ./english { the }
+import ./motives
+import ./mythology { Event, Mythology }
+import ./narration { Motive, Plot, pick }
+import ./phrases { Phrase }
+import ./vocabulary { is_among }
+
+// A new tale at its place in the mythology. Tales never change places, so what's before it now
+// will always be.
+pub data Scene { mythology: read Mythology, at: Size, plot: Plot, event: Event }
+
+const gripping_parts = "tail trunk tooth beak claw arm hand foot tentacle tongue"
+
+table gesture(stem: Str) -> Str {
+  "tail"                       => "swished"
+  "ear" or "wing" or "fin"     => "flapped"
+  "neck"                       => "craned"
+  "leg" or "foot" or "hoof"    => "shuffled"
+  "eye"                        => "rolled"
+  "belly" or "pouch" or "hump" => "patted"
+  "tooth" or "beak" or "claw"  => "clicked"
+  "nose" or "whisker"          => "twitched"
+  "spot" or "stripe"           => "counted"
+  "shell" or "scale" or "horn" or "antler" or "tusk" => "polished"
+  "fur" or "feather" or "mane" or "wool" or "beard" or "skin" => "smoothed"
+  else                         => "waggled"
+}
+
+pub fn Scene.draw_on_the_past(edit self, edit rng: Rng) {
+  if @plot.mishap.cause != :winning and rng.below(5) > 0 {
+    if @old_score(edit rng) is some(motive) { @plot.motive = motive }
+  }
+
+  @plot.setting = rng.choice(@landmarks()) else ""
+  if @plot.mishap.accident.contains("<grip>") {
+    grip = @use_feature(
+      @plot.culprit,
+      phrase => is_part(phrase) and is_among(phrase.stem, gripping_parts),
+      edit rng,
+    )
+    if grip is some(part) { @plot.grip = " with its {part.words()}" }
+  }
+
+  if @plot.grip == "" { @plot.reaction = @reaction(edit rng) else "" }
+}
+
+fn is_part(phrase: Phrase) -> Bool { phrase.form is not :whole | :knack }
+
+// Picks a feature that the animal has gained and not yet lost, and records that this tale uses it.
+fn Scene.use_feature(
+  edit self,
+  take animal: Text,
+  suits: fn(Phrase) -> Bool,
+  edit rng: Rng,
+) -> Phrase? {
+  gains = @mythology.tales[..@at].filter_map(tale => {
+    if tale.event.gained?.animal == animal and suits(tale.story.phrase) {
+      tale.story.phrase
+    } else {
+      none
+    }
+  })
+
+  phrase = try rng.choice(gains)
+  features = [phrase.of(animal)] + phrase.needs(animal)
+
+  // The part that this tale is about may be gone by the time that it's mentioned.
+  if features.any(feature => feature.stem == @plot.phrase.stem) { return none }
+  event = Event { ..@event, used: @event.used + features }
+  if not @mythology.allows(event, @at) { return none }
+  @event = event
+  phrase
+}
+
+// Finds a motive in what has happened to the two of them before.
+fn Scene.old_score(edit self, edit rng: Rng) -> Motive? {
+  var between_them = List<Motive>(), others = List<Motive>()
+  for tale in @mythology.tales[..@at] {
+    story = tale.story
+    if story.hero == @plot.culprit and story.culprit == @plot.hero {
+      between_them.push(motives.in_return_for(tale))
+    } else if story.hero == @plot.hero and story.culprit == @plot.culprit {
+      between_them.push(motives.to_make_up_for(story))
+    } else if story.hero == @plot.culprit {
+      others.push(motives.to_pass_on(story))
+    }
+  }
+
+  if between_them.last() is some(latest) { return latest }
+  if rng.below(2) == 0 and @use_feature(@plot.hero, _ => true, edit rng) is some(envied) {
+    return motives.envy_of(envied)
+  }
+
+  if rng.below(2) == 0 { rng.choice(others) } else { none }
+}
+
+// Sentences that date the tale by what the two of them had lost, or else had yet to gain.
+fn Scene.landmarks(self) -> List<Text> {
+  losses = @mythology.tales[..@at].filter_map(tale => {
+    animal = try tale.event.lost?.animal
+    if @is_in_cast(animal) { "By then {the(animal)} {tale.story.phrase.as_lack()}." } else { none }
+  })
+
+  if not losses.is_empty() { return losses }
+
+  @mythology.tales[@at..].filter_map(tale => {
+    animal = try tale.event.gained?.animal
+    phrase = tale.story.phrase
+    is_news = @is_in_cast(animal) and phrase.stem != @plot.phrase.stem
+    if is_news { "This was before {the(animal)} {phrase.as_gain()}." } else { none }
+  })
+}
+
+fn Scene.is_in_cast(self, animal: Str) -> Bool { animal == @plot.hero or animal == @plot.culprit }
+
+fn Scene.reaction(edit self, edit rng: Rng) -> Text? {
+  if @use_feature(@plot.culprit, is_part, edit rng) is some(part) {
+    mood = if @plot.motive.is_trick {
+      "did its best to seem innocent"
+    } else {
+      "felt that on the whole it had gone rather well"
+    }
+
+    return "<Culprit> {gesture(part.stem)} its {part.words()}, and {mood}."
+  }
+
+  part = try @use_feature(@plot.hero, is_part, edit rng)
+  mood = pick(edit rng, [
+    "supposed that it would get used to it",
+    "went home to think it over",
+    "decided that it might have been worse",
+  ])
+  "<Hero> {gesture(part.stem)} its {part.words()}, and {mood}."
+}
