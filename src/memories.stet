@@ -3,7 +3,7 @@ import random { Rng }
 import ./english { the }
 import ./motives
 import ./mythology { Event, Mythology }
-import ./narration { Motive, Plot, pick }
+import ./narration { Motive, Plot }
 import ./phrases { Phrase }
 import ./vocabulary { is_among }
 
@@ -12,6 +12,12 @@ import ./vocabulary { is_among }
 pub data Scene { mythology: read Mythology, at: Size, plot: Plot, event: Event }
 
 const gripping_parts = "tail trunk tooth beak claw arm hand foot tentacle tongue"
+
+const hero_moods: List<Text> = [
+  "supposed that it would get used to it",
+  "went home to think it over",
+  "decided that it might have been worse",
+]
 
 table gesture(stem: Str) -> Str {
   "tail"                       => "swished"
@@ -127,10 +133,6 @@ fn Scene.reaction(edit self, edit rng: Rng) -> Text? {
   }
 
   part = try @use_feature(@plot.hero, is_part, edit rng)
-  mood = pick(edit rng, [
-    "supposed that it would get used to it",
-    "went home to think it over",
-    "decided that it might have been worse",
-  ])
+  mood = hero_moods[rng.below(hero_moods.size)]
   "<Hero> {gesture(part.stem)} its {part.words()}, and {mood}."
 }

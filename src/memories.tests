@@ -29,7 +29,7 @@ fn stretching_at(at: Size, seed: u8) -> (Text, Event) {
 
   var scene = Scene { mythology, at, plot, event: Event {} }, rng = random.new(seed)
   scene.draw_on_the_past(edit rng)
-  (scene.plot.narrate(edit rng).paragraphs.join(" "), scene.event)
+  (scene.plot.narrate(turn: 0).paragraphs.join(" "), scene.event)
 }
 
 test "a trunk is foretold before it is gained" (seed: u8) {

@@ -60,16 +60,16 @@ pub const last_resort_for_look = Mishap {
   name: "wishing stone",
   cause: :enchantment,
   trick: """
-    So <culprit> scratched the word "<adjective>" on the wishing stone, rolled it into the long grass,
-    and waited.
+    So <culprit> scratched the word "<adjective>" on the wishing stone, rolled it into the long
+    grass, and waited.
     """,
   favour: """
     So <culprit> scratched a wish for something lovely on the wishing stone. But <culprit> was a
     dreadful speller, and it came out as "<adjective>".
     """,
   accident: """
-    Along came <hero>, and tripped right over it. The stone hummed. The stone fizzed. The stone
-    went POP! And when the smoke cleared, <target> <was> as <adjective> as <adjective> could be.
+    Along came <hero>, and tripped right over it. The stone hummed. The stone fizzed. The stone went
+    POP! And when the smoke cleared, <target> <was> as <adjective> as <adjective> could be.
     """,
   coda: "The stone had no more wishes in it, and is now just a stone.",
 }
@@ -104,8 +104,8 @@ pub const last_resort_for_loss = Mishap {
     So <culprit> offered to mind <target> for the afternoon, and put <them> in a very safe place.
     """,
   accident: """
-    It was such a good place that <culprit> could never find it again. They tried here, and they tried
-    there, and they turned up eleven spoons and a boot, but no sign of <target>.
+    It was such a good place that <culprit> could never find it again. They tried here, and they
+    tried there, and they turned up eleven spoons and a boot, but no sign of <target>.
     """,
   coda: "If you ever come across <them>, finders keepers.",
 }

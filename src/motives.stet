@@ -1,7 +1,6 @@
 // Why culprits do what they do.
-import random { Rng }
 import ./mythology { Tale }
-import ./narration { Motive, Story, pick }
+import ./narration { Motive, Story }
 import ./phrases { Phrase }
 
 const ill_will: List<Text> = [
@@ -11,6 +10,9 @@ const ill_will: List<Text> = [
   "Now <hero> always grabbed the best place in the shade, and <culprit> was tired of being hot.",
   "One day <hero> had a party, and invited everybody except <culprit>.",
   "Now <hero> had beaten <culprit> at marbles eleven times, and <culprit> was a bad loser.",
+  "Now <hero> snored so badly that <culprit> had not had a quiet night in a month.",
+  "One day <hero> trampled right through <culprit>'s sandcastle, and did not even stop.",
+  "Now <hero> had borrowed <culprit>'s ladder three winters ago, and still had it.",
 ]
 
 const good_will: List<Text> = [
@@ -19,6 +21,9 @@ const good_will: List<Text> = [
   "One day <culprit> moved in next door, and wanted very much to make friends.",
   "Now <hero> had once shared an umbrella with <culprit>, who longed to do something nice in return.",
   "One day <culprit> broke <hero>'s best teapot, and wanted to make up for it.",
+  "Now <hero> had been working hard all harvest, and <culprit> thought that it deserved a treat.",
+  "One rainy week <hero> had nobody to play with, until <culprit> turned up, full of ideas.",
+  "Now <culprit> had made a vow to do one good deed a day, and it was getting late.",
 ]
 
 const longing: List<Text> = [
@@ -27,13 +32,10 @@ const longing: List<Text> = [
   "<Culprit> had a wedding to go to, and felt that <target> would be just the thing.",
 ]
 
-pub fn for_contest(edit rng: Rng) -> Motive {
-  Motive { is_trick: rng.below(2) == 0, words: pick(edit rng, longing) }
-}
-
-pub fn find(edit rng: Rng) -> Motive {
-  is_trick = rng.below(5) < 3
-  Motive { is_trick, words: pick(edit rng, if is_trick { ill_will } else { good_will }) }
+// A motive that needs no history. They take turns, so that none comes twice running.
+pub fn everyday(is_trick: Bool, is_contest: Bool, turn: Size) -> Motive {
+  pool = if is_contest { longing } else if is_trick { ill_will } else { good_will }
+  Motive { is_trick, words: pool[turn % pool.size] }
 }
 
 // The earlier tale is one in which this tale's hero was the culprit.

@@ -1,5 +1,4 @@
 // Puts a plot into words.
-import random { Rng }
 import ./english { the }
 import ./mishaps { Mishap }
 import ./phrases { Phrase }
@@ -42,18 +41,15 @@ const openings: List<Text> = [
   "A very long time ago, and a bit before that,",
   "In the days when the sea was still being filled,",
   "Once, when the oldest oak was an acorn,",
+  "Long ago, when the echoes had not yet found their caves,",
+  "In the days when night came only when it was sent for,",
 ]
 
-pub fn pick<T: Copy>(edit rng: Rng, choices: [T]) -> T {
-  require not choices.is_empty()
-
-  choices[rng.below(choices.size)]
-}
-
-pub fn Plot.narrate(self, edit rng: Rng) -> Story {
+// `turn` counts the tales told so far. The openings take turns, so that none comes twice running.
+pub fn Plot.narrate(self, turn: Size) -> Story {
   setup = if @motive.is_trick { @mishap.trick } else { @mishap.favour }
   paragraphs = [
-    "{pick(edit rng, openings)} {@how_things_were()}. {@setting} {@motive.words}",
+    "{openings[turn % openings.size]} {@how_things_were()}. {@setting} {@motive.words}",
     setup,
     "{@mishap.accident} {@reaction}",
     "And that is how {@outcome()}. {@mishap.coda}",
@@ -94,7 +90,7 @@ fn Plot.how_things_were(self) -> Text {
 fn Plot.outcome(self) -> Text {
   match @mishap.cause {
     :winning => "<culprit> {@phrase.as_gain()}, and why <hero> {@phrase.as_lack()} ever after"
-    :losing => "it came about that <hero> {@phrase.as_lack()} ever after"
+    :losing => "<hero> lost <own>, for good and all"
     else => "<hero> {@phrase.as_gain()}"
   }
 }
@@ -126,6 +122,7 @@ fn Plot.slot(self, name: Str) -> Text {
     "hero" => the(@hero)
     "culprit" => the(@culprit)
     "target" => if targets_part { "{the(@hero)}'s {@phrase.as_possession()}" } else { the(@hero) }
+    "target again" => if targets_part { "its {@phrase.as_possession()}" } else { "it" }
     "own" => if targets_part { "its {@phrase.as_possession()}" } else { "itself" }
     "it" => if is_plural { "they" } else { "it" }
     "them" => if is_plural { "them" } else { "it" }

@@ -1,4 +1,3 @@
-import random
 import ./phrases
 import ./vocabulary { Cause }
 
@@ -22,10 +21,9 @@ test "slots agree with the part that the mishap happens to" {
 }
 
 test "every slot of every mishap is filled" {
-  var rng = random.new(1)
   is_trick = each(true, false)
   for mishap in Cause.all.flat_map(cause => mishaps.caused_by(cause)) {
-    story = plot_of(phrases.part("ears").described_as("long"), mishap, is_trick).narrate(edit rng)
+    story = plot_of(phrases.part("ears").described_as("long"), mishap, is_trick).narrate(turn: 0)
     for paragraph in story.paragraphs { expect not paragraph.has('<') and not paragraph.has('>') }
   }
 }

@@ -6,7 +6,7 @@ import ./memories { Scene }
 import ./mishaps { Mishap }
 import ./motives
 import ./mythology { Event, Feature, Mythology, Tale }
-import ./narration { Plot, pick }
+import ./narration { Plot }
 import ./phrases { Phrase }
 import ./vocabulary { Cause }
 
@@ -84,12 +84,9 @@ fn draft(mythology: Mythology, question: Question) -> Draft? {
 
       // The later of two draws, since a late tale has more of a past to draw on.
       at = max(rng.between(window.first, window.last), rng.between(window.first, window.last))
-      motive = if mishap.cause == :winning {
-        motives.for_contest(edit rng)
-      } else {
-        motives.find(edit rng)
-      }
-
+      turn = mythology.tales.size
+      motive =
+        motives.everyday(is_trick: rng.below(5) < 3, is_contest: mishap.cause == :winning, turn)
       plot = Plot {
         hero: cast.hero,
         culprit: cast.culprit,
@@ -100,7 +97,7 @@ fn draft(mythology: Mythology, question: Question) -> Draft? {
 
       var scene = Scene { mythology, at, plot, event }
       scene.draw_on_the_past(edit rng)
-      return Draft { at, tale: Tale { event: scene.event, story: scene.plot.narrate(edit rng) } }
+      return Draft { at, tale: Tale { event: scene.event, story: scene.plot.narrate(turn) } }
     }
   }
 
@@ -180,10 +177,10 @@ fn find_culprit(mythology: Mythology, hero: Str, edit rng: Rng) -> Text {
     none
   })
 
-  if not wronged.is_empty() and rng.below(2) == 0 { return pick(edit rng, wronged) }
+  if rng.below(2) == 0 and rng.choice(wronged) is some(animal) { return animal }
   others = mythology.tales.map(tale => tale.story.hero).filter(animal => animal != hero)
-  if not others.is_empty() and rng.below(3) > 0 { return pick(edit rng, others) }
-  pick(edit rng, tricksters.filter(animal => animal != hero))
+  if rng.below(3) > 0 and rng.choice(others) is some(animal) { return animal }
+  rng.choice(tricksters.filter(animal => animal != hero)) else panic("there are several tricksters")
 }
 
 fn event_of(phrase: Phrase, cast: Cast, mishap: Mishap) -> Event {

@@ -73,3 +73,13 @@ test "there's no tale if the parts that a knack needs were never had together" {
   phrase = phrases.knack(["see", "its", "tail"])
   expect answer(edit mythology, Question { animal: "wug", phrase }) is none
 }
+
+test "tales that are told one after another begin differently" {
+  var mythology = Mythology(), beginnings = Set<Text>()
+  for n in 0..8 {
+    opening = ask(edit mythology, "wug {n}", part("zorble")).story.paragraphs[0]
+    beginnings.add(opening.first_bytes(25))
+  }
+
+  expect beginnings.size == 8
+}

@@ -83,8 +83,8 @@ pub const all: List<Mishap> = [
       """,
     accident: """
       The Sun went down. The Moon came up. <Hero> itched, and twitched, and at last gave one tiny
-      wriggle, and that was that. <Target> had to be wrapped in a leaf and passed across, and <it>
-      suited <culprit> perfectly.
+      wriggle, and that was that. <Target again> had to be wrapped in a leaf and passed across, and
+      <it> suited <culprit> perfectly.
       """,
     coda: "<Hero> has been a bit of a fidget ever since.",
   },

@@ -47,8 +47,8 @@ pub const all: List<Mishap> = [
     favour: "So <culprit> built <hero> a cart, with a bell and a flag and everything but a brake.",
     accident: """
       Down the hill it rattled, through a hedge, through the market, and CRASH into <makings>.
-      <Culprit> tugged and tugged<grip>, but <hero> and the wreckage were jammed together for good.
-      With a bit of trimming, it made <feature>.
+      <Culprit> tugged and tugged<grip>, but they were jammed together for good. With a bit of
+      trimming, the wreckage made <feature>, and <hero> decided to keep the lot.
       """,
     coda: "The cart is still going, as far as anybody knows.",
   },

@@ -6,16 +6,16 @@ pub const all: List<Mishap> = [
     name: "hollow log",
     cause: :stretching,
     trick: """
-      So <culprit> pointed to a hollow log and said, "There's honey in there." There was no honey
-      in there.
+      So <culprit> pointed to a hollow log and said, "There's honey in there." There was no honey in
+      there.
       """,
     favour: """
-      So <culprit> hid a honeycomb in a hollow log, for a treasure hunt, and never thought to measure
-      the log.
+      So <culprit> hid a honeycomb in a hollow log, for a treasure hunt, and never thought to
+      measure the log.
       """,
     accident: """
-      In went <hero>, and <target> stuck fast. <Culprit> took hold<grip> and pulled. The log would
-      not let go. <Culprit> pulled all day and pulled all night, and <target> stretched, and
+      In went <hero>, and <target again> stuck fast. <Culprit> took hold<grip> and pulled. The log
+      would not let go. <Culprit> pulled all day and pulled all night, and <it> stretched, and
       stretched, and s-t-r-e-t-c-h-e-d, until at sunrise <it> came out with a pop.
       """,
     coda: "The log has been empty ever since, and serves it right.",
@@ -29,7 +29,7 @@ pub const all: List<Mishap> = [
       """,
     favour: """
       So <culprit> hung a swing from the Moon, which was sitting low that evening. <Hero> got on,
-      and <target> got tangled in the rope.
+      and <target again> got tangled in the rope.
       """,
     accident: """
       Then the Moon began to rise. <Hero> clung to a root, and <culprit> clung to <hero><grip>, but
@@ -51,7 +51,7 @@ pub const all: List<Mishap> = [
       """,
     accident: """
       Down came a corner of the sky, WHUMP, right on top of <target>. It took everybody in the
-      valley to heave it up again, and by then <target> had been squashed as <adjective> as anything.
+      valley to heave it up again, and by then <it> had been squashed as <adjective> as anything.
       """,
     coda: "They put the sky up much higher after that.",
   },
@@ -68,7 +68,7 @@ pub const all: List<Mishap> = [
       """,
     accident: """
       Out came nine hundred bees, and every one of them made straight for <target>. <Hero> sat in
-      the pond until dark, while <target> swelled, and swelled, and swelled some more.
+      the pond until dark, while <target again> swelled, and swelled, and swelled some more.
       """,
     coda: "The soreness was gone by Tuesday, but the swelling stayed.",
   },
@@ -84,9 +84,9 @@ pub const all: List<Mishap> = [
       makes the pumpkins grow.
       """,
     accident: """
-      Drip, drip, drip it went, all over <target>. By breakfast <target> had grown a bit. By lunch
-      <it> had grown a lot. <Culprit> dragged the cloud away<grip> at supper time, and only just
-      soon enough.
+      Drip, drip, drip it went, all over <target>. By breakfast <it> had grown a bit. By lunch <it>
+      had grown a lot. <Culprit> dragged the cloud away<grip> at supper time, and only just soon
+      enough.
       """,
     coda: "The pumpkins that year were no bigger than peas.",
   },
@@ -94,15 +94,16 @@ pub const all: List<Mishap> = [
     name: "hot wash",
     cause: :shrinking,
     trick: """
-      So <culprit> swapped the signs on the Cool Pool and the Very Hot Spring, just before bath time.
+      So <culprit> swapped the signs on the Cool Pool and the Very Hot Spring, just before bath
+      time.
       """,
     favour: """
-      So <culprit> made <hero> a bubble bath in the hot spring, and piled on more firewood to make it
-      extra nice.
+      So <culprit> made <hero> a bubble bath in the hot spring, and piled on more firewood to make
+      it extra nice.
       """,
     accident: """
       <Hero> soaked <own> for a whole hour. But things that are washed too hot will shrink, and as
-      <target> dried in the sun, <it> got smaller, and smaller, and smaller still.
+      <it> dried in the sun, <it> got smaller, and smaller, and smaller still.
       """,
     coda: "The same thing happens to socks.",
   },
@@ -110,16 +111,16 @@ pub const all: List<Mishap> = [
     name: "bag of wind",
     cause: :swallowing_wind,
     trick: """
-      So <culprit> caught the West Wind in a sack. "It's soup," said <culprit>, "and it's best if you
-      take it all in one gulp."
+      So <culprit> caught the West Wind in a sack. "It's soup," said <culprit>, "and it's best if
+      you take it all in one gulp."
       """,
     favour: """
       So <culprit> caught the West Wind in a sack, because it had been blowing over the clover and
       was sure to be delicious. "Just a little taste," said <culprit>.
       """,
     accident: """
-      <Hero> swallowed the lot. The Wind rushed up and the Wind rushed down, hunting for the way out,
-      and it puffed and it pushed until <target> <was> as <adjective> as the full moon.
+      <Hero> swallowed the lot. The Wind rushed up and the Wind rushed down, hunting for the way
+      out, and it puffed and it pushed until <target> <was> as <adjective> as the full moon.
       """,
     coda: "A little of that Wind still gets out now and then, but it is not polite to mention it.",
   },
@@ -154,8 +155,7 @@ pub const all: List<Mishap> = [
       """,
     accident: """
       Dusk came. The mountains shuffled closer, and closer, and caught <target> in between.
-      <Culprit> hauled<grip>, and out <it> came at last, squeezed as <adjective> as a
-      noodle.
+      <Culprit> hauled<grip>, and out <it> came at last, squeezed as <adjective> as a noodle.
       """,
     coda: "The mountains were so embarrassed that they have not moved since.",
   },
@@ -168,8 +168,8 @@ pub const all: List<Mishap> = [
       """,
     accident: """
       The moment it was loose, the whirlwind grabbed <target> and spun. Round to the left! Round to
-      the right! By the time it got dizzy and wandered off, <target> <was> so <adjective> that no amount
-      of ironing would help.
+      the right! By the time it got dizzy and wandered off, <target> <was> so <adjective> that no
+      amount of ironing would help.
       """,
     coda: "The whirlwind grew up and went to live in the desert.",
   },
@@ -181,12 +181,13 @@ pub const all: List<Mishap> = [
       that read BEST SEAT.
       """,
     favour: """
-      So <culprit> took <hero> for a ride on a roundabout. Neither of them knew that it was the stone
-      where the Thunder sharpens its lightning.
+      So <culprit> took <hero> for a ride on a roundabout. Neither of them knew that it was the
+      stone where the Thunder sharpens its lightning.
       """,
     accident: """
       The stone began to turn. ZZZING it went, against <target>, and the sparks shot up so high that
-      some are there still. When <hero> tumbled off, <target> <was> <adjective> enough to pop a raindrop.
+      some are there still. When <hero> tumbled off, <target again> <was> <adjective> enough to pop
+      a raindrop.
       """,
     coda: "The Thunder grumbles about it on hot afternoons.",
   },
@@ -198,11 +199,12 @@ pub const all: List<Mishap> = [
       prize, and nobody else went in.
       """,
     favour: """
-      So <culprit> settled <hero> in a warm pool, went off to fetch a towel, and forgot all about it.
+      So <culprit> settled <hero> in a warm pool, went off to fetch a towel, and forgot all about
+      it.
       """,
     accident: """
-      <Hero> stayed in all spring. <Hero> stayed in all summer. When <culprit> came and fished <hero>
-      out<grip> in the autumn, <target> had gone as <adjective> as an old lettuce.
+      <Hero> stayed in all spring. <Hero> stayed in all summer. When <culprit> came and fished
+      <hero> out<grip> in the autumn, <target> had gone as <adjective> as an old lettuce.
       """,
     coda: "So when you are wanted out of the bath, get out.",
   },

@@ -32,8 +32,8 @@ pub const all: List<Mishap> = [
       """,
     accident: """
       The hill was a volcano. Ah... ah... AH-CHOO! Out came a great puff of fire and soot, and when
-      it had blown over, there sat <hero>, smoking gently. <Target> <was> singed as <adjective> as a
-      burnt sausage.
+      it had blown over, there sat <hero>, smoking gently. <Target again> <was> singed as
+      <adjective> as a burnt sausage.
       """,
     coda: "That volcano still has the sniffles.",
   },
@@ -67,8 +67,8 @@ pub const all: List<Mishap> = [
       dried.
       """,
     accident: """
-      Wheee! Down went <hero>, faster and faster, with <target> rubbing along the <adjective> part
-      the whole way. <Culprit> dunked <hero> in the river<grip>, and that only made it brighter.
+      Wheee! Down went <hero>, faster and faster, rubbing <own> along the <adjective> part the whole
+      way. <Culprit> dunked <hero> in the river<grip>, and that only made it brighter.
       """,
     coda: "That is why rainbows are a little faded in places.",
   },
@@ -145,8 +145,8 @@ pub const all: List<Mishap> = [
       """,
     favour: "So <culprit> made <hero> a kite, and would not wait for better weather to try it.",
     accident: """
-      The Lightning came down the string. FZZZT! <Hero> lit up like a lantern, and <target> went
-      POOF in every direction. <Culprit> tried a comb, and then a rake, but <it> only got more
+      The Lightning came down the string. FZZZT! <Hero> lit up like a lantern, and <target again>
+      went POOF in every direction. <Culprit> tried a comb, and then a rake, but <it> only got more
       <adjective>.
       """,
     coda: "The kite was never found.",
@@ -175,8 +175,8 @@ pub const all: List<Mishap> = [
       So <culprit> treated <hero> to a mud bath, and dug the mud from the potter's pit by mistake.
       """,
     accident: """
-      <Hero> plastered <own> all over, and dozed off in the noonday sun. By teatime <target> had
-      baked as <adjective> as a brick, and went TONK when <culprit> knocked.
+      <Hero> plastered <own> all over, and dozed off in the noonday sun. By teatime <it> had baked
+      as <adjective> as a brick, and went TONK when <culprit> knocked.
       """,
     coda: "It turned out to be very handy in hailstorms.",
   },
