@@ -1,4 +1,4 @@
-// Works out the reply to each line.
+// Works out what each line asks for, and answers its questions.
 import ./book
 import ./english { the }
 import ./mythology { Mythology }
@@ -21,40 +21,42 @@ pub const help = """
     quit             to stop
   """
 
-const puzzled = """
+pub const puzzled = """
   I didn't catch an animal and a feature there. Try "Why does the cow have a
   round belly?", or say "help".
   """
+
+pub type Request = ask(List<Question>) | book | contents(animal: Text?) | help | quit | unclear
 
 // `animal` is the one that was last talked about, which "it" stands for.
 pub type Conversation { animal: Text? = none }
 
 pub fn Conversation.new() -> Conversation { Conversation {} }
 
-// Returns none if the child has said goodbye.
-pub fn Conversation.reply(edit self, edit mythology: Mythology, line: Str) -> Text? {
+pub fn Conversation.understand(edit self, line: Str) -> Request {
   words = sentences.split(line).flat_map(sentence => sentence)
   match words.join(" ") {
-    "quit" | "exit" | "bye" | "goodbye" | "goodnight" | "good night" => return none
-    "help" | "" => return help
-    "book" | "collection" => return book.collection(mythology)
-    "contents" | "list" => return book.contents(mythology)
+    "quit" | "exit" | "bye" | "goodbye" | "goodnight" | "good night" => return :quit
+    "help" | "" => return :help
+    "book" | "collection" => return :book
+    "contents" | "list" => return :contents(none)
     else => {}
   }
 
   questions = reading.questions_in(line, @animal)
   if questions.last() is some(last) {
     @animal = last.animal
-    return tell(edit mythology, questions)
+    return :ask(questions)
   }
 
-  about = words.find("about") else return puzzled
-  @animal = some(reading.animal_named(words[about + 1..]) else return puzzled)
-  book.contents(mythology, @animal)
+  about = words.find("about") else return :unclear
+  animal = reading.animal_named(words[about + 1..]) else return :unclear
+  @animal = animal
+  :contents(animal)
 }
 
 // Tells each tale that the questions call for, once, and in mythical order.
-fn tell(edit mythology: Mythology, questions: [Question]) -> Text {
+pub fn tell(edit mythology: Mythology, questions: [Question]) -> Text {
   var parts = List<Text>(), answered = List<Question>()
   for question in questions {
     if teller.opposite_of(mythology, question) is some(at) {

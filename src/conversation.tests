@@ -1,7 +1,20 @@
 fn last_reply(lines: [Str]) -> Text {
   var chat = Conversation(), mythology = Mythology(), reply = ""
-  for line in lines { reply = chat.reply(edit mythology, line) else "(goodbye)" }
+  for line in lines {
+    reply = match chat.understand(line) {
+      :ask(questions) => tell(edit mythology, questions)
+      :book => book.collection(mythology)
+      :contents(animal) => book.contents(mythology, animal)
+      else => panic("this line asks for no tales")
+    }
+  }
+
   reply
+}
+
+fn request(line: Str) -> Request {
+  var chat = Conversation()
+  chat.understand(line)
 }
 
 // A title is the line above a rule.
@@ -47,10 +60,10 @@ test "asking about an animal makes it the subject" {
     == "1. How the Wug Got Pink"
 }
 
-expect last_reply(["hello"]) == puzzled
-expect last_reply(["Help!"]) == help
+expect request("hello") == :unclear
+expect request("Help!") == :help
 expect last_reply(["book"]).starts_with("No tales")
-expect last_reply(["Good night."]) == "(goodbye)"
+expect request("Good night.") == :quit
 
 test "a feature that has been lost still has its origin, and the child is told where it went" {
   reply = last_reply(["the wug has no zorble", "why does it have a zorble"])

@@ -1,30 +1,44 @@
 // Reads a line, prints the teller's reply, and goes on until the child says goodbye.
 import cli
 import io
+import ./book
 import ./conversation { Conversation }
-import ./mythology { Mythology }
+import ./shelf
 
 // Tells how any animal came to be the way it is. Type a question on each line, or "help".
-data Options {}
+data Options {
+  file: cli.File?,  // where the tales are kept, if not in mythology.json
+}
 
-Options is cli.Cli
+Options is cli.Cli { file as "FILE" }
 
-fn talk() {
+fn talk(path: Path) {
   if Terminal.is_terminal(:input) {
     Console.print("HOW THE COW GOT ROUND\n\n{conversation.help}\n")
   }
 
-  var chat = Conversation(), mythology = Mythology(), input = io.stdin()
+  var chat = Conversation(), input = io.stdin()
   while input.read_line() is some(bytes) {
     line = bytes.utf8_lossy()
     if line.is_blank() { continue }
-    reply = chat.reply(edit mythology, line) else return
+    reply: Text = match chat.understand(line) {
+      :ask(questions) => shelf.ask(path, questions)
+      :book => book.collection(shelf.load(path))
+      :contents(animal) => book.contents(shelf.load(path), animal)
+      :help => conversation.help
+      :unclear => conversation.puzzled
+      :quit => return
+    }
+
     Console.print("\n{reply}\n")
   }
 }
 
 fn main() -> u8 {
-  _ = cli.read<Options>("cow") catch e { return cli.report(e) }
-  talk() catch e { return io.report(1, "cow: {e}") }
+  options = cli.read<Options>("cow") catch e { return cli.report(e) }
+  talk(if options.file is some(file) { file.path() } else { "mythology.json" }) catch e {
+    return io.report(1, "cow: {e}")
+  }
+
   0
 }

@@ -1,5 +1,6 @@
 // The tales in mythical order, and the rules that keep them true to one another. This module knows
 // what happens in a tale, and nothing of how tales are made up.
+import json { Json }
 import ./narration { Story }
 
 // Something that one animal has. The stem names a part ("tail"), and the look, if there is one,
@@ -15,11 +16,14 @@ pub data Tale { event: Event, story: Story }
 // The positions from `first` to `last`, including both.
 pub data Window { first: Int, last: Int }
 
-pub type Mythology { pub readonly tales: List<Tale> = [] }
+pub type Mythology { pub readonly tales: List<Tale> }
   claim every tale in @tales { tale.event.is_possible() }
+  // allow(slow-guard): loading 1,000 tales takes 30 ms, and that is a very long book already.
   claim every later in 0..@tales.size {
     every earlier in 0..later { @tales[earlier].event.may_precede(@tales[later].event) }
   }
+
+pub Mythology is Json { is_saved = true }
 
 // Whether an animal can't have `other` without having this feature. A tail underlies itself, and a
 // long tail too.
@@ -44,7 +48,7 @@ fn Event.may_precede(self, later: Event) -> Bool {
   not (@lost is some(lost) and later.shows(lost))
 }
 
-pub fn Mythology.new() -> Mythology { Mythology {} }
+pub fn Mythology.new() -> Mythology { Mythology { tales: [] } }
 
 // Returns the position of the tale in which the feature was gained.
 pub fn Mythology.origin_of(self, feature: Feature) -> Size? {

@@ -1,0 +1,32 @@
+// Keeps the mythology in a file between runs.
+import error
+import io
+import json
+import ./conversation
+import ./mythology { Mythology }
+import ./teller { Question }
+
+pub fn load(path: Path) -> Mythology {
+  saved = io.read(path) catch io.Error { reason: :missing, .. } { return Mythology() }
+  decode(path, saved)
+}
+
+// Returns the reply once its new tales are saved, so a child never hears one that's then forgotten.
+// Other runs wait meanwhile, so that two of them can't each give one feature an origin.
+pub fn ask(path: Path, questions: [Question]) -> Text {
+  var reply = ""
+  io.update(path, contents => {
+    var mythology = if contents is some(saved) { decode(path, saved) } else { Mythology() }
+    reply = conversation.tell(edit mythology, questions)
+    "{json.encode(mythology)}\n".into_bytes()
+  })
+
+  reply
+}
+
+// Decoding also tests Mythology's claims, so a file whose tales contradict each other is refused.
+fn decode(path: Path, saved: [u8]) -> Mythology {
+  json.decode_saved<Mythology>(saved) catch e {
+    fail error.other("{path} doesn't hold a mythology that I can read: {e}")
+  }
+}
