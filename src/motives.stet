@@ -10,7 +10,7 @@ const ill_will: List<Text> = [
   "Now <hero> always grabbed the best place in the shade, and <culprit> was tired of being hot.",
   "One day <hero> had a party, and invited everybody except <culprit>.",
   "Now <hero> had beaten <culprit> at marbles eleven times, and <culprit> was a bad loser.",
-  "Now <hero> snored so badly that <culprit> had not had a quiet night in a month.",
+  "Now <hero> played the drums so late that <culprit> had not had a quiet night in a month.",
   "One day <hero> trampled right through <culprit>'s sandcastle, and did not even stop.",
   "Now <hero> had borrowed <culprit>'s ladder three winters ago, and still had it.",
 ]

@@ -1,0 +1,151 @@
+// Has long, random conversations, and checks the book as a reader would: from its words, and not
+// from the events that the proofs are about.
+import random { Rng }
+import ./conversation
+import ./english
+import ./mishaps
+import ./mythology { Mythology }
+import ./narration { Story }
+import ./reading
+import ./vocabulary
+
+// There are few of each, so that questions often touch the same feature.
+const animals: List<Text> = ["wug", "frog", "fox", "snake", "monkey"]
+const parts: List<Text> = ["tail", "legs", "mouth", "eyes", "wings", "spots", "teeth", "zorble"]
+const looks: List<Text> = ["long", "short", "round", "blue", "three", "striped", "wibbly"]
+const knacks: List<Text> = ["fly", "talk", "see", "sleep", "hide", "run fast"]
+
+fn one_of(edit rng: Rng, words: [Text]) -> Text { words[rng.below(words.size)] }
+
+fn random_line(edit rng: Rng) -> Text {
+  animal = one_of(edit rng, animals)
+  match rng.below(8) {
+    0 => "the {animal} has no {one_of(edit rng, parts)}"
+    1 => "the {animal} {one_of(edit rng, ["can", "can't"])} {one_of(edit rng, knacks)}"
+    2 => "the {animal} is {one_of(edit rng, ["round", "pink", "black", "tall"])}"
+    3 | 4 => "the {animal} has {one_of(edit rng, looks)} {one_of(edit rng, parts)}"
+    else => "the {animal} has {one_of(edit rng, parts)}"
+  }
+}
+
+fn ask(edit mythology: Mythology, line: Str) -> Text {
+  questions = reading.questions_in(line)
+  expect questions.size == 1
+  conversation.tell(edit mythology, questions)
+}
+
+fn stories_after(seed: u16) -> List<Story> {
+  var mythology = Mythology(), rng = random.new(seed)
+  for _ in 0..50 { _ = ask(edit mythology, random_line(edit rng)) }
+  mythology.tales.map(tale => tale.story)
+}
+
+// Makes each animal's name one word.
+fn joined(text: Str) -> Text {
+  text.lower_ascii().replace("polar bear", "polarbear").replace("guinea pig", "guineapig")
+}
+
+fn words_in(text: Str) -> List<Text> { mishaps.words_in(joined(text)) }
+
+// Pairs of an animal and a part, or a knack.
+data Change { gained: (Text, Text)? = none, lost: (Text, Text)? = none }
+
+fn change_in(title: Str) -> Change {
+  match words_in(title)[..] {
+    ["how", "the", who, "got", "its", what] => Change { gained: (who, what) }
+    ["how", "the", who, "lost", "its", what] => Change { lost: (who, what) }
+    ["how", "the", who, "won", "the", loser, "s", what] => Change {
+      gained: (who, what),
+      lost: (loser, what),
+    }
+    ["how", "the", who, "learned", "to", what] => Change { gained: (who, what) }
+    ["how", "the", who, "lost", "its", "power", "to", what] => Change { lost: (who, what) }
+    ["how", "the", who, "won", "the", loser, "s", "power", "to", what] => Change {
+      gained: (who, what),
+      lost: (loser, what),
+    }
+    else => Change {}
+  }
+}
+
+// What a reader would take the animals to have, from the parts that are named and what is done.
+fn shown_in(story: Story) -> List<(Text, Text)> {
+  var shown = List<(Text, Text)>()
+  (hero, culprit, own) = (joined(story.hero), joined(story.culprit), story.phrase.noun)
+  if story.phrase.look != "" and parts.has(own) { shown.push((hero, own)) }
+  for sentence in story.paragraphs.join(" ").split('.') {
+    if sentence.contains("This was before") or sentence.contains("By then the") { continue }
+    words = words_in(sentence)
+    subject = words.first_where(word => word == hero or word == culprit) else continue
+    for word in words {
+      if word is "said" | "told" | "shouted" {
+        shown.append([(subject, "talk"), (subject, "mouth")])
+      }
+
+      if word is "swallowed" | "yawned" | "drank" { shown.push((hero, "mouth")) }
+      if word == "slept" { shown.push((hero, "sleep")) }
+      is_feature = parts.has(word)
+        or knacks.has(word)
+        or vocabulary.part_named(english.singular(word)) is not none
+      if not is_feature or own.words().has(word) { continue }
+      shown.push((if sentence.contains(" with its ") { culprit } else { subject }, word))
+    }
+  }
+
+  shown
+}
+
+test "no tale shows a feature before it is gained, or after it is lost" (seed: u16) {
+  set_time_limit(120s)
+  stories = stories_after(seed)
+  changes = stories.map(story => change_in(story.title))
+  for at, story in stories {
+    for feature in shown_in(story) {
+      expect not changes[at..].any(change => change.gained == feature)
+      expect not changes[..at].any(change => change.lost == feature)
+    }
+
+    if changes[at].gained is some(gained) {
+      expect changes.count(change => change.gained == gained) == 1
+      expect not changes[..at].any(change => change.lost == gained)
+    }
+  }
+}
+
+test "what a tale says is gone, or still to come, really is" (seed: u16) {
+  set_time_limit(120s)
+  stories = stories_after(seed)
+  changes = stories.map(story => change_in(story.title))
+  for at, story in stories {
+    for sentence in story.paragraphs[0].split('.') {
+      match words_in(sentence)[..] {
+        ["by", "then", "the", who, "had", "no", what]
+            | ["by", "then", "the", who, "could", "not", what] => {
+          expect changes[..at].any(change => change.lost == (who, what))
+        }
+        ["this", "was", "before", "the", who, "got", "its", what] => {
+          expect changes[at + 1..].any(change => change.gained == (who, what))
+        }
+        else => {}
+      }
+    }
+  }
+}
+
+test "every question gets its tale, which never changes or moves past another" (seed: u16) {
+  set_time_limit(120s)
+  var mythology = Mythology(), rng = random.new(seed), lines = List<Text>()
+  for _ in 0..30 {
+    line = random_line(edit rng)
+    before = copy mythology.tales
+    reply = ask(edit mythology, line)
+    expect mythology.tales.filter(tale => before.has(tale)) == before
+    is_answered = mythology.tales.any(tale => reading.questions_in(line)[0].is_answered_by(tale))
+    expect is_answered or (reply.starts_with("But the") and mythology.tales == before)
+    lines.push(line)
+  }
+
+  told = copy mythology.tales
+  for line in lines { _ = ask(edit mythology, line) }
+  expect mythology.tales == told
+}
