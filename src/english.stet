@@ -52,7 +52,13 @@ pub fn capitalized(text: Str) -> Text {
 }
 
 pub fn title_case(text: Str) -> Text {
-  text.words().map(word => if word == "to" { "to" } else { capitalized(word) }).join(" ")
+  text.words()
+    .map(word => if word is "to" | "in" | "on" | "at" | "a" | "the" {
+      word
+    } else {
+      capitalized(word)
+    })
+    .join(" ")
 }
 
 // In a tale, an animal stands for all of its kind, as in "the Polar Bear".

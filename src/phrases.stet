@@ -54,13 +54,24 @@ pub fn Phrase.described_as(self, adjective: Str) -> Phrase {
   Phrase { ..self, stem, look, adjective }
 }
 
+// What an animal is missing, if it's "blind" or "legless".
+pub fn lack_meant_by(adjective: Str) -> Phrase? {
+  match adjective {
+    "blind" => knack(["see"])
+    "deaf" => knack(["hear"])
+    "flightless" => knack(["fly"])
+    "bald" => part("fur")
+    else => part((try vocabulary.part_named(try adjective.strip_suffix("less"))).usual_noun())
+  }
+}
+
 // Reads "long-necked" as "long neck".
 fn part_in_compound(adjective: Str) -> Phrase? {
   (look, rest) = adjective.cut_last('-')
   ending = try rest
   known = try Part.all.first_where(known => ending.starts_with(known.name))
   if not ending.ends_with("ed") { return none }
-  part(if known.is_paired() { "{known.name}s" } else { known.name }).described_as(look)
+  part(known.usual_noun()).described_as(look)
 }
 
 // The part without its look.

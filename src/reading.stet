@@ -10,6 +10,7 @@ const pronouns = "it he she they its his her their"
 const fillers = "lots lot loads many of pair kind sort only also too just lovely any do does did"
 const negatives = "no not never neither zero 0"
 const prepositions = "on in at like for over under around from to as than because when"
+const asides = "called named made"
 const not_animals = "i you we what where when there this these those"
 
 type Reader {
@@ -76,7 +77,7 @@ fn Reader.read_sentence(edit self, words: [Text]) {
     @follow(link)
   }
 
-  if @verb is not none { @read_features(words[start..]) }
+  if @verb is none { @read_label(words) } else { @read_features(words[start..]) }
   @describe(phrases.body)
 }
 
@@ -127,6 +128,25 @@ fn Reader.read_subject(edit self, words: [Text]) {
   if not part.is_empty() { @topic = @split_noun(part) }
 }
 
+// Reads a sentence with no verb, such as "the tiger's stripes" or "a tiny purple dragon".
+fn Reader.read_label(edit self, words: [Text]) {
+  if words.any(word => link_of(word) is not none) or words.first() is not some("a" | "an" | "the") {
+    return
+  }
+
+  if words.any(word => word.ends_with("'s")) {
+    @read_subject(words)
+    if @topic != phrases.body { @note_part(@topic) }
+    return
+  }
+
+  content = content_of(words)
+  name = content.find_where(word => not is_known_adjective(word)) else return
+  if name == 0 { return }
+  @animal = animal_named(content[name..])
+  @adjectives.extend(content[..name])
+}
+
 // Reads what lies between two links, such as "a very long neck" or "so round".
 fn Reader.read_features(edit self, piece: [Text]) {
   var words = content_of(piece)
@@ -138,10 +158,15 @@ fn Reader.read_features(edit self, piece: [Text]) {
   }
 
   if words.first() is some(first) and is_among(first, prepositions) { _ = words.remove(0) }
-  words.truncate(words.find_where(word => is_among(word, prepositions)) else words.size)
+
+  // "as big as"
+  if words.find("as") is some(at) and words.get(at + 2) == "as" { _ = words.remove(at) }
+  words.truncate(
+    words.find_where(word => is_among(word, prepositions) or is_among(word, asides)) else words.size
+  )
   if words.is_empty() { return }
 
-  if @verb == :being {
+  if @verb == :being and not words.any(is_known_part) {
     // In "is a small bird", only "small" is a feature.
     if piece.first() is some("a" | "an") and not words.all(is_adjective) { _ = words.pop() }
     @adjectives.append(words)
@@ -150,11 +175,14 @@ fn Reader.read_features(edit self, piece: [Text]) {
     @adjectives.append(words)
     if @topic != phrases.body { @describe(@topic) }
   } else {
-    part = @split_noun(words)
-    if @adjectives.is_empty() { @note(part) }
-    @describe(part)
-    @last_part = part
+    @note_part(@split_noun(words))
   }
+}
+
+fn Reader.note_part(edit self, take part: Phrase) {
+  if @adjectives.is_empty() { @note(part) }
+  @describe(part)
+  @last_part = part
 }
 
 // Reads "flies", "run so fast" or "wag their tails".
@@ -188,10 +216,16 @@ fn Reader.split_noun(edit self, words: [Text]) -> Phrase {
 // A word that isn't known is guessed at by its ending.
 fn is_adjective(word: Text) -> Bool {
   if vocabulary.part_named(word) is not none or word == "body" { return false }
-  vocabulary.look_named(word) is not none
+  is_known_adjective(word)
     or vocabulary.count_in(word) is not none
     or ["y", "ed", "ish", "ful", "ous"].any(ending => word.ends_with(ending))
 }
+
+fn is_known_adjective(word: Text) -> Bool {
+  vocabulary.look_named(word) is not none or vocabulary.part_meant_by(word) is not none
+}
+
+fn is_known_part(word: Text) -> Bool { vocabulary.part_named(english.singular(word)) is not none }
 
 // Gives the waiting adjectives to the part.
 fn Reader.describe(edit self, take part: Phrase) {
@@ -205,15 +239,20 @@ fn Reader.describe(edit self, take part: Phrase) {
 
     for at, word in run {
       is_shade = word is "dark" | "pale" and at + 1 < run.size  // "dark blue"
-      if not is_shade { @note(part.described_as(word)) }
+      if part.form == :whole and phrases.lack_meant_by(word) is some(lacked) {
+        @ask(lacked, is_missing: not @is_negated)
+      } else if not is_shade {
+        @note(part.described_as(word))
+      }
     }
   }
 }
 
+// "Not pink" isn't a feature, and needs no tale.
 fn Reader.note(edit self, phrase: Phrase) {
-  // "Not pink" isn't a feature, and needs no tale.
-  if @is_negated and phrase.look != "" { return }
-  if @animal is some(animal) {
-    @questions.push(Question { animal, phrase, is_missing: @is_negated })
-  }
+  if not @is_negated or phrase.look == "" { @ask(phrase, is_missing: @is_negated) }
+}
+
+fn Reader.ask(edit self, phrase: Phrase, is_missing: Bool) {
+  if @animal is some(animal) { @questions.push(Question { animal, phrase, is_missing }) }
 }

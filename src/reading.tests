@@ -1,3 +1,6 @@
+import ./conversation
+import ./mythology { Mythology }
+
 fn heard(line: Str, last_animal: Text? = none) -> Text {
   questions_in(line, last_animal)
     .map(asked => {
@@ -90,6 +93,15 @@ expect heard("The kiwi can't fly or swim but has a beak")
 expect heard("The fly has big eyes") == "fly has big eyes"
 expect heard("Why does the house fly have wings?") == "house fly has wings"
 
+expect heard("Why is the giraffe's neck long and its tongue blue?")
+  == "giraffe has a long neck; giraffe has a blue tongue"
+
+expect heard("My monster is called Bob and he has a horn made of gold") == "monster has a horn"
+expect heard("The wug has feet as big as boats") == "wug has big feet"
+expect heard("Why is the worm blind and toothless?") == "worm could not see; worm had no teeth"
+expect heard("What about the tiger's stripes?") == "tiger has stripes"
+expect heard("A tiny spotted dragon") == "dragon is tiny; dragon has spots"
+
 test "a line that names no animal or no feature asks nothing" {
   expect heard(
     each("hello", "why does it have horns", "what is your name", "the cow has", "is", "")
@@ -97,3 +109,15 @@ test "a line that names no animal or no feature asks nothing" {
 }
 
 test "any line can be read" (line: Text) { _ = questions_in(line) }
+
+// Random text seldom has the words that the reader looks for, so this jumbles those.
+test "any jumble of its own words can be read and answered" (picks: List<u8>) {
+  words = """
+    why is does can can't has no not or and , : . the a its their it cow cow's with that long two
+    tail legs body fly wag as so covered in to blind spotted long-necked about lost fur -
+    """.words()
+    .list()
+  line = picks.map(pick => words[Int(pick) % words.size]).join(" ")
+  var mythology = Mythology()
+  _ = conversation.tell(edit mythology, questions_in(line, "wug"))
+}

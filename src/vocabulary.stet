@@ -121,6 +121,14 @@ pub fn Part.is_paired(self) -> Bool {
   self is :eye | :ear | :leg | :foot | :arm | :hand | :wing | :horn | :tooth | :feather | :spot
 }
 
+pub fn Part.usual_noun(self) -> Text {
+  match self {
+    :foot => "feet"
+    :tooth => "teeth"
+    else => if @is_paired() { "{@name}s" } else { @name }
+  }
+}
+
 // Things that an animal can do, and the part that it takes to do them, if any.
 pub table Knack | part: Part? | synonyms: Str {
   fly           | :wing       | ""
@@ -139,9 +147,10 @@ pub table Knack | part: Part? | synonyms: Str {
 
 // The other verbs that are known to be verbs wherever they turn up.
 const other_verbs = """
-  bark bounce breathe build buzz carry change chase chew climb crawl croak dance dig float glow
-  growl hang hibernate hide hiss hoot howl hunt laugh lay live love make meow moo oink purr quack
-  roar sleep slither spin spit squeak squirt stand sting swim waddle wag whistle
+  bark bleat bounce breathe build buzz carry change chase chew climb cluck crawl croak dance dig
+  dive float glow growl hang hibernate hide hiss hoot howl hunt kick laugh lay lick live love make
+  meow moo neigh oink peck purr quack roar shed sleep slither spin spit spray squeak squirt stand
+  stay sting swim waddle wag whistle
   """
 
 // Adjectives that, said of a whole animal, only mean that it has a part.
