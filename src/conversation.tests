@@ -54,6 +54,8 @@ test "the opposite of what has been told is refused" {
   expect titles(reply) == ["How the Giraffe Got Its Long Neck"]
 }
 
+expect last_reply(["the cow has a round belly", "why is it so thin"]).starts_with("But the Cow has")
+
 test "asking about an animal makes it the subject" {
   expect last_reply(["tell me about wugs"]).starts_with("I have no tales of the Wug yet.")
   expect last_reply(["tell me about wugs", "it is pink", "about the wug"])

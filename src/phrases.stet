@@ -41,7 +41,8 @@ fn stem_of(noun: Str) -> Text {
 }
 
 pub fn Phrase.described_as(self, adjective: Str) -> Phrase {
-  if @form == :whole and vocabulary.part_meant_by(adjective) is some(noun) { return part(noun) }
+  is_all_over = @form == :whole or @stem is "skin" | "fur"  // A spotted coat just means spots.
+  if is_all_over and vocabulary.part_meant_by(adjective) is some(noun) { return part(noun) }
   if @form == :whole and part_in_compound(adjective) is some(phrase) { return phrase }
   look: Text = if vocabulary.count_in(adjective) is some(count) {
     "{count}"
@@ -50,7 +51,7 @@ pub fn Phrase.described_as(self, adjective: Str) -> Phrase {
   }
 
   // A round cow and a cow with a round belly are the same thing, and have the same origin.
-  stem = if @form == :whole and look == "round" { "belly" } else { @stem }
+  stem = if @form == :whole and look is "round" | "thin" { "belly" } else { @stem }
   Phrase { ..self, stem, look, adjective }
 }
 

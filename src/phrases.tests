@@ -3,6 +3,7 @@ test "different words for one feature name the same feature" {
   expect part("tummy").described_as("fat").of("cow") == round_belly
   expect body.described_as("round").of("cow") == round_belly
   expect body.described_as("spotty").of("cow") == part("spots").of("cow")
+  expect part("coat").described_as("striped").of("cow") == part("stripes").of("cow")
   expect part("horn").of("cow") == part("horns").of("cow")
   expect part("legs").described_as("4").of("cow") == part("legs").described_as("four").of("cow")
 }
