@@ -2,10 +2,12 @@
 
 ## Open questions about the spec
 - **May a tale use a feature whose origin nobody has asked for?** Taken as yes, for parts that any
-  animal might be born with, such as a neck. If its origin is asked for later, that tale is placed
-  before the first use.
+  animal might be born with, such as a neck, for everyday deeds, such as talking, and for whatever
+  an animal is about to lose. If its origin is asked for later, that tale goes before the first use.
 - **What if a child describes a feature that the animal has lost?** The loss stays true. The child
   hears how the animal got the feature, back when it had it, and is told where it went.
+- **What if a child says that an animal lacks what it was said to have?** Both stay true. It has
+  the feature for a while, and then loses it.
 - **Does the mythology outlast a run?** Taken as yes, since it is "one growing mythology".
 
 ## Rules that must always hold
@@ -15,3 +17,25 @@
 4. A tale that has been told is never changed, dropped or moved past another.
 5. Any feature of any animal gets a tale, unless the earlier tales rule it out.
 6. The collection prints every tale once, in mythical order.
+
+## Other rules that a user would notice
+- A part and its look are separate features. A curly tail takes two tales, the tail's and then the
+  curl's. A long neck takes one, since a neck is taken for granted.
+- Different words for one feature share its origin: "round", "round belly" and "fat tummy", "horn"
+  and "horns", or "spotty" and "spots". A tale keeps the words with which it was first asked for.
+- A look that's the opposite of one already told, or a different count, is refused, and the earlier
+  tale is told again. A part may have several colours.
+- What an animal can do is a feature too. It comes after the parts that it takes, so wings come
+  before flying. If those parts were never all had at once, the teller says so and tells no tale.
+- The tale in which a feature is won is both the winner's origin for it and the loser's reason for
+  lacking it. The winner gets the plain part, without its looks.
+- Unasked, a feature is only won from a real animal that lacks it, and never from one that the
+  child has already said has it.
+- "Not pink" and "no long tail" get no tale. Only whole parts and abilities can be missing.
+- "It" is the animal last talked about in this run.
+- Words before a verb or "with" are all the animal's name, so "a purple elephant with wings" is
+  about the Purple Elephant, as "the blue whale" is about the Blue Whale.
+- The tales in one reply are printed in mythical order, each with a remark on where it now falls.
+  That remark can change as the mythology grows, and is no part of the tale.
+- The same questions in the same order always make the same mythology.
+- A tale is saved before it's shown, and can't be taken back.
