@@ -1,16 +1,30 @@
-fn last_reply(lines: [Str]) -> Text {
-  var chat = Conversation(), mythology = Mythology(), reply = ""
+data Talk { replies: List<Text>, mythology: Mythology }
+
+fn talk(lines: [Str]) -> Talk {
+  var chat = Conversation(), mythology = Mythology(), replies = List<Text>()
   for line in lines {
-    reply = match chat.understand(line) {
+    replies.push(match chat.understand(line) {
       :ask(questions) => tell(edit mythology, questions)
       :book => book.collection(mythology)
       :contents(animal) => book.contents(mythology, animal)
+      :unclear => puzzled
       else => panic("this line asks for no tales")
-    }
+    })
   }
 
-  reply
+  Talk { replies, mythology }
 }
+
+// Whether each was got or won, in the order of the alphabet.
+fn Talk.origins(self) -> List<Text> {
+  @mythology.tales
+    .filter_map(tale => {
+      "{(try tale.event.gained).animal} {tale.story.phrase.as_predicate()}"
+    })
+    .sorted()
+}
+
+fn last_reply(lines: [Str]) -> Text { talk(lines).replies[lines.size - 1] }
 
 fn request(line: Str) -> Request {
   var chat = Conversation()
@@ -72,4 +86,29 @@ test "a feature that has been lost still has its origin, and the child is told w
   expect titles(reply) == ["How the Wug Got Its Zorble"]
   expect reply.replace("\n", " ")
     .ends_with("But it didn't last, as you can read in \"How the Wug Lost Its Zorble\".)")
+}
+
+test "a snake that has lost its legs doesn't trample, trip, walk or run" {
+  told = talk([
+    "Why does the snake have no legs?",
+    "The snake has green skin, a flat head, a long tail, yellow eyes, scales, a forked tongue and a small nose.",
+  ])
+  loss = told.mythology.tales.find_where(tale => tale.story.title.ends_with("Snake's Legs"))
+    else panic("no tale")
+  for tale in told.mythology.tales[loss + 1..] {
+    for word in tale.story.paragraphs.join(" ").words() {
+      expect word is not "trampled" | "tripped" | "walked" | "ran"
+    }
+  }
+
+  expect told.origins().filter(origin => origin.starts_with("snake")) == [
+    "snake has a flat head",
+    "snake has a forked tongue",
+    "snake has a long tail",
+    "snake has a small nose",
+    "snake has a tail",
+    "snake has green skin",
+    "snake has scales",
+    "snake has yellow eyes",
+  ]
 }
