@@ -4,7 +4,7 @@ import random { Rng }
 import ./conversation
 import ./english
 import ./mishaps
-import ./mythology { Mythology }
+import ./mythology { Event, Mythology, Tale }
 import ./narration { Story }
 import ./reading
 import ./vocabulary
@@ -148,4 +148,102 @@ test "every question gets its tale, which never changes or moves past another" (
   told = copy mythology.tales
   for line in lines { _ = ask(edit mythology, line) }
   expect mythology.tales == told
+}
+
+// What a reader would say that it takes to do each thing. This is kept apart from the teller's
+// list.
+table it_takes(word: Str) -> Str {
+  "trampled" or "tripped"          => "legs feet walk"
+  "standing"                       => "legs stand"
+  "puffing"                        => "legs run"
+  "shuffled" or "kick" or "waddle" => "legs"
+  "grabbed" or "patted" or "pointed" or "clung" => "hands arms"
+  "boasting" or "invited" or "vow" or "dared" or "challenged" or "offered" => "mouth talk"
+  "moo"                            => "mouth"
+  "drank"                          => "mouth drink"
+  "built"                          => "build"
+  "wrote"                          => "write"
+  "sat"                            => "sit"
+  "took"                           => "take"
+  "came"                           => "come"
+  "found"                          => "find"
+  else                             => ""
+}
+
+const means = """
+  legs feet hands arms mouth walk stand run talk drink build write sit take come find kick waddle moo
+  """
+
+// Pairs of an animal and what it takes to do what the tale says that it did. Any regular verb takes
+// the ability to do just that, so "the Wug counted" takes "count".
+fn deeds_in(story: Story) -> List<(Text, Text)> {
+  var deeds = List<(Text, Text)>()
+  cast = [joined(story.hero), joined(story.culprit)]
+  for sentence in story.paragraphs.join(" ").split('.') {
+    if sentence.contains("This was before") or sentence.contains("By then the") { continue }
+    words = words_in(sentence).filter(word => word != "had")
+    subject = words.first_where(word => cast.has(word)) else continue
+    for at, word in words {
+      if words.get(at - 1) == "not" { continue }
+      doer = words[..at].last_where(earlier => earlier != "was") else continue
+      for needed in it_takes(word).words() {
+        if story.phrase.noun == word and subject != cast[0] { continue }
+        deeds.push((if cast.has(doer) { doer } else { subject }, needed))
+      }
+
+      if cast.has(words[at - 1]) and word.strip_suffix("ed") is some(verb) {
+        is_doubled = ["bb", "gg", "pp", "tt"].any(ending => verb.ends_with(ending))
+        deeds.push((doer, if is_doubled { verb.first_bytes(verb.size - 1) } else { verb }))
+      }
+    }
+  }
+
+  deeds
+}
+
+// Gives or takes away something that a deed takes, and often one that a tale has already shown.
+fn line_about_means(edit rng: Rng, mythology: Mythology) -> Text {
+  var (animal, what) = (one_of(edit rng, ["wug", "fox"]), one_of(edit rng, words_in(means)))
+  if rng.below(2) == 0 and rng.choice(mythology.tales) is some(tale) {
+    if rng.choice(deeds_in(tale.story)) is some(deed) { (animal, what) = deed }
+  }
+
+  is_part = vocabulary.part_named(english.singular(what)) is not none
+  "the {animal} {one_of(edit rng, if is_part { ["has", "has no"] } else { ["can", "can't"] })} {what}"
+}
+
+test "no animal does what takes a part or an ability that it lacks at the time" (seed: u16) {
+  set_time_limit(120s)
+  var mythology = Mythology(), rng = random.new(seed)
+  for _ in 0..25 {
+    for line in [line_about_means(edit rng, mythology), random_line(edit rng)] {
+      _ = conversation.tell(edit mythology, reading.questions_in(line))
+    }
+  }
+
+  changes = mythology.tales.map(tale => change_in(tale.story.title))
+  for at, tale in mythology.tales {
+    lacking = deeds_in(tale.story).filter(deed => {
+      changes[at..].any(change => change.gained == deed)
+        or changes[..at].any(change => change.lost == deed)
+    })
+
+    expect lacking == []
+  }
+}
+
+// The first tale is as the teller used to save it, with nothing of its deeds in its record.
+test "a saved tale's words stay true, though its record leaves their deeds out" (seed: u8) {
+  var told = Mythology(), mythology = Mythology()
+  _ = ask(edit told, "the wug{seed} has a zorble")
+  story = Story {
+    ..told.tales[0].story,
+    paragraphs: ["The Wug{seed} trampled it, and built a hut."],
+  }
+
+  expect mythology.insert(0, Tale { event: Event { ..told.tales[0].event, used: [] }, story })
+
+  (line, place) = each(("has legs", 1), ("has no legs", 0), ("can build", 1), ("can't walk", 0))
+  _ = ask(edit mythology, "the wug{seed} {line}")
+  expect mythology.tales.size == 2 and mythology.tales[place].story == story
 }
