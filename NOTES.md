@@ -12,7 +12,8 @@
 
 ## Rules that must always hold
 1. Each feature has exactly one origin, and asking again brings the same tale, word for word.
-2. No tale uses a feature before the tale in which it was gained.
+2. No tale uses a feature before the tale in which it was gained. No sentence has an animal do what
+   takes a part or an ability that it lacks at that time, so a legless snake never tramples.
 3. A feature won from another animal is missing from that animal in every later tale.
 4. A tale that has been told is never changed, dropped or moved past another.
 5. Any feature of any animal gets a tale, unless the earlier tales rule it out.
@@ -27,6 +28,8 @@
   tale is told again. A part may have several colours.
 - What an animal can do is a feature too. It comes after the parts that it takes, so wings come
   before flying. If those parts were never all had at once, the teller says so and tells no tale.
+- A new tale also fits the words of those already saved, so the Snake loses its legs after any tale
+  in which it tramples. Saved tales that already contradict each other stay as they are.
 - The tale in which a feature is won is both the winner's origin for it and the loser's reason for
   lacking it. The winner gets the plain part, without its looks.
 - Unasked, a feature is only won from a real animal that lacks it, and never from one that the

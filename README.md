@@ -45,9 +45,9 @@ mythology, it's proved that:
 
 ## What's only tested
 - That a tale's words agree with its record. Long random conversations are read back from their
-  words alone. The teller knows the parts in src/vocabulary.stet and the deeds in src/mishaps.stet.
-  For any other word, a tale may mention it in passing before its origin, as in "counted" before
-  an animal learns to count.
+  words alone. The teller knows the parts in src/vocabulary.stet, and src/deeds.stet lists the deeds
+  that take one. Any other verb is only known to take itself, so an animal that can't count has
+  never "counted", but one that can't cook may have "baked".
 - Understanding English, and knowing that two wordings mean one feature.
 - That a question gets a tale, and that the book prints them all in order.
 - Saving, with crashes, and with two runs at once.

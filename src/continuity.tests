@@ -2,8 +2,8 @@
 // from the events that the proofs are about.
 import random { Rng }
 import ./conversation
+import ./deeds
 import ./english
-import ./mishaps
 import ./mythology { Event, Mythology, Tale }
 import ./narration { Story }
 import ./reading
@@ -45,7 +45,7 @@ fn joined(text: Str) -> Text {
   text.lower_ascii().replace("polar bear", "polarbear").replace("guinea pig", "guineapig")
 }
 
-fn words_in(text: Str) -> List<Text> { mishaps.words_in(joined(text)) }
+fn words_in(text: Str) -> List<Text> { deeds.words_in(joined(text)) }
 
 // Pairs of an animal and a part, or a knack.
 data Change { gained: (Text, Text)? = none, lost: (Text, Text)? = none }
@@ -177,35 +177,38 @@ const means = """
 // Pairs of an animal and what it takes to do what the tale says that it did. Any regular verb takes
 // the ability to do just that, so "the Wug counted" takes "count".
 fn deeds_in(story: Story) -> List<(Text, Text)> {
-  var deeds = List<(Text, Text)>()
+  var done = List<(Text, Text)>()
   cast = [joined(story.hero), joined(story.culprit)]
   for sentence in story.paragraphs.join(" ").split('.') {
     if sentence.contains("This was before") or sentence.contains("By then the") { continue }
     words = words_in(sentence).filter(word => word != "had")
-    subject = words.first_where(word => cast.has(word)) else continue
     for at, word in words {
+      subject = words[..at].first_where(earlier => cast.has(earlier)) else continue
       if words.get(at - 1) == "not" { continue }
       doer = words[..at].last_where(earlier => earlier != "was") else continue
       for needed in it_takes(word).words() {
         if story.phrase.noun == word and subject != cast[0] { continue }
-        deeds.push((if cast.has(doer) { doer } else { subject }, needed))
+        done.push((if cast.has(doer) { doer } else { subject }, needed))
       }
 
       if cast.has(words[at - 1]) and word.strip_suffix("ed") is some(verb) {
         is_doubled = ["bb", "gg", "pp", "tt"].any(ending => verb.ends_with(ending))
-        deeds.push((doer, if is_doubled { verb.first_bytes(verb.size - 1) } else { verb }))
+        done.push((doer, if is_doubled { verb.first_bytes(verb.size - 1) } else { verb }))
       }
     }
   }
 
-  deeds
+  done
 }
 
 // Gives or takes away something that a deed takes, and often one that a tale has already shown.
 fn line_about_means(edit rng: Rng, mythology: Mythology) -> Text {
   var (animal, what) = (one_of(edit rng, ["wug", "fox"]), one_of(edit rng, words_in(means)))
   if rng.below(2) == 0 and rng.choice(mythology.tales) is some(tale) {
-    if rng.choice(deeds_in(tale.story)) is some(deed) { (animal, what) = deed }
+    if rng.choice(deeds_in(tale.story)) is some((doer, needed)) {
+      animal = if doer == joined(tale.story.hero) { tale.story.hero } else { tale.story.culprit }
+      what = needed
+    }
   }
 
   is_part = vocabulary.part_named(english.singular(what)) is not none
@@ -217,7 +220,11 @@ test "no animal does what takes a part or an ability that it lacks at the time" 
   var mythology = Mythology(), rng = random.new(seed)
   for _ in 0..25 {
     for line in [line_about_means(edit rng, mythology), random_line(edit rng)] {
-      _ = conversation.tell(edit mythology, reading.questions_in(line))
+      questions = reading.questions_in(line)
+      reply = conversation.tell(edit mythology, questions)
+
+      // Being careful about deeds mustn't cost a tale. Only needs that never meet can do that.
+      if reply.starts_with("By the tales") { expect questions[0].phrase.needs("").size > 1 }
     }
   }
 

@@ -1,8 +1,9 @@
 // Weaves the tales already told into a new one, as old grudges and as features put to use.
 import random { Rng }
+import ./deeds
 import ./english { the }
 import ./motives
-import ./mythology { Event, Mythology }
+import ./mythology { Event, Feature, Mythology }
 import ./narration { Motive, Plot }
 import ./phrases { Phrase }
 import ./vocabulary { is_among }
@@ -34,10 +35,53 @@ table gesture(stem: Str) -> Str {
   else                         => "waggled"
 }
 
-pub fn Scene.draw_on_the_past(edit self, edit rng: Rng) {
-  if @plot.mishap.cause != :winning and rng.below(5) > 0 {
-    if @old_score(edit rng) is some(motive) { @plot.motive = motive }
+// Returns what the cast must have, to do what the words say. They don't say who does each deed, so
+// both have to be able to. Returns none if a deed takes the very thing that's being gained or lost.
+pub fn features_used(
+  mythology: Mythology,
+  cast: [Text],
+  about: Phrase,
+  words: Str,
+) -> List<Feature>? {
+  if about.look == "" and deeds.takes(words, about.stem) { return none }
+  var used =
+    deeds.stems_used_in(words).flat_map(stem => cast.map(animal => Feature { animal, stem }))
+
+  // Any word might be an ability, so only those that have a tale are recorded. One that gets its
+  // tale later is placed by the words themselves.
+  for tale in mythology.tales {
+    if tale.story.phrase.form != :knack { continue }
+    for changed in [tale.event.gained, tale.event.lost] {
+      if changed is some(knack) and cast.has(knack.animal) and deeds.takes(words, knack.stem) {
+        used.append([knack] + tale.story.phrase.needs(knack.animal))
+      }
+    }
   }
+
+  used
+}
+
+// Records that the tale uses these features, or returns false if they aren't all had at this time.
+fn Scene.use(edit self, features: [Feature]) -> Bool {
+  var event = copy @event
+  for feature in features { event.used.push_unique(feature) }
+  if not @mythology.allows(event, @at) { return false }
+  @event = event
+  true
+}
+
+// Records what the deeds in these words take, or returns false if they can't be done at this time.
+fn Scene.admit(edit self, words: Str) -> Bool {
+  @use(
+    features_used(@mythology, [@plot.hero, @plot.culprit], @plot.phrase, words) else return false
+  )
+}
+
+// `everyday` are the motives to fall back on, if the past doesn't give one.
+pub fn Scene.draw_on_the_past(edit self, edit rng: Rng, everyday: [Motive] = []) {
+  has_past = @plot.mishap.cause != :winning and rng.below(5) > 0
+  old_score = if has_past { @old_score(edit rng) } else { none }
+  if (old_score else @first_admitted(everyday)) is some(motive) { @plot.motive = motive }
 
   @plot.setting = rng.choice(@landmarks()) else ""
   if @plot.mishap.accident.contains("<grip>") {
@@ -49,7 +93,17 @@ pub fn Scene.draw_on_the_past(edit self, edit rng: Rng) {
     if grip is some(part) { @plot.grip = " with its {part.words()}" }
   }
 
-  if @plot.grip == "" { @plot.reaction = @reaction(edit rng) else "" }
+  if @plot.grip == "" and @reaction(edit rng) is some(words) and @admit(words) {
+    @plot.reaction = words
+  }
+}
+
+fn Scene.first_admitted(edit self, choices: [Motive]) -> Motive? {
+  for motive in choices {
+    if @admit(motive.words) { return motive }
+  }
+
+  none
 }
 
 fn is_part(phrase: Phrase) -> Bool { phrase.form is not :whole | :knack }
@@ -74,10 +128,7 @@ fn Scene.use_feature(
 
   // The part that this tale is about may be gone by the time that it's mentioned.
   if features.any(feature => feature.stem == @plot.phrase.stem) { return none }
-  event = Event { ..@event, used: @event.used + features }
-  if not @mythology.allows(event, @at) { return none }
-  @event = event
-  phrase
+  if @use(features) { phrase } else { none }
 }
 
 // Finds a motive in what has happened to the two of them before.
@@ -94,12 +145,12 @@ fn Scene.old_score(edit self, edit rng: Rng) -> Motive? {
     }
   }
 
-  if between_them.last() is some(latest) { return latest }
+  if between_them.last() is some(latest) { return @first_admitted([latest]) }
   if rng.below(2) == 0 and @use_feature(@plot.hero, _ => true, edit rng) is some(envied) {
     return motives.envy_of(envied)
   }
 
-  if rng.below(2) == 0 { rng.choice(others) } else { none }
+  if rng.below(2) == 0 { @first_admitted([try rng.choice(others)]) } else { none }
 }
 
 // Sentences that date the tale by what the two of them had lost, or else had yet to gain.

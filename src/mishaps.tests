@@ -1,3 +1,4 @@
+import ./deeds { stems_used_in, words_in }
 import ./english
 import ./vocabulary
 
@@ -20,13 +21,18 @@ test "no mishap names a part of the body" {
 }
 
 test "the last resorts take nothing of anybody" {
-  expect stems_used_in(each(last_resorts).script()).is_empty()
+  mishap = each(last_resorts)
+  expect mishap.is_passive and stems_used_in(mishap.script()).is_empty()
+  words = words_in(mishap.script().replace("from <culprit>", "").replace(">.", "> s"))
+  for at in 1..words.size {
+    if words[at - 1] is "hero" | "culprit" {
+      expect words[at] is "s" | "was" | "had" | "near" | "really"
+    }
+  }
 }
 
 test "each mishap has its own name" {
   expect Set.of(every_mishap().map(mishap => mishap.name)).size == every_mishap().size
 }
-
-expect stems_used_in("\"Look!\" said <hero>.") == ["eye", "to see", "mouth", "to talk"]
 
 test "every cause has a mishap of its own" { expect not caused_by(each(Cause.all)).is_empty() }

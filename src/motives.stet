@@ -32,10 +32,18 @@ const longing: List<Text> = [
   "<Culprit> had a wedding to go to, and felt that <target> would be just the thing.",
 ]
 
-// A motive that needs no history. They take turns, so that none comes twice running.
-pub fn everyday(is_trick: Bool, is_contest: Bool, turn: Size) -> Motive {
+// The motives that need no history, in the order to try them. They take turns to come first, so
+// that none comes twice running.
+pub fn everyday(is_trick: Bool, is_contest: Bool, turn: Size) -> List<Motive> {
   pool = if is_contest { longing } else if is_trick { ill_will } else { good_will }
-  Motive { is_trick, words: pool[turn % pool.size] }
+  first = turn % pool.size
+  (pool[first..] + pool[..first]).map(words => Motive { is_trick, words })
+}
+
+// Nobody does anything in this one, so it suits any two animals at any time.
+pub fn last_resort(is_trick: Bool) -> Motive {
+  mood = if is_trick { "a wicked" } else { "a generous" }
+  Motive { is_trick, words: "One day <culprit> was in {mood} mood." }
 }
 
 // The earlier tale is one in which this tale's hero was the culprit.

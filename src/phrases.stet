@@ -1,4 +1,5 @@
 // A feature in words, apart from the animal that has it.
+import ./deeds
 import ./english
 import ./mythology { Feature }
 import ./vocabulary { Cause, Knack, Look, Part, is_among }
@@ -35,7 +36,7 @@ pub fn knack(words: [Text]) -> Phrase {
   Phrase { form: :knack, stem, noun: words.join(" ") }
 }
 
-fn stem_of(noun: Str) -> Text {
+pub fn stem_of(noun: Str) -> Text {
   one = english.singular(noun)
   vocabulary.part_named(one)?.name else one
 }
@@ -94,6 +95,9 @@ pub fn Phrase.needs(self, animal: Str) -> List<Feature> {
   if @form == :knack and words.get(1) is some(verb) {
     if Knack.from_name(verb)?.part is some(needed) { stems.push(needed.name) }
     if words.size > 2 { stems.push("to {verb}") }
+    for stem in deeds.stems_used_in(verb) {
+      if stem != @stem { stems.push_unique(stem) }
+    }
   }
 
   stems.map(stem => Feature { animal, stem })

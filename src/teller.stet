@@ -1,11 +1,12 @@
 // Makes up tales, and finds each one a place among those already told.
 import fnv
 import random { Rng }
+import ./deeds
 import ./lore/losses
 import ./memories { Scene }
 import ./mishaps { Mishap }
 import ./motives
-import ./mythology { Event, Feature, Mythology, Tale }
+import ./mythology { Event, Feature, Mythology, Tale, Window }
 import ./narration { Plot }
 import ./phrases { Phrase }
 import ./vocabulary { Cause }
@@ -79,24 +80,26 @@ fn draft(mythology: Mythology, question: Question) -> Draft? {
   for mishap in candidates(mythology, question, edit rng) {
     for _ in 0..tries_per_mishap {
       cast = find_cast(mythology, question, mishap, edit rng) else break
-      event = event_of(question.phrase, cast, mishap)
-      window = mythology.window(event) else continue
+      event = event_of(mythology, question.phrase, cast, mishap) else continue
+      window = window_for(mythology, question.phrase, event) else continue
 
       // The later of two draws, since a late tale has more of a past to draw on.
       at = max(rng.between(window.first, window.last), rng.between(window.first, window.last))
       turn = mythology.tales.size
-      motive =
-        motives.everyday(is_trick: rng.below(5) < 3, is_contest: mishap.cause == :winning, turn)
+      is_trick = rng.below(5) < 3
       plot = Plot {
         hero: cast.hero,
         culprit: cast.culprit,
         phrase: question.phrase,
         mishap,
-        motive,
+        motive: motives.last_resort(is_trick),
       }
 
       var scene = Scene { mythology, at, plot, event }
-      scene.draw_on_the_past(edit rng)
+      scene.draw_on_the_past(
+        edit rng,
+        motives.everyday(is_trick, is_contest: mishap.cause == :winning, turn),
+      )
       return Draft { at, tale: Tale { event: scene.event, story: scene.plot.narrate(turn) } }
     }
   }
@@ -183,13 +186,12 @@ fn find_culprit(mythology: Mythology, hero: Str, edit rng: Rng) -> Text {
   rng.choice(tricksters.filter(animal => animal != hero)) else panic("there are several tricksters")
 }
 
-fn event_of(phrase: Phrase, cast: Cast, mishap: Mishap) -> Event {
+fn event_of(mythology: Mythology, phrase: Phrase, cast: Cast, mishap: Mishap) -> Event? {
   var used = phrase.needs(cast.hero)
   if mishap.cause == :winning { used.append(phrase.needs(cast.culprit)) }
-
-  // A script doesn't say who does each deed, so both of them have to be able to.
-  for stem in mishaps.stems_used_in(mishap.script()) {
-    for animal in [cast.hero, cast.culprit] { used.push_unique(Feature { animal, stem }) }
+  if not mishap.is_passive {
+    done = try memories.features_used(mythology, [cast.hero, cast.culprit], phrase, mishap.script())
+    for feature in done { used.push_unique(feature) }
   }
 
   match mishap.cause {
@@ -197,4 +199,35 @@ fn event_of(phrase: Phrase, cast: Cast, mishap: Mishap) -> Event {
     :losing => Event { lost: phrase.of(cast.hero), used }
     else => Event { gained: phrase.of(cast.hero), used }
   }
+}
+
+// Returns the positions at which the event fits the other tales' words, as well as their records.
+// The words can show more: any verb at all, and in a file from an earlier version, listed deeds
+// too. Only the tales in which the feature could have been had are read, so this always leaves room
+// for an event that needs nothing else.
+fn window_for(mythology: Mythology, phrase: Phrase, event: Event) -> Window? {
+  var window = try mythology.window(event)
+  if event.gained is some(gained) {
+    span = try mythology.window(Event { gained, used: phrase.needs(gained.animal) })
+    if mythology.tales[span.first..span.last].find_where(tale => shows(tale, gained)) is some(at) {
+      window.last = min(window.last, span.first + at)
+    }
+  }
+
+  if event.lost is some(lost) {
+    span = try mythology.window(Event { lost, used: phrase.needs(lost.animal) })
+    if mythology.tales[span.first..span.last].find_last_where(tale => shows(tale, lost))
+        is some(at) {
+      window.first = max(window.first, span.first + at + 1)
+    }
+  }
+
+  if window.first <= window.last { window } else { none }
+}
+
+// Whether the tale's words may have the animal do what takes the feature.
+fn shows(tale: Tale, feature: Feature) -> Bool {
+  feature.look == ""
+    and (tale.story.hero == feature.animal or tale.story.culprit == feature.animal)
+    and tale.story.paragraphs.any(paragraph => deeds.takes(paragraph, feature.stem))
 }

@@ -1,3 +1,4 @@
+import ./narration { Story }
 import ./phrases { part }
 
 fn ask(edit mythology: Mythology, animal: Str, phrase: Phrase) -> Tale {
@@ -82,4 +83,18 @@ test "tales that are told one after another begin differently" {
   }
 
   expect beginnings.size == 8
+}
+
+test "an animal that can do nothing yet still gets its tale" {
+  var mythology = Mythology()
+  _ = ask(edit mythology, "wug", phrases.knack(["talk"]))
+  for mishap in mishaps.caused_by(:sticking) + [mishaps.last_resort_for_part] {
+    for verb in Set.of(deeds.words_in(mishap.script())) {
+      story = Story { ..mythology.tales[0].story, phrase: phrases.knack([verb]) }
+      event = Event { gained: story.phrase.of("wug") }
+      _ = mythology.insert(mythology.tales.size, Tale { event, story })
+    }
+  }
+
+  expect ask(edit mythology, "wug", part("mouth")).story.mishap == "pine sap"
 }
