@@ -112,3 +112,16 @@ test "a snake that has lost its legs doesn't trample, trip, walk or run" {
     "snake has yellow eyes",
   ]
 }
+
+test "one giraffe has one neck" {
+  reply = last_reply(["Why do giraffes have long necks?"])
+  expect titles(reply) == ["How the Giraffe Got Its Long Neck"] and not reply.contains("necks")
+}
+
+test "ears stay plural, and so do tails that are counted" {
+  expect titles(last_reply(["Why do rabbits have long ears?"]))
+    == ["How the Rabbit Got Its Long Ears"]
+  told = talk(["Foxes have nine tails."])
+  expect told.origins() == ["fox has nine tails", "fox has tails"]
+  expect titles(told.replies[0]).last() == "How the Fox Got Its Nine Tails"
+}
