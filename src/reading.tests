@@ -121,3 +121,61 @@ test "any jumble of its own words can be read and answered" (picks: List<u8>) {
   var mythology = Mythology()
   _ = conversation.tell(edit mythology, questions_in(line, "wug"))
 }
+
+// The ticket's parts, and the other words for them.
+const one_each = """
+  head face neck throat back belly tummy stomach bottom bum rump skin nose snout mouth tongue tail
+  trunk beak bill mane beard shell hump pouch pocket
+  """
+
+fn plural_of(noun: Str) -> Text {
+  match noun {
+    "tooth" => "teeth"
+    "foot" => "feet"
+    "hoof" => "hooves"
+    "belly" | "tummy" => "{noun.trim_suffix("y")}ies"
+    "pouch" | "patch" => "{noun}es"
+    else => "{noun}s"
+  }
+}
+
+fn every_word_for_a_part() -> List<Text> {
+  vocabulary.Part.all.flat_map(part => "{part.name} {part.synonyms}".words().map(word => "{word}"))
+}
+
+fn nouns_in(line: Str) -> List<Text> {
+  Set.of(questions_in(line, "wug").map(asked => asked.phrase.noun)).keys()
+}
+
+test "of several animals, each has one of some parts, and the rest stay as typed" {
+  (form, start) = each(
+    ("Why do foxes have long _?", ""),
+    ("Why don't mice have _?", ""),
+    ("Why are foxes' _ so long?", ""),
+    ("How did foxes get their _?", ""),
+    ("Why do sheep have _?", ""),
+    ("They have long, blue _.", ""),
+    ("Foxes have _ that are long.", ""),
+    ("foxes without _", ""),
+    ("Why do foxes wag their _?", "wag its "),
+  )
+  for noun in every_word_for_a_part() {
+    told: Text = if is_among(noun, one_each) { noun } else { plural_of(noun) }
+    expect nouns_in(form.replace("_", plural_of(noun))) == ["{start}{told}"]
+  }
+}
+
+test "parts stay as typed if they are counted, or if there is one animal" {
+  form = each(
+    "Foxes have nine _.",
+    "Foxes have two long, blue _.",
+    "Foxes have lots of _.",
+    "Why are foxes' three _ so long?",
+    "Why does the hydra have long _?",
+    "Why does the sheep have _?",
+    "Foxes are wibbly. It has _.",
+  )
+  for noun in every_word_for_a_part() {
+    expect nouns_in(form.replace("_", plural_of(noun))).last() == plural_of(noun)
+  }
+}
