@@ -35,6 +35,10 @@
 - Unasked, a feature is only won from a real animal that lacks it, and never from one that the
   child has already said has it.
 - "Not pink" and "no long tail" get no tale. Only whole parts and abilities can be missing.
+- Said of several animals, a part that each has one of is told in the singular, so giraffes with long
+  necks give the Giraffe a long neck. Those parts are the head, face, neck, back, belly, bottom,
+  skin, nose, mouth, tongue, tail, trunk, beak, mane, beard, shell, hump and pouch. Other parts stay
+  as typed, and so does any that's counted, even vaguely, as in "lots of tails".
 - "It" is the animal last talked about in this run.
 - Words before a verb or "with" are all the animal's name, so "a purple elephant with wings" is
   about the Purple Elephant, as "the blue whale" is about the Blue Whale.

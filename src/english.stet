@@ -46,6 +46,15 @@ pub fn singular(noun: Str) -> Text {
   if hisses or ending_in_s.has(without_es) { without_es } else { without_s }
 }
 
+pub fn is_plural(noun: Str) -> Bool { singular(noun) != noun }
+
+// Whether the name of one animal may also mean several.
+pub fn is_own_plural(noun: Str) -> Bool {
+  noun is "sheep" | "moose" | "bison" | "buffalo" | "elk" | "salmon" | "trout" | "squid" | "shrimp"
+    or noun.ends_with("fish")
+    or noun.ends_with("deer")
+}
+
 pub fn capitalized(text: Str) -> Text {
   first = text.chars.first() else return ""
   "{unicode.title_char(first)}{text[first.utf8_size()..]}"

@@ -16,7 +16,7 @@ pub const body = Phrase { form: :whole, stem: "body", noun: "body" }
 // A part with nothing said about it, such as "tail".
 pub fn part(noun: Str) -> Phrase {
   if noun == "body" { return body }
-  form: Form = if english.singular(noun) != noun {
+  form: Form = if english.is_plural(noun) {
     :many
   } else if is_among(noun, "fur hair wool skin armour armor slime blubber") {
     :mass

@@ -8,6 +8,7 @@ import ./vocabulary { is_among }
 const determiners = "a an the my our its his her their some"
 const pronouns = "it he she they its his her their"
 const fillers = "lots lot loads many of pair kind sort only also too just lovely any do does did"
+const vague_counts = "lots lot loads many pair several few dozens hundreds thousands"
 const negatives = "no not never neither zero 0"
 const prepositions = "on in at like for over under around from to as than because when"
 const asides = "called named made"
@@ -15,6 +16,10 @@ const not_animals = "i you we what where when there this these those"
 
 type Reader {
   animal: Text?,
+  // The subject is "giraffes" or "they", and not "the giraffe".
+  is_plural: Bool = false,
+  // The sentence has a word such as "does", which shows that "the sheep" is only one.
+  sounds_singular: Bool = false,
   // What "is long" would be about, which is the whole animal unless a part has just been named.
   topic: Phrase = phrases.body,
   last_part: Phrase? = none,
@@ -30,6 +35,7 @@ type Reader {
 pub fn questions_in(line: Str, last_animal: Text? = none) -> List<Question> {
   var reader = Reader { animal: last_animal }
   for words in sentences.split(line) {
+    reader.sounds_singular = words.any(word => is_among(word, "does has is was its"))
     reader.read_sentence(sentences.as_statement(sentences.without_lead_in(words)))
   }
 
@@ -117,15 +123,24 @@ fn Reader.read_subject(edit self, words: [Text]) {
   @verb = none
   var part = List<Text>()
   if words.find_where(word => word.ends_with("'s")) is some(at) {
-    @animal = animal_named(words[..at] + [words[at].trim_suffix("'s")])
-    part = content_of(words[at + 1..])
+    @read_name(words[..at] + [words[at].trim_suffix("'s")])
+    part = words[at + 1..]
   } else if words.first() is some(first) and is_among(first, pronouns) {
-    part = content_of(words)
+    @is_plural = first is "they" | "their"
+    part = words
   } else {
-    @animal = animal_named(words)
+    @read_name(words)
   }
 
-  if not part.is_empty() { @topic = @split_noun(part) }
+  content = content_of(part)
+  if not content.is_empty() { @topic = @split_noun(content, piece: part) }
+}
+
+fn Reader.read_name(edit self, words: [Text]) {
+  @animal = animal_named(words)
+  @is_plural = content_of(words).last() is some(noun)
+    and (english.is_plural(noun)
+      or (english.is_own_plural(noun) and not @sounds_singular and words[0] is not "a" | "an"))
 }
 
 // Reads a sentence with no verb, such as "the tiger's stripes" or "a tiny purple dragon".
@@ -143,7 +158,7 @@ fn Reader.read_label(edit self, words: [Text]) {
   content = content_of(words)
   name = content.find_where(word => not is_known_adjective(word)) else return
   if name == 0 { return }
-  @animal = animal_named(content[name..])
+  @read_name(content[name..])
   @adjectives.extend(content[..name])
 }
 
@@ -175,7 +190,7 @@ fn Reader.read_features(edit self, piece: [Text]) {
     @adjectives.append(words)
     if @topic != phrases.body { @describe(@topic) }
   } else {
-    @note_part(@split_noun(words))
+    @note_part(@split_noun(words, piece))
   }
 }
 
@@ -198,19 +213,26 @@ fn knack_in(words: [Text]) -> Phrase {
   noun = rest[owner + 1..].first_where(word => not is_adjective(word))
     else return phrases.knack([verb] + rest[..owner])
   one = english.singular(noun)
-  has_one_each = rest[owner] == "their" and not (vocabulary.part_named(one)?.is_paired() else false)
+  has_one_each = rest[owner] == "their" and (vocabulary.part_named(one)?.is_one_each() else true)
   phrases.knack([verb] + rest[..owner] + ["its", if has_one_each { one } else { noun }])
 }
 
 // Returns the part that the words end in, and sets the words before it aside as adjectives.
-fn Reader.split_noun(edit self, words: [Text]) -> Phrase {
+// `piece` is all that was said, with the little words left in.
+fn Reader.split_noun(edit self, words: [Text], piece: [Text]) -> Phrase {
   require not words.is_empty()
 
   end = (words.find_last_where(word => not is_adjective(word)) else words.size - 1) + 1
   is_compound = end > 1 and vocabulary.part_named(words[end - 2]) is not none  // "tail feathers"
   start = if is_compound { end - 2 } else { end - 1 }
   @adjectives.append(words[..start] + words[end..])
-  phrases.part(words[start..end].join(" "))
+  noun = words[start..end].join(" ")
+  is_counted = @adjectives.any(word => vocabulary.count_in(word) is not none)
+    or piece.any(word => is_among(word, vague_counts))
+  is_one_each = vocabulary.part_named(english.singular(words[end - 1]))?.is_one_each() else false
+  phrases.part(
+    if @is_plural and is_one_each and not is_counted { english.singular(noun) } else { noun }
+  )
 }
 
 // A word that isn't known is guessed at by its ending.

@@ -117,8 +117,14 @@ pub table Part | is_inborn: Bool | makings: Str              | synonyms: Str {
   stripe       | false           | "some strips of bark"     | ""
 }
 
-pub fn Part.is_paired(self) -> Bool {
+fn Part.is_paired(self) -> Bool {
   self is :eye | :ear | :leg | :foot | :arm | :hand | :wing | :horn | :tooth | :feather | :spot
+}
+
+// Whether "giraffes have necks" means that each of them has one.
+pub fn Part.is_one_each(self) -> Bool {
+  self is :head | :face | :neck | :back | :belly | :bottom | :skin | :nose | :mouth | :tongue
+    | :tail | :trunk | :beak | :mane | :beard | :shell | :hump | :pouch
 }
 
 pub fn Part.usual_noun(self) -> Text {
