@@ -125,3 +125,36 @@ test "ears stay plural, and so do tails that are counted" {
   expect told.origins() == ["fox has nine tails", "fox has tails"]
   expect titles(told.replies[0]).last() == "How the Fox Got Its Nine Tails"
 }
+
+test "three ways to ask about the giraffe's neck bring one tale" {
+  told = talk([
+    "Why do giraffes have long necks?",
+    "Why is a giraffes neck so long",
+    "Can you tell me why the giraffe has a long neck?",
+  ])
+  expect told.origins() == ["giraffe has a long neck"]
+  expect told.replies.all(reply => titles(reply) == ["How the Giraffe Got Its Long Neck"])
+}
+
+test "the words of a question don't become an animal" {
+  told = talk([
+    "Why does the pig have a curly tail and why is it pink?",
+    "Why do cows say moo?",
+    "Why is the elephant bigger than the mouse?",
+  ])
+  expect told.origins() == ["cow can moo", "pig has a curly tail", "pig has a tail", "pig is pink"]
+  expect titles(told.replies[0]).has("How the Pig Got Its Curly Tail")
+  expect titles(told.replies[0]).has("How the Pig Got Pink")
+  expect titles(told.replies[1]) == ["How the Cow Learned to Moo"]
+  expect told.replies[2] == puzzled and told.mythology.tales.size == 4
+}
+
+test "a question is answered as its plain form is" {
+  (typed, plain) = each(
+    ("Tell me a story about how the zebra got its stripes", "How did the zebra get its stripes?"),
+    ("Mummy why does the cow have spots", "Why does the cow have spots?"),
+    ("Why do cows say moo?", "Why does the cow moo?"),
+    ("Why is a giraffes neck so long", "Why is a giraffe's neck so long?"),
+  )
+  expect talk([typed]) == talk([plain])
+}
