@@ -111,15 +111,22 @@ test "a line that names no animal or no feature asks nothing" {
 test "any line can be read" (line: Text) { _ = questions_in(line) }
 
 // Random text seldom has the words that the reader looks for, so this jumbles those.
-test "any jumble of its own words can be read and answered" (picks: List<u8>) {
+test "any jumble of its own words is answered, and no name holds a word of the question" (
+  picks: List<u8>,
+) {
   words = """
     why is does can can't has no not or and , : . the a its their it cow cow's with that long two
     tail legs body fly wag as so covered in to blind spotted long-necked about lost fur -
+    how say moo called than cows you me
     """.words()
     .list()
   line = picks.map(pick => words[Int(pick) % words.size]).join(" ")
   var mythology = Mythology()
-  _ = conversation.tell(edit mythology, questions_in(line, "wug"))
+  questions = questions_in(line, "wug")
+  _ = conversation.tell(edit mythology, questions)
+  for word in questions.flat_map(asked => asked.animal.words().list()) {
+    expect word is not "why" | "how" | "about" | "say" | "called" | "than"
+  }
 }
 
 // The ticket's parts, and the other words for them.
@@ -178,4 +185,75 @@ test "parts stay as typed if they are counted, or if there is one animal" {
   for noun in every_word_for_a_part() {
     expect nouns_in(form.replace("_", plural_of(noun))).last() == plural_of(noun)
   }
+}
+
+const plain_questions: List<(Text, Text)> = [
+  ("why does the polar bear have a tail", "polar bear has a tail"),
+  ("why is the pig pink", "pig is pink"),
+  ("how the zebra got its stripes", "zebra has stripes"),
+  ("how come frogs don't have tails", "frog had no tail"),
+  ("why do guinea pigs say squeak", "guinea pig can squeak"),
+  ("why does the dog say woof woof", "dog can woof"),
+  ("why can't the cat say moo", "cat could not moo"),
+  ("how did the cow learn to say moo", "cow can moo"),
+  ("why do ducks go quack", "duck can quack"),
+  ("how did the bat learn how to fly", "bat can fly"),
+  ("why is a foxs tail so bushy", "fox has a bushy tail"),
+  ("why are polar bears noses black", "polar bear has a black nose"),
+  ("how did the rabbits long ears get pink", "rabbit has long ears; rabbit has pink ears"),
+]
+
+const lead_ups: List<Text> = [
+  "",
+  "Mummy",
+  "Grandpa Joe,",
+  "Can you tell me",
+  "Mummy can you tell me",
+  "I wonder",
+  "Do you know",
+  "I'd love to know",
+  "Tell me a story about",
+  "This is a story about",
+  "I have a little question:",
+  "My big sister is wondering",
+  "Please, Dad, could you explain",
+  "Why, oh",
+]
+
+test "whatever leads up to why or how is skipped" {
+  (question, meaning) = each(plain_questions)
+  for lead_up in lead_ups { expect heard("{lead_up} {question}?", "wug") == meaning }
+}
+
+test "a lead-up leaves the animal that was last talked about" {
+  expect heard("{each(lead_ups[..lead_ups.size - 1])} why is it pink?", "wug") == "wug is pink"
+}
+
+test "questions that are run together mean what they would apart" {
+  joint = each(" and ", ", ", " ", ", but Mummy, ", " and can you tell me ", " do you know ")
+  for (first, first_meaning) in plain_questions {
+    for (second, second_meaning) in plain_questions {
+      expect heard("{first}{joint}{second}") == "{first_meaning}; {second_meaning}"
+    }
+  }
+}
+
+expect heard("The cow has spots and I wonder why it has horns") == "cow has spots; cow has horns"
+expect heard("The cow has spots, why?") == "cow has spots"
+expect heard("The parrot can say hello") == "parrot can say hello"
+
+test "a sentence whose name would hold a word of the question asks nothing" {
+  line = each(
+    "Why is the elephant bigger than the mouse?",
+    "Why is the elephant's nose longer than the mouse's?",
+    "The cow has horns and a dog called Rex has spots",
+    "Why do people say cows have spots?",
+    "Mummy says cows have spots",
+    "Why do parrots say hello?",
+    "Tell me a story about a dragon with wings",
+    "How big is the elephant?",
+    "How many legs has a spider got?",
+  )
+  expect heard(line, "wug") == ""
+  expect heard("The pig is pink. {line}") == "pig is pink"
 }
