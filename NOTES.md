@@ -9,9 +9,12 @@
 - **What if a child says that an animal lacks what it was said to have?** Both stay true. It has
   the feature for a while, and then loses it.
 - **Does the mythology outlast a run?** Taken as yes, since it is "one growing mythology".
+- **What if one sentence of a line isn't understood, and another is?** The other still gets its
+  tales. "I didn't catch" is the reply only if nothing on the line was understood.
 
 ## Rules that must always hold
-1. Each feature has exactly one origin, and asking again brings the same tale, word for word.
+1. Each feature has exactly one origin, and asking again, in any of the ways that are understood,
+   brings the same tale, word for word.
 2. No tale uses a feature before the tale in which it was gained. No sentence has an animal do what
    takes a part or an ability that it lacks at that time, so a legless snake never tramples.
 3. A feature won from another animal is missing from that animal in every later tale.
@@ -40,7 +43,12 @@
   skin, nose, mouth, tongue, tail, trunk, beak, mane, beard, shell, hump and pouch. Other parts stay
   as typed, and so does any that's counted, even vaguely, as in "lots of tails".
 - "It" is the animal last talked about in this run.
-- Words before a verb or "with" are all the animal's name, so "a purple elephant with wings" is
+- Each "why" or "how" begins a question of its own. The words before it are skipped, unless they
+  give an animal a feature that the teller knows, as in "the cow has spots, why?"
+- To say or go moo is to moo, and so for any noise. Saying hello is a knack of its own.
+- "A giraffes neck" needs no apostrophe, if the part is one that the teller knows.
+- "How big is..." and "how many..." ask for no tale, and aren't understood.
+- Other words before a verb or "with" are all the animal's name, so "a purple elephant with wings" is
   about the Purple Elephant, as "the blue whale" is about the Blue Whale.
 - The tales in one reply are printed in mythical order, each with a remark on where it now falls.
   That remark can change as the mythology grows, and is no part of the tale.

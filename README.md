@@ -26,6 +26,10 @@ Each question brings its tales. The belly was asked about last, but it had to ha
 `book` prints the whole collection in that order, and `about the cow` lists one animal's tales.
 There's also `help` and `quit`.
 
+Words that only lead up to "why" or "how" are skipped, as in "Mummy, can you tell me why...". An
+animal's name never holds the word why, how, about, say, called or than. So the teller can't follow
+"Why is the elephant bigger than the mouse?", and says that it didn't catch it, and saves nothing.
+
 The tales are kept in mythology.json, in the current folder. `tmp/cow other.json` keeps a separate
 mythology. If the file can't be read or saved, the program says so and exits with 1.
 

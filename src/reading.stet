@@ -1,9 +1,10 @@
 // Reads what a child says about animals, and finds each feature that it mentions.
+import ./clauses { Clause }
 import ./english
 import ./phrases { Phrase }
 import ./sentences { Link, link_of }
 import ./teller { Question }
-import ./vocabulary { is_among }
+import ./vocabulary { is_among, is_known_adjective, is_known_part }
 
 const determiners = "a an the my our its his her their some"
 const pronouns = "it he she they its his her their"
@@ -13,6 +14,7 @@ const negatives = "no not never neither zero 0"
 const prepositions = "on in at like for over under around from to as than because when"
 const asides = "called named made"
 const not_animals = "i you we what where when there this these those"
+const never_in_names = "why how about say says said called than"
 
 type Reader {
   animal: Text?,
@@ -28,6 +30,8 @@ type Reader {
   // Adjectives that are waiting for their noun, as "black" is in "black and white stripes".
   adjectives: List<Text> = [],
   is_negated: Bool = false,
+  // Words of the question have run into the subject, so the clause has been misread.
+  is_muddled: Bool = false,
   questions: List<Question> = [],
 }
 
@@ -35,8 +39,7 @@ type Reader {
 pub fn questions_in(line: Str, last_animal: Text? = none) -> List<Question> {
   var reader = Reader { animal: last_animal }
   for words in sentences.split(line) {
-    reader.sounds_singular = words.any(word => is_among(word, "does has is was its"))
-    reader.read_sentence(sentences.as_statement(sentences.without_lead_in(words)))
+    for clause in clauses.clauses_of(words) { reader.read_clause(clause) }
   }
 
   reader.questions
@@ -46,9 +49,12 @@ pub fn questions_in(line: Str, last_animal: Text? = none) -> List<Question> {
 pub fn animal_named(words: [Text]) -> Text? {
   var name = content_of(words)
   if name.any(word => is_among(word, not_animals) or link_of(word) is not none) { return none }
+  if is_muddle(name) { return none }
   last = try name.pop()
   (name + [english.singular(last)]).join(" ")
 }
+
+fn is_muddle(subject: [Text]) -> Bool { subject.any(word => is_among(word, never_in_names)) }
 
 // Leaves out the words that say nothing about which animal or feature is meant.
 fn content_of(words: [Text]) -> List<Text> {
@@ -57,6 +63,22 @@ fn content_of(words: [Text]) -> List<Text> {
       list => is_among(word, list)
     )
   })
+}
+
+fn Reader.read_clause(edit self, clause: Clause) {
+  if clause.kind == :lead_up {
+    if clauses.may_name_an_animal(clause.words) { @animal = none }
+    return
+  }
+
+  asked_before = @questions.size
+  @is_muddled = false
+  @sounds_singular = clause.words.any(word => is_among(word, "does has is was its"))
+  @read_sentence(sentences.as_statement(clause.words))
+  if @is_muddled {
+    @questions.truncate(asked_before)
+    @animal = none
+  }
 }
 
 fn Reader.read_sentence(edit self, words: [Text]) {
@@ -73,6 +95,7 @@ fn Reader.read_sentence(edit self, words: [Text]) {
     if @verb is none or link is :has | :being | :can and not content_of(piece).is_empty() {
       if link == :also { continue }
       @read_subject(piece)
+      @describe(@topic)
     } else {
       @read_features(piece)
 
@@ -121,8 +144,9 @@ fn Reader.read_subject(edit self, words: [Text]) {
   @topic = phrases.body
   @last_part = none
   @verb = none
+  if is_muddle(words) { @is_muddled = true }
   var part = List<Text>()
-  if words.find_where(word => word.ends_with("'s")) is some(at) {
+  if sentences.find_owner(words) is some(at) {
     @read_name(words[..at] + [words[at].trim_suffix("'s")])
     part = words[at + 1..]
   } else if words.first() is some(first) and is_among(first, pronouns) {
@@ -149,7 +173,7 @@ fn Reader.read_label(edit self, words: [Text]) {
     return
   }
 
-  if words.any(word => word.ends_with("'s")) {
+  if sentences.find_owner(words) is not none {
     @read_subject(words)
     if @topic != phrases.body { @note_part(@topic) }
     return
@@ -242,12 +266,6 @@ fn is_adjective(word: Text) -> Bool {
     or vocabulary.count_in(word) is not none
     or ["y", "ed", "ish", "ful", "ous"].any(ending => word.ends_with(ending))
 }
-
-fn is_known_adjective(word: Text) -> Bool {
-  vocabulary.look_named(word) is not none or vocabulary.part_meant_by(word) is not none
-}
-
-fn is_known_part(word: Text) -> Bool { vocabulary.part_named(english.singular(word)) is not none }
 
 // Gives the waiting adjectives to the part.
 fn Reader.describe(edit self, take part: Phrase) {

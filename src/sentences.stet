@@ -18,7 +18,7 @@ pub table link_of(word: Str) -> Link? {
 
 const lead_ins: List<Text> = [
   "please", "so", "and", "but", "then", "tell me", "tell us", "about", "what about", "imagine",
-  "i have", "there is", "this is", "how come", "why", "how",
+  "i have", "there is", "this is",
 ]
 
 // Words that only add emphasis to an adjective.
@@ -88,13 +88,55 @@ fn lead_in_size(words: [Text]) -> Int? {
 // Puts the subject first, with a link after it. So "does the cow have spots" becomes "the cow have
 // spots", "is the cow so round" becomes "the cow is so round", and "does the cow moo" becomes "the
 // cow can moo".
-pub fn as_statement(words: [Text]) -> List<Text> {
+pub fn as_statement(spoken: [Text]) -> List<Text> {
+  words = with_plain_verbs(spoken)
   first = words.first() else return []
   rest = words[1..]
   if first is "has" | "have" { return rest }
   if link_of(first) == :being { return with_being(rest, first) }
   if is_among(first, "do does did can could") { return with_can(rest, has_verb: true) }
   with_can(words, has_verb: false)
+}
+
+// What a parrot may say, which isn't the name of a noise.
+const not_noises =
+  "hello hi goodbye goodnight yes no so sorry please it that anything something nothing"
+
+// Turns "say moo" and "go moo" into "can moo", and "learn how to fly" into "learn to fly".
+fn with_plain_verbs(words: [Text]) -> List<Text> {
+  var plain = List<Text>()
+  for at, word in words {
+    rest = words[at + 1..]
+    if word == "how" and plain.last() is some(last) and link_of(last) == :can { continue }
+    if plain.ends_with(["can", word]) { continue }  // "woof woof"
+    is_saying = word is "say" | "says"
+    if (is_saying or word is "go" | "goes")
+        and rest.first() is some(noise)
+        and (vocabulary.is_verb(noise) or (is_saying and is_lone_noise(rest))) {
+      if plain.last() == "to" { _ = plain.pop() }
+      plain.push("can")
+    } else {
+      plain.push(word)
+    }
+  }
+
+  plain
+}
+
+// A word that isn't known is taken for a noise if it's all that is said.
+fn is_lone_noise(words: [Text]) -> Bool {
+  said = words[..words.find_where(word => link_of(word) == :also) else words.size]
+  noise = said.first() else return false
+  said.all(word => word == noise)
+    and not is_among(noise, not_noises)
+    and not english.is_plural(noise)
+}
+
+// Finds "giraffe's" in "the giraffe's long neck", even if its apostrophe was left out.
+pub fn find_owner(words: [Text]) -> Size? {
+  if words.find_where(word => word.ends_with("'s")) is some(at) { return at }
+  part = try words.find_where(vocabulary.is_known_part)
+  words[..part].find_last_where(word => english.is_plural(word) and not is_among(word, "does this"))
 }
 
 fn first_link(words: [Text]) -> Size {

@@ -1,5 +1,9 @@
+import ./clauses
+
 fn statements(line: Str) -> List<Text> {
-  split(line).map(words => as_statement(without_lead_in(words)).join(" "))
+  split(line)
+    .flat_map(words => clauses.clauses_of(words))
+    .map(clause => as_statement(clause.words).join(" "))
 }
 
 expect statements("Why does the Cow have spots?") == ["the cow have spots"]

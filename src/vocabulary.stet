@@ -1,4 +1,5 @@
 // What the teller knows about bodies. A word that isn't here still gets a tale, of a general kind.
+import ./english
 
 // The kinds of mishap that can leave an animal with a feature, or without one.
 pub type Cause =
@@ -222,6 +223,12 @@ pub fn part_named(noun: Str) -> Part? {
 pub fn knack_named(verb: Str) -> Knack? {
   Knack.from_name(verb) else Knack.all.first_where(knack => is_among(verb, knack.synonyms))
 }
+
+pub fn is_known_adjective(word: Text) -> Bool {
+  look_named(word) is not none or part_meant_by(word) is not none
+}
+
+pub fn is_known_part(word: Text) -> Bool { part_named(english.singular(word)) is not none }
 
 pub fn is_verb(word: Str) -> Bool { knack_named(word) is not none or is_among(word, other_verbs) }
 
