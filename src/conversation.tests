@@ -158,3 +158,29 @@ test "a question is answered as its plain form is" {
   )
   expect talk([typed]) == talk([plain])
 }
+
+const cow_horns = "Why does the cow have horns?"
+
+test "the wings are the Flibber's" {
+  expect talk([cow_horns, "This is a flibber. It has wings."]).origins()
+    == ["cow has horns", "flibber has wings"]
+}
+
+test "an animal is introduced and described on one line" {
+  told = talk([cow_horns, "I made up an animal called a flibber. It has a long blue tongue."])
+  expect titles(told.replies[1]).sorted()
+    == ["How the Flibber Got Its Blue Tongue", "How the Flibber Got Its Long Tongue"]
+  expect told.origins().has("cow has horns") and told.mythology.tales.size == 3
+}
+
+test "an animal is introduced, and described on the next line" {
+  told = talk([cow_horns, "My animal is a snorgle.", "It has wings."])
+  expect told.replies[1].starts_with("I have no tales of the Snorgle yet.")
+  expect titles(told.replies[2]).size == 1 and told.mythology.tales.size == 2
+  expect told.origins() == ["cow has horns", "snorgle has wings"]
+}
+
+test "after a sentence that isn't understood, it means nobody" {
+  told = talk([cow_horns, "Wibble wobble.", "It has wings."])
+  expect told.replies[1..] == [puzzled, puzzled] and told.mythology.tales.size == 1
+}
