@@ -184,3 +184,98 @@ test "after a sentence that isn't understood, it means nobody" {
   told = talk([cow_horns, "Wibble wobble.", "It has wings."])
   expect told.replies[1..] == [puzzled, puzzled] and told.mythology.tales.size == 1
 }
+
+const introductions: List<Text> = [
+  "This is a _",
+  "My animal is a _",
+  "I made up a _",
+  "I invented a _",
+  "an animal called a _",
+  "I made up an animal called a _",
+  "I drew a funny animal called a _",
+  "My animal is called a _",
+  "Mummy, this is my _",
+  "I've invented a _",
+  "This is a _ that I made up",
+]
+
+const not_understood: List<Text> = [
+  "Wibble wobble",
+  "Why is the elephant bigger than the mouse",
+  "Look at the zebra",
+  "I have a yak",
+  "It is called a flibber",
+  "This is silly",
+  "Why does the yak have",
+]
+
+type Animal = cow | flibber | snorgle
+
+type Sentence =
+  | ask_about(Animal)
+  | introduce(Animal, wording: u8)
+  | look_up(Animal)
+  | mumble(wording: u8)
+  | describe_it
+
+data Turn { sentence: Sentence, ends_line: Bool }
+
+// Each sentence has a feature of its own, so it's plain who ended up with which.
+test "a feature goes to the animal that was said to have it, or to none" (turns: List<Turn>) {
+  var chat = Conversation(), line = "", meant: Text? = none
+  var said = List<(Text, Text)>(), heard = List<(Text, Text)>()
+  for at, turn in turns {
+    line.add(match turn.sentence {
+      :ask_about(animal) => "Why does the {animal.name} have a zorb{at}? "
+      :introduce(animal, wording) =>
+        "{introductions[Int(wording) % introductions.size].replace("_", animal.name)}. "
+      :look_up(animal) => "Tell me about the {animal.name}. "
+      :mumble(wording) => "{not_understood[Int(wording) % not_understood.size]}. "
+      :describe_it => "It has a zorb{at}. "
+    })
+
+    match turn.sentence {
+      :ask_about(animal) | :introduce(animal, _) | :look_up(animal) => meant = animal.name
+      :mumble(_) => meant = none
+      :describe_it => {}
+    }
+
+    if turn.sentence is :ask_about(_) | :describe_it and meant is some(animal) {
+      said.push((animal, "zorb{at}"))
+    }
+
+    if turn.ends_line or at == turns.size - 1 {
+      if chat.understand(line) is :ask(questions) {
+        heard.append(questions.map(asked => (asked.animal, asked.phrase.noun)))
+      }
+
+      line.clear()
+    }
+  }
+
+  expect heard == said
+}
+
+test "an introduction with no feature is answered as asking about the animal is" {
+  name = each("flibber", "polar bear", "fruit fly")
+  expect request(each(introductions).replace("_", name)) == request("about the {name}")
+}
+
+test "an introduction can run on into a description" {
+  introduction = each(introductions).replace(" that I made up", "").replace("_", "flibber")
+  rest = each(
+    " and it has wings",
+    ", it has wings",
+    " with wings",
+    ", which has wings",
+    " and has wings",
+    " why does it have wings",
+  )
+  expect talk([cow_horns, "{introduction}{rest}"]).origins()
+    == ["cow has horns", "flibber has wings"]
+}
+
+test "it doesn't reach back past an animal that was skipped" {
+  line = each("Look at the zebra, it has wings", "I saw a zebra and I wonder why it has wings")
+  expect talk([cow_horns, line]).replies[1] == puzzled
+}

@@ -257,3 +257,12 @@ test "a sentence whose name would hold a word of the question asks nothing" {
   expect heard(line, "wug") == ""
   expect heard("The pig is pink. {line}") == "pig is pink"
 }
+
+expect heard("Why doesn't an animal called a flibber have wings?") == "flibber had no wings"
+expect heard("An animal called a flibber flies") == "flibber can fly"
+
+expect heard("This is a big, hairy flibber. It is pink")
+  == "flibber is big; flibber has fur; flibber is pink"
+
+expect heard("The wug is a bird. It has wings") == "wug has wings"
+expect heard("It is not pink. Yes, it has wings", "wug") == "wug has wings"
