@@ -21,6 +21,7 @@
 4. A tale that has been told is never changed, dropped or moved past another.
 5. Any feature of any animal gets a tale, unless the earlier tales rule it out.
 6. The collection prints every tale once, in mythical order.
+7. A feature goes to the animal that the child said has it, or to none.
 
 ## Other rules that a user would notice
 - A part and its look are separate features. A curly tail takes two tales, the tail's and then the
@@ -42,7 +43,12 @@
   necks give the Giraffe a long neck. Those parts are the head, face, neck, back, belly, bottom,
   skin, nose, mouth, tongue, tail, trunk, beak, mane, beard, shell, hump and pouch. Other parts stay
   as typed, and so does any that's counted, even vaguely, as in "lots of tails".
-- "It" is the animal last talked about in this run.
+- "It" is the animal last talked about in this run. After a sentence that isn't understood, it's
+  nobody until an animal is named. So it is after skipped words that may name one, such as "look at
+  the zebra".
+- "This is a flibber", "my animal is a flibber", "I made up a flibber", "I invented a flibber" and
+  "an animal called a flibber" each introduce the Flibber. If the line has no feature, it's answered
+  as "about the flibber" is.
 - Each "why" or "how" begins a question of its own. The words before it are skipped, unless they
   give an animal a feature that the teller knows, as in "the cow has spots, why?"
 - To say or go moo is to moo, and so for any noise. Saying hello is a knack of its own.

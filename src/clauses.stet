@@ -1,11 +1,13 @@
-// Cuts a sentence at each "why" and "how", and sets aside the words that only lead up to them.
+// Cuts a sentence at each "why", "how" and introduction, and sets aside the words that only lead up
+// to them.
 import ./english
-import ./sentences { link_of }
+import ./sentences { is_article, link_of }
 import ./vocabulary { is_among }
 
-pub type Kind = statement | question | lead_up
+// An introduction goes on to say something, as in "a flibber with wings", and a name doesn't.
+pub type Kind = statement | question | introduction | name | lead_up
 
-// The words leave out the "why" that opened the clause.
+// The words leave out the "why" or the "this is" that opened the clause.
 pub data Clause { kind: Kind, words: List<Text> }
 
 // Words that are about the asking, or the people in the room, and not about any animal.
@@ -21,7 +23,20 @@ const little_words = "can could do would a about to"
 // "How fast is it?" asks for a measure, and not for a tale.
 const measures = "many much fast old far high heavy strong often deep"
 
-pub fn clauses_of(sentence: [Text]) -> List<Clause> {
+const introductions: List<Text> = [
+  "this is",
+  "my animal is",
+  "my animal is called",
+  "i made up",
+  "i've made up",
+  "i have made up",
+  "i invented",
+  "i've invented",
+  "i have invented",
+]
+
+pub fn clauses_of(spoken: [Text]) -> List<Clause> {
+  sentence = without_animal_called(spoken)
   var clauses = List<Clause>(), kind: Kind = :statement, start = 0
   for at in 0..sentence.size {
     if at < start { continue }
@@ -37,11 +52,49 @@ pub fn clauses_of(sentence: [Text]) -> List<Clause> {
   }
 
   clauses.push(Clause { kind, words: sentences.without_lead_in(sentence[start..]) })
-  clauses.filter(clause => not clause.words.is_empty())
+  clauses.flat_map(with_name_apart).filter(clause => not clause.words.is_empty())
+}
+
+// Turns "an animal called a flibber" into "this is a flibber", or in "why is an animal called a
+// flibber pink", into just "a flibber".
+fn without_animal_called(words: [Text]) -> List<Text> {
+  at = words.find("called") else return words
+  if words.get(at - 1) != "animal" { return words }
+  start =
+    (words[..at].find_last_where(word => is_article(word) or link_of(word) is not none) else at - 1)
+  before = words[..if is_article(words[start]) { start } else { at - 1 }]
+  rest = words[at + 1..]
+  name = if rest.first() is some(first) and is_article(first) { rest[1..] } else { rest }
+  opening = before[(before.find_last_where(word => word is "why" | "how") else -1) + 1..]
+  is_subject = not opening.is_empty()
+    and opening.all(word => is_among(word, "is was has does did can could not"))
+  before + if is_subject { ["a"] + name } else { ["this", "is", "a"] + name }
+}
+
+// Parts "a flibber and it has wings" into a name and a statement.
+fn with_name_apart(clause: Clause) -> List<Clause> {
+  if clause.kind != :introduction { return [clause] }
+  words = clause.words
+  end = sentences.end_of_name(words)
+  name = words[..end].filter(word => link_of(word) is none)
+  has_verb = name.any(word => sentences.is_verb_form(word) and english.is_plural(word))  // "flies"
+  if has_verb or (end < words.size and link_of(words[end]) != :also) { return [clause] }
+  var rest = copy words[end..]
+  while rest.first() is some(first) and link_of(first) == :also { _ = rest.remove(0) }
+  if rest.first() is some(first) and (link_of(first) is not none or sentences.is_verb_form(first)) {
+    rest.insert(0, "it")
+  }
+
+  [Clause { kind: :name, words: name }, Clause { kind: :statement, words: rest }]
 }
 
 // If the words begin a new clause, returns its kind, and how many words it takes to open it.
 fn opener(words: [Text]) -> (Kind, Size)? {
+  for size in 2..=min(4, words.size) {
+    is_complete = size == words.size or is_article(words[size])
+    if is_complete and introductions.has(words[..size].join(" ")) { return (:introduction, size) }
+  }
+
   match words {
     ["how", "come", ..] => (:question, 2)
     ["how", "to", ..] => none
@@ -66,7 +119,13 @@ fn start_of_lead_up(words: [Text], kind: Kind) -> Size {
     word => not is_about_asking(word) and not is_among(word, little_words)
   ) else -1) + 1
   if rest.size == words.size and rest[end..].any(is_about_asking) { rest = rest[..end] }
-  if kind == :question or states_a_feature(rest) { rest.size } else { 0 }
+  says_something = match kind {
+    :question => true
+    :introduction => not rest.any(is_about_asking)
+    else => states_a_feature(rest)
+  }
+
+  if says_something { rest.size } else { 0 }
 }
 
 // "The cow has spots" does, and "my sister is wondering" doesn't.
@@ -86,7 +145,7 @@ fn is_about_asking(word: Text) -> Bool { is_among(word, asking_words) }
 pub fn may_name_an_animal(words: [Text]) -> Bool {
   nouns = words.filter(word => not vocabulary.is_known_adjective(word))
   for at, noun in nouns {
-    is_picked_out = nouns.get(at - 1) is some("a" | "an" | "the" | "my" | "our")
+    is_picked_out = at > 0 and is_article(nouns[at - 1])
     if (is_picked_out or (english.is_plural(noun) and noun != "this"))
         and not is_about_asking(noun) {
       return true

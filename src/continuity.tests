@@ -29,7 +29,7 @@ fn random_line(edit rng: Rng) -> Text {
 }
 
 fn ask(edit mythology: Mythology, line: Str) -> Text {
-  questions = reading.questions_in(line)
+  questions = reading.reading_of(line).questions
   expect questions.size == 1
   conversation.tell(edit mythology, questions)
 }
@@ -140,7 +140,8 @@ test "every question gets its tale, which never changes or moves past another" (
     before = copy mythology.tales
     reply = ask(edit mythology, line)
     expect mythology.tales.filter(tale => before.has(tale)) == before
-    is_answered = mythology.tales.any(tale => reading.questions_in(line)[0].is_answered_by(tale))
+    is_answered =
+      mythology.tales.any(tale => reading.reading_of(line).questions[0].is_answered_by(tale))
     expect is_answered or (reply.starts_with("But the") and mythology.tales == before)
     lines.push(line)
   }
@@ -220,7 +221,7 @@ test "no animal does what takes a part or an ability that it lacks at the time" 
   var mythology = Mythology(), rng = random.new(seed)
   for _ in 0..25 {
     for line in [line_about_means(edit rng, mythology), random_line(edit rng)] {
-      questions = reading.questions_in(line)
+      questions = reading.reading_of(line).questions
       reply = conversation.tell(edit mythology, questions)
 
       // Being careful about deeds mustn't cost a tale. Only needs that never meet can do that.

@@ -43,16 +43,14 @@ pub fn Conversation.understand(edit self, line: Str) -> Request {
     else => {}
   }
 
-  questions = reading.questions_in(line, @animal)
-  if questions.last() is some(last) {
-    @animal = last.animal
-    return :ask(questions)
+  heard = reading.reading_of(line, @animal)
+  if heard.questions.is_empty() and heard.introduced is none {
+    @animal = none
+    return :unclear
   }
 
-  about = words.find("about") else return :unclear
-  animal = reading.animal_named(words[about + 1..]) else return :unclear
-  @animal = animal
-  :contents(animal)
+  @animal = heard.animal
+  if heard.questions.is_empty() { :contents(heard.introduced) } else { :ask(heard.questions) }
 }
 
 // Tells each tale that the questions call for, once, and in mythical order.

@@ -4,7 +4,7 @@ import ./english
 import ./phrases { Phrase }
 import ./sentences { Link, link_of }
 import ./teller { Question }
-import ./vocabulary { is_among, is_known_adjective, is_known_part }
+import ./vocabulary { is_adjective, is_among, is_known_adjective, is_known_part }
 
 const determiners = "a an the my our its his her their some"
 const pronouns = "it he she they its his her their"
@@ -32,21 +32,35 @@ type Reader {
   is_negated: Bool = false,
   // Words of the question have run into the subject, so the clause has been misread.
   is_muddled: Bool = false,
+  // What the clause has had so far. Only a name such as "the wug" or "wugs" counts, and not "here".
+  has_feature: Bool = false,
+  has_name: Bool = false,
+  introduced: Text? = none,
   questions: List<Question> = [],
 }
 
+pub data Reading {
+  questions: List<Question>,
+  // The latest animal that was introduced, or was asked about as a whole.
+  introduced: Text?,
+  // Who "it" means at the end of the line.
+  animal: Text?,
+}
+
 // `last_animal` is who "it" means, until the line names another.
-pub fn questions_in(line: Str, last_animal: Text? = none) -> List<Question> {
+pub fn reading_of(line: Str, last_animal: Text? = none) -> Reading {
   var reader = Reader { animal: last_animal }
   for words in sentences.split(line) {
+    asked_before = reader.questions.size
     for clause in clauses.clauses_of(words) { reader.read_clause(clause) }
+    if reader.questions.size == asked_before and not reader.is_muddled { reader.read_about(words) }
   }
 
-  reader.questions
+  Reading { questions: reader.questions, introduced: reader.introduced, animal: reader.animal }
 }
 
 // Returns the name of the animal in words such as "the polar bears".
-pub fn animal_named(words: [Text]) -> Text? {
+fn animal_named(words: [Text]) -> Text? {
   var name = content_of(words)
   if name.any(word => is_among(word, not_animals) or link_of(word) is not none) { return none }
   if is_muddle(name) { return none }
@@ -73,12 +87,32 @@ fn Reader.read_clause(edit self, clause: Clause) {
 
   asked_before = @questions.size
   @is_muddled = false
+  @has_feature = false
+  @has_name = false
   @sounds_singular = clause.words.any(word => is_among(word, "does has is was its"))
-  @read_sentence(sentences.as_statement(clause.words))
-  if @is_muddled {
-    @questions.truncate(asked_before)
-    @animal = none
+  if clause.kind == :name {
+    @read_label(clause.words, needs_feature: false)
+  } else {
+    @read_sentence(sentences.as_statement(clause.words))
   }
+
+  @describe(phrases.body)
+  if @is_muddled { @questions.truncate(asked_before) }
+
+  // "The wug is a bird" has no feature, but it does say who is being talked about.
+  is_understood = @has_feature or (@has_name and clause.kind != :question)
+  if @is_muddled or not is_understood {
+    @animal = none
+  } else if clause.kind is :introduction | :name {
+    @introduced = @animal
+  }
+}
+
+// Reads "tell me about the cow".
+fn Reader.read_about(edit self, words: [Text]) {
+  about = words.find("about") else return
+  @animal = animal_named(words[about + 1..]) else return
+  @introduced = @animal
 }
 
 fn Reader.read_sentence(edit self, words: [Text]) {
@@ -93,7 +127,11 @@ fn Reader.read_sentence(edit self, words: [Text]) {
     piece = words[start..at]
     start = at + 1
     if @verb is none or link is :has | :being | :can and not content_of(piece).is_empty() {
-      if link == :also { continue }
+      if link == :also {
+        if clauses.may_name_an_animal(piece) { @animal = none }
+        continue
+      }
+
       @read_subject(piece)
       @describe(@topic)
     } else {
@@ -107,7 +145,6 @@ fn Reader.read_sentence(edit self, words: [Text]) {
   }
 
   if @verb is none { @read_label(words) } else { @read_features(words[start..]) }
-  @describe(phrases.body)
 }
 
 fn Reader.end_negation(edit self) {
@@ -165,13 +202,13 @@ fn Reader.read_name(edit self, words: [Text]) {
   @is_plural = content_of(words).last() is some(noun)
     and (english.is_plural(noun)
       or (english.is_own_plural(noun) and not @sounds_singular and words[0] is not "a" | "an"))
+  @has_name = @animal is not none and (@is_plural or words.any(sentences.is_article))
 }
 
 // Reads a sentence with no verb, such as "the tiger's stripes" or "a tiny purple dragon".
-fn Reader.read_label(edit self, words: [Text]) {
-  if words.any(word => link_of(word) is not none) or words.first() is not some("a" | "an" | "the") {
-    return
-  }
+fn Reader.read_label(edit self, words: [Text], needs_feature: Bool = true) {
+  if words.any(word => link_of(word) is not none) { return }
+  if needs_feature and words.first() is not some("a" | "an" | "the") { return }
 
   if sentences.find_owner(words) is not none {
     @read_subject(words)
@@ -181,8 +218,8 @@ fn Reader.read_label(edit self, words: [Text]) {
 
   content = content_of(words)
   name = content.find_where(word => not is_known_adjective(word)) else return
-  if name == 0 { return }
-  @read_name(content[name..])
+  if name == 0 and needs_feature { return }
+  @read_name(words[..1] + content[name..])
   @adjectives.extend(content[..name])
 }
 
@@ -259,14 +296,6 @@ fn Reader.split_noun(edit self, words: [Text], piece: [Text]) -> Phrase {
   )
 }
 
-// A word that isn't known is guessed at by its ending.
-fn is_adjective(word: Text) -> Bool {
-  if vocabulary.part_named(word) is not none or word == "body" { return false }
-  is_known_adjective(word)
-    or vocabulary.count_in(word) is not none
-    or ["y", "ed", "ish", "ful", "ous"].any(ending => word.ends_with(ending))
-}
-
 // Gives the waiting adjectives to the part.
 fn Reader.describe(edit self, take part: Phrase) {
   words = replace(edit @adjectives, [])
@@ -290,9 +319,11 @@ fn Reader.describe(edit self, take part: Phrase) {
 
 // "Not pink" isn't a feature, and needs no tale.
 fn Reader.note(edit self, phrase: Phrase) {
+  @has_feature = true
   if not @is_negated or phrase.look == "" { @ask(phrase, is_missing: @is_negated) }
 }
 
 fn Reader.ask(edit self, phrase: Phrase, is_missing: Bool) {
+  @has_feature = true
   if @animal is some(animal) { @questions.push(Question { animal, phrase, is_missing }) }
 }

@@ -143,6 +143,27 @@ fn first_link(words: [Text]) -> Size {
   words.find_where(word => link_of(word) is not none) else words.size
 }
 
+pub fn is_article(word: Text) -> Bool { word is "a" | "an" | "the" | "my" | "our" }
+
+// Returns the position of the first link, other than one between adjectives, as in "a big, hairy
+// flibber".
+pub fn end_of_name(words: [Text]) -> Size {
+  for at, word in words {
+    link = link_of(word) else continue
+    if link != :also or not joins_adjectives(words[..at], words[at + 1..]) { return at }
+  }
+
+  words.size
+}
+
+// "Monkey" only ends like an adjective, so such a guess counts only if a noun is still to come.
+fn joins_adjectives(before: [Text], after: [Text]) -> Bool {
+  (some(left), some(right)) = (before.last(), after.first()) else return false
+  vocabulary.is_adjective(left)
+    and vocabulary.is_adjective(right)
+    and (vocabulary.is_known_adjective(left) or first_link(after) > 1)
+}
+
 fn with_being(words: [Text], verb: Text) -> List<Text> {
   end = first_link(words)
   if end == 0 or words.get(end) == "covered" { return words }
@@ -157,6 +178,10 @@ fn with_can(words: [Text], has_verb: Bool) -> List<Text> {
   if words.get(end) is some(word) and link_of(word) is some(:has | :being | :can) { return words }
   name = words[..end].find_where(word => not is_among(word, "a an the my not")) else return words
   after = words[name + 1..end]
+
+  // "The fruit fly" is a name, since one fruit flies.
+  is_one = is_article(words[0]) and not english.is_plural(words[name])
+  if is_one and not has_verb and after == ["fly"] { return words }
   verb = if has_verb and after.size == 1 {
     0
   } else {

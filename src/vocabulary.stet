@@ -224,6 +224,14 @@ pub fn knack_named(verb: Str) -> Knack? {
   Knack.from_name(verb) else Knack.all.first_where(knack => is_among(verb, knack.synonyms))
 }
 
+// A word that isn't known is guessed at by its ending.
+pub fn is_adjective(word: Text) -> Bool {
+  if part_named(word) is not none or word == "body" { return false }
+  is_known_adjective(word)
+    or count_in(word) is not none
+    or ["y", "ed", "ish", "ful", "ous"].any(ending => word.ends_with(ending))
+}
+
 pub fn is_known_adjective(word: Text) -> Bool {
   look_named(word) is not none or part_meant_by(word) is not none
 }
