@@ -279,3 +279,14 @@ test "it doesn't reach back past an animal that was skipped" {
   line = each("Look at the zebra, it has wings", "I saw a zebra and I wonder why it has wings")
   expect talk([cow_horns, line]).replies[1] == puzzled
 }
+
+test "zebras and tigers each get their stripes" {
+  told = talk([
+    "Why do zebras and tigers have stripes?",
+    "Tell me a story about how the zebra got its stripes",
+  ])
+  expect told.origins() == ["tiger has stripes", "zebra has stripes"]
+  expect titles(told.replies[0]).size == 2 and told.mythology.tales.size == 2
+  expect titles(told.replies[1])
+    == titles(told.replies[0]).filter(title => title.starts_with("How the Zebra"))
+}
