@@ -290,3 +290,8 @@ test "zebras and tigers each get their stripes" {
   expect titles(told.replies[1])
     == titles(told.replies[0]).filter(title => title.starts_with("How the Zebra"))
 }
+
+test "an animal isn't robbed of what the same line says that it has" (seed: u8) {
+  told = talk(["Why do wug{seed}s and frogs and gorillas and guinea pigs have tails?"])
+  expect told.origins().size == 4 and told.mythology.tales.all(tale => tale.event.lost is none)
+}

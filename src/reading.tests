@@ -266,3 +266,59 @@ expect heard("This is a big, hairy flibber. It is pink")
 
 expect heard("The wug is a bird. It has wings") == "wug has wings"
 expect heard("It is not pink. Yes, it has wings", "wug") == "wug has wings"
+
+// `_` is the list, and `@` is the list as an owner.
+const about_several: List<(Text, Text)> = [
+  ("Why do _ have long tails?", "has a long tail"),
+  ("Why don't _ have wings?", "had no wings"),
+  ("Why are _ so slow?", "is slow"),
+  ("Why are _ pink?", "is pink"),
+  ("Why are _ covered in spots?", "has spots"),
+  ("Why are @ necks so long?", "has a long neck"),
+  ("Why can _ fly?", "can fly"),
+  ("Why do _ say moo?", "can moo"),
+  ("How did _ get their horns?", "has horns"),
+  ("Mummy, _ both have manes", "has a mane"),
+  ("_ swim", "can swim"),
+  ("_ fly", "can fly"),
+]
+
+test "each animal in a list gets the feature, and it then means the last" {
+  (form, meaning) = each(about_several)
+  for (list, owners, names) in [
+    ("zebras and tigers", "zebras' and tigers'", "zebra,tiger"),
+    ("wugs, monkeys, and mice", "wugs', monkeys', and mice's", "wug,monkey,mouse"),
+    ("polar bears & sheep", "polar bears' & sheep's", "polar bear,sheep"),
+    ("the monkey and the wug", "the monkey's and the wug's", "monkey,wug"),
+    (
+      "the guinea pig, the zorb and the fox",
+      "the guinea pig's, the zorb's and the fox's",
+      "guinea pig,zorb,fox",
+    ),
+  ] {
+    animals = names.split(',').list()
+    meant = animals.map(animal => "{animal} {meaning}").join("; ")
+    line = form.replace("_", list).replace("@", owners)
+    expect heard(line) == meant
+    expect heard("{line}. It has a beak") == "{meant}; {animals[animals.size - 1]} has a beak"
+  }
+}
+
+test heard {
+  "Zebras and tigers have stripes. They are big", none   => "zebra has stripes; tiger has stripes; zebra is big; tiger is big"
+  "Zebras and tigers have stripes and it is big", none   => "zebra has stripes; tiger has stripes; tiger is big"
+  "Cows have spots and zebras and wugs have tails", none => "cow has spots; zebra has a tail; wug has a tail"
+  "Fish have fins and gills and birds have wings", none  => "fish has fins; fish has gills; bird has wings"
+  "Why is the cow round and the pig pink?", none         => "cow is round; pig is pink"
+  "Why are zebras black and white?", none                => "zebra is black; zebra is white"
+  "Why are sloths slow and sleepy?", none                => "sloth is slow; sloth is sleepy"
+  "Why do dogs bark and bite?", none                     => "dog can bark; dog can bite"
+  "Neither snakes nor worms have legs", none             => "snake had no legs; worm had no legs"
+  "Well, zebras and tigers have stripes", none           => "zebra has stripes; tiger has stripes"
+  "The other day, the cow had spots", none               => "cow has spots"
+  "The cow yodels and the pig has a tail", none          => "pig has a tail"
+  "I like cows and pigs have tails", none                => "pig has a tail"
+  "A scary and hairy monster has wings", none            => "hairy monster has wings"
+  "A cat and a dog with spots", none                     => "dog has spots"
+  "Its ears and tail are long", "wug"                    => ""
+}
