@@ -37,7 +37,7 @@
 - The tale in which a feature is won is both the winner's origin for it and the loser's reason for
   lacking it. The winner gets the plain part, without its looks.
 - Unasked, a feature is only won from a real animal that lacks it, and never from one that the
-  child has already said has it.
+  child has said has it, earlier or on the same line.
 - "Not pink" and "no long tail" get no tale. Only whole parts and abilities can be missing.
 - Said of several animals, a part that each has one of is told in the singular, so giraffes with long
   necks give the Giraffe a long neck. Those parts are the head, face, neck, back, belly, bottom,
@@ -46,6 +46,8 @@
 - "It" is the animal last talked about in this run. After a sentence that isn't understood, it's
   nobody until an animal is named. So it is after skipped words that may name one, such as "look at
   the zebra".
+- Each animal in a list, such as "zebras and tigers", gets its own tale. "It" is then the last of
+  them, and "they" are all of them. In "a cat and a dog with spots", only the dog has spots.
 - "This is a flibber", "my animal is a flibber", "I made up a flibber", "I invented a flibber" and
   "an animal called a flibber" each introduce the Flibber. If the line has no feature, it's answered
   as "about the flibber" is.

@@ -139,13 +139,14 @@ fn states_a_feature(words: [Text]) -> Bool {
   })
 }
 
-fn is_about_asking(word: Text) -> Bool { is_among(word, asking_words) }
+pub fn is_about_asking(word: Text) -> Bool { is_among(word, asking_words) }
 
 // Whether skipped words, such as "look at the zebra", may have changed who "it" is.
 pub fn may_name_an_animal(words: [Text]) -> Bool {
   nouns = words.filter(word => not vocabulary.is_known_adjective(word))
   for at, noun in nouns {
     is_picked_out = at > 0 and is_article(nouns[at - 1])
+    if vocabulary.is_common_animal(noun) { return true }
     if (is_picked_out or (english.is_plural(noun) and noun != "this"))
         and not is_about_asking(noun) {
       return true

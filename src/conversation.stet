@@ -28,8 +28,8 @@ pub const puzzled = """
 
 pub type Request = ask(List<Question>) | book | contents(animal: Text?) | help | quit | unclear
 
-// `animal` is the one that was last talked about, which "it" stands for.
-pub type Conversation { animal: Text? = none }
+// `animals` were last talked about. "They" stands for all of them, and "it" for the last.
+pub type Conversation { animals: List<Text> = [] }
 
 pub fn Conversation.new() -> Conversation { Conversation {} }
 
@@ -43,13 +43,13 @@ pub fn Conversation.understand(edit self, line: Str) -> Request {
     else => {}
   }
 
-  heard = reading.reading_of(line, @animal)
+  heard = reading.reading_of(line, @animals)
   if heard.questions.is_empty() and heard.introduced is none {
-    @animal = none
+    @animals.clear()
     return :unclear
   }
 
-  @animal = heard.animal
+  @animals = heard.animals
   if heard.questions.is_empty() { :contents(heard.introduced) } else { :ask(heard.questions) }
 }
 
@@ -69,7 +69,7 @@ pub fn tell(edit mythology: Mythology, questions: [Question]) -> Text {
     }
 
     for step in question.steps() {
-      if teller.answer(edit mythology, step) is none {
+      if teller.answer(edit mythology, step, alongside: questions) is none {
         claimed = "{the(step.animal)} {step.phrase.as_predicate(is_past: true)}"
         parts.push_unique(
           book.wrapped("By the tales told so far, there was never a time when {claimed}.")

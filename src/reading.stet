@@ -1,14 +1,17 @@
 // Reads what a child says about animals, and finds each feature that it mentions.
 import ./clauses { Clause }
 import ./english
+import ./lists
 import ./phrases { Phrase }
-import ./sentences { Link, link_of }
+import ./sentences { Link, link_of, pronouns }
 import ./teller { Question }
 import ./vocabulary { is_adjective, is_among, is_known_adjective, is_known_part }
 
 const determiners = "a an the my our its his her their some"
-const pronouns = "it he she they its his her their"
-const fillers = "lots lot loads many of pair kind sort only also too just lovely any do does did"
+
+const fillers =
+  "lots lot loads many of both pair kind sort only also too just lovely any do does did"
+
 const vague_counts = "lots lot loads many pair several few dozens hundreds thousands"
 const negatives = "no not never neither zero 0"
 const prepositions = "on in at like for over under around from to as than because when"
@@ -17,7 +20,8 @@ const not_animals = "i you we what where when there this these those"
 const never_in_names = "why how about say says said called than"
 
 type Reader {
-  animal: Text?,
+  // Who is being talked about. "They" are all of these, and "it" is the last.
+  animals: List<Text>,
   // The subject is "giraffes" or "they", and not "the giraffe".
   is_plural: Bool = false,
   // The sentence has a word such as "does", which shows that "the sheep" is only one.
@@ -43,20 +47,20 @@ pub data Reading {
   questions: List<Question>,
   // The latest animal that was introduced, or was asked about as a whole.
   introduced: Text?,
-  // Who "it" means at the end of the line.
-  animal: Text?,
+  // Who is being talked about at the end of the line.
+  animals: List<Text>,
 }
 
-// `last_animal` is who "it" means, until the line names another.
-pub fn reading_of(line: Str, last_animal: Text? = none) -> Reading {
-  var reader = Reader { animal: last_animal }
+// `last_animals` are who "it" and "they" mean, until the line names another.
+pub fn reading_of(line: Str, last_animals: [Text] = []) -> Reading {
+  var reader = Reader { animals: last_animals }
   for words in sentences.split(line) {
     asked_before = reader.questions.size
     for clause in clauses.clauses_of(words) { reader.read_clause(clause) }
     if reader.questions.size == asked_before and not reader.is_muddled { reader.read_about(words) }
   }
 
-  Reading { questions: reader.questions, introduced: reader.introduced, animal: reader.animal }
+  Reading { questions: reader.questions, introduced: reader.introduced, animals: reader.animals }
 }
 
 // Returns the name of the animal in words such as "the polar bears".
@@ -81,7 +85,7 @@ fn content_of(words: [Text]) -> List<Text> {
 
 fn Reader.read_clause(edit self, clause: Clause) {
   if clause.kind == :lead_up {
-    if clauses.may_name_an_animal(clause.words) { @animal = none }
+    if clauses.may_name_an_animal(clause.words) { @animals.clear() }
     return
   }
 
@@ -102,17 +106,18 @@ fn Reader.read_clause(edit self, clause: Clause) {
   // "The wug is a bird" has no feature, but it does say who is being talked about.
   is_understood = @has_feature or (@has_name and clause.kind != :question)
   if @is_muddled or not is_understood {
-    @animal = none
+    @animals.clear()
   } else if clause.kind is :introduction | :name {
-    @introduced = @animal
+    @introduced = @animals.last()
   }
 }
 
 // Reads "tell me about the cow".
 fn Reader.read_about(edit self, words: [Text]) {
   about = words.find("about") else return
-  @animal = animal_named(words[about + 1..]) else return
-  @introduced = @animal
+  animal = animal_named(words[about + 1..]) else return
+  @animals = [animal]
+  @introduced = animal
 }
 
 fn Reader.read_sentence(edit self, words: [Text]) {
@@ -120,22 +125,25 @@ fn Reader.read_sentence(edit self, words: [Text]) {
   @topic = phrases.body
   @last_part = none
   @is_negated = false
-  var start = 0
+  var start = 0, subject_start = 0
   for at, word in words {
     if is_among(word, negatives) { @is_negated = true }
     link = link_of(word) else continue
     piece = words[start..at]
+    follows_and = start > 0 and link_of(words[start - 1]) == :also
+    if @verb is not none { subject_start = start }
     start = at + 1
-    if @verb is none or link is :has | :being | :can and not content_of(piece).is_empty() {
-      if link == :also {
-        if clauses.may_name_an_animal(piece) { @animal = none }
-        continue
-      }
+    if @verb is not none and follows_and and lists.end_of_new_animal(piece) == piece.size {
+      @describe(phrases.body)
+      @verb = none
+    }
 
-      @read_subject(piece)
+    if @verb is none or link is :has | :being | :can and not content_of(piece).is_empty() {
+      if link == :also { continue }
+      @read_subject(words[subject_start..at], verb: word)
       @describe(@topic)
     } else {
-      @read_features(piece)
+      @read_piece(piece, follows_and)
 
       // "No" reaches over "or", as in "no arms or legs", and over the "got" of "has not got".
       if word is not "or" | "nor" and not content_of(piece).is_empty() { @end_negation() }
@@ -144,7 +152,24 @@ fn Reader.read_sentence(edit self, words: [Text]) {
     @follow(link)
   }
 
-  if @verb is none { @read_label(words) } else { @read_features(words[start..]) }
+  if @verb is none {
+    @read_label(words)
+  } else {
+    @read_piece(words[start..], follows_and: link_of(words[start - 1]) == :also)
+  }
+}
+
+// Reads features, which may be another animal's, as in "the cow is round and the pig pink".
+fn Reader.read_piece(edit self, piece: [Text], follows_and: Bool) {
+  if follows_and and lists.end_of_new_animal(piece) is some(end) {
+    verb = @verb
+    @read_subject(piece[..end])
+    @verb = verb
+    return @read_features(piece[end..])
+  }
+
+  if follows_and and piece is [pronoun] and is_among(pronoun, pronouns) { @read_pronoun(pronoun) }
+  @read_features(piece)
 }
 
 fn Reader.end_negation(edit self) {
@@ -175,34 +200,65 @@ fn Reader.follow(edit self, link: Link) {
   }
 }
 
-// Reads "the giraffe", "it", "the giraffe's neck" or "its neck".
-fn Reader.read_subject(edit self, words: [Text]) {
+// Reads "the giraffe", "it", "the giraffe's neck", "its neck" or "zebras' and tigers' tails".
+// `verb` is the link that follows.
+fn Reader.read_subject(edit self, words: [Text], verb: Text = "") {
   @describe(phrases.body)
   @topic = phrases.body
   @last_part = none
   @verb = none
   if is_muddle(words) { @is_muddled = true }
-  var part = List<Text>()
-  if sentences.find_owner(words) is some(at) {
-    @read_name(words[..at] + [words[at].trim_suffix("'s")])
-    part = words[at + 1..]
-  } else if words.first() is some(first) and is_among(first, pronouns) {
-    @is_plural = first is "they" | "their"
-    part = words
-  } else {
-    @read_name(words)
+  joiner = words.find_last_where(word => link_of(word) == :also) else 0
+  if clauses.may_name_an_animal(words[..joiner]) { @animals.clear() }
+
+  (others, last) = lists.items_in(words)
+  part = @read_owner(last)
+  content = content_of(part)
+
+  // In "a cat and a dog with spots", only the dog has them.
+  is_alone = not @is_plural and (verb == "with" or link_of(verb) == :which)
+  if not others.is_empty() and not is_alone and not @animals.is_empty() {
+    var animals = List<Text>()
+    for item in others + [last] {
+      own = content_of(@read_owner(item))
+      if not own.is_empty() and own != content { @is_muddled = true }
+      animals.extend(@animals)
+    }
+
+    @animals = animals
+    @is_plural = true
   }
 
-  content = content_of(part)
+  // "Its ears and tail" doesn't end in an animal.
+  if joiner > 0 and @animals.any(is_known_part) { @is_muddled = true }
   if not content.is_empty() { @topic = @split_noun(content, piece: part) }
 }
 
+// Reads who one item of a subject is about, and returns the words for its part, if it has any.
+fn Reader.read_owner(edit self, words: [Text]) -> List<Text> {
+  if sentences.find_owner(words) is some(at) {
+    @read_name(words[..at] + [words[at].trim_suffix("'s")])
+    words[at + 1..]
+  } else if words.first() is some(first) and is_among(first, pronouns) {
+    @read_pronoun(first)
+    words
+  } else {
+    @read_name(words)
+    []
+  }
+}
+
+fn Reader.read_pronoun(edit self, pronoun: Text) {
+  @is_plural = pronoun is "they" | "their"
+  if not @is_plural { @animals = copy @animals.last_items(1) }
+}
+
 fn Reader.read_name(edit self, words: [Text]) {
-  @animal = animal_named(words)
+  @animals = if animal_named(words) is some(animal) { [animal] } else { [] }
   @is_plural = content_of(words).last() is some(noun)
     and (english.is_plural(noun)
       or (english.is_own_plural(noun) and not @sounds_singular and words[0] is not "a" | "an"))
-  @has_name = @animal is not none and (@is_plural or words.any(sentences.is_article))
+  @has_name = not @animals.is_empty() and (@is_plural or words.any(sentences.is_article))
 }
 
 // Reads a sentence with no verb, such as "the tiger's stripes" or "a tiny purple dragon".
@@ -325,5 +381,5 @@ fn Reader.note(edit self, phrase: Phrase) {
 
 fn Reader.ask(edit self, phrase: Phrase, is_missing: Bool) {
   @has_feature = true
-  if @animal is some(animal) { @questions.push(Question { animal, phrase, is_missing }) }
+  for animal in @animals { @questions.push(Question { animal, phrase, is_missing }) }
 }

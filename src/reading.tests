@@ -2,7 +2,7 @@ import ./conversation
 import ./mythology { Mythology }
 
 fn heard(line: Str, last_animal: Text? = none) -> Text {
-  reading_of(line, last_animal).questions
+  reading_of(line, if last_animal is some(animal) { [animal] } else { [] }).questions
     .map(asked => {
       "{asked.animal} {if asked.is_missing { asked.phrase.as_lack() } else { asked.phrase.as_predicate() }}"
     })
@@ -122,7 +122,7 @@ test "any jumble of its own words is answered, and no name holds a word of the q
     .list()
   line = picks.map(pick => words[Int(pick) % words.size]).join(" ")
   var mythology = Mythology()
-  questions = reading_of(line, "wug").questions
+  questions = reading_of(line, ["wug"]).questions
   _ = conversation.tell(edit mythology, questions)
   for word in questions.flat_map(asked => asked.animal.words().list()) {
     expect word is not "why" | "how" | "about" | "say" | "called" | "than"
@@ -151,7 +151,7 @@ fn every_word_for_a_part() -> List<Text> {
 }
 
 fn nouns_in(line: Str) -> List<Text> {
-  Set.of(reading_of(line, "wug").questions.map(asked => asked.phrase.noun)).keys()
+  Set.of(reading_of(line, ["wug"]).questions.map(asked => asked.phrase.noun)).keys()
 }
 
 test "of several animals, each has one of some parts, and the rest stay as typed" {

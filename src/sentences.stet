@@ -1,6 +1,7 @@
 // Cuts a line into sentences of plain lower-case words, and turns questions into statements.
 import unicode
 import ./english
+import ./lists
 import ./vocabulary { is_among }
 
 // The words that join one piece of a sentence to the next.
@@ -21,6 +22,8 @@ const lead_ins: List<Text> = [
   "i have", "there is", "this is",
 ]
 
+pub const pronouns = "it he she they its his her their"
+
 // Words that only add emphasis to an adjective.
 pub const intensifiers = "so very really such extremely quite rather all bright light deep"
 
@@ -30,7 +33,8 @@ pub fn split(line: Str) -> List<List<Text>> {
   for c in unicode.nfc(unicode.lower(line)).chars {
     match c {
       '.' | '?' | '!' | ';' => spaced.add(".")
-      ',' | '&' => spaced.add(" , ")
+      ',' => spaced.add(" , ")
+      '&' => spaced.add(" and ")
       ':' => spaced.add(" : ")
       '\'' | '’' => spaced.add("'")
       else => spaced.push_char(if c == '-' or is_in_word(c) { c } else { ' ' })
@@ -93,9 +97,25 @@ pub fn as_statement(spoken: [Text]) -> List<Text> {
   first = words.first() else return []
   rest = words[1..]
   if first is "has" | "have" { return rest }
-  if link_of(first) == :being { return with_being(rest, first) }
-  if is_among(first, "do does did can could") { return with_can(rest, has_verb: true) }
-  with_can(words, has_verb: false)
+  if link_of(first) == :being {
+    last = lists.start_of_last_name(rest, verb: first)
+    return rest[..last] + with_being(rest[last..], first)
+  }
+
+  if is_among(first, "do does did can could") {
+    last = lists.start_of_last_name(rest, verb: first)
+    return rest[..last] + with_can(rest[last..], has_verb: true)
+  }
+
+  // "The fruit fly" is a name, since one fruit flies.
+  if words[..first_link(words)] is [_, name, "fly"]
+      and is_article(first)
+      and not english.is_plural(name) {
+    return words
+  }
+
+  last = lists.start_of_last_name(words, verb: none)
+  words[..last] + with_can(words[last..], has_verb: false)
 }
 
 // What a parrot may say, which isn't the name of a noise.
@@ -139,7 +159,7 @@ pub fn find_owner(words: [Text]) -> Size? {
   words[..part].find_last_where(word => english.is_plural(word) and not is_among(word, "does this"))
 }
 
-fn first_link(words: [Text]) -> Size {
+pub fn first_link(words: [Text]) -> Size {
   words.find_where(word => link_of(word) is not none) else words.size
 }
 
@@ -157,7 +177,7 @@ pub fn end_of_name(words: [Text]) -> Size {
 }
 
 // "Monkey" only ends like an adjective, so such a guess counts only if a noun is still to come.
-fn joins_adjectives(before: [Text], after: [Text]) -> Bool {
+pub fn joins_adjectives(before: [Text], after: [Text]) -> Bool {
   (some(left), some(right)) = (before.last(), after.first()) else return false
   vocabulary.is_adjective(left)
     and vocabulary.is_adjective(right)
@@ -178,10 +198,6 @@ fn with_can(words: [Text], has_verb: Bool) -> List<Text> {
   if words.get(end) is some(word) and link_of(word) is some(:has | :being | :can) { return words }
   name = words[..end].find_where(word => not is_among(word, "a an the my not")) else return words
   after = words[name + 1..end]
-
-  // "The fruit fly" is a name, since one fruit flies.
-  is_one = is_article(words[0]) and not english.is_plural(words[name])
-  if is_one and not has_verb and after == ["fly"] { return words }
   verb = if has_verb and after.size == 1 {
     0
   } else {

@@ -28,8 +28,9 @@ const tricksters: List<Text> = [
 const tries_per_mishap = 4
 
 // Returns the position of the tale that answers the question, which is made up if there isn't one.
-// Returns none if the animal never has all that the feature needs at one time.
-pub fn answer(edit mythology: Mythology, question: Question) -> Size? {
+// Returns none if the animal never has all that the feature needs at one time. `alongside` is
+// all that was asked on the same line.
+pub fn answer(edit mythology: Mythology, question: Question, alongside: [Question] = []) -> Size? {
   claim if result is some(at) {
     at < mythology.tales.size and question.is_answered_by(mythology.tales[at])
   }
@@ -45,7 +46,7 @@ pub fn answer(edit mythology: Mythology, question: Question) -> Size? {
       and mythology.tales[..at] + mythology.tales[at + 1..] == (old mythology).tales)
 
   if mythology.tales.find_where(tale => question.is_answered_by(tale)) is some(at) { return at }
-  Draft { at, tale } = try draft(mythology, question)
+  Draft { at, tale } = try draft(mythology, question, alongside)
   if not question.is_answered_by(tale) or not mythology.insert(at, tale) {
     panic("a draft is made to fit its question and its place")
   }
@@ -75,11 +76,11 @@ pub fn opposite_of(mythology: Mythology, question: Question) -> Size? {
   })
 }
 
-fn draft(mythology: Mythology, question: Question) -> Draft? {
+fn draft(mythology: Mythology, question: Question, alongside: [Question]) -> Draft? {
   var rng = rng_for(mythology, question)
   for mishap in candidates(mythology, question, edit rng) {
     for _ in 0..tries_per_mishap {
-      cast = find_cast(mythology, question, mishap, edit rng) else break
+      cast = find_cast(mythology, question, alongside, mishap, edit rng) else break
       event = event_of(mythology, question.phrase, cast, mishap) else continue
       window = window_for(mythology, question.phrase, event) else continue
 
@@ -145,23 +146,35 @@ fn freshest(mythology: Mythology, cause: Cause, edit rng: Rng) -> List<Mishap> {
 }
 
 // Returns none if a contest has nobody to play the other side.
-fn find_cast(mythology: Mythology, question: Question, mishap: Mishap, edit rng: Rng) -> Cast? {
+fn find_cast(
+  mythology: Mythology,
+  question: Question,
+  alongside: [Question],
+  mishap: Mishap,
+  edit rng: Rng,
+) -> Cast? {
   asked = question.animal
   if mishap.cause != :winning {
     return Cast { hero: asked, culprit: find_culprit(mythology, asked, edit rng) }
   }
 
+  // The other side can't be an animal of which the child has just said the same.
+  alike = [asked] + alongside.filter_map(other => {
+    is_alike = other.phrase.stem == question.phrase.stem and other.is_missing == question.is_missing
+    if is_alike { other.animal } else { none }
+  })
+
   rivals = losses.rivals_for(question.phrase.stem)
   if question.is_missing {
     return Cast {
       hero: asked,
-      culprit: try rng.choice(rivals.owners.filter(other => other != asked)),
+      culprit: try rng.choice(rivals.owners.filter(other => not alike.has(other))),
     }
   }
 
   // Nobody is robbed of something that the child has said it has.
   losers = rivals.without.filter(other => {
-    other != asked and not was_gained(mythology, question.phrase.of(other))
+    not alike.has(other) and not was_gained(mythology, question.phrase.of(other))
   })
 
   Cast { hero: try rng.choice(losers), culprit: asked }

@@ -174,6 +174,16 @@ pub table part_meant_by(adjective: Str) -> Str? {
   else                               => none
 }
 
+// Any name can be an animal's. These only settle doubts, as between "fins and gills and birds have
+// wings" and "fins and bats and birds have wings".
+const common_animals = """
+  alligator ant badger bat bear beaver bee bird bull butterfly camel cat cheetah chicken cow crab
+  crocodile crow deer dinosaur dog dolphin donkey dragon duck eagle elephant fish flamingo fox frog
+  giraffe goat goose gorilla hare hedgehog hen hippo horse kangaroo koala ladybird leopard lion lizard
+  monkey mouse octopus ostrich otter owl panda parrot peacock penguin pig rabbit rat rhino seal shark
+  sheep snail snake spider squirrel swan tiger toad tortoise turtle unicorn wasp whale wolf worm zebra
+  """
+
 const numbers: List<Text> = [
   "zero", "one", "two", "three", "four", "five", "six", "seven", "eight", "nine", "ten", "eleven",
   "twelve", "thirteen", "fourteen", "fifteen", "sixteen", "seventeen", "eighteen", "nineteen",
@@ -237,6 +247,8 @@ pub fn is_known_adjective(word: Text) -> Bool {
 }
 
 pub fn is_known_part(word: Text) -> Bool { part_named(english.singular(word)) is not none }
+
+pub fn is_common_animal(word: Text) -> Bool { is_among(english.singular(word), common_animals) }
 
 pub fn is_verb(word: Str) -> Bool { knack_named(word) is not none or is_among(word, other_verbs) }
 

@@ -1,0 +1,104 @@
+// Tells a list of animals, such as "zebras and tigers", from the other things that "and" can join.
+import ./clauses
+import ./english { is_plural }
+import ./sentences { find_owner, is_article, link_of, pronouns }
+import ./vocabulary { is_adjective, is_among, is_common_animal, is_known_part }
+
+// The words of a name, with its article and its owner's "'s" but nothing else around it.
+fn name_in(words: [Text]) -> List<Text> {
+  words.filter(word => not is_among(word, "not neither both all do does did"))
+}
+
+// Returns where the last animal begins in "zebras and tigers stripy", which has no link yet to show
+// where its subject ends. `verb` is the one that opened the question.
+pub fn start_of_last_name(words: [Text], verb: Text?) -> Size {
+  var start: Size = 0
+  for at, word in words {
+    link = link_of(word) else continue
+    if link != :also or not is_only_a_name(words[start..at], words[at + 1..], verb) { break }
+    start = at + 1
+  }
+
+  start
+}
+
+// "Polar bears" is only a name, and "bears brown" and "the bear growls" say something too.
+fn is_only_a_name(words: [Text], next: [Text], verb: Text?) -> Bool {
+  name = name_in(words).filter(word => not is_article(word))
+  if name.size <= 1 { return true }
+  last = name[name.size - 1]
+  if find_owner(name) is some(at) {
+    return at == name.size - 1
+      or (is_known_part(last) and find_owner(next[..sentences.first_link(next)]) is not none)
+  }
+
+  has_verb = name[1..].any(word => if verb is none {
+    sentences.is_verb_form(word)
+  } else {
+    vocabulary.is_verb(word)
+  })
+
+  if has_verb or name[..name.size - 1].any(word => is_plural(word) or is_among(word, pronouns)) {
+    return false
+  }
+
+  if verb is some("is" | "was" | "does")
+      or next.first() is some(word) and vocabulary.is_verb(word) {
+    return false
+  }
+
+  is_plural(last)
+    or is_common_animal(last)
+    or (next.first() is some(word) and is_article(word) and not is_adjective(last))
+}
+
+// Returns the animals that a subject lists, leaving out such things as "well" and "the other day".
+// The last item is returned apart, and is whatever stands before the verb.
+pub fn items_in(subject: [Text]) -> (List<List<Text>>, List<Text>) {
+  pieces = subject.split_where(word => link_of(word) == :also).map(piece => name_in(piece))
+  last = pieces.last() else return ([], [])
+  has_and = subject.any(word => word is "and" | "or" | "nor")
+  var items = List<List<Text>>()
+  for at in 0..pieces.size - 1 {
+    if not sentences.joins_adjectives(pieces[at], pieces[at + 1])
+        and is_listed(pieces[at], last, has_and) {
+      items.push(pieces[at])
+    }
+  }
+
+  (items, last)
+}
+
+// Whether the words name an animal, going by how like the last animal's they are.
+fn is_listed(item: [Text], last: [Text], has_and: Bool) -> Bool {
+  (some(noun), some(last_noun)) = (item.last(), last.last()) else return false
+  if is_among(last[0], pronouns) or is_among(item[0], pronouns) { return false }
+  if item.any(clauses.is_about_asking) or item[1..].any(is_article) { return false }
+  if find_owner(item) is not none { return true }
+  if item[..item.size - 1].any(is_plural) { return false }
+  if is_common_animal(noun) { return true }
+  size = item.count(word => not is_article(word))
+  if is_article(item[0]) or is_plural(noun) {
+    has_and and (size == 1 or is_plural(noun) == is_plural(last_noun))
+  } else {
+    has_and and size == 1 and not is_article(last[0]) and not is_plural(last_noun)
+  }
+}
+
+// If the words after an "and" turn to another animal, as "the pig pink" does, returns where its
+// name ends.
+pub fn end_of_new_animal(words: [Text]) -> Size? {
+  if find_owner(words) is not none { return none }
+  if words is ["the", noun] and not is_known_part(noun) and not is_adjective(noun) { return 2 }
+  at = try words.find_where(is_common_animal)
+  before = if words[0] == "the" { words[1..at] } else { words[..at] }
+  is_name = before.size <= 1
+    and not before.any(
+      word => is_plural(word)
+        or is_article(word)
+        or is_known_part(word)
+        or vocabulary.is_verb(word)
+        or word is "like" | "of"
+    )
+  if is_name and (words[0] == "the" or is_plural(words[at])) { at + 1 } else { none }
+}
