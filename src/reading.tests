@@ -117,7 +117,7 @@ test "any jumble of its own words is answered, and no name holds a word of the q
   words = """
     why is does can can't has no not or and , : . the a its their it cow cow's with that long two
     tail legs body fly wag as so covered in to blind spotted long-necked about lost fur -
-    how say moo called than cows you me
+    how say moo called than cows you me this my animal i invented they mummy please wugs' go
     """.words()
     .list()
   line = picks.map(pick => words[Int(pick) % words.size]).join(" ")
@@ -217,6 +217,7 @@ const lead_ups: List<Text> = [
   "I have a little question:",
   "My big sister is wondering",
   "Please, Dad, could you explain",
+  "Tell me a funny story about",
   "Why, oh",
 ]
 
@@ -240,6 +241,16 @@ test "questions that are run together mean what they would apart" {
 
 expect heard("The cow has spots and I wonder why it has horns") == "cow has spots; cow has horns"
 expect heard("The cow has spots, why?") == "cow has spots"
+expect heard("The wug has gills, and why is it pink?") == "wug has gills; wug is pink"
+expect heard("Why do cows always say moo?") == "cow can moo"
+
+test "good manners after a question are skipped too" {
+  (question, meaning) = each(plain_questions)
+  for ending in [" please", ", Mummy", ", please, Dad", ", do you know", ", I wonder"] {
+    expect heard("{question}{ending}?") == meaning
+  }
+}
+
 expect heard("The parrot can say hello") == "parrot can say hello"
 
 test "a sentence whose name would hold a word of the question asks nothing" {
@@ -251,6 +262,7 @@ test "a sentence whose name would hold a word of the question asks nothing" {
     "Mummy says cows have spots",
     "Why do parrots say hello?",
     "Tell me a story about a dragon with wings",
+    "The cow has spots because it is ill",
     "How big is the elephant?",
     "How many legs has a spider got?",
   )
@@ -289,6 +301,7 @@ test "each animal in a list gets the feature, and it then means the last" {
     ("zebras and tigers", "zebras' and tigers'", "zebra,tiger"),
     ("wugs, monkeys, and mice", "wugs', monkeys', and mice's", "wug,monkey,mouse"),
     ("polar bears & sheep", "polar bears' & sheep's", "polar bear,sheep"),
+    ("mummy bears and cubs", "mummy bears' and cubs'", "mummy bear,cub"),
     ("the monkey and the wug", "the monkey's and the wug's", "monkey,wug"),
     (
       "the guinea pig, the zorb and the fox",
