@@ -52,7 +52,8 @@
   "an animal called a flibber" each introduce the Flibber. If the line has no feature, it's answered
   as "about the flibber" is.
 - Each "why" or "how" begins a question of its own. The words before it are skipped, unless they
-  give an animal a feature that the teller knows, as in "the cow has spots, why?"
+  plainly give an animal a feature, as in "the cow has spots, why?" An ending such as "please" or
+  ", Mummy" is skipped too.
 - To say or go moo is to moo, and so for any noise. Saying hello is a knack of its own.
 - "A giraffes neck" needs no apostrophe, if the part is one that the teller knows.
 - "How big is..." and "how many..." ask for no tale, and aren't understood.

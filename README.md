@@ -27,7 +27,7 @@ Each question brings its tales. The belly was asked about last, but it had to ha
 There's also `help` and `quit`.
 
 Words that only lead up to "why" or "how" are skipped, as in "Mummy, can you tell me why...". An
-animal's name never holds the word why, how, about, say, called or than. So the teller can't follow
+animal's name never holds the word why, how, about, say, called, than or because. So the teller can't follow
 "Why is the elephant bigger than the mouse?", and says that it didn't catch it, and saves nothing.
 
 The tales are kept in mythology.json, in the current folder. `tmp/cow other.json` keeps a separate

@@ -18,8 +18,6 @@ const asking_words = """
   friend
   """
 
-const little_words = "can could do would a about to"
-
 // "How fast is it?" asks for a measure, and not for a tale.
 const measures = "many much fast old far high heavy strong often deep"
 
@@ -36,7 +34,7 @@ const introductions: List<Text> = [
 ]
 
 pub fn clauses_of(spoken: [Text]) -> List<Clause> {
-  sentence = without_animal_called(spoken)
+  sentence = without_animal_called(without_manners(spoken))
   var clauses = List<Clause>(), kind: Kind = :statement, start = 0
   for at in 0..sentence.size {
     if at < start { continue }
@@ -53,6 +51,20 @@ pub fn clauses_of(spoken: [Text]) -> List<Clause> {
 
   clauses.push(Clause { kind, words: sentences.without_lead_in(sentence[start..]) })
   clauses.flat_map(with_name_apart).filter(clause => not clause.words.is_empty())
+}
+
+// Leaves off an ending such as "please" or ", Mummy".
+fn without_manners(words: [Text]) -> [Text] {
+  var end = words.size
+  for at, word in reverse words {
+    if word == "," or (word == "please" and at + 1 == end) {
+      end = at
+    } else if not is_small_talk(word) {
+      break
+    }
+  }
+
+  words[..end]
 }
 
 // Turns "an animal called a flibber" into "this is a flibber", or in "why is an animal called a
@@ -115,24 +127,28 @@ fn start_of_lead_up(words: [Text], kind: Kind) -> Size {
   }
 
   // With no "and" or comma to go by, as in "it has a tail do you know why".
-  end = (rest.find_last_where(
-    word => not is_about_asking(word) and not is_among(word, little_words)
-  ) else -1) + 1
+  end = (rest.find_last_where(word => not is_small_talk(word)) else -1) + 1
   if rest.size == words.size and rest[end..].any(is_about_asking) { rest = rest[..end] }
   says_something = match kind {
     :question => true
     :introduction => not rest.any(is_about_asking)
-    else => states_a_feature(rest)
+    else => states_a_feature(rest, is_set_apart: rest.size < words.size)
   }
 
   if says_something { rest.size } else { 0 }
 }
 
-// "The cow has spots" does, and "my sister is wondering" doesn't.
-fn states_a_feature(words: [Text]) -> Bool {
+// "The cow has spots" does, and "my sister is wondering" doesn't. A feature that isn't known
+// counts only after "has", and with a comma or an "and" to end it.
+fn states_a_feature(words: [Text], is_set_apart: Bool) -> Bool {
   link = words.find_where(word => link_of(word) is some(:has | :being | :can | :having))
     else return false
-  not words.any(is_about_asking) and words[link + 1..].any(word => {
+  if words.any(is_about_asking) { return false }
+  if is_set_apart and link_of(words[link]) == :has and words[0] is "the" | "a" | "an" | "it" {
+    return true
+  }
+
+  words[link + 1..].any(word => {
     vocabulary.is_known_part(word)
       or vocabulary.is_known_adjective(word)
       or vocabulary.is_verb(word)
@@ -141,11 +157,17 @@ fn states_a_feature(words: [Text]) -> Bool {
 
 pub fn is_about_asking(word: Text) -> Bool { is_among(word, asking_words) }
 
+fn is_small_talk(word: Text) -> Bool {
+  is_about_asking(word) or is_among(word, "can could do would a about to")
+}
+
 // Whether skipped words, such as "look at the zebra", may have changed who "it" is.
 pub fn may_name_an_animal(words: [Text]) -> Bool {
   nouns = words.filter(word => not vocabulary.is_known_adjective(word))
   for at, noun in nouns {
-    is_picked_out = at > 0 and is_article(nouns[at - 1])
+    is_picked_out = at > 0
+      and is_article(nouns[at - 1])
+      and nouns.get(at + 1) is not some("story" | "tale" | "question")
     if vocabulary.is_common_animal(noun) { return true }
     if (is_picked_out or (english.is_plural(noun) and noun != "this"))
         and not is_about_asking(noun) {

@@ -73,7 +73,11 @@ pub fn items_in(subject: [Text]) -> (List<List<Text>>, List<Text>) {
 fn is_listed(item: [Text], last: [Text], has_and: Bool) -> Bool {
   (some(noun), some(last_noun)) = (item.last(), last.last()) else return false
   if is_among(last[0], pronouns) or is_among(item[0], pronouns) { return false }
-  if item.any(clauses.is_about_asking) or item[1..].any(is_article) { return false }
+  is_parent = item.size > 1 and item[item.size - 2] is "mummy" | "mommy" | "daddy"  // "mummy bears"
+  if (item.any(clauses.is_about_asking) and not is_parent) or item[1..].any(is_article) {
+    return false
+  }
+
   if find_owner(item) is not none { return true }
   if item[..item.size - 1].any(is_plural) { return false }
   if is_common_animal(noun) { return true }

@@ -10,14 +10,14 @@ import ./vocabulary { is_adjective, is_among, is_known_adjective, is_known_part 
 const determiners = "a an the my our its his her their some"
 
 const fillers =
-  "lots lot loads many of both pair kind sort only also too just lovely any do does did"
+  "lots lot loads many of both always pair kind sort only also too just lovely any do does did"
 
 const vague_counts = "lots lot loads many pair several few dozens hundreds thousands"
 const negatives = "no not never neither zero 0"
 const prepositions = "on in at like for over under around from to as than because when"
 const asides = "called named made"
 const not_animals = "i you we what where when there this these those"
-const never_in_names = "why how about say says said called than"
+const never_in_names = "why how about say says said called than because"
 
 type Reader {
   // Who is being talked about. "They" are all of these, and "it" is the last.
