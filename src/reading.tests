@@ -335,3 +335,17 @@ test heard {
   "A cat and a dog with spots", none                     => "dog has spots"
   "Its ears and tail are long", "wug"                    => ""
 }
+
+expect heard("Why is the cow round and the flibber pink?") == "cow is round; flibber is pink"
+
+expect heard("The wug has fins and the gills. It is pink")
+  == "wug has fins; wug has gills; wug is pink"
+
+test "an animal that is only mentioned gets no feature" {
+  line = each(
+    "The wug chases cats and dogs. It is pink",
+    "The wug eats worms and ants with its tongue",
+    "The wug has stripes but horses don't. It is pink",
+  )
+  expect Set.of(reading_of(line).questions.map(asked => asked.animal)).keys() == ["wug"]
+}
