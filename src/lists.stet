@@ -89,11 +89,24 @@ fn is_listed(item: [Text], last: [Text], has_and: Bool) -> Bool {
   }
 }
 
+// Whether the words between two "and"s are the first animal of a new list.
+pub fn begins_list(words: [Text]) -> Bool {
+  (words is ["the", noun] and is_only_a_noun(noun)) or end_of_new_animal(words) == words.size
+}
+
+fn is_only_a_noun(word: Text) -> Bool { not is_known_part(word) and not is_adjective(word) }
+
 // If the words after an "and" turn to another animal, as "the pig pink" does, returns where its
 // name ends.
 pub fn end_of_new_animal(words: [Text]) -> Size? {
   if find_owner(words) is not none { return none }
-  if words is ["the", noun] and not is_known_part(noun) and not is_adjective(noun) { return 2 }
+  if words is ["the", noun, .., last]
+      and is_adjective(last)
+      and is_only_a_noun(noun)
+      and not words.any(is_common_animal) {
+    return 2
+  }
+
   at = try words.find_where(is_common_animal)
   before = if words[0] == "the" { words[1..at] } else { words[..at] }
   is_name = before.size <= 1

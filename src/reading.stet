@@ -133,7 +133,7 @@ fn Reader.read_sentence(edit self, words: [Text]) {
     follows_and = start > 0 and link_of(words[start - 1]) == :also
     if @verb is not none { subject_start = start }
     start = at + 1
-    if @verb is not none and follows_and and lists.end_of_new_animal(piece) == piece.size {
+    if @verb is not none and follows_and and link == :also and lists.begins_list(piece) {
       @describe(phrases.body)
       @verb = none
     }
@@ -162,6 +162,8 @@ fn Reader.read_sentence(edit self, words: [Text]) {
 // Reads features, which may be another animal's, as in "the cow is round and the pig pink".
 fn Reader.read_piece(edit self, piece: [Text], follows_and: Bool) {
   if follows_and and lists.end_of_new_animal(piece) is some(end) {
+    // It's only mentioned, as in "it chases cats and dogs".
+    if content_of(piece[end..]).is_empty() { return @animals.clear() }
     verb = @verb
     @read_subject(piece[..end])
     @verb = verb
