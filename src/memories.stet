@@ -65,7 +65,7 @@ pub fn features_used(
 fn Scene.use(edit self, features: [Feature]) -> Bool {
   var event = copy @event
   for feature in features { event.used.push_unique(feature) }
-  if not @mythology.allows(event, @at) { return false }
+  if event != @event and not @mythology.allows(event, @at) { return false }
   @event = event
   true
 }
@@ -147,7 +147,7 @@ fn Scene.old_score(edit self, edit rng: Rng) -> Motive? {
 
   if between_them.last() is some(latest) { return @first_admitted([latest]) }
   if rng.below(2) == 0 and @use_feature(@plot.hero, _ => true, edit rng) is some(envied) {
-    return motives.envy_of(envied)
+    return motives.envy_of(envied)  // Only the hero has to have it, and neither does anything.
   }
 
   if rng.below(2) == 0 { @first_admitted([try rng.choice(others)]) } else { none }

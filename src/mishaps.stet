@@ -1,7 +1,8 @@
 // The accidents that tales are made of. Most are in lore/, and narration.stet fills in the <slots>.
 //
 // Their words must never name a part of the body, since the animal may not have it yet. Any
-// verb that takes a part, as swallowing takes a mouth, has to be listed in deeds.stet.
+// verb that takes a part, as swallowing takes a mouth, has to be listed in deeds.stet, and so does
+// any irregular verb.
 import ./lore/knacks
 import ./lore/losses
 import ./lore/parts

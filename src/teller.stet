@@ -220,6 +220,7 @@ fn event_of(mythology: Mythology, phrase: Phrase, cast: Cast, mishap: Mishap) ->
 // for an event that needs nothing else.
 fn window_for(mythology: Mythology, phrase: Phrase, event: Event) -> Window? {
   var window = try mythology.window(event)
+  if phrase.look != "" { return window }  // No deed takes a look.
   if event.gained is some(gained) {
     span = try mythology.window(Event { gained, used: phrase.needs(gained.animal) })
     if mythology.tales[span.first..span.last].find_where(tale => shows(tale, gained)) is some(at) {
@@ -240,7 +241,6 @@ fn window_for(mythology: Mythology, phrase: Phrase, event: Event) -> Window? {
 
 // Whether the tale's words may have the animal do what takes the feature.
 fn shows(tale: Tale, feature: Feature) -> Bool {
-  feature.look == ""
-    and (tale.story.hero == feature.animal or tale.story.culprit == feature.animal)
+  (tale.story.hero == feature.animal or tale.story.culprit == feature.animal)
     and tale.story.paragraphs.any(paragraph => deeds.takes(paragraph, feature.stem))
 }
