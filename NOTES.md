@@ -11,6 +11,8 @@
 - **Does the mythology outlast a run?** Taken as yes, since it is "one growing mythology".
 - **What if one sentence of a line isn't understood, and another is?** The other still gets its
   tales. "I didn't catch" is the reply only if nothing on the line was understood.
+- **Do bears with thick coats give the Bear "Thick Coats"?** Yes, and whales "Big Bodies", since the
+  owner's list of parts that are told in the singular has neither, and others stay as typed.
 
 ## Rules that must always hold
 1. Each feature has exactly one origin, and asking again, in any of the ways that are understood,
@@ -33,19 +35,20 @@
 - What an animal can do is a feature too. It comes after the parts that it takes, so wings come
   before flying. If those parts were never all had at once, the teller says so and tells no tale.
 - A new tale also fits the words of those already saved, so the Snake loses its legs after any tale
-  in which it tramples. Saved tales that already contradict each other stay as they are.
+  in which it tramples. Saved tales that are wrong stay as they are, and new tales go along with
+  them, so a giraffe that was given "long necks" keeps them.
 - The tale in which a feature is won is both the winner's origin for it and the loser's reason for
   lacking it. The winner gets the plain part, without its looks.
 - Unasked, a feature is only won from a real animal that lacks it, and never from one that the
   child has said has it, earlier or on the same line.
 - "Not pink" and "no long tail" get no tale. Only whole parts and abilities can be missing.
-- Said of several animals, a part that each has one of is told in the singular, so giraffes with long
-  necks give the Giraffe a long neck. Those parts are the head, face, neck, back, belly, bottom,
-  skin, nose, mouth, tongue, tail, trunk, beak, mane, beard, shell, hump and pouch. Other parts stay
-  as typed, and so does any that's counted, even vaguely, as in "lots of tails".
+- Said of several animals, a part that each has one of is told in the singular, so giraffes with
+  long necks give the Giraffe a long neck. Those parts are the head, face, neck, back, belly,
+  bottom, skin, nose, mouth, tongue, tail, trunk, beak, mane, beard, shell, hump and pouch. Other
+  parts stay as typed, and so does any that's counted, even vaguely, as in "lots of tails".
 - "It" is the animal last talked about in this run. After a sentence that isn't understood, it's
-  nobody until an animal is named. So it is after skipped words that may name one, such as "look at
-  the zebra".
+  nobody until an animal is named. The same goes after skipped words that may name one, such as
+  "look at the zebra".
 - Each animal in a list, such as "zebras and tigers", gets its own tale. "It" is then the last of
   them, and "they" are all of them. In "a cat and a dog with spots", only the dog has spots.
 - "This is a flibber", "my animal is a flibber", "I made up a flibber", "I invented a flibber" and
@@ -57,8 +60,8 @@
 - To say or go moo is to moo, and so for any noise. Saying hello is a knack of its own.
 - "A giraffes neck" needs no apostrophe, if the part is one that the teller knows.
 - "How big is..." and "how many..." ask for no tale, and aren't understood.
-- Other words before a verb or "with" are all the animal's name, so "a purple elephant with wings" is
-  about the Purple Elephant, as "the blue whale" is about the Blue Whale.
+- Other words before a verb or "with" are all the animal's name, so "a purple elephant with wings"
+  is about the Purple Elephant, as "the blue whale" is about the Blue Whale.
 - The tales in one reply are printed in mythical order, each with a remark on where it now falls.
   That remark can change as the mythology grows, and is no part of the tale.
 - The same questions in the same order always make the same mythology.

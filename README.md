@@ -26,9 +26,13 @@ Each question brings its tales. The belly was asked about last, but it had to ha
 `book` prints the whole collection in that order, and `about the cow` lists one animal's tales.
 There's also `help` and `quit`.
 
-Words that only lead up to "why" or "how" are skipped, as in "Mummy, can you tell me why...". An
-animal's name never holds the word why, how, about, say, called, than or because. So the teller can't follow
-"Why is the elephant bigger than the mouse?", and says that it didn't catch it, and saves nothing.
+You can ask about several animals at once, as in "Why do zebras and tigers have stripes?", or
+introduce your own: "I made up a flibber. It has wings." Words that only lead up to "why" or "how"
+are skipped, as in "Mummy, can you tell me why...".
+
+An animal's name never holds the word why, how, about, say, called, than or because. So the teller
+can't follow "Why is the elephant bigger than the mouse?" It says that it didn't catch that, and
+saves nothing.
 
 The tales are kept in mythology.json, in the current folder. `tmp/cow other.json` keeps a separate
 mythology. If the file can't be read or saved, the program says so and exits with 1.
@@ -52,12 +56,14 @@ mythology, it's proved that:
   words alone. The teller knows the parts in src/vocabulary.stet, and src/deeds.stet lists the deeds
   that take one. Any other verb is only known to take itself, so an animal that can't count has
   never "counted", but one that can't cook may have "baked".
-- Understanding English, and knowing that two wordings mean one feature.
+- Understanding English, such as which animal a feature is meant for, and knowing that two
+  wordings mean one feature.
 - That a question gets a tale, and that the book prints them all in order.
 - Saving, with crashes, and with two runs at once.
 
-A question takes about 30 ms with 1,000 tales in the file, and 2 s with 10,000.
+A question takes about 40 ms with 1,000 tales in the file, and 3 s with 10,000.
 
 ## Where things are
-src/mythology.stet has the rules, and src/teller.stet makes up tales and places them. To add a
-mishap, put it in one of the lists in src/lore/.
+src/mythology.stet has the rules, and src/teller.stet makes up tales and places them. A line is
+read by src/sentences.stet, src/clauses.stet and src/reading.stet, in that order. To add a mishap,
+put it in one of the lists in src/lore/, and its deeds in src/deeds.stet.
