@@ -47,64 +47,73 @@ fn joined(text: Str) -> Text {
 
 fn words_in(text: Str) -> List<Text> { deeds.words_in(joined(text)) }
 
-// Pairs of an animal and a part, or a knack.
+// Pairs of an animal and a part, a look or a knack.
 data Change { gained: (Text, Text)? = none, lost: (Text, Text)? = none }
 
+// "Three tails" and "three tail" are the same to a reader.
+fn pair(who: Text, what: [Text]) -> (Text, Text) {
+  (who, what.map(word => english.singular(word)).join(" "))
+}
+
 fn change_in(title: Str) -> Change {
-  match words_in(title)[..] {
-    ["how", "the", who, "got", "its", what] => Change { gained: (who, what) }
-    ["how", "the", who, "lost", "its", what] => Change { lost: (who, what) }
-    ["how", "the", who, "won", "the", loser, "s", what] => Change {
-      gained: (who, what),
-      lost: (loser, what),
+  words = words_in(title).filter(word => word is not "its" | "power" | "to")
+  match words[..] {
+    ["how", "the", who, "got" | "learned", ..] => Change { gained: pair(who, words[4..]) }
+    ["how", "the", who, "lost", ..] => Change { lost: pair(who, words[4..]) }
+    ["how", "the", who, "won", "the", loser, "s", ..] => Change {
+      gained: pair(who, words[7..]),
+      lost: pair(loser, words[7..]),
     }
-    ["how", "the", who, "learned", "to", what] => Change { gained: (who, what) }
-    ["how", "the", who, "lost", "its", "power", "to", what] => Change { lost: (who, what) }
-    ["how", "the", who, "won", "the", loser, "s", "power", "to", what] => Change {
-      gained: (who, what),
-      lost: (loser, what),
-    }
-    else => Change {}
+    else => panic("every title says what happened")
   }
 }
+
+// Whether the feature is gained in this tale or a later one, or was lost in an earlier one.
+fn is_lacking(changes: [Change], at: Size, feature: (Text, Text)) -> Bool {
+  changes[at..].any(change => change.gained == feature)
+    or changes[..at].any(change => change.lost == feature)
+}
+
+fn is_part(word: Text) -> Bool { parts.has(word) or vocabulary.is_known_part(word) }
 
 // What a reader would take the animals to have, from the parts that are named and what is done.
 fn shown_in(story: Story) -> List<(Text, Text)> {
   var shown = List<(Text, Text)>()
   (hero, culprit, own) = (joined(story.hero), joined(story.culprit), story.phrase.noun)
-  if story.phrase.look != "" and parts.has(own) { shown.push((hero, own)) }
+  if story.phrase.look != "" and is_part(own) { shown.push(pair(hero, [own])) }
   for sentence in story.paragraphs.join(" ").split('.') {
     if sentence.contains("This was before") or sentence.contains("By then the") { continue }
     words = words_in(sentence)
     subject = words.first_where(word => word == hero or word == culprit) else continue
-    for word in words {
+
+    // As in "Now the Wug could run fast, and was so proud of it".
+    if sentence.cut_text(", and was so proud") is (boast, some(_)) {
+      shown.push(pair(subject, words_in(boast)[4..].filter(word => word is not "a" | "an" | "its")))
+    }
+
+    for at, word in words {
       if word is "said" | "told" | "shouted" {
         shown.append([(subject, "talk"), (subject, "mouth")])
       }
 
       if word is "swallowed" | "yawned" | "drank" { shown.push((hero, "mouth")) }
       if word == "slept" { shown.push((hero, "sleep")) }
-      is_feature = parts.has(word)
-        or knacks.has(word)
-        or vocabulary.part_named(english.singular(word)) is not none
-      if not is_feature or own.words().has(word) { continue }
-      shown.push((if sentence.contains(" with its ") { culprit } else { subject }, word))
+      if not (is_part(word) or knacks.has(word)) or own.words().has(word) { continue }
+      owner = if sentence.contains(" with its ") { culprit } else { subject }
+      shown.push(pair(owner, [word]))
+
+      // "its big ears"
+      if words.get(at - 2) == "its" { shown.push(pair(owner, words[at - 1..=at])) }
     }
   }
 
   shown
 }
 
-test "no tale shows a feature before it is gained, or after it is lost" (seed: u16) {
-  set_time_limit(120s)
-  stories = stories_after(seed)
+fn expect_features_only_while_had(stories: [Story]) {
   changes = stories.map(story => change_in(story.title))
   for at, story in stories {
-    for feature in shown_in(story) {
-      expect not changes[at..].any(change => change.gained == feature)
-      expect not changes[..at].any(change => change.lost == feature)
-    }
-
+    expect shown_in(story).filter(feature => is_lacking(changes, at, feature)) == []
     if changes[at].gained is some(gained) {
       expect changes.count(change => change.gained == gained) == 1
       expect not changes[..at].any(change => change.lost == gained)
@@ -112,24 +121,32 @@ test "no tale shows a feature before it is gained, or after it is lost" (seed: u
   }
 }
 
-test "what a tale says is gone, or still to come, really is" (seed: u16) {
+test "no tale shows a feature before it is gained, or after it is lost" (seed: u16) {
   set_time_limit(120s)
-  stories = stories_after(seed)
+  expect_features_only_while_had(stories_after(seed))
+}
+
+fn expect_true_landmarks(stories: [Story]) {
   changes = stories.map(story => change_in(story.title))
   for at, story in stories {
     for sentence in story.paragraphs[0].split('.') {
-      match words_in(sentence)[..] {
-        ["by", "then", "the", who, "had", "no", what]
-            | ["by", "then", "the", who, "could", "not", what] => {
-          expect changes[..at].any(change => change.lost == (who, what))
+      words = words_in(sentence).filter(word => word is not "its" | "to")
+      match words[..] {
+        ["by", "then", "the", who, ..] => {
+          expect changes[..at].any(change => change.lost == pair(who, words[6..]))
         }
-        ["this", "was", "before", "the", who, "got", "its", what] => {
-          expect changes[at + 1..].any(change => change.gained == (who, what))
+        ["this", "was", "before", "the", who, ..] => {
+          expect changes[at + 1..].any(change => change.gained == pair(who, words[6..]))
         }
         else => {}
       }
     }
   }
+}
+
+test "what a tale says is gone, or still to come, really is" (seed: u16) {
+  set_time_limit(120s)
+  expect_true_landmarks(stories_after(seed))
 }
 
 test "every question gets its tale, which never changes or moves past another" (seed: u16) {
@@ -202,6 +219,13 @@ fn deeds_in(story: Story) -> List<(Text, Text)> {
   done
 }
 
+fn expect_deeds_only_while_able(stories: [Story]) {
+  changes = stories.map(story => change_in(story.title))
+  for at, story in stories {
+    expect deeds_in(story).filter(((who, what)) => is_lacking(changes, at, pair(who, [what]))) == []
+  }
+}
+
 // Gives or takes away something that a deed takes, and often one that a tale has already shown.
 fn line_about_means(edit rng: Rng, mythology: Mythology) -> Text {
   var (animal, what) = (one_of(edit rng, ["wug", "fox"]), one_of(edit rng, words_in(means)))
@@ -229,15 +253,7 @@ test "no animal does what takes a part or an ability that it lacks at the time" 
     }
   }
 
-  changes = mythology.tales.map(tale => change_in(tale.story.title))
-  for at, tale in mythology.tales {
-    lacking = deeds_in(tale.story).filter(deed => {
-      changes[at..].any(change => change.gained == deed)
-        or changes[..at].any(change => change.lost == deed)
-    })
-
-    expect lacking == []
-  }
+  expect_deeds_only_while_able(mythology.tales.map(tale => tale.story))
 }
 
 // The first tale is as the teller used to save it, with nothing of its deeds in its record.
