@@ -1,13 +1,15 @@
 // Has long, random conversations, and checks the book as a reader would: from its words, and not
 // from the events that the proofs are about.
 import random { Rng }
-import ./conversation
+import ./conversation { Conversation }
 import ./deeds
 import ./english
-import ./mythology { Event, Mythology, Tale }
+import ./mythology { Event, Feature, Mythology, Tale }
 import ./narration { Story }
+import ./phrases { Phrase }
 import ./reading
-import ./vocabulary
+import ./teller { Question }
+import ./vocabulary { Knack, Look, Part }
 
 // There are few of each, so that questions often touch the same feature.
 const animals: List<Text> = ["wug", "frog", "fox", "snake", "monkey"]
@@ -55,7 +57,14 @@ fn pair(who: Text, what: [Text]) -> (Text, Text) {
   (who, what.map(word => english.singular(word)).join(" "))
 }
 
+// Being smooth isn't being able to smooth.
+fn all_over(who: Text, look: Text) -> (Text, Text) { (who, "{look} body") }
+
 fn change_in(title: Str) -> Change {
+  if words_in(title)[..] is ["how", "the", who, "got", look] {
+    return Change { gained: all_over(who, look) }
+  }
+
   words = words_in(title).filter(word => word is not "its" | "power" | "to")
   match words[..] {
     ["how", "the", who, "got" | "learned", ..] => Change { gained: pair(who, words[4..]) }
@@ -88,7 +97,10 @@ fn shown_in(story: Story) -> List<(Text, Text)> {
 
     // As in "Now the Wug could run fast, and was so proud of it".
     if sentence.cut_text(", and was so proud") is (boast, some(_)) {
-      shown.push(pair(subject, words_in(boast)[4..].filter(word => word is not "a" | "an" | "its")))
+      said = words_in(boast).filter(word => word is not "a" | "an" | "its")
+      shown.push(
+        if said[3] == "was" { all_over(subject, said[4]) } else { pair(subject, said[4..]) }
+      )
     }
 
     for at, word in words {
@@ -130,15 +142,13 @@ fn expect_true_landmarks(stories: [Story]) {
   changes = stories.map(story => change_in(story.title))
   for at, story in stories {
     for sentence in story.paragraphs[0].split('.') {
-      words = words_in(sentence).filter(word => word is not "its" | "to")
-      match words[..] {
-        ["by", "then", "the", who, ..] => {
-          expect changes[..at].any(change => change.lost == pair(who, words[6..]))
-        }
-        ["this", "was", "before", "the", who, ..] => {
-          expect changes[at + 1..].any(change => change.gained == pair(who, words[6..]))
-        }
-        else => {}
+      words = words_in(sentence).filter(word => word != "its")
+      if words[..] is ["by", "then", "the", who, ..] {
+        expect changes[..at].any(change => change.lost == pair(who, words[6..]))
+      }
+
+      if sentence.cut_text("This was before") is (_, some(gain)) {
+        expect changes[at + 1..].any(change => change.gained == change_in("How{gain}").gained)
       }
     }
   }
@@ -203,6 +213,12 @@ fn deeds_in(story: Story) -> List<(Text, Text)> {
     for at, word in words {
       subject = words[..at].first_where(earlier => cast.has(earlier)) else continue
       if words.get(at - 1) == "not" { continue }
+
+      // Nobody spots anything in "had spotted teeth".
+      if vocabulary.is_known_adjective(word) and words.get(at + 1) is some(next) and is_part(next) {
+        continue
+      }
+
       doer = words[..at].last_where(earlier => earlier != "was") else continue
       for needed in it_takes(word).words() {
         if story.phrase.noun == word and subject != cast[0] { continue }
@@ -270,4 +286,132 @@ test "a saved tale's words stay true, though its record leaves their deeds out" 
   (line, place) = each(("has legs", 1), ("has no legs", 0), ("can build", 1), ("can't walk", 0))
   _ = ask(edit mythology, "the wug{seed} {line}")
   expect mythology.tales.size == 2 and mythology.tales[place].story == story
+}
+
+// A few of each kind of word, so that one conversation often comes back to the same feature.
+data Topics { animals: List<Text>, parts: List<Text>, looks: List<Text>, knacks: List<Text> }
+
+// Most of these also turn up unasked, as tricksters or in contests.
+const many_animals: List<Text> = [
+  "wug", "snorgle", "frog", "fox", "snake", "monkey", "worm", "crow", "spider", "pig", "bat",
+  "goat", "otter", "penguin", "polar bear", "guinea pig",
+]
+
+const more_knacks: List<Text> = ["swim", "dig", "kick", "chew", "count", "run fast", "breathe fire"]
+
+fn few_of(edit rng: Rng, count: Size, take words: List<Text>) -> List<Text> {
+  rng.shuffle(edit words)
+  words.truncate(count)
+  words
+}
+
+fn random_topics(edit rng: Rng) -> Topics {
+  Topics {
+    animals: few_of(edit rng, 4, many_animals),
+    parts: few_of(edit rng, 2, parts)
+      + few_of(edit rng, 3, Part.all.map(part => part.usual_noun())),
+    looks: few_of(edit rng, 3, looks + ["two"])
+      + few_of(edit rng, 2, Look.all.map(look => look.name)),
+    knacks: few_of(edit rng, 3, Knack.all.map(knack => knack.name) + more_knacks),
+  }
+}
+
+// What can be said of an animal: its words after "they", and what they mean.
+data Remark { words: Text, phrase: Phrase, is_missing: Bool = false }
+
+fn Topics.remark(self, edit rng: Rng) -> Remark {
+  (part, look, knack) =
+    (one_of(edit rng, @parts), one_of(edit rng, @looks), one_of(edit rng, @knacks))
+  ability = phrases.knack(words_in(knack))
+  match rng.below(8) {
+    0 => Remark { words: "have no {part}", phrase: phrases.part(part), is_missing: true }
+    1 => Remark { words: "can't {knack}", phrase: ability, is_missing: true }
+    2 => Remark { words: "can {knack}", phrase: ability }
+    3 if vocabulary.count_in(look) is none => Remark {
+      words: "are {look}",
+      phrase: phrases.body.described_as(look),
+    }
+    4 | 5 => Remark { words: "have {look} {part}", phrase: phrases.part(part).described_as(look) }
+    else => Remark { words: "have {part}", phrase: phrases.part(part) }
+  }
+}
+
+// Each feature that a line gives or denies, with whether it's missing.
+data Line { words: Text = "", meaning: Set<(Feature, Bool)> = Set() }
+
+// One or two sentences, each of which says up to three things of up to three animals.
+fn Topics.line(self, edit rng: Rng) -> Line {
+  var line = Line {}, cast = List<Text>()
+  for _ in 0..rng.between(1, 2) {
+    var subject = "They"
+    if cast.is_empty() or rng.below(2) == 0 {
+      cast = few_of(edit rng, rng.between(1, 3), @animals)
+      names = cast.map(animal => if animal == "fox" { "foxes" } else { "{animal}s" })
+      subject = listed(names)
+    }
+
+    var said = List<Text>()
+    for _ in 0..rng.between(1, 3) {
+      remark = @remark(edit rng)
+      said.push(remark.words)
+      for animal in cast {
+        line.meaning.add((remark.phrase.of(animal), remark.is_missing))
+      }
+    }
+
+    line.words.add("{subject} {listed(said)}. ")
+  }
+
+  line
+}
+
+fn listed(items: [Text]) -> Text {
+  if items is [a, b, c] { "{a}, {b} and {c}" } else { items.join(" and ") }
+}
+
+// As when the Goat loses its mouth before it gets its teeth, and so can never chew.
+fn needs_never_meet(mythology: Mythology, question: Question) -> Bool {
+  needs = question.phrase.needs(question.animal)
+  last_gain = needs.filter_map(need => mythology.origin_of(need)).max() else return false
+  needs.any(need => mythology.loss_of(need) is some(loss) and loss < last_gain)
+}
+
+test "lists of animals, and lines with several features, keep every rule" (seed: u16) {
+  set_time_limit(120s)
+  var mythology = Mythology(), rng = random.new(seed), chat = Conversation()
+  topics = random_topics(edit rng)
+  for _ in 0..10 {
+    line = topics.line(edit rng)
+    :ask(questions) = chat.understand(line.words) else panic("it's a plain line")
+    heard = Set.of(questions.map(question => (question.feature(), question.is_missing)))
+    expect (line.words, heard) == (line.words, line.meaning)
+
+    before = copy mythology.tales
+    reply = conversation.tell(edit mythology, questions)
+    expect mythology.tales.filter(tale => before.has(tale)) == before
+
+    // The reply has each new tale, and the tale for each question, unless it says why there's none.
+    titles = mythology.tales.map(tale => tale.story.title)
+    headings = reply.lines().map(row => copy row).filter(row => titles.has(row))
+    expect headings == titles.filter(title => headings.has(title))
+    expect mythology.tales.all(tale => before.has(tale) or headings.has(tale.story.title))
+    for question in questions {
+      if mythology.tales.first_where(tale => question.is_answered_by(tale)) is some(tale) {
+        expect headings.has(tale.story.title)
+      } else if needs_never_meet(mythology, question) {
+        expect reply.contains("By the tales told so far")
+      } else {
+        expect question.phrase.look != "" and reply.contains("But {english.the(question.animal)} ")
+      }
+    }
+
+    var again = copy mythology
+    expect conversation.tell(edit again, questions) == reply and again == mythology
+  }
+
+  stories = mythology.tales.map(tale => tale.story)
+  expect stories.all(story => story.hero != story.culprit)
+  expect_features_only_while_had(stories)
+  expect_true_landmarks(stories)
+  expect_deeds_only_while_able(stories)
 }
