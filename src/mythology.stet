@@ -31,6 +31,11 @@ pub fn Feature.underlies(self, other: Feature) -> Bool {
   @animal == other.animal and @stem == other.stem and (@look == "" or @look == other.look)
 }
 
+// As a long tail is of a tail.
+pub spec fn Feature.is_look_of(self, part: Feature) -> Bool {
+  @look != "" and part == Feature { ..self, look: "" }
+}
+
 // Whether the animal has to have the feature when the event begins.
 fn Event.relies_on(self, feature: Feature) -> Bool {
   @used.any(used => feature.underlies(used)) or (@lost is some(lost) and feature.underlies(lost))
@@ -66,11 +71,16 @@ pub fn Mythology.loss_of(self, feature: Feature) -> Size? {
 }
 
 // Whether the event could happen just before the tale at this position, or last of all.
-spec fn Mythology.has_room(self, event: Event, at: Int) -> Bool {
+pub spec fn Mythology.has_room(self, event: Event, at: Int) -> Bool {
   event.is_possible()
     and 0 <= at <= @tales.size
     and (every i in 0..at { @tales[i].event.may_precede(event) })
     and (every i in at..@tales.size { event.may_precede(@tales[i].event) })
+}
+
+// Whether there's no time at which the event could have happened.
+pub spec fn Mythology.rules_out(self, event: Event) -> Bool {
+  every at in 0..=@tales.size { not @has_room(event, at) }
 }
 
 // Returns all the positions at which the event could happen, or none if there aren't any.
@@ -80,6 +90,7 @@ pub fn Mythology.window(self, event: Event) -> Window? {
   }
 
   claim if result is some(window) { 0 <= window.first <= window.last <= @tales.size }
+  claim (result is none) == @rules_out(event)
 
   if not event.is_possible() { return none }
   first = (@tales.find_last_where(tale => not event.may_precede(tale.event)) else -1) + 1
@@ -132,4 +143,25 @@ pub proof fn what_is_lost_stays_lost(mythology: Mythology, loss: Size, at: Size,
   claim not mythology.tales[at].event.used.has(feature)
   claim mythology.tales[at].event.gained != feature
   claim mythology.tales[at].event.lost != feature
+}
+
+// The rules never get in the way of a part, or of a look that takes nothing but its part.
+pub proof fn a_simple_feature_can_be_gained(mythology: Mythology, feature: Feature, event: Event) {
+  require event.gained == feature, event.lost is none
+  require every used in event.used { feature.is_look_of(used) }
+  require every tale in mythology.tales { tale.event.gained != feature }
+  claim not mythology.rules_out(event)
+
+  // It can come straight after the part's origin, or first of all if there's none.
+  part = Feature { ..feature, look: "" }
+  prove mythology.has_room(event, (mythology.origin_of(part) else -1) + 1)
+}
+
+pub proof fn a_part_can_be_lost(mythology: Mythology, part: Feature, event: Event) {
+  require event.lost == part, part.look == "", event.gained is none, event.used.is_empty()
+  require every tale in mythology.tales { tale.event.lost != part }
+  claim not mythology.rules_out(event)
+
+  // It can come last of all.
+  prove mythology.has_room(event, mythology.tales.size)
 }

@@ -30,3 +30,35 @@ expect needed(part("tail")).is_empty()
 expect needed(part("tail feathers").described_as("blue")) == ["tail feather", "tail", "feather"]
 expect needed(knack(["run", "fast"])) == ["leg", "to run"]
 expect needed(knack(["wag", "its", "zorbles"])) == ["zorble", "to wag"]
+
+// The teller is proved to have a tale for any feature like these, whatever else has been told.
+test "a known part takes nothing, and a look takes only its part" {
+  for known in Part.all {
+    bare = part(known.usual_noun())
+    expect needed(bare).is_empty()
+    for look in Look.all {
+      phrase = bare.described_as(look.name)
+      expect needed(phrase) == if phrase.look == "" { [] } else { [known.name] }
+    }
+  }
+}
+
+test "a knack takes the parts that it is done with" {
+  (verb, parts) = each(
+    ("fly", "wing"),
+    ("run", "leg"),
+    ("walk", "leg"),
+    ("hop", "leg"),
+    ("leap", "leg"),
+    ("see", "eye"),
+    ("hear", "ear"),
+    ("sniff", "nose"),
+    ("speak", "mouth"),
+    ("sing", "mouth"),
+    ("eat", "mouth"),
+    ("bite", "tooth"),
+    ("chew", "mouth tooth"),
+    ("swim", ""),
+  )
+  expect needed(knack([verb])).join(" ") == parts
+}

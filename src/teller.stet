@@ -6,7 +6,9 @@ import ./lore/losses
 import ./memories { Scene }
 import ./mishaps { Mishap }
 import ./motives
-import ./mythology { Event, Feature, Mythology, Tale, Window }
+import ./mythology {
+  Event, Feature, Mythology, Tale, Window, a_part_can_be_lost, a_simple_feature_can_be_gained,
+}
 import ./narration { Plot }
 import ./phrases { Phrase }
 import ./vocabulary { Cause }
@@ -40,12 +42,19 @@ pub fn answer(edit mythology: Mythology, question: Question, alongside: [Questio
     result is not none and mythology.tales == (old mythology).tales
   }
 
+  // There's always a tale, unless those already told leave no time for one.
+  claim if result is none { (old mythology).rules_out(question.least_event()) }
+
+  // No tales at all can stand in the way of a feature that takes nothing but its own part.
+  claim if question.is_simple() { result is not none }
+
   // Asking anew adds that one tale at most, and disturbs no other.
   claim mythology.tales == (old mythology).tales
     or (result is some(at)
       and mythology.tales[..at] + mythology.tales[at + 1..] == (old mythology).tales)
 
   if mythology.tales.find_where(tale => question.is_answered_by(tale)) is some(at) { return at }
+  proof a_simple_question_has_room(mythology, question)
   Draft { at, tale } = try draft(mythology, question, alongside)
   if not question.is_answered_by(tale) or not mythology.insert(at, tale) {
     panic("a draft is made to fit its question and its place")
@@ -58,6 +67,29 @@ pub fn Question.feature(self) -> Feature { @phrase.of(@animal) }
 
 pub fn Question.is_answered_by(self, tale: Tale) -> Bool {
   @feature() == if @is_missing { tale.event.lost } else { tale.event.gained }
+}
+
+// What any tale that answers the question has to do, and no more.
+pub fn Question.least_event(self) -> Event {
+  used = @phrase.needs(@animal)
+  if @is_missing { Event { lost: @feature(), used } } else { Event { gained: @feature(), used } }
+}
+
+spec fn Question.is_simple(self) -> Bool {
+  every need in @least_event().used { @feature().is_look_of(need) }
+}
+
+proof fn a_simple_question_has_room(mythology: Mythology, question: Question) {
+  require every tale in mythology.tales { not question.is_answered_by(tale) }
+  claim if question.is_simple() { not mythology.rules_out(question.least_event()) }
+
+  if question.is_simple() {
+    if question.is_missing {
+      a_part_can_be_lost(mythology, question.feature(), question.least_event())
+    } else {
+      a_simple_feature_can_be_gained(mythology, question.feature(), question.least_event())
+    }
+  }
 }
 
 // A long tail takes two tales, since the animal has to get a tail first. A long neck takes one.
@@ -77,12 +109,21 @@ pub fn opposite_of(mythology: Mythology, question: Question) -> Size? {
 }
 
 fn draft(mythology: Mythology, question: Question, alongside: [Question]) -> Draft? {
+  claim if result is none { mythology.rules_out(question.least_event()) }
+
   var rng = rng_for(mythology, question)
-  for mishap in candidates(mythology, question, edit rng) {
-    for _ in 0..tries_per_mishap {
+  choices = candidates(mythology, question, edit rng)
+  for tried, mishap in choices {
+    invariant if tried == choices.size { mythology.rules_out(question.least_event()) }
+
+    for tries in 0..tries_per_mishap {
+      invariant if tries > 0 and tried == choices.size - 1 {
+        mythology.rules_out(question.least_event())
+      }
+
       cast = find_cast(mythology, question, alongside, mishap, edit rng) else break
       event = event_of(mythology, question.phrase, cast, mishap) else continue
-      window = window_for(mythology, question.phrase, event) else continue
+      window = window_for(mythology, question, event) else continue
 
       // The later of two draws, since a late tale has more of a past to draw on.
       at = max(rng.between(window.first, window.last), rng.between(window.first, window.last))
@@ -105,7 +146,6 @@ fn draft(mythology: Mythology, question: Question, alongside: [Question]) -> Dra
     }
   }
 
-  // The last resort asked for nothing but the feature's own needs, so no tale could fit.
   none
 }
 
@@ -117,6 +157,12 @@ fn rng_for(mythology: Mythology, question: Question) -> Rng {
 
 // The mishaps that could answer the question, in the order to try them.
 fn candidates(mythology: Mythology, question: Question, edit rng: Rng) -> List<Mishap> {
+  // The last resort asks for nothing but the feature's own needs.
+  claim result.last() is some(last)
+    and last.is_passive
+    and last.cause != :winning
+    and (last.cause == :losing) == question.is_missing
+
   if question.is_missing {
     return freshest(mythology, :winning, edit rng)
       + freshest(mythology, :losing, edit rng)
@@ -153,6 +199,8 @@ fn find_cast(
   mishap: Mishap,
   edit rng: Rng,
 ) -> Cast? {
+  claim if mishap.cause != :winning { result is some(cast) and cast.hero == question.animal }
+
   asked = question.animal
   if mishap.cause != :winning {
     return Cast { hero: asked, culprit: find_culprit(mythology, asked, edit rng) }
@@ -216,9 +264,12 @@ fn event_of(mythology: Mythology, phrase: Phrase, cast: Cast, mishap: Mishap) ->
 
 // Returns the positions at which the event fits the other tales' words, as well as their records.
 // The words can show more: any verb at all, and in a file from an earlier version, listed deeds
-// too. Only the tales in which the feature could have been had are read, so this always leaves room
-// for an event that needs nothing else.
-fn window_for(mythology: Mythology, phrase: Phrase, event: Event) -> Window? {
+// too. Only the tales in which the feature could have been had are read.
+fn window_for(mythology: Mythology, question: Question, event: Event) -> Window? {
+  // The words always leave room for an event that needs nothing else.
+  claim if event == question.least_event() { (result is none) == mythology.rules_out(event) }
+
+  phrase = question.phrase
   var window = try mythology.window(event)
   if phrase.look != "" { return window }  // No deed takes a look.
   if event.gained is some(gained) {
