@@ -61,8 +61,22 @@ pub fn features_used(
   used
 }
 
+// Whether the scene still has the same animals gain and lose the same things, uses all that it did,
+// and still fits its place.
+pub spec fn Scene.elaborates(self, before: Scene) -> Bool {
+  @mythology == before.mythology
+    and @at == before.at
+    and (@plot.hero, @plot.culprit, @plot.phrase)
+      == (before.plot.hero, before.plot.culprit, before.plot.phrase)
+    and (@event.gained, @event.lost) == (before.event.gained, before.event.lost)
+    and (every feature in before.event.used { @event.used.has(feature) })
+    and (@mythology.has_room(@event, @at) or not @mythology.has_room(before.event, @at))
+}
+
 // Records that the tale uses these features, or returns false if they aren't all had at this time.
 fn Scene.use(edit self, features: [Feature]) -> Bool {
+  claim @elaborates(old self)
+
   var event = copy @event
   for feature in features { event.used.push_unique(feature) }
   if event != @event and not @mythology.allows(event, @at) { return false }
@@ -79,6 +93,8 @@ fn Scene.admit(edit self, words: Str) -> Bool {
 
 // `everyday` are the motives to fall back on, if the past doesn't give one.
 pub fn Scene.draw_on_the_past(edit self, edit rng: Rng, everyday: [Motive] = []) {
+  claim @elaborates(old self)
+
   has_past = @plot.mishap.cause != :winning and rng.below(5) > 0
   old_score = if has_past { @old_score(edit rng) } else { none }
   if (old_score else @first_admitted(everyday)) is some(motive) { @plot.motive = motive }
@@ -99,7 +115,11 @@ pub fn Scene.draw_on_the_past(edit self, edit rng: Rng, everyday: [Motive] = [])
 }
 
 fn Scene.first_admitted(edit self, choices: [Motive]) -> Motive? {
+  claim @elaborates(old self)
+
   for motive in choices {
+    invariant @elaborates(old self)
+
     if @admit(motive.words) { return motive }
   }
 
@@ -115,6 +135,8 @@ fn Scene.use_feature(
   suits: fn(Phrase) -> Bool,
   edit rng: Rng,
 ) -> Phrase? {
+  claim @elaborates(old self)
+
   gains = @mythology.tales[..@at].filter_map(tale => {
     if tale.event.gained?.animal == animal and suits(tale.story.phrase) {
       tale.story.phrase
@@ -133,6 +155,8 @@ fn Scene.use_feature(
 
 // Finds a motive in what has happened to the two of them before.
 fn Scene.old_score(edit self, edit rng: Rng) -> Motive? {
+  claim @elaborates(old self)
+
   var between_them = List<Motive>(), others = List<Motive>()
   for tale in @mythology.tales[..@at] {
     story = tale.story
@@ -173,6 +197,8 @@ fn Scene.landmarks(self) -> List<Text> {
 fn Scene.is_in_cast(self, animal: Str) -> Bool { animal == @plot.hero or animal == @plot.culprit }
 
 fn Scene.reaction(edit self, edit rng: Rng) -> Text? {
+  claim @elaborates(old self)
+
   if @use_feature(@plot.culprit, is_part, edit rng) is some(part) {
     mood = if @plot.motive.is_trick {
       "did its best to seem innocent"

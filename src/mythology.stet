@@ -48,6 +48,15 @@ fn Event.shows(self, feature: Feature) -> Bool {
 
 fn Event.is_possible(self) -> Bool { not (@gained is some(gained) and @relies_on(gained)) }
 
+// A contest's winner is another animal, and gains the very part that's lost, without any look.
+pub spec fn Event.is_fair(self) -> Bool {
+  if @gained is some(won) and @lost is some(lost) {
+    won.animal != lost.animal and won.stem == lost.stem and won.look == "" and lost.look == ""
+  } else {
+    true
+  }
+}
+
 fn Event.may_precede(self, later: Event) -> Bool {
   if later.gained is some(gained) and @shows(gained) { return false }
   not (@lost is some(lost) and later.shows(lost))
@@ -106,6 +115,7 @@ pub fn Mythology.allows(self, event: Event, at: Int) -> Bool {
 
 // Adds the tale at this position, or returns false if that would make any tale untrue.
 pub fn Mythology.insert(edit self, at: Int, take tale: Tale) -> Bool {
+  proved require tale.event.is_fair()
   claim result == (old self).has_room((old tale).event, at)
 
   // The tales already told keep their words and their order.

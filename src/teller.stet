@@ -48,6 +48,11 @@ pub fn answer(edit mythology: Mythology, question: Question, alongside: [Questio
   // No tales at all can stand in the way of a feature that takes nothing but its own part.
   claim if question.is_simple() { result is not none }
 
+  claim if result is some(at) and mythology.tales != (old mythology).tales {
+    question.is_truly_told_by(mythology.tales[at])
+      and question.robs_nobody(mythology.tales[at].event, old mythology, alongside)
+  }
+
   // Asking anew adds that one tale at most, and disturbs no other.
   claim mythology.tales == (old mythology).tales
     or (result is some(at)
@@ -57,6 +62,7 @@ pub fn answer(edit mythology: Mythology, question: Question, alongside: [Questio
   proof a_simple_question_has_room(mythology, question)
   Draft { at, tale } = try draft(mythology, question, alongside)
   if not question.is_answered_by(tale) or not mythology.insert(at, tale) {
+    prove false  // This can't be reached.
     panic("a draft is made to fit its question and its place")
   }
 
@@ -73,6 +79,39 @@ pub fn Question.is_answered_by(self, tale: Tale) -> Bool {
 pub fn Question.least_event(self) -> Event {
   used = @phrase.needs(@animal)
   if @is_missing { Event { lost: @feature(), used } } else { Event { gained: @feature(), used } }
+}
+
+// Whether the tale's record is of the animals and the feature that its story names, with all that
+// the feature takes. The hero is the one who loses, if anybody does, and then any gain is the
+// culprit's.
+pub spec fn Question.is_truly_told_by(self, tale: Tale) -> Bool {
+  Tale { event, story } = tale
+  (heros, culprits) = (@phrase.of(story.hero), @phrase.of(story.culprit))
+  @is_answered_by(tale)
+    and story.phrase == @phrase
+    and event.is_fair()
+    and (every need in @least_event().used { event.used.has(need) })
+    and if event.lost is none {
+      event.gained == heros
+    } else {
+      event.lost == heros and (event.gained is none or event.gained == culprits)
+    }
+}
+
+// Whether no animal loses, unasked, what an earlier tale or the same line says that it has.
+spec fn Question.robs_nobody(
+  self,
+  event: Event,
+  mythology: Mythology,
+  alongside: [Question],
+) -> Bool {
+  if not @is_missing and event.lost is some(lost) {
+    (every tale in mythology.tales {
+      not (tale.event.gained is some(gained) and lost.underlies(gained))
+    }) and (every other in alongside { other.is_missing or not lost.underlies(other.feature()) })
+  } else {
+    true
+  }
 }
 
 spec fn Question.is_simple(self) -> Bool {
@@ -110,6 +149,11 @@ pub fn opposite_of(mythology: Mythology, question: Question) -> Size? {
 
 fn draft(mythology: Mythology, question: Question, alongside: [Question]) -> Draft? {
   claim if result is none { mythology.rules_out(question.least_event()) }
+  claim if result is some(Draft { at, tale }) {
+    mythology.has_room(tale.event, at)
+      and question.is_truly_told_by(tale)
+      and question.robs_nobody(tale.event, mythology, alongside)
+  }
 
   var rng = rng_for(mythology, question)
   choices = candidates(mythology, question, edit rng)
@@ -163,6 +207,14 @@ fn candidates(mythology: Mythology, question: Question, edit rng: Rng) -> List<M
     and last.cause != :winning
     and (last.cause == :losing) == question.is_missing
 
+  claim every mishap in result {
+    if mishap.cause == :winning {
+      question.phrase.look == ""
+    } else {
+      (mishap.cause == :losing) == question.is_missing
+    }
+  }
+
   if question.is_missing {
     return freshest(mythology, :winning, edit rng)
       + freshest(mythology, :losing, edit rng)
@@ -185,6 +237,8 @@ fn candidates(mythology: Mythology, question: Question, edit rng: Rng) -> List<M
 
 // The mishaps of one kind, with those that have been told least often first.
 fn freshest(mythology: Mythology, cause: Cause, edit rng: Rng) -> List<Mishap> {
+  claim every mishap in result { mishap.cause == cause }
+
   var fitting = mishaps.caused_by(cause)
   rng.shuffle(edit fitting)
   fitting.sort_by(mishap => mythology.tales.count(tale => tale.story.mishap == mishap.name))
@@ -200,6 +254,14 @@ fn find_cast(
   edit rng: Rng,
 ) -> Cast? {
   claim if mishap.cause != :winning { result is some(cast) and cast.hero == question.animal }
+  claim if mishap.cause == :winning and result is some(cast) {
+    cast.hero != cast.culprit
+      and question.animal == if question.is_missing { cast.hero } else { cast.culprit }
+  }
+
+  claim if mishap.cause == :winning and result is some(cast) {
+    question.robs_nobody(Event { lost: question.phrase.of(cast.hero) }, mythology, alongside)
+  }
 
   asked = question.animal
   if mishap.cause != :winning {
@@ -268,6 +330,9 @@ fn event_of(mythology: Mythology, phrase: Phrase, cast: Cast, mishap: Mishap) ->
 fn window_for(mythology: Mythology, question: Question, event: Event) -> Window? {
   // The words always leave room for an event that needs nothing else.
   claim if event == question.least_event() { (result is none) == mythology.rules_out(event) }
+  claim if result is some(window) {
+    every at in window.first..=window.last { mythology.has_room(event, at) }
+  }
 
   phrase = question.phrase
   var window = try mythology.window(event)
