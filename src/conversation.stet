@@ -55,6 +55,21 @@ pub fn Conversation.understand(edit self, line: Str) -> Request {
 
 // Tells each tale that the questions call for, once, and in mythical order.
 pub fn tell(edit mythology: Mythology, questions: [Question]) -> Text {
+  make_up_tales(edit mythology, questions)
+  reply_to(mythology, questions)
+}
+
+fn make_up_tales(edit mythology: Mythology, questions: [Question]) {
+  for question in questions {
+    if teller.opposite_of(mythology, question) is not none { continue }
+    for step in question.steps() {
+      _ = teller.answer(edit mythology, step, alongside: questions)
+    }
+  }
+}
+
+// This only reads, once every new tale is in, so the same line gets the same reply again.
+fn reply_to(mythology: Mythology, questions: [Question]) -> Text {
   var parts = List<Text>(), answered = List<Question>()
   for question in questions {
     if teller.opposite_of(mythology, question) is some(at) {
@@ -69,7 +84,7 @@ pub fn tell(edit mythology: Mythology, questions: [Question]) -> Text {
     }
 
     for step in question.steps() {
-      if teller.answer(edit mythology, step, alongside: questions) is none {
+      if not mythology.tales.any(tale => step.is_answered_by(tale)) {
         claimed = "{the(step.animal)} {step.phrase.as_predicate(is_past: true)}"
         parts.push_unique(
           book.wrapped("By the tales told so far, there was never a time when {claimed}.")
@@ -80,7 +95,6 @@ pub fn tell(edit mythology: Mythology, questions: [Question]) -> Text {
     }
   }
 
-  // Positions are only settled once every new tale is in.
   for at, tale in mythology.tales {
     if not answered.any(question => question.is_answered_by(tale)) { continue }
     parts.push(book.page(tale.story, tale.story.title))

@@ -1,3 +1,5 @@
+import ./mythology { Event, Feature, Tale }
+
 data Talk { replies: List<Text>, mythology: Mythology }
 
 fn talk(lines: [Str]) -> Talk {
@@ -294,4 +296,32 @@ test "zebras and tigers each get their stripes" {
 test "an animal isn't robbed of what the same line says that it has" (seed: u8) {
   told = talk(["Why do wug{seed}s and frogs and gorillas and guinea pigs have tails?"])
   expect told.origins().size == 4 and told.mythology.tales.all(tale => tale.event.lost is none)
+}
+
+test "a line that is partly refused gets the same reply when it's asked again" {
+  wug = "the wug{each(1..=9)}"
+  told = talk(["{wug} is tall", "{wug} is small and big", "{wug} is small and big"])
+  expect told.replies[1].starts_with("But the Wug") and told.replies[2] == told.replies[1]
+}
+
+test "the second of two opposites on one line is refused" {
+  told =
+    talk([each("the wug has two tails and three tails", "the wug has two tails. It has 3 tails")])
+  expect told.origins() == ["wug has tails", "wug has two tails"]
+  expect told.replies[0].starts_with("But the Wug has two tails!")
+}
+
+test "there's no tale of a knack whose parts were never had together, and the child is told so" {
+  var mythology = Mythology()
+  story = talk(["the pig is pink"]).mythology.tales[0].story
+  (mouth, teeth) =
+    (Feature { animal: "goat", stem: "mouth" }, Feature { animal: "goat", stem: "tooth" })
+  for at, event in [Event { lost: mouth }, Event { gained: teeth }] {
+    expect mythology.insert(at, Tale { event, story })
+  }
+
+  line = each("the goat can chew", "the goat can't chew")
+  expect tell(edit mythology, reading.reading_of(line).questions)
+    == "By the tales told so far, there was never a time when the Goat could chew."
+  expect mythology.tales.size == 2
 }
