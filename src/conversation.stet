@@ -1,10 +1,13 @@
 // Works out what each line asks for, and answers its questions.
 import ./book
 import ./english { the }
-import ./mythology { Mythology }
+import ./mythology { Mythology, Tale, growth_adds_up }
 import ./reading
 import ./sentences
-import ./teller { Question }
+import ./teller { Question, are_opposed }
+import ./vocabulary
+
+part proofs/conversation
 
 pub const help = """
   Ask about any animal, real or invented, or describe one:
@@ -55,17 +58,55 @@ pub fn Conversation.understand(edit self, line: Str) -> Request {
 
 // Tells each tale that the questions call for, once, and in mythical order.
 pub fn tell(edit mythology: Mythology, questions: [Question]) -> Text {
-  make_up_tales(edit mythology, questions)
+  // The old tales are left alone, and the new ones were asked for and aren't the opposite of any.
+  claim mythology.grew_from(old mythology)
+  claim adds_only_for(questions, old mythology, mythology)
+  claim adds_no_opposites(old mythology, mythology)
+
+  // No question is passed over, and none is answered twice.
+  claim all_settled(questions, mythology)
+  claim if all_settled(questions, old mythology) { mythology == old mythology }
+  claim result == reply_to(mythology, questions)
+
+  for done, question in questions {
+    invariant mythology.grew_from(old mythology)
+    invariant adds_only_for(questions, old mythology, mythology)
+    invariant adds_no_opposites(old mythology, mythology)
+    invariant all_settled(questions[..done], mythology)
+    invariant if all_settled(questions, old mythology) { mythology == old mythology }
+
+    spec before = mythology
+    settle(edit mythology, question, alongside: questions)
+    proof one_more_question(questions, done, old mythology, before, mythology)
+  }
+
   reply_to(mythology, questions)
 }
 
-fn make_up_tales(edit mythology: Mythology, questions: [Question]) {
-  for question in questions {
-    if teller.opposite_of(mythology, question) is not none { continue }
-    for step in question.steps() {
-      _ = teller.answer(edit mythology, step, alongside: questions)
+// Makes up the tales that the question still needs, unless its opposite has been told.
+fn settle(edit mythology: Mythology, question: Question, alongside: [Question]) {
+  claim mythology.grew_from(old mythology)
+  claim adds_only_steps(question.steps(), old mythology, mythology)
+  claim adds_no_opposites(old mythology, mythology)
+  claim is_settled(question, mythology)
+  claim if is_settled(question, old mythology) { mythology == old mythology }
+
+  steps = question.steps()
+  if teller.opposite_of(mythology, question) is not none { return }
+  for done, step in steps {
+    invariant mythology.grew_from(old mythology)
+    invariant adds_only_steps(steps, old mythology, mythology)
+    invariant every asked in steps[..done] { asked.is_closed(mythology) }
+    invariant if every asked in steps { asked.is_closed(old mythology) } {
+      mythology == old mythology
     }
+
+    spec before = mythology
+    _ = teller.answer(edit mythology, step, alongside)
+    proof one_more_step(steps, done, old mythology, before, mythology)
   }
+
+  proof steps_add_no_opposites(question, steps, old mythology, mythology)
 }
 
 // This only reads, once every new tale is in, so the same line gets the same reply again.
@@ -105,4 +146,52 @@ fn reply_to(mythology: Mythology, questions: [Question]) -> Text {
   }
 
   parts.join("\n\n")
+}
+
+// Whether the question is refused for its opposite, or each step has its tale or is ruled out.
+spec fn is_settled(question: Question, mythology: Mythology) -> Bool {
+  opaque
+  question.is_contradicted(mythology)
+    or every step in question.steps() { step.is_closed(mythology) }
+}
+
+spec fn all_settled(questions: [Question], mythology: Mythology) -> Bool {
+  every question in questions { is_settled(question, mythology) }
+}
+
+spec fn adds_only_steps(steps: [Question], earlier: Mythology, later: Mythology) -> Bool {
+  every tale in later.tales {
+    earlier.tales.has(tale) or any step in steps { step.is_truly_told_by(tale) }
+  }
+}
+
+// Whether each new tale is one that a question called for.
+spec fn adds_only_for(questions: [Question], earlier: Mythology, later: Mythology) -> Bool {
+  opaque
+  every tale in later.tales {
+    earlier.tales.has(tale) or any question in questions { is_told_for(question, tale) }
+  }
+}
+
+spec fn is_told_for(question: Question, tale: Tale) -> Bool {
+  any step in question.steps() { step.is_truly_told_by(tale) }
+}
+
+// Whether any two tales that give an animal opposite looks were both there already.
+spec fn adds_no_opposites(earlier: Mythology, later: Mythology) -> Bool {
+  opaque
+  every a in later.tales {
+    every b in later.tales {
+      if give_opposite_looks(a, b) { earlier.tales.has(a) and earlier.tales.has(b) }
+    }
+  }
+}
+
+spec fn give_opposite_looks(a: Tale, b: Tale) -> Bool {
+  a.event.gained is some(one)
+    and b.event.gained is some(other)
+    and one != other
+    and one.look != ""
+    and other.look != ""
+    and are_opposed(one, other)
 }

@@ -92,6 +92,17 @@ pub spec fn Mythology.rules_out(self, event: Event) -> Bool {
   every at in 0..=@tales.size { not @has_room(event, at) }
 }
 
+// Whether all the earlier tales are still here, each once, with the same words and in the same
+// order, and whatever they ruled out still is.
+pub spec fn Mythology.grew_from(self, earlier: Mythology) -> Bool {
+  opaque
+  @tales.filter(tale => earlier.tales.has(tale)) == earlier.tales
+    and (every tale in earlier.tales { @tales.has(tale) })
+    and (every event: Event {
+      if earlier.rules_out(event) { @rules_out(event) }
+    })
+}
+
 // Returns all the positions at which the event could happen, or none if there aren't any.
 pub fn Mythology.window(self, event: Event) -> Window? {
   claim every at: Int {
@@ -121,6 +132,7 @@ pub fn Mythology.insert(edit self, at: Int, take tale: Tale) -> Bool {
   // The tales already told keep their words and their order.
   claim @tales
     == if result { (old @tales)[..at] + [old tale] + (old @tales)[at..] } else { old @tales }
+  claim if not (old @tales).has(old tale) { @grew_from(old self) }
 
   if not @allows(tale.event, at) { return false }
   @tales.insert(at, tale)
@@ -174,4 +186,26 @@ pub proof fn a_part_can_be_lost(mythology: Mythology, part: Feature, event: Even
 
   // It can come last of all.
   prove mythology.has_room(event, mythology.tales.size)
+}
+
+// An event that gains, loses and uses no more than another can happen wherever that one can.
+pub proof fn a_lesser_event_has_room(mythology: Mythology, lesser: Event, event: Event, at: Int) {
+  require mythology.has_room(event, at)
+  require lesser.gained is none or lesser.gained == event.gained
+  require lesser.lost is none or lesser.lost == event.lost
+  require every feature in lesser.used { event.used.has(feature) }
+  claim mythology.has_room(lesser, at)
+}
+
+pub proof fn growth_adds_up(first: Mythology, next: Mythology, last: Mythology) {
+  require next.grew_from(first), last.grew_from(next)
+  claim last.grew_from(first)
+
+  filtered_twice(last.tales, first.tales, next.tales)
+}
+
+proof fn filtered_twice(tales: [Tale], few: [Tale], more: [Tale]) {
+  require every tale in few { more.has(tale) }
+  claim tales.filter(tale => more.has(tale)).filter(tale => few.has(tale))
+    == tales.filter(tale => few.has(tale))
 }

@@ -7,11 +7,14 @@ import ./memories { Scene }
 import ./mishaps { Mishap }
 import ./motives
 import ./mythology {
-  Event, Feature, Mythology, Tale, Window, a_part_can_be_lost, a_simple_feature_can_be_gained,
+  Event, Feature, Mythology, Tale, Window, a_lesser_event_has_room, a_part_can_be_lost,
+  a_simple_feature_can_be_gained,
 }
 import ./narration { Plot }
 import ./phrases { Phrase }
 import ./vocabulary { Cause }
+
+part proofs/teller
 
 // Asks how an animal got a feature, or how it came to be missing one.
 pub data Question { animal: Text, phrase: Phrase, is_missing: Bool = false }
@@ -42,25 +45,30 @@ pub fn answer(edit mythology: Mythology, question: Question, alongside: [Questio
     result is not none and mythology.tales == (old mythology).tales
   }
 
-  // There's always a tale, unless those already told leave no time for one.
-  claim if result is none { (old mythology).rules_out(question.least_event()) }
-
-  // No tales at all can stand in the way of a feature that takes nothing but its own part.
-  claim if question.is_simple() { result is not none }
-
-  claim if result is some(at) and mythology.tales != (old mythology).tales {
-    question.is_truly_told_by(mythology.tales[at])
-      and question.robs_nobody(mythology.tales[at].event, old mythology, alongside)
-  }
-
   // Asking anew adds that one tale at most, and disturbs no other.
   claim mythology.tales == (old mythology).tales
     or (result is some(at)
       and mythology.tales[..at] + mythology.tales[at + 1..] == (old mythology).tales)
+  claim mythology.grew_from(old mythology)
+
+  // There's always a tale, unless those already told leave no time for one.
+  claim if result is none { question.is_ruled_out(old mythology) }
+  claim question.is_closed(mythology)
+  claim if question.is_closed(old mythology) { mythology == old mythology }
+
+  // No tales at all can stand in the way of a feature that takes nothing but its own part.
+  claim if question.is_simple() { result is not none }
+
+  claim every tale in mythology.tales {
+    (old mythology).tales.has(tale)
+      or (question.is_truly_told_by(tale)
+        and question.robs_nobody(tale.event, old mythology, alongside))
+  }
 
   if mythology.tales.find_where(tale => question.is_answered_by(tale)) is some(at) { return at }
   proof a_simple_question_has_room(mythology, question)
   Draft { at, tale } = try draft(mythology, question, alongside)
+  proof a_lesser_event_has_room(mythology, question.least_event(), tale.event, at)
   if not question.is_answered_by(tale) or not mythology.insert(at, tale) {
     prove false  // This can't be reached.
     panic("a draft is made to fit its question and its place")
@@ -81,64 +89,19 @@ pub fn Question.least_event(self) -> Event {
   if @is_missing { Event { lost: @feature(), used } } else { Event { gained: @feature(), used } }
 }
 
-// Whether the tale's record is of the animals and the feature that its story names, with all that
-// the feature takes. The hero is the one who loses, if anybody does, and then any gain is the
-// culprit's.
-pub spec fn Question.is_truly_told_by(self, tale: Tale) -> Bool {
-  Tale { event, story } = tale
-  (heros, culprits) = (@phrase.of(story.hero), @phrase.of(story.culprit))
-  @is_answered_by(tale)
-    and story.phrase == @phrase
-    and event.is_fair()
-    and (every need in @least_event().used { event.used.has(need) })
-    and if event.lost is none {
-      event.gained == heros
-    } else {
-      event.lost == heros and (event.gained is none or event.gained == culprits)
-    }
-}
-
-// Whether no animal loses, unasked, what an earlier tale or the same line says that it has.
-spec fn Question.robs_nobody(
-  self,
-  event: Event,
-  mythology: Mythology,
-  alongside: [Question],
-) -> Bool {
-  if not @is_missing and event.lost is some(lost) {
-    (every tale in mythology.tales {
-      not (tale.event.gained is some(gained) and lost.underlies(gained))
-    }) and (every other in alongside { other.is_missing or not lost.underlies(other.feature()) })
-  } else {
-    true
-  }
-}
-
-spec fn Question.is_simple(self) -> Bool {
-  every need in @least_event().used { @feature().is_look_of(need) }
-}
-
-proof fn a_simple_question_has_room(mythology: Mythology, question: Question) {
-  require every tale in mythology.tales { not question.is_answered_by(tale) }
-  claim if question.is_simple() { not mythology.rules_out(question.least_event()) }
-
-  if question.is_simple() {
-    if question.is_missing {
-      a_part_can_be_lost(mythology, question.feature(), question.least_event())
-    } else {
-      a_simple_feature_can_be_gained(mythology, question.feature(), question.least_event())
-    }
-  }
-}
-
 // A long tail takes two tales, since the animal has to get a tail first. A long neck takes one.
 pub fn Question.steps(self) -> List<Question> {
+  claim result.last() == self
+  claim every step in result { step == self or step.phrase.look == "" }
+
   if @phrase.look == "" or @phrase.is_inborn() { return [self] }
   [Question { ..self, phrase: @phrase.bare() }, self]
 }
 
 // Returns the position of a tale that says the opposite, as a long neck's does of a short one.
 pub fn opposite_of(mythology: Mythology, question: Question) -> Size? {
+  claim (result is not none) == question.is_contradicted(mythology)
+
   part = question.phrase.bare().of(question.animal)
   mythology.tales.find_where(tale => {
     tale.event.gained is some(gained)
@@ -148,7 +111,7 @@ pub fn opposite_of(mythology: Mythology, question: Question) -> Size? {
 }
 
 fn draft(mythology: Mythology, question: Question, alongside: [Question]) -> Draft? {
-  claim if result is none { mythology.rules_out(question.least_event()) }
+  claim if result is none { question.is_ruled_out(mythology) }
   claim if result is some(Draft { at, tale }) {
     mythology.has_room(tale.event, at)
       and question.is_truly_told_by(tale)
@@ -158,12 +121,10 @@ fn draft(mythology: Mythology, question: Question, alongside: [Question]) -> Dra
   var rng = rng_for(mythology, question)
   choices = candidates(mythology, question, edit rng)
   for tried, mishap in choices {
-    invariant if tried == choices.size { mythology.rules_out(question.least_event()) }
+    invariant if tried == choices.size { question.is_ruled_out(mythology) }
 
     for tries in 0..tries_per_mishap {
-      invariant if tries > 0 and tried == choices.size - 1 {
-        mythology.rules_out(question.least_event())
-      }
+      invariant if tries > 0 and tried == choices.size - 1 { question.is_ruled_out(mythology) }
 
       cast = find_cast(mythology, question, alongside, mishap, edit rng) else break
       event = event_of(mythology, question.phrase, cast, mishap) else continue
@@ -359,4 +320,71 @@ fn window_for(mythology: Mythology, question: Question, event: Event) -> Window?
 fn shows(tale: Tale, feature: Feature) -> Bool {
   (tale.story.hero == feature.animal or tale.story.culprit == feature.animal)
     and tale.story.paragraphs.any(paragraph => deeds.takes(paragraph, feature.stem))
+}
+
+// The terms that the claims use.
+
+// Whether the tales leave no time at which the animal has all that the feature takes, and could
+// gain or lose it.
+pub spec fn Question.is_ruled_out(self, mythology: Mythology) -> Bool {
+  @least_event() returns _ and mythology.rules_out(@least_event())
+}
+
+// As a long neck and a short one are, on the same animal.
+pub spec fn are_opposed(one: Feature, other: Feature) -> Bool {
+  one.animal == other.animal
+    and one.stem == other.stem
+    and vocabulary.are_opposites(one.look, other.look)
+}
+
+pub spec fn Question.is_contradicted(self, mythology: Mythology) -> Bool {
+  opaque
+  any tale in mythology.tales {
+    tale.event.gained is some(told) and are_opposed(told, @feature())
+  }
+}
+
+// Whether the question has its tale, or can never have one.
+pub spec fn Question.is_closed(self, mythology: Mythology) -> Bool {
+  opaque
+  (any tale in mythology.tales { @is_answered_by(tale) }) or @is_ruled_out(mythology)
+}
+
+// Whether the tale's record is of the animals and the feature that its story names, with all that
+// the feature takes. The hero is the one who loses, if anybody does, and then any gain is the
+// culprit's.
+pub spec fn Question.is_truly_told_by(self, tale: Tale) -> Bool {
+  opaque
+  Tale { event, story } = tale
+  (heros, culprits) = (@phrase.of(story.hero), @phrase.of(story.culprit))
+  @is_answered_by(tale)
+    and story.phrase == @phrase
+    and event.is_fair()
+    and (every need in @least_event().used { event.used.has(need) })
+    and if event.lost is none {
+      event.gained == heros
+    } else {
+      event.lost == heros and (event.gained is none or event.gained == culprits)
+    }
+}
+
+// Whether no animal loses, unasked, what an earlier tale or the same line says that it has.
+spec fn Question.robs_nobody(
+  self,
+  event: Event,
+  mythology: Mythology,
+  alongside: [Question],
+) -> Bool {
+  if not @is_missing and event.lost is some(lost) {
+    (every tale in mythology.tales {
+      not (tale.event.gained is some(gained) and lost.underlies(gained))
+    }) and (every other in alongside { other.is_missing or not lost.underlies(other.feature()) })
+  } else {
+    true
+  }
+}
+
+// Whether the feature takes nothing, or is a look that takes only its part.
+spec fn Question.is_simple(self) -> Bool {
+  every need in @least_event().used { @feature().is_look_of(need) }
 }

@@ -201,11 +201,13 @@ table multiplier(word: Str) -> Int? {
   else       => none
 }
 
+const spaces_and_hyphens = ascii_set(" -")
+
 // Reads a count such as "8", "eight", "twenty-one" or "two hundred".
 pub fn count_in(words: Str) -> Int? {
   if words.parse_digits(10) is some(digits) { return Int.of(digits) }
   var count = 0
-  for word in words.replace("-", " ").split(' ') {
+  for word in words.split_in(spaces_and_hyphens) {
     count = if numbers.find(word) is some(units) {
       try count.checked_add(units)
     } else if tens.find(word) is some(at) {
@@ -254,10 +256,17 @@ pub fn is_verb(word: Str) -> Bool { knack_named(word) is not none or is_among(wo
 
 // Whether one part can't have both looks, as with long and short, or two different counts.
 pub fn are_opposites(a: Str, b: Str) -> Bool {
+  claim never panics
+  claim terminates
+
   if count_in(a) is some(one) and count_in(b) is some(other) { return one != other }
   rules_out(a, b) or rules_out(b, a)
 }
 
 fn rules_out(a: Str, b: Str) -> Bool {
   Look.from_name(a) is some(look) and is_among(b, look.opposites)
+}
+
+pub proof fn opposites_go_both_ways(a: Str, b: Str) {
+  claim are_opposites(a, b) == are_opposites(b, a)
 }

@@ -1,0 +1,101 @@
+// Why the claims on a whole line follow from those on one answer.
+part of conversation
+
+// Asking a line again changes nothing, and brings the same reply, word for word.
+pub fn a_line_gets_the_same_reply_again(take mythology: Mythology, line: [Question]) -> Bool {
+  claim result
+
+  reply = tell(edit mythology, line)
+  told = copy mythology
+  tell(edit mythology, line) == reply and mythology == told
+}
+
+// It adds nothing later on either, whatever has been asked in between.
+pub proof fn a_line_stays_settled(line: [Question], earlier: Mythology, later: Mythology) {
+  require later.grew_from(earlier), all_settled(line, earlier)
+  claim all_settled(line, later)
+
+  prove every question in line { is_settled(question, later) } by {
+    stays_settled(question, earlier, later)
+  }
+}
+
+proof fn stays_closed(step: Question, earlier: Mythology, later: Mythology) {
+  require later.grew_from(earlier), step.is_closed(earlier)
+  claim step.is_closed(later)
+}
+
+proof fn stays_settled(question: Question, earlier: Mythology, later: Mythology) {
+  require later.grew_from(earlier), is_settled(question, earlier)
+  claim is_settled(question, later)
+
+  if not question.is_contradicted(earlier) {
+    prove every step in question.steps() { step.is_closed(later) } by {
+      stays_closed(step, earlier, later)
+    }
+  }
+}
+
+proof fn one_more_step(
+  steps: [Question],
+  done: Size,
+  start: Mythology,
+  before: Mythology,
+  after: Mythology,
+) {
+  require done < steps.size, before.grew_from(start), after.grew_from(before)
+  require every step in steps[..done] { step.is_closed(before) }
+  claim after.grew_from(start)
+  claim every step in steps[..done] { step.is_closed(after) } by {
+    stays_closed(step, before, after)
+  }
+
+  growth_adds_up(start, before, after)
+}
+
+// Only the last step has a look, and that was checked against the earlier tales.
+proof fn steps_add_no_opposites(
+  question: Question,
+  steps: [Question],
+  earlier: Mythology,
+  later: Mythology,
+) {
+  require every step in steps { step == question or step.phrase.look == "" }
+  require not question.is_contradicted(earlier), adds_only_steps(steps, earlier, later)
+  claim adds_no_opposites(earlier, later)
+
+  prove every tale in later.tales {
+    if not earlier.tales.has(tale) and tale.event.gained is some(gained) and gained.look != "" {
+      gained == question.feature()
+    }
+  }
+
+  prove every tale in later.tales {
+    if tale.event.gained is some(gained) {
+      are_opposed(gained, question.feature()) == are_opposed(question.feature(), gained)
+    }
+  } by {
+    if tale.event.gained is some(gained) {
+      vocabulary.opposites_go_both_ways(gained.look, question.phrase.look)
+    }
+  }
+}
+
+proof fn one_more_question(
+  questions: [Question],
+  done: Size,
+  start: Mythology,
+  before: Mythology,
+  after: Mythology,
+) {
+  require done < questions.size, before.grew_from(start), after.grew_from(before)
+  require all_settled(questions[..done], before), is_settled(questions[done], after)
+  require adds_no_opposites(start, before), adds_no_opposites(before, after)
+  require adds_only_for(questions, start, before)
+  require every tale in after.tales { before.tales.has(tale) or is_told_for(questions[done], tale) }
+  claim after.grew_from(start), all_settled(questions[..done + 1], after)
+  claim adds_no_opposites(start, after), adds_only_for(questions, start, after)
+
+  growth_adds_up(start, before, after)
+  a_line_stays_settled(questions[..done], before, after)
+}
