@@ -19,16 +19,44 @@ pub fn page(story: Story, heading: Str) -> Text {
 }
 
 pub fn collection(mythology: Mythology) -> Text {
+  // Every tale has one page, under its number, and there's nothing else.
+  claim if not mythology.tales.is_empty() {
+    result == range_list(0, mythology.tales.size).map(at => page_at(mythology, at)).join("\n\n\n")
+  }
+
   if mythology.tales.is_empty() { return no_tales }
   var pages = List<Text>()
-  for at, tale in mythology.tales { pages.push(page(tale.story, numbered(at, tale.story))) }
+  for at, tale in mythology.tales {
+    invariant pages == range_list(0, at).map(done => page_at(mythology, done))
+
+    pages.push(page(tale.story, numbered(at, tale.story)))
+  }
+
   pages.join("\n\n\n")
 }
 
 // Lists the titles in mythical order: all of them, or those of the tales that an animal is in.
 pub fn contents(mythology: Mythology, animal: Text? = none) -> Text {
+  spec all = range_list(0, mythology.tales.size)
+  claim if animal is none and all.size > 0 {
+    result == all.map(at => line_at(mythology, at)).join("\n")
+  }
+
+  claim if animal is some(name) and any at in all { is_in(name, mythology, at) } {
+    result
+      == all.filter(at => is_in(name, mythology, at)).map(at => line_at(mythology, at)).join("\n")
+  }
+
   var lines = List<Text>()
   for at, tale in mythology.tales {
+    invariant if animal is some(name) {
+      lines == range_list(0, at)
+        .filter(done => is_in(name, mythology, done))
+        .map(done => line_at(mythology, done))
+    } else {
+      lines == range_list(0, at).map(done => line_at(mythology, done))
+    }
+
     if animal is none or animal == tale.story.hero or animal == tale.story.culprit {
       lines.push(numbered(at, tale.story))
     }
@@ -54,4 +82,29 @@ pub fn later_loss(mythology: Mythology, tale: Tale) -> Text? {
   gained = try tale.event.gained
   loss = mythology.tales[try mythology.loss_of(gained)].story
   "But it didn't last, as you can read in \"{loss.title}\"."
+}
+
+// The terms that the claims use.
+
+// To a proof, this is none if the call doesn't return.
+fn known_page(mythology: Mythology, at: Int) -> Text? {
+  story = (try mythology.tales.get(at)).story
+  page(story, "{at + 1}. {story.title}")
+}
+
+spec fn page_at(mythology: Mythology, at: Int) -> [u8] {
+  if 0 <= at < mythology.tales.size and known_page(mythology, at) is some(text) { text } else { "" }
+}
+
+spec fn line_at(mythology: Mythology, at: Int) -> [u8] {
+  if mythology.tales.get(at) is some(tale) {
+    signed_decimal(at + 1) + ". " + tale.story.title
+  } else {
+    ""
+  }
+}
+
+spec fn is_in(animal: Text, mythology: Mythology, at: Int) -> Bool {
+  mythology.tales.get(at) is some(tale)
+    and (tale.story.hero == animal or tale.story.culprit == animal)
 }
