@@ -1,4 +1,6 @@
 // These tests run the real main on a simulated machine.
+import ./mythology { Mythology }
+import ./reading
 import server/scenarios {
   CommandResult, becomes_true, check_all_or_nothing, check_concurrent, read_file, run_command,
   start_command, write_file,
@@ -79,5 +81,63 @@ test "at a terminal there's a greeting, and each line is answered as it's typed"
     expect becomes_true(1s, () => process.stdout().contains("And that is how the Cow got round."))
     process.type_text("quit\r")
     expect process.wait_for_exit(1s) == 0
+  })
+}
+
+// An earlier version saved this. Don't make it again, since children's own files can't be.
+const earlier_file: [u8] = embed "golden/mythology.json"
+
+// A change to how words become a feature could give each saved feature a second origin.
+test "a file from an earlier version still answers its questions, in any wording" with scenarios {
+  (line, title) = each(
+    ("the cow has a fat tummy", "How the Cow Got Its Fat Tummy"),
+    ("why is the cow round", "How the Cow Got Its Fat Tummy"),
+    ("cows have 4 legs", "How the Cow Got Its Four Legs"),
+    ("the wug has teeth", "How the Wug Got Its Fangs"),
+    ("the wug is spotty", "How the Wug Got Its Spots"),
+    ("the wug can jump", "How the Wug Won the Elephant's Power to Leap"),
+    ("the elephant can't leap", "How the Wug Won the Elephant's Power to Leap"),
+    ("why do wugs wag their tails", "How the Wug Learned to Wag Its Tail"),
+    ("frogs have no tails", "How the Squirrel Won the Frog's Tail"),
+    ("the squirrel has a tail", "How the Squirrel Won the Frog's Tail"),
+    ("polar bears have no zorbles", "How the Polar Bear Lost Its Zorbles"),
+  )
+  with_tool(() => {
+    write_file("mythology.json", earlier_file)
+    expect run_command("", input: line).stdout.starts_with("\n{title}\n---")
+    expect read_file("mythology.json") == earlier_file.utf8()
+  })
+}
+
+test "a file that uses a feature before its gain, or after its loss, is refused" with scenarios {
+  // The Wug gets its fangs in the second tale, and the Frog loses its tail in the fourth.
+  (animal, stem, at) = each(("wug", "tooth", 0), ("frog", "tail", 4))
+  pieces = (earlier_file.utf8() else panic("it's JSON")).split_text(`"used":[`)
+  use = `"used":[{"animal":"` + animal + `","stem":"` + stem + `","look":""},`
+  bad = pieces[..=at].join(`"used":[`) + use + pieces[at + 1..].join(`"used":[`)
+  with_tool(() => {
+    write_file("mythology.json", bad.replace(use, use.replace(animal, "yak")))
+    expect run_command("", input: "contents").exit_code == 0
+    write_file("mythology.json", bad)
+    expect run_command("", input: "contents").exit_code == 1
+  })
+}
+
+test "saving between lines changes no reply, and the book has all that was told" with scenarios {
+  lines = [
+    "Wugs and frogs have long legs and no wings, and can fly",
+    "The frog has short legs, no tail and a mouth",
+    "Foxes and wugs have curly tails and can't talk",
+  ]
+
+  with_tool(() => {
+    var told = Mythology()
+    for line in lines {
+      reply = conversation.tell(edit told, reading.reading_of(line).questions)
+      expect run_command("", input: line) == CommandResult { stdout: "\n{reply}\n\n" }
+    }
+
+    expect run_command("", input: "book\ncontents\nabout the frog").stdout
+      == "\n{book.collection(told)}\n\n\n{book.contents(told)}\n\n\n{book.contents(told, "frog")}\n\n"
   })
 }
