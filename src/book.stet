@@ -67,7 +67,7 @@ pub fn contents(mythology: Mythology, animal: Text? = none) -> Text {
   wrapped("I have no tales of {the(name)} yet. What does it look like? Say \"it has\" and tell me.")
 }
 
-fn numbered(at: Int, story: Story) -> Text { "{at + 1}. {story.title}" }
+fn numbered(at: Size, story: Story) -> Text { "{at + 1}. {story.title}" }
 
 // Says where a tale falls among the others, unless it's the only one.
 pub fn placement(mythology: Mythology, at: Size) -> Text? {

@@ -325,3 +325,10 @@ test "there's no tale of a knack whose parts were never had together, and the ch
     == "By the tales told so far, there was never a time when the Goat could chew."
   expect mythology.tales.size == 2
 }
+
+// Later tales put these words into their templates, where an unknown <slot> is a panic.
+test "a child's own words are never taken for a slot" {
+  told = talk(["the <wug> has <big> <zorbles> and no <tail>", "the <wug> is <pink> and can <fly>"])
+  expect told.replies
+    == talk(["the wug has big zorbles and no tail", "the wug is pink and can fly"]).replies
+}

@@ -108,7 +108,7 @@ pub fn end_of_new_animal(words: [Text]) -> Size? {
   }
 
   at = try words.find_where(is_common_animal)
-  before = if words[0] == "the" { words[1..at] } else { words[..at] }
+  before = if at > 0 and words[0] == "the" { words[1..at] } else { words[..at] }
   is_name = before.size <= 1
     and not before.any(
       word => is_plural(word)

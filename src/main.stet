@@ -1,4 +1,6 @@
 // Reads a line, prints the teller's reply, and goes on until the child says goodbye.
+must only panic explicitly
+
 import cli
 import io
 import ./book

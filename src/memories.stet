@@ -11,6 +11,7 @@ import ./vocabulary { is_among }
 // A new tale at its place in the mythology. Tales never change places, so what's before it now
 // will always be.
 pub data Scene { mythology: read Mythology, at: Size, plot: Plot, event: Event }
+  where at <= mythology.tales.size
 
 const gripping_parts = "tail trunk tooth beak claw arm hand foot tentacle tongue"
 

@@ -382,6 +382,8 @@ fn Reader.note(edit self, phrase: Phrase) {
 }
 
 fn Reader.ask(edit self, phrase: Phrase, is_missing: Bool) {
+  require not is_missing or phrase.look == ""
+
   @has_feature = true
   for animal in @animals { @questions.push(Question { animal, phrase, is_missing }) }
 }
