@@ -69,12 +69,6 @@ pub fn tell(edit mythology: Mythology, questions: [Question]) -> Text {
   claim result == reply_to(mythology, questions)
 
   for done, question in questions {
-    invariant mythology.grew_from(old mythology)
-    invariant adds_only_for(questions, old mythology, mythology)
-    invariant adds_no_opposites(old mythology, mythology)
-    invariant all_settled(questions[..done], mythology)
-    invariant if all_settled(questions, old mythology) { mythology == old mythology }
-
     spec before = mythology
     settle(edit mythology, question, alongside: questions)
     proof one_more_question(questions, done, old mythology, before, mythology)
@@ -94,13 +88,6 @@ fn settle(edit mythology: Mythology, question: Question, alongside: [Question]) 
   steps = question.steps()
   if teller.opposite_of(mythology, question) is not none { return }
   for done, step in steps {
-    invariant mythology.grew_from(old mythology)
-    invariant adds_only_steps(steps, old mythology, mythology)
-    invariant every asked in steps[..done] { asked.is_closed(mythology) }
-    invariant if every asked in steps { asked.is_closed(old mythology) } {
-      mythology == old mythology
-    }
-
     spec before = mythology
     _ = teller.answer(edit mythology, step, alongside)
     proof one_more_step(steps, done, old mythology, before, mythology)

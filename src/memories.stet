@@ -119,8 +119,6 @@ fn Scene.first_admitted(edit self, choices: [Motive]) -> Motive? {
   claim @elaborates(old self)
 
   for motive in choices {
-    invariant @elaborates(old self)
-
     if @admit(motive.words) { return motive }
   }
 

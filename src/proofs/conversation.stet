@@ -20,20 +20,9 @@ pub proof fn a_line_stays_settled(line: [Question], earlier: Mythology, later: M
   }
 }
 
-proof fn stays_closed(step: Question, earlier: Mythology, later: Mythology) {
-  require later.grew_from(earlier), step.is_closed(earlier)
-  claim step.is_closed(later)
-}
-
 proof fn stays_settled(question: Question, earlier: Mythology, later: Mythology) {
   require later.grew_from(earlier), is_settled(question, earlier)
   claim is_settled(question, later)
-
-  if not question.is_contradicted(earlier) {
-    prove every step in question.steps() { step.is_closed(later) } by {
-      stays_closed(step, earlier, later)
-    }
-  }
 }
 
 proof fn one_more_step(
@@ -46,9 +35,7 @@ proof fn one_more_step(
   require done < steps.size, before.grew_from(start), after.grew_from(before)
   require every step in steps[..done] { step.is_closed(before) }
   claim after.grew_from(start)
-  claim every step in steps[..done] { step.is_closed(after) } by {
-    stays_closed(step, before, after)
-  }
+  claim every step in steps[..done] { step.is_closed(after) }
 
   growth_adds_up(start, before, after)
 }
@@ -63,22 +50,6 @@ proof fn steps_add_no_opposites(
   require every step in steps { step == question or step.phrase.look == "" }
   require not question.is_contradicted(earlier), adds_only_steps(steps, earlier, later)
   claim adds_no_opposites(earlier, later)
-
-  prove every tale in later.tales {
-    if not earlier.tales.has(tale) and tale.event.gained is some(gained) and gained.look != "" {
-      gained == question.feature()
-    }
-  }
-
-  prove every tale in later.tales {
-    if tale.event.gained is some(gained) {
-      are_opposed(gained, question.feature()) == are_opposed(question.feature(), gained)
-    }
-  } by {
-    if tale.event.gained is some(gained) {
-      vocabulary.opposites_go_both_ways(gained.look, question.phrase.look)
-    }
-  }
 }
 
 proof fn one_more_question(

@@ -5,6 +5,7 @@ proof fn a_simple_question_has_room(mythology: Mythology, question: Question) {
   claim if question.is_simple() { not question.is_ruled_out(mythology) }
 
   if question.is_simple() {
+    // A loss can always come last, and a gain straight after the part.
     if question.is_missing {
       a_part_can_be_lost(mythology, question.feature(), question.least_event())
     } else {
