@@ -19,7 +19,8 @@
    brings the same tale, word for word.
 2. No tale uses a feature before the tale in which it was gained. No sentence has an animal do what
    takes a part or an ability that it lacks at that time, so a legless snake never tramples.
-3. A feature won from another animal is missing from that animal in every later tale.
+3. A feature won from another animal is missing from that animal in every later tale. The winner
+   gains that very feature, and is never the loser too.
 4. A tale that has been told is never changed, dropped or moved past another.
 5. Any feature of any animal gets a tale, unless the earlier tales rule it out.
 6. The collection prints every tale once, in mythical order.
@@ -31,7 +32,8 @@
 - Different words for one feature share its origin: "round", "round belly" and "fat tummy", "horn"
   and "horns", or "spotty" and "spots". A tale keeps the words with which it was first asked for.
 - A look that's the opposite of one already told, or a different count, is refused, and the earlier
-  tale is told again. A part may have several colours.
+  tale is told again. If several tales are against it, that's the first in mythical order, which may
+  be one from the same line. A part may have several colours.
 - What an animal can do is a feature too. It comes after the parts that it takes, so wings come
   before flying. If those parts were never all had at once, the teller says so and tells no tale.
 - A new tale also fits the words of those already saved, so the Snake loses its legs after any tale

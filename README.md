@@ -44,21 +44,44 @@ mythology, it's proved that:
 - No tale uses a feature before the tale in which it was gained.
 - A feature that's won or lost is never used, regained or lost again by that animal in a later tale.
 - A new tale is accepted at exactly the places where it contradicts no other.
-- Asking about a feature again brings the tale that's there, and changes nothing. Asking anew adds
-  one tale at most, and leaves the others' words and order alone.
+
+Of each new tale's record, it's proved that:
+- It's of the feature that was asked about, and uses all that the feature takes, as flying takes
+  wings.
+- A contest's winner and loser are different animals, and the winner gains the very part or ability
+  that the loser loses.
+- No animal loses, unasked, what an earlier tale or the same line says that it has.
+
+Of a whole line, once it has been read as questions, it's proved that:
+- Each feature gets its tale, unless its opposite has been told, or the earlier tales leave no time
+  at which the animal has all that it takes and could gain or lose it. There's always a time for a
+  feature that takes nothing, or only its own part, such as a tail, no tail or a curly tail.
+- The old tales keep their words and their order, and every new one was called for by the line.
+- No new tale gives an animal the opposite of a look that another tale gives it.
+- Asking the line again adds nothing, then or later. Asked straight away, it gets the same reply.
+
+It's also proved that `book` is one page for each tale, and `contents` one title for each, numbered
+and in mythical order, and that `about the cow` lists just the tales with the Cow as hero or culprit.
+
+The proofs are of runs that finish, with enough memory. No index or sum can fail, short of a count
+that overflows, but the few `panic` calls that are written in the code aren't ruled out.
 
 ## What's checked at run time
-- Each new tale's record answers the question that was asked, and fits where it's put.
-- A saved file keeps the first three rules. One that doesn't is refused, and left as it is.
+A saved file keeps the first three rules. One that doesn't is refused, and left as it is. It isn't
+checked for anything else, such as a contest that somebody has edited by hand.
 
 ## What's only tested
-- That a tale's words agree with its record. Long random conversations are read back from their
-  words alone. The teller knows the parts in src/vocabulary.stet, and src/deeds.stet lists the deeds
-  that take one. Any other verb is only known to take itself, so an animal that can't count has
-  never "counted", but one that can't cook may have "baked".
+- That a tale's words agree with its record. Long random conversations, with lists of animals and
+  several features to a line, are read back from their words alone. The teller knows the parts in
+  src/vocabulary.stet, and src/deeds.stet lists the deeds that take one. Any other verb is only known
+  to take itself, so an animal that can't count has never "counted", but one that can't cook may
+  have "baked".
+- What each feature takes, that a curly tail calls for a tail's tale too, and which looks are
+  opposites. The proofs take those on trust.
 - Understanding English, such as which animal a feature is meant for, and knowing that two
-  wordings mean one feature.
-- That a question gets a tale, and that the book prints them all in order.
+  wordings mean one feature, in a file from an earlier version too.
+- That a reply shows the line's tales or says why there are none, that a page has all of its tale's
+  words, and that each command prints what it should.
 - Saving, with crashes, and with two runs at once.
 
 A question takes about 40 ms with 1,000 tales in the file, and 3 s with 10,000.
@@ -66,4 +89,5 @@ A question takes about 40 ms with 1,000 tales in the file, and 3 s with 10,000.
 ## Where things are
 src/mythology.stet has the rules, and src/teller.stet makes up tales and places them. A line is
 read by src/sentences.stet, src/clauses.stet and src/reading.stet, in that order. To add a mishap,
-put it in one of the lists in src/lore/, and its deeds in src/deeds.stet.
+put it in one of the lists in src/lore/, and its deeds in src/deeds.stet. The claims are beside the
+code, with some of their lemmas in src/proofs/.
