@@ -61,7 +61,8 @@ Of a whole line, once it has been read as questions, it's proved that:
 - Asking the line again adds nothing, then or later. Asked straight away, it gets the same reply.
 
 It's also proved that `book` is one page for each tale, and `contents` one title for each, numbered
-and in mythical order, and that `about the cow` lists just the tales with the Cow as hero or culprit.
+and in mythical order, and that `about the cow` lists just the tales with the Cow as hero or
+culprit.
 
 The proofs are of runs that finish, with enough memory. No index or sum can fail, short of a count
 that overflows, but the few `panic` calls that are written in the code aren't ruled out.
@@ -73,9 +74,9 @@ checked for anything else, such as a contest that somebody has edited by hand.
 ## What's only tested
 - That a tale's words agree with its record. Long random conversations, with lists of animals and
   several features to a line, are read back from their words alone. The teller knows the parts in
-  src/vocabulary.stet, and src/deeds.stet lists the deeds that take one. Any other verb is only known
-  to take itself, so an animal that can't count has never "counted", but one that can't cook may
-  have "baked".
+  src/vocabulary.stet, and src/deeds.stet lists the deeds that take one. Any other verb is only
+  known to take itself, so an animal that can't count has never "counted", but one that can't cook
+  may have "baked".
 - What each feature takes, that a curly tail calls for a tail's tale too, and which looks are
   opposites. The proofs take those on trust.
 - Understanding English, such as which animal a feature is meant for, and knowing that two

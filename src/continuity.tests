@@ -376,8 +376,7 @@ fn needs_never_meet(mythology: Mythology, question: Question) -> Bool {
   needs.any(need => mythology.loss_of(need) is some(loss) and loss < last_gain)
 }
 
-test "lists of animals, and lines with several features, keep every rule" (seed: u16) {
-  set_time_limit(120s)
+fn expect_a_busy_conversation_to_hold(seed: u16) {
   var mythology = Mythology(), rng = random.new(seed), chat = Conversation()
   topics = random_topics(edit rng)
   for _ in 0..10 {
@@ -415,3 +414,12 @@ test "lists of animals, and lines with several features, keep every rule" (seed:
   expect_true_landmarks(stories)
   expect_deeds_only_while_able(stories)
 }
+
+test "lists of animals, and lines with several features, keep every rule" (seed: u16) {
+  set_time_limit(120s)
+  expect_a_busy_conversation_to_hold(seed)
+}
+
+// A long search found these. In two, "smooth" or "spotted" could be taken for a deed. In the third,
+// the Goat is asked about chewing, though it lost its mouth before it got its teeth.
+test "so do the rare conversations" { expect_a_busy_conversation_to_hold(each(208, 2327, 24797)) }
