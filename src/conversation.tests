@@ -332,3 +332,16 @@ test "a child's own words are never taken for a slot" {
   expect told.replies
     == talk(["the wug has big zorbles and no tail", "the wug is pink and can fly"]).replies
 }
+
+test "an animal isn't robbed of what its other features take" {
+  (line, loser, wanted) = each(
+    ("the frog can wag its tail", "frog", "has a tail"),
+    ("the pig can fly", "pig", "has wings"),
+    ("the penguin can fly high", "penguin", "can fly"),
+    ("the bat has tail feathers", "bat", "has feathers"),
+  )
+  wugs = List.filled_by(30, n => "The wug{n} {wanted}.").join(" ")
+  for told in [talk([line, wugs]), talk(["{wugs} {line}"])] {
+    expect told.mythology.tales.all(tale => tale.event.lost?.animal != loser)
+  }
+}
