@@ -368,7 +368,8 @@ pub spec fn Question.is_truly_told_by(self, tale: Tale) -> Bool {
     }
 }
 
-// Whether no animal loses, unasked, what an earlier tale or the same line says that it has.
+// Whether no animal loses, unasked, a feature that an earlier tale or the same line gives it, or
+// anything that such a feature takes.
 spec fn Question.robs_nobody(
   self,
   event: Event,
@@ -377,8 +378,15 @@ spec fn Question.robs_nobody(
 ) -> Bool {
   if not @is_missing and event.lost is some(lost) {
     (every tale in mythology.tales {
-      not (tale.event.gained is some(gained) and lost.underlies(gained))
-    }) and (every other in alongside { other.is_missing or not lost.underlies(other.feature()) })
+      if tale.event.gained is some(gained) {
+        not lost.underlies(gained) and not tale.story.phrase.needs(gained.animal).has(lost)
+      }
+    })
+      and (every other in alongside {
+        other.is_missing
+          or (not lost.underlies(other.feature())
+            and not other.phrase.needs(other.animal).has(lost))
+      })
   } else {
     true
   }
