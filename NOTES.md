@@ -42,7 +42,8 @@
 - The tale in which a feature is won is both the winner's origin for it and the loser's reason for
   lacking it. The winner gets the plain part, without its looks.
 - Unasked, a feature is only won from a real animal that lacks it, and never from one that the
-  child has said has it, earlier or on the same line.
+  child has said has it, earlier or on the same line. That includes what another feature takes, so
+  a pig that can fly keeps its wings.
 - "Not pink" and "no long tail" get no tale. Only whole parts and abilities can be missing.
 - Said of several animals, a part that each has one of is told in the singular, so giraffes with
   long necks give the Giraffe a long neck. Those parts are the head, face, neck, back, belly,

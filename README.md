@@ -50,7 +50,8 @@ Of each new tale's record, it's proved that:
   wings.
 - A contest's winner and loser are different animals, and the winner gains the very part or ability
   that the loser loses.
-- No animal loses, unasked, what an earlier tale or the same line says that it has.
+- No animal loses, unasked, a feature that an earlier tale or the same line gives it, or anything
+  that such a feature takes.
 
 Of a whole line, once it has been read as questions, it's proved that:
 - Each feature gets its tale, unless its opposite has been told, or the earlier tales leave no time

@@ -84,6 +84,8 @@ pub fn Phrase.of(self, animal: Str) -> Feature { Feature { animal, stem: @stem, 
 // What an animal must already have, to have this feature. A long tail takes a tail, and so do tail
 // feathers, and wagging it. Running fast takes legs, and being able to run.
 pub fn Phrase.needs(self, animal: Str) -> List<Feature> {
+  claim every need in result { need.animal == animal }
+
   var stems = List<Text>()
   if @look != "" { stems.push(@stem) }
   words = @stem.words().list()

@@ -229,31 +229,38 @@ fn find_cast(
     return Cast { hero: asked, culprit: find_culprit(mythology, asked, edit rng) }
   }
 
-  // The other side can't be an animal of which the child has just said the same.
-  alike = [asked] + alongside.filter_map(other => {
-    is_alike = other.phrase.stem == question.phrase.stem and other.is_missing == question.is_missing
-    if is_alike { other.animal } else { none }
-  })
-
   rivals = losses.rivals_for(question.phrase.stem)
   if question.is_missing {
-    return Cast {
-      hero: asked,
-      culprit: try rng.choice(rivals.owners.filter(other => not alike.has(other))),
-    }
+    // The winner can't be an animal that the child has just said lacks it too.
+    winners = rivals.owners.filter(other => {
+      other != asked
+        and not alongside.any(
+          said => said.is_missing and said.feature() == question.phrase.of(other)
+        )
+    })
+
+    return Cast { hero: asked, culprit: try rng.choice(winners) }
   }
 
-  // Nobody is robbed of something that the child has said it has.
   losers = rivals.without.filter(other => {
-    not alike.has(other) and not was_gained(mythology, question.phrase.of(other))
+    other != asked and not is_spoken_for(question.phrase.of(other), mythology, alongside)
   })
 
   Cast { hero: try rng.choice(losers), culprit: asked }
 }
 
-// Whether a tale gives the animal this part, or a look for it.
-fn was_gained(mythology: Mythology, part: Feature) -> Bool {
-  mythology.tales.any(tale => tale.event.gained is some(gained) and part.underlies(gained))
+// Whether a tale or the line gives the animal this part, a look for it, or something that takes it.
+fn is_spoken_for(part: Feature, mythology: Mythology, line: [Question]) -> Bool {
+  mythology.tales.any(tale => {
+    tale.event.gained is some(gained)
+      and gained.animal == part.animal
+      and (part.underlies(gained) or tale.story.phrase.needs(gained.animal).has(part))
+  })
+    or line.any(said => {
+      said.animal == part.animal
+        and not said.is_missing
+        and (part.underlies(said.feature()) or said.phrase.needs(said.animal).has(part))
+    })
 }
 
 // Mostly picks an animal that the child has already met, so that the tales hang together.
