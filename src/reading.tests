@@ -349,3 +349,17 @@ test "an animal that is only mentioned gets no feature" {
   )
   expect Set.of(reading_of(line).questions.map(asked => asked.animal)).keys() == ["wug"]
 }
+
+test "what an animal is said to lack isn't given to it" {
+  (line, meaning) = each(
+    ("it doesnt have wings", "wug had no wings"),
+    ("Why dont frogs have tails", "frog had no tail"),
+    ("Why is the frog's tail missing?", "frog had no tail"),
+    ("Why won't the penguin fly?", "penguin could not fly"),
+    (
+      "The worm has no legs, arms or wings",
+      "worm had no legs; worm had no arms; worm had no wings",
+    ),
+  )
+  expect heard(line, "wug") == meaning
+}
