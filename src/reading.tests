@@ -363,3 +363,74 @@ test "what an animal is said to lack isn't given to it" {
   )
   expect heard(line, "wug") == meaning
 }
+
+// Keyboards give any of these, and children often leave it out.
+const apostrophes: List<Text> = ["'", "’", "‘", "ʼ", "`", "´", ""]
+
+test "each way to deny a part, with any apostrophe or none, says that it's missing" {
+  line = each(
+    "Why doesn't the tree frog have a tail?",
+    "Why don't tree frogs have tails any more?",
+    "Why hasn't the tree frog got a tail anymore?",
+    "Tree frogs haven't got tails",
+    "The tree frog didn't get a tail",
+    "The tree frog ain't got a tail",
+    "The tree frog shouldn't have a tail",
+    "Why does the tree frog no longer have a tail?",
+    "Why does the tree frog lack a tail?",
+    "The tree frog loses its tail",
+    "Why is the tree frog missing a tail?",
+    "Tree frogs are missing their tails",
+    "Why is the tree frog's tail gone?",
+    "The tree frog's tail is missing",
+    "The tree frog has a missing tail",
+  )
+  for mark in apostrophes {
+    expect heard(line.replace("'", mark)) == "tree frog had no tail"
+  }
+}
+
+test "each way to deny a knack, with any apostrophe or none, says that it's missing" {
+  line = each(
+    "The king penguin can't fly",
+    "The king penguin couldn't fly",
+    "Why wouldn't the king penguin fly?",
+    "King penguins won't fly",
+    "Why isn't the king penguin able to fly?",
+    "King penguins aren't able to fly any longer",
+    "Why is the king penguin unable to fly?",
+    "The king penguin can no longer fly",
+  )
+  for mark in apostrophes {
+    expect heard(line.replace("'", mark)) == "king penguin could not fly"
+  }
+}
+
+test "a denial reaches to the end of its list, and no further" {
+  (opening, items, last_joint, lack) = each(
+    ("has no", "legs arms wings fins", each(" or ", ", or ", " nor "), "had no"),
+    ("doesn't have", "legs arms wings fins", each(" or ", " and "), "had no"),
+    ("can't", "fly swim run dig", each(" or ", ", or ", " and "), "could not"),
+  )
+  (ending, more) = each(
+    ("", ""),
+    (" but has spots", "; wug has spots"),
+    (", and it is pink", "; wug is pink"),
+    (" and has spots, horns and claws", "; wug has spots; wug has horns; wug has claws"),
+    (" and sings", "; wug can sing"),
+  )
+  all = items.words().list()
+  for last in 1..all.size {
+    expect heard("The wug {opening} {all[..last].join(", ")}{last_joint}{all[last]}{ending}")
+      == all[..=last].map(item => "wug {lack} {item}").join("; ") + more
+  }
+}
+
+test heard {
+  "The wug has no legs, big eyes and wings", none        => "wug had no legs; wug has big eyes; wug has wings"
+  "The wug doesn't have legs, only fins", none           => "wug had no legs; wug has fins"
+  "The wug doesn't have legs, only fins and wings", none => "wug had no legs; wug has fins; wug has wings"
+  "The wug has wings but not legs, and a beak", none     => "wug has wings; wug had no legs; wug has a beak"
+  "The wug is not pink but blue", none                   => "wug is blue"
+  "The lost dog has spots", none                         => "lost dog has spots"
+}
