@@ -45,6 +45,8 @@
   child has said has it, earlier or on the same line. That includes what another feature takes, so
   a pig that can fly keeps its wings.
 - "Not pink" and "no long tail" get no tale. Only whole parts and abilities can be missing.
+- A denial reaches to the end of its list, as in "no legs, arms or wings". "Doesn't have" and
+  "can't" reach over "and" too, but "has no legs and big eyes" gives the big eyes.
 - Said of several animals, a part that each has one of is told in the singular, so giraffes with
   long necks give the Giraffe a long neck. Those parts are the head, face, neck, back, belly,
   bottom, skin, nose, mouth, tongue, tail, trunk, beak, mane, beard, shell, hump and pouch. Other

@@ -89,6 +89,19 @@ fn is_listed(item: [Text], last: [Text], has_and: Bool) -> Bool {
   }
 }
 
+// Returns the words after the "and" or comma that these begin with, unless they start a new clause.
+pub fn next_item(words: [Text]) -> [Text]? {
+  rest = words[try words.find_where(word => link_of(word) != :also)..]
+  end = sentences.first_link(rest)
+  item = rest[..end]
+  has_verb = rest.get(end) is some(link) and link_of(link) is some(:has | :being | :can)
+  if item.is_empty() or has_verb or begins_list(item) or end_of_new_animal(item) is not none {
+    return none
+  }
+
+  item
+}
+
 // Whether the words between two "and"s are the first animal of a new list.
 pub fn begins_list(words: [Text]) -> Bool {
   (words is ["the", noun] and is_only_a_noun(noun)) or end_of_new_animal(words) == words.size

@@ -125,9 +125,13 @@ fn Reader.read_sentence(edit self, words: [Text]) {
   @topic = phrases.body
   @last_part = none
   @is_negated = false
-  var start = 0, subject_start = 0
+  var start = 0, subject_start = 0, denies_verb = false
   for at, word in words {
-    if is_among(word, negatives) { @is_negated = true }
+    if is_among(word, negatives) {
+      @is_negated = true
+      denies_verb = word == "not" and (at == 0 or link_of(words[at - 1]) != :also)
+    }
+
     link = link_of(word) else continue
     piece = words[start..at]
     follows_and = start > 0 and link_of(words[start - 1]) == :also
@@ -145,8 +149,13 @@ fn Reader.read_sentence(edit self, words: [Text]) {
     } else {
       @read_piece(piece, follows_and)
 
-      // "No" reaches over "or", as in "no arms or legs", and over the "got" of "has not got".
-      if word is not "or" | "nor" and not content_of(piece).is_empty() { @end_negation() }
+      // With nothing said yet, a denial reaches over the "got" of "has not got".
+      if @is_negated
+          and not content_of(piece).is_empty()
+          and not @denial_goes_on(words[at..], denies_verb) {
+        @describe(phrases.body)
+        @is_negated = false
+      }
     }
 
     @follow(link)
@@ -174,9 +183,21 @@ fn Reader.read_piece(edit self, piece: [Text], follows_and: Bool) {
   @read_features(piece)
 }
 
-fn Reader.end_negation(edit self) {
-  if @is_negated { @describe(phrases.body) }
-  @is_negated = false
+// A denial reaches to the end of a list, as in "no legs, arms or wings". It only reaches over "and"
+// if it's the verb's, as in "doesn't have arms and legs". `rest` begins with the link.
+fn Reader.denial_goes_on(self, rest: [Text], denies_verb: Bool) -> Bool {
+  if rest.first() is some("or" | "nor") { return true }
+  last_joint = rest.first_where(word => word != "," and link_of(word) is not none) else return false
+  if not (last_joint is "or" | "nor" or (last_joint == "and" and denies_verb)) { return false }
+  item = lists.next_item(rest) else return false
+  if item.first() is some(first) and sentences.is_verb_form(first) {
+    // "Penguins can't fly and eat fish" needn't deny the fish.
+    return @verb == :can
+      and not english.is_plural(first)
+      and (last_joint != "and" or not @is_plural)
+  }
+
+  item.first() is not some("only" | "just")
 }
 
 fn Reader.follow(edit self, link: Link) {
@@ -368,6 +389,8 @@ fn Reader.describe(edit self, take part: Phrase) {
       is_shade = word is "dark" | "pale" and at + 1 < run.size  // "dark blue"
       if part.form == :whole and phrases.lack_meant_by(word) is some(lacked) {
         @ask(lacked, is_missing: not @is_negated)
+      } else if word is "missing" | "gone" {
+        if part.form != :whole { @ask(part, is_missing: not @is_negated) }
       } else if not is_shade {
         @note(part.described_as(word))
       }

@@ -3,6 +3,7 @@ import unicode
 import ./english
 import ./lists
 import ./vocabulary { is_among }
+import ./wordings
 
 // The words that join one piece of a sentence to the next.
 pub type Link = has | being | can | having | which | also
@@ -36,7 +37,7 @@ pub fn split(line: Str) -> List<List<Text>> {
       ',' => spaced.add(" , ")
       '&' => spaced.add(" and ")
       ':' => spaced.add(" : ")
-      '\'' | '’' => spaced.add("'")
+      '\'' | '’' | '‘' | 'ʼ' | '`' | '´' => spaced.add("'")
       else => spaced.push_char(if c == '-' or is_in_word(c) { c } else { ' ' })
     }
   }
@@ -55,24 +56,14 @@ fn words_of(sentence: Str) -> List<Text> {
   var words = List<Text>()
   for spoken in sentence.words() {
     word = spoken.trim_chars(dashes_and_quotes)
-    if word == "it's" {
-      words.append(["it", "is"])
-    } else if word is "can't" | "cant" | "cannot" {
-      words.append(["can", "not"])
-    } else if word.strip_suffix("n't") is some(verb) {
-      words.append([verb, "not"])
-    } else if word is "lose" | "lost" | "lacks" {
-      words.append(["has", "no"])
-    } else if word == "without" {
-      words.append(["with", "no"])
-    } else if spoken.trim_chars(dashes) == "{word}'" and word.ends_with("s") {
+    if spoken.trim_chars(dashes) == "{word}'" and word.ends_with("s") {
       words.push("{word}'s")  // as in "the zebras' legs"
     } else if word != "" {
-      words.push(word)
+      words.append(wordings.spelled_out(word))
     }
   }
 
-  words
+  wordings.in_plain_words(words)
 }
 
 pub fn without_lead_in(words: [Text]) -> [Text] {
@@ -186,7 +177,11 @@ pub fn joins_adjectives(before: [Text], after: [Text]) -> Bool {
 
 fn with_being(words: [Text], verb: Text) -> List<Text> {
   end = first_link(words)
-  if end == 0 or words.get(end) == "covered" { return words }
+  if end == 0 { return words }
+  if words.get(end) is some(word) and (word == "covered" or link_of(word) is some(:has | :can)) {
+    return words
+  }
+
   at = words[..end].find_where(word => is_among(word, intensifiers)) else end - 1
   words[..at] + [verb] + words[at..]
 }
