@@ -434,3 +434,17 @@ test heard {
   "The wug is not pink but blue", none                   => "wug is blue"
   "The lost dog has spots", none                         => "lost dog has spots"
 }
+
+test "a part, or a word of grammar, doesn't become an animal" {
+  (line, meaning) = each(
+    ("The wug has wings so it can fly", "wug has wings; wug can fly"),
+    ("The cow with spots has horns", "cow has spots; cow has horns"),
+    ("The wug has a tail. The tail is long", "wug has a tail; wug has a long tail"),
+    ("it's neck is so long", "wug has a long neck"),
+    ("They've got wings", "wug has wings"),
+    ("Why do most birds have wings?", "bird has wings"),
+    ("Why is the neck of the giraffe so long?", "giraffe has a long neck"),
+    ("Why does the T. rex have tiny arms?", "t rex has tiny arms"),
+  )
+  expect heard(line, "wug") == meaning
+}
