@@ -448,3 +448,91 @@ test "a part, or a word of grammar, doesn't become an animal" {
   )
   expect heard(line, "wug") == meaning
 }
+
+test "a part that comes before a verb is still the animal's part" {
+  (form, meaning) = each(
+    ("The wug has _ so it can swim", "wug has _; wug can swim"),
+    ("The wug has _ it can swim", "wug has _; wug can swim"),
+    ("The wug has _ while the pig is pink", "wug has _; pig is pink"),
+    ("The wug with _ can swim", "wug has _; wug can swim"),
+    ("Why does the wug with _ have a zorble?", "wug has _; wug has a zorble"),
+    ("A wug that has no _ is pink", "wug had no _; wug is pink"),
+    ("The wug has _ and the _ are long", "wug has _; wug has long _"),
+    ("Why are the _ so long?", "yak has long _"),
+    ("The long _", "yak has long _"),
+    ("The wug with a zorble and _ is pink", "wug has a zorble; wug has _; wug is pink"),
+    ("The wug has a zorble and _ so it flies", "wug has a zorble; wug has _; wug can fly"),
+    ("It's _ are long", "yak has long _"),
+    ("Why are it's _ long?", "yak has long _"),
+    ("Why are the _ of the polar bear so long?", "polar bear has long _"),
+    ("Why are a walrus _ so long?", "walrus has long _"),
+    ("My friend's dog has _", "dog has _"),
+    ("The witch's cat's _ are long", "cat has long _"),
+    ("The wug has _ the pig has spots", ""),
+    ("The wug has _ if it is happy", ""),
+  )
+  for noun in every_word_for_a_part() {
+    many = plural_of(noun)
+    expect heard(form.replace("_", many), "yak") == meaning.replace("_", many)
+  }
+}
+
+// English has few such words, and this list is kept apart from the reader's.
+const words_of_grammar = """
+  actually after again almost already also although always any around at before both by each
+  either even ever every exactly for from if in into just maybe might most mostly must nearly
+  now often oh ok okay on only over perhaps probably really shall should since sometimes still
+  though to today under unless until usually well when whenever where whether while will would yes
+  yesterday yet
+  """
+
+test "no word of grammar is ever part of a name" {
+  form = each(
+    "_ the wug has wings",
+    "_ wugs have wings",
+    "The wug _ has wings",
+    "Why _ does the wug have wings?",
+    "Why does the wug _ have wings?",
+    "Why is the wug _ pink?",
+    "The wug has wings _ it is pink",
+    "This is a wug _",
+  )
+  for word in words_of_grammar.words() {
+    line = form.replace("_", word)
+    expect (line, reading_of(line).animals.filter(name => name != "wug")) == (line, [])
+    expect (line, reading_of(line).questions.filter(asked => asked.animal != "wug")) == (line, [])
+  }
+}
+
+test "a short form means what its long form does" {
+  (short, long) = each(
+    ("He's got wings", "He has wings"),
+    ("She's pink", "She is pink"),
+    ("They're big", "They are big"),
+    ("They've got wings", "They have wings"),
+    ("Why's the cow round?", "Why is the cow round?"),
+    ("How'd the cow get round?", "How did the cow get round?"),
+    ("How did the frog lose it's tail?", "How did the frog lose its tail?"),
+  )
+  for mark in apostrophes {
+    expect heard(short.replace("'", mark), "wug") == heard(long, "wug")
+  }
+
+  expect heard(long, "wug") != ""
+}
+
+test heard {
+  "Why on earth does the cow still have spots?", none    => "cow has spots"
+  "Why does the cow have to have spots?", none           => "cow has spots"
+  "Why does the giraffe need to have a long neck?", none => "giraffe has a long neck"
+  "The wug used to have a tail", none                    => "wug has a tail"
+  "Why does every zebra have stripes?", none             => "zebra has stripes"
+  "At night, the owl has big eyes", none                 => "owl has big eyes"
+  "Wug: its neck is long", none                          => "wug has a long neck"
+  "Why is the giraffe the tallest animal?", none         => ""
+  "The cow in the field has spots", none                 => ""
+  "The tail is long", none                               => ""
+  "Spike has wings", none                                => "spike has wings"
+  "The big foot has fur", none                           => "big foot has fur"
+  "The bird of paradise has a tail", none                => "bird paradise has a tail"
+}
