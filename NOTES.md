@@ -66,7 +66,10 @@
 - "A giraffes neck" needs no apostrophe, if the part is one that the teller knows.
 - "How big is..." and "how many..." ask for no tale, and aren't understood.
 - Other words before a verb or "with" are all the animal's name, so "a purple elephant with wings"
-  is about the Purple Elephant, as "the blue whale" is about the Blue Whale.
+  is about the Purple Elephant, as "the blue whale" is about the Blue Whale. Words such as "most",
+  "still" and "maybe" are left out of it, and "the cow in the field" isn't understood.
+- "The tail is long" and "a long tail" go on about the animal last talked about. "My friend's dog"
+  is the Dog.
 - The tales in one reply are printed in mythical order, each with a remark on where it now falls.
   That remark can change as the mythology grows, and is no part of the tale.
 - The same questions in the same order always make the same mythology.

@@ -30,7 +30,7 @@ You can ask about several animals at once, as in "Why do zebras and tigers have 
 introduce your own: "I made up a flibber. It has wings." Words that only lead up to "why" or "how"
 are skipped, as in "Mummy, can you tell me why...".
 
-An animal's name never holds the word why, how, about, say, called, than or because. So the teller
+An animal's name never holds a word such as why, say, called, than, because, if or in. So the teller
 can't follow "Why is the elephant bigger than the mouse?" It says that it didn't catch that, and
 saves nothing.
 

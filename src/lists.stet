@@ -89,6 +89,16 @@ fn is_listed(item: [Text], last: [Text], has_and: Bool) -> Bool {
   }
 }
 
+// Whether what is owned is an animal and not a part, as in "my friend's dog".
+pub fn is_a_pet(owned: [Text], owner: Str) -> Bool {
+  if owned.first_where(word => word.ends_with("'s")) is some(next) {
+    return not is_known_part(next.trim_suffix("'s"))
+  }
+
+  noun = owned.last() else return false
+  is_common_animal(noun) or (clauses.is_about_asking(owner) and not owned.any(is_known_part))
+}
+
 // Returns the words after the "and" or comma that these begin with, unless they start a new clause.
 pub fn next_item(words: [Text]) -> [Text]? {
   rest = words[try words.find_where(word => link_of(word) != :also)..]

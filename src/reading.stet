@@ -9,14 +9,21 @@ import ./vocabulary { is_adjective, is_among, is_known_adjective, is_known_part 
 
 const determiners = "a an the my our its his her their some"
 
-const fillers =
-  "lots lot loads many of both always pair kind sort only also too just lovely any do does did"
+const fillers = """
+  actually again almost already also always any both did do does each either even ever every exactly
+  just kind loads lot lots lovely many maybe most mostly nearly now of often oh ok okay only pair
+  perhaps probably sometimes sort still today too usually well yes yesterday yet
+  """
 
 const vague_counts = "lots lot loads many pair several few dozens hundreds thousands"
 const negatives = "no not never neither zero 0"
 const prepositions = "on in at like for over under around from to as than because when"
+
+const conjunctions =
+  "after although before by if into since though unless until whenever whether while"
+
 const asides = "called named made"
-const not_animals = "i you we what where when there this these those"
+const not_animals = "i you we it he she they what where when there this these those"
 const never_in_names = "why how about say says said called than because"
 
 type Reader {
@@ -65,11 +72,33 @@ pub fn reading_of(line: Str, last_animals: [Text] = []) -> Reading {
 
 // Returns the name of the animal in words such as "the polar bears".
 fn animal_named(words: [Text]) -> Text? {
+  is_grammar = words.any(word => {
+    link_of(word) is not none
+      or [not_animals, prepositions, conjunctions].any(list => is_among(word, list))
+  })
+
+  if is_grammar or is_muddle(words) or names_two_things(words) { return none }
   var name = content_of(words)
-  if name.any(word => is_among(word, not_animals) or link_of(word) is not none) { return none }
-  if is_muddle(name) { return none }
   last = try name.pop()
   (name + [english.singular(last)]).join(" ")
+}
+
+// "The giraffe the tallest" does, and "Peter the rabbit" doesn't.
+fn names_two_things(words: [Text]) -> Bool {
+  before = words[..words.find_last_where(sentences.is_article) else 0]
+  match content_of(before)[..] {
+    [] => false
+    [word] => is_known_part(word) or before.any(sentences.is_article)
+    else => true
+  }
+}
+
+// As "the long tail" is, in a description of some animal.
+fn is_only_a_part(words: [Text]) -> Bool {
+  content = content_of(words)
+  content.last() is some(noun)
+    and is_known_part(noun)
+    and content.all(word => is_known_part(word) or is_known_adjective(word))
 }
 
 fn is_muddle(subject: [Text]) -> Bool { subject.any(word => is_among(word, never_in_names)) }
@@ -126,6 +155,9 @@ fn Reader.read_sentence(edit self, words: [Text]) {
   @last_part = none
   @is_negated = false
   var start = 0, subject_start = 0, denies_verb = false
+
+  // The subject ended at "with" or "that", as in "the cow with spots has horns".
+  var awaits_verb = false
   for at, word in words {
     if is_among(word, negatives) {
       @is_negated = true
@@ -134,7 +166,8 @@ fn Reader.read_sentence(edit self, words: [Text]) {
 
     link = link_of(word) else continue
     piece = words[start..at]
-    follows_and = start > 0 and link_of(words[start - 1]) == :also
+    opener = words.get(start - 1)
+    follows_and = opener is some(joint) and link_of(joint) == :also
     if @verb is not none { subject_start = start }
     start = at + 1
     if @verb is not none and follows_and and link == :also and lists.begins_list(piece) {
@@ -142,11 +175,22 @@ fn Reader.read_sentence(edit self, words: [Text]) {
       @verb = none
     }
 
-    if @verb is none or link is :has | :being | :can and not content_of(piece).is_empty() {
+    // Words between two verbs are the second one's subject, unless it's the one that was awaited.
+    is_before_verb = link is :has | :being | :can and not content_of(piece).is_empty()
+    is_set_apart = follows_and or opener is some(":" | "that" | "which" | "who")
+    is_awaited = awaits_verb and (not is_set_apart or (follows_and and is_only_a_part(piece)))
+    if @verb is none or (is_before_verb and not is_awaited) {
       if link == :also { continue }
+      if @verb is not none and not is_set_apart { @is_muddled = true }
       @read_subject(words[subject_start..at], verb: word)
       @describe(@topic)
+      awaits_verb = link is :having | :which
     } else {
+      if is_before_verb {
+        awaits_verb = false
+        if names_two_things(piece) { @is_muddled = true }
+      }
+
       @read_piece(piece, follows_and)
 
       // With nothing said yet, a denial reaches over the "got" of "has not got".
@@ -235,7 +279,13 @@ fn Reader.read_subject(edit self, words: [Text], verb: Text = "") {
   if clauses.may_name_an_animal(words[..joiner]) { @animals.clear() }
 
   (others, last) = lists.items_in(words)
-  part = @read_owner(last)
+
+  // "The tail is long" goes on about the same animal, but "the big foot has fur" names another.
+  is_its_own = others.is_empty()
+    and last.first() == "the"
+    and is_only_a_part(last)
+    and (link_of(verb) == :being or last.size == 2)
+  part = if is_its_own { copy last } else { @read_owner(last) }
   content = content_of(part)
 
   // In "a cat and a dog with spots", only the dog has them.
@@ -259,10 +309,16 @@ fn Reader.read_subject(edit self, words: [Text], verb: Text = "") {
 
 // Reads who one item of a subject is about, and returns the words for its part, if it has any.
 fn Reader.read_owner(edit self, words: [Text]) -> List<Text> {
-  if sentences.find_owner(words) is some(at) {
-    @read_name(words[..at] + [words[at].trim_suffix("'s")])
+  if words.find_where(word => word is "of" | "on") is some(at) and is_only_a_part(words[..at]) {
+    @read_name(words[at + 1..])
+    words[..at]
+  } else if sentences.find_owner(words) is some(at) {
+    owner = words[at].trim_suffix("'s")
+    if lists.is_a_pet(words[at + 1..], owner) { return @read_owner(["the"] + words[at + 1..]) }
+    @read_name(words[..at] + [owner])
     words[at + 1..]
-  } else if words.first() is some(first) and is_among(first, pronouns) {
+  } else if words.first_where(word => not is_among(word, fillers)) is some(first)
+      and is_among(first, pronouns) {
     @read_pronoun(first)
     words
   } else {
@@ -296,6 +352,7 @@ fn Reader.read_label(edit self, words: [Text], needs_feature: Bool = true) {
   }
 
   content = content_of(words)
+  if needs_feature and is_only_a_part(content) { return @note_part(@split_noun(content, words)) }
   name = content.find_where(word => not is_known_adjective(word)) else return
   if name == 0 and needs_feature { return }
   @read_name(words[..1] + content[name..])

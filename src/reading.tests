@@ -531,6 +531,8 @@ test heard {
   "Wug: its neck is long", none                          => "wug has a long neck"
   "Why is the giraffe the tallest animal?", none         => ""
   "The cow in the field has spots", none                 => ""
+  "Why does the giraffe need a long neck?", none         => ""
+  "Why do the giraffes need long necks?", none           => ""
   "The tail is long", none                               => ""
   "Spike has wings", none                                => "spike has wings"
   "The big foot has fur", none                           => "big foot has fur"

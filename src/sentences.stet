@@ -33,6 +33,7 @@ pub fn split(line: Str) -> List<List<Text>> {
   var spaced = ""
   for c in unicode.nfc(unicode.lower(line)).chars {
     match c {
+      '.' if ends_in_an_initial(spaced) => spaced.add(" ")
       '.' | '?' | '!' | ';' => spaced.add(".")
       ',' => spaced.add(" , ")
       '&' => spaced.add(" and ")
@@ -43,6 +44,11 @@ pub fn split(line: Str) -> List<List<Text>> {
   }
 
   spaced.split('.').map(sentence => words_of(sentence)).filter(words => not words.is_empty())
+}
+
+// As "the T" does, in "the T. rex".
+fn ends_in_an_initial(text: Str) -> Bool {
+  text.bytes.last_items(2) is [' ', 'b'..='h' | 'j'..='z'] | ['b'..='h' | 'j'..='z']
 }
 
 fn is_in_word(c: Char) -> Bool {
@@ -143,11 +149,18 @@ fn is_lone_noise(words: [Text]) -> Bool {
     and not english.is_plural(noise)
 }
 
-// Finds "giraffe's" in "the giraffe's long neck", even if its apostrophe was left out.
+// Finds "giraffe's" in "the giraffe's long neck", even if its apostrophe or its "'s" was left out.
 pub fn find_owner(words: [Text]) -> Size? {
   if words.find_where(word => word.ends_with("'s")) is some(at) { return at }
   part = try words.find_where(vocabulary.is_known_part)
-  words[..part].find_last_where(word => english.is_plural(word) and not is_among(word, "does this"))
+  at = try words[..part].find_last_where(word => {
+    not vocabulary.is_adjective(word) or vocabulary.is_common_animal(word)
+  })
+
+  owner = words[at]
+  is_owner = vocabulary.is_common_animal(owner)
+    or (english.is_plural(owner) and not is_among(owner, "does this"))
+  if is_owner { at } else { none }
 }
 
 pub fn first_link(words: [Text]) -> Size {

@@ -181,7 +181,8 @@ const common_animals = """
   crocodile crow deer dinosaur dog dolphin donkey dragon duck eagle elephant fish flamingo fox frog
   giraffe goat goose gorilla hare hedgehog hen hippo horse kangaroo koala ladybird leopard lion lizard
   monkey mouse octopus ostrich otter owl panda parrot peacock penguin pig rabbit rat rhino seal shark
-  sheep snail snake spider squirrel swan tiger toad tortoise turtle unicorn wasp whale wolf worm zebra
+  sheep snail snake spider squirrel swan tiger toad tortoise turtle unicorn walrus wasp whale wolf worm
+  zebra
   """
 
 const numbers: List<Text> = [
@@ -238,7 +239,7 @@ pub fn knack_named(verb: Str) -> Knack? {
 
 // A word that isn't known is guessed at by its ending.
 pub fn is_adjective(word: Text) -> Bool {
-  if part_named(word) is not none or word == "body" { return false }
+  if part_named(word) is not none or word is "body" | "need" { return false }
   is_known_adjective(word)
     or count_in(word) is not none
     or ["y", "ed", "ish", "ful", "ous"].any(ending => word.ends_with(ending))

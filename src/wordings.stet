@@ -1,6 +1,6 @@
 // Turns the many ways of saying one thing into the few that the reader knows.
 import ./sentences { is_article, link_of }
-import ./vocabulary { is_among }
+import ./vocabulary { is_among, is_known_adjective, is_known_part }
 
 const negatable = "do does did is are was were has have had could would should must"
 
@@ -10,12 +10,18 @@ pub fn spelled_out(word: Str) -> List<Text> {
     "cant" | "cannot" => ["can", "not"]
     "wont" => ["will", "not"]
     "aint" => ["is", "not"]
+    "hes" => ["he", "is"]
+    "shes" => ["she", "is"]
+    "theyre" => ["they", "are"]
+    "theyve" => ["they", "have"]
+    "whys" => ["why", "is"]
+    "howd" => ["how", "did"]
     bare if bare.strip_suffix("nt") is some(verb) and is_among(verb, negatable) => [verb, "not"]
-    else => if word == "it's" { ["it", "is"] } else { [word] }
+    else => [word]
   }
 }
 
-const longest_wording = 2
+const longest_wording = 3
 
 table plainer(words: Str) -> Str? {
   "lose" or "loses" or "lost" or "lack" or "lacks" or "lacked" or "missing" => "has no"
@@ -24,7 +30,11 @@ table plainer(words: Str) -> Str? {
   "able to"                               => "can"
   "unable to"                             => "can not"
   "anymore" or "any more" or "any longer" => ""
-  "will" or "would" or "should" or "must" => "did"
+  "will" or "would" or "shall" or "should" or "must" or "might" => "did"
+  "used to" or "have to" or "has to" or "need to" or "needs to" => "did"
+  "why on earth" or "why ever" or "why exactly" => "why"
+  "how on earth" or "how ever" or "how exactly" => "how"
+  "while the"                             => "and the"
   else                                    => none
 }
 
@@ -32,7 +42,15 @@ pub fn in_plain_words(words: [Text]) -> List<Text> {
   var plain = List<Text>(), next = 0
   for at, word in words {
     if at < next { continue }
-    if not is_only_an_adjective(words, at) and wording_at(words[at..]) is some((size, meaning)) {
+    if begins_a_clause(words, at) {
+      if plain.last() == "so" { _ = plain.pop() }
+      plain.push("and")
+    }
+
+    if word == "it's" {
+      plain.append(if begins_with_a_part(words[at + 1..]) { ["its"] } else { ["it", "is"] })
+    } else if not is_only_an_adjective(words, at)
+        and wording_at(words[at..]) is some((size, meaning)) {
       for meant in meaning.words() { plain.push(meant) }
       next = at + size
     } else {
@@ -50,6 +68,19 @@ fn wording_at(words: [Text]) -> (Size, Text)? {
   }
 
   none
+}
+
+// As "it" does in "the wug has wings so it can fly", with or without the "so".
+fn begins_a_clause(words: [Text], at: Int) -> Bool {
+  words.get(at) is some("it" | "it's" | "he" | "she" | "they")
+    and words.get(at + 1) is not none
+    and words.get(at - 1) is some(before)
+    and (before == "so" or is_known_part(before) or is_known_adjective(before))
+}
+
+// As "long neck" does, after an "it's" that should have been "its".
+fn begins_with_a_part(words: [Text]) -> Bool {
+  words.first_where(word => not vocabulary.is_adjective(word)) is some(noun) and is_known_part(noun)
 }
 
 // As in "the lost dog", "a missing tail" or "its tail is missing".
