@@ -538,3 +538,17 @@ test heard {
   "The big foot has fur", none                           => "big foot has fur"
   "The bird of paradise has a tail", none                => "bird paradise has a tail"
 }
+
+test "what is said of a second animal, or of one part, isn't said of the first animal" {
+  (line, meaning) = each(
+    (
+      "Why is the giraffe's neck so long and the pig's tail so curly?",
+      "giraffe has a long neck; pig has a curly tail",
+    ),
+    ("Why do zebras have stripes and leopards spots?", "zebra has stripes; leopard has spots"),
+    ("Why does the cow have horns but not the horse?", "cow has horns"),
+    ("Why do zebras as well as tigers have stripes?", "zebra has stripes; tiger has stripes"),
+    ("Why does the rat have a tail with no fur?", "rat has a tail"),
+  )
+  expect heard(line) == meaning
+}
