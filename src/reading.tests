@@ -552,3 +552,75 @@ test "what is said of a second animal, or of one part, isn't said of the first a
   )
   expect heard(line) == meaning
 }
+
+// In each of these, `_` is a second animal, of which something else is said.
+const second_animals: List<(Text, Text, Text)> = [
+  ("Why is the wug's neck long and the _'s tail so curly?", "has a long neck", "has a curly tail"),
+  ("Why is the wug pink but the _'s ears big and blue?", "is pink", "has big ears,has blue ears"),
+  ("Why are wugs' necks long and _s' tails curly?", "has a long neck", "has a curly tail"),
+  (
+    "How did the wug's neck get long and the _'s tail curly?",
+    "has a long neck",
+    "has a curly tail",
+  ),
+  ("Why do wugs as well as _s have spots?", "has spots", "has spots"),
+]
+
+test "each of two animals keeps its own features" {
+  (form, first, second) = each(second_animals)
+  other = each("pig", "zorb", "polar bear")
+  expect heard(form.replace("_", other))
+    == "wug {first}; " + second.split(',').map(meaning => "{other} {meaning}").join("; ")
+}
+
+test "an animal that is only compared with another changes nothing about it" {
+  (opening, meaning) = each(
+    ("The wug has horns", "wug has horns"),
+    ("The wug has no horns", "wug had no horns"),
+    ("The wug is pink", "wug is pink"),
+    ("The wug can swim", "wug can swim"),
+  )
+  ending = each(
+    " but not the _",
+    " but the _ doesn't",
+    " and the _ does too",
+    ", but _s don't",
+    " and so does the _",
+    " and so do _s",
+    " and so is the _",
+    " and so has the _",
+    " and so can the _",
+    " and neither does the _",
+    ", nor does the _",
+  )
+  for other in ["horse", "zorb", "polar bear"] {
+    expect heard("{opening}{ending.replace("_", other)}. It has a beak") == meaning
+  }
+}
+
+test "what one part lacks, the animal doesn't" {
+  (form, meaning) = each(
+    ("The wug has a tail with no _", "wug has a tail"),
+    ("The wug has a tail without any _", "wug has a tail"),
+    ("The wug has a tail that has no _", "wug has a tail"),
+    ("Why does the wug's tail have no _?", ""),
+    ("The wug has a tail with no _ or zorbles, and no wings", "wug has a tail; wug had no wings"),
+    ("The wug has a tail and no _", "wug has a tail; wug had no _"),
+    ("The wug has a tail and is without _", "wug has a tail; wug had no _"),
+    ("The wug is a bird with no _", "wug had no _"),
+    ("A wug with a tail and without _", "wug has a tail; wug had no _"),
+  )
+  for noun in ["fur", "spots", "feathers", "zibs"] {
+    expect heard(form.replace("_", noun)) == meaning.replace("_", noun)
+  }
+}
+
+test heard {
+  "The wug has wings and so can fly", none    => "wug has wings; wug can fly"
+  "The wug has wings and so is big", none     => "wug has wings; wug is big"
+  "The wug has wings but not a zorble", none  => "wug has wings; wug had no zorble"
+  "The wug has wings but not the legs", none  => "wug has wings; wug had no legs"
+  "The wug has wings but doesn't fly", none   => "wug has wings; wug could not fly"
+  "The wug has wings and a fish's tail", none => "wug has wings; wug has a fish's tail"
+  "The wug can swim as well", none            => "wug can swim"
+}
