@@ -44,7 +44,10 @@
 - Unasked, a feature is only won from a real animal that lacks it, and never from one that the
   child has said has it, earlier or on the same line. That includes what another feature takes, so
   a pig that can fly keeps its wings.
-- "Not pink" and "no long tail" get no tale. Only whole parts and abilities can be missing.
+- "Not pink", "no long tail" and "a tail with no fur" get no tale of a loss. Only whole parts and
+  abilities can be missing, and only from the whole animal.
+- An animal that's only compared, as in "and so does the horse" or "but not the horse", gets no
+  tale. The rest of that sentence is skipped, and "it" is then nobody.
 - A denial reaches to the end of its list, as in "no legs, arms or wings". "Doesn't have" and
   "can't" reach over "and" too, but "has no legs and big eyes" gives the big eyes.
 - Said of several animals, a part that each has one of is told in the singular, so giraffes with

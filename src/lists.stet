@@ -112,6 +112,48 @@ pub fn next_item(words: [Text]) -> [Text]? {
   item
 }
 
+// Returns where a sentence turns to comparing another animal, as with "but not the horse", "and so
+// do zebras" or "but the pig doesn't".
+pub fn start_of_comparison(words: [Text]) -> Size? {
+  verb = try words.find_where(word => link_of(word) is some(:has | :being | :can))
+  for at in verb + 1..words.size {
+    if link_of(words[at]) != :also { continue }
+    rest = words[at + 1..]
+    piece = rest[..rest.find_where(word => link_of(word) == :also) else rest.size]
+    if is_comparison(piece, joint: words[at]) { return at }
+  }
+
+  none
+}
+
+fn is_comparison(piece: [Text], joint: Text) -> Bool {
+  name = piece.filter(
+    word => not is_helping_verb(word) and not is_among(word, "so neither not too either")
+  )
+  noun = name.last() else return false
+  is_animal = is_only_a_noun(noun)
+    and not sentences.is_verb_form(noun)
+    and (name[0] == "the" or (is_plural(noun) and (name.size == 1 or is_common_animal(noun))))
+  is_animal and match piece {
+    ["so" | "neither", verb, ..] => is_helping_verb(verb)
+    ["not", next, ..] => next == "the" or is_common_animal(noun)
+    [first, ..] if is_helping_verb(first) => joint == "nor"
+    else => piece.get(name.size) is some("do" | "does" | "did")
+  }
+}
+
+fn is_helping_verb(word: Text) -> Bool {
+  is_among(word, "do does did is are was were has have can")
+}
+
+// If the words after an "and" turn to another animal's part, as "the pig's tail so curly" does,
+// returns where the part ends.
+pub fn end_of_new_part(words: [Text]) -> Size? {
+  owner = try find_owner(words)
+  part = words.find_last_where(is_known_part) else owner + 1
+  if owner < part < words.size - 1 { part + 1 } else { none }
+}
+
 // Whether the words between two "and"s are the first animal of a new list.
 pub fn begins_list(words: [Text]) -> Bool {
   (words is ["the", noun] and is_only_a_noun(noun)) or end_of_new_animal(words) == words.size
@@ -122,7 +164,14 @@ fn is_only_a_noun(word: Text) -> Bool { not is_known_part(word) and not is_adjec
 // If the words after an "and" turn to another animal, as "the pig pink" does, returns where its
 // name ends.
 pub fn end_of_new_animal(words: [Text]) -> Size? {
-  if find_owner(words) is not none { return none }
+  // "Leopards spots" is short for "leopards have spots", but "a fish's tail" is one feature.
+  if find_owner(words) is some(owner)
+      and (is_article(words[0])
+        or not is_plural(words[owner])
+        or not is_common_animal(words[owner])) {
+    return none
+  }
+
   if words is ["the", noun, .., last]
       and is_adjective(last)
       and is_only_a_noun(noun)

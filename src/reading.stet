@@ -41,6 +41,8 @@ type Reader {
   // Adjectives that are waiting for their noun, as "black" is in "black and white stripes".
   adjectives: List<Text> = [],
   is_negated: Bool = false,
+  // A part is being gone into, as in "a tail with no fur".
+  is_within_part: Bool = false,
   // Words of the question have run into the subject, so the clause has been misread.
   is_muddled: Bool = false,
   // What the clause has had so far. Only a name such as "the wug" or "wugs" counts, and not "here".
@@ -125,11 +127,15 @@ fn Reader.read_clause(edit self, clause: Clause) {
   @sounds_singular = clause.words.any(word => is_among(word, "does has is was its"))
   if clause.kind == :name {
     @read_label(clause.words, needs_feature: false)
+    @describe(phrases.body)
   } else {
-    @read_sentence(sentences.as_statement(clause.words))
+    words = sentences.as_statement(clause.words)
+    comparison = lists.start_of_comparison(words)
+    @read_sentence(words[..comparison else words.size])
+    @describe(phrases.body)
+    if comparison is not none { @animals.clear() }
   }
 
-  @describe(phrases.body)
   if @is_muddled { @questions.truncate(asked_before) }
 
   // "The wug is a bird" has no feature, but it does say who is being talked about.
@@ -154,6 +160,7 @@ fn Reader.read_sentence(edit self, words: [Text]) {
   @topic = phrases.body
   @last_part = none
   @is_negated = false
+  @is_within_part = false
   var start = 0, subject_start = 0, denies_verb = false
 
   // The subject ended at "with" or "that", as in "the cow with spots has horns".
@@ -194,12 +201,7 @@ fn Reader.read_sentence(edit self, words: [Text]) {
       @read_piece(piece, follows_and)
 
       // With nothing said yet, a denial reaches over the "got" of "has not got".
-      if @is_negated
-          and not content_of(piece).is_empty()
-          and not @denial_goes_on(words[at..], denies_verb) {
-        @describe(phrases.body)
-        @is_negated = false
-      }
+      if not content_of(piece).is_empty() { @end_piece(link, words[at..], denies_verb) }
     }
 
     @follow(link)
@@ -214,7 +216,9 @@ fn Reader.read_sentence(edit self, words: [Text]) {
 
 // Reads features, which may be another animal's, as in "the cow is round and the pig pink".
 fn Reader.read_piece(edit self, piece: [Text], follows_and: Bool) {
-  if follows_and and lists.end_of_new_animal(piece) is some(end) {
+  is_about_looks = @verb == :being or @topic != phrases.body
+  new_part = if is_about_looks { lists.end_of_new_part(piece) } else { none }
+  if follows_and and (new_part else lists.end_of_new_animal(piece)) is some(end) {
     // It's only mentioned, as in "it chases cats and dogs".
     if content_of(piece[end..]).is_empty() { return @animals.clear() }
     verb = @verb
@@ -227,8 +231,20 @@ fn Reader.read_piece(edit self, piece: [Text], follows_and: Bool) {
   @read_features(piece)
 }
 
+// `rest` begins with the link that ends the piece.
+fn Reader.end_piece(edit self, link: Link, rest: [Text], denies_verb: Bool) {
+  if @is_negated {
+    if @denial_goes_on(rest, denies_verb) { return }
+    @describe(phrases.body)
+    @is_negated = false
+  }
+
+  @is_within_part =
+    link is :having | :which and @verb == :has and (@last_part else phrases.body) != phrases.body
+}
+
 // A denial reaches to the end of a list, as in "no legs, arms or wings". It only reaches over "and"
-// if it's the verb's, as in "doesn't have arms and legs". `rest` begins with the link.
+// if it's the verb's, as in "doesn't have arms and legs".
 fn Reader.denial_goes_on(self, rest: [Text], denies_verb: Bool) -> Bool {
   if rest.first() is some("or" | "nor") { return true }
   last_joint = rest.first_where(word => word != "," and link_of(word) is not none) else return false
@@ -446,7 +462,7 @@ fn Reader.describe(edit self, take part: Phrase) {
       is_shade = word is "dark" | "pale" and at + 1 < run.size  // "dark blue"
       if part.form == :whole and phrases.lack_meant_by(word) is some(lacked) {
         @ask(lacked, is_missing: not @is_negated)
-      } else if word is "missing" | "gone" {
+      } else if word is "missing" | "gone" | "lost" {
         if part.form != :whole { @ask(part, is_missing: not @is_negated) }
       } else if not is_shade {
         @note(part.described_as(word))
@@ -455,10 +471,12 @@ fn Reader.describe(edit self, take part: Phrase) {
   }
 }
 
-// "Not pink" isn't a feature, and needs no tale.
+// "Not pink" isn't a feature, and needs no tale. Nor does what only one part lacks.
 fn Reader.note(edit self, phrase: Phrase) {
   @has_feature = true
-  if not @is_negated or phrase.look == "" { @ask(phrase, is_missing: @is_negated) }
+  is_of_part = @verb == :has and (@is_within_part or @topic != phrases.body)
+  if @is_negated and (phrase.look != "" or is_of_part) { return }
+  @ask(phrase, is_missing: @is_negated)
 }
 
 fn Reader.ask(edit self, phrase: Phrase, is_missing: Bool) {

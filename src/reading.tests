@@ -616,11 +616,12 @@ test "what one part lacks, the animal doesn't" {
 }
 
 test heard {
-  "The wug has wings and so can fly", none    => "wug has wings; wug can fly"
-  "The wug has wings and so is big", none     => "wug has wings; wug is big"
-  "The wug has wings but not a zorble", none  => "wug has wings; wug had no zorble"
-  "The wug has wings but not the legs", none  => "wug has wings; wug had no legs"
-  "The wug has wings but doesn't fly", none   => "wug has wings; wug could not fly"
-  "The wug has wings and a fish's tail", none => "wug has wings; wug has a fish's tail"
-  "The wug can swim as well", none            => "wug can swim"
+  "The wug has wings and so can fly", none     => "wug has wings; wug can fly"
+  "The wug has wings and so is big", none      => "wug has wings; wug is big"
+  "The wug has wings but not a zorble", none   => "wug has wings; wug had no zorble"
+  "The wug has wings but not the legs", none   => "wug has wings; wug had no legs"
+  "The wug has wings but doesn't fly", none    => "wug has wings; wug could not fly"
+  "The wug has wings and a fish's tail", none  => "wug has wings; wug has a fish's tail"
+  "The wug has wings and the lions mane", none => "wug has wings; wug has a lions mane"
+  "The wug can swim as well", none             => "wug can swim"
 }

@@ -34,6 +34,8 @@ table plainer(words: Str) -> Str? {
   "used to" or "have to" or "has to" or "need to" or "needs to" => "did"
   "why on earth" or "why ever" or "why exactly" => "why"
   "how on earth" or "how ever" or "how exactly" => "how"
+  "as well as"                            => "and"
+  "as well"                               => "too"
   "while the"                             => "and the"
   else                                    => none
 }
