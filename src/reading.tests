@@ -625,3 +625,13 @@ test heard {
   "The wug has wings and the lions mane", none => "wug has wings; wug has a lions mane"
   "The wug can swim as well", none             => "wug can swim"
 }
+
+test "a number means what the child meant by it" {
+  (line, meaning) = each(
+    ("Why does the millipede have 1,000 legs?", "millipede has 1000 legs"),
+    ("The wug has 3 million spots", "wug has 3 million spots"),
+    ("The wug has two pairs of wings", "wug has wings"),
+    ("The wug is 6 feet tall", ""),
+  )
+  expect heard(line) == meaning
+}
