@@ -635,3 +635,73 @@ test "a number means what the child meant by it" {
   )
   expect heard(line) == meaning
 }
+
+// Writes a number out as a child is taught to, without the reader's help.
+fn in_words(n: Int) -> Text {
+  small = """
+    zero one two three four five six seven eight nine ten eleven twelve thirteen fourteen fifteen
+    sixteen seventeen eighteen nineteen
+    """.words()
+    .list()
+  tens = "twenty thirty forty fifty sixty seventy eighty ninety".words().list()
+  for (size, name) in [(1_000_000, "million"), (1_000, "thousand"), (100, "hundred")] {
+    if n < size { continue }
+    start = "{in_words(n / size)} {name}"
+    rest = n % size
+    return if rest == 0 {
+      start
+    } else {
+      "{start} {if rest < 100 { "and " } else { "" }}{in_words(rest)}"
+    }
+  }
+
+  if n < 20 { return small[n] }
+  if n % 10 == 0 { tens[n / 10 - 2] } else { "{tens[n / 10 - 2]}-{small[n % 10]}" }
+}
+
+fn looks_in(line: Str) -> List<Text> { reading_of(line).questions.map(asked => asked.phrase.look) }
+
+type Group = Int where 0 <= it <= 999
+
+test "a count is the same in digits, in words, and in both" (
+  millions: Group,
+  thousands: Group,
+  units: Group,
+) {
+  n = millions * 1_000_000 + thousands * 1_000 + units
+  if n == 0 { return }
+  mixed = [(millions, " million"), (thousands, " thousand"), (units, "")][..]
+    .filter_map(((count, name)) => if count > 0 { "{count}{name}" } else { none })
+    .join(" ")
+  for count in ["{n}", n.with_commas(), in_words(n), mixed] {
+    expect (count, looks_in("The wug has {count} legs")) == (count, ["{n}"])
+  }
+}
+
+test "a number that isn't a count of the part gives it none" {
+  amount = each(
+    "two or three",
+    "3 or 4",
+    "two pairs of",
+    "three rows of",
+    "2 sets of",
+    "hundreds of",
+    "millions of",
+    "a couple of",
+  )
+  expect looks_in("The wug has {amount} legs") == [""]
+}
+
+test "a measure isn't a feature" {
+  measure = "{each("6", "twenty two")} {each("feet", "foot", "metres", "inches", "cm")}"
+  expect heard("The wug is {measure} {each("tall", "long", "wide")} and has wings")
+    == "wug has wings"
+  expect heard("The wug has a {measure} long neck") == "wug has a neck"
+}
+
+test heard {
+  "The wug is three years old and pink", none => "wug is pink"
+  "The wug has 6 feet", none                  => "wug has 6 feet"
+  "The wug has 2 horns,100 legs", none        => "wug has 2 horns; wug has 100 legs"
+  "The wug has two dozen eyes", none          => "wug has two dozen eyes"
+}
