@@ -48,6 +48,8 @@
   abilities can be missing, and only from the whole animal.
 - An animal that's only compared, as in "and so does the horse" or "but not the horse", gets no
   tale. The rest of that sentence is skipped, and "it" is then nobody.
+- "Two or three legs", "two pairs of legs" and "hundreds of legs" give legs, and no count. A measure,
+  such as "6 feet tall", gets no tale.
 - A denial reaches to the end of its list, as in "no legs, arms or wings". "Doesn't have" and
   "can't" reach over "and" too, but "has no legs and big eyes" gives the big eyes.
 - Said of several animals, a part that each has one of is told in the singular, so giraffes with

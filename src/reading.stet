@@ -10,12 +10,15 @@ import ./vocabulary { is_adjective, is_among, is_known_adjective, is_known_part 
 const determiners = "a an the my our its his her their some"
 
 const fillers = """
-  actually again almost already also always any both did do does each either even ever every exactly
-  just kind loads lot lots lovely many maybe most mostly nearly now of often oh ok okay only pair
-  perhaps probably sometimes sort still today too usually well yes yesterday yet
+  actually again almost already also always any both couple did do does dozens each either even ever
+  every exactly hundreds just kind loads lot lots lovely many maybe millions most mostly nearly now of
+  often oh ok okay only pair perhaps probably sometimes sort still thousands today too usually well
+  yes yesterday yet
   """
 
-const vague_counts = "lots lot loads many pair several few dozens hundreds thousands"
+const vague_counts =
+  "lots lot loads many pair couple several few dozens hundreds thousands millions"
+
 const negatives = "no not never neither zero 0"
 const prepositions = "on in at like for over under around from to as than because when"
 
@@ -452,9 +455,13 @@ fn Reader.split_noun(edit self, words: [Text], piece: [Text]) -> Phrase {
 fn Reader.describe(edit self, take part: Phrase) {
   words = replace(edit @adjectives, [])
   for run in words.chunks_by(word => vocabulary.count_in(word) is not none) {
-    together = run.join(" ")
-    if vocabulary.count_in(together) is not none {
-      if part.form != :whole { @note(part.described_as(together)) }
+    if run.any(word => vocabulary.count_in(word) is not none) {
+      together = run.join(" ")
+      is_one_number = vocabulary.count_in(together) is not none  // "Two or three" isn't.
+      if part.form != :whole {
+        @note(if is_one_number { part.described_as(together) } else { part })
+      }
+
       continue
     }
 

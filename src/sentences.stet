@@ -31,10 +31,12 @@ pub const intensifiers = "so very really such extremely quite rather all bright 
 // Each sentence is a list of words, in which a comma and a colon count as words.
 pub fn split(line: Str) -> List<List<Text>> {
   var spaced = ""
-  for c in unicode.nfc(unicode.lower(line)).chars {
+  chars = unicode.nfc(unicode.lower(line)).char_list()
+  for at, c in chars {
     match c {
       '.' if ends_in_an_initial(spaced) => spaced.add(" ")
       '.' | '?' | '!' | ';' => spaced.add(".")
+      ',' if is_within_a_number(chars, at) => {}
       ',' => spaced.add(" , ")
       '&' => spaced.add(" and ")
       ':' => spaced.add(" : ")
@@ -49,6 +51,11 @@ pub fn split(line: Str) -> List<List<Text>> {
 // As "the T" does, in "the T. rex".
 fn ends_in_an_initial(text: Str) -> Bool {
   text.bytes.last_items(2) is [' ', 'b'..='h' | 'j'..='z'] | ['b'..='h' | 'j'..='z']
+}
+
+// As the comma is, in "1,000".
+fn is_within_a_number(chars: [Char], at: Size) -> Bool {
+  [-1, 1, 2, 3].all(step => chars.get(at + step) is some(c) and c.is_digit())
 }
 
 fn is_in_word(c: Char) -> Bool {

@@ -204,21 +204,39 @@ table multiplier(word: Str) -> Int? {
 
 const spaces_and_hyphens = ascii_set(" -")
 
-// Reads a count such as "8", "eight", "twenty-one" or "two hundred".
+// Reads a count such as "8", "twenty-one", "3 million" or "one thousand two hundred".
 pub fn count_in(words: Str) -> Int? {
-  if words.parse_digits(10) is some(digits) { return Int.of(digits) }
-  var count = 0
+  // `group` is what has been read since the last "thousand" or "million".
+  var total = 0, group = 0
   for word in words.split_in(spaces_and_hyphens) {
-    count = if numbers.find(word) is some(units) {
-      try count.checked_add(units)
-    } else if tens.find(word) is some(at) {
-      try count.checked_add(20 + 10 * at)
+    if number_named(word) is some(number) {
+      // "Twenty three" is one number, and "two three" isn't.
+      has_room = (group % 100 == 0 and number < 100)
+        or (group % 100 >= 20 and group % 10 == 0 and number < 10)
+      if group != 0 and not has_room { return none }
+      group = try group.checked_add(number)
+      continue
+    }
+
+    factor = try multiplier(word)
+    if factor < 1_000 {
+      group = try max(group, 1).checked_mul(factor)
+    } else if group == 0 or total < factor {
+      total = try max(try total.checked_add(group), 1).checked_mul(factor)
+      group = 0
     } else {
-      try max(count, 1).checked_mul(try multiplier(word))
+      total = try total.checked_add(try group.checked_mul(factor))
+      group = 0
     }
   }
 
-  count
+  total.checked_add(group)
+}
+
+fn number_named(word: Str) -> Int? {
+  if word.parse_digits(10) is some(digits) { return Int.of(digits) }
+  if tens.find(word) is some(at) { return 20 + 10 * at }
+  numbers.find(word)
 }
 
 // Whether the word is one of a list that's separated by spaces.

@@ -21,6 +21,12 @@ pub fn spelled_out(word: Str) -> List<Text> {
   }
 }
 
+// As in "6 feet tall".
+const units = """
+  foot feet inch inches mile miles cm centimetres centimeters metre metres meter meters year years
+  """
+const extents = "tall long wide high thick old"
+
 const longest_wording = 3
 
 table plainer(words: Str) -> Str? {
@@ -69,7 +75,14 @@ fn wording_at(words: [Text]) -> (Size, Text)? {
     if plainer(words[..size].join(" ")) is some(meaning) { return (size, meaning) }
   }
 
-  none
+  size = words.find_where(word => vocabulary.count_in(word) is none) else return none
+  if size == 0 { return none }
+  match words[size..] {
+    [group, "of", ..] if is_among(group, "pair pairs row rows set sets") => (size + 2, "lots of")
+    // A measure says nothing, but like "so", it shows where the subject ends.
+    [unit, extent, ..] if is_among(unit, units) and is_among(extent, extents) => (size + 2, "so")
+    else => none
+  }
 }
 
 // As "it" does in "the wug has wings so it can fly", with or without the "so".
