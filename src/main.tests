@@ -141,3 +141,20 @@ test "saving between lines changes no reply, and the book has all that was told"
       == "\n{book.collection(told)}\n\n\n{book.contents(told)}\n\n\n{book.contents(told, "frog")}\n\n"
   })
 }
+
+// Returns the titles in the book after these lines, each of which is typed in a run of its own.
+fn titles_after(lines: [Text]) -> List<Text> {
+  write_file("mythology.json", `{"tales":[]}`)
+  for line in lines { expect run_command("", input: line).exit_code == 0 }
+  run_command("", input: "contents").stdout.trim().lines().map(title => "{title}")
+}
+
+test "asking in other words brings no second origin" with scenarios {
+  (first, second) = each(
+    ("Why do dormice have big eyes?", "Why does the dormouse have big eyes?"),
+    ("Why do hippos have big mouths?", "Why does the hippopotamus have a big mouth?"),
+    ("The flibbie is pink", "Why are flibbies pink?"),
+    ("The wug has back paws", "The wug has back feet"),
+  )
+  with_tool(() => { expect titles_after([first, second]).size == 1 })
+}
