@@ -1,6 +1,8 @@
 // These tests run the real main on a simulated machine.
 import ./mythology { Mythology }
+import ./phrases
 import ./reading
+import ./vocabulary
 import server/scenarios {
   CommandResult, becomes_true, check_all_or_nothing, check_concurrent, read_file, run_command,
   start_command, write_file,
@@ -157,4 +159,60 @@ test "asking in other words brings no second origin" with scenarios {
     ("The wug has back paws", "The wug has back feet"),
   )
   with_tool(() => { expect titles_after([first, second]).size == 1 })
+}
+
+// Nobody can list invented animals, so this tries a name with each kind of ending.
+test "an animal is the same one under any of its names, whichever comes first" with scenarios {
+  (one, many) = each(
+    ("flibbie", "flibbies"),
+    ("flibby", "flibbies"),
+    ("zonku", "zonkus"),
+    ("zonko", "zonkoes"),
+    ("zonkoe", "zonkoes"),
+    ("zonkus", "zonkuses"),
+    ("zonche", "zonches"),
+    ("zonch", "zonches"),
+    ("zonkuse", "zonkuses"),
+    ("sea zonku", "sea zonkus"),
+    ("fieldmouse", "fieldmice"),
+    ("woodlouse", "woodlice"),
+    ("caribou", "caribous"),
+    ("platypus", "platypi"),
+    ("pygmy hippopotamus", "pygmy hippos"),
+    ("rhino", "rhinoceroses"),
+    ("t. rex", "t-rexes"),
+  )
+  (first, second) = ("The {one} is pink.", "Why are {many} pink?")
+  with_tool(() => {
+    for lines in [[first, second], [second, first], ["{first} {second}", second]] {
+      titles = titles_after(lines)
+      expect titles.size == 1
+      for name in [one, many] {
+        expect run_command("", input: "about the {name}").stdout.trim() == titles[0]
+      }
+    }
+  })
+}
+
+test "animals whose names are only alike stay apart" with scenarios {
+  names = ["bear", "polar bear", "hen", "bas", "bass", "cap", "cape", "hippogriff", "hippo"]
+  with_tool(() => {
+    expect titles_after(names[..].map(name => "The {name} is pink")).size == names.size
+  })
+}
+
+test "a feature of several words is the same one in any words for its parts" with scenarios {
+  with_tool(() => {
+    for part in vocabulary.Part.all {
+      for other in part.synonyms.words() {
+        lines = ["The wug has a tail {part.name}", "The wug has a tail {other}"]
+        expect titles_after(lines).size == 1 and titles_after(lines[..].reversed()).size == 1
+        expect phrases.part("tail {other}").needs("wug")
+          == phrases.part("tail {part.name}").needs("wug")
+      }
+    }
+
+    expect titles_after(["The wug can eat a fish", "The wug eats fish", "Wugs eat the fish"]).size
+      == 1
+  })
 }
