@@ -31,6 +31,8 @@
   curl's. A long neck takes one, since a neck is taken for granted.
 - Different words for one feature share its origin: "round", "round belly" and "fat tummy", "horn"
   and "horns", or "spotty" and "spots". A tale keeps the words with which it was first asked for.
+- So do an animal's singular and plural, and "hippo", "rhino" and "chimp" with their full names. The
+  animal keeps the name by which it was first asked about.
 - A look that's the opposite of one already told, or a different count, is refused, and the earlier
   tale is told again. If several tales are against it, that's the first in mythical order, which may
   be one from the same line. A part may have several colours.

@@ -5,22 +5,28 @@ const irregular_plurals: Map<Text, Text> = Map.of_pairs([
   ("antennae", "antenna"),
   ("buffaloes", "buffalo"),
   ("calves", "calf"),
+  ("caribous", "caribou"),
+  ("dingoes", "dingo"),
   ("dodoes", "dodo"),
   ("elves", "elf"),
   ("emus", "emu"),
   ("feet", "foot"),
   ("flamingoes", "flamingo"),
+  ("geckoes", "gecko"),
   ("geese", "goose"),
   ("gnus", "gnu"),
+  ("hippopotami", "hippopotamus"),
   ("hooves", "hoof"),
   ("lice", "louse"),
-  ("mice", "mouse"),
   ("mosquitoes", "mosquito"),
   ("octopi", "octopus"),
   ("oxen", "ox"),
+  ("platypi", "platypus"),
   ("teeth", "tooth"),
   ("werewolves", "werewolf"),
   ("wolves", "wolf"),
+  ("woodlice", "woodlouse"),
+  ("zebus", "zebu"),
 ])
 
 // Singular nouns whose endings look plural.
@@ -36,6 +42,7 @@ const ending_in_e: List<Text> = [
 
 pub fn singular(noun: Str) -> Text {
   if irregular_plurals.get(noun) is some(one) { return one }
+  if noun.strip_suffix("mice") is some(start) { return "{start}mouse" }
   if noun.size <= 3 or ending_in_s.has(noun) { return noun }
   if noun.ends_with("ss") or noun.ends_with("us") { return noun }
   without_s = noun.strip_suffix("s") else return noun

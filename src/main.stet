@@ -3,6 +3,7 @@ must only panic explicitly
 
 import cli
 import io
+import ./aliases
 import ./book
 import ./conversation { Conversation }
 import ./shelf
@@ -26,7 +27,10 @@ fn talk(path: Path) {
     reply: Text = match chat.understand(line) {
       :ask(questions) => shelf.ask(path, questions)
       :book => book.collection(shelf.load(path))
-      :contents(animal) => book.contents(shelf.load(path), animal)
+      :contents(animal) => {
+        mythology = shelf.load(path)
+        book.contents(mythology, animal.map(name => aliases.animal_as_told(mythology, name)))
+      }
       :help => conversation.help
       :unclear => conversation.puzzled
       :quit => return

@@ -89,7 +89,8 @@ pub fn Phrase.needs(self, animal: Str) -> List<Feature> {
   var stems = List<Text>()
   if @look != "" { stems.push(@stem) }
   words = @stem.words().list()
-  for at, word in words {
+  for at, typed in words {
+    word: Text = if @form != :knack and words.size > 1 { stem_of(typed) } else { typed }
     is_part = Part.from_name(word) is not none or words.get(at - 1) == "its"
     if is_part and word != @stem { stems.push(word) }
   }

@@ -2,6 +2,7 @@
 import error
 import io
 import json
+import ./aliases
 import ./conversation
 import ./mythology { Mythology }
 import ./teller { Question }
@@ -17,7 +18,8 @@ pub fn ask(path: Path, questions: [Question]) -> Text {
   var reply = ""
   io.update(path, contents => {
     var mythology = if contents is some(saved) { decode(path, saved) } else { Mythology() }
-    reply = conversation.tell(edit mythology, questions)
+    asked = aliases.as_told(mythology, questions)
+    reply = conversation.tell(edit mythology, asked)
     "{json.encode(mythology)}\n".into_bytes()
   })
 
