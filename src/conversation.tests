@@ -345,3 +345,6 @@ test "an animal isn't robbed of what its other features take" {
     expect told.mythology.tales.all(tale => tale.event.lost?.animal != loser)
   }
 }
+
+expect last_reply(["Why is the cheetah so fast?", "Why is it so slow?"])
+  .starts_with("But the Cheetah is fast!")
