@@ -348,3 +348,22 @@ test "an animal isn't robbed of what its other features take" {
 
 expect last_reply(["Why is the cheetah so fast?", "Why is it so slow?"])
   .starts_with("But the Cheetah is fast!")
+
+// These come from what a child is taught, and not from the teller's list.
+const opposites = """
+  big small, big little, long short, tall short, fat thin, wide narrow, hard soft, curly straight,
+  fast slow, quick slow, wet dry, strong weak, hot cold, warm cold, clean dirty, loud quiet,
+  noisy quiet, sharp blunt, pointy blunt, rough smooth, bumpy smooth, shiny dull, tame wild,
+  brave cowardly, beautiful ugly, pretty ugly
+  """
+
+test "no part gets both of two everyday opposites, whichever comes first" {
+  for pair in opposites.split(',') {
+    looks = pair.words().list()
+    for (first, second) in [(looks[0], looks[1]), (looks[1], looks[0])] {
+      told = talk(["The wug has a {first} nose", "The wug has a {second} nose"])
+      expect told.origins() == ["wug has {english.with_article("{first} nose")}"]
+      expect told.replies[1].starts_with("But the Wug has")
+    }
+  }
+}
