@@ -283,7 +283,24 @@ pub fn are_opposites(a: Str, b: Str) -> Bool {
 }
 
 fn rules_out(a: Str, b: Str) -> Bool {
-  Look.from_name(a) is some(look) and is_among(b, look.opposites)
+  is_among(b, Look.from_name(a)?.opposites else opposites_of(a))
+}
+
+// For looks that have no mishap of their own.
+table opposites_of(look: Str) -> Str {
+  "slow"             => "fast quick"
+  "wet"              => "dry"
+  "weak"             => "strong"
+  "cold"             => "hot warm"
+  "clean"            => "dirty"
+  "quiet"            => "loud noisy"
+  "blunt"            => "sharp"
+  "rough" or "bumpy" => "smooth"
+  "dull"             => "shiny"
+  "tame"             => "wild"
+  "brave"            => "cowardly"
+  "ugly"             => "beautiful pretty"
+  else               => ""
 }
 
 pub proof fn opposites_go_both_ways(a: Str, b: Str) {
