@@ -470,7 +470,7 @@ fn Reader.describe(edit self, take part: Phrase) {
       if part.form == :whole and phrases.lack_meant_by(word) is some(lacked) {
         @ask(lacked, is_missing: not @is_negated)
       } else if word is "missing" | "gone" | "lost" {
-        if part.form != :whole { @ask(part, is_missing: not @is_negated) }
+        if part.form != :whole { @ask(part.bare(), is_missing: not @is_negated) }
       } else if not is_shade {
         @note(part.described_as(word))
       }
