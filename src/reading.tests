@@ -705,3 +705,15 @@ test heard {
   "The wug has 2 horns,100 legs", none        => "wug has 2 horns; wug has 100 legs"
   "The wug has two dozen eyes", none          => "wug has two dozen eyes"
 }
+
+test "a noun doesn't become a look or a knack" {
+  (line, meaning) = each(
+    ("The wug eats grass and leaves", "wug can eat grass"),
+    ("Wugs are small birds", "wug is small"),
+    ("The wug is like a cat", ""),
+    ("The wug has the head of a lion", "wug has a head"),
+    ("Why is the cow eating grass?", ""),
+    ("The cow's round", "cow is round"),
+  )
+  expect heard(line) == meaning
+}
