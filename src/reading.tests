@@ -717,3 +717,39 @@ test "a noun doesn't become a look or a knack" {
   )
   expect heard(line) == meaning
 }
+
+test "what an animal is, is like, or eats, is no feature of its own" {
+  (form, meaning) = each(
+    ("Wugs are _s", ""),
+    ("Wugs are small _s", "wug is small"),
+    ("The wug is my _", ""),
+    ("The wug is the pink _", "wug is pink"),
+    ("The wug is like a _", ""),
+    ("The wug is from _ land", ""),
+    ("The wug is the size of a _", ""),
+    ("The wug is half _ and half _", ""),
+    ("The wug is a mix of a _ and a _", ""),
+    ("The wug is a small kind of _", "wug is small"),
+    ("The wug is eating a _", ""),
+    ("Why is the wug chasing _s?", ""),
+    ("The wug has the long neck of a _", "wug has a long neck"),
+    ("The wug eats grass and _s", "wug can eat grass"),
+    ("The wug can eat grass, _ and hay", "wug can eat grass"),
+    ("The wug builds nests and _s and can fly", "wug can build nests; wug can fly"),
+  )
+  for noun in ["cat", "zorb", "apple"] { expect heard(form.replace("_", noun)) == meaning }
+}
+
+test heard {
+  "The wug eats grass and swims", none        => "wug can eat grass; wug can swim"
+  "The wug can swim and yodel", none          => "wug can swim; wug can yodel"
+  "The wug can run fast and yodel", none      => "wug can run fast; wug can yodel"
+  "The wug can eat grass and can yodel", none => "wug can eat grass; wug can yodel"
+  "Why is the giant flying fish blue?", none  => "giant flying fish is blue"
+  "The wug is glowing", none                  => "wug is glowing"
+  "The wug is enormous and famous", none      => "wug is enormous; wug is famous"
+  "The wug is as big as a house", none        => "wug is big"
+  "The wug is a nocturnal bird", none         => "wug is nocturnal"
+  "The wug is covered in spots", none         => "wug has spots"
+  "The wug's pink and round", none            => "wug is pink; wug is round"
+}
