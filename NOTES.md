@@ -52,6 +52,8 @@
   tale. The rest of that sentence is skipped, and "it" is then nobody.
 - "Two or three legs", "two pairs of legs" and "hundreds of legs" give legs, and no count. A measure,
   such as "6 feet tall", gets no tale.
+- What an animal is, is like or is doing gets no tale, so "wugs are small birds" only makes them
+  small. "Eats grass and leaves" only tells of the grass, and "the head of a lion" of a head.
 - A denial reaches to the end of its list, as in "no legs, arms or wings". "Doesn't have" and
   "can't" reach over "and" too, but "has no legs and big eyes" gives the big eyes.
 - Said of several animals, a part that each has one of is told in the singular, so giraffes with

@@ -25,6 +25,7 @@ const prepositions = "on in at like for over under around from to as than becaus
 const conjunctions =
   "after although before by if into since though unless until whenever whether while"
 
+const verbs_with_objects = "bite build carry chase chew eat hunt lay lick love make"
 const asides = "called named made"
 const not_animals = "i you we it he she they what where when there this these those"
 const never_in_names = "why how about say says said called than because"
@@ -46,6 +47,8 @@ type Reader {
   is_negated: Bool = false,
   // A part is being gone into, as in "a tail with no fur".
   is_within_part: Bool = false,
+  // What follows an "and" may be more of the same, as in "eats grass and leaves".
+  is_listing_objects: Bool = false,
   // Words of the question have run into the subject, so the clause has been misread.
   is_muddled: Bool = false,
   // What the clause has had so far. Only a name such as "the wug" or "wugs" counts, and not "here".
@@ -164,6 +167,7 @@ fn Reader.read_sentence(edit self, words: [Text]) {
   @last_part = none
   @is_negated = false
   @is_within_part = false
+  @is_listing_objects = false
   var start = 0, subject_start = 0, denies_verb = false
 
   // The subject ended at "with" or "that", as in "the cow with spots has horns".
@@ -264,6 +268,7 @@ fn Reader.denial_goes_on(self, rest: [Text], denies_verb: Bool) -> Bool {
 }
 
 fn Reader.follow(edit self, link: Link) {
+  if link != :also { @is_listing_objects = false }
   match link {
     :also => {}
     :which => {
@@ -383,11 +388,21 @@ fn Reader.read_features(edit self, piece: [Text]) {
   var words = content_of(piece)
   if words.first() == "to" { _ = words.remove(0) }
   if words.first() is some(first) and (@verb == :can or sentences.is_verb_form(first)) {
+    if @is_listing_objects and not sentences.is_verb_form(first) { return }
+    @is_listing_objects = words.size > 1 and is_among(english.singular(first), verbs_with_objects)
     @describe(phrases.body)
     @note(knack_in(piece[piece.find(first) else panic("it came from the piece")..]))
     return
   }
 
+  // Where an animal is, what it's like and what it's doing aren't features.
+  if @verb == :being
+      and words.first() is some(first)
+      and (sentences.is_doing(first) or (first != "as" and is_among(first, prepositions))) {
+    return
+  }
+
+  words = content_of(without_whose(piece))
   if words.first() is some(first) and is_among(first, prepositions) { _ = words.remove(0) }
 
   // "as big as"
@@ -398,9 +413,7 @@ fn Reader.read_features(edit self, piece: [Text]) {
   if words.is_empty() { return }
 
   if @verb == :being and not words.any(is_known_part) {
-    // In "is a small bird", only "small" is a feature.
-    if piece.first() is some("a" | "an") and not words.all(is_adjective) { _ = words.pop() }
-    @adjectives.append(words)
+    @adjectives.append(looks_among(words, piece))
     @describe(@topic)
   } else if words.all(is_adjective) {
     @adjectives.append(words)
@@ -408,6 +421,24 @@ fn Reader.read_features(edit self, piece: [Text]) {
   } else {
     @note_part(@split_noun(words, piece))
   }
+}
+
+// Leaves the lion out of "the head of a lion", but not the bird out of "a kind of bird".
+fn without_whose(piece: [Text]) -> [Text] {
+  at = piece.find("of") else return piece
+  noun = piece.get(at - 1) else return piece
+  names_one = piece.get(at + 1) is some(next) and sentences.is_article(next)
+  if names_one and not is_among(noun, fillers) { piece[..at] } else { piece }
+}
+
+// In "is a small bird" or "are small birds", only "small" is a look.
+fn looks_among(words: [Text], piece: [Text]) -> List<Text> {
+  last = words.last() else return []
+  is_picked_out = piece.first() is some(first) and (sentences.is_article(first) or first == "half")
+  is_noun = vocabulary.is_common_animal(last)
+    or english.is_plural(last)
+    or (is_picked_out and not is_adjective(last))
+  words[..if is_noun { words.size - 1 } else { words.size }].filter(word => word != "half")
 }
 
 fn Reader.note_part(edit self, take part: Phrase) {

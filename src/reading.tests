@@ -735,21 +735,24 @@ test "what an animal is, is like, or eats, is no feature of its own" {
     ("The wug has the long neck of a _", "wug has a long neck"),
     ("The wug eats grass and _s", "wug can eat grass"),
     ("The wug can eat grass, _ and hay", "wug can eat grass"),
-    ("The wug builds nests and _s and can fly", "wug can build nests; wug can fly"),
+    ("The wug builds nests and _s", "wug can build nests"),
   )
   for noun in ["cat", "zorb", "apple"] { expect heard(form.replace("_", noun)) == meaning }
 }
 
 test heard {
-  "The wug eats grass and swims", none        => "wug can eat grass; wug can swim"
-  "The wug can swim and yodel", none          => "wug can swim; wug can yodel"
-  "The wug can run fast and yodel", none      => "wug can run fast; wug can yodel"
-  "The wug can eat grass and can yodel", none => "wug can eat grass; wug can yodel"
-  "Why is the giant flying fish blue?", none  => "giant flying fish is blue"
-  "The wug is glowing", none                  => "wug is glowing"
-  "The wug is enormous and famous", none      => "wug is enormous; wug is famous"
-  "The wug is as big as a house", none        => "wug is big"
-  "The wug is a nocturnal bird", none         => "wug is nocturnal"
-  "The wug is covered in spots", none         => "wug has spots"
-  "The wug's pink and round", none            => "wug is pink; wug is round"
+  "The wug eats grass and swims", none              => "wug can eat grass; wug can swim"
+  "The wug builds nests and dams and can fly", none => "wug can build nests; wug can fly"
+  "The wug can swim and yodel", none                => "wug can swim; wug can yodel"
+  "The wug can run fast and yodel", none            => "wug can run fast; wug can yodel"
+  "The wug can eat grass and can yodel", none       => "wug can eat grass; wug can yodel"
+  "Why is the giant flying fish blue?", none        => "giant flying fish is blue"
+  "Why is the african hunting dog spotty?", none    => "african hunting dog has spots"
+  "Why is the owl's hearing so good?", none         => "owl has a good hearing"
+  "The wug is glowing", none                        => "wug is glowing"
+  "The wug is enormous and famous", none            => "wug is enormous; wug is famous"
+  "The wug is as big as a house", none              => "wug is big"
+  "The wug is a nocturnal bird", none               => "wug is nocturnal"
+  "The wug is covered in spots", none               => "wug has spots"
+  "The wug's pink and round", none                  => "wug is pink; wug is round"
 }

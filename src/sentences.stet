@@ -202,8 +202,30 @@ fn with_being(words: [Text], verb: Text) -> List<Text> {
     return words
   }
 
-  at = words[..end].find_where(word => is_among(word, intensifiers)) else end - 1
-  words[..at] + [verb] + words[at..]
+  for at, word in words[..end] {
+    if is_among(word, intensifiers) or begins_a_doing(words[..end], at) {
+      return words[..at] + [verb] + words[at..]
+    }
+  }
+
+  words[..end - 1] + [verb] + words[end - 1..]
+}
+
+// As in "the cow eating grass", and not in "the owl's hearing" or "the wild hunting dog spotty".
+fn begins_a_doing(words: [Text], at: Size) -> Bool {
+  (some(before), some(word)) = (words.get(at - 1), words.get(at)) else return false
+  is_in_name = is_article(before)
+    or vocabulary.is_known_adjective(before)
+    or before.ends_with("'s")
+    or (at + 2 < words.size and vocabulary.is_common_animal(words[at + 1]))
+  is_doing(word) and not is_in_name
+}
+
+// As "eating", "chasing" and "swimming" are. "Glowing" is a look.
+pub fn is_doing(word: Text) -> Bool {
+  root = word.strip_suffix("ing") else return false
+  roots: List<Text> = [root, "{root}e", root.first_bytes(max(root.size - 1, 0))]
+  roots.any(verb => vocabulary.is_verb(verb)) and not vocabulary.is_known_adjective(word)
 }
 
 // Finds where the subject ends in "the polar bear swims". A verb that isn't known can only be

@@ -57,6 +57,8 @@ pub fn in_plain_words(words: [Text]) -> List<Text> {
 
     if word == "it's" {
       plain.append(if begins_with_a_part(words[at + 1..]) { ["its"] } else { ["it", "is"] })
+    } else if word.strip_suffix("'s") is some(name) and are_only_looks(words[at + 1..]) {
+      plain.append([name, "is"])
     } else if not is_only_an_adjective(words, at)
         and wording_at(words[at..]) is some((size, meaning)) {
       for meant in meaning.words() { plain.push(meant) }
@@ -96,6 +98,14 @@ fn begins_a_clause(words: [Text], at: Int) -> Bool {
 // As "long neck" does, after an "it's" that should have been "its".
 fn begins_with_a_part(words: [Text]) -> Bool {
   words.first_where(word => not vocabulary.is_adjective(word)) is some(noun) and is_known_part(noun)
+}
+
+// As after the name in "the cow's round and pink", and not in "the cow's round and pink belly".
+fn are_only_looks(words: [Text]) -> Bool {
+  end = words.find_where(word => link_of(word) is some(link) and link != :also) else words.size
+  words[..end].any(is_known_adjective) and words[..end].all(word => {
+    is_known_adjective(word) or link_of(word) == :also or is_among(word, sentences.intensifiers)
+  })
 }
 
 // As in "the lost dog", "a missing tail" or "its tail is missing".
