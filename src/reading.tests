@@ -533,6 +533,7 @@ test heard {
   "The cow in the field has spots", none                 => ""
   "Why does the giraffe need a long neck?", none         => ""
   "Why do the giraffes need long necks?", none           => ""
+  "Why are bears front legs short?", none                => "bear has front legs; bear has short legs"
   "The tail is long", none                               => ""
   "Spike has wings", none                                => "spike has wings"
   "The big foot has fur", none                           => "big foot has fur"

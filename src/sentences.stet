@@ -161,12 +161,19 @@ pub fn find_owner(words: [Text]) -> Size? {
   if words.find_where(word => word.ends_with("'s")) is some(at) { return at }
   part = try words.find_where(vocabulary.is_known_part)
   at = try words[..part].find_last_where(word => {
-    not vocabulary.is_adjective(word) or vocabulary.is_common_animal(word)
+    vocabulary.is_common_animal(word)
+      or (english.is_plural(word) and not is_among(word, "does this"))
   })
 
-  owner = words[at]
-  is_owner = vocabulary.is_common_animal(owner)
-    or (english.is_plural(owner) and not is_among(owner, "does this"))
+  // With no "s" to go by, only adjectives may come between, since "the cow hurt its leg" has no
+  // owner.
+  between = words[at + 1..part]
+  is_owner = if english.is_plural(words[at]) {
+    not between.has("need")
+  } else {
+    between.all(vocabulary.is_adjective)
+  }
+
   if is_owner { at } else { none }
 }
 
