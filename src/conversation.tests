@@ -367,3 +367,6 @@ test "no part gets both of two everyday opposites, whichever comes first" {
     }
   }
 }
+
+expect talk(["The wug has big ears. They are floppy."]).origins()
+  == ["wug has big ears", "wug has floppy ears"]
