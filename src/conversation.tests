@@ -370,3 +370,31 @@ test "no part gets both of two everyday opposites, whichever comes first" {
 
 expect talk(["The wug has big ears. They are floppy."]).origins()
   == ["wug has big ears", "wug has floppy ears"]
+
+// Returns all that the lines ask about, once they have been read in turn.
+fn features_in(lines: [Str]) -> List<Text> {
+  var chat = Conversation(), heard = List<Text>()
+  for line in lines {
+    :ask(questions) = chat.understand(line) else continue
+    heard.append(questions.map(asked => "{asked.animal} {asked.phrase.as_predicate()}"))
+  }
+
+  heard
+}
+
+test "after one animal's parts they are the parts, and after several animals they are the animals" {
+  joint = each(". ", " and ", ", ", "\n")
+  (opening, meaning) = each(
+    ("The wug has _", "wug has blue _"),
+    ("Why are the wug's _ so long", "wug has blue _"),
+    ("The wug is big. It has a tail and long _", "wug has blue _"),
+    ("Wugs have _", "wug is blue"),
+    ("The zorb and the wug have _", "wug is blue"),
+    ("The zorb has _. Wugs are big", "wug is blue"),
+    ("The zorb has _. Tell me about wugs. It is big", "wug is blue"),
+  )
+  for noun in ["ears", "spots", "teeth", "tail feathers", "zorbles"] {
+    typed = "{opening.replace("_", noun)}{joint}they are blue"
+    expect features_in(typed.lines()).last() == meaning.replace("_", noun)
+  }
+}
