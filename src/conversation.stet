@@ -2,6 +2,7 @@
 import ./book
 import ./english { the }
 import ./mythology { Mythology, Tale, growth_adds_up }
+import ./phrases { Phrase }
 import ./reading
 import ./sentences
 import ./teller { Question, are_opposed }
@@ -32,7 +33,8 @@ pub const puzzled = """
 pub type Request = ask(List<Question>) | book | contents(animal: Text?) | help | quit | unclear
 
 // `animals` were last talked about. "They" stands for all of them, and "it" for the last.
-pub type Conversation { animals: List<Text> = [] }
+// After one animal's `parts`, such as its ears, "they" stands for those.
+pub type Conversation { animals: List<Text> = [], parts: Phrase? = none }
 
 pub fn Conversation.new() -> Conversation { Conversation {} }
 
@@ -46,13 +48,14 @@ pub fn Conversation.understand(edit self, line: Str) -> Request {
     else => {}
   }
 
-  heard = reading.reading_of(line, @animals)
+  heard = reading.reading_of(line, @animals, @parts)
   if heard.questions.is_empty() and heard.introduced is none {
     @animals.clear()
     return :unclear
   }
 
   @animals = heard.animals
+  @parts = heard.parts
   if heard.questions.is_empty() { :contents(heard.introduced) } else { :ask(heard.questions) }
 }
 

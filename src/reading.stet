@@ -33,6 +33,8 @@ const never_in_names = "why how about say says said called than because"
 type Reader {
   // Who is being talked about. "They" are all of these, and "it" is the last.
   animals: List<Text>,
+  // What "they" are instead, after one animal's ears or spots.
+  parts: Phrase? = none,
   // The subject is "giraffes" or "they", and not "the giraffe".
   is_plural: Bool = false,
   // The sentence has a word such as "does", which shows that "the sheep" is only one.
@@ -64,18 +66,28 @@ pub data Reading {
   introduced: Text?,
   // Who is being talked about at the end of the line.
   animals: List<Text>,
+  parts: Phrase?,
 }
 
-// `last_animals` are who "it" and "they" mean, until the line names another.
-pub fn reading_of(line: Str, last_animals: [Text] = []) -> Reading {
-  var reader = Reader { animals: last_animals }
+// `last_animals` and `last_parts` are what "it" and "they" mean, until the line names others.
+pub fn reading_of(
+  line: Str,
+  last_animals: [Text] = [],
+  take last_parts: Phrase? = none,
+) -> Reading {
+  var reader = Reader { animals: last_animals, parts: last_parts }
   for words in sentences.split(line) {
     asked_before = reader.questions.size
     for clause in clauses.clauses_of(words) { reader.read_clause(clause) }
     if reader.questions.size == asked_before and not reader.is_muddled { reader.read_about(words) }
   }
 
-  Reading { questions: reader.questions, introduced: reader.introduced, animals: reader.animals }
+  Reading {
+    questions: reader.questions,
+    introduced: reader.introduced,
+    animals: reader.animals,
+    parts: reader.parts,
+  }
 }
 
 // Returns the name of the animal in words such as "the polar bears".
@@ -158,6 +170,7 @@ fn Reader.read_about(edit self, words: [Text]) {
   about = words.find("about") else return
   animal = animal_named(words[about + 1..]) else return
   @animals = [animal]
+  @parts = none
   @introduced = animal
 }
 
@@ -352,11 +365,17 @@ fn Reader.read_owner(edit self, words: [Text]) -> List<Text> {
 }
 
 fn Reader.read_pronoun(edit self, pronoun: Text) {
+  if pronoun == "they" and @parts is some(parts) {
+    @topic = parts
+    return
+  }
+
   @is_plural = pronoun is "they" | "their"
   if not @is_plural { @animals = copy @animals.last_items(1) }
 }
 
 fn Reader.read_name(edit self, words: [Text]) {
+  @parts = none
   @animals = if animal_named(words) is some(animal) { [animal] } else { [] }
   @is_plural = content_of(words).last() is some(noun)
     and (english.is_plural(noun)
@@ -477,9 +496,11 @@ fn Reader.split_noun(edit self, words: [Text], piece: [Text]) -> Phrase {
   is_counted = @adjectives.any(word => vocabulary.count_in(word) is not none)
     or piece.any(word => is_among(word, vague_counts))
   is_one_each = vocabulary.part_named(english.singular(words[end - 1]))?.is_one_each() else false
-  phrases.part(
+  part = phrases.part(
     if @is_plural and is_one_each and not is_counted { english.singular(noun) } else { noun }
   )
+  @parts = if part.form == :many and not @is_plural and not @is_negated { part } else { none }
+  part
 }
 
 // Gives the waiting adjectives to the part.
