@@ -1,6 +1,19 @@
 # Notes
 
 ## Open questions about the spec
+- **Should a child be able to take back a misread line?** Taken as no, since earlier events stay
+  true. So a sentence that's misread leaves an odd tale for good: "the wug's name is Bob" gives it
+  a Bob Name. The teller could instead say what it heard, and ask before it saves.
+- **Does "Do snakes have legs?" say that they do?** Taken as yes, so the Snake gets legs. A question
+  that wants a yes or a no could instead be answered from the book, and add nothing.
+- **Does one part or ability depend on another that's like it?** Only as src/deeds.stet and the list
+  of knacks say. An animal with no legs may still get feet, and one that can't cook may have "baked".
+- **Is a bunny a rabbit?** Taken as no, and nor is a ladybug a ladybird, or a "polar-bear" a polar
+  bear. Each has its own tales. Likewise "brown" and "brown fur" are two features.
+- **May an animal have six long legs and two short ones?** Taken as no. A count or a look is of all
+  its legs, so the second half is refused as the opposite of the first.
+- **Must a file that was edited by hand be checked in full?** Taken as no. If a contest's record is
+  changed to another winner, the file is accepted, and its words no longer match.
 - **May a tale use a feature whose origin nobody has asked for?** Taken as yes, for parts that any
   animal might be born with, such as a neck, for everyday deeds, such as talking, and for whatever
   an animal is about to lose. If its origin is asked for later, that tale goes before the first use.

@@ -69,8 +69,9 @@ The proofs are of runs that finish, with enough memory. No index or sum can fail
 that overflows, but the few `panic` calls that are written in the code aren't ruled out.
 
 ## What's checked at run time
-A saved file keeps the first three rules. One that doesn't is refused, and left as it is. It isn't
-checked for anything else, such as a contest that somebody has edited by hand.
+A saved file is refused, and left as it is, if its records give a feature two origins, or use one
+before it's gained or after it's lost. It isn't checked for anything else, such as a contest that
+somebody has edited by hand.
 
 ## What's only tested
 - That a tale's words agree with its record. Long random conversations, with lists of animals and
@@ -81,7 +82,8 @@ checked for anything else, such as a contest that somebody has edited by hand.
 - What each feature takes, that a curly tail calls for a tail's tale too, and which looks are
   opposites. The proofs take those on trust.
 - Understanding English, such as which animal a feature is meant for, and knowing that two
-  wordings mean one feature, in a file from an earlier version too.
+  wordings mean one animal or one feature, in a file from an earlier version too. A sentence can
+  be misread, and its tale then stays in the book.
 - That a reply shows the line's tales or says why there are none, that a page has all of its tale's
   words, and that each command prints what it should.
 - Saving, with crashes, and with two runs at once.
@@ -92,5 +94,5 @@ A question takes about 40 ms with 1,000 tales in the file, and 3 s with 10,000.
 src/mythology.stet has the rules, and src/teller.stet makes up tales and places them. A line is
 read by src/sentences.stet, src/clauses.stet and src/reading.stet, in that order, with help from
 src/wordings.stet, and src/aliases.stet then matches its names to those already told. To add a
-mishap, put it in one of the lists in src/lore/, and its deeds in src/deeds.stet. The claims are beside the
-code, with some of their lemmas in src/proofs/.
+mishap, put it in one of the lists in src/lore/, and its deeds in src/deeds.stet. The claims are
+beside the code, with some of their lemmas in src/proofs/.
