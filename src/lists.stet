@@ -89,8 +89,18 @@ fn is_listed(item: [Text], last: [Text], has_and: Bool) -> Bool {
   }
 }
 
-// Whether what is owned is an animal and not a part, as in "my friend's dog".
-pub fn is_a_pet(owned: [Text], owner: Str) -> Bool {
+// Turns "my friend's dog" into "the dog".
+pub fn without_keepers(words: [Text]) -> List<Text> {
+  var rest = words
+  while find_owner(rest) is some(at) and is_a_pet(rest[at + 1..], rest[at].trim_suffix("'s")) {
+    rest = rest[at + 1..]
+  }
+
+  if rest.size < words.size { ["the"] + rest } else { words }
+}
+
+// Whether what is owned is an animal and not a part.
+fn is_a_pet(owned: [Text], owner: Str) -> Bool {
   if owned.first_where(word => word.ends_with("'s")) is some(next) {
     return not is_known_part(next.trim_suffix("'s"))
   }

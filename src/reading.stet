@@ -345,14 +345,15 @@ fn Reader.read_subject(edit self, words: [Text], verb: Text = "") {
 }
 
 // Reads who one item of a subject is about, and returns the words for its part, if it has any.
-fn Reader.read_owner(edit self, words: [Text]) -> List<Text> {
-  if words.find_where(word => word is "of" | "on") is some(at) and is_only_a_part(words[..at]) {
-    @read_name(words[at + 1..])
-    words[..at]
-  } else if sentences.find_owner(words) is some(at) {
-    owner = words[at].trim_suffix("'s")
-    if lists.is_a_pet(words[at + 1..], owner) { return @read_owner(["the"] + words[at + 1..]) }
-    @read_name(words[..at] + [owner])
+fn Reader.read_owner(edit self, item: [Text]) -> List<Text> {
+  if item.find_where(word => word is "of" | "on") is some(at) and is_only_a_part(item[..at]) {
+    @read_name(lists.without_keepers(item[at + 1..]))
+    return item[..at]
+  }
+
+  words = lists.without_keepers(item)
+  if sentences.find_owner(words) is some(at) {
+    @read_name(words[..at] + [words[at].trim_suffix("'s")])
     words[at + 1..]
   } else if words.first_where(word => not is_among(word, fillers)) is some(first)
       and is_among(first, pronouns) {

@@ -129,6 +129,11 @@ test "any jumble of its own words is answered, and no name holds a word of the q
   }
 }
 
+test "a long line of one word takes no more than its share of time" {
+  expect heard("The {"cow's ".repeat(5000)}tail is long") == "cow has a long tail"
+  expect heard("The cow has {"two ".repeat(5000)}legs") == "cow has legs"
+}
+
 // The ticket's parts, and the other words for them.
 const one_each = """
   head face neck throat back belly tummy stomach bottom bum rump skin nose snout mouth tongue tail

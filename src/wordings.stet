@@ -28,6 +28,7 @@ const units = """
 const extents = "tall long wide high thick old"
 
 const longest_wording = 3
+const longest_number = 20  // Any number below a billion takes fewer words.
 
 table plainer(words: Str) -> Str? {
   "lose" or "loses" or "lost" or "lack" or "lacks" or "lacked" or "missing" => "has no"
@@ -77,7 +78,8 @@ fn wording_at(words: [Text]) -> (Size, Text)? {
     if plainer(words[..size].join(" ")) is some(meaning) { return (size, meaning) }
   }
 
-  size = words.find_where(word => vocabulary.count_in(word) is none) else return none
+  size = words.first_items(longest_number).find_where(word => vocabulary.count_in(word) is none)
+    else return none
   if size == 0 { return none }
   match words[size..] {
     [group, "of", ..] if is_among(group, "pair pairs row rows set sets") => (size + 2, "lots of")
@@ -102,10 +104,13 @@ fn begins_with_a_part(words: [Text]) -> Bool {
 
 // As after the name in "the cow's round and pink", and not in "the cow's round and pink belly".
 fn are_only_looks(words: [Text]) -> Bool {
-  end = words.find_where(word => link_of(word) is some(link) and link != :also) else words.size
-  words[..end].any(is_known_adjective) and words[..end].all(word => {
-    is_known_adjective(word) or link_of(word) == :also or is_among(word, sentences.intensifiers)
-  })
+  end = words.find_where(word => {
+    not (is_known_adjective(word)
+      or link_of(word) == :also
+      or is_among(word, sentences.intensifiers))
+  }) else words.size
+
+  words[..end].any(is_known_adjective) and (end == words.size or link_of(words[end]) is not none)
 }
 
 // As in "the lost dog", "a missing tail" or "its tail is missing".
