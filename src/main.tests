@@ -216,3 +216,60 @@ test "a feature of several words is the same one in any words for its parts" wit
       == 1
   })
 }
+
+// Types the lines in one run, and returns the last reply with its line breaks taken out.
+fn last_reply(lines: [Text]) -> Text {
+  run = run_command("", input: lines.join("\n"))
+  expect run.exit_code == 0 and run.stderr == ""
+  (run.stdout.split_text("\n\n\n").last() else "").words().list().join(" ")
+}
+
+// In the order of the alphabet, and without their numbers.
+fn saved_titles() -> List<Text> {
+  run_command("", input: "contents").stdout
+    .lines()
+    .filter_map(line => "How {try line.cut_text(". How ").1}")
+    .sorted()
+}
+
+test "asking whether snakes have legs doesn't give them any" with scenarios {
+  with_tool(() => {
+    expect last_reply(["Do snakes have legs?"])
+      == "No tale tells yet whether the Snake has legs. Try asking why it does, or why it doesn't."
+    expect read_file("mythology.json") is none
+    _ = last_reply(["Do snakes have legs?", "Why does it have no legs?"])
+    [loss] = saved_titles()[..] else panic("there is one tale")
+    expect loss.ends_with("the Snake's Legs")
+    for line in ["Don't snakes have legs?", "Did the snake ever have legs?"] {
+      expect last_reply([line]) == "The Snake has no legs any more, as you can read in \"{loss}\"."
+    }
+
+    expect saved_titles() == [loss]
+  })
+}
+
+test "the wug can fly until it loses its wings" with scenarios {
+  with_tool(() => {
+    reply = last_reply(["The wug can fly.", "Can the wug fly?"])
+    [origin] = saved_titles()[..] else panic("there is one tale")
+    expect reply == "The Wug can fly, as you can read in \"{origin}\"."
+    later = last_reply(["The wug has no wings.", "Can the wug fly?"])
+    [loss] = saved_titles().filter(title => title != origin)[..] else panic("there is one more")
+    expect loss.ends_with("Wings")
+    expect later == "The Wug can't fly any more, as you can read in \"{loss}\"."
+  })
+}
+
+test "a yes-or-no question is answered for each animal, and a lead-up isn't one" with scenarios {
+  (fast, neck) = ("How the Cheetah Got Fast", "How the Giraffe Got Its Long Neck")
+  with_tool(() => {
+    _ = last_reply(["Why is the cheetah fast?", "Why does the giraffe have a long neck?"])
+    expect last_reply(["Is the cheetah slow?"])
+      == "The Cheetah isn't slow, as you can read in \"{fast}\"."
+    expect last_reply(["Do giraffes and zebras have necks?"])
+      == "The Giraffe has a neck, as you can read in \"{neck}\". No tale tells yet whether the "
+        + "Zebra has a neck. Try asking why it does, or why it doesn't."
+    expect last_reply(["Do you know why pigs are pink?"]).starts_with("How the Pig Got Pink")
+    expect saved_titles() == [fast, neck, "How the Pig Got Pink"]
+  })
+}
