@@ -4,8 +4,6 @@
 - **Should a child be able to take back a misread line?** Taken as no, since earlier events stay
   true. So a sentence that's misread leaves an odd tale for good: "the wug's name is Bob" gives it
   a Bob Name. The teller could instead say what it heard, and ask before it saves.
-- **Does "Do snakes have legs?" say that they do?** Taken as yes, so the Snake gets legs. A question
-  that wants a yes or a no could instead be answered from the book, and add nothing.
 - **Does one part or ability depend on another that's like it?** Only as src/deeds.stet and the list
   of knacks say. An animal with no legs may still get feet, and one that can't cook may have "baked".
 - **Is a bunny a rabbit?** Taken as no, and nor is a ladybug a ladybird, or a "polar-bear" a polar
@@ -38,6 +36,7 @@
 5. Any feature of any animal gets a tale, unless the earlier tales rule it out.
 6. The collection prints every tale once, in mythical order.
 7. A feature goes to the animal that the child said has it, or to none.
+8. A yes-or-no question never changes the book, and its answer agrees with the book.
 
 ## Other rules that a user would notice
 - A part and its look are separate features. A curly tail takes two tales, the tail's and then the
@@ -82,6 +81,12 @@
 - "This is a flibber", "my animal is a flibber", "I made up a flibber", "I invented a flibber" and
   "an animal called a flibber" each introduce the Flibber. If the line has no feature, it's answered
   as "about the flibber" is.
+- A yes-or-no question may also open with "will" or "would", come after a lead-up, or follow an
+  "and" or a comma. It lasts to the end of its sentence, or to a "why" or "how". It's answered after
+  the line's tales. "Snakes have legs, don't they?" is a statement.
+- Without an origin, a tale shows that an animal has a feature if it has a look for it, has what
+  takes it, or does a deed that takes it. "Any more" is only said of what it's shown to have had. If
+  an older book has both of two opposites, the later one stands.
 - Each "why" or "how" begins a question of its own. The words before it are skipped, unless they
   plainly give an animal a feature, as in "the cow has spots, why?" An ending such as "please" or
   ", Mummy" is skipped too.

@@ -30,6 +30,9 @@ You can ask about several animals at once, as in "Why do zebras and tigers have 
 introduce your own: "I made up a flibber. It has wings." Words that only lead up to "why" or "how"
 are skipped, as in "Mummy, can you tell me why...".
 
+A yes-or-no question, such as "Can penguins fly?", saves nothing. The teller says how things stand
+at the end of the book and names the tale that shows it, or says that no tale tells yet.
+
 An animal's name never holds a word such as why, say, called, than, because, if or in. So the teller
 can't follow "Why is the elephant bigger than the mouse?" It says that it didn't catch that, and
 saves nothing.
@@ -61,6 +64,14 @@ Of a whole line, once it has been read as questions, it's proved that:
 - No new tale gives an animal the opposite of a look that another tale gives it.
 - Asking the line again adds nothing, then or later. Asked straight away, it gets the same reply.
 
+Of a yes-or-no question, once it has been read as one, it's proved that:
+- It adds no tale, and a line with no other questions doesn't write the file.
+- A feature is found to be gone just when a tale's record takes it away, or anything that it takes.
+- Otherwise it's only found to be had if a record shows it and no later one gives the opposite, and
+  the tale that's picked is its origin, if it has one.
+- It's never found to be untold if a record gives the animal that feature, a look for it, or its
+  opposite.
+
 It's also proved that `book` is one page for each tale, and `contents` one title for each, numbered
 and in mythical order, and that `about the cow` lists just the tales with the Cow as hero or
 culprit.
@@ -86,6 +97,8 @@ somebody has edited by hand.
   be misread, and its tale then stays in the book.
 - That a reply shows the line's tales or says why there are none, that a page has all of its tale's
   words, and that each command prints what it should.
+- The words of a yes-or-no answer, and finding a feature that a tale shows but doesn't give, as
+  flying shows wings and trampling shows legs.
 - Saving, with crashes, and with two runs at once.
 
 A question takes about 40 ms with 1,000 tales in the file, and 3 s with 10,000.
@@ -93,6 +106,7 @@ A question takes about 40 ms with 1,000 tales in the file, and 3 s with 10,000.
 ## Where things are
 src/mythology.stet has the rules, and src/teller.stet makes up tales and places them. A line is
 read by src/sentences.stet, src/clauses.stet and src/reading.stet, in that order, with help from
-src/wordings.stet, and src/aliases.stet then matches its names to those already told. To add a
+src/wordings.stet and src/inversions.stet, and src/aliases.stet then matches its names to those
+already told. src/standing.stet answers yes-or-no questions. To add a
 mishap, put it in one of the lists in src/lore/, and its deeds in src/deeds.stet. The claims are
 beside the code, with some of their lemmas in src/proofs/.

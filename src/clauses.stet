@@ -1,14 +1,16 @@
-// Cuts a sentence at each "why", "how" and introduction, and sets aside the words that only lead up
-// to them.
+// Cuts a sentence at each question and introduction, and sets aside the words that only lead up to
+// them.
 import ./english
+import ./inversions
 import ./sentences { is_article, link_of }
 import ./vocabulary { is_among }
 
 // An introduction goes on to say something, as in "a flibber with wings", and a name doesn't.
-pub type Kind = statement | question | introduction | name | lead_up
+pub type Kind = statement | question | yes_or_no | introduction | name | lead_up
 
 // The words leave out the "why" or the "this is" that opened the clause.
-pub data Clause { kind: Kind, words: List<Text> }
+// A clause that `only_asks` is a yes-or-no question, or is within one.
+pub data Clause { kind: Kind, words: List<Text>, only_asks: Bool = false }
 
 // Words that are about the asking, or the people in the room, and not about any animal.
 const asking_words = """
@@ -35,21 +37,22 @@ const introductions: List<Text> = [
 
 pub fn clauses_of(spoken: [Text]) -> List<Clause> {
   sentence = without_animal_called(without_manners(spoken))
-  var clauses = List<Clause>(), kind: Kind = :statement, start = 0
+  var clauses = List<Clause>(), kind: Kind = :statement, start = 0, only_asks = false
   for at in 0..sentence.size {
     if at < start { continue }
-    (next_kind, size) = opener(sentence[at..]) else continue
+    (next_kind, size) = opener(sentence[start..at], sentence[at..], kind) else continue
     words = sentences.without_lead_in(sentence[start..at])
     end = start_of_lead_up(words, kind)
     clauses.append([
-      Clause { kind, words: words[..end] },
+      Clause { kind, words: words[..end], only_asks },
       Clause { kind: :lead_up, words: words[end..] },
     ])
     kind = next_kind
     start = at + size
+    only_asks = kind == :yes_or_no or (only_asks and kind == :introduction)
   }
 
-  clauses.push(Clause { kind, words: sentences.without_lead_in(sentence[start..]) })
+  clauses.push(Clause { kind, words: sentences.without_lead_in(sentence[start..]), only_asks })
   clauses.flat_map(with_name_apart).filter(clause => not clause.words.is_empty())
 }
 
@@ -97,11 +100,16 @@ fn with_name_apart(clause: Clause) -> List<Clause> {
     rest.insert(0, "it")
   }
 
-  [Clause { kind: :name, words: name }, Clause { kind: :statement, words: rest }]
+  [
+    Clause { ..clause, kind: :name, words: name },
+    Clause { ..clause, kind: :statement, words: rest },
+  ]
 }
 
 // If the words begin a new clause, returns its kind, and how many words it takes to open it.
-fn opener(words: [Text]) -> (Kind, Size)? {
+// `before` is the clause so far, which is of this `kind`.
+fn opener(before: [Text], words: [Text], kind: Kind) -> (Kind, Size)? {
+  if inversions.opens_yes_or_no(before, words, is_why: kind == :question) { return (:yes_or_no, 0) }
   for size in 2..=min(4, words.size) {
     is_complete = size == words.size or is_article(words[size])
     if is_complete and introductions.has(words[..size].join(" ")) { return (:introduction, size) }
@@ -132,6 +140,9 @@ fn start_of_lead_up(words: [Text], kind: Kind) -> Size {
   says_something = match kind {
     :question => true
     :introduction => not rest.any(is_about_asking)
+    // "Does anybody remember" only leads up to its "why".
+    :yes_or_no =>
+      rest.any(is_known_feature) or (rest.size < words.size and not rest.any(is_about_asking))
     else => states_a_feature(rest, is_set_apart: rest.size < words.size)
   }
 
@@ -148,11 +159,11 @@ fn states_a_feature(words: [Text], is_set_apart: Bool) -> Bool {
     return true
   }
 
-  words[link + 1..].any(word => {
-    vocabulary.is_known_part(word)
-      or vocabulary.is_known_adjective(word)
-      or vocabulary.is_verb(word)
-  })
+  words[link + 1..].any(is_known_feature)
+}
+
+fn is_known_feature(word: Text) -> Bool {
+  vocabulary.is_known_part(word) or vocabulary.is_known_adjective(word) or vocabulary.is_verb(word)
 }
 
 pub fn is_about_asking(word: Text) -> Bool { is_among(word, asking_words) }

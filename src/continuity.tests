@@ -381,7 +381,8 @@ fn expect_a_busy_conversation_to_hold(seed: u16) {
   topics = random_topics(edit rng)
   for _ in 0..10 {
     line = topics.line(edit rng)
-    :ask(questions) = chat.understand(line.words) else panic("it's a plain line")
+    :ask(understood) = chat.understand(line.words) else panic("it's a plain line")
+    questions = understood.questions
     heard = Set.of(questions.map(question => (question.feature(), question.is_missing)))
     expect (line.words, heard) == (line.words, line.meaning)
 

@@ -1,10 +1,12 @@
 // Works out what each line asks for, and answers its questions.
+import ./aliases
 import ./book
 import ./english { the }
 import ./mythology { Mythology, Tale, growth_adds_up }
 import ./phrases { Phrase }
-import ./reading
+import ./reading { Reading }
 import ./sentences
+import ./standing
 import ./teller { Question, are_opposed }
 import ./vocabulary
 
@@ -17,6 +19,8 @@ pub const help = """
     Why does the frog have no tail?
     Why can the bat fly?
     A snorgle has blue spots, three eyes and a curly tail.
+  Or ask what the tales say so far:
+    Can the bat fly?
   Or say:
     book             to read every tale, in the order that they happened
     contents         to list their titles
@@ -30,7 +34,7 @@ pub const puzzled = """
   round belly?", or say "help".
   """
 
-pub type Request = ask(List<Question>) | book | contents(animal: Text?) | help | quit | unclear
+pub type Request = ask(Reading) | book | contents(animal: Text?) | help | quit | unclear
 
 // `animals` were last talked about. "They" stands for all of them, and "it" for the last.
 // After one animal's `parts`, such as its ears, "they" stands for those.
@@ -49,14 +53,35 @@ pub fn Conversation.understand(edit self, line: Str) -> Request {
   }
 
   heard = reading.reading_of(line, @animals, @parts)
-  if heard.questions.is_empty() and heard.introduced is none {
+  asks = not heard.questions.is_empty() or not heard.yes_or_no.is_empty()
+  if not asks and heard.introduced is none {
     @animals.clear()
     return :unclear
   }
 
   @animals = heard.animals
   @parts = heard.parts
-  if heard.questions.is_empty() { :contents(heard.introduced) } else { :ask(heard.questions) }
+  if asks { :ask(heard) } else { :contents(heard.introduced) }
+}
+
+// Tells the line's tales, and then answers its yes-or-no questions from the book as it then is.
+pub fn respond(edit mythology: Mythology, heard: Reading) -> Text {
+  // Only the line's other questions can add a tale.
+  claim adds_only_for(aliases.as_told(old mythology, heard.questions), old mythology, mythology)
+  claim if heard.questions.is_empty() { mythology == old mythology }
+
+  var parts = List<Text>()
+  if not heard.questions.is_empty() {
+    parts.push(tell(edit mythology, aliases.as_told(mythology, heard.questions)))
+  }
+
+  if not heard.yes_or_no.is_empty() {
+    for question in aliases.as_told(mythology, heard.yes_or_no) {
+      parts.push_unique(standing.answer(mythology, question))
+    }
+  }
+
+  parts.join("\n\n")
 }
 
 // Tells each tale that the questions call for, once, and in mythical order.

@@ -6,7 +6,7 @@ fn talk(lines: [Str]) -> Talk {
   var chat = Conversation(), mythology = Mythology(), replies = List<Text>()
   for line in lines {
     replies.push(match chat.understand(line) {
-      :ask(questions) => tell(edit mythology, questions)
+      :ask(heard) => respond(edit mythology, heard)
       :book => book.collection(mythology)
       :contents(animal) => book.contents(mythology, animal)
       :unclear => puzzled
@@ -247,8 +247,8 @@ test "a feature goes to the animal that was said to have it, or to none" (turns:
     }
 
     if turn.ends_line or at == turns.size - 1 {
-      if chat.understand(line) is :ask(questions) {
-        heard.append(questions.map(asked => (asked.animal, asked.phrase.noun)))
+      if chat.understand(line) is :ask(understood) {
+        heard.append(understood.questions.map(asked => (asked.animal, asked.phrase.noun)))
       }
 
       line.clear()
@@ -375,8 +375,8 @@ expect talk(["The wug has big ears. They are floppy."]).origins()
 fn features_in(lines: [Str]) -> List<Text> {
   var chat = Conversation(), heard = List<Text>()
   for line in lines {
-    :ask(questions) = chat.understand(line) else continue
-    heard.append(questions.map(asked => "{asked.animal} {asked.phrase.as_predicate()}"))
+    :ask(understood) = chat.understand(line) else continue
+    heard.append(understood.questions.map(asked => "{asked.animal} {asked.phrase.as_predicate()}"))
   }
 
   heard

@@ -1,4 +1,5 @@
 // Works out from a tale's words what its animals must have, to do what it says that they do.
+import ./english { the }
 import ./phrases
 
 // Any verb takes the ability to do just that. What these ones take goes in a tale's record.
@@ -78,6 +79,35 @@ pub fn stems_used_in(text: Str) -> List<Text> {
   var stems = List<Text>()
   for word in words_in(text) {
     for stem in stems_by_word.get(word) else continue { stems.push_unique(stem) }
+  }
+
+  stems
+}
+
+const sentence_ends = ascii_set(".!?")
+
+// What the listed deeds of one animal take, in a text about it and one other. A deed is done by the
+// animal that's named next to it, as in "said the Crow", or else by the first one in its sentence.
+pub fn stems_used_by(animal: Str, other: Str, text: Str) -> List<Text> {
+  // The longer name goes first, since the Bear Cub's holds the Bear's.
+  var marked = text.replace("The ", "the "), stems = List<Text>()
+  for name in if animal.size > other.size { [animal, other] } else { [other, animal] } {
+    marked = marked.replace(the(name), if name == animal { "thisone" } else { "thatone" })
+  }
+
+  for sentence in marked.split_in(sentence_ends) {
+    words = words_in(sentence).filter(word => word != "was")
+    for at, word in words {
+      needed = stems_by_word.get(word) else continue
+      nearest = words.get(if word == "said" { at + 1 } else { at - 1 })
+      doer = if nearest is some("thisone" | "thatone") {
+        nearest
+      } else {
+        words[..at].first_where(earlier => earlier is "thisone" | "thatone")
+      }
+
+      if doer == "thisone" { stems.extend(needed) }
+    }
   }
 
   stems

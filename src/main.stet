@@ -25,7 +25,7 @@ fn talk(path: Path) {
     line = bytes.utf8_lossy()
     if line.is_blank() { continue }
     reply: Text = match chat.understand(line) {
-      :ask(questions) => shelf.ask(path, questions)
+      :ask(heard) => shelf.ask(path, heard)
       :book => book.collection(shelf.load(path))
       :contents(animal) => {
         mythology = shelf.load(path)

@@ -1,6 +1,7 @@
 // Reads what a child says about animals, and finds each feature that it mentions.
 import ./clauses { Clause }
 import ./english
+import ./inversions
 import ./lists
 import ./phrases { Phrase }
 import ./sentences { Link, link_of, pronouns }
@@ -9,7 +10,7 @@ import ./vocabulary { is_adjective, is_among, is_known_adjective, is_known_part 
 
 const determiners = "a an the my our its his her their some"
 
-const fillers = """
+pub const fillers = """
   actually again almost already also always any both couple did do does dozens each either even ever
   every exactly hundreds just kind loads lot lots lovely many maybe millions most mostly nearly now of
   often oh ok okay only pair perhaps probably sometimes sort still thousands today too usually well
@@ -20,7 +21,7 @@ const vague_counts =
   "lots lot loads many pair couple several few dozens hundreds thousands millions"
 
 const negatives = "no not never neither zero 0"
-const prepositions = "on in at like for over under around from to as than because when"
+pub const prepositions = "on in at like for over under around from to as than because when"
 
 const conjunctions =
   "after although before by if into since though unless until whenever whether while"
@@ -56,12 +57,17 @@ type Reader {
   // What the clause has had so far. Only a name such as "the wug" or "wugs" counts, and not "here".
   has_feature: Bool = false,
   has_name: Bool = false,
+  // The clause wants a yes or a no.
+  only_asks: Bool = false,
   introduced: Text? = none,
   questions: List<Question> = [],
+  yes_or_no: List<Question> = [],
 }
 
 pub data Reading {
+  // The features that call for tales, and those that were only asked after.
   questions: List<Question>,
+  yes_or_no: List<Question>,
   // The latest animal that was introduced, or was asked about as a whole.
   introduced: Text?,
   // Who is being talked about at the end of the line.
@@ -77,18 +83,21 @@ pub fn reading_of(
 ) -> Reading {
   var reader = Reader { animals: last_animals, parts: last_parts }
   for words in sentences.split(line) {
-    asked_before = reader.questions.size
+    asked_before = reader.asked()
     for clause in clauses.clauses_of(words) { reader.read_clause(clause) }
-    if reader.questions.size == asked_before and not reader.is_muddled { reader.read_about(words) }
+    if reader.asked() == asked_before and not reader.is_muddled { reader.read_about(words) }
   }
 
   Reading {
     questions: reader.questions,
+    yes_or_no: reader.yes_or_no,
     introduced: reader.introduced,
     animals: reader.animals,
     parts: reader.parts,
   }
 }
+
+fn Reader.asked(self) -> Int { @questions.size + @yes_or_no.size }
 
 // Returns the name of the animal in words such as "the polar bears".
 fn animal_named(words: [Text]) -> Text? {
@@ -142,12 +151,15 @@ fn Reader.read_clause(edit self, clause: Clause) {
   @is_muddled = false
   @has_feature = false
   @has_name = false
+  @only_asks = clause.only_asks
   @sounds_singular = clause.words.any(word => is_among(word, "does has is was its"))
   if clause.kind == :name {
     @read_label(clause.words, needs_feature: false)
     @describe(phrases.body)
   } else {
-    words = sentences.as_statement(clause.words)
+    words = sentences.as_statement(
+      if clause.kind == :yes_or_no { inversions.plainly(clause.words) } else { clause.words }
+    )
     comparison = lists.start_of_comparison(words)
     @read_sentence(words[..comparison else words.size])
     @describe(phrases.body)
@@ -155,9 +167,10 @@ fn Reader.read_clause(edit self, clause: Clause) {
   }
 
   if @is_muddled { @questions.truncate(asked_before) }
+  if clause.only_asks { @yes_or_no.append(@questions.split_off(asked_before)) }
 
   // "The wug is a bird" has no feature, but it does say who is being talked about.
-  is_understood = @has_feature or (@has_name and clause.kind != :question)
+  is_understood = @has_feature or (@has_name and clause.kind is not :question | :yes_or_no)
   if @is_muddled or not is_understood {
     @animals.clear()
   } else if clause.kind is :introduction | :name {
@@ -535,8 +548,8 @@ fn Reader.describe(edit self, take part: Phrase) {
 fn Reader.note(edit self, phrase: Phrase) {
   @has_feature = true
   is_of_part = @verb == :has and (@is_within_part or @topic != phrases.body)
-  if @is_negated and (phrase.look != "" or is_of_part) { return }
-  @ask(phrase, is_missing: @is_negated)
+  if @is_negated and (is_of_part or (phrase.look != "" and not @only_asks)) { return }
+  @ask(phrase, is_missing: @is_negated and phrase.look == "")
 }
 
 fn Reader.ask(edit self, phrase: Phrase, is_missing: Bool) {

@@ -2,10 +2,9 @@
 import error
 import io
 import json
-import ./aliases
 import ./conversation
 import ./mythology { Mythology }
-import ./teller { Question }
+import ./reading { Reading }
 
 pub fn load(path: Path) -> Mythology {
   saved = io.read(path) catch io.Error { reason: :missing, .. } { return Mythology() }
@@ -14,12 +13,18 @@ pub fn load(path: Path) -> Mythology {
 
 // Returns the reply once its new tales are saved, so a child never hears one that's then forgotten.
 // Other runs wait meanwhile, so that two of them can't each give one feature an origin.
-pub fn ask(path: Path, questions: [Question]) -> Text {
+pub fn ask(path: Path, heard: Reading) -> Text {
+  claim if heard.questions.is_empty() { io.update never called }
+
+  if heard.questions.is_empty() {
+    var mythology = load(path)
+    return conversation.respond(edit mythology, heard)
+  }
+
   var reply = ""
   io.update(path, contents => {
     var mythology = if contents is some(saved) { decode(path, saved) } else { Mythology() }
-    asked = aliases.as_told(mythology, questions)
-    reply = conversation.tell(edit mythology, asked)
+    reply = conversation.respond(edit mythology, heard)
     "{json.encode(mythology)}\n".into_bytes()
   })
 

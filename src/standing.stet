@@ -1,0 +1,114 @@
+// Answers a yes-or-no question from the book, by how things stand after its last tale.
+import ./book
+import ./deeds
+import ./english { the }
+import ./mythology { Feature, Mythology, Tale }
+import ./teller { Question, are_opposed }
+import ./vocabulary
+
+// Each number is the position of the tale that shows it.
+type Standing = has(Size) | lost(Size) | has_opposite(Size) | untold
+
+// The answer has no "yes" or "no", so it's as true of "has it no legs?" as of "has it legs?"
+pub fn answer(mythology: Mythology, question: Question) -> Text {
+  (who, phrase) = (the(question.animal), question.phrase)
+  (verdict, at) = match standing_of(mythology, question) {
+    :has(at) => (phrase.as_predicate(), at)
+    :has_opposite(at) => (phrase.as_denial(), at)
+    :lost(at) => {
+      once_had = mythology.tales.any(tale => shows(tale, question.feature()))
+      (if once_had { "{phrase.as_denial()} any more" } else { phrase.as_denial() }, at)
+    }
+    :untold => {
+      (does, does_not) = phrase.short_answers()
+      return book.wrapped(
+        "No tale tells yet whether {who} {phrase.as_predicate()}. "
+          + "Try asking why it {does}, or why it {does_not}."
+      )
+    }
+  }
+
+  title = mythology.tales[at].story.title
+  book.wrapped("{english.capitalized(who)} {verdict}, as you can read in \"{title}\".")
+}
+
+fn standing_of(mythology: Mythology, question: Question) -> Standing {
+  spec tales = mythology.tales
+  spec feature = question.feature()
+
+  // It's said to be gone just when a tale takes it away, and then that tale is named.
+  claim (result is :lost(_)) == any tale in tales { takes_away(tale, question) }
+  claim if result is :lost(at) { at < tales.size and takes_away(tales[at], question) }
+  claim if result is :has_opposite(at) { at < tales.size and gives_opposite(tales[at], feature) }
+
+  // An animal is only said to have what a tale's record shows, and its origin is named before any
+  // other tale. An older file may have both of two opposites, and then the later one stands.
+  claim if result is :has(at) {
+    at < tales.size
+      and is_on_record(tales[at], feature)
+      and (every other in 0..tales.size {
+        if tales[other].event.gained == feature { other == at }
+      })
+      and (every other in at + 1..tales.size { not gives_opposite(tales[other], feature) })
+  }
+
+  claim if result is :untold {
+    every tale in tales {
+      not gives_opposite(tale, feature)
+        and not (tale.event.gained is some(gained) and feature.underlies(gained))
+    }
+  }
+
+  asked = question.feature()
+  needs = question.phrase.needs(question.animal)
+  loss = mythology.tales.find_where(tale => {
+    tale.event.lost is some(lost) and (lost.underlies(asked) or needs.has(lost))
+  })
+
+  if loss is some(at) { return :lost(at) }
+  latest = mythology.tales.find_last_where(tale => {
+    tale.event.gained is some(gained)
+      and gained.animal == asked.animal
+      and gained.stem == asked.stem
+      and (gained.look == asked.look or vocabulary.are_opposites(gained.look, asked.look))
+  })
+
+  if latest is some(at) {
+    return if mythology.tales[at].event.gained == asked { :has(at) } else { :has_opposite(at) }
+  }
+
+  :has(mythology.tales.find_where(tale => shows(tale, asked)) else return :untold)
+}
+
+// Whether a reader of the tale can see that the animal had the feature. A record gives what a deed
+// takes to both of the cast, so it doesn't show who has legs when only one of them tramples.
+fn shows(tale: Tale, feature: Feature) -> Bool {
+  Tale { event, story } = tale
+  if event.gained is some(gained) and feature.underlies(gained) { return true }
+  if event.lost is some(lost) and feature.underlies(lost) { return true }
+  if not event.used.has(feature) { return false }
+  is_about_it = event.gained?.animal == feature.animal or event.lost?.animal == feature.animal
+  if is_about_it and story.phrase.needs(feature.animal).has(feature) { return true }
+  other = if feature.animal == story.hero { story.culprit } else { story.hero }
+  story.paragraphs.any(text => deeds.stems_used_by(feature.animal, other, text).has(feature.stem))
+}
+
+// The terms that the claims use.
+
+// Whether the animal loses the feature in this tale, or its part, or anything that it takes.
+spec fn takes_away(tale: Tale, question: Question) -> Bool {
+  tale.event.lost is some(lost)
+    and (lost == question.feature()
+      or lost == Feature { ..question.feature(), look: "" }
+      or question.least_event().used.has(lost))
+}
+
+spec fn gives_opposite(tale: Tale, feature: Feature) -> Bool {
+  tale.event.gained is some(gained) and gained != feature and are_opposed(gained, feature)
+}
+
+spec fn is_on_record(tale: Tale, feature: Feature) -> Bool {
+  tale.event.used.has(feature)
+    or (tale.event.gained is some(gained) and (gained == feature or gained.is_look_of(feature)))
+    or (tale.event.lost is some(lost) and (lost == feature or lost.is_look_of(feature)))
+}

@@ -1,0 +1,73 @@
+import ./conversation
+import ./mythology { Event }
+import ./narration { Story }
+import ./phrases
+import ./reading
+
+fn book_after(line: Str) -> Mythology {
+  var mythology = Mythology()
+  _ = conversation.respond(edit mythology, reading.reading_of(line))
+  mythology
+}
+
+// The answer, up to the name of its tale.
+fn verdict(mythology: Mythology, line: Str) -> Text {
+  [question] = reading.reading_of(line).yes_or_no[..] else panic("it asks about one feature")
+  answer(mythology, question).replace("\n", " ").cut_text(", as you can read").0
+}
+
+test "each kind of feature is said to be had, not had or gone" {
+  (told, asked, said) = each(
+    ("The wug has six legs", "Do wugs have 6 legs?", "The Wug has 6 legs"),
+    ("The wug has six legs", "Do wugs have two legs?", "The Wug doesn't have two legs"),
+    ("The wug has a fat tummy", "Is the wug thin?", "The Wug isn't thin"),
+    ("The wug is round and has no belly", "Is the wug fat?", "The Wug isn't fat any more"),
+    ("The wug has no tail", "Is the wug's tail curly?", "The Wug doesn't have a curly tail"),
+    ("The wug has no wings", "Can the wug fly?", "The Wug can't fly"),
+    ("The wug can't run", "Can the wug run fast?", "The Wug can't run fast"),
+    ("The wug can fly high", "Can the wug fly?", "The Wug can fly"),
+    ("The wug can't fly", "Does the wug have wings?", "The Wug has wings"),
+    ("The wug has tail feathers", "Has the wug got a tail?", "The Wug has a tail"),
+  )
+  expect verdict(book_after(told), asked) == said
+}
+
+expect verdict(book_after("The wug has a blue tail"), "Is the wug's tail red?")
+  .starts_with("No tale tells yet")
+
+test "a deed shows what its doer has, and nothing of the other animal" {
+  (words, doer) = each(
+    ("One day the Bear trampled the Bear Cub's sandcastle, and said so.", "bear"),
+    ("While the Bear dozed, the Bear Cub crept up. \"Boo,\" said the Bear Cub.", "bear cub"),
+    ("The Bear Cub took the Bear to the hill, and stood there, and shouted.", "bear cub"),
+    ("The mountains shuffled up to the Bear. \"Boo!\" said the Echo.", "nobody"),
+  )
+  story = book_after("The bear is pink").tales[0].story
+  cast: List<Text> = ["bear", "bear cub"]
+  used = cast.flat_map(
+    animal => [Feature { animal, stem: "leg" }, Feature { animal, stem: "to talk" }][..].map(
+      feature => feature
+    )
+  )
+  var mythology = Mythology()
+  tale = Tale {
+    event: Event { used },
+    story: Story { ..story, culprit: "bear cub", paragraphs: [words] },
+  }
+
+  expect mythology.insert(0, tale)
+  for animal in cast {
+    for line in ["Does the {animal} have legs?", "Can the {animal} talk?"] {
+      expect verdict(mythology, line).starts_with("No tale") == (animal != doer)
+    }
+  }
+}
+
+test "of two opposites in an older file, the later one stands" {
+  var mythology = book_after("The wug is fast")
+  slow = phrases.body.described_as("slow")
+  story = Story { ..mythology.tales[0].story, phrase: slow }
+  expect mythology.insert(1, Tale { event: Event { gained: slow.of("wug") }, story })
+  expect verdict(mythology, "Is the wug slow?") == "The Wug is slow"
+  expect verdict(mythology, "Is the wug fast?") == "The Wug isn't fast"
+}
