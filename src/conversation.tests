@@ -398,3 +398,9 @@ test "after one animal's parts they are the parts, and after several animals the
     expect features_in(typed.lines()).last() == meaning.replace("_", noun)
   }
 }
+
+test "a name doesn't become a body part" {
+  expect talk(["I made up a flibber. Its name is Bob. It has wings."]).origins()
+    == ["flibber has wings"]
+  expect talk([each("The wug's name is Bob", "My name is Sam")]).mythology.tales.is_empty()
+}
