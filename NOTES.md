@@ -2,8 +2,8 @@
 
 ## Open questions about the spec
 - **Should a child be able to take back a misread line?** Taken as no, since earlier events stay
-  true. So a sentence that's misread leaves an odd tale for good: "the wug's name is Bob" gives it
-  a Bob Name. The teller could instead say what it heard, and ask before it saves.
+  true. So a sentence that's misread leaves an odd tale for good. The teller could instead say what
+  it heard, and ask before it saves.
 - **Does one part or ability depend on another that's like it?** Only as src/deeds.stet and the list
   of knacks say. An animal with no legs may still get feet, and one that can't cook may have "baked".
 - **Is a bunny a rabbit?** Taken as no, and nor is a ladybug a ladybird, or a "polar-bear" a polar
@@ -81,6 +81,8 @@
 - "This is a flibber", "my animal is a flibber", "I made up a flibber", "I invented a flibber" and
   "an animal called a flibber" each introduce the Flibber. If the line has no feature, it's answered
   as "about the flibber" is.
+- Saying what someone's name is, or that it's called Bob, gives no tale, and the name isn't
+  remembered. An animal's name introduces that animal. After a person's, "it" is nobody.
 - A yes-or-no question may also open with "will" or "would", come after a lead-up, or follow an
   "and" or a comma. It lasts to the end of its sentence, or to a "why" or "how". It's answered after
   the line's tales. "Snakes have legs, don't they?" is a statement.

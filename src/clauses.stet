@@ -2,6 +2,7 @@
 // them.
 import ./english
 import ./inversions
+import ./namings
 import ./sentences { is_article, link_of }
 import ./vocabulary { is_among }
 
@@ -91,7 +92,10 @@ fn with_name_apart(clause: Clause) -> List<Clause> {
   if clause.kind != :introduction { return [clause] }
   words = clause.words
   end = sentences.end_of_name(words)
-  name = words[..end].filter(word => link_of(word) is none)
+  named = words[..end].find_where(word => word is "called" | "named")
+  name = words[
+    ..if named is some(at) and namings.begins_a_name(words[at..]) { at } else { end }
+  ].filter(word => link_of(word) is none)
   has_verb = name.any(word => sentences.is_verb_form(word) and english.is_plural(word))  // "flies"
   if has_verb or (end < words.size and link_of(words[end]) != :also) { return [clause] }
   var rest = copy words[end..]
@@ -155,6 +159,7 @@ fn states_a_feature(words: [Text], is_set_apart: Bool) -> Bool {
   link = words.find_where(word => link_of(word) is some(:has | :being | :can | :having))
     else return false
   if words.any(is_about_asking) { return false }
+  if words.any(word => namings.is_name(word) or word is "called" | "named") { return true }
   if is_set_apart and link_of(words[link]) == :has and words[0] is "the" | "a" | "an" | "it" {
     return true
   }

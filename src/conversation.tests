@@ -421,6 +421,7 @@ const namings: List<(Text, Text)> = [
   ("_ is its name", "cow"),
   ("The wug's name is _", "wug"),
   ("The polar bears name is _", "polar bear"),
+  ("The wug's names _", "wug"),
   ("The wug's nickname is _", "wug"),
   ("The name of the wug is _", "wug"),
   ("_ is the wug's name", "wug"),
@@ -465,6 +466,17 @@ test "a person's name gives no tale, and the rest of the line is still read" {
       expect features_in(["The wug has wings{joint}{naming}"]) == ["wug has wings"]
     }
   }
+}
+
+test "what is said beside a name still counts" {
+  line = each(
+    "The wug has a horn that is called Bob and a tail",
+    "The wug has a horn and a tail and the name Bob",
+    "The wug whose name is Bob has a horn and a tail",
+    "The wug has a horn, Mummy, and its name is Bob it has a tail",
+    "The wug has a horn and a tail and its name is Bob and mine is Sam",
+  )
+  expect features_in([line]) == ["wug has a horn", "wug has a tail"]
 }
 
 test "asking about a name gives it no look" {

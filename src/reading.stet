@@ -3,6 +3,7 @@ import ./clauses { Clause }
 import ./english
 import ./inversions
 import ./lists
+import ./namings
 import ./phrases { Phrase }
 import ./sentences { Link, link_of, pronouns }
 import ./teller { Question }
@@ -29,7 +30,7 @@ const conjunctions =
 const verbs_with_objects = "bite build carry chase chew eat hunt lay lick love make"
 const asides = "called named made"
 const not_animals = "i you we it he she they what where when there this these those"
-const never_in_names = "why how about say says said called than because"
+const never_in_names = "why how about say says said called name named than because"
 
 type Reader {
   // Who is being talked about. "They" are all of these, and "it" is the last.
@@ -57,6 +58,8 @@ type Reader {
   // What the clause has had so far. Only a name such as "the wug" or "wugs" counts, and not "here".
   has_feature: Bool = false,
   has_name: Bool = false,
+  // It has said what somebody is called.
+  is_naming: Bool = false,
   // The clause wants a yes or a no.
   only_asks: Bool = false,
   introduced: Text? = none,
@@ -151,15 +154,15 @@ fn Reader.read_clause(edit self, clause: Clause) {
   @is_muddled = false
   @has_feature = false
   @has_name = false
+  @is_naming = false
   @only_asks = clause.only_asks
   @sounds_singular = clause.words.any(word => is_among(word, "does has is was its"))
   if clause.kind == :name {
     @read_label(clause.words, needs_feature: false)
     @describe(phrases.body)
   } else {
-    words = sentences.as_statement(
-      if clause.kind == :yes_or_no { inversions.plainly(clause.words) } else { clause.words }
-    )
+    spoken = if clause.kind == :yes_or_no { inversions.plainly(clause.words) } else { clause.words }
+    words = namings.without_names(sentences.as_statement(spoken))
     comparison = lists.start_of_comparison(words)
     @read_sentence(words[..comparison else words.size])
     @describe(phrases.body)
@@ -170,10 +173,11 @@ fn Reader.read_clause(edit self, clause: Clause) {
   if clause.only_asks { @yes_or_no.append(@questions.split_off(asked_before)) }
 
   // "The wug is a bird" has no feature, but it does say who is being talked about.
-  is_understood = @has_feature or (@has_name and clause.kind is not :question | :yes_or_no)
+  is_understood =
+    @has_feature or @is_naming or (@has_name and clause.kind is not :question | :yes_or_no)
   if @is_muddled or not is_understood {
     @animals.clear()
-  } else if clause.kind is :introduction | :name {
+  } else if @is_naming or clause.kind is :introduction | :name {
     @introduced = @animals.last()
   }
 }
@@ -249,6 +253,14 @@ fn Reader.read_sentence(edit self, words: [Text]) {
 
 // Reads features, which may be another animal's, as in "the cow is round and the pig pink".
 fn Reader.read_piece(edit self, piece: [Text], follows_and: Bool) {
+  if piece is ["named"] {
+    @is_naming = true
+    return
+  }
+
+  // As in "it has wings, Mummy, and a tail".
+  if follows_and and @verb != :can and piece is [word] and clauses.is_about_asking(word) { return }
+
   is_about_looks = @verb == :being or @topic != phrases.body
   new_part = if is_about_looks { lists.end_of_new_part(piece) } else { none }
   if follows_and and (new_part else lists.end_of_new_animal(piece)) is some(end) {

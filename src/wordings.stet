@@ -1,4 +1,5 @@
 // Turns the many ways of saying one thing into the few that the reader knows.
+import ./namings
 import ./sentences { is_article, link_of }
 import ./vocabulary { is_among, is_known_adjective, is_known_part }
 
@@ -14,6 +15,7 @@ pub fn spelled_out(word: Str) -> List<Text> {
     "shes" => ["she", "is"]
     "theyre" => ["they", "are"]
     "theyve" => ["they", "have"]
+    "names" if word != "names" => ["name", "is"]
     "whys" => ["why", "is"]
     "howd" => ["how", "did"]
     bare if bare.strip_suffix("nt") is some(verb) and is_among(verb, negatable) => [verb, "not"]
@@ -60,6 +62,8 @@ pub fn in_plain_words(words: [Text]) -> List<Text> {
       plain.append(if begins_with_a_part(words[at + 1..]) { ["its"] } else { ["it", "is"] })
     } else if word.strip_suffix("'s") is some(name) and are_only_looks(words[at + 1..]) {
       plain.append([name, "is"])
+    } else if is_short_for_name_is(words, at) {
+      plain.append(["name", "is"])
     } else if not is_only_an_adjective(words, at)
         and wording_at(words[at..]) is some((size, meaning)) {
       for meant in meaning.words() { plain.push(meant) }
@@ -97,9 +101,19 @@ fn begins_a_clause(words: [Text], at: Int) -> Bool {
     and (before == "so" or is_known_part(before) or is_known_adjective(before))
 }
 
+// As in "my names Sam", which has lost its apostrophe.
+fn is_short_for_name_is(words: [Text], at: Int) -> Bool {
+  words.get(at) == "names"
+    and words.get(at - 1) is some(owner)
+    and namings.is_possessive(owner)
+    and words.get(at + 1) is some(next)
+    and link_of(next) is none
+}
+
 // As "long neck" does, after an "it's" that should have been "its".
 fn begins_with_a_part(words: [Text]) -> Bool {
-  words.first_where(word => not vocabulary.is_adjective(word)) is some(noun) and is_known_part(noun)
+  words.first_where(word => not vocabulary.is_adjective(word)) is some(noun)
+    and (is_known_part(noun) or namings.is_name(noun))
 }
 
 // As after the name in "the cow's round and pink", and not in "the cow's round and pink belly".
