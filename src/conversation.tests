@@ -486,3 +486,14 @@ test "asking about a name gives it no look" {
 
   expect features_in(["How did the wug get its name?"]) == ["wug has a name"]
 }
+
+test "names and stray words leave just the wings and the horn" {
+  told = talk([
+    "My name is Sam.",
+    "I made up a flibber. Its name is Bob. It has wings that flap.",
+    "The wug's name is Ted.",
+    "It has a horn it uses to dig.",
+  ])
+  expect told.origins() == ["flibber has wings", "wug has a horn"]
+  expect told.mythology.tales.size == 2
+}

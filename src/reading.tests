@@ -762,3 +762,14 @@ test heard {
   "The wug is covered in spots", none               => "wug has spots"
   "The wug's pink and round", none                  => "wug is pink; wug is round"
 }
+
+test "a stray word doesn't become a feature" {
+  (line, meaning) = each(
+    ("The wug has wings it flaps", "wug has wings"),
+    ("The wug has wings that flap", "wug has wings"),
+    ("The wug has a horn it uses to dig", "wug has a horn"),
+    ("The wug has a coat of thick fur", "wug has thick fur"),
+    ("Why is the elephant such a big animal?", "elephant is big"),
+  )
+  expect heard(line) == meaning
+}
