@@ -773,3 +773,80 @@ test "a stray word doesn't become a feature" {
   )
   expect heard(line) == meaning
 }
+
+test "what a part does, or is used for, adds nothing to it" {
+  aside = each(
+    "it flaps",
+    "it wags",
+    "he waggles about",
+    "that flap",
+    "that glow",
+    "which wiggle and jiggle",
+    "that don't work",
+    "that look like carrots",
+    "that it uses to dig",
+    "it uses to dig and climb",
+    "it can use for digging",
+    "that are used to dig",
+    "which are used for digging",
+    "and it flaps them",
+    "and they flap",
+    "so it zooms",
+    "I love",
+  )
+  for (rest, more) in [
+    ("", ""),
+    (" and a curly tail", "; wug has a curly tail"),
+    (", big zibs and no legs", "; wug has big zibs; wug had no legs"),
+    (" and can swim", "; wug can swim"),
+    (" and is pink", "; wug is pink"),
+    (" and it is pink", "; wug is pink"),
+  ] {
+    for noun in ["wings", "horns", "ears", "zorbles"] {
+      line = "The wug has {noun} {aside}{rest}"
+      expect (line, heard(line)) == (line, "wug has {noun}{more}")
+    }
+  }
+}
+
+test "what a part comes in, or is made of, is no part of its name" {
+  (said, meaning) = each(
+    ("a coat of _", "has _"),
+    ("a coat of blue _", "has blue _"),
+    ("a thick coat of _", "has thick _"),
+    ("a layer of _", "has _"),
+    ("a row of _", "has _"),
+    ("a mane of golden _", "has a mane"),
+    ("a long tail of _", "has a long tail"),
+    ("a tail made of _", "has a tail"),
+  )
+  for noun in ["fur", "hair", "wool", "feathers", "scales"] {
+    expect heard("The wug has {said.replace("_", noun)}") == "wug {meaning.replace("_", noun)}"
+  }
+}
+
+test "what an animal is stays out of its looks, whatever comes before the article" {
+  form = each(
+    "Why is the wug such a big _?",
+    "Why is the wug quite such a big _?",
+    "The wug is really a big _",
+    "The wug is also a very big _",
+    "The wug is still the big _",
+    "Why are wugs such big _s?",
+  )
+  for noun in ["animal", "creature", "zorb", "cat"] {
+    expect heard(form.replace("_", noun)) == "wug is big"
+  }
+}
+
+test heard {
+  "The wug has wings that flap and are blue", none => "wug has wings; wug has blue wings"
+  "The wug has a tail that's wibbly", none         => "wug has a tail; wug has a wibbly tail"
+  "The wug has wings it flies", none               => "wug has wings; wug can fly"
+  "The wug has wings and it chases cats", none     => "wug has wings; wug can chase cats"
+  "The wug is pink and it yodels", none            => "wug is pink"
+  "The wug is a bird that sings", none             => "wug can sing"
+  "The wug is a bird that yodels", none            => ""
+  "Wugs can swim and they yodel", none             => "wug can swim; wug can yodel"
+  "The wug can use tools", none                    => "wug can use tools"
+}
