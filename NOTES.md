@@ -66,6 +66,10 @@
   such as "6 feet tall", gets no tale.
 - What an animal is, is like or is doing gets no tale, so "wugs are small birds" only makes them
   small. "Eats grass and leaves" only tells of the grass, and "the head of a lion" of a head.
+- What a part does or is used for gets no tale, as in "a tail that wags" or "a horn it uses to dig",
+  and nor does a verb that the teller doesn't know, after "and it" or "that". The rest of that list is
+  skipped, up to something that's plainly a feature.
+- "A coat of fur" and "a row of spikes" give the fur and the spikes. "A mane of hair" gives a mane.
 - A denial reaches to the end of its list, as in "no legs, arms or wings". "Doesn't have" and
   "can't" reach over "and" too, but "has no legs and big eyes" gives the big eyes.
 - Said of several animals, a part that each has one of is told in the singular, so giraffes with

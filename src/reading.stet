@@ -53,6 +53,8 @@ type Reader {
   is_within_part: Bool = false,
   // What follows an "and" may be more of the same, as in "eats grass and leaves".
   is_listing_objects: Bool = false,
+  // What follows an "and" may be more of what a part does, as in "wings that flap and flutter".
+  is_in_aside: Bool = false,
   // Words of the question have run into the subject, so the clause has been misread.
   is_muddled: Bool = false,
   // What the clause has had so far. Only a name such as "the wug" or "wugs" counts, and not "here".
@@ -198,6 +200,7 @@ fn Reader.read_sentence(edit self, words: [Text]) {
   @is_negated = false
   @is_within_part = false
   @is_listing_objects = false
+  @is_in_aside = false
   var start = 0, subject_start = 0, denies_verb = false
 
   // The subject ended at "with" or "that", as in "the cow with spots has horns".
@@ -209,6 +212,7 @@ fn Reader.read_sentence(edit self, words: [Text]) {
     }
 
     link = link_of(word) else continue
+    if words[..at] is [.., "use" | "uses", "to"] { continue }  // "a horn it uses to get food"
     piece = words[start..at]
     opener = words.get(start - 1)
     follows_and = opener is some(joint) and link_of(joint) == :also
@@ -235,32 +239,84 @@ fn Reader.read_sentence(edit self, words: [Text]) {
         if names_two_things(piece) { @is_muddled = true }
       }
 
-      @read_piece(piece, follows_and)
+      @read_piece(piece, opener)
 
       // With nothing said yet, a denial reaches over the "got" of "has not got".
       if not content_of(piece).is_empty() { @end_piece(link, words[at..], denies_verb) }
     }
 
+    // In "wings that flap and is pink", it can't be the wings that are pink.
+    if @is_in_aside and word is "is" | "was" and @topic.form == :many { @topic = phrases.body }
     @follow(link)
   }
 
   if @verb is none {
     @read_label(words)
   } else {
-    @read_piece(words[start..], follows_and: link_of(words[start - 1]) == :also)
+    @read_piece(words[start..], opener: words[start - 1])
   }
 }
 
 // Reads features, which may be another animal's, as in "the cow is round and the pig pink".
-fn Reader.read_piece(edit self, piece: [Text], follows_and: Bool) {
-  if piece is ["named"] {
+fn Reader.read_piece(edit self, spoken: [Text], opener: Text?) {
+  follows_and = opener is some(joint) and link_of(joint) == :also
+  if spoken is ["named"] {
     @is_naming = true
     return
   }
 
   // As in "it has wings, Mummy, and a tail".
-  if follows_and and @verb != :can and piece is [word] and clauses.is_about_asking(word) { return }
+  if follows_and and @verb != :can and spoken is [word] and clauses.is_about_asking(word) { return }
+  if @is_in_aside {
+    if not @ends_aside(spoken) { return @skip_aside() }
+    @is_in_aside = false
+    @topic = phrases.body
+    @verb = :has
+  }
 
+  aside = @start_of_aside(spoken, opener)
+  @read_said(spoken[..aside else spoken.size], follows_and)
+  if aside is not none { @skip_aside() }
+}
+
+// Returns where the words turn to what is done by a part or with it, as in "wings that flap" or "a
+// horn it uses to dig", or to a verb that the teller doesn't know.
+fn Reader.start_of_aside(self, piece: [Text], opener: Text?) -> Size? {
+  content = content_of(piece)
+  first = try content.first()
+  if content[..] is ["use" | "uses" | "used", "to" | "for", ..] { return 0 }
+  is_knack = sentences.is_verb_form(first)
+  if opener is some(word) and link_of(word) == :which {
+    return if @is_within_part or not is_knack { 0 } else { none }
+  }
+
+  doer = try piece.find_where(word => is_among(word, "it he she they i you we"))
+  if content_of(piece[doer + 1..]).is_empty() { return none }
+  if not content_of(piece[..doer]).is_empty() {
+    return if @verb == :has { doer } else { none }
+  }
+
+  if is_knack or (@verb == :can and not english.is_plural(first)) { none } else { 0 }
+}
+
+fn Reader.skip_aside(edit self) {
+  @describe(phrases.body)
+  @is_in_aside = true
+  @is_negated = false
+}
+
+// Whether the words after an "and" plainly go back to the animal.
+fn Reader.ends_aside(self, piece: [Text]) -> Bool {
+  first = piece.first() else return false
+  if sentences.is_verb_form(first) { return @topic.form == :many and english.is_plural(first) }
+  is_known_part(first)
+    or is_adjective(first)
+    or [determiners, pronouns, negatives, vague_counts, sentences.intensifiers].any(
+      list => is_among(first, list)
+    )
+}
+
+fn Reader.read_said(edit self, piece: [Text], follows_and: Bool) {
   is_about_looks = @verb == :being or @topic != phrases.body
   new_part = if is_about_looks { lists.end_of_new_part(piece) } else { none }
   if follows_and and (new_part else lists.end_of_new_animal(piece)) is some(end) {
@@ -306,7 +362,11 @@ fn Reader.denial_goes_on(self, rest: [Text], denies_verb: Bool) -> Bool {
 }
 
 fn Reader.follow(edit self, link: Link) {
-  if link != :also { @is_listing_objects = false }
+  if link != :also {
+    @is_listing_objects = false
+    @is_in_aside = false
+  }
+
   match link {
     :also => {}
     :which => {
@@ -447,7 +507,7 @@ fn Reader.read_features(edit self, piece: [Text]) {
     return
   }
 
-  words = content_of(without_whose(piece))
+  words = content_of(one_side_of(piece))
   if words.first() is some(first) and is_among(first, prepositions) { _ = words.remove(0) }
 
   // "as big as"
@@ -457,7 +517,8 @@ fn Reader.read_features(edit self, piece: [Text]) {
   )
   if words.is_empty() { return }
 
-  if @verb == :being and not words.any(is_known_part) {
+  is_what_it_is = @verb == :being or words.last() == "animal"  // "became such a big animal"
+  if is_what_it_is and not words.any(is_known_part) {
     @adjectives.append(looks_among(words, piece))
     @describe(@topic)
   } else if words.all(is_adjective) {
@@ -468,19 +529,28 @@ fn Reader.read_features(edit self, piece: [Text]) {
   }
 }
 
-// Leaves the lion out of "the head of a lion", but not the bird out of "a kind of bird".
-fn without_whose(piece: [Text]) -> [Text] {
+// Leaves the lion out of "the head of a lion", the gold out of "horns of gold", and the coat out of
+// "a coat of fur", but nothing out of "a kind of bird".
+fn one_side_of(piece: [Text]) -> List<Text> {
   at = piece.find("of") else return piece
   noun = piece.get(at - 1) else return piece
-  names_one = piece.get(at + 1) is some(next) and sentences.is_article(next)
-  if names_one and not is_among(noun, fillers) { piece[..at] } else { piece }
+  if is_among(noun, fillers) { return piece }
+  after = piece[at + 1..]
+  if after.first() is some(next) and sentences.is_article(next) { return piece[..at] }
+  holds_a_part = after.any(is_known_part)
+    and (english.singular(noun) is "coat" | "fleece" | "patch"
+      or not (is_known_part(noun) or is_adjective(noun) or is_among(noun, asides)))
+  if holds_a_part { return piece[..at - 1] + after }
+  if is_known_part(noun) { piece[..at] } else { piece }
 }
 
 // In "is a small bird" or "are small birds", only "small" is a look.
 fn looks_among(words: [Text], piece: [Text]) -> List<Text> {
   last = words.last() else return []
-  is_picked_out = piece.first() is some(first) and (sentences.is_article(first) or first == "half")
+  lead = piece[..piece.find(words[0]) else 0]  // "such a"
+  is_picked_out = lead.any(sentences.is_article) or words[0] == "half"
   is_noun = vocabulary.is_common_animal(last)
+    or last is "animal" | "creature"
     or english.is_plural(last)
     or (is_picked_out and not is_adjective(last))
   words[..if is_noun { words.size - 1 } else { words.size }].filter(word => word != "half")

@@ -786,7 +786,7 @@ test "what a part does, or is used for, adds nothing to it" {
     "that look like carrots",
     "that it uses to dig",
     "it uses to dig and climb",
-    "it can use for digging",
+    "it uses to get food",
     "that are used to dig",
     "which are used for digging",
     "and it flaps them",
@@ -840,13 +840,17 @@ test "what an animal is stays out of its looks, whatever comes before the articl
 }
 
 test heard {
-  "The wug has wings that flap and are blue", none => "wug has wings; wug has blue wings"
-  "The wug has a tail that's wibbly", none         => "wug has a tail; wug has a wibbly tail"
-  "The wug has wings it flies", none               => "wug has wings; wug can fly"
-  "The wug has wings and it chases cats", none     => "wug has wings; wug can chase cats"
-  "The wug is pink and it yodels", none            => "wug is pink"
-  "The wug is a bird that sings", none             => "wug can sing"
-  "The wug is a bird that yodels", none            => ""
-  "Wugs can swim and they yodel", none             => "wug can swim; wug can yodel"
-  "The wug can use tools", none                    => "wug can use tools"
+  "The wug has wings that flap and are blue", none      => "wug has wings; wug has blue wings"
+  "The wug has a tail that's wibbly", none              => "wug has a tail; wug has a wibbly tail"
+  "The wug has wings it flies", none                    => "wug has wings; wug can fly"
+  "The wug has wings and it chases cats", none          => "wug has wings; wug can chase cats"
+  "The wug is pink and it yodels", none                 => "wug is pink"
+  "The wug is a bird that sings", none                  => "wug can sing"
+  "The wug is a bird that yodels", none                 => ""
+  "Wugs can swim and they yodel", none                  => "wug can swim; wug can yodel"
+  "The wug has a horn it can use for digging", none     => "wug has a horn"
+  "The wug has wings that flap and breathes fire", none => "wug has wings; wug can breathe fire"
+  "The wug has wings so that it flies", none            => "wug has wings; wug can fly"
+  "How did the wug become such a big animal?", none     => "wug is big"
+  "The wug can use tools", none                         => "wug can use tools"
 }

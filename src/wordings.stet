@@ -1,4 +1,5 @@
 // Turns the many ways of saying one thing into the few that the reader knows.
+import ./english
 import ./namings
 import ./sentences { is_article, link_of }
 import ./vocabulary { is_among, is_known_adjective, is_known_part }
@@ -16,6 +17,7 @@ pub fn spelled_out(word: Str) -> List<Text> {
     "theyre" => ["they", "are"]
     "theyve" => ["they", "have"]
     "names" if word != "names" => ["name", "is"]
+    "thats" => ["that", "is"]
     "whys" => ["why", "is"]
     "howd" => ["how", "did"]
     bare if bare.strip_suffix("nt") is some(verb) and is_among(verb, negatable) => [verb, "not"]
@@ -41,9 +43,11 @@ table plainer(words: Str) -> Str? {
   "anymore" or "any more" or "any longer" => ""
   "will" or "would" or "shall" or "should" or "must" or "might" => "did"
   "used to" or "have to" or "has to" or "need to" or "needs to" => "did"
+  "is used to"                            => "is used for"
+  "are used to"                           => "are used for"
   "why on earth" or "why ever" or "why exactly" => "why"
   "how on earth" or "how ever" or "how exactly" => "how"
-  "as well as"                            => "and"
+  "as well as" or "so that"               => "and"
   "as well"                               => "too"
   "while the"                             => "and the"
   else                                    => none
@@ -55,7 +59,7 @@ pub fn in_plain_words(words: [Text]) -> List<Text> {
     if at < next { continue }
     if begins_a_clause(words, at) {
       if plain.last() == "so" { _ = plain.pop() }
-      plain.push("and")
+      plain.push(if is_about_the_part(words, at) { "that" } else { "and" })
     }
 
     if word == "it's" {
@@ -99,6 +103,14 @@ fn begins_a_clause(words: [Text], at: Int) -> Bool {
     and words.get(at + 1) is not none
     and words.get(at - 1) is some(before)
     and (before == "so" or is_known_part(before) or is_known_adjective(before))
+}
+
+// As "it wags" is in "a tail it wags", since that verb needs an object and has no other.
+fn is_about_the_part(words: [Text], at: Int) -> Bool {
+  (some(part), some(verb)) = (words.get(at - 1), words.get(at + 1)) else return false
+  is_known_part(part)
+    and is_among(english.singular(verb), "carry change chase lick love shed wag")
+    and (words.get(at + 2) is none or words.get(at + 2) is some(next) and link_of(next) is not none)
 }
 
 // As in "my names Sam", which has lost its apostrophe.
