@@ -497,3 +497,20 @@ test "names and stray words leave just the wings and the horn" {
   expect told.origins() == ["flibber has wings", "wug has a horn"]
   expect told.mythology.tales.size == 2
 }
+
+test "after the giraffe's spots, it's giraffes that have long necks" {
+  told = talk(["Why does the giraffe have spots?", "Why do they have long necks?"])
+  expect told.origins() == ["giraffe has a long neck", "giraffe has spots"]
+  expect titles(told.replies[1]) == ["How the Giraffe Got Its Long Neck"]
+}
+
+const cheetah_spots = "Why does the cheetah have spots?"
+
+test "after the cheetah's spots, the child is asked who is so fast" {
+  told = talk([cheetah_spots, "Why are they so fast?"])
+  expect told.origins() == ["cheetah has spots"]
+  expect told.replies[1]
+    == "Do you mean the Cheetah, or its spots? Ask again, and name the one you mean."
+  expect titles(last_reply(["The wug has ears. They are floppy."]))
+    .has("How the Wug Got Its Floppy Ears")
+}
