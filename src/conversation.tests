@@ -514,3 +514,62 @@ test "after the cheetah's spots, the child is asked who is so fast" {
   expect titles(last_reply(["The wug has ears. They are floppy."]))
     .has("How the Wug Got Its Floppy Ears")
 }
+
+// Each leaves the Wug's parts as the last thing talked about.
+const about_parts: List<Text> = [
+  "Why does the wug have _",
+  "The wug has _",
+  "Why are the wug's _ so long",
+  "Does the wug have _",
+]
+
+test "a question of what they have or do means the same after one animal's parts as without" {
+  question = each(
+    "why do they have long necks",
+    "why don't they have tails",
+    "how did they get their curly tails and big ears",
+    "why do they have long noses and are so fast",
+    "why can't they fly",
+    "why do they wag their tails",
+  )
+  plain = features_in([question.replace("they", "wugs")])
+  for opening in about_parts {
+    for joint in ["\n", ". ", " and "] {
+      typed = "{opening.replace("_", "spots")}{joint}{question}"
+      expect (typed, features_in(typed.lines()).last_items(plain.size)) == (typed, plain[..])
+    }
+  }
+}
+
+test "a question of what they are like saves nothing, and can be put again with a name" {
+  question = each(
+    "Why are they so fast?",
+    "Why aren't they blue?",
+    "Mummy, why were they big and blue?",
+    "How come they're blue?",
+    "Tell me why they are blue",
+    "How did they get so big?",
+    "Are they blue?",
+  )
+  for opening in about_parts {
+    for noun in ["spots", "teeth", "zorbles"] {
+      first = opening.replace("_", noun)
+      told = talk([first, question, question])
+      expect told.mythology == talk([first]).mythology
+      expect told.replies[1..].all(
+        reply => reply.starts_with("Do you mean the Wug, or its {noun}?")
+      )
+      expect talk(["{first}. {question}"]).replies == ["{told.replies[0]}\n\n{told.replies[1]}"]
+      expect features_in([first, question, "Why is it pink?"]).last() == "wug is pink"
+    }
+  }
+}
+
+test features_in {
+  ["The wug has spots", "They have long necks"]                   => ["wug has spots", "wug has a long neck"]
+  ["The wug has ears", "They have no fur"]                        => ["wug has ears"]
+  ["The wug has ears. They have spots. They are blue"]            => ["wug has ears", "wug has spots", "wug has blue spots"]
+  ["Wugs have spots", "Why are they fast?"]                       => ["wug has spots", "wug is fast"]
+  ["The wug has a tail", "Why are they fast?"]                    => ["wug has a tail", "wug is fast"]
+  ["The wug has spots", "Why are their legs long? They are fast"] => ["wug has spots", "wug has long legs", "wug is fast"]
+}
