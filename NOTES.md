@@ -79,7 +79,9 @@
 - "It" is the animal last talked about in this run. After a sentence that isn't understood, it's
   nobody until an animal is named. The same goes after skipped words that may name one, such as
   "look at the zebra".
-- After one animal's parts, "they" are those parts, as in "The wug has ears. They are floppy."
+- After one animal's parts, "they" in a statement are those parts. In a question of what they have
+  or do, they're the animal. "How did they get so big?" and "Are they big?" are asked back, as "Why
+  are they so big?" is, and "it" is still that animal.
 - Each animal in a list, such as "zebras and tigers", gets its own tale. "It" is then the last of
   them, and "they" are all of them. In "a cat and a dog with spots", only the dog has spots.
 - "This is a flibber", "my animal is a flibber", "I made up a flibber", "I invented a flibber" and

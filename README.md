@@ -37,6 +37,10 @@ An animal's name never holds a word such as why, say, called, than, because, if 
 can't follow "Why is the elephant bigger than the mouse?" It says that it didn't catch that, and
 saves nothing.
 
+After "Why does the cheetah have spots?", nobody can tell whether "Why are they so fast?" means the
+spots or the cheetah. So after one animal's parts, a "why are they" question saves nothing, and the
+teller asks you to name what you mean. A statement, such as "They are floppy", stays with the parts.
+
 The tales are kept in mythology.json, in the current folder. `tmp/cow other.json` keeps a separate
 mythology. If the file can't be read or saved, the program says so and exits with 1.
 

@@ -19,6 +19,7 @@ fn Names.settle(edit self, meaning: Str, name: Str) -> Text {
 }
 
 pub fn as_told(mythology: Mythology, questions: [Question]) -> List<Question> {
+  if questions.is_empty() { return [] }
   var animals = animals_in(mythology), stems = stems_in(mythology), told = List<Question>()
   for question in questions {
     animal = animals.settle(animal_meant_by(question.animal), question.animal)

@@ -37,7 +37,7 @@ pub const puzzled = """
 pub type Request = ask(Reading) | book | contents(animal: Text?) | help | quit | unclear
 
 // `animals` were last talked about. "They" stands for all of them, and "it" for the last.
-// After one animal's `parts`, such as its ears, "they" stands for those.
+// After one animal's `parts`, such as its ears, "they" may stand for those.
 pub type Conversation { animals: List<Text> = [], parts: Phrase? = none }
 
 pub fn Conversation.new() -> Conversation { Conversation {} }
@@ -53,7 +53,7 @@ pub fn Conversation.understand(edit self, line: Str) -> Request {
   }
 
   heard = reading.reading_of(line, @animals, @parts)
-  asks = not heard.questions.is_empty() or not heard.yes_or_no.is_empty()
+  asks = not (heard.questions.is_empty() and heard.yes_or_no.is_empty() and heard.doubts.is_empty())
   if not asks and heard.introduced is none {
     @animals.clear()
     return :unclear
@@ -75,10 +75,13 @@ pub fn respond(edit mythology: Mythology, heard: Reading) -> Text {
     parts.push(tell(edit mythology, aliases.as_told(mythology, heard.questions)))
   }
 
-  if not heard.yes_or_no.is_empty() {
-    for question in aliases.as_told(mythology, heard.yes_or_no) {
-      parts.push_unique(standing.answer(mythology, question))
-    }
+  for question in aliases.as_told(mythology, heard.yes_or_no) {
+    parts.push_unique(standing.answer(mythology, question))
+  }
+
+  for doubt in aliases.as_told(mythology, heard.doubts) {
+    choice = "{the(doubt.animal)}, or its {doubt.phrase.noun}"
+    parts.push_unique(book.wrapped("Do you mean {choice}? Ask again, and name the one you mean."))
   }
 
   parts.join("\n\n")

@@ -67,12 +67,15 @@ type Reader {
   introduced: Text? = none,
   questions: List<Question> = [],
   yes_or_no: List<Question> = [],
+  doubts: List<Question> = [],
 }
 
 pub data Reading {
   // The features that call for tales, and those that were only asked after.
   questions: List<Question>,
   yes_or_no: List<Question>,
+  // An animal and its parts, for each "they" that could mean either.
+  doubts: List<Question>,
   // The latest animal that was introduced, or was asked about as a whole.
   introduced: Text?,
   // Who is being talked about at the end of the line.
@@ -96,13 +99,14 @@ pub fn reading_of(
   Reading {
     questions: reader.questions,
     yes_or_no: reader.yes_or_no,
+    doubts: reader.doubts,
     introduced: reader.introduced,
     animals: reader.animals,
     parts: reader.parts,
   }
 }
 
-fn Reader.asked(self) -> Int { @questions.size + @yes_or_no.size }
+fn Reader.asked(self) -> Int { @questions.size + @yes_or_no.size + @doubts.size }
 
 // Returns the name of the animal in words such as "the polar bears".
 fn animal_named(words: [Text]) -> Text? {
@@ -152,8 +156,19 @@ fn Reader.read_clause(edit self, clause: Clause) {
     return
   }
 
-  asked_before = @questions.size
   @is_muddled = false
+  spoken = if clause.kind == :yes_or_no { inversions.plainly(clause.words) } else { clause.words }
+  if clause.kind is :question | :yes_or_no and after_they(spoken) is some(rest) {
+    if @parts is some(phrase)
+        and @animals.last() is some(animal)
+        and asks_for_a_look(spoken, rest) {
+      return @doubts.push(Question { animal, phrase })
+    }
+
+    @parts = none
+  }
+
+  asked_before = @questions.size
   @has_feature = false
   @has_name = false
   @is_naming = false
@@ -163,7 +178,6 @@ fn Reader.read_clause(edit self, clause: Clause) {
     @read_label(clause.words, needs_feature: false)
     @describe(phrases.body)
   } else {
-    spoken = if clause.kind == :yes_or_no { inversions.plainly(clause.words) } else { clause.words }
     words = namings.without_names(sentences.as_statement(spoken))
     comparison = lists.start_of_comparison(words)
     @read_sentence(words[..comparison else words.size])
@@ -181,6 +195,31 @@ fn Reader.read_clause(edit self, clause: Clause) {
     @animals.clear()
   } else if @is_naming or clause.kind is :introduction | :name {
     @introduced = @animals.last()
+  }
+}
+
+// If a question's subject is "they", returns the words that follow it.
+fn after_they(question: [Text]) -> [Text]? {
+  at = try question.find_where(word => {
+    not (word == "not" or is_among(word, fillers) or link_of(word) is some(:has | :being | :can))
+  })
+
+  if question[at] == "they" { question[at + 1..] } else { none }
+}
+
+// As "are they so fast" and "did they get so big" do. `rest` is what follows the "they".
+fn asks_for_a_look(question: [Text], rest: [Text]) -> Bool {
+  if link_of(question[0]) == :being { return true }
+  verb = rest.find_where(word => not is_among(word, fillers) and word is not "not" | "all")
+    else return false
+  said = rest[verb + 1..]
+  looks = content_of(said[..sentences.first_link(said)])
+  match link_of(rest[verb]) {
+    some(:being) => true
+    some(:has) => not looks.is_empty()
+      and (looks.all(is_adjective)
+        or (said.first() == "so" and looks.size == 1 and not said.has("many")))
+    else => false
   }
 }
 
@@ -451,11 +490,8 @@ fn Reader.read_owner(edit self, item: [Text]) -> List<Text> {
 }
 
 fn Reader.read_pronoun(edit self, pronoun: Text) {
-  if pronoun == "they" and @parts is some(parts) {
-    @topic = parts
-    return
-  }
-
+  if pronoun == "their" { @parts = none }
+  if pronoun == "they" and @parts is some(parts) { @topic = parts }
   @is_plural = pronoun is "they" | "their"
   if not @is_plural { @animals = copy @animals.last_items(1) }
 }
@@ -595,7 +631,10 @@ fn Reader.split_noun(edit self, words: [Text], piece: [Text]) -> Phrase {
   part = phrases.part(
     if @is_plural and is_one_each and not is_counted { english.singular(noun) } else { noun }
   )
-  @parts = if part.form == :many and not @is_plural and not @is_negated { part } else { none }
+
+  // If "they" are parts already, there's still only one animal.
+  is_of_one = not @is_plural or @parts is not none
+  @parts = if part.form == :many and is_of_one and not @is_negated { part } else { none }
   part
 }
 
