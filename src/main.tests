@@ -397,3 +397,22 @@ test "a yes or a no is what a reader of the titles would answer" (seed: u8) with
     expect read_file("mythology.json") == saved
   })
 }
+
+test "a snake has one body, and a bear one coat" with scenarios {
+  (long, coat, big) =
+    ("How the Snake Got Long", "How the Bear Got Its Thick Coat", "How the Elephant Got Big")
+  with_tool(() => {
+    for (line, title) in [
+      ("Why do snakes have long bodies?", long),
+      ("Why is the snake long?", long),
+      ("Why do bears have thick coats?", coat),
+      ("The bear has a coat of thick fur", coat),
+      ("Why is the elephant such a big animal?", big),
+    ] {
+      reply = last_reply([line])
+      expect reply.starts_with("{title} ---") and reply.count("And that is how") == 1
+    }
+
+    expect saved_titles() == [coat, big, long]
+  })
+}
