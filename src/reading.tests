@@ -137,7 +137,7 @@ test "a long line of one word takes no more than its share of time" {
 // The ticket's parts, and the other words for them.
 const one_each = """
   head face neck throat back belly tummy stomach bottom bum rump skin nose snout mouth tongue tail
-  trunk beak bill mane beard shell hump pouch pocket
+  trunk beak bill mane beard shell hump pouch pocket coat
   """
 
 fn plural_of(noun: Str) -> Text {
@@ -145,7 +145,7 @@ fn plural_of(noun: Str) -> Text {
     "tooth" => "teeth"
     "foot" => "feet"
     "hoof" => "hooves"
-    "belly" | "tummy" => "{noun.trim_suffix("y")}ies"
+    "belly" | "tummy" | "body" => "{noun.trim_suffix("y")}ies"
     "pouch" | "patch" => "{noun}es"
     else => "{noun}s"
   }
@@ -854,3 +854,24 @@ test heard {
   "How did the wug become such a big animal?", none     => "wug is big"
   "The wug can use tools", none                         => "wug can use tools"
 }
+
+test "what several animals have one each of is read just as it is of one animal" {
+  (of_several, of_one) = each(
+    ("Why do snakes have @ _?", "Why does the snake have a @ _?"),
+    ("Why are snakes' _ so @?", "Why is the snake's _ so @?"),
+    ("How did they get their @ _?", "How did it get its @ _?"),
+    ("Do snakes have @ _?", "Does the snake have a @ _?"),
+    ("Snakes have wings and @ _", "The snake has wings and a @ _"),
+    ("Snakes can shake their @ _", "The snake can shake its @ _"),
+  )
+  for one in (one_each + " body").words() {
+    for look in ["long", "round", "thick", "spotty"] {
+      many = reading_of(of_several.replace("_", plural_of(one)).replace("@", look), ["snake"])
+      single = reading_of(of_one.replace("_", one).replace("@", look), ["snake"])
+      expect (many.questions, many.yes_or_no) == (single.questions, single.yes_or_no)
+      expect not (single.questions + single.yes_or_no).is_empty()
+    }
+  }
+}
+
+expect heard("Wugs have two bodies") == "wug has two bodies"
