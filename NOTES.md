@@ -22,8 +22,6 @@
 - **Does the mythology outlast a run?** Taken as yes, since it is "one growing mythology".
 - **What if one sentence of a line isn't understood, and another is?** The other still gets its
   tales. "I didn't catch" is the reply only if nothing on the line was understood.
-- **Do bears with thick coats give the Bear "Thick Coats"?** Yes, and whales "Big Bodies", since the
-  owner's list of parts that are told in the singular has neither, and others stay as typed.
 
 ## Rules that must always hold
 1. Each feature has exactly one origin, and asking again, in any of the ways that are understood,
@@ -73,7 +71,7 @@
 - A denial reaches to the end of its list, as in "no legs, arms or wings". "Doesn't have" and
   "can't" reach over "and" too, but "has no legs and big eyes" gives the big eyes.
 - Said of several animals, a part that each has one of is told in the singular, so giraffes with
-  long necks give the Giraffe a long neck. Those parts are the head, face, neck, back, belly,
+  long necks give the Giraffe a long neck. Those parts are the body, coat, head, face, neck, back, belly,
   bottom, skin, nose, mouth, tongue, tail, trunk, beak, mane, beard, shell, hump and pouch. Other
   parts stay as typed, and so does any that's counted, even vaguely, as in "lots of tails".
 - "It" is the animal last talked about in this run. After a sentence that isn't understood, it's

@@ -24,10 +24,29 @@ pub fn as_told(mythology: Mythology, questions: [Question]) -> List<Question> {
   for question in questions {
     animal = animals.settle(animal_meant_by(question.animal), question.animal)
     stem = stems.settle(stem_meant_by(question.phrase.of(animal)), question.phrase.stem)
-    told.push(Question { ..question, animal, phrase: Phrase { ..question.phrase, stem } })
+    named = Question { ..question, animal, phrase: Phrase { ..question.phrase, stem } }
+    told.push(as_told_of_bodies(mythology, named) else named)
   }
 
   told
+}
+
+// An older file may have "Its Round Bodies" or "Its Spotty Bodies", as a look of the body. Those
+// words now mean a round belly and spots, which mustn't get a second origin.
+fn as_told_of_bodies(mythology: Mythology, question: Question) -> Question? {
+  feature = question.feature()
+  tale = try mythology.tales.first_where(tale => {
+    tale.story.phrase.noun == "bodies"
+      and tale.story.phrase.look != ""
+      and phrases.body.described_as(tale.story.phrase.adjective).of(tale.story.hero) == feature
+  })
+
+  has_tale = mythology.origin_of(feature) is not none or mythology.loss_of(feature) is not none
+  if question.is_missing or has_tale {
+    none
+  } else {
+    Question { animal: question.animal, phrase: tale.story.phrase }
+  }
 }
 
 pub fn animal_as_told(mythology: Mythology, name: Str) -> Text {

@@ -416,3 +416,19 @@ test "a snake has one body, and a bear one coat" with scenarios {
     expect saved_titles() == [coat, big, long]
   })
 }
+
+// An earlier version saved this too.
+const earlier_bodies: [u8] = embed "golden/bodies.json"
+
+test "bodies and coats in an earlier file get no second origin" with scenarios {
+  (line, title) = each(
+    ("Why do pigs have round bodies?", "How the Pig Got Its Round Bodies"),
+    ("Why do wugs have spotty bodies?", "How the Wug Got Its Spotty Bodies"),
+    ("Why do bears have thick coats?", "How the Bear Got Its Thick Coats"),
+  )
+  with_tool(() => {
+    write_file("mythology.json", earlier_bodies)
+    expect last_reply([line]).contains("{title} ---")
+    expect read_file("mythology.json") == earlier_bodies.utf8()
+  })
+}

@@ -611,7 +611,7 @@ fn knack_in(words: [Text]) -> Phrase {
   noun = rest[owner + 1..].first_where(word => not is_adjective(word))
     else return phrases.knack([verb] + rest[..owner])
   one = english.singular(noun)
-  has_one_each = rest[owner] == "their" and (vocabulary.part_named(one)?.is_one_each() else true)
+  has_one_each = rest[owner] == "their" and (vocabulary.is_one_each(one) or not is_known_part(noun))
   phrases.knack([verb] + rest[..owner] + ["its", if has_one_each { one } else { noun }])
 }
 
@@ -627,7 +627,7 @@ fn Reader.split_noun(edit self, words: [Text], piece: [Text]) -> Phrase {
   noun = words[start..end].join(" ")
   is_counted = @adjectives.any(word => vocabulary.count_in(word) is not none)
     or piece.any(word => is_among(word, vague_counts))
-  is_one_each = vocabulary.part_named(english.singular(words[end - 1]))?.is_one_each() else false
+  is_one_each = vocabulary.is_one_each(english.singular(words[end - 1]))
   part = phrases.part(
     if @is_plural and is_one_each and not is_counted { english.singular(noun) } else { noun }
   )

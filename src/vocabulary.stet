@@ -122,8 +122,12 @@ fn Part.is_paired(self) -> Bool {
   self is :eye | :ear | :leg | :foot | :arm | :hand | :wing | :horn | :tooth | :feather | :spot
 }
 
-// Whether "giraffes have necks" means that each of them has one.
-pub fn Part.is_one_each(self) -> Bool {
+// Whether "giraffes have necks" means that each of them has one. The noun has to be singular.
+pub fn is_one_each(noun: Str) -> Bool {
+  noun is "body" | "coat" or (part_named(noun) is some(part) and part.is_one_each())
+}
+
+fn Part.is_one_each(self) -> Bool {
   self is :head | :face | :neck | :back | :belly | :bottom | :skin | :nose | :mouth | :tongue
     | :tail | :trunk | :beak | :mane | :beard | :shell | :hump | :pouch
 }
