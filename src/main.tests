@@ -432,3 +432,40 @@ test "bodies and coats in an earlier file get no second origin" with scenarios {
     expect read_file("mythology.json") == earlier_bodies.utf8()
   })
 }
+
+test "a bunny is a rabbit, a ladybug a ladybird, and a polar-bear a polar bear" with scenarios {
+  (ears, red, white) =
+    ("How the Rabbit Got Its Long Ears", "How the Ladybug Got Red", "How the Polar Bear Got White")
+  with_tool(() => {
+    for (line, title) in [
+      ("Why do bunnies have long ears?", ears),
+      ("Why does the rabbit have long ears?", ears),
+      ("Why is the ladybug red?", red),
+      ("Why are ladybirds red?", red),
+      ("Why is the polar bear white?", white),
+      ("Why is the polar-bear white?", white),
+    ] {
+      expect last_reply([line]).starts_with("{title} ---")
+    }
+
+    expect last_reply(["about the bunny"]).contains(ears)
+    expect saved_titles() == [red, white, ears]
+  })
+}
+
+// An earlier version saved the one, and printed the other as its book.
+const bunny_and_rabbit: [u8] = embed "golden/bunny-and-rabbit.json"
+const bunny_and_rabbit_book: [u8] = embed "golden/bunny-and-rabbit.txt"
+
+test "in an earlier file, the Bunny and the Rabbit each keep their own tale" with scenarios {
+  with_tool(() => {
+    write_file("mythology.json", bunny_and_rabbit)
+    expect run_command("", input: "book").stdout == bunny_and_rabbit_book.utf8()
+    for name in ["Bunny", "Rabbit"] {
+      expect last_reply(["Why does the {name} have long ears?"])
+        .starts_with("How the {name} Got Its Long Ears ---")
+    }
+
+    expect read_file("mythology.json") == bunny_and_rabbit.utf8()
+  })
+}
