@@ -469,3 +469,106 @@ test "in an earlier file, the Bunny and the Rabbit each keep their own tale" wit
     expect read_file("mythology.json") == bunny_and_rabbit.utf8()
   })
 }
+
+// Each pair of names means one animal. A new book calls it by the third, or else by the first
+// that's asked about.
+const same_animals: List<(Text, Text, Text)> = [
+  ("bunny", "rabbits", "Rabbit"),
+  ("bunny rabbit", "bunnies", "Rabbit"),
+  ("bunny-rabbit", "bunny rabbits", "Rabbit"),
+  ("doggy", "dogs", "Dog"),
+  ("doggie", "doggies", "Dog"),
+  ("kitty", "pussycats", "Cat"),
+  ("pussy-cat", "kitties", "Cat"),
+  ("cat", "kitty cats", "Cat"),
+  ("pig", "piggies", "Pig"),
+  ("guinea piggy", "guinea-pigs", ""),
+  ("ladybug", "ladybirds", ""),
+  ("ladybird", "ladybugs", ""),
+  ("polar-bear", "polar bears", "Polar Bear"),
+  ("sea wolf", "sea-wolves", "Sea Wolf"),
+  ("snow goose", "snow-geese", "Snow Goose"),
+  ("praying-mantis", "praying mantises", "Praying Mantis"),
+  ("pygmy-hippo", "pygmy hippopotamuses", ""),
+  ("bird-of-paradise", "bird of paradises", ""),
+]
+
+test "a feature has one origin by any of an animal's names, whichever comes first" with scenarios {
+  (one, many, title) = each(same_animals)
+  (first, second) = ("The {one} has a long neck.", "Why do {many} have long necks?")
+  with_tool(() => {
+    for lines in [[first, second], [second, first], ["{first} {second}", second]] {
+      [told] = titles_after(lines)[..] else panic("{one} and {many} got two tales")
+      expect told.ends_with("{title} Got Its Long Neck")
+      expect title == "" or told.starts_with("1. How the {title} Got")
+      for name in [one, many] {
+        expect last_reply(["about the {name}"]) == told
+        expect last_reply(["Does the {name} have a neck?"]).contains(told.trim_prefix("1. "))
+      }
+    }
+  })
+}
+
+test "an animal that an earlier file has by another name keeps it, under every name"
+    with scenarios {
+  (saved_as, names) = each(
+    ("bunny", "bunny,rabbit,bunny rabbit"),
+    ("doggy", "doggy,dog"),
+    ("pussycat", "pussycat,kitty,cat"),
+    ("piggy", "piggy,pig"),
+    ("polar-bear", "polar-bear,polar bear"),
+    ("praying-manti", "praying-mantis,praying mantis"),
+    ("snow-geese", "snow-geese,snow goose"),
+  )
+  with_tool(() => {
+    _ = titles_after(["The wug is pink"])
+    fresh = read_file("mythology.json") else panic("it was just saved")
+    saved = fresh.replace("wug", saved_as).replace("Wug", english.title_case(saved_as))
+    for name in names.split(',') {
+      write_file("mythology.json", saved)
+      _ = last_reply(["The {name} is pink and big"])
+      expect saved_titles()
+        == ["Big", "Pink"][..].map(look => "How {english.the(saved_as)} Got {look}")
+    }
+  })
+}
+
+test "if an earlier file has two names for an animal, they share each new origin" with scenarios {
+  lines: List<Text> = each(
+    ["The bunny has a blue zorble", "The rabbit has a blue zorble", "The rabbit has a zorble"],
+    [
+      "The rabbit has a zorble",
+      "The bunny rabbit has a blue zorble",
+      "The bunny has a blue zorble",
+    ],
+    ["Bunnies and rabbits have a blue zorble"],
+  )
+  with_tool(() => {
+    write_file("mythology.json", bunny_and_rabbit)
+    _ = last_reply(lines)
+    expect saved_titles().count(title => title.ends_with("Zorble")) == 2
+  })
+}
+
+test "the teller never brings an animal in under a second name" with scenarios {
+  (name, unasked, remark) = each(
+    ("ladybug", "Ladybird", "has no spots"),
+    ("bunny", "Rabbit", "has horns"),
+    ("kitty", "Cat", "has no claws"),
+    ("polar-bear", "Polar Bear", "has spots"),
+  )
+  wugs = List.filled_by(12, n => "The wug{n} {remark}.").join(" ")
+  with_tool(() => {
+    _ = titles_after(["The zorb is pink"])
+    fresh = read_file("mythology.json") else panic("it was just saved")
+    write_file(
+      "mythology.json",
+      fresh.replace("zorb", name).replace("Zorb", english.title_case(name)),
+    )
+    _ = last_reply([wugs])
+    expect not saved_titles().any(title => title.contains(unasked))
+    if name == "ladybug" {
+      expect not titles_after(["{wugs} The ladybug is red."]).any(title => title.contains(unasked))
+    }
+  })
+}

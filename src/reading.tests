@@ -875,3 +875,21 @@ test "what several animals have one each of is read just as it is of one animal"
 }
 
 expect heard("Wugs have two bodies") == "wug has two bodies"
+
+test "a sentence is read the same way with an animal's other name in it" {
+  form = each(
+    "Why is the cow round and the _ pink?",
+    "Why is the _ ears so long?",
+    "Why are the wug, the _ and the zorb so big?",
+    "The wug has wings and the _ has spots",
+    "The wug has horns but not the _",
+    "The wug is a big _",
+    "My friend's _ has spots",
+  )
+  for name in [
+    "bunny", "doggy", "kitty", "piggy", "pussycat", "ladybug", "polar-bear", "bunny rabbit",
+  ] {
+    plain = if name.has(' ') { "sea rabbit" } else { "rabbit" }
+    expect heard(form.replace("_", name)) == heard(form.replace("_", plain)).replace(plain, name)
+  }
+}
