@@ -6,8 +6,6 @@
   it heard, and ask before it saves.
 - **Does one part or ability depend on another that's like it?** Only as src/deeds.stet and the list
   of knacks say. An animal with no legs may still get feet, and one that can't cook may have "baked".
-- **Is a bunny a rabbit?** Taken as no, and nor is a ladybug a ladybird, or a "polar-bear" a polar
-  bear. Each has its own tales. Likewise "brown" and "brown fur" are two features.
 - **May an animal have six long legs and two short ones?** Taken as no. A count or a look is of all
   its legs, so the second half is refused as the opposite of the first.
 - **Must a file that was edited by hand be checked in full?** Taken as no. If a contest's record is
@@ -41,8 +39,13 @@
   curl's. A long neck takes one, since a neck is taken for granted.
 - Different words for one feature share its origin: "round", "round belly" and "fat tummy", "horn"
   and "horns", or "spotty" and "spots". A tale keeps the words with which it was first asked for.
-- So do an animal's singular and plural, and "hippo", "rhino" and "chimp" with their full names. The
-  animal keeps the name by which it was first asked about.
+- So do an animal's singular and plural, and "hippo", "rhino" and "chimp" with their full names, and
+  "ladybug" with "ladybird". The animal keeps the name that it first had in the book. "Brown" and
+  "brown fur" are two features.
+- A bunny or a bunny rabbit is the Rabbit, a doggy the Dog, a kitty, kitty cat or pussycat the Cat,
+  and a piggy the Pig. A hyphen in a name counts as a space.
+- If an older book has a Bunny or the like, it keeps that name, and is who "rabbit" means. If it has
+  both, each keeps its own tales, and a feature that either has a tale of gets no second one.
 - A look that's the opposite of one already told, or a different count, is refused, and the earlier
   tale is told again. If several tales are against it, that's the first in mythical order, which may
   be one from the same line. A part may have several colours.
@@ -55,7 +58,8 @@
   lacking it. The winner gets the plain part, without its looks.
 - Unasked, a feature is only won from a real animal that lacks it, and never from one that the
   child has said has it, earlier or on the same line. That includes what another feature takes, so
-  a pig that can fly keeps its wings.
+  a pig that can fly keeps its wings. An animal that the book or the line has by another name, such as
+  the Ladybug, is left out of such contests.
 - "Not pink", "no long tail" and "a tail with no fur" get no tale of a loss. Only whole parts and
   abilities can be missing, and only from the whole animal.
 - An animal that's only compared, as in "and so does the horse" or "but not the horse", gets no

@@ -1,7 +1,9 @@
 // Finds the name that the mythology already has for an animal or a feature that has several. Saved
 // names never change, so each goes on meaning what it did.
+import ./english
 import ./mythology { Feature, Mythology }
 import ./phrases { Phrase }
+import ./reading
 import ./teller { Question }
 
 // The names that are in use, by what they mean.
@@ -12,23 +14,57 @@ fn Names.add(edit self, meaning: Str, name: Str) {
 }
 
 // A name is only new if no other has its meaning. An older file may have several for one meaning,
-// and then each keeps its own tales.
-fn Names.settle(edit self, meaning: Str, name: Str) -> Text {
-  names = @by_meaning.get_or_insert(meaning, [name])
-  if names.has(name) { name } else { names.min() else panic("a meaning has a name") }
+// and then each keeps its own tales. `usual` is what a new one is called.
+fn Names.settle(edit self, meaning: Str, name: Str, usual: Str) -> Text {
+  names = @by_meaning.get_or_insert(meaning, [usual])
+  if names.has(name) { return name }
+  if names.has(usual) { usual } else { names.min() else panic("a meaning has a name") }
 }
 
 pub fn as_told(mythology: Mythology, questions: [Question]) -> List<Question> {
   if questions.is_empty() { return [] }
   var animals = animals_in(mythology), stems = stems_in(mythology), told = List<Question>()
   for question in questions {
-    animal = animals.settle(animal_meant_by(question.animal), question.animal)
-    stem = stems.settle(stem_meant_by(question.phrase.of(animal)), question.phrase.stem)
+    meaning = animal_meant_by(question.animal)
+    name = animals.settle(meaning, question.animal, usual_name(question.animal))
+    others = (animals.by_meaning.get(meaning) else panic("it was just settled")).filter(
+      other => other != name
+    )
+    animal = if others.is_empty() {
+      name
+    } else {
+      first_with_a_tale([name] + others, question, mythology, told) else name
+    }
+
+    typed = question.phrase.stem
+    stem = stems.settle(stem_meant_by(question.phrase.of(animal)), typed, usual: typed)
     named = Question { ..question, animal, phrase: Phrase { ..question.phrase, stem } }
     told.push(as_told_of_bodies(mythology, named) else named)
   }
 
   told
+}
+
+// In a file with both a Bunny and a Rabbit, a feature that either has a tale of stays that one's,
+// and so do its looks. `line` is what has been asked so far.
+fn first_with_a_tale(
+  names: [Text],
+  question: Question,
+  mythology: Mythology,
+  line: [Question],
+) -> Text? {
+  steps = question.steps()
+  for step in reverse steps {
+    for name in names {
+      feature = step.phrase.of(name)
+      if mythology.tales.any(tale => tale.event.gained == feature or tale.event.lost == feature)
+          or line.any(earlier => earlier.steps().any(asked => asked.feature() == feature)) {
+        return name
+      }
+    }
+  }
+
+  none
 }
 
 // An older file may have "Its Round Bodies" or "Its Spotty Bodies", as a look of the body. Those
@@ -51,7 +87,22 @@ fn as_told_of_bodies(mythology: Mythology, question: Question) -> Question? {
 
 pub fn animal_as_told(mythology: Mythology, name: Str) -> Text {
   var animals = animals_in(mythology)
-  animals.settle(animal_meant_by(name), name)
+  animals.settle(animal_meant_by(name), name, usual_name(name))
+}
+
+// Leaves out each animal that the book or the line has by another name, as it may have the Ladybird
+// as the Ladybug. To bring one in unasked would make two animals of it.
+pub fn without_renamed(animals: [Text], mythology: Mythology, line: [Question]) -> List<Text> {
+  if animals.is_empty() { return [] }
+  var names = Set<Text>()
+  for tale in mythology.tales {
+    names.add(tale.story.hero)
+    names.add(tale.story.culprit)
+  }
+
+  for question in line { names.add(question.animal) }
+  renamed = Set.of(names.filter(name => not animals.has(name)).map(name => animal_meant_by(name)))
+  animals.filter(animal => not renamed.has(animal_meant_by(animal)))
 }
 
 fn animals_in(mythology: Mythology) -> Names {
@@ -75,13 +126,32 @@ fn stems_in(mythology: Mythology) -> Names {
   names
 }
 
-// No animal that the teller brings in unasked may be here, since it always has its own name.
 table full_name(word: Str) -> Str? {
-  "hippo"           => "hippopotamus"
-  "rhino"           => "rhinoceros"
-  "chimp"           => "chimpanzee"
-  "t-rex" or "trex" => "t rex"
-  else              => none
+  "hippo"   => "hippopotamus"
+  "rhino"   => "rhinoceros"
+  "chimp"   => "chimpanzee"
+  "ladybug" => "ladybird"
+  "trex"    => "t rex"
+  else      => none
+}
+
+const pet_names: List<(Text, Text)> = [
+  ("bunny rabbit", "rabbit"),
+  ("bunny", "rabbit"),
+  ("doggy", "dog"),
+  ("kitty cat", "cat"),
+  ("kitty", "cat"),
+  ("pussy cat", "cat"),
+  ("pussycat", "cat"),
+  ("piggy", "pig"),
+]
+
+// What a new animal is called. A "bird-of-paradise" keeps its hyphens, as it would lose its "of".
+fn usual_name(name: Str) -> Text {
+  meaning = animal_meant_by(name)
+  if pet_names.any(((_, usual)) => usual == meaning) { return meaning }
+  words = name.replace("-", " ").words().map(word => "{word}")
+  if reading.content_of(words) == words { words.join(" ") } else { name }
 }
 
 // A plural doesn't show which of these endings its singular has. "Flibbies" may be a flibbie's or
@@ -99,12 +169,33 @@ const same_endings: List<(Text, Text)> = [
 ]
 
 fn animal_meant_by(name: Str) -> Text {
-  full = name.words().map(word => "{full_name(word) else word}").join(" ")
-  for (ending, same) in same_endings {
-    if full.strip_suffix(ending) is some(start) { return "{start}{same}" }
+  spaced = if name.has('-') { without_hyphens(name) } else { "{name}" }
+  full = with_same_ending(spaced.words().map(word => "{full_name(word) else word}").join(" "))
+  for (pet, usual) in pet_names {
+    if full.strip_suffix(pet) is some(start) and (start == "" or start.ends_with(" ")) {
+      return "{start}{usual}"
+    }
   }
 
   full
+}
+
+fn with_same_ending(name: Str) -> Text {
+  for (ending, same) in same_endings {
+    if name.strip_suffix(ending) is some(start) { return "{start}{same}" }
+  }
+
+  name
+}
+
+// Returns the name as it would have been read with spaces.
+fn without_hyphens(name: Str) -> Text {
+  var words = reading.content_of(name.replace("-", " ").words().map(word => "{word}"))
+  last = words.pop() else return name
+
+  // An earlier version saved "snow-geese" as it was, and took the s off "praying-mantis".
+  whole = if last.size > 3 and not last.ends_with("s") { english.singular("{last}s") } else { last }
+  (words + [english.singular(whole)]).join(" ")
 }
 
 // "Back paws" are back feet, and to eat a fish is to eat fish.

@@ -40,7 +40,16 @@ const ending_in_e: List<Text> = [
   "zombie",
 ]
 
+// The last word of "polar-bear".
+pub fn last_word(noun: Str) -> Str { noun.cut_last('-').1 else noun }
+
 pub fn singular(noun: Str) -> Text {
+  last = last_word(noun)
+  if last.size <= 3 { return singular_of_word(noun) }  // "Yo-yos" are plural, and "gas" isn't.
+  "{noun.trim_suffix(last)}{singular_of_word(last)}"
+}
+
+fn singular_of_word(noun: Str) -> Text {
   if irregular_plurals.get(noun) is some(one) { return one }
   if noun.strip_suffix("mice") is some(start) { return "{start}mouse" }
   if noun.size <= 3 or ending_in_s.has(noun) { return noun }
@@ -57,7 +66,8 @@ pub fn is_plural(noun: Str) -> Bool { singular(noun) != noun }
 
 // Whether the name of one animal may also mean several.
 pub fn is_own_plural(noun: Str) -> Bool {
-  noun is "sheep" | "moose" | "bison" | "buffalo" | "elk" | "salmon" | "trout" | "squid" | "shrimp"
+  last_word(noun) is "sheep" | "moose" | "bison" | "buffalo" | "elk" | "salmon" | "trout" | "squid"
+      | "shrimp"
     or noun.ends_with("fish")
     or noun.ends_with("deer")
 }

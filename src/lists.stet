@@ -189,8 +189,13 @@ pub fn end_of_new_animal(words: [Text]) -> Size? {
     return 2
   }
 
-  at = try words.find_where(is_common_animal)
-  before = if at > 0 and words[0] == "the" { words[1..at] } else { words[..at] }
+  first = try words.find_where(is_common_animal)
+  before = if first > 0 and words[0] == "the" { words[1..first] } else { words[..first] }
+
+  // As in "bunny rabbit".
+  is_double =
+    not is_plural(words[first]) and words.get(first + 1) is some(next) and is_common_animal(next)
+  at = if is_double { first + 1 } else { first }
   is_name = before.size <= 1
     and not before.any(
       word => is_plural(word)

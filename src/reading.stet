@@ -142,7 +142,7 @@ fn is_only_a_part(words: [Text]) -> Bool {
 fn is_muddle(subject: [Text]) -> Bool { subject.any(word => is_among(word, never_in_names)) }
 
 // Leaves out the words that say nothing about which animal or feature is meant.
-fn content_of(words: [Text]) -> List<Text> {
+pub fn content_of(words: [Text]) -> List<Text> {
   words.filter(word => {
     not [determiners, pronouns, fillers, negatives, sentences.intensifiers].any(
       list => is_among(word, list)
@@ -589,7 +589,9 @@ fn looks_among(words: [Text], piece: [Text]) -> List<Text> {
     or last is "animal" | "creature"
     or english.is_plural(last)
     or (is_picked_out and not is_adjective(last))
-  words[..if is_noun { words.size - 1 } else { words.size }].filter(word => word != "half")
+  words[..if is_noun { words.size - 1 } else { words.size }].filter(
+    word => word != "half" and not vocabulary.is_common_animal(word)
+  )
 }
 
 fn Reader.note_part(edit self, take part: Phrase) {

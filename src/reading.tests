@@ -889,7 +889,7 @@ test "a sentence is read the same way with an animal's other name in it" {
   for name in [
     "bunny", "doggy", "kitty", "piggy", "pussycat", "ladybug", "polar-bear", "bunny rabbit",
   ] {
-    plain = if name.has(' ') { "sea rabbit" } else { "rabbit" }
-    expect heard(form.replace("_", name)) == heard(form.replace("_", plain)).replace(plain, name)
+    expect heard(form.replace("_", name))
+      == heard(form.replace("_", "rabbit")).replace("rabbit", name)
   }
 }

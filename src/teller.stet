@@ -1,6 +1,7 @@
 // Makes up tales, and finds each one a place among those already told.
 import fnv
 import random { Rng }
+import ./aliases
 import ./deeds
 import ./lore/losses
 import ./memories { Scene }
@@ -232,7 +233,7 @@ fn find_cast(
   rivals = losses.rivals_for(question.phrase.stem)
   if question.is_missing {
     // The winner can't be an animal that the child has just said lacks it too.
-    winners = rivals.owners.filter(other => {
+    winners = aliases.without_renamed(rivals.owners, mythology, alongside).filter(other => {
       other != asked
         and not alongside.any(
           said => said.is_missing and said.feature() == question.phrase.of(other)
@@ -242,7 +243,7 @@ fn find_cast(
     return Cast { hero: asked, culprit: try rng.choice(winners) }
   }
 
-  losers = rivals.without.filter(other => {
+  losers = aliases.without_renamed(rivals.without, mythology, alongside).filter(other => {
     other != asked and not is_spoken_for(question.phrase.of(other), mythology, alongside)
   })
 

@@ -181,12 +181,12 @@ pub table part_meant_by(adjective: Str) -> Str? {
 // Any name can be an animal's. These only settle doubts, as between "fins and gills and birds have
 // wings" and "fins and bats and birds have wings".
 const common_animals = """
-  alligator ant badger bat bear beaver bee bird bull butterfly camel cat cheetah chicken cow crab
-  crocodile crow deer dinosaur dog dolphin donkey dragon duck eagle elephant fish flamingo fox frog
-  giraffe goat goose gorilla hare hedgehog hen hippo horse kangaroo koala ladybird leopard lion lizard
-  monkey mouse octopus ostrich otter owl panda parrot peacock penguin pig rabbit rat rhino seal shark
-  sheep snail snake spider squirrel swan tiger toad tortoise turtle unicorn walrus wasp whale wolf worm
-  zebra
+  alligator ant badger bat bear beaver bee bird bull bunny butterfly camel cat cheetah chicken cow
+  crab crocodile crow deer dinosaur dog doggy dolphin donkey dragon duck eagle elephant fish
+  flamingo fox frog giraffe goat goose gorilla hare hedgehog hen hippo horse kangaroo kitty koala
+  ladybird ladybug leopard lion lizard monkey mouse octopus ostrich otter owl panda parrot peacock
+  penguin pig piggy pussycat rabbit rat rhino seal shark sheep snail snake spider squirrel swan
+  tiger toad tortoise turtle unicorn walrus wasp whale wolf worm zebra
   """
 
 const numbers: List<Text> = [
@@ -261,7 +261,11 @@ pub fn knack_named(verb: Str) -> Knack? {
 
 // A word that isn't known is guessed at by its ending.
 pub fn is_adjective(word: Text) -> Bool {
-  if part_named(word) is not none or word is "body" | "need" { return false }
+  if part_named(word) is not none
+      or word is "body" | "need" | "bunny" | "doggy" | "kitty" | "piggy" {
+    return false
+  }
+
   is_known_adjective(word)
     or count_in(word) is not none
     or ["y", "ed", "ish", "ful", "ous"].any(ending => word.ends_with(ending))
@@ -273,7 +277,9 @@ pub fn is_known_adjective(word: Text) -> Bool {
 
 pub fn is_known_part(word: Text) -> Bool { part_named(english.singular(word)) is not none }
 
-pub fn is_common_animal(word: Text) -> Bool { is_among(english.singular(word), common_animals) }
+pub fn is_common_animal(word: Text) -> Bool {
+  is_among(english.singular(english.last_word(word)), common_animals)
+}
 
 pub fn is_verb(word: Str) -> Bool { knack_named(word) is not none or is_among(word, other_verbs) }
 
