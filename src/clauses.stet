@@ -43,7 +43,7 @@ pub fn clauses_of(spoken: [Text]) -> List<Clause> {
     if at < start { continue }
     (next_kind, size) = opener(sentence[start..at], sentence[at..], kind) else continue
     words = sentences.without_lead_in(sentence[start..at])
-    end = start_of_lead_up(words, kind)
+    end = start_of_lead_up(words, kind, next_kind)
     clauses.append([
       Clause { kind, words: words[..end], only_asks },
       Clause { kind: :lead_up, words: words[end..] },
@@ -131,7 +131,7 @@ fn opener(before: [Text], words: [Text], kind: Kind) -> (Kind, Size)? {
 }
 
 // Returns where the words stop saying something, and only lead up to the next clause.
-fn start_of_lead_up(words: [Text], kind: Kind) -> Size {
+fn start_of_lead_up(words: [Text], kind: Kind, next_kind: Kind) -> Size {
   var rest = words
   while rest.find_last_where(word => link_of(word) == :also) is some(at)
       and (at + 1 == rest.size or rest[at + 1..].any(is_about_asking)) {
@@ -147,6 +147,9 @@ fn start_of_lead_up(words: [Text], kind: Kind) -> Size {
     // "Does anybody remember" only leads up to its "why".
     :yes_or_no =>
       rest.any(is_known_feature) or (rest.size < words.size and not rest.any(is_about_asking))
+    // Whatever is said of an animal before a yes-or-no question counts, as it would by itself.
+    :statement if next_kind == :yes_or_no and (rest.first() == "it" or may_name_an_animal(rest)) =>
+      true
     else => states_a_feature(rest, is_set_apart: rest.size < words.size)
   }
 

@@ -16,15 +16,18 @@ pub fn opens_yes_or_no(before: [Text], words: [Text], is_why: Bool) -> Bool {
   verb = words.first() else return false
   if not is_among(verb, opening_verbs) { return false }
   rest = words[1..].first_items(longest_subject)
-    .filter(word => word != "not" and not is_among(word, fillers))
+    .filter(word => word == "of" or (word != "not" and not is_among(word, fillers)))
 
   // "Can you tell me" and "did you know" only lead up to something else.
   if rest[..] is ["you" | "i" | "we", next, ..] and is_about_asking(next) { return false }
 
   // In "why, Mummy, is it pink?" the verb is the one that the "why" was waiting for.
-  if is_why and not before.any(is_any_verb) { return false }
+  if is_why and before.find_last_where(is_any_verb) is none { return false }
   last = before.last() else return true
-  if not is_about_asking(last) and before.all(is_preamble) { return true }
+
+  // This searches backward, so that a long line is read in linear time.
+  is_first = before.find_last_where(word => not is_preamble(word)) is none
+  if is_first and not is_about_asking(last) { return true }
   if last is "," | ":" | "and" | "but" | "or" or is_about_asking(last) {
     return begins_with_a_subject(rest, verb)
   }
@@ -57,15 +60,21 @@ fn begins_with_a_subject(words: [Text], verb: Text) -> Bool {
   may_be_a_name = is_article(first) or piece.any(is_plural)
 
   // In a list, it's the last name that has something said of it.
-  if words.get(piece.size) is some("and" | ",") and may_be_a_name and piece.size <= 3 {
-    if begins_with_a_subject(words[piece.size + 1..], verb) { return true }
-  }
+  is_listed = words[piece.size..] is ["and" | ",", next, ..]
+    and not is_among(next, sentences.pronouns)
+    and may_be_a_name
+    and piece.size <= 3
+    and not piece.any(vocabulary.is_known_part)
+  if is_listed and begins_with_a_subject(words[piece.size + 1..], verb) { return true }
 
   if verb is "has" | "have" { return has_verb and may_be_a_name }
   is_being = link_of(verb) == :being
-  if vocabulary.is_verb(first)
-      or (is_being and piece.any(word => is_among(word, prepositions + " of"))) {
-    return false
+  if vocabulary.is_verb(first) { return false }
+  if is_being and piece.any(word => word == "of" or is_among(word, prepositions)) {
+    // "The neck of the giraffe long" is a subject and more.
+    return piece is ["the", part, .., look]
+      and vocabulary.is_known_part(part)
+      and vocabulary.is_known_adjective(look)
   }
 
   named = piece.first_items(3).find_where(word => is_plural(word) or is_common_animal(word))

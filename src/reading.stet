@@ -209,7 +209,7 @@ fn after_they(question: [Text]) -> [Text]? {
 
 // As "are they so fast" and "did they get so big" do. `rest` is what follows the "they".
 fn asks_for_a_look(question: [Text], rest: [Text]) -> Bool {
-  if link_of(question[0]) == :being { return true }
+  if question.first() is some(first) and link_of(first) == :being { return true }
   verb = rest.find_where(word => not is_among(word, fillers) and word is not "not" | "all")
     else return false
   said = rest[verb + 1..]

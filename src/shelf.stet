@@ -15,6 +15,7 @@ pub fn load(path: Path) -> Mythology {
 // Other runs wait meanwhile, so that two of them can't each give one feature an origin.
 pub fn ask(path: Path, heard: Reading) -> Text {
   claim if heard.questions.is_empty() { io.update never called }
+  claim never uses files except [files.read, io.update]
 
   if heard.questions.is_empty() {
     var mythology = load(path)

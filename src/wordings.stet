@@ -106,7 +106,7 @@ fn begins_a_clause(words: [Text], at: Int) -> Bool {
 }
 
 // As "it wags" is in "a tail it wags", since that verb needs an object and has no other.
-fn is_about_the_part(words: [Text], at: Int) -> Bool {
+fn is_about_the_part(words: [Text], at: Size) -> Bool {
   (some(part), some(verb)) = (words.get(at - 1), words.get(at + 1)) else return false
   is_known_part(part)
     and is_among(english.singular(verb), "carry change chase lick love shed wag")
