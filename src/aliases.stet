@@ -24,22 +24,21 @@ fn Names.settle(edit self, meaning: Str, name: Str, usual: Str) -> Text {
 pub fn as_told(mythology: Mythology, questions: [Question]) -> List<Question> {
   if questions.is_empty() { return [] }
   var animals = animals_in(mythology), stems = stems_in(mythology), told = List<Question>()
+  has_bodies = mythology.tales.any(tale => tale.story.phrase.noun == "bodies")
   for question in questions {
     meaning = animal_meant_by(question.animal)
     name = animals.settle(meaning, question.animal, usual_name(question.animal))
-    others = (animals.by_meaning.get(meaning) else panic("it was just settled")).filter(
-      other => other != name
-    )
-    animal = if others.is_empty() {
+    names = animals.by_meaning.get(meaning) else panic("it was just settled")
+    animal = if names.size == 1 {
       name
     } else {
-      first_with_a_tale([name] + others, question, mythology, told) else name
+      first_with_a_tale([name] + names, question, mythology, told) else name
     }
 
     typed = question.phrase.stem
     stem = stems.settle(stem_meant_by(question.phrase.of(animal)), typed, usual: typed)
     named = Question { ..question, animal, phrase: Phrase { ..question.phrase, stem } }
-    told.push(as_told_of_bodies(mythology, named) else named)
+    told.push(if has_bodies { as_told_of_bodies(mythology, named) else named } else { named })
   }
 
   told
@@ -96,13 +95,25 @@ pub fn without_renamed(animals: [Text], mythology: Mythology, line: [Question]) 
   if animals.is_empty() { return [] }
   var names = Set<Text>()
   for tale in mythology.tales {
-    names.add(tale.story.hero)
-    names.add(tale.story.culprit)
+    if may_be_an_alias(tale.story.hero) { names.add(tale.story.hero) }
+    if may_be_an_alias(tale.story.culprit) { names.add(tale.story.culprit) }
   }
 
-  for question in line { names.add(question.animal) }
+  for question in line {
+    if may_be_an_alias(question.animal) { names.add(question.animal) }
+  }
+
   renamed = Set.of(names.filter(name => not animals.has(name)).map(name => animal_meant_by(name)))
   animals.filter(animal => not renamed.has(animal_meant_by(animal)))
+}
+
+// A quick test, since each contest looks through every name.
+fn may_be_an_alias(name: Str) -> Bool {
+  name.has('-')
+    or name.has(' ')
+    or name.ends_with("ie")
+    or full_name(name) is not none
+    or pet_names.any(((pet, _)) => pet == name)
 }
 
 fn animals_in(mythology: Mythology) -> Names {
