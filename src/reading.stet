@@ -296,7 +296,7 @@ fn Reader.read_sentence(edit self, words: [Text]) {
   }
 }
 
-// Reads features, which may be another animal's, as in "the cow is round and the pig pink".
+// Reads what lies between two links, apart from any aside. `opener` is the first of them.
 fn Reader.read_piece(edit self, spoken: [Text], opener: Text?) {
   follows_and = opener is some(joint) and link_of(joint) == :also
   if spoken is ["named"] {
@@ -355,6 +355,7 @@ fn Reader.ends_aside(self, piece: [Text]) -> Bool {
     )
 }
 
+// Reads features, which may be another animal's, as in "the cow is round and the pig pink".
 fn Reader.read_said(edit self, piece: [Text], follows_and: Bool) {
   is_about_looks = @verb == :being or @topic != phrases.body
   new_part = if is_about_looks { lists.end_of_new_part(piece) } else { none }
@@ -524,7 +525,7 @@ fn Reader.read_label(edit self, words: [Text], needs_feature: Bool = true) {
   @adjectives.extend(content[..name])
 }
 
-// Reads what lies between two links, such as "a very long neck" or "so round".
+// Reads one animal's features, such as "a very long neck" or "so round".
 fn Reader.read_features(edit self, piece: [Text]) {
   var words = content_of(piece)
   if words.first() == "to" { _ = words.remove(0) }
@@ -553,7 +554,8 @@ fn Reader.read_features(edit self, piece: [Text]) {
   )
   if words.is_empty() { return }
 
-  is_what_it_is = @verb == :being or words.last() == "animal"  // "became such a big animal"
+  // An animal can also "become such a big animal".
+  is_what_it_is = @verb == :being or (words.last() == "animal" and piece.has("such"))
   if is_what_it_is and not words.any(is_known_part) {
     @adjectives.append(looks_among(words, piece))
     @describe(@topic)

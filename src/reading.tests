@@ -852,6 +852,7 @@ test heard {
   "The wug has wings that flap and breathes fire", none => "wug has wings; wug can breathe fire"
   "The wug has wings so that it flies", none            => "wug has wings; wug can fly"
   "How did the wug become such a big animal?", none     => "wug is big"
+  "The wug has a stuffed animal", none                  => "wug has a stuffed animal"
   "The wug can use tools", none                         => "wug can use tools"
 }
 
