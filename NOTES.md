@@ -1,25 +1,13 @@
 # Notes
 
 ## Open questions about the spec
-- **Should a child be able to take back a misread line?** Taken as no, since earlier events stay
-  true. So a sentence that's misread leaves an odd tale for good. The teller could instead say what
-  it heard, and ask before it saves.
-- **Does one part or ability depend on another that's like it?** Only as src/deeds.stet and the list
-  of knacks say. An animal with no legs may still get feet, and one that can't cook may have "baked".
-- **May an animal have six long legs and two short ones?** Taken as no. A count or a look is of all
-  its legs, so the second half is refused as the opposite of the first.
-- **Must a file that was edited by hand be checked in full?** Taken as no. If a contest's record is
-  changed to another winner, the file is accepted, and its words no longer match.
-- **May a tale use a feature whose origin nobody has asked for?** Taken as yes, for parts that any
-  animal might be born with, such as a neck, for everyday deeds, such as talking, and for whatever
-  an animal is about to lose. If its origin is asked for later, that tale goes before the first use.
-- **What if a child describes a feature that the animal has lost?** The loss stays true. The child
-  hears how the animal got the feature, back when it had it, and is told where it went.
-- **What if a child says that an animal lacks what it was said to have?** Both stay true. It has
-  the feature for a while, and then loses it.
-- **Does the mythology outlast a run?** Taken as yes, since it is "one growing mythology".
-- **What if one sentence of a line isn't understood, and another is?** The other still gets its
-  tales. "I didn't catch" is the reply only if nothing on the line was understood.
+- **Is "Will penguins fly?" a yes-or-no question?** Taken as yes, like any that opens with "would",
+  "should" or "might", though the owner's list has none of them. "Snakes have legs, don't they?" is
+  taken as a statement.
+- **Who has no fur, in "Why do they have no fur?" after one animal's ears?** Taken as the animal, as
+  in any question of what they have. The teller could instead ask what is meant.
+- **Are a Bunny and a Rabbit in one older book two animals?** Taken as nearly so. Each keeps its own
+  tales and gets new ones, but a feature that either has a tale of gets no second one.
 
 ## Rules that must always hold
 1. Each feature has exactly one origin, and asking again, in any of the ways that are understood,
@@ -44,11 +32,19 @@
   "brown fur" are two features.
 - A bunny or a bunny rabbit is the Rabbit, a doggy the Dog, a kitty, kitty cat or pussycat the Cat,
   and a piggy the Pig. A hyphen in a name counts as a space.
-- If an older book has a Bunny or the like, it keeps that name, and is who "rabbit" means. If it has
-  both, each keeps its own tales, and a feature that either has a tale of gets no second one.
+- If an older book has a Bunny and no Rabbit, the Bunny is who "rabbit" means, and so for the rest.
 - A look that's the opposite of one already told, or a different count, is refused, and the earlier
   tale is told again. If several tales are against it, that's the first in mythical order, which may
-  be one from the same line. A part may have several colours.
+  be one from the same line. A part may have several colours. A count or a look is of all of a part,
+  so "six long legs and two short ones" is half refused.
+- A tale may use a feature whose origin nobody has asked for: a part that any animal might be born
+  with, such as a neck, an everyday deed, such as talking, or whatever an animal is about to lose.
+  If its origin is asked for later, that tale goes before the first use.
+- A child who describes a feature that has been lost hears how the animal got it, and is told where
+  it went. If a child says that an animal lacks what it was said to have, it has the feature for a
+  while, and then loses it.
+- A feature only takes what src/deeds.stet and the list of knacks say, so an animal with no legs may
+  still get feet.
 - What an animal can do is a feature too. It comes after the parts that it takes, so wings come
   before flying. If those parts were never all had at once, the teller says so and tells no tale.
 - A new tale also fits the words of those already saved, so the Snake loses its legs after any tale
@@ -56,28 +52,28 @@
   them, so a giraffe that was given "long necks" keeps them.
 - The tale in which a feature is won is both the winner's origin for it and the loser's reason for
   lacking it. The winner gets the plain part, without its looks.
-- Unasked, a feature is only won from a real animal that lacks it, and never from one that the
-  child has said has it, earlier or on the same line. That includes what another feature takes, so
-  a pig that can fly keeps its wings. An animal that the book or the line has by another name, such as
-  the Ladybug, is left out of such contests.
+- Unasked, a feature is only won from a real animal that lacks it, and never from one that the child
+  has said has it, earlier or on the same line. That includes what another feature takes, so a pig
+  that can fly keeps its wings. An animal that the book or the line has by another name, such as the
+  Ladybug, is left out of such contests.
 - "Not pink", "no long tail" and "a tail with no fur" get no tale of a loss. Only whole parts and
   abilities can be missing, and only from the whole animal.
 - An animal that's only compared, as in "and so does the horse" or "but not the horse", gets no
   tale. The rest of that sentence is skipped, and "it" is then nobody.
-- "Two or three legs", "two pairs of legs" and "hundreds of legs" give legs, and no count. A measure,
-  such as "6 feet tall", gets no tale.
+- "Two or three legs", "two pairs of legs" and "hundreds of legs" give legs, and no count. A
+  measure, such as "6 feet tall", gets no tale.
 - What an animal is, is like or is doing gets no tale, so "wugs are small birds" only makes them
   small. "Eats grass and leaves" only tells of the grass, and "the head of a lion" of a head.
 - What a part does or is used for gets no tale, as in "a tail that wags" or "a horn it uses to dig",
-  and nor does a verb that the teller doesn't know, after "and it" or "that". The rest of that list is
-  skipped, up to something that's plainly a feature.
+  and nor does a verb that the teller doesn't know, after "and it" or "that". The rest of that list
+  is skipped, up to something that's plainly a feature.
 - "A coat of fur" and "a row of spikes" give the fur and the spikes. "A mane of hair" gives a mane.
 - A denial reaches to the end of its list, as in "no legs, arms or wings". "Doesn't have" and
   "can't" reach over "and" too, but "has no legs and big eyes" gives the big eyes.
 - Said of several animals, a part that each has one of is told in the singular, so giraffes with
-  long necks give the Giraffe a long neck. Those parts are the body, coat, head, face, neck, back, belly,
-  bottom, skin, nose, mouth, tongue, tail, trunk, beak, mane, beard, shell, hump and pouch. Other
-  parts stay as typed, and so does any that's counted, even vaguely, as in "lots of tails".
+  long necks give the Giraffe a long neck. Those parts are the body, coat, head, face, neck, back,
+  belly, bottom, skin, nose, mouth, tongue, tail, trunk, beak, mane, beard, shell, hump and pouch.
+  Other parts stay as typed, and so does any that's counted, even vaguely, as in "lots of tails".
 - "It" is the animal last talked about in this run. After a sentence that isn't understood, it's
   nobody until an animal is named. The same goes after skipped words that may name one, such as
   "look at the zebra".
@@ -91,9 +87,8 @@
   as "about the flibber" is.
 - Saying what someone's name is, or that it's called Bob, gives no tale, and the name isn't
   remembered. An animal's name introduces that animal. After a person's, "it" is nobody.
-- A yes-or-no question may also open with "will" or "would", come after a lead-up, or follow an
-  "and" or a comma. It lasts to the end of its sentence, or to a "why" or "how". It's answered after
-  the line's tales. "Snakes have legs, don't they?" is a statement.
+- A yes-or-no question may come after a lead-up, an "and" or a comma. It lasts to the end of its
+  sentence, or to a "why" or "how". It's answered after the line's tales.
 - Without an origin, a tale shows that an animal has a feature if it has a look for it, has what
   takes it, or does a deed that takes it. "Any more" is only said of what it's shown to have had. If
   an older book has both of two opposites, the later one stands.
@@ -111,4 +106,6 @@
 - The tales in one reply are printed in mythical order, each with a remark on where it now falls.
   That remark can change as the mythology grows, and is no part of the tale.
 - The same questions in the same order always make the same mythology.
-- A tale is saved before it's shown, and can't be taken back.
+- If one sentence of a line isn't understood, the others still get their tales. "I didn't catch" is
+  the reply only if nothing on the line was understood.
+- A tale is saved before it's shown, and can't be taken back, even if its line was misread.

@@ -69,7 +69,7 @@ Of a whole line, once it has been read as questions, it's proved that:
 - Asking the line again adds nothing, then or later. Asked straight away, it gets the same reply.
 
 Of a yes-or-no question, once it has been read as one, it's proved that:
-- It adds no tale, and a line with no other questions doesn't write the file.
+- No tale is added for it, and a line with no other questions doesn't write the file.
 - A feature is found to be gone just when a tale's record takes it away, or anything that it takes.
 - Otherwise it's only found to be had if a record shows it and no later one gives the opposite, and
   the tale that's picked is its origin, if it has one.
@@ -108,9 +108,9 @@ somebody has edited by hand.
 A question takes about 40 ms with 1,000 tales in the file, and 3 s with 10,000.
 
 ## Where things are
-src/mythology.stet has the rules, and src/teller.stet makes up tales and places them. A line is
-read by src/sentences.stet, src/clauses.stet and src/reading.stet, in that order, with help from
-src/wordings.stet and src/inversions.stet, and src/aliases.stet then matches its names to those
-already told. src/standing.stet answers yes-or-no questions. To add a
-mishap, put it in one of the lists in src/lore/, and its deeds in src/deeds.stet. The claims are
-beside the code, with some of their lemmas in src/proofs/.
+src/mythology.stet has the rules, and src/teller.stet makes up tales and places them. A line is read
+by src/sentences.stet, src/clauses.stet and src/reading.stet, in that order, with help from
+src/wordings.stet, src/inversions.stet and src/namings.stet, and src/aliases.stet then matches its
+names to those already told. src/standing.stet answers yes-or-no questions. To add a mishap, put it
+in one of the lists in src/lore/, and its deeds in src/deeds.stet. The claims are beside the code,
+with some of their lemmas in src/proofs/.
