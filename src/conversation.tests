@@ -573,3 +573,41 @@ test features_in {
   ["The wug has a tail", "Why are they fast?"]                    => ["wug has a tail", "wug is fast"]
   ["The wug has spots", "Why are their legs long? They are fast"] => ["wug has spots", "wug has long legs", "wug is fast"]
 }
+
+test "each way to ask how the cheetah got fast brings the one tale" {
+  told = talk([
+    "Why is the cheetah fast?",
+    "How did the cheetah get so fast?",
+    "How did it get fast?",
+    "How did the cheetah become so fast?",
+    "How did the cheetah get to be so fast?",
+  ])
+  for reply in told.replies { expect titles(reply) == ["How the Cheetah Got Fast"] }
+  expect told.mythology.tales.size == 1
+}
+
+test "a nose gets wet, a giraffe tall and a lion brave" {
+  told = talk([
+    "How did the dog's nose get wet?",
+    "Why is the dog's nose wet?",
+    "How did the giraffe get to be so tall?",
+    "How did the lion get brave?",
+  ])
+  expect told.replies.map(reply => titles(reply).join(", ")) == [
+    "How the Dog Got Its Wet Nose",
+    "How the Dog Got Its Wet Nose",
+    "How the Giraffe Got Tall",
+    "How the Lion Got Brave",
+  ]
+  expect told.mythology.tales.size == 3
+}
+
+test "zorbles, wool and a shell are still parts to get" {
+  told = talk([
+    "How did the wug get zorbles?",
+    "How did the sheep get wool?",
+    "How did the turtle get a shell?",
+  ])
+  expect told.origins() == ["sheep has wool", "turtle has a shell", "wug has zorbles"]
+  expect told.mythology.tales.size == 3
+}

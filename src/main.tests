@@ -572,3 +572,20 @@ test "the teller never brings an animal in under a second name" with scenarios {
     }
   })
 }
+
+// An earlier version saved the one, and printed the other as its book.
+const its_fast: [u8] = embed "golden/its-fast.json"
+const its_fast_book: [u8] = embed "golden/its-fast.txt"
+
+test "an earlier file's \"Its Fast\" stays, but isn't the origin of being fast" with scenarios {
+  with_tool(() => {
+    write_file("mythology.json", its_fast)
+    book = run_command("", input: "book").stdout
+    expect book == its_fast_book.utf8()
+    reply = last_reply(["How did the cheetah get so fast?"])
+    expect reply.starts_with("How the Cheetah Got Fast ---") and reply.count("And that is how") == 1
+    expect saved_titles() == ["How the Cheetah Got Fast", "How the Cheetah Got Its Fast"]
+    words = book.cut_text("---\n").1 else panic("the title has a rule")
+    expect run_command("", input: "book").stdout.contains(words)
+  })
+}
