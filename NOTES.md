@@ -97,6 +97,8 @@
   ", Mummy" is skipped too.
 - To say or go moo is to moo, and so for any noise. Saying hello is a knack of its own.
 - "A giraffes neck" needs no apostrophe, if the part is one that the teller knows.
+- "Became", "came to be", "grew so" and "is getting" are read as "become" is, in statements and
+  yes-or-no questions too. "Has got fluff", "grew fluff" and "got fluff on its head" give a part.
 - "How big is..." and "how many..." ask for no tale, and aren't understood.
 - Other words before a verb or "with" are all the animal's name, so "a purple elephant with wings"
   is about the Purple Elephant, as "the blue whale" is about the Blue Whale. Words such as "most",

@@ -37,6 +37,11 @@ An animal's name never holds a word such as why, say, called, than, because, if 
 can't follow "Why is the elephant bigger than the mouse?" It says that it didn't catch that, and
 saves nothing.
 
+"How did the cheetah get so fast?" brings the same tale as "Why is the cheetah fast?", and so does a
+question with "become" or "get to be". With only an unknown word after "get", nobody can tell "get
+brave" from "get fluff". The teller takes the word as a part if it's a plural, and otherwise as a
+look, so ask "How did the wug get its fluff?" if you mean a part.
+
 After "Why does the cheetah have spots?", nobody can tell whether "Why are they so fast?" means the
 spots or the cheetah. So after one animal's parts, a "why are they" question saves nothing, and the
 teller asks you to name what you mean. A statement, such as "They are floppy", stays with the parts.
@@ -110,7 +115,7 @@ A question takes about 40 ms with 1,000 tales in the file, and 3 s with 10,000.
 ## Where things are
 src/mythology.stet has the rules, and src/teller.stet makes up tales and places them. A line is read
 by src/sentences.stet, src/clauses.stet and src/reading.stet, in that order, with help from
-src/wordings.stet, src/inversions.stet and src/namings.stet, and src/aliases.stet then matches its
-names to those already told. src/standing.stet answers yes-or-no questions. To add a mishap, put it
-in one of the lists in src/lore/, and its deeds in src/deeds.stet. The claims are beside the code,
-with some of their lemmas in src/proofs/.
+src/wordings.stet, src/inversions.stet, src/becomings.stet and src/namings.stet, and
+src/aliases.stet then matches its names to those already told. src/standing.stet answers yes-or-no
+questions. To add a mishap, put it in one of the lists in src/lore/, and its deeds in
+src/deeds.stet. The claims are beside the code, with some of their lemmas in src/proofs/.

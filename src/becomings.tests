@@ -94,6 +94,7 @@ test "what is plainly a part is still got" {
     ("thick plumage", "wug has a thick plumage"),
     ("bright plumage", "wug has a plumage"),
     ("lots of plumage", "wug has a plumage"),
+    ("plumage on its head", "wug has a plumage"),
     ("no plumage", "wug had no plumage"),
     ("so many zorbles", "wug has zorbles"),
     ("such big zorbles", "wug has big zorbles"),
@@ -118,6 +119,7 @@ test "to have got something is to have it, whatever the word" {
 
 test heard {
   "How did the wug get fluff?"                     => "wug is fluff"
+  "How did the wug get all wet?"                   => "wug is wet"
   "How did the lion grow strong?"                  => "lion is strong"
   "How did the lion get brave and learn to roar?"  => "lion is brave; lion can roar"
   "How did the lion get brave and the mouse tiny?" => "lion is brave; mouse is tiny"
@@ -128,3 +130,10 @@ test heard {
   "The cheetah's fast"                             => "cheetah is fast"
   "Why do they have big, floppy ears?"             => "yak has big ears; yak has floppy ears"
 }
+
+test "the two mean the same where words run on after them" {
+  rest = each("it fast", "fast fast can", "big get blue", "few")
+  expect meaning("How did it get so {rest}?") == meaning("Why is it so {rest}?")
+}
+
+expect heard("Why is the deep sea fish so fast?") == heard("How did the deep sea fish get so fast?")

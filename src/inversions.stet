@@ -95,7 +95,8 @@ fn begins_with_a_subject(words: [Text], verb: Text) -> Bool {
 // As "got" does in "has the pig got wings". "Able to" has become "can" by now.
 fn completes(link: Text, verb: Text) -> Bool {
   if verb is "has" | "have" { return link is "got" | "had" }
-  if link_of(verb) == :being { link is "covered" | "can" } else { link_of(link) == :has }
+  if link_of(verb) == :being { return link is "covered" | "can" }
+  link_of(link) == :has or link is "become" | "turn"
 }
 
 // Leaves out what makes no difference to the answer: a "n't", "is it true that" or "do you think".

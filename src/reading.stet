@@ -1,4 +1,5 @@
 // Reads what a child says about animals, and finds each feature that it mentions.
+import ./becomings
 import ./clauses { Clause }
 import ./english
 import ./inversions
@@ -9,7 +10,7 @@ import ./sentences { Link, link_of, pronouns }
 import ./teller { Question }
 import ./vocabulary { is_adjective, is_among, is_known_adjective, is_known_part }
 
-const determiners = "a an the my our its his her their some"
+pub const determiners = "a an the my our its his her their some"
 
 pub const fillers = """
   actually again almost already also always any both couple did do does dozens each either even ever
@@ -157,7 +158,9 @@ fn Reader.read_clause(edit self, clause: Clause) {
   }
 
   @is_muddled = false
-  spoken = if clause.kind == :yes_or_no { inversions.plainly(clause.words) } else { clause.words }
+  spoken = becomings.with_become(
+    if clause.kind == :yes_or_no { inversions.plainly(clause.words) } else { clause.words }
+  )
   if clause.kind is :question | :yes_or_no and after_they(spoken) is some(rest) {
     if @parts is some(phrase)
         and @animals.last() is some(animal)
@@ -207,20 +210,12 @@ fn after_they(question: [Text]) -> [Text]? {
   if question[at] == "they" { question[at + 1..] } else { none }
 }
 
-// As "are they so fast" and "did they get so big" do. `rest` is what follows the "they".
+// As "are they so fast" and "did they become so big" do. `rest` is what follows the "they".
 fn asks_for_a_look(question: [Text], rest: [Text]) -> Bool {
   if question.first() is some(first) and link_of(first) == :being { return true }
-  verb = rest.find_where(word => not is_among(word, fillers) and word is not "not" | "all")
+  verb = rest.first_where(word => not is_among(word, fillers) and word is not "not" | "all")
     else return false
-  said = rest[verb + 1..]
-  looks = content_of(said[..sentences.first_link(said)])
-  match link_of(rest[verb]) {
-    some(:being) => true
-    some(:has) => not looks.is_empty()
-      and (looks.all(is_adjective)
-        or (said.first() == "so" and looks.size == 1 and not said.has("many")))
-    else => false
-  }
+  link_of(verb) == :being
 }
 
 // Reads "tell me about the cow".
@@ -554,9 +549,7 @@ fn Reader.read_features(edit self, piece: [Text]) {
   )
   if words.is_empty() { return }
 
-  // An animal can also "become such a big animal".
-  is_what_it_is = @verb == :being or (words.last() == "animal" and piece.has("such"))
-  if is_what_it_is and not words.any(is_known_part) {
+  if @verb == :being and not words.any(is_known_part) {
     @adjectives.append(looks_among(words, piece))
     @describe(@topic)
   } else if words.all(is_adjective) {
@@ -624,7 +617,15 @@ fn knack_in(words: [Text]) -> Phrase {
 fn Reader.split_noun(edit self, words: [Text], piece: [Text]) -> Phrase {
   require not words.is_empty()
 
-  end = (words.find_last_where(word => not is_adjective(word)) else words.size - 1) + 1
+  // As in "its nose wet".
+  ends_in_a_look =
+    words is [.., before, last] and is_known_part(before) and vocabulary.is_look(last)
+  end = if ends_in_a_look {
+    words.size - 1
+  } else {
+    (words.find_last_where(word => not is_adjective(word)) else words.size - 1) + 1
+  }
+
   is_compound = end > 1 and vocabulary.part_named(words[end - 2]) is not none  // "tail feathers"
   start = if is_compound { end - 2 } else { end - 1 }
   @adjectives.append(words[..start] + words[end..])
@@ -657,7 +658,7 @@ fn Reader.describe(edit self, take part: Phrase) {
     }
 
     for at, word in run {
-      is_shade = word is "dark" | "pale" and at + 1 < run.size  // "dark blue"
+      is_shade = vocabulary.is_shade(word) and at + 1 < run.size
       if part.form == :whole and phrases.lack_meant_by(word) is some(lacked) {
         @ask(lacked, is_missing: not @is_negated)
       } else if word is "missing" | "gone" | "lost" {

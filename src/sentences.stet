@@ -9,8 +9,8 @@ import ./wordings
 pub type Link = has | being | can | having | which | also
 
 pub table link_of(word: Str) -> Link? {
-  "has" or "have" or "had" or "get" or "gets" or "got" or "grow" or "grew" or "become" => :has
-  "is" or "are" or "was" or "were" or "turn" or "turned" => :being
+  "has" or "have" or "had" or "get" or "gets" or "got" or "grow" or "grew" => :has
+  "is" or "are" or "was" or "were" or "turn" or "turned" or "become" => :being
   "can" or "could" or "learn" or "learned" or "learnt" => :can
   "with" or "covered" or ":"             => :having
   "that" or "which" or "who"             => :which
@@ -205,12 +205,16 @@ pub fn joins_adjectives(before: [Text], after: [Text]) -> Bool {
 fn with_being(words: [Text], verb: Text) -> List<Text> {
   end = first_link(words)
   if end == 0 { return words }
-  if words.get(end) is some(word) and (word == "covered" or link_of(word) is some(:has | :can)) {
+  if words.get(end) is some(word)
+      and (word is "covered" | "become" or link_of(word) is some(:has | :can))
+      and not words[..end].has("so") {
     return words
   }
 
   for at, word in words[..end] {
-    if is_among(word, intensifiers) or begins_a_doing(words[..end], at) {
+    if at == 0 or is_article(words[at - 1]) { continue }  // "the deep sea fish"
+    is_shade = vocabulary.is_shade(word) and at + 2 == end
+    if is_among(word, intensifiers) or is_shade or begins_a_doing(words[..end], at) {
       return words[..at] + [verb] + words[at..]
     }
   }

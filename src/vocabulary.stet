@@ -275,6 +275,20 @@ pub fn is_known_adjective(word: Text) -> Bool {
   look_named(word) is not none or part_meant_by(word) is not none
 }
 
+// Everyday looks that have no mishap of their own. Some are nouns too, as in "has a cold", so this
+// is only asked where a look is likely.
+const other_looks = """
+  beautiful blunt brave bumpy clean clever cold cowardly dirty dry dull fast fierce gentle hot loud
+  noisy old pretty quick quiet rough sad slow strong tame ugly warm weak wet wild wise
+  """
+
+pub fn is_known_look(word: Text) -> Bool { is_known_adjective(word) or is_among(word, other_looks) }
+
+pub fn is_look(word: Text) -> Bool { is_adjective(word) or is_among(word, other_looks) }
+
+// As in "dark blue".
+pub fn is_shade(word: Text) -> Bool { word is "dark" | "pale" }
+
 pub fn is_known_part(word: Text) -> Bool { part_named(english.singular(word)) is not none }
 
 pub fn is_common_animal(word: Text) -> Bool {

@@ -2,7 +2,7 @@
 import ./english
 import ./namings
 import ./sentences { is_article, link_of }
-import ./vocabulary { is_among, is_known_adjective, is_known_part }
+import ./vocabulary { is_among, is_known_adjective, is_known_look, is_known_part }
 
 const negatable = "do does did is are was were has have had could would should must"
 
@@ -43,6 +43,9 @@ table plainer(words: Str) -> Str? {
   "anymore" or "any more" or "any longer" => ""
   "will" or "would" or "shall" or "should" or "must" or "might" => "did"
   "used to" or "have to" or "has to" or "need to" or "needs to" => "did"
+  "became" or "becomes" or "becoming"     => "become"
+  "get to be" or "gets to be" or "got to be" or "gotten to be" => "become"
+  "come to be" or "came to be" or "grow to be" or "grew to be" => "become"
   "is used to"                            => "is used for"
   "are used to"                           => "are used for"
   "why on earth" or "why ever" or "why exactly" => "why"
@@ -131,12 +134,10 @@ fn begins_with_a_part(words: [Text]) -> Bool {
 // As after the name in "the cow's round and pink", and not in "the cow's round and pink belly".
 fn are_only_looks(words: [Text]) -> Bool {
   end = words.find_where(word => {
-    not (is_known_adjective(word)
-      or link_of(word) == :also
-      or is_among(word, sentences.intensifiers))
+    not (is_known_look(word) or link_of(word) == :also or is_among(word, sentences.intensifiers))
   }) else words.size
 
-  words[..end].any(is_known_adjective) and (end == words.size or link_of(words[end]) is not none)
+  words[..end].any(is_known_look) and (end == words.size or link_of(words[end]) is not none)
 }
 
 // As in "the lost dog", "a missing tail" or "its tail is missing".
