@@ -611,3 +611,17 @@ test "zorbles, wool and a shell are still parts to get" {
   expect told.origins() == ["sheep has wool", "turtle has a shell", "wug has zorbles"]
   expect told.mythology.tales.size == 3
 }
+
+test "the stripes are the Zebra's, and not the Favourite Animal's" {
+  told = talk([
+    "My favourite animal is the zebra. Why does it have stripes?",
+    "My pet is a dog. It has floppy ears.",
+    "My new animal is a wug. It has wings.",
+    "Tigers are my favorite animal. Why do they have claws?",
+  ])
+  expect told.origins()
+    == ["dog has floppy ears", "tiger has claws", "wug has wings", "zebra has stripes"]
+  expect told.mythology.tales.size == 4
+}
+
+expect request("The zebra is my favourite animal") == request("My animal is a zebra")
