@@ -84,7 +84,10 @@
   them, and "they" are all of them. In "a cat and a dog with spots", only the dog has spots.
 - "This is a flibber", "my animal is a flibber", "I made up a flibber", "I invented a flibber" and
   "an animal called a flibber" each introduce the Flibber. If the line has no feature, it's answered
-  as "about the flibber" is.
+  as "about the flibber" is. A list, as in "I made up a wug and a zorb", introduces each animal.
+- "My favourite bird is the robin" and "the robin is one of my favourites" introduce the Robin too.
+  Looks after the "is" are still features, so "my pet is a big dog" makes the Dog big. With no
+  animal named, as in "my pet has wings" or "my pet is brave", the hero is the Pet.
 - Saying what someone's name is, or that it's called Bob, gives no tale, and the name isn't
   remembered. An animal's name introduces that animal. After a person's, "it" is nobody.
 - A yes-or-no question may come after a lead-up, an "and" or a comma. It lasts to the end of its

@@ -27,8 +27,9 @@ Each question brings its tales. The belly was asked about last, but it had to ha
 There's also `help` and `quit`.
 
 You can ask about several animals at once, as in "Why do zebras and tigers have stripes?", or
-introduce your own: "I made up a flibber. It has wings." Words that only lead up to "why" or "how"
-are skipped, as in "Mummy, can you tell me why...".
+introduce your own: "I made up a flibber. It has wings." "My pet is a dog" and "The zebra is my
+favourite animal" introduce one too. Words that only lead up to "why" or "how" are skipped, as in
+"Mummy, can you tell me why...".
 
 A yes-or-no question, such as "Can penguins fly?", saves nothing. The teller says how things stand
 at the end of the book and names the tale that shows it, or says that no tale tells yet.
@@ -115,7 +116,8 @@ A question takes about 40 ms with 1,000 tales in the file, and 3 s with 10,000.
 ## Where things are
 src/mythology.stet has the rules, and src/teller.stet makes up tales and places them. A line is read
 by src/sentences.stet, src/clauses.stet and src/reading.stet, in that order, with help from
-src/wordings.stet, src/inversions.stet, src/becomings.stet and src/namings.stet, and
-src/aliases.stet then matches its names to those already told. src/standing.stet answers yes-or-no
-questions. To add a mishap, put it in one of the lists in src/lore/, and its deeds in
-src/deeds.stet. The claims are beside the code, with some of their lemmas in src/proofs/.
+src/wordings.stet, src/inversions.stet, src/becomings.stet, src/favourites.stet and
+src/namings.stet, and src/aliases.stet then matches its names to those already told.
+src/standing.stet answers yes-or-no questions. To add a mishap, put it in one of the lists in
+src/lore/, and its deeds in src/deeds.stet. The claims are beside the code, with some of their
+lemmas in src/proofs/.

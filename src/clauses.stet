@@ -1,7 +1,9 @@
 // Cuts a sentence at each question and introduction, and sets aside the words that only lead up to
 // them.
 import ./english
+import ./favourites
 import ./inversions
+import ./lists
 import ./namings
 import ./sentences { is_article, link_of }
 import ./vocabulary { is_among }
@@ -26,8 +28,6 @@ const measures = "many much fast old far high heavy strong often deep"
 
 const introductions: List<Text> = [
   "this is",
-  "my animal is",
-  "my animal is called",
   "i made up",
   "i've made up",
   "i have made up",
@@ -96,16 +96,20 @@ fn with_name_apart(clause: Clause) -> List<Clause> {
   name = words[
     ..if named is some(at) and namings.begins_a_name(words[at..]) { at } else { end }
   ].filter(word => link_of(word) is none)
-  has_verb = name.any(word => sentences.is_verb_form(word) and english.is_plural(word))  // "flies"
+
+  // "A wug flies" has a verb, and "fruit flies" hasn't.
+  has_verb = name.any(is_article)
+    and name.any(word => sentences.is_verb_form(word) and english.is_plural(word))
   if has_verb or (end < words.size and link_of(words[end]) != :also) { return [clause] }
-  var rest = copy words[end..]
+  end_of_list = lists.end_of_names(words, first: end)
+  var rest = copy words[end_of_list..]
   while rest.first() is some(first) and link_of(first) == :also { _ = rest.remove(0) }
   if rest.first() is some(first) and (link_of(first) is not none or sentences.is_verb_form(first)) {
     rest.insert(0, "it")
   }
 
   [
-    Clause { ..clause, kind: :name, words: name },
+    Clause { ..clause, kind: :name, words: name + words[end..end_of_list] },
     Clause { ..clause, kind: :statement, words: rest },
   ]
 }
@@ -119,6 +123,9 @@ fn opener(before: [Text], words: [Text], kind: Kind) -> (Kind, Size)? {
     if is_complete and introductions.has(words[..size].join(" ")) { return (:introduction, size) }
   }
 
+  // In "the wug that is my pet is a bird", the pet isn't the subject.
+  is_subject = before.last() is not some(last) or (last != "of" and link_of(last) != :being)
+  if is_subject and favourites.start_of_name(words) is some(at) { return (:introduction, at) }
   match words {
     ["how", "come", ..] => (:question, 2)
     ["how", "to", ..] => none
@@ -161,6 +168,7 @@ fn start_of_lead_up(words: [Text], kind: Kind, next_kind: Kind) -> Size {
 fn states_a_feature(words: [Text], is_set_apart: Bool) -> Bool {
   link = words.find_where(word => link_of(word) is some(:has | :being | :can | :having))
     else return false
+  if favourites.without_mine(words) != words { return true }
   if words.any(is_about_asking) { return false }
   if words.any(word => namings.is_name(word) or word is "called" | "named") { return true }
   if is_set_apart and link_of(words[link]) == :has and words[0] is "the" | "a" | "an" | "it" {

@@ -652,6 +652,7 @@ test "whatever a child calls her animal, on either side of the verb, it is only 
     ("the polar bear", "is", "polar bear"),
     ("zebras", "are", "zebra"),
     ("sheep", "are", "sheep"),
+    ("flies", "are", "fly"),
   ] {
     for line in ["{mine} {be} {named}", "{named} {be} {mine}"] {
       expect (line, request(line)) == (line, request("My animal is a {name}"))

@@ -89,6 +89,35 @@ fn is_listed(item: [Text], last: [Text], has_and: Bool) -> Bool {
   }
 }
 
+// Returns where the list ends in "a cat and a dog, and they bark". Its first name ends at `first`.
+pub fn end_of_names(words: [Text], first: Size) -> Size {
+  require first <= words.size
+
+  has_articles = words.first() is some(word) and is_article(word)
+  var at = first, end = first, has_and = false
+  while words.get(at) is some(joint) and link_of(joint) == :also {
+    item = words[at + 1..][..sentences.first_link(words[at + 1..])]
+    has_and = has_and or joint == "and"
+    at += 1 + item.size
+    if item.is_empty() { continue }
+    has_verb = words.get(at) is some(link) and link_of(link) != :also
+    if has_verb or not is_another_name(item, has_articles) { break }
+    if has_and { end = at }
+  }
+
+  end
+}
+
+// "A wug" and "polar bears" are, and "likes cats" isn't.
+fn is_another_name(item: [Text], has_article: Bool) -> Bool {
+  if item.first() is some(first) and is_article(first) != has_article { return false }
+  match item.filter(word => not is_article(word))[..] {
+    [noun] => is_common_animal(noun) or (is_only_a_noun(noun) and (has_article or is_plural(noun)))
+    [word, noun] => is_common_animal(noun) and not sentences.is_verb_form(word)
+    else => false
+  }
+}
+
 // Turns "my friend's dog" into "the dog".
 pub fn without_keepers(words: [Text]) -> List<Text> {
   var rest = words

@@ -2,6 +2,7 @@
 import ./becomings
 import ./clauses { Clause }
 import ./english
+import ./favourites
 import ./inversions
 import ./lists
 import ./namings
@@ -13,10 +14,10 @@ import ./vocabulary { is_adjective, is_among, is_known_adjective, is_known_part 
 pub const determiners = "a an the my our its his her their some"
 
 pub const fillers = """
-  actually again almost already also always any both couple did do does dozens each either even ever
-  every exactly hundreds just kind loads lot lots lovely many maybe millions most mostly nearly now of
-  often oh ok okay only pair perhaps probably sometimes sort still thousands today too usually well
-  yes yesterday yet
+  actually again almost already also always any both couple definitely did do does dozens each
+  either even ever every exactly hundreds just kind loads lot lots lovely many maybe millions most
+  mostly nearly now of often oh ok okay only pair perhaps probably sometimes sort still thousands
+  today too usually well yes yesterday yet
   """
 
 const vague_counts =
@@ -61,7 +62,7 @@ type Reader {
   // What the clause has had so far. Only a name such as "the wug" or "wugs" counts, and not "here".
   has_feature: Bool = false,
   has_name: Bool = false,
-  // It has said what somebody is called.
+  // It has said what somebody is called, or that an animal is the child's own.
   is_naming: Bool = false,
   // The clause wants a yes or a no.
   only_asks: Bool = false,
@@ -178,10 +179,9 @@ fn Reader.read_clause(edit self, clause: Clause) {
   @only_asks = clause.only_asks
   @sounds_singular = clause.words.any(word => is_among(word, "does has is was its"))
   if clause.kind == :name {
-    @read_label(clause.words, needs_feature: false)
-    @describe(phrases.body)
+    @read_names(clause.words)
   } else {
-    words = namings.without_names(sentences.as_statement(spoken))
+    words = favourites.without_mine(namings.without_names(sentences.as_statement(spoken)))
     comparison = lists.start_of_comparison(words)
     @read_sentence(words[..comparison else words.size])
     @describe(phrases.body)
@@ -501,6 +501,19 @@ fn Reader.read_name(edit self, words: [Text]) {
   @has_name = not @animals.is_empty() and (@is_plural or words.any(sentences.is_article))
 }
 
+// Reads "a big flibber", or "a cat and a dog".
+fn Reader.read_names(edit self, words: [Text]) {
+  var animals = List<Text>()
+  for name in words.split_where(word => link_of(word) == :also) {
+    if name.is_empty() { continue }
+    @read_label(name, needs_feature: false)
+    @describe(phrases.body)
+    animals.extend(@animals)
+  }
+
+  @animals = animals
+}
+
 // Reads a sentence with no verb, such as "the tiger's stripes" or "a tiny purple dragon".
 fn Reader.read_label(edit self, words: [Text], needs_feature: Bool = true) {
   if words.any(word => link_of(word) is not none) { return }
@@ -516,7 +529,8 @@ fn Reader.read_label(edit self, words: [Text], needs_feature: Bool = true) {
   if needs_feature and is_only_a_part(content) { return @note_part(@split_noun(content, words)) }
   name = content.find_where(word => not is_known_adjective(word)) else return
   if name == 0 and needs_feature { return }
-  @read_name(words[..1] + content[name..])
+  article: Text = if sentences.is_article(words[0]) { words[0] } else { "the" }
+  @read_name([article] + content[name..])
   @adjectives.extend(content[..name])
 }
 

@@ -67,7 +67,9 @@ pub fn in_plain_words(words: [Text]) -> List<Text> {
 
     if word == "it's" {
       plain.append(if begins_with_a_part(words[at + 1..]) { ["its"] } else { ["it", "is"] })
-    } else if word.strip_suffix("'s") is some(name) and are_only_looks(words[at + 1..]) {
+    } else if word.strip_suffix("'s") is some(name)
+        and (words.get(at + 1) is some(after) and is_article(after)
+          or are_only_looks(words[at + 1..])) {
       plain.append([name, "is"])
     } else if is_short_for_name_is(words, at) {
       plain.append(["name", "is"])
