@@ -689,3 +689,42 @@ test features_in {
   ["My puppet is a big wug"]                                 => ["puppet is big"]
   ["The wug is a big pet"]                                   => ["wug is big"]
 }
+
+test "words for how much and where leave just the look or the part" {
+  told = talk([
+    "The wug is super fast.",
+    "It is a little bit blue.",
+    "It has big teeth sticking out.",
+    "It has spikes running down its back.",
+    "It has spots everywhere.",
+    "The flibber is little and has round ears.",
+  ])
+  expect told.origins() == [
+    "flibber has round ears",
+    "flibber is little",
+    "wug has big teeth",
+    "wug has spikes",
+    "wug has spots",
+    "wug is blue",
+    "wug is fast",
+  ]
+  expect titles(told.replies[5]).sorted()
+    == ["How the Flibber Got Its Round Ears", "How the Flibber Got Little"]
+  expect told.mythology.tales.size == 7
+}
+
+test "the panda's patches are the same round its eyes as anywhere" {
+  told = talk([
+    "Why does the panda have black patches round its eyes?",
+    "Why does the panda have black patches?",
+  ])
+  expect told.origins() == ["panda has black patches", "panda has patches"]
+  expect titles(told.replies[0]).size == 2 and told.replies[1] == told.replies[0]
+  expect told.mythology.tales.size == 2
+}
+
+test features_in {
+  ["The wug is a bit slow"]                    => ["wug is slow"]
+  ["The dragon has spikes down its back"]      => ["dragon has spikes"]
+  ["The wug has horns coming out of its head"] => ["wug has horns"]
+}
