@@ -67,6 +67,9 @@
 - What a part does or is used for gets no tale, as in "a tail that wags" or "a horn it uses to dig",
   and nor does a verb that the teller doesn't know, after "and it" or "that". The rest of that list
   is skipped, up to something that's plainly a feature.
+- Words for how much, such as "super" or "a bit", and for where, such as "down its back" or
+  "sticking out", are skipped. "Super powers", "extra legs" and "soft down" are still parts. "A
+  little slow" is slow, but before a word that isn't known to be a look, "a little" is a size.
 - "A coat of fur" and "a row of spikes" give the fur and the spikes. "A mane of hair" gives a mane.
 - A denial reaches to the end of its list, as in "no legs, arms or wings". "Doesn't have" and
   "can't" reach over "and" too, but "has no legs and big eyes" gives the big eyes.

@@ -116,8 +116,8 @@ A question takes about 40 ms with 1,000 tales in the file, and 3 s with 10,000.
 ## Where things are
 src/mythology.stet has the rules, and src/teller.stet makes up tales and places them. A line is read
 by src/sentences.stet, src/clauses.stet and src/reading.stet, in that order, with help from
-src/wordings.stet, src/inversions.stet, src/becomings.stet, src/favourites.stet and
-src/namings.stet, and src/aliases.stet then matches its names to those already told.
+src/wordings.stet, src/inversions.stet, src/modifiers.stet, src/becomings.stet, src/favourites.stet
+and src/namings.stet, and src/aliases.stet then matches its names to those already told.
 src/standing.stet answers yes-or-no questions. To add a mishap, put it in one of the lists in
 src/lore/, and its deeds in src/deeds.stet. The claims are beside the code, with some of their
 lemmas in src/proofs/.

@@ -8,7 +8,6 @@ import ./vocabulary { is_among, is_look }
 
 const getting = "get gets got gotten getting"
 const growing = "grow grows grew"
-const before_looks = "so very really extremely quite rather too even ever"
 
 // Puts "become", which is read as "is", for each "get" or "grow" that looks come after.
 pub fn with_become(words: [Text]) -> List<Text> {
@@ -23,7 +22,7 @@ pub fn with_become(words: [Text]) -> List<Text> {
 }
 
 // "Has got fluff" only means "has", and to grow fluff is to grow a part.
-fn is_a_getting(words: [Text], at: Size) -> Bool {
+pub fn is_a_getting(words: [Text], at: Size) -> Bool {
   if words[at] != "got" { return is_among(words[at], getting) }
   before =
     words[..at].last_where(word => not is_among(word, fillers) and word != "not") else return true
@@ -35,7 +34,7 @@ fn is_a_getting(words: [Text], at: Size) -> Bool {
 
 // Whether the list that the words begin with has only looks, as "black and white stripes" hasn't.
 // With `may_guess`, a lone word that isn't known is taken for one.
-fn are_looks(words: [Text], may_guess: Bool) -> Bool {
+pub fn are_looks(words: [Text], may_guess: Bool) -> Bool {
   match words {
     ["so", "many" | "few", _, ..] => return false
     ["so", "much", noun, ..] => return not is_a_part(noun)
@@ -61,12 +60,17 @@ fn is_a_look(item: [Text], may_guess: Bool) -> Bool {
   last = content.last() else return false
   lead = said[..said.find(content[0]) else panic("it came from there")]
   if content.any(is_a_part) or lead.any(word => is_among(word, determiners)) { return false }
-  if is_look(last) { return true }
+  if is_look(last) and not vocabulary.is_common_animal(last) { return true }
 
   // "Very" shows that the word is a look, and "bright" or "lots of" that it's a part.
   content.size == 1
-    and lead.all(word => is_among(word, before_looks))
+    and lead.all(is_only_before_looks)
     and (not lead.is_empty() or (may_guess and said.size == item.size))
+}
+
+fn is_only_before_looks(word: Text) -> Bool {
+  is_among(word, "too much even ever")
+    or (is_among(word, sentences.intensifiers) and not is_among(word, "such all bright light deep"))
 }
 
 fn is_a_part(word: Text) -> Bool {

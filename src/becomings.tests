@@ -60,7 +60,7 @@ test "\"how did it get so\" and \"why is it so\" mean the same, whatever follows
 ) {
   words = """
     fast wet zorp big blue dark spotty blind very and but , not no a the its it tail wings zorbles
-    cow with that has is can fly as than in on like two eating of
+    cow with that has is can fly as than in on like two eating of super bit down everywhere my pet
     """.words()
     .list()
   rest = picks.first_items(8).map(pick => words[Int(pick) % words.size]).join(" ")
@@ -132,7 +132,15 @@ test heard {
 }
 
 test "the two mean the same where words run on after them" {
-  rest = each("it fast", "fast fast can", "big get blue", "few")
+  rest = each(
+    "it fast",
+    "fast fast can",
+    "big get blue",
+    "few",
+    "fly down",
+    "big, down wings",
+    "they its very down",
+  )
   expect meaning("How did it get so {rest}?") == meaning("Why is it so {rest}?")
 }
 

@@ -1,5 +1,6 @@
 // Reads "my pet is a dog" and "the zebra is my favourite", which only say which animal is meant.
 import ./english { is_plural, singular }
+import ./modifiers
 import ./reading { content_of, fillers, prepositions }
 import ./sentences { first_link, is_article, link_of }
 import ./vocabulary { is_among, is_common_animal, is_known_part }
@@ -44,6 +45,7 @@ pub fn start_of_name(words: [Text]) -> Size? {
     return if is_article(next) { start + 1 } else { none }
   }
 
+  if modifiers.size_of_amount(rest, is_of_looks: true) is not none { return none }  // "a bit slow"
   is_name = is_article(rest[0])
     or is_bare_name(rest[..first_link(rest)], may_guess: words[..verb].any(is_favourite))
   if is_name { start } else { none }

@@ -137,6 +137,7 @@ test heard {
   "The wug has super strong legs"           => "wug has strong legs"
   "The wug is a super fast animal"          => "wug is fast"
   "The wug has a white ring round its neck" => "wug has a white ring"
+  "How did the wug get up the tree?"        => ""
   "The wug is up a tree"                    => ""
   "Why are its teeth sticking out?"         => ""
   "The spikes down the wug's back are blue" => "wug has blue spikes"
@@ -146,8 +147,14 @@ test "the same words are still looks, parts, names and knacks where they say no 
   (line, meaning) = each(
     ("The wug is little and round", "wug is little; wug is round"),
     ("The cow is all round", "cow is round"),
+    ("The cow is covered in spots and all round", "cow has spots; cow is round"),
     ("The cow is round all over", "cow is round"),
     ("The wug has big round eyes", "wug has big eyes; wug has round eyes"),
+    (
+      "The wug has big, round and wet eyes",
+      "wug has big eyes; wug has round eyes; wug has wet eyes",
+    ),
+    ("The wug has wings and down", "wug has wings; wug has a down"),
     ("The wug is a little blue bird", "wug is little; wug is blue"),
     ("The wug is a little blue and green bird", "wug is little; wug is blue; wug is green"),
     ("The wug is a little monkey", "wug is little"),
@@ -159,12 +166,17 @@ test "the same words are still looks, parts, names and knacks where they say no 
     ("The wug has super strength", "wug has a super strength"),
     ("The wug has a red bit on its nose", "wug has a red bit"),
     ("The wug has soft down on its belly", "wug has a soft down"),
+    ("How did the wug get soft down?", "wug has a soft down"),
     ("The wug has a big behind", "wug has a big behind"),
     ("The wug has strong running legs", "wug has strong legs; wug has running legs"),
     ("The super fast wug has wings", "super fast wug has wings"),
     ("Why is the super cow fast?", "super cow is fast"),
+    ("Why is super wug fast?", "super wug is fast"),
+    ("How did the wug get super strength?", "wug has a super strength"),
     ("Why is the upside down fish blue?", "upside down fish is blue"),
     ("The wug climbs up trees", "wug can climb up trees"),
+    ("How did the wug get to climb up trees?", "wug can climb up trees"),
+    ("The cow has horns and the cat climbs up trees", "cow has horns; cat can climb up trees"),
     ("The wug can swim and zoom along the ground", "wug can swim; wug can zoom along the ground"),
     ("The wug has legs and runs super fast", "wug has legs; wug can run super fast"),
   )

@@ -5,6 +5,7 @@ import ./english
 import ./favourites
 import ./inversions
 import ./lists
+import ./modifiers
 import ./namings
 import ./phrases { Phrase }
 import ./sentences { Link, link_of, pronouns }
@@ -16,12 +17,12 @@ pub const determiners = "a an the my our its his her their some"
 pub const fillers = """
   actually again almost already also always any both couple definitely did do does dozens each
   either even ever every exactly hundreds just kind loads lot lots lovely many maybe millions most
-  mostly nearly now of often oh ok okay only pair perhaps probably sometimes sort still thousands
-  today too usually well yes yesterday yet
+  mostly much nearly now of often oh ok okay only pair perhaps probably sometimes sort still
+  thousands today too usually well yes yesterday yet
   """
 
 const vague_counts =
-  "lots lot loads many pair couple several few dozens hundreds thousands millions"
+  "lots lot loads many much pair couple several few dozens hundreds thousands millions"
 
 const negatives = "no not never neither zero 0"
 pub const prepositions = "on in at like for over under around from to as than because when"
@@ -159,9 +160,8 @@ fn Reader.read_clause(edit self, clause: Clause) {
   }
 
   @is_muddled = false
-  spoken = becomings.with_become(
-    if clause.kind == :yes_or_no { inversions.plainly(clause.words) } else { clause.words }
-  )
+  typed = if clause.kind == :yes_or_no { inversions.plainly(clause.words) } else { clause.words }
+  spoken = becomings.with_become(modifiers.plainly(typed))
   if clause.kind is :question | :yes_or_no and after_they(spoken) is some(rest) {
     if @parts is some(phrase)
         and @animals.last() is some(animal)
@@ -221,7 +221,7 @@ fn asks_for_a_look(question: [Text], rest: [Text]) -> Bool {
 // Reads "tell me about the cow".
 fn Reader.read_about(edit self, words: [Text]) {
   about = words.find("about") else return
-  animal = animal_named(words[about + 1..]) else return
+  animal = animal_named(modifiers.plainly(words[about + 1..])) else return
   @animals = [animal]
   @parts = none
   @introduced = animal
@@ -467,10 +467,16 @@ fn Reader.read_subject(edit self, words: [Text], verb: Text = "") {
 // Reads who one item of a subject is about, and returns the words for its part, if it has any.
 fn Reader.read_owner(edit self, item: [Text]) -> List<Text> {
   if item.find_where(word => word is "of" | "on") is some(at) and is_only_a_part(item[..at]) {
-    @read_name(lists.without_keepers(item[at + 1..]))
+    _ = @read_holder(item[at + 1..])  // "the leopard", or "its back"
     return item[..at]
   }
 
+  part = @read_holder(item)
+  part[..part.find_where(word => is_among(word, prepositions)) else part.size]
+}
+
+// Reads "the wug", "the wug's back" or "its back", and returns what follows the animal.
+fn Reader.read_holder(edit self, item: [Text]) -> List<Text> {
   words = lists.without_keepers(item)
   if sentences.find_owner(words) is some(at) {
     @read_name(words[..at] + [words[at].trim_suffix("'s")])

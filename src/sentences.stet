@@ -2,6 +2,7 @@
 import unicode
 import ./english
 import ./lists
+import ./reading
 import ./vocabulary { is_among }
 import ./wordings
 
@@ -26,7 +27,10 @@ const lead_ins: List<Text> = [
 pub const pronouns = "it he she they its his her their"
 
 // Words that only add emphasis to an adjective.
-pub const intensifiers = "so very really such extremely quite rather all bright light deep"
+pub const intensifiers = """
+  so very really such extremely quite rather all bright light deep absolutely amazingly awfully
+  completely fairly incredibly kinda partly slightly somewhat sorta terribly totally
+  """
 
 // Each sentence is a list of words, in which a comma and a colon count as words.
 pub fn split(line: Str) -> List<List<Text>> {
@@ -213,6 +217,14 @@ fn with_being(words: [Text], verb: Text) -> List<Text> {
 
   for at, word in words[..end] {
     if at == 0 or is_article(words[at - 1]) { continue }  // "the deep sea fish"
+
+    // As in "the wug blue on its back", and not in "the spots on the leopard black".
+    if is_among(word, reading.prepositions) and not vocabulary.is_look(words[end - 1]) {
+      is_look = vocabulary.is_known_look(words[at - 1]) and at > 1 and not is_article(words[at - 2])
+      if is_look { return words[..at - 1] + [verb] + words[at - 1..] }
+      if is_among(words[end - 2], reading.determiners) { return words[..at] + [verb] + words[at..] }
+    }
+
     is_shade = vocabulary.is_shade(word) and at + 2 == end
     if is_among(word, intensifiers) or is_shade or begins_a_doing(words[..end], at) {
       return words[..at] + [verb] + words[at..]

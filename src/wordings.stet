@@ -1,5 +1,6 @@
 // Turns the many ways of saying one thing into the few that the reader knows.
 import ./english
+import ./modifiers
 import ./namings
 import ./sentences { is_article, link_of }
 import ./vocabulary { is_among, is_known_adjective, is_known_look, is_known_part }
@@ -136,7 +137,7 @@ fn begins_with_a_part(words: [Text]) -> Bool {
 // As after the name in "the cow's round and pink", and not in "the cow's round and pink belly".
 fn are_only_looks(words: [Text]) -> Bool {
   end = words.find_where(word => {
-    not (is_known_look(word) or link_of(word) == :also or is_among(word, sentences.intensifiers))
+    not (is_known_look(word) or link_of(word) == :also or modifiers.is_degree(word))
   }) else words.size
 
   words[..end].any(is_known_look) and (end == words.size or link_of(words[end]) is not none)
