@@ -32,7 +32,9 @@ favourite animal" introduce one too. Words that only lead up to "why" or "how" a
 "Mummy, can you tell me why...".
 
 A yes-or-no question, such as "Can penguins fly?", saves nothing. The teller says how things stand
-at the end of the book and names the tale that shows it, or says that no tale tells yet.
+at the end of the book and names the tale that shows it, or says that no tale tells yet. It then
+quotes a question to type for the feature's origin, and for a whole part or an ability, another for
+its loss.
 
 An animal's name never holds a word such as why, say, called, than, because, if or in. So the teller
 can't follow "Why is the elephant bigger than the mouse?" It says that it didn't catch that, and
@@ -94,6 +96,9 @@ A saved file is refused, and left as it is, if its records give a feature two or
 before it's gained or after it's lost. It isn't checked for anything else, such as a contest that
 somebody has edited by hand.
 
+Each question that the teller suggests is first read back, and is only shown if it asks for just that
+animal's feature. If no wording does, as can happen after a misread line, none is suggested.
+
 ## What's only tested
 - That a tale's words agree with its record. Long random conversations, with lists of animals and
   several features to a line, are read back from their words alone. The teller knows the parts in
@@ -118,6 +123,6 @@ src/mythology.stet has the rules, and src/teller.stet makes up tales and places 
 by src/sentences.stet, src/clauses.stet and src/reading.stet, in that order, with help from
 src/wordings.stet, src/inversions.stet, src/modifiers.stet, src/becomings.stet, src/favourites.stet
 and src/namings.stet, and src/aliases.stet then matches its names to those already told.
-src/standing.stet answers yes-or-no questions. To add a mishap, put it in one of the lists in
-src/lore/, and its deeds in src/deeds.stet. The claims are beside the code, with some of their
-lemmas in src/proofs/.
+src/standing.stet answers yes-or-no questions, with src/suggestions.stet. To add a mishap, put it in
+one of the lists in src/lore/, and its deeds in src/deeds.stet. The claims are beside the code, with
+some of their lemmas in src/proofs/.

@@ -89,6 +89,13 @@ pub fn animal_as_told(mythology: Mythology, name: Str) -> Text {
   animals.settle(animal_meant_by(name), name, usual_name(name))
 }
 
+// Whether two features are one, whichever names they go by.
+pub fn mean_the_same(a: Feature, b: Feature) -> Bool {
+  animal_meant_by(a.animal) == animal_meant_by(b.animal)
+    and stem_meant_by(a) == stem_meant_by(Feature { ..b, animal: a.animal })
+    and a.look == b.look
+}
+
 // Leaves out each animal that the book or the line has by another name, as it may have the Ladybird
 // as the Ladybug. To bring one in unasked would make two animals of it.
 pub fn without_renamed(animals: [Text], mythology: Mythology, line: [Question]) -> List<Text> {

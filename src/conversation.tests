@@ -743,7 +743,7 @@ const asked_after: List<(Text, Bool)> = [
   ("Can it yodel?", true),
   ("Can it wag its tail?", true),
   ("Can it climb up trees?", true),
-  ("Can it say hello?", true),
+  ("Is it able to say hello?", true),
   ("Is it round?", false),
   ("Is it super brave?", false),
   ("Is it not pink?", false),

@@ -237,7 +237,8 @@ fn saved_titles() -> List<Text> {
 test "asking whether snakes have legs doesn't give them any" with scenarios {
   with_tool(() => {
     expect last_reply(["Do snakes have legs?"])
-      == "No tale tells yet whether the Snake has legs. Try asking why it does, or why it doesn't."
+      == "No tale tells yet whether the Snake has legs. Try asking: "
+        + `"Why does the Snake have legs?" "Why does the Snake have no legs?"`
     expect read_file("mythology.json") is none
     _ = last_reply(["Do snakes have legs?", "Why does it have no legs?"])
     [loss] = saved_titles()[..] else panic("there is one tale")
@@ -270,7 +271,8 @@ test "a yes-or-no question is answered for each animal, and a lead-up isn't one"
       == "The Cheetah isn't slow, as you can read in \"{fast}\"."
     expect last_reply(["Do giraffes and zebras have necks?"])
       == "The Giraffe has a neck, as you can read in \"{neck}\". No tale tells yet whether the "
-        + "Zebra has a neck. Try asking why it does, or why it doesn't."
+        + "Zebra has a neck. Try asking: "
+        + `"Why does the Zebra have a neck?" "Why does the Zebra have no neck?"`
     expect last_reply(["Do you know why pigs are pink?"]).starts_with("How the Pig Got Pink")
     expect saved_titles() == [fast, neck, "How the Pig Got Pink"]
   })

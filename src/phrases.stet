@@ -152,12 +152,6 @@ pub fn Phrase.as_denial(self) -> Text {
   if @form == :whole { "isn't {@adjective}" } else { "doesn't have {@indefinite()}" }
 }
 
-// What stands for the feature in "it does" and "it doesn't".
-pub fn Phrase.short_answers(self) -> (Text, Text) {
-  if @form == :knack { return ("can", "can't") }
-  if @form == :whole and @look != "" { ("is", "isn't") } else { ("does", "doesn't") }
-}
-
 // "a long neck", or "horns"
 pub fn Phrase.indefinite(self) -> Text {
   needs_article = if @is_count() {

@@ -3,6 +3,7 @@ import ./book
 import ./deeds
 import ./english { the }
 import ./mythology { Feature, Mythology, Tale }
+import ./suggestions
 import ./teller { Question, are_opposed }
 import ./vocabulary
 
@@ -20,11 +21,12 @@ pub fn answer(mythology: Mythology, question: Question) -> Text {
       (if once_had { "{phrase.as_denial()} any more" } else { phrase.as_denial() }, at)
     }
     :untold => {
-      (does, does_not) = phrase.short_answers()
-      return book.wrapped(
-        "No tale tells yet whether {who} {phrase.as_predicate()}. "
-          + "Try asking why it {does}, or why it {does_not}."
-      )
+      untold = "No tale tells yet whether {who} {phrase.as_predicate()}."
+
+      // These aren't wrapped, since half of a question would be misread.
+      lines = suggestions.questions_about(question.animal, phrase).map(line => "\n  \"{line}\"")
+      if lines.is_empty() { return book.wrapped(untold) }
+      return book.wrapped("{untold} Try asking:") + lines.join("")
     }
   }
 
