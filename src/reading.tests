@@ -894,3 +894,13 @@ test "a sentence is read the same way with an animal's other name in it" {
       == heard(form.replace("_", "rabbit")).replace("rabbit", name)
   }
 }
+
+test "a name that ends in a verb is still all of the name" {
+  name = each("fruit fly", "house fly", "wug fly")
+  for form in ["Can the _ swim?", "Why can't the _ sing?", "Why does the _ eat jam?"] {
+    heard_of = reading_of(form.replace("_", name))
+    expect (heard_of.questions + heard_of.yes_or_no).map(asked => asked.animal) == [name]
+  }
+}
+
+expect heard("Why can the wug fly high?") == "wug can fly high"
