@@ -260,6 +260,8 @@ fn with_can(words: [Text], has_verb: Bool) -> List<Text> {
   after = words[name + 1..end]
   verb = if has_verb and after.size == 1 {
     0
+  } else if after is ["fly", next, ..] and vocabulary.is_verb(next) {
+    1  // "the fruit fly swim"
   } else {
     after.find_where(is_verb_form) else return words
   }
