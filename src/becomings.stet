@@ -23,6 +23,8 @@ pub fn with_become(words: [Text]) -> List<Text> {
 
 // "Has got fluff" only means "has", and to grow fluff is to grow a part.
 pub fn is_a_getting(words: [Text], at: Size) -> Bool {
+  require at < words.size
+
   if words[at] != "got" { return is_among(words[at], getting) }
   before =
     words[..at].last_where(word => not is_among(word, fillers) and word != "not") else return true

@@ -11,7 +11,7 @@ import ./vocabulary { is_among, is_common_animal, is_known_part, is_look }
 type Role = subject | subject_and_looks | looks | parts | knack
 
 pub fn plainly(words: [Text]) -> List<Text> {
-  var plain = List<Text>(), start: Size = 0, verb: Size? = none
+  var plain = List<Text>(), start: Size = 0, verb: Size = 0
   while start < words.size {
     rest = words[start..]
     piece = rest[..first_link(rest)]
@@ -32,13 +32,15 @@ pub fn plainly(words: [Text]) -> List<Text> {
   plain
 }
 
-// The piece begins at `start`, and `verb` is where the latest verb before it is.
-fn role_of(words: [Text], start: Size, verb: Size?) -> Role {
-  require start <= words.size
+// The piece begins at `start`, and `verb` is where the latest verb before it is, or else 0.
+fn role_of(words: [Text], start: Size, verb: Size) -> Role {
+  require start <= words.size and verb < words.size
 
   rest = words[start..]
   piece = rest[..first_link(rest)]
-  link = if verb is some(at) and words.get(at) is some(word) { link_of(word) } else { none }
+  link = link_of(words[verb])
+
+  // In "is the wug so big", only the "so" shows where the name ends.
   is_inverted = start == 1 and link == :being
   end_of_name = if is_inverted {
     piece.find("so") else piece.size
@@ -49,18 +51,19 @@ fn role_of(words: [Text], start: Size, verb: Size?) -> Role {
   first = content_of(piece[end_of_name..]).first_where(word => word != "to")
   if link == :can or (first is some(word) and is_verb_form(word)) { return :knack }
   if is_inverted { return :subject_and_looks }
-  at = verb else 0
-  if at == 0 and link != :being {
+  if verb == 0 and link != :being {
     return if piece.any(is_verb_form) { :knack } else { :subject }
   }
 
   is_before_verb =
     rest.get(piece.size) is some(next) and link_of(next) is some(:has | :being | :can)
-  if is_before_verb and at != start - 1 { return :subject }
+  if is_before_verb and verb != start - 1 { return :subject }
   if link is some(:being | :which) { return :looks }
-  is_got = words[at + 1..] is ["so" | "and", next, ..] and next is not "many" | "few"
+
+  // What is got may be a look, as in "get super fast".
+  is_got = words[verb + 1..] is ["so" | "and", next, ..] and next is not "many" | "few"
     or not piece.any(word => is_plural(word) or is_known_part(word) or word == "its")
-  if is_got and becomings.is_a_getting(words, at) { :looks } else { :parts }
+  if is_got and becomings.is_a_getting(words, verb) { :looks } else { :parts }
 }
 
 // How much.
