@@ -1,13 +1,13 @@
 # Notes
 
 ## Open questions about the spec
-- **Is "Will penguins fly?" a yes-or-no question?** Taken as yes, like any that opens with "would",
-  "should" or "might", though the owner's list has none of them. "Snakes have legs, don't they?" is
-  taken as a statement.
-- **Who has no fur, in "Why do they have no fur?" after one animal's ears?** Taken as the animal, as
-  in any question of what they have. The teller could instead ask what is meant.
-- **Are a Bunny and a Rabbit in one older book two animals?** Taken as nearly so. Each keeps its own
-  tales and gets new ones, but a feature that either has a tale of gets no second one.
+- **Is "can run super fast" the same as "can run fast"?** Taken as no, as before, since the tale
+  reads well and an older book may have it. A knack keeps its words for how much and where, apart
+  from "so", "very", "really" and "too". So does a name, as in "the super fast wug".
+- **Does "How did it get so many zorbles?" bring what "Why is it so many zorbles?" does?** Taken as
+  no. "So many" and "so few" before a part, and "so much" before one that's known, still give it.
+- **Is "My pet has wings" about the dog that was just introduced?** Taken as no, as before. The hero
+  is the Pet, as it is in "my pet is brave".
 
 ## Rules that must always hold
 1. Each feature has exactly one origin, and asking again, in any of the ways that are understood,
@@ -21,6 +21,9 @@
 6. The collection prints every tale once, in mythical order.
 7. A feature goes to the animal that the child said has it, or to none.
 8. A yes-or-no question never changes the book, and its answer agrees with the book.
+9. "How did it get so...?" and "Why is it so...?" bring the same tale.
+10. A question that the teller suggests is understood, and is about the animal and the feature that
+    were asked about.
 
 ## Other rules that a user would notice
 - A part and its look are separate features. A curly tail takes two tales, the tail's and then the
@@ -33,6 +36,8 @@
 - A bunny or a bunny rabbit is the Rabbit, a doggy the Dog, a kitty, kitty cat or pussycat the Cat,
   and a piggy the Pig. A hyphen in a name counts as a space.
 - If an older book has a Bunny and no Rabbit, the Bunny is who "rabbit" means, and so for the rest.
+  If it has both, each keeps its own tales and gets new ones, but a feature that either has a tale
+  of gets no second one.
 - A look that's the opposite of one already told, or a different count, is refused, and the earlier
   tale is told again. If several tales are against it, that's the first in mythical order, which may
   be one from the same line. A part may have several colours. A count or a look is of all of a part,
@@ -49,7 +54,8 @@
   before flying. If those parts were never all had at once, the teller says so and tells no tale.
 - A new tale also fits the words of those already saved, so the Snake loses its legs after any tale
   in which it tramples. Saved tales that are wrong stay as they are, and new tales go along with
-  them, so a giraffe that was given "long necks" keeps them.
+  them, so a giraffe that was given "long necks" keeps them. "Its Fast" isn't the origin of being
+  fast, which gets a tale of its own.
 - The tale in which a feature is won is both the winner's origin for it and the loser's reason for
   lacking it. The winner gets the plain part, without its looks.
 - Unasked, a feature is only won from a real animal that lacks it, and never from one that the child
@@ -81,20 +87,20 @@
   nobody until an animal is named. The same goes after skipped words that may name one, such as
   "look at the zebra".
 - After one animal's parts, "they" in a statement are those parts. In a question of what they have
-  or do, they're the animal. "How did they get so big?" and "Are they big?" are asked back, as "Why
-  are they so big?" is, and "it" is still that animal.
+  or do, such as "Why do they have no fur?", they're the animal. "How did they get so big?" and "Are
+  they big?" are asked back, as "Why are they so big?" is, and "it" is still that animal.
 - Each animal in a list, such as "zebras and tigers", gets its own tale. "It" is then the last of
   them, and "they" are all of them. In "a cat and a dog with spots", only the dog has spots.
 - "This is a flibber", "my animal is a flibber", "I made up a flibber", "I invented a flibber" and
   "an animal called a flibber" each introduce the Flibber. If the line has no feature, it's answered
   as "about the flibber" is. A list, as in "I made up a wug and a zorb", introduces each animal.
 - "My favourite bird is the robin" and "the robin is one of my favourites" introduce the Robin too.
-  Looks after the "is" are still features, so "my pet is a big dog" makes the Dog big. With no
-  animal named, as in "my pet has wings" or "my pet is brave", the hero is the Pet.
+  Looks after the "is" are still features, so "my pet is a big dog" makes the Dog big.
 - Saying what someone's name is, or that it's called Bob, gives no tale, and the name isn't
   remembered. An animal's name introduces that animal. After a person's, "it" is nobody.
 - A yes-or-no question may come after a lead-up, an "and" or a comma. It lasts to the end of its
-  sentence, or to a "why" or "how". It's answered after the line's tales.
+  sentence, or to a "why" or "how". It's answered after the line's tales. It may open with "will",
+  "would", "should" or "might". "Snakes have legs, don't they?" is a statement.
 - Without an origin, a tale shows that an animal has a feature if it has a look for it, has what
   takes it, or does a deed that takes it. "Any more" is only said of what it's shown to have had. If
   an older book has both of two opposites, the later one stands.

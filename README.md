@@ -96,8 +96,8 @@ A saved file is refused, and left as it is, if its records give a feature two or
 before it's gained or after it's lost. It isn't checked for anything else, such as a contest that
 somebody has edited by hand.
 
-Each question that the teller suggests is first read back, and is only shown if it asks for just that
-animal's feature. If no wording does, as can happen after a misread line, none is suggested.
+Each question that the teller suggests is first read back, and is only shown if it asks for just
+that animal's feature. If no wording does, as can happen after a misread line, none is suggested.
 
 ## What's only tested
 - That a tale's words agree with its record. Long random conversations, with lists of animals and
