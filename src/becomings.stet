@@ -11,9 +11,12 @@ const growing = "grow grows grew"
 
 // Puts "become", which is read as "is", for each "get" or "grow" that looks come after.
 pub fn with_become(words: [Text]) -> List<Text> {
-  var plain = List<Text>()
+  var plain = List<Text>(), has_verb = false
   for at, word in words {
-    is_verb = is_among(word, getting) or is_among(word, growing)
+    // Only the first since a link is tried, so that a long line is read in linear time.
+    if link_of(word) is not none { has_verb = false }
+    is_verb = not has_verb and (is_among(word, getting) or is_among(word, growing))
+    has_verb = has_verb or (is_verb and link_of(word) is none)
     is_becoming = is_verb and are_looks(words[at + 1..], may_guess: is_a_getting(words, at))
     plain.push(if is_becoming { "become" } else { word })
   }

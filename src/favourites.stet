@@ -18,19 +18,24 @@ fn size_of_mine(words: [Text]) -> Size? {
   for at in start..words.size {
     word = words[at]
     if is_article(word) or link_of(word) is some(link) and link != :also { return none }
-    if not is_favourite(word) and singular(word) is not "animal" | "pet" { continue }
-    end = at + first_link(words[at..])
-    more = words[at + 1..end]
-    is_all = if is_favourite(word) {
-      not more.any(is_known_part)  // "my favourite bird", but not "my favourite bird's beak"
-    } else {
-      content_of(more).is_empty() or more[0] == "of" or is_among(more[0], prepositions)
+    more = words[at + 1..]
+    if is_favourite(word) {
+      // "My favourite bird", but not "my favourite bird's beak".
+      size = first_link(more)
+      return if more[..size].any(is_known_part) { none } else { at + 1 + size }
     }
 
-    if is_all { return end }
+    if singular(word) is "animal" | "pet" and not goes_on(more) { return at + 1 + first_link(more) }
   }
 
   none
+}
+
+// Whether there's more of the name, as there is after the "pet" of "my pet dog".
+fn goes_on(words: [Text]) -> Bool {
+  next =
+    words.first_where(word => word == "of" or not content_of([word]).is_empty()) else return false
+  link_of(next) is none and next != "of" and not is_among(next, prepositions)
 }
 
 // If the words begin with "my pet is", and an animal comes next, returns where its name begins.

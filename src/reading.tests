@@ -132,6 +132,8 @@ test "any jumble of its own words is answered, and no name holds a word of the q
 test "a long line of one word takes no more than its share of time" {
   expect heard("The {"cow's ".repeat(5000)}tail is long") == "cow has a long tail"
   expect heard("The cow has {"two ".repeat(5000)}legs") == "cow has legs"
+  expect heard("My {"pet ".repeat(5000)}is a big dog") == "dog is big"
+  expect heard("The cow has horns {"getting ".repeat(5000)}").starts_with("cow has")
 }
 
 // The ticket's parts, and the other words for them.
