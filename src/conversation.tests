@@ -742,6 +742,7 @@ const asked_after: List<(Text, Bool)> = [
   ("Is it blind?", true),
   ("Can it yodel?", true),
   ("Can it wag its tail?", true),
+  ("Did it learn to spike spike?", true),
   ("Can it climb up trees?", true),
   ("Is it able to say hello?", true),
   ("Is it round?", false),

@@ -7,9 +7,10 @@ import ./teller { Question }
 
 // Asks why the animal has the feature, and for a whole part or a knack, why it hasn't.
 pub fn questions_about(animal: Text, phrase: Phrase) -> List<Text> {
-  var wanted: List<Question> = [Question { animal, phrase }]
-  if phrase.look == "" { wanted.push(Question { animal, phrase, is_missing: true }) }
-  wanted.filter_map(in_words)
+  why = in_words(Question { animal, phrase }) else return []
+  if phrase.look != "" { return [why] }
+  why_not = in_words(Question { animal, phrase, is_missing: true }) else return [why]
+  [why, why_not]
 }
 
 // The plainest wording can be misread, as "Why can the Fruit Fly swim?" is, so each is read back.
@@ -36,7 +37,10 @@ fn asks_only(line: Str, question: Question) -> Bool {
 
 fn ways_to_ask_why(who: Str, phrase: Phrase) -> List<Text> {
   as_stated = "How come {who} {phrase.as_predicate()}?"
-  if phrase.form == :knack { return ["Why can {who} {phrase.noun}?", as_stated] }
+  if phrase.form == :knack {
+    return ["Why can {who} {phrase.noun}?", as_stated, "How did {who} learn to {phrase.noun}?"]
+  }
+
   if phrase.form == :whole and phrase.look != "" {
     return ["Why is {who} {phrase.adjective}?", as_stated]
   }
