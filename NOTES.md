@@ -1,13 +1,14 @@
 # Notes
 
 ## Open questions about the spec
-- **Is "can run super fast" the same as "can run fast"?** Taken as no, as before, since the tale
-  reads well and an older book may have it. A knack keeps its words for how much and where, apart
-  from "so", "very", "really" and "too". So does a name, as in "the super fast wug".
-- **Does "How did it get so many zorbles?" bring what "Why is it so many zorbles?" does?** Taken as
-  no. "So many" and "so few" before a part, and "so much" before one that's known, still give it.
-- **Is "My pet has wings" about the dog that was just introduced?** Taken as no, as before. The hero
-  is the Pet, as it is in "my pet is brave".
+- **Is "doesn't love" a hate, as "doesn't like" is?** Taken as no. It gives the liking up, as
+  "stopped liking" does, since an older book may have that loss.
+- **Do "lists" include lists of things?** Taken as yes, so "eats grass and leaves" now gives two
+  foods, where it gave only the grass. "Lives in water and on land" gives two homes, and so a move.
+- **Does the whale live in water, if it lives in the sea?** Taken as no, since different words are
+  different homes and it has one at a time. The answer names the tale of the sea.
+- **May an animal hate what it's only known to have stopped liking?** Taken as yes, after it
+  stopped. It's only refused if the liking has an origin. The same goes the other way round.
 
 ## Rules that must always hold
 1. Each feature has exactly one origin, and asking again, in any of the ways that are understood,
@@ -24,6 +25,10 @@
 9. "How did it get so...?" and "Why is it so...?" bring the same tale.
 10. A question that the teller suggests is understood, and is about the animal and the feature that
     were asked about.
+11. An animal never has two homes at once, and no new tale shows it living in a home before it came
+    or after it left.
+12. A way of life has one origin, and no tale uses it, or any animal's part that it names, before
+    it's gained or after it's gone.
 
 ## Other rules that a user would notice
 - A part and its look are separate features. A curly tail takes two tales, the tail's and then the
@@ -69,7 +74,7 @@
 - "Two or three legs", "two pairs of legs" and "hundreds of legs" give legs, and no count. A
   measure, such as "6 feet tall", gets no tale.
 - What an animal is, is like or is doing gets no tale, so "wugs are small birds" only makes them
-  small. "Eats grass and leaves" only tells of the grass, and "the head of a lion" of a head.
+  small. "Builds nests and dams" only tells of the nests, and "the head of a lion" of a head.
 - What a part does or is used for gets no tale, as in "a tail that wags" or "a horn it uses to dig",
   and nor does a verb that the teller doesn't know, after "and it" or "that". The rest of that list
   is skipped, up to something that's plainly a feature.
@@ -117,6 +122,25 @@
   "still" and "maybe" are left out of it, and "the cow in the field" isn't understood.
 - "The tail is long" and "a long tail" go on about the animal last talked about. "My friend's dog"
   is the Dog.
+- A knack keeps its words for how much and where, apart from "so", "very", "really" and "too", so
+  "can run super fast" isn't "can run fast". So does a name, as in "the super fast wug".
+- "Get so many" and "get so few" before a part, and "get so much" before one that's known, give it.
+- "My pet has wings" is about the Pet, even just after "my pet is a dog".
+- A way of life leaves out words for how much, as in "lots of apples" and "bones so much". It keeps
+  those for when and where, so eating mice at night isn't eating mice.
+- "Me", "them", "everything", "each other" and "to swim" aren't things, and "at the pole" isn't a
+  home. With those, to live, eat, love or chase is a knack.
+- "Under the ground" is underground, and "under water" is underwater. "In a log" and "on a log" are
+  two homes.
+- A thing is only a part if it has an owner, so "afraid of claws" takes nobody's claws. Whatever is
+  owned counts, as in "the farmer's carrots", and its looks are left out.
+- What's said of a thing after "that" or "with" is skipped, as in "fears cats with long tails".
+- A home that's a part ends when the part is lost. If the part isn't had when that home's turn would
+  come, the teller says that there was never a time for it.
+- "Like" is only read as a verb where it can't well be a comparison. In a list of things, words that
+  may be a verb and its object are skipped, so "wugs like jam and ice cream" only gives the jam.
+- If an older book has several origins for what's now one way of life, they all stay in it, and a
+  question brings one of them.
 - The tales in one reply are printed in mythical order, each with a remark on where it now falls.
   That remark can change as the mythology grows, and is no part of the tale.
 - The same questions in the same order always make the same mythology.
