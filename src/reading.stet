@@ -10,6 +10,7 @@ import ./namings
 import ./phrases { Phrase }
 import ./sentences { Link, link_of, pronouns }
 import ./teller { Question }
+import ./verbs
 import ./vocabulary { is_adjective, is_among, is_known_adjective, is_known_part }
 
 pub const determiners = "a an the my our its his her their some"
@@ -30,7 +31,7 @@ pub const prepositions = "on in at like for over under around from to as than be
 const conjunctions =
   "after although before by if into since though unless until whenever whether while"
 
-const verbs_with_objects = "bite build carry chase chew eat hunt lay lick love make"
+const verbs_with_objects = "bite build bury carry chase chew eat give hunt lay lick love make"
 const asides = "called named made"
 const not_animals = "i you we it he she they what where when there this these those"
 const never_in_names = "why how about say says said called name named than because"
@@ -95,7 +96,7 @@ pub fn reading_of(
   var reader = Reader { animals: last_animals, parts: last_parts }
   for words in sentences.split(line) {
     asked_before = reader.asked()
-    for clause in clauses.clauses_of(words) { reader.read_clause(clause) }
+    for clause in clauses.clauses_of(verbs.with_marks(words)) { reader.read_clause(clause) }
     if reader.asked() == asked_before and not reader.is_muddled { reader.read_about(words) }
   }
 
@@ -115,6 +116,7 @@ fn Reader.asked(self) -> Int { @questions.size + @yes_or_no.size + @doubts.size 
 fn animal_named(words: [Text]) -> Text? {
   is_grammar = words.any(word => {
     link_of(word) is not none
+      or verbs.is_marked(word)
       or [not_animals, prepositions, conjunctions].any(list => is_among(word, list))
   })
 
@@ -546,7 +548,7 @@ fn Reader.read_features(edit self, piece: [Text]) {
   if words.first() == "to" { _ = words.remove(0) }
   if words.first() is some(first) and (@verb == :can or sentences.is_verb_form(first)) {
     if @is_listing_objects and not sentences.is_verb_form(first) { return }
-    @is_listing_objects = words.size > 1 and is_among(english.singular(first), verbs_with_objects)
+    @is_listing_objects = words.size > 1 and is_among(plain_verb(first), verbs_with_objects)
     @describe(phrases.body)
     @note(knack_in(piece[piece.find(first) else panic("it came from the piece")..]))
     return
@@ -615,11 +617,15 @@ fn Reader.note_part(edit self, take part: Phrase) {
   @last_part = part
 }
 
+fn plain_verb(word: Text) -> Text {
+  if sentences.is_verb_form(word) { english.singular(verbs.unmarked(word)) } else { word }
+}
+
 // Reads "flies", "run so fast" or "wag their tails".
 fn knack_in(words: [Text]) -> Phrase {
   require not words.is_empty()
 
-  verb = if sentences.is_verb_form(words[0]) { english.singular(words[0]) } else { words[0] }
+  verb = plain_verb(words[0])
   rest = words[1..].filter(word => not is_among(word, "so very really too also well"))
   owner = rest.find_where(word => word is "its" | "his" | "her" | "their")
     else return phrases.knack([verb] + rest)

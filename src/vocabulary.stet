@@ -1,5 +1,6 @@
 // What the teller knows about bodies. A word that isn't here still gets a tale, of a general kind.
 import ./english
+import ./verbs
 
 // The kinds of mishap that can leave an animal with a feature, or without one.
 pub type Cause =
@@ -295,7 +296,9 @@ pub fn is_common_animal(word: Text) -> Bool {
   is_among(english.singular(english.last_word(word)), common_animals)
 }
 
-pub fn is_verb(word: Str) -> Bool { knack_named(word) is not none or is_among(word, other_verbs) }
+pub fn is_verb(word: Str) -> Bool {
+  knack_named(word) is not none or is_among(word, other_verbs) or verbs.is_marked(word)
+}
 
 // Whether one part can't have both looks, as with long and short, or two different counts.
 pub fn are_opposites(a: Str, b: Str) -> Bool {
