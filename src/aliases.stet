@@ -1,10 +1,11 @@
 // Finds the name that the mythology already has for an animal or a feature that has several. Saved
 // names never change, so each goes on meaning what it did.
 import ./english
-import ./mythology { Feature, Mythology }
+import ./mythology { Feature, Mythology, Tale }
 import ./phrases { Phrase }
 import ./reading
 import ./teller { Question }
+import ./ways { Way }
 
 // The names that are in use, by what they mean.
 type Names { by_meaning: Map<Text, List<Text>> = Map() }
@@ -35,13 +36,29 @@ pub fn as_told(mythology: Mythology, questions: [Question]) -> List<Question> {
       first_with_a_tale([name] + names, question, mythology, told) else name
     }
 
-    typed = question.phrase.stem
-    stem = stems.settle(stem_meant_by(question.phrase.of(animal)), typed, usual: typed)
-    named = Question { ..question, animal, phrase: Phrase { ..question.phrase, stem } }
+    named = with_stem_as_told(Question { ..question, animal }, edit stems, mythology)
     told.push(if has_bodies { as_told_of_bodies(mythology, named) else named } else { named })
   }
 
   told
+}
+
+fn with_stem_as_told(question: Question, edit stems: Names, mythology: Mythology) -> Question {
+  typed = question.phrase.stem
+  meaning = meaning_of(question.feature(), question.phrase)
+  var stem = stems.settle(meaning, typed, usual: typed)
+
+  // An older file may have a way of life's origin in one wording, and its loss in another.
+  if stems.by_meaning.get(meaning) is some(all)
+      and all.size > 1
+      and question.phrase.way() is not none {
+    stem = ([stem] + all).first_where(other => {
+      reworded = Question { ..question, phrase: Phrase { ..question.phrase, stem: other } }
+      mythology.tales.any(tale => reworded.is_answered_by(tale))
+    }) else stem
+  }
+
+  Question { ..question, phrase: Phrase { ..question.phrase, stem } }
 }
 
 // In a file with both a Bunny and a Rabbit, a feature that either has a tale of stays that one's,
@@ -57,6 +74,8 @@ fn first_with_a_tale(
     for name in names {
       feature = step.phrase.of(name)
       if mythology.tales.any(tale => tale.event.gained == feature or tale.event.lost == feature)
+          or (step.phrase.way() is some(way)
+            and mythology.tales.any(tale => is_of(tale, name, way)))
           or line.any(earlier => earlier.steps().any(asked => asked.feature() == feature)) {
         return name
       }
@@ -64,6 +83,10 @@ fn first_with_a_tale(
   }
 
   none
+}
+
+fn is_of(tale: Tale, animal: Str, way: Way) -> Bool {
+  tale.story.hero == animal and tale.story.phrase.way() is some(told) and are_one_way(told, way)
 }
 
 // An older file may have "Its Round Bodies" or "Its Spotty Bodies", as a look of the body. Those
@@ -137,7 +160,9 @@ fn stems_in(mythology: Mythology) -> Names {
   var names = Names {}
   for tale in mythology.tales {
     for changed in [tale.event.gained, tale.event.lost] {
-      if changed is some(feature) { names.add(stem_meant_by(feature), feature.stem) }
+      if changed is some(feature) {
+        names.add(meaning_of(feature, tale.story.phrase), feature.stem)
+      }
     }
   }
 
@@ -216,7 +241,47 @@ fn without_hyphens(name: Str) -> Text {
   (words + [english.singular(whole)]).join(" ")
 }
 
-// "Back paws" are back feet, and to eat a fish is to eat fish.
+fn meaning_of(feature: Feature, phrase: Phrase) -> Text {
+  way = phrase.way() else return stem_meant_by(feature)
+  "{feature.animal}: to {way.kind.name} {thing_meant_by(way)}"
+}
+
+pub fn are_one_way(a: Way, b: Way) -> Bool {
+  a.kind == b.kind and thing_meant_by(a) == thing_meant_by(b)
+}
+
+// Plurals that english.singular gets wrong, and must go on doing, since it made the saved stems.
+table singular_thing(word: Str) -> Str? {
+  "leaves"   => "leaf"
+  "loaves"   => "loaf"
+  "knives"   => "knife"
+  "shelves"  => "shelf"
+  "scarves"  => "scarf"
+  "thieves"  => "thief"
+  "people"   => "person"
+  "children" => "child"
+  "men"      => "man"
+  "women"    => "woman"
+  "postmen"  => "postman"
+  "cacti"    => "cactus"
+  "fungi"    => "fungus"
+  "larvae"   => "larva"
+  else       => none
+}
+
+fn thing_meant_by(way: Way) -> Text {
+  words = way.as_knack()[1..]
+    .join(" ")
+    .replace("-", " ")
+    .words()
+    .filter(word => word is not "a" | "an" | "the")
+    .map(word => animal_meant_by(phrases.stem_of(singular_thing(word) else word.trim_suffix("'s"))))
+
+  // A "bunny rabbit" has become a "rabbit rabbit".
+  words.chunks_by(word => word).map(same => same[0]).join(" ")
+}
+
+// "Back paws" are back feet, and to build a nest is to build nests.
 fn stem_meant_by(feature: Feature) -> Text {
   words = feature.stem.words().list()
   plain = if words.first() == "to" {

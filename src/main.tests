@@ -617,3 +617,26 @@ test "of a look, the teller only suggests asking why it's so" with scenarios {
     expect suggested.size == 1 and titles_after(suggested) == ["1. How the Cow Got Round"]
   })
 }
+
+// The version before ways of life saved the one, and printed the other as its book.
+const two_homes: [u8] = embed "golden/two-homes.json"
+const two_homes_book: [u8] = embed "golden/two-homes.txt"
+
+test "an earlier file's knacks are the origins and losses of its ways of life" with scenarios {
+  with_tool(() => {
+    write_file("mythology.json", two_homes)
+    expect run_command("", input: "book").stdout == two_homes_book.utf8()
+    for (line, reply) in [
+      ("Why do fish live in water?", "How the Fish Learned to Live in Water -"),
+      ("Why do fish live in trees?", "How the Fish Learned to Live in Trees -"),
+      ("Why do rabbits love carrots?", "How the Rabbit Learned to Love Carrots -"),
+      ("Why does the bunny love a carrot so much?", "How the Rabbit Learned to Love Carrots -"),
+      ("Why don't cows eat meat?", "How the Cow Lost Its Power to Eat Meat -"),
+      ("Why do cows eat no meat?", "How the Cow Lost Its Power to Eat Meat -"),
+    ] {
+      expect last_reply([line]).starts_with(reply)
+    }
+
+    expect read_file("mythology.json") == two_homes.utf8()
+  })
+}

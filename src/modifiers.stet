@@ -168,7 +168,7 @@ fn is_plain_word(word: Text) -> Bool {
 // Where.
 
 // Each may be a look or a part too, as in "round ears" and "soft down".
-const directions = """
+pub const directions = """
   above across along anywhere behind below beneath beside between by down everywhere here inside
   into near off out outside round there through underneath up
   """

@@ -3,6 +3,7 @@ import ./deeds
 import ./english
 import ./mythology { Feature }
 import ./vocabulary { Cause, Knack, Look, Part, is_among }
+import ./ways { Way }
 
 // How a phrase behaves in a sentence: "is pink", "has a tail", "has horns", "has fur" or "can fly".
 pub type Form = whole | one | many | mass | knack
@@ -74,6 +75,17 @@ fn part_in_compound(adjective: Str) -> Phrase? {
   known = try Part.all.first_where(known => ending.starts_with(known.name))
   if not ending.ends_with("ed") { return none }
   part(known.usual_noun()).described_as(look)
+}
+
+pub fn Phrase.way(self) -> Way? {
+  claim if result is not none { @form == :knack }
+
+  if @form != :knack { return none }
+
+  // An earlier version read "can fly and likes cheese" as being able to "likes cheese".
+  (verb, rest) = @noun.cut(' ')
+  kind = try ways.kind_of(verb.trim_suffix("s"))
+  ways.read_from([kind.name] + (try rest).words().map(word => "{word}"))
 }
 
 // The part without its look.

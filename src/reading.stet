@@ -12,6 +12,7 @@ import ./sentences { Link, link_of, pronouns }
 import ./teller { Question }
 import ./verbs
 import ./vocabulary { is_adjective, is_among, is_known_adjective, is_known_part }
+import ./ways
 
 pub const determiners = "a an the my our its his her their some"
 
@@ -113,7 +114,7 @@ pub fn reading_of(
 fn Reader.asked(self) -> Int { @questions.size + @yes_or_no.size + @doubts.size }
 
 // Returns the name of the animal in words such as "the polar bears".
-fn animal_named(words: [Text]) -> Text? {
+pub fn animal_named(words: [Text]) -> Text? {
   is_grammar = words.any(word => {
     link_of(word) is not none
       or verbs.is_marked(word)
@@ -626,6 +627,7 @@ fn knack_in(words: [Text]) -> Phrase {
   require not words.is_empty()
 
   verb = plain_verb(words[0])
+  if ways.read_from([verb] + words[1..]) is some(way) { return phrases.knack(way.as_knack()) }
   rest = words[1..].filter(word => not is_among(word, "so very really too also well"))
   owner = rest.find_where(word => word is "its" | "his" | "her" | "their")
     else return phrases.knack([verb] + rest)
