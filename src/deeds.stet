@@ -37,13 +37,13 @@ const deeds: List<Deed> = [
 
 // Each verb that the tales use and that doesn't just add -ed, with its other forms.
 const irregular_verbs = """
-  beat beaten, begin began, bring brought, break broke, build built, buy bought, catch caught,
-  choose chose, cling clung, come came, creep crept, dig dug, drink drank, feel felt, find found,
-  forget forgot, forgive forgiven, give gave, go went, hang hung, hear heard, hide hid, hold held,
-  keep kept, know knew, lead led, leave left, lend lent, lie lay, light lit, make made, ring rang,
-  run ran, say said, see saw, sell sold, send sent, shake shook, sit sat, sleep slept, slide slid,
-  spin spun, stand stood, steal stole, take took, tell told, think thought, throw threw,
-  undo undid, wear wore, win won, write wrote
+  beat beaten, begin began, break broke, bring brought, build built, buy bought, catch caught,
+  choose chose, cling clung, come came, creep crept, dig dug, drink drank, eat ate, feel felt,
+  find found, forget forgot, forgive forgiven, give gave, go went, hang hung, hear heard, hide hid,
+  hold held, keep kept, know knew, lead led, leave left, lend lent, lie lay, light lit, make made,
+  mislay mislaid, ring rang, run ran, say said, see saw, sell sold, send sent, shake shook, sit sat,
+  sleep slept, slide slid, spin spun, stand stood, steal stole, take took, tell told, think thought,
+  throw threw, undo undid, wear wore, win won, write wrote
   """
 
 const past_forms: Map<Text, Text> = Map.of(irregular_verbs.split(',').list(), pair => {

@@ -8,6 +8,7 @@ import ./lore/losses
 import ./lore/parts
 import ./lore/shapes
 import ./lore/surfaces
+import ./lore/ways
 import ./vocabulary { Cause }
 
 // The culprit brings the accident about by a trick, or by a favour that goes wrong. Later tales
@@ -23,7 +24,7 @@ pub data Mishap {
   is_passive: Bool = false,
 }
 
-const all: List<Mishap> = shapes.all + surfaces.all + parts.all + knacks.all + losses.all
+const all: List<Mishap> = shapes.all + surfaces.all + parts.all + knacks.all + losses.all + ways.all
 
 pub fn Mishap.script(self) -> Text { "{@trick} {@favour} {@accident} {@coda}" }
 
@@ -106,5 +107,43 @@ pub const last_resort_for_knack = Mishap {
     not come off. From then on, <hero> really could.
     """,
   coda: "The Night keeps a lid on that basket now.",
+  is_passive: true,
+}
+
+pub const last_resort_for_way = Mishap {
+  name: "Great List",
+  cause: :surprise,
+  trick: """
+    Now there is a Great List of who does what. And one night there was a new line on it under
+    <hero>'s name, in <culprit>'s ink.
+    """,
+  favour: """
+    Now there is a Great List of who does what. <Hero>'s page was rather bare, and so onto it went a
+    new line, with best wishes from <culprit>.
+    """,
+  accident: """
+    The line was all about <thing>, and whatever is on the List is so. By the time that the ink was
+    dry, there was no room in <hero>'s dreams for anything but <thing>.
+    """,
+  coda: "There is no rubber big enough for the Great List.",
+  is_passive: true,
+}
+
+pub const last_resort_for_giving_up = Mishap {
+  name: "ink blot",
+  cause: :giving_up,
+  trick: """
+    Now there is a Great List of who does what. And one night <culprit>'s ink bottle was right on
+    top of it, with the cork out, on purpose.
+    """,
+  favour: """
+    Now there is a Great List of who does what. <Hero>'s page was getting faint, and so along came a
+    big bottle of ink, with best wishes from <culprit>.
+    """,
+  accident: """
+    Over it went. GLUG! The blot spread across <hero>'s page until there was nothing left of the
+    line about <doing>. And whatever is not on the List is not so.
+    """,
+  coda: "Ink is not allowed near the List any more.",
   is_passive: true,
 }

@@ -7,6 +7,8 @@ const last_resorts: List<Mishap> = [
   last_resort_for_part,
   last_resort_for_loss,
   last_resort_for_knack,
+  last_resort_for_way,
+  last_resort_for_giving_up,
 ]
 
 fn every_mishap() -> List<Mishap> { all + last_resorts }

@@ -3,6 +3,7 @@ import ./english { the }
 import ./mishaps { Mishap }
 import ./phrases { Phrase }
 import ./vocabulary { Part }
+import ./ways { Way }
 
 // A tale as it's told, and what later tales need to know about it.
 pub data Story {
@@ -70,7 +71,7 @@ fn Plot.title(self) -> Text {
   lost = english.title_case(@phrase.as_possession())
   match @mishap.cause {
     :winning => "How {the(@culprit)} Won {the(@hero)}'s {lost}"
-    :losing => "How {the(@hero)} Lost Its {lost}"
+    :losing | :giving_up => "How {the(@hero)} {english.title_case(@phrase.as_loss())}"
     else => "How {the(@hero)} {english.title_case(@phrase.as_gain())}"
   }
 }
@@ -81,7 +82,8 @@ fn Plot.how_things_were(self) -> Text {
     return "<hero> {had}, and <culprit> {@phrase.as_lack()} at all"
   }
 
-  if @mishap.cause == :losing { return "<hero> still {had}" }
+  if @mishap.cause is :losing | :giving_up { return "<hero> still {had}" }
+  if @phrase.way() is not none { return "<hero> did not yet <verb>" }
   if @phrase.look == "" { return "<hero> {@phrase.as_lack()} at all" }
   if @phrase.is_count() { return "<hero> did not yet have <feature>" }
   "<target> <was> not a bit <adjective>"
@@ -90,7 +92,7 @@ fn Plot.how_things_were(self) -> Text {
 fn Plot.outcome(self) -> Text {
   match @mishap.cause {
     :winning => "<culprit> {@phrase.as_gain()}, and why <hero> {@phrase.as_lack()} ever after"
-    :losing => "<hero> lost <own>, for good and all"
+    :losing | :giving_up => "<hero> {@phrase.as_loss()}, for good and all"
     else => "<hero> {@phrase.as_gain()}"
   }
 }
@@ -128,10 +130,17 @@ fn Plot.slot(self, name: Str) -> Text {
     "them" => if is_plural { "them" } else { "it" }
     "was" => if is_plural { "were" } else { "was" }
     "adjective" => @phrase.adjective
-    "verb" => @phrase.noun
+    "verb" => if @phrase.way() is some(way) { way.as_verb() } else { @phrase.noun }
+    "doing" => @way().as_doing()
+    "thing" => @way().thing(own: "{the(@hero)}'s own")
+    "there" => @way().object()
     "feature" => @phrase.indefinite()
     "makings" => Part.from_name(@phrase.stem)?.makings else "a lump of river clay"
     "grip" => @grip
     else => panic("a template has a slot that doesn't exist")
   }
+}
+
+fn Plot.way(self) -> Way {
+  @phrase.way() else panic("only a way of life's mishaps have this slot")
 }

@@ -23,7 +23,15 @@ test "slots agree with the part that the mishap happens to" {
 test "every slot of every mishap is filled" {
   is_trick = each(true, false)
   for mishap in Cause.all.flat_map(cause => mishaps.caused_by(cause)) {
-    story = plot_of(phrases.part("ears").described_as("long"), mishap, is_trick).narrate(turn: 0)
+    is_of_a_way =
+      mishap.cause == :giving_up or ways.Kind.all.any(kind => kind.cause == mishap.cause)
+    phrase = if is_of_a_way {
+      phrases.knack(["live", "in", "trees"])
+    } else {
+      phrases.part("ears").described_as("long")
+    }
+
+    story = plot_of(phrase, mishap, is_trick).narrate(turn: 0)
     for paragraph in story.paragraphs { expect not paragraph.has('<') and not paragraph.has('>') }
   }
 }

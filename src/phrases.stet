@@ -126,6 +126,7 @@ pub fn Phrase.is_inborn(self) -> Bool {
 
 // Works backward from a feature to the kind of mishap that could cause it.
 pub fn Phrase.cause(self) -> Cause {
+  if @way() is some(way) { return way.kind.cause }
   if @form == :knack { return :surprise }
   if @is_count() { return :miscounting }
   if @look != "" { return Look.from_name(@look)?.cause else :enchantment }
@@ -146,19 +147,27 @@ pub fn Phrase.as_possession(self) -> Text {
   if @form == :knack { "power to {@noun}" } else { @noun }
 }
 
-// "got its long neck", "got pink" or "learned to fly"
+// "got its long neck", "got pink", "learned to fly" or "came to eat grass"
 pub fn Phrase.as_gain(self) -> Text {
+  if @way() is some(way) { return "came to {way.as_verb()}" }
   if @form == :knack { return "learned to {@noun}" }
   if @form == :whole and @look != "" { "got {@adjective}" } else { "got its {@words()}" }
 }
 
+// "lost its tail", or "stopped eating meat"
+pub fn Phrase.as_loss(self) -> Text {
+  if @way() is some(way) { "stopped {way.as_doing()}" } else { "lost its {@as_possession()}" }
+}
+
 // "had no tail", or "could not fly"
 pub fn Phrase.as_lack(self) -> Text {
+  if @way() is some(way) { return "did not {way.as_verb()}" }
   if @form == :knack { "could not {@noun}" } else { "had no {@noun}" }
 }
 
 // "has no tail", "isn't pink" or "can't fly"
 pub fn Phrase.as_denial(self) -> Text {
+  if @way() is some(way) { return "doesn't {way.as_verb()}" }
   if @form == :knack { return "can't {@noun}" }
   if @look == "" { return "has no {@noun}" }
   if @form == :whole { "isn't {@adjective}" } else { "doesn't have {@indefinite()}" }
@@ -177,6 +186,14 @@ pub fn Phrase.indefinite(self) -> Text {
 
 // "has a long neck", "is pink" or "can fly", or the same in the past.
 pub fn Phrase.as_predicate(self, is_past: Bool = false) -> Text {
+  if @way() is some(way) {
+    return if is_past {
+      "{way.kind.past} {way.object()}"
+    } else {
+      "{way.kind.name}s {way.object()}"
+    }
+  }
+
   (has, be, can) = if is_past { ("had", "was", "could") } else { ("has", "is", "can") }
   if @form == :knack { return "{can} {@noun}" }
   if @form == :whole and @look != "" { "{be} {@adjective}" } else { "{has} {@indefinite()}" }

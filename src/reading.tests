@@ -716,7 +716,7 @@ test heard {
 
 test "a noun doesn't become a look or a knack" {
   (line, meaning) = each(
-    ("The wug eats grass and leaves", "wug can eat grass"),
+    ("The wug eats grass and leaves", "wug eats grass"),
     ("Wugs are small birds", "wug is small"),
     ("The wug is like a cat", ""),
     ("The wug has the head of a lion", "wug has a head"),
@@ -741,19 +741,19 @@ test "what an animal is, is like, or eats, is no feature of its own" {
     ("The wug is eating a _", ""),
     ("Why is the wug chasing _s?", ""),
     ("The wug has the long neck of a _", "wug has a long neck"),
-    ("The wug eats grass and _s", "wug can eat grass"),
-    ("The wug can eat grass, _ and hay", "wug can eat grass"),
+    ("The wug eats grass and _s", "wug eats grass"),
+    ("The wug can eat grass, _ and hay", "wug eats grass"),
     ("The wug builds nests and _s", "wug can build nests"),
   )
   for noun in ["cat", "zorb", "apple"] { expect heard(form.replace("_", noun)) == meaning }
 }
 
 test heard {
-  "The wug eats grass and swims", none              => "wug can eat grass; wug can swim"
+  "The wug eats grass and swims", none              => "wug eats grass; wug can swim"
   "The wug builds nests and dams and can fly", none => "wug can build nests; wug can fly"
   "The wug can swim and yodel", none                => "wug can swim; wug can yodel"
   "The wug can run fast and yodel", none            => "wug can run fast; wug can yodel"
-  "The wug can eat grass and can yodel", none       => "wug can eat grass; wug can yodel"
+  "The wug can eat grass and can yodel", none       => "wug eats grass; wug can yodel"
   "Why is the giant flying fish blue?", none        => "giant flying fish is blue"
   "Why is the african hunting dog spotty?", none    => "african hunting dog has spots"
   "Why is the owl's hearing so good?", none         => "owl has a good hearing"
@@ -845,7 +845,7 @@ test heard {
   "The wug has wings that flap and are blue", none      => "wug has wings; wug has blue wings"
   "The wug has a tail that's wibbly", none              => "wug has a tail; wug has a wibbly tail"
   "The wug has wings it flies", none                    => "wug has wings; wug can fly"
-  "The wug has wings and it chases cats", none          => "wug has wings; wug can chase cats"
+  "The wug has wings and it chases cats", none          => "wug has wings; wug chases cats"
   "The wug is pink and it yodels", none                 => "wug is pink"
   "The wug is a bird that sings", none                  => "wug can sing"
   "The wug is a bird that yodels", none                 => ""

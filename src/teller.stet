@@ -167,14 +167,23 @@ fn candidates(mythology: Mythology, question: Question, edit rng: Rng) -> List<M
   claim result.last() is some(last)
     and last.is_passive
     and last.cause != :winning
-    and (last.cause == :losing) == question.is_missing
+    and (last.cause is :losing | :giving_up) == question.is_missing
 
   claim every mishap in result {
     if mishap.cause == :winning {
       question.phrase.look == ""
     } else {
-      (mishap.cause == :losing) == question.is_missing
+      (mishap.cause is :losing | :giving_up) == question.is_missing
     }
+  }
+
+  // A way of life is never won in a contest.
+  if question.phrase.way() is some(way) {
+    if question.is_missing {
+      return freshest(mythology, :giving_up, edit rng) + [mishaps.last_resort_for_giving_up]
+    }
+
+    return freshest(mythology, way.kind.cause, edit rng) + [mishaps.last_resort_for_way]
   }
 
   if question.is_missing {
@@ -288,7 +297,7 @@ fn event_of(mythology: Mythology, phrase: Phrase, cast: Cast, mishap: Mishap) ->
 
   match mishap.cause {
     :winning => Event { gained: phrase.of(cast.culprit), lost: phrase.of(cast.hero), used }
-    :losing => Event { lost: phrase.of(cast.hero), used }
+    :losing | :giving_up => Event { lost: phrase.of(cast.hero), used }
     else => Event { gained: phrase.of(cast.hero), used }
   }
 }

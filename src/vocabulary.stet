@@ -26,8 +26,15 @@ pub type Cause =
   | enchantment
   | sticking
   | surprise
+  | settling
+  | tasting
+  | delighting
+  | disgusting
+  | frightening
+  | chasing
   | winning
   | losing
+  | giving_up
 
 // `synonyms` are other words for the same look, and `opposites` can't go with it.
 pub table Look | cause: Cause     | synonyms: Str                  | opposites: Str {

@@ -1,13 +1,20 @@
 // The six ways of life. Each is kept as the words of a knack, such as "live in trees", and is read
 // back from those. So a knack that an earlier version saved is a way of life just as a new one is.
-import ./english
+import ./english { the }
 import ./lists
 import ./modifiers { directions }
 import ./reading { determiners, prepositions }
 import ./sentences
-import ./vocabulary { is_adjective, is_among, is_known_part }
+import ./vocabulary { Cause, is_adjective, is_among, is_known_part }
 
-pub type Kind = live | eat | like | hate | fear | chase
+pub table Kind | past: Str | doing: Str | cause: Cause {
+  live         | "lived"   | "living"   | :settling
+  eat          | "ate"     | "eating"   | :tasting
+  like         | "liked"   | "liking"   | :delighting
+  hate         | "hated"   | "hating"   | :disgusting
+  fear         | "feared"  | "fearing"  | :frightening
+  chase        | "chased"  | "chasing"  | :chasing
+}
 
 // A part that has no `owner` is the animal's own.
 pub data Owned { owner: Text?, noun: Text }
@@ -174,3 +181,26 @@ pub fn Way.as_knack(self) -> List<Text> {
 
   words
 }
+
+// "cheese", "the Cat's claws" or "the ground". `own` says whose the animal's own part is.
+pub fn Way.thing(self, own: Str = "its") -> Text {
+  if @place is "underground" | "underwater" { return "the {@place.trim_prefix("under")}" }
+  Owned { owner, noun } = @part else return @words.join(" ")
+  whose: Text = if owner is some(animal) { "{the(animal)}'s" } else { own }
+  (@words + [whose, noun]).join(" ")
+}
+
+// All that follows the verb: "cheese", "in trees" or "underground".
+pub fn Way.object(self) -> Text {
+  match @place {
+    "" => @thing()
+    "underground" | "underwater" => @place
+    else => "{@place} {@thing()}"
+  }
+}
+
+// "eat cheese"
+pub fn Way.as_verb(self) -> Text { "{@kind.name} {@object()}" }
+
+// "eating cheese"
+pub fn Way.as_doing(self) -> Text { "{@kind.doing} {@object()}" }

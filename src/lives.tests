@@ -1,0 +1,77 @@
+// Asks about ways of life, and reads the replies and the book.
+import ./book
+import ./conversation { Conversation }
+import ./mythology { Mythology }
+
+data Talk { chat: Conversation = Conversation(), mythology: Mythology = Mythology() }
+
+// Returns the reply, with its line breaks taken out.
+fn Talk.say(edit self, line: Str) -> Text {
+  reply: Text = match @chat.understand(line) {
+    :ask(heard) => conversation.respond(edit @mythology, heard)
+    :contents(animal) => book.contents(@mythology, animal)
+    else => conversation.puzzled
+  }
+
+  reply.words().list().join(" ")
+}
+
+fn Talk.titles(self) -> List<Text> { @mythology.tales.map(tale => tale.story.title) }
+
+fn after(lines: [Text]) -> Talk {
+  var talk = Talk {}
+  for line in lines { _ = talk.say(line) }
+  talk
+}
+
+// What wugs do, its thing, and the ends of the titles of its origin and its loss.
+const examples: List<(Text, Text, Text, Text)> = [
+  ("live in trees", "trees", "Live in Trees", "Living in Trees"),
+  ("live underwater", "underwater", "Live Underwater", "Living Underwater"),
+  ("eat cheese", "cheese", "Eat Cheese", "Eating Cheese"),
+  ("love mud", "mud", "Like Mud", "Liking Mud"),
+  ("chase cars", "cars", "Chase Cars", "Chasing Cars"),
+]
+
+test "each way of life has two mishaps of its own, in which its thing plays a part" {
+  var verbs = Map<Text, Text>()
+  for (said, thing, title, _) in examples {
+    stories = after(["Wugs {said}", "Zorbs {said}"]).mythology.tales.map(tale => tale.story)
+    expect stories.map(story => story.title).sorted()
+      == ["How the Wug Came to {title}", "How the Zorb Came to {title}"]
+    expect stories[0].mishap != stories[1].mishap
+    for story in stories {
+      expect story.paragraphs[2].contains(thing)
+      expect verbs.get_or_insert(story.mishap, said.cut(' ').0) == said.cut(' ').0
+    }
+  }
+}
+
+test "a way of life is given up after it's gained, and nobody wins it" (seed: u8) {
+  (said, _, origin, loss) = each(examples)
+  talk = after(["Why don't wug{seed}s {said}?", "Why do wug{seed}s {said}?"])
+  expect talk.titles() == ["How the Wug{seed} Came to {origin}", "How the Wug{seed} Stopped {loss}"]
+  expect talk.mythology.tales.all(tale => tale.event.gained is none or tale.event.lost is none)
+}
+
+test "the cow stops eating meat and comes to eat grass, and has a mouth for both" {
+  var talk = Talk {}
+  expect talk.say("Why don't cows eat meat?").starts_with("How the Cow Stopped Eating Meat -")
+  expect talk.say("Why do cows eat grass?").starts_with("How the Cow Came to Eat Grass -")
+  expect talk.say("Do cows eat meat?").starts_with("The Cow doesn't eat meat any more,")
+  expect talk.say("Do cows eat grass?").starts_with("The Cow eats grass,")
+  _ = talk.say("Why does the cow have a mouth?")
+  expect talk.titles().size == 3 and talk.titles()[0] == "How the Cow Got Its Mouth"
+}
+
+test "giving milk and the like are knacks, and so is eating with no thing" {
+  (line, title) = each(
+    ("Why do cows give milk?", "How the Cow Learned to Give Milk"),
+    ("Why do pigs roll in the mud?", "How the Pig Learned to Roll in the Mud"),
+    ("Why do squirrels bury nuts?", "How the Squirrel Learned to Bury Nuts"),
+    ("Why do owls come out at night?", "How the Owl Learned to Come Out at Night"),
+    ("The wug can eat", "How the Wug Learned to Eat"),
+    ("The wug is scared", "How the Wug Got Scared"),
+  )
+  expect after([line]).titles() == [title]
+}
