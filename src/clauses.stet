@@ -6,6 +6,7 @@ import ./inversions
 import ./lists
 import ./namings
 import ./sentences { is_article, link_of }
+import ./verbs
 import ./vocabulary { is_among }
 
 // An introduction goes on to say something, as in "a flibber with wings", and a name doesn't.
@@ -166,6 +167,7 @@ fn start_of_lead_up(words: [Text], kind: Kind, next_kind: Kind) -> Size {
 // "The cow has spots" does, and "my sister is wondering" doesn't. A feature that isn't known
 // counts only after "has", and with a comma or an "and" to end it.
 fn states_a_feature(words: [Text], is_set_apart: Bool) -> Bool {
+  if words.any(word => verbs.is_marked(word)) and not words.any(is_about_asking) { return true }
   link = words.find_where(word => link_of(word) is some(:has | :being | :can | :having))
     else return false
   if favourites.without_mine(words) != words { return true }

@@ -30,6 +30,8 @@ const examples: List<(Text, Text, Text, Text)> = [
   ("live underwater", "underwater", "Live Underwater", "Living Underwater"),
   ("eat cheese", "cheese", "Eat Cheese", "Eating Cheese"),
   ("love mud", "mud", "Like Mud", "Liking Mud"),
+  ("hate baths", "baths", "Hate Baths", "Hating Baths"),
+  ("fear the dark", "the dark", "Fear the Dark", "Fearing the Dark"),
   ("chase cars", "cars", "Chase Cars", "Chasing Cars"),
 ]
 

@@ -12,7 +12,7 @@ import ./sentences { Link, link_of, pronouns }
 import ./teller { Question }
 import ./verbs
 import ./vocabulary { is_adjective, is_among, is_known_adjective, is_known_part }
-import ./ways
+import ./ways { Way }
 
 pub const determiners = "a an the my our its his her their some"
 
@@ -32,7 +32,9 @@ pub const prepositions = "on in at like for over under around from to as than be
 const conjunctions =
   "after although before by if into since though unless until whenever whether while"
 
-const verbs_with_objects = "bite build bury carry chase chew eat give hunt lay lick love make"
+const verbs_with_objects =
+  "bite build bury carry chase chew eat fear give hate hunt lay lick like love make"
+
 const asides = "called named made"
 const not_animals = "i you we it he she they what where when there this these those"
 const never_in_names = "why how about say says said called name named than because"
@@ -164,7 +166,7 @@ fn Reader.read_clause(edit self, clause: Clause) {
 
   @is_muddled = false
   typed = if clause.kind == :yes_or_no { inversions.plainly(clause.words) } else { clause.words }
-  spoken = becomings.with_become(modifiers.plainly(typed))
+  spoken = becomings.with_become(modifiers.plainly(verbs.with_subjects_apart(typed)))
   if clause.kind is :question | :yes_or_no and after_they(spoken) is some(rest) {
     if @parts is some(phrase)
         and @animals.last() is some(animal)
@@ -215,6 +217,7 @@ fn after_they(question: [Text]) -> [Text]? {
 
 // As "are they so fast" and "did they become so big" do. `rest` is what follows the "they".
 fn asks_for_a_look(question: [Text], rest: [Text]) -> Bool {
+  if rest.first_items(3).any(word => verbs.is_marked(word)) { return false }  // "afraid of cats"
   if question.first() is some(first) and link_of(first) == :being { return true }
   verb = rest.first_where(word => not is_among(word, fillers) and word is not "not" | "all")
     else return false
@@ -261,7 +264,9 @@ fn Reader.read_sentence(edit self, words: [Text]) {
     }
 
     // Words between two verbs are the second one's subject, unless it's the one that was awaited.
-    is_before_verb = link is :has | :being | :can and not content_of(piece).is_empty()
+    is_before_verb = link is :has | :being | :can
+      and content_of(piece).first() is some(first)
+      and not verbs.is_marked(first)
     is_set_apart = follows_and or opener is some(":" | "that" | "which" | "who")
     is_awaited = awaits_verb and (not is_set_apart or (follows_and and is_only_a_part(piece)))
     if @verb is none or (is_before_verb and not is_awaited) {
@@ -551,8 +556,15 @@ fn Reader.read_features(edit self, piece: [Text]) {
     if @is_listing_objects and not sentences.is_verb_form(first) { return }
     @is_listing_objects = words.size > 1 and is_among(plain_verb(first), verbs_with_objects)
     @describe(phrases.body)
-    @note(knack_in(piece[piece.find(first) else panic("it came from the piece")..]))
-    return
+    phrase = knack_in(piece[piece.find(first) else panic("it came from the piece")..])
+    if @is_negated
+        and not @only_asks
+        and plain_verb(first) == "like"
+        and phrase.way() is some(way) {
+      return @ask(phrases.knack(Way { ..way, kind: :hate }.as_knack()), is_missing: false)
+    }
+
+    return @note(phrase)
   }
 
   // Where an animal is, what it's like and what it's doing aren't features.

@@ -1,10 +1,12 @@
 // Marks the words that are only verbs in some places, as "rolls" is in "the pig rolls in the mud"
 // and isn't in "the pig has rolls of fat". A marked word is then read as any known verb is.
 import ./clauses { is_about_asking }
-import ./english { singular }
+import ./english { is_plural, singular }
+import ./modifiers
 import ./reading { content_of, determiners, prepositions }
-import ./sentences { first_link, link_of }
-import ./vocabulary { is_among, is_known_part }
+import ./sentences { is_article, is_verb_form, link_of }
+import ./vocabulary { is_among, is_common_animal, is_known_part }
+import ./ways { Kind }
 
 // No typed word has this in it.
 const mark = "_"
@@ -13,51 +15,177 @@ pub fn is_marked(word: Str) -> Bool { word.starts_with(mark) }
 
 pub fn unmarked(word: Str) -> Str { word.trim_prefix(mark) }
 
+// What lies around a piece, which is the words between two links and has one verb at most.
+data Context {
+  opener: Text? = none,
+  closer: Text? = none,
+  // Whether the clause has had a verb, and whether the latest was a marked one.
+  has_verb: Bool = false,
+  follows_a_mark: Bool = false,
+}
+
 pub fn with_marks(sentence: [Text]) -> List<Text> {
-  var marked = List<Text>(), start: Size = 0
-  while start < sentence.size {
-    rest = sentence[start..]
-    end = rest.find_where(ends_a_piece) else rest.size
-    piece = rest[..end]
-    marked.append(with_mark(piece, sentence[..start]) else piece)
-    marked.push(rest.get(end) else break)
-    start += end + 1
+  var marked = List<Text>(), rest = sentence, context = Context {}
+  loop {
+    end = rest.find_where(word => link_of(word) is not none or word is "why" | "how") else rest.size
+    context.closer = rest.get(end)
+    piece = with_mark(rest[..end], context) else copy rest[..end]
+    marked.extend(piece)
+    closer = rest.get(end) else return marked
+    marked.push(closer)
+    rest = rest[end + 1..]
+    context = Context {
+      opener: closer,
+      has_verb: link_of(closer) is some(link)
+        and (link != :also or context.has_verb or piece.any(is_verb_form)),
+      follows_a_mark: link_of(closer) == :also
+        and (context.follows_a_mark or piece.any(word => is_marked(word))),
+    }
+  }
+}
+
+// Only this much is searched for a verb, so that a long line is read in linear time.
+const longest_subject = 12
+
+fn with_mark(piece: [Text], context: Context) -> List<Text>? {
+  for at in 0..min(piece.size, longest_subject) {
+    (verb, rest) = verb_at(piece[at..]) else continue
+    is_afraid = means_afraid(piece[at])
+    before = if is_afraid { without_degree(piece[..at]) } else { piece[..at] }
+    subject = subject_in(before, context, verb, is_afraid) else continue
+    if piece[at] == "like" and may_compare(subject, rest, context) { continue }
+    denial: List<Text> = if means_stop(piece[at]) { ["not"] } else { [] }
+    return before + denial + ["{mark}{verb}"] + rest
   }
 
-  marked
+  none
 }
 
-fn ends_a_piece(word: Text) -> Bool { link_of(word) is not none or word is "why" | "how" }
+fn means_afraid(word: Text) -> Bool { word is "afraid" | "scared" | "frightened" }
 
-// A piece lies between two links, and has one verb at most. `earlier` is all that came before it.
-fn with_mark(piece: [Text], earlier: [Text]) -> List<Text>? {
-  at = try piece.find_last_where(word => singular(word) is "give" | "roll" | "bury" | "come")
-  (subject, verb, rest) = (piece[..at], piece[at], piece[at + 1..])
-  if not (may_have_a_verb(subject, earlier) and is_a_knack(singular(verb), rest)) { return none }
-  subject + ["{mark}{verb}"] + rest.filter(word => word != "us")
+fn means_stop(word: Text) -> Bool { word is "stop" | "stops" | "stopped" }
+
+// Leaves off the "so" or "a little bit" before "afraid".
+fn without_degree(words: [Text]) -> [Text] {
+  words[
+    ..(words.find_last_where(
+      word => not (modifiers.is_degree(word) or is_among(word, "a little bit pretty"))
+    ) else -1) + 1
+  ]
 }
 
-// The subject has no words if it's an earlier one, as in "has wings and gives milk".
-fn may_have_a_verb(subject: [Text], earlier: [Text]) -> Bool {
-  if earlier.last() is some(link)
-      and link_of(link) is some(:has | :having | :being)
-      and link != ":" {
-    return false
+// If the words begin with one of these verbs and what it takes, returns the two apart.
+fn verb_at(words: [Text]) -> (Text, [Text])? {
+  (verb, rest): (Text, [Text]) = match words {
+    [word, "of", ..] if means_afraid(word) => ("fear", words[2..])
+    ["come" | "comes" | "came", "to", verb, ..] => (verb, words[3..])
+    [word, doing, ..] if means_stop(word) => {
+      // "Not like" would be a hate.
+      kind = try Kind.all.first_where(kind => kind.doing == doing)
+      (if kind == :like { "love" } else { kind.name }, words[2..])
+    }
+    ["give" | "gives", "us", ..] => (words[0], words[2..])
+    [verb, ..] => (verb, words[1..])
+    [] => return none
   }
 
-  last = subject.last() else return not earlier.is_empty()
-  is_noun_next = is_among(last, determiners) or vocabulary.is_known_adjective(last)
-  not is_noun_next
-    and not last.ends_with("'s")
-    and not content_of(subject).last_items(1).any(is_known_part)
-    and not subject.any(word => is_about_asking(word) or is_among(word, prepositions))
-}
-
-fn is_a_knack(verb: Text, rest: [Text]) -> Bool {
-  next = rest.first() else return false
-  match verb {
+  next = try rest.first()
+  is_whole = match singular(verb) {
     "come" => next == "out" and rest.get(1) is not some("of" | "from")
     "roll" => is_among(next, "in on around about over up down")
-    else => not is_among(next, "it them him me of")
+    "give" | "bury" => not is_among(next, "it them him me of")
+    plain => ways.kind_of(plain) is not none and ways.read_from([plain] + rest) is not none
   }
+
+  if is_whole { (verb, rest) } else { none }
+}
+
+// Returns none if no verb can come after these words. The subject is empty if it's an earlier one,
+// as in "has wings and gives milk".
+fn subject_in(before: [Text], context: Context, verb: Text, is_afraid: Bool) -> [Text]? {
+  opener = link_of(context.opener else "")
+  if opener is some(:has | :being) and not is_afraid { return none }
+  if opener == :having and context.opener != ":" { return none }
+
+  // As in "animals like zebras have stripes".
+  if link_of(context.closer else "") is some(:has | :being | :can)
+      and opener is not some(:which | :being) {
+    return none
+  }
+
+  start =
+    (before.find_last_where(word => is_about_asking(word) or word is "think" | "come") else -1) + 1
+  subject = sentences.without_lead_in(before[start..])
+  if subject.any(word => is_among(word, prepositions)) { return none }
+  if subject.last() is some(last) and is_among(last, determiners) { return none }
+  name = content_of(subject)
+  noun = name.last() else {
+    // "Wugs and love birds" is only a list.
+    goes_on = start == 0 and opener is not none and (context.has_verb or verb != "love")
+    return if goes_on or subject.any(is_pronoun) { subject } else { none }
+  }
+
+  has_verb = name[1..].any(word => is_verb_form(word) and (word != "fly" or verb == "like"))
+  is_no_name = vocabulary.is_known_adjective(noun)
+    or is_known_part(noun)
+    or noun.ends_with("'s")
+    or is_among(singular(noun), comparing_verbs)
+  if has_verb or is_no_name { none } else { subject }
+}
+
+const comparing_verbs = "act appear behave feel go goe look looked move seem sound taste"
+
+fn is_pronoun(word: Text) -> Bool { word is "it" | "he" | "she" | "they" }
+
+// Whether "like" may be as it is in "the wug yodels like a goat", and not in "wugs like cheese".
+fn may_compare(subject: [Text], thing: [Text], context: Context) -> Bool {
+  // "birds like owls eat mice"
+  if thing.get(1) is some(word) and is_verb_form(word) { return true }
+  has_do = subject.any(word => word is "do" | "does" | "did")
+  is_of_one = thing.first() is some("a" | "an")
+  name = content_of(subject)
+  noun = name.last() else {
+    if has_do or subject.any(is_pronoun) or link_of(context.opener else "") != :also {
+      return false
+    }
+
+    // "Wugs have wings, like cheese and hate baths", but not "wugs have spots, like leopards".
+    is_listed = link_of(context.closer else "") == :also and not thing.any(is_common_animal)
+    return is_of_one
+      or subject.has("just")
+      or subject.has("not")
+      or (context.opener == "," and not is_listed)
+  }
+
+  if subject.any(is_pronoun) or noun is "animals" | "creatures" | "things" { return true }
+  if is_common_animal(noun) { return false }
+  is_picked_out =
+    subject.any(word => word is "the" | "my" or (is_article(word) and not context.has_verb))
+
+  // "And gills like a fish" has no subject, and "and zorbs like jam" has.
+  if context.has_verb and not is_picked_out and not (has_do and is_plural(noun)) {
+    return not context.follows_a_mark or not is_plural(noun) or is_verb_form(noun) or is_of_one
+  }
+
+  first_words = name[..name.size - 1]
+  is_several = is_plural(noun) or english.is_own_plural(noun)
+  not (has_do or is_several or link_of(context.opener else "") == :can)
+    or first_words.any(word => is_plural(word) or is_common_animal(word))
+    or (is_of_one and not first_words.all(vocabulary.is_known_look))
+}
+
+// Puts a "can" between each marked verb and its own subject, to show where that ends.
+pub fn with_subjects_apart(clause: [Text]) -> List<Text> {
+  var plain = List<Text>(), start: Size = 0
+  for at, word in clause {
+    if link_of(word) is not none { start = at + 1 }
+    if is_marked(word) and start < at {
+      subject = clause[start..at]
+      if subject.any(is_pronoun) or not content_of(subject).is_empty() { plain.push("can") }
+    }
+
+    plain.push(word)
+  }
+
+  plain
 }

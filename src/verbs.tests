@@ -40,3 +40,106 @@ test heard {
   "Why do its spots come out at night?"         => ""
   "Give me a story"                             => ""
 }
+
+test "each way of life is read wherever making honey is" {
+  form = each(
+    "Why do wugs _?",
+    "Why does the polar bear _?",
+    "Mummy, why does a wug always _?",
+    "How come wugs _?",
+    "Wugs and zorbs _",
+    "They _",
+    "The wug has wings and @",
+    "Wugs have wings, _ and are pink",
+    "The wug can moo, @ and is pink",
+    "The wug has no wings and it @",
+    "Cows have horns and pigs _",
+    "I made up a wug that @",
+    "It has wings, and does the zorb _?",
+  )
+  for way in [
+    "live in a cave", "eat jam", "like cheese", "hate baths", "fear the dark", "chase cats",
+  ] {
+    honey = heard(form.replace("_", "make honey").replace("@", "makes honey"))
+    expect honey != ""
+    (verb, some(thing)) = way.cut(' ') else panic("each has a thing")
+    line = form.replace("_", way).replace("@", "{verb}s {thing}")
+    expect (line, heard(line)) == (line, honey.replace("make honey", way))
+  }
+}
+
+test "to be afraid of a thing is to fear it" {
+  (form, meaning) = each(
+    ("Why are wugs _?", "wug @"),
+    ("Why is the polar bear so _?", "polar bear @"),
+    ("Why are wugs and zorbs a bit _?", "wug @; zorb @"),
+    ("How did the wug get so _?", "wug @"),
+    ("Why isn't it _?", "yak not @"),
+    ("The wug is small and very _", "wug small body; wug @"),
+    ("The wug isn't _ and has wings", "wug not @; wug wings"),
+    ("The wug is _, why?", "wug @"),
+    ("The wug has spots. Why are they _?", "wug spots; wug @"),
+    ("The wug has wings, and is the zorb _?", "wug wings"),
+  )
+  for afraid in ["afraid", "scared", "frightened"] {
+    for thing in ["mice", "the dark", "loud noises", "the cat's claws", "its tail"] {
+      line = form.replace("_", "{afraid} of {thing}")
+      expect (line, heard(line)) == (line, meaning.replace("@", "fear {thing}"))
+    }
+  }
+}
+
+test heard {
+  "Why doesn't the wug like cheese?"        => "wug hate cheese"
+  "Wugs have wings but don't like a bath"   => "wug wings; wug hate a bath"
+  "Why doesn't the wug love cheese?"        => "wug not like cheese"
+  "Why did the wug stop liking cheese?"     => "wug not like cheese"
+  "How did the wug come to like cheese?"    => "wug like cheese"
+  "The wug likes jam and the zorb hates it" => "wug like jam"
+  "The wug likes jam and the zorb eats hay" => "wug like jam; zorb eat hay"
+  "Wugs like jam and zorbs like hay"        => "wug like jam; zorb like hay"
+  "The wug that likes jam has wings"        => "wug like jam; wug wings"
+  "Why do flies like jam?"                  => "fly like jam"
+  "Why does the sea urchin like mud?"       => "sea urchin like mud"
+  "Wugs, love birds and zorbs have wings"   => "wug wings; love bird wings; zorb wings"
+  "I hate spiders"                          => ""
+  "Mummy likes cats"                        => ""
+}
+
+test "a comparison is no liking" {
+  form = each(
+    "The wug looks like _",
+    "Why do wugs look like _?",
+    "Why does the wug sound just like _?",
+    "Why does the cow yodel like _?",
+    "Why does it yodel like _?",
+    "Why is the wug like _?",
+    "The wug isn't like _",
+    "Wugs hop like _",
+    "Why does the wug fly like _?",
+    "The wug can yodel like _",
+    "The wug has spots, like _",
+    "The wug has fins and gills like _",
+    "The wug eats fish and swims like _",
+    "Why do birds like _ have wings?",
+  )
+  for other in ["a cat", "cats", "a zorb", "zorbs"] {
+    line = form.replace("_", other)
+    likes =
+      reading.reading_of(line, ["yak"]).questions.filter(asked => asked.phrase.way()?.kind == :like)
+    expect (line, likes.size) == (line, 0)
+  }
+}
+
+test "no mark ever gets into a name or a feature" (picks: List<u8>) {
+  words = """
+    why is does has can not and , that with the a its it wug wugs cat's tail big likes like hates
+    afraid of eats give milk come out to live in stop eating this called my pet so get name say
+    """.words()
+    .list()
+  line = picks.first_items(10).map(pick => words[Int(pick) % words.size]).join(" ")
+  expect (
+    line,
+    "{reading.reading_of(line, ["yak"]).questions.map(asked => asked.feature())}".has('_'),
+  ) == (line, false)
+}

@@ -61,8 +61,7 @@ pub const all: List<Mishap> = [
       """,
     favour: """
       So <culprit> baked <hero> a pie. But two pages of the recipe were glued together with jam, and
-      so
-      it came out full of <thing>.
+      so it came out full of <thing>.
       """,
     accident: """
       <Hero> swallowed one slice, and then all the others. It was the best pie that there had ever
@@ -132,7 +131,7 @@ pub const all: List<Mishap> = [
       """,
     accident: """
       Oh, how it itched! <Hero> wriggled and squirmed until sunset. It happened once, it happened
-      twice, and the third time <hero> worked out what must be to blame. "It must be <thing>!"
+      twice, and the third time <hero> worked out what was to blame. "It must be <thing>!"
       said <hero>.
       """,
     coda: "The tin has long been empty, but the very thought still makes <hero> itch.",
