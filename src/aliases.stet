@@ -250,6 +250,16 @@ pub fn are_one_way(a: Way, b: Way) -> Bool {
   a.kind == b.kind and thing_meant_by(a) == thing_meant_by(b)
 }
 
+pub fn hates_what_is_liked(hate: Phrase, liking: Phrase) -> Bool {
+  claim if result { hate.form == :knack and liking.form == :knack }
+
+  hate.noun.starts_with("hate")  // A quick test, since each question looks through every tale.
+    and liking.way() is some(liked)
+    and liked.kind == :like
+    and hate.way() is some(hated)
+    and thing_meant_by(hated) == thing_meant_by(liked)
+}
+
 // Plurals that english.singular gets wrong, and must go on doing, since it made the saved stems.
 table singular_thing(word: Str) -> Str? {
   "leaves"   => "leaf"

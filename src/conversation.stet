@@ -131,7 +131,10 @@ fn settle(edit mythology: Mythology, question: Question, alongside: [Question]) 
 fn reply_to(mythology: Mythology, questions: [Question]) -> Text {
   var parts = List<Text>(), answered = List<Question>()
   for question in questions {
-    if teller.opposite_of(mythology, question) is some(at) {
+    // An older file may have both a liking and a hate, and then each stays its own origin.
+    has_origin =
+      question.phrase.form == :knack and mythology.origin_of(question.feature()) is not none
+    if not has_origin and teller.opposite_of(mythology, question) is some(at) {
       told = mythology.tales[at].story
       parts.push_unique(
         book.wrapped(

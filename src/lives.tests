@@ -77,3 +77,25 @@ test "giving milk and the like are knacks, and so is eating with no thing" {
   )
   expect after([line]).titles() == [title]
 }
+
+test "the wug likes cheese in any words, and can't also hate it" {
+  var talk = after(["The wug has wings and likes cheese, and lives in a cave."])
+  expect talk.titles().sorted()[..2]
+    == ["How the Wug Came to Like Cheese", "How the Wug Came to Live in a Cave"]
+  expect talk.titles().count(title => title.ends_with("Wings")) == 1
+  cheese = talk.say("Why do wugs love cheese?")
+  expect cheese.starts_with("How the Wug Came to Like Cheese -")
+  expect talk.say("Why doesn't the wug like cheese?")
+    == "But the Wug likes cheese! What has been told stays true. {cheese}"
+  expect talk.say("It hates baths.").starts_with("How the Wug Came to Hate Baths -")
+  expect talk.say("Does the wug like baths?")
+    == `The Wug doesn't like baths, as you can read in "How the Wug Came to Hate Baths".`
+  expect talk.say("The wug loves a bath").starts_with("But the Wug hates baths!")
+  expect talk.titles().size == 4
+}
+
+test "only a liking and a hate of one thing, by one animal, are opposites" {
+  line =
+    "The wug likes jam, likes hay, hates mud, fears jam, eats mud and eats jam. The zorb hates jam."
+  expect after([line]).titles().size == 7
+}

@@ -631,6 +631,8 @@ test "an earlier file's knacks are the origins and losses of its ways of life" w
       ("Why do fish live in trees?", "How the Fish Learned to Live in Trees -"),
       ("Why do rabbits love carrots?", "How the Rabbit Learned to Love Carrots -"),
       ("Why does the bunny love a carrot so much?", "How the Rabbit Learned to Love Carrots -"),
+      ("Why do rabbits like carrots?", "How the Rabbit Learned to Love Carrots -"),
+      ("Why do rabbits hate carrots?", "But the Rabbit likes carrots!"),
       ("Why don't cows eat meat?", "How the Cow Lost Its Power to Eat Meat -"),
       ("Why do cows eat no meat?", "How the Cow Lost Its Power to Eat Meat -"),
     ] {

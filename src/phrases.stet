@@ -1,4 +1,5 @@
 // A feature in words, apart from the animal that has it.
+import ./aliases
 import ./deeds
 import ./english
 import ./mythology { Feature }
@@ -86,6 +87,11 @@ pub fn Phrase.way(self) -> Way? {
   (verb, rest) = @noun.cut(' ')
   kind = try ways.kind_of(verb.trim_suffix("s"))
   ways.read_from([kind.name] + (try rest).words().map(word => "{word}"))
+}
+
+// Liking a thing and hating it are opposites.
+pub fn Phrase.opposes(self, other: Phrase) -> Bool {
+  aliases.hates_what_is_liked(self, other) or aliases.hates_what_is_liked(other, self)
 }
 
 // The part without its look.

@@ -4,7 +4,7 @@ import ./deeds
 import ./english { the }
 import ./mythology { Feature, Mythology, Tale }
 import ./suggestions
-import ./teller { Question, are_opposed }
+import ./teller { Question }
 import ./vocabulary
 
 // Each number is the position of the tale that shows it.
@@ -41,7 +41,7 @@ fn standing_of(mythology: Mythology, question: Question) -> Standing {
   // It's said to be gone just when a tale takes it away, and then that tale is named.
   claim (result is :lost(_)) == any tale in tales { takes_away(tale, question) }
   claim if result is :lost(at) { at < tales.size and takes_away(tales[at], question) }
-  claim if result is :has_opposite(at) { at < tales.size and gives_opposite(tales[at], feature) }
+  claim if result is :has_opposite(at) { at < tales.size and gives_opposite(tales[at], question) }
 
   // An animal is only said to have what a tale's record shows, and its origin is named before any
   // other tale. An older file may have both of two opposites, and then the later one stands.
@@ -51,12 +51,12 @@ fn standing_of(mythology: Mythology, question: Question) -> Standing {
       and (every other in 0..tales.size {
         if tales[other].event.gained == feature { other == at }
       })
-      and (every other in at + 1..tales.size { not gives_opposite(tales[other], feature) })
+      and (every other in at + 1..tales.size { not gives_opposite(tales[other], question) })
   }
 
   claim if result is :untold {
     every tale in tales {
-      not gives_opposite(tale, feature)
+      not gives_opposite(tale, question)
         and not (tale.event.gained is some(gained) and feature.underlies(gained))
     }
   }
@@ -71,8 +71,9 @@ fn standing_of(mythology: Mythology, question: Question) -> Standing {
   latest = mythology.tales.find_last_where(tale => {
     tale.event.gained is some(gained)
       and gained.animal == asked.animal
-      and gained.stem == asked.stem
-      and (gained.look == asked.look or vocabulary.are_opposites(gained.look, asked.look))
+      and (gained == asked
+        or (gained.stem == asked.stem and vocabulary.are_opposites(gained.look, asked.look))
+        or tale.story.phrase.opposes(question.phrase))
   })
 
   if latest is some(at) {
@@ -105,8 +106,8 @@ spec fn takes_away(tale: Tale, question: Question) -> Bool {
       or question.least_event().used.has(lost))
 }
 
-spec fn gives_opposite(tale: Tale, feature: Feature) -> Bool {
-  tale.event.gained is some(gained) and gained != feature and are_opposed(gained, feature)
+spec fn gives_opposite(tale: Tale, question: Question) -> Bool {
+  tale.event.gained != question.feature() and question.is_opposed_by(tale)
 }
 
 spec fn is_on_record(tale: Tale, feature: Feature) -> Bool {

@@ -103,11 +103,13 @@ pub fn Question.steps(self) -> List<Question> {
 pub fn opposite_of(mythology: Mythology, question: Question) -> Size? {
   claim (result is not none) == question.is_contradicted(mythology)
 
+  if question.is_missing { return none }
   part = question.phrase.bare().of(question.animal)
   mythology.tales.find_where(tale => {
     tale.event.gained is some(gained)
-      and part.underlies(gained)
-      and vocabulary.are_opposites(gained.look, question.phrase.look)
+      and gained.animal == question.animal
+      and ((part.underlies(gained) and vocabulary.are_opposites(gained.look, question.phrase.look))
+        or tale.story.phrase.opposes(question.phrase))
   })
 }
 
@@ -356,9 +358,14 @@ pub spec fn are_opposed(one: Feature, other: Feature) -> Bool {
 
 pub spec fn Question.is_contradicted(self, mythology: Mythology) -> Bool {
   opaque
-  any tale in mythology.tales {
-    tale.event.gained is some(told) and are_opposed(told, @feature())
-  }
+  not @is_missing and any tale in mythology.tales { @is_opposed_by(tale) }
+}
+
+// Whether the tale gives the animal the opposite look, or a hate for this liking, or the reverse.
+pub spec fn Question.is_opposed_by(self, tale: Tale) -> Bool {
+  tale.event.gained is some(told)
+    and (are_opposed(told, @feature())
+      or (told.animal == @animal and tale.story.phrase.opposes(@phrase)))
 }
 
 // Whether the question has its tale, or can never have one.
