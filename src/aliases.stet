@@ -1,10 +1,12 @@
 // Finds the name that the mythology already has for an animal or a feature that has several. Saved
 // names never change, so each goes on meaning what it did.
 import ./english
+import ./lore/losses
 import ./mythology { Feature, Mythology, Tale }
 import ./phrases { Phrase }
 import ./reading
 import ./teller { Question }
+import ./vocabulary { Knack, Part }
 import ./ways { Way }
 
 // The names that are in use, by what they mean.
@@ -110,6 +112,39 @@ fn as_told_of_bodies(mythology: Mythology, question: Question) -> Question? {
 pub fn animal_as_told(mythology: Mythology, name: Str) -> Text {
   var animals = animals_in(mythology)
   animals.settle(animal_meant_by(name), name, usual_name(name))
+}
+
+// If a way of life's thing is an animal that the teller knows, or that the book or the line has,
+// returns what the tales call it. "Big dogs" are the Dog, unless there's a Big Dog.
+pub fn animal_in(way: Way, mythology: Mythology, line: [Question]) -> Text? {
+  var animals = animals_in(mythology), words = way.first_noun()
+  for question in line {
+    animals.add(animal_meant_by(question.animal), question.animal)
+  }
+
+  while reading.animal_named(words) is some(name) {
+    meaning = animal_meant_by(name)
+    if animals.by_meaning.has(meaning) or known_animals.has(meaning) {
+      return animals.settle(meaning, name, usual_name(name))
+    }
+
+    if not (vocabulary.is_look(words[0]) or reading.content_of(words[..1]).is_empty()) { break }
+    words = words[1..]
+  }
+
+  none
+}
+
+const known_animals: Set<Text> = Set.of(
+  (vocabulary.common_animals.words().map(name => "{name}") + teller.tricksters + rivals()).map(
+    name => animal_meant_by(name)
+  )
+)
+
+fn rivals() -> List<Text> {
+  stems =
+    Part.all.map(part => "{part.name}") + Knack.all.map(knack => "to {knack.name}") + ["to swim"]
+  stems.flat_map(stem => losses.rivals_for(stem).without + losses.rivals_for(stem).owners)
 }
 
 // Whether two features are one, whichever names they go by.

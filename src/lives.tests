@@ -99,3 +99,35 @@ test "only a liking and a hate of one thing, by one animal, are opposites" {
     "The wug likes jam, likes hay, hates mud, fears jam, eats mud and eats jam. The zorb hates jam."
   expect after([line]).titles().size == 7
 }
+
+test "the cat is why dogs chase cats, and the mouse is why elephants fear mice" {
+  var talk = Talk {}
+  expect talk.say("Why do dogs chase cats?").starts_with("How the Dog Came to Chase Cats -")
+  fear = talk.say("Why are elephants afraid of mice?")
+  expect fear.starts_with("How the Elephant Came to Fear Mice -")
+  expect talk.say("Why is the elephant scared of a mouse?") == fear
+  expect talk.titles().size == 2
+  expect talk.say("about the cat").cut(' ').1 == "How the Dog Came to Chase Cats"
+  expect talk.say("about the mouse").cut(' ').1 == "How the Elephant Came to Fear Mice"
+}
+
+test "an animal that's known, or in the book or the line, is the culprit under its one name" {
+  (thing, culprit) = each(
+    ("moths", "moth"),
+    ("polar bears", "polar bear"),
+    ("big dogs at night", "dog"),
+    ("bunnies", "rabbit"),
+    ("a zorb", "zorb"),
+    ("hippos", "hippopotamus"),
+  )
+  for said in ["live on", "eat", "like", "hate", "fear", "chase", "don't chase"] {
+    talk = after(["Zorbs are pink", "Wugs {said} {thing}. The hippopotamus is big."])
+    expect talk.mythology.tales.first_where(tale => tale.story.hero == "wug")?.story.culprit
+      == culprit
+  }
+}
+
+test "neither the hero nor a mere thing is ever the culprit" {
+  thing = each("fish", "cheese")
+  expect after(["Fish eat {thing}"]).mythology.tales[0].story.culprit != thing
+}

@@ -5,6 +5,7 @@
 // any irregular verb.
 import ./lore/knacks
 import ./lore/losses
+import ./lore/neighbours
 import ./lore/parts
 import ./lore/shapes
 import ./lore/surfaces
@@ -22,9 +23,12 @@ pub data Mishap {
   coda: Text,
   // It all just happens, and neither animal does anything at all.
   is_passive: Bool = false,
+  // The culprit is the very thing that the hero comes to chase, or fear, or live on.
+  is_about_culprit: Bool = false,
 }
 
-const all: List<Mishap> = shapes.all + surfaces.all + parts.all + knacks.all + losses.all + ways.all
+const all: List<Mishap> =
+  shapes.all + surfaces.all + parts.all + knacks.all + losses.all + ways.all + neighbours.all
 
 pub fn Mishap.script(self) -> Text { "{@trick} {@favour} {@accident} {@coda}" }
 

@@ -26,7 +26,7 @@ data Cast { hero: Text, culprit: Text }
 
 data Draft { at: Int, tale: Tale }
 
-const tricksters: List<Text> = [
+pub const tricksters: List<Text> = [
   "monkey", "crow", "hare", "fox", "spider", "goat", "otter", "magpie",
 ]
 
@@ -122,14 +122,15 @@ fn draft(mythology: Mythology, question: Question, alongside: [Question]) -> Dra
   }
 
   var rng = rng_for(mythology, question)
-  choices = candidates(mythology, question, edit rng)
+  named = named_culprit(mythology, question, alongside)
+  choices = candidates(mythology, question, named, edit rng)
   for tried, mishap in choices {
     invariant if tried == choices.size { question.is_ruled_out(mythology) }
 
     for tries in 0..tries_per_mishap {
       invariant if tries > 0 and tried == choices.size - 1 { question.is_ruled_out(mythology) }
 
-      cast = find_cast(mythology, question, alongside, mishap, edit rng) else break
+      cast = find_cast(mythology, question, alongside, named, mishap, edit rng) else break
       event = event_of(mythology, question.phrase, cast, mishap) else continue
       window = window_for(mythology, question, event) else continue
 
@@ -163,8 +164,20 @@ fn rng_for(mythology: Mythology, question: Question) -> Rng {
   random.stream(seed, mythology.tales.size)
 }
 
+// Returns the other animal that a way of life is about, if there is one.
+fn named_culprit(mythology: Mythology, question: Question, alongside: [Question]) -> Text? {
+  way = try question.phrase.way()
+  animal = try aliases.animal_in(way, mythology, alongside)
+  if animal == question.animal { none } else { animal }
+}
+
 // The mishaps that could answer the question, in the order to try them.
-fn candidates(mythology: Mythology, question: Question, edit rng: Rng) -> List<Mishap> {
+fn candidates(
+  mythology: Mythology,
+  question: Question,
+  named: Text?,
+  edit rng: Rng,
+) -> List<Mishap> {
   // The last resort asks for nothing but the feature's own needs.
   claim result.last() is some(last)
     and last.is_passive
@@ -185,7 +198,10 @@ fn candidates(mythology: Mythology, question: Question, edit rng: Rng) -> List<M
       return freshest(mythology, :giving_up, edit rng) + [mishaps.last_resort_for_giving_up]
     }
 
-    return freshest(mythology, way.kind.cause, edit rng) + [mishaps.last_resort_for_way]
+    is_about_culprit = named is not none
+    return freshest(mythology, way.kind.cause, edit rng)
+        .filter(mishap => mishap.is_about_culprit == is_about_culprit)
+      + [mishaps.last_resort_for_way]
   }
 
   if question.is_missing {
@@ -223,6 +239,7 @@ fn find_cast(
   mythology: Mythology,
   question: Question,
   alongside: [Question],
+  named: Text?,
   mishap: Mishap,
   edit rng: Rng,
 ) -> Cast? {
@@ -238,7 +255,7 @@ fn find_cast(
 
   asked = question.animal
   if mishap.cause != :winning {
-    return Cast { hero: asked, culprit: find_culprit(mythology, asked, edit rng) }
+    return Cast { hero: asked, culprit: named else find_culprit(mythology, asked, edit rng) }
   }
 
   rivals = losses.rivals_for(question.phrase.stem)

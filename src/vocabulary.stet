@@ -188,7 +188,7 @@ pub table part_meant_by(adjective: Str) -> Str? {
 
 // Any name can be an animal's. These only settle doubts, as between "fins and gills and birds have
 // wings" and "fins and bats and birds have wings".
-const common_animals = """
+pub const common_animals = """
   alligator ant badger bat bear beaver bee bird bull bunny butterfly camel cat cheetah chicken cow
   crab crocodile crow deer dinosaur dog doggy dolphin donkey dragon duck eagle elephant fish
   flamingo fox frog giraffe goat goose gorilla hare hedgehog hen hippo horse kangaroo kitty koala

@@ -190,6 +190,14 @@ pub fn Way.thing(self, own: Str = "its") -> Text {
   (@words + [whose, noun]).join(" ")
 }
 
+// "Big mice", in "big mice at night".
+pub fn Way.first_noun(self) -> [Text] {
+  @words[
+    ..@words.find_where(word => is_a_preposition(word) or word is "all" | "every" | "away")
+      else @words.size
+  ]
+}
+
 // All that follows the verb: "cheese", "in trees" or "underground".
 pub fn Way.object(self) -> Text {
   match @place {
