@@ -1,13 +1,14 @@
 // Finds the name that the mythology already has for an animal or a feature that has several. Saved
 // names never change, so each goes on meaning what it did.
 import ./english
+import ./lives
 import ./lore/losses
 import ./mythology { Feature, Mythology, Tale }
 import ./phrases { Phrase }
 import ./reading
 import ./teller { Question }
 import ./vocabulary { Knack, Part }
-import ./ways { Way }
+import ./ways { Owned, Way }
 
 // The names that are in use, by what they mean.
 type Names { by_meaning: Map<Text, List<Text>> = Map() }
@@ -38,11 +39,23 @@ pub fn as_told(mythology: Mythology, questions: [Question]) -> List<Question> {
       first_with_a_tale([name] + names, question, mythology, told) else name
     }
 
-    named = with_stem_as_told(Question { ..question, animal }, edit stems, mythology)
+    phrase = with_owner_as_told(question.phrase, animal, edit animals) else question.phrase
+    named = with_stem_as_told(Question { ..question, animal, phrase }, edit stems, mythology)
     told.push(if has_bodies { as_told_of_bodies(mythology, named) else named } else { named })
   }
 
   told
+}
+
+// To the Cat itself, "the kitty's tail" is "its tail".
+fn with_owner_as_told(phrase: Phrase, hero: Str, edit animals: Names) -> Phrase? {
+  claim if result is some(renamed) { renamed.look == "" }
+
+  way = try phrase.way()
+  Owned { owner: some(name), noun } = try way.part else return none
+  told = animals.settle(animal_meant_by(name), name, usual_name(name))
+  part = Owned { owner: if told == hero { none } else { told }, noun }
+  phrases.knack(Way { ..way, part }.as_knack())
 }
 
 fn with_stem_as_told(question: Question, edit stems: Names, mythology: Mythology) -> Question {
@@ -87,8 +100,9 @@ fn first_with_a_tale(
   none
 }
 
-fn is_of(tale: Tale, animal: Str, way: Way) -> Bool {
-  tale.story.hero == animal and tale.story.phrase.way() is some(told) and are_one_way(told, way)
+// Whether the tale is of this way of life, in any wording.
+pub fn is_of(tale: Tale, animal: Str, way: Way) -> Bool {
+  lives.way_in(tale, animal) is some(told) and are_one_way(told, way)
 }
 
 // An older file may have "Its Round Bodies" or "Its Spotty Bodies", as a look of the body. Those

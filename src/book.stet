@@ -2,6 +2,7 @@
 import unicode
 import unicode/wrapping
 import ./english { the }
+import ./lives
 import ./mythology { Mythology, Tale }
 import ./narration { Story }
 
@@ -80,7 +81,9 @@ pub fn placement(mythology: Mythology, at: Size) -> Text? {
 // Says what became of the feature that was gained in a tale, if it has since been lost.
 pub fn later_loss(mythology: Mythology, tale: Tale) -> Text? {
   gained = try tale.event.gained
-  loss = mythology.tales[try mythology.loss_of(gained)].story
+  end = try (mythology.loss_of(gained)
+    else lives.end_of(mythology, gained.animal, tale.story.phrase))
+  loss = mythology.tales[end].story
   "But it didn't last, as you can read in \"{loss.title}\"."
 }
 

@@ -1,7 +1,8 @@
 // Asks about ways of life, and reads the replies and the book.
+import random
 import ./book
 import ./conversation { Conversation }
-import ./mythology { Mythology }
+import ./mythology { Feature }
 
 data Talk { chat: Conversation = Conversation(), mythology: Mythology = Mythology() }
 
@@ -130,4 +131,43 @@ test "an animal that's known, or in the book or the line, is the culprit under i
 test "neither the hero nor a mere thing is ever the culprit" {
   thing = each("fish", "cheese")
   expect after(["Fish eat {thing}"]).mythology.tales[0].story.culprit != thing
+}
+
+test "the mouse fears the cat's claws only while the cat has them" {
+  var talk = after(["Why is the mouse afraid of the cat's claws?"])
+  expect talk.mythology.tales.map(tale => tale.story.culprit) == ["cat"]
+  expect talk.say("Does the cat have claws?").starts_with("The Cat has claws,")
+  _ = talk.say("Why does the cat have no claws?")
+  _ = talk.say("Why does the cat have claws?")
+  [origin, fear, loss] = copy talk.mythology.tales[..] else panic("there are three tales")
+  claws = Feature { animal: "cat", stem: "claw" }
+  expect origin.event.gained == claws and loss.event.lost == claws
+  expect fear.story.title == "How the Mouse Came to Fear the Cat's Claws"
+  named = "as you can read in \"{loss.story.title}\"."
+  expect talk.say("Is the mouse afraid of the cat's claws?")
+    == "The Mouse doesn't fear the Cat's claws any more, {named}"
+  expect talk.say("Why do mice fear kitties' talons?").ends_with("But it didn't last, {named})")
+  expect talk.titles().size == 3
+}
+
+test "a way of life falls between its part's origin and loss, in any order of asking" (seed: u8) {
+  (thing, owner) =
+    each(("its tail", "wug"), ("the zorb's tail", "zorb"), ("the tail of a bunny", "rabbit"))
+  var lines: List<Text> = [
+    "The wug chases {thing}",
+    "The {owner} has a tail",
+    "The {owner} has no tail",
+  ]
+  var rng = random.new(seed)
+  rng.shuffle(edit lines)
+  tales = after(lines).mythology.tales
+  expect tales.map(tale => tale.story.phrase.stem == "tail") == [true, false, true]
+  expect owner == "wug" or tales[1].story.culprit == owner
+}
+
+test "a part that another animal fears isn't won away unasked" {
+  wugs = List.filled_by(20, n => "The wug{n} has a tail.").join(" ")
+  fear = "The zorb fears the frog's tail."
+  lines: List<Text> = if each(true, false) { [fear, wugs] } else { ["{wugs} {fear}"] }
+  expect not after(lines).mythology.tales.any(tale => tale.event.lost?.animal == "frog")
 }

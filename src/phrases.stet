@@ -99,9 +99,17 @@ pub fn Phrase.bare(self) -> Phrase { Phrase { ..self, look: "", adjective: "" } 
 
 pub fn Phrase.of(self, animal: Str) -> Feature { Feature { animal, stem: @stem, look: @look } }
 
-// What an animal must already have, to have this feature. A long tail takes a tail, and so do tail
-// feathers, and wagging it. Running fast takes legs, and being able to run.
+// What there must already be, for the animal to have this feature. Only a way of life can take
+// something of another animal's.
 pub fn Phrase.needs(self, animal: Str) -> List<Feature> {
+  claim every need in result { need.animal == animal or @form == :knack }
+
+  if @way() is some(way) { way.needs(animal) } else { @own_needs(animal) }
+}
+
+// A long tail takes a tail, and so do tail feathers, and wagging it. Running fast takes legs, and
+// being able to run.
+pub fn Phrase.own_needs(self, animal: Str) -> List<Feature> {
   claim every need in result { need.animal == animal }
 
   var stems = List<Text>()

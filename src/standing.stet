@@ -92,6 +92,7 @@ fn shows(tale: Tale, feature: Feature) -> Bool {
   if not event.used.has(feature) { return false }
   is_about_it = event.gained?.animal == feature.animal or event.lost?.animal == feature.animal
   if is_about_it and story.phrase.needs(feature.animal).has(feature) { return true }
+  if story.phrase.way() is some(way) and way.needs(story.hero).has(feature) { return true }
   other = if feature.animal == story.hero { story.culprit } else { story.hero }
   story.paragraphs.any(text => deeds.stems_used_by(feature.animal, other, text).has(feature.stem))
 }

@@ -167,7 +167,7 @@ fn rng_for(mythology: Mythology, question: Question) -> Rng {
 // Returns the other animal that a way of life is about, if there is one.
 fn named_culprit(mythology: Mythology, question: Question, alongside: [Question]) -> Text? {
   way = try question.phrase.way()
-  animal = try aliases.animal_in(way, mythology, alongside)
+  animal = try (way.part?.owner else aliases.animal_in(way, mythology, alongside))
   if animal == question.animal { none } else { animal }
 }
 
@@ -278,15 +278,16 @@ fn find_cast(
   Cast { hero: try rng.choice(losers), culprit: asked }
 }
 
-// Whether a tale or the line gives the animal this part, a look for it, or something that takes it.
+// Whether a tale or the line gives the animal this part or a look for it, or gives anybody
+// something that takes it.
 fn is_spoken_for(part: Feature, mythology: Mythology, line: [Question]) -> Bool {
   mythology.tales.any(tale => {
     tale.event.gained is some(gained)
-      and gained.animal == part.animal
+      and (gained.animal == part.animal or tale.story.phrase.form == :knack)
       and (part.underlies(gained) or tale.story.phrase.needs(gained.animal).has(part))
   })
     or line.any(said => {
-      said.animal == part.animal
+      (said.animal == part.animal or said.phrase.form == :knack)
         and not said.is_missing
         and (part.underlies(said.feature()) or said.phrase.needs(said.animal).has(part))
     })
@@ -354,8 +355,24 @@ fn window_for(mythology: Mythology, question: Question, event: Event) -> Window?
 
 // Whether the tale's words may have the animal do what takes the feature.
 fn shows(tale: Tale, feature: Feature) -> Bool {
+  if names_anothers_part(tale, feature) { return true }
   (tale.story.hero == feature.animal or tale.story.culprit == feature.animal)
     and tale.story.paragraphs.any(paragraph => deeds.takes(paragraph, feature.stem))
+}
+
+// An earlier version's record of "to chase the cat' tail" leaves out that the tail is the Cat's.
+fn names_anothers_part(tale: Tale, part: Feature) -> Bool {
+  Event { gained, lost, used } = tale.event
+  (gained is some(knack) and takes_anothers_part(knack, part))
+    or (lost is some(knack) and takes_anothers_part(knack, part))
+    or used.any(knack => takes_anothers_part(knack, part))
+}
+
+fn takes_anothers_part(knack: Feature, part: Feature) -> Bool {
+  if not knack.stem.has('\'') { return false }
+  noun = (knack.stem.strip_prefix("to ") else return false).replace("' ", "'s ")
+  Phrase { form: :knack, stem: knack.stem, noun }.needs(knack.animal)
+    .any(need => aliases.mean_the_same(need, part))
 }
 
 // The terms that the claims use.

@@ -3,6 +3,8 @@
 import ./english { the }
 import ./lists
 import ./modifiers { directions }
+import ./mythology { Feature }
+import ./phrases
 import ./reading { determiners, prepositions }
 import ./sentences
 import ./vocabulary { Cause, is_adjective, is_among, is_known_part }
@@ -167,6 +169,19 @@ fn noun_in(owned: [Text], has_several_owners: Bool) -> Text? {
   noun = words[start..=last].join(" ")
   is_one_each = vocabulary.is_one_each(english.singular(words[last]))
   if has_several_owners and is_one_each { english.singular(noun) } else { noun }
+}
+
+// Eating cheese takes all that eating does, and chasing a tail takes that tail, whoever's it is.
+pub fn Way.needs(self, animal: Str) -> List<Feature> {
+  ability = phrases.knack([@kind.name])
+  var needed = ability.own_needs(animal) + [ability.of(animal)]
+  if @kind == :like { needed.push(phrases.knack(["love"]).of(animal)) }
+  if @part is some(Owned { owner, noun }) {
+    (part, whose) = (phrases.part(noun), owner else animal)
+    needed.append(part.own_needs(whose) + [part.of(whose)])
+  }
+
+  needed
 }
 
 // The words that it's kept as, such as "fear the cat's claws".
