@@ -41,7 +41,8 @@ pub fn as_told(mythology: Mythology, questions: [Question]) -> List<Question> {
 
     phrase = with_owner_as_told(question.phrase, animal, edit animals) else question.phrase
     named = with_stem_as_told(Question { ..question, animal, phrase }, edit stems, mythology)
-    told.push(if has_bodies { as_told_of_bodies(mythology, named) else named } else { named })
+    older = if has_bodies { as_told_of_bodies(mythology, named) } else { none }
+    told.push(older else as_told_of_a_move(mythology, named) else named)
   }
 
   told
@@ -120,6 +121,19 @@ fn as_told_of_bodies(mythology: Mythology, question: Question) -> Question? {
     none
   } else {
     Question { animal: question.animal, phrase: tale.story.phrase }
+  }
+}
+
+// In an older file, the tale in which a home is left may only be recorded as the next one's origin.
+fn as_told_of_a_move(mythology: Mythology, question: Question) -> Question? {
+  if not question.is_missing { return none }
+  end = mythology.tales[try lives.end_of(mythology, question.animal, question.phrase)]
+  is_unrecorded =
+    lives.begins_a_home(end, question.animal) and mythology.loss_of(question.feature()) is none
+  if is_unrecorded {
+    Question { animal: question.animal, phrase: end.story.phrase }
+  } else {
+    none
   }
 }
 

@@ -75,7 +75,9 @@ pub fn respond(edit mythology: Mythology, heard: Reading) -> Text {
     parts.push(tell(edit mythology, aliases.as_told(mythology, heard.questions)))
   }
 
-  for question in aliases.as_told(mythology, heard.yes_or_no) {
+  // "Has it no legs?" gets the answer that "has it legs?" does.
+  asked_after = heard.yes_or_no.map(question => Question { ..question, is_missing: false })
+  for question in aliases.as_told(mythology, asked_after) {
     parts.push_unique(standing.answer(mythology, question))
   }
 
@@ -99,13 +101,17 @@ pub fn tell(edit mythology: Mythology, questions: [Question]) -> Text {
   claim if all_settled(questions, old mythology) { mythology == old mythology }
   claim result == reply_to(mythology, questions)
 
-  for done, question in questions {
-    spec before = mythology
-    settle(edit mythology, question, alongside: questions)
-    proof one_more_question(questions, done, old mythology, before, mythology)
-  }
+  // A home that can't come last may have a time once its loss is told, later in the line.
+  loop {
+    told = mythology.tales.size
+    for done, question in questions {
+      spec before = mythology
+      settle(edit mythology, question, alongside: questions)
+      proof one_more_question(questions, done, old mythology, before, mythology)
+    }
 
-  reply_to(mythology, questions)
+    if mythology.tales.size == told { return reply_to(mythology, questions) }
+  }
 }
 
 // Makes up the tales that the question still needs, unless its opposite has been told.

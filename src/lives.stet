@@ -1,7 +1,9 @@
-// Works out when a way of life lasts.
+// Works out when a way of life lasts. An animal has its homes one at a time, and never likes a
+// thing while it hates it, so those ways are each other's rivals, and have to take turns.
 import ./aliases
-import ./mythology { Mythology, Tale }
+import ./mythology { Event, Feature, Mythology, Tale }
 import ./phrases { Phrase }
+import ./teller { Question }
 import ./ways { Way }
 
 // Returns the animal's way of life that the tale is about, if it's about one.
@@ -9,16 +11,101 @@ pub fn way_in(tale: Tale, animal: Str) -> Way? {
   if tale.story.hero == animal { tale.story.phrase.way() } else { none }
 }
 
-// Returns the position of the first tale in which the way of life is given up, or in which anything
-// that it takes is lost.
+// Returns the position of the first tale in which the way of life is given up, anything that it
+// takes is lost, or the next home begins. An older file's records don't say that a home is left.
 pub fn end_of(mythology: Mythology, animal: Str, phrase: Phrase) -> Size? {
   claim if result is some(at) { at < mythology.tales.size }
 
   way = try phrase.way()
   needed = [phrase.of(animal)] + way.needs(animal)
-  mythology.tales.find_where(tale => {
+  loss = mythology.tales.find_where(tale => {
     // An older file may have the loss in other words.
     tale.event.lost is some(lost)
       and (needed.has(lost) or (tale.event.gained is none and aliases.is_of(tale, animal, way)))
   })
+
+  if way.kind != :live { return loss }
+  origin = mythology.tales.find_last_where(
+    tale => tale.event.gained is not none and aliases.is_of(tale, animal, way)
+  ) else return loss
+  for at in origin + 1..(loss else mythology.tales.size) {
+    if begins_a_home(mythology.tales[at], animal) { return at }
+  }
+
+  loss
+}
+
+pub fn begins_a_home(tale: Tale, animal: Str) -> Bool {
+  tale.event.gained is not none and way_in(tale, animal)?.kind == :live
+}
+
+// Returns the position of the origin of the home that the animal has just before this position.
+pub fn home_before(mythology: Mythology, animal: Str, at: Size) -> Size? {
+  require at <= mythology.tales.size
+  claim if result is some(origin) { origin < at }
+
+  origin = try mythology.tales[..at].find_last_where(tale => begins_a_home(tale, animal))
+  end = end_of(mythology, animal, mythology.tales[origin].story.phrase)
+  if end is some(left) and left < at { none } else { origin }
+}
+
+// The least that a tale has to do, and the first and last positions that its rivals leave for it.
+// If it's a move, `left` is the old home.
+pub data Turn { event: Event, first: Int, last: Int, left: Way? = none }
+
+// Returns none if no rival has any bearing on the question's tale.
+pub fn turn_for(mythology: Mythology, question: Question) -> Turn? {
+  is_home = (try question.phrase.way()).kind == :live
+  rivals = rivals_of(mythology, question)
+  (tales, animal, event) = (mythology.tales, question.animal, question.least_event())
+  first_rival = try tales.find_where(tale => mentions(tale, rivals))
+
+  // What no tale has mentioned was given up before any rival began.
+  if question.is_missing {
+    is_told = mythology.origin_of(question.feature()) is not none
+    return if is_told { none } else { Turn { event, first: 0, last: first_rival } }
+  }
+
+  // In an older file, other homes may have begun before this one's loss.
+  loss = mythology.loss_of(question.feature())
+  var last = loss else tales.size
+  while is_home and loss is not none and home_before(mythology, animal, last) is some(origin) {
+    last = origin
+  }
+
+  first = (tales[..last].find_last_where(tale => mentions(tale, rivals)) else -1) + 1
+  turn = Turn { event, first, last }
+  if not is_home { return turn }
+  latest = tales[..last].last_where(tale => begins_a_home(tale, animal)) else return turn
+  after_home(turn, mythology, animal, latest.story.phrase)
+}
+
+// Waits for the earlier home to end, if it does in time, and otherwise moves out of it.
+fn after_home(turn: Turn, mythology: Mythology, animal: Str, home: Phrase) -> Turn {
+  if end_of(mythology, animal, home) is some(end)
+      and mythology.window(turn.event) is some(window)
+      and end < window.last {
+    return Turn { ..turn, first: max(turn.first, end + 1) }
+  }
+
+  var event = Event { ..turn.event, lost: home.of(animal) }
+  for need in home.needs(animal) { event.used.push_unique(need) }
+  Turn { ..turn, event, left: home.way() }
+}
+
+fn rivals_of(mythology: Mythology, question: Question) -> List<Feature> {
+  is_home = question.phrase.is_home()
+  mythology.tales.filter_map(tale => {
+    told = tale.story.phrase
+    is_rival = tale.story.hero == question.animal
+      and told.stem != question.phrase.stem
+      and if is_home { told.is_home() } else { told.opposes(question.phrase) }
+    if is_rival { told.of(question.animal) } else { none }
+  })
+}
+
+fn mentions(tale: Tale, features: [Feature]) -> Bool {
+  (tale.event.gained is some(gained) and features.has(gained))
+    or (tale.event.lost is some(lost) and features.has(lost))
+    or tale.event.used.any(used => features.has(used))
 }

@@ -171,3 +171,49 @@ test "a part that another animal fears isn't won away unasked" {
   lines: List<Text> = if each(true, false) { [fear, wugs] } else { ["{wugs} {fear}"] }
   expect not after(lines).mythology.tales.any(tale => tale.event.lost?.animal == "frog")
 }
+
+test "the mole leaves the trees to live underground" {
+  var talk = after(["Why do moles live in trees?"])
+  move = talk.say("Why do moles live underground?")
+  expect move.contains("the Mole left its home in the trees")
+  expect talk.say("Why don't moles live in trees?") == move
+  named = `as you can read in "How the Mole Came to Live Underground".`
+  first = talk.say("Why does the mole live in a tree?")
+  expect first.starts_with("How the Mole Came to Live in Trees -")
+  expect first.ends_with("But it didn't last, {named})")
+  expect talk.say("Does the mole live in trees?")
+    == "The Mole doesn't live in trees any more, {named}"
+  expect talk.say("Does the mole live in the sea?") == "The Mole doesn't live in the sea, {named}"
+  expect talk.titles()
+    == ["How the Mole Came to Live in Trees", "How the Mole Came to Live Underground"]
+}
+
+test "the whale left the land before it came to the sea" {
+  talk = after([
+    "Why do whales live in the sea?",
+    "Why don't whales live on land?",
+    "Why does the whale live on land?",
+  ])
+  expect talk.titles() == [
+    "How the Whale Came to Live on Land",
+    "How the Whale Stopped Living on Land",
+    "How the Whale Came to Live in the Sea",
+  ]
+}
+
+test "a home that went with its part isn't moved from" {
+  var talk = after(["The wug lives in its zorble", "It has no zorble"])
+  expect not talk.say("It lives in a cave").contains("left its home")
+  expect talk.titles()[1..] == ["How the Wug Lost Its Zorble", "How the Wug Came to Live in a Cave"]
+
+  // No time is left for this home, unless it was an earlier one.
+  expect talk.say("It lives under its zorble").starts_with("By the tales told so far")
+  line = "It lives under its zorble. It doesn't live under its zorble."
+  expect talk.say(line).starts_with("How the Wug Came to Live Under Its Zorble -")
+}
+
+test "an animal moves early if both of its homes go with one part" {
+  talk = after(["The wug lives in its zorble", "It has no zorble", "It lives on its zorble"])
+  expect talk.titles()[1] == "How the Wug Came to Live on Its Zorble"
+  expect talk.mythology.tales[1].story.paragraphs[3].contains("left its home in its zorble")
+}

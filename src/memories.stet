@@ -2,6 +2,7 @@
 import random { Rng }
 import ./deeds
 import ./english { the }
+import ./lives
 import ./motives
 import ./mythology { Event, Feature, Mythology }
 import ./narration { Motive, Plot }
@@ -53,7 +54,10 @@ pub fn features_used(
   for tale in mythology.tales {
     if tale.story.phrase.form != :knack { continue }
     for changed in [tale.event.gained, tale.event.lost] {
-      if changed is some(knack) and cast.has(knack.animal) and deeds.takes(words, knack.stem) {
+      if changed is some(knack)
+          and cast.has(knack.animal)
+          and deeds.takes(words, knack.stem)
+          and tale.story.phrase.way() is none {
         used.append([knack] + tale.story.phrase.needs(knack.animal))
       }
     }
@@ -145,10 +149,12 @@ fn Scene.use_feature(
   })
 
   phrase = try rng.choice(gains)
+  if lives.end_of(@mythology, animal, phrase) is some(end) and end < @at { return none }
   features = [phrase.of(animal)] + phrase.needs(animal)
 
   // The part that this tale is about may be gone by the time that it's mentioned.
   if features.any(feature => feature.stem == @plot.phrase.stem) { return none }
+  if phrase.is_home() and animal == @plot.hero and @plot.phrase.is_home() { return none }
   if @use(features) { phrase } else { none }
 }
 
@@ -176,11 +182,16 @@ fn Scene.old_score(edit self, edit rng: Rng) -> Motive? {
   if rng.below(2) == 0 { @first_admitted([try rng.choice(others)]) } else { none }
 }
 
-// Sentences that date the tale by what the two of them had lost, or else had yet to gain.
+// Sentences that date the tale by what the two of them had lost, or else had yet to gain. A way of
+// life is only spoken of while it lasts.
 fn Scene.landmarks(self) -> List<Text> {
   losses = @mythology.tales[..@at].filter_map(tale => {
     animal = try tale.event.lost?.animal
-    if @is_in_cast(animal) { "By then {the(animal)} {tale.story.phrase.as_lack()}." } else { none }
+    if @is_in_cast(animal) and tale.story.phrase.way() is none {
+      "By then {the(animal)} {tale.story.phrase.as_lack()}."
+    } else {
+      none
+    }
   })
 
   if not losses.is_empty() { return losses }
@@ -188,7 +199,7 @@ fn Scene.landmarks(self) -> List<Text> {
   @mythology.tales[@at..].filter_map(tale => {
     animal = try tale.event.gained?.animal
     phrase = tale.story.phrase
-    is_news = @is_in_cast(animal) and phrase.stem != @plot.phrase.stem
+    is_news = @is_in_cast(animal) and phrase.stem != @plot.phrase.stem and phrase.way() is none
     if is_news { "This was before {the(animal)} {phrase.as_gain()}." } else { none }
   })
 }

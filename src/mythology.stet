@@ -8,7 +8,7 @@ import ./narration { Story }
 pub data Feature { animal: Text, stem: Text, look: Text = "" }
 
 // What a tale does to the world. A tale that has both a gain and a loss is one in which a feature
-// is won from another animal.
+// is won from another animal, or in which an animal moves from one home to another.
 pub data Event { gained: Feature? = none, lost: Feature? = none, used: List<Feature> = [] }
 
 pub data Tale { event: Event, story: Story }

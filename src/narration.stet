@@ -25,6 +25,8 @@ pub data Plot {
   phrase: Phrase,
   mishap: Mishap,
   motive: Motive,
+  // The home that the hero moves from.
+  left: Way? = none,
   // These are empty unless other tales give something to say.
   setting: Text = "",
   grip: Text = "",
@@ -83,6 +85,7 @@ fn Plot.how_things_were(self) -> Text {
   }
 
   if @mishap.cause is :losing | :giving_up { return "<hero> still {had}" }
+  if @left is some(home) { return "<hero> still lived {home.object()}" }
   if @phrase.way() is not none { return "<hero> did not yet <verb>" }
   if @phrase.look == "" { return "<hero> {@phrase.as_lack()} at all" }
   if @phrase.is_count() { return "<hero> did not yet have <feature>" }
@@ -90,6 +93,10 @@ fn Plot.how_things_were(self) -> Text {
 }
 
 fn Plot.outcome(self) -> Text {
+  if @left is some(home) {
+    return "<hero> left {home.as_home()}, and {@phrase.as_gain()}"
+  }
+
   match @mishap.cause {
     :winning => "<culprit> {@phrase.as_gain()}, and why <hero> {@phrase.as_lack()} ever after"
     :losing | :giving_up => "<hero> {@phrase.as_loss()}, for good and all"

@@ -89,6 +89,8 @@ pub fn Phrase.way(self) -> Way? {
   ways.read_from([kind.name] + (try rest).words().map(word => "{word}"))
 }
 
+pub fn Phrase.is_home(self) -> Bool { @way()?.kind == :live }
+
 // Liking a thing and hating it are opposites.
 pub fn Phrase.opposes(self, other: Phrase) -> Bool {
   aliases.hates_what_is_liked(self, other) or aliases.hates_what_is_liked(other, self)

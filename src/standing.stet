@@ -2,20 +2,28 @@
 import ./book
 import ./deeds
 import ./english { the }
+import ./lives
 import ./mythology { Feature, Mythology, Tale }
 import ./suggestions
 import ./teller { Question }
 import ./vocabulary
 
 // Each number is the position of the tale that shows it.
-type Standing = has(Size) | lost(Size) | has_opposite(Size) | untold
+type Standing =
+  | has(Size)
+  | lost(Size)
+  | has_opposite(Size)
+  | ended(Size)
+  | lives_elsewhere(Size)
+  | untold
 
 // The answer has no "yes" or "no", so it's as true of "has it no legs?" as of "has it legs?"
 pub fn answer(mythology: Mythology, question: Question) -> Text {
   (who, phrase) = (the(question.animal), question.phrase)
   (verdict, at) = match standing_of(mythology, question) {
     :has(at) => (phrase.as_predicate(), at)
-    :has_opposite(at) => (phrase.as_denial(), at)
+    :has_opposite(at) | :lives_elsewhere(at) => (phrase.as_denial(), at)
+    :ended(at) => ("{phrase.as_denial()} any more", at)
     :lost(at) => {
       once_had = mythology.tales.any(tale => shows(tale, question.feature()))
       (if once_had { "{phrase.as_denial()} any more" } else { phrase.as_denial() }, at)
@@ -68,6 +76,7 @@ fn standing_of(mythology: Mythology, question: Question) -> Standing {
   })
 
   if loss is some(at) { return :lost(at) }
+  if lives.end_of(mythology, question.animal, question.phrase) is some(at) { return :ended(at) }
   latest = mythology.tales.find_last_where(tale => {
     tale.event.gained is some(gained)
       and gained.animal == asked.animal
@@ -78,6 +87,11 @@ fn standing_of(mythology: Mythology, question: Question) -> Standing {
 
   if latest is some(at) {
     return if mythology.tales[at].event.gained == asked { :has(at) } else { :has_opposite(at) }
+  }
+
+  if question.phrase.is_home()
+      and lives.home_before(mythology, question.animal, mythology.tales.size) is some(at) {
+    return :lives_elsewhere(at)
   }
 
   :has(mythology.tales.find_where(tale => shows(tale, asked)) else return :untold)

@@ -3,6 +3,7 @@ import fnv
 import random { Rng }
 import ./aliases
 import ./deeds
+import ./lives { Turn }
 import ./lore/losses
 import ./memories { Scene }
 import ./mishaps { Mishap }
@@ -122,6 +123,8 @@ fn draft(mythology: Mythology, question: Question, alongside: [Question]) -> Dra
   }
 
   var rng = rng_for(mythology, question)
+  among_rivals = lives.turn_for(mythology, question)
+  least = among_rivals?.event else question.least_event()
   named = named_culprit(mythology, question, alongside)
   choices = candidates(mythology, question, named, edit rng)
   for tried, mishap in choices {
@@ -131,8 +134,8 @@ fn draft(mythology: Mythology, question: Question, alongside: [Question]) -> Dra
       invariant if tries > 0 and tried == choices.size - 1 { question.is_ruled_out(mythology) }
 
       cast = find_cast(mythology, question, alongside, named, mishap, edit rng) else break
-      event = event_of(mythology, question.phrase, cast, mishap) else continue
-      window = window_for(mythology, question, event) else continue
+      event = event_of(mythology, question.phrase, least, cast, mishap) else continue
+      window = window_for(mythology, question, event, among_rivals) else continue
 
       // The later of two draws, since a late tale has more of a past to draw on.
       at = max(rng.between(window.first, window.last), rng.between(window.first, window.last))
@@ -144,6 +147,7 @@ fn draft(mythology: Mythology, question: Question, alongside: [Question]) -> Dra
         phrase: question.phrase,
         mishap,
         motive: motives.last_resort(is_trick),
+        left: among_rivals?.left,
       }
 
       var scene = Scene { mythology, at, plot, event }
@@ -307,25 +311,32 @@ fn find_culprit(mythology: Mythology, hero: Str, edit rng: Rng) -> Text {
   rng.choice(tricksters.filter(animal => animal != hero)) else panic("there are several tricksters")
 }
 
-fn event_of(mythology: Mythology, phrase: Phrase, cast: Cast, mishap: Mishap) -> Event? {
-  var used = phrase.needs(cast.hero)
-  if mishap.cause == :winning { used.append(phrase.needs(cast.culprit)) }
-  if not mishap.is_passive {
-    done = try memories.features_used(mythology, [cast.hero, cast.culprit], phrase, mishap.script())
-    for feature in done { used.push_unique(feature) }
+fn event_of(
+  mythology: Mythology,
+  phrase: Phrase,
+  least: Event,
+  cast: Cast,
+  mishap: Mishap,
+) -> Event? {
+  var event = if mishap.cause == :winning {
+    used = phrase.needs(cast.hero) + phrase.needs(cast.culprit)
+    Event { gained: phrase.of(cast.culprit), lost: phrase.of(cast.hero), used }
+  } else {
+    copy least
   }
 
-  match mishap.cause {
-    :winning => Event { gained: phrase.of(cast.culprit), lost: phrase.of(cast.hero), used }
-    :losing | :giving_up => Event { lost: phrase.of(cast.hero), used }
-    else => Event { gained: phrase.of(cast.hero), used }
+  if not mishap.is_passive {
+    done = try memories.features_used(mythology, [cast.hero, cast.culprit], phrase, mishap.script())
+    for feature in done { event.used.push_unique(feature) }
   }
+
+  event
 }
 
 // Returns the positions at which the event fits the other tales' words, as well as their records.
 // The words can show more: any verb at all, and in a file from an earlier version, listed deeds
 // too. Only the tales in which the feature could have been had are read.
-fn window_for(mythology: Mythology, question: Question, event: Event) -> Window? {
+fn window_for(mythology: Mythology, question: Question, event: Event, turn: Turn?) -> Window? {
   // The words always leave room for an event that needs nothing else.
   claim if event == question.least_event() { (result is none) == mythology.rules_out(event) }
   claim if result is some(window) {
@@ -334,7 +345,13 @@ fn window_for(mythology: Mythology, question: Question, event: Event) -> Window?
 
   phrase = question.phrase
   var window = try mythology.window(event)
-  if phrase.look != "" { return window }  // No deed takes a look.
+  if turn is some(Turn { first, last, .. }) {
+    window = Window { first: max(window.first, first), last: min(window.last, last) }
+    return if window.first <= window.last { window } else { none }
+  }
+
+  // No deed takes a look or a way of life.
+  if phrase.look != "" or phrase.way() is not none { return window }
   if event.gained is some(gained) {
     span = try mythology.window(Event { gained, used: phrase.needs(gained.animal) })
     if mythology.tales[span.first..span.last].find_where(tale => shows(tale, gained)) is some(at) {

@@ -227,3 +227,9 @@ pub fn Way.as_verb(self) -> Text { "{@kind.name} {@object()}" }
 
 // "eating cheese"
 pub fn Way.as_doing(self) -> Text { "{@kind.doing} {@object()}" }
+
+// "its home in the trees"
+pub fn Way.as_home(self) -> Text {
+  needs_article = @words[..] is [noun] and english.is_plural(noun)
+  if needs_article { "its home {@place} the {@thing()}" } else { "its home {@object()}" }
+}
