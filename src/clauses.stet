@@ -10,7 +10,7 @@ import ./verbs
 import ./vocabulary { is_among }
 
 // An introduction goes on to say something, as in "a flibber with wings", and a name doesn't.
-pub type Kind = statement | question | yes_or_no | introduction | name | lead_up
+pub type Kind = statement | question | yes_or_no | whereabouts | introduction | name | lead_up
 
 // The words leave out the "why" or the "this is" that opened the clause.
 // A clause that `only_asks` is a yes-or-no question, or is within one.
@@ -118,7 +118,11 @@ fn with_name_apart(clause: Clause) -> List<Clause> {
 // If the words begin a new clause, returns its kind, and how many words it takes to open it.
 // `before` is the clause so far, which is of this `kind`.
 fn opener(before: [Text], words: [Text], kind: Kind) -> (Kind, Size)? {
-  if inversions.opens_yes_or_no(before, words, is_why: kind == :question) { return (:yes_or_no, 0) }
+  if inversions.opens_yes_or_no(before, words, is_why: kind is :question | :whereabouts) {
+    return (:yes_or_no, 0)
+  }
+
+  if inversions.opens_where(before, words) { return (:whereabouts, 1) }
   for size in 2..=min(4, words.size) {
     is_complete = size == words.size or is_article(words[size])
     if is_complete and introductions.has(words[..size].join(" ")) { return (:introduction, size) }
@@ -150,7 +154,7 @@ fn start_of_lead_up(words: [Text], kind: Kind, next_kind: Kind) -> Size {
   end = (rest.find_last_where(word => not is_small_talk(word)) else -1) + 1
   if rest.size == words.size and rest[end..].any(is_about_asking) { rest = rest[..end] }
   says_something = match kind {
-    :question => true
+    :question | :whereabouts => true
     :introduction => not rest.any(is_about_asking)
     // "Does anybody remember" only leads up to its "why".
     :yes_or_no =>

@@ -18,9 +18,11 @@ pub const help = """
     How did the cow get round?
     Why does the frog have no tail?
     Why can the bat fly?
+    Why do dogs chase cats?
     A snorgle has blue spots, three eyes and a curly tail.
   Or ask what the tales say so far:
     Can the bat fly?
+    Where does the mole live?
   Or say:
     book             to read every tale, in the order that they happened
     contents         to list their titles
@@ -53,7 +55,10 @@ pub fn Conversation.understand(edit self, line: Str) -> Request {
   }
 
   heard = reading.reading_of(line, @animals, @parts)
-  asks = not (heard.questions.is_empty() and heard.yes_or_no.is_empty() and heard.doubts.is_empty())
+  asks = not (heard.questions.is_empty()
+    and heard.yes_or_no.is_empty()
+    and heard.doubts.is_empty()
+    and heard.whereabouts.is_empty())
   if not asks and heard.introduced is none {
     @animals.clear()
     return :unclear
@@ -64,7 +69,8 @@ pub fn Conversation.understand(edit self, line: Str) -> Request {
   if asks { :ask(heard) } else { :contents(heard.introduced) }
 }
 
-// Tells the line's tales, and then answers its yes-or-no questions from the book as it then is.
+// Tells the line's tales, and then answers its yes-or-no and "where" questions from the book as it
+// then is.
 pub fn respond(edit mythology: Mythology, heard: Reading) -> Text {
   // Only the line's other questions can add a tale.
   claim adds_only_for(aliases.as_told(old mythology, heard.questions), old mythology, mythology)
@@ -79,6 +85,10 @@ pub fn respond(edit mythology: Mythology, heard: Reading) -> Text {
   asked_after = heard.yes_or_no.map(question => Question { ..question, is_missing: false })
   for question in aliases.as_told(mythology, asked_after) {
     parts.push_unique(standing.answer(mythology, question))
+  }
+
+  for animal in heard.whereabouts {
+    parts.push_unique(standing.whereabouts(mythology, aliases.animal_as_told(mythology, animal)))
   }
 
   for doubt in aliases.as_told(mythology, heard.doubts) {

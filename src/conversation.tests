@@ -729,7 +729,7 @@ test features_in {
   ["The wug has horns coming out of its head"] => ["wug has horns"]
 }
 
-// Each is a yes-or-no question, and whether it's of a whole part or an ability.
+// Each is a yes-or-no question, and whether it's of what can be lost.
 const asked_after: List<(Text, Bool)> = [
   ("Does it have horns?", true),
   ("Doesn't it have a tail?", true),
@@ -745,6 +745,12 @@ const asked_after: List<(Text, Bool)> = [
   ("Did it learn to spike spike?", true),
   ("Can it climb up trees?", true),
   ("Is it able to say hello?", true),
+  ("Does it live in a cave?", true),
+  ("Does it eat jam?", true),
+  ("Does it like a bath?", true),
+  ("Does it hate mud?", true),
+  ("Is it afraid of the cat's claws?", true),
+  ("Does it chase its tail?", true),
   ("Is it round?", false),
   ("Is it super brave?", false),
   ("Is it not pink?", false),

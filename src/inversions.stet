@@ -1,4 +1,5 @@
-// Finds where a yes-or-no question begins, by a verb that comes before its subject.
+// Finds where a yes-or-no question begins, by a verb that comes before its subject, and where one
+// about a home does.
 import ./clauses { is_about_asking }
 import ./english { is_plural }
 import ./reading { fillers, prepositions }
@@ -11,7 +12,8 @@ const opening_verbs = "do does did is are was were has have can could"
 // As much of a question as it takes to see that it has a subject.
 const longest_subject = 12
 
-// `before` is what the clause has had so far, and `is_why` says that a "why" or "how" opened it.
+// `before` is what the clause has had so far, and `is_why` says that a word such as "why" opened
+// it.
 pub fn opens_yes_or_no(before: [Text], words: [Text], is_why: Bool) -> Bool {
   verb = words.first() else return false
   if not is_among(verb, opening_verbs) { return false }
@@ -36,6 +38,24 @@ pub fn opens_yes_or_no(before: [Text], words: [Text], is_why: Bool) -> Bool {
   (vocabulary.is_known_part(last) or vocabulary.is_known_adjective(last))
     and rest.first() is some("it" | "he" | "she" | "they")
     and begins_with_a_subject(rest, verb)
+}
+
+// "Where do moles live" opens a question, and the end of "it is dark where moles live" doesn't.
+pub fn opens_where(before: [Text], words: [Text]) -> Bool {
+  words.first() == "where"
+    and (before.last() is not some(last) or last == ":" or is_preamble(last))
+    and dweller_in(words[1..]) is not none
+}
+
+// Returns "the mole", for "does the mole live" or "the mole lives now".
+pub fn dweller_in(words: [Text]) -> [Text]? {
+  verb = try words.first_items(longest_subject).find_where(word => word is "live" | "lives")
+  rest = words[verb + 1..]
+  if reading.content_of(rest[..sentences.first_link(rest)]).is_empty() {
+    words[..verb]
+  } else {
+    none
+  }
 }
 
 fn is_any_verb(word: Text) -> Bool {

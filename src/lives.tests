@@ -173,7 +173,9 @@ test "a part that another animal fears isn't won away unasked" {
 }
 
 test "the mole leaves the trees to live underground" {
-  var talk = after(["Why do moles live in trees?"])
+  var talk = Talk {}
+  expect talk.say("Where does the mole live?") == "No tale tells yet where the Mole lives."
+  _ = talk.say("Why do moles live in trees?")
   move = talk.say("Why do moles live underground?")
   expect move.contains("the Mole left its home in the trees")
   expect talk.say("Why don't moles live in trees?") == move
@@ -183,17 +185,19 @@ test "the mole leaves the trees to live underground" {
   expect first.ends_with("But it didn't last, {named})")
   expect talk.say("Does the mole live in trees?")
     == "The Mole doesn't live in trees any more, {named}"
+  expect talk.say("Where does the mole live?") == "The Mole lives underground, {named}"
   expect talk.say("Does the mole live in the sea?") == "The Mole doesn't live in the sea, {named}"
   expect talk.titles()
     == ["How the Mole Came to Live in Trees", "How the Mole Came to Live Underground"]
 }
 
 test "the whale left the land before it came to the sea" {
-  talk = after([
+  var talk = after([
     "Why do whales live in the sea?",
     "Why don't whales live on land?",
     "Why does the whale live on land?",
   ])
+  expect talk.say("Where does the whale live?").starts_with("The Whale lives in the sea,")
   expect talk.titles() == [
     "How the Whale Came to Live on Land",
     "How the Whale Stopped Living on Land",
@@ -216,4 +220,20 @@ test "an animal moves early if both of its homes go with one part" {
   talk = after(["The wug lives in its zorble", "It has no zorble", "It lives on its zorble"])
   expect talk.titles()[1] == "How the Wug Came to Live on Its Zorble"
   expect talk.mythology.tales[1].story.paragraphs[3].contains("left its home in its zorble")
+}
+
+test "where an animal lives can be asked in many ways, and saves nothing" {
+  line = each(
+    "Where do bunnies live?",
+    "Where does it live now?",
+    "Where do they live?",
+    "Mummy, where does a rabbit live?",
+    "Can you tell me where the rabbit lives, please?",
+    "Where do wugs and rabbits live?",
+    "Does the rabbit have wings, and where does it live?",
+    "Where do rabbits live, and do they like jam?",
+  )
+  var talk = after(["The rabbit lives in a hole and has long ears"])
+  expect (line, talk.say(line).contains("The Rabbit lives in a hole,")) == (line, true)
+  expect talk.titles().size == 2
 }

@@ -630,6 +630,7 @@ test "an earlier file's knacks are the origins and losses of its ways of life" w
       ("Why do fish live in water?", "How the Fish Learned to Live in Water -"),
       ("Why do fish live in trees?", "How the Fish Learned to Live in Trees -"),
       ("Why don't fish live in water?", "How the Fish Learned to Live in Trees -"),
+      ("Where does the fish live?", "The Fish lives in trees,"),
       ("Do fish not live in water?", "The Fish doesn't live in water any more,"),
       ("Why do rabbits love carrots?", "How the Rabbit Learned to Love Carrots -"),
       ("Why does the bunny love a carrot so much?", "How the Rabbit Learned to Love Carrots -"),

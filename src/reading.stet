@@ -75,6 +75,7 @@ type Reader {
   questions: List<Question> = [],
   yes_or_no: List<Question> = [],
   doubts: List<Question> = [],
+  whereabouts: List<Text> = [],
 }
 
 pub data Reading {
@@ -83,6 +84,8 @@ pub data Reading {
   yes_or_no: List<Question>,
   // An animal and its parts, for each "they" that could mean either.
   doubts: List<Question>,
+  // The animals whose homes were asked for.
+  whereabouts: List<Text>,
   // The latest animal that was introduced, or was asked about as a whole.
   introduced: Text?,
   // Who is being talked about at the end of the line.
@@ -107,13 +110,16 @@ pub fn reading_of(
     questions: reader.questions,
     yes_or_no: reader.yes_or_no,
     doubts: reader.doubts,
+    whereabouts: reader.whereabouts,
     introduced: reader.introduced,
     animals: reader.animals,
     parts: reader.parts,
   }
 }
 
-fn Reader.asked(self) -> Int { @questions.size + @yes_or_no.size + @doubts.size }
+fn Reader.asked(self) -> Int {
+  @questions.size + @yes_or_no.size + @doubts.size + @whereabouts.size
+}
 
 // Returns the name of the animal in words such as "the polar bears".
 pub fn animal_named(words: [Text]) -> Text? {
@@ -165,6 +171,7 @@ fn Reader.read_clause(edit self, clause: Clause) {
   }
 
   @is_muddled = false
+  if clause.kind == :whereabouts { return @read_where(clause.words) }
   typed = if clause.kind == :yes_or_no { inversions.plainly(clause.words) } else { clause.words }
   spoken = becomings.with_become(modifiers.plainly(verbs.with_subjects_apart(typed)))
   if clause.kind is :question | :yes_or_no and after_they(spoken) is some(rest) {
@@ -204,6 +211,15 @@ fn Reader.read_clause(edit self, clause: Clause) {
   } else if @is_naming or clause.kind is :introduction | :name {
     @introduced = @animals.last()
   }
+}
+
+// Reads what follows the "where" of "where do moles and whales live".
+fn Reader.read_where(edit self, words: [Text]) {
+  @parts = none
+  @read_subject(inversions.dweller_in(words) else return @animals.clear())
+  if @is_muddled or @topic != phrases.body { @animals.clear() }
+  @adjectives.clear()
+  @whereabouts.extend(@animals)
 }
 
 // If a question's subject is "they", returns the words that follow it.

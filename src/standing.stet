@@ -1,4 +1,4 @@
-// Answers a yes-or-no question from the book, by how things stand after its last tale.
+// Answers a yes-or-no or "where" question, by how things stand after the book's last tale.
 import ./book
 import ./deeds
 import ./english { the }
@@ -38,8 +38,19 @@ pub fn answer(mythology: Mythology, question: Question) -> Text {
     }
   }
 
-  title = mythology.tales[at].story.title
-  book.wrapped("{english.capitalized(who)} {verdict}, as you can read in \"{title}\".")
+  as_shown_in(mythology.tales[at], question.animal, verdict)
+}
+
+pub fn whereabouts(mythology: Mythology, animal: Str) -> Text {
+  at = lives.home_before(mythology, animal, mythology.tales.size)
+    else return book.wrapped("No tale tells yet where {the(animal)} lives.")
+  origin = mythology.tales[at]
+  as_shown_in(origin, animal, origin.story.phrase.as_predicate())
+}
+
+fn as_shown_in(tale: Tale, animal: Str, verdict: Str) -> Text {
+  who = english.capitalized(the(animal))
+  book.wrapped("{who} {verdict}, as you can read in \"{tale.story.title}\".")
 }
 
 fn standing_of(mythology: Mythology, question: Question) -> Standing {

@@ -37,6 +37,7 @@ fn asks_only(line: Str, question: Question) -> Bool {
 
 fn ways_to_ask_why(who: Str, phrase: Phrase) -> List<Text> {
   as_stated = "How come {who} {phrase.as_predicate()}?"
+  if phrase.way() is some(way) { return ["Why does {who} {way.as_verb()}?", as_stated] }
   if phrase.form == :knack {
     return ["Why can {who} {phrase.noun}?", as_stated, "How did {who} learn to {phrase.noun}?"]
   }
@@ -56,6 +57,10 @@ fn ways_to_ask_why(who: Str, phrase: Phrase) -> List<Text> {
 
 fn ways_to_ask_why_not(who: Str, phrase: Phrase) -> List<Text> {
   as_stated = "How come {who} {phrase.as_denial()}?"
+  if phrase.way() is some(way) {
+    return ["Why doesn't {who} {way.as_verb()}?", "Why did {who} stop {way.as_doing()}?"]
+  }
+
   if phrase.form == :knack { return ["Why can't {who} {phrase.noun}?", as_stated] }
   ["Why does {who} have no {phrase.noun}?", as_stated, "Why is {who}'s {phrase.noun} missing?"]
 }

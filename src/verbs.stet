@@ -127,7 +127,7 @@ fn subject_in(before: [Text], context: Context, verb: Text, is_afraid: Bool) -> 
 
   has_verb = name[1..].any(word => is_verb_form(word) and (word != "fly" or verb == "like"))
   is_no_name = vocabulary.is_known_adjective(noun)
-    or is_known_part(noun)
+    or (is_known_part(noun) and (context.has_verb or ways.kind_of(singular(verb)) is none))
     or noun.ends_with("'s")
     or is_among(singular(noun), comparing_verbs)
   if has_verb or is_no_name { none } else { subject }
@@ -158,6 +158,7 @@ fn may_compare(subject: [Text], thing: [Text], context: Context) -> Bool {
   }
 
   if subject.any(is_pronoun) or noun is "animals" | "creatures" | "things" { return true }
+  if is_known_part(noun) and not has_do { return true }
   if is_common_animal(noun) { return false }
   is_picked_out =
     subject.any(word => word is "the" | "my" or (is_article(word) and not context.has_verb))
