@@ -165,7 +165,7 @@ pub fn start_of_comparison(words: [Text]) -> Size? {
   none
 }
 
-fn is_comparison(piece: [Text], joint: Text) -> Bool {
+pub fn is_comparison(piece: [Text], joint: Text) -> Bool {
   name = piece.filter(
     word => not is_helping_verb(word) and not is_among(word, "so neither not too either")
   )

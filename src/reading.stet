@@ -10,6 +10,7 @@ import ./namings
 import ./phrases { Phrase }
 import ./sentences { Link, link_of, pronouns }
 import ./teller { Question }
+import ./things
 import ./verbs
 import ./vocabulary { is_adjective, is_among, is_known_adjective, is_known_part }
 import ./ways { Way }
@@ -58,7 +59,7 @@ type Reader {
   is_negated: Bool = false,
   // A part is being gone into, as in "a tail with no fur".
   is_within_part: Bool = false,
-  // What follows an "and" may be more of the same, as in "eats grass and leaves".
+  // What follows an "and" may be more of the same, as in "builds nests and dams".
   is_listing_objects: Bool = false,
   // What follows an "and" may be more of what a part does, as in "wings that flap and flutter".
   is_in_aside: Bool = false,
@@ -173,7 +174,8 @@ fn Reader.read_clause(edit self, clause: Clause) {
   @is_muddled = false
   if clause.kind == :whereabouts { return @read_where(clause.words) }
   typed = if clause.kind == :yes_or_no { inversions.plainly(clause.words) } else { clause.words }
-  spoken = becomings.with_become(modifiers.plainly(verbs.with_subjects_apart(typed)))
+  spoken =
+    becomings.with_become(modifiers.plainly(things.plainly(verbs.with_subjects_apart(typed))))
   if clause.kind is :question | :yes_or_no and after_they(spoken) is some(rest) {
     if @parts is some(phrase)
         and @animals.last() is some(animal)

@@ -716,7 +716,7 @@ test heard {
 
 test "a noun doesn't become a look or a knack" {
   (line, meaning) = each(
-    ("The wug eats grass and leaves", "wug eats grass"),
+    ("The wug eats grass and leaves", "wug eats grass; wug eats leaves"),
     ("Wugs are small birds", "wug is small"),
     ("The wug is like a cat", ""),
     ("The wug has the head of a lion", "wug has a head"),
@@ -726,7 +726,7 @@ test "a noun doesn't become a look or a knack" {
   expect heard(line) == meaning
 }
 
-test "what an animal is, is like, or eats, is no feature of its own" {
+test "what an animal is, is like, or eats, is no part, look or knack of its own" {
   (form, meaning) = each(
     ("Wugs are _s", ""),
     ("Wugs are small _s", "wug is small"),
@@ -741,11 +741,13 @@ test "what an animal is, is like, or eats, is no feature of its own" {
     ("The wug is eating a _", ""),
     ("Why is the wug chasing _s?", ""),
     ("The wug has the long neck of a _", "wug has a long neck"),
-    ("The wug eats grass and _s", "wug eats grass"),
-    ("The wug can eat grass, _ and hay", "wug eats grass"),
+    ("The wug eats grass and _s", "wug eats grass; wug eats _s"),
+    ("The wug can eat grass, _ and hay", "wug eats grass; wug eats _; wug eats hay"),
     ("The wug builds nests and _s", "wug can build nests"),
   )
-  for noun in ["cat", "zorb", "apple"] { expect heard(form.replace("_", noun)) == meaning }
+  for noun in ["cat", "zorb", "apple"] {
+    expect heard(form.replace("_", noun)) == meaning.replace("_", noun)
+  }
 }
 
 test heard {

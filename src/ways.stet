@@ -30,8 +30,8 @@ pub fn kind_of(verb: Str) -> Kind? {
 }
 
 const amounts = """
-  all also always any best ever just loads lot lots many more most mostly much no now of only plenty
-  really so some still too very well
+  all also always any best ever just loads lot lots many more most mostly much neither no now of only
+  plenty really so some still too very well
   """
 
 // These say how or when, or only point at something.
