@@ -237,3 +237,16 @@ test "where an animal lives can be asked in many ways, and saves nothing" {
   expect (line, talk.say(line).contains("The Rabbit lives in a hole,")) == (line, true)
   expect talk.titles().size == 2
 }
+
+test "later tales sometimes draw on a way of life, and only while it lasts" {
+  (said, thing, _, _) = each(examples)
+  parts = List.filled_by(60, n => "The wug has a zorble{n}.")
+  tales = after(["Wugs {said}"] + parts[..30] + ["Wugs don't {said}"] + parts[30..]).mythology.tales
+  origin = tales.find_where(tale => tale.story.title.contains("Came to")) else panic("it's told")
+  loss = tales.find_where(tale => tale.story.title.contains("Stopped")) else panic("it's told")
+  lived = "the Wug {tales[origin].story.phrase.as_predicate(is_past: true)}"
+  openings = tales.map(tale => tale.story.paragraphs[0])
+  expect openings[origin + 1..loss].any(words => words.contains("At that time {lived}."))
+  expect openings[origin + 1..loss].any(words => not words.contains(thing))
+  expect not (openings[..origin] + openings[loss + 1..]).any(words => words.contains(thing))
+}

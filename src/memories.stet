@@ -105,6 +105,7 @@ pub fn Scene.draw_on_the_past(edit self, edit rng: Rng, everyday: [Motive] = [])
   if (old_score else @first_admitted(everyday)) is some(motive) { @plot.motive = motive }
 
   @plot.setting = rng.choice(@landmarks()) else ""
+  if @way_of_life(edit rng) is some(words) { @plot.setting.add(" {words}") }
   if @plot.mishap.accident.contains("<grip>") {
     grip = @use_feature(
       @plot.culprit,
@@ -202,6 +203,23 @@ fn Scene.landmarks(self) -> List<Text> {
     is_news = @is_in_cast(animal) and phrase.stem != @plot.phrase.stem and phrase.way() is none
     if is_news { "This was before {the(animal)} {phrase.as_gain()}." } else { none }
   })
+}
+
+// Sometimes sets the scene by how one of the two lived at the time.
+fn Scene.way_of_life(edit self, edit rng: Rng) -> Text? {
+  claim @elaborates(old self)
+
+  for animal in [copy @plot.hero, copy @plot.culprit] {
+    has_any = @mythology.tales[..@at].any(tale => lives.way_in(tale, animal) is not none)
+    if has_any
+        and rng.below(2) == 0
+        and @use_feature(animal, told => told.way() is not none, edit rng) is some(phrase) {
+      lived = phrase.as_predicate(is_past: true)
+      if not @plot.motive.words.contains(lived) { return "At that time {the(animal)} {lived}." }
+    }
+  }
+
+  none
 }
 
 fn Scene.is_in_cast(self, animal: Str) -> Bool { animal == @plot.hero or animal == @plot.culprit }

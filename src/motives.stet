@@ -2,6 +2,7 @@
 import ./mythology { Tale }
 import ./narration { Motive, Story }
 import ./phrases { Phrase }
+import ./ways { Kind }
 
 const ill_will: List<Text> = [
   "One slow afternoon <culprit> was bored, which was always bad news for somebody.",
@@ -74,8 +75,22 @@ pub fn to_pass_on(earlier: Story) -> Motive {
   }
 }
 
+// Nobody does anything in these, so they take only what the way of life does.
+table grudge_over(kind: Kind) -> Str {
+  :live  => "was so snug there that <culprit> grew jealous"
+  :eat   => "the noise at mealtimes was too much for <culprit>"
+  :like  => "was so happy about it that <culprit> grew jealous"
+  :hate  => "was so grumpy about it that <culprit> was quite fed up"
+  :fear  => "was in such a state about it that there was no peace for <culprit>"
+  :chase => "there was always dust all over <culprit>'s clean sheets"
+}
+
 pub fn envy_of(feature: Phrase) -> Motive {
   had = feature.as_predicate(is_past: true)
+  if feature.way() is some(way) {
+    return Motive { is_trick: true, words: "Now <hero> {had}, and {grudge_over(way.kind)}." }
+  }
+
   Motive {
     is_trick: true,
     words: "Now <hero> {had}, and was so proud of it that <culprit> grew jealous.",
