@@ -4,23 +4,24 @@ import ./clauses
 import ./english { is_plural, singular }
 import ./lists
 import ./reading { content_of, determiners }
-import ./sentences { first_link, is_verb_form, link_of }
+import ./sentences { Link, first_link, is_verb_form, link_of }
 import ./verbs
 import ./vocabulary { is_among, is_common_animal, is_known_look, is_look }
-import ./ways { Way }
+import ./ways { Owned, Way }
 
-// The first of a list. Its `verb` is marked, and as it was typed.
-data Head { verb: Text, way: Way, is_denied: Bool, follows_is: Bool }
+// The first of a list. Its `verb` is marked, and as it was typed. It `follows` any earlier
+// "has" or "is".
+data Head { verb: Text, way: Way, is_denied: Bool, follows: Link? }
 
 pub fn plainly(spoken: [Text]) -> List<Text> {
   words = with_looks_joined(spoken)
   var plain = List<Text>(), rest = words[..], head: Head? = none
-  var is_denied = false, follows_is = false
+  var is_denied = false, follows: Link? = none
   loop {
     piece = rest[..first_link(rest)]
     is_denied = is_denied or piece.any(word => word is "not" | "never")
     if way_in(piece) is some((verb, way)) {
-      head = Head { verb, way, is_denied, follows_is }
+      head = Head { verb, way, is_denied, follows }
       plain.extend(piece)
     } else if head is some(first) and as_item(first, plain.last() else "", rest) is some(item) {
       plain.append(item)
@@ -35,7 +36,7 @@ pub fn plainly(spoken: [Text]) -> List<Text> {
     plain.push(link)
     rest = rest[1..]
     if link_of(link) == :also { is_denied = false } else { head = none }
-    if link_of(link) is some(:has | :being) { follows_is = link_of(link) == :being }
+    if link_of(link) is some(:has | :being) { follows = link_of(link) }
   }
 }
 
@@ -113,7 +114,7 @@ const not_items = """
 fn as_item(head: Head, joint: Text, words: [Text]) -> List<Text>? {
   piece = words[..first_link(words)]
   start = try piece.find_where(word => not is_among(word, "not only just also sometimes"))
-  (lead, thing) = (piece[..start], without_too(piece[start..]))
+  (lead, thing) = (piece[..start], with_owner(without_too(piece[start..]), head.way))
   is_last = link_of(words.get(piece.size) else "") != :also
   if (joint == "," and is_last and lead.is_empty())
       or thing.any(word => is_among(singular(word), not_items) or clauses.is_about_asking(word))
@@ -144,6 +145,13 @@ fn without_too(thing: [Text]) -> [Text] {
   }
 }
 
+// In "the cat's claws and sharp teeth", the teeth are the cat's too.
+fn with_owner(thing: [Text], first: Way) -> List<Text> {
+  (some(part), some(noun)) = (first.part, thing.last()) else return thing
+  if not (vocabulary.is_known_part(noun) and thing[..thing.size - 1].all(is_look)) { return thing }
+  Way { kind: first.kind, part: Owned { ..part, noun } }.as_knack()[1..]
+}
+
 // As "cows and pigs have tails" does. Only so many names are tried, to keep to linear time.
 fn begins_a_subject(words: [Text]) -> Bool {
   var rest = words
@@ -162,18 +170,18 @@ fn is_plainly_a_thing(way: Way, head: Head) -> Bool {
   if way.part is not none { return way.words.is_empty() }
   words = way.first_noun()
   (some(first), some(noun)) = (words.first(), words.last()) else return false
-  if vocabulary.is_known_part(noun)
+  if (vocabulary.is_known_part(noun) and head.follows == :has)
       or words[1..].any(word => is_verb_form(word) and singular(word) != "fly") {
     return false
   }
 
   if is_among(first, determiners) { return not words[..words.size - 1].any(is_common_animal) }
-  if head.follows_is and is_look(noun) { return false }
+  if head.follows == :being and is_look(noun) { return false }
 
   // Another verb would agree with the first, as "flies" does with "eats".
   may_be_a_verb = is_plural(first) == is_plural(head.verb)
   if is_verb_form(first) {
-    return first == "flies" and not may_be_a_verb and not head.follows_is
+    return first == "flies" and not may_be_a_verb and head.follows != :being
   }
 
   if way.kind == :live and not (is_plural(noun) and head.way.words.any(word => is_plural(word))) {
@@ -181,5 +189,5 @@ fn is_plainly_a_thing(way: Way, head: Head) -> Bool {
   }
 
   words[..words.size - 1].all(is_look)
-    or (not is_plural(first) and (head.follows_is or not may_be_a_verb))
+    or (not is_plural(first) and (head.follows == :being or not may_be_a_verb))
 }

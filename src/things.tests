@@ -15,6 +15,8 @@ test "each thing in a list is a way of life" {
     ("The wug chases cats and dogs and has wings", "chases cats; chases dogs; has wings"),
     ("The wug is afraid of the dark and loud noises", "fears the dark; fears loud noises"),
     ("Why are wugs scared of cats and of dogs?", "fears cats; fears dogs"),
+    ("The wug is afraid of dogs and sharp teeth", "fears dogs; fears sharp teeth"),
+    ("The wug is scared of cats' claws and teeth", "fears the Cat's claws; fears the Cat's teeth"),
     ("Wugs live in water and on land", "lives in water; lives on land"),
     ("The wug lives in trees and caves", "lives in trees; lives in caves"),
     ("Wugs don't eat jam and hay", "doesn't eat jam; doesn't eat hay"),

@@ -22,6 +22,8 @@ data Context {
   // Whether the clause has had a verb, and whether the latest was a marked one.
   has_verb: Bool = false,
   follows_a_mark: Bool = false,
+  // The latest verb was "is" or "has", so that another would end in "s".
+  is_singular: Bool = false,
 }
 
 pub fn with_marks(sentence: [Text]) -> List<Text> {
@@ -36,6 +38,8 @@ pub fn with_marks(sentence: [Text]) -> List<Text> {
     rest = rest[end + 1..]
     context = Context {
       opener: closer,
+      is_singular: closer is "is" | "was" | "has"
+        or (link_of(closer) == :also and context.is_singular),
       has_verb: link_of(closer) is some(link)
         and (link != :also or context.has_verb or piece.any(is_verb_form)),
       follows_a_mark: link_of(closer) == :also
@@ -55,7 +59,8 @@ fn with_mark(piece: [Text], context: Context) -> List<Text>? {
     subject = subject_in(before, context, verb, is_afraid) else continue
     if piece[at] == "like" and may_compare(subject, rest, context) { continue }
     denial: List<Text> = if means_stop(piece[at]) { ["not"] } else { [] }
-    return before + denial + ["{mark}{verb}"] + rest
+    is_ability = verb == "like" and link_of(context.opener else "") == :can  // "Can't" is no hate.
+    return before + denial + ["{mark}{if is_ability { "love" } else { verb }}"] + rest
   }
 
   none
@@ -92,7 +97,7 @@ fn verb_at(words: [Text]) -> (Text, [Text])? {
   next = try rest.first()
   is_whole = match singular(verb) {
     "come" => next == "out" and rest.get(1) is not some("of" | "from")
-    "roll" => is_among(next, "in on around about over up down")
+    "roll" => is_among(next, "in into on around about over up down")
     "give" | "bury" => not is_among(next, "it them him me of")
     plain => ways.kind_of(plain) is not none and ways.read_from([plain] + rest) is not none
   }
@@ -128,6 +133,7 @@ fn subject_in(before: [Text], context: Context, verb: Text, is_afraid: Bool) -> 
   has_verb = name[1..].any(word => is_verb_form(word) and (word != "fly" or verb == "like"))
   is_no_name = vocabulary.is_known_adjective(noun)
     or (is_known_part(noun) and (context.has_verb or ways.kind_of(singular(verb)) is none))
+    or vocabulary.count_in(noun) is not none
     or noun.ends_with("'s")
     or is_among(singular(noun), comparing_verbs)
   if has_verb or is_no_name { none } else { subject }
@@ -140,7 +146,7 @@ fn is_pronoun(word: Text) -> Bool { word is "it" | "he" | "she" | "they" }
 // Whether "like" may be as it is in "the wug yodels like a goat", and not in "wugs like cheese".
 fn may_compare(subject: [Text], thing: [Text], context: Context) -> Bool {
   // "birds like owls eat mice"
-  if thing.get(1) is some(word) and is_verb_form(word) { return true }
+  if thing is [first, word, ..] and is_plural(first) and is_verb_form(word) { return true }
   has_do = subject.any(word => word is "do" | "does" | "did")
   is_of_one = thing.first() is some("a" | "an")
   name = content_of(subject)
@@ -152,6 +158,7 @@ fn may_compare(subject: [Text], thing: [Text], context: Context) -> Bool {
     // "Wugs have wings, like cheese and hate baths", but not "wugs have spots, like leopards".
     is_listed = link_of(context.closer else "") == :also and not thing.any(is_common_animal)
     return is_of_one
+      or context.is_singular
       or subject.has("just")
       or subject.has("not")
       or (context.opener == "," and not is_listed)

@@ -143,3 +143,12 @@ test "no mark ever gets into a name or a feature" (picks: List<u8>) {
     "{reading.reading_of(line, ["yak"]).questions.map(asked => asked.feature())}".has('_'),
   ) == (line, false)
 }
+
+test heard {
+  "Why do cats hate getting wet?"           => "cat hate getting wet"
+  "Why do dogs like long walks?"            => "dog like long walks"
+  "Why can't the wug like jam?"             => "wug not like jam"
+  "The wug is fast and like lightning"      => "wug fast body"
+  "The cat has fur and nine lives in total" => "cat fur; cat nine lives"
+  "Why do hedgehogs roll into a ball?"      => "hedgehog roll into a ball"
+}
