@@ -113,8 +113,17 @@ pub fn tell(edit mythology: Mythology, questions: [Question]) -> Text {
 
   // A home that can't come last may have a time once its loss is told, later in the line.
   loop {
+    invariant grows_for(questions, old mythology, mythology)
+    invariant if all_settled(questions, old mythology) { mythology == old mythology }
+
+    spec start = mythology
     told = mythology.tales.size
     for done, question in questions {
+      invariant grows_for(questions, old mythology, mythology)
+      invariant if all_settled(questions, old mythology) { mythology == old mythology }
+      invariant mythology.tales.size > told
+        or (mythology == start and all_settled(questions[..done], start))
+
       spec before = mythology
       settle(edit mythology, question, alongside: questions)
       proof one_more_question(questions, done, old mythology, before, mythology)
@@ -129,15 +138,20 @@ fn settle(edit mythology: Mythology, question: Question, alongside: [Question]) 
   claim mythology.grew_from(old mythology)
   claim adds_only_steps(question.steps(), old mythology, mythology)
   claim adds_no_opposites(old mythology, mythology)
-  claim is_settled(question, mythology)
+  claim mythology.tales.size > (old mythology).tales.size
+    or (mythology == old mythology and is_settled(question, mythology))
   claim if is_settled(question, old mythology) { mythology == old mythology }
 
   steps = question.steps()
   if teller.opposite_of(mythology, question) is not none { return }
   for done, step in steps {
+    invariant mythology.tales.size > (old mythology).tales.size
+      or (mythology == old mythology
+        and every earlier in steps[..done] { earlier.is_closed(mythology) })
+
     spec before = mythology
     _ = teller.answer(edit mythology, step, alongside)
-    proof one_more_step(steps, done, old mythology, before, mythology)
+    proof growth_adds_up(old mythology, before, mythology)
   }
 
   proof steps_add_no_opposites(question, steps, old mythology, mythology)
@@ -194,6 +208,12 @@ spec fn is_settled(question: Question, mythology: Mythology) -> Bool {
 
 spec fn all_settled(questions: [Question], mythology: Mythology) -> Bool {
   every question in questions { is_settled(question, mythology) }
+}
+
+spec fn grows_for(questions: [Question], earlier: Mythology, later: Mythology) -> Bool {
+  later.grew_from(earlier)
+    and adds_only_for(questions, earlier, later)
+    and adds_no_opposites(earlier, later)
 }
 
 spec fn adds_only_steps(steps: [Question], earlier: Mythology, later: Mythology) -> Bool {

@@ -36,7 +36,7 @@ pub fn end_of(mythology: Mythology, animal: Str, phrase: Phrase) -> Size? {
 }
 
 pub fn begins_a_home(tale: Tale, animal: Str) -> Bool {
-  tale.event.gained is not none and way_in(tale, animal)?.kind == :live
+  tale.event.gained is not none and tale.story.hero == animal and tale.story.phrase.is_home()
 }
 
 // Returns the position of the origin of the home that the animal has just before this position.
@@ -55,7 +55,14 @@ pub data Turn { event: Event, first: Int, last: Int, left: Way? = none }
 
 // Returns none if no rival has any bearing on the question's tale.
 pub fn turn_for(mythology: Mythology, question: Question) -> Turn? {
-  is_home = (try question.phrase.way()).kind == :live
+  claim if result is some(turn) {
+    question.phrase.form == :knack
+      and question.phrase.way() is not none
+      and is_enough(turn.event, question, mythology)
+  }
+
+  if question.phrase.way() is none { return none }
+  is_home = question.phrase.is_home()
   rivals = rivals_of(mythology, question)
   (tales, animal, event) = (mythology.tales, question.animal, question.least_event())
   first_rival = try tales.find_where(tale => mentions(tale, rivals))
@@ -82,6 +89,11 @@ pub fn turn_for(mythology: Mythology, question: Question) -> Turn? {
 
 // Waits for the earlier home to end, if it does in time, and otherwise moves out of it.
 fn after_home(turn: Turn, mythology: Mythology, animal: Str, home: Phrase) -> Turn {
+  claim result.first >= turn.first and result.last == turn.last
+  claim result.event.gained == turn.event.gained
+  claim result.event.lost == turn.event.lost or result.event.lost == home.of(animal)
+  claim every need in turn.event.used { result.event.used.has(need) }
+
   if end_of(mythology, animal, home) is some(end)
       and mythology.window(turn.event) is some(window)
       and end < window.last {
@@ -108,4 +120,26 @@ fn mentions(tale: Tale, features: [Feature]) -> Bool {
   (tale.event.gained is some(gained) and features.has(gained))
     or (tale.event.lost is some(lost) and features.has(lost))
     or tale.event.used.any(used => features.has(used))
+}
+
+// The terms that the claims use.
+
+// Whether the event does all that the question asks, and loses nothing more, unless it's a move.
+pub spec fn is_enough(event: Event, question: Question, mythology: Mythology) -> Bool {
+  (every need in question.least_event().used { event.used.has(need) })
+    and if question.is_missing {
+      event.gained is none and event.lost == question.feature()
+    } else {
+      event.gained == question.feature()
+        and (event.lost is not some(left) or is_moving_from(left, question, mythology))
+    }
+}
+
+// Whether the question is of a home, and an earlier tale gives the same animal this one.
+pub spec fn is_moving_from(left: Feature, question: Question, mythology: Mythology) -> Bool {
+  question.phrase.is_known_home() and any tale in mythology.tales {
+    tale.story.hero == question.animal
+      and tale.story.phrase.is_known_home()
+      and left == tale.story.phrase.of(question.animal)
+  }
 }

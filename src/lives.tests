@@ -136,6 +136,7 @@ test "neither the hero nor a mere thing is ever the culprit" {
 test "the mouse fears the cat's claws only while the cat has them" {
   var talk = after(["Why is the mouse afraid of the cat's claws?"])
   expect talk.mythology.tales.map(tale => tale.story.culprit) == ["cat"]
+  expect talk.mythology.tales[0].story.mishap is "falling saucepans" | "bedtime story"
   expect talk.say("Does the cat have claws?").starts_with("The Cat has claws,")
   _ = talk.say("Why does the cat have no claws?")
   _ = talk.say("Why does the cat have claws?")

@@ -57,6 +57,14 @@ pub spec fn Event.is_fair(self) -> Bool {
   }
 }
 
+// The only way for one animal to both gain and lose in a tale is to come to a new home.
+pub spec fn Tale.is_move(self) -> Bool {
+  @story.phrase.is_known_home()
+    and @event.gained == @story.phrase.of(@story.hero)
+    and @event.lost is some(left)
+    and left.animal == @story.hero
+}
+
 fn Event.may_precede(self, later: Event) -> Bool {
   if later.gained is some(gained) and @shows(gained) { return false }
   not (@lost is some(lost) and later.shows(lost))
@@ -126,7 +134,7 @@ pub fn Mythology.allows(self, event: Event, at: Int) -> Bool {
 
 // Adds the tale at this position, or returns false if that would make any tale untrue.
 pub fn Mythology.insert(edit self, at: Int, take tale: Tale) -> Bool {
-  proved require tale.event.is_fair()
+  proved require tale.event.is_fair() or tale.is_move()
   claim result == (old self).has_room((old tale).event, at)
 
   // The tales already told keep their words and their order.

@@ -89,7 +89,13 @@ pub fn Phrase.way(self) -> Way? {
   ways.read_from([kind.name] + (try rest).words().map(word => "{word}"))
 }
 
-pub fn Phrase.is_home(self) -> Bool { @way()?.kind == :live }
+pub fn Phrase.is_home(self) -> Bool {
+  claim if result { @form == :knack }
+
+  @way()?.kind == :live
+}
+
+pub spec fn Phrase.is_known_home(self) -> Bool { @is_home() returns _ and @is_home() }
 
 // Liking a thing and hating it are opposites.
 pub fn Phrase.opposes(self, other: Phrase) -> Bool {

@@ -15,6 +15,7 @@ import ./mythology {
 import ./narration { Plot }
 import ./phrases { Phrase }
 import ./vocabulary { Cause }
+import ./ways { Way }
 
 part proofs/teller
 
@@ -52,9 +53,13 @@ pub fn answer(edit mythology: Mythology, question: Question, alongside: [Questio
     or (result is some(at)
       and mythology.tales[..at] + mythology.tales[at + 1..] == (old mythology).tales)
   claim mythology.grew_from(old mythology)
+  claim mythology == old mythology or mythology.tales.size > (old mythology).tales.size
 
   // There's always a tale, unless those already told leave no time for one.
-  claim if result is none { question.is_ruled_out(old mythology) }
+  claim if result is none {
+    question.has_no_time(old mythology) and mythology == old mythology
+  }
+
   claim question.is_closed(mythology)
   claim if question.is_closed(old mythology) { mythology == old mythology }
 
@@ -115,7 +120,8 @@ pub fn opposite_of(mythology: Mythology, question: Question) -> Size? {
 }
 
 fn draft(mythology: Mythology, question: Question, alongside: [Question]) -> Draft? {
-  claim if result is none { question.is_ruled_out(mythology) }
+  claim if result is none { question.has_no_time(mythology) }
+  claim if result is not none { not question.is_crowded_out(mythology) }
   claim if result is some(Draft { at, tale }) {
     mythology.has_room(tale.event, at)
       and question.is_truly_told_by(tale)
@@ -128,10 +134,10 @@ fn draft(mythology: Mythology, question: Question, alongside: [Question]) -> Dra
   named = named_culprit(mythology, question, alongside)
   choices = candidates(mythology, question, named, edit rng)
   for tried, mishap in choices {
-    invariant if tried == choices.size { question.is_ruled_out(mythology) }
+    invariant if tried == choices.size { question.has_no_time(mythology) }
 
     for tries in 0..tries_per_mishap {
-      invariant if tries > 0 and tried == choices.size - 1 { question.is_ruled_out(mythology) }
+      invariant if tries > 0 and tried == choices.size - 1 { question.has_no_time(mythology) }
 
       cast = find_cast(mythology, question, alongside, named, mishap, edit rng) else break
       event = event_of(mythology, question.phrase, least, cast, mishap) else continue
@@ -139,6 +145,10 @@ fn draft(mythology: Mythology, question: Question, alongside: [Question]) -> Dra
 
       // The later of two draws, since a late tale has more of a past to draw on.
       at = max(rng.between(window.first, window.last), rng.between(window.first, window.last))
+      if among_rivals is not none {
+        proof a_lesser_event_has_room(mythology, least, event, at)
+      }
+
       turn = mythology.tales.size
       is_trick = rng.below(5) < 3
       plot = Plot {
@@ -190,22 +200,14 @@ fn candidates(
 
   claim every mishap in result {
     if mishap.cause == :winning {
-      question.phrase.look == ""
+      question.phrase.look == "" and question.phrase.way() is none
     } else {
       (mishap.cause is :losing | :giving_up) == question.is_missing
     }
   }
 
-  // A way of life is never won in a contest.
   if question.phrase.way() is some(way) {
-    if question.is_missing {
-      return freshest(mythology, :giving_up, edit rng) + [mishaps.last_resort_for_giving_up]
-    }
-
-    is_about_culprit = named is not none
-    return freshest(mythology, way.kind.cause, edit rng)
-        .filter(mishap => mishap.is_about_culprit == is_about_culprit)
-      + [mishaps.last_resort_for_way]
+    return candidates_for_way(mythology, way, question.is_missing, named is not none, edit rng)
   }
 
   if question.is_missing {
@@ -228,11 +230,37 @@ fn candidates(
     + [if is_knack { mishaps.last_resort_for_knack } else { mishaps.last_resort_for_part }]
 }
 
+fn candidates_for_way(
+  mythology: Mythology,
+  way: Way,
+  is_missing: Bool,
+  is_about_culprit: Bool,
+  edit rng: Rng,
+) -> List<Mishap> {
+  claim result.last() is some(last) and last.is_passive
+  claim every mishap in result {
+    mishap.cause != :winning and (mishap.cause is :losing | :giving_up) == is_missing
+  }
+
+  if is_missing {
+    return freshest(mythology, :giving_up, edit rng) + [mishaps.last_resort_for_giving_up]
+  }
+
+  freshest(mythology, way.kind.cause, edit rng, is_about_culprit and way.part is none)
+    + [mishaps.last_resort_for_way]
+}
+
 // The mishaps of one kind, with those that have been told least often first.
-fn freshest(mythology: Mythology, cause: Cause, edit rng: Rng) -> List<Mishap> {
+fn freshest(
+  mythology: Mythology,
+  cause: Cause,
+  edit rng: Rng,
+  is_about_culprit: Bool = false,
+) -> List<Mishap> {
   claim every mishap in result { mishap.cause == cause }
 
-  var fitting = mishaps.caused_by(cause)
+  var fitting =
+    mishaps.caused_by(cause).filter(mishap => mishap.is_about_culprit == is_about_culprit)
   rng.shuffle(edit fitting)
   fitting.sort_by(mishap => mythology.tales.count(tale => tale.story.mishap == mishap.name))
   fitting
@@ -318,6 +346,20 @@ fn event_of(
   cast: Cast,
   mishap: Mishap,
 ) -> Event? {
+  claim if mishap.is_passive and mishap.cause != :winning { result == least }
+  claim if result is some(made) {
+    if mishap.cause == :winning {
+      made.gained == phrase.of(cast.culprit)
+        and made.lost == phrase.of(cast.hero)
+        and (every need in phrase.needs(cast.hero) { made.used.has(need) })
+        and (every need in phrase.needs(cast.culprit) { made.used.has(need) })
+    } else {
+      made.gained == least.gained
+        and made.lost == least.lost
+        and every need in least.used { made.used.has(need) }
+    }
+  }
+
   var event = if mishap.cause == :winning {
     used = phrase.needs(cast.hero) + phrase.needs(cast.culprit)
     Event { gained: phrase.of(cast.culprit), lost: phrase.of(cast.hero), used }
@@ -338,7 +380,18 @@ fn event_of(
 // too. Only the tales in which the feature could have been had are read.
 fn window_for(mythology: Mythology, question: Question, event: Event, turn: Turn?) -> Window? {
   // The words always leave room for an event that needs nothing else.
-  claim if event == question.least_event() { (result is none) == mythology.rules_out(event) }
+  claim if turn is some(among) {
+    if result is some(window) {
+      among.first <= window.first and window.last <= among.last
+    } else {
+      every at in among.first..=among.last { not mythology.has_room(event, at) }
+    }
+  }
+
+  claim if turn is none and event == question.least_event() {
+    (result is none) == mythology.rules_out(event)
+  }
+
   claim if result is some(window) {
     every at in window.first..=window.last { mythology.has_room(event, at) }
   }
@@ -400,6 +453,18 @@ pub spec fn Question.is_ruled_out(self, mythology: Mythology) -> Bool {
   @least_event() returns _ and mythology.rules_out(@least_event())
 }
 
+// Whether the only such times are out of turn, as when a new home would have to come before an old.
+pub spec fn Question.is_crowded_out(self, mythology: Mythology) -> Bool {
+  @phrase.form == :knack
+    and lives.turn_for(mythology, self) returns _
+    and lives.turn_for(mythology, self) is some(turn)
+    and every at in turn.first..=turn.last { not mythology.has_room(turn.event, at) }
+}
+
+pub spec fn Question.has_no_time(self, mythology: Mythology) -> Bool {
+  @is_ruled_out(mythology) or @is_crowded_out(mythology)
+}
+
 // As a long neck and a short one are, on the same animal.
 pub spec fn are_opposed(one: Feature, other: Feature) -> Bool {
   one.animal == other.animal
@@ -419,10 +484,10 @@ pub spec fn Question.is_opposed_by(self, tale: Tale) -> Bool {
       or (told.animal == @animal and tale.story.phrase.opposes(@phrase)))
 }
 
-// Whether the question has its tale, or can never have one.
+// Whether the question has its tale, or there's no time for one.
 pub spec fn Question.is_closed(self, mythology: Mythology) -> Bool {
   opaque
-  (any tale in mythology.tales { @is_answered_by(tale) }) or @is_ruled_out(mythology)
+  (any tale in mythology.tales { @is_answered_by(tale) }) or @has_no_time(mythology)
 }
 
 // Whether the tale's record is of the animals and the feature that its story names, with all that
@@ -434,9 +499,9 @@ pub spec fn Question.is_truly_told_by(self, tale: Tale) -> Bool {
   (heros, culprits) = (@phrase.of(story.hero), @phrase.of(story.culprit))
   @is_answered_by(tale)
     and story.phrase == @phrase
-    and event.is_fair()
+    and (event.is_fair() or tale.is_move())
     and (every need in @least_event().used { event.used.has(need) })
-    and if event.lost is none {
+    and if event.lost is none or tale.is_move() {
       event.gained == heros
     } else {
       event.lost == heros and (event.gained is none or event.gained == culprits)
@@ -444,14 +509,16 @@ pub spec fn Question.is_truly_told_by(self, tale: Tale) -> Bool {
 }
 
 // Whether no animal loses, unasked, a feature that an earlier tale or the same line gives it, or
-// anything that such a feature takes.
+// anything that such a feature takes, apart from the home that it moves from.
 spec fn Question.robs_nobody(
   self,
   event: Event,
   mythology: Mythology,
   alongside: [Question],
 ) -> Bool {
-  if not @is_missing and event.lost is some(lost) {
+  if not @is_missing
+      and event.lost is some(lost)
+      and not lives.is_moving_from(lost, self, mythology) {
     (every tale in mythology.tales {
       if tale.event.gained is some(gained) {
         not lost.underlies(gained) and not tale.story.phrase.needs(gained.animal).has(lost)
@@ -467,7 +534,9 @@ spec fn Question.robs_nobody(
   }
 }
 
-// Whether the feature takes nothing, or is a look that takes only its part.
+// Whether the feature takes nothing, or is a look that takes only its part. A way of life always
+// takes something.
 spec fn Question.is_simple(self) -> Bool {
-  every need in @least_event().used { @feature().is_look_of(need) }
+  (@phrase.form != :knack or (@phrase.way() returns _ and @phrase.way() is none))
+    and every need in @least_event().used { @feature().is_look_of(need) }
 }

@@ -10,9 +10,11 @@ pub fn a_line_gets_the_same_reply_again(take mythology: Mythology, line: [Questi
   tell(edit mythology, line) == reply and mythology == told
 }
 
-// It adds nothing later on either, whatever has been asked in between.
+// It adds nothing later on either, whatever has been asked in between, unless a way of life was
+// refused for being out of turn. A home that's since been left no longer has to come last.
 pub proof fn a_line_stays_settled(line: [Question], earlier: Mythology, later: Mythology) {
   require later.grew_from(earlier), all_settled(line, earlier)
+  require every question in line { is_in_turn(question, earlier) }
   claim all_settled(line, later)
 
   prove every question in line { is_settled(question, later) } by {
@@ -21,23 +23,12 @@ pub proof fn a_line_stays_settled(line: [Question], earlier: Mythology, later: M
 }
 
 proof fn stays_settled(question: Question, earlier: Mythology, later: Mythology) {
-  require later.grew_from(earlier), is_settled(question, earlier)
+  require later.grew_from(earlier), is_settled(question, earlier), is_in_turn(question, earlier)
   claim is_settled(question, later)
 }
 
-proof fn one_more_step(
-  steps: [Question],
-  done: Size,
-  start: Mythology,
-  before: Mythology,
-  after: Mythology,
-) {
-  require done < steps.size, before.grew_from(start), after.grew_from(before)
-  require every step in steps[..done] { step.is_closed(before) }
-  claim after.grew_from(start)
-  claim every step in steps[..done] { step.is_closed(after) }
-
-  growth_adds_up(start, before, after)
+spec fn is_in_turn(question: Question, mythology: Mythology) -> Bool {
+  every step in question.steps() { not step.is_crowded_out(mythology) }
 }
 
 // Only the last step has a look, and that was checked against the earlier tales.
@@ -60,13 +51,11 @@ proof fn one_more_question(
   after: Mythology,
 ) {
   require done < questions.size, before.grew_from(start), after.grew_from(before)
-  require all_settled(questions[..done], before), is_settled(questions[done], after)
   require adds_no_opposites(start, before), adds_no_opposites(before, after)
   require adds_only_for(questions, start, before)
   require every tale in after.tales { before.tales.has(tale) or is_told_for(questions[done], tale) }
-  claim after.grew_from(start), all_settled(questions[..done + 1], after)
+  claim after.grew_from(start)
   claim adds_no_opposites(start, after), adds_only_for(questions, start, after)
 
   growth_adds_up(start, before, after)
-  a_line_stays_settled(questions[..done], before, after)
 }
