@@ -61,6 +61,12 @@ pub fn turn_for(mythology: Mythology, question: Question) -> Turn? {
       and is_enough(turn.event, question, mythology)
   }
 
+  claim every at in 0..=mythology.tales.size {
+    if result is not some(turn) or turn.first <= at <= turn.last {
+      keeps_homes_in_order(question, mythology, at)
+    }
+  }
+
   if question.phrase.way() is none { return none }
   is_home = question.phrase.is_home()
   rivals = rivals_of(mythology, question)
@@ -77,10 +83,23 @@ pub fn turn_for(mythology: Mythology, question: Question) -> Turn? {
   loss = mythology.loss_of(question.feature())
   var last = loss else tales.size
   while is_home and loss is not none and home_before(mythology, animal, last) is some(origin) {
+    invariant if loss is none { last == tales.size }
+
     last = origin
   }
 
   first = (tales[..last].find_last_where(tale => mentions(tale, rivals)) else -1) + 1
+  prove if loss is none {
+    every i in first..tales.size {
+      every rival in rivals { not records(tales[i], rival) }
+    }
+  }
+
+  prove if loss is some(at) and question.phrase.look == "" {
+    records(tales[at], question.feature())
+  }
+
+  prove every at in first..=tales.size { keeps_homes_in_order(question, mythology, at) }
   turn = Turn { event, first, last }
   if not is_home { return turn }
   latest = tales[..last].last_where(tale => begins_a_home(tale, animal)) else return turn
@@ -106,6 +125,10 @@ fn after_home(turn: Turn, mythology: Mythology, animal: Str, home: Phrase) -> Tu
 }
 
 fn rivals_of(mythology: Mythology, question: Question) -> List<Feature> {
+  claim every tale in mythology.tales {
+    if is_of_another_home(tale, question) { result.has(tale.story.phrase.of(question.animal)) }
+  }
+
   is_home = question.phrase.is_home()
   mythology.tales.filter_map(tale => {
     told = tale.story.phrase
@@ -117,6 +140,8 @@ fn rivals_of(mythology: Mythology, question: Question) -> List<Feature> {
 }
 
 fn mentions(tale: Tale, features: [Feature]) -> Bool {
+  claim result == any feature in features { records(tale, feature) }
+
   (tale.event.gained is some(gained) and features.has(gained))
     or (tale.event.lost is some(lost) and features.has(lost))
     or tale.event.used.any(used => features.has(used))
@@ -142,4 +167,31 @@ pub spec fn is_moving_from(left: Feature, question: Question, mythology: Mytholo
       and tale.story.phrase.is_known_home()
       and left == tale.story.phrase.of(question.animal)
   }
+}
+
+spec fn is_of_another_home(tale: Tale, question: Question) -> Bool {
+  question.phrase.is_known_home()
+    and tale.story.hero == question.animal
+    and tale.story.phrase.is_known_home()
+    and tale.story.phrase.stem != question.phrase.stem
+}
+
+spec fn records(tale: Tale, feature: Feature) -> Bool {
+  tale.event.gained == feature or tale.event.lost == feature or tale.event.used.has(feature)
+}
+
+// A home that no tale has mentioned is come to after every tale that has any of the animal's other
+// homes in it, or else is left before them all.
+pub spec fn keeps_homes_in_order(question: Question, mythology: Mythology, at: Int) -> Bool {
+  opaque
+  question.phrase.look != ""
+    or (any tale in mythology.tales { records(tale, question.feature()) })
+    or every other in mythology.tales {
+      every i in 0..mythology.tales.size {
+        if is_of_another_home(other, question)
+            and records(mythology.tales[i], other.story.phrase.of(question.animal)) {
+          if question.is_missing { at <= i } else { i < at }
+        }
+      }
+    }
 }

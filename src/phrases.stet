@@ -90,12 +90,16 @@ pub fn Phrase.way(self) -> Way? {
 }
 
 pub fn Phrase.is_home(self) -> Bool {
-  claim if result { @form == :knack }
+  claim if result { @form == :knack and @way() is not none }
 
   @way()?.kind == :live
 }
 
 pub spec fn Phrase.is_known_home(self) -> Bool { @is_home() returns _ and @is_home() }
+
+pub spec fn Phrase.is_no_way(self) -> Bool {
+  @form != :knack or (@way() returns _ and @way() is none)
+}
 
 // Liking a thing and hating it are opposites.
 pub fn Phrase.opposes(self, other: Phrase) -> Bool {

@@ -63,6 +63,10 @@ pub fn answer(edit mythology: Mythology, question: Question, alongside: [Questio
   claim question.is_closed(mythology)
   claim if question.is_closed(old mythology) { mythology == old mythology }
 
+  claim if result is some(at) and mythology != old mythology {
+    lives.keeps_homes_in_order(question, old mythology, at)
+  }
+
   // No tales at all can stand in the way of a feature that takes nothing but its own part.
   claim if question.is_simple() { result is not none }
 
@@ -124,6 +128,7 @@ fn draft(mythology: Mythology, question: Question, alongside: [Question]) -> Dra
   claim if result is not none { not question.is_crowded_out(mythology) }
   claim if result is some(Draft { at, tale }) {
     mythology.has_room(tale.event, at)
+      and lives.keeps_homes_in_order(question, mythology, at)
       and question.is_truly_told_by(tale)
       and question.robs_nobody(tale.event, mythology, alongside)
   }
@@ -492,7 +497,7 @@ pub spec fn Question.is_closed(self, mythology: Mythology) -> Bool {
 
 // Whether the tale's record is of the animals and the feature that its story names, with all that
 // the feature takes. The hero is the one who loses, if anybody does, and then any gain is the
-// culprit's.
+// culprit's, except in a move. A way of life is never won.
 pub spec fn Question.is_truly_told_by(self, tale: Tale) -> Bool {
   opaque
   Tale { event, story } = tale
@@ -500,6 +505,7 @@ pub spec fn Question.is_truly_told_by(self, tale: Tale) -> Bool {
   @is_answered_by(tale)
     and story.phrase == @phrase
     and (event.is_fair() or tale.is_move())
+    and (event.gained is none or event.lost is none or tale.is_move() or @phrase.is_no_way())
     and (every need in @least_event().used { event.used.has(need) })
     and if event.lost is none or tale.is_move() {
       event.gained == heros
@@ -537,6 +543,5 @@ spec fn Question.robs_nobody(
 // Whether the feature takes nothing, or is a look that takes only its part. A way of life always
 // takes something.
 spec fn Question.is_simple(self) -> Bool {
-  (@phrase.form != :knack or (@phrase.way() returns _ and @phrase.way() is none))
-    and every need in @least_event().used { @feature().is_look_of(need) }
+  @phrase.is_no_way() and every need in @least_event().used { @feature().is_look_of(need) }
 }
