@@ -645,3 +645,46 @@ test "an earlier file's knacks are the origins and losses of its ways of life" w
     expect read_file("mythology.json") == two_homes.utf8()
   })
 }
+
+// In this the Wug has three homes and loses a fourth, both loves and hates mud, chases the Cat's
+// tail, and learns to eat "lots of apples" before it loses its power to eat "apples".
+const many_ways: [u8] = embed "golden/many-ways.json"
+
+test "an earlier file's homes end as the next begin, and its tales all stand" with scenarios {
+  with_tool(() => {
+    write_file("mythology.json", many_ways)
+    for (line, reply) in [
+      ("Why don't wugs live in trees?", "How the Wug Learned to Live Under Water -"),
+      ("Why don't wugs live underwater?", "How the Wug Learned to Live in Caves -"),
+      ("Why don't wugs live on the land?", "How the Wug Lost Its Power to Live on Land -"),
+      ("Where do wugs live?", "The Wug lives in caves,"),
+      ("Why do wugs like mud?", "How the Wug Learned to Love the Mud -"),
+      ("Why don't wugs like mud?", "How the Wug Learned to Hate Mud -"),
+      ("Why do wugs eat apples?", "How the Wug Learned to Eat Lots Of Apples -"),
+      ("Why don't wugs eat apples?", "How the Wug Lost Its Power to Eat Apples -"),
+      ("Do wugs eat apples?", "The Wug doesn't eat apples any more,"),
+      ("Why do wugs chase cats' tails?", "How the Wug Learned to Chase the Cat's Tail -"),
+    ] {
+      expect (line, last_reply([line]).starts_with(reply)) == (line, true)
+    }
+
+    expect last_reply(["Do wugs live in trees?"])
+      .ends_with(`any more, as you can read in "How the Wug Learned to Live Under Water".`)
+    expect read_file("mythology.json") == many_ways.utf8()
+  })
+}
+
+test "new tales fit an earlier file's homes, and the parts that its knacks name" with scenarios {
+  with_tool(() => {
+    write_file("mythology.json", many_ways)
+    _ = last_reply(["The cat has no tail", "The cat has a tail", "Wugs live on land"])
+    expect last_reply(["Wugs live in the sea"]).contains("left its home in the caves")
+    titles =
+      run_command("", input: "contents").stdout.lines().map(line => "{line.cut(' ').1 else ""}")
+    homes = titles.filter(title => title.contains(" Live "))
+    expect homes.first() == "How the Wug Came to Live on Land"
+    expect homes.last() == "How the Wug Came to Live in the Sea"
+    tails = titles.filter(title => title.ends_with(" Tail"))
+    expect tails.size == 3 and tails[1] == "How the Wug Learned to Chase the Cat's Tail"
+  })
+}

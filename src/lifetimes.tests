@@ -1,0 +1,160 @@
+// Has long, random conversations about ways of life, and follows each animal through the book as a
+// reader would: from the titles and the words, and not from the records.
+import random { Rng }
+import ./conversation
+import ./mythology { Mythology }
+import ./narration { Story }
+import ./reading
+
+// How a way of life is asked for and how tales put it, with the part that it names, if any.
+data Habit {
+  said: Text,
+  past: Text,
+  came_to: Text,
+  stopped: Text,
+  part: Text = "",
+  rival: Text = "",
+}
+
+fn home(place: Str, part: Text = "") -> Habit {
+  Habit {
+    said: "live {place}",
+    past: "lived {place}",
+    came_to: "live {place}",
+    stopped: "living {place}",
+    part,
+    rival: "home",
+  }
+}
+
+const habits: List<Habit> = [
+  home("in trees"),
+  home("underground"),
+  home("on land"),
+  home("in its shell", part: "its shell"),
+  home("on the cat's tail", part: "cat tail"),
+  Habit {
+    said: "love jam",
+    past: "liked jam",
+    came_to: "like jam",
+    stopped: "liking jam",
+    rival: "jam",
+  },
+  Habit {
+    said: "hate jam",
+    past: "hated jam",
+    came_to: "hate jam",
+    stopped: "hating jam",
+    rival: "jam",
+  },
+  Habit {
+    said: "eat hay",
+    past: "ate hay",
+    came_to: "eat hay",
+    stopped: "eating hay",
+    part: "its mouth",
+  },
+  Habit {
+    said: "fear the cat's tail",
+    past: "feared the cat's tail",
+    came_to: "fear the cat's tail",
+    stopped: "fearing the cat's tail",
+    part: "cat tail",
+  },
+]
+
+const animals: List<Text> = ["wug", "zorb"]
+
+fn random_line(edit rng: Rng) -> Text {
+  (animal, habit) = (animals[rng.below(animals.size)], habits[rng.below(habits.size)])
+  having = if rng.below(2) == 0 { "has a" } else { "has no" }
+  match rng.below(10) {
+    0 => "The cat {having} tail"
+    1 => "The {animal} {having} {if rng.below(2) == 0 { "shell" } else { "mouth" }}"
+    2 | 3 => "The {animal} has a zorble{rng.below(99)}"
+    4 | 5 => "Why doesn't the {animal} {habit.said}?"
+    else => "Why does the {animal} {habit.said}?"
+  }
+}
+
+fn reply(edit mythology: Mythology, line: Str) -> Text {
+  conversation.respond(edit mythology, reading.reading_of(line)).replace("\n", " ").lower_ascii()
+}
+
+// The positions of a habit's origin, of the tale that ends it, and of each tale that shows it.
+data Life { habit: Habit, origin: Int?, end: Int?, shown: List<Int> }
+
+fn life_of(stories: [Story], animal: Str, habit: Habit) -> Life {
+  titles = stories.map(story => story.title.lower_ascii())
+  texts = stories.map(story => story.paragraphs.join(" ").lower_ascii())
+  origin = titles.find("how the {animal} came to {habit.came_to}")
+  expect titles.count(title => title == "how the {animal} came to {habit.came_to}") <= 1
+
+  owned = habit.part.replace("its", animal)
+  (owner, part) = owned.cut(' ')
+  noun = part else "nothing"
+  leaving =
+    "the {animal} left its home {habit.said.trim_prefix("live ").replace("trees", "the trees")}"
+  var end: Int? = none, shown = List<Int>()
+  for at, title in titles {
+    if at == origin or texts[at].replace(" still ", " ").contains("the {animal} {habit.past}") {
+      expect end is none and at >= (origin else 0)
+      shown.push(at)
+    }
+
+    if title.ends_with(noun)
+        and (title.starts_with("how the {owner} got") or title.starts_with("how the {owner} won")) {
+      expect shown.is_empty()
+    }
+
+    ends_it = title == "how the {animal} stopped {habit.stopped}"
+      or texts[at].contains(leaving)
+      or title == "how the {owner} lost its {noun}"
+      or title.ends_with("won the {owner}'s {noun}")
+    if ends_it and end is none { end = at }
+  }
+
+  Life { habit, origin, end, shown }
+}
+
+fn expect_rivals_to_take_turns(lives: [Life]) {
+  for one in lives {
+    for other in lives {
+      if one == other or one.habit.rival == "" or one.habit.rival != other.habit.rival { continue }
+      (some(start), some(next)) = (one.shown.first(), other.shown.first()) else continue
+      if start <= next { expect one.end is some(end) and end <= next }
+    }
+  }
+}
+
+test "a way of life is only shown while it lasts, and homes come one at a time" (seed: u16) {
+  set_time_limit(120s)
+  var mythology = Mythology(), rng = random.new(seed)
+  for _ in 0..30 {
+    line = random_line(edit rng)
+    first = reply(edit mythology, line)
+    expect reply(edit mythology, line) == first
+
+    // Only a home that's a part can be left with no time.
+    if first.starts_with("by the tales") {
+      expect line.contains("in its shell") or line.contains("on the cat's")
+    }
+  }
+
+  stories = mythology.tales.map(tale => tale.story)
+  for animal in animals {
+    lives = habits.map(habit => life_of(stories, animal, habit))
+    expect_rivals_to_take_turns(lives)
+    var whereabouts = "no tale tells yet"
+    for life in lives {
+      (verb, thing) = life.habit.came_to.cut(' ')
+      verdict = "the {animal} {verb}s {thing else ""},"
+      lasts = life.origin is not none and life.end is none
+      expect reply(edit mythology, "Does the {animal} {life.habit.said}?").starts_with(verdict)
+        == lasts
+      if lasts and life.habit.rival == "home" { whereabouts = verdict }
+    }
+
+    expect reply(edit mythology, "Where does the {animal} live?").starts_with(whereabouts)
+  }
+}
