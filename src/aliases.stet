@@ -314,7 +314,7 @@ pub fn are_one_way(a: Way, b: Way) -> Bool {
 }
 
 pub fn hates_what_is_liked(hate: Phrase, liking: Phrase) -> Bool {
-  claim if result { hate.form == :knack and liking.form == :knack }
+  claim if result { hate.way() is not none and liking.way() is not none }
 
   hate.noun.starts_with("hate")  // A quick test, since each question looks through every tale.
     and liking.way() is some(liked)

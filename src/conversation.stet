@@ -234,12 +234,14 @@ spec fn is_told_for(question: Question, tale: Tale) -> Bool {
   any step in question.steps() { step.is_truly_told_by(tale) }
 }
 
-// Whether any two tales that give an animal opposite looks were both there already.
+// Whether any two tales that give an animal opposites were both there already.
 spec fn adds_no_opposites(earlier: Mythology, later: Mythology) -> Bool {
   opaque
   every a in later.tales {
     every b in later.tales {
-      if give_opposite_looks(a, b) { earlier.tales.has(a) and earlier.tales.has(b) }
+      if give_opposite_looks(a, b) or give_a_liking_and_a_hate(a, b) {
+        earlier.tales.has(a) and earlier.tales.has(b)
+      }
     }
   }
 }
@@ -251,4 +253,14 @@ spec fn give_opposite_looks(a: Tale, b: Tale) -> Bool {
     and one.look != ""
     and other.look != ""
     and are_opposed(one, other)
+}
+
+spec fn give_a_liking_and_a_hate(a: Tale, b: Tale) -> Bool {
+  a.event.gained is some(one)
+    and b.event.gained is some(other)
+    and one.animal == other.animal
+    and a.story.phrase != b.story.phrase
+    and a.story.phrase.opposes(b.story.phrase) returns _
+    and b.story.phrase.opposes(a.story.phrase) returns _
+    and a.story.phrase.opposes(b.story.phrase)
 }

@@ -103,9 +103,11 @@ pub fn Question.least_event(self) -> Event {
 // A long tail takes two tales, since the animal has to get a tail first. A long neck takes one.
 pub fn Question.steps(self) -> List<Question> {
   claim result.last() == self
-  claim every step in result { step == self or step.phrase.look == "" }
+  claim every step in result {
+    step == self or (step.phrase.look == "" and step.phrase.form != :knack)
+  }
 
-  if @phrase.look == "" or @phrase.is_inborn() { return [self] }
+  if @phrase.look == "" or @phrase.form == :knack or @phrase.is_inborn() { return [self] }
   [Question { ..self, phrase: @phrase.bare() }, self]
 }
 

@@ -38,7 +38,10 @@ proof fn steps_add_no_opposites(
   earlier: Mythology,
   later: Mythology,
 ) {
-  require every step in steps { step == question or step.phrase.look == "" }
+  require every step in steps {
+    step == question or (step.phrase.look == "" and step.phrase.form != :knack)
+  }
+
   require not question.is_contradicted(earlier), adds_only_steps(steps, earlier, later)
   claim adds_no_opposites(earlier, later)
 }
