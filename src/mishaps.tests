@@ -38,3 +38,16 @@ test "each mishap has its own name" {
 }
 
 test "every cause has a mishap of its own" { expect not caused_by(each(Cause.all)).is_empty() }
+
+// "It stays there still" would be untrue after a move.
+test "the mishap for a way of life says nothing of how the hero goes on today" {
+  for mishap in ways.all + neighbours.all {
+    for sentence in "{mishap.accident} {mishap.coda}".split('.') {
+      words = words_in(sentence)
+      is_of_today = words.any(word => word is "is" | "has" | "stays" | "keeps" | "since")
+      if mishap.cause != :giving_up and words.first() is some("it" | "hero") {
+        expect (if is_of_today { sentence } else { "" }) == ""
+      }
+    }
+  }
+}

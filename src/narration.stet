@@ -140,6 +140,7 @@ fn Plot.slot(self, name: Str) -> Text {
     "verb" => if @phrase.way() is some(way) { way.as_verb() } else { @phrase.noun }
     "doing" => @way().as_doing()
     "thing" => @way().thing(own: "{the(@hero)}'s own")
+    "thing again" => @way().thing(own: "its own")
     "there" => @way().object()
     "feature" => @phrase.indefinite()
     "makings" => Part.from_name(@phrase.stem)?.makings else "a lump of river clay"

@@ -16,7 +16,7 @@ pub const all: List<Mishap> = [
       there. There was a different view every morning! By the time that they stopped, <hero> could
       not imagine being anywhere but <there>.
       """,
-    coda: "<Culprit> keeps meaning to ask for some rent.",
+    coda: "There was never a word about rent.",
     is_about_culprit: true,
   },
   Mishap {
@@ -31,7 +31,7 @@ pub const all: List<Mishap> = [
       thing left in it was <culprit>. So <hero> snuggled in, and found that there is no cosier place
       to be than <there>.
       """,
-    coda: "The frost has been over for ages, but <hero> is taking no chances.",
+    coda: "Some of that frost is still on the tops of the mountains.",
     is_about_culprit: true,
   },
   Mishap {
@@ -50,7 +50,7 @@ pub const all: List<Mishap> = [
       in time. But <hero> had had one tiny taste, and after that, porridge seemed dreadfully dull.
       What it really wanted was <thing>.
       """,
-    coda: "<Culprit> keeps well away from plates.",
+    coda: "A plate is a very silly place to be.",
     is_about_culprit: true,
   },
   Mishap {
@@ -69,7 +69,7 @@ pub const all: List<Mishap> = [
       thought that it must be a mistake. Then twelve o'clock came, and <culprit> went by, and <hero>
       gave a long, low rumble.
       """,
-    coda: "<Culprit> is always busy somewhere else at dinner time.",
+    coda: "Always read a form before you sign it.",
     is_about_culprit: true,
   },
   Mishap {
@@ -85,7 +85,7 @@ pub const all: List<Mishap> = [
       shared its blanket. On the third day they got the giggles, and when a ladder came at last,
       <hero> was quite sorry. It had never known what good company <thing> could be.
       """,
-    coda: "They go and visit the hole every year.",
+    coda: "The hole makes a very good well.",
     is_about_culprit: true,
   },
   Mishap {
@@ -104,7 +104,7 @@ pub const all: List<Mishap> = [
       <culprit>, who did not have the heart to explain. From then on, <hero> could never think of
       <thing> without feeling warm all through.
       """,
-    coda: "<Culprit> has got quite used to being hugged.",
+    coda: "Labels are tied on with double knots now.",
     is_about_culprit: true,
   },
   Mishap {
@@ -153,10 +153,10 @@ pub const all: List<Mishap> = [
       """,
     accident: """
       Up the cliff went <culprit>'s shadow, as tall as ten trees. "GOOD EVENING," boomed the Echo.
-      <Hero> did not stay to be introduced. It has believed ever since that <thing> can grow to that
-      size at any moment.
+      <Hero> did not stay to be introduced. It was quite sure that <thing> could grow to that size
+      at any moment.
       """,
-    coda: "<Culprit> has tried to explain, but <hero> never waits for the end.",
+    coda: "The Echo had only meant to be polite.",
     is_about_culprit: true,
   },
   Mishap {
@@ -172,10 +172,10 @@ pub const all: List<Mishap> = [
       """,
     accident: """
       <Hero> only wanted a clean towel. It opened the door, and "SURPRISE!" Out they all tumbled, on
-      top of it, in a heap. <Hero> trembled until Tuesday, and the mere thought of <thing> still
-      sets it off again.
+      top of it, in a heap. <Hero> trembled until Tuesday, and the mere thought of <thing> was
+      enough to set it off again.
       """,
-    coda: "It always knocks on cupboards now.",
+    coda: "It never did get its towel.",
     is_about_culprit: true,
   },
   Mishap {
@@ -187,8 +187,8 @@ pub const all: List<Mishap> = [
       """,
     accident: """
       Away went <hero> after it, over the wall, under the washing and three times round the town.
-      The hat dropped off at the first corner, but neither of them noticed. <Hero> is sure that
-      somebody in that family still has it, and so it goes after <thing> at every chance.
+      The hat dropped off at the first corner, but neither of them noticed. <Hero> was sure that
+      somebody in that family had it, and so it went after <thing> at every chance.
       """,
     coda: "The hat is still on the corner, if anybody wants it.",
     is_about_culprit: true,
@@ -205,10 +205,10 @@ pub const all: List<Mishap> = [
       """,
     accident: """
       "Wait!" shouted <hero>. "How does it end?" It set off after <culprit>. That made <culprit> go
-      faster, and that made <hero> go faster still. It has been going after <thing> ever since, and
-      all that it wants is the rest of the joke.
+      faster, and that made <hero> go faster still. Soon it was going after <thing> all day long,
+      and all that it wanted was the rest of the joke.
       """,
-    coda: "<Culprit> cannot remember the ending, and does not care to own up.",
+    coda: "The truth is that the joke never had an ending.",
     is_about_culprit: true,
   },
 ]

@@ -1,5 +1,6 @@
 // Mishaps that leave an animal with a way of life, or make it give one up. The <thing> may be one
-// or many, as "the dark" and "baths" are, so no verb has to agree with it.
+// or many, as "the dark" and "baths" are, so no verb has to agree with it. None may say that a way
+// of life goes on today, since a later tale may end it.
 import ../mishaps { Mishap }
 
 pub const all: List<Mishap> = [
@@ -18,7 +19,7 @@ pub const all: List<Mishap> = [
       saucepan. At last it took shelter <there>, and not one hailstone could get at it. The storm
       lasted forty days, and by then <hero> had put up shelves.
       """,
-    coda: "It stays there still, in case that cloud comes round again.",
+    coda: "The saucepan has a dent in it to this day.",
   },
   Mishap {
     name: "long game of hide-and-seek",
@@ -36,7 +37,7 @@ pub const all: List<Mishap> = [
       day it felt strange to be <there>. On the second day it felt snug. On the third day <hero>
       sent for its pillow.
       """,
-    coda: "As far as <hero> knows, it is still winning.",
+    coda: "Nobody has ever won a longer game.",
   },
   Mishap {
     name: "empty larder",
@@ -51,7 +52,7 @@ pub const all: List<Mishap> = [
       but <thing>. So it tried the very smallest nibble. Then it tried another, to make sure. Why,
       it was delicious! By spring, <hero> was asking for seconds.
       """,
-    coda: "It keeps its boots in the larder now.",
+    coda: "The larder turned out to be just right for boots.",
   },
   Mishap {
     name: "mixed-up pie",
@@ -68,7 +69,7 @@ pub const all: List<Mishap> = [
       been! <Hero> went round the whole world, tasting one thing after another, to find that flavour
       again. Last of all it tried <thing>, and there it was.
       """,
-    coda: "These days it does not bother with the pastry.",
+    coda: "It was even nicer without the pastry.",
   },
   Mishap {
     name: "worst day",
@@ -78,9 +79,9 @@ pub const all: List<Mishap> = [
     accident: """
       The toast burned. The boat leaked. It rained, but only on <hero>. Then, at the very end of
       that dreadful day, <hero> came upon <thing>, and waited for that to go wrong too. It did not.
-      It was the one nice thing since breakfast, and <hero> cheered up at once.
+      It was the one nice thing in the whole day, and <hero> cheered up at once.
       """,
-    coda: "Even now, nothing mends a bad day for it like <thing>.",
+    coda: "Nothing could be done about the toast.",
   },
   Mishap {
     name: "fondness dust",
@@ -98,7 +99,7 @@ pub const all: List<Mishap> = [
       <thing>, and you know how well that works. TING! A warm, fizzy feeling spread right through
       it, and it sighed a long and happy sigh.
       """,
-    coda: "The packet promised that it would wear off by teatime, but it never has.",
+    coda: "The packet promised that it would wear off by teatime, but packets will promise anything.",
   },
   Mishap {
     name: "hundred birthdays",
@@ -116,7 +117,7 @@ pub const all: List<Mishap> = [
       Wednesday, for a change, it was <thing> again. After a hundred birthdays in a row, <hero> had
       had enough to last for ever, and slammed the door.
       """,
-    coda: "If you are ever getting it a present, try socks.",
+    coda: "All that it had really wanted was socks.",
   },
   Mishap {
     name: "itching powder",
@@ -131,10 +132,10 @@ pub const all: List<Mishap> = [
       """,
     accident: """
       Oh, how it itched! <Hero> wriggled and squirmed until sunset. It happened once, it happened
-      twice, and the third time <hero> worked out what was to blame. "It must be <thing>!"
-      said <hero>.
+      twice, and the third time <hero> worked out what was to blame. "It must be <thing>!" said
+      <hero>.
       """,
-    coda: "The tin has long been empty, but the very thought still makes <hero> itch.",
+    coda: "It never once suspected the powder.",
   },
   Mishap {
     name: "falling saucepans",
@@ -149,10 +150,10 @@ pub const all: List<Mishap> = [
       """,
     accident: """
       At that very moment <hero> noticed <thing>, and leaned a little closer. CRASH! BANG!
-      CLATTER-ATTER-ANG! <Hero> dived under a blanket, and shook for a week. It never found out about
-      the saucepans. It thinks that all that noise came from <thing>.
+      CLATTER-ATTER-ANG! <Hero> dived under a blanket, and shook for a week. It never found out
+      about the saucepans. It was sure that all that noise came from <thing>.
       """,
-    coda: "It is always expecting the next crash.",
+    coda: "One of the lids is still rolling.",
   },
   Mishap {
     name: "bedtime story",
@@ -176,18 +177,18 @@ pub const all: List<Mishap> = [
     cause: :chasing,
     trick: """
       So <culprit> started a game of tag, and made up a new rule: <hero> was It until it had caught
-      <thing> three times in a row.
+      <thing again> three times in a row.
       """,
     favour: """
       So <culprit> started a game of tag, with what seemed a nice easy rule: <hero> was only It
-      until it had caught <thing> three times in a row.
+      until it had caught <thing again> three times in a row.
       """,
     accident: """
-      Off went <hero> after <thing>, round the pond, round the hill and round the pond again. Once!
-      Twice! Missed! So it had to start all over again. The Sun went down, and everybody else went
-      in to supper, but a rule is a rule.
+      Off went <hero> after <thing again>, round the pond, round the hill and round the pond again.
+      Once! Twice! Missed! So it had to start all over again. The Sun went down, and everybody else
+      went in to supper, but a rule is a rule.
       """,
-    coda: "<Hero> is It to this very day.",
+    coda: "The rules of tag are much simpler nowadays.",
   },
   Mishap {
     name: "lucky penny",
@@ -200,9 +201,9 @@ pub const all: List<Mishap> = [
       "Follow <thing>", and it forgot to write the second.
       """,
     accident: """
-      <Hero> followed <thing> slowly, and found no penny. It followed <thing> quickly, and found no
-      penny. So it decided that it was still not going fast enough, and away it went in a cloud of
-      dust.
+      <Hero> followed <thing again> slowly, and found no penny. It followed <thing again> quickly,
+      and found no penny. So it decided that it was still not going fast enough, and away it went in
+      a cloud of dust.
       """,
     coda: "The penny was under the doormat all along.",
   },
