@@ -139,7 +139,27 @@ fn rivals_of(mythology: Mythology, question: Question) -> List<Feature> {
   })
 }
 
-fn mentions(tale: Tale, features: [Feature]) -> Bool {
+// Returns the ways of life that take this part of another animal, though their records don't say
+// so. An earlier version took the tail in "chase the cat's tail" for the chaser's own.
+pub fn older_ways_naming(mythology: Mythology, part: Feature) -> List<Feature> {
+  mythology.tales.filter_map(tale => {
+    (hero, phrase) = (tale.story.hero, tale.story.phrase)
+    names_it = phrase.form == :knack
+      and is_told_as_a_knack(tale)
+      and phrase.names_an_owner()
+      and phrase.needs(hero).any(need => {
+        not tale.event.used.has(need) and aliases.mean_the_same(need, part)
+      })
+
+    if names_it { phrase.of(hero) } else { none }
+  })
+}
+
+fn is_told_as_a_knack(tale: Tale) -> Bool {
+  tale.story.title.contains(" Learned to ") or tale.story.title.contains(" Power to ")
+}
+
+pub fn mentions(tale: Tale, features: [Feature]) -> Bool {
   claim result == any feature in features { records(tale, feature) }
 
   (tale.event.gained is some(gained) and features.has(gained))

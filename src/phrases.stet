@@ -114,10 +114,12 @@ pub fn Phrase.of(self, animal: Str) -> Feature { Feature { animal, stem: @stem, 
 // What there must already be, for the animal to have this feature. Only a way of life can take
 // something of another animal's.
 pub fn Phrase.needs(self, animal: Str) -> List<Feature> {
-  claim every need in result { need.animal == animal or @form == :knack }
+  claim every need in result { need.animal == animal or @names_an_owner() }
 
   if @way() is some(way) { way.needs(animal) } else { @own_needs(animal) }
 }
+
+pub fn Phrase.names_an_owner(self) -> Bool { @way()?.part?.owner is not none }
 
 // A long tail takes a tail, and so do tail feathers, and wagging it. Running fast takes legs, and
 // being able to run.

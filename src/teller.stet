@@ -322,11 +322,11 @@ fn find_cast(
 fn is_spoken_for(part: Feature, mythology: Mythology, line: [Question]) -> Bool {
   mythology.tales.any(tale => {
     tale.event.gained is some(gained)
-      and (gained.animal == part.animal or tale.story.phrase.form == :knack)
+      and (gained.animal == part.animal or tale.story.phrase.names_an_owner())
       and (part.underlies(gained) or tale.story.phrase.needs(gained.animal).has(part))
   })
     or line.any(said => {
-      (said.animal == part.animal or said.phrase.form == :knack)
+      (said.animal == part.animal or said.phrase.names_an_owner())
         and not said.is_missing
         and (part.underlies(said.feature()) or said.phrase.needs(said.animal).has(part))
     })
@@ -413,15 +413,18 @@ fn window_for(mythology: Mythology, question: Question, event: Event, turn: Turn
   // No deed takes a look or a way of life.
   if phrase.look != "" or phrase.way() is not none { return window }
   if event.gained is some(gained) {
+    named_by = lives.older_ways_naming(mythology, gained)
     span = try mythology.window(Event { gained, used: phrase.needs(gained.animal) })
-    if mythology.tales[span.first..span.last].find_where(tale => shows(tale, gained)) is some(at) {
+    if mythology.tales[span.first..span.last].find_where(tale => shows(tale, gained, named_by))
+        is some(at) {
       window.last = min(window.last, span.first + at)
     }
   }
 
   if event.lost is some(lost) {
+    named_by = lives.older_ways_naming(mythology, lost)
     span = try mythology.window(Event { lost, used: phrase.needs(lost.animal) })
-    if mythology.tales[span.first..span.last].find_last_where(tale => shows(tale, lost))
+    if mythology.tales[span.first..span.last].find_last_where(tale => shows(tale, lost, named_by))
         is some(at) {
       window.first = max(window.first, span.first + at + 1)
     }
@@ -430,26 +433,12 @@ fn window_for(mythology: Mythology, question: Question, event: Event, turn: Turn
   if window.first <= window.last { window } else { none }
 }
 
-// Whether the tale's words may have the animal do what takes the feature.
-fn shows(tale: Tale, feature: Feature) -> Bool {
-  if names_anothers_part(tale, feature) { return true }
+// Whether the tale's words may have the animal do what takes the feature, or it has one of the
+// ways of life that the feature is `named_by`.
+fn shows(tale: Tale, feature: Feature, named_by: [Feature]) -> Bool {
+  if not named_by.is_empty() and lives.mentions(tale, named_by) { return true }
   (tale.story.hero == feature.animal or tale.story.culprit == feature.animal)
     and tale.story.paragraphs.any(paragraph => deeds.takes(paragraph, feature.stem))
-}
-
-// An earlier version's record of "to chase the cat' tail" leaves out that the tail is the Cat's.
-fn names_anothers_part(tale: Tale, part: Feature) -> Bool {
-  Event { gained, lost, used } = tale.event
-  (gained is some(knack) and takes_anothers_part(knack, part))
-    or (lost is some(knack) and takes_anothers_part(knack, part))
-    or used.any(knack => takes_anothers_part(knack, part))
-}
-
-fn takes_anothers_part(knack: Feature, part: Feature) -> Bool {
-  if not knack.stem.has('\'') { return false }
-  noun = (knack.stem.strip_prefix("to ") else return false).replace("' ", "'s ")
-  Phrase { form: :knack, stem: knack.stem, noun }.needs(knack.animal)
-    .any(need => aliases.mean_the_same(need, part))
 }
 
 // The terms that the claims use.

@@ -254,14 +254,19 @@ fn number_named(word: Str) -> Int? {
 // Whether the word is one of a list that's separated by spaces.
 pub fn is_among(word: Str, list: Str) -> Bool { list.words().has(word) }
 
+// For a long list that's searched for every tale in the book.
+pub fn set_of(list: Str) -> Set<Text> { Set.of(list.words().map(word => "{word}")) }
+
 pub fn look_named(word: Str) -> Look? {
   Look.from_name(word) else Look.all.first_where(look => is_among(word, look.synonyms))
 }
 
 // The noun has to be singular.
-pub fn part_named(noun: Str) -> Part? {
-  Part.from_name(noun) else Part.all.first_where(part => is_among(noun, part.synonyms))
-}
+pub fn part_named(noun: Str) -> Part? { try parts_by_name.get(noun) }
+
+const parts_by_name: Map<Text, Part> = Map.of_pairs(Part.all.flat_map(part => {
+  "{part.name} {part.synonyms}".words().map(word => ("{word}", part))
+}))
 
 pub fn knack_named(verb: Str) -> Knack? {
   Knack.from_name(verb) else Knack.all.first_where(knack => is_among(verb, knack.synonyms))

@@ -7,7 +7,7 @@ import ./mythology { Feature }
 import ./phrases
 import ./reading { determiners, prepositions }
 import ./sentences
-import ./vocabulary { Cause, is_adjective, is_among, is_known_part }
+import ./vocabulary { Cause, is_adjective, is_among, is_known_part, set_of }
 
 pub table Kind | past: Str | doing: Str | cause: Cause {
   live         | "lived"   | "living"   | :settling
@@ -29,18 +29,18 @@ pub fn kind_of(verb: Str) -> Kind? {
   if verb == "love" { :like } else { Kind.from_name(verb) }
 }
 
-const amounts = """
+const amounts: Set<Text> = set_of("""
   all also always any best ever just loads lot lots many more most mostly much neither no now of only
   plenty really so some still too very well
-  """
+  """)
 
 // These say how or when, or only point at something.
-const not_things = """
+const not_things: Set<Text> = set_of("""
   again alone anybody anyone anything before during each enough every everybody everyone everything
   fast faster him if it itself less me nobody nonstop nothing often once one quick quite slow
   somebody someone something sometimes such them themselves these this those together twice until us
   whatever what where while you
-  """
+  """)
 
 // Reads words such as "love lots of cheese", which begin with a plain verb.
 pub fn read_from(words: [Text]) -> Way? {
@@ -88,7 +88,7 @@ fn with_thing(way: Way, spoken: [Text]) -> Way? {
 
 fn without_first_amounts(words: [Text]) -> [Text] {
   var rest = words
-  while rest is ["a", "lot", ..] or rest.first() is some(first) and is_among(first, amounts) {
+  while rest is ["a", "lot", ..] or rest.first() is some(first) and amounts.has(first) {
     rest = rest[1..]
   }
 
@@ -99,7 +99,7 @@ fn without_first_amounts(words: [Text]) -> [Text] {
 fn without_last_amounts(words: [Text]) -> [Text] {
   var rest = words
   while rest.last() is some(last)
-      and (is_among(last, amounts) or sentences.is_article(last) or last == "either")
+      and (amounts.has(last) or sentences.is_article(last) or last == "either")
       and (last != "well" or rest.size == 1) {
     rest = rest[..rest.size - 1]
   }
@@ -121,13 +121,13 @@ fn is_a_thing(words: [Text]) -> Bool {
   is_adverb = words.size == 1
     and first.ends_with("ly")
     and not ["fly", "jelly", "olly", "lily", "chilly"].any(noun => first.ends_with(noun))
-  not (is_adverb or is_among(first, not_things) or is_a_preposition(first))
+  not (is_adverb or not_things.has(first) or is_a_preposition(first))
     and not words.all(word => word == "own" or is_among(word, determiners))
 }
 
-fn is_a_preposition(word: Text) -> Bool {
-  is_among(word, prepositions) or (word != "round" and is_among(word, directions))
-}
+const place_words: Set<Text> = set_of("{prepositions} {directions}")
+
+fn is_a_preposition(word: Text) -> Bool { word != "round" and place_words.has(word) }
 
 // Finds "its tail", "the cat's claws" or "the claws of the cat", and where it begins.
 fn part_in(thing: [Text]) -> (Size, Owned)? {
@@ -159,7 +159,7 @@ fn owned_by(name: [Text], rest: [Text]) -> Owned? {
 // Looks are left out, since "its long tail" would use one that may have no origin yet.
 fn noun_in(owned: [Text], has_several_owners: Bool) -> Text? {
   words = owned[..owned.find_where(is_a_preposition) else owned.size].filter(word => {
-    word != "own" and not is_among(word, determiners) and not is_among(word, amounts)
+    word != "own" and not is_among(word, determiners) and not amounts.has(word)
   })
 
   if words.is_empty() or words.any(word => word.ends_with("'s")) { return none }
@@ -173,6 +173,8 @@ fn noun_in(owned: [Text], has_several_owners: Bool) -> Text? {
 
 // Eating cheese takes all that eating does, and chasing a tail takes that tail, whoever's it is.
 pub fn Way.needs(self, animal: Str) -> List<Feature> {
+  claim every need in result { need.animal == animal or @part?.owner is not none }
+
   ability = phrases.knack([@kind.name])
   var needed = ability.own_needs(animal) + [ability.of(animal)]
   if @kind == :like { needed.push(phrases.knack(["love"]).of(animal)) }
