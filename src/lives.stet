@@ -14,7 +14,7 @@ pub fn way_in(tale: Tale, animal: Str) -> Way? {
 // Returns the position of the first tale in which the way of life is given up, anything that it
 // takes is lost, or the next home begins. An older file's records don't say that a home is left.
 pub fn end_of(mythology: Mythology, animal: Str, phrase: Phrase) -> Size? {
-  claim if result is some(at) { at < mythology.tales.size }
+  claim if result is some(at) { at < mythology.tales.size and phrase.way() is not none }
 
   way = try phrase.way()
   needed = [phrase.of(animal)] + way.needs(animal)

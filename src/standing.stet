@@ -60,6 +60,7 @@ fn standing_of(mythology: Mythology, question: Question) -> Standing {
   // It's said to be gone just when a tale takes it away, and then that tale is named.
   claim (result is :lost(_)) == any tale in tales { takes_away(tale, question) }
   claim if result is :lost(at) { at < tales.size and takes_away(tales[at], question) }
+  claim if result is :ended(_) | :lives_elsewhere(_) { question.phrase.way() is not none }
   claim if result is :has_opposite(at) { at < tales.size and gives_opposite(tales[at], question) }
 
   // An animal is only said to have what a tale's record shows, and its origin is named before any
