@@ -18,3 +18,9 @@ test "$(sort -u titles | wc -l)" -eq 1000
 
 describe | "$PROGRAM" > again
 echo book | "$PROGRAM" | cmp - book
+
+# One animal moves 300 times, and its homes come in the order of asking.
+for n in $(seq 1 301); do echo "the wug lives in cave$n"; done | "$PROGRAM" homes.json > moves
+test "$(tr '\n' ' ' < moves | grep -o 'left its home' | wc -l)" -eq 300
+echo contents | "$PROGRAM" homes.json | sed -n 's/.*Cave//p' > order
+seq 1 301 | cmp - order
