@@ -2,7 +2,7 @@
 
 ## Open questions about the spec
 - **Is "doesn't love" a hate, as "doesn't like" is?** Taken as no. It gives the liking up, as
-  "stopped liking" does, since an older book may have that loss.
+  "stopped liking" and "can't like" do, since an older book may have that loss.
 - **Do "lists" include lists of things?** Taken as yes, so "eats grass and leaves" now gives two
   foods, where it gave only the grass. "Lives in water and on land" gives two homes, and so a move.
 - **Does the whale live in water, if it lives in the sea?** Taken as no, since different words are
@@ -139,6 +139,7 @@
   come, the teller says that there was never a time for it.
 - "Like" is only read as a verb where it can't well be a comparison. In a list of things, words that
   may be a verb and its object are skipped, so "wugs like jam and ice cream" only gives the jam.
+- "How did it come to chase cats?" asks for an origin, and "Why did it stop eating meat?" for a loss.
 - If an older book has several origins for what's now one way of life, they all stay in it, and a
   question brings one of them.
 - The tales in one reply are printed in mythical order, each with a remark on where it now falls.

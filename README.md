@@ -36,6 +36,32 @@ at the end of the book and names the tale that shows it, or says that no tale te
 quotes a question to type for the feature's origin, and for a whole part or an ability, another for
 its loss.
 
+## Ways of life
+You can ask how an animal lives, too:
+
+| Say that it | How the Wug Came to... |
+|-|-|
+| lives in, on or under something, or underground or underwater | Live in Trees |
+| eats something | Eat Cheese |
+| likes or loves it | Like Mud |
+| hates it, or doesn't like it | Hate Baths |
+| fears it, or is afraid, scared or frightened of it | Fear the Dark |
+| chases it | Chase Cats |
+
+If the thing is an animal that the teller knows or the book has, that's the culprit. If it's a part,
+such as "the cat's claws" or "its tail", the way of life lasts only while the owner has that part.
+"Why don't cows eat meat?" tells how the Cow stopped, for good. Liking and hating one thing are
+opposites, so the second is refused.
+
+An animal has one home at a time, and a new one is a move from the last. The teller can't know that
+the sea is water, so different words are different homes: a whale that lives in the sea will leave
+it to live in water. "Where does the whale live?" gives its home at the end of the book, and saves
+nothing.
+
+In an older book, a tale such as "How the Dog Learned to Chase Cats" is still that one origin, and
+each saved home ends when the next begins.
+
+## What the teller can't follow
 An animal's name never holds a word such as why, say, called, than, because, if or in. So the teller
 can't follow "Why is the elephant bigger than the mouse?" It says that it didn't catch that, and
 saves nothing.
@@ -49,6 +75,7 @@ After "Why does the cheetah have spots?", nobody can tell whether "Why are they 
 spots or the cheetah. So after one animal's parts, a "why are they" question saves nothing, and the
 teller asks you to name what you mean. A statement, such as "They are floppy", stays with the parts.
 
+## Saving
 The tales are kept in mythology.json, in the current folder. `tmp/cow other.json` keeps a separate
 mythology. If the file can't be read or saved, the program says so and exits with 1.
 
@@ -64,21 +91,25 @@ Of each new tale's record, it's proved that:
 - It's of the feature that was asked about, and uses all that the feature takes, as flying takes
   wings.
 - A contest's winner and loser are different animals, and the winner gains the very part or ability
-  that the loser loses.
+  that the loser loses. A way of life is never won.
 - No animal loses, unasked, a feature that an earlier tale or the same line gives it, or anything
-  that such a feature takes.
+  that such a feature takes. The one exception is an earlier home, in the tale of a new one.
+- A home that no tale has mentioned is come to after every tale whose record has another of that
+  animal's homes. If it's asked about as left, that goes before them all.
 
 Of a whole line, once it has been read as questions, it's proved that:
 - Each feature gets its tale, unless its opposite has been told, or the earlier tales leave no time
   at which the animal has all that it takes and could gain or lose it. There's always a time for a
-  feature that takes nothing, or only its own part, such as a tail, no tail or a curly tail.
+  feature that takes nothing, or only its own part, such as a tail, no tail or a curly tail. For a
+  home, a liking or a hate, only the times that src/lives.stet gives as its turn count.
 - The old tales keep their words and their order, and every new one was called for by the line.
-- No new tale gives an animal the opposite of a look that another tale gives it.
-- Asking the line again adds nothing, then or later. Asked straight away, it gets the same reply.
+- No new tale gives an animal the opposite of a look, a liking or a hate that another tale gives it.
+- Asked again straight away, the line adds nothing and gets the same reply. It adds nothing later
+  either, unless a way of life was refused for being out of turn.
 
 Of a yes-or-no question, once it has been read as one, it's proved that:
 - No tale is added for it, and a line with no other questions doesn't write the file.
-- A feature is found to be gone just when a tale's record takes it away, or anything that it takes.
+- A feature is found to be lost just when a tale's record takes it away, or anything that it takes.
 - Otherwise it's only found to be had if a record shows it and no later one gives the opposite, and
   the tale that's picked is its origin, if it has one.
 - It's never found to be untold if a record gives the animal that feature, a look for it, or its
@@ -105,8 +136,12 @@ that animal's feature. If no wording does, as can happen after a misread line, n
   src/vocabulary.stet, and src/deeds.stet lists the deeds that take one. Any other verb is only
   known to take itself, so an animal that can't count has never "counted", but one that can't cook
   may have "baked".
-- What each feature takes, that a curly tail calls for a tail's tale too, and which looks are
-  opposites. The proofs take those on trust.
+- That an animal never has two homes at once, that a move names the right one, and that a way of
+  life is only refused its turn if it's a home in a part. Random conversations are read back for
+  these too. When an older book's ways of life end is only tested on examples.
+- What each feature takes, that a curly tail calls for a tail's tale too, which features are ways of
+  life or homes, and which are opposites. The proofs take those on trust.
+- Which animal is the culprit, and the answer to "where".
 - Understanding English, such as which animal a feature is meant for, and knowing that two
   wordings mean one animal or one feature, in a file from an earlier version too. A sentence can
   be misread, and its tale then stays in the book.
@@ -121,8 +156,9 @@ A question takes about 40 ms with 1,000 tales in the file, and 3 s with 10,000.
 ## Where things are
 src/mythology.stet has the rules, and src/teller.stet makes up tales and places them. A line is read
 by src/sentences.stet, src/clauses.stet and src/reading.stet, in that order, with help from
-src/wordings.stet, src/inversions.stet, src/modifiers.stet, src/becomings.stet, src/favourites.stet
-and src/namings.stet, and src/aliases.stet then matches its names to those already told.
+src/wordings.stet, src/verbs.stet, src/things.stet, src/inversions.stet, src/modifiers.stet,
+src/becomings.stet, src/favourites.stet and src/namings.stet, and src/aliases.stet then matches its
+names to those already told. src/ways.stet has the ways of life, and src/lives.stet when each lasts.
 src/standing.stet answers yes-or-no questions, with src/suggestions.stet. To add a mishap, put it in
 one of the lists in src/lore/, and its deeds in src/deeds.stet. The claims are beside the code, with
 some of their lemmas in src/proofs/.
