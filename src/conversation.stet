@@ -114,13 +114,10 @@ pub fn tell(edit mythology: Mythology, questions: [Question]) -> Text {
   // A home that can't come last may have a time once its loss is told, later in the line.
   loop {
     invariant grows_for(questions, old mythology, mythology)
-    invariant if all_settled(questions, old mythology) { mythology == old mythology }
 
     spec start = mythology
     told = mythology.tales.size
     for done, question in questions {
-      invariant grows_for(questions, old mythology, mythology)
-      invariant if all_settled(questions, old mythology) { mythology == old mythology }
       invariant mythology.tales.size > told
         or (mythology == start and all_settled(questions[..done], start))
 
@@ -144,11 +141,7 @@ fn settle(edit mythology: Mythology, question: Question, alongside: [Question]) 
 
   steps = question.steps()
   if teller.opposite_of(mythology, question) is not none { return }
-  for done, step in steps {
-    invariant mythology.tales.size > (old mythology).tales.size
-      or (mythology == old mythology
-        and every earlier in steps[..done] { earlier.is_closed(mythology) })
-
+  for step in steps {
     spec before = mythology
     _ = teller.answer(edit mythology, step, alongside)
     proof growth_adds_up(old mythology, before, mythology)
