@@ -82,7 +82,10 @@ pub fn turn_for(mythology: Mythology, question: Question) -> Turn? {
   // In an older file, other homes may have begun before this one's loss.
   loss = mythology.loss_of(question.feature())
   var last = loss else tales.size
-  while is_home and loss is not none and home_before(mythology, animal, last) is some(origin) {
+  while is_home
+      and loss is not none
+      and home_before(mythology, animal, last) is some(origin)
+      and is_told_as_a_knack(tales[origin]) {
     invariant if loss is none { last == tales.size }
 
     last = origin
@@ -115,11 +118,14 @@ fn after_home(turn: Turn, mythology: Mythology, animal: Str, home: Phrase) -> Tu
 
   if end_of(mythology, animal, home) is some(end)
       and mythology.window(turn.event) is some(window)
-      and end < window.last {
+      and end < min(window.last, turn.last) {
     return Turn { ..turn, first: max(turn.first, end + 1) }
   }
 
-  var event = Event { ..turn.event, lost: home.of(animal) }
+  // A loss that an older file has saved stays the only one on record.
+  var event = copy turn.event
+  left = home.of(animal)
+  if mythology.loss_of(left) is none { event.lost = left } else { event.used.push(left) }
   for need in home.needs(animal) { event.used.push_unique(need) }
   Turn { ..turn, event, left: home.way() }
 }

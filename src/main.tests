@@ -688,3 +688,17 @@ test "new tales fit an earlier file's homes, and the parts that its knacks name"
     expect tails.size == 3 and tails[1] == "How the Wug Learned to Chase the Cat's Tail"
   })
 }
+
+// In this the Wug2 learns to live in trees, and then loses two other homes that have no origins.
+const lost_homes: [u8] = embed "golden/lost-homes.json"
+
+test "homes that an earlier file only loses are had one at a time, with a move between"
+    with scenarios {
+  with_tool(() => {
+    write_file("mythology.json", lost_homes)
+    expect not last_reply(["The wug2 lives on land"]).contains("left its home")
+    expect last_reply(["The wug2 lives in mud"]).contains("left its home on land")
+    expect last_reply(["The wug2 doesn't live on land"]).starts_with("How the Wug2 Lost Its Power")
+    expect last_reply(["Where does the wug2 live?"]).starts_with("The Wug2 lives in trees,")
+  })
+}
