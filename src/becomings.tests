@@ -61,6 +61,7 @@ test "\"how did it get so\" and \"why is it so\" mean the same, whatever follows
   words = """
     fast wet zorp big blue dark spotty blind very and but , not no a the its it tail wings zorbles
     cow with that has is can fly as than in on like two eating of super bit down everywhere my pet
+    afraid likes
     """.words()
     .list()
   rest = picks.first_items(8).map(pick => words[Int(pick) % words.size]).join(" ")
@@ -145,3 +146,15 @@ test "the two mean the same where words run on after them" {
 }
 
 expect heard("Why is the deep sea fish so fast?") == heard("How did the deep sea fish get so fast?")
+
+test "they mean the same with a \"like\" or a fear in them" {
+  rest = each(
+    "and like tail",
+    "afraid of wet has",
+    "and likes two and tail",
+    "fast and like lightning",
+    "afraid of dogs and small",
+    "scared of dogs and teeth",
+  )
+  expect (rest, meaning("How did it get so {rest}?")) == (rest, meaning("Why is it so {rest}?"))
+}

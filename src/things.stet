@@ -1,5 +1,6 @@
 // Gives each thing of a way of life its own verb, so that "eats grass and leaves" becomes "eats
 // grass and eat leaves", and leaves out what's only said of a thing.
+import ./becomings
 import ./clauses
 import ./english { is_plural, singular }
 import ./lists
@@ -36,7 +37,12 @@ pub fn plainly(spoken: [Text]) -> List<Text> {
     plain.push(link)
     rest = rest[1..]
     if link_of(link) == :also { is_denied = false } else { head = none }
-    if link_of(link) is some(:has | :being) { follows = link_of(link) }
+    if link_of(link) is some(:has | :being) {
+      // To get afraid, or so fast, is to be so.
+      is_being = verbs.is_becoming(link)
+        and (rest.first() == "can" or becomings.are_looks(rest, may_guess: false))
+      follows = if is_being { :being } else { link_of(link) }
+    }
   }
 }
 

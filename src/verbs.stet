@@ -38,7 +38,7 @@ pub fn with_marks(sentence: [Text]) -> List<Text> {
     rest = rest[end + 1..]
     context = Context {
       opener: closer,
-      is_singular: closer is "is" | "was" | "has"
+      is_singular: is_said_of_one(piece, closer)
         or (link_of(closer) == :also and context.is_singular),
       has_verb: link_of(closer) is some(link)
         and (link != :also or context.has_verb or piece.any(is_verb_form)),
@@ -47,6 +47,15 @@ pub fn with_marks(sentence: [Text]) -> List<Text> {
     }
   }
 }
+
+// "Did it get" is, just as "is it" is.
+fn is_said_of_one(subject: [Text], verb: Text) -> Bool {
+  verb is "is" | "was" | "has"
+    or (is_becoming(verb)
+      and not subject.any(word => word == "they" or (is_plural(word) and word != "does")))
+}
+
+pub fn is_becoming(word: Text) -> Bool { word is "get" | "gets" | "got" | "become" }
 
 // Only this much is searched for a verb, so that a long line is read in linear time.
 const longest_subject = 12
@@ -114,7 +123,7 @@ fn subject_in(before: [Text], context: Context, verb: Text, is_afraid: Bool) -> 
 
   // As in "animals like zebras have stripes".
   if link_of(context.closer else "") is some(:has | :being | :can)
-      and opener is not some(:which | :being) {
+      and opener is not some(:which | :being | :has) {
     return none
   }
 
@@ -182,14 +191,19 @@ fn may_compare(subject: [Text], thing: [Text], context: Context) -> Bool {
     or (is_of_one and not first_words.all(vocabulary.is_known_look))
 }
 
-// Puts a "can" between each marked verb and its own subject, to show where that ends.
+// Puts a "can" between each marked verb and its own subject, to show where that ends. "Did it get
+// afraid" has one too, so that it goes on as "is it afraid" does.
 pub fn with_subjects_apart(clause: [Text]) -> List<Text> {
   var plain = List<Text>(), start: Size = 0
   for at, word in clause {
     if link_of(word) is not none { start = at + 1 }
-    if is_marked(word) and start < at {
+    if is_marked(word) and start <= at {
       subject = clause[start..at]
-      if subject.any(is_pronoun) or not content_of(subject).is_empty() { plain.push("can") }
+      if is_becoming(clause.get(at - 1) else "")
+          or subject.any(is_pronoun)
+          or not content_of(subject).is_empty() {
+        plain.push("can")
+      }
     }
 
     plain.push(word)
