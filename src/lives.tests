@@ -251,3 +251,15 @@ test "later tales sometimes draw on a way of life, and only while it lasts" {
   expect openings[origin + 1..loss].any(words => not words.contains(thing))
   expect not (openings[..origin] + openings[loss + 1..]).any(words => words.contains(thing))
 }
+
+test "after a move, the new home isn't taken for the old" {
+  var talk = after(["Why do fish live in the sea?", "Why do fish live in water?"])
+  (came, stopped) = ("How the Fish Came to Live in Water", "How the Fish Stopped Living in Water")
+  expect talk.say("Why do fish live in the water?").starts_with("{came} -")
+  expect talk.say("Do fish live in the water?")
+    == "The Fish lives in the water, as you can read in \"{came}\"."
+  expect talk.say("Why don't fish live in water?").starts_with("{stopped} -")
+  expect talk.say("Do fish live in the water?")
+    == "The Fish doesn't live in the water any more, as you can read in \"{stopped}\"."
+  expect talk.titles() == ["How the Fish Came to Live in the Sea", came, stopped]
+}

@@ -702,3 +702,21 @@ test "homes that an earlier file only loses are had one at a time, with a move b
     expect last_reply(["Where does the wug2 live?"]).starts_with("The Wug2 lives in trees,")
   })
 }
+
+// In this the Monkey lives in the jungle, then in trees and then in caves.
+const three_homes: [u8] = embed "golden/three-homes.json"
+const three_homes_book: [u8] = embed "golden/three-homes.txt"
+
+test "each of an earlier file's homes has its own tale, in other words too" with scenarios {
+  with_tool(() => {
+    write_file("mythology.json", three_homes)
+    expect run_command("", input: "book").stdout == three_homes_book.utf8()
+    (trees, caves) =
+      ("How the Monkey Came to Live in Trees", "How the Monkey Came to Live in Caves")
+    expect last_reply(["Why does the monkey live in a tree?"]).starts_with("{trees} -")
+    expect last_reply(["Why doesn't the monkey live in a tree?"]).starts_with("{caves} -")
+    expect last_reply(["Does the monkey live in a tree?"])
+      == "The Monkey doesn't live in a tree any more, as you can read in \"{caves}\"."
+    expect read_file("mythology.json") == three_homes.utf8()
+  })
+}
