@@ -158,3 +158,63 @@ test "a way of life is only shown while it lasts, and homes come one at a time" 
     expect reply(edit mythology, "Where does the {animal} live?").starts_with(whereabouts)
   }
 }
+
+// The ways to put each home.
+const wordings: List<List<Text>> = [
+  ["in trees", "in a tree", "in the trees", "high up in the tree"],
+  ["in the sea", "in seas", "in a sea"],
+  ["in water", "in the water"],
+  ["on land", "on the land"],
+  ["underground", "under the ground"],
+  ["on cats", "on a kitty", "on the cat"],
+]
+
+// The titles of the tales in which an animal came to a home and left it.
+data Stay { origin: Text? = none, end: Text? = none }
+
+fn title_of(page: Str) -> Text { page.cut_text(" ---").0 }
+
+fn is_title_of(title: Str, verb: Str, home: Size) -> Bool {
+  wordings[home].any(words => title.ends_with("{verb} {words.trim_prefix("high up ")}"))
+}
+
+test "each question of a home, in any words, gets that home's own tale" (seed: u16) {
+  set_time_limit(120s)
+  var mythology = Mythology(), rng = random.new(seed)
+  var stays = List.filled(wordings.size, Stay {}), current: Size? = none
+  for _ in 0..25 {
+    home = Size(rng.below(wordings.size))
+    words = wordings[home][rng.below(wordings[home].size)]
+    if rng.below(4) > 0 {
+      title = title_of(reply(edit mythology, "Why does the wug live {words}?"))
+      expect is_title_of(title, "came to live", home) and title == (stays[home].origin else title)
+      if stays[home] == Stay {} {
+        if current is some(left) { stays[left].end = title }
+        current = home
+      }
+
+      stays[home].origin = title
+    } else {
+      title = title_of(reply(edit mythology, "Why doesn't the wug live {words}?"))
+      expect if stays[home].end is some(end) {
+        title == end
+      } else {
+        is_title_of(title, "stopped living", home)
+      }
+
+      stays[home].end = title
+      if current == home { current = none }
+    }
+
+    for at, stay in stays {
+      place = wordings[at][rng.below(wordings[at].size)]
+      answer = reply(edit mythology, "Does the wug live {place}?")
+      if stay.end is some(end) {
+        expect answer.starts_with("the wug doesn't live ")
+        expect answer.ends_with(" any more, as you can read in \"{end}\".")
+      } else if stay.origin is some(origin) {
+        expect answer.starts_with("the wug lives ") and answer.ends_with("\"{origin}\".")
+      }
+    }
+  }
+}
