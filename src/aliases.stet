@@ -223,7 +223,8 @@ fn stems_in(mythology: Mythology) -> Names {
   var names = Names {}
   for tale in mythology.tales {
     for changed in [tale.event.gained, tale.event.lost] {
-      if changed is some(feature) {
+      // A move's phrase is only of the new home. The old one is named by its own origin.
+      if changed is some(feature) and feature.stem == tale.story.phrase.stem {
         names.add(meaning_of(feature, tale.story.phrase), feature.stem)
       }
     }
