@@ -1,14 +1,7 @@
 # Notes
 
 ## Open questions about the spec
-- **Is "doesn't love" a hate, as "doesn't like" is?** Taken as no. It gives the liking up, as
-  "stopped liking" and "can't like" do, since an older book may have that loss.
-- **Do "lists" include lists of things?** Taken as yes, so "eats grass and leaves" now gives two
-  foods, where it gave only the grass. "Lives in water and on land" gives two homes, and so a move.
-- **Does the whale live in water, if it lives in the sea?** Taken as no, since different words are
-  different homes and it has one at a time. The answer names the tale of the sea.
-- **May an animal hate what it's only known to have stopped liking?** Taken as yes, after it
-  stopped. It's only refused if the liking has an origin. The same goes the other way round.
+None.
 
 ## Rules that must always hold
 1. Each feature has exactly one origin, and asking again, in any of the ways that are understood,
@@ -21,7 +14,8 @@
 5. Any feature of any animal gets a tale, unless the earlier tales rule it out.
 6. The collection prints every tale once, in mythical order.
 7. A feature goes to the animal that the child said has it, or to none.
-8. A yes-or-no question never changes the book, and its answer agrees with the book.
+8. A yes-or-no question never changes the book, and its answer agrees with the book, and with the
+   tale that it names.
 9. "How did it get so...?" and "Why is it so...?" bring the same tale.
 10. A question that the teller suggests is understood, and is about the animal and the feature that
     were asked about.
@@ -29,6 +23,8 @@
     or after it left.
 12. A way of life has one origin, and no tale uses it, or any animal's part that it names, before
     it's gained or after it's gone.
+13. Asking about a home, in any wording that's understood, brings that home's tale, however often
+    the animal has moved.
 
 ## Other rules that a user would notice
 - A part and its look are separate features. A curly tail takes two tales, the tail's and then the
@@ -126,6 +122,12 @@
   "can run super fast" isn't "can run fast". So does a name, as in "the super fast wug".
 - "Get so many" and "get so few" before a part, and "get so much" before one that's known, give it.
 - "My pet has wings" is about the Pet, even just after "my pet is a dog".
+- "Doesn't love" gives a liking up, as "stopped liking" and "can't like" do. Only "doesn't like" is
+  a hate.
+- An animal may hate what it's only known to have stopped liking, after it stopped. That's only
+  refused if the liking has an origin. The same goes the other way round.
+- "Eats grass and leaves" gives two foods. "Lives in water and on land" gives two homes, and so a
+  move.
 - A way of life leaves out words for how much, as in "lots of apples" and "bones so much". It keeps
   those for when and where, so eating mice at night isn't eating mice.
 - "Me", "them", "everything", "each other" and "to swim" aren't things, and "at the pole" isn't a

@@ -56,7 +56,7 @@ opposites, so the second is refused.
 An animal has one home at a time, and a new one is a move from the last. The teller can't know that
 the sea is water, so different words are different homes: a whale that lives in the sea will leave
 it to live in water. "Where does the whale live?" gives its home at the end of the book, and saves
-nothing.
+nothing. If it has a home, so does a yes-or-no question about another that no tale mentions for it.
 
 In an older book, a tale such as "How the Dog Learned to Chase Cats" is still that one origin, and
 each saved home ends when the next begins.
@@ -109,7 +109,10 @@ Of a whole line, once it has been read as questions, it's proved that:
 
 Of a yes-or-no question, once it has been read as one, it's proved that:
 - No tale is added for it, and a line with no other questions doesn't write the file.
-- A feature is found to be lost just when a tale's record takes it away, or anything that it takes.
+- It's only answered with where the animal lives if it's of a home that no tale's record has for
+  that animal.
+- Any other feature is found to be lost just when a tale's record takes it away, or anything that it
+  takes.
 - Otherwise it's only found to be had if a record shows it and no later one gives the opposite, and
   the tale that's picked is its origin, if it has one.
 - It's never found to be untold if a record gives the animal that feature, a look for it, or its

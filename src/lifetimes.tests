@@ -214,6 +214,10 @@ test "each question of a home, in any words, gets that home's own tale" (seed: u
         expect answer.ends_with(" any more, as you can read in \"{end}\".")
       } else if stay.origin is some(origin) {
         expect answer.starts_with("the wug lives ") and answer.ends_with("\"{origin}\".")
+      } else if current is not none {
+        expect answer == reply(edit mythology, "Where does the wug live?")
+      } else {
+        expect answer.starts_with("no tale tells yet whether")
       }
     }
   }

@@ -202,7 +202,7 @@ spec fn is_of_another_home(tale: Tale, question: Question) -> Bool {
     and tale.story.phrase.stem != question.phrase.stem
 }
 
-spec fn records(tale: Tale, feature: Feature) -> Bool {
+pub spec fn records(tale: Tale, feature: Feature) -> Bool {
   tale.event.gained == feature or tale.event.lost == feature or tale.event.used.has(feature)
 }
 

@@ -187,7 +187,7 @@ test "the mole leaves the trees to live underground" {
   expect talk.say("Does the mole live in trees?")
     == "The Mole doesn't live in trees any more, {named}"
   expect talk.say("Where does the mole live?") == "The Mole lives underground, {named}"
-  expect talk.say("Does the mole live in the sea?") == "The Mole doesn't live in the sea, {named}"
+  expect talk.say("Does the mole live in the sea?") == "The Mole lives underground, {named}"
   expect talk.titles()
     == ["How the Mole Came to Live in Trees", "How the Mole Came to Live Underground"]
 }
@@ -262,4 +262,20 @@ test "after a move, the new home isn't taken for the old" {
   expect talk.say("Do fish live in the water?")
     == "The Fish doesn't live in the water any more, as you can read in \"{stopped}\"."
   expect talk.titles() == ["How the Fish Came to Live in the Sea", came, stopped]
+}
+
+test "the teller doesn't say that the sea isn't water" {
+  var talk = after(["Why do whales live in the sea?"])
+  expect talk.say("Does the whale live in water?") == talk.say("Where does the whale live?")
+  _ = talk.say("Why don't whales live on land?")
+  expect talk.say("Does the whale live on land?")
+    == `The Whale doesn't live on land any more, as you can read in "How the Whale Stopped Living on Land".`
+  expect talk.titles().size == 2
+}
+
+test "a home that no tale mentions is answered with the one that's had, even if its part is gone" {
+  var talk = after(["The wug has no zorble"])
+  expect talk.say("Does the wug live in its zorble?").starts_with("The Wug doesn't live in its")
+  _ = talk.say("The wug lives in a cave")
+  expect talk.say("Does the wug live in its zorble?").starts_with("The Wug lives in a cave,")
 }

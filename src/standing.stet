@@ -9,20 +9,16 @@ import ./teller { Question }
 import ./vocabulary
 
 // Each number is the position of the tale that shows it.
-type Standing =
-  | has(Size)
-  | lost(Size)
-  | has_opposite(Size)
-  | ended(Size)
-  | lives_elsewhere(Size)
-  | untold
+type Standing = has(Size) | lost(Size) | has_opposite(Size) | ended(Size) | lives_elsewhere | untold
 
 // The answer has no "yes" or "no", so it's as true of "has it no legs?" as of "has it legs?"
 pub fn answer(mythology: Mythology, question: Question) -> Text {
   (who, phrase) = (the(question.animal), question.phrase)
   (verdict, at) = match standing_of(mythology, question) {
     :has(at) => (phrase.as_predicate(), at)
-    :has_opposite(at) | :lives_elsewhere(at) => (phrase.as_denial(), at)
+    :has_opposite(at) => (phrase.as_denial(), at)
+    // The teller can't know that the sea isn't water, so it only says where the animal does live.
+    :lives_elsewhere => return whereabouts(mythology, question.animal)
     :ended(at) => ("{phrase.as_denial()} any more", at)
     :lost(at) => {
       once_had = mythology.tales.any(tale => shows(tale, question.feature()))
@@ -57,10 +53,18 @@ fn standing_of(mythology: Mythology, question: Question) -> Standing {
   spec tales = mythology.tales
   spec feature = question.feature()
 
-  // It's said to be gone just when a tale takes it away, and then that tale is named.
-  claim (result is :lost(_)) == any tale in tales { takes_away(tale, question) }
+  // Only a home that no tale's record has is answered with another.
+  claim if result is :lives_elsewhere {
+    question.phrase.is_known_home() and every tale in tales { not lives.records(tale, feature) }
+  }
+
+  // Anything else is said to be gone just when a tale takes it away, and then that tale is named.
+  claim if result is not :lives_elsewhere {
+    (result is :lost(_)) == any tale in tales { takes_away(tale, question) }
+  }
+
   claim if result is :lost(at) { at < tales.size and takes_away(tales[at], question) }
-  claim if result is :ended(_) | :lives_elsewhere(_) { question.phrase.way() is not none }
+  claim if result is :ended(_) { question.phrase.way() is not none }
   claim if result is :has_opposite(at) { at < tales.size and gives_opposite(tales[at], question) }
 
   // An animal is only said to have what a tale's record shows, and its origin is named before any
@@ -82,6 +86,12 @@ fn standing_of(mythology: Mythology, question: Question) -> Standing {
   }
 
   asked = question.feature()
+  if question.phrase.is_home()
+      and not mythology.tales.any(tale => lives.mentions(tale, [asked]))
+      and lives.home_before(mythology, question.animal, mythology.tales.size) is not none {
+    return :lives_elsewhere
+  }
+
   needs = question.phrase.needs(question.animal)
   loss = mythology.tales.find_where(tale => {
     tale.event.lost is some(lost) and (lost.underlies(asked) or needs.has(lost))
@@ -99,11 +109,6 @@ fn standing_of(mythology: Mythology, question: Question) -> Standing {
 
   if latest is some(at) {
     return if mythology.tales[at].event.gained == asked { :has(at) } else { :has_opposite(at) }
-  }
-
-  if question.phrase.is_home()
-      and lives.home_before(mythology, question.animal, mythology.tales.size) is some(at) {
-    return :lives_elsewhere(at)
   }
 
   :has(mythology.tales.find_where(tale => shows(tale, asked)) else return :untold)
