@@ -279,3 +279,21 @@ test "a home that no tale mentions is answered with the one that's had, even if 
   _ = talk.say("The wug lives in a cave")
   expect talk.say("Does the wug live in its zorble?").starts_with("The Wug lives in a cave,")
 }
+
+test "to like to do a thing is to do it, and to hate or want to is no tale" {
+  var talk = after(["The wug has wings and likes to fly"])
+  expect talk.mythology.tales.map(tale => tale.event.gained?.stem else "") == ["wing", "to fly"]
+  expect talk.say("Does the wug like to fly?").starts_with("The Wug can fly,")
+  carrots = talk.say("Why do rabbits like to eat carrots?")
+  expect carrots.starts_with("How the Rabbit Came to Eat Carrots -")
+  expect talk.say("Why do rabbits love to eat carrots?") == carrots
+  for (animal, wish) in [("Zorb", "hates to swim"), ("Blip", "wants to fly")] {
+    reply = talk.say("The {animal} has a long neck and {wish}")
+    expect reply.starts_with("How the {animal} Got Its Long Neck -")
+  }
+
+  _ = talk.say("Why don't cats like to swim?")
+  expect talk.titles().size == 5
+}
+
+expect after(["Why do dogs love to dig?"]).mythology == after(["Why do dogs dig?"]).mythology
