@@ -1,0 +1,108 @@
+import ./reading
+
+fn heard(line: Str) -> Text {
+  found = reading.reading_of(line, ["yak"])
+  told = found.questions.map(
+    asked => "{asked.animal} {if asked.is_missing { "not " } else { "" }}{asked.phrase.words()}"
+  )
+  (told + found.yes_or_no.map(asked => "{asked.animal} {asked.phrase.words()}?")).join("; ")
+}
+
+// Each has a plain verb for "_", or one that ends in "s" for "@".
+const forms: List<Text> = [
+  "Why do wugs _?",
+  "Why does the polar bear _?",
+  "Mummy, why does a wug always _?",
+  "How come the wug @?",
+  "Why do wugs and zorbs _?",
+  "Does the wug _?",
+  "Doesn't the wug _?",
+  "Do you know why wugs _?",
+  "It has wings, and don't zorbs _?",
+  "It @",
+  "They really _",
+  "The wug has wings and @",
+  "The wug has no wings and @",
+  "The wug can't moo and @",
+  "The wug isn't pink but it @",
+  "Wugs have wings, _ and are pink",
+  "The wug eats jam and @",
+  "Cows have horns and pigs _",
+  "I made up a wug that @",
+  "The wug that @ has wings",
+  "The wug @, why?",
+  "The wug @ and has wings. It is pink",
+  "The wug @ and the zorb is pink",
+  "The wug @ but can it moo?",
+]
+
+const deeds: List<(Text, Text)> = [
+  ("fly", "flies"),
+  ("swim and dig", "swims and digs"),
+  ("eat carrots and peas", "eats carrots and peas"),
+  ("live in trees", "lives in trees"),
+  ("chase its tail", "chases its tail"),
+  ("bury bones", "buries bones"),
+  ("roll in the mud", "rolls in the mud"),
+  ("go moo", "goes moo"),
+  ("have horns", "has horns"),
+]
+
+test "whatever an animal likes to do, a line brings just what it does without the liking" {
+  (form, verb) = (each(forms), each("like", "love"))
+  for (deed, does_it) in deeds {
+    line = form.replace("_", "{verb} to {deed}").replace("@", "{verb}s to {deed}")
+    expect (line, heard(line)) == (line, heard(form.replace("_", deed).replace("@", does_it)))
+  }
+}
+
+test "whatever an animal hates, wants or doesn't like to do, only the rest of the line counts" {
+  (form, meaning) = each(
+    ("Why do wugs _?", ""),
+    ("Wugs and zorbs _", ""),
+    ("The wug @. It has wings", "wug wings"),
+    ("The wug has wings and @", "wug wings"),
+    ("The wug can moo, @ and is pink", "wug moo; wug pink body"),
+    ("The wug is pink but it @", "wug pink body"),
+    ("The wug eats jam and @", "wug eat jam"),
+    ("The wug @ and eats jam", "wug eat jam"),
+    ("The wug @ but likes to hop", "wug hop"),
+    ("Wugs _ and love to hop", "wug hop"),
+    ("Wugs _ and have wings", "wug wings"),
+    ("The wug @ and the zorb likes jam", "zorb like jam"),
+    ("The wug that @ has wings", "wug wings"),
+    ("I made up a wug that @. It has wings", "wug wings"),
+    ("The wug @, and can it hop?", "wug hop?"),
+  )
+  for (wish, wishes) in [
+    ("hate", "hates"),
+    ("want", "wants"),
+    ("not like", "doesn't like"),
+    ("never love", "never loves"),
+    ("not want", "doesn't want"),
+    ("would like", "would really love"),
+  ] {
+    for deed in deeds.map(pair => pair.0) + ["swim or fly", "be pink", "lose its tail", "yodel"] {
+      line = form.replace("_", "{wish} to {deed}").replace("@", "{wishes} to {deed}")
+      expect (line, heard(line)) == (line, meaning)
+    }
+  }
+}
+
+test heard {
+  "Why don't cats and dogs like to swim?"       => ""
+  "Neither cats nor dogs love to swim"          => ""
+  "The wug doesn't like to swim or love to dig" => ""
+  "The wug likes to not swim"                   => ""
+  "The wug wants to fly and have wings"         => ""
+  "The wug hates to eat fish that have spots"   => ""
+  "Does the wug want to fly?"                   => ""
+  "Why do wugs like to yodel?"                  => "wug yodel"
+  "The wug has wings and likes to yodel"        => "wug wings; wug yodel"
+  "The wug likes to swim and to give milk"      => "wug swim; wug give milk"
+  "Why does the wug like to be pink?"           => "wug pink body"
+  "My sister likes to swim. It has wings"       => ""
+  "I want to fly. It has wings"                 => ""
+  "Sam wants to find out why it is pink"        => "yak pink body"
+  "I would like to know, does it fly?"          => "yak fly?"
+}
