@@ -1,7 +1,9 @@
 # Notes
 
 ## Open questions about the spec
-None.
+- **Should "Why do cats like to drink milk?" be understood?** Taken as no, since it has to bring just
+  what "Why do cats drink milk?" does, and the teller doesn't know that verb. But "has wings and
+  likes to yodel" gives the knack, where "has wings and yodels" is misread as a part.
 
 ## Rules that must always hold
 1. Each feature has exactly one origin, and asking again, in any of the ways that are understood,
@@ -128,9 +130,12 @@ None.
   refused if the liking has an origin. The same goes the other way round.
 - "Eats grass and leaves" gives two foods. "Lives in water and on land" gives two homes, and so a
   move.
+- "Would like to", "wishes to" and "likes to swim but not fly" are wishes too, and give no tale. A
+  wish reaches over plain verbs, so "wugs want to fly and eat clouds" gives nothing, unless it comes
+  after a comma, as an item in a list of what they do. What a person likes to do gets no tale.
 - A way of life leaves out words for how much, as in "lots of apples" and "bones so much". It keeps
   those for when and where, so eating mice at night isn't eating mice.
-- "Me", "them", "everything", "each other" and "to swim" aren't things, and "at the pole" isn't a
+- "Me", "them", "everything" and "each other" aren't things, and "at the pole" isn't a
   home. With those, to live, eat, love or chase is a knack.
 - "Under the ground" is underground, and "under water" is underwater. "In a log" and "on a log" are
   two homes.

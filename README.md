@@ -53,6 +53,9 @@ such as "the cat's claws" or "its tail", the way of life lasts only while the ow
 "Why don't cows eat meat?" tells how the Cow stopped, for good. Liking and hating one thing are
 opposites, so the second is refused.
 
+"Likes to fly" and "loves to fly" just mean "flies". What an animal hates to do, wants to do or
+doesn't like to do gets no tale.
+
 An animal has one home at a time, and a new one is a move from the last. The teller can't know that
 the sea is water, so different words are different homes: a whale that lives in the sea will leave
 it to live in water. "Where does the whale live?" gives its home at the end of the book, and saves
@@ -159,7 +162,7 @@ A question takes about 40 ms with 1,000 tales in the file, and 3 s with 10,000.
 ## Where things are
 src/mythology.stet has the rules, and src/teller.stet makes up tales and places them. A line is read
 by src/sentences.stet, src/clauses.stet and src/reading.stet, in that order, with help from
-src/wordings.stet, src/verbs.stet, src/things.stet, src/inversions.stet, src/modifiers.stet,
+src/wordings.stet, src/wishes.stet, src/tangents.stet, src/verbs.stet, src/things.stet, src/inversions.stet, src/modifiers.stet,
 src/becomings.stet, src/favourites.stet and src/namings.stet, and src/aliases.stet then matches its
 names to those already told. src/ways.stet has the ways of life, and src/lives.stet when each lasts.
 src/standing.stet answers yes-or-no questions, with src/suggestions.stet. To add a mishap, put it in

@@ -188,7 +188,7 @@ fn is_known_feature(word: Text) -> Bool {
   vocabulary.is_known_part(word) or vocabulary.is_known_adjective(word) or vocabulary.is_verb(word)
 }
 
-pub fn is_about_asking(word: Text) -> Bool { is_among(word, asking_words) }
+pub fn is_about_asking(word: Text) -> Bool { is_among(word, asking_words) or word == verbs.wish }
 
 fn is_small_talk(word: Text) -> Bool {
   is_about_asking(word) or is_among(word, "can could do would a about to")

@@ -64,6 +64,18 @@ fn singular_of_word(noun: Str) -> Text {
 
 pub fn is_plural(noun: Str) -> Bool { singular(noun) != noun }
 
+// "Flies", for "fly".
+pub fn with_s(verb: Str) -> Text {
+  if verb == "have" { return "has" }
+  if verb.strip_suffix("y") is some(start)
+      and start.bytes.last() is not some('a' | 'e' | 'o' | 'u') {
+    return "{start}ies"
+  }
+
+  needs_e = verb is "go" | "do" or ["ss", "sh", "ch", "x", "zz"].any(end => verb.ends_with(end))
+  if needs_e { "{verb}es" } else { "{verb}s" }
+}
+
 // Whether the name of one animal may also mean several.
 pub fn is_own_plural(noun: Str) -> Bool {
   last_word(noun) is "sheep" | "moose" | "bison" | "buffalo" | "elk" | "salmon" | "trout" | "squid"

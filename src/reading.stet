@@ -14,6 +14,7 @@ import ./things
 import ./verbs
 import ./vocabulary { is_adjective, is_among, is_known_adjective, is_known_part }
 import ./ways { Way }
+import ./wishes
 
 pub const determiners = "a an the my our its his her their some"
 
@@ -27,10 +28,10 @@ pub const fillers = """
 const vague_counts =
   "lots lot loads many much pair couple several few dozens hundreds thousands millions"
 
-const negatives = "no not never neither zero 0"
+pub const negatives = "no not never neither zero 0"
 pub const prepositions = "on in at like for over under around from to as than because when"
 
-const conjunctions =
+pub const conjunctions =
   "after although before by if into since though unless until whenever whether while"
 
 const verbs_with_objects =
@@ -103,7 +104,8 @@ pub fn reading_of(
   var reader = Reader { animals: last_animals, parts: last_parts }
   for words in sentences.split(line) {
     asked_before = reader.asked()
-    for clause in clauses.clauses_of(verbs.with_marks(words)) { reader.read_clause(clause) }
+    plain = wishes.plainly(words)
+    for clause in clauses.clauses_of(verbs.with_marks(plain)) { reader.read_clause(clause) }
     if reader.asked() == asked_before and not reader.is_muddled { reader.read_about(words) }
   }
 
@@ -147,7 +149,7 @@ fn names_two_things(words: [Text]) -> Bool {
 }
 
 // As "the long tail" is, in a description of some animal.
-fn is_only_a_part(words: [Text]) -> Bool {
+pub fn is_only_a_part(words: [Text]) -> Bool {
   content = content_of(words)
   content.last() is some(noun)
     and is_known_part(noun)
@@ -569,6 +571,7 @@ fn Reader.read_label(edit self, words: [Text], needs_feature: Bool = true) {
 // Reads one animal's features, such as "a very long neck" or "so round".
 fn Reader.read_features(edit self, piece: [Text]) {
   var words = content_of(piece)
+  if words.has(verbs.wish) { return @read_wish() }
   if words.first() == "to" { _ = words.remove(0) }
   if words.first() is some(first) and (@verb == :can or sentences.is_verb_form(first)) {
     if @is_listing_objects and not sentences.is_verb_form(first) { return }
@@ -611,6 +614,14 @@ fn Reader.read_features(edit self, piece: [Text]) {
   } else {
     @note_part(@split_noun(words, piece))
   }
+}
+
+// A wish is understood, so "it" is still the animal, unless the wish is a person's.
+fn Reader.read_wish(edit self) {
+  @describe(phrases.body)
+  @has_feature = true
+  @is_negated = false
+  @animals.retain(animal => not clauses.is_about_asking(animal))
 }
 
 // Leaves the lion out of "the head of a lion", the gold out of "horns of gold", and the coat out of

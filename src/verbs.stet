@@ -7,9 +7,13 @@ import ./reading { content_of, determiners, prepositions }
 import ./sentences { is_article, is_verb_form, link_of }
 import ./vocabulary { is_among, is_common_animal, is_known_part }
 import ./ways { Kind }
+import ./wishes
 
 // No typed word has this in it.
 const mark = "_"
+
+// Stands for all of "wants to fly", as a verb that gives no tale.
+pub const wish = "{mark}wish"
 
 pub fn is_marked(word: Str) -> Bool { word.starts_with(mark) }
 
@@ -58,7 +62,7 @@ fn is_said_of_one(subject: [Text], verb: Text) -> Bool {
 pub fn is_becoming(word: Text) -> Bool { word is "get" | "gets" | "got" | "become" }
 
 // Only this much is searched for a verb, so that a long line is read in linear time.
-const longest_subject = 12
+pub const longest_subject = 12
 
 fn with_mark(piece: [Text], context: Context) -> List<Text>? {
   for at in 0..min(piece.size, longest_subject) {
@@ -86,6 +90,16 @@ fn without_degree(words: [Text]) -> [Text] {
       word => not (modifiers.is_degree(word) or is_among(word, "a little bit pretty"))
     ) else -1) + 1
   ]
+}
+
+// Whether the first word is any verb that the teller knows, if a verb is what's expected.
+pub fn begins_with_a_verb(words: [Text]) -> Bool {
+  first = words.first() else return false
+  opening = words.first_items(longest_subject)
+  is_verb_form(first)
+    or link_of(first) is some(:has | :being | :can)
+    or verb_at(opening[..sentences.first_link(opening)]) is not none
+    or wishes.start_of_deed(opening) is not none
 }
 
 // If the words begin with one of these verbs and what it takes, returns the two apart.

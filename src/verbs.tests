@@ -135,6 +135,7 @@ test "no mark ever gets into a name or a feature" (picks: List<u8>) {
   words = """
     why is does has can not and , that with the a its it wug wugs cat's tail big likes like hates
     afraid of eats give milk come out to live in stop eating this called my pet so get name say
+    wants
     """.words()
     .list()
   line = picks.first_items(10).map(pick => words[Int(pick) % words.size]).join(" ")

@@ -90,19 +90,36 @@ test "whatever an animal hates, wants or doesn't like to do, only the rest of th
 }
 
 test heard {
-  "Why don't cats and dogs like to swim?"       => ""
-  "Neither cats nor dogs love to swim"          => ""
-  "The wug doesn't like to swim or love to dig" => ""
-  "The wug likes to not swim"                   => ""
-  "The wug wants to fly and have wings"         => ""
-  "The wug hates to eat fish that have spots"   => ""
-  "Does the wug want to fly?"                   => ""
-  "Why do wugs like to yodel?"                  => "wug yodel"
-  "The wug has wings and likes to yodel"        => "wug wings; wug yodel"
-  "The wug likes to swim and to give milk"      => "wug swim; wug give milk"
-  "Why does the wug like to be pink?"           => "wug pink body"
-  "My sister likes to swim. It has wings"       => ""
-  "I want to fly. It has wings"                 => ""
-  "Sam wants to find out why it is pink"        => "yak pink body"
-  "I would like to know, does it fly?"          => "yak fly?"
+  "Why don't cats and dogs like to swim?"                    => ""
+  "Why don't flies and bees like to swim?"                   => ""
+  "Neither cats nor dogs love to swim"                       => ""
+  "The wug doesn't like to swim or love to dig"              => ""
+  "The wug likes to not swim"                                => ""
+  "The wug wants to fly and have wings"                      => ""
+  "The wug hates to eat fish that have spots"                => ""
+  "Does the wug want to fly?"                                => ""
+  "Why do wugs like to yodel?"                               => "wug yodel"
+  "The wug has wings and likes to yodel"                     => "wug wings; wug yodel"
+  "The wug likes to swim and to give milk"                   => "wug swim; wug give milk"
+  "Why does the wug like to be pink?"                        => "wug pink body"
+  "My sister likes to swim. It has wings"                    => ""
+  "I want to fly. It has wings"                              => ""
+  "Sam wants to find out why it is pink"                     => "yak pink body"
+  "Sam wants to hear of zebras, why is it pink?"             => ""
+  "I want to tell you that the wug has wings"                => "wug wings"
+  "I want to say this is a wug. It has wings"                => "wug wings"
+  "My sister loves to dig"                                   => ""
+  "The wug has wings and my sister wants to fly. It is pink" => "wug wings"
+  "The wug has wings because it wants to fly"                => "wug wings"
+  "The wug has wings, wants to fly, and a tail"              => "wug wings; wug tail"
+  "Wugs have wings, hate to swim and eat jam"                => "wug wings; wug eat jam"
+  "The wug likes to swim but not to fly"                     => "wug swim"
+  "The wug likes to swim and has wings but not legs"         => "wug swim; wug wings; wug not legs"
+  "The wug has a tail it likes to wag"                       => "wug tail"
+  "A wug with a tail likes to swim"                          => "wug tail; wug swim"
+  "The wug has wings that it wants to flap and a tail"       => "wug wings; wug tail"
+  "The wug swims and wants to tell stories"                  => "wug swim"
+  "The wug lives in a cave because it wants to hide"         => "wug live in a cave"
+  "The wug is too small to want to fly"                      => "wug small body"
+  "I would like to know, does it fly?"                       => "yak fly?"
 }

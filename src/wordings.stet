@@ -4,6 +4,7 @@ import ./modifiers
 import ./namings
 import ./sentences { is_article, link_of }
 import ./vocabulary { is_among, is_known_adjective, is_known_look, is_known_part }
+import ./wishes
 
 const negatable = "do does did is are was were has have had could would should must"
 
@@ -113,10 +114,13 @@ fn begins_a_clause(words: [Text], at: Int) -> Bool {
 
 // As "it wags" is in "a tail it wags", since that verb needs an object and has no other.
 fn is_about_the_part(words: [Text], at: Size) -> Bool {
-  (some(part), some(verb)) = (words.get(at - 1), words.get(at + 1)) else return false
+  require at < words.size
+
+  deed = at + 1 + (wishes.start_of_deed(words[at + 1..]) else 0)  // "a tail it likes to wag"
+  (some(part), some(verb)) = (words.get(at - 1), words.get(deed)) else return false
   is_known_part(part)
     and is_among(english.singular(verb), "carry change chase lick love shed wag")
-    and (words.get(at + 2) is none or words.get(at + 2) is some(next) and link_of(next) is not none)
+    and (words.get(deed + 1) is not some(next) or link_of(next) is not none)
 }
 
 // As in "my names Sam", which has lost its apostrophe.

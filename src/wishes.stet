@@ -1,0 +1,202 @@
+// Reads "likes to fly" as "flies". What an animal hates, wants or doesn't like to do is a wish,
+// which gives no tale.
+import ./clauses { is_about_asking }
+import ./english { is_plural }
+import ./inversions
+import ./reading { content_of, determiners, negatives }
+import ./sentences { Link, link_of, pronouns }
+import ./tangents { Tangent }
+import ./verbs
+import ./vocabulary { is_among }
+
+const likings = "like likes liked love loves loved"
+const wishings = "hate hates hated want wants wanted wish wishes wished dislike dislikes"
+
+// What has been said so far.
+type Lead {
+  words: List<Text> = [],
+  // Where the clause begins, and where the words since its latest link do.
+  clause: Size = 0,
+  piece: Size = 0,
+  follows: Link? = none,
+  is_why: Bool = false,
+  only_asks: Bool = false,
+  is_denied: Bool = false,
+  // The denial came before the subject, as in "don't cats and dogs".
+  denies_ahead: Bool = false,
+  has_verb: Bool = false,
+  // The clause has had a "likes to", so "and to dig" is more of that.
+  has_liking: Bool = false,
+}
+
+pub fn plainly(sentence: [Text]) -> List<Text> {
+  var lead = Lead {}, rest = sentence
+  while not rest.is_empty() { rest = rest[lead.read(rest)..] }
+  lead.words
+}
+
+// Reads the first word, or all of a liking or a wish, and returns how many words that was.
+fn Lead.read(edit self, words: [Text]) -> Size {
+  require not words.is_empty()
+
+  // "Likes to swim but not fly" doesn't like to fly.
+  is_more = @has_liking and link_of(@words.last() else "") == :also
+  if is_more and words[0] == "not" and not @only_asks { return @skip_wish(words) }
+  if is_more and words[0] == "to" { return 1 }
+  start = start_of_deed(words) else {
+    @go_on(words)
+    return 1
+  }
+
+  (wording, deed) = (words[..start], words[start..])
+  if @means_doing(wording) {
+    @add_deed(wording[0], deed)
+    start + 1
+  } else if @leads_up_to(deed[0]) {
+    @go_on(["want"])  // Nothing is read of what's wanted, as it would be of what's loved.
+    1
+  } else {
+    start + @skip_wish(deed, says_one: is_plural(wording[0]))
+  }
+}
+
+// If the words begin with "likes to" or "wants to", returns where the verb after that is.
+pub fn start_of_deed(words: [Text]) -> Size? {
+  claim if result is some(start) { 0 < start < words.size }
+
+  verb = try words.first()
+  if not (is_among(verb, likings) or is_among(verb, wishings)) { return none }
+  to = 1 + try words[1..].find_where(word => not is_adverb(word))
+  if words[to] != "to" { return none }
+  start = to + 1 + try words[to + 1..].find_where(word => not is_adverb(word))
+
+  // As in "what does it look like to you".
+  is_noun = [determiners, pronouns, "me you us them"].any(list => is_among(words[start], list))
+  if is_noun or link_of(words[start]) == :also { none } else { start }
+}
+
+// As "really", "sometimes" and "never" are.
+fn is_adverb(word: Text) -> Bool {
+  content_of([word]).is_empty()
+    and not [determiners, pronouns, "do does did"].any(list => is_among(word, list))
+}
+
+// Adds the first of these words.
+fn Lead.go_on(edit self, words: [Text]) {
+  require not words.is_empty()
+
+  (word, link) = (words[0], link_of(words[0]))
+  if word is "why" | "how" {
+    @words.push(word)
+    return @begin_clause(is_why: true)
+  }
+
+  if inversions.opens_yes_or_no(@words[@clause..], words, @is_why) { @begin_clause(is_why: false) }
+  if is_among(word, negatives) {
+    @is_denied = true
+    @denies_ahead = @words[@clause..].find_last_where(may_be_a_subject) is none
+  } else if verbs.begins_with_a_verb(words) {
+    @has_verb = true
+    if is_plural(word) or link is not none { @has_liking = false }
+  }
+
+  @words.push(word)
+  if link is none { return }
+  @piece = @words.size
+  if link != :also { @follows = link }
+  if not (word is "or" | "nor" or (link == :also and @denies_ahead)) { @is_denied = false }
+}
+
+fn may_be_a_subject(word: Text) -> Bool {
+  is_among(word, pronouns)
+    or not (content_of([word]).is_empty() or link_of(word) is not none or is_about_asking(word))
+}
+
+// Any other clause is a yes-or-no question.
+fn Lead.begin_clause(edit self, is_why: Bool) {
+  start = @words.size
+  self = Lead {
+    words: replace(edit @words, []),
+    clause: start,
+    piece: start,
+    is_why,
+    only_asks: not is_why,
+  }
+}
+
+// The subject's last word, or a helping verb. "Would" has become "did" by now.
+fn Lead.last_word(self) -> Text {
+  @words[@piece..].last_where(word => not is_adverb(word)) else ""
+}
+
+// `wording` is "likes to" or the like.
+fn Lead.means_doing(self, wording: [Text]) -> Bool {
+  require not wording.is_empty()
+
+  is_denied = @is_denied or wording.any(word => is_among(word, negatives))
+
+  // "Doesn't it like to fly?" is answered as "does it?" is.
+  is_among(wording[0], likings)
+    and (@only_asks or not is_denied)
+    and @last_word() != "did"
+    and not is_about_asking(@last_word())
+}
+
+// As "I want to tell you" and "Sam wants to know" do, whose next words may be what matters.
+fn Lead.leads_up_to(self, verb: Text) -> Bool {
+  subject = @words[@piece..].last_where(word => not content_of([word]).is_empty()) else ""
+  is_among(subject, "i i'd we you to")
+    or (not @has_verb and (is_about_asking(subject) or is_about_asking(verb)))
+}
+
+// Leaves out the wish that the words begin with, and returns its size. With `says_one`, its own
+// verb was "wants" and not "want".
+fn Lead.skip_wish(edit self, words: [Text], says_one: Bool = false) -> Size {
+  require not words.is_empty()
+
+  subject = @words[@piece..]
+  has_pronoun = subject.any(word => is_among(word, pronouns))
+  is_of_object = has_pronoun and link_of(@words.get(@piece - 1) else "") == :which
+  is_of_one = says_one
+    or subject.has("does")
+    or (subject.has("did") and not subject.any(word => word == "they" or is_plural(word)))
+  size = Tangent {
+    // "Wugs have wings, hate to swim and eat jam" lists three things that they do.
+    lists_deeds: is_of_one or @words.get(@piece - 1) != ",",
+    is_of_one,
+    follows_parts: link_of(words[0]) is none
+      and (is_of_object or (@follows is some(:has | :having) and not has_pronoun)),
+  }.size_in(words)
+
+  // As in "has wings because it wants to fly", or "has wings that it wants to flap".
+  start = if is_of_object { @piece - 1 } else { @piece }
+  if @has_verb and @words[start..].find_where(tangents.opens_a_clause) is some(at) {
+    @words.truncate(start + at)
+    @piece = @words.size
+    return size
+  }
+
+  @go_on([verbs.wish])
+
+  // After "Sam wants to hear about zebras", "it" is no longer the last animal.
+  if clauses.may_name_an_animal(words[..size]) { @go_on(["animals"]) }
+  size
+}
+
+// Puts the deed's verb in the place of the `liking`.
+fn Lead.add_deed(edit self, liking: Text, deed: [Text]) {
+  require not deed.is_empty()
+
+  verb: Text = if deed[0] == "be" { "become" } else { deed[0] }
+
+  // An unknown verb would be taken for a part after "has wings and", and any would after "a tail".
+  may_be_a_part = @follows is some(:has | :being | :having)
+    and link_of(verb) is none
+    and (not verbs.begins_with_a_verb(deed) or vocabulary.is_known_part(@last_word()))
+    and not @words[@piece..].any(word => is_among(word, pronouns))
+  if may_be_a_part { @go_on(["can"]) }
+  is_plain = may_be_a_part or liking is "like" | "love" or verb == "become"
+  @go_on([if is_plain { verb } else { english.with_s(verb) }])
+  @has_verb = true
+  @has_liking = true
+}
