@@ -149,6 +149,8 @@
 - "How did it come to chase cats?" asks for an origin, and "Why did it stop eating meat?" for a loss.
 - If an older book has several origins for what's now one way of life, they all stay in it, and a
   question brings one of them.
+- An older book's "Learned to Love to Live in Water" isn't a home. If a book has both "Learned to
+  Love to Dig" and "Learned to Dig", each line brings the one that it did.
 - The tales in one reply are printed in mythical order, each with a remark on where it now falls.
   That remark can change as the mythology grows, and is no part of the tale.
 - The same questions in the same order always make the same mythology.

@@ -62,7 +62,8 @@ it to live in water. "Where does the whale live?" gives its home at the end of t
 nothing. If it has a home, so does a yes-or-no question about another that no tale mentions for it.
 
 In an older book, a tale such as "How the Dog Learned to Chase Cats" is still that one origin, and
-each saved home ends when the next begins.
+each saved home ends when the next begins. "How the Dog Learned to Love to Dig" is the origin of its
+digging, and the line that brought it still does.
 
 ## What the teller can't follow
 An animal's name never holds a word such as why, say, called, than, because, if or in. So the teller

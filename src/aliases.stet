@@ -5,7 +5,7 @@ import ./lives
 import ./lore/losses
 import ./mythology { Feature, Mythology, Tale }
 import ./phrases { Phrase }
-import ./reading
+import ./reading { Reading }
 import ./teller { Question }
 import ./vocabulary { Knack, Part }
 import ./ways { Owned, Way }
@@ -29,6 +29,7 @@ pub fn as_told(mythology: Mythology, questions: [Question]) -> List<Question> {
   if questions.is_empty() { return [] }
   var animals = animals_in(mythology), stems = stems_in(mythology), told = List<Question>()
   has_bodies = mythology.tales.any(tale => tale.story.phrase.noun == "bodies")
+  likings = likings_in(mythology)
   for question in questions {
     meaning = animal_meant_by(question.animal)
     name = animals.settle(meaning, question.animal, usual_name(question.animal))
@@ -42,7 +43,12 @@ pub fn as_told(mythology: Mythology, questions: [Question]) -> List<Question> {
     phrase = with_owner_as_told(question.phrase, animal, edit animals) else question.phrase
     named = with_stem_as_told(Question { ..question, animal, phrase }, edit stems, mythology)
     older = if has_bodies { as_told_of_bodies(mythology, named) } else { none }
-    told.push(older else as_told_of_a_move(mythology, named) else named)
+    told.push(
+      older
+        else as_told_of_a_move(mythology, named)
+        else as_liked(likings, named, mythology)
+        else named
+    )
   }
 
   told
@@ -122,6 +128,36 @@ fn as_told_of_bodies(mythology: Mythology, question: Question) -> Question? {
   } else {
     Question { animal: question.animal, phrase: tale.story.phrase }
   }
+}
+
+// Returns the stems of an older file's knacks such as "love to dig", by what they now mean. A home
+// is left out, since such a tale has no place among the animal's moves.
+fn likings_in(mythology: Mythology) -> Map<Text, Text> {
+  Map.of_pairs(mythology.tales.filter_map(tale => {
+    (deed, gained) = (try tale.story.phrase.liked(), try tale.event.gained)
+    if deed.is_home() { none } else { (meaning_of(deed.of(gained.animal), deed), gained.stem) }
+  }))
+}
+
+// Digging mustn't get a second origin beside "Learned to Love to Dig".
+fn as_liked(likings: Map<Text, Text>, question: Question, mythology: Mythology) -> Question? {
+  if likings.is_empty() { return none }
+  feature = question.feature()
+  stem = try likings.get(meaning_of(feature, question.phrase))
+  if mythology.origin_of(feature) is not none or mythology.loss_of(feature) is not none {
+    return none
+  }
+
+  Question { ..question, phrase: Phrase { ..question.phrase, stem } }
+}
+
+// A line that an earlier version read otherwise still brings the tales that it got then.
+pub fn as_first_answered(mythology: Mythology, heard: Reading) -> Reading {
+  has_tales = not heard.as_once_read.is_empty()
+    and as_told(mythology, heard.as_once_read)
+      .all(question => { mythology.tales.any(tale => question.is_answered_by(tale)) })
+
+  if has_tales { Reading { ..heard, questions: heard.as_once_read } } else { heard }
 }
 
 // In an older file, the tale in which a home is left may only be recorded as the next one's origin.

@@ -57,6 +57,7 @@ pub fn Conversation.understand(edit self, line: Str) -> Request {
   heard = reading.reading_of(line, @animals, @parts)
   asks = not (heard.questions.is_empty()
     and heard.yes_or_no.is_empty()
+    and heard.as_once_read.is_empty()
     and heard.doubts.is_empty()
     and heard.whereabouts.is_empty())
   if not asks and heard.introduced is none {
@@ -96,7 +97,7 @@ pub fn respond(edit mythology: Mythology, heard: Reading) -> Text {
     parts.push_unique(book.wrapped("Do you mean {choice}? Ask again, and name the one you mean."))
   }
 
-  parts.join("\n\n")
+  if parts.is_empty() { puzzled } else { parts.join("\n\n") }
 }
 
 // Tells each tale that the questions call for, once, and in mythical order.

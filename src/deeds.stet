@@ -115,7 +115,8 @@ pub fn stems_used_by(animal: Str, other: Str, text: Str) -> List<Text> {
 
 // Whether anything that's done in the text takes this part or ability, as "flapped its long wings"
 // takes "to flap its wing".
-pub fn takes(text: Str, stem: Str) -> Bool {
+pub fn takes(text: Str, saved_stem: Str) -> Bool {
+  stem = phrases.without_liking(saved_stem)
   if deeds.any(deed => deed.stems.has(stem)) and stems_used_in(text).has(stem) { return true }
   knack = stem.words().list()
   ["to", verb, ..] = knack[..] else return false

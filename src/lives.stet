@@ -145,14 +145,14 @@ fn rivals_of(mythology: Mythology, question: Question) -> List<Feature> {
   })
 }
 
-// Returns the ways of life that take this part of another animal, though their records don't say
-// so. An earlier version took the tail in "chase the cat's tail" for the chaser's own.
-pub fn older_ways_naming(mythology: Mythology, part: Feature) -> List<Feature> {
+// Returns the knacks that take this feature, though their records don't say so. An earlier version
+// took the tail in "chase the cat's tail" for the chaser's own, and saw no wings in "love to fly".
+pub fn older_knacks_taking(mythology: Mythology, part: Feature) -> List<Feature> {
   mythology.tales.filter_map(tale => {
     (hero, phrase) = (tale.story.hero, tale.story.phrase)
     names_it = phrase.form == :knack
       and is_told_as_a_knack(tale)
-      and phrase.names_an_owner()
+      and (phrase.liked() is not none or phrase.names_an_owner())
       and phrase.needs(hero).any(need => {
         not tale.event.used.has(need) and aliases.mean_the_same(need, part)
       })

@@ -720,3 +720,58 @@ test "each of an earlier file's homes has its own tale, in other words too" with
     expect read_file("mythology.json") == three_homes.utf8()
   })
 }
+
+const love_to_dig: [u8] = embed "golden/love-to-dig.json"
+
+test "an earlier file's \"Love to Dig\" is the one origin of digging" with scenarios {
+  with_tool(() => {
+    write_file("mythology.json", love_to_dig)
+    title = "How the Dog Learned to Love to Dig"
+    for line in ["Why do dogs love to dig?", "Why do dogs dig?", "The doggy likes to dig"] {
+      expect last_reply([line]).starts_with("{title} -")
+    }
+
+    expect last_reply(["Does the dog love to dig?"])
+      == "The Dog can dig, as you can read in \"{title}\"."
+    expect read_file("mythology.json") == love_to_dig.utf8()
+    _ = last_reply(["Why can't dogs dig?"])
+    expect saved_titles().size == 2 and last_reply(["contents"]).starts_with("1. {title}")
+    expect last_reply(["Can the dog dig?"]).starts_with("The Dog can't dig any more,")
+    expect last_reply(["Why do dogs dig?"]).starts_with("{title} -")
+  })
+}
+
+// An earlier version saved this for the first seven lines below.
+const many_loves: [u8] = embed "golden/many-loves.json"
+
+test "each line that got a tale of loving to do something still brings it" with scenarios {
+  with_tool(() => {
+    write_file("mythology.json", many_loves)
+    for (line, title) in [
+      ("Why do cats love to drink milk?", "Cat Learned to Love to Drink Milk"),
+      ("Why do rabbits love to eat carrots?", "Rabbit Learned to Love to Eat Carrots"),
+      ("Why do birds love to fly?", "Bird Learned to Love to Fly"),
+      ("Why do pigs love to swim?", "Pig Learned to Love to Swim"),
+      ("Why do pigs swim?", "Pig Learned to Swim"),
+      ("The wug can moo and likes to hop", "Wug Learned to Likes to Hop"),
+      ("Why do fish love to live in water?", "Fish Learned to Love to Live in Water"),
+      ("Why does the bunny eat a carrot?", "Rabbit Learned to Love to Eat Carrots"),
+    ] {
+      expect (line, last_reply([line]).contains("How the {title} -")) == (line, true)
+    }
+
+    expect last_reply(["Why do wugs love to drink milk?"]).starts_with("I didn't catch")
+    expect read_file("mythology.json") == many_loves.utf8()
+  })
+}
+
+test "an earlier file's \"Love to Fly\" falls while the Bird has wings" (seed: u8) with scenarios {
+  with_tool(() => {
+    write_file("mythology.json", many_loves)
+    filler = List.filled_by(Int(seed) % 8, n => "The wug has a zorble{n}.").join(" ")
+    _ = last_reply(["{filler} The bird has no wings. The bird has wings."])
+    titles = last_reply(["about the bird"]).words().filter(word => word is "Wings" | "Fly")
+    expect titles == ["Wings", "Fly", "Wings"]
+    expect last_reply(["Can birds fly?"]).starts_with("The Bird can't fly any more,")
+  })
+}

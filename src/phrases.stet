@@ -101,6 +101,27 @@ pub spec fn Phrase.is_no_way(self) -> Bool {
   @form != :knack or (@way() returns _ and @way() is none)
 }
 
+// An earlier version saved "love to dig" as a knack of its own. Returns the "dig" of such a one.
+pub fn Phrase.liked(self) -> Phrase? {
+  if @form != :knack { return none }
+  words = (try after_liking(@noun)).words().map(word => "{word}")
+  if words.is_empty() { none } else { knack(words) }
+}
+
+// Returns "to dig", for that stem or for "to love to dig".
+pub fn without_liking(stem: Str) -> Text {
+  if stem.strip_prefix("to ") is some(rest) and after_liking(rest) is some(deed) {
+    "to {deed}"
+  } else {
+    stem
+  }
+}
+
+fn after_liking(words: Str) -> Str? {
+  (verb, rest) = words.cut(' ')
+  if verb is "love" | "like" | "likes" { (try rest).strip_prefix("to ") } else { none }
+}
+
 // Liking a thing and hating it are opposites.
 pub fn Phrase.opposes(self, other: Phrase) -> Bool {
   aliases.hates_what_is_liked(self, other) or aliases.hates_what_is_liked(other, self)
@@ -128,7 +149,8 @@ pub fn Phrase.own_needs(self, animal: Str) -> List<Feature> {
 
   var stems = List<Text>()
   if @look != "" { stems.push(@stem) }
-  words = @stem.words().list()
+  plain = without_liking(@stem)
+  words = plain.words().list()
   for at, typed in words {
     word: Text = if @form != :knack and words.size > 1 { stem_of(typed) } else { typed }
     is_part = Part.from_name(word) is not none or words.get(at - 1) == "its"
@@ -139,7 +161,7 @@ pub fn Phrase.own_needs(self, animal: Str) -> List<Feature> {
     if Knack.from_name(verb)?.part is some(needed) { stems.push(needed.name) }
     if words.size > 2 { stems.push("to {verb}") }
     for stem in deeds.stems_used_in(verb) {
-      if stem != @stem { stems.push_unique(stem) }
+      if stem != plain { stems.push_unique(stem) }
     }
   }
 

@@ -84,6 +84,9 @@ pub data Reading {
   // The features that call for tales, and those that were only asked after.
   questions: List<Question>,
   yes_or_no: List<Question>,
+  // The questions that an earlier version took the line for, if it found a knack such as "love to
+  // dig" there.
+  as_once_read: List<Question>,
   // An animal and its parts, for each "they" that could mean either.
   doubts: List<Question>,
   // The animals whose homes were asked for.
@@ -101,23 +104,33 @@ pub fn reading_of(
   last_animals: [Text] = [],
   take last_parts: Phrase? = none,
 ) -> Reading {
+  typed = sentences.split(line)
   var reader = Reader { animals: last_animals, parts: last_parts }
-  for words in sentences.split(line) {
-    asked_before = reader.asked()
-    plain = wishes.plainly(words)
-    for clause in clauses.clauses_of(verbs.with_marks(plain)) { reader.read_clause(clause) }
-    if reader.asked() == asked_before and not reader.is_muddled { reader.read_about(words) }
-  }
-
+  as_once_read = with_likings_as_knacks(reader, typed)
+  for words in typed { reader.read(wishes.plainly(words)) }
   Reading {
     questions: reader.questions,
     yes_or_no: reader.yes_or_no,
+    as_once_read,
     doubts: reader.doubts,
     whereabouts: reader.whereabouts,
     introduced: reader.introduced,
     animals: reader.animals,
     parts: reader.parts,
   }
+}
+
+fn with_likings_as_knacks(take reader: Reader, typed: [List<Text>]) -> List<Question> {
+  if not typed.any(words => wishes.has_any(words)) { return [] }
+  for words in typed { reader.read(words) }
+  has_one = reader.questions.any(asked => not asked.is_missing and asked.phrase.liked() is not none)
+  if has_one { reader.questions } else { [] }
+}
+
+fn Reader.read(edit self, sentence: [Text]) {
+  asked_before = @asked()
+  for clause in clauses.clauses_of(verbs.with_marks(sentence)) { @read_clause(clause) }
+  if @asked() == asked_before and not @is_muddled { @read_about(sentence) }
 }
 
 fn Reader.asked(self) -> Int {

@@ -2,6 +2,7 @@
 import error
 import io
 import json
+import ./aliases
 import ./conversation
 import ./mythology { Mythology }
 import ./reading { Reading }
@@ -19,17 +20,22 @@ pub fn ask(path: Path, heard: Reading) -> Text {
 
   if heard.questions.is_empty() {
     var mythology = load(path)
-    return conversation.respond(edit mythology, heard)
+    return respond(edit mythology, heard)
   }
 
   var reply = ""
   io.update(path, contents => {
     var mythology = if contents is some(saved) { decode(path, saved) } else { Mythology() }
-    reply = conversation.respond(edit mythology, heard)
+    reply = respond(edit mythology, heard)
     "{json.encode(mythology)}\n".into_bytes()
   })
 
   reply
+}
+
+fn respond(edit mythology: Mythology, heard: Reading) -> Text {
+  asked = aliases.as_first_answered(mythology, heard)
+  conversation.respond(edit mythology, asked)
 }
 
 // Decoding also tests Mythology's claims, so a file whose tales contradict each other is refused.

@@ -413,7 +413,7 @@ fn window_for(mythology: Mythology, question: Question, event: Event, turn: Turn
   // No deed takes a look or a way of life.
   if phrase.look != "" or phrase.way() is not none { return window }
   if event.gained is some(gained) {
-    named_by = lives.older_ways_naming(mythology, gained)
+    named_by = lives.older_knacks_taking(mythology, gained)
     span = try mythology.window(Event { gained, used: phrase.needs(gained.animal) })
     if mythology.tales[span.first..span.last].find_where(tale => shows(tale, gained, named_by))
         is some(at) {
@@ -422,7 +422,7 @@ fn window_for(mythology: Mythology, question: Question, event: Event, turn: Turn
   }
 
   if event.lost is some(lost) {
-    named_by = lives.older_ways_naming(mythology, lost)
+    named_by = lives.older_knacks_taking(mythology, lost)
     span = try mythology.window(Event { lost, used: phrase.needs(lost.animal) })
     if mythology.tales[span.first..span.last].find_last_where(tale => shows(tale, lost, named_by))
         is some(at) {
@@ -434,7 +434,7 @@ fn window_for(mythology: Mythology, question: Question, event: Event, turn: Turn
 }
 
 // Whether the tale's words may have the animal do what takes the feature, or it has one of the
-// ways of life that the feature is `named_by`.
+// knacks that the feature is `named_by`.
 fn shows(tale: Tale, feature: Feature, named_by: [Feature]) -> Bool {
   if not named_by.is_empty() and lives.mentions(tale, named_by) { return true }
   (tale.story.hero == feature.animal or tale.story.culprit == feature.animal)

@@ -60,6 +60,14 @@ fn Lead.read(edit self, words: [Text]) -> Size {
   }
 }
 
+pub fn has_any(sentence: [Text]) -> Bool {
+  for at in 0..sentence.size {
+    if start_of_deed(sentence[at..]) is not none { return true }
+  }
+
+  false
+}
+
 // If the words begin with "likes to" or "wants to", returns where the verb after that is.
 pub fn start_of_deed(words: [Text]) -> Size? {
   claim if result is some(start) { 0 < start < words.size }
