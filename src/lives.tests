@@ -297,3 +297,19 @@ test "to like to do a thing is to do it, and to hate or want to is no tale" {
 }
 
 expect after(["Why do dogs love to dig?"]).mythology == after(["Why do dogs dig?"]).mythology
+
+test "an animal's favourite is a liking, and a person's is no tale" {
+  var talk = Talk {}
+  pizza = talk.say("I made up a wug. Its favourite food is pizza.")
+  expect talk.titles() == ["How the Wug Came to Like Pizza"]
+  expect talk.say("Pizza is the wug's favourite food") == pizza
+  expect talk.say("Why does the wug love pizza?") == pizza
+  bamboo = talk.say("Why is bamboo the panda's favourite food?")
+  expect bamboo.starts_with("How the Panda Came to Like Bamboo -")
+  _ = talk.say("My favourite colour is blue")
+  _ = talk.say("My sister's favourite animal is the zebra")
+  expect talk.titles().size == 2
+  _ = talk.say("It has stripes")
+  expect talk.mythology.origin_of(Feature { animal: "zebra", stem: "stripe" }) is not none
+  expect talk.titles().size == 3
+}
