@@ -133,6 +133,10 @@
 - "Would like to", "wishes to" and "likes to swim but not fly" are wishes too, and give no tale. A
   wish reaches over plain verbs, so "wugs want to fly and eat clouds" gives nothing, unless it comes
   after a comma, as an item in a list of what they do. What a person likes to do gets no tale.
+- A favourite that's denied, is the least favourite or isn't named gets no tale, and nor does what
+  it's like, as in "its favourite toy is big". Several favourites are a liking each.
+- A person is me, you, or a relative, friend or the like. Any other name is an animal's, so "Sam's
+  favourite food" is the Sam's, but "Sam's favourite animal" is a person's.
 - A way of life leaves out words for how much, as in "lots of apples" and "bones so much". It keeps
   those for when and where, so eating mice at night isn't eating mice.
 - "Me", "them", "everything" and "each other" aren't things, and "at the pole" isn't a

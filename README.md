@@ -43,7 +43,7 @@ You can ask how an animal lives, too:
 |-|-|
 | lives in, on or under something, or underground or underwater | Live in Trees |
 | eats something | Eat Cheese |
-| likes or loves it | Like Mud |
+| likes or loves it, or it's its favourite | Like Mud |
 | hates it, or doesn't like it | Hate Baths |
 | fears it, or is afraid, scared or frightened of it | Fear the Dark |
 | chases it | Chase Cats |
@@ -53,6 +53,7 @@ such as "the cat's claws" or "its tail", the way of life lasts only while the ow
 "Why don't cows eat meat?" tells how the Cow stopped, for good. Liking and hating one thing are
 opposites, so the second is refused.
 
+"Its favourite food is pizza" is a liking for pizza, and a person's favourite gets no tale.
 "Likes to fly" and "loves to fly" just mean "flies". What an animal hates to do, wants to do or
 doesn't like to do gets no tale.
 
@@ -163,7 +164,7 @@ A question takes about 40 ms with 1,000 tales in the file, and 3 s with 10,000.
 ## Where things are
 src/mythology.stet has the rules, and src/teller.stet makes up tales and places them. A line is read
 by src/sentences.stet, src/clauses.stet and src/reading.stet, in that order, with help from
-src/wordings.stet, src/wishes.stet, src/tangents.stet, src/verbs.stet, src/things.stet, src/inversions.stet, src/modifiers.stet,
+src/wordings.stet, src/preferences.stet, src/wishes.stet, src/tangents.stet, src/verbs.stet, src/things.stet, src/inversions.stet, src/modifiers.stet,
 src/becomings.stet, src/favourites.stet and src/namings.stet, and src/aliases.stet then matches its
 names to those already told. src/ways.stet has the ways of life, and src/lives.stet when each lasts.
 src/standing.stet answers yes-or-no questions, with src/suggestions.stet. To add a mishap, put it in

@@ -5,7 +5,7 @@ import ./reading { content_of, fillers, prepositions }
 import ./sentences { first_link, is_article, link_of }
 import ./vocabulary { is_among, is_common_animal, is_known_part }
 
-fn is_favourite(word: Text) -> Bool { singular(word) is "favourite" | "favorite" }
+pub fn is_favourite(word: Text) -> Bool { singular(word) is "favourite" | "favorite" }
 
 // If the words begin with "my new pet", "my favourite animal of all" or the like, returns its size.
 fn size_of_mine(words: [Text]) -> Size? {

@@ -17,13 +17,14 @@ const forms: List<(Text, Text)> = [
   ("How come _ is @?", "#"),
   ("How did @ become _?", "#"),
   ("Mummy, do you know why @ is _?", "#"),
-  ("I think @ is really _, why?", "#"),
+  ("@ is really _, why?", "#"),
   ("Is @ _?", "#?"),
   ("Isn't _ @?", "#?"),
   ("The yak has wings and _ is @", "yak wings; #"),
   ("The yak is pink, and @ is _", "yak pink body; #"),
   ("_ is @ and the zorb has wings", "#; zorb wings"),
   ("_ is @, not hay", "#"),
+  ("_ is @, Mummy", "#"),
   ("_ is @ because it is nice", "#"),
   ("_ isn't @", ""),
   ("@ is not _", ""),
@@ -31,7 +32,7 @@ const forms: List<(Text, Text)> = [
   ("What is _?", ""),
 ]
 
-const favourites: List<(Text, Text)> = [
+const kinds: List<(Text, Text)> = [
   ("favourite food", "pizza"),
   ("favorite food of all", "ice cream"),
   ("very favourite toy", "a red ball"),
@@ -53,7 +54,7 @@ test "an animal's favourite is one liking, in any form of line" {
     ("pandas'", "panda"),
     ("the pandas", "panda"),
   ] {
-    for (kind, thing) in favourites + [("favourite animal", "the cat")] {
+    for (kind, thing) in kinds + [("favourite animal", "the cat")] {
       line = form.replace("_", "{owner} {kind}").replace("@", thing)
       expect (line, heard(line)) == (line, meaning.replace("#", "{animal} like {thing}"))
     }
@@ -64,7 +65,7 @@ test "a person's favourite gives no tale, in any form of line" {
   (form, meaning) = each(forms)
   others = meaning.split(';').filter(piece => not piece.has('#')).map(piece => "{piece.trim()}")
   for owner in ["my", "your", "our", "Mummy's", "my sister's", "my cousin's", "my friend Sam's"] {
-    for (kind, thing) in favourites {
+    for (kind, thing) in kinds {
       line = form.replace("_", "{owner} {kind}").replace("@", thing)
       expect (line, heard(line)) == (line, others.join("; "))
     }
@@ -93,6 +94,14 @@ test heard {
   "Its favourite fruit is orange"                                => "yak like orange"
   "Its favourite thing to do is swim"                            => "yak swim"
   "Its favourite thing is to eat jam"                            => "yak eat jam"
+  "Its favourite colours are red, green, and dark blue"          => "yak like red; yak like green; yak like dark blue"
+  "Its favourite season is summer"                               => "yak like the summer"
+  "Its favourite place is in the sea"                            => "yak like the sea"
+  "Its favourite game is hide and seek"                          => "yak like hide-and-seek"
+  "My baby wug's favourite food is hay"                          => "baby wug like hay"
+  "It is pink, my favourite colour"                              => "yak pink body"
+  "My favourite bird's beak is long"                             => "favourite bird long beak"
+  "My favourite food is chicken with chips"                      => ""
   "Its least favourite food is jam"                              => ""
   "Its favourite toy is big"                                     => ""
   "Its favourite toy is called Bob"                              => ""

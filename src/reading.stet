@@ -8,6 +8,7 @@ import ./lists
 import ./modifiers
 import ./namings
 import ./phrases { Phrase }
+import ./preferences
 import ./sentences { Link, link_of, pronouns }
 import ./teller { Question }
 import ./things
@@ -107,7 +108,7 @@ pub fn reading_of(
   typed = sentences.split(line)
   var reader = Reader { animals: last_animals, parts: last_parts }
   as_once_read = with_likings_as_knacks(reader, typed)
-  for words in typed { reader.read(wishes.plainly(words)) }
+  for words in typed { reader.read(wishes.plainly(preferences.plainly(words))) }
   Reading {
     questions: reader.questions,
     yes_or_no: reader.yes_or_no,

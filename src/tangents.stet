@@ -68,7 +68,7 @@ fn is_aside(word: Text) -> Bool {
 }
 
 // As "the zorb is pink" and "zorbs eat jam" have, and "some flies" hasn't.
-fn has_a_subject(words: [Text]) -> Bool {
+pub fn has_a_subject(words: [Text]) -> Bool {
   end = first_link(words)
   if end == 0 { return false }
   if words.get(end) is some(verb) and link_of(verb) is some(:has | :being | :can) {

@@ -84,7 +84,7 @@ pub fn start_of_deed(words: [Text]) -> Size? {
 }
 
 // As "really", "sometimes" and "never" are.
-fn is_adverb(word: Text) -> Bool {
+pub fn is_adverb(word: Text) -> Bool {
   content_of([word]).is_empty()
     and not [determiners, pronouns, "do does did"].any(list => is_among(word, list))
 }

@@ -1,5 +1,6 @@
 // Turns the many ways of saying one thing into the few that the reader knows.
 import ./english
+import ./favourites
 import ./modifiers
 import ./namings
 import ./sentences { is_article, link_of }
@@ -135,7 +136,7 @@ fn is_short_for_name_is(words: [Text], at: Int) -> Bool {
 // As "long neck" does, after an "it's" that should have been "its".
 fn begins_with_a_part(words: [Text]) -> Bool {
   words.first_where(word => not vocabulary.is_adjective(word)) is some(noun)
-    and (is_known_part(noun) or namings.is_name(noun))
+    and (is_known_part(noun) or namings.is_name(noun) or favourites.is_favourite(noun))
 }
 
 // As after the name in "the cow's round and pink", and not in "the cow's round and pink belly".
