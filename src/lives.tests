@@ -313,3 +313,16 @@ test "an animal's favourite is a liking, and a person's is no tale" {
   expect talk.mythology.origin_of(Feature { animal: "zebra", stem: "stripe" }) is not none
   expect talk.titles().size == 3
 }
+
+test "a fear is no part, and nor is whoever an animal lives with" {
+  var talk = Talk {}
+  fear = talk.say("Why do elephants have a fear of mice?")
+  expect talk.titles() == ["How the Elephant Came to Fear Mice"]
+  expect talk.say("Why are elephants terrified of mice?") == fear
+  cave = talk.say("The wug lives in a cave with its mummy")
+  expect cave.starts_with("How the Wug Came to Live in a Cave -")
+  people = talk.say("Why do dogs live with people?")
+  expect people.starts_with("How the Dog Learned to Live With People -")
+  expect talk.say("Where do dogs live?") == "No tale tells yet where the Dog lives."
+  expect talk.titles().size == 3
+}
