@@ -81,9 +81,38 @@ test "to be afraid of a thing is to fear it" {
     ("The wug has spots. Why are they _?", "wug spots; wug @"),
     ("The wug has wings, and is the zorb _?", "wug wings"),
   )
-  for afraid in ["afraid", "scared", "frightened"] {
+  for afraid in [
+    "afraid of", "scared of", "frightened of", "terrified of", "petrified of", "fearful of",
+    "scared by", "terrified by", "scared stiff of",
+  ] {
     for thing in ["mice", "the dark", "loud noises", "the cat's claws", "its tail"] {
-      line = form.replace("_", "{afraid} of {thing}")
+      line = form.replace("_", "{afraid} {thing}")
+      expect (line, heard(line)) == (line, meaning.replace("@", "fear {thing}"))
+    }
+  }
+}
+
+test "to have a fear of a thing is to fear it" {
+  (form, meaning) = each(
+    ("Why do wugs have a _?", "wug @"),
+    ("Why has the polar bear got such a terrible _?", "polar bear @"),
+    ("How did the wug get its _?", "wug @"),
+    ("Wugs and zorbs have a very big _", "wug @; zorb @"),
+    ("The wug has wings and a _", "wug wings; wug @"),
+    ("The wug has a _ and a tail", "wug @; wug tail"),
+    ("The wug has a _ and dogs", "wug @; wug fear dogs"),
+    ("The wug is pink and has a _, why?", "wug pink body; wug @"),
+    ("I made up a wug with a _", "wug @"),
+    ("The wug has a tail and the zorb has a _", "wug tail; zorb @"),
+    ("The wug has a tail and the zorb a _", "wug tail; zorb @"),
+    ("Why doesn't it have a _?", "yak not @"),
+    ("It has no _ or dogs", "yak not @; yak not fear dogs"),
+    ("How did it lose its _?", "yak not @"),
+    ("The wug has wings, and does it have a _?", "wug wings"),
+  )
+  for fear in ["fear", "phobia", "dread", "terror"] {
+    for thing in ["mice", "the dark", "loud noises", "the cat's claws", "flying"] {
+      line = form.replace("_", "{fear} of {thing}")
       expect (line, heard(line)) == (line, meaning.replace("@", "fear {thing}"))
     }
   }
