@@ -137,6 +137,9 @@
   it's like, as in "its favourite toy is big". Several favourites are a liking each.
 - A person is me, you, or a relative, friend or the like. Any other name is an animal's, so "Sam's
   favourite food" is the Sam's, but "Sam's favourite animal" is a person's.
+- Having no fear of a thing, or losing it, gives the fear up, as not being afraid of it does.
+- "Lives with its mum and dad" only tells of the mum. A part that the teller knows isn't company, so
+  "lives in a cave with its long tail" gives the tail.
 - A way of life leaves out words for how much, as in "lots of apples" and "bones so much". It keeps
   those for when and where, so eating mice at night isn't eating mice.
 - "Me", "them", "everything" and "each other" aren't things, and "at the pole" isn't a

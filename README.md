@@ -45,7 +45,7 @@ You can ask how an animal lives, too:
 | eats something | Eat Cheese |
 | likes or loves it, or it's its favourite | Like Mud |
 | hates it, or doesn't like it | Hate Baths |
-| fears it, or is afraid, scared or frightened of it | Fear the Dark |
+| fears it, has a fear of it, or is afraid, scared, frightened or terrified of it | Fear the Dark |
 | chases it | Chase Cats |
 
 If the thing is an animal that the teller knows or the book has, that's the culprit. If it's a part,
@@ -61,6 +61,9 @@ An animal has one home at a time, and a new one is a move from the last. The tel
 the sea is water, so different words are different homes: a whale that lives in the sea will leave
 it to live in water. "Where does the whale live?" gives its home at the end of the book, and saves
 nothing. If it has a home, so does a yes-or-no question about another that no tale mentions for it.
+
+"Why do dogs live with people?" tells of a knack, and of no home. After a home, whoever the animal
+lives with is skipped.
 
 In an older book, a tale such as "How the Dog Learned to Chase Cats" is still that one origin, and
 each saved home ends when the next begins. "How the Dog Learned to Love to Dig" is the origin of its
@@ -164,7 +167,7 @@ A question takes about 40 ms with 1,000 tales in the file, and 3 s with 10,000.
 ## Where things are
 src/mythology.stet has the rules, and src/teller.stet makes up tales and places them. A line is read
 by src/sentences.stet, src/clauses.stet and src/reading.stet, in that order, with help from
-src/wordings.stet, src/preferences.stet, src/wishes.stet, src/tangents.stet, src/verbs.stet, src/things.stet, src/inversions.stet, src/modifiers.stet,
+src/wordings.stet, src/preferences.stet, src/wishes.stet, src/company.stet, src/tangents.stet, src/verbs.stet, src/things.stet, src/inversions.stet, src/modifiers.stet,
 src/becomings.stet, src/favourites.stet and src/namings.stet, and src/aliases.stet then matches its
 names to those already told. src/ways.stet has the ways of life, and src/lives.stet when each lasts.
 src/standing.stet answers yes-or-no questions, with src/suggestions.stet. To add a mishap, put it in

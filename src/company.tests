@@ -23,7 +23,6 @@ const forms: List<Text> = [
   "The wug @ and the zorb is pink",
   "The wug @ and its tail is long",
   "The wug @. It has wings",
-  "The wug @, why?",
   "The wug @, but can it fly?",
   "I made up a wug that @",
 ]
@@ -32,7 +31,7 @@ const forms: List<Text> = [
 const companies: List<(Text, Text)> = [
   ("people", "people"),
   ("its mummy", "its mummy"),
-  ("their families", "its families"),
+  ("their families", "its family"),
   ("her big sister", "its big sister"),
   ("a hairy spider", "a hairy spider"),
   ("me", "me"),
@@ -44,7 +43,7 @@ const companies: List<(Text, Text)> = [
 ]
 
 test "after a home, whoever an animal lives with makes no difference" {
-  (form, home) = (each(forms), each("in a cave", "underground"))
+  (form, home) = (each(forms + ["The wug @, why?"]), each("in a cave", "underground"))
   alone = heard(form.replace("_", "live {home}").replace("@", "lives {home}"))
   expect alone.contains("live {home}")
   for (company, _) in companies {
@@ -68,6 +67,14 @@ test "otherwise it's one knack, wherever living near people is" {
 
 test heard {
   "The wug lives with its mummy in a cave"           => "wug live with its mummy in a cave"
+  "The wug lives with people, why?"                  => "wug live with people"
+  "Dogs live with people but wolves don't"           => "dog live with people"
+  "The wug lives on its own with a cat"              => "wug live on its own"
+  "How did dogs learn to live with people?"          => "dog live with people"
+  "The wug lives with its favourite toy"             => "wug live with its favourite toy"
+  "The wug that lives in a cave with bats eats jam"  => "wug live in a cave; wug eat jam"
+  "The wug that lives with people wants to fly"      => "wug live with people"
+  "The wug lives with its mummy it has wings"        => "wug live with its mummy; wug wings"
   "The wug lives happily with people"                => "wug live happily with people"
   "The wug lives without its mummy"                  => "wug live without its mummy"
   "The wug lives in a cave without its mummy"        => "wug live in a cave"
@@ -82,4 +89,9 @@ test heard {
   "The wug lives in a cave and digs with its claws"  => "wug live in a cave; wug dig; wug claws"
   "The cat has nine lives with spots"                => "cat nine lives; cat spots"
   "I live with my mummy"                             => ""
+}
+
+test "whoever an animal lives with isn't on record as its part" {
+  [asked] = reading.reading_of("The wug lives with its mummy").questions[..] else panic("it's one")
+  expect asked.phrase.needs("wug").map(need => need.stem) == ["to live"]
 }

@@ -2,6 +2,7 @@
 import ./clauses
 import ./english { is_plural }
 import ./sentences { find_owner, is_article, link_of, pronouns }
+import ./verbs
 import ./vocabulary { is_adjective, is_among, is_common_animal, is_known_part }
 
 // The words of a name, with its article and its owner's "'s" but nothing else around it.
@@ -172,6 +173,7 @@ pub fn is_comparison(piece: [Text], joint: Text) -> Bool {
   noun = name.last() else return false
   is_animal = is_only_a_noun(noun)
     and not sentences.is_verb_form(noun)
+    and not verbs.is_marked(name[0])
     and (name[0] == "the" or (is_plural(noun) and (name.size == 1 or is_common_animal(noun))))
   is_animal and match piece {
     ["so" | "neither", verb, ..] => is_helping_verb(verb)

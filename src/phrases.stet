@@ -153,7 +153,8 @@ pub fn Phrase.own_needs(self, animal: Str) -> List<Feature> {
   words = plain.words().list()
   for at, typed in words {
     word: Text = if @form != :knack and words.size > 1 { stem_of(typed) } else { typed }
-    is_part = Part.from_name(word) is not none or words.get(at - 1) == "its"
+    is_own = words.get(at - 1) == "its" and words.get(at - 2) is not some("with" | "without")
+    is_part = Part.from_name(word) is not none or is_own
     if is_part and word != @stem { stems.push(word) }
   }
 

@@ -249,7 +249,9 @@ fn Mention.left_out(self) -> (List<Text>, Size)? {
   start = start_of_piece(@before)
   piece = without_one_of(@before[start..])
   is_subject = link_of(@after.first() else "") is some(:has | :can)
-  is_object = if @owner.is_empty() {
+  is_object = if @before[..start] is [.., "live" | "lives", "with"] {
+    true
+  } else if @owner.is_empty() {
     piece.any(is_a_verb)
   } else {
     not content_of(piece).is_empty()

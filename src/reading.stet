@@ -1,6 +1,7 @@
 // Reads what a child says about animals, and finds each feature that it mentions.
 import ./becomings
 import ./clauses { Clause }
+import ./company
 import ./english
 import ./favourites
 import ./inversions
@@ -108,7 +109,10 @@ pub fn reading_of(
   typed = sentences.split(line)
   var reader = Reader { animals: last_animals, parts: last_parts }
   as_once_read = with_likings_as_knacks(reader, typed)
-  for words in typed { reader.read(wishes.plainly(preferences.plainly(words))) }
+  for words in typed {
+    reader.read(company.plainly(wishes.plainly(preferences.plainly(words))))
+  }
+
   Reading {
     questions: reader.questions,
     yes_or_no: reader.yes_or_no,
@@ -682,6 +686,7 @@ fn knack_in(words: [Text]) -> Phrase {
   require not words.is_empty()
 
   verb = plain_verb(words[0])
+  if company.knack_in([verb] + words[1..]) is some(phrase) { return phrase }
   if ways.read_from([verb] + words[1..]) is some(way) { return phrases.knack(way.as_knack()) }
   rest = words[1..].filter(word => not is_among(word, "so very really too also well"))
   owner = rest.find_where(word => word is "its" | "his" | "her" | "their")

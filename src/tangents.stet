@@ -77,6 +77,7 @@ pub fn has_a_subject(words: [Text]) -> Bool {
   }
 
   for at in 1..min(end, verbs.longest_subject) {
+    if is_among(words[at], helping_verbs) { return true }  // "but wolves do not"
     if words[at] is not "fly" | "flies" and verbs.begins_with_a_verb(words[at..end]) { return true }
   }
 

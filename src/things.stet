@@ -42,6 +42,8 @@ pub fn plainly(spoken: [Text]) -> List<Text> {
       is_being = verbs.is_becoming(link)
         and (rest.first() == "can" or becomings.are_looks(rest, may_guess: false))
       follows = if is_being { :being } else { link_of(link) }
+    } else if link == "with" and verbs.is_marked(rest.first() else "") {
+      follows = :has  // "with a fear of cats and a tail"
     }
   }
 }

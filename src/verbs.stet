@@ -17,6 +17,8 @@ pub const wish = "{mark}wish"
 
 pub fn is_marked(word: Str) -> Bool { word.starts_with(mark) }
 
+pub fn marked(verb: Str) -> Text { "{mark}{verb}" }
+
 pub fn unmarked(word: Str) -> Str { word.trim_prefix(mark) }
 
 // What lies around a piece, which is the words between two links and has one verb at most.
@@ -31,14 +33,14 @@ data Context {
 }
 
 pub fn with_marks(sentence: [Text]) -> List<Text> {
-  var marked = List<Text>(), rest = sentence, context = Context {}
+  var words = List<Text>(), rest = sentence, context = Context {}
   loop {
     end = rest.find_where(word => link_of(word) is not none or word is "why" | "how") else rest.size
     context.closer = rest.get(end)
     piece = with_mark(rest[..end], context) else copy rest[..end]
-    marked.extend(piece)
-    closer = rest.get(end) else return marked
-    marked.push(closer)
+    words.extend(piece)
+    closer = rest.get(end) else return words
+    words.push(closer)
     rest = rest[end + 1..]
     context = Context {
       opener: closer,
@@ -66,20 +68,62 @@ pub const longest_subject = 12
 
 fn with_mark(piece: [Text], context: Context) -> List<Text>? {
   for at in 0..min(piece.size, longest_subject) {
+    if with_fear(piece[..at], piece[at..], context) is some(words) { return words }
     (verb, rest) = verb_at(piece[at..]) else continue
-    is_afraid = means_afraid(piece[at])
-    before = if is_afraid { without_degree(piece[..at]) } else { piece[..at] }
-    subject = subject_in(before, context, verb, is_afraid) else continue
+    before = piece[..at]
+    subject = subject_in(before, context, verb, is_a_state: false) else continue
     if piece[at] == "like" and may_compare(subject, rest, context) { continue }
     denial: List<Text> = if means_stop(piece[at]) { ["not"] } else { [] }
     is_ability = verb == "like" and link_of(context.opener else "") == :can  // "Can't" is no hate.
-    return before + denial + ["{mark}{if is_ability { "love" } else { verb }}"] + rest
+    return before + denial + [marked(if is_ability { "love" } else { verb })] + rest
   }
 
   none
 }
 
-fn means_afraid(word: Text) -> Bool { word is "afraid" | "scared" | "frightened" }
+// Marks "so afraid of mice" or "a great fear of mice", if the `words` begin with its main word.
+fn with_fear(lead: [Text], words: [Text], context: Context) -> List<Text>? {
+  thing = try after_fear(words)
+  is_noun = is_a_fear(words[0])
+  before = if is_noun { without_description(lead) } else { copy without_degree(lead) }
+
+  // As in "hides its fear of mice", or "is a terror of the seas".
+  if is_noun and (before.any(is_verb_form) or link_of(context.opener else "") == :being) {
+    return none
+  }
+
+  _ = try subject_in(before, context, "fear", is_a_state: true)
+  if ways.read_from(["fear"] + thing) is not none { return before + [marked("fear")] + thing }
+
+  // "Everything" is no thing to fear, and no look or part either.
+  if is_noun { before + [wish] } else { lead + words[..1] }
+}
+
+fn is_a_fear(word: Text) -> Bool { singular(word) is "fear" | "phobia" | "dread" | "terror" }
+
+// If the words begin with "afraid of" or the like, returns what follows.
+fn after_fear(words: [Text]) -> [Text]? {
+  claim if result is not none { not words.is_empty() }
+
+  first = try words.first()
+  is_afraid = is_among(first, "afraid scared frightened terrified petrified fearful")
+  match words[1..] {
+    ["of", _, ..] if is_afraid or is_a_fear(first) => words[2..]
+    ["by", _, ..] if is_afraid => words[2..]
+    ["stiff", "of", _, ..] if is_afraid => words[3..]
+    ["to", "death", "of", _, ..] if is_afraid => words[4..]
+    else => none
+  }
+}
+
+// Leaves off the "such a terrible" before "fear", and turns a "no" into "not".
+fn without_description(words: [Text]) -> List<Text> {
+  opening = words.find_last_where(word => is_among(word, "a an any no its his her their"))
+  start = opening
+    else if words.all(word => word == "the" or vocabulary.is_look(word)) { 0 } else { words.size }
+  without_degree(words[..start]).map(word => if word == "no" { "not" } else { word })
+    + if words.get(start) == "no" { ["not"] } else { [] }
+}
 
 fn means_stop(word: Text) -> Bool { word is "stop" | "stops" | "stopped" }
 
@@ -99,13 +143,14 @@ pub fn begins_with_a_verb(words: [Text]) -> Bool {
   is_verb_form(first)
     or link_of(first) is some(:has | :being | :can)
     or verb_at(opening[..sentences.first_link(opening)]) is not none
+    or after_fear(opening) is not none
     or wishes.start_of_deed(opening) is not none
 }
 
 // If the words begin with one of these verbs and what it takes, returns the two apart.
 fn verb_at(words: [Text]) -> (Text, [Text])? {
   (verb, rest): (Text, [Text]) = match words {
-    [word, "of", ..] if means_afraid(word) => ("fear", words[2..])
+    ["live" | "lives", "in", "fear", "of", ..] => ("fear", words[4..])
     ["come" | "comes" | "came", "to", verb, ..] => (verb, words[3..])
     [word, doing, ..] if means_stop(word) => {
       // "Not like" would be a hate.
@@ -129,11 +174,11 @@ fn verb_at(words: [Text]) -> (Text, [Text])? {
 }
 
 // Returns none if no verb can come after these words. The subject is empty if it's an earlier one,
-// as in "has wings and gives milk".
-fn subject_in(before: [Text], context: Context, verb: Text, is_afraid: Bool) -> [Text]? {
+// as in "has wings and gives milk". A fear `is_a_state`, which comes after "has" or "is".
+fn subject_in(before: [Text], context: Context, verb: Text, is_a_state: Bool) -> [Text]? {
   opener = link_of(context.opener else "")
-  if opener is some(:has | :being) and not is_afraid { return none }
-  if opener == :having and context.opener != ":" { return none }
+  if opener is some(:has | :being) and not is_a_state { return none }
+  if opener == :having and context.opener != ":" and not is_a_state { return none }
 
   // As in "animals like zebras have stripes".
   if link_of(context.closer else "") is some(:has | :being | :can)

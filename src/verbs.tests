@@ -83,7 +83,7 @@ test "to be afraid of a thing is to fear it" {
   )
   for afraid in [
     "afraid of", "scared of", "frightened of", "terrified of", "petrified of", "fearful of",
-    "scared by", "terrified by", "scared stiff of",
+    "scared by", "terrified by", "scared stiff of", "scared to death of",
   ] {
     for thing in ["mice", "the dark", "loud noises", "the cat's claws", "its tail"] {
       line = form.replace("_", "{afraid} {thing}")
@@ -121,6 +121,12 @@ test "to have a fear of a thing is to fear it" {
 test heard {
   "Why doesn't the wug like cheese?"        => "wug hate cheese"
   "Wugs have wings but don't like a bath"   => "wug wings; wug hate a bath"
+  "The wug is a terror of the seas"         => ""
+  "The wug doesn't like cats or dogs"       => "wug hate cats; wug hate dogs"
+  "Why do mice live in fear of cats?"       => "mouse fear cats"
+  "A wug with a fear of cats and a tail"    => "wug fear cats; wug tail"
+  "The wug has a fear of everything"        => ""
+  "The wug is scared of everything"         => "wug scared body"
   "Why doesn't the wug love cheese?"        => "wug not like cheese"
   "Why did the wug stop liking cheese?"     => "wug not like cheese"
   "How did the wug come to like cheese?"    => "wug like cheese"

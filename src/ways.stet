@@ -127,7 +127,7 @@ fn is_a_thing(words: [Text]) -> Bool {
 
 const place_words: Set<Text> = set_of("{prepositions} {directions}")
 
-fn is_a_preposition(word: Text) -> Bool { word != "round" and place_words.has(word) }
+pub fn is_a_preposition(word: Text) -> Bool { word != "round" and place_words.has(word) }
 
 // Finds "its tail", "the cat's claws" or "the claws of the cat", and where it begins.
 fn part_in(thing: [Text]) -> (Size, Owned)? {

@@ -92,6 +92,7 @@ test "whatever an animal hates, wants or doesn't like to do, only the rest of th
 test heard {
   "Why don't cats and dogs like to swim?"                    => ""
   "Why don't flies and bees like to swim?"                   => ""
+  "Cats hate to swim but ducks don't"                        => ""
   "Neither cats nor dogs love to swim"                       => ""
   "The wug doesn't like to swim or love to dig"              => ""
   "The wug likes to not swim"                                => ""
