@@ -326,3 +326,14 @@ test "a fear is no part, and nor is whoever an animal lives with" {
   expect talk.say("Where do dogs live?") == "No tale tells yet where the Dog lives."
   expect talk.titles().size == 3
 }
+
+test "Africa keeps its capital, and a line in capitals has none" {
+  var talk = Talk {}
+  africa = talk.say("Why do lions live in Africa?")
+  expect not africa.contains("africa") and africa.contains("came to live in Africa.")
+  expect talk.say("why do lions live in africa") == africa
+  expect talk.say("Where does the lion live?").starts_with("The Lion lives in Africa,")
+  expect talk.say("Why do lions live in the zoo?").contains("left its home in Africa,")
+  expect talk.say("WHY DO MOLES LIVE IN HOLES?").contains("came to live in holes.")
+  expect talk.titles().size == 3
+}
