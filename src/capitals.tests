@@ -1,0 +1,92 @@
+import random
+import ./conversation
+import ./mythology { Mythology }
+import ./reading
+
+fn reply(edit mythology: Mythology, line: Str) -> Text {
+  conversation.respond(edit mythology, reading.reading_of(line)).words().list().join(" ")
+}
+
+fn homes_in(line: Str) -> Text {
+  homes = reading.reading_of(line).questions.filter(asked => asked.phrase.is_home())
+  homes.map(asked => asked.phrase.as_predicate().replace("lives ", "")).join("; ")
+}
+
+// Each home, and a word of it that's in no tale's own words.
+const places: List<(Text, Text)> = [
+  ("in Africa", "Africa"),
+  ("in the USA", "USA"),
+  ("on the Isle of Skye", "Skye"),
+  ("under the Red Sea", "Red Sea"),
+]
+
+const lines: List<Text> = [
+  "Why does the # live _?",
+  "Why doesn't the # live _?",
+  "The # has a zorble@ and lives _",
+  "The # has a zorble@, a wibble@ and a snorf@",
+  "Does the # live _?",
+  "Where does the # live?",
+]
+
+test "capitals change nothing else, and a home that was saved with them never lacks them" (
+  seed: u16,
+) {
+  set_time_limit(120s)
+  var typed = Mythology(), small = Mythology(), rng = random.new(seed), named = Set<Text>()
+  for turn in 0..20 {
+    (place, name) = places[rng.below(places.size)]
+    has_capitals = rng.below(2) == 0
+    line = lines[rng.below(lines.size)]
+      .replace("#", if rng.below(3) == 0 { "zorb" } else { "wug" })
+      .replace("@", "{turn}")
+      .replace("_", if has_capitals { place } else { place.lower_ascii() })
+    before = copy typed.tales
+    said = reply(edit typed, line)
+    expect said.lower_ascii() == reply(edit small, line.lower_ascii()).lower_ascii()
+
+    // A tale that was told before stays word for word.
+    var fresh =
+      typed.tales.filter(tale => not before.has(tale)).flat_map(tale => tale.story.paragraphs)
+    if line.contains(name)
+        and fresh.any(words => words.lower_ascii().contains(place.lower_ascii())) {
+      named.add(name)
+    }
+
+    if not said.contains("---") { fresh.push(said) }
+    for words in fresh {
+      expect not named.any(known => words.contains(known.lower_ascii()))
+      expect not (line.contains(name) and words.contains(name.lower_ascii()))
+    }
+  }
+
+  expect typed.tales.map(tale => tale.event) == small.tales.map(tale => tale.event)
+}
+
+test homes_in {
+  "Why Do Lions Live In The Zoo?"                       => "in the Zoo"
+  "The Wug Lives On The Isle Of Man"                    => "on the Isle of Man"
+  "The Wug Lives In A Cave Near London"                 => "in a Cave near London"
+  "Moles Live Underground"                              => "underground"
+  "WUGS LIVE IN AFRICA"                                 => "in africa"
+  "Wugs live in south Africa"                           => "in south Africa"
+  "Wugs live in Stratford-upon-Avon"                    => "in Stratford-upon-Avon"
+  "Wugs live in Österreich"                             => "in Österreich"
+  "Wugs like to live in New York, Mummy"                => "in New York"
+  "Wugs live in big, dark Sherwood"                     => "in big dark Sherwood"
+  "The wug lives in the Queen's Garden"                 => "in the Queen's Garden"
+  "Why did wugs stop living in Peru?"                   => "in Peru"
+  "Wugs live in Peru and in Chad"                       => "in Peru; in Chad"
+  "Sea lions live in the sea"                           => "in the sea"
+  "The Tree Frog lives in a tree"                       => "in a tree"
+  "Wugs live in the sea with Sea Lions"                 => "in the sea"
+  "Wugs live in Peru and the Sea Lion lives in the sea" => "in Peru; in the sea"
+  "Crabs live in the Red Sea and fish live in the sea"  => "in the Red Sea; in the sea"
+  "Wugs live in Turkey. Fleas live on a turkey"         => "in Turkey; on a turkey"
+}
+
+test "a name that looks like a plural gets no article" {
+  var mythology = Mythology()
+  said = reply(edit mythology, "Wugs live in Wales. Wugs live in caves")
+  expect said.contains("left its home in Wales,")
+}
