@@ -140,6 +140,8 @@
 - Having no fear of a thing, or losing it, gives the fear up, as not being afraid of it does.
 - "Lives with its mum and dad" only tells of the mum. A part that the teller knows isn't company, so
   "lives in a cave with its long tail" gives the tail.
+- Once a tale has a home with a capital, new tales and answers give it one for any animal. Only
+  homes keep capitals, so "likes Africa" and "lives at the North Pole" don't.
 - A way of life leaves out words for how much, as in "lots of apples" and "bones so much". It keeps
   those for when and where, so eating mice at night isn't eating mice.
 - "Me", "them", "everything" and "each other" aren't things, and "at the pole" isn't a

@@ -62,6 +62,11 @@ the sea is water, so different words are different homes: a whale that lives in 
 it to live in water. "Where does the whale live?" gives its home at the end of the book, and saves
 nothing. If it has a home, so does a yes-or-no question about another that no tale mentions for it.
 
+A home keeps the capitals that it was typed with, as in "Why do lions live in Africa?", and is one
+home however it's typed. A line that's all in capitals counts as having none. The teller can't know
+that a word typed small is the name of a place, so "why do lions live in africa" is saved with
+"africa", unless another tale already has that home with its capital.
+
 "Why do dogs live with people?" tells of a knack, and of no home. After a home, whoever the animal
 lives with is skipped.
 
@@ -169,7 +174,8 @@ src/mythology.stet has the rules, and src/teller.stet makes up tales and places 
 by src/sentences.stet, src/clauses.stet and src/reading.stet, in that order, with help from
 src/wordings.stet, src/preferences.stet, src/wishes.stet, src/company.stet, src/tangents.stet, src/verbs.stet, src/things.stet, src/inversions.stet, src/modifiers.stet,
 src/becomings.stet, src/favourites.stet and src/namings.stet, and src/aliases.stet then matches its
-names to those already told. src/ways.stet has the ways of life, and src/lives.stet when each lasts.
+names to those already told. src/ways.stet has the ways of life, src/lives.stet when each lasts,
+and src/capitals.stet how a home is spelled.
 src/standing.stet answers yes-or-no questions, with src/suggestions.stet. To add a mishap, put it in
 one of the lists in src/lore/, and its deeds in src/deeds.stet. The claims are beside the code, with
 some of their lemmas in src/proofs/.

@@ -1,5 +1,6 @@
 // Finds the name that the mythology already has for an animal or a feature that has several. Saved
 // names never change, so each goes on meaning what it did.
+import ./capitals { Capitals }
 import ./english
 import ./lives
 import ./lore/losses
@@ -29,7 +30,7 @@ pub fn as_told(mythology: Mythology, questions: [Question]) -> List<Question> {
   if questions.is_empty() { return [] }
   var animals = animals_in(mythology), stems = stems_in(mythology), told = List<Question>()
   has_bodies = mythology.tales.any(tale => tale.story.phrase.noun == "bodies")
-  likings = likings_in(mythology)
+  (likings, spellings) = (likings_in(mythology), spellings_in(mythology, questions))
   for question in questions {
     meaning = animal_meant_by(question.animal)
     name = animals.settle(meaning, question.animal, usual_name(question.animal))
@@ -40,7 +41,8 @@ pub fn as_told(mythology: Mythology, questions: [Question]) -> List<Question> {
       first_with_a_tale([name] + names, question, mythology, told) else name
     }
 
-    phrase = with_owner_as_told(question.phrase, animal, edit animals) else question.phrase
+    spelled = spellings.given_to(question.phrase)
+    phrase = with_owner_as_told(spelled, animal, edit animals) else spelled
     named = with_stem_as_told(Question { ..question, animal, phrase }, edit stems, mythology)
     older = if has_bodies { as_told_of_bodies(mythology, named) } else { none }
     told.push(
@@ -62,7 +64,36 @@ fn with_owner_as_told(phrase: Phrase, hero: Str, edit animals: Names) -> Phrase?
   Owned { owner: some(name), noun } = try way.part else return none
   told = animals.settle(animal_meant_by(name), name, usual_name(name))
   part = Owned { owner: if told == hero { none } else { told }, noun }
-  phrases.knack(Way { ..way, part }.as_knack())
+  way.capitals.given_to(phrases.knack(Way { ..way, part }.as_knack()))
+}
+
+// The capitals that each home has been typed with, for any animal, by what it means.
+type Spellings { by_meaning: Map<Text, Capitals> = Map() }
+
+fn spellings_in(mythology: Mythology, line: [Question]) -> Spellings {
+  var spellings = Spellings {}
+  for tale in mythology.tales { spellings.add(tale.story.phrase) }
+  for question in line { spellings.add(question.phrase) }
+  spellings
+}
+
+fn Spellings.add(edit self, phrase: Phrase) {
+  if capitals.has_any(phrase.noun) and phrase.way() is some(way) {
+    @by_meaning.get_or_insert(thing_meant_by(way), Capitals()).add(phrase.noun)
+  }
+}
+
+fn Spellings.given_to(self, phrase: Phrase) -> Phrase {
+  claim result == Phrase { ..phrase, noun: result.noun }
+
+  if @by_meaning.is_empty() { return phrase }
+  way = phrase.way() else return phrase
+  (@by_meaning.get(thing_meant_by(way)) else return phrase).given_to(phrase)
+}
+
+// Returns a saved home with the capitals that any tale has for it, and anything else as it is.
+pub fn with_capitals(phrase: Phrase, mythology: Mythology) -> Phrase {
+  if phrase.is_home() { spellings_in(mythology, []).given_to(phrase) } else { phrase }
 }
 
 fn with_stem_as_told(question: Question, edit stems: Names, mythology: Mythology) -> Question {

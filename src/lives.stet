@@ -127,7 +127,7 @@ fn after_home(turn: Turn, mythology: Mythology, animal: Str, home: Phrase) -> Tu
   left = home.of(animal)
   if mythology.loss_of(left) is none { event.lost = left } else { event.used.push(left) }
   for need in home.needs(animal) { event.used.push_unique(need) }
-  Turn { ..turn, event, left: home.way() }
+  Turn { ..turn, event, left: aliases.with_capitals(home, mythology).way() }
 }
 
 fn rivals_of(mythology: Mythology, question: Question) -> List<Feature> {

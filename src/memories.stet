@@ -1,5 +1,6 @@
 // Weaves the tales already told into a new one, as old grudges and as features put to use.
 import random { Rng }
+import ./aliases
 import ./deeds
 import ./english { the }
 import ./lives
@@ -156,7 +157,7 @@ fn Scene.use_feature(
   // The part that this tale is about may be gone by the time that it's mentioned.
   if features.any(feature => feature.stem == @plot.phrase.stem) { return none }
   if phrase.is_home() and animal == @plot.hero and @plot.phrase.is_home() { return none }
-  if @use(features) { phrase } else { none }
+  if @use(features) { aliases.with_capitals(phrase, @mythology) } else { none }
 }
 
 // Finds a motive in what has happened to the two of them before.

@@ -1,5 +1,7 @@
 // A feature in words, apart from the animal that has it.
+import unicode
 import ./aliases
+import ./capitals { Capitals }
 import ./deeds
 import ./english
 import ./mythology { Feature }
@@ -10,7 +12,7 @@ import ./ways { Way }
 pub type Form = whole | one | many | mass | knack
 
 // The stem and the look say which feature it is, so they're the same for "fat tummy" and "round
-// belly". The noun and the adjective keep the child's own words.
+// belly". The noun and the adjective keep the child's own words, and a home's noun its capitals.
 pub data Phrase { form: Form, stem: Text, noun: Text, look: Text = "", adjective: Text = "" }
 
 pub const body = Phrase { form: :whole, stem: "body", noun: "body" }
@@ -86,7 +88,10 @@ pub fn Phrase.way(self) -> Way? {
   // An earlier version read "can fly and likes cheese" as being able to "likes cheese".
   (verb, rest) = @noun.cut(' ')
   kind = try ways.kind_of(verb.trim_suffix("s"))
-  ways.read_from([kind.name] + (try rest).words().map(word => "{word}"))
+  typed = try rest
+  thing: Text = if capitals.has_any(typed) { unicode.lower(typed) } else { typed }
+  way = try ways.read_from([kind.name] + thing.words().map(word => "{word}"))
+  Way { ..way, capitals: Capitals.of(typed) }
 }
 
 pub fn Phrase.is_home(self) -> Bool {

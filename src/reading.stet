@@ -1,5 +1,6 @@
 // Reads what a child says about animals, and finds each feature that it mentions.
 import ./becomings
+import ./capitals { Typed }
 import ./clauses { Clause }
 import ./company
 import ./english
@@ -113,9 +114,10 @@ pub fn reading_of(
     reader.read(company.plainly(wishes.plainly(preferences.plainly(words))))
   }
 
+  spelling = Typed(line)
   Reading {
-    questions: reader.questions,
-    yes_or_no: reader.yes_or_no,
+    questions: with_capitals(reader.questions, spelling),
+    yes_or_no: with_capitals(reader.yes_or_no, spelling),
     as_once_read,
     doubts: reader.doubts,
     whereabouts: reader.whereabouts,
@@ -123,6 +125,10 @@ pub fn reading_of(
     animals: reader.animals,
     parts: reader.parts,
   }
+}
+
+fn with_capitals(questions: [Question], spelling: Typed) -> List<Question> {
+  questions.map(asked => Question { ..asked, phrase: spelling.given_to(asked.phrase) })
 }
 
 fn with_likings_as_knacks(take reader: Reader, typed: [List<Text>]) -> List<Question> {

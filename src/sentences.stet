@@ -34,8 +34,22 @@ pub const intensifiers = """
 
 // Each sentence is a list of words, in which a comma and a colon count as words.
 pub fn split(line: Str) -> List<List<Text>> {
+  spaced = spaced_out(unicode.lower(line))
+  spaced.split('.').map(sentence => words_of(sentence)).filter(words => not words.is_empty())
+}
+
+// The same sentences, with their words as they were typed.
+pub fn as_typed(line: Str) -> List<List<Text>> {
+  spaced = spaced_out(line)
+  spaced.split('.').map(sentence => {
+    sentence.words().map(word => "{word.trim_chars(dashes_and_quotes)}").filter(word => word != "")
+  })
+}
+
+// Leaves only words and spaces, with a full stop after each sentence.
+fn spaced_out(line: Str) -> Text {
   var spaced = ""
-  chars = unicode.nfc(unicode.lower(line)).char_list()
+  chars = unicode.nfc(line).char_list()
   for at, c in chars {
     match c {
       '.' if ends_in_an_initial(spaced) => spaced.add(" ")
@@ -49,12 +63,13 @@ pub fn split(line: Str) -> List<List<Text>> {
     }
   }
 
-  spaced.split('.').map(sentence => words_of(sentence)).filter(words => not words.is_empty())
+  spaced
 }
 
 // As "the T" does, in "the T. rex".
 fn ends_in_an_initial(text: Str) -> Bool {
-  text.bytes.last_items(2) is [' ', 'b'..='h' | 'j'..='z'] | ['b'..='h' | 'j'..='z']
+  text.bytes.last_items(2).lower_ascii()[..] is [' ', 'b'..='h' | 'j'..='z']
+    | ['b'..='h' | 'j'..='z']
 }
 
 // As the comma is, in "1,000".

@@ -1,4 +1,5 @@
 // Answers a yes-or-no or "where" question, by how things stand after the book's last tale.
+import ./aliases
 import ./book
 import ./deeds
 import ./english { the }
@@ -41,7 +42,7 @@ pub fn whereabouts(mythology: Mythology, animal: Str) -> Text {
   at = lives.home_before(mythology, animal, mythology.tales.size)
     else return book.wrapped("No tale tells yet where {the(animal)} lives.")
   origin = mythology.tales[at]
-  as_shown_in(origin, animal, origin.story.phrase.as_predicate())
+  as_shown_in(origin, animal, aliases.with_capitals(origin.story.phrase, mythology).as_predicate())
 }
 
 fn as_shown_in(tale: Tale, animal: Str, verdict: Str) -> Text {

@@ -1,6 +1,7 @@
 // Makes up tales, and finds each one a place among those already told.
 import fnv
 import random { Rng }
+import unicode
 import ./aliases
 import ./deeds
 import ./lives { Turn }
@@ -181,7 +182,7 @@ fn draft(mythology: Mythology, question: Question, alongside: [Question]) -> Dra
 
 // The same questions in the same order always make the same mythology.
 fn rng_for(mythology: Mythology, question: Question) -> Rng {
-  seed = fnv.hash_64("{question.animal} {question.phrase.words()}")
+  seed = fnv.hash_64("{question.animal} {unicode.lower(question.phrase.words())}")
   random.stream(seed, mythology.tales.size)
 }
 

@@ -1,5 +1,6 @@
 // The six ways of life. Each is kept as the words of a knack, such as "live in trees", and is read
 // back from those. So a knack that an earlier version saved is a way of life just as a new one is.
+import ./capitals { Capitals }
 import ./english { the }
 import ./lists
 import ./modifiers { directions }
@@ -22,8 +23,15 @@ pub table Kind | past: Str | doing: Str | cause: Cause {
 pub data Owned { owner: Text?, noun: Text }
 
 // Only a home has a `place`, such as "in" or "underground". The thing is the `words`, and then any
-// part that they lead up to, as in "the fleas on" and "the dog's back".
-pub data Way { kind: Kind, place: Text = "", words: List<Text> = [], part: Owned? = none }
+// part that they lead up to, as in "the fleas on" and "the dog's back". All of that is in lower
+// case, and the `capitals` are put in when it's shown.
+pub data Way {
+  kind: Kind,
+  place: Text = "",
+  words: List<Text> = [],
+  part: Owned? = none,
+  capitals: Capitals = Capitals(),
+}
 
 pub fn kind_of(verb: Str) -> Kind? {
   if verb == "love" { :like } else { Kind.from_name(verb) }
@@ -202,9 +210,9 @@ pub fn Way.as_knack(self) -> List<Text> {
 // "cheese", "the Cat's claws" or "the ground". `own` says whose the animal's own part is.
 pub fn Way.thing(self, own: Str = "its") -> Text {
   if @place is "underground" | "underwater" { return "the {@place.trim_prefix("under")}" }
-  Owned { owner, noun } = @part else return @words.join(" ")
+  Owned { owner, noun } = @part else return @capitals.put_in(@words.join(" "))
   whose: Text = if owner is some(animal) { "{the(animal)}'s" } else { own }
-  (@words + [whose, noun]).join(" ")
+  @capitals.put_in((@words + [whose, noun]).join(" "))
 }
 
 // "Big mice", in "big mice at night".
@@ -232,6 +240,7 @@ pub fn Way.as_doing(self) -> Text { "{@kind.doing} {@object()}" }
 
 // "its home in the trees"
 pub fn Way.as_home(self) -> Text {
-  needs_article = @words[..] is [noun] and english.is_plural(noun)
+  // "Wales"
+  needs_article = @words[..] is [noun] and english.is_plural(noun) and @capitals.is_empty()
   if needs_article { "its home {@place} the {@thing()}" } else { "its home {@object()}" }
 }
