@@ -48,8 +48,8 @@ pub fn plainly(sentence: [Text]) -> List<Text> {
 
 // Returns the knack, if the words have been through `plainly` and are of living with somebody.
 pub fn knack_in(words: [Text]) -> Phrase? {
-  if not words.any(word => word.has(' ')) { return none }
-  phrases.knack(words.flat_map(word => word.words().map(part => "{part}")))
+  opened = words.flat_map(word => word.words().map(part => "{part}"))
+  if opened.size > words.size { phrases.knack(opened) } else { none }
 }
 
 // "Nine lives" and "eats live worms" aren't.

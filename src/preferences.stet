@@ -72,10 +72,7 @@ fn end_of_lead_up(words: [Text]) -> Size {
 fn mention_in(before: [Text], later: [Text], last_owner: [Text]) -> Mention {
   near = later.first_items(reach)
   var size = near.find_where(is_break) else near.size
-  if later[size..] is ["and" | "or", _, verb, ..] and link_of(verb) == :being and size == 1 {
-    size += 2  // "food and drink is"
-  }
-
+  if later is ["food", "and" | "or", "drink", verb, ..] and link_of(verb) == :being { size = 3 }
   (kind, after) = (later[..size], later[size..])
   start = start_of_piece(before)
   piece = before[start..]

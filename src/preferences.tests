@@ -23,6 +23,7 @@ const forms: List<(Text, Text)> = [
   ("The yak has wings and _ is @", "yak wings; #"),
   ("The yak is pink, and @ is _", "yak pink body; #"),
   ("_ is @ and the zorb has wings", "#; zorb wings"),
+  ("@ is _ and zorbs are big", "#; zorb big body"),
   ("_ is @, not hay", "#"),
   ("_ is @, Mummy", "#"),
   ("_ is @ because it is nice", "#"),

@@ -93,7 +93,9 @@ fn with_fear(lead: [Text], words: [Text], context: Context) -> List<Text>? {
   }
 
   _ = try subject_in(before, context, "fear", is_a_state: true)
-  if ways.read_from(["fear"] + thing) is not none { return before + [marked("fear")] + thing }
+  if ways.read_from(["fear"] + thing) is not none {
+    return before + [marked(if is_noun and context.is_singular { "fears" } else { "fear" })] + thing
+  }
 
   // "Everything" is no thing to fear, and no look or part either.
   if is_noun { before + [wish] } else { lead + words[..1] }

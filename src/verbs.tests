@@ -119,26 +119,27 @@ test "to have a fear of a thing is to fear it" {
 }
 
 test heard {
-  "Why doesn't the wug like cheese?"        => "wug hate cheese"
-  "Wugs have wings but don't like a bath"   => "wug wings; wug hate a bath"
-  "The wug is a terror of the seas"         => ""
-  "The wug doesn't like cats or dogs"       => "wug hate cats; wug hate dogs"
-  "Why do mice live in fear of cats?"       => "mouse fear cats"
-  "A wug with a fear of cats and a tail"    => "wug fear cats; wug tail"
-  "The wug has a fear of everything"        => ""
-  "The wug is scared of everything"         => "wug scared body"
-  "Why doesn't the wug love cheese?"        => "wug not like cheese"
-  "Why did the wug stop liking cheese?"     => "wug not like cheese"
-  "How did the wug come to like cheese?"    => "wug like cheese"
-  "The wug likes jam and the zorb hates it" => "wug like jam"
-  "The wug likes jam and the zorb eats hay" => "wug like jam; zorb eat hay"
-  "Wugs like jam and zorbs like hay"        => "wug like jam; zorb like hay"
-  "The wug that likes jam has wings"        => "wug like jam; wug wings"
-  "Why do flies like jam?"                  => "fly like jam"
-  "Why does the sea urchin like mud?"       => "sea urchin like mud"
-  "Wugs, love birds and zorbs have wings"   => "wug wings; love bird wings; zorb wings"
-  "I hate spiders"                          => ""
-  "Mummy likes cats"                        => ""
+  "Why doesn't the wug like cheese?"         => "wug hate cheese"
+  "Wugs have wings but don't like a bath"    => "wug wings; wug hate a bath"
+  "The wug is a terror of the seas"          => ""
+  "The wug doesn't like cats or dogs"        => "wug hate cats; wug hate dogs"
+  "The wug has a fear of cats and ice cream" => "wug fear cats; wug fear ice cream"
+  "Why do mice live in fear of cats?"        => "mouse fear cats"
+  "A wug with a fear of cats and a tail"     => "wug fear cats; wug tail"
+  "The wug has a fear of everything"         => ""
+  "The wug is scared of everything"          => "wug scared body"
+  "Why doesn't the wug love cheese?"         => "wug not like cheese"
+  "Why did the wug stop liking cheese?"      => "wug not like cheese"
+  "How did the wug come to like cheese?"     => "wug like cheese"
+  "The wug likes jam and the zorb hates it"  => "wug like jam"
+  "The wug likes jam and the zorb eats hay"  => "wug like jam; zorb eat hay"
+  "Wugs like jam and zorbs like hay"         => "wug like jam; zorb like hay"
+  "The wug that likes jam has wings"         => "wug like jam; wug wings"
+  "Why do flies like jam?"                   => "fly like jam"
+  "Why does the sea urchin like mud?"        => "sea urchin like mud"
+  "Wugs, love birds and zorbs have wings"    => "wug wings; love bird wings; zorb wings"
+  "I hate spiders"                           => ""
+  "Mummy likes cats"                         => ""
 }
 
 test "a comparison is no liking" {

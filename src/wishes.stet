@@ -28,6 +28,7 @@ type Lead {
   // The clause has had a "likes to", so "and to dig" is more of that.
   has_liking: Bool = false,
 }
+  claim @clause <= @words.size and @piece <= @words.size
 
 pub fn plainly(sentence: [Text]) -> List<Text> {
   var lead = Lead {}, rest = sentence
@@ -122,14 +123,9 @@ fn may_be_a_subject(word: Text) -> Bool {
 
 // Any other clause is a yes-or-no question.
 fn Lead.begin_clause(edit self, is_why: Bool) {
-  start = @words.size
-  self = Lead {
-    words: replace(edit @words, []),
-    clause: start,
-    piece: start,
-    is_why,
-    only_asks: not is_why,
-  }
+  words = (replace(edit self, Lead {})).words
+  start = words.size
+  self = Lead { words, clause: start, piece: start, is_why, only_asks: not is_why }
 }
 
 // The subject's last word, or a helping verb. "Would" has become "did" by now.
@@ -179,8 +175,9 @@ fn Lead.skip_wish(edit self, words: [Text], says_one: Bool = false) -> Size {
   // As in "has wings because it wants to fly", or "has wings that it wants to flap".
   start = if is_of_object { @piece - 1 } else { @piece }
   if @has_verb and @words[start..].find_where(tangents.opens_a_clause) is some(at) {
-    @words.truncate(start + at)
-    @piece = @words.size
+    @piece = start + at
+    @clause = min(@clause, @piece)
+    @words.truncate(@piece)
     return size
   }
 
@@ -197,14 +194,19 @@ fn Lead.add_deed(edit self, liking: Text, deed: [Text]) {
 
   verb: Text = if deed[0] == "be" { "become" } else { deed[0] }
 
-  // An unknown verb would be taken for a part after "has wings and", and any would after "a tail".
-  may_be_a_part = @follows is some(:has | :being | :having)
+  // An unknown verb would be taken for a part after "has wings and", or a food after "eats jam
+  // and", and any would be after "a tail".
+  subject = @words[@piece..]
+  is_listed = content_of(subject).is_empty() and link_of(@words.get(@piece - 1) else "") == :also
+  may_be_a_noun = (is_listed or @follows is some(:has | :being | :having))
+    and not subject.any(word => is_among(word, pronouns))
+  needs_can = may_be_a_noun
     and link_of(verb) is none
     and (not verbs.begins_with_a_verb(deed) or vocabulary.is_known_part(@last_word()))
-    and not @words[@piece..].any(word => is_among(word, pronouns))
-  if may_be_a_part { @go_on(["can"]) }
-  is_plain = may_be_a_part or liking is "like" | "love" or verb == "become"
-  @go_on([if is_plain { verb } else { english.with_s(verb) }])
+  is_plain = needs_can or liking is "like" | "love" or verb == "become"
+  form = if is_plain { verb } else { english.with_s(verb) }
+  if needs_can { @go_on(["can"]) }
+  @go_on([if may_be_a_noun and form == "flies" { verbs.marked(form) } else { form }])
   @has_verb = true
   @has_liking = true
 }

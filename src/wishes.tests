@@ -93,6 +93,8 @@ test heard {
   "Why don't cats and dogs like to swim?"                    => ""
   "Why don't flies and bees like to swim?"                   => ""
   "Cats hate to swim but ducks don't"                        => ""
+  "The wug doesn't like baths but likes to fly"              => "wug hate baths; wug fly"
+  "The wug eats jam and likes to yodel"                      => "wug eat jam; wug yodel"
   "Neither cats nor dogs love to swim"                       => ""
   "The wug doesn't like to swim or love to dig"              => ""
   "The wug likes to not swim"                                => ""
