@@ -22,6 +22,7 @@ type Lead {
   is_why: Bool = false,
   only_asks: Bool = false,
   is_denied: Bool = false,
+  has_subject: Bool = false,
   // The denial came before the subject, as in "don't cats and dogs".
   denies_ahead: Bool = false,
   has_verb: Bool = false,
@@ -103,13 +104,14 @@ fn Lead.go_on(edit self, words: [Text]) {
   if inversions.opens_yes_or_no(@words[@clause..], words, @is_why) { @begin_clause(is_why: false) }
   if is_among(word, negatives) {
     @is_denied = true
-    @denies_ahead = @words[@clause..].find_last_where(may_be_a_subject) is none
+    @denies_ahead = not @has_subject
   } else if verbs.begins_with_a_verb(words) {
     @has_verb = true
     if is_plural(word) or link is not none { @has_liking = false }
   }
 
   @words.push(word)
+  @has_subject = @has_subject or may_be_a_subject(word)
   if link is none { return }
   @piece = @words.size
   if link != :also { @follows = link }
@@ -128,10 +130,11 @@ fn Lead.begin_clause(edit self, is_why: Bool) {
   self = Lead { words, clause: start, piece: start, is_why, only_asks: not is_why }
 }
 
+// The words since the latest link, or the last few, so that a long line is read in linear time.
+fn Lead.subject(self) -> [Text] { @words[@piece..].last_items(verbs.longest_subject) }
+
 // The subject's last word, or a helping verb. "Would" has become "did" by now.
-fn Lead.last_word(self) -> Text {
-  @words[@piece..].last_where(word => not is_adverb(word)) else ""
-}
+fn Lead.last_word(self) -> Text { @subject().last_where(word => not is_adverb(word)) else "" }
 
 // `wording` is "likes to" or the like.
 fn Lead.means_doing(self, wording: [Text]) -> Bool {
@@ -148,7 +151,7 @@ fn Lead.means_doing(self, wording: [Text]) -> Bool {
 
 // As "I want to tell you" and "Sam wants to know" do, whose next words may be what matters.
 fn Lead.leads_up_to(self, verb: Text) -> Bool {
-  subject = @words[@piece..].last_where(word => not content_of([word]).is_empty()) else ""
+  subject = @subject().last_where(word => not content_of([word]).is_empty()) else ""
   is_among(subject, "i i'd we you to")
     or (not @has_verb and (is_about_asking(subject) or is_about_asking(verb)))
 }
@@ -158,7 +161,7 @@ fn Lead.leads_up_to(self, verb: Text) -> Bool {
 fn Lead.skip_wish(edit self, words: [Text], says_one: Bool = false) -> Size {
   require not words.is_empty()
 
-  subject = @words[@piece..]
+  subject = @subject()
   has_pronoun = subject.any(word => is_among(word, pronouns))
   is_of_object = has_pronoun and link_of(@words.get(@piece - 1) else "") == :which
   is_of_one = says_one
@@ -173,7 +176,7 @@ fn Lead.skip_wish(edit self, words: [Text], says_one: Bool = false) -> Size {
   }.size_in(words)
 
   // As in "has wings because it wants to fly", or "has wings that it wants to flap".
-  start = if is_of_object { @piece - 1 } else { @piece }
+  start = if is_of_object { @piece - 1 } else { @words.size - subject.size }
   if @has_verb and @words[start..].find_where(tangents.opens_a_clause) is some(at) {
     @piece = start + at
     @clause = min(@clause, @piece)
@@ -196,7 +199,7 @@ fn Lead.add_deed(edit self, liking: Text, deed: [Text]) {
 
   // An unknown verb would be taken for a part after "has wings and", or a food after "eats jam
   // and", and any would be after "a tail".
-  subject = @words[@piece..]
+  subject = @subject()
   is_listed = content_of(subject).is_empty() and link_of(@words.get(@piece - 1) else "") == :also
   may_be_a_noun = (is_listed or @follows is some(:has | :being | :having))
     and not subject.any(word => is_among(word, pronouns))

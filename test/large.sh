@@ -24,3 +24,9 @@ for n in $(seq 1 301); do echo "the wug lives in cave$n"; done | "$PROGRAM" home
 test "$(tr '\n' ' ' < moves | grep -o 'left its home' | wc -l)" -eq 300
 echo contents | "$PROGRAM" homes.json | sed -n 's/.*Cave//p' > order
 seq 1 301 | cmp - order
+
+# A very long line of any kind is read in linear time.
+for words in 'not' 'likes to' 'hates to fly and' 'its favourite' 'lives with' 'lives in Peru and'; do
+  { printf 'The wug '; yes "$words" | head -n 20000 | tr '\n' ' '; echo swims; } > line
+  timeout 20 "$PROGRAM" long.json < line > reply
+done
