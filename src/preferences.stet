@@ -1,5 +1,6 @@
 // Reads "its favourite food is pizza" as "it loves pizza". A person's favourite gives no tale, and
-// if it's an animal, is left for favourites.stet to introduce.
+// if it's an animal, is left for favourites.stet to introduce. "Its biggest fear is mice" is read
+// in the same way.
 import ./clauses { is_about_asking }
 import ./english { is_plural, singular }
 import ./favourites { is_favourite }
@@ -35,10 +36,11 @@ type Order = owner_first | thing_first | asked_owner_first | asked_thing_first
 
 pub fn plainly(sentence: [Text]) -> List<Text> {
   var plain = List<Text>(), rest = sentence, last_owner = List<Text>()
-  while rest.find_where(is_favourite) is some(at) {
+  while find_mention(rest) is some(at) {
     plain.extend(rest[..at])
     before = plain.split_off(max(plain.size - reach, 0))
-    mention = mention_in(before, rest[at + 1..], last_owner)
+    later = if is_favourite(rest[at]) { rest[at + 1..] } else { rest[at..] }
+    mention = mention_in(before, later, last_owner)
     choice = mention.choice()
     reworded = if choice is some(chosen) { mention.as_liking(chosen) } else { mention.left_out() }
     (words, left) = reworded else (before + [rest[at]], rest.size - at - 1)
@@ -48,6 +50,20 @@ pub fn plainly(sentence: [Text]) -> List<Text> {
   }
 
   plain + rest
+}
+
+// Finds the next "favourite", or the "fear" of "its biggest fear is", which is its own kind.
+fn find_mention(words: [Text]) -> Size? {
+  claim if result is some(at) { at < words.size }
+
+  for at, word in words {
+    is_a_fear = singular(word) == "fear"
+      and link_of(words.get(at + 1) else "") == :being
+      and words[..at].last_items(2).any(is_possessive)
+    if is_a_fear or is_favourite(word) { return at }
+  }
+
+  none
 }
 
 fn is_break(word: Text) -> Bool { link_of(word) is not none or word is "why" | "how" }
@@ -232,7 +248,8 @@ fn Mention.as_liking(self, choice: Choice) -> (List<Text>, Size)? {
   }
 
   words.append(subject)
-  verb: Text = if choice.is_asked() or is_several { "love" } else { "loves" }
+  plain: Text = if choice.is_a_fear() { "fear" } else { "love" }
+  verb = if choice.is_asked() or is_several { plain } else { english.with_s(plain) }
   is_liked = not (choice.is_denied() or @degree.has("least"))
   if is_liked and choice.as_predicate(verb) is some(said) {
     (words + said, left)
@@ -272,6 +289,8 @@ fn is_a_verb(word: Text) -> Bool {
   sentences.is_verb_form(word) or ways.kind_of(singular(word)) is not none
 }
 
+fn Choice.is_a_fear(self) -> Bool { @kind is ["fear" | "fears"] }
+
 fn Choice.is_asked(self) -> Bool { @order is :asked_owner_first | :asked_thing_first }
 
 // "Isn't jam its favourite?" is answered as "is it?" is.
@@ -299,7 +318,7 @@ fn is_filler(word: Text) -> Bool { word is "really" | "not" or is_among(word, re
 fn Choice.as_predicate(self, verb: Text) -> List<Text>? {
   thing = as_thing(@named())
   first = try thing.first()
-  if first == "to" { return [verb] + thing }
+  if first == "to" and not @is_a_fear() { return [verb] + thing }
   if @kind.has("do") and not first.ends_with("ing") { return [verb, "to"] + thing }
   if first is "called" | "named" { return none }
   items = thing.split_where(word => link_of(word) == :also).filter(item => not item.is_empty())
@@ -373,7 +392,7 @@ fn is_a_person(owner: [Text], kind: [Text]) -> Bool {
 
 // Whether a person's favourite is an animal, as a favourite toy is if it's "a wug".
 fn Choice.is_of_an_animal(self) -> Bool {
-  if @order == :asked_thing_first { return false }
+  if @order == :asked_thing_first or @is_a_fear() { return false }
   if @order == :thing_first { return @lead.last() != "did" }  // "how did it become my favourite"
   if @kind.any(word => is_an_animal(word) or word.ends_with("'s")) { return true }
   name = @thing[..sentences.first_link(@thing)]

@@ -103,6 +103,9 @@ test heard {
   "It is pink, my favourite colour"                              => "yak pink body"
   "My favourite bird's beak is long"                             => "favourite bird long beak"
   "My favourite food is chicken with chips"                      => ""
+  "The wug's biggest fear is spiders"                            => "wug fear spiders"
+  "It has wings and its fears are cats and dogs"                 => "yak wings; yak fear cats; yak fear dogs"
+  "My biggest fear is a big spider"                              => ""
   "Its least favourite food is jam"                              => ""
   "Its favourite toy is big"                                     => ""
   "Its favourite toy is called Bob"                              => ""
