@@ -16,6 +16,8 @@ import ./wishes { is_adverb }
 // Only this much around a "favourite" is searched, so that a long line is read in linear time.
 const reach = 32
 
+const things = Tangent { lists_deeds: false, is_of_one: true, follows_parts: false }
+
 // The words around a "favourite". In "why is bamboo the panda's very favourite food", they are "why
 // is bamboo", "the panda's", "very" and "food". `after` is the rest of the sentence.
 data Mention { before: [Text], owner: List<Text>, degree: [Text], kind: [Text], after: [Text] }
@@ -87,7 +89,7 @@ fn end_of_lead_up(words: [Text]) -> Size {
 // `last_owner` is that of the sentence's previous favourite.
 fn mention_in(before: [Text], later: [Text], last_owner: [Text]) -> Mention {
   near = later.first_items(reach)
-  var size = near.find_where(is_break) else near.size
+  var size = near.find_where(word => is_break(word) or tangents.opens_a_clause(word)) else near.size
   if later is ["food", "and" | "or", "drink", verb, ..] and link_of(verb) == :being { size = 3 }
   (kind, after) = (later[..size], later[size..])
   start = start_of_piece(before)
@@ -145,7 +147,7 @@ fn is_a_name(words: [Text]) -> Bool {
 fn Mention.choice(self) -> Choice? {
   if @after.first() is some(verb) and link_of(verb) == :being {
     said = @after[1..]
-    size = Tangent { lists_deeds: false, is_of_one: true, follows_parts: false }.size_in(said)
+    size = things.size_in(said)
     lead = without_one_of(@before)
     return Choice {
       lead,
@@ -161,12 +163,13 @@ fn Mention.choice(self) -> Choice? {
   if link_of(@before[verb]) != :being { return none }
   between = without_one_of(@before[verb + 1..])
   start = start_of_thing(@before[..verb], may_list: @before[verb] is "are" | "were")
+  more = @after[..things.size_in(@after, start: 0)]
   var choice = Choice {
     lead: @before[..start],
     owner: @owner,
     kind: @kind,
     thing: @before[start..verb] + between,
-    rest: @after,
+    rest: @after[more.size..],
     order: :thing_first,
   }
 
@@ -184,13 +187,17 @@ fn Mention.choice(self) -> Choice? {
     return Choice {
       ..choice,
       kind: @kind[..size],
-      thing: between + @kind[size..],
+      thing: between + @kind[size..] + more,
       order: :asked_owner_first,
     }
   }
 
   // Nothing shows where the owner begins in "why are seals polar bears' favourite".
-  [_, .., _] = @owner[..] else return none
+  [first, .., last] = @owner[..] else return none
+  if is_article(first) and is_among(last.trim_suffix("'s"), vocabulary.common_animals) {
+    return none
+  }
+
   end = (@owner[..@owner.size - 1].find_where(word => is_plural(word)) else @owner.size - 2) + 1
   if @owner[..end].all(word => is_among(word, determiners)) { return none }
   Choice { ..choice, thing: between + @owner[..end], owner: @owner[end..] }
@@ -280,9 +287,8 @@ fn Mention.left_out(self) -> (List<Text>, Size)? {
 
   if is_object or is_a_name { return none }
   if is_subject { return (@before + ["i"], @after.size) }
-  tangent = Tangent { lists_deeds: false, is_of_one: true, follows_parts: true }
-  size = tangent.size_in(["favourite"] + @after.first_items(reach))
-  (@before[..start] + [verbs.wish], @after.size + 1 - size)
+  size = Tangent { ..things, follows_parts: true }.size_in(@after, start: 0)
+  (@before[..start] + [verbs.wish], @after.size - size)
 }
 
 fn is_a_verb(word: Text) -> Bool {
@@ -296,7 +302,12 @@ fn Choice.is_asked(self) -> Bool { @order is :asked_owner_first | :asked_thing_f
 // "Isn't jam its favourite?" is answered as "is it?" is.
 fn Choice.is_denied(self) -> Bool {
   is_yes_or_no = @is_asked() and not @lead.any(word => word is "why" | "how")
-  said = if @order == :owner_first { @thing[..sentences.first_link(@thing)] } else { @thing[..] }
+  said = if @order is :owner_first | :asked_owner_first {
+    @thing[..sentences.first_link(@thing)]
+  } else {
+    @thing[..]
+  }
+
   not is_yes_or_no and (said + @owner).any(word => is_among(word, negatives))
 }
 

@@ -27,6 +27,9 @@ const forms: List<(Text, Text)> = [
   ("_ is @, not hay", "#"),
   ("_ is @, Mummy", "#"),
   ("_ is @ because it is nice", "#"),
+  ("@ is _ because it is nice", "#"),
+  ("@ is _, not hay", "#"),
+  ("Why is _ @ and not hay?", "#"),
   ("_ isn't @", ""),
   ("@ is not _", ""),
   ("Why isn't @ _?", ""),
@@ -106,6 +109,7 @@ test heard {
   "The wug's biggest fear is spiders"                            => "wug fear spiders"
   "It has wings and its fears are cats and dogs"                 => "yak wings; yak fear cats; yak fear dogs"
   "My biggest fear is a big spider"                              => ""
+  "Why is the polar bear's favourite jam?"                       => ""
   "Its least favourite food is jam"                              => ""
   "Its favourite toy is big"                                     => ""
   "Its favourite toy is called Bob"                              => ""

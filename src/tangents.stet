@@ -16,14 +16,14 @@ pub data Tangent {
 
 const helping_verbs = "has had is are was were can could do does did"
 
-// Returns how many of the words, which begin with the tangent, belong to it.
-pub fn Tangent.size_in(self, words: [Text]) -> Size {
+// Returns how many of the words belong to the tangent, as those before `start` do.
+pub fn Tangent.size_in(self, words: [Text], start: Size = 1) -> Size {
   claim result <= words.size
 
   // After "that" or "because", the verbs are the tangent's own.
   var has_a_clause = false
-  for at in 1..words.size {
-    (before, word, rest) = (words[at - 1], words[at], words[at + 1..])
+  for at in start..words.size {
+    (before, word, rest) = (words.get(at - 1) else "", words[at], words[at + 1..])
     if word is "why" | "how" and rest.first() != "to" { return at }
     if link_of(word) == :also {
       if @ends_before(rest, joint: word, has_a_clause) { return at }
