@@ -158,6 +158,8 @@ that animal's feature. If no wording does, as can happen after a misread line, n
 - What each feature takes, that a curly tail calls for a tail's tale too, which features are ways of
   life or homes, and which are opposites. The proofs take those on trust.
 - Which animal is the culprit, and the answer to "where".
+- That each wording of a home brings that home's tale after any number of moves, and that a home
+  keeps its capitals. Both are tried on random conversations.
 - Understanding English, such as which animal a feature is meant for, and knowing that two
   wordings mean one animal or one feature, in a file from an earlier version too. A sentence can
   be misread, and its tale then stays in the book.
@@ -172,10 +174,10 @@ A question takes about 40 ms with 1,000 tales in the file, and 3 s with 10,000.
 ## Where things are
 src/mythology.stet has the rules, and src/teller.stet makes up tales and places them. A line is read
 by src/sentences.stet, src/clauses.stet and src/reading.stet, in that order, with help from
-src/wordings.stet, src/preferences.stet, src/wishes.stet, src/company.stet, src/tangents.stet, src/verbs.stet, src/things.stet, src/inversions.stet, src/modifiers.stet,
-src/becomings.stet, src/favourites.stet and src/namings.stet, and src/aliases.stet then matches its
-names to those already told. src/ways.stet has the ways of life, src/lives.stet when each lasts,
-and src/capitals.stet how a home is spelled.
-src/standing.stet answers yes-or-no questions, with src/suggestions.stet. To add a mishap, put it in
-one of the lists in src/lore/, and its deeds in src/deeds.stet. The claims are beside the code, with
-some of their lemmas in src/proofs/.
+src/wordings.stet, src/preferences.stet, src/wishes.stet, src/company.stet, src/tangents.stet,
+src/verbs.stet, src/things.stet, src/inversions.stet, src/modifiers.stet, src/becomings.stet,
+src/favourites.stet and src/namings.stet, and src/aliases.stet then matches its names to those
+already told. src/ways.stet has the ways of life, src/lives.stet when each lasts, and
+src/capitals.stet how a home is spelled. src/standing.stet answers yes-or-no questions, with
+src/suggestions.stet. To add a mishap, put it in one of the lists in src/lore/, and its deeds in
+src/deeds.stet. The claims are beside the code, with some of their lemmas in src/proofs/.
