@@ -1,9 +1,12 @@
 # Notes
 
 ## Open questions about the spec
-- **Should "Why do cats like to drink milk?" be understood?** Taken as no, since it has to bring just
-  what "Why do cats drink milk?" does, and the teller doesn't know that verb. But "has wings and
-  likes to yodel" gives the knack, where "has wings and yodels" is misread as a part.
+- **Should "Why do cats like to drink milk?" be understood?** Taken as no, since it has to bring
+  just what "Why do cats drink milk?" does, and the teller doesn't know that verb.
+- **Should a line with "likes to" be misread as it is without?** Taken as no. "Has wings and likes
+  to yodel" gives the knack, though "has wings and yodels" gives a part.
+- **Is a home that's spelled with a capital for one animal spelled so for another?** Taken as yes,
+  in new tales and in answers.
 
 ## Rules that must always hold
 1. Each feature has exactly one origin, and asking again, in any of the ways that are understood,
@@ -140,8 +143,7 @@
 - Having no fear of a thing, or losing it, gives the fear up, as not being afraid of it does.
 - "Lives with its mum and dad" only tells of the mum. A part that the teller knows isn't company, so
   "lives in a cave with its long tail" gives the tail.
-- Once a tale has a home with a capital, new tales and answers give it one for any animal. Only
-  homes keep capitals, so "likes Africa" and "lives at the North Pole" don't.
+- Only homes keep capitals, so "likes Africa" and "lives at the North Pole" don't.
 - A way of life leaves out words for how much, as in "lots of apples" and "bones so much". It keeps
   those for when and where, so eating mice at night isn't eating mice.
 - "Me", "them", "everything" and "each other" aren't things, and "at the pole" isn't a

@@ -65,7 +65,8 @@ nothing. If it has a home, so does a yes-or-no question about another that no ta
 A home keeps the capitals that it was typed with, as in "Why do lions live in Africa?", and is one
 home however it's typed. A line that's all in capitals counts as having none. The teller can't know
 that a word typed small is the name of a place, so "why do lions live in africa" is saved with
-"africa", unless another tale already has that home with its capital.
+"africa", unless another tale already has that home with its capital. A capital is only remembered
+once a tale of that home is saved with it.
 
 "Why do dogs live with people?" tells of a knack, and of no home. After a home, whoever the animal
 lives with is skipped.

@@ -91,9 +91,10 @@ fn Spellings.given_to(self, phrase: Phrase) -> Phrase {
   (@by_meaning.get(thing_meant_by(way)) else return phrase).given_to(phrase)
 }
 
-// Returns a saved home with the capitals that any tale has for it, and anything else as it is.
-pub fn with_capitals(phrase: Phrase, mythology: Mythology) -> Phrase {
-  if phrase.is_home() { spellings_in(mythology, []).given_to(phrase) } else { phrase }
+// Returns a saved home with the capitals that a tale or the line has for it, and anything else as
+// it is.
+pub fn with_capitals(phrase: Phrase, mythology: Mythology, line: [Question] = []) -> Phrase {
+  if phrase.is_home() { spellings_in(mythology, line).given_to(phrase) } else { phrase }
 }
 
 fn with_stem_as_told(question: Question, edit stems: Names, mythology: Mythology) -> Question {

@@ -46,13 +46,9 @@ test "capitals change nothing else, and a home that was saved with them never la
     expect said.lower_ascii() == reply(edit small, line.lower_ascii()).lower_ascii()
 
     // A tale that was told before stays word for word.
-    var fresh =
-      typed.tales.filter(tale => not before.has(tale)).flat_map(tale => tale.story.paragraphs)
-    if line.contains(name)
-        and fresh.any(words => words.lower_ascii().contains(place.lower_ascii())) {
-      named.add(name)
-    }
-
+    stories = typed.tales.filter(tale => not before.has(tale)).map(tale => tale.story)
+    if line.contains(name) and stories.any(story => story.phrase.is_home()) { named.add(name) }
+    var fresh = stories.flat_map(story => story.paragraphs)
     if not said.contains("---") { fresh.push(said) }
     for words in fresh {
       expect not named.any(known => words.contains(known.lower_ascii()))
@@ -89,4 +85,15 @@ test "a name that looks like a plural gets no article" {
   var mythology = Mythology()
   said = reply(edit mythology, "Wugs live in Wales. Wugs live in caves")
   expect said.contains("left its home in Wales,")
+}
+
+test "a home that was saved small has its capital in the new tales of a line that gives it one" {
+  var mythology = Mythology()
+  _ = reply(edit mythology, "wugs live in africa")
+  parts = List.filled_by(20, n => "It has a zorble{n}.").join(" ")
+  _ = reply(edit mythology, "The wug lives in Africa. {parts} It lives in caves.")
+  texts = mythology.tales.map(tale => tale.story.paragraphs.join(" "))
+  expect texts.count(text => text.contains("africa")) == 1
+  expect texts.any(text => text.contains("At that time the Wug lived in Africa."))
+  expect texts.any(text => text.contains("left its home in Africa,"))
 }

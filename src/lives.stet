@@ -51,7 +51,7 @@ pub fn home_before(mythology: Mythology, animal: Str, at: Size) -> Size? {
 
 // The least that a tale has to do, and the first and last positions that its rivals leave for it.
 // If it's a move, `left` is the old home.
-pub data Turn { event: Event, first: Int, last: Int, left: Way? = none }
+pub data Turn { event: Event, first: Int, last: Int, left: Phrase? = none }
 
 // Returns none if no rival has any bearing on the question's tale.
 pub fn turn_for(mythology: Mythology, question: Question) -> Turn? {
@@ -127,7 +127,7 @@ fn after_home(turn: Turn, mythology: Mythology, animal: Str, home: Phrase) -> Tu
   left = home.of(animal)
   if mythology.loss_of(left) is none { event.lost = left } else { event.used.push(left) }
   for need in home.needs(animal) { event.used.push_unique(need) }
-  Turn { ..turn, event, left: aliases.with_capitals(home, mythology).way() }
+  Turn { ..turn, event, left: home }
 }
 
 fn rivals_of(mythology: Mythology, question: Question) -> List<Feature> {

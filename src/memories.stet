@@ -8,12 +8,18 @@ import ./motives
 import ./mythology { Event, Feature, Mythology }
 import ./narration { Motive, Plot }
 import ./phrases { Phrase }
+import ./teller { Question }
 import ./vocabulary { is_among }
 
 // A new tale at its place in the mythology. Tales never change places, so what's before it now
-// will always be.
-pub data Scene { mythology: read Mythology, at: Size, plot: Plot, event: Event }
-  where at <= mythology.tales.size
+// will always be. `line` is all that was asked along with it.
+pub data Scene {
+  mythology: read Mythology,
+  at: Size,
+  plot: Plot,
+  event: Event,
+  line: [Question] = [],
+} where at <= mythology.tales.size
 
 const gripping_parts = "tail trunk tooth beak claw arm hand foot tentacle tongue"
 
@@ -157,7 +163,7 @@ fn Scene.use_feature(
   // The part that this tale is about may be gone by the time that it's mentioned.
   if features.any(feature => feature.stem == @plot.phrase.stem) { return none }
   if phrase.is_home() and animal == @plot.hero and @plot.phrase.is_home() { return none }
-  if @use(features) { aliases.with_capitals(phrase, @mythology) } else { none }
+  if @use(features) { aliases.with_capitals(phrase, @mythology, @line) } else { none }
 }
 
 // Finds a motive in what has happened to the two of them before.

@@ -165,10 +165,12 @@ fn draft(mythology: Mythology, question: Question, alongside: [Question]) -> Dra
         phrase: question.phrase,
         mishap,
         motive: motives.last_resort(is_trick),
-        left: among_rivals?.left,
+        left: among_rivals?.left
+          .map(home => aliases.with_capitals(home, mythology, alongside))
+          ?.way(),
       }
 
-      var scene = Scene { mythology, at, plot, event }
+      var scene = Scene { mythology, at, plot, event, line: alongside }
       scene.draw_on_the_past(
         edit rng,
         motives.everyday(is_trick, is_contest: mishap.cause == :winning, turn),
