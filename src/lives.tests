@@ -337,3 +337,14 @@ test "Africa keeps its capital, and a line in capitals has none" {
   expect talk.say("WHY DO MOLES LIVE IN HOLES?").contains("came to live in holes.")
   expect talk.titles().size == 3
 }
+
+test "playing and drinking are understood on their own" {
+  var talk = Talk {}
+  milk = talk.say("Why do cats drink milk?")
+  expect milk.starts_with("How the Cat Learned to Drink Milk -")
+  expect talk.say("Why do cats love to drink milk?") == milk
+  expect talk.say("Does the cat drink milk?").ends_with(`"How the Cat Learned to Drink Milk".`)
+  expect talk.say("Why do pigs play in mud?").starts_with("How the Pig Learned to Play in Mud -")
+  expect talk.say("The wug has wings and plays").contains("How the Wug Learned to Play -")
+  expect talk.titles().size == 4
+}
