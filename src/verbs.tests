@@ -31,7 +31,48 @@ test "giving, rolling, burying and coming out are read wherever making honey is"
   }
 }
 
+test "playing and drinking are read wherever digging is" {
+  form = each(
+    "Why do wugs _?",
+    "Why don't polar bears _?",
+    "Why does the fruit fly _?",
+    "Why do wugs and zorbs _?",
+    "Why is the wug _ing?",
+    "How come the wug @?",
+    "Wugs _ and fly",
+    "Wugs and zorbs _",
+    "It @",
+    "The wug is _ing",
+    "The wug has wings and @",
+    "The wug has no wings and it @",
+    "The wug is pink and @",
+    "The wug eats jam and @",
+    "Wugs eat jam and _",
+    "Wugs live in caves and _",
+    "The wug builds nests and @",
+    "The wug can't moo or _",
+    "The wug has a tail that @",
+    "The wug that @ has wings",
+    "I made up a wug that @",
+    "I made up a wug and it @",
+    "Why do wugs hop and the zorb _?",
+  )
+  for verb in ["play", "drink"] {
+    for rest in ["", " in the mud", " all day"] {
+      line = form.replace("_ing", "#ing{rest}").replace("_", "#{rest}").replace("@", "#s{rest}")
+      digging = heard(line.replace("#ing", "digging").replace("#", "dig"))
+      expect (line, heard(line.replace("#", verb))) == (line, digging.replace("dig", verb))
+    }
+  }
+}
+
 test heard {
+  "Why do cats drink milk and water?"           => "cat drink milk"
+  "Wugs play football and tennis"               => "wug play football"
+  "The wug can drink milk and yodel"            => "wug drink milk; wug yodel"
+  "The wug drinks milk and swims"               => "wug drink milk; wug swim"
+  "Its favourite drink is milk"                 => "yak like milk"
+  "The wug likes hot drinks"                    => "wug like hot drinks"
   "Why do cows give us milk?"                   => "cow give milk"
   "The dog buries bones and sticks"             => "dog bury bones"
   "The wug has rolls on its back"               => "wug rolls"
