@@ -1,12 +1,7 @@
 # Notes
 
 ## Open questions about the spec
-- **Should "Why do cats like to drink milk?" be understood?** Taken as no, since it has to bring
-  just what "Why do cats drink milk?" does, and the teller doesn't know that verb.
-- **Should a line with "likes to" be misread as it is without?** Taken as no. "Has wings and likes
-  to yodel" gives the knack, though "has wings and yodels" gives a part.
-- **Is a home that's spelled with a capital for one animal spelled so for another?** Taken as yes,
-  in new tales and in answers.
+None.
 
 ## Rules that must always hold
 1. Each feature has exactly one origin, and asking again, in any of the ways that are understood,
@@ -76,6 +71,8 @@
   measure, such as "6 feet tall", gets no tale.
 - What an animal is, is like or is doing gets no tale, so "wugs are small birds" only makes them
   small. "Builds nests and dams" only tells of the nests, and "the head of a lion" of a head.
+- "Drinks milk and water" only tells of the milk, and so for what's played. After "can", the next
+  word is a verb, as in "can drink milk and yodel".
 - What a part does or is used for gets no tale, as in "a tail that wags" or "a horn it uses to dig",
   and nor does a verb that the teller doesn't know, after "and it" or "that". The rest of that list
   is skipped, up to something that's plainly a feature.
@@ -143,6 +140,9 @@
 - Having no fear of a thing, or losing it, gives the fear up, as not being afraid of it does.
 - "Lives with its mum and dad" only tells of the mum. A part that the teller knows isn't company, so
   "lives in a cave with its long tail" gives the tail.
+- "Has wings and likes to yodel" gives the knack, though "has wings and yodels" gives a part.
+- A home that's spelled with a capital for one animal is spelled so for any other, in new tales and
+  in answers.
 - Only homes keep capitals, so "likes Africa" and "lives at the North Pole" don't.
 - A way of life leaves out words for how much, as in "lots of apples" and "bones so much". It keeps
   those for when and where, so eating mice at night isn't eating mice.

@@ -741,7 +741,7 @@ test "an earlier file's \"Love to Dig\" is the one origin of digging" with scena
   })
 }
 
-// An earlier version saved this for the first seven lines below.
+// An earlier version saved this for the lines below, apart from the second and the last.
 const many_loves: [u8] = embed "golden/many-loves.json"
 
 test "each line that got a tale of loving to do something still brings it" with scenarios {
@@ -749,6 +749,7 @@ test "each line that got a tale of loving to do something still brings it" with 
     write_file("mythology.json", many_loves)
     for (line, title) in [
       ("Why do cats love to drink milk?", "Cat Learned to Love to Drink Milk"),
+      ("Why do cats drink milk?", "Cat Learned to Love to Drink Milk"),
       ("Why do rabbits love to eat carrots?", "Rabbit Learned to Love to Eat Carrots"),
       ("Why do birds love to fly?", "Bird Learned to Love to Fly"),
       ("Why do pigs love to swim?", "Pig Learned to Love to Swim"),
@@ -760,8 +761,9 @@ test "each line that got a tale of loving to do something still brings it" with 
       expect (line, last_reply([line]).contains("How the {title} -")) == (line, true)
     }
 
-    expect last_reply(["Why do wugs love to drink milk?"]).starts_with("I didn't catch")
     expect read_file("mythology.json") == many_loves.utf8()
+    expect last_reply(["Why do wugs love to drink milk?"])
+      .starts_with("How the Wug Learned to Drink Milk -")
   })
 }
 

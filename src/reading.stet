@@ -40,6 +40,9 @@ pub const conjunctions =
 const verbs_with_objects =
   "bite build bury carry chase chew eat fear give hate hunt lay lick like love make"
 
+// After "can", the next word in a list is likelier to be a verb, as in "can drink milk and yodel".
+const verbs_with_objects_unless_able = "drink play"
+
 const asides = "called named made"
 const not_animals = "i you we it he she they what where when there this these those"
 const never_in_names = "why how about say says said called name named than because"
@@ -53,6 +56,8 @@ type Reader {
   is_plural: Bool = false,
   // The sentence has a word such as "does", which shows that "the sheep" is only one.
   sounds_singular: Bool = false,
+  // The clause was typed with a "can".
+  says_able: Bool = false,
   // What "is long" would be about, which is the whole animal unless a part has just been named.
   topic: Phrase = phrases.body,
   last_part: Phrase? = none,
@@ -218,6 +223,7 @@ fn Reader.read_clause(edit self, clause: Clause) {
   @is_naming = false
   @only_asks = clause.only_asks
   @sounds_singular = clause.words.any(word => is_among(word, "does has is was its"))
+  @says_able = clause.words.any(word => link_of(word) == :can)
   if clause.kind == :name {
     @read_names(clause.words)
   } else {
@@ -599,7 +605,7 @@ fn Reader.read_features(edit self, piece: [Text]) {
   if words.first() == "to" { _ = words.remove(0) }
   if words.first() is some(first) and (@verb == :can or sentences.is_verb_form(first)) {
     if @is_listing_objects and not sentences.is_verb_form(first) { return }
-    @is_listing_objects = words.size > 1 and is_among(plain_verb(first), verbs_with_objects)
+    @is_listing_objects = words.size > 1 and @has_objects(plain_verb(first))
     @describe(phrases.body)
     phrase = knack_in(piece[piece.find(first) else panic("it came from the piece")..])
     if @is_negated
@@ -638,6 +644,11 @@ fn Reader.read_features(edit self, piece: [Text]) {
   } else {
     @note_part(@split_noun(words, piece))
   }
+}
+
+fn Reader.has_objects(self, verb: Text) -> Bool {
+  is_among(verb, verbs_with_objects)
+    or (not @says_able and is_among(verb, verbs_with_objects_unless_able))
 }
 
 // A wish is understood, so "it" is still the animal, unless the wish is a person's.

@@ -31,7 +31,8 @@ test "each thing in a list is a way of life" {
 test "what follows a thing needn't be another" {
   (line, meaning) = each(
     ("Wugs live in caves and yodel", "lives in caves; can yodel"),
-    ("Wugs eat hay and drink water", "eats hay"),
+    ("Wugs eat hay and drink water", "eats hay; can drink water"),
+    ("Wugs eat hay and catch fish", "eats hay"),
     ("The wug eats hay and flies", "eats hay; can fly"),
     ("The wug eats hay and wags its tail", "eats hay; can wag its tail"),
     ("The wug is afraid of mice and very small", "fears mice; is small"),

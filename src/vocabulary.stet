@@ -167,9 +167,9 @@ pub table Knack | part: Part? | synonyms: Str {
 // The other verbs that are known to be verbs wherever they turn up.
 const other_verbs = """
   bark bleat bounce breathe build buzz carry change chase chew climb cluck crawl croak dance dig
-  dive float glow growl hang hibernate hide hiss hoot howl hunt kick laugh lay lick live love make
-  meow moo neigh oink peck purr quack roar shed sleep slither spin spit spray squeak squirt stand
-  stay sting swim waddle wag whistle
+  dive drink float glow growl hang hibernate hide hiss hoot howl hunt kick laugh lay lick live love
+  make meow moo neigh oink peck play purr quack roar shed sleep slither spin spit spray squeak
+  squirt stand stay sting swim waddle wag whistle
   """
 
 // Adjectives that, said of a whole animal, only mean that it has a part.
@@ -275,7 +275,7 @@ pub fn knack_named(verb: Str) -> Knack? {
 // A word that isn't known is guessed at by its ending.
 pub fn is_adjective(word: Text) -> Bool {
   if part_named(word) is not none
-      or word is "body" | "need" | "bunny" | "doggy" | "kitty" | "piggy" {
+      or word is "body" | "need" | "play" | "bunny" | "doggy" | "kitty" | "piggy" {
     return false
   }
 
