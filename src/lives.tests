@@ -348,3 +348,18 @@ test "playing and drinking are understood on their own" {
   expect talk.say("The wug has wings and plays").contains("How the Wug Learned to Play -")
   expect talk.titles().size == 4
 }
+
+test "what an animal likes to do is a knack, whether or not the verb is known" {
+  var talk = Talk {}
+  paint = "How the Wug Learned to Paint -"
+  expect talk.say("The wug likes to paint and has wings").contains(paint)
+  expect talk.mythology.origin_of(Feature { animal: "wug", stem: "wing" }) is not none
+  expect talk.say("The wug loves to paint").starts_with(paint)
+  expect talk.say("The wug can paint").starts_with(paint)
+  expect talk.say("Why do dogs love to fetch sticks?")
+    .starts_with("How the Dog Learned to Fetch Sticks -")
+  expect talk.say("Why do rabbits like to eat carrots?")
+    .starts_with("How the Rabbit Came to Eat Carrots -")
+  _ = talk.say("The zorb wants to paint")
+  expect talk.titles().size == 4
+}
