@@ -56,6 +56,20 @@ test "whatever an animal likes to do, a line brings just what it does without th
   }
 }
 
+test "liking to do what the teller doesn't know is read wherever liking to make honey is" {
+  (form, verb) = (each(forms + ["The wug has wings, @ and is pink"]), each("like", "love"))
+  honey = heard(form.replace("_", "{verb} to make honey").replace("@", "{verb}s to make honey"))
+  expect honey.contains("make honey")
+  for deed in [
+    "paint", "fetch sticks", "study", "focus", "go fishing", "say hello", "roll", "tell stories",
+    "flap its wings", "watch birds", "do tricks",
+  ] {
+    line = form.replace("_", "{verb} to {deed}").replace("@", "{verb}s to {deed}")
+    expect (line, heard(line)) == (line, honey.replace("make honey", deed))
+    expect heard("The wug can {deed}") == "wug {deed}"
+  }
+}
+
 test "whatever an animal hates, wants or doesn't like to do, only the rest of the line counts" {
   (form, meaning) = each(
     ("Why do wugs _?", ""),
@@ -101,6 +115,12 @@ test heard {
   "The wug wants to fly and have wings"                      => ""
   "The wug hates to eat fish that have spots"                => ""
   "Does the wug want to fly?"                                => ""
+  "The wug likes to paint and draw"                          => "wug paint; wug draw"
+  "The wug has wings and likes to swim and to paint"         => "wug wings; wug swim; wug paint"
+  "Why do dogs love to fetch sticks and balls?"              => "dog fetch sticks"
+  "The wug likes to say boo"                                 => "wug boo"
+  "Sam likes to ask why it is pink"                          => "yak pink body"
+  "My sister loves to paint"                                 => ""
   "Why do wugs like to yodel?"                               => "wug yodel"
   "The wug has wings and likes to yodel"                     => "wug wings; wug yodel"
   "The wug likes to swim and to give milk"                   => "wug swim; wug give milk"
