@@ -72,7 +72,10 @@ None.
 - What an animal is, is like or is doing gets no tale, so "wugs are small birds" only makes them
   small. "Builds nests and dams" only tells of the nests, and "the head of a lion" of a head.
 - "Drinks milk and water" only tells of the milk, and so for what's played. After "can", the next
-  word is a verb, as in "can drink milk and yodel".
+  word is a verb, as in "can drink milk and yodel". After any knack's object, a plural or a word
+  with an article is skipped, as in "can fetch sticks and balls".
+- "Likes to grow", "turn" or "learn" is a knack, as in "likes to turn somersaults", unless a look, a
+  known part or "to" comes next. "Likes to have" and "likes to get" are read as "has" and "gets" are.
 - What a part does or is used for gets no tale, as in "a tail that wags" or "a horn it uses to dig",
   and nor does a verb that the teller doesn't know, after "and it" or "that". The rest of that list
   is skipped, up to something that's plainly a feature.

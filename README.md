@@ -54,8 +54,8 @@ such as "the cat's claws" or "its tail", the way of life lasts only while the ow
 opposites, so the second is refused.
 
 "Its favourite food is pizza" is a liking for pizza, and a person's favourite gets no tale.
-"Likes to fly" and "loves to fly" just mean "flies". What an animal hates to do, wants to do or
-doesn't like to do gets no tale.
+"Likes to fly" and "loves to fly" just mean "flies". The teller needn't know the verb, so "likes to
+paint" is "can paint". What an animal hates to do, wants to do or doesn't like to do gets no tale.
 
 An animal has one home at a time, and a new one is a move from the last. The teller can't know that
 the sea is water, so different words are different homes: a whale that lives in the sea will leave

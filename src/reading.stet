@@ -70,6 +70,8 @@ type Reader {
   is_within_part: Bool = false,
   // What follows an "and" may be more of the same, as in "builds nests and dams".
   is_listing_objects: Bool = false,
+  // The latest knack had more than its verb, as "fetch sticks" has.
+  follows_an_object: Bool = false,
   // What follows an "and" may be more of what a part does, as in "wings that flap and flutter".
   is_in_aside: Bool = false,
   // Words of the question have run into the subject, so the clause has been misread.
@@ -290,6 +292,7 @@ fn Reader.read_sentence(edit self, words: [Text]) {
   @is_negated = false
   @is_within_part = false
   @is_listing_objects = false
+  @follows_an_object = false
   @is_in_aside = false
   var start = 0, subject_start = 0, denies_verb = false
 
@@ -367,6 +370,11 @@ fn Reader.read_piece(edit self, spoken: [Text], opener: Text?) {
   }
 
   aside = @start_of_aside(spoken, opener)
+
+  // "A wug that likes to paint and draw" goes on as "can paint" does.
+  is_plain_verb =
+    spoken.first() is some(first) and verbs.is_marked(first) and not english.is_plural(first)
+  if is_plain_verb and aside is none and link_of(opener else "") == :which { @verb = :can }
   @read_said(spoken[..aside else spoken.size], follows_and)
   if aside is not none { @skip_aside() }
 }
@@ -457,6 +465,7 @@ fn Reader.denial_goes_on(self, rest: [Text], denies_verb: Bool) -> Bool {
 fn Reader.follow(edit self, link: Link) {
   if link != :also {
     @is_listing_objects = false
+    @follows_an_object = false
     @is_in_aside = false
   }
 
@@ -604,10 +613,11 @@ fn Reader.read_features(edit self, piece: [Text]) {
   if words.has(verbs.wish) { return @read_wish() }
   if words.first() == "to" { _ = words.remove(0) }
   if words.first() is some(first) and (@verb == :can or sentences.is_verb_form(first)) {
-    if @is_listing_objects and not sentences.is_verb_form(first) { return }
+    if not sentences.is_verb_form(first) and @is_another_object(piece, first) { return }
     @is_listing_objects = words.size > 1 and @has_objects(plain_verb(first))
     @describe(phrases.body)
     phrase = knack_in(piece[piece.find(first) else panic("it came from the piece")..])
+    @follows_an_object = words.size > 1 and phrase.way() is none
     if @is_negated
         and not @only_asks
         and plain_verb(first) == "like"
@@ -644,6 +654,12 @@ fn Reader.read_features(edit self, piece: [Text]) {
   } else {
     @note_part(@split_noun(words, piece))
   }
+}
+
+// After any verb, "balls" and "a ball" are. `first` is the first word of the piece that counts.
+fn Reader.is_another_object(self, piece: [Text], first: Text) -> Bool {
+  @is_listing_objects
+    or (@follows_an_object and (english.is_plural(first) or is_among(piece[0], determiners)))
 }
 
 fn Reader.has_objects(self, verb: Text) -> Bool {

@@ -149,13 +149,9 @@ const not_noises =
 fn with_plain_verbs(words: [Text]) -> List<Text> {
   var plain = List<Text>()
   for at, word in words {
-    rest = words[at + 1..]
     if word == "how" and plain.last() is some(last) and link_of(last) == :can { continue }
     if plain.ends_with(["can", word]) { continue }  // "woof woof"
-    is_saying = word is "say" | "says"
-    if (is_saying or word is "go" | "goes")
-        and rest.first() is some(noise)
-        and (vocabulary.is_verb(noise) or (is_saying and is_lone_noise(rest))) {
+    if is_a_saying(words[at..]) {
       if plain.last() == "to" { _ = plain.pop() }
       plain.push("can")
     } else {
@@ -164,6 +160,14 @@ fn with_plain_verbs(words: [Text]) -> List<Text> {
   }
 
   plain
+}
+
+// Whether the words begin with "say" or "go", and a noise.
+pub fn is_a_saying(words: [Text]) -> Bool {
+  [verb, noise, ..] = words else return false
+  says = verb is "say" | "says"
+  (says or verb is "go" | "goes")
+    and (vocabulary.is_verb(noise) or (says and is_lone_noise(words[1..])))
 }
 
 // A word that isn't known is taken for a noise if it's all that is said.

@@ -69,6 +69,10 @@ pub const longest_subject = 12
 fn with_mark(piece: [Text], context: Context) -> List<Text>? {
   for at in 0..min(piece.size, longest_subject) {
     if with_fear(piece[..at], piece[at..], context) is some(words) { return words }
+    if is_able_to_do(piece[..at], piece[at..], context) {
+      return piece[..at] + [marked("do")] + piece[at + 1..]
+    }
+
     (verb, rest) = verb_at(piece[at..]) else continue
     before = piece[..at]
     subject = subject_in(before, context, verb, is_a_state: false) else continue
@@ -79,6 +83,14 @@ fn with_mark(piece: [Text], context: Context) -> List<Text>? {
   }
 
   none
+}
+
+// As in "can do tricks", where "do" is no helping verb.
+fn is_able_to_do(lead: [Text], words: [Text], context: Context) -> Bool {
+  words.first() == "do"
+    and link_of(context.opener else "") == :can
+    and lead.all(wishes.is_adverb)
+    and not content_of(words).is_empty()
 }
 
 // Marks "so afraid of mice" or "a great fear of mice", if the `words` begin with its main word.
@@ -191,7 +203,7 @@ fn subject_in(before: [Text], context: Context, verb: Text, is_a_state: Bool) ->
   start =
     (before.find_last_where(word => is_about_asking(word) or word is "think" | "come") else -1) + 1
   subject = sentences.without_lead_in(before[start..])
-  if subject.any(word => is_among(word, prepositions)) { return none }
+  if subject.any(word => is_among(word, prepositions) or is_marked(word)) { return none }
   if subject.last() is some(last) and is_among(last, determiners) { return none }
   name = content_of(subject)
   noun = name.last() else {

@@ -44,7 +44,12 @@ fn Lead.read(edit self, words: [Text]) -> Size {
   // "Likes to swim but not fly" doesn't like to fly.
   is_more = @has_liking and link_of(@words.last() else "") == :also
   if is_more and words[0] == "not" and not @only_asks { return @skip_wish(words) }
-  if is_more and words[0] == "to" { return 1 }
+  if is_more and words[0] == "to" {
+    if words.size == 1 or not may_be_a_verb(words[1]) or is_plural(words[1]) { return 1 }
+    @add_deed("like", words[1..])
+    return 2
+  }
+
   start = start_of_deed(words) else {
     @go_on(words)
     return 1
@@ -79,10 +84,13 @@ pub fn start_of_deed(words: [Text]) -> Size? {
   to = 1 + try words[1..].find_where(word => not is_adverb(word))
   if words[to] != "to" { return none }
   start = to + 1 + try words[to + 1..].find_where(word => not is_adverb(word))
+  if may_be_a_verb(words[start]) { start } else { none }
+}
 
-  // As in "what does it look like to you".
-  is_noun = [determiners, pronouns, "me you us them"].any(list => is_among(words[start], list))
-  if is_noun or link_of(words[start]) == :also { none } else { start }
+// The last word of "what does it look like to you" can't be.
+fn may_be_a_verb(word: Text) -> Bool {
+  link_of(word) != :also
+    and not [determiners, pronouns, "me you us them"].any(list => is_among(word, list))
 }
 
 // As "really", "sometimes" and "never" are.
@@ -156,6 +164,21 @@ fn Lead.leads_up_to(self, verb: Text) -> Bool {
     or (not @has_verb and (is_about_asking(subject) or is_about_asking(verb)))
 }
 
+// As in "wings that it".
+fn Lead.is_of_object(self) -> Bool {
+  link_of(@words.get(@piece - 1) else "") == :which
+    and @subject().any(word => is_among(word, pronouns))
+}
+
+// Finds the "because" of "has wings because it", or the "that" of "has wings that it".
+fn Lead.start_of_aside(self) -> Size? {
+  claim if result is some(at) { at < @words.size }
+
+  if not @has_verb { return none }
+  start = if @is_of_object() { @piece - 1 } else { @words.size - @subject().size }
+  start + try @words[start..].find_where(tangents.opens_a_clause)
+}
+
 // Leaves out the wish that the words begin with, and returns its size. With `says_one`, its own
 // verb was "wants" and not "want".
 fn Lead.skip_wish(edit self, words: [Text], says_one: Bool = false) -> Size {
@@ -163,7 +186,7 @@ fn Lead.skip_wish(edit self, words: [Text], says_one: Bool = false) -> Size {
 
   subject = @subject()
   has_pronoun = subject.any(word => is_among(word, pronouns))
-  is_of_object = has_pronoun and link_of(@words.get(@piece - 1) else "") == :which
+  is_of_object = @is_of_object()
   is_of_one = says_one
     or subject.has("does")
     or (subject.has("did") and not subject.any(word => word == "they" or is_plural(word)))
@@ -175,10 +198,8 @@ fn Lead.skip_wish(edit self, words: [Text], says_one: Bool = false) -> Size {
       and (is_of_object or (@follows is some(:has | :having) and not has_pronoun)),
   }.size_in(words)
 
-  // As in "has wings because it wants to fly", or "has wings that it wants to flap".
-  start = if is_of_object { @piece - 1 } else { @words.size - subject.size }
-  if @has_verb and @words[start..].find_where(tangents.opens_a_clause) is some(at) {
-    @piece = start + at
+  if @start_of_aside() is some(start) {
+    @piece = start
     @clause = min(@clause, @piece)
     @words.truncate(@piece)
     return size
@@ -206,10 +227,39 @@ fn Lead.add_deed(edit self, liking: Text, deed: [Text]) {
   needs_can = may_be_a_noun
     and link_of(verb) is none
     and (not verbs.begins_with_a_verb(deed) or vocabulary.is_known_part(@last_word()))
-  is_plain = needs_can or liking is "like" | "love" or verb == "become"
+  needs_mark = is_unknown(deed) and @start_of_aside() is none
+  is_plain = needs_can
+    or needs_mark
+    or liking is "like" | "love"
+    or verb is "become" | "grow" | "learn" | "turn"
   form = if is_plain { verb } else { english.with_s(verb) }
   if needs_can { @go_on(["can"]) }
-  @go_on([if may_be_a_noun and form == "flies" { verbs.marked(form) } else { form }])
+  @go_on([
+    if needs_mark or (may_be_a_noun and form == "flies") { verbs.marked(form) } else { form },
+  ])
   @has_verb = true
   @has_liking = true
+}
+
+// Whether only the "likes to" shows that the deed begins with a verb. "Ask why cows moo" just leads
+// up to its question.
+fn is_unknown(deed: [Text]) -> Bool {
+  require not deed.is_empty()
+
+  rest = deed[1..].first_items(verbs.longest_subject)
+  said = rest[..sentences.first_link(rest)]
+  if said.find_where(word => word is "why" | "how") is some(at)
+      and rest.get(at + 1) is some(next)
+      and next != "to" {
+    return false
+  }
+
+  // To grow horns is to have them, but to grow flowers isn't.
+  if deed[0] is "grow" | "learn" | "turn" {
+    return not said.any(
+      word => word == "to" or vocabulary.is_known_part(word) or vocabulary.is_look(word)
+    )
+  }
+
+  not (deed[0] == "be" or verbs.begins_with_a_verb(deed) or sentences.is_a_saying(deed))
 }

@@ -56,16 +56,16 @@ test "whatever an animal likes to do, a line brings just what it does without th
   }
 }
 
-test "liking to do what the teller doesn't know is read wherever liking to make honey is" {
+test "liking to do what the teller doesn't know is read wherever liking to give milk is" {
   (form, verb) = (each(forms + ["The wug has wings, @ and is pink"]), each("like", "love"))
-  honey = heard(form.replace("_", "{verb} to make honey").replace("@", "{verb}s to make honey"))
-  expect honey.contains("make honey")
+  milk = heard(form.replace("_", "{verb} to give milk").replace("@", "{verb}s to give milk"))
+  expect milk.contains("give milk")
   for deed in [
-    "paint", "fetch sticks", "study", "focus", "go fishing", "say hello", "roll", "tell stories",
+    "paint", "fetch sticks", "study", "focus", "go fishing", "say rhymes", "roll", "tell jokes",
     "flap its wings", "watch birds", "do tricks",
   ] {
     line = form.replace("_", "{verb} to {deed}").replace("@", "{verb}s to {deed}")
-    expect (line, heard(line)) == (line, honey.replace("make honey", deed))
+    expect (line, heard(line)) == (line, milk.replace("give milk", deed))
     expect heard("The wug can {deed}") == "wug {deed}"
   }
 }
@@ -118,6 +118,15 @@ test heard {
   "The wug likes to paint and draw"                          => "wug paint; wug draw"
   "The wug has wings and likes to swim and to paint"         => "wug wings; wug swim; wug paint"
   "Why do dogs love to fetch sticks and balls?"              => "dog fetch sticks"
+  "The wug likes to watch people eat cake"                   => "wug watch people eat cake"
+  "The wug likes to turn somersaults"                        => "wug turn somersaults"
+  "The wug likes to walk to school and to the park"          => "wug walk to school"
+  "The wug has a tail that likes to wiggle"                  => "wug tail"
+  "The wug has wings it likes to flap"                       => "wug wings"
+  "The wug has wings because it likes to travel"             => "wug wings"
+  "I made up a wug who loves to paint and draw"              => "wug paint; wug draw"
+  "The wug likes to say hello"                               => "wug say hello"
+  "The wug likes to tell stories"                            => "wug tell stories"
   "The wug likes to say boo"                                 => "wug boo"
   "Sam likes to ask why it is pink"                          => "yak pink body"
   "My sister loves to paint"                                 => ""
