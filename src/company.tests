@@ -95,3 +95,116 @@ test "whoever an animal lives with isn't on record as its part" {
   [asked] = reading.reading_of("The wug lives with its mummy").questions[..] else panic("it's one")
   expect asked.phrase.needs("wug").map(need => need.stem) == ["to live"]
 }
+
+// Each deed, and the same with an "s".
+const doings: List<(Text, Text)> = [
+  ("play", "plays"),
+  ("fight", "fights"),
+  ("build nests", "builds nests"),
+  ("eat", "eats"),
+  ("roll in the mud", "rolls in the mud"),
+  ("like to paint", "likes to paint"),
+]
+
+const more_forms: List<Text> = [
+  "The wug @",
+  "The wug @, why?",
+  "Why do polar bears and zorbs _?",
+  "The wug has wings and the zorb @",
+  "The wug that @ has wings",
+  "The wug eats jam and @",
+  "The wug lives in a cave and @",
+]
+
+const playthings: List<(Text, Text)> = [
+  ("balls", "balls"),
+  ("their toys", "its toys"),
+  ("their mummies", "its mummy"),
+  ("me", "me"),
+  ("a big, red ball", "a big red ball"),
+  ("sticks near the house", "sticks near the house"),
+  ("balls so much", "balls"),
+  ("sticks, stones and string", "sticks"),
+  ("sticks and with stones", "sticks"),
+  ("cats with long tails", "cats"),
+  ("cats that have spots", "cats"),
+  ("its hair brush", "its hair brush"),
+  ("my hair", "my hair"),
+  ("the cat's tail", "the cat's tail"),
+]
+
+test "to do anything with a thing is one knack, wherever giving milk is" {
+  (form, (deed, does_it)) = (each(forms + more_forms), each(doings))
+  milk = heard(form.replace("_", "give milk").replace("@", "gives milk"))
+  expect milk.contains("give milk")
+  for (thing, told) in playthings {
+    if form.contains("to _") and deed.contains(" to ") { continue }
+    if form.contains("n't") and deed.contains(" to ") { continue }       // That's no tale.
+    if form.contains("that @ ") and thing.contains("that") { continue }  // Whose are the wings?
+    line = form.replace("_", "{deed} with {thing}").replace("@", "{does_it} with {thing}")
+    knack = "{deed.trim_prefix("like to ")} with {told}"
+    expect (line, heard(line)) == (line, milk.replace("give milk", knack))
+  }
+}
+
+test "however it's put, what an animal plays, fights or builds with is never its part" {
+  form = each(
+    "Why is the wug # _?",
+    "The wug is # _",
+    "The wug likes # _",
+    "The wug enjoys # _",
+    "The wug has fun # _",
+    "The wug has wings for # _",
+    "Why did the wug stop # _?",
+    "The wug % _",
+    "The wug has wings and it % _",
+    "The wug tries to $ _",
+    "The wug has wings it uses to $ _",
+    "The wug can $ all day, _",
+    "Wugs $ in the mud and _",
+    "Wugs $ games and dens _",
+    "Wugs $ with their wings and _",
+    "A wug with wings can $ _",
+  )
+  for (verb, past) in [("play", "played"), ("fight", "fought"), ("build", "built")] {
+    for thing in ["zorbles", "its zorble", "a stick or a zorble", "its wings and a zorble"] {
+      line = form
+        .replace("#", "{verb}ing")
+        .replace("%", past)
+        .replace("$", verb)
+        .replace("_", "with {thing}")
+      parts = reading.reading_of(line).questions
+        .filter(asked => asked.phrase.form != :knack and asked.phrase.stem != "wing")
+      expect (line, parts.map(asked => asked.phrase.words())) == (line, [])
+    }
+  }
+}
+
+test heard {
+  "Why do birds build with feathers?"             => "bird build; bird feathers"
+  "The wug digs with its long and sharp claws"    => "wug dig; wug long claws; wug sharp claws"
+  "The wug digs with claws that are sharp"        => "wug dig; wug claws; wug sharp claws"
+  "The wug swims with its fins and tail"          => "wug swim; wug fins; wug tail"
+  "The wug plays with its tail and wool"          => "wug play; wug tail"
+  "The wug plays with balls and its tail"         => "wug play with balls; wug tail"
+  "The wug plays with its ball of wool"           => "wug play with its ball of wool"
+  "The wug plays with its favourite toy"          => "wug play with its favourite toy"
+  "The wug builds nests with twigs with its beak" => "wug build nests with twigs; wug beak"
+  "The wug sleeps with its eyes open"             => "wug sleep with its eyes open"
+  "Why do wugs wag their tails with joy?"         => "wug wag its tail with joy"
+  "The wug can swim without a float"              => "wug swim without a float"
+  "The wug can fly without wings"                 => "wug fly; wug not wings"
+  "The wug eats soup with its spoon"              => "wug eat soup"
+  "The wug eats soup with a spoon"                => "wug eat soup"
+  "Why do wugs paint with brushes?"               => "wug paint with brushes"
+  "Why do polar bears paint with brushes?"        => "polar bear paint with brushes"
+  "Can the wug paint with brushes?"               => "wug paint with brushes?"
+  "The wug paints with brushes"                   => "wug paint with brushes"
+  "It paints with brushes"                        => "yak paint with brushes"
+  "Wugs swim and paint with brushes"              => "wug swim; wug paint with brushes"
+  "The wug has a tail that paints with ink"       => "wug tail"
+  "The wug is a monster with gills"               => "wug gills"
+  "The wug is a fly with gills"                   => "wug fly; wug gills"
+  "The sea slugs with frills are pink"            => "sea slug frills; sea slug pink body"
+  "Flies with gills are pink"                     => "fly gills; fly pink body"
+}
