@@ -25,6 +25,8 @@ None.
     it's gained or after it's gone.
 13. Asking about a home, in any wording that's understood, brings that home's tale, however often
     the animal has moved.
+14. What an animal plays with, fights with or builds with is never made its part, unless it's a body
+    part that the teller knows.
 
 ## Other rules that a user would notice
 - A part and its look are separate features. A curly tail takes two tales, the tail's and then the
@@ -71,7 +73,7 @@ None.
   measure, such as "6 feet tall", gets no tale.
 - What an animal is, is like or is doing gets no tale, so "wugs are small birds" only makes them
   small. "Builds nests and dams" only tells of the nests, and "the head of a lion" of a head.
-- "Drinks milk and water" only tells of the milk, and so for what's played. After "can", the next
+- "Drinks milk and water" only tells of the milk, and so for what's played or fought. After "can", the next
   word is a verb, as in "can drink milk and yodel". After any knack's object, a plural or a word
   with an article is skipped, as in "can fetch sticks and balls".
 - "Likes to grow", "turn" or "learn" is a knack, as in "likes to turn somersaults", unless a look, a
@@ -143,6 +145,14 @@ None.
 - Having no fear of a thing, or losing it, gives the fear up, as not being afraid of it does.
 - "Lives with its mum and dad" only tells of the mum. A part that the teller knows isn't company, so
   "lives in a cave with its long tail" gives the tail.
+- "Plays with balls and sticks" only tells of the balls, though each known part in such a list gets
+  its tale. What's said of the thing after "that", "with", "because" or "when" is skipped.
+- Somebody else's part, as in "plays with my hair" or "fights with the cat's tail", is a thing like
+  any other. So is "its hair brush". "Swims without a float" is one knack too.
+- A way of life leaves out what it's done with, so "eats soup with its spoon" only gives the soup.
+  "Likes being with people" keeps the people.
+- "Fight" is understood on its own, as "play" is. Before a "with", a verb that isn't known is too, if
+  it's plain where the name ends. So "the sea slugs with frills", with no other verb, is misread.
 - "Has wings and likes to yodel" gives the knack, though "has wings and yodels" gives a part.
 - A home that's spelled with a capital for one animal is spelled so for any other, in new tales and
   in answers.

@@ -75,6 +75,15 @@ In an older book, a tale such as "How the Dog Learned to Chase Cats" is still th
 each saved home ends when the next begins. "How the Dog Learned to Love to Dig" is the origin of its
 digging, and the line that brought it still does.
 
+## Doing something with a thing
+"Why do dogs play with balls?" tells of one knack, "How the Dog Learned to Play With Balls". A body
+part that the teller knows gets its own tale, so "Why do dogs dig with their paws?" brings the
+origins of the digging and of the paws. After "play", that also takes a word such as "its" or
+"their", so wool is no part of the Cat.
+
+The teller can't know that gills are a part and twigs aren't, so "Why do fish breathe with gills?"
+is one knack too. Ask "Why do fish have gills?" for the part.
+
 ## What the teller can't follow
 An animal's name never holds a word such as why, say, called, than, because, if or in. So the teller
 can't follow "Why is the elephant bigger than the mouse?" It says that it didn't catch that, and
@@ -175,8 +184,8 @@ A question takes about 40 ms with 1,000 tales in the file, and 3 s with 10,000.
 ## Where things are
 src/mythology.stet has the rules, and src/teller.stet makes up tales and places them. A line is read
 by src/sentences.stet, src/clauses.stet and src/reading.stet, in that order, with help from
-src/wordings.stet, src/preferences.stet, src/wishes.stet, src/company.stet, src/tangents.stet,
-src/verbs.stet, src/things.stet, src/inversions.stet, src/modifiers.stet, src/becomings.stet,
+src/wordings.stet, src/preferences.stet, src/wishes.stet, src/company.stet, src/doings.stet,
+src/tangents.stet, src/verbs.stet, src/things.stet, src/inversions.stet, src/modifiers.stet, src/becomings.stet,
 src/favourites.stet and src/namings.stet, and src/aliases.stet then matches its names to those
 already told. src/ways.stet has the ways of life, src/lives.stet when each lasts, and
 src/capitals.stet how a home is spelled. src/standing.stet answers yes-or-no questions, with

@@ -156,10 +156,10 @@ pub fn Phrase.own_needs(self, animal: Str) -> List<Feature> {
   if @look != "" { stems.push(@stem) }
   plain = without_liking(@stem)
   words = plain.words().list()
-  for at, typed in words {
+  thing = words.find_where(word => word is "with" | "without") else words.size
+  for at, typed in words[..thing] {
     word: Text = if @form != :knack and words.size > 1 { stem_of(typed) } else { typed }
-    is_own = words.get(at - 1) == "its" and words.get(at - 2) is not some("with" | "without")
-    is_part = Part.from_name(word) is not none or is_own
+    is_part = Part.from_name(word) is not none or words.get(at - 1) == "its"
     if is_part and word != @stem { stems.push(word) }
   }
 

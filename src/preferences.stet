@@ -2,6 +2,7 @@
 // if it's an animal, is left for favourites.stet to introduce. "Its biggest fear is mice" is read
 // in the same way.
 import ./clauses { is_about_asking }
+import ./doings
 import ./english { is_plural, singular }
 import ./favourites { is_favourite }
 import ./namings { is_possessive }
@@ -270,7 +271,8 @@ fn Mention.left_out(self) -> (List<Text>, Size)? {
   start = start_of_piece(@before)
   piece = without_one_of(@before[start..])
   is_subject = link_of(@after.first() else "") is some(:has | :can)
-  is_object = if @before[..start] is [.., "live" | "lives", "with"] {
+  is_object = if @before[..start] is [.., verb, "with"]
+      and (verb is "live" | "lives" or doings.takes_things(verb)) {
     true
   } else if @owner.is_empty() {
     piece.any(is_a_verb)
@@ -377,7 +379,7 @@ const people = """
 
 const sorts_of_animal = "animal beast bug creature insect mammal monster pet reptile"
 
-fn is_an_animal(word: Text) -> Bool {
+pub fn is_an_animal(word: Text) -> Bool {
   is_common_animal(word) or is_among(singular(word), sorts_of_animal)
 }
 

@@ -41,7 +41,7 @@ const verbs_with_objects =
   "bite build bury carry chase chew eat fear give hate hunt lay lick like love make"
 
 // After "can", the next word in a list is likelier to be a verb, as in "can drink milk and yodel".
-const verbs_with_objects_unless_able = "drink play"
+const verbs_with_objects_unless_able = "drink fight play"
 
 const asides = "called named made"
 const not_animals = "i you we it he she they what where when there this these those"
@@ -160,6 +160,7 @@ pub fn animal_named(words: [Text]) -> Text? {
   is_grammar = words.any(word => {
     link_of(word) is not none
       or verbs.is_marked(word)
+      or company.is_one_word(word)
       or [not_animals, prepositions, conjunctions].any(list => is_among(word, list))
   })
 
@@ -612,6 +613,7 @@ fn Reader.read_features(edit self, piece: [Text]) {
   var words = content_of(piece)
   if words.has(verbs.wish) { return @read_wish() }
   if words.first() == "to" { _ = words.remove(0) }
+  if company.is_one_word(words.first() else "") { return }
   if words.first() is some(first) and (@verb == :can or sentences.is_verb_form(first)) {
     if not sentences.is_verb_form(first) and @is_another_object(piece, first) { return }
     @is_listing_objects = words.size > 1 and @has_objects(plain_verb(first))
@@ -643,7 +645,9 @@ fn Reader.read_features(edit self, piece: [Text]) {
   words.truncate(
     words.find_where(word => is_among(word, prepositions) or is_among(word, asides)) else words.size
   )
-  if words.is_empty() { return }
+
+  // A verb that isn't read as a knack gives nothing, as in "has fun playing with balls".
+  if words.is_empty() or words.any(company.is_one_word) { return }
 
   if @verb == :being and not words.any(is_known_part) {
     @adjectives.append(looks_among(words, piece))
@@ -718,19 +722,23 @@ fn plain_verb(word: Text) -> Text {
 fn knack_in(words: [Text]) -> Phrase {
   require not words.is_empty()
 
-  verb = plain_verb(words[0])
-  if company.knack_in([verb] + words[1..]) is some(phrase) { return phrase }
-  if ways.read_from([verb] + words[1..]) is some(way) { return phrases.knack(way.as_knack()) }
-  rest = words[1..].filter(word => not is_among(word, "so very really too also well"))
-  owner = rest.find_where(word => word is "its" | "his" | "her" | "their")
-    else return phrases.knack([verb] + rest)
+  (verb, rest) = (plain_verb(words[0]), words[1..])
+  whole = [verb] + company.opened(rest)
+  if ways.read_from(whole) is some(way) { return phrases.knack(way.as_knack()) }
+  end = rest.find_where(company.is_one_word) else rest.size
+  if verb == "live" and end < rest.size { return phrases.knack(whole) }
+  phrases.knack([verb] + as_told_after_a_verb(rest[..end]) + company.opened(rest[end..]))
+}
+
+fn as_told_after_a_verb(words: [Text]) -> List<Text> {
+  rest = words.filter(word => not is_among(word, "so very really too also well"))
+  owner = rest.find_where(word => word is "its" | "his" | "her" | "their") else return rest
 
   // Adjectives are left out, since "wag its long tail" would use a look that has no origin yet.
-  noun = rest[owner + 1..].first_where(word => not is_adjective(word))
-    else return phrases.knack([verb] + rest[..owner])
+  noun = rest[owner + 1..].first_where(word => not is_adjective(word)) else return rest[..owner]
   one = english.singular(noun)
   has_one_each = rest[owner] == "their" and (vocabulary.is_one_each(one) or not is_known_part(noun))
-  phrases.knack([verb] + rest[..owner] + ["its", if has_one_each { one } else { noun }])
+  rest[..owner] + ["its", if has_one_each { one } else { noun }]
 }
 
 // Returns the part that the words end in, and sets the words before it aside as adjectives.

@@ -17,11 +17,11 @@ pub data Tangent {
 const helping_verbs = "has had is are was were can could do does did"
 
 // Returns how many of the words belong to the tangent, as those before `start` do.
-pub fn Tangent.size_in(self, words: [Text], start: Size = 1) -> Size {
+pub fn Tangent.size_in(self, words: [Text], start: Size = 1, in_a_clause: Bool = false) -> Size {
   claim result <= words.size
 
   // After "that" or "because", the verbs are the tangent's own.
-  var has_a_clause = false
+  var has_a_clause = in_a_clause
   for at in start..words.size {
     (before, word, rest) = (words.get(at - 1) else "", words[at], words[at + 1..])
     if word is "why" | "how" and rest.first() != "to" { return at }
@@ -42,7 +42,8 @@ pub fn opens_a_clause(word: Text) -> Bool {
   link_of(word) == :which or word is "because" | "where" or is_among(word, conjunctions)
 }
 
-fn Tangent.ends_before(self, words: [Text], joint: Text, has_a_clause: Bool) -> Bool {
+// Whether the words after this `joint` are no part of it.
+pub fn Tangent.ends_before(self, words: [Text], joint: Text, has_a_clause: Bool = false) -> Bool {
   start = words.find_where(word => not is_aside(word)) else return false
   (first, rest) = (words[start], words[start..])
   if is_among(first, "it he she they i we you") { return true }

@@ -223,7 +223,7 @@ fn subject_in(before: [Text], context: Context, verb: Text, is_a_state: Bool) ->
 
 const comparing_verbs = "act appear behave feel go goe look looked move seem sound taste"
 
-fn is_pronoun(word: Text) -> Bool { word is "it" | "he" | "she" | "they" }
+pub fn is_pronoun(word: Text) -> Bool { word is "it" | "he" | "she" | "they" }
 
 // Whether "like" may be as it is in "the wug yodels like a goat", and not in "wugs like cheese".
 fn may_compare(subject: [Text], thing: [Text], context: Context) -> Bool {

@@ -167,8 +167,8 @@ pub table Knack | part: Part? | synonyms: Str {
 // The other verbs that are known to be verbs wherever they turn up.
 const other_verbs = """
   bark bleat bounce breathe build buzz carry change chase chew climb cluck crawl croak dance dig
-  dive drink float glow growl hang hibernate hide hiss hoot howl hunt kick laugh lay lick live love
-  make meow moo neigh oink peck play purr quack roar shed sleep slither spin spit spray squeak
+  dive drink fight float glow growl hang hibernate hide hiss hoot howl hunt kick laugh lay lick live
+  love make meow moo neigh oink peck play purr quack roar shed sleep slither spin spit spray squeak
   squirt stand stay sting swim waddle wag whistle
   """
 

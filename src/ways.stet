@@ -1,6 +1,7 @@
 // The six ways of life. Each is kept as the words of a knack, such as "live in trees", and is read
 // back from those. So a knack that an earlier version saved is a way of life just as a new one is.
 import ./capitals { Capitals }
+import ./company
 import ./english { the }
 import ./lists
 import ./modifiers { directions }
@@ -61,10 +62,18 @@ pub fn read_from(words: [Text]) -> Way? {
 
 fn read_once(words: [Text]) -> Way? {
   kind = try kind_of(try words.first())
-  var rest = words[1..].filter(word => not is_among(word, "so very really too also"))
+  var rest =
+    without_company(words[1..]).filter(word => not is_among(word, "so very really too also"))
   if kind == :live { return read_home(rest) }
   if kind == :chase and rest.first() == "after" { _ = rest.remove(0) }
   with_thing(Way { kind }, rest)
+}
+
+// To eat soup with a spoon is to eat soup, but "being with people" is all one thing.
+fn without_company(words: [Text]) -> [Text] {
+  at = words.find_where(word => word is "with" | "without" or company.is_one_word(word))
+    else return words
+  if words.get(at - 1) == "being" { words } else { words[..at] }
 }
 
 fn read_home(words: [Text]) -> Way? {
@@ -104,7 +113,7 @@ fn without_first_amounts(words: [Text]) -> [Text] {
 }
 
 // "A well" is a thing, and "a lot" isn't.
-fn without_last_amounts(words: [Text]) -> [Text] {
+pub fn without_last_amounts(words: [Text]) -> [Text] {
   var rest = words
   while rest.last() is some(last)
       and (amounts.has(last) or sentences.is_article(last) or last == "either")
