@@ -409,3 +409,15 @@ test "the wug plays with toys, and is no Wug Play" {
   expect talk.say("I made up a wug. It likes to play with toys.") == toys
   expect talk.titles().size == 3
 }
+
+test "the fish breathes with gills while it has them" (seed: u8) {
+  var talk = after(List.filled_by(Int(seed) % 8, n => "The wug has a zorble{n}"))
+  breathing = "How the Fish Learned to Breathe With Gills"
+  expect talk.say("Why do fish breathe with gills?").starts_with("{breathing} -")
+  expect talk.say("Do fish have gills?").starts_with("No tale tells yet")
+  _ = talk.say("Why do fish have gills?")
+  _ = talk.say("Why do fish have no gills?")
+  expect talk.titles().filter(title => title.ends_with("Gills"))
+    == ["How the Fish Got Its Gills", breathing, "How the Fish Lost Its Gills"]
+  expect talk.say("Why do fish breathe with their gills?").starts_with("{breathing} -")
+}

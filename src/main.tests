@@ -777,3 +777,21 @@ test "an earlier file's \"Love to Fly\" falls while the Bird has wings" (seed: u
     expect last_reply(["Can birds fly?"]).starts_with("The Bird can't fly any more,")
   })
 }
+
+// An earlier version saved the one for "Why do dogs play with balls?", and printed the other.
+const its_balls: [u8] = embed "golden/its-balls.json"
+const its_balls_book: [u8] = embed "golden/its-balls.txt"
+
+test "an earlier file's \"Its Balls\" stays, and playing with them comes after it" (seed: u8)
+    with scenarios {
+  with_tool(() => {
+    write_file("mythology.json", its_balls)
+    expect run_command("", input: "book").stdout == its_balls_book.utf8()
+    filler = List.filled_by(Int(seed) % 8, n => "The wug has a zorble{n}")
+    reply = last_reply(filler + ["Why do dogs play with balls?"])
+    expect reply.starts_with("How the Dog Learned to Play With Balls -")
+      and reply.count("--- ") == 1
+    titles = last_reply(["contents"]).words().filter(word => word is "Play" | "With" | "Balls")
+    expect titles == ["Play", "Balls", "Play", "With", "Balls"]
+  })
+}
