@@ -1,0 +1,114 @@
+// Has random conversations about knacks with things, and follows each thing through the book's
+// titles and words.
+import json
+import random
+import ./conversation
+import ./mythology { Mythology }
+
+// `told` is how tales put the knack, and the `owner` has the part that it's done with.
+data Knack { said: Text, told: Text, part: Text, owner: Text = "wug" }
+
+const knacks: List<Knack> = [
+  Knack { said: "breathe with gills", told: "breathe with gills", part: "gills" },
+  Knack { said: "swim with its big gills", told: "swim with its big gills", part: "big gills" },
+  Knack { said: "play with wool", told: "play with wool", part: "wool" },
+  Knack { said: "build with a zorble", told: "build with a zorble", part: "zorble" },
+  Knack {
+    said: "fight with lots of barbs all day",
+    told: "fight with lots of barbs all day",
+    part: "barbs",
+  },
+  Knack { said: "live with fleas", told: "live with fleas", part: "fleas" },
+  Knack {
+    said: "play with kitties' tails",
+    told: "play with the cat's tail",
+    part: "tail",
+    owner: "cat",
+  },
+]
+
+fn reply(edit mythology: Mythology, line: Str) -> Text {
+  conversation.respond(edit mythology, reading.reading_of(line)).replace("\n", " ").lower_ascii()
+}
+
+fn Knack.noun(self) -> Text { @part.trim_prefix("big ") }
+
+fn Knack.expect_only_while_had(self, mythology: Mythology) {
+  titles = mythology.tales.map(tale => tale.story.title.lower_ascii())
+  origin = titles.find_where(title => {
+    title == "how the {@owner} got its {@part}"
+      or (title.starts_with("how the {@owner} won") and title.ends_with("'s {@part}"))
+  })
+
+  loss = titles.find_where(title => {
+    title == "how the {@owner} lost its {@noun()}"
+      or title.ends_with("won the {@owner}'s {@noun()}")
+  })
+
+  for at, tale in mythology.tales {
+    text = tale.story.paragraphs.join(" ").lower_ascii()
+    if titles[at].ends_with(@told) or text.contains("the wug could {@told}") {
+      expect (origin else -1) < at < (loss else titles.size)
+    }
+  }
+}
+
+test "nothing is done with a part before it's gained or after it's gone" (seed: u16) {
+  set_time_limit(120s)
+  var mythology = Mythology(), rng = random.new(seed), asked = List<Knack>()
+  for turn in 0..25 {
+    knack = knacks[rng.below(knacks.size)]
+    line = match rng.below(8) {
+      0 | 1 => "The {knack.owner} has its {knack.part}"
+      2 => "The {knack.owner} has no {knack.noun()}"
+      3 => "Why can't the wug {knack.said}?"
+      4 => "The zorb has a wibble{turn}"
+      else => "Why does the wug {knack.said}?"
+    }
+
+    said = reply(edit mythology, line)
+    if line.starts_with("Why does") {
+      expect said.contains("how the wug learned to {knack.told} -")
+      asked.push(knack)
+    }
+  }
+
+  for knack in knacks { knack.expect_only_while_had(mythology) }
+  for knack in asked {
+    is_gone =
+      reply(edit mythology, "Does the {knack.owner} have its {knack.noun()}?").contains(" has no ")
+    if is_gone {
+      expect reply(edit mythology, "Does the wug {knack.said}?").contains("any more")
+    }
+  }
+}
+
+test "a knack doesn't show that its thing is the animal's part" {
+  knack = each(knacks)
+  var mythology = Mythology()
+  _ = reply(edit mythology, "Why does the wug {knack.said}?")
+  expect reply(edit mythology, "Does the wug have its {knack.part}?")
+    .starts_with("no tale tells yet")
+  if knack.owner != "wug" {
+    expect reply(edit mythology, "Does the cat have a tail?").starts_with("the cat has a tail,")
+  }
+}
+
+test "a part that isn't the animal's own makes no difference to its knack" {
+  knack = each("play with my hair", "play with its mummy's hair", "play without hair")
+  var mythology = Mythology()
+  _ = reply(edit mythology, "The wug can {knack}. The wug has no hair")
+  expect reply(edit mythology, "Can the wug {knack}?").starts_with("the wug can {knack},")
+}
+
+// An earlier version saved this, with nothing of the gills in its record.
+const live_with_gills: [u8] = embed "golden/live-with-gills.json"
+
+test "a saved knack falls while its thing is had, too" (seed: u8) {
+  var mythology = json.decode_saved<Mythology>(live_with_gills)
+  for n in 0..Int(seed) % 8 { _ = reply(edit mythology, "The zorb has a wibble{n}") }
+  _ = reply(edit mythology, "The fish has no gills. The fish has gills")
+  Knack { said: "", told: "live with gills", part: "gills", owner: "fish" }.expect_only_while_had(
+    mythology
+  )
+}
