@@ -27,6 +27,7 @@ None.
     the animal has moved.
 14. What an animal plays with, fights with or builds with is never made its part, unless it's a body
     part that the teller knows.
+15. No tale has an animal do something with a part before it gets that part, or after it's gone.
 
 ## Other rules that a user would notice
 - A part and its look are separate features. A curly tail takes two tales, the tail's and then the
@@ -149,6 +150,8 @@ None.
   its tale. What's said of the thing after "that", "with", "because" or "when" is skipped.
 - Somebody else's part, as in "plays with my hair" or "fights with the cat's tail", is a thing like
   any other. So is "its hair brush". "Swims without a float" is one knack too.
+- "Breathes with its gills" and "breathes with gills" are one knack, but "lives with its family" and
+  "lives with a family" are two. Once the gills are lost, the animal can't do it any more.
 - A way of life leaves out what it's done with, so "eats soup with its spoon" only gives the soup.
   "Likes being with people" keeps the people.
 - "Fight" is understood on its own, as "play" is. Before a "with", a verb that isn't known is too, if

@@ -82,7 +82,8 @@ origins of the digging and of the paws. After "play", that also takes a word suc
 "their", so wool is no part of the Cat.
 
 The teller can't know that gills are a part and twigs aren't, so "Why do fish breathe with gills?"
-is one knack too. Ask "Why do fish have gills?" for the part.
+is one knack too. Ask "Why do fish have gills?" for the part. If a tale gives the animal that thing as a
+part, or takes it away, the knack comes while it has it.
 
 ## What the teller can't follow
 An animal's name never holds a word such as why, say, called, than, because, if or in. So the teller
@@ -167,6 +168,8 @@ that animal's feature. If no wording does, as can happen after a misread line, n
   these too. When an older book's ways of life end is only tested on examples.
 - What each feature takes, that a curly tail calls for a tail's tale too, which features are ways of
   life or homes, and which are opposites. The proofs take those on trust.
+- Which parts a knack such as "breathe with gills" takes, and that its thing isn't said to be a part.
+  Random conversations are read back for these.
 - Which animal is the culprit, and the answer to "where".
 - That each wording of a home brings that home's tale after any number of moves, and that a home
   keeps its capitals. Both are tried on random conversations.
@@ -188,6 +191,7 @@ src/wordings.stet, src/preferences.stet, src/wishes.stet, src/company.stet, src/
 src/tangents.stet, src/verbs.stet, src/things.stet, src/inversions.stet, src/modifiers.stet, src/becomings.stet,
 src/favourites.stet and src/namings.stet, and src/aliases.stet then matches its names to those
 already told. src/ways.stet has the ways of life, src/lives.stet when each lasts, and
-src/capitals.stet how a home is spelled. src/standing.stet answers yes-or-no questions, with
+src/capitals.stet how a home is spelled. src/playthings.stet finds the parts that a knack is done
+with. src/standing.stet answers yes-or-no questions, with
 src/suggestions.stet. To add a mishap, put it in one of the lists in src/lore/, and its deeds in
 src/deeds.stet. The claims are beside the code, with some of their lemmas in src/proofs/.

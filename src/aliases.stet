@@ -6,6 +6,7 @@ import ./lives
 import ./lore/losses
 import ./mythology { Feature, Mythology, Tale }
 import ./phrases { Phrase }
+import ./playthings { Borrowed }
 import ./reading { Reading }
 import ./teller { Question }
 import ./vocabulary { Knack, Part }
@@ -42,7 +43,9 @@ pub fn as_told(mythology: Mythology, questions: [Question]) -> List<Question> {
     }
 
     spelled = spellings.given_to(question.phrase)
-    phrase = with_owner_as_told(spelled, animal, edit animals) else spelled
+    phrase = with_owner_as_told(spelled, animal, edit animals)
+      else with_lender_as_told(spelled, edit animals)
+      else spelled
     named = with_stem_as_told(Question { ..question, animal, phrase }, edit stems, mythology)
     older = if has_bodies { as_told_of_bodies(mythology, named) } else { none }
     told.push(
@@ -65,6 +68,18 @@ fn with_owner_as_told(phrase: Phrase, hero: Str, edit animals: Names) -> Phrase?
   told = animals.settle(animal_meant_by(name), name, usual_name(name))
   part = Owned { owner: if told == hero { none } else { told }, noun }
   way.capitals.given_to(phrases.knack(Way { ..way, part }.as_knack()))
+}
+
+// To play with the kitty's tail is to play with the Cat's. Whoever an animal lives with keeps the
+// name that earlier versions saved.
+fn with_lender_as_told(phrase: Phrase, edit animals: Names) -> Phrase? {
+  claim if result is some(renamed) { renamed.look == "" }
+
+  part = try playthings.borrowed_by(phrase)
+  if phrase.noun.starts_with("live ") { return none }
+  owner = animals.settle(animal_meant_by(part.owner), part.owner, usual_name(part.owner))
+  if phrase.noun.ends_with(" {owner}'s {part.noun}") { return none }  // "my sister's dolls"
+  playthings.with_owner(phrase, Borrowed { ..part, owner })
 }
 
 // The capitals that each home has been typed with, for any animal, by what it means.
@@ -423,11 +438,13 @@ fn thing_meant_by(way: Way) -> Text {
   words.chunks_by(word => word).map(same => same[0]).join(" ")
 }
 
-// "Back paws" are back feet, and to build a nest is to build nests.
+// "Back paws" are back feet, to build a nest is to build nests, and to breathe with its gills
+// is to breathe with gills.
 fn stem_meant_by(feature: Feature) -> Text {
   words = feature.stem.words().list()
   plain = if words.first() == "to" {
-    words.filter(word => word is not "a" | "an" | "the").join(" ")
+    knack = words.filter(word => word is not "a" | "an" | "the").join(" ")
+    if words.get(1) == "live" { knack } else { knack.replace(" with its ", " with ") }
   } else {
     words.map(word => phrases.stem_of(word)).join(" ")
   }

@@ -91,9 +91,9 @@ test heard {
   "I live with my mummy"                             => ""
 }
 
-test "whoever an animal lives with isn't on record as its part" {
+test "whoever an animal lives with isn't known to be its part" {
   [asked] = reading.reading_of("The wug lives with its mummy").questions[..] else panic("it's one")
-  expect asked.phrase.needs("wug").map(need => need.stem) == ["to live"]
+  expect asked.phrase.sure_needs("wug").map(need => need.stem) == ["to live"]
 }
 
 // Each deed, and the same with an "s".

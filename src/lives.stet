@@ -3,6 +3,7 @@
 import ./aliases
 import ./mythology { Event, Feature, Mythology, Tale }
 import ./phrases { Phrase }
+import ./playthings
 import ./teller { Question }
 import ./ways { Way }
 
@@ -146,13 +147,16 @@ fn rivals_of(mythology: Mythology, question: Question) -> List<Feature> {
 }
 
 // Returns the knacks that take this feature, though their records don't say so. An earlier version
-// took the tail in "chase the cat's tail" for the chaser's own, and saw no wings in "love to fly".
+// took the tail in "chase the cat's tail" for the chaser's own, and saw no wings in "love to fly"
+// and no gills in "live with gills".
 pub fn older_knacks_taking(mythology: Mythology, part: Feature) -> List<Feature> {
   mythology.tales.filter_map(tale => {
     (hero, phrase) = (tale.story.hero, tale.story.phrase)
     names_it = phrase.form == :knack
       and is_told_as_a_knack(tale)
-      and (phrase.liked() is not none or phrase.names_an_owner())
+      and (phrase.liked() is not none
+        or phrase.names_an_owner()
+        or playthings.thing_of(phrase) is not none)
       and phrase.needs(hero).any(need => {
         not tale.event.used.has(need) and aliases.mean_the_same(need, part)
       })

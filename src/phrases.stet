@@ -5,6 +5,7 @@ import ./capitals { Capitals }
 import ./deeds
 import ./english
 import ./mythology { Feature }
+import ./playthings
 import ./vocabulary { Cause, Knack, Look, Part, is_among }
 import ./ways { Way }
 
@@ -137,15 +138,26 @@ pub fn Phrase.bare(self) -> Phrase { Phrase { ..self, look: "", adjective: "" } 
 
 pub fn Phrase.of(self, animal: Str) -> Feature { Feature { animal, stem: @stem, look: @look } }
 
-// What there must already be, for the animal to have this feature. Only a way of life can take
-// something of another animal's.
+// What there must already be, for the animal to have this feature. Only a way of life, or a knack
+// that's done with a thing, can take something of another animal's.
 pub fn Phrase.needs(self, animal: Str) -> List<Feature> {
   claim every need in result { need.animal == animal or @names_an_owner() }
 
-  if @way() is some(way) { way.needs(animal) } else { @own_needs(animal) }
+  @sure_needs(animal) + playthings.possible_parts(self, animal)
 }
 
-pub fn Phrase.names_an_owner(self) -> Bool { @way()?.part?.owner is not none }
+// Leaves out what may only be a plaything.
+pub fn Phrase.sure_needs(self, animal: Str) -> List<Feature> {
+  claim every need in result { need.animal == animal or @names_an_owner() }
+
+  if @way() is some(way) { return way.needs(animal) }
+  own = @own_needs(animal)
+  if playthings.borrowed_by(self) is some(part) { own + part.needs() } else { own }
+}
+
+pub fn Phrase.names_an_owner(self) -> Bool {
+  @way()?.part?.owner is not none or playthings.borrowed_by(self) is not none
+}
 
 // A long tail takes a tail, and so do tail feathers, and wagging it. Running fast takes legs, and
 // being able to run.
@@ -157,9 +169,15 @@ pub fn Phrase.own_needs(self, animal: Str) -> List<Feature> {
   plain = without_liking(@stem)
   words = plain.words().list()
   thing = words.find_where(word => word is "with" | "without") else words.size
-  for at, typed in words[..thing] {
+  for at, typed in words {
     word: Text = if @form != :knack and words.size > 1 { stem_of(typed) } else { typed }
-    is_part = Part.from_name(word) is not none or words.get(at - 1) == "its"
+    is_own = words.get(at - 1) == "its"
+    is_part = if at < thing {
+      Part.from_name(word) is not none or is_own
+    } else {
+      is_own and ways.is_a_preposition(words.get(at - 2) else "")  // "with fleas in its fur"
+    }
+
     if is_part and word != @stem { stems.push(word) }
   }
 

@@ -123,8 +123,9 @@ fn shows(tale: Tale, feature: Feature) -> Bool {
   if event.lost is some(lost) and feature.underlies(lost) { return true }
   if not event.used.has(feature) { return false }
   is_about_it = event.gained?.animal == feature.animal or event.lost?.animal == feature.animal
-  if is_about_it and story.phrase.needs(feature.animal).has(feature) { return true }
-  if story.phrase.way() is some(way) and way.needs(story.hero).has(feature) { return true }
+  if is_about_it and story.phrase.sure_needs(feature.animal).has(feature) { return true }
+  is_named = story.phrase.way() is not none or story.phrase.names_an_owner()
+  if is_named and story.phrase.sure_needs(story.hero).has(feature) { return true }
   other = if feature.animal == story.hero { story.culprit } else { story.hero }
   story.paragraphs.any(text => deeds.stems_used_by(feature.animal, other, text).has(feature.stem))
 }

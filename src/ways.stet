@@ -147,7 +147,7 @@ const place_words: Set<Text> = set_of("{prepositions} {directions}")
 pub fn is_a_preposition(word: Text) -> Bool { word != "round" and place_words.has(word) }
 
 // Finds "its tail", "the cat's claws" or "the claws of the cat", and where it begins.
-fn part_in(thing: [Text]) -> (Size, Owned)? {
+pub fn part_in(thing: [Text]) -> (Size, Owned)? {
   if thing.find_where(word => word is "its" | "his" | "her" | "their") is some(at) {
     return (at, Owned { owner: none, noun: try noun_in(thing[at + 1..], thing[at] == "their") })
   }
