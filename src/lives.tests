@@ -421,3 +421,15 @@ test "the fish breathes with gills while it has them" (seed: u8) {
     == ["How the Fish Got Its Gills", breathing, "How the Fish Lost Its Gills"]
   expect talk.say("Why do fish breathe with their gills?").starts_with("{breathing} -")
 }
+
+test "to like to be stroked is to like being stroked" {
+  var talk = Talk {}
+  (stroked, title) =
+    (talk.say("Why do dogs love to be stroked?"), "How the Dog Came to Like Being Stroked")
+  expect talk.titles() == [title]
+  expect talk.say("Why do dogs like being stroked?") == stroked
+  expect talk.say("Does the dog like to be stroked?")
+    == "The Dog likes being stroked, as you can read in \"{title}\"."
+  _ = talk.say("Why don't dogs like to be washed?")
+  expect talk.titles().size == 1
+}
