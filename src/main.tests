@@ -795,3 +795,25 @@ test "an earlier file's \"Its Balls\" stays, and playing with them comes after i
     expect titles == ["Play", "Balls", "Play", "With", "Balls"]
   })
 }
+
+// An earlier version saved this for the first four lines below.
+const love_to_be: [u8] = embed "golden/love-to-be.json"
+
+test "so do the lines of loving to be, to fetch, and to do something with a thing" with scenarios {
+  with_tool(() => {
+    write_file("mythology.json", love_to_be)
+    for (line, title) in [
+      ("Why do dogs love to be stroked?", "Dog Learned to Love to Be Stroked"),
+      ("Why do dogs love to fetch sticks?", "Dog Learned to Love to Fetch Sticks"),
+      ("Why do cats love to play with wool?", "Cat Learned to Love to Play"),
+      ("Why do pigs love to swim with people and play?", "Pig Learned to Love to Swim"),
+      ("The dog likes to be stroked", "Dog Learned to Love to Be Stroked"),
+      ("The dog likes to fetch sticks", "Dog Learned to Love to Fetch Sticks"),
+    ] {
+      expect (line, last_reply([line]).contains("How the {title} -")) == (line, true)
+    }
+
+    // The Pig's playing was once saved as a look.
+    expect saved_titles().size == 8 and saved_titles().has("How the Pig Learned to Play")
+  })
+}

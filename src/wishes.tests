@@ -70,6 +70,17 @@ test "liking to do what the teller doesn't know is read wherever liking to give 
   }
 }
 
+test "whatever an animal likes to be, a line brings just what it does with \"being\"" {
+  (form, verb) = (each(forms), each("like", "love"))
+  for state in [
+    "stroked", "alone", "pink", "in the sun", "a pet", "with people", "fed and to be held",
+  ] {
+    line = form.replace("_", "{verb} to be {state}").replace("@", "{verb}s to be {state}")
+    expect (line, heard(line)) == (line, heard(line.replace("to be", "being")))
+    expect heard(line).contains("like being")
+  }
+}
+
 test "whatever an animal hates, wants or doesn't like to do, only the rest of the line counts" {
   (form, meaning) = each(
     ("Why do wugs _?", ""),
@@ -133,7 +144,11 @@ test heard {
   "Why do wugs like to yodel?"                               => "wug yodel"
   "The wug has wings and likes to yodel"                     => "wug wings; wug yodel"
   "The wug likes to swim and to give milk"                   => "wug swim; wug give milk"
-  "Why does the wug like to be pink?"                        => "wug pink body"
+  "Why does the wug like to be pink?"                        => "wug like being pink"
+  "The wug has wings and liked to be stroked"                => "wug wings; wug like being stroked"
+  "The wug likes to swim and be stroked"                     => "wug swim; wug like being stroked"
+  "The wug likes to be stroked but not to be washed"         => "wug like being stroked"
+  "The wug likes to be able to fly"                          => "wug fly"
   "My sister likes to swim. It has wings"                    => ""
   "I want to fly. It has wings"                              => ""
   "Sam wants to find out why it is pink"                     => "yak pink body"
