@@ -55,7 +55,7 @@ opposites, so the second is refused.
 
 "Its favourite food is pizza" is a liking for pizza, and a person's favourite gets no tale.
 "Likes to fly" and "loves to fly" just mean "flies". The teller needn't know the verb, so "likes to
-paint" is "can paint". What an animal hates to do, wants to do or doesn't like to do gets no tale.
+paint" is "can paint". "Likes to be stroked" is a liking for being stroked. What an animal hates to do, wants to do or doesn't like to do gets no tale.
 
 An animal has one home at a time, and a new one is a move from the last. The teller can't know that
 the sea is water, so different words are different homes: a whale that lives in the sea will leave

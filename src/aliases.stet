@@ -180,10 +180,18 @@ fn as_told_of_bodies(mythology: Mythology, question: Question) -> Question? {
 // Returns the stems of an older file's knacks such as "love to dig", by what they now mean. A home
 // is left out, since such a tale has no place among the animal's moves.
 fn likings_in(mythology: Mythology) -> Map<Text, Text> {
-  Map.of_pairs(mythology.tales.filter_map(tale => {
-    (deed, gained) = (try tale.story.phrase.liked(), try tale.event.gained)
-    if deed.is_home() { none } else { (meaning_of(deed.of(gained.animal), deed), gained.stem) }
-  }))
+  var stems = Map<Text, Text>()
+  for tale in mythology.tales {
+    (some(deed), some(gained)) = (tale.story.phrase.liked(), tale.event.gained) else continue
+    if deed.is_home() { continue }
+    stems[meaning_of(deed.of(gained.animal), deed)] = gained.stem
+    if deed.noun.strip_prefix("be ") is some(state) {
+      liking = phrases.knack("like being {state}".words().map(word => "{word}"))
+      stems[meaning_of(liking.of(gained.animal), liking)] = gained.stem
+    }
+  }
+
+  stems
 }
 
 // Digging mustn't get a second origin beside "Learned to Love to Dig".
@@ -198,11 +206,15 @@ fn as_liked(likings: Map<Text, Text>, question: Question, mythology: Mythology) 
   Question { ..question, phrase: Phrase { ..question.phrase, stem } }
 }
 
-// A line that an earlier version read otherwise still brings the tales that it got then.
+// A line that an earlier version read otherwise still brings the tales that it got then. That one
+// didn't know these verbs, so it has no tales of them.
 pub fn as_first_answered(mythology: Mythology, heard: Reading) -> Reading {
   has_tales = not heard.as_once_read.is_empty()
-    and as_told(mythology, heard.as_once_read)
-      .all(question => { mythology.tales.any(tale => question.is_answered_by(tale)) })
+    and as_told(mythology, heard.as_once_read).all(question => {
+      mythology.tales.any(tale => question.is_answered_by(tale))
+        or (question.phrase.form == :knack
+          and question.phrase.noun.cut(' ').0 is "drink" | "fight" | "play")
+    })
 
   if has_tales { Reading { ..heard, questions: heard.as_once_read } } else { heard }
 }

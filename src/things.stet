@@ -183,6 +183,7 @@ fn is_plainly_a_thing(way: Way, head: Head) -> Bool {
     return false
   }
 
+  if first == "being" { return way.kind != :live }
   if is_among(first, determiners) { return not words[..words.size - 1].any(is_common_animal) }
   if head.follows == :being and is_look(noun) { return false }
 

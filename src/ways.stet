@@ -127,11 +127,11 @@ pub fn without_last_amounts(words: [Text]) -> [Text] {
 fn is_a_thing(words: [Text]) -> Bool {
   first = words.first() else return false
   if words is ["day" | "night" | "summer" | "winter" | "year", ..]
-      | ["the", "time", ..]
-      | ["little"]
-      | ["a", "little" | "bit"]
-      | ["upside", "down", ..]
-      | [.., "fast"] {
+        | ["the", "time", ..]
+        | ["little"]
+        | ["a", "little" | "bit"]
+        | ["upside", "down", ..]
+      or (words.last() == "fast" and first != "being") {
     return false
   }
 

@@ -1,5 +1,5 @@
-// Reads "likes to fly" as "flies". What an animal hates, wants or doesn't like to do is a wish,
-// which gives no tale.
+// Reads "likes to fly" as "flies", and "likes to be" as "likes being". What an animal hates, wants
+// or doesn't like to do is a wish, which gives no tale.
 import ./clauses { is_about_asking }
 import ./english { is_plural }
 import ./inversions
@@ -26,8 +26,8 @@ type Lead {
   // The denial came before the subject, as in "don't cats and dogs".
   denies_ahead: Bool = false,
   has_verb: Bool = false,
-  // The clause has had a "likes to", so "and to dig" is more of that.
-  has_liking: Bool = false,
+  // The "likes" of the clause's "likes to", if "and to dig" would be more of that.
+  liking: Text? = none,
 }
   claim @clause <= @words.size and @piece <= @words.size
 
@@ -41,15 +41,7 @@ pub fn plainly(sentence: [Text]) -> List<Text> {
 fn Lead.read(edit self, words: [Text]) -> Size {
   require not words.is_empty()
 
-  // "Likes to swim but not fly" doesn't like to fly.
-  is_more = @has_liking and link_of(@words.last() else "") == :also
-  if is_more and words[0] == "not" and not @only_asks { return @skip_wish(words) }
-  if is_more and words[0] == "to" {
-    if words.size == 1 or not may_be_a_verb(words[1]) or is_plural(words[1]) { return 1 }
-    @add_deed("like", words[1..])
-    return 2
-  }
-
+  if link_of(@words.last() else "") == :also and @read_more(words) is some(size) { return size }
   start = start_of_deed(words) else {
     @go_on(words)
     return 1
@@ -64,6 +56,25 @@ fn Lead.read(edit self, words: [Text]) -> Size {
     1
   } else {
     start + @skip_wish(deed, says_one: is_plural(wording[0]))
+  }
+}
+
+// Reads the words after an "and", if they go on with a liking, and returns how many that took.
+fn Lead.read_more(edit self, words: [Text]) -> Size? {
+  liking = copy try @liking
+  match words {
+    // "Likes to swim but not fly" doesn't like to fly.
+    ["not", ..] if not @only_asks => @skip_wish(words)
+    ["be", ..] => {
+      @add_deed(liking, words)
+      1
+    }
+    ["to", verb, ..] if may_be_a_verb(verb) and not is_plural(verb) => {
+      @add_deed(liking, words[1..])
+      2
+    }
+    ["to", ..] => 1
+    else => none
   }
 }
 
@@ -115,7 +126,7 @@ fn Lead.go_on(edit self, words: [Text]) {
     @denies_ahead = not @has_subject
   } else if verbs.begins_with_a_verb(words) {
     @has_verb = true
-    if is_plural(word) or link is not none { @has_liking = false }
+    if is_plural(word) or link is not none { @liking = none }
   }
 
   @words.push(word)
@@ -162,6 +173,11 @@ fn Lead.leads_up_to(self, verb: Text) -> Bool {
   subject = @subject().last_where(word => not content_of([word]).is_empty()) else ""
   is_among(subject, "i i'd we you to")
     or (not @has_verb and (is_about_asking(subject) or is_about_asking(verb)))
+}
+
+// Whether the next verb has no subject of its own, after an "and".
+fn Lead.is_listed(self) -> Bool {
+  content_of(@subject()).is_empty() and link_of(@words.get(@piece - 1) else "") == :also
 }
 
 // As in "wings that it".
@@ -216,13 +232,32 @@ fn Lead.skip_wish(edit self, words: [Text], says_one: Bool = false) -> Size {
 fn Lead.add_deed(edit self, liking: Text, deed: [Text]) {
   require not deed.is_empty()
 
-  verb: Text = if deed[0] == "be" { "become" } else { deed[0] }
+  match deed {
+    ["be", "can", ..] => {}  // "Able to" has become "can" by now.
+    ["be", ..] => {
+      verb = if liking.ends_with("d") { "{liking.trim_suffix("d")}s" } else { copy liking }
+
+      // Elsewhere, "like" is found to be a verb just as it is in "likes being".
+      is_in_doubt = @is_listed() or vocabulary.is_known_part(@last_word())
+      @go_on([if is_in_doubt { verbs.marked(verb) } else { verb }])
+      @go_on(["being"])
+    }
+    else => @add_verb(liking, deed)
+  }
+
+  @has_verb = true
+  @liking = liking
+}
+
+fn Lead.add_verb(edit self, liking: Text, deed: [Text]) {
+  require not deed.is_empty()
+
+  verb = deed[0]
 
   // An unknown verb would be taken for a part after "has wings and", or a food after "eats jam
   // and", and any would be after "a tail".
   subject = @subject()
-  is_listed = content_of(subject).is_empty() and link_of(@words.get(@piece - 1) else "") == :also
-  may_be_a_noun = (is_listed or @follows is some(:has | :being | :having))
+  may_be_a_noun = (@is_listed() or @follows is some(:has | :being | :having))
     and not subject.any(word => is_among(word, pronouns))
   needs_can = may_be_a_noun
     and link_of(verb) is none
@@ -237,8 +272,6 @@ fn Lead.add_deed(edit self, liking: Text, deed: [Text]) {
   @go_on([
     if needs_mark or (may_be_a_noun and form == "flies") { verbs.marked(form) } else { form },
   ])
-  @has_verb = true
-  @has_liking = true
 }
 
 // Whether only the "likes to" shows that the deed begins with a verb. "Ask why cows moo" just leads
@@ -261,5 +294,5 @@ fn is_unknown(deed: [Text]) -> Bool {
     )
   }
 
-  not (deed[0] == "be" or verbs.begins_with_a_verb(deed) or sentences.is_a_saying(deed))
+  not (verbs.begins_with_a_verb(deed) or sentences.is_a_saying(deed))
 }

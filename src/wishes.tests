@@ -72,9 +72,7 @@ test "liking to do what the teller doesn't know is read wherever liking to give 
 
 test "whatever an animal likes to be, a line brings just what it does with \"being\"" {
   (form, verb) = (each(forms), each("like", "love"))
-  for state in [
-    "stroked", "alone", "pink", "in the sun", "a pet", "with people", "fed and to be held",
-  ] {
+  for state in ["stroked", "alone", "pink", "fast", "in the sun", "a pet", "with people"] {
     line = form.replace("_", "{verb} to be {state}").replace("@", "{verb}s to be {state}")
     expect (line, heard(line)) == (line, heard(line.replace("to be", "being")))
     expect heard(line).contains("like being")
@@ -148,6 +146,9 @@ test heard {
   "The wug has wings and liked to be stroked"                => "wug wings; wug like being stroked"
   "The wug likes to swim and be stroked"                     => "wug swim; wug like being stroked"
   "The wug likes to be stroked but not to be washed"         => "wug like being stroked"
+  "A wug with a tail likes to be stroked"                    => "wug tail; wug like being stroked"
+  "Wugs like to be fed and to be held"                       => "wug like being fed; wug like being held"
+  "Wugs like being fed and being held"                       => "wug like being fed; wug like being held"
   "The wug likes to be able to fly"                          => "wug fly"
   "My sister likes to swim. It has wings"                    => ""
   "I want to fly. It has wings"                              => ""
