@@ -433,3 +433,16 @@ test "to like to be stroked is to like being stroked" {
   _ = talk.say("Why don't dogs like to be washed?")
   expect talk.titles().size == 1
 }
+
+test "a second place is a second home" {
+  var talk = after(["Why do elephants live in Africa and Asia?"])
+  expect talk.titles()
+    == ["How the Elephant Came to Live in Africa", "How the Elephant Came to Live in Asia"]
+  _ = talk.say("Why do tigers live in India, China and Russia?")
+  expect talk.titles().filter(title => title.contains("Tiger"))
+    == ["India", "China", "Russia"][..].map(place => "How the Tiger Came to Live in {place}")
+  camel = talk.say("Why do camels live in Africa and spit?")
+  expect camel.contains("How the Camel Came to Live in Africa -")
+    and camel.contains("How the Camel Learned to Spit -")
+  expect talk.titles().size == 7
+}
