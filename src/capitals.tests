@@ -59,7 +59,53 @@ test "capitals change nothing else, and a home that was saved with them never la
   expect typed.tales.map(tale => tale.event) == small.tales.map(tale => tale.event)
 }
 
+fn heard(line: Str) -> Text {
+  found = reading.reading_of(line, ["yak"])
+  (found.questions + found.yes_or_no)
+    .map(asked => "{asked.animal} {asked.is_missing} {asked.phrase.words()}")
+    .join("; ")
+}
+
+test "a list of places with capitals is read as a list of ponds and rivers is" {
+  form = each(
+    "Why do wugs live in # and _?",
+    "Why doesn't the wug live in # or _?",
+    "Why do wugs like to live on # and _?",
+    "Do wugs live in # and _?",
+    "It lives in #, _ and on land",
+    "Wugs live in #, _, and in caves",
+    "Wugs live in # but not _",
+    "Wugs live in # and also _",
+    "Wugs live in # and _ too",
+    "Wugs live in # and _ and spit",
+    "Wugs live in # and _ with their mummies",
+    "The wug is pink and lives in # and _",
+    "The wug has wings, lives in # and _ and eats jam",
+    "I made up a wug that lives in # and _",
+  )
+  common = heard(form.replace("#", "ponds").replace("_", "rivers"))
+  expect common.contains(" rivers")
+  for first in ["Africa", "the sea", "caves"] {
+    for place in [
+      "Asia", "Italy", "Wales", "New Zealand", "the USA", "south America", "Österreich",
+    ] {
+      line = form.replace("#", first).replace("_", place)
+      expect (line, heard(line)) == (line, common.replace("ponds", first).replace("rivers", place))
+    }
+  }
+}
+
 test homes_in {
+  "Tigers live in India, China"                         => "in India; in China"
+  "Wugs live in Africa, deserts and Asia"               => "in Africa; in Asia"
+  "wugs live in africa and asia"                        => "in africa"
+  "WUGS LIVE IN AFRICA AND YODEL"                       => "in africa"
+  "Why Do Camels Live In Africa And Spit?"              => "in Africa"
+  "Wugs live in Africa and visit Asia"                  => "in Africa"
+  "Wugs live in Paint Town and paint"                   => "in Paint Town"
+  "Wugs live in Africa and Zorbs have wings"            => "in Africa"
+  "Lions live in Africa and Tigers in Asia"             => "in Africa"
+  "Why do wugs live in Africa, Mummy?"                  => "in Africa"
   "Why Do Lions Live In The Zoo?"                       => "in the Zoo"
   "The Wug Lives On The Isle Of Man"                    => "on the Isle of Man"
   "The Wug Lives In A Cave Near London"                 => "in a Cave near London"
