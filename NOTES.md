@@ -159,6 +159,8 @@ None.
 - "Has wings and likes to yodel" gives the knack, though "has wings and yodels" gives a part.
 - A home that's spelled with a capital for one animal is spelled so for any other, in new tales and
   in answers.
+- In a list of homes, a verb or an animal that the teller knows isn't a place, even with a capital, as
+  in "Why Do Camels Live In Africa And Spit?" "Paris, France" is two homes, and "south America" one.
 - Only homes keep capitals, so "likes Africa" and "lives at the North Pole" don't.
 - A way of life leaves out words for how much, as in "lots of apples" and "bones so much". It keeps
   those for when and where, so eating mice at night isn't eating mice.

@@ -68,6 +68,11 @@ that a word typed small is the name of a place, so "why do lions live in africa"
 "africa", unless another tale already has that home with its capital. A capital is only remembered
 once a tale of that home is saved with it.
 
+In a list of homes, a word with a capital is another home, so "Why do elephants live in Africa and
+Asia?" gives two, and so a move. Typed small, "asia" can't be told from a verb, such as the one in
+"live in Africa and spit", and is taken for one. Say "in africa and in asia" if you leave the
+capitals out.
+
 "Why do dogs live with people?" tells of a knack, and of no home. After a home, whoever the animal
 lives with is skipped.
 

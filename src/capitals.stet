@@ -1,5 +1,5 @@
 // Gives a home's words back their capitals. A line is read in lower case, and features are told
-// apart in it, so capitals only ever change how a home is shown.
+// apart in it, so capitals only change how a home is shown, and which words in a list are homes.
 import unicode
 import ./english
 import ./phrases { Phrase }
@@ -61,8 +61,24 @@ pub fn Capitals.given_to(self, home: Phrase) -> Phrase {
 }
 
 // The capitals that a line has after each "live". They're kept by the words around them, so that
-// "the sea" doesn't take one from "the Red Sea".
-pub type Typed { by_place: Map<Text, Capitals> = Map(), all: Capitals = Capitals() }
+// "the sea" doesn't take one from "the Red Sea". `names` begin an item of a list with one, as
+// "Asia" does in "Africa and Asia".
+pub type Typed {
+  by_place: Map<Text, Capitals> = Map(),
+  all: Capitals = Capitals(),
+  names: Set<Text> = Set(),
+}
+
+const before_a_name = """
+  not only just also sometimes the north south east west northern southern eastern western central
+  """
+
+fn main_word_of(item: [Text]) -> Text? {
+  try item.first_where(word => {
+    not (is_among(word.lower_ascii(), before_a_name)
+      or vocabulary.is_known_look(word.lower_ascii()))
+  })
+}
 
 pub fn Typed.new(line: Str) -> Typed {
   var typed = Typed {}
@@ -75,10 +91,18 @@ pub fn Typed.new(line: Str) -> Typed {
       place = piece[start..].join(" ")
       typed.by_place.get_or_insert(unicode.lower(place), Capitals()).add(place)
       typed.all.add(place)
+      if main_word_of(piece) is some(word) and unicode.lower(word) != word {
+        typed.names.add(unicode.lower(word))
+      }
     }
   }
 
   typed
+}
+
+// Whether this item of a list of homes was typed with a capital.
+pub fn Typed.has_name(self, item: [Text]) -> Bool {
+  main_word_of(item) is some(word) and @names.has(word)
 }
 
 // Anything but a home is returned as it is.

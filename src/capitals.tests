@@ -89,6 +89,8 @@ test "a list of places with capitals is read as a list of ponds and rivers is" {
     for place in [
       "Asia", "Italy", "Wales", "New Zealand", "the USA", "south America", "Österreich",
     ] {
+      // That may be another animal.
+      if place == "the USA" and form.contains("but not") { continue }
       line = form.replace("#", first).replace("_", place)
       expect (line, heard(line)) == (line, common.replace("ponds", first).replace("rivers", place))
     }
@@ -96,6 +98,9 @@ test "a list of places with capitals is read as a list of ponds and rivers is" {
 }
 
 test homes_in {
+  "Wugs live in Italy and France"                       => "in Italy; in France"
+  "Wugs live in hot Africa and cold Russia"             => "in hot Africa; in cold Russia"
+  "Why do wugs that live in Peru and Chad have tails?"  => "in Peru; in Chad"
   "Tigers live in India, China"                         => "in India; in China"
   "Wugs live in Africa, deserts and Asia"               => "in Africa; in Asia"
   "wugs live in africa and asia"                        => "in africa"

@@ -48,6 +48,8 @@ const not_animals = "i you we it he she they what where when there this these th
 const never_in_names = "why how about say says said called name named than because"
 
 type Reader {
+  // The line's capitals, since its words are read in lower case.
+  spelling: Typed,
   // Who is being talked about. "They" are all of these, and "it" is the last.
   animals: List<Text>,
   // What "they" are instead, after one animal's ears or spots.
@@ -115,16 +117,15 @@ pub fn reading_of(
   take last_parts: Phrase? = none,
 ) -> Reading {
   typed = sentences.split(line)
-  var reader = Reader { animals: last_animals, parts: last_parts }
+  var reader = Reader { spelling: Typed(line), animals: last_animals, parts: last_parts }
   as_once_read = with_likings_as_knacks(reader, typed)
   for words in typed {
     reader.read(company.plainly(wishes.plainly(preferences.plainly(words))))
   }
 
-  spelling = Typed(line)
   Reading {
-    questions: with_capitals(reader.questions, spelling),
-    yes_or_no: with_capitals(reader.yes_or_no, spelling),
+    questions: with_capitals(reader.questions, reader.spelling),
+    yes_or_no: with_capitals(reader.yes_or_no, reader.spelling),
     as_once_read,
     doubts: reader.doubts,
     whereabouts: reader.whereabouts,
@@ -208,8 +209,9 @@ fn Reader.read_clause(edit self, clause: Clause) {
   @is_muddled = false
   if clause.kind == :whereabouts { return @read_where(clause.words) }
   typed = if clause.kind == :yes_or_no { inversions.plainly(clause.words) } else { clause.words }
-  spoken =
-    becomings.with_become(modifiers.plainly(things.plainly(verbs.with_subjects_apart(typed))))
+  spoken = becomings.with_become(
+    modifiers.plainly(things.plainly(verbs.with_subjects_apart(typed), @spelling))
+  )
   if clause.kind is :question | :yes_or_no and after_they(spoken) is some(rest) {
     if @parts is some(phrase)
         and @animals.last() is some(animal)

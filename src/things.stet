@@ -1,6 +1,7 @@
 // Gives each thing of a way of life its own verb, so that "eats grass and leaves" becomes "eats
 // grass and eat leaves", and leaves out what's only said of a thing.
 import ./becomings
+import ./capitals { Typed }
 import ./clauses
 import ./english { is_plural, singular }
 import ./lists
@@ -11,10 +12,11 @@ import ./vocabulary { is_among, is_common_animal, is_known_look, is_look }
 import ./ways { Owned, Way }
 
 // The first of a list. Its `verb` is marked, and as it was typed. It `follows` any earlier
-// "has" or "is".
-data Head { verb: Text, way: Way, is_denied: Bool, follows: Link? }
+// "has" or "is". Straight after a "that", it's within a subject whose own verb may be still to
+// come.
+data Head { verb: Text, way: Way, is_denied: Bool, follows: Link?, is_in_subject: Bool }
 
-pub fn plainly(spoken: [Text]) -> List<Text> {
+pub fn plainly(spoken: [Text], typed: Typed) -> List<Text> {
   words = with_looks_joined(spoken)
   var plain = List<Text>(), rest = words[..], head: Head? = none
   var is_denied = false, follows: Link? = none
@@ -22,12 +24,17 @@ pub fn plainly(spoken: [Text]) -> List<Text> {
     piece = rest[..first_link(rest)]
     is_denied = is_denied or piece.any(word => word is "not" | "never")
     if way_in(piece) is some((verb, way)) {
-      head = Head { verb, way, is_denied, follows }
+      is_in_subject = follows is none and link_of(plain.last() else "") == :which
+      head = Head { verb, way, is_denied, follows, is_in_subject }
       plain.extend(piece)
-    } else if head is some(first) and as_item(first, plain.last() else "", rest) is some(item) {
+    } else if head is some(first)
+        and as_item(first, plain.last() else "", rest, typed) is some(item) {
       plain.append(item)
     } else {
-      if not piece.is_empty() { head = none }
+      // As in "Africa, deserts and Asia".
+      later = rest[piece.size..]
+      goes_on = head is some(first) and later is [_, _, ..] and is_a_place(later[1..], first, typed)
+      if not (piece.is_empty() or goes_on) { head = none }
       plain.extend(piece)
     }
 
@@ -119,22 +126,26 @@ const not_items = """
   """
 
 // If the words after this `joint` begin with another thing, returns that with its verb.
-fn as_item(head: Head, joint: Text, words: [Text]) -> List<Text>? {
+fn as_item(head: Head, joint: Text, words: [Text], typed: Typed) -> List<Text>? {
   piece = words[..first_link(words)]
   start = try piece.find_where(word => not is_among(word, "not only just also sometimes"))
-  (lead, thing) = (piece[..start], with_owner(without_too(piece[start..]), head.way))
+  is_named = is_a_place(words, head, typed)
+  (lead, thing) = (piece[..start], with_owner(without_too(piece[start..], is_named), head.way))
   is_last = link_of(words.get(piece.size) else "") != :also
-  if (joint == "," and is_last and lead.is_empty())
+
+  // As in "the wug that lives in Peru and Chad has wings".
+  ends_a_subject = is_named and head.is_in_subject and not is_plural(thing.last() else "")
+  if (joint == "," and is_last and lead.is_empty() and not is_named)
       or thing.any(word => is_among(singular(word), not_items) or clauses.is_about_asking(word))
       or lists.is_comparison(piece, joint)
-      or begins_a_subject(words) {
+      or (begins_a_subject(words) and not ends_a_subject) {
     return none
   }
 
   has_place = thing.first() is some("in" | "on" | "under" | "underground" | "underwater")
   place: List<Text> = if has_place or head.way.place == "" { [] } else { [head.way.place] }
   way = try ways.read_from([head.way.kind.name] + place + thing)
-  if not (has_place or is_plainly_a_thing(way, head)) { return none }
+  if not (has_place or is_named or is_plainly_a_thing(way, head)) { return none }
   denial: List<Text> = if head.is_denied and joint != "but" and lead.is_empty() {
     ["not"]
   } else {
@@ -144,9 +155,22 @@ fn as_item(head: Head, joint: Text, words: [Text]) -> List<Text>? {
   denial + lead + [singular(head.verb)] + place + thing
 }
 
+// Whether the words begin with a name, in a list of homes. "Spit" and "Tigers" are something else,
+// however they're typed.
+fn is_a_place(words: [Text], head: Head, typed: Typed) -> Bool {
+  piece = words[..first_link(words)]
+  name = content_of(piece[..piece.find_where(ways.is_a_preposition) else piece.size])
+  head.way.place is "in" | "on" | "under"
+    and typed.has_name(piece)
+    and name.last() is some(last)
+    and not (is_common_animal(last) or name.any(is_verb_form))
+}
+
 // "And hay too" is a thing, but "and the pig too" may be another eater.
-fn without_too(thing: [Text]) -> [Text] {
-  if thing is [first, .., "too"] and first != "the" and not thing.any(is_common_animal) {
+fn without_too(thing: [Text], is_named: Bool) -> [Text] {
+  if thing is [first, .., "too"]
+      and (is_named or first != "the")
+      and not thing.any(is_common_animal) {
     thing[..thing.size - 1]
   } else {
     thing

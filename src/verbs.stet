@@ -273,8 +273,7 @@ pub fn with_subjects_apart(clause: [Text]) -> List<Text> {
     if is_marked(word) and start <= at {
       subject = clause[start..at]
       if is_becoming(clause.get(at - 1) else "")
-          or subject.any(is_pronoun)
-          or not content_of(subject).is_empty() {
+          or subject.any(earlier => is_pronoun(earlier) or not content_of([earlier]).is_empty()) {
         plain.push("can")
       }
     }

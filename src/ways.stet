@@ -98,7 +98,7 @@ fn read_home(words: [Text]) -> Way? {
 
 fn with_thing(way: Way, spoken: [Text]) -> Way? {
   thing = lists.without_keepers(without_last_amounts(without_first_amounts(spoken)))
-  if not is_a_thing(thing) { return none }
+  if not is_a_thing(thing, way.place) { return none }
   (start, part) = part_in(thing) else return Way { ..way, words: thing }
   Way { ..way, words: thing[..start], part }
 }
@@ -124,7 +124,7 @@ pub fn without_last_amounts(words: [Text]) -> [Text] {
   rest
 }
 
-fn is_a_thing(words: [Text]) -> Bool {
+fn is_a_thing(words: [Text], place: Text) -> Bool {
   first = words.first() else return false
   if words is ["day" | "night" | "summer" | "winter" | "year", ..]
         | ["the", "time", ..]
@@ -136,8 +136,11 @@ fn is_a_thing(words: [Text]) -> Bool {
   }
 
   is_adverb = words.size == 1
+    and place != "in"  // "in Ely"
     and first.ends_with("ly")
-    and not ["fly", "jelly", "olly", "lily", "chilly"].any(noun => first.ends_with(noun))
+    and not ["fly", "jelly", "olly", "lily", "chilly", "italy", "sicily"].any(
+      noun => first.ends_with(noun)
+    )
   not (is_adverb or not_things.has(first) or is_a_preposition(first))
     and not words.all(word => word == "own" or is_among(word, determiners))
 }

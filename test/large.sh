@@ -26,7 +26,8 @@ echo contents | "$PROGRAM" homes.json | sed -n 's/.*Cave//p' > order
 seq 1 301 | cmp - order
 
 # A very long line of any kind is read in linear time.
-for words in 'not' 'likes to' 'hates to fly and' 'its favourite' 'lives with' 'lives in Peru and'; do
+for words in 'not' 'likes to' 'hates to fly and' 'its favourite' 'lives with' 'lives in Peru and' \
+  'plays with' 'digs with claws that' 'likes to be' 'likes to paint'; do
   { printf 'The wug '; yes "$words" | head -n 20000 | tr '\n' ' '; echo swims; } > line
   timeout 20 "$PROGRAM" long.json < line > reply
 done
