@@ -665,7 +665,9 @@ fn Reader.read_features(edit self, piece: [Text]) {
 // After any verb, "balls" and "a ball" are. `first` is the first word of the piece that counts.
 fn Reader.is_another_object(self, piece: [Text], first: Text) -> Bool {
   @is_listing_objects
-    or (@follows_an_object and (english.is_plural(first) or is_among(piece[0], determiners)))
+    or (@follows_an_object
+      and (english.is_plural(first)
+        or piece.first_items(1).any(word => is_among(word, determiners))))
 }
 
 fn Reader.has_objects(self, verb: Text) -> Bool {
