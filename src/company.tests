@@ -181,40 +181,61 @@ test "however it's put, what an animal plays, fights or builds with is never its
 }
 
 test heard {
-  "Why do birds build with feathers?"                     => "bird build; bird feathers"
-  "The wug digs with its long and sharp claws"            => "wug dig; wug long claws; wug sharp claws"
-  "The wug digs with claws that are sharp"                => "wug dig; wug claws; wug sharp claws"
-  "The wug swims with its fins and tail"                  => "wug swim; wug fins; wug tail"
-  "The wug plays with its tail and wool"                  => "wug play; wug tail"
-  "The wug plays with balls and its tail"                 => "wug play with balls; wug tail"
-  "The wug plays with its ball of wool"                   => "wug play with its ball of wool"
-  "The wug plays with its favourite toy"                  => "wug play with its favourite toy"
-  "The wug builds nests with twigs with its beak"         => "wug build nests with twigs; wug beak"
-  "The wug sleeps with its eyes open"                     => "wug sleep with its eyes open"
-  "Why do wugs wag their tails with joy?"                 => "wug wag its tail with joy"
-  "The wug can swim without a float"                      => "wug swim without a float"
-  "The wug can fly without wings"                         => "wug fly; wug not wings"
-  "The wug eats soup with its spoon"                      => "wug eat soup"
-  "The wug eats soup with a spoon"                        => "wug eat soup"
-  "Why do wugs paint with brushes?"                       => "wug paint with brushes"
-  "Why do polar bears paint with brushes?"                => "polar bear paint with brushes"
-  "Can the wug paint with brushes?"                       => "wug paint with brushes?"
-  "The wug paints with brushes"                           => "wug paint with brushes"
-  "It paints with brushes"                                => "yak paint with brushes"
-  "Wugs swim and paint with brushes"                      => "wug swim; wug paint with brushes"
-  "The wug has a tail that paints with ink"               => "wug tail"
-  "The wug plays with balls when it is sunny"             => "wug play with balls"
-  "Why do dogs play hide and seek with me?"               => "dog play hide-and-seek with me"
-  "The wug goes to bed with a teddy"                      => "wug go to bed with a teddy"
-  "The wug flies with wings made of gold"                 => "wug fly; wug wings"
-  "The wug plays with its wool toy"                       => "wug play with its wool toy"
-  "The wug digs with claws and the zorb flies with wings" => "wug dig; wug claws; zorb fly; zorb wings"
-  "How did the leopard end up with spots?"                => ""
-  "It looks like a fish with gills"                       => "yak gills"
-  "Imagine flying pigs with gills"                        => "flying pig gills"
-  "Wugs are swimming monsters with gills"                 => "wug gills"
-  "The wug is a monster with gills"                       => "wug gills"
-  "The wug is a fly with gills"                           => "wug fly; wug gills"
-  "The sea slugs with frills are pink"                    => "sea slug frills; sea slug pink body"
-  "Flies with gills are pink"                             => "fly gills; fly pink body"
+  "Why do birds build with feathers?"                        => "bird build; bird feathers"
+  "The wug digs with its long and sharp claws"               => "wug dig; wug long claws; wug sharp claws"
+  "The wug digs with claws that are sharp"                   => "wug dig; wug claws; wug sharp claws"
+  "The wug swims with its fins and tail"                     => "wug swim; wug fins; wug tail"
+  "The wug plays with its tail and wool"                     => "wug play; wug tail"
+  "The wug plays with balls and its tail"                    => "wug play with balls; wug tail"
+  "The wug plays with its ball of wool"                      => "wug play with its ball of wool"
+  "The wug plays with its favourite toy"                     => "wug play with its favourite toy"
+  "The wug builds nests with twigs with its beak"            => "wug build nests with twigs; wug beak"
+  "The wug sleeps with its eyes open"                        => "wug sleep with its eyes open"
+  "Why do wugs wag their tails with joy?"                    => "wug wag its tail with joy"
+  "The wug can swim without a float"                         => "wug swim without a float"
+  "The wug can fly without wings"                            => "wug fly; wug not wings"
+  "The wug eats soup with its spoon"                         => "wug eat soup"
+  "The wug eats soup with a spoon"                           => "wug eat soup"
+  "Why do wugs paint with brushes?"                          => "wug paint with brushes"
+  "Why do polar bears paint with brushes?"                   => "polar bear paint with brushes"
+  "Can the wug paint with brushes?"                          => "wug paint with brushes?"
+  "The wug paints with brushes"                              => "wug paint with brushes"
+  "It paints with brushes"                                   => "yak paint with brushes"
+  "Wugs swim and paint with brushes"                         => "wug swim; wug paint with brushes"
+  "The wug has a tail that paints with ink"                  => "wug tail"
+  "The wug plays with balls when it is sunny"                => "wug play with balls"
+  "Why do dogs play hide and seek with me?"                  => "dog play hide-and-seek with me"
+  "The wug goes to bed with a teddy"                         => "wug go to bed with a teddy"
+  "The wug flies with wings made of gold"                    => "wug fly; wug wings"
+  "The wug plays with its wool toy"                          => "wug play with its wool toy"
+  "The wug digs with claws and the zorb flies with wings"    => "wug dig; wug claws; zorb fly; zorb wings"
+  "How did the leopard end up with spots?"                   => ""
+  "It looks like a fish with gills"                          => "yak gills"
+  "Imagine flying pigs with gills"                           => "flying pig gills"
+  "Wugs are swimming monsters with gills"                    => "wug gills"
+  "The wug is a monster with gills"                          => "wug gills"
+  "The wug is a fly with gills"                              => "wug fly; wug gills"
+  "The sea slugs with frills are pink"                       => "sea slug frills; sea slug pink body"
+  "I made up a wug that can fly and eats hay with its trunk" => "wug fly; wug eat hay; wug trunk"
+  "Flies with gills are pink"                                => "fly gills; fly pink body"
 }
+
+test "no \"with\" ever gets into a name or a part" (picks: List<u8>) {
+  words = """
+    why is does has can not and , that with with with the a its it wug wugs cat's tail big likes to
+    plays paint balls lives when
+    """.words()
+    .list()
+  line = picks.first_items(10).map(pick => words[Int(pick) % words.size]).join(" ")
+  for asked in reading.reading_of(line, ["yak"]).questions {
+    said = if asked.phrase.form == :knack {
+      asked.phrase.noun.cut(' ').0
+    } else {
+      asked.phrase.words()
+    }
+
+    expect (line, "{asked.animal} {said}".contains("with")) == (line, false)
+  }
+}
+
+expect heard("Its baby playing with balls is small") == ""

@@ -26,8 +26,10 @@ pub fn Context.after(self, piece: [Text], closer: Text) -> Context {
   latest: Latest = match link_of(closer) {
     none => :unsaid  // "why" or "how"
     some(:has | :being | :having) => :linking
-    some(:can) if @latest == :unsaid and not piece.any(may_be_a_subject) => :awaited
-    some(:can) => :deed(closer)
+    some(:can) => {
+      has_subject = @latest != :unsaid or link_of(@opener) == :which or piece.any(may_be_a_subject)
+      if has_subject { :deed(closer) } else { :awaited }
+    }
     some(:also | :which) => if @verb_in(piece) is some(at) {
       :deed(piece[at])
     } else if @is_asked(piece) and @guess_after_subject(piece) is some(at) {
@@ -191,7 +193,10 @@ fn Context.guess_after_subject(self, piece: [Text]) -> Size? {
   at = try if @is_asked(piece) { plain_verb_in(words) } else { stated_verb_in(words, piece) }
   verb = try words.get(at)
   is_no_name = words[..at].any(
-    word => is_about_asking(word) or is_among(word, prepositions) or word.ends_with("'s")
+    word => is_about_asking(word)
+      or is_among(word, prepositions)
+      or word.ends_with("'s")
+      or (is_verb_form(word) and singular(word) != "fly")
   )
   if is_no_name or is_known_part(verb) or is_common_animal(verb) or is_known_look(verb) {
     return none

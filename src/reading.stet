@@ -501,7 +501,7 @@ fn Reader.read_subject(edit self, words: [Text], verb: Text = "") {
   @topic = phrases.body
   @last_part = none
   @verb = none
-  if is_muddle(words) { @is_muddled = true }
+  if is_muddle(words) or words.any(company.is_one_word) { @is_muddled = true }
   joiner = words.find_last_where(word => link_of(word) == :also) else 0
   if clauses.may_name_an_animal(words[..joiner]) { @animals.clear() }
 

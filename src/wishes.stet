@@ -100,7 +100,7 @@ pub fn start_of_deed(words: [Text]) -> Size? {
 
 // The last word of "what does it look like to you" can't be.
 fn may_be_a_verb(word: Text) -> Bool {
-  link_of(word) != :also
+  link_of(word) is not some(:also | :having | :which)
     and not [determiners, pronouns, "me you us them"].any(list => is_among(word, list))
 }
 
