@@ -131,7 +131,7 @@ test heard {
   "The wug likes to turn somersaults"                        => "wug turn somersaults"
   "The wug likes to walk to school and to the park"          => "wug walk to school"
   "The wug has a tail that likes to wiggle"                  => "wug tail"
-  "The wug has wings it likes to flap"                       => "wug wings"
+  "The wug has wings it likes to flap"                       => "wug wings; wug flap"
   "The wug has wings because it likes to travel"             => "wug wings"
   "I made up a wug who loves to paint and draw"              => "wug paint; wug draw"
   "The wug likes to say hello"                               => "wug say hello"

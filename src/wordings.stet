@@ -120,7 +120,7 @@ fn is_about_the_part(words: [Text], at: Size) -> Bool {
   deed = at + 1 + (wishes.start_of_deed(words[at + 1..]) else 0)  // "a tail it likes to wag"
   (some(part), some(verb)) = (words.get(at - 1), words.get(deed)) else return false
   is_known_part(part)
-    and is_among(english.singular(verb), "carry change chase flap lick love shed swish wag wiggle")
+    and is_among(english.singular(verb), "carry change chase lick love shed wag")
     and (words.get(deed + 1) is not some(next) or link_of(next) is not none)
 }
 
