@@ -74,11 +74,12 @@ None.
   measure, such as "6 feet tall", gets no tale.
 - What an animal is, is like or is doing gets no tale, so "wugs are small birds" only makes them
   small. "Builds nests and dams" only tells of the nests, and "the head of a lion" of a head.
-- "Drinks milk and water" only tells of the milk, and so for what's played or fought. After "can", the next
-  word is a verb, as in "can drink milk and yodel". After any knack's object, a plural or a word
-  with an article is skipped, as in "can fetch sticks and balls".
+- "Drinks milk and water" only tells of the milk, and so for what's played or fought. After "can",
+  the next word is a verb, as in "can drink milk and yodel". After any knack's object, a plural
+  that's no known verb, or a word with an article, is skipped, as in "can fetch sticks and balls".
 - "Likes to grow", "turn" or "learn" is a knack, as in "likes to turn somersaults", unless a look, a
-  known part or "to" comes next. "Likes to have" and "likes to get" are read as "has" and "gets" are.
+  known part or "to" comes next. "Likes to have" and "likes to get" are read as "has" and "gets"
+  are.
 - What a part does or is used for gets no tale, as in "a tail that wags" or "a horn it uses to dig",
   and nor does a verb that the teller doesn't know, after "and it" or "that". The rest of that list
   is skipped, up to something that's plainly a feature.
@@ -154,13 +155,14 @@ None.
   "lives with a family" are two. Once the gills are lost, the animal can't do it any more.
 - A way of life leaves out what it's done with, so "eats soup with its spoon" only gives the soup.
   "Likes being with people" keeps the people.
-- "Fight" is understood on its own, as "play" is. Before a "with", a verb that isn't known is too, if
-  it's plain where the name ends. So "the sea slugs with frills", with no other verb, is misread.
+- "Fight" is understood on its own, as "play" is. Before a "with", a verb that isn't known is too,
+  if it's plain where the name ends. So "the sea slugs with frills", with no other verb, is misread.
 - "Has wings and likes to yodel" gives the knack, though "has wings and yodels" gives a part.
 - A home that's spelled with a capital for one animal is spelled so for any other, in new tales and
   in answers.
-- In a list of homes, a verb or an animal that the teller knows isn't a place, even with a capital, as
-  in "Why Do Camels Live In Africa And Spit?" "Paris, France" is two homes, and "south America" one.
+- In a list of homes, a verb or an animal that the teller knows isn't a place, even with a capital,
+  as in "Why Do Camels Live In Africa And Spit?" "Paris, France" is two homes, and "south America"
+  one.
 - Only homes keep capitals, so "likes Africa" and "lives at the North Pole" don't.
 - A way of life leaves out words for how much, as in "lots of apples" and "bones so much". It keeps
   those for when and where, so eating mice at night isn't eating mice.
@@ -175,7 +177,8 @@ None.
   come, the teller says that there was never a time for it.
 - "Like" is only read as a verb where it can't well be a comparison. In a list of things, words that
   may be a verb and its object are skipped, so "wugs like jam and ice cream" only gives the jam.
-- "How did it come to chase cats?" asks for an origin, and "Why did it stop eating meat?" for a loss.
+- "How did it come to chase cats?" asks for an origin, and "Why did it stop eating meat?" for a
+  loss.
 - If an older book has several origins for what's now one way of life, they all stay in it, and a
   question brings one of them.
 - An older book's "Learned to Love to Live in Water" isn't a home. If a book has both "Learned to

@@ -53,9 +53,10 @@ such as "the cat's claws" or "its tail", the way of life lasts only while the ow
 "Why don't cows eat meat?" tells how the Cow stopped, for good. Liking and hating one thing are
 opposites, so the second is refused.
 
-"Its favourite food is pizza" is a liking for pizza, and a person's favourite gets no tale.
-"Likes to fly" and "loves to fly" just mean "flies". The teller needn't know the verb, so "likes to
-paint" is "can paint". "Likes to be stroked" is a liking for being stroked. What an animal hates to do, wants to do or doesn't like to do gets no tale.
+"Its favourite food is pizza" is a liking for pizza, and a person's favourite gets no tale. "Likes
+to fly" and "loves to fly" just mean "flies". The teller needn't know the verb, so "likes to paint"
+is "can paint". "Likes to be stroked" is a liking for being stroked. What an animal hates to do,
+wants to do or doesn't like to do gets no tale.
 
 An animal has one home at a time, and a new one is a move from the last. The teller can't know that
 the sea is water, so different words are different homes: a whale that lives in the sea will leave
@@ -87,8 +88,8 @@ origins of the digging and of the paws. After "play", that also takes a word suc
 "their", so wool is no part of the Cat.
 
 The teller can't know that gills are a part and twigs aren't, so "Why do fish breathe with gills?"
-is one knack too. Ask "Why do fish have gills?" for the part. If a tale gives the animal that thing as a
-part, or takes it away, the knack comes while it has it.
+is one knack too. Ask "Why do fish have gills?" for the part. If a tale gives the animal that thing
+as a part, or takes it away, the knack comes while it has it.
 
 ## What the teller can't follow
 An animal's name never holds a word such as why, say, called, than, because, if or in. So the teller
@@ -173,8 +174,8 @@ that animal's feature. If no wording does, as can happen after a misread line, n
   these too. When an older book's ways of life end is only tested on examples.
 - What each feature takes, that a curly tail calls for a tail's tale too, which features are ways of
   life or homes, and which are opposites. The proofs take those on trust.
-- Which parts a knack such as "breathe with gills" takes, and that its thing isn't said to be a part.
-  Random conversations are read back for these.
+- Which parts a knack such as "breathe with gills" takes, and that its thing isn't said to be a
+  part. Random conversations are read back for these.
 - Which animal is the culprit, and the answer to "where".
 - That each wording of a home brings that home's tale after any number of moves, and that a home
   keeps its capitals. Both are tried on random conversations.
@@ -193,10 +194,10 @@ A question takes about 40 ms with 1,000 tales in the file, and 3 s with 10,000.
 src/mythology.stet has the rules, and src/teller.stet makes up tales and places them. A line is read
 by src/sentences.stet, src/clauses.stet and src/reading.stet, in that order, with help from
 src/wordings.stet, src/preferences.stet, src/wishes.stet, src/company.stet, src/doings.stet,
-src/tangents.stet, src/verbs.stet, src/things.stet, src/inversions.stet, src/modifiers.stet, src/becomings.stet,
-src/favourites.stet and src/namings.stet, and src/aliases.stet then matches its names to those
-already told. src/ways.stet has the ways of life, src/lives.stet when each lasts, and
+src/tangents.stet, src/verbs.stet, src/things.stet, src/inversions.stet, src/modifiers.stet,
+src/becomings.stet, src/favourites.stet and src/namings.stet, and src/aliases.stet then matches its
+names to those already told. src/ways.stet has the ways of life, src/lives.stet when each lasts, and
 src/capitals.stet how a home is spelled. src/playthings.stet finds the parts that a knack is done
-with. src/standing.stet answers yes-or-no questions, with
-src/suggestions.stet. To add a mishap, put it in one of the lists in src/lore/, and its deeds in
-src/deeds.stet. The claims are beside the code, with some of their lemmas in src/proofs/.
+with. src/standing.stet answers yes-or-no questions, with src/suggestions.stet. To add a mishap, put
+it in one of the lists in src/lore/, and its deeds in src/deeds.stet. The claims are beside the
+code, with some of their lemmas in src/proofs/.
