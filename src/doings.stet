@@ -126,6 +126,7 @@ fn Context.is_verb_at(self, piece: [Text], at: Size) -> Bool {
   require at < piece.size
 
   (before, word, is_last) = (piece[..at], piece[at], at + 1 == piece.size)
+  if verbs.is_marked(word) { return true }
   if ends_within_a_noun(before) { return is_last and takes_things(word) }  // "has a fight"
   if takes_things(word) { return true }
   opener = link_of(@opener)
@@ -136,7 +137,7 @@ fn Context.is_verb_at(self, piece: [Text], at: Size) -> Bool {
   }
 
   if not verbs.begins_with_a_verb(piece[at..]) { return false }
-  if before.last() == "to" or verbs.is_marked(word) { return true }
+  if before.last() == "to" { return true }
   if opener is some(:has | :being | :having) { return false }
 
   // Neither "flies" nor "the fruit fly" has a verb.

@@ -273,7 +273,9 @@ pub fn with_subjects_apart(clause: [Text]) -> List<Text> {
     if is_marked(word) and start <= at {
       subject = clause[start..at]
       if is_becoming(clause.get(at - 1) else "")
-          or subject.any(earlier => is_pronoun(earlier) or not content_of([earlier]).is_empty()) {
+          or subject.any(
+            earlier => is_among(earlier, sentences.pronouns) or not content_of([earlier]).is_empty()
+          ) {
         plain.push("can")
       }
     }

@@ -230,3 +230,8 @@ test heard {
   "The cat has fur and nine lives in total" => "cat fur; cat nine lives"
   "Why do hedgehogs roll into a ball?"      => "hedgehog roll into a ball"
 }
+
+// The test of marks found the like of these.
+test "no mark gets into a part after \"its\"" {
+  expect not heard(each("its likes to come has", "its do likes to come is")).has('_')
+}

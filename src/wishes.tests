@@ -136,6 +136,8 @@ test heard {
   "I made up a wug who loves to paint and draw"              => "wug paint; wug draw"
   "The wug likes to say hello"                               => "wug say hello"
   "The wug likes to tell stories"                            => "wug tell stories"
+  "Why do wugs like to swing with monkeys?"                  => "wug swing with monkeys"
+  "The wug likes to bring sticks with its friends"           => "wug bring sticks with its friends"
   "The wug likes to say boo"                                 => "wug boo"
   "Sam likes to ask why it is pink"                          => "yak pink body"
   "My sister loves to paint"                                 => ""
