@@ -28,6 +28,8 @@ None.
 14. What an animal plays with, fights with or builds with is never made its part, unless it's a body
     part that the teller knows.
 15. No tale has an animal do something with a part before it gets that part, or after it's gone.
+16. When the child names a winner and a loser, in a wording that's understood, no new tale puts
+    another animal in the place of either.
 
 ## Other rules that a user would notice
 - A part and its look are separate features. A curly tail takes two tales, the tail's and then the
@@ -66,6 +68,22 @@ None.
   has said has it, earlier or on the same line. That includes what another feature takes, so a pig
   that can fly keeps its wings. An animal that the book or the line has by another name, such as the
   Ladybug, is left out of such contests.
+- A contest that the child names is refused if the winner's part already has another origin, or the
+  loser has lost its own another way, and that tale is told again. So in "zebras and tigers won
+  their stripes from horses", only the Zebra does. It's refused too if the winner uses the part no
+  later than the loser last does, as when they've raced each other and the part is legs.
+- A look in a refused contest only gets its tale if the winner's part has an origin.
+- A line's contests are made up before its other tales, so "The wug has wings. It got them from the
+  pig" is one tale. "Them" and "it" are there the last part that was named.
+- After "from" or "to", an animal that the same line gives a feature counts as one that the book
+  has, and one that's only introduced doesn't. "The big pig" is there the Pig, unless there's a Big
+  Pig, and "it" is the animal last talked about before that sentence. Only the first of a list of
+  animals counts.
+- What's won has to be a known part or a plural, or come after "its" or an owner, so "won a prize
+  from the pig" is no contest. A known verb is an ability, as in "won the lion's roar". Where, when
+  and why it was won are skipped.
+- A contest that's denied, wished for or only possible is none, and nor is one that an animal has
+  with itself. "Did the wug win the pig's wings?" is answered as "Does the wug have wings?" is.
 - "Not pink", "no long tail" and "a tail with no fur" get no tale of a loss. Only whole parts and
   abilities can be missing, and only from the whole animal.
 - An animal that's only compared, as in "and so does the horse" or "but not the horse", gets no
