@@ -170,7 +170,13 @@ fn reply_to(mythology: Mythology, questions: [Question]) -> Text {
     }
 
     for step in question.steps() {
-      if not mythology.tales.any(tale => step.is_answered_by(tale)) {
+      is_told = mythology.tales.any(tale => step.is_answered_by(tale))
+      if not is_told and step.prize() is some(prize) {
+        for (reason, instead) in reasons_against(mythology, step, loser: prize.animal) {
+          parts.push_unique(book.wrapped(reason))
+          answered.push(instead)
+        }
+      } else if not is_told and not step.is_thwarted(mythology) {
         claimed = "{the(step.animal)} {step.phrase.as_predicate(is_past: true)}"
         parts.push_unique(
           book.wrapped("By the tales told so far, there was never a time when {claimed}.")
@@ -191,6 +197,25 @@ fn reply_to(mythology: Mythology, questions: [Question]) -> Text {
   }
 
   parts.join("\n\n")
+}
+
+// Says why a contest has no tale. Each reason comes with the question of the tale that shows it.
+fn reasons_against(mythology: Mythology, contest: Question, loser: Str) -> List<(Text, Question)> {
+  (winner, phrase) = (contest.animal, contest.phrase)
+  var reasons = List<(Text, Question)>()
+  for (deed, instead) in [
+    (phrase.as_gain(), Question { animal: winner, phrase }),
+    (phrase.as_loss(), Question { animal: loser, phrase: phrase.bare(), is_missing: true }),
+  ] {
+    if mythology.tales.any(tale => instead.is_answered_by(tale)) {
+      reason = "But {the(instead.animal)} {deed} another way! What has been told stays true."
+      reasons.push((reason, instead))
+    }
+  }
+
+  if not reasons.is_empty() { return reasons }
+  claimed = "{the(winner)} could win {the(loser)}'s {phrase.noun}"
+  [("By the tales told so far, there was never a time when {claimed}.", contest)]
 }
 
 // Whether the question is refused for its opposite, or each step has its tale or is ruled out.

@@ -797,3 +797,37 @@ test "whatever a jumble asks after, what is suggested asks for just that" (picks
     }
   }
 }
+
+fn won(winner: Str, loser: Str, phrase: Phrase = phrases.part("wings")) -> List<Question> {
+  [Question { animal: winner, phrase, loser }]
+}
+
+test "a contest that another tale rules out is refused, and that tale is told again" {
+  var mythology = Mythology()
+  _ = tell(edit mythology, won("wug", "pig"))
+  (line, reason) = each(
+    (won("wug", "bat"), "But the Wug got its wings another way!"),
+    (won("zorb", "pig"), "But the Pig lost its wings another way!"),
+    (won("zorb", "pig", phrases.part("wings").described_as("blue")), "But the Pig lost its wings"),
+  )
+  reply = tell(edit mythology, line)
+  expect reply.starts_with(reason) and not reply.contains("never a time")
+  expect titles(reply) == ["How the Wug Won the Pig's Wings"] and mythology.tales.size == 1
+}
+
+test "a part isn't won back" {
+  var mythology = Mythology()
+  _ = tell(edit mythology, won("wug", "pig"))
+  expect tell(edit mythology, won("pig", "wug")).replace("\n", " ")
+    == "By the tales told so far, there was never a time when the Pig could win the Wug's wings."
+}
+
+test "a look comes after its part is won, however that was" {
+  var mythology = Mythology()
+  long_neck = phrases.part("neck").described_as("long")
+  expect titles(tell(edit mythology, won("wug", "swan", long_neck)))
+    == ["How the Wug Won the Swan's Neck", "How the Wug Got Its Long Neck"]
+  reply = tell(edit mythology, won("wug", "goose", long_neck.described_as("blue")))
+  expect reply.starts_with("But the Wug got its neck another way!")
+  expect titles(reply) == ["How the Wug Won the Swan's Neck", "How the Wug Got Its Blue Neck"]
+}

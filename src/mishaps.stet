@@ -95,6 +95,25 @@ pub const last_resort_for_loss = Mishap {
   is_passive: true,
 }
 
+pub const last_resort_for_contest = Mishap {
+  name: "raffle",
+  cause: :winning,
+  trick: """
+    Now there was a raffle that year, with one ticket each, and <target> for the prize. It was all
+    <culprit>'s idea, and there was a dab of honey on <culprit>'s ticket.
+    """,
+  favour: """
+    Now there was a raffle that year, with one ticket each, and <target> for the prize. It was all
+    <hero>'s idea, for <hero> had never been unlucky yet.
+    """,
+  accident: """
+    Round went the barrel. RATTLE, RATTLE! Out came one ticket, and the name on it was <culprit>'s.
+    Rules are rules. By teatime <target> had a new owner, and <it> fitted beautifully.
+    """,
+  coda: "There has not been a raffle in those parts since.",
+  is_passive: true,
+}
+
 pub const last_resort_for_knack = Mishap {
   name: "dropped dream",
   cause: :surprise,

@@ -6,6 +6,7 @@ const last_resorts: List<Mishap> = [
   last_resort_for_look,
   last_resort_for_part,
   last_resort_for_loss,
+  last_resort_for_contest,
   last_resort_for_knack,
   last_resort_for_way,
   last_resort_for_giving_up,

@@ -20,8 +20,9 @@ import ./ways { Way }
 
 part proofs/teller
 
-// Asks how an animal got a feature, or how it came to be missing one.
-pub data Question { animal: Text, phrase: Phrase, is_missing: Bool = false }
+// Asks how an animal got a feature, or how it came to be missing one. The child may say which
+// `loser` a part was won from, and then any look is the winner's alone.
+pub data Question { animal: Text, phrase: Phrase, is_missing: Bool = false, loser: Text? = none }
   where not is_missing or phrase.look == ""
 
 // The mishap happens to the hero. In a contest, the hero is the one who loses.
@@ -91,24 +92,38 @@ pub fn answer(edit mythology: Mythology, question: Question, alongside: [Questio
 
 pub fn Question.feature(self) -> Feature { @phrase.of(@animal) }
 
+// If the question is of a contest between two named animals, returns what the loser loses.
+pub fn Question.prize(self) -> Feature? {
+  loser = try @loser
+  is_plain_part = @phrase.look == "" and @phrase.form != :knack
+  if is_plain_part and not @is_missing and loser != @animal { @phrase.of(loser) } else { none }
+}
+
 pub fn Question.is_answered_by(self, tale: Tale) -> Bool {
-  @feature() == if @is_missing { tale.event.lost } else { tale.event.gained }
+  @feature() == (if @is_missing { tale.event.lost } else { tale.event.gained })
+    and (@prize() is not some(prize) or tale.event.lost == prize)
 }
 
 // What any tale that answers the question has to do, and no more.
 pub fn Question.least_event(self) -> Event {
   used = @phrase.needs(@animal)
+  if @prize() is some(prize) {
+    return Event { gained: @feature(), lost: prize, used: @phrase.needs(prize.animal) + used }
+  }
+
   if @is_missing { Event { lost: @feature(), used } } else { Event { gained: @feature(), used } }
 }
 
-// A long tail takes two tales, since the animal has to get a tail first. A long neck takes one.
+// A long tail takes two tales, since the animal has to get a tail first. A long neck takes one,
+// unless the neck was won.
 pub fn Question.steps(self) -> List<Question> {
   claim result.last() == self
   claim every step in result {
     step == self or (step.phrase.look == "" and step.phrase.form != :knack)
   }
 
-  if @phrase.look == "" or @phrase.form == :knack or @phrase.is_inborn() { return [self] }
+  is_taken_for_granted = @phrase.is_inborn() and @loser is none
+  if @phrase.look == "" or @phrase.form == :knack or is_taken_for_granted { return [self] }
   [Question { ..self, phrase: @phrase.bare() }, self]
 }
 
@@ -126,9 +141,23 @@ pub fn opposite_of(mythology: Mythology, question: Question) -> Size? {
   })
 }
 
+// Whether a contest that the child has named fits nowhere among the tales' records and words, or
+// this is a look for a part that its winner hasn't got.
+pub fn Question.is_thwarted(self, mythology: Mythology) -> Bool {
+  if @loser is none { return false }
+  if @prize() is not none {
+    return window_for(mythology, self, @least_event(), none) is none
+  }
+
+  @phrase.look != "" and mythology.origin_of(@phrase.bare().of(@animal)) is none
+}
+
 fn draft(mythology: Mythology, question: Question, alongside: [Question]) -> Draft? {
   claim if result is none { question.has_no_time(mythology) }
-  claim if result is not none { not question.is_crowded_out(mythology) }
+  claim if result is not none {
+    not question.is_crowded_out(mythology) and not question.is_thwarted(mythology)
+  }
+
   claim if result is some(Draft { at, tale }) {
     mythology.has_room(tale.event, at)
       and lives.keeps_homes_in_order(question, mythology, at)
@@ -136,6 +165,7 @@ fn draft(mythology: Mythology, question: Question, alongside: [Question]) -> Dra
       and question.robs_nobody(tale.event, mythology, alongside)
   }
 
+  if question.is_thwarted(mythology) { return none }
   var rng = rng_for(mythology, question)
   among_rivals = lives.turn_for(mythology, question)
   least = among_rivals?.event else question.least_event()
@@ -205,15 +235,19 @@ fn candidates(
   // The last resort asks for nothing but the feature's own needs.
   claim result.last() is some(last)
     and last.is_passive
-    and last.cause != :winning
+    and (last.cause == :winning) == (question.prize() is not none)
     and (last.cause is :losing | :giving_up) == question.is_missing
 
   claim every mishap in result {
     if mishap.cause == :winning {
       question.phrase.look == "" and question.phrase.way() is none
     } else {
-      (mishap.cause is :losing | :giving_up) == question.is_missing
+      (mishap.cause is :losing | :giving_up) == question.is_missing and question.prize() is none
     }
+  }
+
+  if question.prize() is not none {
+    return freshest(mythology, :winning, edit rng) + [mishaps.last_resort_for_contest]
   }
 
   if question.phrase.way() is some(way) {
@@ -291,6 +325,10 @@ fn find_cast(
       and question.animal == if question.is_missing { cast.hero } else { cast.culprit }
   }
 
+  claim if mishap.cause == :winning and question.prize() is some(prize) {
+    result == Cast { hero: prize.animal, culprit: question.animal }
+  }
+
   claim if mishap.cause == :winning and result is some(cast) {
     question.robs_nobody(Event { lost: question.phrase.of(cast.hero) }, mythology, alongside)
   }
@@ -300,6 +338,7 @@ fn find_cast(
     return Cast { hero: asked, culprit: named else find_culprit(mythology, asked, edit rng) }
   }
 
+  if question.prize() is some(prize) { return Cast { hero: prize.animal, culprit: asked } }
   rivals = losses.rivals_for(question.phrase.stem)
   if question.is_missing {
     // The winner can't be an animal that the child has just said lacks it too.
@@ -357,6 +396,10 @@ fn event_of(
   mishap: Mishap,
 ) -> Event? {
   claim if mishap.is_passive and mishap.cause != :winning { result == least }
+  claim if mishap.is_passive and mishap.cause == :winning {
+    result is some(made) and made.used == phrase.needs(cast.hero) + phrase.needs(cast.culprit)
+  }
+
   claim if result is some(made) {
     if mishap.cause == :winning {
       made.gained == phrase.of(cast.culprit)
@@ -389,7 +432,7 @@ fn event_of(
 // The words can show more: any verb at all, and in a file from an earlier version, listed deeds
 // too. Only the tales in which the feature could have been had are read.
 fn window_for(mythology: Mythology, question: Question, event: Event, turn: Turn?) -> Window? {
-  // The words always leave room for an event that needs nothing else.
+  // The words always leave room for an event that needs nothing else, unless it's a contest.
   claim if turn is some(among) {
     if result is some(window) {
       among.first <= window.first and window.last <= among.last
@@ -398,7 +441,7 @@ fn window_for(mythology: Mythology, question: Question, event: Event, turn: Turn
     }
   }
 
-  claim if turn is none and event == question.least_event() {
+  claim if turn is none and question.prize() is none and event == question.least_event() {
     (result is none) == mythology.rules_out(event)
   }
 
@@ -460,8 +503,12 @@ pub spec fn Question.is_crowded_out(self, mythology: Mythology) -> Bool {
     and every at in turn.first..=turn.last { not mythology.has_room(turn.event, at) }
 }
 
+pub spec fn Question.has_no_contest(self, mythology: Mythology) -> Bool {
+  @loser is not none and @is_thwarted(mythology) returns _ and @is_thwarted(mythology)
+}
+
 pub spec fn Question.has_no_time(self, mythology: Mythology) -> Bool {
-  @is_ruled_out(mythology) or @is_crowded_out(mythology)
+  @is_ruled_out(mythology) or @is_crowded_out(mythology) or @has_no_contest(mythology)
 }
 
 // As a long neck and a short one are, on the same animal.
@@ -518,6 +565,7 @@ spec fn Question.robs_nobody(
 ) -> Bool {
   if not @is_missing
       and event.lost is some(lost)
+      and @prize() != lost
       and not lives.is_moving_from(lost, self, mythology) {
     (every tale in mythology.tales {
       if tale.event.gained is some(gained) {
@@ -535,7 +583,9 @@ spec fn Question.robs_nobody(
 }
 
 // Whether the feature takes nothing, or is a look that takes only its part. A way of life always
-// takes something.
+// takes something, and a contest takes the loser's part.
 spec fn Question.is_simple(self) -> Bool {
-  @phrase.is_no_way() and every need in @least_event().used { @feature().is_look_of(need) }
+  @loser is none
+    and @phrase.is_no_way()
+    and every need in @least_event().used { @feature().is_look_of(need) }
 }

@@ -98,3 +98,37 @@ test "an animal that can do nothing yet still gets its tale" {
 
   expect ask(edit mythology, "wug", part("mouth")).story.mishap == "pine sap"
 }
+
+fn contest(winner: Str, loser: Str, noun: Str) -> Question {
+  Question { animal: winner, phrase: part(noun), loser }
+}
+
+test "any part can be won from any animal, and is then the one origin and the one loss" (n: u8) {
+  var mythology = Mythology()
+  (winner, noun) = ("wug{n}", each("tail", "legs", "mouth", "tail feathers", "zorble"))
+  expect answer(edit mythology, contest(winner, "fox", noun)) == 0
+  title = mythology.tales[0].story.title
+  expect title.lower_ascii() == "how the {winner} won the fox's {noun}"
+  expect ask(edit mythology, winner, part(noun)).story.title == title
+  lack = Question { animal: "fox", phrase: part(noun), is_missing: true }
+  expect answer(edit mythology, lack) == 0 and mythology.tales.size == 1
+}
+
+test "a part is won after the loser's tales of it, and before the winner's" (n: u8) {
+  var mythology = Mythology()
+  _ = ask(edit mythology, "zorb{n}", phrases.knack(["fly"]))
+  _ = ask(edit mythology, "zorb{n}", part("wings"))
+  expect answer(edit mythology, contest("wug", "zorb{n}", "wings")) == mythology.tales.size - 1
+  expect answer(edit mythology, contest("yak", "wug", "wings")) == mythology.tales.size - 1
+  expect answer(edit mythology, contest("zorb{n}", "yak", "wings")) is none
+}
+
+// The tale is as the teller used to save it, with nothing of its deeds in its record.
+test "legs aren't won from an animal that the winner has raced" {
+  var told = Mythology(), mythology = Mythology()
+  _ = answer(edit told, contest("wug", "pig", "wings"))
+  story = Story { ..told.tales[0].story, paragraphs: ["The Wug raced the Pig."] }
+  expect mythology.insert(0, Tale { event: Event { ..told.tales[0].event, used: [] }, story })
+  expect answer(edit mythology, contest("wug", "pig", "legs")) is none
+  expect answer(edit mythology, contest("wug", "spider", "legs")) == 0
+}

@@ -11,7 +11,8 @@ pub fn a_line_gets_the_same_reply_again(take mythology: Mythology, line: [Questi
 }
 
 // It adds nothing later on either, whatever has been asked in between, unless a way of life was
-// refused for being out of turn. A home that's since been left no longer has to come last.
+// refused for being out of turn, or a contest was refused. A home that's since been left no longer
+// has to come last, and a part that couldn't be won may since have been got, and can have its look.
 pub proof fn a_line_stays_settled(line: [Question], earlier: Mythology, later: Mythology) {
   require later.grew_from(earlier), all_settled(line, earlier)
   require every question in line { is_in_turn(question, earlier) }
@@ -28,7 +29,9 @@ proof fn stays_settled(question: Question, earlier: Mythology, later: Mythology)
 }
 
 spec fn is_in_turn(question: Question, mythology: Mythology) -> Bool {
-  every step in question.steps() { not step.is_crowded_out(mythology) }
+  every step in question.steps() {
+    not step.is_crowded_out(mythology) and not step.has_no_contest(mythology)
+  }
 }
 
 // Only the last step has a look, and that was checked against the earlier tales.
