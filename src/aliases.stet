@@ -33,20 +33,18 @@ pub fn as_told(mythology: Mythology, questions: [Question]) -> List<Question> {
   has_bodies = mythology.tales.any(tale => tale.story.phrase.noun == "bodies")
   (likings, spellings) = (likings_in(mythology), spellings_in(mythology, questions))
   for question in questions {
-    meaning = animal_meant_by(question.animal)
-    name = animals.settle(meaning, question.animal, usual_name(question.animal))
-    names = animals.by_meaning.get(meaning) else panic("it was just settled")
-    animal = if names.size == 1 {
-      name
-    } else {
-      first_with_a_tale([name] + names, question, mythology, told) else name
+    animal = name_as_told(question, edit animals, mythology, told)
+    var loser: Text? = none
+    if question.loser is some(name) {
+      lack = Question { animal: name, phrase: question.phrase.bare(), is_missing: true }
+      loser = name_as_told(lack, edit animals, mythology, told)
     }
 
     spelled = spellings.given_to(question.phrase)
     phrase = with_owner_as_told(spelled, animal, edit animals)
       else with_lender_as_told(spelled, edit animals)
       else spelled
-    named = with_stem_as_told(Question { ..question, animal, phrase }, edit stems, mythology)
+    named = with_stem_as_told(Question { ..question, animal, phrase, loser }, edit stems, mythology)
     older = if has_bodies { as_told_of_bodies(mythology, named) } else { none }
     told.push(
       older
@@ -57,6 +55,20 @@ pub fn as_told(mythology: Mythology, questions: [Question]) -> List<Question> {
   }
 
   told
+}
+
+// `line` is what has been asked so far.
+fn name_as_told(
+  question: Question,
+  edit animals: Names,
+  mythology: Mythology,
+  line: [Question],
+) -> Text {
+  meaning = animal_meant_by(question.animal)
+  name = animals.settle(meaning, question.animal, usual_name(question.animal))
+  names = animals.by_meaning.get(meaning) else panic("it was just settled")
+  if names.size == 1 { return name }
+  first_with_a_tale([name] + names, question, mythology, line) else name
 }
 
 // To the Cat itself, "the kitty's tail" is "its tail".
@@ -115,7 +127,11 @@ pub fn with_capitals(phrase: Phrase, mythology: Mythology, line: [Question] = []
 fn with_stem_as_told(question: Question, edit stems: Names, mythology: Mythology) -> Question {
   typed = question.phrase.stem
   meaning = meaning_of(question.feature(), question.phrase)
-  var stem = stems.settle(meaning, typed, usual: typed)
+
+  // If the Pig has "back paws", those are the "back feet" that are won from it.
+  losers = question.loser.map(loser => stem_meant_by(question.phrase.of(loser)))
+  usual = if losers is some(lost) { stems.settle(lost, typed, usual: typed) } else { copy typed }
+  var stem = stems.settle(meaning, typed, usual)
 
   // An older file may have a way of life's origin in one wording, and its loss in another.
   if stems.by_meaning.get(meaning) is some(all)
@@ -270,9 +286,11 @@ fn rivals() -> List<Text> {
   stems.flat_map(stem => losses.rivals_for(stem).without + losses.rivals_for(stem).owners)
 }
 
+pub fn are_one_animal(a: Str, b: Str) -> Bool { animal_meant_by(a) == animal_meant_by(b) }
+
 // Whether two features are one, whichever names they go by.
 pub fn mean_the_same(a: Feature, b: Feature) -> Bool {
-  animal_meant_by(a.animal) == animal_meant_by(b.animal)
+  are_one_animal(a.animal, b.animal)
     and stem_meant_by(a) == stem_meant_by(Feature { ..b, animal: a.animal })
     and a.look == b.look
 }

@@ -831,3 +831,21 @@ test "a look comes after its part is won, however that was" {
   expect reply.starts_with("But the Wug got its neck another way!")
   expect titles(reply) == ["How the Wug Won the Swan's Neck", "How the Wug Got Its Blue Neck"]
 }
+
+test "a contest goes by the names that the book has" {
+  told = talk([
+    "The hippo has back paws",
+    "The bunny won the hippopotamus's back feet",
+    "Does the hippo have back paws?",
+  ])
+  expect told.mythology.tales.map(tale => tale.story.title)
+    == ["How the Hippo Got Its Back Paws", "How the Rabbit Won the Hippo's Back Feet"]
+  expect told.replies[2].starts_with("The Hippo has no back paws any more")
+}
+
+test "a contest comes before the line's other tales of its part" (n: u8) {
+  other = each("The wug{n} has wings", "The pig has no wings", "The wug{n} has blue wings")
+  told = talk(["{other}. The wug{n} won the pig's wings"]).mythology.tales
+  expect told.filter(tale => tale.story.phrase.look == "").map(tale => tale.story.title)
+    == ["How the Wug{n} Won the Pig's Wings"]
+}

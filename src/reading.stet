@@ -1,8 +1,10 @@
 // Reads what a child says about animals, and finds each feature that it mentions.
+import ./aliases
 import ./becomings
 import ./capitals { Typed }
 import ./clauses { Clause }
 import ./company
+import ./contests { Rival }
 import ./english
 import ./favourites
 import ./inversions
@@ -120,11 +122,11 @@ pub fn reading_of(
   var reader = Reader { spelling: Typed(line), animals: last_animals, parts: last_parts }
   as_once_read = with_likings_as_knacks(reader, typed)
   for words in typed {
-    reader.read(company.plainly(wishes.plainly(preferences.plainly(words))))
+    reader.read(company.plainly(wishes.plainly(preferences.plainly(contests.plainly(words)))))
   }
 
   Reading {
-    questions: with_capitals(reader.questions, reader.spelling),
+    questions: with_capitals(with_contests_first(reader.questions), reader.spelling),
     yes_or_no: with_capitals(reader.yes_or_no, reader.spelling),
     as_once_read,
     doubts: reader.doubts,
@@ -135,13 +137,19 @@ pub fn reading_of(
   }
 }
 
+// Any other tale of a part could leave no room for its contest.
+fn with_contests_first(questions: [Question]) -> List<Question> {
+  questions.filter(asked => asked.prize() is not none)
+    + questions.filter(asked => asked.prize() is none)
+}
+
 fn with_capitals(questions: [Question], spelling: Typed) -> List<Question> {
   questions.map(asked => Question { ..asked, phrase: spelling.given_to(asked.phrase) })
 }
 
 fn with_likings_as_knacks(take reader: Reader, typed: [List<Text>]) -> List<Question> {
   if not typed.any(words => wishes.has_any(words)) { return [] }
-  for words in typed { reader.read(words) }
+  for words in typed { reader.read(contests.plainly(words)) }
   has_one = reader.questions.any(asked => not asked.is_missing and asked.phrase.liked() is not none)
   if has_one { reader.questions } else { [] }
 }
@@ -651,7 +659,9 @@ fn Reader.read_features(edit self, piece: [Text]) {
   // A verb that isn't read as a knack gives nothing, as in "has fun playing with balls".
   if words.is_empty() or words.any(company.is_one_word) { return }
 
-  if @verb == :being and not words.any(is_known_part) {
+  if contests.rival_in(piece) is some(rival) {
+    @note_prize(@split_noun(words, piece), rival)
+  } else if @verb == :being and not words.any(is_known_part) {
     @adjectives.append(looks_among(words, piece))
     @describe(@topic)
   } else if words.all(is_adjective) {
@@ -716,6 +726,22 @@ fn Reader.note_part(edit self, take part: Phrase) {
   if @adjectives.is_empty() { @note(part) }
   @describe(part)
   @last_part = part
+}
+
+// The plain part is won, and its looks are then the winner's.
+fn Reader.note_prize(edit self, take part: Phrase, rival: Rival) {
+  if @only_asks { return @note_part(part) }
+  if @is_negated or @animals.all(animal => aliases.are_one_animal(animal, rival.animal)) {
+    return @adjectives.clear()
+  }
+
+  asked_before = @questions.size
+  if not @adjectives.is_empty() { @note(part) }
+  @note_part(part)
+  for asked in @questions.split_off(asked_before) {
+    if asked.is_missing or aliases.are_one_animal(asked.animal, rival.animal) { continue }
+    @questions.push(Question { ..asked, loser: rival.animal })
+  }
 }
 
 fn plain_verb(word: Text) -> Text {

@@ -1,0 +1,125 @@
+import ./reading
+
+// "wug < pig wings" says that the Wug won them from the Pig.
+fn heard(line: Str) -> Text {
+  found = reading.reading_of(line, ["yak"])
+  told = found.questions.map(asked => {
+    how: Text = if asked.loser is some(loser) {
+      "< {loser} "
+    } else if asked.is_missing {
+      "not "
+    } else {
+      ""
+    }
+
+    "{asked.animal} {how}{asked.phrase.words()}"
+  })
+
+  (told + found.yes_or_no.map(asked => "{asked.animal} {asked.phrase.words()}?")).join("; ")
+}
+
+test "the ways to say that a part was won" {
+  expect heard(
+    each(
+      "The wug won the pig's wings.",
+      "The wug won its wings from the pig.",
+      "How did the wug win the pig's wings?",
+      "Why did the wug win its wings from the pig?",
+      "Mummy, can you tell me how the wug won the pig's wings, please?",
+      "The wug won the pig's wings, why?",
+      "Wugs won their wings from pigs",
+      "Why do wugs win pigs' wings?",
+      "wug wins pigs wings",
+      "The wug has won a pair of wings from a pig",
+      "The wug won it's wings back from the pig",
+      "The wug won my friend's pig's wings",
+      "The wug won its wings from the farmer's pig",
+      "I made up a wug. It won the pig's wings",
+      "I made up a wug that won the pig's wings",
+      "I made up a wug and it won its wings from the pig",
+      "The wug won its wings from the pig and the zorb",
+    )
+  ) == "wug < pig wings"
+}
+
+test "where, when and why make no difference, and nor does what's said of the loser" {
+  contest = each("won the pig's wings", "won its wings from the pig")
+  tail = each(
+    "in a race",
+    "in a fight at the fair",
+    "last week",
+    "long ago",
+    "one day",
+    "yesterday",
+    "too",
+    "fair and square",
+    "with a trick",
+    "because the pig was slow",
+    "when it was asleep",
+    "by cheating",
+    "that had spots",
+    ", who was sad",
+  )
+  expect heard("The wug {contest} {tail}") == "wug < pig wings"
+  expect heard("The wug {contest} {tail} and is pink") == "wug < pig wings; wug pink body"
+}
+
+test heard {
+  "The wug won the pig's wings and horns"                   => "wug < pig wings; wug < pig horns"
+  "The wug won its wings, zorbles and horns from the pig"   => "wug < pig wings; wug < pig zorbles; wug < pig horns"
+  "The wug won the pig's wings and zorble in a race"        => "wug < pig wings; wug < pig zorble"
+  "The wug won its wings and zorble from the pig"           => "wug < pig wings; wug < pig zorble"
+  "It won the fox's tail and the polar bear's ears"         => "yak < fox tail; yak < polar bear ears"
+  "It won the fox's tail, and its ears from the zorb"       => "yak < fox tail; yak < zorb ears"
+  "It won its tail from the fox and the zorb's ears"        => "yak < fox tail; yak < zorb ears"
+  "It won its tail from the monkey and ears from a zorb"    => "yak < monkey tail; yak < zorb ears"
+  "It won the pig's blue wings and horns"                   => "yak < pig wings; yak < pig horns; yak < pig blue wings"
+  "It won the spider's eight legs"                          => "yak < spider legs; yak < spider eight legs"
+  "It won its super long neck from the swan"                => "yak < swan neck; yak < swan long neck"
+  "It won the zorb's black and white stripes"               => "yak < zorb stripes; yak < zorb black stripes; yak < zorb white stripes"
+  "Giraffes won their necks from swans"                     => "giraffe < swan neck"
+  "It won the foxes' tails"                                 => "yak < fox tail"
+  "It won the fruit fly's wings"                            => "yak < fruit fly wings"
+  "It won its wings from the fruit fly"                     => "yak < fruit fly wings"
+  "Wugs and zorbs won the pig's wings"                      => "wug < pig wings; zorb < pig wings"
+  "It won the pig's wings and the zorb won the cow's horns" => "yak < pig wings; zorb < cow horns"
+  "It won the pig's wings and zorbs won the cow's horns"    => "yak < pig wings; zorb < cow horns"
+  "It won the pig's wings and its tail is long"             => "yak < pig wings; yak long tail"
+  "It won the pig's wings and zorbs have horns"             => "yak < pig wings; zorb horns"
+  "It won the pig's wings and a tail"                       => "yak < pig wings; yak tail"
+  "It won the pig's wings so it can fly"                    => "yak < pig wings; yak fly"
+  "It won the pig's wings. They are blue"                   => "yak < pig wings; yak blue wings"
+  "It has no tail and won the pig's wings"                  => "yak < pig wings; yak not tail"
+  "It can fly and won the pig's wings"                      => "yak < pig wings; yak fly"
+  "It eats jam and won the pig's wings"                     => "yak < pig wings; yak eat jam"
+  "The wug that won the pig's wings is pink"                => "wug < pig wings; wug pink body"
+  "The wug that won its wings from the pig eats jam"        => "wug < pig wings; wug eat jam"
+  "Did the wug win the pig's wings?"                        => "wug wings?"
+  "It can win the pig's wings"                              => "yak win the pig's wings"
+}
+
+test "nothing is won that's no part, or has no loser, or hasn't happened" {
+  expect heard(
+    each(
+      "The wug won the race",
+      "The wug won its wings",
+      "The wug won a prize from the pig",
+      "The wug won its wings from me",
+      "The wug won the bat's power to fly",
+      "The wug won its power to fly from the bat",
+      "The wug won the lion's roar",
+      "The wug won the pig's love of mud",
+      "The wug never won the pig's wings and horns",
+      "Why didn't the wug and the zorb win the pig's wings?",
+      "The wug nearly won the pig's wings",
+      "The wug tried to win the pig's wings",
+      "The wug wants to fly and win the pig's wings",
+      "Who won the pig's wings?",
+      "Which animal won the pig's wings?",
+      "I won the pig's wings",
+      "The bunny won the rabbit's long ears",
+    )
+  ) == ""
+}
+
+expect not heard("The wug won its fear of claws from the pig").contains("<")
