@@ -13,7 +13,13 @@ import ./vocabulary { Knack, Part }
 import ./ways { Owned, Way }
 
 // The names that are in use, by what they mean.
-type Names { by_meaning: Map<Text, List<Text>> = Map() }
+pub type Names { by_meaning: Map<Text, List<Text>> = Map() }
+
+pub fn Names.of_animals(animals: [Text]) -> Names {
+  var names = Names {}
+  for animal in animals { names.add(animal_meant_by(animal), animal) }
+  names
+}
 
 fn Names.add(edit self, meaning: Str, name: Str) {
   @by_meaning.get_or_insert(meaning, []).push_unique(name)
@@ -254,19 +260,24 @@ pub fn animal_as_told(mythology: Mythology, name: Str) -> Text {
 }
 
 // If a way of life's thing is an animal that the teller knows, or that the book or the line has,
-// returns what the tales call it. "Big dogs" are the Dog, unless there's a Big Dog.
+// returns what the tales call it.
 pub fn animal_in(way: Way, mythology: Mythology, line: [Question]) -> Text? {
-  var animals = animals_in(mythology), words = way.first_noun()
+  var animals = animals_in(mythology)
   for question in line {
     animals.add(animal_meant_by(question.animal), question.animal)
   }
 
+  name = try animals.known_in(way.first_noun())
+  animals.settle(animal_meant_by(name), name, usual_name(name))
+}
+
+// Returns the name in the words, if it's one of these animals or one that the teller knows. "Big
+// dogs" are the Dog, unless there's a Big Dog.
+pub fn Names.known_in(self, noun: [Text]) -> Text? {
+  var words = noun
   while reading.animal_named(words) is some(name) {
     meaning = animal_meant_by(name)
-    if animals.by_meaning.has(meaning) or known_animals.has(meaning) {
-      return animals.settle(meaning, name, usual_name(name))
-    }
-
+    if @by_meaning.has(meaning) or known_animals.has(meaning) { return name }
     if not (vocabulary.is_look(words[0]) or reading.content_of(words[..1]).is_empty()) { break }
     words = words[1..]
   }
@@ -322,15 +333,7 @@ fn may_be_an_alias(name: Str) -> Bool {
     or pet_names.any(((pet, _)) => pet == name)
 }
 
-fn animals_in(mythology: Mythology) -> Names {
-  var names = Names {}
-  for tale in mythology.tales { names.add(animal_meant_by(tale.story.hero), tale.story.hero) }
-  for tale in mythology.tales {
-    names.add(animal_meant_by(tale.story.culprit), tale.story.culprit)
-  }
-
-  names
-}
+fn animals_in(mythology: Mythology) -> Names { Names.of_animals(mythology.animals()) }
 
 fn stems_in(mythology: Mythology) -> Names {
   var names = Names {}

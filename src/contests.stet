@@ -1,5 +1,6 @@
 // Finds where a child says who won a part from whom. Each part that's won becomes "got its wings
 // from", and then one word that names the other animal, which only the reader opens again.
+import ./aliases { Names }
 import ./clauses { is_about_asking }
 import ./english { is_plural, singular }
 import ./favourites
@@ -14,6 +15,8 @@ import ./ways { is_a_preposition }
 // The other animal comes after the verb's `joint`.
 pub table Verb | joint: Str {
   won          | "from"
+  got          | "from"
+  lost         | "to"
 }
 
 // The animal that isn't the subject.
@@ -28,28 +31,38 @@ pub fn rival_in(piece: [Text]) -> Rival? {
   Rival { verb: try Verb.from_name(verb), animal: (try animal).replace("+", " ") }
 }
 
-// `plain` is the verb as the reader knows it, in the same tense.
-data Wording { verb: Verb, plain: Text }
+// `plain` is the verb as the reader knows it, in the same tense. `size` counts the words typed.
+data Wording { verb: Verb, plain: Text, size: Size = 1 }
 
 fn wording_at(words: [Text]) -> Wording? {
   match try words.first() {
     "win" => Wording { verb: :won, plain: "get" }
     "wins" => Wording { verb: :won, plain: "gets" }
     "won" => Wording { verb: :won, plain: "got" }
+    "get" | "gets" => Wording { verb: :got, plain: words[0] }
+    "got" | "gotten" => Wording { verb: :got, plain: "got" }
+    // "Lost" has become "has no" by now.
+    "has" if words.get(1) == "no" => Wording { verb: :lost, plain: "has", size: 2 }
     else => none
   }
 }
 
-pub fn plainly(sentence: [Text]) -> List<Text> {
+// Whether it can make a difference which animals the book has.
+pub fn may_need_the_book(sentence: [Text]) -> Bool {
+  sentence.has("from") or (sentence.has("no") and sentence.has("to"))
+}
+
+// `told` are the animals that the book has, and `it` is the one last talked about.
+pub fn plainly(sentence: [Text], told: Names, it: Text?) -> List<Text> {
   if sentence.first() == "which" { return sentence }  // "Which animal" is no name.
-  var plain = List<Text>(), rest = sentence, is_able = false
+  var plain = List<Text>(), rest = sentence, is_able = false, last = copy it
   while rest.first() is some(word) {
     if wording_at(rest) is some(wording)
         and has_happened(plain)
         and not (is_able and word == "win")
-        and wording.reworded(rest[1..]) is some((words, after)) {
+        and wording.reworded(rest[wording.size..], told, last) is some((words, after)) {
       plain.append(words)
-      rest = after
+      (rest, last) = (after, none)
       continue
     }
 
@@ -57,6 +70,8 @@ pub fn plainly(sentence: [Text]) -> List<Text> {
       is_able = link_of(word) == :can
     }
 
+    // Past the sentence's first subject, "it" may be that.
+    if link_of(word) is some(:also | :which) { last = none }
     plain.push(word)
     rest = rest[1..]
   }
@@ -78,11 +93,11 @@ fn has_happened(before: [Text]) -> Bool {
 data Item { part: List<Text>, animal: Text? = none, awaits: Bool = false }
 
 // Rewords the list that follows the verb, if it has a contest, and returns what comes after it.
-fn Wording.reworded(self, words: [Text]) -> (List<Text>, [Text])? {
+fn Wording.reworded(self, words: [Text], told: Names, it: Text?) -> (List<Text>, [Text])? {
   from words
 
   var items = List<Item>(), rest = words, next = words, owner: Text? = none
-  while @item_at(next, edit owner, is_first: items.is_empty()) is some((item, after)) {
+  while @item_at(next, edit owner, told, it, is_first: items.is_empty()) is some((item, after)) {
     items.push(item)
     rest = after
     start = after.find_where(word => link_of(word) != :also) else break
@@ -102,13 +117,21 @@ fn Wording.reworded(self, words: [Text]) -> (List<Text>, [Text])? {
 }
 
 fn Wording.as_read(self, item: Item) -> List<Text> {
-  animal = item.animal else return [@plain] + item.part
+  denial: List<Text> = if @verb == :lost { ["no"] } else { [] }
+  animal = item.animal else return [@plain] + denial + item.part
   [@plain] + item.part + ["from", Rival { verb: @verb, animal }.as_word()]
 }
 
 // Returns the item that the words begin with, and what follows it. In "the pig's wings and horns",
 // the `owner` carries on from one item to the next.
-fn Wording.item_at(self, words: [Text], edit owner: Text?, is_first: Bool) -> (Item, [Text])? {
+fn Wording.item_at(
+  self,
+  words: [Text],
+  edit owner: Text?,
+  told: Names,
+  it: Text?,
+  is_first: Bool,
+) -> (Item, [Text])? {
   from words
 
   piece = words[..end_of_piece(words)]
@@ -126,7 +149,7 @@ fn Wording.item_at(self, words: [Text], edit owner: Text?, is_first: Bool) -> (I
     return none
   }
 
-  if @animal_after(without_place(piece[said.size..])) is some((animal, left)) {
+  if @animal_after(part, without_place(piece[said.size..]), told, it) is some((animal, left)) {
     owner = none
     return (Item { part, animal }, without_tail(words[piece.size - left..]))
   }
@@ -236,23 +259,43 @@ fn without_place(words: [Text]) -> [Text] {
   }
 }
 
-// Reads "from the pig", and returns how many words are left over.
-fn Wording.animal_after(self, words: [Text]) -> (Text, Size)? {
+// Reads the "from the pig" after a part, and returns how many words are left over.
+fn Wording.animal_after(
+  self,
+  part: [Text],
+  words: [Text],
+  told: Names,
+  it: Text?,
+) -> (Text, Size)? {
   claim if result is some((_, left)) { left <= words.size }
 
   if words.first() != @verb.joint { return none }
   rest = words[1..]
   name = rest[..end_of_noun(rest)]
-  (try any_animal(name), rest.size - name.size)
+  is_it = name is ["it" | "him" | "her" | "them"]
+  named: List<Text> = if is_it {
+    (try it).words().map(word => "{word}")
+  } else {
+    lists.without_keepers(name)
+  }
+
+  left = rest.size - name.size
+  if @verb == :won { return (try any_animal(named), left) }
+
+  // Neither "its mummy" nor the verb of "lost its power to swallow" is an animal.
+  noun = try name.last()
+  may_be_a_verb = @verb == :lost
+    and not (is_it or is_plural(noun) or name.any(word => is_among(word, determiners)))
+    and not (part.any(is_its) and part.any(is_known_part))
+  if may_be_a_verb or is_about_asking(singular(noun)) { return none }
+  (try told.known_in(named), left)
 }
 
-const nobody = "me us him them itself themselves nobody somebody someone everybody everyone"
+const nobody = "me us itself themselves nobody somebody someone everybody everyone"
 
 fn any_animal(name: [Text]) -> Text? {
-  if name.any(word => is_among(word, nobody)) { return none }
-  words = lists.without_keepers(name)
-  if words.any(word => word.ends_with("'s")) or reading.is_only_a_part(words) { return none }
-  reading.animal_named(words)
+  is_no_name = name.any(word => is_among(word, nobody) or word.ends_with("'s"))
+  if is_no_name or reading.is_only_a_part(name) { none } else { reading.animal_named(name) }
 }
 
 // Skips where, when and why a part was won, and whatever is said of the other animal.

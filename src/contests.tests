@@ -2,7 +2,7 @@ import ./reading
 
 // "wug < pig wings" says that the Wug won them from the Pig.
 fn heard(line: Str) -> Text {
-  found = reading.reading_of(line, ["yak"])
+  found = reading.reading_of(line, ["yak"], in_the_book: ["yak", "wug", "mummy"])
   told = found.questions.map(asked => {
     how: Text = if asked.loser is some(loser) {
       "< {loser} "
@@ -38,12 +38,26 @@ test "the ways to say that a part was won" {
       "I made up a wug that won the pig's wings",
       "I made up a wug and it won its wings from the pig",
       "The wug won its wings from the pig and the zorb",
+      "The wug got its wings from the pig.",
+      "How did the wug get its wings from the pig?",
+      "Why did the wug get its wings from the pig?",
+      "Wugs get their wings from pigs",
+      "The wug has got wings from a big pig",
+      "The pig lost its wings to the wug.",
+      "How did the pig lose its wings to the wug?",
+      "Why did the pig lose its wings to the wug?",
+      "Why do pigs lose their wings to wugs?",
+      "The pig has lost its wings to the wug",
+      "pig lost its wings to wug",
+      "The pig lost wings to the wug",
+      "I made up a pig. The wug got its wings from it",
+      "I made up a wug. The pig lost its wings to it",
     )
   ) == "wug < pig wings"
 }
 
 test "where, when and why make no difference, and nor does what's said of the loser" {
-  contest = each("won the pig's wings", "won its wings from the pig")
+  contest = each("won the pig's wings", "won its wings from the pig", "got its wings from the pig")
   tail = each(
     "in a race",
     "in a fight at the fair",
@@ -123,3 +137,46 @@ test "nothing is won that's no part, or has no loser, or hasn't happened" {
 }
 
 expect not heard("The wug won its fear of claws from the pig").contains("<")
+
+test heard {
+  "It got its tail from the fox and its ears from the rabbit" => "yak < fox tail; yak < rabbit ears"
+  "It got the spots on its back from the leopard"             => "yak < leopard spots"
+  "It lost its wings and horns to the cow"                    => "cow < yak wings; cow < yak horns"
+  "It lost its tail to the fox and its ears to the rabbit"    => "fox < yak tail; rabbit < yak ears"
+  "It lost its two blue wings to the wug"                     => "wug < yak wings; wug < yak two wings; wug < yak blue wings"
+  "It lost its tail to the fox. It is pink"                   => "fox < yak tail; yak pink body"
+  "It lost its tail to the fox and has big ears"              => "fox < yak tail; yak big ears"
+  "Foxes lost their tails to wugs"                            => "wug < fox tail"
+  "It got its spots from the mud and its tail from the fox"   => "yak < fox tail; yak spots"
+  "It got its tail from the fox and its spots from the mud"   => "yak < fox tail; yak spots"
+  "It lost its tail to the fox and its ears to the wind"      => "fox < yak tail; yak not ears"
+  "It lost its ears to the wind and its tail to the fox"      => "fox < yak tail; yak not ears"
+  "The zorb is pink. The wug got its tail from the zorb"      => "wug < zorb tail; zorb pink body"
+  "The wug got its tail from the zorb. The zorb is pink"      => "wug < zorb tail; zorb pink body"
+  "It won the zorb's horns. Wugs got tails from zorbs"        => "yak < zorb horns; wug < zorb tail"
+  "Did the wug get its blue wings from the pig?"              => "wug blue wings?"
+  "Did the pig lose its wings to the wug?"                    => "pig wings?"
+}
+
+// These are what the teller took each line for before it knew of contests.
+test heard {
+  "The leopard got its spots from the mud"         => "leopard spots"
+  "The wug got its long neck from the zorb"        => "wug long neck"
+  "The wug got its wings from its mummy"           => "wug wings"
+  "The wug got its wings from the pig's mummy"     => "wug wings"
+  "The rabbit got its long ears from the bunny"    => "rabbit long ears"
+  "It got its wings from it"                       => "yak wings"
+  "The wug rolls in mud and got its spots from it" => "wug roll in mud; wug spots"
+  "The wug got its shell to hide from foxes"       => "wug shell"
+  "The wug got a present from the pig"             => "wug present"
+  "The wug got its power to fly from the bat"      => "wug power"
+  "The wug got its sting from the bee"             => "wug sting from the bee"
+  "The wug learned to fly from the bat"            => "wug fly from the bat"
+  "The wug didn't get its wings from the pig"      => "wug not wings"
+  "The pig lost its wings to the zorb"             => "pig not wings"
+  "The pig lost its blue wings to the wind"        => ""
+  "The pig lost its wings to the pig"              => "pig not wings"
+  "The pig lost its power to swallow"              => "pig not power"
+  "The pig has no hands to fish"                   => "pig not hands"
+  "The pig lost the race to the wug"               => "pig not race"
+}

@@ -20,6 +20,7 @@ pub const help = """
     Why can the bat fly?
     Why do dogs chase cats?
     A snorgle has blue spots, three eyes and a curly tail.
+    The snorgle won the pig's wings.
   Or ask what the tales say so far:
     Can the bat fly?
     Where does the mole live?
@@ -44,7 +45,8 @@ pub type Conversation { animals: List<Text> = [], parts: Phrase? = none }
 
 pub fn Conversation.new() -> Conversation { Conversation {} }
 
-pub fn Conversation.understand(edit self, line: Str) -> Request {
+// `in_the_book` are the book's animals, if the line needs them.
+pub fn Conversation.understand(edit self, line: Str, in_the_book: [Text] = []) -> Request {
   words = sentences.split(line).flat_map(sentence => sentence)
   match words.join(" ") {
     "quit" | "exit" | "bye" | "goodbye" | "goodnight" | "good night" => return :quit
@@ -54,7 +56,7 @@ pub fn Conversation.understand(edit self, line: Str) -> Request {
     else => {}
   }
 
-  heard = reading.reading_of(line, @animals, @parts)
+  heard = reading.reading_of(line, @animals, @parts, in_the_book)
   asks = not (heard.questions.is_empty()
     and heard.yes_or_no.is_empty()
     and heard.as_once_read.is_empty()

@@ -5,7 +5,7 @@ data Talk { replies: List<Text>, mythology: Mythology }
 fn talk(lines: [Str]) -> Talk {
   var chat = Conversation(), mythology = Mythology(), replies = List<Text>()
   for line in lines {
-    replies.push(match chat.understand(line) {
+    replies.push(match chat.understand(line, mythology.animals()) {
       :ask(heard) => respond(edit mythology, heard)
       :book => book.collection(mythology)
       :contents(animal) => book.contents(mythology, animal)

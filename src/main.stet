@@ -24,7 +24,7 @@ fn talk(path: Path) {
   while input.read_line() is some(bytes) {
     line = bytes.utf8_lossy()
     if line.is_blank() { continue }
-    reply: Text = match chat.understand(line) {
+    reply: Text = match chat.understand(line, shelf.animals_for(path, line)) {
       :ask(heard) => shelf.ask(path, heard)
       :book => book.collection(shelf.load(path))
       :contents(animal) => {

@@ -72,6 +72,11 @@ fn Event.may_precede(self, later: Event) -> Bool {
 
 pub fn Mythology.new() -> Mythology { Mythology { tales: [] } }
 
+// Each tale's hero and culprit.
+pub fn Mythology.animals(self) -> List<Text> {
+  @tales.map(tale => tale.story.hero) + @tales.map(tale => tale.story.culprit)
+}
+
 // Returns the position of the tale in which the feature was gained.
 pub fn Mythology.origin_of(self, feature: Feature) -> Size? {
   claim if result is some(at) { at < @tales.size and @tales[at].event.gained == feature }

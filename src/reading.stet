@@ -1,10 +1,10 @@
 // Reads what a child says about animals, and finds each feature that it mentions.
-import ./aliases
+import ./aliases { Names }
 import ./becomings
 import ./capitals { Typed }
 import ./clauses { Clause }
 import ./company
-import ./contests { Rival }
+import ./contests { Rival, Verb }
 import ./english
 import ./favourites
 import ./inversions
@@ -113,17 +113,18 @@ pub data Reading {
 }
 
 // `last_animals` and `last_parts` are what "it" and "they" mean, until the line names others.
+// `in_the_book` are the book's animals, which only matter to a line that `needs_the_book`.
 pub fn reading_of(
   line: Str,
   last_animals: [Text] = [],
   take last_parts: Phrase? = none,
+  in_the_book: [Text] = [],
 ) -> Reading {
   typed = sentences.split(line)
   var reader = Reader { spelling: Typed(line), animals: last_animals, parts: last_parts }
-  as_once_read = with_likings_as_knacks(reader, typed)
-  for words in typed {
-    reader.read(company.plainly(wishes.plainly(preferences.plainly(contests.plainly(words)))))
-  }
+  told = animals_told(reader, typed, in_the_book)
+  as_once_read = with_likings_as_knacks(reader, typed, told)
+  reader.read_line(typed, told)
 
   Reading {
     questions: with_capitals(with_contests_first(reader.questions), reader.spelling),
@@ -137,6 +138,26 @@ pub fn reading_of(
   }
 }
 
+pub fn needs_the_book(line: Str) -> Bool {
+  sentences.split(line).any(words => contests.may_need_the_book(words))
+}
+
+// The book will have the line's own animals too, so they count wherever on the line they are.
+fn animals_told(reader: Reader, typed: [List<Text>], in_the_book: [Text]) -> Names {
+  if not typed.any(words => contests.may_need_the_book(words)) { return Names.of_animals([]) }
+  var trial = copy reader
+  trial.read_line(typed, Names.of_animals(in_the_book))
+  losers = trial.questions.filter_map(asked => asked.loser)
+  Names.of_animals(in_the_book + trial.questions.map(asked => asked.animal) + losers)
+}
+
+fn Reader.read_line(edit self, typed: [List<Text>], told: Names) {
+  for spoken in typed {
+    words = contests.plainly(spoken, told, it: @animals.last())
+    @read(company.plainly(wishes.plainly(preferences.plainly(words))))
+  }
+}
+
 // Any other tale of a part could leave no room for its contest.
 fn with_contests_first(questions: [Question]) -> List<Question> {
   questions.filter(asked => asked.prize() is not none)
@@ -147,9 +168,12 @@ fn with_capitals(questions: [Question], spelling: Typed) -> List<Question> {
   questions.map(asked => Question { ..asked, phrase: spelling.given_to(asked.phrase) })
 }
 
-fn with_likings_as_knacks(take reader: Reader, typed: [List<Text>]) -> List<Question> {
+fn with_likings_as_knacks(take reader: Reader, typed: [List<Text>], told: Names) -> List<Question> {
   if not typed.any(words => wishes.has_any(words)) { return [] }
-  for words in typed { reader.read(contests.plainly(words)) }
+  for words in typed {
+    reader.read(contests.plainly(words, told, it: reader.animals.last()))
+  }
+
   has_one = reader.questions.any(asked => not asked.is_missing and asked.phrase.liked() is not none)
   if has_one { reader.questions } else { [] }
 }
@@ -730,18 +754,33 @@ fn Reader.note_part(edit self, take part: Phrase) {
 
 // The plain part is won, and its looks are then the winner's.
 fn Reader.note_prize(edit self, take part: Phrase, rival: Rival) {
-  if @only_asks { return @note_part(part) }
-  if @is_negated or @animals.all(animal => aliases.are_one_animal(animal, rival.animal)) {
-    return @adjectives.clear()
-  }
+  if rival.verb == :lost { @parts = none }
+  is_alone = @animals.all(animal => aliases.are_one_animal(animal, rival.animal))
+  if @only_asks or @is_negated or is_alone { return @note_uncontested(part, rival.verb) }
 
   asked_before = @questions.size
   if not @adjectives.is_empty() { @note(part) }
   @note_part(part)
   for asked in @questions.split_off(asked_before) {
     if asked.is_missing or aliases.are_one_animal(asked.animal, rival.animal) { continue }
-    @questions.push(Question { ..asked, loser: rival.animal })
+    @questions.push(
+      if rival.verb == :lost {
+        Question { ..asked, animal: rival.animal, loser: asked.animal }
+      } else {
+        Question { ..asked, loser: rival.animal }
+      }
+    )
   }
+}
+
+// Reads the words as if they named no other animal.
+fn Reader.note_uncontested(edit self, take part: Phrase, verb: Verb) {
+  if verb == :got or @only_asks { return @note_part(part) }
+  if verb == :lost and not @is_negated and @adjectives.is_empty() {
+    @ask(part.bare(), is_missing: true)
+  }
+
+  @adjectives.clear()
 }
 
 fn plain_verb(word: Text) -> Text {

@@ -12,6 +12,11 @@ pub fn load(path: Path) -> Mythology {
   decode(path, saved)
 }
 
+// Returns the book's animals, if the line can't be read without them.
+pub fn animals_for(path: Path, line: Str) -> List<Text> {
+  if reading.needs_the_book(line) { load(path).animals() } else { [] }
+}
+
 // Returns the reply once its new tales are saved, so a child never hears one that's then forgotten.
 // Other runs wait meanwhile, so that two of them can't each give one feature an origin.
 pub fn ask(path: Path, heard: Reading) -> Text {
