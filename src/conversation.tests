@@ -849,3 +849,23 @@ test "a contest comes before the line's other tales of its part" (n: u8) {
   expect told.filter(tale => tale.story.phrase.look == "").map(tale => tale.story.title)
     == ["How the Wug{n} Won the Pig's Wings"]
 }
+
+test "one contest on a line leaves room for the next, though a race takes legs" (n: u8) {
+  line = each(
+    "The wug{n} got its wings, legs, feet and mouth from the pig",
+    "The pig lost its tail, mouth and legs to the fox. The wug{n} won the pig's feet",
+  )
+  reply = last_reply(["The yak{n} has a zorble and is pink", line])
+  expect titles(reply).count(title => title.contains(" Won the Pig's ")) == 4
+}
+
+test "nobody takes the place of a winner or a loser whose contest was refused" (n: u8) {
+  (earlier, line) = each(
+    ("The yak won the cow's wings", "The wug{n} won the cow's wings. The wug{n} has wings"),
+    ("The wug{n} won the cow's wings", "The wug{n} won the pig's wings. The pig has no wings"),
+    ("The wug{n} won the cow's trunk", "The wug{n} won the pig's trunk. The zorb{n} has a trunk"),
+    ("The yak won the cow's hump", "The camel won the cow's hump. The zorb{n} has no hump"),
+  )
+  told = talk([earlier, line]).mythology.tales
+  expect told.size == 2 and told.count(tale => tale.story.title.contains(" Won ")) == 1
+}

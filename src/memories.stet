@@ -12,13 +12,15 @@ import ./teller { Question }
 import ./vocabulary { is_among }
 
 // A new tale at its place in the mythology. Tales never change places, so what's before it now
-// will always be. `line` is all that was asked along with it.
+// will always be. `line` is all that was asked along with it, and `reserved` is what it mustn't
+// use.
 pub data Scene {
   mythology: read Mythology,
   at: Size,
   plot: Plot,
   event: Event,
   line: [Question] = [],
+  reserved: [Feature] = [],
 } where at <= mythology.tales.size
 
 const gripping_parts = "tail trunk tooth beak claw arm hand foot tentacle tongue"
@@ -73,6 +75,10 @@ pub fn features_used(
   used
 }
 
+pub fn takes_any(used: [Feature], parts: [Feature]) -> Bool {
+  parts.any(part => used.any(feature => part.underlies(feature)))
+}
+
 // Whether the scene still has the same animals gain and lose the same things, uses all that it did,
 // and still fits its place.
 pub spec fn Scene.elaborates(self, before: Scene) -> Bool {
@@ -89,6 +95,7 @@ pub spec fn Scene.elaborates(self, before: Scene) -> Bool {
 fn Scene.use(edit self, features: [Feature]) -> Bool {
   claim @elaborates(old self)
 
+  if takes_any(features, @reserved) { return false }
   var event = copy @event
   for feature in features { event.used.push_unique(feature) }
   if event != @event and not @mythology.allows(event, @at) { return false }

@@ -170,6 +170,7 @@ fn draft(mythology: Mythology, question: Question, alongside: [Question]) -> Dra
   among_rivals = lives.turn_for(mythology, question)
   least = among_rivals?.event else question.least_event()
   named = named_culprit(mythology, question, alongside)
+  reserved = question.at_stake(alongside)
   choices = candidates(mythology, question, named, edit rng)
   for tried, mishap in choices {
     invariant if tried == choices.size { question.has_no_time(mythology) }
@@ -179,6 +180,9 @@ fn draft(mythology: Mythology, question: Question, alongside: [Question]) -> Dra
 
       cast = find_cast(mythology, question, alongside, named, mishap, edit rng) else break
       event = event_of(mythology, question.phrase, least, cast, mishap) else continue
+      is_contest = mishap.cause == :winning
+      if is_contest and question.prize() is none and stands_in(event, alongside) { continue }
+      if not mishap.is_passive and memories.takes_any(event.used, reserved) { break }
       window = window_for(mythology, question, event, among_rivals) else continue
 
       // The later of two draws, since a late tale has more of a past to draw on.
@@ -200,16 +204,29 @@ fn draft(mythology: Mythology, question: Question, alongside: [Question]) -> Dra
           ?.way(),
       }
 
-      var scene = Scene { mythology, at, plot, event, line: alongside }
-      scene.draw_on_the_past(
-        edit rng,
-        motives.everyday(is_trick, is_contest: mishap.cause == :winning, turn),
-      )
+      var scene = Scene { mythology, at, plot, event, line: alongside, reserved }
+      scene.draw_on_the_past(edit rng, motives.everyday(is_trick, is_contest, turn))
       return Draft { at, tale: Tale { event: scene.event, story: scene.plot.narrate(turn) } }
     }
   }
 
   none
+}
+
+// Whether the event gives a part that the line says was won, or takes one that it says was lost.
+pub fn stands_in(event: Event, line: [Question]) -> Bool {
+  line.any(said => {
+    said.prize() is some(prize) and (event.gained == said.feature() or event.lost == prize)
+  })
+}
+
+// Returns the parts of the line's other contests, which this one leaves alone. If the Wug raced the
+// Pig for its wings, there would be no time at which it could win the Pig's legs.
+fn Question.at_stake(self, line: [Question]) -> List<Feature> {
+  if @prize() is none { return [] }
+  line
+    .filter(said => said.phrase.stem != @phrase.stem)
+    .flat_map(said => if said.prize() is some(prize) { [said.feature(), prize] } else { [] })
 }
 
 // The same questions in the same order always make the same mythology.
