@@ -31,8 +31,12 @@ pub fn rival_in(piece: [Text]) -> Rival? {
   Rival { verb: try Verb.from_name(verb), animal: (try animal).replace("+", " ") }
 }
 
-// `plain` is the verb as the reader knows it, in the same tense. `size` counts the words typed.
-data Wording { verb: Verb, plain: Text, size: Size = 1 }
+// `plain` is the verb as the reader knows it, in the same tense. `size` counts the words typed. The
+// verb `follows_its_part` in "wings that it won".
+data Wording { verb: Verb, plain: Text, size: Size = 1, follows_its_part: Bool = false }
+
+// Stands for the last part that was named.
+pub const same_part = "them"
 
 fn wording_at(words: [Text]) -> Wording? {
   match try words.first() {
@@ -60,7 +64,8 @@ pub fn plainly(sentence: [Text], told: Names, it: Text?) -> List<Text> {
     if wording_at(rest) is some(wording)
         and has_happened(plain)
         and not (is_able and word == "win")
-        and wording.reworded(rest[wording.size..], told, last) is some((words, after)) {
+        and wording.after(plain).reworded(rest[wording.size..], told, last)
+          is some((words, after)) {
       plain.append(words)
       (rest, last) = (after, none)
       continue
@@ -87,6 +92,12 @@ fn has_happened(before: [Text]) -> Bool {
   last != "to"
     and link_of(last) != :can
     and not near[start + 1..].any(word => is_among(word, negatives) or word is "almost" | "nearly")
+}
+
+fn Wording.after(self, before: [Text]) -> Wording {
+  follows_its_part =
+    before is [.., link, subject] and link_of(link) == :which and verbs.is_pronoun(subject)
+  Wording { ..self, follows_its_part }
 }
 
 // A part with its looks, in a list. It `awaits` its animal if that may be named further on.
@@ -143,17 +154,18 @@ fn Wording.item_at(
     return if is_a_part(part, after) { (Item { part, animal }, without_tail(after)) } else { none }
   }
 
-  part = as_one_piece(said)
+  is_same = said is ["it" | "them"] or (said.is_empty() and is_first and @follows_its_part)
+  part: List<Text> = if is_same { [same_part] } else { as_one_piece(said) }
   is_listed = not is_first and part.first_items(max(part.size - 1, 0)).all(is_look)  // "and zorble"
-  if not is_a_part(part, if after.first() == @verb.joint { [] } else { after }, is_listed) {
-    return none
-  }
+  beyond = if after.first() == @verb.joint { after[..0] } else { after }
+  if not (is_same or is_a_part(part, beyond, is_listed)) { return none }
 
   if @animal_after(part, without_place(piece[said.size..]), told, it) is some((animal, left)) {
     owner = none
     return (Item { part, animal }, without_tail(words[piece.size - left..]))
   }
 
+  if is_same { return none }
   if owner is some(animal)
       and not after.first_items(1).has(@verb.joint)
       and not part.first_items(1).any(sentences.is_article) {

@@ -180,3 +180,15 @@ test heard {
   "The pig has no hands to fish"                   => "pig not hands"
   "The pig lost the race to the wug"               => "pig not race"
 }
+
+test heard {
+  "The wug has wings. It got them from the pig"                   => "wug < pig wings; wug wings"
+  "The wug has a curly tail and can fly. It won it from the zorb" => "wug < zorb tail; wug curly tail; wug fly"
+  "The wug has wings that it won from the pig"                    => "wug < pig wings; wug wings"
+  "The wug has wings, which it got from the pig, and horns"       => "wug < pig wings; wug wings; wug horns"
+  "The pig has no wings. It lost them to the wug"                 => "wug < pig wings; pig not wings"
+  "The pig had wings but lost them to the wug"                    => "wug < pig wings; pig wings"
+  "The wug won them from the pig"                                 => ""
+}
+
+expect not heard("The pig has wings and lost to the wug").contains("<")

@@ -684,7 +684,11 @@ fn Reader.read_features(edit self, piece: [Text]) {
   if words.is_empty() or words.any(company.is_one_word) { return }
 
   if contests.rival_in(piece) is some(rival) {
-    @note_prize(@split_noun(words, piece), rival)
+    is_same = words == [contests.same_part]
+    @note_prize(
+      if is_same { @part_last_named() else return } else { @split_noun(words, piece) },
+      rival,
+    )
   } else if @verb == :being and not words.any(is_known_part) {
     @adjectives.append(looks_among(words, piece))
     @describe(@topic)
@@ -750,6 +754,11 @@ fn Reader.note_part(edit self, take part: Phrase) {
   if @adjectives.is_empty() { @note(part) }
   @describe(part)
   @last_part = part
+}
+
+fn Reader.part_last_named(self) -> Phrase? {
+  asked = @questions.last_where(said => said.phrase.form is not :whole | :knack) else return @parts
+  asked.phrase.bare()
 }
 
 // The plain part is won, and its looks are then the winner's.
