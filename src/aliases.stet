@@ -51,6 +51,7 @@ pub fn as_told(mythology: Mythology, questions: [Question]) -> List<Question> {
       else with_lender_as_told(spelled, edit animals)
       else spelled
     named = with_stem_as_told(Question { ..question, animal, phrase, loser }, edit stems, mythology)
+    if is_at_cross_purposes(named, stems, mythology) { continue }
     older = if has_bodies { as_told_of_bodies(mythology, named) } else { none }
     told.push(
       older
@@ -150,6 +151,16 @@ fn with_stem_as_told(question: Question, edit stems: Names, mythology: Mythology
   }
 
   Question { ..question, phrase: Phrase { ..question.phrase, stem } }
+}
+
+// A contest's record has one name for its part, so it can't be told if the winner has lost "back
+// feet" and the loser's tales are of "back paws". With an origin, the winner is refused anyway.
+fn is_at_cross_purposes(question: Question, stems: Names, mythology: Mythology) -> Bool {
+  prize = question.prize() else return false
+  stems.by_meaning.get(stem_meant_by(prize)) is some(told)
+    and not told.has(prize.stem)
+    and mythology.loss_of(question.feature()) is not none
+    and mythology.origin_of(question.feature()) is none
 }
 
 // In a file with both a Bunny and a Rabbit, a feature that either has a tale of stays that one's,

@@ -219,10 +219,14 @@ fn owned_in(said: [Text], after: [Text]) -> (Text, List<Text>)? {
   // "A fish tail from the shark" has no owner.
   may_be_a_look = after.first() == "from" or said.any(is_its)
   if may_be_a_look and not said.any(word => word.ends_with("'s")) { return none }
-  words = lists.without_keepers(said)
+
+  // As in "two of the spider's legs".
+  start = said.find_last_where(sentences.is_article) else 0
+  share = if said.get(start - 1) == "of" { said[..start] } else { said[..0] }
+  words = lists.without_keepers(said[share.size..])
   at = try sentences.find_owner(words)
   name = words[at].trim_suffix("'s")
-  var part = as_one_piece(words[at + 1..])
+  var part = as_one_piece(content_of(share) + words[at + 1..])
   is_counted = part.any(word => vocabulary.count_in(word) is not none)
   noun = try part.pop()
   has_one_each = is_plural(name) and not is_counted and vocabulary.is_one_each(singular(noun))
@@ -231,7 +235,9 @@ fn owned_in(said: [Text], after: [Text]) -> (Text, List<Text>)? {
 }
 
 // "Black white stripes" is read as "black and white stripes" is.
-fn as_one_piece(words: [Text]) -> List<Text> { words.filter(word => link_of(word) is none) }
+fn as_one_piece(words: [Text]) -> List<Text> {
+  words.filter(word => link_of(word) is none and word != "own")
+}
 
 fn is_its(word: Text) -> Bool { word is "its" | "his" | "her" | "their" }
 

@@ -30,6 +30,7 @@ test "the ways to say that a part was won" {
       "Wugs won their wings from pigs",
       "Why do wugs win pigs' wings?",
       "wug wins pigs wings",
+      "The wug won both of the pig's own wings",
       "The wug has won a pair of wings from a pig",
       "The wug won it's wings back from the pig",
       "The wug won my friend's pig's wings",
@@ -192,3 +193,25 @@ test heard {
 }
 
 expect not heard("The pig has wings and lost to the wug").contains("<")
+
+expect heard("It won two of the spider's legs") == "yak < spider legs; yak < spider two legs"
+
+test "in any jumble, the word for the other animal is never told, and only parts are won" (
+  picks: List<u8>,
+) {
+  pieces = """
+    the wug won,it got,the pig lost,how did wugs win,its wings,its blue zorble,the fox's tail,them,
+    from the pig,to the cat,from it,from the mud,and,and,but,that,with,on its back,not,can,is,has,
+    likes,to,eats,plays,lives,fear of,favourite,name,why,does,so,two,.,fly,because,like,called
+    """.split(',')
+    .list()
+  line = picks.first_items(12).map(pick => pieces[Int(pick) % pieces.size].trim()).join(" ")
+  for said in [line, "the wug won its wings from the pig {line}", "{line} got horns from cows"] {
+    found = reading.reading_of(said, ["yak"])
+    for asked in found.questions + found.yes_or_no {
+      words = "{asked.animal} {asked.loser else ""} {asked.phrase.words()}"
+      is_part = asked.phrase.form is not :whole | :knack and not asked.is_missing
+      expect (said, words.has('['), asked.loser is none or is_part) == (said, false, true)
+    }
+  }
+}

@@ -424,3 +424,47 @@ test "lists of animals, and lines with several features, keep every rule" (seed:
 // A long search found these. In two, "smooth" or "spotted" could be taken for a deed. In the third,
 // the Goat is asked about chewing, though it lost its mouth before it got its teeth.
 test "so do the rare conversations" { expect_a_busy_conversation_to_hold(each(208, 2327, 24797)) }
+
+// One line in any wording of a contest, with the title of each tale that it asks for.
+fn line_of_contests(edit rng: Rng) -> (Text, List<Text>) {
+  [winner, loser] =
+    few_of(edit rng, 2, ["frog", "fox", "snake", "monkey"])[..] else panic("there are two")
+  prizes = few_of(edit rng, rng.between(1, 2), parts)
+  look = if rng.below(3) == 0 { "{one_of(edit rng, ["long", "short", "blue"])} " } else { "" }
+  said = "{look}{listed(prizes)}"
+  line = match rng.below(4) {
+    0 => "The {winner} won the {loser}'s {said}"
+    1 => "How did the {winner} win its {said} from the {loser}?"
+    2 => "The {winner} got its {said} from the {loser}"
+    else => "Why did the {loser} lose its {said} to the {winner}?"
+  }
+
+  (line, prizes.map(prize => "how the {winner} won the {loser}'s {prize}"))
+}
+
+test "named contests keep every rule, and bring no other winner or loser" (seed: u16) {
+  set_time_limit(120s)
+  var mythology = Mythology(), rng = random.new(seed)
+  for _ in 0..12 {
+    _ = ask(edit mythology, random_line(edit rng))
+    (line, wanted) = line_of_contests(edit rng)
+    (questions, before) = (reading.reading_of(line).questions, copy mythology.tales)
+    reply = conversation.tell(edit mythology, questions)
+    expect mythology.tales.filter(tale => before.has(tale)) == before
+    for tale in mythology.tales.filter(tale => not before.has(tale)) {
+      is_look = tale.story.phrase.look != "" and not tale.story.title.contains(" Won ")
+      expect (line, is_look or wanted.has(tale.story.title.lower_ascii())) == (line, true)
+    }
+
+    said = reply.replace("\n", " ").lower_ascii()
+    is_refused = said.contains(" another way! ") or said.contains("never a time")
+    expect (line, is_refused) == (line, not wanted.all(title => said.contains("{title} ---")))
+    var again = copy mythology
+    expect conversation.tell(edit again, questions) == reply and again == mythology
+  }
+
+  stories = mythology.tales.map(tale => tale.story)
+  expect_features_only_while_had(stories)
+  expect_true_landmarks(stories)
+  expect_deeds_only_while_able(stories)
+}

@@ -869,3 +869,9 @@ test "nobody takes the place of a winner or a loser whose contest was refused" (
   told = talk([earlier, line]).mythology.tales
   expect told.size == 2 and told.count(tale => tale.story.title.contains(" Won ")) == 1
 }
+
+test "a part that two animals have lost in different words isn't lost again" {
+  told =
+    talk(["The pig has no back paws. The wug has no back feet", "The wug won the pig's back feet"])
+  expect told.mythology.tales.size == 2
+}
