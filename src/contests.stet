@@ -306,7 +306,9 @@ fn Wording.animal_after(
     and not (is_it or is_plural(noun) or name.any(word => is_among(word, determiners)))
     and not (part.any(is_its) and part.any(is_known_part))
   if may_be_a_verb or is_about_asking(singular(noun)) { return none }
-  (try told.known_in(named), left)
+
+  // Only so many words are tried, so that a long line is read in linear time.
+  (try told.known_in(named.last_items(verbs.longest_subject)), left)
 }
 
 const nobody = "me us itself themselves nobody somebody someone everybody everyone"

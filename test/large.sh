@@ -25,9 +25,22 @@ test "$(tr '\n' ' ' < moves | grep -o 'left its home' | wc -l)" -eq 300
 echo contents | "$PROGRAM" homes.json | sed -n 's/.*Cave//p' > order
 seq 1 301 | cmp - order
 
+# One tail is won 300 times over, and passes from each animal to the next.
+{
+  echo "wug1 won the fox's tail"
+  for n in $(seq 2 300); do echo "wug$n got its tail from wug$((n - 1))"; done
+} | "$PROGRAM" tails.json > contests
+echo contents | "$PROGRAM" tails.json | sed -n 's/.*How the Wug\([0-9]*\) Won .*/\1/p' > order
+seq 1 300 | cmp - order
+
 # A very long line of any kind is read in linear time.
 for words in 'not' 'likes to' 'hates to fly and' 'its favourite' 'lives with' 'lives in Peru and' \
-  'plays with' 'digs with claws that' 'likes to be' 'likes to paint'; do
+  'plays with' 'digs with claws that' 'likes to be' 'likes to paint' 'won' \
+  'got wings and' 'got wings from mud that' 'won the pigs wings and' 'lost its ears to the cow' \
+  'won its tail from the fox in a race'; do
   { printf 'The wug '; yes "$words" | head -n 20000 | tr '\n' ' '; echo swims; } > line
   timeout 20 "$PROGRAM" long.json < line > reply
 done
+
+{ printf 'The zorb got its horns from the '; yes big | head -n 20000 | tr '\n' ' '; echo cow; } > line
+timeout 20 "$PROGRAM" long.json < line | grep -q "How the Zorb Won the Cow's Horns"
