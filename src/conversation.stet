@@ -2,12 +2,12 @@
 import ./aliases
 import ./book
 import ./english { the }
-import ./mythology { Mythology, Tale, growth_adds_up }
+import ./mythology { Feature, Mythology, Tale, growth_adds_up }
 import ./phrases { Phrase }
 import ./reading { Reading }
 import ./sentences
 import ./standing
-import ./teller { Question, are_opposed }
+import ./teller { Question, are_opposed, replaces_nobody }
 import ./vocabulary
 
 part proofs/conversation
@@ -109,6 +109,9 @@ pub fn tell(edit mythology: Mythology, questions: [Question]) -> Text {
   claim adds_only_for(questions, old mythology, mythology)
   claim adds_no_opposites(old mythology, mythology)
 
+  // No other animal is put in the place of a winner or a loser that the line names.
+  claim keeps_to_the_cast(questions, old mythology, mythology)
+
   // No question is passed over, and none is answered twice.
   claim all_settled(questions, mythology)
   claim if all_settled(questions, old mythology) { mythology == old mythology }
@@ -117,16 +120,19 @@ pub fn tell(edit mythology: Mythology, questions: [Question]) -> Text {
   // A home that can't come last may have a time once its loss is told, later in the line.
   loop {
     invariant grows_for(questions, old mythology, mythology)
+    invariant keeps_to_the_cast(questions, old mythology, mythology)
 
     spec start = mythology
     told = mythology.tales.size
     for done, question in questions {
       invariant mythology.tales.size > told
         or (mythology == start and all_settled(questions[..done], start))
+      invariant keeps_to_the_cast(questions, old mythology, mythology)
 
       spec before = mythology
       settle(edit mythology, question, alongside: questions)
       proof one_more_question(questions, done, old mythology, before, mythology)
+      proof the_cast_is_kept(questions, done, old mythology, before, mythology)
     }
 
     if mythology.tales.size == told { return reply_to(mythology, questions) }
@@ -137,6 +143,12 @@ pub fn tell(edit mythology: Mythology, questions: [Question]) -> Text {
 fn settle(edit mythology: Mythology, question: Question, alongside: [Question]) {
   claim mythology.grew_from(old mythology)
   claim adds_only_steps(question.steps(), old mythology, mythology)
+  claim every tale in mythology.tales {
+    (old mythology).tales.has(tale)
+      or is_named_by(question, tale)
+      or replaces_nobody(tale, alongside)
+  }
+
   claim adds_no_opposites(old mythology, mythology)
   claim mythology.tales.size > (old mythology).tales.size
     or (mythology == old mythology and is_settled(question, mythology))
@@ -253,6 +265,22 @@ spec fn adds_only_for(questions: [Question], earlier: Mythology, later: Mytholog
 
 spec fn is_told_for(question: Question, tale: Tale) -> Bool {
   any step in question.steps() { step.is_truly_told_by(tale) }
+}
+
+// Whether the tale is the very contest that the question names.
+spec fn is_named_by(question: Question, tale: Tale) -> Bool {
+  question.loser is some(loser)
+    and tale.event.gained == Feature { animal: question.animal, stem: question.phrase.stem }
+    and tale.event.lost == Feature { animal: loser, stem: question.phrase.stem }
+}
+
+spec fn keeps_to_the_cast(questions: [Question], earlier: Mythology, later: Mythology) -> Bool {
+  opaque
+  every tale in later.tales {
+    earlier.tales.has(tale)
+      or replaces_nobody(tale, questions)
+      or any question in questions { is_named_by(question, tale) }
+  }
 }
 
 // Whether any two tales that give an animal opposites were both there already.

@@ -1,4 +1,4 @@
-import ./mythology { Event, Feature, Tale }
+import ./mythology { Event, Tale }
 
 data Talk { replies: List<Text>, mythology: Mythology }
 

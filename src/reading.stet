@@ -70,6 +70,8 @@ type Reader {
   // Adjectives that are waiting for their noun, as "black" is in "black and white stripes".
   adjectives: List<Text> = [],
   is_negated: Bool = false,
+  // Who the part that's being noted was won from, or lost to.
+  rival: Rival? = none,
   // A part is being gone into, as in "a tail with no fur".
   is_within_part: Bool = false,
   // What follows an "and" may be more of the same, as in "builds nests and dams".
@@ -767,19 +769,10 @@ fn Reader.note_prize(edit self, take part: Phrase, rival: Rival) {
   is_alone = @animals.all(animal => aliases.are_one_animal(animal, rival.animal))
   if @only_asks or @is_negated or is_alone { return @note_uncontested(part, rival.verb) }
 
-  asked_before = @questions.size
+  @rival = rival
   if not @adjectives.is_empty() { @note(part) }
   @note_part(part)
-  for asked in @questions.split_off(asked_before) {
-    if asked.is_missing or aliases.are_one_animal(asked.animal, rival.animal) { continue }
-    @questions.push(
-      if rival.verb == :lost {
-        Question { ..asked, animal: rival.animal, loser: asked.animal }
-      } else {
-        Question { ..asked, loser: rival.animal }
-      }
-    )
-  }
+  @rival = none
 }
 
 // Reads the words as if they named no other animal.
@@ -889,5 +882,19 @@ fn Reader.ask(edit self, phrase: Phrase, is_missing: Bool) {
   require not is_missing or phrase.look == ""
 
   @has_feature = true
-  for animal in @animals { @questions.push(Question { animal, phrase, is_missing }) }
+  for animal in @animals {
+    rival = @rival else {
+      @questions.push(Question { animal, phrase, is_missing })
+      continue
+    }
+
+    if is_missing or aliases.are_one_animal(animal, rival.animal) { continue }
+    @questions.push(
+      if rival.verb == :lost {
+        Question { animal: rival.animal, phrase, loser: animal }
+      } else {
+        Question { animal, phrase, loser: rival.animal }
+      }
+    )
+  }
 }

@@ -137,7 +137,7 @@ spec fn takes_away(tale: Tale, question: Question) -> Bool {
   tale.event.lost is some(lost)
     and (lost == question.feature()
       or lost == Feature { ..question.feature(), look: "" }
-      or question.least_event().used.has(lost))
+      or question.phrase.needs(question.animal).has(lost))
 }
 
 spec fn gives_opposite(tale: Tale, question: Question) -> Bool {

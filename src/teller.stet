@@ -75,7 +75,8 @@ pub fn answer(edit mythology: Mythology, question: Question, alongside: [Questio
   claim every tale in mythology.tales {
     (old mythology).tales.has(tale)
       or (question.is_truly_told_by(tale)
-        and question.robs_nobody(tale.event, old mythology, alongside))
+        and question.robs_nobody(tale.event, old mythology, alongside)
+        and (question.prize() is not none or replaces_nobody(tale, alongside)))
   }
 
   if mythology.tales.find_where(tale => question.is_answered_by(tale)) is some(at) { return at }
@@ -94,6 +95,12 @@ pub fn Question.feature(self) -> Feature { @phrase.of(@animal) }
 
 // If the question is of a contest between two named animals, returns what the loser loses.
 pub fn Question.prize(self) -> Feature? {
+  claim if @loser is some(loser) and loser != @animal and not @is_missing and @phrase.look == "" {
+    @phrase.form == :knack or result == Feature { animal: loser, stem: @phrase.stem }
+  }
+
+  claim if result is some(lost) { @loser == lost.animal }
+
   loser = try @loser
   is_plain_part = @phrase.look == "" and @phrase.form != :knack
   if is_plain_part and not @is_missing and loser != @animal { @phrase.of(loser) } else { none }
@@ -120,6 +127,10 @@ pub fn Question.steps(self) -> List<Question> {
   claim result.last() == self
   claim every step in result {
     step == self or (step.phrase.look == "" and step.phrase.form != :knack)
+  }
+
+  claim every step in result {
+    (step.animal, step.loser, step.phrase.stem) == (@animal, @loser, @phrase.stem)
   }
 
   is_taken_for_granted = @phrase.is_inborn() and @loser is none
@@ -163,6 +174,7 @@ fn draft(mythology: Mythology, question: Question, alongside: [Question]) -> Dra
       and lives.keeps_homes_in_order(question, mythology, at)
       and question.is_truly_told_by(tale)
       and question.robs_nobody(tale.event, mythology, alongside)
+      and (question.prize() is not none or replaces_nobody(tale, alongside))
   }
 
   if question.is_thwarted(mythology) { return none }
@@ -214,7 +226,7 @@ fn draft(mythology: Mythology, question: Question, alongside: [Question]) -> Dra
 }
 
 // Whether the event gives a part that the line says was won, or takes one that it says was lost.
-pub fn stands_in(event: Event, line: [Question]) -> Bool {
+fn stands_in(event: Event, line: [Question]) -> Bool {
   line.any(said => {
     said.prize() is some(prize) and (event.gained == said.feature() or event.lost == prize)
   })
@@ -594,6 +606,17 @@ spec fn Question.robs_nobody(
           or (not lost.underlies(other.feature())
             and not other.phrase.needs(other.animal).has(lost))
       })
+  } else {
+    true
+  }
+}
+
+// Whether the tale is no contest, or is for no part that the line says was won or lost.
+pub spec fn replaces_nobody(tale: Tale, line: [Question]) -> Bool {
+  if tale.event.gained is some(won) and tale.event.lost is some(lost) and not tale.is_move() {
+    every said in line {
+      said.prize() is none or (won != said.feature() and said.prize() != lost)
+    }
   } else {
     true
   }
