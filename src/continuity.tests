@@ -459,6 +459,15 @@ test "named contests keep every rule, and bring no other winner or loser" (seed:
     said = reply.replace("\n", " ").lower_ascii()
     is_refused = said.contains(" another way! ") or said.contains("never a time")
     expect (line, is_refused) == (line, not wanted.all(title => said.contains("{title} ---")))
+
+    // An untold contest is one that the earlier tales stand against, by their records or words.
+    for question in questions.filter(asked => asked.prize() is not none) {
+      is_shown = before.any(
+        tale => tale.story.paragraphs.any(words => deeds.takes(words, question.phrase.stem))
+      )
+      expect is_shown or mythology.window(question.least_event()) is none
+    }
+
     var again = copy mythology
     expect conversation.tell(edit again, questions) == reply and again == mythology
   }
