@@ -81,7 +81,8 @@ None.
   animals counts.
 - What's won has to be a known part or a plural, or come after "its" or an owner, so "won a prize
   from the pig" is no contest. A known verb is an ability, as in "won the lion's roar". Where, when
-  and why it was won are skipped.
+  and why it was won are skipped. "A striped coat" is two contests, since it means stripes too.
+- If the winner has lost its "back feet" and the loser's tales are of "back paws", there's no tale.
 - A contest that's denied, wished for or only possible is none, and nor is one that an animal has
   with itself. "Did the wug win the pig's wings?" is answered as "Does the wug have wings?" is.
 - "Not pink", "no long tail" and "a tail with no fur" get no tale of a loss. Only whole parts and

@@ -36,6 +36,29 @@ at the end of the book and names the tale that shows it, or says that no tale te
 quotes a question to type for the feature's origin, and for a whole part or an ability, another for
 its loss.
 
+## Who won it from whom
+Each of these brings "How the Wug Won the Pig's Wings", and so does its question, with "how did" or
+"why did":
+
+    The wug won the pig's wings.
+    The wug won its wings from the pig.
+    The wug got its wings from the pig.
+    The pig lost its wings to the wug.
+
+Any two animals will do, real or invented. Each part is a contest of its own, as in "its wings and
+horns from the pig" or "its tail from the fox and its ears from the rabbit". A look or a count is
+the winner's, and gets its own tale after the plain part is won. This is only for parts, and not for
+abilities or ways of life.
+
+With "won", any name is an animal's. After "got ... from" or "lost ... to", the teller can't tell an
+invented animal from the mud or the wind. There it must be an animal that the teller knows or the
+book has, so the last line above only works once the book has the Wug. Otherwise the words name no
+second animal, and the teller picks who else is in the tale, as it does for any other wording, such
+as "took its wings from" or "got the pig's wings".
+
+What has been told stays true. If the Wug already got its wings another way, or the Pig lost its
+own, the teller says so and tells that tale again.
+
 ## Ways of life
 You can ask how an animal lives, too:
 
@@ -124,6 +147,7 @@ Of each new tale's record, it's proved that:
   that the loser loses. A way of life is never won.
 - No animal loses, unasked, a feature that an earlier tale or the same line gives it, or anything
   that such a feature takes. The one exception is an earlier home, in the tale of a new one.
+- If a part's winner and loser were named, it has the one gain that part and the other lose it.
 - A home that no tale has mentioned is come to after every tale whose record has another of that
   animal's homes. If it's asked about as left, that goes before them all.
 
@@ -131,11 +155,15 @@ Of a whole line, once it has been read as questions, it's proved that:
 - Each feature gets its tale, unless its opposite has been told, or the earlier tales leave no time
   at which the animal has all that it takes and could gain or lose it. There's always a time for a
   feature that takes nothing, or only its own part, such as a tail, no tail or a curly tail. For a
-  home, a liking or a hate, only the times that src/lives.stet gives as its turn count.
+  home, a liking or a hate, only the times that src/lives.stet gives as its turn count. For a named
+  contest, only the times that the teller finds in the tales' words too count, and a look in one
+  needs its part to have an origin.
+- If the line names a part's winner and loser, no new contest has that winner win it from another
+  animal, or that loser lose it to another, unless the line names that contest too.
 - The old tales keep their words and their order, and every new one was called for by the line.
 - No new tale gives an animal the opposite of a look, a liking or a hate that another tale gives it.
 - Asked again straight away, the line adds nothing and gets the same reply. It adds nothing later
-  either, unless a way of life was refused for being out of turn.
+  either, unless a way of life was refused for being out of turn, or the line names a contest.
 
 Of a yes-or-no question, once it has been read as one, it's proved that:
 - No tale is added for it, and a line with no other questions doesn't write the file.
@@ -176,7 +204,10 @@ that animal's feature. If no wording does, as can happen after a misread line, n
   life or homes, and which are opposites. The proofs take those on trust.
 - Which parts a knack such as "breathe with gills" takes, and that its thing isn't said to be a
   part. Random conversations are read back for these.
-- Which animal is the culprit, and the answer to "where".
+- That a named contest is only refused if the earlier tales stand against it, that it comes before
+  the line's other tales, and which names count as animals. Random conversations with contests are
+  read back from their words too.
+- Which animal is the culprit, outside a named contest, and the answer to "where".
 - That each wording of a home brings that home's tale after any number of moves, and that a home
   keeps its capitals. Both are tried on random conversations.
 - Understanding English, such as which animal a feature is meant for, and knowing that two
@@ -195,9 +226,9 @@ src/mythology.stet has the rules, and src/teller.stet makes up tales and places 
 by src/sentences.stet, src/clauses.stet and src/reading.stet, in that order, with help from
 src/wordings.stet, src/preferences.stet, src/wishes.stet, src/company.stet, src/doings.stet,
 src/tangents.stet, src/verbs.stet, src/things.stet, src/inversions.stet, src/modifiers.stet,
-src/becomings.stet, src/favourites.stet and src/namings.stet, and src/aliases.stet then matches its
-names to those already told. src/ways.stet has the ways of life, src/lives.stet when each lasts, and
-src/capitals.stet how a home is spelled. src/playthings.stet finds the parts that a knack is done
-with. src/standing.stet answers yes-or-no questions, with src/suggestions.stet. To add a mishap, put
-it in one of the lists in src/lore/, and its deeds in src/deeds.stet. The claims are beside the
-code, with some of their lemmas in src/proofs/.
+src/becomings.stet, src/favourites.stet, src/namings.stet and src/contests.stet, and
+src/aliases.stet then matches its names to those already told. src/ways.stet has the ways of life,
+src/lives.stet when each lasts, and src/capitals.stet how a home is spelled. src/playthings.stet
+finds the parts that a knack is done with. src/standing.stet answers yes-or-no questions, with
+src/suggestions.stet. To add a mishap, put it in one of the lists in src/lore/, and its deeds in
+src/deeds.stet. The claims are beside the code, with some of their lemmas in src/proofs/.

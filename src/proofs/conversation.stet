@@ -11,8 +11,9 @@ pub fn a_line_gets_the_same_reply_again(take mythology: Mythology, line: [Questi
 }
 
 // It adds nothing later on either, whatever has been asked in between, unless a way of life was
-// refused for being out of turn, or a contest was refused. A home that's since been left no longer
-// has to come last, and a part that couldn't be won may since have been got, and can have its look.
+// refused for being out of turn, or the line names a contest. A home that's since been left no
+// longer has to come last, and a part that couldn't be won may since have been got, and can have
+// its look.
 pub proof fn a_line_stays_settled(line: [Question], earlier: Mythology, later: Mythology) {
   require later.grew_from(earlier), all_settled(line, earlier)
   require every question in line { is_in_turn(question, earlier) }
