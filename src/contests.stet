@@ -190,16 +190,20 @@ fn end_of_piece(words: [Text]) -> Size {
   words.size
 }
 
-// Each may begin to say when, as in "last week", "long ago" and "fair and square".
-const times = "last long once one this fair yesterday today"
+// Each may begin to say when, as in "last week" and "one day", or how, as "fair and square" does.
+const times = "last once one this fair yesterday today"
 
 // Returns where a part or a name ends, and the words turn to where, when or what happened next.
 fn end_of_noun(words: [Text]) -> Size {
   for at, word in words {
     if is_a_preposition(word) or tangents.opens_a_clause(word) { return at }
     before = words.get(at - 1) else continue
-    if is_look(before) or before.ends_with("'s") or content_of([before]).is_empty() { continue }
-    if word == "back" or verbs.is_pronoun(word) { return at }
+    awaits_a_noun = vocabulary.is_known_look(before)
+      or vocabulary.count_in(before) is not none
+      or before.ends_with("'s")
+      or content_of([before]).is_empty()
+    if awaits_a_noun { continue }
+    if word == "back" or verbs.is_pronoun(word) or words[at..] is ["long", "ago", ..] { return at }
     if is_among(word, times) and not words[at..].first_items(3).any(is_known_part) { return at }
     if singular(word) != "fly" and verbs.begins_with_a_verb(words[at..]) { return at }
   }

@@ -194,6 +194,7 @@ test heard {
 
 expect not heard("The pig has wings and lost to the wug").contains("<")
 
+expect heard("It won its tail from the monkey last week") == "yak < monkey tail"
 expect heard("It won two of the spider's legs") == "yak < spider legs; yak < spider two legs"
 
 test "in any jumble, the word for the other animal is never told, and only parts are won" (
