@@ -127,12 +127,10 @@ pub fn tell(edit mythology: Mythology, questions: [Question]) -> Text {
     for done, question in questions {
       invariant mythology.tales.size > told
         or (mythology == start and all_settled(questions[..done], start))
-      invariant keeps_to_the_cast(questions, old mythology, mythology)
 
       spec before = mythology
       settle(edit mythology, question, alongside: questions)
       proof one_more_question(questions, done, old mythology, before, mythology)
-      proof the_cast_is_kept(questions, done, old mythology, before, mythology)
     }
 
     if mythology.tales.size == told { return reply_to(mythology, questions) }

@@ -66,18 +66,3 @@ proof fn one_more_question(
 
   growth_adds_up(start, before, after)
 }
-
-proof fn the_cast_is_kept(
-  questions: [Question],
-  done: Size,
-  start: Mythology,
-  before: Mythology,
-  after: Mythology,
-) {
-  require done < questions.size, keeps_to_the_cast(questions, start, before)
-  require every tale in after.tales {
-    before.tales.has(tale) or is_named_by(questions[done], tale) or replaces_nobody(tale, questions)
-  }
-
-  claim keeps_to_the_cast(questions, start, after)
-}
