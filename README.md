@@ -133,8 +133,13 @@ The tales are kept in mythology.json, in the current folder. `tmp/cow other.json
 mythology. If the file can't be read or saved, the program says so and exits with 1.
 
 ## What's proved
-Each tale carries a record of what is gained, lost and used in it. Of those records, in every
-mythology, it's proved that:
+Each tale carries a record of what is gained, lost and used in it. The proofs are about those
+records, and not the tale's words. They begin once a line has been read, and its animals and
+features have been matched to those in the book. Reading and matching are only tested. If they miss
+that "back feet" and "back paws" are one part, the proofs count two, and the words can then break
+the rules below. REVIEWS.md has examples.
+
+In every mythology, it's proved that:
 - No feature has two origins.
 - No tale uses a feature before the tale in which it was gained.
 - A feature that's won or lost is never used, regained or lost again by that animal in a later tale.
@@ -148,16 +153,15 @@ Of each new tale's record, it's proved that:
 - No animal loses, unasked, a feature that an earlier tale or the same line gives it, or anything
   that such a feature takes. The one exception is an earlier home, in the tale of a new one.
 - If a part's winner and loser were named, it has the one gain that part and the other lose it.
-- A home that no tale has mentioned is come to after every tale whose record has another of that
-  animal's homes. If it's asked about as left, that goes before them all.
+- An animal comes to a new home after every tale that has one of its other homes. If the child only
+  says that it has left a home, and no tale mentions that one, it leaves before them all.
 
-Of a whole line, once it has been read as questions, it's proved that:
+Of a whole line, it's proved that:
 - Each feature gets its tale, unless its opposite has been told, or the earlier tales leave no time
   at which the animal has all that it takes and could gain or lose it. There's always a time for a
-  feature that takes nothing, or only its own part, such as a tail, no tail or a curly tail. For a
-  home, a liking or a hate, only the times that src/lives.stet gives as its turn count. For a named
-  contest, only the times that the teller finds in the tales' words too count, and a look in one
-  needs its part to have an origin.
+  feature that takes nothing, or only its own part, such as a tail, no tail or a curly tail. This
+  leaves out ways of life, and named contests with their looks. That those get a tale is only
+  tested, and a contest can be refused though no tale's words stand against it.
 - If the line names a part's winner and loser, no new contest has that winner win it from another
   animal, or that loser lose it to another, unless the line names that contest too.
 - The old tales keep their words and their order, and every new one was called for by the line.
@@ -165,15 +169,15 @@ Of a whole line, once it has been read as questions, it's proved that:
 - Asked again straight away, the line adds nothing and gets the same reply. It adds nothing later
   either, unless a way of life was refused for being out of turn, or the line names a contest.
 
-Of a yes-or-no question, once it has been read as one, it's proved that:
+Of a yes-or-no question, it's proved that:
 - No tale is added for it, and a line with no other questions doesn't write the file.
-- It's only answered with where the animal lives if it's of a home that no tale's record has for
-  that animal.
-- Any other feature is found to be lost just when a tale's record takes it away, or anything that it
-  takes.
-- Otherwise it's only found to be had if a record shows it and no later one gives the opposite, and
-  the tale that's picked is its origin, if it has one.
-- It's never found to be untold if a record gives the animal that feature, a look for it, or its
+- The teller only answers with where the animal lives if it was asked about a home that no record
+  has for that animal.
+- Otherwise it says that a feature is lost just when a record takes away that feature, or anything
+  that it takes. It may also say that a way of life has ended, and that answer is only tested.
+- It only says that the animal has a feature if a record shows it, and no later one gives the
+  opposite. The tale that it picks is the feature's origin, if there is one.
+- It never says "no tale tells yet" if a record gives the animal that feature, a look for it, or its
   opposite.
 
 It's also proved that `book` is one page for each tale, and `contents` one title for each, numbered
@@ -204,9 +208,9 @@ that animal's feature. If no wording does, as can happen after a misread line, n
   life or homes, and which are opposites. The proofs take those on trust.
 - Which parts a knack such as "breathe with gills" takes, and that its thing isn't said to be a
   part. Random conversations are read back for these.
-- That a named contest is only refused if the earlier tales stand against it, that it comes before
-  the line's other tales, and which names count as animals. Random conversations with contests are
-  read back from their words too.
+- That a named contest is only refused if the earlier tales' records or words stand against it, that
+  it comes before the line's other tales, and which names count as animals. Random conversations
+  with contests are read back from their words too.
 - Which animal is the culprit, outside a named contest, and the answer to "where".
 - That each wording of a home brings that home's tale after any number of moves, and that a home
   keeps its capitals. Both are tried on random conversations.
