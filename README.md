@@ -153,8 +153,8 @@ Of each new tale's record, it's proved that:
 - No animal loses, unasked, a feature that an earlier tale or the same line gives it, or anything
   that such a feature takes. The one exception is an earlier home, in the tale of a new one.
 - If a part's winner and loser were named, it has the one gain that part and the other lose it.
-- An animal comes to a new home after every tale that has one of its other homes. If the child only
-  says that it has left a home, and no tale mentions that one, it leaves before them all.
+- If no tale mentions a home yet, the animal comes to it after every tale that has one of its other
+  homes. If the child says that it has left such a home, it leaves before them all.
 
 Of a whole line, it's proved that:
 - Each feature gets its tale, unless its opposite has been told, or the earlier tales leave no time
