@@ -113,3 +113,107 @@ These follow README.md or NOTES.md, but could upset a child.
 - "The wug won two of the spider's legs" leaves the Spider with no legs, and "the pig's left ear"
   leaves the Pig with no ears.
 - "The snake has no arms and legs" gives the Snake legs.
+
+## 2027-01-09: a second look, away from contests (at a6a23d5)
+
+The review above was mostly of named contests, so I tried about 500 lines and short conversations on
+the rest: knacks with objects, denials, ways of life, yes-or-no answers, plurals and small talk. I
+also typed titles back in, from new books and from each older one in src/golden/. That only showed
+bug 9 above, and "How the Pig Got Play" bringing a knack. None of the ten above is repeated here.
+
+There was no panic in 1,000 conversations of 300 jumbled lines, and each book loaded again. Saving
+held up with a folder, a missing folder, a dangling link, a private file, and a write that failed
+for its size. With 1,000 tales of knacks and ways of life, a question took at most 40 ms.
+
+### Bugs, worst first
+Each example starts from an empty mythology, and " / " parts its lines. The wrong tales are saved
+with no warning, and can't be taken back.
+
+**1. A knack uses another animal's part after it's won, or before it's gained.** SPEC.md rules out
+both.
+- Input: "The dog won the cat's tail" / "The crab can bite the cat's tail" / `book`
+- Right: the Crab's tale comes first, as it does for "plays with the cat's tail".
+- Got: "the Cat had no tail ever after", and in the next tale the Crab learns to bite it.
+- Input: "The dog can bite the cat's tail" / "The cat has a tail" / `contents`
+- Right: the Cat gets its tail first.
+- Got: "How the Dog Learned to Bite the Cat's Tail", and then "How the Cat Got Its Tail".
+
+**2. Any part that a knack names is said to be the doer's own.**
+- Input: "Why do squirrels climb tree trunks?" / "Do squirrels have trunks?" / "Why do squirrels
+  have no trunk?" / "Can squirrels climb tree trunks?"
+- Right: no tale tells of a trunk yet, and the Squirrel can still climb without one. By rules 7 and
+  8 in NOTES.md, nobody said that it has one, and the tale that's named doesn't show it.
+- Got: "The Squirrel has a trunk", and then "The Squirrel can't climb tree trunks any more, as you
+  can read in "How the Elephant Won the Squirrel's Trunk"".
+- In the same way, birds that "stand on the rhino's horn" have horns, snakes that "bite legs" have
+  legs, and an eagle that "can spot mice" has spots.
+
+**3. What's only missing from one place, or is only scarce, is lost altogether.** NOTES.md says that
+parts can be missing "only from the whole animal".
+- Input: "Why do monkeys have no fur on their faces?" / "Do monkeys have fur?"
+- Right: the Monkey loses no fur, as with "Why do monkeys have faces with no fur?"
+- Got: "How the Otter Won the Monkey's Fur", and "The Monkey has no fur any more". The same goes for
+  "no feathers on their heads" and "Why doesn't the cow have legs on its head?"
+- "Why don't pigs have much hair?" takes all the hair, and "Why can't chickens fly very well?" all
+  the flying. "Why are bats almost blind?" ends in "The Bat can't see any more".
+
+**4. "Not only" takes away what the child says that the animal has.**
+- Input: "The cow not only has horns but also wings" / "Does the cow have horns?"
+- Right: the Cow has both.
+- Got: "How the Goat Won the Cow's Horns", and "The Cow has no horns any more". "Has not only horns"
+  and "doesn't just have horns" do the same.
+
+**5. Denying a knack in one place takes it away in every place.**
+- Input: "Why do frogs lay their eggs in water?" / "Why don't frogs lay their eggs on land?" / "Do
+  frogs lay their eggs in water?"
+- Right: it still does, as when all three lines leave out "their". NOTES.md says that a knack keeps
+  its words for where.
+- Got: "How the Frog Learned to Lay Its Egg", "How the Frog Lost Its Power to Lay Its Egg", and "The
+  Frog can't lay its egg any more". Birds that "build their nests in trees" fare the same.
+
+**6. Where an animal used to live becomes its home today.**
+- Input: "The whale lives in the sea but it used to live on land" / "Where does the whale live?"
+- Right: in the sea, as the line says, and as it is with the halves the other way round.
+- Got: it leaves the sea, and "The Whale lives on land". Saying "The whale lives in the sea" again
+  doesn't bring it back. "Whales used to live on land", on a later line, does the same.
+- "The wug used to hate cats. Now it likes cats." leaves it hating them.
+
+**7. The teller says that an animal can do what the child has just said that it can't.**
+- Input: "Why can't ostriches fly like other birds?" / "Can ostriches fly?"
+- Right: it can't, or no tale tells yet. The book's one tale is of its flying being lost.
+- Got: "The Ostrich can fly, as you can read in "How the Ostrich Lost Its Power to Fly Like Other
+  Birds"". After "Why can't fish walk on land?", "The Fish can walk", and after "Why can't dogs talk
+  like people?", "The Dog can talk".
+
+**8. More everyday wordings are saved as nonsense.** Each should give the plain feature, or no tale.
+
+| Input | Saved |
+|-|-|
+| Why do dogs wag their tails when they are happy? | Its Tail, Its Wag Tail and Its Happy Tail |
+| Why do cats get chased by dogs? | Its Dogs, Its Chased Dogs and Its By Dogs |
+| Why do pandas eat nothing but bamboo? | How the Panda Learned to Eat Nothing |
+| Why do monkeys eat bananas and swing from trees? | How the Monkey Came to Eat Swing From Trees |
+| Why do pigs have hardly any hair? | How the Pig Got Its Hardly Hair |
+| Why can moles barely see? | How the Moles Barely Learned to See |
+| Why are dogs colour blind? | How the Dogs Colour Lost Its Power to See |
+| Which animals have stripes? | How the Animal Won the Donkey's Stripes |
+| None of the pigs have wings | How the None Pig Won the Worm's Wings |
+| The cow has everything except wings | The Cow wins wings, and gets Its Except Wings |
+| Why is the wug three-headed? | How the Wug Got Its Three Head |
+| Why is the wug one-eyed? | How the Wug Got Its One Eyes |
+
+### For the owner to decide
+These follow README.md, NOTES.md or a test, but could upset a child.
+- "Why can't pigs fly?" / "Do pigs have wings?" says "The Pig has wings", since it once flew. After
+  "Why can't snakes walk?", the Snake has legs. Should a lost knack show its parts?
+- "Why does the kangaroo have short front legs and long hind legs?" is half refused, with "But the
+  Kangaroo has short legs!" After "two front legs and two hind legs", the Wug "doesn't have four
+  legs". "Back legs" are a part of their own, and "front legs" and "hind legs" aren't.
+- "The snake used to have legs" gives it legs to the end of the book.
+- "Pigs have wings?", with its question mark, is a statement, and gives the Pig wings for good.
+- "Why do ducks have no paws?" leaves the Duck with no feet, and "The dog has no fangs" leaves the
+  Dog with no teeth. A cat with a spine "has spikes".
+- "Why do lions live in Africa?" / "Why do lions live in groups?" moves the Lion out of Africa.
+- Small talk after a tale is about its animal, so "It is bedtime" saves "How the Cow Got Bedtime".
+- "The wug likes cats" / "The wug stopped liking cats" / "The wug hates cats" is refused with "But
+  the Wug likes cats!", which is no longer so.
