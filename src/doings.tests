@@ -4,6 +4,7 @@ import json
 import random
 import ./conversation
 import ./mythology { Mythology }
+import ./talks { after }
 
 // `told` is how tales put the knack, and the `owner` has the part that it's done with.
 data Knack { said: Text, told: Text, part: Text, owner: Text = "wug" }
@@ -111,4 +112,16 @@ test "a saved knack falls while its thing is had, too" (seed: u8) {
   Knack { said: "", told: "live with gills", part: "gills", owner: "fish" }.expect_only_while_had(
     mythology
   )
+}
+
+test "the crab bites the cat's tail while the cat has it, and has none of its own" {
+  lines: List<Text> = ["The crab can bite the cat's tail", "The cat has a tail"]
+  (bite, won) = ("How the Crab Learned to Bite the Cat's Tail", "How the Dog Won the Cat's Tail")
+  expect after(lines).titles()[1..] == [bite]
+
+  var talk = after(["The dog won the cat's tail"] + lines)
+  expect talk.titles()[1..] == [bite, won] and talk.titles()[0].starts_with("How the Cat ")
+  expect talk.say("Can the crab bite the cat's tail?")
+    == "The Crab can't bite the cat's tail any more, as you can read in \"{won}\"."
+  expect talk.say("Does the crab have a tail?").starts_with("No tale tells yet")
 }

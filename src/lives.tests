@@ -1,29 +1,7 @@
 // Asks about ways of life, and reads the replies and the book.
 import random
-import ./book
-import ./conversation { Conversation }
 import ./mythology { Feature }
-
-data Talk { chat: Conversation = Conversation(), mythology: Mythology = Mythology() }
-
-// Returns the reply, with its line breaks taken out.
-fn Talk.say(edit self, line: Str) -> Text {
-  reply: Text = match @chat.understand(line) {
-    :ask(heard) => conversation.respond(edit @mythology, heard)
-    :contents(animal) => book.contents(@mythology, animal)
-    else => conversation.puzzled
-  }
-
-  reply.words().list().join(" ")
-}
-
-fn Talk.titles(self) -> List<Text> { @mythology.tales.map(tale => tale.story.title) }
-
-fn after(lines: [Text]) -> Talk {
-  var talk = Talk {}
-  for line in lines { _ = talk.say(line) }
-  talk
-}
+import ./talks { Talk, after }
 
 // What wugs do, its thing, and the ends of the titles of its origin and its loss.
 const examples: List<(Text, Text, Text, Text)> = [
