@@ -21,8 +21,8 @@ None.
     were asked about.
 11. An animal never has two homes at once, and no new tale shows it living in a home before it came
     or after it left.
-12. A way of life has one origin, and no tale uses it, or any animal's part that it names, before
-    it's gained or after it's gone.
+12. A way of life or a knack has one origin, and no new tale uses it, or any animal's part that it
+    names, before it's gained or after it's gone.
 13. Asking about a home, in any wording that's understood, brings that home's tale, however often
     the animal has moved.
 14. What an animal plays with, fights with or builds with is never made its part, unless it's a body
@@ -168,6 +168,11 @@ None.
   "lives in a cave with its long tail" gives the tail.
 - "Plays with balls and sticks" only tells of the balls, though each known part in such a list gets
   its tale. What's said of the thing after "that", "with", "because" or "when" is skipped.
+- A knack names another animal's part as "the cat's tail", "cat tails" or "the tail of the cat", and
+  takes it with its looks. It keeps the child's words, so biting the kitty's tail takes the Cat's,
+  but is another knack than biting the cat's. "Bite the cat on the tail" names no owner.
+- An older book's "Learned to Bite the Cat's Tail" is on record as using the doer's tail too, so
+  the doer can't then win that very tail.
 - Somebody else's part, as in "plays with my hair" or "fights with the cat's tail", is a thing like
   any other. So is "its hair brush". "Swims without a float" is one knack too.
 - "Breathes with its gills" and "breathes with gills" are one knack, but "lives with its family" and

@@ -114,6 +114,9 @@ The teller can't know that gills are a part and twigs aren't, so "Why do fish br
 is one knack too. Ask "Why do fish have gills?" for the part. If a tale gives the animal that thing
 as a part, or takes it away, the knack comes while it has it.
 
+Any knack may name another animal's part, as "The crab can bite the cat's tail" does. It comes while
+the Cat has its tail, and ends when that's lost. It says nothing of whether the Crab has one.
+
 ## What the teller can't follow
 An animal's name never holds a word such as why, say, called, than, because, if or in. So the teller
 can't follow "Why is the elephant bigger than the mouse?" It says that it didn't catch that, and
@@ -206,8 +209,8 @@ that animal's feature. If no wording does, as can happen after a misread line, n
   these too. When an older book's ways of life end is only tested on examples.
 - What each feature takes, that a curly tail calls for a tail's tale too, which features are ways of
   life or homes, and which are opposites. The proofs take those on trust.
-- Which parts a knack such as "breathe with gills" takes, and that its thing isn't said to be a
-  part. Random conversations are read back for these.
+- Which parts a knack such as "breathe with gills" or "bite the cat's tail" takes, whose they are,
+  and that a thing isn't said to be a part. Random conversations are read back for these.
 - That a named contest is only refused if the earlier tales' records or words stand against it, that
   it comes before the line's other tales, and which names count as animals. Random conversations
   with contests are read back from their words too.
@@ -233,6 +236,6 @@ src/tangents.stet, src/verbs.stet, src/things.stet, src/inversions.stet, src/mod
 src/becomings.stet, src/favourites.stet, src/namings.stet and src/contests.stet, and
 src/aliases.stet then matches its names to those already told. src/ways.stet has the ways of life,
 src/lives.stet when each lasts, and src/capitals.stet how a home is spelled. src/playthings.stet
-finds the parts that a knack is done with. src/standing.stet answers yes-or-no questions, with
+finds the parts that a knack is done with, and src/ownership.stet those that are another animal's. src/standing.stet answers yes-or-no questions, with
 src/suggestions.stet. To add a mishap, put it in one of the lists in src/lore/, and its deeds in
 src/deeds.stet. The claims are beside the code, with some of their lemmas in src/proofs/.

@@ -50,18 +50,40 @@ pub fn as_told(mythology: Mythology, questions: [Question]) -> List<Question> {
     phrase = with_owner_as_told(spelled, animal, edit animals)
       else with_lender_as_told(spelled, edit animals)
       else spelled
-    named = with_stem_as_told(Question { ..question, animal, phrase, loser }, edit stems, mythology)
+    named = with_stem_as_told(
+      Question { animal, phrase, is_missing: question.is_missing, loser },
+      edit stems,
+      mythology,
+    )
     if is_at_cross_purposes(named, stems, mythology) { continue }
     older = if has_bodies { as_told_of_bodies(mythology, named) } else { none }
-    told.push(
-      older
-        else as_told_of_a_move(mythology, named)
-        else as_liked(likings, named, mythology)
-        else named
-    )
+    asked = older
+      else as_told_of_a_move(mythology, named)
+      else as_liked(likings, named, mythology)
+      else named
+    told.push(Question { ..asked, renamed_needs: renamed(asked.phrase, animal, edit animals) })
   }
 
   told
+}
+
+// A knack keeps the child's words, so to bite "the kitty's tail" takes the Cat's tail as well.
+// Returns what the animal's feature takes, where the book has another name for it.
+pub fn renamed_needs(mythology: Mythology, phrase: Phrase, animal: Str) -> List<Feature> {
+  if not phrase.names_an_owner() { return [] }
+  var animals = animals_in(mythology)
+  renamed(phrase, animal, edit animals)
+}
+
+fn renamed(phrase: Phrase, animal: Str, edit animals: Names) -> List<Feature> {
+  var found = List<Feature>()
+  for need in phrase.needs(animal) {
+    if need.animal == animal { continue }
+    owner = animals.settle(animal_meant_by(need.animal), need.animal, usual_name(need.animal))
+    if owner != need.animal { found.push(Feature { ..need, animal: owner }) }
+  }
+
+  found
 }
 
 // `line` is what has been asked so far.
@@ -145,12 +167,12 @@ fn with_stem_as_told(question: Question, edit stems: Names, mythology: Mythology
       and all.size > 1
       and question.phrase.way() is not none {
     stem = ([stem] + all).first_where(other => {
-      reworded = Question { ..question, phrase: Phrase { ..question.phrase, stem: other } }
+      reworded = question.with_stem(other)
       mythology.tales.any(tale => reworded.is_answered_by(tale))
     }) else stem
   }
 
-  Question { ..question, phrase: Phrase { ..question.phrase, stem } }
+  question.with_stem(stem)
 }
 
 // A contest's record has one name for its part, so it can't be told if the winner has lost "back
@@ -236,7 +258,7 @@ fn as_liked(likings: Map<Text, Text>, question: Question, mythology: Mythology) 
     return none
   }
 
-  Question { ..question, phrase: Phrase { ..question.phrase, stem } }
+  question.with_stem(stem)
 }
 
 // A line that an earlier version read otherwise still brings the tales that it got then. That one
@@ -315,6 +337,12 @@ pub fn mean_the_same(a: Feature, b: Feature) -> Bool {
   are_one_animal(a.animal, b.animal)
     and stem_meant_by(a) == stem_meant_by(Feature { ..b, animal: a.animal })
     and a.look == b.look
+}
+
+pub fn has_same(features: [Feature], feature: Feature) -> Bool {
+  claim if features.has(feature) { result }
+
+  features.has(feature) or features.any(other => mean_the_same(other, feature))
 }
 
 // Leaves out each animal that the book or the line has by another name, as it may have the Ladybird

@@ -148,18 +148,17 @@ fn rivals_of(mythology: Mythology, question: Question) -> List<Feature> {
 
 // Returns the knacks that take this feature, though their records don't say so. An earlier version
 // took the tail in "chase the cat's tail" for the chaser's own, and saw no wings in "love to fly"
-// and no gills in "live with gills".
+// and no gills in "live with gills". A knack may also have another name for the part's owner.
 pub fn older_knacks_taking(mythology: Mythology, part: Feature) -> List<Feature> {
   mythology.tales.filter_map(tale => {
     (hero, phrase) = (tale.story.hero, tale.story.phrase)
     names_it = phrase.form == :knack
       and is_told_as_a_knack(tale)
+      and not tale.event.used.has(part)
       and (phrase.liked() is not none
         or phrase.names_an_owner()
         or playthings.thing_of(phrase) is not none)
-      and phrase.needs(hero).any(need => {
-        not tale.event.used.has(need) and aliases.mean_the_same(need, part)
-      })
+      and phrase.needs(hero).any(need => { aliases.mean_the_same(need, part) })
 
     if names_it { phrase.of(hero) } else { none }
   })

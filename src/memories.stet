@@ -165,7 +165,8 @@ fn Scene.use_feature(
 
   phrase = try rng.choice(gains)
   if lives.end_of(@mythology, animal, phrase) is some(end) and end < @at { return none }
-  features = [phrase.of(animal)] + phrase.needs(animal)
+  features =
+    [phrase.of(animal)] + phrase.needs(animal) + aliases.renamed_needs(@mythology, phrase, animal)
 
   // The part that this tale is about may be gone by the time that it's mentioned.
   if features.any(feature => feature.stem == @plot.phrase.stem) { return none }

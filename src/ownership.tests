@@ -18,14 +18,14 @@ const deeds: List<Deed> = [
   Deed { said: "bite the cat's tail", parts: [tail] },
   Deed { said: "bite the kitty's long tail", parts: [tail, long_tail] },
   Deed { said: "chew cat tails", parts: [tail] },
-  Deed { said: "pull off my friend's cat's tail at night", parts: [tail] },
-  Deed { said: "show the yak the cat's tail", parts: [tail] },
+  Deed { said: "bite off my friend's cat's tail at night", parts: [tail] },
+  Deed { said: "build the yak the cat's tail", parts: [tail] },
   Deed { said: "stand on the tip of the wug's horns", parts: [horns] },
-  Deed { said: "tickle the back of the wug's horns", parts: [horns] },
-  Deed { said: "paint the horns of the wug", parts: [horns] },
-  Deed { said: "borrow the hippopotamus's zorble", parts: [zorble] },
-  Deed { said: "tie the cat's tail to the wug's horns", parts: [tail, horns] },
-  Deed { said: "poke the wug's horns with the cat's tail", parts: [tail, horns] },
+  Deed { said: "lick the back of the wug's horns", parts: [horns] },
+  Deed { said: "kick the horns of the wug", parts: [horns] },
+  Deed { said: "carry the hippopotamus's zorble", parts: [zorble] },
+  Deed { said: "hang the cat's tail on the wug's horns", parts: [tail, horns] },
+  Deed { said: "spray the wug's horns with the cat's tail", parts: [tail, horns] },
 ]
 
 fn Part.is_gained_in(self, title: Str) -> Bool {

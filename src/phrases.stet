@@ -5,6 +5,7 @@ import ./capitals { Capitals }
 import ./deeds
 import ./english
 import ./mythology { Feature }
+import ./ownership
 import ./playthings
 import ./vocabulary { Cause, Knack, Look, Part, is_among }
 import ./ways { Way }
@@ -138,8 +139,8 @@ pub fn Phrase.bare(self) -> Phrase { Phrase { ..self, look: "", adjective: "" } 
 
 pub fn Phrase.of(self, animal: Str) -> Feature { Feature { animal, stem: @stem, look: @look } }
 
-// What there must already be, for the animal to have this feature. Only a way of life, or a knack
-// that's done with a thing, can take something of another animal's.
+// What there must already be, for the animal to have this feature. Only a way of life or a knack
+// that names another animal's part can take something of that animal's.
 pub fn Phrase.needs(self, animal: Str) -> List<Feature> {
   claim every need in result { need.animal == animal or @names_an_owner() }
 
@@ -151,12 +152,11 @@ pub fn Phrase.sure_needs(self, animal: Str) -> List<Feature> {
   claim every need in result { need.animal == animal or @names_an_owner() }
 
   if @way() is some(way) { return way.needs(animal) }
-  own = @own_needs(animal)
-  if playthings.borrowed_by(self) is some(part) { own + part.needs() } else { own }
+  @own_needs(animal) + ownership.borrowed_needs(self)
 }
 
 pub fn Phrase.names_an_owner(self) -> Bool {
-  @way()?.part?.owner is not none or playthings.borrowed_by(self) is not none
+  @way()?.part?.owner is not none or not ownership.borrowed_needs(self).is_empty()
 }
 
 // A long tail takes a tail, and so do tail feathers, and wagging it. Running fast takes legs, and
@@ -167,7 +167,8 @@ pub fn Phrase.own_needs(self, animal: Str) -> List<Feature> {
   var stems = List<Text>()
   if @look != "" { stems.push(@stem) }
   plain = without_liking(@stem)
-  words = plain.words().list()
+  own = without_liking(ownership.without_borrowed(self).stem)
+  words = own.words().list()
   thing = words.find_where(word => word is "with" | "without") else words.size
   for at, typed in words {
     word: Text = if @form != :knack and words.size > 1 { stem_of(typed) } else { typed }
@@ -183,7 +184,7 @@ pub fn Phrase.own_needs(self, animal: Str) -> List<Feature> {
 
   if @form == :knack and words.get(1) is some(verb) {
     if Knack.from_name(verb)?.part is some(needed) { stems.push(needed.name) }
-    if words.size > 2 { stems.push("to {verb}") }
+    if plain.words().count() > 2 { stems.push("to {verb}") }
     for stem in deeds.stems_used_in(verb) {
       if stem != plain { stems.push_unique(stem) }
     }

@@ -1,6 +1,7 @@
 // Reads back what a knack is done with, such as the gills of "breathe with gills". Nobody can tell
 // whether that's a part, so the knack takes it as if it were, and no answer says that it is.
 import ./mythology { Feature }
+import ./ownership
 import ./phrases { Phrase }
 import ./reading { content_of }
 import ./vocabulary { is_known_part, is_look }
@@ -17,7 +18,8 @@ pub fn thing_of(phrase: Phrase) -> List<Text>? {
 // tail".
 pub data Borrowed { lead: List<Text>, owner: Text, noun: Text }
 
-pub fn borrowed_in(thing: [Text]) -> Borrowed? {
+pub fn borrowed_by(phrase: Phrase) -> Borrowed? {
+  thing = try thing_of(phrase)
   if not thing.any(word => word.ends_with("'s") or vocabulary.is_common_animal(word)) {
     return none
   }
@@ -26,15 +28,8 @@ pub fn borrowed_in(thing: [Text]) -> Borrowed? {
   Borrowed { lead: thing[..start], owner, noun }
 }
 
-pub fn borrowed_by(phrase: Phrase) -> Borrowed? { borrowed_in(try thing_of(phrase)) }
-
 pub fn Borrowed.words(self) -> List<Text> {
   @lead + "the {@owner}'s {@noun}".words().map(word => "{word}")
-}
-
-pub fn Borrowed.needs(self) -> List<Feature> {
-  part = phrases.part(@noun)
-  part.own_needs(@owner) + [part.of(@owner)]
 }
 
 // Returns the knack with another name for its thing's owner.
@@ -49,8 +44,7 @@ pub fn with_owner(phrase: Phrase, part: Borrowed) -> Phrase {
 pub fn possible_parts(phrase: Phrase, animal: Str) -> List<Feature> {
   claim every part in result { part.animal == animal }
 
-  thing = thing_of(phrase) else return []
-  own = borrowed_in(thing)?.lead else thing
+  own = thing_of(ownership.without_borrowed(phrase)) else return []
   if own.any(word => word.ends_with("'s") or word is "my" | "your" | "our") { return [] }
   end = own.find_where(ways.is_a_preposition) else own.size
   words = content_of(own[..end]) + own[end..].filter(word => is_known_part(word))

@@ -93,7 +93,7 @@ fn standing_of(mythology: Mythology, question: Question) -> Standing {
     return :lives_elsewhere
   }
 
-  needs = question.phrase.needs(question.animal)
+  needs = question.needs()
   loss = mythology.tales.find_where(tale => {
     tale.event.lost is some(lost) and (lost.underlies(asked) or needs.has(lost))
   })
@@ -121,11 +121,16 @@ fn shows(tale: Tale, feature: Feature) -> Bool {
   Tale { event, story } = tale
   if event.gained is some(gained) and feature.underlies(gained) { return true }
   if event.lost is some(lost) and feature.underlies(lost) { return true }
+  is_named = story.phrase.way() is not none or story.phrase.names_an_owner()
+  if is_named
+      and aliases.has_same(event.used, feature)
+      and aliases.has_same(story.phrase.sure_needs(story.hero), feature) {
+    return true
+  }
+
   if not event.used.has(feature) { return false }
   is_about_it = event.gained?.animal == feature.animal or event.lost?.animal == feature.animal
   if is_about_it and story.phrase.sure_needs(feature.animal).has(feature) { return true }
-  is_named = story.phrase.way() is not none or story.phrase.names_an_owner()
-  if is_named and story.phrase.sure_needs(story.hero).has(feature) { return true }
   other = if feature.animal == story.hero { story.culprit } else { story.hero }
   story.paragraphs.any(text => deeds.stems_used_by(feature.animal, other, text).has(feature.stem))
 }
@@ -137,7 +142,7 @@ spec fn takes_away(tale: Tale, question: Question) -> Bool {
   tale.event.lost is some(lost)
     and (lost == question.feature()
       or lost == Feature { ..question.feature(), look: "" }
-      or question.phrase.needs(question.animal).has(lost))
+      or question.needs().has(lost))
 }
 
 spec fn gives_opposite(tale: Tale, question: Question) -> Bool {
@@ -145,7 +150,7 @@ spec fn gives_opposite(tale: Tale, question: Question) -> Bool {
 }
 
 spec fn is_on_record(tale: Tale, feature: Feature) -> Bool {
-  tale.event.used.has(feature)
+  aliases.has_same(tale.event.used, feature)
     or (tale.event.gained is some(gained) and (gained == feature or gained.is_look_of(feature)))
     or (tale.event.lost is some(lost) and (lost == feature or lost.is_look_of(feature)))
 }

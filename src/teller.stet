@@ -22,8 +22,14 @@ part proofs/teller
 
 // Asks how an animal got a feature, or how it came to be missing one. The child may say which
 // `loser` a part was won from, and then any look is the winner's alone.
-pub data Question { animal: Text, phrase: Phrase, is_missing: Bool = false, loser: Text? = none }
-  where not is_missing or phrase.look == ""
+pub data Question {
+  animal: Text,
+  phrase: Phrase,
+  is_missing: Bool = false,
+  loser: Text? = none,
+  // What the phrase takes, where the book has other names for it.
+  renamed_needs: List<Feature> = [],
+} where not is_missing or phrase.look == ""
 
 // The mishap happens to the hero. In a contest, the hero is the one who loses.
 data Cast { hero: Text, culprit: Text }
@@ -93,6 +99,12 @@ pub fn answer(edit mythology: Mythology, question: Question, alongside: [Questio
 
 pub fn Question.feature(self) -> Feature { @phrase.of(@animal) }
 
+pub fn Question.with_stem(self, stem: Str) -> Question {
+  Question { ..self, phrase: Phrase { ..@phrase, stem } }
+}
+
+pub fn Question.needs(self) -> List<Feature> { @phrase.needs(@animal) + @renamed_needs }
+
 // If the question is of a contest between two named animals, returns what the loser loses.
 pub fn Question.prize(self) -> Feature? {
   claim if @loser is some(loser) and loser != @animal and not @is_missing and @phrase.look == "" {
@@ -113,7 +125,7 @@ pub fn Question.is_answered_by(self, tale: Tale) -> Bool {
 
 // What any tale that answers the question has to do, and no more.
 pub fn Question.least_event(self) -> Event {
-  used = @phrase.needs(@animal)
+  used = @needs()
   if @prize() is some(prize) {
     return Event { gained: @feature(), lost: prize, used: @phrase.needs(prize.animal) + used }
   }
@@ -191,7 +203,7 @@ fn draft(mythology: Mythology, question: Question, alongside: [Question]) -> Dra
       invariant if tries > 0 and tried == choices.size - 1 { question.has_no_time(mythology) }
 
       cast = find_cast(mythology, question, alongside, named, mishap, edit rng) else break
-      event = event_of(mythology, question.phrase, least, cast, mishap) else continue
+      event = event_of(mythology, question, least, cast, mishap) else continue
       is_contest = mishap.cause == :winning
       if is_contest and question.prize() is none and stands_in(event, alongside) { continue }
       if not mishap.is_passive and memories.takes_any(event.used, reserved) { break }
@@ -394,12 +406,12 @@ fn is_spoken_for(part: Feature, mythology: Mythology, line: [Question]) -> Bool 
   mythology.tales.any(tale => {
     tale.event.gained is some(gained)
       and (gained.animal == part.animal or tale.story.phrase.names_an_owner())
-      and (part.underlies(gained) or tale.story.phrase.needs(gained.animal).has(part))
+      and (part.underlies(gained) or aliases.has_same(tale.story.phrase.needs(gained.animal), part))
   })
     or line.any(said => {
       (said.animal == part.animal or said.phrase.names_an_owner())
         and not said.is_missing
-        and (part.underlies(said.feature()) or said.phrase.needs(said.animal).has(part))
+        and (part.underlies(said.feature()) or said.needs().has(part))
     })
 }
 
@@ -419,14 +431,17 @@ fn find_culprit(mythology: Mythology, hero: Str, edit rng: Rng) -> Text {
 
 fn event_of(
   mythology: Mythology,
-  phrase: Phrase,
+  question: Question,
   least: Event,
   cast: Cast,
   mishap: Mishap,
 ) -> Event? {
+  spec phrase = question.phrase
   claim if mishap.is_passive and mishap.cause != :winning { result == least }
   claim if mishap.is_passive and mishap.cause == :winning {
-    result is some(made) and made.used == phrase.needs(cast.hero) + phrase.needs(cast.culprit)
+    result is some(made)
+      and made.used
+        == phrase.needs(cast.hero) + (phrase.needs(cast.culprit) + question.renamed_needs)
   }
 
   claim if result is some(made) {
@@ -435,6 +450,7 @@ fn event_of(
         and made.lost == phrase.of(cast.hero)
         and (every need in phrase.needs(cast.hero) { made.used.has(need) })
         and (every need in phrase.needs(cast.culprit) { made.used.has(need) })
+        and (every need in question.renamed_needs { made.used.has(need) })
     } else {
       made.gained == least.gained
         and made.lost == least.lost
@@ -442,15 +458,16 @@ fn event_of(
     }
   }
 
+  asked = question.phrase
   var event = if mishap.cause == :winning {
-    used = phrase.needs(cast.hero) + phrase.needs(cast.culprit)
-    Event { gained: phrase.of(cast.culprit), lost: phrase.of(cast.hero), used }
+    used = asked.needs(cast.hero) + (asked.needs(cast.culprit) + question.renamed_needs)
+    Event { gained: asked.of(cast.culprit), lost: asked.of(cast.hero), used }
   } else {
     copy least
   }
 
   if not mishap.is_passive {
-    done = try memories.features_used(mythology, [cast.hero, cast.culprit], phrase, mishap.script())
+    done = try memories.features_used(mythology, [cast.hero, cast.culprit], asked, mishap.script())
     for feature in done { event.used.push_unique(feature) }
   }
 
@@ -485,11 +502,15 @@ fn window_for(mythology: Mythology, question: Question, event: Event, turn: Turn
     return if window.first <= window.last { window } else { none }
   }
 
-  // No deed takes a look or a way of life.
-  if phrase.look != "" or phrase.way() is not none { return window }
+  // No deed takes a way of life.
+  if phrase.way() is not none { return window }
   if event.gained is some(gained) {
     named_by = lives.older_knacks_taking(mythology, gained)
-    span = try mythology.window(Event { gained, used: phrase.needs(gained.animal) })
+    span = try mythology.window(Event {
+      gained,
+      used: phrase.needs(gained.animal) + question.renamed_needs,
+    })
+
     if mythology.tales[span.first..span.last].find_where(tale => shows(tale, gained, named_by))
         is some(at) {
       window.last = min(window.last, span.first + at)
@@ -498,7 +519,8 @@ fn window_for(mythology: Mythology, question: Question, event: Event, turn: Turn
 
   if event.lost is some(lost) {
     named_by = lives.older_knacks_taking(mythology, lost)
-    span = try mythology.window(Event { lost, used: phrase.needs(lost.animal) })
+    span =
+      try mythology.window(Event { lost, used: phrase.needs(lost.animal) + question.renamed_needs })
     if mythology.tales[span.first..span.last].find_last_where(tale => shows(tale, lost, named_by))
         is some(at) {
       window.first = max(window.first, span.first + at + 1)
@@ -509,10 +531,11 @@ fn window_for(mythology: Mythology, question: Question, event: Event, turn: Turn
 }
 
 // Whether the tale's words may have the animal do what takes the feature, or it has one of the
-// knacks that the feature is `named_by`.
+// knacks that the feature is `named_by`. No deed takes a look.
 fn shows(tale: Tale, feature: Feature, named_by: [Feature]) -> Bool {
   if not named_by.is_empty() and lives.mentions(tale, named_by) { return true }
-  (tale.story.hero == feature.animal or tale.story.culprit == feature.animal)
+  feature.look == ""
+    and (tale.story.hero == feature.animal or tale.story.culprit == feature.animal)
     and tale.story.paragraphs.any(paragraph => deeds.takes(paragraph, feature.stem))
 }
 
