@@ -125,3 +125,17 @@ test "the crab bites the cat's tail while the cat has it, and has none of its ow
     == "The Crab can't bite the cat's tail any more, as you can read in \"{won}\"."
   expect talk.say("Does the crab have a tail?").starts_with("No tale tells yet")
 }
+
+const spraying = "Why do elephants spray water with their trunks?"
+
+test "the elephant gets its trunk before it sprays water with it" {
+  earlier: List<Text> = each([], ["Why do elephants spray water?"])
+  expect after(earlier + [spraying]).endings() == ["Trunk", "Water"]
+}
+
+test "the goat fights with its horns while it has them" {
+  talk = after(["The goat has no horns", "Why do goats fight with their horns?"])
+  expect talk.titles()[1..]
+    == ["How the Goat Learned to Fight", "How the Bull Won the Goat's Horns"]
+  expect talk.titles()[0].starts_with("How the Goat ") and talk.endings()[0] == "Horns"
+}
