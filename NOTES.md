@@ -168,6 +168,8 @@ None.
   "lives in a cave with its long tail" gives the tail.
 - "Plays with balls and sticks" only tells of the balls, though each known part in such a list gets
   its tale. What's said of the thing after "that", "with", "because" or "when" is skipped.
+- After "digs with its paws", a later line's loss of the paws comes after the digging, if that line
+  brought the digging's tale. The animal can still dig without them, as the tale doesn't name them.
 - A knack names another animal's part as "the cat's tail", "cat tails" or "the tail of the cat", and
   takes it with its looks. It keeps the child's words, so biting the kitty's tail takes the Cat's,
   but is another knack than biting the cat's. "Bite the cat on the tail" names no owner.

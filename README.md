@@ -107,7 +107,8 @@ digging, and the line that brought it still does.
 ## Doing something with a thing
 "Why do dogs play with balls?" tells of one knack, "How the Dog Learned to Play With Balls". A body
 part that the teller knows gets its own tale, so "Why do dogs dig with their paws?" brings the
-origins of the digging and of the paws. After "play", that also takes a word such as "its" or
+origins of the digging and of the paws. That line's new tales put the digging after the paws are got
+and before they're lost, unless tales already told rule that out. After "play", that also takes a word such as "its" or
 "their", so wool is no part of the Cat.
 
 The teller can't know that gills are a part and twigs aren't, so "Why do fish breathe with gills?"
@@ -236,6 +237,7 @@ src/tangents.stet, src/verbs.stet, src/things.stet, src/inversions.stet, src/mod
 src/becomings.stet, src/favourites.stet, src/namings.stet and src/contests.stet, and
 src/aliases.stet then matches its names to those already told. src/ways.stet has the ways of life,
 src/lives.stet when each lasts, and src/capitals.stet how a home is spelled. src/playthings.stet
-finds the parts that a knack is done with, and src/ownership.stet those that are another animal's. src/standing.stet answers yes-or-no questions, with
+finds the parts that a knack is done with, and src/ownership.stet those that are another animal's.
+src/instruments.stet keeps a knack in order with the animal's own. src/standing.stet answers yes-or-no questions, with
 src/suggestions.stet. To add a mishap, put it in one of the lists in src/lore/, and its deeds in
 src/deeds.stet. The claims are beside the code, with some of their lemmas in src/proofs/.

@@ -50,11 +50,8 @@ pub fn as_told(mythology: Mythology, questions: [Question]) -> List<Question> {
     phrase = with_owner_as_told(spelled, animal, edit animals)
       else with_lender_as_told(spelled, edit animals)
       else spelled
-    named = with_stem_as_told(
-      Question { animal, phrase, is_missing: question.is_missing, loser },
-      edit stems,
-      mythology,
-    )
+    named =
+      with_stem_as_told(Question { ..copy question, animal, phrase, loser }, edit stems, mythology)
     if is_at_cross_purposes(named, stems, mythology) { continue }
     older = if has_bodies { as_told_of_bodies(mythology, named) } else { none }
     asked = older

@@ -133,6 +133,11 @@ test "the elephant gets its trunk before it sprays water with it" {
   expect after(earlier + [spraying]).endings() == ["Trunk", "Water"]
 }
 
+test "it loses its trunk after that, even if the line has the knack twice" (n: u8) {
+  line = "Wug{n}s spray water. They spray water with their trunks"
+  expect after([line, "The wug{n} has no trunk"]).endings() == ["Trunk", "Water", "Trunk"]
+}
+
 test "the goat fights with its horns while it has them" {
   talk = after(["The goat has no horns", "Why do goats fight with their horns?"])
   expect talk.titles()[1..]

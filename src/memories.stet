@@ -103,6 +103,12 @@ fn Scene.use(edit self, features: [Feature]) -> Bool {
   true
 }
 
+fn Scene.use_if_had(edit self, features: [Feature]) {
+  claim @elaborates(old self)
+
+  for feature in features { _ = @use([feature]) }
+}
+
 // Records what the deeds in these words take, or returns false if they can't be done at this time.
 fn Scene.admit(edit self, words: Str) -> Bool {
   @use(
@@ -110,10 +116,17 @@ fn Scene.admit(edit self, words: Str) -> Bool {
   )
 }
 
-// `everyday` are the motives to fall back on, if the past doesn't give one.
-pub fn Scene.draw_on_the_past(edit self, edit rng: Rng, everyday: [Motive] = []) {
+// `everyday` are the motives to fall back on, if the past doesn't give one. The parts that a knack
+// is `done_with` go on record, so that they aren't lost before it later on.
+pub fn Scene.draw_on_the_past(
+  edit self,
+  edit rng: Rng,
+  everyday: [Motive] = [],
+  done_with: [Feature] = [],
+) {
   claim @elaborates(old self)
 
+  @use_if_had(done_with)
   has_past = @plot.mishap.cause != :winning and rng.below(5) > 0
   old_score = if has_past { @old_score(edit rng) } else { none }
   if (old_score else @first_admitted(everyday)) is some(motive) { @plot.motive = motive }

@@ -49,6 +49,10 @@ const asides = "called named made"
 const not_animals = "i you we it he she they what where when there this these those"
 const never_in_names = "why how about say says said called name named than because"
 
+// Where the knack that was just read is among the questions, and whether a "with" has gone on to
+// its parts.
+data Deed { start: Size, end: Size, has_with: Bool = false }
+
 type Reader {
   // The line's capitals, since its words are read in lower case.
   spelling: Typed,
@@ -78,6 +82,7 @@ type Reader {
   is_listing_objects: Bool = false,
   // The latest knack had more than its verb, as "fetch sticks" has.
   follows_an_object: Bool = false,
+  deed: Deed? = none,
   // What follows an "and" may be more of what a part does, as in "wings that flap and flutter".
   is_in_aside: Bool = false,
   // Words of the question have run into the subject, so the clause has been misread.
@@ -331,6 +336,7 @@ fn Reader.read_sentence(edit self, words: [Text]) {
   @is_listing_objects = false
   @follows_an_object = false
   @is_in_aside = false
+  @deed = none
   var start = 0, subject_start = 0, denies_verb = false
 
   // The subject ended at "with" or "that", as in "the cow with spots has horns".
@@ -506,6 +512,9 @@ fn Reader.follow(edit self, link: Link) {
     @is_in_aside = false
   }
 
+  if edit @deed is some(deed) and link == :having { deed.has_with = true }
+  if @deed?.has_with != true or link is not :having | :also { @deed = none }
+
   match link {
     :also => {}
     :which => {
@@ -535,6 +544,7 @@ fn Reader.read_subject(edit self, words: [Text], verb: Text = "") {
   @topic = phrases.body
   @last_part = none
   @verb = none
+  @deed = none
   if is_muddle(words) or words.any(company.is_one_word) { @is_muddled = true }
   joiner = words.find_last_where(word => link_of(word) == :also) else 0
   if clauses.may_name_an_animal(words[..joiner]) { @animals.clear() }
@@ -663,7 +673,10 @@ fn Reader.read_features(edit self, piece: [Text]) {
       return @ask(phrases.knack(Way { ..way, kind: :hate }.as_knack()), is_missing: false)
     }
 
-    return @note(phrase)
+    start = @questions.size
+    @note(phrase)
+    @deed = Deed { start, end: @questions.size }
+    return
   }
 
   // Where an animal is, what it's like and what it's doing aren't features.
@@ -882,6 +895,16 @@ fn Reader.ask(edit self, phrase: Phrase, is_missing: Bool) {
   require not is_missing or phrase.look == ""
 
   @has_feature = true
+  if @deed is some(deed)
+      and deed.has_with
+      and not is_missing
+      and phrase.form is not :whole | :knack {
+    for at in deed.start..deed.end {
+      edit knack = @questions.get(at) else panic("no question is dropped within a sentence")
+      knack.done_with.push(phrase)
+    }
+  }
+
   for animal in @animals {
     rival = @rival else {
       @questions.push(Question { animal, phrase, is_missing })

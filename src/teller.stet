@@ -4,6 +4,7 @@ import random { Rng }
 import unicode
 import ./aliases
 import ./deeds
+import ./instruments
 import ./lives { Turn }
 import ./lore/losses
 import ./memories { Scene }
@@ -27,6 +28,8 @@ pub data Question {
   phrase: Phrase,
   is_missing: Bool = false,
   loser: Text? = none,
+  // The animal's own parts that the line says a knack is done with.
+  done_with: List<Phrase> = [],
   // What the phrase takes, where the book has other names for it.
   renamed_needs: List<Feature> = [],
 } where not is_missing or phrase.look == ""
@@ -207,7 +210,9 @@ fn draft(mythology: Mythology, question: Question, alongside: [Question]) -> Dra
       is_contest = mishap.cause == :winning
       if is_contest and question.prize() is none and stands_in(event, alongside) { continue }
       if not mishap.is_passive and memories.takes_any(event.used, reserved) { break }
-      window = window_for(mythology, question, event, among_rivals) else continue
+      room = window_for(mythology, question, event, among_rivals) else continue
+      (window, is_in_order) = instruments.narrowed(room, event, mythology, alongside)
+      if not (is_in_order or mishap.is_passive) { continue }
 
       // The later of two draws, since a late tale has more of a past to draw on.
       at = max(rng.between(window.first, window.last), rng.between(window.first, window.last))
@@ -229,7 +234,8 @@ fn draft(mythology: Mythology, question: Question, alongside: [Question]) -> Dra
       }
 
       var scene = Scene { mythology, at, plot, event, line: alongside, reserved }
-      scene.draw_on_the_past(edit rng, motives.everyday(is_trick, is_contest, turn))
+      everyday = motives.everyday(is_trick, is_contest, turn)
+      scene.draw_on_the_past(edit rng, everyday, done_with: instruments.of(question, alongside))
       return Draft { at, tale: Tale { event: scene.event, story: scene.plot.narrate(turn) } }
     }
   }
@@ -492,7 +498,8 @@ fn window_for(mythology: Mythology, question: Question, event: Event, turn: Turn
   }
 
   claim if result is some(window) {
-    every at in window.first..=window.last { mythology.has_room(event, at) }
+    window.first <= window.last
+      and every at in window.first..=window.last { mythology.has_room(event, at) }
   }
 
   phrase = question.phrase
