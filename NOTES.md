@@ -30,6 +30,8 @@ None.
 15. No tale has an animal do something with a part before it gets that part, or after it's gone.
 16. When the child names a winner and a loser, in a wording that's understood, no new tale puts
     another animal in the place of either.
+17. Two wordings that share an origin, such as "back feet" and "back paws", are one part wherever
+    it's used, won or lost.
 
 ## Other rules that a user would notice
 - A part and its look are separate features. A curly tail takes two tales, the tail's and then the
@@ -82,7 +84,6 @@ None.
 - What's won has to be a known part or a plural, or come after "its" or an owner, so "won a prize
   from the pig" is no contest. A known verb is an ability, as in "won the lion's roar". Where, when
   and why it was won are skipped. "A striped coat" is two contests, since it means stripes too.
-- If the winner has lost its "back feet" and the loser's tales are of "back paws", there's no tale.
 - A contest that's denied, wished for or only possible is none, and nor is one that an animal has
   with itself. "Did the wug win the pig's wings?" is answered as "Does the wug have wings?" is.
 - "Not pink", "no long tail" and "a tail with no fur" get no tale of a loss. Only whole parts and

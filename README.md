@@ -139,9 +139,9 @@ mythology. If the file can't be read or saved, the program says so and exits wit
 ## What's proved
 Each tale carries a record of what is gained, lost and used in it. The proofs are about those
 records, and not the tale's words. They begin once a line has been read, and its animals and
-features have been matched to those in the book. Reading and matching are only tested. If they miss
-that "back feet" and "back paws" are one part, the proofs count two, and the words can then break
-the rules below. REVIEWS.md has examples.
+features have been matched to those in the book. Reading and matching are only tested. Where the
+records have two names for a part, such as "back feet" and "back paws", the proofs count two parts,
+and keeping them in step is only tested.
 
 In every mythology, it's proved that:
 - No feature has two origins.
@@ -216,6 +216,8 @@ that animal's feature. If no wording does, as can happen after a misread line, n
   it comes before the line's other tales, and which names count as animals. Random conversations
   with contests are read back from their words too.
 - Which animal is the culprit, outside a named contest, and the answer to "where".
+- That a part is got once, lost once and only used between, by any of its names. Random
+  conversations are read back for this, from new books and from an older one.
 - That each wording of a home brings that home's tale after any number of moves, and that a home
   keeps its capitals. Both are tried on random conversations.
 - Understanding English, such as which animal a feature is meant for, and knowing that two

@@ -50,34 +50,57 @@ pub fn as_told(mythology: Mythology, questions: [Question]) -> List<Question> {
     phrase = with_owner_as_told(spelled, animal, edit animals)
       else with_lender_as_told(spelled, edit animals)
       else spelled
-    named =
-      with_stem_as_told(Question { ..copy question, animal, phrase, loser }, edit stems, mythology)
-    if is_at_cross_purposes(named, stems, mythology) { continue }
+    renamed = Question { ..copy question, animal, phrase, loser }
+    named = with_stem_as_told(renamed, edit stems, mythology, told)
     older = if has_bodies { as_told_of_bodies(mythology, named) } else { none }
-    asked = older
-      else as_told_of_a_move(mythology, named)
-      else as_liked(likings, named, mythology)
-      else named
-    told.push(Question { ..asked, renamed_needs: renamed(asked.phrase, animal, edit animals) })
+    told.push(
+      older
+        else as_told_of_a_move(mythology, named)
+        else as_liked(likings, named, mythology)
+        else named
+    )
+  }
+
+  // By now the names are those of the whole line, as well as the book's.
+  for edit question in told {
+    needs = question.phrase.needs(question.animal)
+    borrowed = animals.other_owners(needs, question.animal)
+    question.renamed_needs = borrowed + stems.other_stems(needs + borrowed)
   }
 
   told
 }
 
-// A knack keeps the child's words, so to bite "the kitty's tail" takes the Cat's tail as well.
-// Returns what the animal's feature takes, where the book has another name for it.
-pub fn renamed_needs(mythology: Mythology, phrase: Phrase, animal: Str) -> List<Feature> {
-  if not phrase.names_an_owner() { return [] }
-  var animals = animals_in(mythology)
-  renamed(phrase, animal, edit animals)
+// Returns the animal's feature and all that it takes, under every name that the book has for them.
+pub fn by_every_name(mythology: Mythology, phrase: Phrase, animal: Str) -> List<Feature> {
+  var features = [phrase.of(animal)] + phrase.needs(animal)
+  if phrase.names_an_owner() {
+    var animals = animals_in(mythology)
+    features.append(animals.other_owners(features, animal))
+  }
+
+  features + other_names(mythology, features)
 }
 
-fn renamed(phrase: Phrase, animal: Str, edit animals: Names) -> List<Feature> {
+// A knack keeps the child's words, so to bite "the kitty's tail" takes the Cat's tail as well.
+fn Names.other_owners(edit self, needs: [Feature], doer: Str) -> List<Feature> {
   var found = List<Feature>()
-  for need in phrase.needs(animal) {
-    if need.animal == animal { continue }
-    owner = animals.settle(animal_meant_by(need.animal), need.animal, usual_name(need.animal))
+  for need in needs {
+    if need.animal == doer { continue }
+    owner = @settle(animal_meant_by(need.animal), need.animal, usual_name(need.animal))
     if owner != need.animal { found.push(Feature { ..need, animal: owner }) }
+  }
+
+  found
+}
+
+fn Names.other_stems(self, features: [Feature]) -> List<Feature> {
+  var found = List<Feature>()
+  for feature in features {
+    if is_an_ability(feature) { continue }
+    for stem in @by_meaning.get(stem_meant_by(feature)) else continue {
+      if stem != feature.stem { found.push(Feature { ..feature, stem }) }
+    }
   }
 
   found
@@ -150,36 +173,91 @@ pub fn with_capitals(phrase: Phrase, mythology: Mythology, line: [Question] = []
   if phrase.is_home() { spellings_in(mythology, line).given_to(phrase) } else { phrase }
 }
 
-fn with_stem_as_told(question: Question, edit stems: Names, mythology: Mythology) -> Question {
-  typed = question.phrase.stem
-  meaning = meaning_of(question.feature(), question.phrase)
+// `line` is what has been asked so far.
+fn with_stem_as_told(
+  question: Question,
+  edit stems: Names,
+  mythology: Mythology,
+  line: [Question],
+) -> Question {
+  (phrase, typed) = (question.phrase, question.phrase.stem)
+  meaning = meaning_of(question.feature(), phrase)
 
-  // If the Pig has "back paws", those are the "back feet" that are won from it.
-  losers = question.loser.map(loser => stem_meant_by(question.phrase.of(loser)))
-  usual = if losers is some(lost) { stems.settle(lost, typed, usual: typed) } else { copy typed }
-  var stem = stems.settle(meaning, typed, usual)
-
-  // An older file may have a way of life's origin in one wording, and its loss in another.
-  if stems.by_meaning.get(meaning) is some(all)
-      and all.size > 1
-      and question.phrase.way() is not none {
-    stem = ([stem] + all).first_where(other => {
-      reworded = question.with_stem(other)
-      mythology.tales.any(tale => reworded.is_answered_by(tale))
-    }) else stem
+  // A contest's record has one name for its part, so once anybody has "back paws", all do.
+  usual = if phrase.is_compound() {
+    stems.settle(part_meant_by(typed), typed, usual: typed)
+  } else {
+    copy typed
   }
 
+  var stem = stems.settle(meaning, typed, usual)
+
+  // An older file may have an origin in one wording, and its loss in another.
+  if stems.by_meaning.get(meaning) is some(all)
+      and all.size > 1
+      and (phrase.form != :knack or phrase.way() is not none) {
+    stem = stem_with_a_tale([stem] + all, question, mythology, line) else stem
+  }
+
+  if question.loser is some(loser) { stems.add(stem_meant_by(phrase.of(loser)), stem) }
   question.with_stem(stem)
 }
 
-// A contest's record has one name for its part, so it can't be told if the winner has lost "back
-// feet" and the loser's tales are of "back paws". With an origin, the winner is refused anyway.
-fn is_at_cross_purposes(question: Question, stems: Names, mythology: Mythology) -> Bool {
-  prize = question.prize() else return false
-  stems.by_meaning.get(stem_meant_by(prize)) is some(told)
-    and not told.has(prize.stem)
-    and mythology.loss_of(question.feature()) is not none
-    and mythology.origin_of(question.feature()) is none
+// A look or a contest goes by the name of the part's origin, if it has no tale of its own.
+fn stem_with_a_tale(
+  stems: [Text],
+  question: Question,
+  mythology: Mythology,
+  line: [Question],
+) -> Text? {
+  Question { animal, is_missing, .. } = question
+  for asked in [copy question, Question { animal, phrase: question.phrase.bare(), is_missing }] {
+    for stem in stems {
+      reworded = asked.with_stem(stem)
+      if mythology.tales.any(tale => reworded.is_answered_by(tale)) { return stem }
+    }
+  }
+
+  line.first_where(earlier => {
+    stems.has(earlier.phrase.stem)
+      and ((earlier.animal, earlier.is_missing) == (animal, is_missing)
+        or (is_missing and earlier.loser == animal))
+  })?.phrase.stem
+}
+
+// Returns the parts under each other name that the book's records have for them, as they may have
+// the Bear's "back feet" as its "back paws".
+pub fn other_names(mythology: Mythology, features: [Feature]) -> List<Feature> {
+  parts = features.filter(feature => not is_an_ability(feature))
+  if parts.is_empty() { return [] }
+  owners = Set.of(parts.map(part => part.animal))
+  var recorded = Set<Feature>()
+  for tale in mythology.tales {
+    if tale.event.gained is some(gained) and owners.has(gained.animal) { recorded.add(gained) }
+    if tale.event.lost is some(lost) and owners.has(lost.animal) { recorded.add(lost) }
+    for used in tale.event.used {
+      if owners.has(used.animal) { recorded.add(used) }
+    }
+  }
+
+  var names = Names {}
+  for feature in recorded {
+    if not is_an_ability(feature) { names.add(stem_meant_by(feature), feature.stem) }
+  }
+
+  names.other_stems(parts)
+}
+
+fn is_an_ability(feature: Feature) -> Bool { feature.stem.starts_with("to ") }
+
+// Returns the position of the first tale in which the feature is lost, by any of its names.
+pub fn loss_of(mythology: Mythology, feature: Feature) -> Size? {
+  claim if result is some(at) { at < mythology.tales.size }
+
+  names = [feature] + other_names(mythology, [feature])
+  mythology.tales.find_where(
+    tale => tale.event.lost is some(lost) and names.any(name => lost.underlies(name))
+  )
 }
 
 // In a file with both a Bunny and a Rabbit, a feature that either has a tale of stays that one's,
@@ -329,6 +407,8 @@ fn rivals() -> List<Text> {
 
 pub fn are_one_animal(a: Str, b: Str) -> Bool { animal_meant_by(a) == animal_meant_by(b) }
 
+pub fn are_one_part(a: Str, b: Str) -> Bool { part_meant_by(a) == part_meant_by(b) }
+
 // Whether two features are one, whichever names they go by.
 pub fn mean_the_same(a: Feature, b: Feature) -> Bool {
   are_one_animal(a.animal, b.animal)
@@ -378,6 +458,7 @@ fn stems_in(mythology: Mythology) -> Names {
       // A move's phrase is only of the new home. The old one is named by its own origin.
       if changed is some(feature) and feature.stem == tale.story.phrase.stem {
         names.add(meaning_of(feature, tale.story.phrase), feature.stem)
+        if tale.story.phrase.is_compound() { names.add(part_meant_by(feature.stem), feature.stem) }
       }
     }
   }
@@ -515,8 +596,10 @@ fn stem_meant_by(feature: Feature) -> Text {
     knack = words.filter(word => word is not "a" | "an" | "the").join(" ")
     if words.get(1) == "live" { knack } else { knack.replace(" with its ", " with ") }
   } else {
-    words.map(word => phrases.stem_of(word)).join(" ")
+    part_meant_by(feature.stem)
   }
 
   "{feature.animal}: {plain}"
 }
+
+fn part_meant_by(stem: Str) -> Text { stem.words().map(word => phrases.stem_of(word)).join(" ") }

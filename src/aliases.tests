@@ -150,3 +150,18 @@ test "an animal digs with its back paws while it has its back feet" (n: u8) {
     expect own.size == 3 and own[1].ends_with("Learned to Dig")
   }
 }
+
+test "no later tale draws on a part that was got by one name and lost by another" (n: u8) {
+  var talk = reopened(back_feet)
+  for more in 0..Int(n) % 5 { _ = talk.say("The yak has a wibble{more}") }
+  _ = talk.say("The zorb won the pig's back feet")
+  for more in 0..12 { _ = talk.say("The pig is wibbly{more}") }
+  History { losses, uses, .. } = history_of("pig", talk)
+  expect losses.size == 1 and uses.all(at => at < losses[0])
+  expect not plainly(talk.mythology.tales[losses[0]].story.paragraphs[2]).contains("waggled")
+}
+
+test "a name that's new on the line counts as one that the book has" (n: u8) {
+  line = "The wug{n} has no back paws. The flea lives on the wug{n}'s back foot"
+  expect after([line]).endings() == ["Foot", "Paws"]
+}

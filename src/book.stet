@@ -1,6 +1,7 @@
 // Lays tales out for reading.
 import unicode
 import unicode/wrapping
+import ./aliases
 import ./english { the }
 import ./lives
 import ./mythology { Mythology, Tale }
@@ -81,7 +82,7 @@ pub fn placement(mythology: Mythology, at: Size) -> Text? {
 // Says what became of the feature that was gained in a tale, if it has since been lost.
 pub fn later_loss(mythology: Mythology, tale: Tale) -> Text? {
   gained = try tale.event.gained
-  end = try (mythology.loss_of(gained)
+  end = try (aliases.loss_of(mythology, gained)
     else lives.end_of(mythology, gained.animal, tale.story.phrase))
   loss = mythology.tales[end].story
   "But it didn't last, as you can read in \"{loss.title}\"."

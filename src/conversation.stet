@@ -215,10 +215,11 @@ fn reply_to(mythology: Mythology, questions: [Question]) -> Text {
 fn reasons_against(mythology: Mythology, contest: Question, loser: Str) -> List<(Text, Question)> {
   (winner, phrase) = (contest.animal, contest.phrase)
   var reasons = List<(Text, Question)>()
-  for (deed, instead) in [
-    (phrase.as_gain(), Question { animal: winner, phrase }),
-    (phrase.as_loss(), Question { animal: loser, phrase: phrase.bare(), is_missing: true }),
-  ] {
+  for instead in aliases.as_told(mythology, [
+    Question { animal: winner, phrase },
+    Question { animal: loser, phrase: phrase.bare(), is_missing: true },
+  ]) {
+    deed = if instead.is_missing { phrase.as_loss() } else { phrase.as_gain() }
     if mythology.tales.any(tale => instead.is_answered_by(tale)) {
       reason = "But {the(instead.animal)} {deed} another way! What has been told stays true."
       reasons.push((reason, instead))

@@ -42,7 +42,9 @@ fn windows_for(event: Event, mythology: Mythology, knack: Question) -> List<Wind
   if knack.done_with.is_empty() { return [] }
   (parts, least) = (parts_in(knack), knack.least_event())
   if (if knack.is_missing { event.lost } else { event.gained }) == knack.feature() {
-    return parts.filter_map(part => mythology.window(Event { used: [part] }))
+    return (parts + aliases.other_names(mythology, parts)).filter_map(
+      part => mythology.window(Event { used: [part] })
+    )
   }
 
   gives_one = event.gained is some(gained) and aliases.has_same(parts, gained)

@@ -18,7 +18,8 @@ pub fn end_of(mythology: Mythology, animal: Str, phrase: Phrase) -> Size? {
   claim if result is some(at) { at < mythology.tales.size and phrase.way() is not none }
 
   way = try phrase.way()
-  needed = [phrase.of(animal)] + way.needs(animal)
+  needs = way.needs(animal)
+  needed = [phrase.of(animal)] + needs + aliases.other_names(mythology, needs)
   loss = mythology.tales.find_where(tale => {
     // An older file may have the loss in other words.
     tale.event.lost is some(lost)

@@ -178,11 +178,10 @@ fn Scene.use_feature(
 
   phrase = try rng.choice(gains)
   if lives.end_of(@mythology, animal, phrase) is some(end) and end < @at { return none }
-  features =
-    [phrase.of(animal)] + phrase.needs(animal) + aliases.renamed_needs(@mythology, phrase, animal)
+  features = aliases.by_every_name(@mythology, phrase, animal)
 
   // The part that this tale is about may be gone by the time that it's mentioned.
-  if features.any(feature => feature.stem == @plot.phrase.stem) { return none }
+  if features.any(used => aliases.are_one_part(used.stem, @plot.phrase.stem)) { return none }
   if phrase.is_home() and animal == @plot.hero and @plot.phrase.is_home() { return none }
   if @use(features) { aliases.with_capitals(phrase, @mythology, @line) } else { none }
 }

@@ -193,6 +193,9 @@ pub fn Phrase.own_needs(self, animal: Str) -> List<Feature> {
   stems.map(stem => Feature { animal, stem })
 }
 
+// As "tail feathers" are.
+pub fn Phrase.is_compound(self) -> Bool { @form != :knack and @stem.has(' ') }
+
 pub fn Phrase.is_count(self) -> Bool { vocabulary.count_in(@look) is not none }
 
 pub fn Phrase.is_inborn(self) -> Bool {

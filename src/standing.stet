@@ -61,10 +61,13 @@ fn standing_of(mythology: Mythology, question: Question) -> Standing {
 
   // Anything else is said to be gone just when a tale takes it away, and then that tale is named.
   claim if result is not :lives_elsewhere {
-    (result is :lost(_)) == any tale in tales { takes_away(tale, question) }
+    (result is :lost(_)) == any tale in tales { takes_away(tale, question, mythology) }
   }
 
-  claim if result is :lost(at) { at < tales.size and takes_away(tales[at], question) }
+  claim if result is :lost(at) {
+    at < tales.size and takes_away(tales[at], question, mythology)
+  }
+
   claim if result is :ended(_) { question.phrase.way() is not none }
   claim if result is :has_opposite(at) { at < tales.size and gives_opposite(tales[at], question) }
 
@@ -93,7 +96,7 @@ fn standing_of(mythology: Mythology, question: Question) -> Standing {
     return :lives_elsewhere
   }
 
-  needs = question.needs()
+  needs = question.needs() + aliases.other_names(mythology, [asked])
   loss = mythology.tales.find_where(tale => {
     tale.event.lost is some(lost) and (lost.underlies(asked) or needs.has(lost))
   })
@@ -137,11 +140,13 @@ fn shows(tale: Tale, feature: Feature) -> Bool {
 
 // The terms that the claims use.
 
-// Whether the animal loses the feature in this tale, or its part, or anything that it takes.
-spec fn takes_away(tale: Tale, question: Question) -> Bool {
+// Whether the animal loses the feature in this tale, by any name, or its part, or anything that it
+// takes.
+spec fn takes_away(tale: Tale, question: Question, mythology: Mythology) -> Bool {
   tale.event.lost is some(lost)
     and (lost == question.feature()
       or lost == Feature { ..question.feature(), look: "" }
+      or aliases.other_names(mythology, [question.feature()]).has(lost)
       or question.needs().has(lost))
 }
 

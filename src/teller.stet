@@ -171,8 +171,11 @@ pub fn opposite_of(mythology: Mythology, question: Question) -> Size? {
 // this is a look for a part that its winner hasn't got.
 pub fn Question.is_thwarted(self, mythology: Mythology) -> Bool {
   if @loser is none { return false }
-  if @prize() is not none {
-    return window_for(mythology, self, @least_event(), none) is none
+  if @prize() is some(prize) {
+    return aliases.loss_of(mythology, prize) is not none
+      or aliases.other_names(mythology, [@feature()])
+        .any(name => mythology.origin_of(name) is not none)
+      or window_for(mythology, self, @least_event(), none) is none
   }
 
   @phrase.look != "" and mythology.origin_of(@phrase.bare().of(@animal)) is none
@@ -512,23 +515,23 @@ fn window_for(mythology: Mythology, question: Question, event: Event, turn: Turn
   // No deed takes a way of life.
   if phrase.way() is not none { return window }
   if event.gained is some(gained) {
-    named_by = lives.older_knacks_taking(mythology, gained)
+    signs = signs_of(mythology, gained)
     span = try mythology.window(Event {
       gained,
       used: phrase.needs(gained.animal) + question.renamed_needs,
     })
 
-    if mythology.tales[span.first..span.last].find_where(tale => shows(tale, gained, named_by))
+    if mythology.tales[span.first..span.last].find_where(tale => shows(tale, gained, signs))
         is some(at) {
       window.last = min(window.last, span.first + at)
     }
   }
 
   if event.lost is some(lost) {
-    named_by = lives.older_knacks_taking(mythology, lost)
+    signs = signs_of(mythology, lost)
     span =
       try mythology.window(Event { lost, used: phrase.needs(lost.animal) + question.renamed_needs })
-    if mythology.tales[span.first..span.last].find_last_where(tale => shows(tale, lost, named_by))
+    if mythology.tales[span.first..span.last].find_last_where(tale => shows(tale, lost, signs))
         is some(at) {
       window.first = max(window.first, span.first + at + 1)
     }
@@ -537,10 +540,15 @@ fn window_for(mythology: Mythology, question: Question, event: Event, turn: Turn
   if window.first <= window.last { window } else { none }
 }
 
-// Whether the tale's words may have the animal do what takes the feature, or it has one of the
-// knacks that the feature is `named_by`. No deed takes a look.
-fn shows(tale: Tale, feature: Feature, named_by: [Feature]) -> Bool {
-  if not named_by.is_empty() and lives.mentions(tale, named_by) { return true }
+// What else in a record means that the animal has the feature at that time.
+fn signs_of(mythology: Mythology, feature: Feature) -> List<Feature> {
+  aliases.other_names(mythology, [feature]) + lives.older_knacks_taking(mythology, feature)
+}
+
+// Whether the tale's words may have the animal do what takes the feature, or its record has one of
+// the feature's `signs`. No deed takes a look.
+fn shows(tale: Tale, feature: Feature, signs: [Feature]) -> Bool {
+  if not signs.is_empty() and lives.mentions(tale, signs) { return true }
   feature.look == ""
     and (tale.story.hero == feature.animal or tale.story.culprit == feature.animal)
     and tale.story.paragraphs.any(paragraph => deeds.takes(paragraph, feature.stem))
