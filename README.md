@@ -236,7 +236,7 @@ src/mythology.stet has the rules, and src/teller.stet makes up tales and places 
 by src/sentences.stet, src/clauses.stet and src/reading.stet, in that order, with help from
 src/wordings.stet, src/preferences.stet, src/wishes.stet, src/company.stet, src/doings.stet,
 src/tangents.stet, src/verbs.stet, src/things.stet, src/inversions.stet, src/modifiers.stet,
-src/becomings.stet, src/favourites.stet, src/namings.stet and src/contests.stet, and
+src/becomings.stet, src/favourites.stet, src/namings.stet, src/lacks.stet and src/contests.stet, and
 src/aliases.stet then matches its names to those already told. src/ways.stet has the ways of life,
 src/lives.stet when each lasts, and src/capitals.stet how a home is spelled. src/playthings.stet
 finds the parts that a knack is done with, and src/ownership.stet those that are another animal's.

@@ -114,6 +114,7 @@ fn Wording.reworded(self, words: [Text], told: Names, it: Text?) -> (List<Text>,
     start = after.find_where(word => link_of(word) != :also) else break
     if start == 0 { break }
     next = after[start..]
+    if @verb == :lost and next is ["no", ..] { next = next[1..] }  // Each item has one by now.
   }
 
   var later: Text? = none
@@ -177,7 +178,7 @@ fn Wording.item_at(
 }
 
 // Returns the position of the next verb, question or link, other than one in "black and white".
-fn end_of_piece(words: [Text]) -> Size {
+pub fn end_of_piece(words: [Text]) -> Size {
   for at, word in words {
     joins_looks = link_of(word) == :also
       and is_look(words.get(at - 1) else "")
@@ -243,7 +244,7 @@ fn as_one_piece(words: [Text]) -> List<Text> {
   words.filter(word => link_of(word) is none and word != "own")
 }
 
-fn is_its(word: Text) -> Bool { word is "its" | "his" | "her" | "their" }
+pub fn is_its(word: Text) -> Bool { word is "its" | "his" | "her" | "their" }
 
 // "Wings", "gills" and "its zorble" are, but not "the race", "its roar", "its fear of claws" or
 // the "power" before "to fly".

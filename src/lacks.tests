@@ -121,3 +121,5 @@ test "a verb that the reader doesn't know ends the list too" {
   verb = each("grows", "gained", "kept its", "sprouted some", "found")
   expect not heard("The pig lost its tail and {verb} wings and horns").contains("not horns")
 }
+
+expect not heard("I made up a wug that lost its tail and its nose is long").contains("not nose")

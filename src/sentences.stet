@@ -2,6 +2,7 @@
 import unicode
 import ./company
 import ./english
+import ./lacks
 import ./lists
 import ./reading
 import ./vocabulary { is_among }
@@ -96,7 +97,7 @@ fn words_of(sentence: Str) -> List<Text> {
     }
   }
 
-  wordings.in_plain_words(words)
+  lacks.plainly(wordings.in_plain_words(words))
 }
 
 pub fn without_lead_in(words: [Text]) -> [Text] {

@@ -113,7 +113,7 @@ fn with_fear(lead: [Text], words: [Text], context: Context) -> List<Text>? {
   if is_noun { before + [wish] } else { lead + words[..1] }
 }
 
-fn is_a_fear(word: Text) -> Bool { singular(word) is "fear" | "phobia" | "dread" | "terror" }
+pub fn is_a_fear(word: Text) -> Bool { singular(word) is "fear" | "phobia" | "dread" | "terror" }
 
 // If the words begin with "afraid of" or the like, returns what follows.
 fn after_fear(words: [Text]) -> [Text]? {

@@ -38,25 +38,26 @@ const longest_wording = 3
 const longest_number = 20  // Any number below a billion takes fewer words.
 
 table plainer(words: Str) -> Str? {
-  "lose" or "loses" or "lost" or "lack" or "lacks" or "lacked" or "missing" => "has no"
-  "without"                               => "with no"
-  "no longer"                             => "not"
-  "able to"                               => "can"
-  "unable to"                             => "can not"
-  "anymore" or "any more" or "any longer" => ""
+  "lack"                                     => "lose"
+  "lost" or "lacks" or "lacked" or "missing" => "loses"
+  "without"                                  => "with no"
+  "no longer"                                => "not"
+  "able to"                                  => "can"
+  "unable to"                                => "can not"
+  "anymore" or "any more" or "any longer"    => ""
   "will" or "would" or "shall" or "should" or "must" or "might" => "did"
   "used to" or "have to" or "has to" or "need to" or "needs to" => "did"
-  "became" or "becomes" or "becoming"     => "become"
+  "became" or "becomes" or "becoming"        => "become"
   "get to be" or "gets to be" or "got to be" or "gotten to be" => "become"
   "come to be" or "came to be" or "grow to be" or "grew to be" => "become"
-  "is used to"                            => "is used for"
-  "are used to"                           => "are used for"
+  "is used to"                               => "is used for"
+  "are used to"                              => "are used for"
   "why on earth" or "why ever" or "why exactly" => "why"
   "how on earth" or "how ever" or "how exactly" => "how"
-  "as well as" or "so that"               => "and"
-  "as well"                               => "too"
-  "while the"                             => "and the"
-  else                                    => none
+  "as well as" or "so that"                  => "and"
+  "as well"                                  => "too"
+  "while the"                                => "and the"
+  else                                       => none
 }
 
 pub fn in_plain_words(words: [Text]) -> List<Text> {
