@@ -32,6 +32,8 @@ None.
     another animal in the place of either.
 17. Two wordings that share an origin, such as "back feet" and "back paws", are one part wherever
     it's used, won or lost.
+18. An animal is never given a part that the child only said it lost, and never loses one because
+    the child said that it didn't.
 
 ## Other rules that a user would notice
 - A part and its look are separate features. A curly tail takes two tales, the tail's and then the
@@ -84,8 +86,12 @@ None.
 - What's won has to be a known part or a plural, or come after "its" or an owner, so "won a prize
   from the pig" is no contest. A known verb is an ability, as in "won the lion's roar". Where, when
   and why it was won are skipped. "A striped coat" is two contests, since it means stripes too.
-- A contest that's denied, wished for or only possible is none, and nor is one that an animal has
-  with itself. "Did the wug win the pig's wings?" is answered as "Does the wug have wings?" is.
+- Losing or winning that's denied or only possible gives no tale, and nor does "isn't missing",
+  "lost no teeth", "can't win races" or the end of "lost its tail but not its wings". The rest of
+  the sentence is still read. "Didn't get its tail from" anything is such a winning, but "didn't get
+  a tail" is a lack.
+- A contest that's wished for is none, and nor is one that an animal has with itself.
+  "Did the wug win the pig's wings?" is answered as "Does the wug have wings?" is.
 - "Not pink", "no long tail" and "a tail with no fur" get no tale of a loss. Only whole parts and
   abilities can be missing, and only from the whole animal.
 - An animal that's only compared, as in "and so does the horse" or "but not the horse", gets no

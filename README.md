@@ -59,6 +59,10 @@ as "took its wings from" or "got the pig's wings".
 What has been told stays true. If the Wug already got its wings another way, or the Pig lost its
 own, the teller says so and tells that tale again.
 
+"The snake lost its arms and legs" loses both. Losing or winning that's said with "not", "n't",
+"never", "almost", "nearly" or "might" brings no tale, and is answered like any sentence that isn't
+understood.
+
 ## Ways of life
 You can ask how an animal lives, too:
 
@@ -236,7 +240,7 @@ src/mythology.stet has the rules, and src/teller.stet makes up tales and places 
 by src/sentences.stet, src/clauses.stet and src/reading.stet, in that order, with help from
 src/wordings.stet, src/preferences.stet, src/wishes.stet, src/company.stet, src/doings.stet,
 src/tangents.stet, src/verbs.stet, src/things.stet, src/inversions.stet, src/modifiers.stet,
-src/becomings.stet, src/favourites.stet, src/namings.stet, src/lacks.stet and src/contests.stet, and
+src/becomings.stet, src/favourites.stet, src/namings.stet, src/hedges.stet, src/lacks.stet and src/contests.stet, and
 src/aliases.stet then matches its names to those already told. src/ways.stet has the ways of life,
 src/lives.stet when each lasts, and src/capitals.stet how a home is spelled. src/playthings.stet
 finds the parts that a knack is done with, and src/ownership.stet those that are another animal's.

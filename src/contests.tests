@@ -127,6 +127,7 @@ test "nothing is won that's no part, or has no loser, or hasn't happened" {
       "The wug never won the pig's wings and horns",
       "Why didn't the wug and the zorb win the pig's wings?",
       "The wug nearly won the pig's wings",
+      "The wug didn't get its wings from the pig",
       "The wug tried to win the pig's wings",
       "The wug wants to fly and win the pig's wings",
       "Who won the pig's wings?",
@@ -173,7 +174,6 @@ test heard {
   "The wug got its power to fly from the bat"      => "wug power"
   "The wug got its sting from the bee"             => "wug sting from the bee"
   "The wug learned to fly from the bat"            => "wug fly from the bat"
-  "The wug didn't get its wings from the pig"      => "wug not wings"
   "The pig lost its wings to the zorb"             => "pig not wings"
   "The pig lost its blue wings to the wind"        => ""
   "The pig lost its wings to the pig"              => "pig not wings"

@@ -7,7 +7,7 @@ import ./sentences { is_article, link_of }
 import ./vocabulary { is_among, is_common_animal }
 
 // "Will" and "would" have become "did" by now.
-const opening_verbs = "do does did is are was were has have can could"
+pub const opening_verbs = "do does did is are was were has have can could"
 
 // As much of a question as it takes to see that it has a subject.
 const longest_subject = 12

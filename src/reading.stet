@@ -658,6 +658,7 @@ fn Reader.read_label(edit self, words: [Text], needs_feature: Bool = true) {
 fn Reader.read_features(edit self, piece: [Text]) {
   var words = content_of(piece)
   if words.has(verbs.wish) { return @read_wish() }
+  if words.has(verbs.denied) { return @skip_denial() }
   if words.first() == "to" { _ = words.remove(0) }
   if company.is_one_word(words.first() else "") { return }
   if words.first() is some(first) and (@verb == :can or sentences.is_verb_form(first)) {
@@ -734,6 +735,13 @@ fn Reader.read_wish(edit self) {
   @has_feature = true
   @is_negated = false
   @animals.retain(animal => not clauses.is_about_asking(animal))
+}
+
+// Unless the clause has a feature too, it isn't understood, and "it" is then nobody.
+fn Reader.skip_denial(edit self) {
+  @describe(phrases.body)
+  @has_name = false
+  @is_negated = false
 }
 
 // Leaves the lion out of "the head of a lion", the gold out of "horns of gold", and the coat out of

@@ -2,6 +2,7 @@
 import unicode
 import ./company
 import ./english
+import ./hedges
 import ./lacks
 import ./lists
 import ./reading
@@ -97,7 +98,7 @@ fn words_of(sentence: Str) -> List<Text> {
     }
   }
 
-  lacks.plainly(wordings.in_plain_words(words))
+  lacks.plainly(hedges.plainly(wordings.in_plain_words(words)))
 }
 
 pub fn without_lead_in(words: [Text]) -> [Text] {

@@ -1,4 +1,5 @@
 // Finds where a sentence comes back from words that give no tale, such as what an animal wants.
+import ./contests
 import ./english { is_plural }
 import ./reading { conjunctions, content_of }
 import ./sentences { first_link, link_of }
@@ -79,7 +80,8 @@ pub fn has_a_subject(words: [Text]) -> Bool {
 
   for at in 1..min(end, verbs.longest_subject) {
     if is_among(words[at], helping_verbs) { return true }  // "but wolves do not"
-    if words[at] is not "fly" | "flies" and verbs.begins_with_a_verb(words[at..end]) { return true }
+    is_a_noun = words[at] is "fly" | "flies" or contests.is_its(words[at - 1])  // "its roar"
+    if not is_a_noun and verbs.begins_with_a_verb(words[at..end]) { return true }
   }
 
   false

@@ -15,6 +15,9 @@ const mark = "_"
 // Stands for all of "wants to fly", as a verb that gives no tale.
 pub const wish = "{mark}wish"
 
+// Stands for all of "never lost its tail", as a verb that isn't understood.
+pub const denied = "{mark}denied"
+
 pub fn is_marked(word: Str) -> Bool { word.starts_with(mark) }
 
 pub fn marked(verb: Str) -> Text { "{mark}{verb}" }

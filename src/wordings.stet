@@ -7,7 +7,7 @@ import ./sentences { is_article, link_of }
 import ./vocabulary { is_among, is_known_adjective, is_known_look, is_known_part }
 import ./wishes
 
-const negatable = "do does did is are was were has have had could would should must"
+const negatable = "do does did is are was were has have had could would should must might"
 
 // Spells out a contraction, whether or not it has its apostrophe.
 pub fn spelled_out(word: Str) -> List<Text> {
@@ -45,7 +45,7 @@ table plainer(words: Str) -> Str? {
   "able to"                                  => "can"
   "unable to"                                => "can not"
   "anymore" or "any more" or "any longer"    => ""
-  "will" or "would" or "shall" or "should" or "must" or "might" => "did"
+  "will" or "would" or "shall" or "should" or "must" => "did"
   "used to" or "have to" or "has to" or "need to" or "needs to" => "did"
   "became" or "becomes" or "becoming"        => "become"
   "get to be" or "gets to be" or "got to be" or "gotten to be" => "become"
