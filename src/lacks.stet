@@ -67,7 +67,8 @@ fn Losses.reworded(edit self, words: [Text]) -> List<Text> {
     }
 
     joints = rest[..rest.find_where(word => link_of(word) != :also) else rest.size]
-    if joints.is_empty() or joints.has("but") { return plain + rest }
+    turns = joints.has("but") and rest.get(joints.size) != "also"
+    if joints.is_empty() or turns { return plain + rest }
     (lead, next) = @lead_for(rest[joints.size..]) else return plain + rest
     plain.append(joints + lead)
     rest = next
@@ -81,7 +82,10 @@ fn Losses.lead_for(edit self, spoken: [Text]) -> (List<Text>, [Text])? {
 
   words = if spoken is ["then" | "later", ..] { spoken[1..] } else { spoken }
   item = words[..contests.end_of_piece(words)]
-  if item is [word] and is_about_asking(word) { return ([], words) }  // ", Mummy,"
+
+  // As in ", Mummy," or ", in a storm,".
+  is_aside = item is [word] and is_about_asking(word)
+  if is_aside or item.first() is some("in" | "on" | "at") { return ([], words) }
   has_verb = words.get(item.size) is some(next)
     and link_of(next) is not some(:also | :which | :having)
     and next is not "why" | "how"

@@ -114,6 +114,7 @@ test heard {
   "The pig lost its tail to the cow and its roar"           => "cow < pig tail; pig not roar"
   "The pig lost its tail and the zorb its horns and wings"  => "pig not tail; zorb not horns; zorb not wings"
   "The pig lost its tail and won the cow's horns and wings" => "pig < cow horns; pig < cow wings; pig not tail"
+  "The pig lost its tail, but also its ears"                => "pig not tail; pig not ears"
   "The pig wants to lose its tail and ears"                 => ""
 }
 
@@ -123,3 +124,4 @@ test "a verb that the reader doesn't know ends the list too" {
 }
 
 expect not heard("I made up a wug that lost its tail and its nose is long").contains("not nose")
+expect heard("The pig lost its tail, in a storm, and its ears").ends_with("pig not ears")
