@@ -3,6 +3,7 @@ import ./mythology { Event }
 import ./narration { Story }
 import ./phrases
 import ./reading
+import ./talks { after }
 
 fn book_after(line: Str) -> Mythology {
   var mythology = Mythology()
@@ -70,4 +71,26 @@ test "of two opposites in an older file, the later one stands" {
   expect mythology.insert(1, Tale { event: Event { gained: slow.of("wug") }, story })
   expect verdict(mythology, "Is the wug slow?") == "The Wug is slow"
   expect verdict(mythology, "Is the wug fast?") == "The Wug isn't fast"
+}
+
+test "the ostrich that can't fly like other birds isn't said to fly" {
+  var talk = after(["Why can't ostriches fly like other birds?"])
+  loss = "How the Ostrich Lost Its Power to Fly Like Other Birds"
+  expect talk.titles() == [loss]
+  expect talk.say("Can ostriches fly?").starts_with("No tale tells yet")
+  expect talk.say("Can ostriches fly like other birds?")
+    == "The Ostrich can't fly like other birds any more, as you can read in \"{loss}\"."
+  origin = talk.say("Why can ostriches fly?").cut_text(" ---").0
+  expect talk.say("Can ostriches fly?") == "The Ostrich can fly, as you can read in \"{origin}\"."
+}
+
+test "the pig that can't fly isn't said to have wings, but the frog that swims under water swims" {
+  var talk = after(["Why can't pigs fly?"])
+  expect talk.say("Do pigs have wings?").starts_with("No tale tells yet")
+  expect talk.say("Can pigs fly?").starts_with("The Pig can't fly any more,")
+  _ = talk.say("Why do pigs have wings?")
+  expect talk.say("Do pigs have wings?").starts_with("The Pig has wings,")
+
+  talk = after(["Why can frogs swim under water?"])
+  expect talk.say("Can frogs swim?").starts_with("The Frog can swim,")
 }
