@@ -94,3 +94,63 @@ test "the pig that can't fly isn't said to have wings, but the frog that swims u
   talk = after(["Why can frogs swim under water?"])
   expect talk.say("Can frogs swim?").starts_with("The Frog can swim,")
 }
+
+// A knack, and the questions that having it would answer with a yes.
+const signs: List<(Text, List<Text>)> = [
+  ("fly", ["have wings"]),
+  ("fly like other birds", ["fly", "have wings"]),
+  ("walk", ["have legs"]),
+  ("walk on land", ["walk", "have legs"]),
+  ("talk like people", ["talk", "have a mouth"]),
+  ("see in the dark", ["see", "have eyes"]),
+  ("dig holes", ["dig"]),
+  ("wag its tail", ["have a tail"]),
+  ("bite the cat's tail", ["bite", "have teeth"]),
+  ("eat meat", ["eat", "have a mouth"]),
+  ("chase its tail", ["chase", "have a tail"]),
+]
+
+// The other tales have the Wug's loss in their past, and may well mention it.
+test "a knack that's only known from its loss shows nothing else, and its origin does" (n: u8) {
+  set_time_limit(120s)
+  wug = "wug{n}"
+  for (knack, questions) in signs {
+    var talk = after(["Why can't the {wug} {knack}?"])
+    for question in questions {
+      expect (knack, talk.say("Does the {wug} {question}?").first_bytes(7)) == (knack, "No tale")
+    }
+
+    var longer = copy talk
+    for more in 0..4 { _ = longer.say("The {wug} has a zorble{more}") }
+    for question in questions {
+      title =
+        longer.say("Does the {wug} {question}?").cut_text("as you can read in \"").1 else continue
+      tale = longer.mythology.tales.first_where(told => title == "{told.story.title}\".")
+        else panic("it was named")
+      words = tale.story.paragraphs.join(" ")
+        .split('.')
+        .filter(said => not said.contains("By then"))
+        .join(".")
+      expect tale.story.title.contains("Zorble")
+        and not deeds.stems_used_by(wug, tale.story.culprit, words).is_empty()
+    }
+
+    _ = talk.say("Why can the {wug} {knack}?")
+    for question in questions {
+      expect talk.say("Does the {wug} {question}?").contains(", as you can read in ")
+    }
+  }
+}
+
+test "being reminded that it could not walk doesn't show its legs" {
+  var talk = after(["Why can't the snake walk on land?"])
+  story = Story {
+    ..book_after("The snake is pink").tales[0].story,
+    culprit: "bear",
+    paragraphs: ["By then the Snake could not walk on land. The Bear stood there."],
+  }
+
+  event = Event { used: [Feature { animal: "snake", stem: "leg" }] }
+  expect talk.mythology.insert(1, Tale { event, story })
+  expect talk.say("Does the snake have legs?").starts_with("No tale tells yet")
+}
