@@ -1,7 +1,8 @@
 # Notes
 
 ## Open questions about the spec
-None.
+- Is a way of life that's only known from its loss a sign of anything? It's taken not to be, as a
+  knack isn't, so after "Why don't cows eat meat?" no tale tells yet whether the Cow has a mouth.
 
 ## Rules that must always hold
 1. Each feature has exactly one origin, and asking again, in any of the ways that are understood,
@@ -140,7 +141,8 @@ None.
   sentence, or to a "why" or "how". It's answered after the line's tales. It may open with "will",
   "would", "should" or "might". "Snakes have legs, don't they?" is a statement.
 - Without an origin, a tale shows that an animal has a feature if it has a look for it, has what
-  takes it, or does a deed that takes it. "Any more" is only said of what it's shown to have had. If
+  takes it, or does a deed that takes it. The tale of a knack's loss shows nothing that the knack
+  takes of that animal, even by a deed. "Any more" is only said of what it's shown to have had. If
   an older book has both of two opposites, the later one stands.
 - Each "why" or "how" begins a question of its own. The words before it are skipped, unless they
   plainly give an animal a feature, as in "the cow has spots, why?" An ending such as "please" or

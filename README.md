@@ -36,6 +36,11 @@ at the end of the book and names the tale that shows it, or says that no tale te
 quotes a question to type for the feature's origin, and for a whole part or an ability, another for
 its loss.
 
+A knack or a way of life that's only known from its loss is no sign that the animal can do anything
+else, or has any part. After "Why can't ostriches fly like other birds?", nobody can tell whether
+the Ostrich flies at all, or has wings. Unless something else in the book shows it, no tale tells
+yet.
+
 ## Who won it from whom
 Each of these brings "How the Wug Won the Pig's Wings", and so does its question, with "how did" or
 "why did":

@@ -97,6 +97,7 @@ pub fn stems_used_by(animal: Str, other: Str, text: Str) -> List<Text> {
 
   for sentence in marked.split_in(sentence_ends) {
     words = words_in(sentence).filter(word => word != "was")
+    if words[..] is ["by", "then", ..] { continue }  // "By then the Snake could not walk."
     for at, word in words {
       needed = stems_by_word.get(word) else continue
       nearest = words.get(if word == "said" { at + 1 } else { at - 1 })

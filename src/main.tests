@@ -362,7 +362,7 @@ test "a yes or a no is what a reader of the titles would answer" (seed: u8) with
       .map(title => "{title}")
     saved = read_file("mythology.json")
     who = animals[rng.below(animals.size)]
-    flying = gains(titles, who, "Power to Fly") + losses(titles, who, "Power to Fly")
+    flying = gains(titles, who, "Power to Fly")
     for (question, yes, shown_by, ruled_out_by) in [
       ("Has _ got a tail", "has a tail", gains(titles, who, "Tail"), losses(titles, who, "Tail")),
       (

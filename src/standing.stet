@@ -124,6 +124,7 @@ fn shows(tale: Tale, feature: Feature) -> Bool {
   Tale { event, story } = tale
   if event.gained is some(gained) and feature.underlies(gained) { return true }
   if event.lost is some(lost) and feature.underlies(lost) { return true }
+  if is_taken_by_a_lost_knack(tale, feature) { return false }
   is_named = story.phrase.way() is not none or story.phrase.names_an_owner()
   if is_named
       and aliases.has_same(event.used, feature)
@@ -136,6 +137,17 @@ fn shows(tale: Tale, feature: Feature) -> Bool {
   if is_about_it and story.phrase.sure_needs(feature.animal).has(feature) { return true }
   other = if feature.animal == story.hero { story.culprit } else { story.hero }
   story.paragraphs.any(text => deeds.stems_used_by(feature.animal, other, text).has(feature.stem))
+}
+
+// Nobody can tell what an animal has left, from "can't fly like other birds". If the knack has an
+// origin, that tale shows what it takes.
+fn is_taken_by_a_lost_knack(tale: Tale, feature: Feature) -> Bool {
+  (hero, phrase) = (tale.story.hero, tale.story.phrase)
+  feature.animal == hero
+    and phrase.form == :knack
+    and tale.event.lost == phrase.of(hero)
+    and (aliases.has_same(phrase.needs(hero), feature)
+      or deeds.stems_used_in(phrase.noun).has(feature.stem))
 }
 
 // The terms that the claims use.

@@ -27,7 +27,7 @@ test "each kind of feature is said to be had, not had or gone" {
     ("The wug has no wings", "Can the wug fly?", "The Wug can't fly"),
     ("The wug can't run", "Can the wug run fast?", "The Wug can't run fast"),
     ("The wug can fly high", "Can the wug fly?", "The Wug can fly"),
-    ("The wug can't fly", "Does the wug have wings?", "The Wug has wings"),
+    ("The wug can fly", "Does the wug have wings?", "The Wug has wings"),
     ("The wug has tail feathers", "Has the wug got a tail?", "The Wug has a tail"),
   )
   expect verdict(book_after(told), asked) == said
