@@ -248,7 +248,7 @@ pub fn other_names(mythology: Mythology, features: [Feature]) -> List<Feature> {
   names.other_stems(parts)
 }
 
-fn is_an_ability(feature: Feature) -> Bool { feature.stem.starts_with("to ") }
+pub fn is_an_ability(feature: Feature) -> Bool { feature.stem.starts_with("to ") }
 
 // Returns the position of the first tale in which the feature is lost, by any of its names.
 pub fn loss_of(mythology: Mythology, feature: Feature) -> Size? {

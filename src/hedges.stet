@@ -18,6 +18,9 @@ const things = Tangent { lists_deeds: false, is_of_one: true, follows_parts: fal
 
 pub fn plainly(sentence: [Text]) -> List<Text> {
   words = without_might(sentence)
+  if not words.any(word => lacks.is_losing(word) or is_winning(word) or word is "lost" | "from") {
+    return words
+  }
 
   // A tangent has to end before the next of these verbs, and only knows the plain ones.
   shape: List<Text> =

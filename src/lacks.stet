@@ -70,7 +70,9 @@ fn Losses.reworded(edit self, words: [Text]) -> List<Text> {
     turns = joints.has("but") and rest.get(joints.size) != "also"
     if joints.is_empty() or turns { return plain + rest }
     (lead, next) = @lead_for(rest[joints.size..]) else return plain + rest
-    plain.append(joints + lead)
+
+    // After a denial and a comma, the reader would search the rest of a long line for an "or".
+    plain.append(if lead.is_empty() { joints } else { ["and"] + lead })
     rest = next
   }
 }

@@ -151,11 +151,13 @@ fn rivals_of(mythology: Mythology, question: Question) -> List<Feature> {
 // took the tail in "chase the cat's tail" for the chaser's own, and saw no wings in "love to fly"
 // and no gills in "live with gills". A knack may also have another name for the part's owner.
 pub fn older_knacks_taking(mythology: Mythology, part: Feature) -> List<Feature> {
+  is_a_part = not aliases.is_an_ability(part)  // No knack takes another animal's ability.
   mythology.tales.filter_map(tale => {
     (hero, phrase) = (tale.story.hero, tale.story.phrase)
     names_it = phrase.form == :knack
       and is_told_as_a_knack(tale)
       and not tale.event.used.has(part)
+      and (is_a_part or aliases.are_one_animal(hero, part.animal))
       and (phrase.liked() is not none
         or phrase.names_an_owner()
         or playthings.thing_of(phrase) is not none)

@@ -39,6 +39,7 @@ fn pieces_of(phrase: Phrase) -> List<List<Text>> {
 }
 
 fn needs_of(piece: [Text]) -> List<Feature> {
+  if piece.size < 2 { return [] }
   some(Owned { owner: some(owner), noun }) = owned_in(piece) else return []
   part = phrases.part(noun)
   before_noun = piece[..piece.find_last_where(is_known_part) else piece.size]
