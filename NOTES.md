@@ -181,9 +181,10 @@
   its tale. What's said of the thing after "that", "with", "because" or "when" is skipped.
 - After "digs with its paws", a later line's loss of the paws comes after the digging, if that line
   brought the digging's tale. The animal can still dig without them, as the tale doesn't name them.
-- A knack names another animal's part as "the cat's tail", "cat tails" or "the tail of the cat", and
-  takes it with its looks. It keeps the child's words, so biting the kitty's tail takes the Cat's,
-  but is another knack than biting the cat's. "Bite the cat on the tail" names no owner.
+- A knack names another animal's part as "the cat's tail" or "the tail of the cat", or for an animal
+  that the teller knows, as "cat tails" or "the cat by the tail". It takes the part with its looks.
+  It keeps the child's words, so biting the kitty's tail takes the Cat's, but isn't the same knack
+  as biting the cat's.
 - An older book's "Learned to Bite the Cat's Tail" is on record as using the doer's tail too, so
   the doer can't then win that very tail.
 - Somebody else's part, as in "plays with my hair" or "fights with the cat's tail", is a thing like

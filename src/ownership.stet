@@ -24,8 +24,9 @@ pub fn without_borrowed(phrase: Phrase) -> Phrase {
 // of its nose". Returns nothing if no part can be named.
 fn pieces_of(phrase: Phrase) -> List<List<Text>> {
   if phrase.form != :knack { return [] }
-  words = phrase.noun.words().map(word => "{word}")
-  if not words.any(word => word.ends_with("'s") or is_known_part(word)) { return [] }
+  typed = phrase.noun.words().map(word => "{word}")
+  if not typed.any(word => word.ends_with("'s") or is_known_part(word)) { return [] }
+  words = with_plain_owners(typed)
   var pieces = List<List<Text>>(), piece = List<Text>()
   for at, word in words {
     is_verb = at == 0 or (words[at - 1] == "to" and is_verb_form(word))
@@ -36,6 +37,24 @@ fn pieces_of(phrase: Phrase) -> List<List<Text>> {
   }
 
   pieces + [piece]
+}
+
+// To bite the cat on the tail is to bite the cat's tail.
+fn with_plain_owners(words: [Text]) -> List<Text> {
+  var plain = List<Text>()
+  for word in words {
+    if plain[..] is [.., animal, "on" | "by", "the"]
+        and is_known_part(word)
+        and is_common_animal(animal) {
+      owner = "{animal}'s"
+      plain.truncate(plain.size - 3)
+      plain.push(owner)
+    }
+
+    plain.push(word)
+  }
+
+  plain
 }
 
 fn needs_of(piece: [Text]) -> List<Feature> {

@@ -18,6 +18,7 @@ const deeds: List<Deed> = [
   Deed { said: "bite the cat's tail", parts: [tail] },
   Deed { said: "bite the kitty's long tail", parts: [tail, long_tail] },
   Deed { said: "chew cat tails", parts: [tail] },
+  Deed { said: "carry the cat by the tail", parts: [tail] },
   Deed { said: "bite off my friend's cat's tail at night", parts: [tail] },
   Deed { said: "build the yak the cat's tail", parts: [tail] },
   Deed { said: "stand on the tip of the wug's horns", parts: [horns] },
