@@ -116,8 +116,8 @@
 - "A coat of fur" and "a row of spikes" give the fur and the spikes. "A mane of hair" gives a mane.
 - A denial reaches to the end of its list, as in "no legs, arms or wings". "Doesn't have" and
   "can't" reach over "and" too, but "has no legs and big eyes" gives the big eyes.
-- Losing reaches to the end of its list, and stops at a new verb, or a "but" with no "also". So do "lacks" and "is
-  missing". An item with a look, as in "lost its arms and long legs", gets no tale.
+- Losing reaches to the end of its list, and stops at a new verb, or a "but" with no "also". So do
+  "lacks" and "is missing". An item with a look, as in "lost its arms and long legs", gets no tale.
 - Said of several animals, a part that each has one of is told in the singular, so giraffes with
   long necks give the Giraffe a long neck. Those parts are the body, coat, head, face, neck, back,
   belly, bottom, skin, nose, mouth, tongue, tail, trunk, beak, mane, beard, shell, hump and pouch.

@@ -117,8 +117,8 @@ digging, and the line that brought it still does.
 "Why do dogs play with balls?" tells of one knack, "How the Dog Learned to Play With Balls". A body
 part that the teller knows gets its own tale, so "Why do dogs dig with their paws?" brings the
 origins of the digging and of the paws. That line's new tales put the digging after the paws are got
-and before they're lost, unless tales already told rule that out. After "play", that also takes a word such as "its" or
-"their", so wool is no part of the Cat.
+and before they're lost, unless tales already told rule that out. After "play", that also takes a
+word such as "its" or "their", so wool is no part of the Cat.
 
 The teller can't know that gills are a part and twigs aren't, so "Why do fish breathe with gills?"
 is one knack too. Ask "Why do fish have gills?" for the part. If a tale gives the animal that thing
@@ -225,6 +225,7 @@ that animal's feature. If no wording does, as can happen after a misread line, n
   it comes before the line's other tales, and which names count as animals. Random conversations
   with contests are read back from their words too.
 - Which animal is the culprit, outside a named contest, and the answer to "where".
+- That a line's knack falls between the origin and the loss of the parts that it's done with.
 - That a part is got once, lost once and only used between, by any of its names. Random
   conversations are read back for this, from new books and from an older one.
 - That each wording of a home brings that home's tale after any number of moves, and that a home
@@ -235,7 +236,7 @@ that animal's feature. If no wording does, as can happen after a misread line, n
 - That a reply shows the line's tales or says why there are none, that a page has all of its tale's
   words, and that each command prints what it should.
 - The words of a yes-or-no answer, and finding a feature that a tale shows but doesn't give, as
-  flying shows wings and trampling shows legs.
+  flying shows wings and trampling shows legs, and a lost knack shows nothing.
 - Saving, with crashes, and with two runs at once.
 
 A question takes about 40 ms with 1,000 tales in the file, and 3 s with 10,000.
@@ -245,10 +246,11 @@ src/mythology.stet has the rules, and src/teller.stet makes up tales and places 
 by src/sentences.stet, src/clauses.stet and src/reading.stet, in that order, with help from
 src/wordings.stet, src/preferences.stet, src/wishes.stet, src/company.stet, src/doings.stet,
 src/tangents.stet, src/verbs.stet, src/things.stet, src/inversions.stet, src/modifiers.stet,
-src/becomings.stet, src/favourites.stet, src/namings.stet, src/hedges.stet, src/lacks.stet and src/contests.stet, and
-src/aliases.stet then matches its names to those already told. src/ways.stet has the ways of life,
-src/lives.stet when each lasts, and src/capitals.stet how a home is spelled. src/playthings.stet
-finds the parts that a knack is done with, and src/ownership.stet those that are another animal's.
-src/instruments.stet keeps a knack in order with the animal's own. src/standing.stet answers yes-or-no questions, with
-src/suggestions.stet. To add a mishap, put it in one of the lists in src/lore/, and its deeds in
-src/deeds.stet. The claims are beside the code, with some of their lemmas in src/proofs/.
+src/becomings.stet, src/favourites.stet, src/namings.stet, src/hedges.stet, src/lacks.stet and
+src/contests.stet, and src/aliases.stet then matches its names to those already told. src/ways.stet
+has the ways of life, src/lives.stet when each lasts, and src/capitals.stet how a home is spelled.
+src/playthings.stet finds the parts that a knack is done with, and src/ownership.stet those that are
+another animal's. src/instruments.stet keeps a knack in order with the animal's own.
+src/standing.stet answers yes-or-no questions, with src/suggestions.stet. To add a mishap, put it in
+one of the lists in src/lore/, and its deeds in src/deeds.stet. The claims are beside the code, with
+some of their lemmas in src/proofs/.
