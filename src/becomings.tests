@@ -68,6 +68,9 @@ test "\"how did it get so\" and \"why is it so\" mean the same, whatever follows
   expect (rest, meaning("How did it get so {rest}?")) == (rest, meaning("Why is it so {rest}?"))
 }
 
+expect meaning("How did it get so eating fast with fast?")
+  == meaning("Why is it so eating fast with fast?")
+
 test "\"become\" brings nothing that \"why is\" doesn't" {
   said = each("bigger than the mouse", "a butterfly", "the tallest animal", "dark blue", "a zorb")
   for verb in ["become", "get to be"] {

@@ -133,7 +133,8 @@ fn Context.is_verb_at(self, piece: [Text], at: Size) -> Bool {
   if sentences.is_doing(word) {
     // "Are swimming monsters" has none.
     is_a_name = piece[0] is "a" | "an" or piece.last_items(1).any(preferences.is_an_animal)
-    return is_last or (opener == :being and not is_a_name)
+    is_being = opener == :being or (verbs.is_becoming(@opener) and piece[0] == "so")
+    return is_last or (is_being and not is_a_name)
   }
 
   if not verbs.begins_with_a_verb(piece[at..]) { return false }
