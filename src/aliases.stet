@@ -233,19 +233,20 @@ pub fn other_names(mythology: Mythology, features: [Feature]) -> List<Feature> {
   owners = Set.of(parts.map(part => part.animal))
   var recorded = Set<Feature>()
   for tale in mythology.tales {
-    if tale.event.gained is some(gained) and owners.has(gained.animal) { recorded.add(gained) }
-    if tale.event.lost is some(lost) and owners.has(lost.animal) { recorded.add(lost) }
+    if tale.event.gained is some(gained) and is_a_part_of(owners, gained) { recorded.add(gained) }
+    if tale.event.lost is some(lost) and is_a_part_of(owners, lost) { recorded.add(lost) }
     for used in tale.event.used {
-      if owners.has(used.animal) { recorded.add(used) }
+      if is_a_part_of(owners, used) { recorded.add(used) }
     }
   }
 
   var names = Names {}
-  for feature in recorded {
-    if not is_an_ability(feature) { names.add(stem_meant_by(feature), feature.stem) }
-  }
-
+  for part in recorded { names.add(stem_meant_by(part), part.stem) }
   names.other_stems(parts)
+}
+
+fn is_a_part_of(owners: Set<Text>, feature: Feature) -> Bool {
+  not is_an_ability(feature) and owners.has(feature.animal)
 }
 
 pub fn is_an_ability(feature: Feature) -> Bool { feature.stem.starts_with("to ") }

@@ -215,12 +215,14 @@ fn reply_to(mythology: Mythology, questions: [Question]) -> Text {
 fn reasons_against(mythology: Mythology, contest: Question, loser: Str) -> List<(Text, Question)> {
   (winner, phrase) = (contest.animal, contest.phrase)
   var reasons = List<(Text, Question)>()
-  for instead in aliases.as_told(mythology, [
-    Question { animal: winner, phrase },
-    Question { animal: loser, phrase: phrase.bare(), is_missing: true },
-  ]) {
-    deed = if instead.is_missing { phrase.as_loss() } else { phrase.as_gain() }
-    if mythology.tales.any(tale => instead.is_answered_by(tale)) {
+  for (deed, asked) in [
+    (phrase.as_gain(), Question { animal: winner, phrase }),
+    (phrase.as_loss(), Question { animal: loser, phrase: phrase.bare(), is_missing: true }),
+  ] {
+    others =
+      aliases.other_names(mythology, [asked.feature()]).map(name => asked.with_stem(name.stem))
+    if ([asked] + others).first_where(one => mythology.tales.any(tale => one.is_answered_by(tale)))
+        is some(instead) {
       reason = "But {the(instead.animal)} {deed} another way! What has been told stays true."
       reasons.push((reason, instead))
     }
