@@ -1,40 +1,29 @@
 # Notes
 
-## Open questions about the spec
-- Is a way of life that's only known from its loss a sign of anything? It's taken not to be, as a
-  knack isn't, so after "Why don't cows eat meat?" no tale tells yet whether the Cow has a mouth.
-
 ## Rules that must always hold
-1. Each feature has exactly one origin, and asking again, in any of the ways that are understood,
-   brings the same tale, word for word.
-2. No tale uses a feature before the tale in which it was gained. No sentence has an animal do what
-   takes a part or an ability that it lacks at that time, so a legless snake never tramples.
+1. Each part, look, knack and way of life has exactly one origin. Asking again, in any wording
+   that's understood, brings the same tale, word for word. So "How did it get so...?" brings what
+   "Why is it so...?" does, and a home brings its own tale however often the animal has moved.
+2. No tale uses a feature before it's gained or after it's gone, whichever animal's it is. That goes
+   for a home, for a part that a knack or a way of life names or is done with, and for whatever a
+   deed takes, so a legless snake never tramples.
 3. A feature won from another animal is missing from that animal in every later tale. The winner
-   gains that very feature, and is never the loser too.
-4. A tale that has been told is never changed, dropped or moved past another.
-5. Any feature of any animal gets a tale, unless the earlier tales rule it out.
-6. The collection prints every tale once, in mythical order.
-7. A feature goes to the animal that the child said has it, or to none.
-8. A yes-or-no question never changes the book, and its answer agrees with the book, and with the
+   gains that very feature, and is never the loser too. When the child names the two, in a wording
+   that's understood, no new tale puts another animal in the place of either.
+4. Two wordings that share an origin, such as "back feet" and "back paws", are one part wherever
+   it's used, won or lost.
+5. An animal never has two homes at once.
+6. A tale that has been told is never changed, dropped or moved past another. The collection prints
+   every tale once, in mythical order.
+7. Any feature of any animal gets a tale, unless the earlier tales rule it out.
+8. A feature goes to the animal that the child said has it, or to none. An animal is never given a
+   part that the child only said it lost, and never loses one because the child said that it didn't.
+   What it plays, fights or builds with is never made its part, unless that's a body part that the
+   teller knows.
+9. A yes-or-no question never changes the book, and its answer agrees with the book, and with the
    tale that it names.
-9. "How did it get so...?" and "Why is it so...?" bring the same tale.
 10. A question that the teller suggests is understood, and is about the animal and the feature that
     were asked about.
-11. An animal never has two homes at once, and no new tale shows it living in a home before it came
-    or after it left.
-12. A way of life or a knack has one origin, and no new tale uses it, or any animal's part that it
-    names, before it's gained or after it's gone.
-13. Asking about a home, in any wording that's understood, brings that home's tale, however often
-    the animal has moved.
-14. What an animal plays with, fights with or builds with is never made its part, unless it's a body
-    part that the teller knows.
-15. No tale has an animal do something with a part before it gets that part, or after it's gone.
-16. When the child names a winner and a loser, in a wording that's understood, no new tale puts
-    another animal in the place of either.
-17. Two wordings that share an origin, such as "back feet" and "back paws", are one part wherever
-    it's used, won or lost.
-18. An animal is never given a part that the child only said it lost, and never loses one because
-    the child said that it didn't.
 
 ## Other rules that a user would notice
 - A part and its look are separate features. A curly tail takes two tales, the tail's and then the
@@ -147,7 +136,8 @@
 - Each "why" or "how" begins a question of its own. The words before it are skipped, unless they
   plainly give an animal a feature, as in "the cow has spots, why?" An ending such as "please" or
   ", Mummy" is skipped too.
-- To say or go moo is to moo, and so for any noise. Saying hello is a knack of its own.
+- To say moo is to moo, and so for any noise. To go moo is too, but "go" only works with a noise
+  that the teller knows for a verb, as it doesn't "woof". "Can say hello" is a knack of its own.
 - "A giraffes neck" needs no apostrophe, if the part is one that the teller knows.
 - "Became", "came to be", "grew so" and "is getting" are read as "become" is, in statements and
   yes-or-no questions too. "Has got fluff", "grew fluff" and "got fluff on its head" give a part.
