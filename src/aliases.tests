@@ -165,3 +165,13 @@ test "a name that's new on the line counts as one that the book has" (n: u8) {
   line = "The wug{n} has no back paws. The flea lives on the wug{n}'s back foot"
   expect after([line]).endings() == ["Foot", "Paws"]
 }
+
+test "the T. rex, the trex and the t-rex have one tale of their tiny arms" {
+  var talk = Talk {}
+  title = "How the T Rex Got Its Tiny Arms"
+  told = talk.say("Why does the T. rex have tiny arms?")
+  expect told.starts_with("{title} -")
+  expect talk.say("Why does the trex have small arms?") == told
+  expect talk.say("Why does the t-rex have little arms?") == told
+  expect talk.titles() == [title]
+}

@@ -875,3 +875,11 @@ test "a part that two animals have lost in different words isn't lost again" {
     talk(["The pig has no back paws. The wug has no back feet", "The wug won the pig's back feet"])
   expect told.mythology.tales.size == 2
 }
+
+test "a dozen legs are twelve, and can't be six" {
+  told = talk(["The wug has a dozen legs", "The wug has 12 legs", "The wug has six legs"])
+  expect told.mythology.tales.map(tale => tale.story.title) == ["How the Wug Got Its Dozen Legs"]
+  expect told.replies[1] == told.replies[0]
+  expect told.replies[2]
+    == "But the Wug has a dozen legs! What has been told stays true.\n\n{told.replies[0]}"
+}

@@ -125,3 +125,17 @@ test "a verb that the reader doesn't know ends the list too" {
 
 expect not heard("I made up a wug that lost its tail and its nose is long").contains("not nose")
 expect heard("The pig lost its tail, in a storm, and its ears").ends_with("pig not ears")
+
+test "to be deaf or legless is to have lost the hearing or the legs" {
+  var talk = after(["Why is the snake deaf?", "The snake is legless"])
+  titles: List<Text> = [
+    "How the Snake Lost Its Power to Hear",
+    "How the Spider Won the Snake's Legs",
+  ]
+  expect talk.titles().sorted() == titles
+  told = copy talk.mythology
+  expect talk.say("Why can't snakes hear?").starts_with("{titles[0]} -")
+  expect talk.say("Why does the snake have no legs?").starts_with("{titles[1]} -")
+  expect talk.mythology == told
+  expect talk.say("Can snakes hear?").starts_with("The Snake can't hear any more,")
+}

@@ -21,6 +21,15 @@ test "each line gets its reply, until the child says goodbye" with scenarios {
   })
 }
 
+test "each command has other words, and nothing is read after a goodbye" with scenarios {
+  (asked, goodbye) = ("Why is the cow round?", each("Good night!", "exit", "bye"))
+  with_tool(() => {
+    run = run_command("", input: "{asked}\nlist\ncollection\n{goodbye}\nThe pig is pink")
+    expect run.exit_code == 0 and run == run_command("other", input: "{asked}\ncontents\nbook")
+    expect saved_titles() == ["How the Cow Got Round"]
+  })
+}
+
 test "no input gives no output" with scenarios {
   with_tool(() => { expect run_command("") == CommandResult {} })
 }
@@ -56,6 +65,18 @@ test "a file that is damaged, or that contradicts itself, is refused and left al
         and run.stderr.contains("doesn't hold a mythology")
       expect read_file("mythology.json") == bad
     }
+  })
+}
+
+test "a tale that can't be saved isn't shown, and no folder is made for it" with scenarios {
+  with_tool(() => {
+    run = run_command("nowhere/x.json", input: "Why is the cow round?")
+    expect run.exit_code == 1 and run.stdout == "" and run.stderr.contains("nowhere/x.json")
+    listed = run_command("nowhere/x.json", input: "contents")
+    expect listed.exit_code == 0 and listed.stdout.starts_with("\nNo tales have been told yet.")
+
+    // A folder of that name would be in the way of this book.
+    expect run_command("nowhere", input: "Why is the cow round?").exit_code == 0
   })
 }
 

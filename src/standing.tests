@@ -154,3 +154,11 @@ test "being reminded that it could not walk doesn't show its legs" {
   expect talk.mythology.insert(1, Tale { event, story })
   expect talk.say("Does the snake have legs?").starts_with("No tale tells yet")
 }
+
+test "eating grass shows the cow's mouth, and having stopped eating meat doesn't" {
+  var talk = after(["Why don't cows eat meat?"])
+  expect talk.say("Do cows have a mouth?").starts_with("No tale tells yet")
+  _ = talk.say("Why do cows eat grass?")
+  expect talk.say("Do cows have a mouth?")
+    == `The Cow has a mouth, as you can read in "How the Cow Came to Eat Grass".`
+}
