@@ -1,3 +1,4 @@
+import ./hearings
 import ./reading
 import ./teller { Question }
 
@@ -7,12 +8,8 @@ fn meaning(line: Str) -> (List<Question>, List<Question>, List<Question>) {
   (heard.questions[1..], heard.yes_or_no, heard.doubts)
 }
 
-fn heard(line: Str) -> Text {
-  meaning(line).0
-    .map(asked => {
-      "{asked.animal} {if asked.is_missing { asked.phrase.as_lack() } else { asked.phrase.as_predicate() }}"
-    })
-    .join("; ")
+fn called_for(line: Str) -> Text {
+  meaning(line).0.map(asked => hearings.in_full(asked)).join("; ")
 }
 
 // These come from how children talk, and not from the teller's lists.
@@ -77,7 +74,8 @@ test "\"become\" brings nothing that \"why is\" doesn't" {
     expect meaning("How did the wug {verb} {said}?") == meaning("Why is the wug {said}?")
   }
 
-  expect heard("Why is the wug {said}?") == if said == "dark blue" { "wug is blue" } else { "" }
+  expect called_for("Why is the wug {said}?")
+    == if said == "dark blue" { "wug is blue" } else { "" }
 }
 
 test "asking whether something became so is asking whether it is" {
@@ -106,7 +104,7 @@ test "what is plainly a part is still got" {
     ("plumage and wings", "wug has a plumage; wug has wings"),
     ("a wet nose", "wug has a wet nose"),
   )
-  expect heard("How did the wug get {said}?") == parts
+  expect called_for("How did the wug get {said}?") == parts
 }
 
 test "to have got something is to have it, whatever the word" {
@@ -118,10 +116,10 @@ test "to have got something is to have it, whatever the word" {
     "Why's the wug got fluff?",
     "How did the wug grow fluff?",
   )
-  expect heard(line) == "wug has a fluff"
+  expect called_for(line) == "wug has a fluff"
 }
 
-test heard {
+test called_for {
   "How did the wug get fluff?"                     => "wug is fluff"
   "How did the wug get all wet?"                   => "wug is wet"
   "How did the lion grow strong?"                  => "lion is strong"
@@ -148,7 +146,8 @@ test "the two mean the same where words run on after them" {
   expect meaning("How did it get so {rest}?") == meaning("Why is it so {rest}?")
 }
 
-expect heard("Why is the deep sea fish so fast?") == heard("How did the deep sea fish get so fast?")
+expect called_for("Why is the deep sea fish so fast?")
+  == called_for("How did the deep sea fish get so fast?")
 
 test "they mean the same with a \"like\" or a fear in them" {
   rest = each(

@@ -1,5 +1,6 @@
 import random
 import ./conversation
+import ./hearings { heard }
 import ./mythology { Mythology }
 import ./reading
 
@@ -57,13 +58,6 @@ test "capitals change nothing else, and a home that was saved with them never la
   }
 
   expect typed.tales.map(tale => tale.event) == small.tales.map(tale => tale.event)
-}
-
-fn heard(line: Str) -> Text {
-  found = reading.reading_of(line, ["yak"])
-  (found.questions + found.yes_or_no)
-    .map(asked => "{asked.animal} {asked.is_missing} {asked.phrase.words()}")
-    .join("; ")
 }
 
 test "a list of places with capitals is read as a list of ponds and rivers is" {

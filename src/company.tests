@@ -1,12 +1,5 @@
+import ./hearings { heard }
 import ./reading
-
-fn heard(line: Str) -> Text {
-  found = reading.reading_of(line, ["yak"])
-  told = found.questions.map(
-    asked => "{asked.animal} {if asked.is_missing { "not " } else { "" }}{asked.phrase.words()}"
-  )
-  (told + found.yes_or_no.map(asked => "{asked.animal} {asked.phrase.words()}?")).join("; ")
-}
 
 // Each has "live" for "_", or "lives" for "@", with all that follows it.
 const forms: List<Text> = [

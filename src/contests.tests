@@ -1,25 +1,10 @@
+import ./hearings { heard }
 import ./reading
 
-// "wug < pig wings" says that the Wug won them from the Pig.
-fn heard(line: Str) -> Text {
-  found = reading.reading_of(line, ["yak"], in_the_book: ["yak", "wug", "mummy"])
-  told = found.questions.map(asked => {
-    how: Text = if asked.loser is some(loser) {
-      "< {loser} "
-    } else if asked.is_missing {
-      "not "
-    } else {
-      ""
-    }
-
-    "{asked.animal} {how}{asked.phrase.words()}"
-  })
-
-  (told + found.yes_or_no.map(asked => "{asked.animal} {asked.phrase.words()}?")).join("; ")
-}
+fn heard_with_a_book(line: Str) -> Text { heard(line, in_the_book: ["yak", "wug", "mummy"]) }
 
 test "the ways to say that a part was won" {
-  expect heard(
+  expect heard_with_a_book(
     each(
       "The wug won the pig's wings.",
       "The wug won its wings from the pig.",
@@ -75,11 +60,12 @@ test "where, when and why make no difference, and nor does what's said of the lo
     "that had spots",
     ", who was sad",
   )
-  expect heard("The wug {contest} {tail}") == "wug < pig wings"
-  expect heard("The wug {contest} {tail} and is pink") == "wug < pig wings; wug pink body"
+  expect heard_with_a_book("The wug {contest} {tail}") == "wug < pig wings"
+  expect heard_with_a_book("The wug {contest} {tail} and is pink")
+    == "wug < pig wings; wug pink body"
 }
 
-test heard {
+test heard_with_a_book {
   "The wug won the pig's wings and horns"                   => "wug < pig wings; wug < pig horns"
   "The wug won its wings, zorbles and horns from the pig"   => "wug < pig wings; wug < pig zorbles; wug < pig horns"
   "The wug won the pig's wings and zorble in a race"        => "wug < pig wings; wug < pig zorble"
@@ -114,7 +100,7 @@ test heard {
 }
 
 test "nothing is won that's no part, or has no loser, or hasn't happened" {
-  expect heard(
+  expect heard_with_a_book(
     each(
       "The wug won the race",
       "The wug won its wings",
@@ -138,9 +124,9 @@ test "nothing is won that's no part, or has no loser, or hasn't happened" {
   ) == ""
 }
 
-expect not heard("The wug won its fear of claws from the pig").contains("<")
+expect not heard_with_a_book("The wug won its fear of claws from the pig").contains("<")
 
-test heard {
+test heard_with_a_book {
   "It got its tail from the fox and its ears from the rabbit" => "yak < fox tail; yak < rabbit ears"
   "It got the spots on its back from the leopard"             => "yak < leopard spots"
   "It lost its wings and horns to the cow"                    => "cow < yak wings; cow < yak horns"
@@ -161,7 +147,7 @@ test heard {
 }
 
 // These are what the teller took each line for before it knew of contests.
-test heard {
+test heard_with_a_book {
   "The leopard got its spots from the mud"         => "leopard spots"
   "The wug got its long neck from the zorb"        => "wug long neck"
   "The wug got its wings from its mummy"           => "wug wings"
@@ -182,7 +168,7 @@ test heard {
   "The pig lost the race to the wug"               => "pig not race"
 }
 
-test heard {
+test heard_with_a_book {
   "The wug has wings. It got them from the pig"                   => "wug < pig wings; wug wings"
   "The wug has a curly tail and can fly. It won it from the zorb" => "wug < zorb tail; wug curly tail; wug fly"
   "The wug has wings that it won from the pig"                    => "wug < pig wings; wug wings"
@@ -192,10 +178,12 @@ test heard {
   "The wug won them from the pig"                                 => ""
 }
 
-expect not heard("The pig has wings and lost to the wug").contains("<")
+expect not heard_with_a_book("The pig has wings and lost to the wug").contains("<")
 
-expect heard("It won its tail from the monkey last week") == "yak < monkey tail"
-expect heard("It won two of the spider's legs") == "yak < spider legs; yak < spider two legs"
+expect heard_with_a_book("It won its tail from the monkey last week") == "yak < monkey tail"
+
+expect heard_with_a_book("It won two of the spider's legs")
+  == "yak < spider legs; yak < spider two legs"
 
 test "in any jumble, the word for the other animal is never told, and only parts are won" (
   picks: List<u8>,

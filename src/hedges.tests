@@ -1,5 +1,5 @@
 import ./conversation
-import ./reading
+import ./hearings { heard }
 import ./talks { after }
 
 const puzzled = conversation.puzzled.words().list().join(" ")
@@ -25,24 +25,6 @@ test "the line's other sentences still get their tales" {
   [title] =
     after(["The cow didn't lose its tail. The cow has spots."]).titles()[..] else panic("it's one")
   expect title.starts_with("How the Cow ") and title.ends_with(" Spots")
-}
-
-// "cow < pig wings" says that the Cow won them from the Pig.
-fn heard(line: Str) -> Text {
-  found = reading.reading_of(line, ["yak"])
-  told = found.questions.map(asked => {
-    how: Text = if asked.loser is some(loser) {
-      "< {loser} "
-    } else if asked.is_missing {
-      "not "
-    } else {
-      ""
-    }
-
-    "{asked.animal} {how}{asked.phrase.words()}"
-  })
-
-  (told + found.yes_or_no.map(asked => "{asked.animal} {asked.phrase.words()}?")).join("; ")
 }
 
 // Each has a plain verb for "_", or its past for "@".
@@ -171,7 +153,7 @@ test heard {
   "The pig lost its tail and has wings but not horns" => "pig not tail; pig wings; pig not horns"
   "The pig didn't get a tail"                         => "pig not tail"
   "The pig might have wings"                          => "pig wings"
-  "Didn't the pig lose its tail?"                     => "pig tail?"
+  "Didn't the pig lose its tail?"                     => "pig not tail?"
   "Might the wug win the pig's wings?"                => "wug wings?"
 }
 

@@ -1,4 +1,4 @@
-import ./reading
+import ./hearings { heard }
 import ./talks { after }
 
 test "the snake loses its arms and its legs" {
@@ -28,23 +28,6 @@ test changes_after {
   "The pig lost its tail and grew wings"   => (["tail"], ["wing"])
 }
 
-// "cow < pig wings" says that the Cow won them from the Pig.
-fn heard(line: Str) -> Text {
-  reading.reading_of(line, ["pig"]).questions
-    .map(asked => {
-      how: Text = if asked.loser is some(loser) {
-        "< {loser} "
-      } else if asked.is_missing {
-        "not "
-      } else {
-        ""
-      }
-
-      "{asked.animal} {how}{asked.phrase.words()}"
-    })
-    .join("; ")
-}
-
 // Each has the list for "_", with what else it says.
 const forms: List<(Text, Text)> = [
   ("How did the pig lose _?", ""),
@@ -63,7 +46,7 @@ const forms: List<(Text, Text)> = [
   ("The pig lost _ and its nose is long", "; pig long nose"),
   ("The pig lost _ and the cow has fins and spots", "; cow fins; cow spots"),
   ("The pig lost _ and zorbs eat jam", "; zorb eat jam"),
-  ("The pig lost _, and does it have fins and spots?", ""),
+  ("The pig lost _, and does it have fins and spots?", "; pig fins?; pig spots?"),
   ("The pig lost _ and why does it have fins and spots?", "; pig fins; pig spots"),
   ("The pig that lost _ is pink", "; pig pink body"),
 ]
@@ -97,7 +80,7 @@ test "losing reaches to the end of its list, and no further" (picks: List<(u8, u
 
   for (form, more) in forms {
     line = form.replace("_", list)
-    expect (line, heard(line)) == (line, lost + more)
+    expect (line, heard(line, "pig")) == (line, lost + more)
   }
 }
 
@@ -120,11 +103,13 @@ test heard {
 
 test "a verb that the reader doesn't know ends the list too" {
   verb = each("grows", "gained", "kept its", "sprouted some", "found")
-  expect not heard("The pig lost its tail and {verb} wings and horns").contains("not horns")
+  expect not heard("The pig lost its tail and {verb} wings and horns", "pig").contains("not horns")
 }
 
-expect not heard("I made up a wug that lost its tail and its nose is long").contains("not nose")
-expect heard("The pig lost its tail, in a storm, and its ears").ends_with("pig not ears")
+expect not heard("I made up a wug that lost its tail and its nose is long", "pig")
+  .contains("not nose")
+
+expect heard("The pig lost its tail, in a storm, and its ears", "pig").ends_with("pig not ears")
 
 test "to be deaf or legless is to have lost the hearing or the legs" {
   var talk = after(["Why is the snake deaf?", "The snake is legless"])

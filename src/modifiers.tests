@@ -1,16 +1,8 @@
-import ./reading
-
-// What the line calls for tales of, and then what it only asks after.
-fn heard(line: Str) -> Text {
-  line_read = reading.reading_of(line, ["yak"])
-  (line_read.questions + line_read.yes_or_no)
-    .map(asked => {
-      "{asked.animal} {if asked.is_missing { asked.phrase.as_lack() } else { asked.phrase.as_predicate() }}"
-    })
-    .join("; ")
-}
+import ./hearings { heard_in_full }
 
 // These lists come from how children talk, and not from the teller's.
+fn heard_of_the_yak(line: Str) -> Text { heard_in_full(line, "yak") }
+
 const degrees: List<Text> = [
   "super", "extra", "slightly", "mega", "super duper", "really super", "extra extra", "fairly",
   "incredibly", "totally", "a bit", "a little bit", "a tiny bit", "a bit too", "much too", "kinda",
@@ -60,11 +52,11 @@ test "a word for how much changes nothing about a look" {
   )
   for look in ["blue", "slow", "fast", "sleepy", "zorp"] {
     if form.starts_with("The wug's") and look is "sleepy" | "zorp" { continue }  // It may own one.
-    plain = heard(form.replace("_", "").replace("@", look))
+    plain = heard_of_the_yak(form.replace("_", "").replace("@", look))
     expect plain.contains(look)
     for degree in degrees + ["pretty"] {
       line = form.replace("_", "{degree} ").replace("@", look)
-      expect (line, heard(line)) == (line, plain)
+      expect (line, heard_of_the_yak(line)) == (line, plain)
     }
   }
 }
@@ -81,7 +73,8 @@ test "a word for how much changes nothing about a part's look" {
   for look in ["long", "wibbly"] {
     for degree in degrees {
       line = form.replace("_", "{degree} ").replace("@", look)
-      expect (line, heard(line)) == (line, heard(form.replace("_", "").replace("@", look)))
+      expect (line, heard_of_the_yak(line))
+        == (line, heard_of_the_yak(form.replace("_", "").replace("@", look)))
     }
   }
 }
@@ -97,11 +90,11 @@ test "saying where a part is changes nothing about it" {
     "The wug is covered in @_",
   )
   for part in ["spikes", "big teeth", "black patches", "fur", "zorbles", "blue fluff"] {
-    plain = heard(form.replace("_", "").replace("@", part))
+    plain = heard_of_the_yak(form.replace("_", "").replace("@", part))
     expect plain != ""
     for place in places {
       line = form.replace("_", " {place}").replace("@", part)
-      expect (line, heard(line)) == (line, plain)
+      expect (line, heard_of_the_yak(line)) == (line, plain)
     }
   }
 }
@@ -114,7 +107,7 @@ test "saying where a look is changes nothing about it" {
     "Is it blue _?",
     "How did it become blue _?",
   ] {
-    expect heard(form.replace("_", place)) == heard(form.replace("_", ""))
+    expect heard_of_the_yak(form.replace("_", place)) == heard_of_the_yak(form.replace("_", ""))
   }
 }
 
@@ -125,11 +118,11 @@ test "a part that is picked out by where it is stays the animal's" {
     "The yak's spikes _ are blue",
     "Why are its spikes _ so blue?",
   ] {
-    expect heard(form.replace("_", place)) == "yak has blue spikes"
+    expect heard_of_the_yak(form.replace("_", place)) == "yak has blue spikes"
   }
 }
 
-test heard {
+test heard_of_the_yak {
   "The wug is a little slow"                => "wug is slow"
   "Why is the wug a little blue?"           => "wug is blue"
   "The wug has a little bit of fur"         => "wug has fur"
@@ -180,5 +173,5 @@ test "the same words are still looks, parts, names and knacks where they say no 
     ("The wug can swim and zoom along the ground", "wug can swim; wug can zoom along the ground"),
     ("The wug has legs and runs super fast", "wug has legs; wug can run super fast"),
   )
-  expect heard(line) == meaning
+  expect heard_of_the_yak(line) == meaning
 }

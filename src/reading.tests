@@ -1,16 +1,9 @@
 import ./conversation
+import ./hearings { heard_in_full }
 import ./mythology { Mythology }
 
-fn heard(line: Str, last_animal: Text? = none) -> Text {
-  reading_of(line, if last_animal is some(animal) { [animal] } else { [] }).questions
-    .map(asked => {
-      "{asked.animal} {if asked.is_missing { asked.phrase.as_lack() } else { asked.phrase.as_predicate() }}"
-    })
-    .join("; ")
-}
-
 test "the ways to ask about one feature" {
-  expect heard(
+  expect heard_in_full(
     each(
       "Why does the giraffe have a long neck?",
       "why do giraffes have such long neck",
@@ -28,29 +21,34 @@ test "the ways to ask about one feature" {
   ) == "giraffe has a long neck"
 }
 
-expect heard("How did the cow get round?") == "cow is round"
-expect heard("Why are polar bears white?") == "polar bear is white"
-expect heard("Why is the leopard covered in spots?") == "leopard has spots"
-expect heard("why is the zebra stripy") == "zebra has stripes"
+expect heard_in_full("How did the cow get round?") == "cow is round"
+expect heard_in_full("Why are polar bears white?") == "polar bear is white"
+expect heard_in_full("Why is the leopard covered in spots?") == "leopard has spots"
+expect heard_in_full("why is the zebra stripy") == "zebra has stripes"
 
-expect heard("A zebra has black and white stripes")
+expect heard_in_full("A zebra has black and white stripes")
   == "zebra has black stripes; zebra has white stripes"
 
-expect heard("A wug is a small bird with twenty one legs, dark blue tail feathers and a zorble")
-  == "wug is small; wug has twenty one legs; wug has blue tail feathers; wug has a zorble"
+expect heard_in_full(
+  "A wug is a small bird with twenty one legs, dark blue tail feathers and a zorble"
+) == "wug is small; wug has twenty one legs; wug has blue tail feathers; wug has a zorble"
 
-expect heard("The wug has a wibbly, long nose") == "wug has a wibbly nose; wug has a long nose"
-expect heard("The wug has a horn on its nose and is pink") == "wug has a horn; wug is pink"
-expect heard("The wug has a tail that is curly") == "wug has a tail; wug has a curly tail"
+expect heard_in_full("The wug has a wibbly, long nose")
+  == "wug has a wibbly nose; wug has a long nose"
 
-expect heard("The wug has wings. Its ears are big and floppy.")
+expect heard_in_full("The wug has a horn on its nose and is pink") == "wug has a horn; wug is pink"
+expect heard_in_full("The wug has a tail that is curly") == "wug has a tail; wug has a curly tail"
+
+expect heard_in_full("The wug has wings. Its ears are big and floppy.")
   == "wug has wings; wug has big ears; wug has floppy ears"
 
-expect heard("The cow has spots and the pig has a snout") == "cow has spots; pig has a snout"
-expect heard("Why does it have horns?", "goat") == "goat has horns"
+expect heard_in_full("The cow has spots and the pig has a snout")
+  == "cow has spots; pig has a snout"
+
+expect heard_in_full("Why does it have horns?", "goat") == "goat has horns"
 
 test "the ways to ask about a missing feature" {
-  expect heard(
+  expect heard_in_full(
     each(
       "Why does the frog have no tail?",
       "Why doesn't the frog have a tail?",
@@ -62,13 +60,13 @@ test "the ways to ask about a missing feature" {
   ) == "frog had no tail"
 }
 
-expect heard("The snake has no arms or legs, and a forked tongue")
+expect heard_in_full("The snake has no arms or legs, and a forked tongue")
   == "snake had no arms; snake had no legs; snake has a forked tongue"
 
-expect heard("The wug is not pink but has spots") == "wug has spots"
+expect heard_in_full("The wug is not pink but has spots") == "wug has spots"
 
 test "the ways to ask about a knack" {
-  expect heard(
+  expect heard_in_full(
     each(
       "Why can the fruit bat fly?",
       "Why do fruit bats fly?",
@@ -80,30 +78,35 @@ test "the ways to ask about a knack" {
   ) == "fruit bat can fly"
 }
 
-expect heard("Why can't the penguin fly?") == "penguin could not fly"
-expect heard("why does the wug yodel") == "wug can yodel"
-expect heard("Why do dogs wag their tails?") == "dog can wag its tail"
+expect heard_in_full("Why can't the penguin fly?") == "penguin could not fly"
+expect heard_in_full("why does the wug yodel") == "wug can yodel"
+expect heard_in_full("Why do dogs wag their tails?") == "dog can wag its tail"
 
-expect heard("The dragon is green, has wings and breathes fire")
+expect heard_in_full("The dragon is green, has wings and breathes fire")
   == "dragon is green; dragon has wings; dragon can breathe fire"
 
-expect heard("The kiwi can't fly or swim but has a beak")
+expect heard_in_full("The kiwi can't fly or swim but has a beak")
   == "kiwi could not fly; kiwi could not swim; kiwi has a beak"
 
-expect heard("The fly has big eyes") == "fly has big eyes"
-expect heard("Why does the house fly have wings?") == "house fly has wings"
+expect heard_in_full("The fly has big eyes") == "fly has big eyes"
+expect heard_in_full("Why does the house fly have wings?") == "house fly has wings"
 
-expect heard("Why is the giraffe's neck long and its tongue blue?")
+expect heard_in_full("Why is the giraffe's neck long and its tongue blue?")
   == "giraffe has a long neck; giraffe has a blue tongue"
 
-expect heard("My monster is called Bob and he has a horn made of gold") == "monster has a horn"
-expect heard("The wug has feet as big as boats") == "wug has big feet"
-expect heard("Why is the worm blind and toothless?") == "worm could not see; worm had no teeth"
-expect heard("What about the tiger's stripes?") == "tiger has stripes"
-expect heard("A tiny spotted dragon") == "dragon is tiny; dragon has spots"
+expect heard_in_full("My monster is called Bob and he has a horn made of gold")
+  == "monster has a horn"
+
+expect heard_in_full("The wug has feet as big as boats") == "wug has big feet"
+
+expect heard_in_full("Why is the worm blind and toothless?")
+  == "worm could not see; worm had no teeth"
+
+expect heard_in_full("What about the tiger's stripes?") == "tiger has stripes"
+expect heard_in_full("A tiny spotted dragon") == "dragon is tiny; dragon has spots"
 
 test "a line that names no animal or no feature asks nothing" {
-  expect heard(
+  expect heard_in_full(
     each("hello", "why does it have horns", "what is your name", "the cow has", "is", "")
   ) == ""
 }
@@ -130,13 +133,13 @@ test "any jumble of its own words is answered, and no name holds a word of the q
 }
 
 test "a long line of one word takes no more than its share of time" {
-  expect heard("The {"cow's ".repeat(5000)}tail is long") == "cow has a long tail"
-  expect heard("The cow has {"two ".repeat(5000)}legs") == "cow has legs"
-  expect heard("My {"pet ".repeat(5000)}is a big dog") == "dog is big"
-  expect heard("The cow has horns {"getting ".repeat(5000)}").starts_with("cow has")
+  expect heard_in_full("The {"cow's ".repeat(5000)}tail is long") == "cow has a long tail"
+  expect heard_in_full("The cow has {"two ".repeat(5000)}legs") == "cow has legs"
+  expect heard_in_full("My {"pet ".repeat(5000)}is a big dog") == "dog is big"
+  expect heard_in_full("The cow has horns {"getting ".repeat(5000)}").starts_with("cow has")
 }
 
-// The ticket's parts, and the other words for them.
+// The parts that an animal has just one of, and the other words for them.
 const one_each = """
   head face neck throat back belly tummy stomach bottom bum rump skin nose snout mouth tongue tail
   trunk beak bill mane beard shell hump pouch pocket coat
@@ -230,35 +233,40 @@ const lead_ups: List<Text> = [
 
 test "whatever leads up to why or how is skipped" {
   (question, meaning) = each(plain_questions)
-  for lead_up in lead_ups { expect heard("{lead_up} {question}?", "wug") == meaning }
+  for lead_up in lead_ups {
+    expect heard_in_full("{lead_up} {question}?", "wug") == meaning
+  }
 }
 
 test "a lead-up leaves the animal that was last talked about" {
-  expect heard("{each(lead_ups[..lead_ups.size - 1])} why is it pink?", "wug") == "wug is pink"
+  expect heard_in_full("{each(lead_ups[..lead_ups.size - 1])} why is it pink?", "wug")
+    == "wug is pink"
 }
 
 test "questions that are run together mean what they would apart" {
   joint = each(" and ", ", ", " ", ", but Mummy, ", " and can you tell me ", " do you know ")
   for (first, first_meaning) in plain_questions {
     for (second, second_meaning) in plain_questions {
-      expect heard("{first}{joint}{second}") == "{first_meaning}; {second_meaning}"
+      expect heard_in_full("{first}{joint}{second}") == "{first_meaning}; {second_meaning}"
     }
   }
 }
 
-expect heard("The cow has spots and I wonder why it has horns") == "cow has spots; cow has horns"
-expect heard("The cow has spots, why?") == "cow has spots"
-expect heard("The wug has gills, and why is it pink?") == "wug has gills; wug is pink"
-expect heard("Why do cows always say moo?") == "cow can moo"
+expect heard_in_full("The cow has spots and I wonder why it has horns")
+  == "cow has spots; cow has horns"
+
+expect heard_in_full("The cow has spots, why?") == "cow has spots"
+expect heard_in_full("The wug has gills, and why is it pink?") == "wug has gills; wug is pink"
+expect heard_in_full("Why do cows always say moo?") == "cow can moo"
 
 test "good manners after a question are skipped too" {
   (question, meaning) = each(plain_questions)
   for ending in [" please", ", Mummy", ", please, Dad", ", do you know", ", I wonder"] {
-    expect heard("{question}{ending}?") == meaning
+    expect heard_in_full("{question}{ending}?") == meaning
   }
 }
 
-expect heard("The parrot can say hello") == "parrot can say hello"
+expect heard_in_full("The parrot can say hello") == "parrot can say hello"
 
 test "a sentence whose name would hold a word of the question asks nothing" {
   line = each(
@@ -273,18 +281,18 @@ test "a sentence whose name would hold a word of the question asks nothing" {
     "How big is the elephant?",
     "How many legs has a spider got?",
   )
-  expect heard(line, "wug") == ""
-  expect heard("The pig is pink. {line}") == "pig is pink"
+  expect heard_in_full(line, "wug") == ""
+  expect heard_in_full("The pig is pink. {line}") == "pig is pink"
 }
 
-expect heard("Why doesn't an animal called a flibber have wings?") == "flibber had no wings"
-expect heard("An animal called a flibber flies") == "flibber can fly"
+expect heard_in_full("Why doesn't an animal called a flibber have wings?") == "flibber had no wings"
+expect heard_in_full("An animal called a flibber flies") == "flibber can fly"
 
-expect heard("This is a big, hairy flibber. It is pink")
+expect heard_in_full("This is a big, hairy flibber. It is pink")
   == "flibber is big; flibber has fur; flibber is pink"
 
-expect heard("The wug is a bird. It has wings") == "wug has wings"
-expect heard("It is not pink. Yes, it has wings", "wug") == "wug has wings"
+expect heard_in_full("The wug is a bird. It has wings") == "wug has wings"
+expect heard_in_full("It is not pink. Yes, it has wings", "wug") == "wug has wings"
 
 // `_` is the list, and `@` is the list as an owner.
 const about_several: List<(Text, Text)> = [
@@ -319,12 +327,13 @@ test "each animal in a list gets the feature, and it then means the last" {
     animals = names.split(',').list()
     meant = animals.map(animal => "{animal} {meaning}").join("; ")
     line = form.replace("_", list).replace("@", owners)
-    expect heard(line) == meant
-    expect heard("{line}. It has a beak") == "{meant}; {animals[animals.size - 1]} has a beak"
+    expect heard_in_full(line) == meant
+    expect heard_in_full("{line}. It has a beak")
+      == "{meant}; {animals[animals.size - 1]} has a beak"
   }
 }
 
-test heard {
+test heard_in_full {
   "Zebras and tigers have stripes. They are big", none   => "zebra has stripes; tiger has stripes; zebra is big; tiger is big"
   "Zebras and tigers have stripes and it is big", none   => "zebra has stripes; tiger has stripes; tiger is big"
   "Cows have spots and zebras and wugs have tails", none => "cow has spots; zebra has a tail; wug has a tail"
@@ -343,9 +352,10 @@ test heard {
   "Its ears and tail are long", "wug"                    => ""
 }
 
-expect heard("Why is the cow round and the flibber pink?") == "cow is round; flibber is pink"
+expect heard_in_full("Why is the cow round and the flibber pink?")
+  == "cow is round; flibber is pink"
 
-expect heard("The wug has fins and the gills. It is pink")
+expect heard_in_full("The wug has fins and the gills. It is pink")
   == "wug has fins; wug has gills; wug is pink"
 
 test "an animal that is only mentioned gets no feature" {
@@ -368,7 +378,7 @@ test "what an animal is said to lack isn't given to it" {
       "worm had no legs; worm had no arms; worm had no wings",
     ),
   )
-  expect heard(line, "wug") == meaning
+  expect heard_in_full(line, "wug") == meaning
 }
 
 // Keyboards give any of these, and children often leave it out.
@@ -393,7 +403,7 @@ test "each way to deny a part, with any apostrophe or none, says that it's missi
     "The tree frog has a missing tail",
   )
   for mark in apostrophes {
-    expect heard(line.replace("'", mark)) == "tree frog had no tail"
+    expect heard_in_full(line.replace("'", mark)) == "tree frog had no tail"
   }
 }
 
@@ -409,7 +419,7 @@ test "each way to deny a knack, with any apostrophe or none, says that it's miss
     "The king penguin can no longer fly",
   )
   for mark in apostrophes {
-    expect heard(line.replace("'", mark)) == "king penguin could not fly"
+    expect heard_in_full(line.replace("'", mark)) == "king penguin could not fly"
   }
 }
 
@@ -428,12 +438,13 @@ test "a denial reaches to the end of its list, and no further" {
   )
   all = items.words().list()
   for last in 1..all.size {
-    expect heard("The wug {opening} {all[..last].join(", ")}{last_joint}{all[last]}{ending}")
-      == all[..=last].map(item => "wug {lack} {item}").join("; ") + more
+    expect heard_in_full(
+      "The wug {opening} {all[..last].join(", ")}{last_joint}{all[last]}{ending}"
+    ) == all[..=last].map(item => "wug {lack} {item}").join("; ") + more
   }
 }
 
-test heard {
+test heard_in_full {
   "The wug has no legs, big eyes and wings", none        => "wug had no legs; wug has big eyes; wug has wings"
   "The wug doesn't have legs, only fins", none           => "wug had no legs; wug has fins"
   "The wug doesn't have legs, only fins and wings", none => "wug had no legs; wug has fins; wug has wings"
@@ -453,7 +464,7 @@ test "a part, or a word of grammar, doesn't become an animal" {
     ("Why is the neck of the giraffe so long?", "giraffe has a long neck"),
     ("Why does the T. rex have tiny arms?", "t rex has tiny arms"),
   )
-  expect heard(line, "wug") == meaning
+  expect heard_in_full(line, "wug") == meaning
 }
 
 test "a part that comes before a verb is still the animal's part" {
@@ -480,7 +491,7 @@ test "a part that comes before a verb is still the animal's part" {
   )
   for noun in every_word_for_a_part() {
     many = plural_of(noun)
-    expect heard(form.replace("_", many), "yak") == meaning.replace("_", many)
+    expect heard_in_full(form.replace("_", many), "yak") == meaning.replace("_", many)
   }
 }
 
@@ -522,13 +533,13 @@ test "a short form means what its long form does" {
     ("How did the frog lose it's tail?", "How did the frog lose its tail?"),
   )
   for mark in apostrophes {
-    expect heard(short.replace("'", mark), "wug") == heard(long, "wug")
+    expect heard_in_full(short.replace("'", mark), "wug") == heard_in_full(long, "wug")
   }
 
-  expect heard(long, "wug") != ""
+  expect heard_in_full(long, "wug") != ""
 }
 
-test heard {
+test heard_in_full {
   "Why on earth does the cow still have spots?", none    => "cow has spots"
   "Why does the cow have to have spots?", none           => "cow has spots"
   "Why does the giraffe need to have a long neck?", none => "giraffe has a long neck"
@@ -558,7 +569,7 @@ test "what is said of a second animal, or of one part, isn't said of the first a
     ("Why do zebras as well as tigers have stripes?", "zebra has stripes; tiger has stripes"),
     ("Why does the rat have a tail with no fur?", "rat has a tail"),
   )
-  expect heard(line) == meaning
+  expect heard_in_full(line) == meaning
 }
 
 // In each of these, `_` is a second animal, of which something else is said.
@@ -577,7 +588,7 @@ const second_animals: List<(Text, Text, Text)> = [
 test "each of two animals keeps its own features" {
   (form, first, second) = each(second_animals)
   other = each("pig", "zorb", "polar bear")
-  expect heard(form.replace("_", other))
+  expect heard_in_full(form.replace("_", other))
     == "wug {first}; " + second.split(',').map(meaning => "{other} {meaning}").join("; ")
 }
 
@@ -602,7 +613,7 @@ test "an animal that is only compared with another changes nothing about it" {
     ", nor does the _",
   )
   for other in ["horse", "zorb", "polar bear"] {
-    expect heard("{opening}{ending.replace("_", other)}. It has a beak") == meaning
+    expect heard_in_full("{opening}{ending.replace("_", other)}. It has a beak") == meaning
   }
 }
 
@@ -619,11 +630,11 @@ test "what one part lacks, the animal doesn't" {
     ("A wug with a tail and without _", "wug has a tail; wug had no _"),
   )
   for noun in ["fur", "spots", "feathers", "zibs"] {
-    expect heard(form.replace("_", noun)) == meaning.replace("_", noun)
+    expect heard_in_full(form.replace("_", noun)) == meaning.replace("_", noun)
   }
 }
 
-test heard {
+test heard_in_full {
   "The wug has wings and so can fly", none     => "wug has wings; wug can fly"
   "The wug has wings and so is big", none      => "wug has wings; wug is big"
   "The wug has wings but not a zorble", none   => "wug has wings; wug had no zorble"
@@ -641,7 +652,7 @@ test "a number means what the child meant by it" {
     ("The wug has two pairs of wings", "wug has wings"),
     ("The wug is 6 feet tall", ""),
   )
-  expect heard(line) == meaning
+  expect heard_in_full(line) == meaning
 }
 
 // Writes a number out as a child is taught to, without the reader's help.
@@ -702,12 +713,12 @@ test "a number that isn't a count of the part gives it none" {
 
 test "a measure isn't a feature" {
   measure = "{each("6", "twenty two")} {each("feet", "foot", "metres", "inches", "cm")}"
-  expect heard("The wug is {measure} {each("tall", "long", "wide")} and has wings")
+  expect heard_in_full("The wug is {measure} {each("tall", "long", "wide")} and has wings")
     == "wug has wings"
-  expect heard("The wug has a {measure} long neck") == "wug has a neck"
+  expect heard_in_full("The wug has a {measure} long neck") == "wug has a neck"
 }
 
-test heard {
+test heard_in_full {
   "The wug is three years old and pink", none => "wug is pink"
   "The wug has 6 feet", none                  => "wug has 6 feet"
   "The wug has 2 horns,100 legs", none        => "wug has 2 horns; wug has 100 legs"
@@ -723,7 +734,7 @@ test "a noun doesn't become a look or a knack" {
     ("Why is the cow eating grass?", ""),
     ("The cow's round", "cow is round"),
   )
-  expect heard(line) == meaning
+  expect heard_in_full(line) == meaning
 }
 
 test "what an animal is, is like, or eats, is no part, look or knack of its own" {
@@ -746,11 +757,11 @@ test "what an animal is, is like, or eats, is no part, look or knack of its own"
     ("The wug builds nests and _s", "wug can build nests"),
   )
   for noun in ["cat", "zorb", "apple"] {
-    expect heard(form.replace("_", noun)) == meaning.replace("_", noun)
+    expect heard_in_full(form.replace("_", noun)) == meaning.replace("_", noun)
   }
 }
 
-test heard {
+test heard_in_full {
   "The wug eats grass and swims", none              => "wug eats grass; wug can swim"
   "The wug builds nests and dams and can fly", none => "wug can build nests; wug can fly"
   "The wug can swim and yodel", none                => "wug can swim; wug can yodel"
@@ -775,7 +786,7 @@ test "a stray word doesn't become a feature" {
     ("The wug has a coat of thick fur", "wug has thick fur"),
     ("Why is the elephant such a big animal?", "elephant is big"),
   )
-  expect heard(line) == meaning
+  expect heard_in_full(line) == meaning
 }
 
 test "what a part does, or is used for, adds nothing to it" {
@@ -808,7 +819,7 @@ test "what a part does, or is used for, adds nothing to it" {
   ] {
     for noun in ["wings", "horns", "ears", "zorbles"] {
       line = "The wug has {noun} {aside}{rest}"
-      expect (line, heard(line)) == (line, "wug has {noun}{more}")
+      expect (line, heard_in_full(line)) == (line, "wug has {noun}{more}")
     }
   }
 }
@@ -825,7 +836,8 @@ test "what a part comes in, or is made of, is no part of its name" {
     ("a tail made of _", "has a tail"),
   )
   for noun in ["fur", "hair", "wool", "feathers", "scales"] {
-    expect heard("The wug has {said.replace("_", noun)}") == "wug {meaning.replace("_", noun)}"
+    expect heard_in_full("The wug has {said.replace("_", noun)}")
+      == "wug {meaning.replace("_", noun)}"
   }
 }
 
@@ -839,11 +851,11 @@ test "what an animal is stays out of its looks, whatever comes before the articl
     "Why are wugs such big _s?",
   )
   for noun in ["animal", "creature", "zorb", "cat"] {
-    expect heard(form.replace("_", noun)) == "wug is big"
+    expect heard_in_full(form.replace("_", noun)) == "wug is big"
   }
 }
 
-test heard {
+test heard_in_full {
   "The wug has wings that flap and are blue", none      => "wug has wings; wug has blue wings"
   "The wug has a tail that's wibbly", none              => "wug has a tail; wug has a wibbly tail"
   "The wug has wings it flies", none                    => "wug has wings; wug can fly"
@@ -879,7 +891,7 @@ test "what several animals have one each of is read just as it is of one animal"
   }
 }
 
-expect heard("Wugs have two bodies") == "wug has two bodies"
+expect heard_in_full("Wugs have two bodies") == "wug has two bodies"
 
 test "a sentence is read the same way with an animal's other name in it" {
   form = each(
@@ -894,8 +906,8 @@ test "a sentence is read the same way with an animal's other name in it" {
   for name in [
     "bunny", "doggy", "kitty", "piggy", "pussycat", "ladybug", "polar-bear", "bunny rabbit",
   ] {
-    expect heard(form.replace("_", name))
-      == heard(form.replace("_", "rabbit")).replace("rabbit", name)
+    expect heard_in_full(form.replace("_", name))
+      == heard_in_full(form.replace("_", "rabbit")).replace("rabbit", name)
   }
 }
 
@@ -907,4 +919,4 @@ test "a name that ends in a verb is still all of the name" {
   }
 }
 
-expect heard("Why can the wug fly high?") == "wug can fly high"
+expect heard_in_full("Why can the wug fly high?") == "wug can fly high"

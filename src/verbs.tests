@@ -1,10 +1,4 @@
-fn heard(line: Str) -> Text {
-  reading.reading_of(line, ["yak"]).questions
-    .map(
-      asked => "{asked.animal} {if asked.is_missing { "not " } else { "" }}{asked.phrase.words()}"
-    )
-    .join("; ")
-}
+import ./hearings { heard }
 
 test "giving, rolling, burying and coming out are read wherever making honey is" {
   form = each(
@@ -120,7 +114,7 @@ test "to be afraid of a thing is to fear it" {
     ("The wug isn't _ and has wings", "wug not @; wug wings"),
     ("The wug is _, why?", "wug @"),
     ("The wug has spots. Why are they _?", "wug spots; wug @"),
-    ("The wug has wings, and is the zorb _?", "wug wings"),
+    ("The wug has wings, and is the zorb _?", "wug wings; zorb @?"),
   )
   for afraid in [
     "afraid of", "scared of", "frightened of", "terrified of", "petrified of", "fearful of",
@@ -149,7 +143,7 @@ test "to have a fear of a thing is to fear it" {
     ("Why doesn't it have a _?", "yak not @"),
     ("It has no _ or dogs", "yak not @; yak not fear dogs"),
     ("How did it lose its _?", "yak not @"),
-    ("The wug has wings, and does it have a _?", "wug wings"),
+    ("The wug has wings, and does it have a _?", "wug wings; wug @?"),
   )
   for fear in ["fear", "phobia", "dread", "terror"] {
     for thing in ["mice", "the dark", "loud noises", "the cat's claws", "flying"] {

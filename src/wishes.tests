@@ -1,12 +1,4 @@
-import ./reading
-
-fn heard(line: Str) -> Text {
-  found = reading.reading_of(line, ["yak"])
-  told = found.questions.map(
-    asked => "{asked.animal} {if asked.is_missing { "not " } else { "" }}{asked.phrase.words()}"
-  )
-  (told + found.yes_or_no.map(asked => "{asked.animal} {asked.phrase.words()}?")).join("; ")
-}
+import ./hearings { heard }
 
 // Each has a plain verb for "_", or one that ends in "s" for "@".
 const forms: List<Text> = [
