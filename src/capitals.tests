@@ -1,12 +1,7 @@
 import random
-import ./conversation
 import ./hearings { heard }
-import ./mythology { Mythology }
 import ./reading
-
-fn reply(edit mythology: Mythology, line: Str) -> Text {
-  conversation.respond(edit mythology, reading.reading_of(line)).words().list().join(" ")
-}
+import ./talks { Talk }
 
 fn homes_in(line: Str) -> Text {
   homes = reading.reading_of(line).questions.filter(asked => asked.phrase.is_home())
@@ -34,7 +29,7 @@ test "capitals change nothing else, and a home that was saved with them never la
   seed: u16,
 ) {
   set_time_limit(120s)
-  var typed = Mythology(), small = Mythology(), rng = random.new(seed), named = Set<Text>()
+  var typed = Talk {}, small = Talk {}, rng = random.new(seed), named = Set<Text>()
   for turn in 0..20 {
     (place, name) = places[rng.below(places.size)]
     has_capitals = rng.below(2) == 0
@@ -42,12 +37,12 @@ test "capitals change nothing else, and a home that was saved with them never la
       .replace("#", if rng.below(3) == 0 { "zorb" } else { "wug" })
       .replace("@", "{turn}")
       .replace("_", if has_capitals { place } else { place.lower_ascii() })
-    before = copy typed.tales
-    said = reply(edit typed, line)
-    expect said.lower_ascii() == reply(edit small, line.lower_ascii()).lower_ascii()
+    before = copy typed.mythology.tales
+    said = typed.say(line)
+    expect said.lower_ascii() == small.say(line.lower_ascii()).lower_ascii()
 
     // A tale that was told before stays word for word.
-    stories = typed.tales.filter(tale => not before.has(tale)).map(tale => tale.story)
+    stories = typed.mythology.tales.filter(tale => not before.has(tale)).map(tale => tale.story)
     if line.contains(name) and stories.any(story => story.phrase.is_home()) { named.add(name) }
     var fresh = stories.flat_map(story => story.paragraphs)
     if not said.contains("---") { fresh.push(said) }
@@ -57,7 +52,8 @@ test "capitals change nothing else, and a home that was saved with them never la
     }
   }
 
-  expect typed.tales.map(tale => tale.event) == small.tales.map(tale => tale.event)
+  expect typed.mythology.tales.map(tale => tale.event)
+    == small.mythology.tales.map(tale => tale.event)
 }
 
 test "a list of places with capitals is read as a list of ponds and rivers is" {
@@ -127,17 +123,17 @@ test homes_in {
 }
 
 test "a name that looks like a plural gets no article" {
-  var mythology = Mythology()
-  said = reply(edit mythology, "Wugs live in Wales. Wugs live in caves")
+  var talk = Talk {}
+  said = talk.say("Wugs live in Wales. Wugs live in caves")
   expect said.contains("left its home in Wales,")
 }
 
 test "a home that was saved small has its capital in the new tales of a line that gives it one" {
-  var mythology = Mythology()
-  _ = reply(edit mythology, "wugs live in africa")
+  var talk = Talk {}
+  _ = talk.say("wugs live in africa")
   parts = List.filled_by(20, n => "It has a zorble{n}.").join(" ")
-  _ = reply(edit mythology, "The wug lives in Africa. {parts} It lives in caves.")
-  texts = mythology.tales.map(tale => tale.story.paragraphs.join(" "))
+  _ = talk.say("The wug lives in Africa. {parts} It lives in caves.")
+  texts = talk.mythology.tales.map(tale => tale.story.paragraphs.join(" "))
   expect texts.count(text => text.contains("africa")) == 1
   expect texts.any(text => text.contains("At that time the Wug lived in Africa."))
   expect texts.any(text => text.contains("left its home in Africa,"))

@@ -1,62 +1,27 @@
 import ./mythology { Event, Tale }
+import ./talks { after, titles_in }
 
-data Talk { replies: List<Text>, mythology: Mythology }
-
-fn talk(lines: [Str]) -> Talk {
-  var chat = Conversation(), mythology = Mythology(), replies = List<Text>()
-  for line in lines {
-    replies.push(match chat.understand(line, mythology.animals()) {
-      :ask(heard) => respond(edit mythology, heard)
-      :book => book.collection(mythology)
-      :contents(animal) => book.contents(mythology, animal)
-      :unclear => puzzled
-      else => panic("this line asks for no tales")
-    })
-  }
-
-  Talk { replies, mythology }
-}
-
-// Whether each was got or won, in the order of the alphabet.
-fn Talk.origins(self) -> List<Text> {
-  @mythology.tales
-    .filter_map(tale => {
-      "{(try tale.event.gained).animal} {tale.story.phrase.as_predicate()}"
-    })
-    .sorted()
-}
-
-fn last_reply(lines: [Str]) -> Text { talk(lines).replies[lines.size - 1] }
+fn last_reply(lines: [Text]) -> Text { after(lines).replies[lines.size - 1] }
 
 fn request(line: Str) -> Request {
   var chat = Conversation()
   chat.understand(line)
 }
 
-// A title is the line above a rule.
-fn titles(reply: Str) -> List<Text> {
-  lines = reply.lines()
-  var found = List<Text>()
-  for at in 1..lines.size {
-    if lines[at].starts_with("---") { found.push(lines[at - 1]) }
-  }
-
-  found
-}
-
 test "a description brings a tale for each feature" {
-  expect titles(last_reply(["A wug is pink and has big ears and spots"])).sorted()
+  expect titles_in(last_reply(["A wug is pink and has big ears and spots"])).sorted()
     == ["How the Wug Got Its Big Ears", "How the Wug Got Its Spots", "How the Wug Got Pink"]
 }
 
 test "a tail is got before it is curled, and is told just once" {
-  expect titles(last_reply([each("the pig has a curly tail", "the pig has a tail that is curly")]))
-    == ["How the Pig Got Its Tail", "How the Pig Got Its Curly Tail"]
+  expect titles_in(last_reply([
+    each("the pig has a curly tail", "the pig has a tail that is curly"),
+  ])) == ["How the Pig Got Its Tail", "How the Pig Got Its Curly Tail"]
 }
 
 test "the book is in mythical order, and not in the order of asking" {
-  asked = ["why is the giraffe's neck long", "why does it have a neck"]
-  expect titles(last_reply([asked[0], asked[1], "book"]))
+  asked: List<Text> = ["why is the giraffe's neck long", "why does it have a neck"]
+  expect titles_in(last_reply([asked[0], asked[1], "book"]))
     == ["1. How the Giraffe Got Its Neck", "2. How the Giraffe Got Its Long Neck"]
   expect last_reply([asked[0], asked[1], "contents"])
     == "1. How the Giraffe Got Its Neck\n2. How the Giraffe Got Its Long Neck"
@@ -67,7 +32,7 @@ test "the book is in mythical order, and not in the order of asking" {
 test "the opposite of what has been told is refused" {
   reply = last_reply(["the giraffe has a long neck", "why is its neck so short"])
   expect reply.starts_with("But the Giraffe has a long neck!")
-  expect titles(reply) == ["How the Giraffe Got Its Long Neck"]
+  expect titles_in(reply) == ["How the Giraffe Got Its Long Neck"]
 }
 
 expect last_reply(["the cow has a round belly", "why is it so thin"]).starts_with("But the Cow has")
@@ -85,13 +50,13 @@ expect request("Good night.") == :quit
 
 test "a feature that has been lost still has its origin, and the child is told where it went" {
   reply = last_reply(["the wug has no zorble", "why does it have a zorble"])
-  expect titles(reply) == ["How the Wug Got Its Zorble"]
+  expect titles_in(reply) == ["How the Wug Got Its Zorble"]
   expect reply.replace("\n", " ")
     .ends_with("But it didn't last, as you can read in \"How the Wug Lost Its Zorble\".)")
 }
 
 test "a snake that has lost its legs doesn't trample, trip, walk or run" {
-  told = talk([
+  told = after([
     "Why does the snake have no legs?",
     "The snake has green skin, a flat head, a long tail, yellow eyes, scales, a forked tongue and a small nose.",
   ])
@@ -117,37 +82,37 @@ test "a snake that has lost its legs doesn't trample, trip, walk or run" {
 
 test "one giraffe has one neck" {
   reply = last_reply(["Why do giraffes have long necks?"])
-  expect titles(reply) == ["How the Giraffe Got Its Long Neck"] and not reply.contains("necks")
+  expect titles_in(reply) == ["How the Giraffe Got Its Long Neck"] and not reply.contains("necks")
 }
 
 test "ears stay plural, and so do tails that are counted" {
-  expect titles(last_reply(["Why do rabbits have long ears?"]))
+  expect titles_in(last_reply(["Why do rabbits have long ears?"]))
     == ["How the Rabbit Got Its Long Ears"]
-  told = talk(["Foxes have nine tails."])
+  told = after(["Foxes have nine tails."])
   expect told.origins() == ["fox has nine tails", "fox has tails"]
-  expect titles(told.replies[0]).last() == "How the Fox Got Its Nine Tails"
+  expect titles_in(told.replies[0]).last() == "How the Fox Got Its Nine Tails"
 }
 
 test "three ways to ask about the giraffe's neck bring one tale" {
-  told = talk([
+  told = after([
     "Why do giraffes have long necks?",
     "Why is a giraffes neck so long",
     "Can you tell me why the giraffe has a long neck?",
   ])
   expect told.origins() == ["giraffe has a long neck"]
-  expect told.replies.all(reply => titles(reply) == ["How the Giraffe Got Its Long Neck"])
+  expect told.replies.all(reply => titles_in(reply) == ["How the Giraffe Got Its Long Neck"])
 }
 
 test "the words of a question don't become an animal" {
-  told = talk([
+  told = after([
     "Why does the pig have a curly tail and why is it pink?",
     "Why do cows say moo?",
     "Why is the elephant bigger than the mouse?",
   ])
   expect told.origins() == ["cow can moo", "pig has a curly tail", "pig has a tail", "pig is pink"]
-  expect titles(told.replies[0]).has("How the Pig Got Its Curly Tail")
-  expect titles(told.replies[0]).has("How the Pig Got Pink")
-  expect titles(told.replies[1]) == ["How the Cow Learned to Moo"]
+  expect titles_in(told.replies[0]).has("How the Pig Got Its Curly Tail")
+  expect titles_in(told.replies[0]).has("How the Pig Got Pink")
+  expect titles_in(told.replies[1]) == ["How the Cow Learned to Moo"]
   expect told.replies[2] == puzzled and told.mythology.tales.size == 4
 }
 
@@ -158,32 +123,32 @@ test "a question is answered as its plain form is" {
     ("Why do cows say moo?", "Why does the cow moo?"),
     ("Why is a giraffes neck so long", "Why is a giraffe's neck so long?"),
   )
-  expect talk([typed]) == talk([plain])
+  expect after([typed]) == after([plain])
 }
 
 const cow_horns = "Why does the cow have horns?"
 
 test "the wings are the Flibber's" {
-  expect talk([cow_horns, "This is a flibber. It has wings."]).origins()
+  expect after([cow_horns, "This is a flibber. It has wings."]).origins()
     == ["cow has horns", "flibber has wings"]
 }
 
 test "an animal is introduced and described on one line" {
-  told = talk([cow_horns, "I made up an animal called a flibber. It has a long blue tongue."])
-  expect titles(told.replies[1]).sorted()
+  told = after([cow_horns, "I made up an animal called a flibber. It has a long blue tongue."])
+  expect titles_in(told.replies[1]).sorted()
     == ["How the Flibber Got Its Blue Tongue", "How the Flibber Got Its Long Tongue"]
   expect told.origins().has("cow has horns") and told.mythology.tales.size == 3
 }
 
 test "an animal is introduced, and described on the next line" {
-  told = talk([cow_horns, "My animal is a snorgle.", "It has wings."])
+  told = after([cow_horns, "My animal is a snorgle.", "It has wings."])
   expect told.replies[1].starts_with("I have no tales of the Snorgle yet.")
-  expect titles(told.replies[2]).size == 1 and told.mythology.tales.size == 2
+  expect titles_in(told.replies[2]).size == 1 and told.mythology.tales.size == 2
   expect told.origins() == ["cow has horns", "snorgle has wings"]
 }
 
 test "after a sentence that isn't understood, it means nobody" {
-  told = talk([cow_horns, "Wibble wobble.", "It has wings."])
+  told = after([cow_horns, "Wibble wobble.", "It has wings."])
   expect told.replies[1..] == [puzzled, puzzled] and told.mythology.tales.size == 1
 }
 
@@ -273,47 +238,47 @@ test "an introduction can run on into a description" {
     " and has wings",
     " why does it have wings",
   )
-  expect talk([cow_horns, "{introduction}{rest}"]).origins()
+  expect after([cow_horns, "{introduction}{rest}"]).origins()
     == ["cow has horns", "flibber has wings"]
 }
 
 test "it doesn't reach back past an animal that was skipped" {
   line = each("Look at the zebra, it has wings", "I saw a zebra and I wonder why it has wings")
-  expect talk([cow_horns, line]).replies[1] == puzzled
+  expect after([cow_horns, line]).replies[1] == puzzled
 }
 
 test "zebras and tigers each get their stripes" {
-  told = talk([
+  told = after([
     "Why do zebras and tigers have stripes?",
     "Tell me a story about how the zebra got its stripes",
   ])
   expect told.origins() == ["tiger has stripes", "zebra has stripes"]
-  expect titles(told.replies[0]).size == 2 and told.mythology.tales.size == 2
-  expect titles(told.replies[1])
-    == titles(told.replies[0]).filter(title => title.starts_with("How the Zebra"))
+  expect titles_in(told.replies[0]).size == 2 and told.mythology.tales.size == 2
+  expect titles_in(told.replies[1])
+    == titles_in(told.replies[0]).filter(title => title.starts_with("How the Zebra"))
 }
 
 test "an animal isn't robbed of what the same line says that it has" (seed: u8) {
-  told = talk(["Why do wug{seed}s and frogs and gorillas and guinea pigs have tails?"])
+  told = after(["Why do wug{seed}s and frogs and gorillas and guinea pigs have tails?"])
   expect told.origins().size == 4 and told.mythology.tales.all(tale => tale.event.lost is none)
 }
 
 test "a line that is partly refused gets the same reply when it's asked again" {
   wug = "the wug{each(1..=9)}"
-  told = talk(["{wug} is tall", "{wug} is small and big", "{wug} is small and big"])
+  told = after(["{wug} is tall", "{wug} is small and big", "{wug} is small and big"])
   expect told.replies[1].starts_with("But the Wug") and told.replies[2] == told.replies[1]
 }
 
 test "the second of two opposites on one line is refused" {
   told =
-    talk([each("the wug has two tails and three tails", "the wug has two tails. It has 3 tails")])
+    after([each("the wug has two tails and three tails", "the wug has two tails. It has 3 tails")])
   expect told.origins() == ["wug has tails", "wug has two tails"]
   expect told.replies[0].starts_with("But the Wug has two tails!")
 }
 
 test "there's no tale of a knack whose parts were never had together, and the child is told so" {
   var mythology = Mythology()
-  story = talk(["the pig is pink"]).mythology.tales[0].story
+  story = after(["the pig is pink"]).mythology.tales[0].story
   (mouth, teeth) =
     (Feature { animal: "goat", stem: "mouth" }, Feature { animal: "goat", stem: "tooth" })
   for at, event in [Event { lost: mouth }, Event { gained: teeth }] {
@@ -328,9 +293,9 @@ test "there's no tale of a knack whose parts were never had together, and the ch
 
 // Later tales put these words into their templates, where an unknown <slot> is a panic.
 test "a child's own words are never taken for a slot" {
-  told = talk(["the <wug> has <big> <zorbles> and no <tail>", "the <wug> is <pink> and can <fly>"])
+  told = after(["the <wug> has <big> <zorbles> and no <tail>", "the <wug> is <pink> and can <fly>"])
   expect told.replies
-    == talk(["the wug has big zorbles and no tail", "the wug is pink and can fly"]).replies
+    == after(["the wug has big zorbles and no tail", "the wug is pink and can fly"]).replies
 }
 
 test "an animal isn't robbed of what its other features take" {
@@ -341,7 +306,7 @@ test "an animal isn't robbed of what its other features take" {
     ("the bat has tail feathers", "bat", "has feathers"),
   )
   wugs = List.filled_by(30, n => "The wug{n} {wanted}.").join(" ")
-  for told in [talk([line, wugs]), talk(["{wugs} {line}"])] {
+  for told in [after([line, wugs]), after(["{wugs} {line}"])] {
     expect told.mythology.tales.all(tale => tale.event.lost?.animal != loser)
   }
 }
@@ -361,14 +326,14 @@ test "no part gets both of two everyday opposites, whichever comes first" {
   for pair in opposites.split(',') {
     looks = pair.words().list()
     for (first, second) in [(looks[0], looks[1]), (looks[1], looks[0])] {
-      told = talk(["The wug has a {first} nose", "The wug has a {second} nose"])
+      told = after(["The wug has a {first} nose", "The wug has a {second} nose"])
       expect told.origins() == ["wug has {english.with_article("{first} nose")}"]
       expect told.replies[1].starts_with("But the Wug has")
     }
   }
 }
 
-expect talk(["The wug has big ears. They are floppy."]).origins()
+expect after(["The wug has big ears. They are floppy."]).origins()
   == ["wug has big ears", "wug has floppy ears"]
 
 // Returns all that the lines ask about, once they have been read in turn.
@@ -400,9 +365,9 @@ test "after one animal's parts they are the parts, and after several animals the
 }
 
 test "a name doesn't become a body part" {
-  expect talk(["I made up a flibber. Its name is Bob. It has wings."]).origins()
+  expect after(["I made up a flibber. Its name is Bob. It has wings."]).origins()
     == ["flibber has wings"]
-  expect talk([each("The wug's name is Bob", "My name is Sam")]).mythology.tales.is_empty()
+  expect after([each("The wug's name is Bob", "My name is Sam")]).mythology.tales.is_empty()
 }
 
 // Some of these are also parts, looks or knacks.
@@ -488,7 +453,7 @@ test "asking about a name gives it no look" {
 }
 
 test "names and stray words leave just the wings and the horn" {
-  told = talk([
+  told = after([
     "My name is Sam.",
     "I made up a flibber. Its name is Bob. It has wings that flap.",
     "The wug's name is Ted.",
@@ -499,19 +464,19 @@ test "names and stray words leave just the wings and the horn" {
 }
 
 test "after the giraffe's spots, it's giraffes that have long necks" {
-  told = talk(["Why does the giraffe have spots?", "Why do they have long necks?"])
+  told = after(["Why does the giraffe have spots?", "Why do they have long necks?"])
   expect told.origins() == ["giraffe has a long neck", "giraffe has spots"]
-  expect titles(told.replies[1]) == ["How the Giraffe Got Its Long Neck"]
+  expect titles_in(told.replies[1]) == ["How the Giraffe Got Its Long Neck"]
 }
 
 const cheetah_spots = "Why does the cheetah have spots?"
 
 test "after the cheetah's spots, the child is asked who is so fast" {
-  told = talk([cheetah_spots, "Why are they so fast?"])
+  told = after([cheetah_spots, "Why are they so fast?"])
   expect told.origins() == ["cheetah has spots"]
   expect told.replies[1]
     == "Do you mean the Cheetah, or its spots? Ask again, and name the one you mean."
-  expect titles(last_reply(["The wug has ears. They are floppy."]))
+  expect titles_in(last_reply(["The wug has ears. They are floppy."]))
     .has("How the Wug Got Its Floppy Ears")
 }
 
@@ -554,12 +519,12 @@ test "a question of what they are like saves nothing, and can be put again with 
   for opening in about_parts {
     for noun in ["spots", "teeth", "zorbles"] {
       first = opening.replace("_", noun)
-      told = talk([first, question, question])
-      expect told.mythology == talk([first]).mythology
+      told = after([first, question, question])
+      expect told.mythology == after([first]).mythology
       expect told.replies[1..].all(
         reply => reply.starts_with("Do you mean the Wug, or its {noun}?")
       )
-      expect talk(["{first}. {question}"]).replies == ["{told.replies[0]}\n\n{told.replies[1]}"]
+      expect after(["{first}. {question}"]).replies == ["{told.replies[0]}\n\n{told.replies[1]}"]
       expect features_in([first, question, "Why is it pink?"]).last() == "wug is pink"
     }
   }
@@ -575,25 +540,25 @@ test features_in {
 }
 
 test "each way to ask how the cheetah got fast brings the one tale" {
-  told = talk([
+  told = after([
     "Why is the cheetah fast?",
     "How did the cheetah get so fast?",
     "How did it get fast?",
     "How did the cheetah become so fast?",
     "How did the cheetah get to be so fast?",
   ])
-  for reply in told.replies { expect titles(reply) == ["How the Cheetah Got Fast"] }
+  for reply in told.replies { expect titles_in(reply) == ["How the Cheetah Got Fast"] }
   expect told.mythology.tales.size == 1
 }
 
 test "a nose gets wet, a giraffe tall and a lion brave" {
-  told = talk([
+  told = after([
     "How did the dog's nose get wet?",
     "Why is the dog's nose wet?",
     "How did the giraffe get to be so tall?",
     "How did the lion get brave?",
   ])
-  expect told.replies.map(reply => titles(reply).join(", ")) == [
+  expect told.replies.map(reply => titles_in(reply).join(", ")) == [
     "How the Dog Got Its Wet Nose",
     "How the Dog Got Its Wet Nose",
     "How the Giraffe Got Tall",
@@ -603,7 +568,7 @@ test "a nose gets wet, a giraffe tall and a lion brave" {
 }
 
 test "zorbles, wool and a shell are still parts to get" {
-  told = talk([
+  told = after([
     "How did the wug get zorbles?",
     "How did the sheep get wool?",
     "How did the turtle get a shell?",
@@ -613,7 +578,7 @@ test "zorbles, wool and a shell are still parts to get" {
 }
 
 test "the stripes are the Zebra's, and not the Favourite Animal's" {
-  told = talk([
+  told = after([
     "My favourite animal is the zebra. Why does it have stripes?",
     "My pet is a dog. It has floppy ears.",
     "My new animal is a wug. It has wings.",
@@ -691,7 +656,7 @@ test features_in {
 }
 
 test "words for how much and where leave just the look or the part" {
-  told = talk([
+  told = after([
     "The wug is super fast.",
     "It is a little bit blue.",
     "It has big teeth sticking out.",
@@ -708,18 +673,18 @@ test "words for how much and where leave just the look or the part" {
     "wug is blue",
     "wug is fast",
   ]
-  expect titles(told.replies[5]).sorted()
+  expect titles_in(told.replies[5]).sorted()
     == ["How the Flibber Got Its Round Ears", "How the Flibber Got Little"]
   expect told.mythology.tales.size == 7
 }
 
 test "the panda's patches are the same round its eyes as anywhere" {
-  told = talk([
+  told = after([
     "Why does the panda have black patches round its eyes?",
     "Why does the panda have black patches?",
   ])
   expect told.origins() == ["panda has black patches", "panda has patches"]
-  expect titles(told.replies[0]).size == 2 and told.replies[1] == told.replies[0]
+  expect titles_in(told.replies[0]).size == 2 and told.replies[1] == told.replies[0]
   expect told.mythology.tales.size == 2
 }
 
@@ -770,7 +735,7 @@ test "a question that is suggested works as typed, and is of what was asked afte
     suggested = last_reply([opening, line]).split('"').filter(piece => piece.ends_with("?"))
     expect (line, suggested.size) == (line, if can_be_missing { 2 } else { 1 })
     for at, question in suggested {
-      tales = talk([question]).mythology.tales
+      tales = after([question]).mythology.tales
       event = (tales.last() else panic("{question} brings no tale")).event
       expect (question, if at == 0 { event.gained } else { event.lost })
         == (question, some(asked.feature()))
@@ -812,7 +777,7 @@ test "a contest that another tale rules out is refused, and that tale is told ag
   )
   reply = tell(edit mythology, line)
   expect reply.starts_with(reason) and not reply.contains("never a time")
-  expect titles(reply) == ["How the Wug Won the Pig's Wings"] and mythology.tales.size == 1
+  expect titles_in(reply) == ["How the Wug Won the Pig's Wings"] and mythology.tales.size == 1
 }
 
 test "a part isn't won back" {
@@ -825,27 +790,27 @@ test "a part isn't won back" {
 test "a look comes after its part is won, however that was" {
   var mythology = Mythology()
   long_neck = phrases.part("neck").described_as("long")
-  expect titles(tell(edit mythology, won("wug", "swan", long_neck)))
+  expect titles_in(tell(edit mythology, won("wug", "swan", long_neck)))
     == ["How the Wug Won the Swan's Neck", "How the Wug Got Its Long Neck"]
   reply = tell(edit mythology, won("wug", "goose", long_neck.described_as("blue")))
   expect reply.starts_with("But the Wug got its neck another way!")
-  expect titles(reply) == ["How the Wug Won the Swan's Neck", "How the Wug Got Its Blue Neck"]
+  expect titles_in(reply) == ["How the Wug Won the Swan's Neck", "How the Wug Got Its Blue Neck"]
 }
 
 test "a contest goes by the names that the book has" {
-  told = talk([
+  told = after([
     "The hippo has back paws",
     "The bunny won the hippopotamus's back feet",
     "Does the hippo have back paws?",
   ])
-  expect told.mythology.tales.map(tale => tale.story.title)
+  expect told.titles()
     == ["How the Hippo Got Its Back Paws", "How the Rabbit Won the Hippo's Back Feet"]
   expect told.replies[2].starts_with("The Hippo has no back paws any more")
 }
 
 test "a contest comes before the line's other tales of its part" (n: u8) {
   other = each("The wug{n} has wings", "The pig has no wings", "The wug{n} has blue wings")
-  told = talk(["{other}. The wug{n} won the pig's wings"]).mythology.tales
+  told = after(["{other}. The wug{n} won the pig's wings"]).mythology.tales
   expect told.filter(tale => tale.story.phrase.look == "").map(tale => tale.story.title)
     == ["How the Wug{n} Won the Pig's Wings"]
 }
@@ -856,7 +821,7 @@ test "one contest on a line leaves room for the next, though a race takes legs" 
     "The pig lost its tail, mouth and legs to the fox. The wug{n} won the pig's feet",
   )
   reply = last_reply(["The yak{n} has a zorble and is pink", line])
-  expect titles(reply).count(title => title.contains(" Won the Pig's ")) == 4
+  expect titles_in(reply).count(title => title.contains(" Won the Pig's ")) == 4
 }
 
 test "nobody takes the place of a winner or a loser whose contest was refused" (n: u8) {
@@ -866,19 +831,19 @@ test "nobody takes the place of a winner or a loser whose contest was refused" (
     ("The wug{n} won the cow's trunk", "The wug{n} won the pig's trunk. The zorb{n} has a trunk"),
     ("The yak won the cow's hump", "The camel won the cow's hump. The zorb{n} has no hump"),
   )
-  told = talk([earlier, line]).mythology.tales
+  told = after([earlier, line]).mythology.tales
   expect told.size == 2 and told.count(tale => tale.story.title.contains(" Won ")) == 1
 }
 
 test "a part that two animals have lost in different words isn't lost again" {
   told =
-    talk(["The pig has no back paws. The wug has no back feet", "The wug won the pig's back feet"])
+    after(["The pig has no back paws. The wug has no back feet", "The wug won the pig's back feet"])
   expect told.mythology.tales.size == 2
 }
 
 test "a dozen legs are twelve, and can't be six" {
-  told = talk(["The wug has a dozen legs", "The wug has 12 legs", "The wug has six legs"])
-  expect told.mythology.tales.map(tale => tale.story.title) == ["How the Wug Got Its Dozen Legs"]
+  told = after(["The wug has a dozen legs", "The wug has 12 legs", "The wug has six legs"])
+  expect told.titles() == ["How the Wug Got Its Dozen Legs"]
   expect told.replies[1] == told.replies[0]
   expect told.replies[2]
     == "But the Wug has a dozen legs! What has been told stays true.\n\n{told.replies[0]}"

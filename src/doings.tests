@@ -1,10 +1,8 @@
 // Has random conversations about knacks with things, and follows each thing through the book's
 // titles and words.
-import json
 import random { Rng }
-import ./conversation
 import ./mythology { Mythology }
-import ./talks { after }
+import ./talks { Talk, after, reopened }
 
 // `told` is how tales put the knack, and the `owner` has the part that it's done with.
 data Knack { said: Text, told: Text, part: Text, owner: Text = "wug" }
@@ -27,10 +25,6 @@ const knacks: List<Knack> = [
     owner: "cat",
   },
 ]
-
-fn reply(edit mythology: Mythology, line: Str) -> Text {
-  conversation.respond(edit mythology, reading.reading_of(line)).replace("\n", " ").lower_ascii()
-}
 
 fn Knack.noun(self) -> Text { @part.trim_prefix("big ") }
 
@@ -56,7 +50,7 @@ fn Knack.expect_only_while_had(self, mythology: Mythology) {
 
 test "nothing is done with a part before it's gained or after it's gone" (seed: u16) {
   set_time_limit(120s)
-  var mythology = Mythology(), rng = random.new(seed), asked = List<Knack>()
+  var talk = Talk {}, rng = random.new(seed), asked = List<Knack>()
   for turn in 0..25 {
     knack = knacks[rng.below(knacks.size)]
     line = match rng.below(8) {
@@ -67,50 +61,48 @@ test "nothing is done with a part before it's gained or after it's gone" (seed: 
       else => "Why does the wug {knack.said}?"
     }
 
-    said = reply(edit mythology, line)
+    said = talk.say_lower(line)
     if line.starts_with("Why does") {
       expect said.contains("how the wug learned to {knack.told} -")
       asked.push(knack)
     }
   }
 
-  for knack in knacks { knack.expect_only_while_had(mythology) }
+  for knack in knacks { knack.expect_only_while_had(talk.mythology) }
   for knack in asked {
-    is_gone =
-      reply(edit mythology, "Does the {knack.owner} have its {knack.noun()}?").contains(" has no ")
+    is_gone = talk.say_lower("Does the {knack.owner} have its {knack.noun()}?").contains(" has no ")
     if is_gone {
-      expect reply(edit mythology, "Does the wug {knack.said}?").contains("any more")
+      expect talk.say_lower("Does the wug {knack.said}?").contains("any more")
     }
   }
 }
 
 test "a knack doesn't show that its thing is the animal's part" {
   knack = each(knacks)
-  var mythology = Mythology()
-  _ = reply(edit mythology, "Why does the wug {knack.said}?")
-  expect reply(edit mythology, "Does the wug have its {knack.part}?")
-    .starts_with("no tale tells yet")
+  var talk = Talk {}
+  _ = talk.say_lower("Why does the wug {knack.said}?")
+  expect talk.say_lower("Does the wug have its {knack.part}?").starts_with("no tale tells yet")
   if knack.owner != "wug" {
-    expect reply(edit mythology, "Does the cat have a tail?").starts_with("the cat has a tail,")
+    expect talk.say_lower("Does the cat have a tail?").starts_with("the cat has a tail,")
   }
 }
 
 test "a part that isn't the animal's own makes no difference to its knack" {
   knack = each("play with my hair", "play with its mummy's hair", "play without hair")
-  var mythology = Mythology()
-  _ = reply(edit mythology, "The wug can {knack}. The wug has no hair")
-  expect reply(edit mythology, "Can the wug {knack}?").starts_with("the wug can {knack},")
+  var talk = Talk {}
+  _ = talk.say_lower("The wug can {knack}. The wug has no hair")
+  expect talk.say_lower("Can the wug {knack}?").starts_with("the wug can {knack},")
 }
 
 // An earlier version saved this, with nothing of the gills in its record.
 const live_with_gills: [u8] = embed "golden/live-with-gills.json"
 
 test "a saved knack falls while its thing is had, too" (seed: u8) {
-  var mythology = json.decode_saved<Mythology>(live_with_gills)
-  for n in 0..Int(seed) % 8 { _ = reply(edit mythology, "The zorb has a wibble{n}") }
-  _ = reply(edit mythology, "The fish has no gills. The fish has gills")
+  var talk = reopened(live_with_gills)
+  for n in 0..Int(seed) % 8 { _ = talk.say_lower("The zorb has a wibble{n}") }
+  _ = talk.say_lower("The fish has no gills. The fish has gills")
   Knack { said: "", told: "live with gills", part: "gills", owner: "fish" }.expect_only_while_had(
-    mythology
+    talk.mythology
   )
 }
 

@@ -1,10 +1,8 @@
 // Has long, random conversations about ways of life, and follows each animal through the book as a
 // reader would: from the titles and the words, and not from the records.
 import random { Rng }
-import ./conversation
-import ./mythology { Mythology }
 import ./narration { Story }
-import ./reading
+import ./talks { Talk }
 
 // How a way of life is asked for and how tales put it, with the part that it names, if any.
 data Habit {
@@ -77,10 +75,6 @@ fn random_line(edit rng: Rng) -> Text {
   }
 }
 
-fn reply(edit mythology: Mythology, line: Str) -> Text {
-  conversation.respond(edit mythology, reading.reading_of(line)).replace("\n", " ").lower_ascii()
-}
-
 // The positions of a habit's origin, of the tale that ends it, and of each tale that shows it.
 data Life { habit: Habit, origin: Int?, end: Int?, shown: List<Int> }
 
@@ -129,11 +123,11 @@ fn expect_rivals_to_take_turns(lives: [Life]) {
 
 test "a way of life is only shown while it lasts, and homes come one at a time" (seed: u16) {
   set_time_limit(120s)
-  var mythology = Mythology(), rng = random.new(seed)
+  var talk = Talk {}, rng = random.new(seed)
   for _ in 0..30 {
     line = random_line(edit rng)
-    first = reply(edit mythology, line)
-    expect reply(edit mythology, line) == first
+    first = talk.say_lower(line)
+    expect talk.say_lower(line) == first
 
     // Only a home that's a part can be left with no time.
     if first.starts_with("by the tales") {
@@ -141,7 +135,7 @@ test "a way of life is only shown while it lasts, and homes come one at a time" 
     }
   }
 
-  stories = mythology.tales.map(tale => tale.story)
+  stories = talk.mythology.tales.map(tale => tale.story)
   for animal in animals {
     lives = habits.map(habit => life_of(stories, animal, habit))
     expect_rivals_to_take_turns(lives)
@@ -150,12 +144,11 @@ test "a way of life is only shown while it lasts, and homes come one at a time" 
       (verb, thing) = life.habit.came_to.cut(' ')
       verdict = "the {animal} {verb}s {thing else ""},"
       lasts = life.origin is not none and life.end is none
-      expect reply(edit mythology, "Does the {animal} {life.habit.said}?").starts_with(verdict)
-        == lasts
+      expect talk.say_lower("Does the {animal} {life.habit.said}?").starts_with(verdict) == lasts
       if lasts and life.habit.rival == "home" { whereabouts = verdict }
     }
 
-    expect reply(edit mythology, "Where does the {animal} live?").starts_with(whereabouts)
+    expect talk.say_lower("Where does the {animal} live?").starts_with(whereabouts)
   }
 }
 
@@ -180,13 +173,13 @@ fn is_title_of(title: Str, verb: Str, home: Size) -> Bool {
 
 test "each question of a home, in any words, gets that home's own tale" (seed: u16) {
   set_time_limit(120s)
-  var mythology = Mythology(), rng = random.new(seed)
+  var talk = Talk {}, rng = random.new(seed)
   var stays = List.filled(wordings.size, Stay {}), current: Size? = none
   for _ in 0..25 {
     home = Size(rng.below(wordings.size))
     words = wordings[home][rng.below(wordings[home].size)]
     if rng.below(4) > 0 {
-      title = title_of(reply(edit mythology, "Why does the wug live {words}?"))
+      title = title_of(talk.say_lower("Why does the wug live {words}?"))
       expect is_title_of(title, "came to live", home) and title == (stays[home].origin else title)
       if stays[home] == Stay {} {
         if current is some(left) { stays[left].end = title }
@@ -195,7 +188,7 @@ test "each question of a home, in any words, gets that home's own tale" (seed: u
 
       stays[home].origin = title
     } else {
-      title = title_of(reply(edit mythology, "Why doesn't the wug live {words}?"))
+      title = title_of(talk.say_lower("Why doesn't the wug live {words}?"))
       expect if stays[home].end is some(end) {
         title == end
       } else {
@@ -208,14 +201,14 @@ test "each question of a home, in any words, gets that home's own tale" (seed: u
 
     for at, stay in stays {
       place = wordings[at][rng.below(wordings[at].size)]
-      answer = reply(edit mythology, "Does the wug live {place}?")
+      answer = talk.say_lower("Does the wug live {place}?")
       if stay.end is some(end) {
         expect answer.starts_with("the wug doesn't live ")
         expect answer.ends_with(" any more, as you can read in \"{end}\".")
       } else if stay.origin is some(origin) {
         expect answer.starts_with("the wug lives ") and answer.ends_with("\"{origin}\".")
       } else if current is not none {
-        expect answer == reply(edit mythology, "Where does the wug live?")
+        expect answer == talk.say_lower("Where does the wug live?")
       } else {
         expect answer.starts_with("no tale tells yet whether")
       }

@@ -1,14 +1,15 @@
 // These tests run the real main on a simulated machine.
 import random
-import ./english
-import ./mythology { Mythology }
-import ./phrases
-import ./reading
-import ./vocabulary
 import server/scenarios {
   CommandResult, becomes_true, check_all_or_nothing, check_concurrent, read_file, run_command,
   start_command, write_file,
 }
+import ./english
+import ./mythology { Mythology }
+import ./phrases
+import ./reading
+import ./talks
+import ./vocabulary
 
 fn with_tool(scene: fn()) { scenarios.run(main, autostart: false, scene) }
 
@@ -840,15 +841,7 @@ test "so do the lines of loving to be, to fetch, and to do something with a thin
 }
 
 // The titles of the tales that one run prints.
-fn titles_for(line: Str) -> List<Text> {
-  rows = run_command("", input: line).stdout.lines().map(row => "{row}")
-  var titles = List<Text>()
-  for at in 1..rows.size {
-    if rows[at].starts_with("---") { titles.push(rows[at - 1]) }
-  }
-
-  titles
-}
+fn titles_for(line: Str) -> List<Text> { talks.titles_in(run_command("", input: line).stdout) }
 
 test "each wording of a contest brings its one tale" with scenarios {
   with_tool(() => {

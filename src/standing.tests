@@ -1,15 +1,10 @@
-import ./conversation
 import ./mythology { Event }
 import ./narration { Story }
 import ./phrases
 import ./reading
 import ./talks { after }
 
-fn book_after(line: Str) -> Mythology {
-  var mythology = Mythology()
-  _ = conversation.respond(edit mythology, reading.reading_of(line))
-  mythology
-}
+fn book_after(line: Text) -> Mythology { after([line]).mythology }
 
 // The answer, up to the name of its tale.
 fn verdict(mythology: Mythology, line: Str) -> Text {
