@@ -1,11 +1,11 @@
 // Lays tales out for reading.
 import unicode
 import unicode/wrapping
-import ./aliases
-import ./english { the }
-import ./lives
 import ./mythology { Mythology, Tale }
-import ./narration { Story }
+import ./names/aliases
+import ./telling/lives
+import ./telling/narration { Story }
+import ./words/english { the }
 
 const width = 76.0
 

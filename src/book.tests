@@ -1,7 +1,7 @@
 import ./conversation
+import ./features/phrases
 import ./mythology { Event }
-import ./phrases
-import ./reading
+import ./reading/reading
 
 fn tale_of(hero: Str, culprit: Str, paragraphs: List<Text>) -> Tale {
   title = "{hero} and {culprit}"

@@ -2,14 +2,14 @@
 // from the events that the proofs are about.
 import random { Rng }
 import ./conversation { Conversation }
-import ./deeds
-import ./english
+import ./features/deeds
+import ./features/phrases { Phrase }
 import ./mythology { Event, Feature, Mythology, Tale }
-import ./narration { Story }
-import ./phrases { Phrase }
-import ./reading
-import ./teller { Question }
-import ./vocabulary { Knack, Look, Part }
+import ./reading/reading
+import ./telling/narration { Story }
+import ./telling/teller { Question }
+import ./words/english
+import ./words/vocabulary { Knack, Look, Part }
 
 // There are few of each, so that questions often touch the same feature.
 const animals: List<Text> = ["wug", "frog", "fox", "snake", "monkey"]

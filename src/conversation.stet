@@ -1,14 +1,14 @@
 // Works out what each line asks for, and answers its questions.
-import ./aliases
 import ./book
-import ./english { the }
+import ./features/phrases { Phrase }
 import ./mythology { Feature, Mythology, Tale, growth_adds_up }
-import ./phrases { Phrase }
-import ./reading { Reading }
-import ./sentences
+import ./names/aliases
+import ./reading/reading { Reading }
+import ./reading/sentences
 import ./standing
-import ./teller { Question, are_opposed, replaces_nobody }
-import ./vocabulary
+import ./telling/teller { Question, are_opposed, replaces_nobody }
+import ./words/english { the }
+import ./words/vocabulary
 
 part proofs/conversation
 

@@ -1,7 +1,7 @@
 // Puts what the reader made of a line into words, for tests to compare. In both forms, a "?"
 // follows what was only asked after.
-import ./reading
-import ./teller { Question }
+import ./reading/reading
+import ./telling/teller { Question }
 
 // The short form is "wug long tail; wug not legs; cow < pig wings", in which the Cow won the wings
 // from the Pig. `it` is the animal that was last talked about.

@@ -1,8 +1,8 @@
 // Has long, random conversations about ways of life, and follows each animal through the book as a
 // reader would: from the titles and the words, and not from the records.
 import random { Rng }
-import ./narration { Story }
 import ./talks { Talk }
+import ./telling/narration { Story }
 
 // How a way of life is asked for and how tales put it, with the part that it names, if any.
 data Habit {

@@ -3,9 +3,9 @@ must only panic explicitly
 
 import cli
 import io
-import ./aliases
 import ./book
 import ./conversation { Conversation }
+import ./names/aliases
 import ./shelf
 
 // Tells how any animal came to be the way it is. Type a question on each line, or "help".

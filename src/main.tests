@@ -4,12 +4,12 @@ import server/scenarios {
   CommandResult, becomes_true, check_all_or_nothing, check_concurrent, read_file, run_command,
   start_command, write_file,
 }
-import ./english
+import ./features/phrases
 import ./mythology { Mythology }
-import ./phrases
-import ./reading
+import ./reading/reading
 import ./talks
-import ./vocabulary
+import ./words/english
+import ./words/vocabulary
 
 fn with_tool(scene: fn()) { scenarios.run(main, autostart: false, scene) }
 

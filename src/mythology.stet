@@ -1,7 +1,7 @@
 // The tales in mythical order, and the rules that keep them true to one another. This module knows
 // what happens in a tale, and nothing of how tales are made up.
 import json { Json }
-import ./narration { Story }
+import ./telling/narration { Story }
 
 // Something that one animal has. The stem names a part ("tail"), and the look, if there is one,
 // says what the part is like ("long").

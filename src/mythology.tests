@@ -1,4 +1,4 @@
-import ./phrases
+import ./features/phrases
 
 const story = Story {
   hero: "bear",

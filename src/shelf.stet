@@ -2,10 +2,10 @@
 import error
 import io
 import json
-import ./aliases
 import ./conversation
 import ./mythology { Mythology }
-import ./reading { Reading }
+import ./names/aliases
+import ./reading/reading { Reading }
 
 pub fn load(path: Path) -> Mythology {
   saved = io.read(path) catch io.Error { reason: :missing, .. } { return Mythology() }

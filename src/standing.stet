@@ -1,13 +1,13 @@
 // Answers a yes-or-no or "where" question, by how things stand after the book's last tale.
-import ./aliases
 import ./book
-import ./deeds
-import ./english { the }
-import ./lives
+import ./features/deeds
 import ./mythology { Feature, Mythology, Tale }
+import ./names/aliases
 import ./suggestions
-import ./teller { Question }
-import ./vocabulary
+import ./telling/lives
+import ./telling/teller { Question }
+import ./words/english { the }
+import ./words/vocabulary
 
 // Each number is the position of the tale that shows it.
 type Standing = has(Size) | lost(Size) | has_opposite(Size) | ended(Size) | lives_elsewhere | untold

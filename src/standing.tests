@@ -1,8 +1,8 @@
+import ./features/phrases
 import ./mythology { Event }
-import ./narration { Story }
-import ./phrases
-import ./reading
+import ./reading/reading
 import ./talks { after }
+import ./telling/narration { Story }
 
 fn book_after(line: Text) -> Mythology { after([line]).mythology }
 

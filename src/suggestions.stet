@@ -1,9 +1,9 @@
 // Words the questions that would bring a feature's tales.
-import ./aliases
-import ./english { the }
-import ./phrases { Phrase }
-import ./reading
-import ./teller { Question }
+import ./features/phrases { Phrase }
+import ./names/aliases
+import ./reading/reading
+import ./telling/teller { Question }
+import ./words/english { the }
 
 // Asks why the animal has the feature, and for a whole part or a knack, why it hasn't.
 pub fn questions_about(animal: Text, phrase: Phrase) -> List<Text> {

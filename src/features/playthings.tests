@@ -1,0 +1,200 @@
+// Has random conversations about knacks with things, and follows each thing through the book's
+// titles and words.
+import random { Rng }
+import /src/mythology { Mythology }
+import /src/talks { Talk, after, reopened }
+
+// `told` is how tales put the knack, and the `owner` has the part that it's done with.
+data Knack { said: Text, told: Text, part: Text, owner: Text = "wug" }
+
+const knacks: List<Knack> = [
+  Knack { said: "breathe with gills", told: "breathe with gills", part: "gills" },
+  Knack { said: "swim with its big gills", told: "swim with its big gills", part: "big gills" },
+  Knack { said: "play with wool", told: "play with wool", part: "wool" },
+  Knack { said: "build with a zorble", told: "build with a zorble", part: "zorble" },
+  Knack {
+    said: "fight with lots of barbs all day",
+    told: "fight with lots of barbs all day",
+    part: "barbs",
+  },
+  Knack { said: "live with fleas", told: "live with fleas", part: "fleas" },
+  Knack {
+    said: "play with kitties' tails",
+    told: "play with the cat's tail",
+    part: "tail",
+    owner: "cat",
+  },
+]
+
+fn Knack.noun(self) -> Text { @part.trim_prefix("big ") }
+
+fn Knack.expect_only_while_had(self, mythology: Mythology) {
+  titles = mythology.tales.map(tale => tale.story.title.lower_ascii())
+  origin = titles.find_where(title => {
+    title == "how the {@owner} got its {@part}"
+      or (title.starts_with("how the {@owner} won") and title.ends_with("'s {@part}"))
+  })
+
+  loss = titles.find_where(title => {
+    title == "how the {@owner} lost its {@noun()}"
+      or title.ends_with("won the {@owner}'s {@noun()}")
+  })
+
+  for at, tale in mythology.tales {
+    text = tale.story.paragraphs.join(" ").lower_ascii()
+    if titles[at].ends_with(@told) or text.contains("the wug could {@told}") {
+      expect (origin else -1) < at < (loss else titles.size)
+    }
+  }
+}
+
+test "nothing is done with a part before it's gained or after it's gone" (seed: u16) {
+  set_time_limit(120s)
+  var talk = Talk {}, rng = random.new(seed), asked = List<Knack>()
+  for turn in 0..25 {
+    knack = knacks[rng.below(knacks.size)]
+    line = match rng.below(8) {
+      0 | 1 => "The {knack.owner} has its {knack.part}"
+      2 => "The {knack.owner} has no {knack.noun()}"
+      3 => "Why can't the wug {knack.said}?"
+      4 => "The zorb has a wibble{turn}"
+      else => "Why does the wug {knack.said}?"
+    }
+
+    said = talk.say_lower(line)
+    if line.starts_with("Why does") {
+      expect said.contains("how the wug learned to {knack.told} -")
+      asked.push(knack)
+    }
+  }
+
+  for knack in knacks { knack.expect_only_while_had(talk.mythology) }
+  for knack in asked {
+    is_gone = talk.say_lower("Does the {knack.owner} have its {knack.noun()}?").contains(" has no ")
+    if is_gone {
+      expect talk.say_lower("Does the wug {knack.said}?").contains("any more")
+    }
+  }
+}
+
+test "a knack doesn't show that its thing is the animal's part" {
+  knack = each(knacks)
+  var talk = Talk {}
+  _ = talk.say_lower("Why does the wug {knack.said}?")
+  expect talk.say_lower("Does the wug have its {knack.part}?").starts_with("no tale tells yet")
+  if knack.owner != "wug" {
+    expect talk.say_lower("Does the cat have a tail?").starts_with("the cat has a tail,")
+  }
+}
+
+test "a part that isn't the animal's own makes no difference to its knack" {
+  knack = each("play with my hair", "play with its mummy's hair", "play without hair")
+  var talk = Talk {}
+  _ = talk.say_lower("The wug can {knack}. The wug has no hair")
+  expect talk.say_lower("Can the wug {knack}?").starts_with("the wug can {knack},")
+}
+
+// An earlier version saved this, with nothing of the gills in its record.
+const live_with_gills: [u8] = embed "../golden/live-with-gills.json"
+
+test "a saved knack falls while its thing is had, too" (seed: u8) {
+  var talk = reopened(live_with_gills)
+  for n in 0..Int(seed) % 8 { _ = talk.say_lower("The zorb has a wibble{n}") }
+  _ = talk.say_lower("The fish has no gills. The fish has gills")
+  Knack { said: "", told: "live with gills", part: "gills", owner: "fish" }.expect_only_while_had(
+    talk.mythology
+  )
+}
+
+test "the crab bites the cat's tail while the cat has it, and has none of its own" {
+  lines: List<Text> = ["The crab can bite the cat's tail", "The cat has a tail"]
+  (bite, won) = ("How the Crab Learned to Bite the Cat's Tail", "How the Dog Won the Cat's Tail")
+  expect after(lines).titles()[1..] == [bite]
+
+  var talk = after(["The dog won the cat's tail"] + lines)
+  expect talk.titles()[1..] == [bite, won] and talk.titles()[0].starts_with("How the Cat ")
+  expect talk.say("Can the crab bite the cat's tail?")
+    == "The Crab can't bite the cat's tail any more, as you can read in \"{won}\"."
+  expect talk.say("Does the crab have a tail?").starts_with("No tale tells yet")
+}
+
+const spraying = "Why do elephants spray water with their trunks?"
+
+test "the elephant gets its trunk before it sprays water with it" {
+  earlier: List<Text> = each([], ["Why do elephants spray water?"])
+  expect after(earlier + [spraying]).endings() == ["Trunk", "Water"]
+}
+
+test "it loses its trunk after that, even if the line has the knack twice" (n: u8) {
+  line = "Wug{n}s spray water. They spray water with their trunks"
+  expect after([line, "The wug{n} has no trunk"]).endings() == ["Trunk", "Water", "Trunk"]
+}
+
+test "the goat fights with its horns while it has them" {
+  talk = after(["The goat has no horns", "Why do goats fight with their horns?"])
+  expect talk.titles()[1..]
+    == ["How the Goat Learned to Fight", "How the Bull Won the Goat's Horns"]
+  expect talk.titles()[0].starts_with("How the Goat ") and talk.endings()[0] == "Horns"
+}
+
+// What the Wug does with its own parts, and how the titles of the deed and the parts end.
+data Use { said: Text, deed: Text, parts: List<Text> }
+
+const uses: List<Use> = [
+  Use { said: "spray water with its trunk", deed: "Spray Water", parts: ["Trunk"] },
+  Use { said: "swim with its fins and tail", deed: "Swim", parts: ["Fins", "Tail"] },
+  Use { said: "dig with long, sharp claws", deed: "Dig", parts: ["Claws"] },
+  Use { said: "eat hay with its tusks", deed: "Eat Hay", parts: ["Tusks"] },
+  Use { said: "build nests with twigs with its beak", deed: "With Twigs", parts: ["Beak"] },
+  Use { said: "fight with its tail feathers", deed: "Fight", parts: ["Tail Feathers"] },
+]
+
+fn Use.random_remark(self, edit rng: Rng) -> Text {
+  part = @parts[rng.below(@parts.size)]
+  match rng.below(8) {
+    0 | 1 => "The wug has its {part}"
+    2 | 3 => "The wug has no {part}"
+    4 => "The wug won the yak's {part}"
+    5 => "The zorb has no {part}"
+    else => "The wug has a wibble{rng.below(99)}"
+  }
+}
+
+fn Use.expect_in_order(self, titles: [Text]) {
+  deed = titles.find_where(title => title.ends_with(@deed)) else panic("it was asked for")
+  for at, title in titles {
+    if not @parts.any(part => title.ends_with(part)) { continue }
+    if title.starts_with("How the Wug Got") or title.starts_with("How the Wug Won") {
+      expect (titles, at < deed) == (titles, true)
+    } else if title.starts_with("How the Wug Lost") or title.contains("the Wug's") {
+      expect (titles, at > deed) == (titles, true)
+    }
+  }
+}
+
+test "what's done with an animal's own part comes between its origin and its loss" (seed: u16) {
+  set_time_limit(120s)
+  var rng = random.new(seed)
+  for use in uses {
+    remarks = List.filled_by(6, _ => use.random_remark(edit rng))
+    line = "Why does the wug {use.said}?"
+
+    // If the knack is old, it's only the one line's tales that are placed around it.
+    plain = ["Why does the wug {use.said.cut_text(" with its").0.cut_text(" with long").0}?"]
+    use.expect_in_order(
+      after(plain[..] + [(remarks[..2] + [line] + remarks[2..]).join(". ")]).titles()
+    )
+
+    // Two parts that were told of beforehand may never have been had together.
+    start = if use.parts.size == 1 { rng.below(remarks.size) } else { 0 }
+    use.expect_in_order(after(remarks[..start] + [line] + remarks[start..]).titles())
+  }
+}
+
+test "tales already told may rule that out, and the knack still gets its own" (n: u8) {
+  var talk = after(["The wug{n} has no teeth", "The wug{n} has horns"])
+  are_had_together = talk.endings() == ["Horns", "Teeth"]
+  _ = talk.say("The wug{n} can bite with its horns")
+  expect talk.endings()
+    == if are_had_together { ["Horns", "Bite", "Teeth"] } else { ["Bite", "Teeth", "Horns"] }
+}

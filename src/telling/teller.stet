@@ -1,0 +1,669 @@
+// Makes up tales, and finds each one a place among those already told.
+import fnv
+import random { Rng }
+import unicode
+import /src/features/deeds
+import /src/features/phrases { Phrase }
+import /src/features/ways { Way }
+import /src/mythology {
+  Event, Feature, Mythology, Tale, Window, a_lesser_event_has_room, a_part_can_be_lost,
+  a_simple_feature_can_be_gained,
+}
+import /src/names/aliases
+import /src/words/vocabulary { Cause }
+import ./instruments
+import ./lives { Turn }
+import ./lore/losses
+import ./memories { Scene }
+import ./mishaps { Mishap }
+import ./motives
+import ./narration { Plot }
+
+part proofs/teller
+
+// Asks how an animal got a feature, or how it came to be missing one. The child may say which
+// `loser` a part was won from, and then any look is the winner's alone.
+pub data Question {
+  animal: Text,
+  phrase: Phrase,
+  is_missing: Bool = false,
+  loser: Text? = none,
+  // The animal's own parts that the line says a knack is done with.
+  done_with: List<Phrase> = [],
+  // What the phrase takes, where the book has other names for it.
+  renamed_needs: List<Feature> = [],
+} where not is_missing or phrase.look == ""
+
+// The mishap happens to the hero. In a contest, the hero is the one who loses.
+data Cast { hero: Text, culprit: Text }
+
+data Draft { at: Int, tale: Tale }
+
+pub const tricksters: List<Text> = [
+  "monkey", "crow", "hare", "fox", "spider", "goat", "otter", "magpie",
+]
+
+// How many culprits are tried for a mishap before the teller thinks of another.
+const tries_per_mishap = 4
+
+// Returns the position of the tale that answers the question, which is made up if there isn't one.
+// Returns none if the animal never has all that the feature needs at one time. `alongside` is
+// all that was asked on the same line.
+pub fn answer(edit mythology: Mythology, question: Question, alongside: [Question] = []) -> Size? {
+  claim if result is some(at) {
+    at < mythology.tales.size and question.is_answered_by(mythology.tales[at])
+  }
+
+  // Asking again brings the old tale, and changes nothing.
+  claim if (old mythology).tales.any(tale => question.is_answered_by(tale)) {
+    result is not none and mythology.tales == (old mythology).tales
+  }
+
+  // Asking anew adds that one tale at most, and disturbs no other.
+  claim mythology.tales == (old mythology).tales
+    or (result is some(at)
+      and mythology.tales[..at] + mythology.tales[at + 1..] == (old mythology).tales)
+  claim mythology.grew_from(old mythology)
+  claim mythology == old mythology or mythology.tales.size > (old mythology).tales.size
+
+  // There's always a tale, unless those already told leave no time for one.
+  claim if result is none {
+    question.has_no_time(old mythology) and mythology == old mythology
+  }
+
+  claim question.is_closed(mythology)
+  claim if question.is_closed(old mythology) { mythology == old mythology }
+
+  claim if result is some(at) and mythology != old mythology {
+    lives.keeps_homes_in_order(question, old mythology, at)
+  }
+
+  // No tales at all can stand in the way of a feature that takes nothing but its own part.
+  claim if question.is_simple() { result is not none }
+
+  claim every tale in mythology.tales {
+    (old mythology).tales.has(tale)
+      or (question.is_truly_told_by(tale)
+        and question.robs_nobody(tale.event, old mythology, alongside)
+        and (question.prize() is not none or replaces_nobody(tale, alongside)))
+  }
+
+  if mythology.tales.find_where(tale => question.is_answered_by(tale)) is some(at) { return at }
+  proof a_simple_question_has_room(mythology, question)
+  Draft { at, tale } = try draft(mythology, question, alongside)
+  proof a_lesser_event_has_room(mythology, question.least_event(), tale.event, at)
+  if not question.is_answered_by(tale) or not mythology.insert(at, tale) {
+    prove false  // This can't be reached.
+    panic("a draft is made to fit its question and its place")
+  }
+
+  at
+}
+
+pub fn Question.feature(self) -> Feature { @phrase.of(@animal) }
+
+pub fn Question.with_stem(self, stem: Str) -> Question {
+  Question { ..self, phrase: Phrase { ..@phrase, stem } }
+}
+
+pub fn Question.needs(self) -> List<Feature> { @phrase.needs(@animal) + @renamed_needs }
+
+// If the question is of a contest between two named animals, returns what the loser loses.
+pub fn Question.prize(self) -> Feature? {
+  claim if @loser is some(loser) and loser != @animal and not @is_missing and @phrase.look == "" {
+    @phrase.form == :knack or result == Feature { animal: loser, stem: @phrase.stem }
+  }
+
+  claim if result is some(lost) { @loser == lost.animal }
+
+  loser = try @loser
+  is_plain_part = @phrase.look == "" and @phrase.form != :knack
+  if is_plain_part and not @is_missing and loser != @animal { @phrase.of(loser) } else { none }
+}
+
+pub fn Question.is_answered_by(self, tale: Tale) -> Bool {
+  @feature() == (if @is_missing { tale.event.lost } else { tale.event.gained })
+    and (@prize() is not some(prize) or tale.event.lost == prize)
+}
+
+// What any tale that answers the question has to do, and no more.
+pub fn Question.least_event(self) -> Event {
+  used = @needs()
+  if @prize() is some(prize) {
+    return Event { gained: @feature(), lost: prize, used: @phrase.needs(prize.animal) + used }
+  }
+
+  if @is_missing { Event { lost: @feature(), used } } else { Event { gained: @feature(), used } }
+}
+
+// A long tail takes two tales, since the animal has to get a tail first. A long neck takes one,
+// unless the neck was won.
+pub fn Question.steps(self) -> List<Question> {
+  claim result.last() == self
+  claim every step in result {
+    step == self or (step.phrase.look == "" and step.phrase.form != :knack)
+  }
+
+  claim every step in result {
+    (step.animal, step.loser, step.phrase.stem) == (@animal, @loser, @phrase.stem)
+  }
+
+  is_taken_for_granted = @phrase.is_inborn() and @loser is none
+  if @phrase.look == "" or @phrase.form == :knack or is_taken_for_granted { return [self] }
+  [Question { ..self, phrase: @phrase.bare() }, self]
+}
+
+// Returns the position of a tale that says the opposite, as a long neck's does of a short one.
+pub fn opposite_of(mythology: Mythology, question: Question) -> Size? {
+  claim (result is not none) == question.is_contradicted(mythology)
+
+  if question.is_missing { return none }
+  part = question.phrase.bare().of(question.animal)
+  mythology.tales.find_where(tale => {
+    tale.event.gained is some(gained)
+      and gained.animal == question.animal
+      and ((part.underlies(gained) and vocabulary.are_opposites(gained.look, question.phrase.look))
+        or tale.story.phrase.opposes(question.phrase))
+  })
+}
+
+// Whether a contest that the child has named fits nowhere among the tales' records and words, or
+// this is a look for a part that its winner hasn't got.
+pub fn Question.is_thwarted(self, mythology: Mythology) -> Bool {
+  if @loser is none { return false }
+  if @prize() is some(prize) {
+    return aliases.loss_of(mythology, prize) is not none
+      or aliases.other_names(mythology, [@feature()])
+        .any(name => mythology.origin_of(name) is not none)
+      or window_for(mythology, self, @least_event(), none) is none
+  }
+
+  @phrase.look != "" and mythology.origin_of(@phrase.bare().of(@animal)) is none
+}
+
+fn draft(mythology: Mythology, question: Question, alongside: [Question]) -> Draft? {
+  claim if result is none { question.has_no_time(mythology) }
+  claim if result is not none {
+    not question.is_crowded_out(mythology) and not question.is_thwarted(mythology)
+  }
+
+  claim if result is some(Draft { at, tale }) {
+    mythology.has_room(tale.event, at)
+      and lives.keeps_homes_in_order(question, mythology, at)
+      and question.is_truly_told_by(tale)
+      and question.robs_nobody(tale.event, mythology, alongside)
+      and (question.prize() is not none or replaces_nobody(tale, alongside))
+  }
+
+  if question.is_thwarted(mythology) { return none }
+  var rng = rng_for(mythology, question)
+  among_rivals = lives.turn_for(mythology, question)
+  least = among_rivals?.event else question.least_event()
+  named = named_culprit(mythology, question, alongside)
+  reserved = question.at_stake(alongside)
+  choices = candidates(mythology, question, named, edit rng)
+  for tried, mishap in choices {
+    invariant if tried == choices.size { question.has_no_time(mythology) }
+
+    for tries in 0..tries_per_mishap {
+      invariant if tries > 0 and tried == choices.size - 1 { question.has_no_time(mythology) }
+
+      cast = find_cast(mythology, question, alongside, named, mishap, edit rng) else break
+      event = event_of(mythology, question, least, cast, mishap) else continue
+      is_contest = mishap.cause == :winning
+      if is_contest and question.prize() is none and stands_in(event, alongside) { continue }
+      if not mishap.is_passive and memories.takes_any(event.used, reserved) { break }
+      room = window_for(mythology, question, event, among_rivals) else continue
+      (window, is_in_order) = instruments.narrowed(room, event, mythology, alongside)
+      if not (is_in_order or mishap.is_passive) { continue }
+
+      // The later of two draws, since a late tale has more of a past to draw on.
+      at = max(rng.between(window.first, window.last), rng.between(window.first, window.last))
+      if among_rivals is not none {
+        proof a_lesser_event_has_room(mythology, least, event, at)
+      }
+
+      turn = mythology.tales.size
+      is_trick = rng.below(5) < 3
+      plot = Plot {
+        hero: cast.hero,
+        culprit: cast.culprit,
+        phrase: question.phrase,
+        mishap,
+        motive: motives.last_resort(is_trick),
+        left: among_rivals?.left
+          .map(home => aliases.with_capitals(home, mythology, alongside))
+          ?.way(),
+      }
+
+      var scene = Scene { mythology, at, plot, event, line: alongside, reserved }
+      everyday = motives.everyday(is_trick, is_contest, turn)
+      scene.draw_on_the_past(edit rng, everyday, done_with: instruments.of(question, alongside))
+      return Draft { at, tale: Tale { event: scene.event, story: scene.plot.narrate(turn) } }
+    }
+  }
+
+  none
+}
+
+// Whether the event gives a part that the line says was won, or takes one that it says was lost.
+fn stands_in(event: Event, line: [Question]) -> Bool {
+  line.any(said => {
+    said.prize() is some(prize) and (event.gained == said.feature() or event.lost == prize)
+  })
+}
+
+// Returns the parts of the line's other contests, which this one leaves alone. If the Wug raced the
+// Pig for its wings, there would be no time at which it could win the Pig's legs.
+fn Question.at_stake(self, line: [Question]) -> List<Feature> {
+  if @prize() is none { return [] }
+  line
+    .filter(said => said.phrase.stem != @phrase.stem)
+    .flat_map(said => if said.prize() is some(prize) { [said.feature(), prize] } else { [] })
+}
+
+// The same questions in the same order always make the same mythology.
+fn rng_for(mythology: Mythology, question: Question) -> Rng {
+  seed = fnv.hash_64("{question.animal} {unicode.lower(question.phrase.words())}")
+  random.stream(seed, mythology.tales.size)
+}
+
+// Returns the other animal that a way of life is about, if there is one.
+fn named_culprit(mythology: Mythology, question: Question, alongside: [Question]) -> Text? {
+  way = try question.phrase.way()
+  animal = try (way.part?.owner else aliases.animal_in(way, mythology, alongside))
+  if animal == question.animal { none } else { animal }
+}
+
+// The mishaps that could answer the question, in the order to try them.
+fn candidates(
+  mythology: Mythology,
+  question: Question,
+  named: Text?,
+  edit rng: Rng,
+) -> List<Mishap> {
+  // The last resort asks for nothing but the feature's own needs.
+  claim result.last() is some(last)
+    and last.is_passive
+    and (last.cause == :winning) == (question.prize() is not none)
+    and (last.cause is :losing | :giving_up) == question.is_missing
+
+  claim every mishap in result {
+    if mishap.cause == :winning {
+      question.phrase.look == "" and question.phrase.way() is none
+    } else {
+      (mishap.cause is :losing | :giving_up) == question.is_missing and question.prize() is none
+    }
+  }
+
+  if question.prize() is not none {
+    return freshest(mythology, :winning, edit rng) + [mishaps.last_resort_for_contest]
+  }
+
+  if question.phrase.way() is some(way) {
+    return candidates_for_way(mythology, way, question.is_missing, named is not none, edit rng)
+  }
+
+  if question.is_missing {
+    return freshest(mythology, :winning, edit rng)
+      + freshest(mythology, :losing, edit rng)
+      + [mishaps.last_resort_for_loss]
+  }
+
+  fitting = freshest(mythology, question.phrase.cause(), edit rng)
+  if question.phrase.look != "" { return fitting + [mishaps.last_resort_for_look] }
+  contests: List<Mishap> = if rng.below(5) < 2 {
+    freshest(mythology, :winning, edit rng)
+  } else {
+    []
+  }
+
+  is_knack = question.phrase.form == :knack
+  contests
+    + fitting
+    + [if is_knack { mishaps.last_resort_for_knack } else { mishaps.last_resort_for_part }]
+}
+
+fn candidates_for_way(
+  mythology: Mythology,
+  way: Way,
+  is_missing: Bool,
+  is_about_culprit: Bool,
+  edit rng: Rng,
+) -> List<Mishap> {
+  claim result.last() is some(last) and last.is_passive
+  claim every mishap in result {
+    mishap.cause != :winning and (mishap.cause is :losing | :giving_up) == is_missing
+  }
+
+  if is_missing {
+    return freshest(mythology, :giving_up, edit rng) + [mishaps.last_resort_for_giving_up]
+  }
+
+  freshest(mythology, way.kind.cause, edit rng, is_about_culprit and way.part is none)
+    + [mishaps.last_resort_for_way]
+}
+
+// The mishaps of one kind, with those that have been told least often first.
+fn freshest(
+  mythology: Mythology,
+  cause: Cause,
+  edit rng: Rng,
+  is_about_culprit: Bool = false,
+) -> List<Mishap> {
+  claim every mishap in result { mishap.cause == cause }
+
+  var fitting =
+    mishaps.caused_by(cause).filter(mishap => mishap.is_about_culprit == is_about_culprit)
+  rng.shuffle(edit fitting)
+  fitting.sort_by(mishap => mythology.tales.count(tale => tale.story.mishap == mishap.name))
+  fitting
+}
+
+// Returns none if a contest has nobody to play the other side.
+fn find_cast(
+  mythology: Mythology,
+  question: Question,
+  alongside: [Question],
+  named: Text?,
+  mishap: Mishap,
+  edit rng: Rng,
+) -> Cast? {
+  claim if mishap.cause != :winning { result is some(cast) and cast.hero == question.animal }
+  claim if mishap.cause == :winning and result is some(cast) {
+    cast.hero != cast.culprit
+      and question.animal == if question.is_missing { cast.hero } else { cast.culprit }
+  }
+
+  claim if mishap.cause == :winning and question.prize() is some(prize) {
+    result == Cast { hero: prize.animal, culprit: question.animal }
+  }
+
+  claim if mishap.cause == :winning and result is some(cast) {
+    question.robs_nobody(Event { lost: question.phrase.of(cast.hero) }, mythology, alongside)
+  }
+
+  asked = question.animal
+  if mishap.cause != :winning {
+    return Cast { hero: asked, culprit: named else find_culprit(mythology, asked, edit rng) }
+  }
+
+  if question.prize() is some(prize) { return Cast { hero: prize.animal, culprit: asked } }
+  rivals = losses.rivals_for(question.phrase.stem)
+  if question.is_missing {
+    // The winner can't be an animal that the child has just said lacks it too.
+    winners = aliases.without_renamed(rivals.owners, mythology, alongside).filter(other => {
+      other != asked
+        and not alongside.any(
+          said => said.is_missing and said.feature() == question.phrase.of(other)
+        )
+    })
+
+    return Cast { hero: asked, culprit: try rng.choice(winners) }
+  }
+
+  losers = aliases.without_renamed(rivals.without, mythology, alongside).filter(other => {
+    other != asked and not is_spoken_for(question.phrase.of(other), mythology, alongside)
+  })
+
+  Cast { hero: try rng.choice(losers), culprit: asked }
+}
+
+// Whether a tale or the line gives the animal this part or a look for it, or gives anybody
+// something that takes it.
+fn is_spoken_for(part: Feature, mythology: Mythology, line: [Question]) -> Bool {
+  mythology.tales.any(tale => {
+    tale.event.gained is some(gained)
+      and (gained.animal == part.animal or tale.story.phrase.names_an_owner())
+      and (part.underlies(gained) or aliases.has_same(tale.story.phrase.needs(gained.animal), part))
+  })
+    or line.any(said => {
+      (said.animal == part.animal or said.phrase.names_an_owner())
+        and not said.is_missing
+        and (part.underlies(said.feature()) or said.needs().has(part))
+    })
+}
+
+// Mostly picks an animal that the child has already met, so that the tales hang together.
+fn find_culprit(mythology: Mythology, hero: Str, edit rng: Rng) -> Text {
+  wronged = mythology.tales.filter_map(tale => if tale.story.culprit == hero {
+    tale.story.hero
+  } else {
+    none
+  })
+
+  if rng.below(2) == 0 and rng.choice(wronged) is some(animal) { return animal }
+  others = mythology.tales.map(tale => tale.story.hero).filter(animal => animal != hero)
+  if rng.below(3) > 0 and rng.choice(others) is some(animal) { return animal }
+  rng.choice(tricksters.filter(animal => animal != hero)) else panic("there are several tricksters")
+}
+
+fn event_of(
+  mythology: Mythology,
+  question: Question,
+  least: Event,
+  cast: Cast,
+  mishap: Mishap,
+) -> Event? {
+  spec phrase = question.phrase
+  claim if mishap.is_passive and mishap.cause != :winning { result == least }
+  claim if mishap.is_passive and mishap.cause == :winning {
+    result is some(made)
+      and made.used
+        == phrase.needs(cast.hero) + (phrase.needs(cast.culprit) + question.renamed_needs)
+  }
+
+  claim if result is some(made) {
+    if mishap.cause == :winning {
+      made.gained == phrase.of(cast.culprit)
+        and made.lost == phrase.of(cast.hero)
+        and (every need in phrase.needs(cast.hero) { made.used.has(need) })
+        and (every need in phrase.needs(cast.culprit) { made.used.has(need) })
+        and (every need in question.renamed_needs { made.used.has(need) })
+    } else {
+      made.gained == least.gained
+        and made.lost == least.lost
+        and every need in least.used { made.used.has(need) }
+    }
+  }
+
+  asked = question.phrase
+  var event = if mishap.cause == :winning {
+    used = asked.needs(cast.hero) + (asked.needs(cast.culprit) + question.renamed_needs)
+    Event { gained: asked.of(cast.culprit), lost: asked.of(cast.hero), used }
+  } else {
+    copy least
+  }
+
+  if not mishap.is_passive {
+    done = try memories.features_used(mythology, [cast.hero, cast.culprit], asked, mishap.script())
+    for feature in done { event.used.push_unique(feature) }
+  }
+
+  event
+}
+
+// Returns the positions at which the event fits the other tales' words, as well as their records.
+// The words can show more: any verb at all, and in a file from an earlier version, listed deeds
+// too. Only the tales in which the feature could have been had are read.
+fn window_for(mythology: Mythology, question: Question, event: Event, turn: Turn?) -> Window? {
+  // The words always leave room for an event that needs nothing else, unless it's a contest.
+  claim if turn is some(among) {
+    if result is some(window) {
+      among.first <= window.first and window.last <= among.last
+    } else {
+      every at in among.first..=among.last { not mythology.has_room(event, at) }
+    }
+  }
+
+  claim if turn is none and question.prize() is none and event == question.least_event() {
+    (result is none) == mythology.rules_out(event)
+  }
+
+  claim if result is some(window) {
+    window.first <= window.last
+      and every at in window.first..=window.last { mythology.has_room(event, at) }
+  }
+
+  phrase = question.phrase
+  var window = try mythology.window(event)
+  if turn is some(Turn { first, last, .. }) {
+    window = Window { first: max(window.first, first), last: min(window.last, last) }
+    return if window.first <= window.last { window } else { none }
+  }
+
+  // No deed takes a way of life.
+  if phrase.way() is not none { return window }
+  if event.gained is some(gained) {
+    signs = signs_of(mythology, gained)
+    span = try mythology.window(Event {
+      gained,
+      used: phrase.needs(gained.animal) + question.renamed_needs,
+    })
+
+    if mythology.tales[span.first..span.last].find_where(tale => shows(tale, gained, signs))
+        is some(at) {
+      window.last = min(window.last, span.first + at)
+    }
+  }
+
+  if event.lost is some(lost) {
+    signs = signs_of(mythology, lost)
+    span =
+      try mythology.window(Event { lost, used: phrase.needs(lost.animal) + question.renamed_needs })
+    if mythology.tales[span.first..span.last].find_last_where(tale => shows(tale, lost, signs))
+        is some(at) {
+      window.first = max(window.first, span.first + at + 1)
+    }
+  }
+
+  if window.first <= window.last { window } else { none }
+}
+
+// What else in a record means that the animal has the feature at that time.
+fn signs_of(mythology: Mythology, feature: Feature) -> List<Feature> {
+  aliases.other_names(mythology, [feature]) + lives.older_knacks_taking(mythology, feature)
+}
+
+// Whether the tale's words may have the animal do what takes the feature, or its record has one of
+// the feature's `signs`. No deed takes a look.
+fn shows(tale: Tale, feature: Feature, signs: [Feature]) -> Bool {
+  if not signs.is_empty() and lives.mentions(tale, signs) { return true }
+  feature.look == ""
+    and (tale.story.hero == feature.animal or tale.story.culprit == feature.animal)
+    and tale.story.paragraphs.any(paragraph => deeds.takes(paragraph, feature.stem))
+}
+
+// The terms that the claims use.
+
+// Whether the tales leave no time at which the animal has all that the feature takes, and could
+// gain or lose it.
+pub spec fn Question.is_ruled_out(self, mythology: Mythology) -> Bool {
+  @least_event() returns _ and mythology.rules_out(@least_event())
+}
+
+// Whether the only such times are out of turn, as when a new home would have to come before an old.
+pub spec fn Question.is_crowded_out(self, mythology: Mythology) -> Bool {
+  @phrase.form == :knack
+    and lives.turn_for(mythology, self) returns _
+    and lives.turn_for(mythology, self) is some(turn)
+    and every at in turn.first..=turn.last { not mythology.has_room(turn.event, at) }
+}
+
+pub spec fn Question.has_no_contest(self, mythology: Mythology) -> Bool {
+  @loser is not none and @is_thwarted(mythology) returns _ and @is_thwarted(mythology)
+}
+
+pub spec fn Question.has_no_time(self, mythology: Mythology) -> Bool {
+  @is_ruled_out(mythology) or @is_crowded_out(mythology) or @has_no_contest(mythology)
+}
+
+// As a long neck and a short one are, on the same animal.
+pub spec fn are_opposed(one: Feature, other: Feature) -> Bool {
+  one.animal == other.animal
+    and one.stem == other.stem
+    and vocabulary.are_opposites(one.look, other.look)
+}
+
+pub spec fn Question.is_contradicted(self, mythology: Mythology) -> Bool {
+  opaque
+  not @is_missing and any tale in mythology.tales { @is_opposed_by(tale) }
+}
+
+// Whether the tale gives the animal the opposite look, or a hate for this liking, or the reverse.
+pub spec fn Question.is_opposed_by(self, tale: Tale) -> Bool {
+  tale.event.gained is some(told)
+    and (are_opposed(told, @feature())
+      or (told.animal == @animal and tale.story.phrase.opposes(@phrase)))
+}
+
+// Whether the question has its tale, or there's no time for one.
+pub spec fn Question.is_closed(self, mythology: Mythology) -> Bool {
+  opaque
+  (any tale in mythology.tales { @is_answered_by(tale) }) or @has_no_time(mythology)
+}
+
+// Whether the tale's record is of the animals and the feature that its story names, with all that
+// the feature takes. The hero is the one who loses, if anybody does, and then any gain is the
+// culprit's, except in a move. A way of life is never won.
+pub spec fn Question.is_truly_told_by(self, tale: Tale) -> Bool {
+  opaque
+  Tale { event, story } = tale
+  (heros, culprits) = (@phrase.of(story.hero), @phrase.of(story.culprit))
+  @is_answered_by(tale)
+    and story.phrase == @phrase
+    and (event.is_fair() or tale.is_move())
+    and (event.gained is none or event.lost is none or tale.is_move() or @phrase.is_no_way())
+    and (every need in @least_event().used { event.used.has(need) })
+    and if event.lost is none or tale.is_move() {
+      event.gained == heros
+    } else {
+      event.lost == heros and (event.gained is none or event.gained == culprits)
+    }
+}
+
+// Whether no animal loses, unasked, a feature that an earlier tale or the same line gives it, or
+// anything that such a feature takes, apart from the home that it moves from.
+spec fn Question.robs_nobody(
+  self,
+  event: Event,
+  mythology: Mythology,
+  alongside: [Question],
+) -> Bool {
+  if not @is_missing
+      and event.lost is some(lost)
+      and @prize() != lost
+      and not lives.is_moving_from(lost, self, mythology) {
+    (every tale in mythology.tales {
+      if tale.event.gained is some(gained) {
+        not lost.underlies(gained) and not tale.story.phrase.needs(gained.animal).has(lost)
+      }
+    })
+      and (every other in alongside {
+        other.is_missing
+          or (not lost.underlies(other.feature())
+            and not other.phrase.needs(other.animal).has(lost))
+      })
+  } else {
+    true
+  }
+}
+
+// Whether the tale is no contest, or is for no part that the line says was won or lost.
+pub spec fn replaces_nobody(tale: Tale, line: [Question]) -> Bool {
+  if tale.event.gained is some(won) and tale.event.lost is some(lost) and not tale.is_move() {
+    every said in line {
+      said.prize() is none or (won != said.feature() and said.prize() != lost)
+    }
+  } else {
+    true
+  }
+}
+
+// Whether the feature takes nothing, or is a look that takes only its part. A way of life always
+// takes something, and a contest takes the loser's part.
+spec fn Question.is_simple(self) -> Bool {
+  @loser is none
+    and @phrase.is_no_way()
+    and every need in @least_event().used { @feature().is_look_of(need) }
+}
