@@ -8,6 +8,7 @@ import /src/reading/sentences
 import /src/reading/steps/modifiers { directions }
 import /src/reading/steps/with_phrases
 import /src/words/english { the }
+import /src/words/signals
 import /src/words/vocabulary { Cause, is_adjective, is_among, is_known_part, set_of }
 import ./phrases
 
@@ -71,7 +72,7 @@ fn read_once(words: [Text]) -> Way? {
 
 // To eat soup with a spoon is to eat soup, but "being with people" is all one thing.
 fn without_company(words: [Text]) -> [Text] {
-  at = words.find_where(word => word is "with" | "without" or with_phrases.is_one_word(word))
+  at = words.find_where(word => word is "with" | "without" or signals.is_joined(word))
     else return words
   if words.get(at - 1) == "being" { words } else { words[..at] }
 }

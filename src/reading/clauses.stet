@@ -1,6 +1,7 @@
 // Cuts a sentence at each question and introduction, and sets aside the words that only lead up to
 // them.
 import /src/words/english
+import /src/words/signals
 import /src/words/vocabulary { is_among }
 import ./lists
 import ./sentences { is_article, link_of }
@@ -174,7 +175,7 @@ fn start_of_lead_up(words: [Text], kind: Kind, next_kind: Kind) -> Size {
 // "The cow has spots" does, and "my sister is wondering" doesn't. A feature that isn't known
 // counts only after "has", and with a comma or an "and" to end it.
 fn states_a_feature(words: [Text], is_set_apart: Bool) -> Bool {
-  if words.any(word => verbs.is_marked(word)) and not words.any(is_about_asking) { return true }
+  if words.any(word => signals.is_marked(word)) and not words.any(is_about_asking) { return true }
   link = words.find_where(word => link_of(word) is some(:has | :being | :can | :having))
     else return false
   if favourite_animals.without_mine(words) != words { return true }
@@ -191,7 +192,7 @@ fn is_known_feature(word: Text) -> Bool {
   vocabulary.is_known_part(word) or vocabulary.is_known_adjective(word) or vocabulary.is_verb(word)
 }
 
-pub fn is_about_asking(word: Text) -> Bool { is_among(word, asking_words) or word == verbs.wish }
+pub fn is_about_asking(word: Text) -> Bool { is_among(word, asking_words) or word == signals.wish }
 
 fn is_small_talk(word: Text) -> Bool {
   is_about_asking(word) or is_among(word, "can could do would a about to")

@@ -1,5 +1,6 @@
 // Tells a list of animals, such as "zebras and tigers", from the other things that "and" can join.
 import /src/words/english { is_plural }
+import /src/words/signals
 import /src/words/vocabulary { is_adjective, is_among, is_common_animal, is_known_part }
 import ./clauses
 import ./sentences { find_owner, is_article, link_of, pronouns }
@@ -173,7 +174,7 @@ pub fn is_comparison(piece: [Text], joint: Text) -> Bool {
   noun = name.last() else return false
   is_animal = is_only_a_noun(noun)
     and not sentences.is_verb_form(noun)
-    and not verbs.is_marked(name[0])
+    and not signals.is_marked(name[0])
     and (name[0] == "the" or (is_plural(noun) and (name.size == 1 or is_common_animal(noun))))
   is_animal and match piece {
     ["so" | "neither", verb, ..] => is_helping_verb(verb)

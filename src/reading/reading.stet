@@ -5,12 +5,13 @@ import /src/names/aliases { Names }
 import /src/names/capitals { Typed }
 import /src/telling/teller { Question }
 import /src/words/english
+import /src/words/signals { ContestVerb, Rival }
 import /src/words/vocabulary { is_adjective, is_among, is_known_adjective, is_known_part }
 import ./clauses { Clause }
 import ./lists
 import ./sentences { Link, link_of, pronouns }
 import ./steps/becomings
-import ./steps/contests { Rival, Verb }
+import ./steps/contests
 import ./steps/favourite_animals
 import ./steps/favourite_things
 import ./steps/inversions
@@ -199,8 +200,8 @@ fn Reader.asked(self) -> Int {
 pub fn animal_named(words: [Text]) -> Text? {
   is_grammar = words.any(word => {
     link_of(word) is not none
-      or verbs.is_marked(word)
-      or with_phrases.is_one_word(word)
+      or signals.is_marked(word)
+      or signals.is_joined(word)
       or [not_animals, prepositions, conjunctions].any(list => is_among(word, list))
   })
 
@@ -311,7 +312,7 @@ fn after_they(question: [Text]) -> [Text]? {
 
 // As "are they so fast" and "did they become so big" do. `rest` is what follows the "they".
 fn asks_for_a_look(question: [Text], rest: [Text]) -> Bool {
-  if rest.first_items(3).any(word => verbs.is_marked(word)) { return false }  // "afraid of cats"
+  if rest.first_items(3).any(word => signals.is_marked(word)) { return false }  // "afraid of cats"
   if question.first() is some(first) and link_of(first) == :being { return true }
   verb = rest.first_where(word => not is_among(word, fillers) and word is not "not" | "all")
     else return false
@@ -362,7 +363,7 @@ fn Reader.read_sentence(edit self, words: [Text]) {
     // Words between two verbs are the second one's subject, unless it's the one that was awaited.
     is_before_verb = link is :has | :being | :can
       and content_of(piece).first() is some(first)
-      and not verbs.is_marked(first)
+      and not signals.is_marked(first)
     is_set_apart = follows_and or opener is some(":" | "that" | "which" | "who")
     is_awaited = awaits_verb and (not is_set_apart or (follows_and and is_only_a_part(piece)))
     if @verb is none or (is_before_verb and not is_awaited) {
@@ -416,7 +417,7 @@ fn Reader.read_piece(edit self, spoken: [Text], opener: Text?) {
 
   // "A wug that likes to paint and draw" goes on as "can paint" does.
   is_plain_verb =
-    spoken.first() is some(first) and verbs.is_marked(first) and not english.is_plural(first)
+    spoken.first() is some(first) and signals.is_marked(first) and not english.is_plural(first)
   if is_plain_verb and aside is none and link_of(opener else "") == :which { @verb = :can }
   @read_said(spoken[..aside else spoken.size], follows_and)
   if aside is not none { @skip_aside() }
@@ -545,7 +546,7 @@ fn Reader.read_subject(edit self, words: [Text], verb: Text = "") {
   @last_part = none
   @verb = none
   @deed = none
-  if is_muddle(words) or words.any(with_phrases.is_one_word) { @is_muddled = true }
+  if is_muddle(words) or words.any(signals.is_joined) { @is_muddled = true }
   joiner = words.find_last_where(word => link_of(word) == :also) else 0
   if clauses.may_name_an_animal(words[..joiner]) { @animals.clear() }
 
@@ -657,10 +658,10 @@ fn Reader.read_label(edit self, words: [Text], needs_feature: Bool = true) {
 // Reads one animal's features, such as "a very long neck" or "so round".
 fn Reader.read_features(edit self, piece: [Text]) {
   var words = content_of(piece)
-  if words.has(verbs.wish) { return @read_wish() }
-  if words.has(verbs.denied) { return @skip_denial() }
+  if words.has(signals.wish) { return @read_wish() }
+  if words.has(signals.denied) { return @skip_denial() }
   if words.first() == "to" { _ = words.remove(0) }
-  if with_phrases.is_one_word(words.first() else "") { return }
+  if signals.is_joined(words.first() else "") { return }
   if words.first() is some(first) and (@verb == :can or sentences.is_verb_form(first)) {
     if not sentences.is_verb_form(first) and @is_another_object(piece, first) { return }
     @is_listing_objects = words.size > 1 and @has_objects(plain_verb(first))
@@ -697,10 +698,10 @@ fn Reader.read_features(edit self, piece: [Text]) {
   )
 
   // A verb that isn't read as a knack gives nothing, as in "has fun playing with balls".
-  if words.is_empty() or words.any(with_phrases.is_one_word) { return }
+  if words.is_empty() or words.any(signals.is_joined) { return }
 
-  if contests.rival_in(piece) is some(rival) {
-    is_same = words == [contests.same_part]
+  if signals.rival_in(piece) is some(rival) {
+    is_same = words == [signals.same_part]
     @note_prize(
       if is_same { @part_last_named() else return } else { @split_noun(words, piece) },
       rival,
@@ -797,7 +798,7 @@ fn Reader.note_prize(edit self, take part: Phrase, rival: Rival) {
 }
 
 // Reads the words as if they named no other animal.
-fn Reader.note_uncontested(edit self, take part: Phrase, verb: Verb) {
+fn Reader.note_uncontested(edit self, take part: Phrase, verb: ContestVerb) {
   if verb == :got or @only_asks { return @note_part(part) }
   if verb == :lost and not @is_negated and @adjectives.is_empty() {
     @ask(part.bare(), is_missing: true)
@@ -807,7 +808,7 @@ fn Reader.note_uncontested(edit self, take part: Phrase, verb: Verb) {
 }
 
 fn plain_verb(word: Text) -> Text {
-  if sentences.is_verb_form(word) { english.singular(verbs.unmarked(word)) } else { word }
+  if sentences.is_verb_form(word) { english.singular(signals.unmarked(word)) } else { word }
 }
 
 // Reads "flies", "run so fast" or "wag their tails".
@@ -815,11 +816,11 @@ fn knack_in(words: [Text]) -> Phrase {
   require not words.is_empty()
 
   (verb, rest) = (plain_verb(words[0]), words[1..])
-  whole = [verb] + with_phrases.opened(rest)
+  whole = [verb] + signals.opened(rest)
   if ways.read_from(whole) is some(way) { return phrases.knack(way.as_knack()) }
-  end = rest.find_where(with_phrases.is_one_word) else rest.size
+  end = rest.find_where(signals.is_joined) else rest.size
   if verb == "live" and end < rest.size { return phrases.knack(whole) }
-  phrases.knack([verb] + as_told_after_a_verb(rest[..end]) + with_phrases.opened(rest[end..]))
+  phrases.knack([verb] + as_told_after_a_verb(rest[..end]) + signals.opened(rest[end..]))
 }
 
 fn as_told_after_a_verb(words: [Text]) -> List<Text> {

@@ -1,6 +1,7 @@
 // Cuts a line into sentences of plain lower-case words, and turns questions into statements.
 import unicode
 import /src/words/english
+import /src/words/signals
 import /src/words/vocabulary { is_among }
 import ./lists
 import ./reading
@@ -280,7 +281,7 @@ fn with_can(words: [Text], has_verb: Bool) -> List<Text> {
   if words.get(end) is some(word) and link_of(word) is some(:has | :being | :can) { return words }
   name = words[..end].find_where(word => not is_among(word, "a an the my not")) else return words
   after = words[name + 1..end]
-  verb = if has_verb and after.count(word => not with_phrases.is_one_word(word)) == 1 {
+  verb = if has_verb and after.count(word => not signals.is_joined(word)) == 1 {
     0
   } else if after is ["fly", next, ..] and vocabulary.is_verb(next) {
     1  // "the fruit fly swim"

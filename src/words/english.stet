@@ -40,6 +40,9 @@ const ending_in_e: List<Text> = [
   "zombie",
 ]
 
+// Cuts a text at its spaces.
+pub fn words_of(text: Str) -> List<Text> { text.words().map(word => "{word}") }
+
 // The last word of "polar-bear".
 pub fn last_word(noun: Str) -> Str { noun.cut_last('-').1 else noun }
 

@@ -1,6 +1,7 @@
 // What the teller knows about bodies. A word that isn't here still gets a tale, of a general kind.
 import /src/reading/steps/verbs
 import ./english
+import ./signals
 
 // The kinds of mishap that can leave an animal with a feature, or without one.
 pub type Cause =
@@ -309,7 +310,7 @@ pub fn is_common_animal(word: Text) -> Bool {
 }
 
 pub fn is_verb(word: Str) -> Bool {
-  knack_named(word) is not none or is_among(word, other_verbs) or verbs.is_marked(word)
+  knack_named(word) is not none or is_among(word, other_verbs) or signals.is_marked(word)
 }
 
 // Whether one part can't have both looks, as with long and short, or two different counts.

@@ -4,6 +4,7 @@ import /src/reading/lists
 import /src/reading/reading { content_of, determiners, fillers, prepositions }
 import /src/reading/sentences { first_link, link_of }
 import /src/words/english { is_plural }
+import /src/words/signals
 import /src/words/vocabulary { is_among, is_look }
 import ./verbs
 
@@ -17,7 +18,7 @@ pub fn with_become(words: [Text]) -> List<Text> {
     // Only the first since a link is tried, so that a long line is read in linear time.
     if link_of(word) is not none { has_verb = false }
     is_verb = not has_verb and (is_among(word, getting) or is_among(word, growing))
-    has_verb = has_verb or verbs.is_marked(word) or (is_verb and link_of(word) is none)
+    has_verb = has_verb or signals.is_marked(word) or (is_verb and link_of(word) is none)
     is_becoming = is_verb and are_looks(words[at + 1..], may_guess: is_a_getting(words, at))
     plain.push(if is_becoming { "become" } else { word })
   }

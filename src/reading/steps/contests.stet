@@ -8,35 +8,14 @@ import /src/reading/reading { content_of, determiners, negatives }
 import /src/reading/sentences { is_verb_form, link_of }
 import /src/reading/tangents { Tangent }
 import /src/words/english { is_plural, singular }
+import /src/words/signals { ContestVerb, Rival }
 import /src/words/vocabulary { is_among, is_known_part, is_look }
 import ./favourite_animals
 import ./verbs
 
-// The other animal comes after the verb's `joint`.
-pub table Verb | joint: Str {
-  won          | "from"
-  got          | "from"
-  lost         | "to"
-}
-
-// The animal that isn't the subject.
-pub data Rival { verb: Verb, animal: Text }
-
-// No typed word has a bracket in it.
-fn Rival.as_word(self) -> Text { "[{@verb.name}:{@animal.replace(" ", "+")}]" }
-
-pub fn rival_in(piece: [Text]) -> Rival? {
-  word = try (try piece.last()).strip_prefix("[")
-  (verb, animal) = word.trim_suffix("]").cut(':')
-  Rival { verb: try Verb.from_name(verb), animal: (try animal).replace("+", " ") }
-}
-
 // `plain` is the verb as the reader knows it, in the same tense. `size` counts the words typed. The
 // verb `follows_its_part` in "wings that it won".
-data Wording { verb: Verb, plain: Text, size: Size = 1, follows_its_part: Bool = false }
-
-// Stands for the last part that was named.
-pub const same_part = "them"
+data Wording { verb: ContestVerb, plain: Text, size: Size = 1, follows_its_part: Bool = false }
 
 fn wording_at(words: [Text]) -> Wording? {
   match try words.first() {
@@ -156,7 +135,7 @@ fn Wording.item_at(
   }
 
   is_same = said is ["it" | "them"] or (said.is_empty() and is_first and @follows_its_part)
-  part: List<Text> = if is_same { [same_part] } else { as_one_piece(said) }
+  part: List<Text> = if is_same { [signals.same_part] } else { as_one_piece(said) }
   is_listed = not is_first and part.first_items(max(part.size - 1, 0)).all(is_look)  // "and zorble"
   beyond = if after.first() == @verb.joint { after[..0] } else { after }
   if not (is_same or is_a_part(part, beyond, is_listed)) { return none }

@@ -7,6 +7,7 @@ import /src/reading/reading { content_of, determiners, negatives }
 import /src/reading/sentences { is_article, link_of }
 import /src/reading/tangents { Tangent }
 import /src/words/english { is_plural, singular }
+import /src/words/signals
 import /src/words/vocabulary { is_among, is_common_animal, is_known_look }
 import ./favourite_animals { is_favourite }
 import ./namings { is_possessive }
@@ -247,7 +248,7 @@ fn Mention.as_liking(self, choice: Choice) -> (List<Text>, Size)? {
   }
 
   left = choice.rest.size
-  if is_a_persons or choice.owner.is_empty() { return (choice.lead + ["i", verbs.wish], left) }
+  if is_a_persons or choice.owner.is_empty() { return (choice.lead + ["i", signals.wish], left) }
   subject = as_subject(choice.owner)
   is_several = subject.last() is some(last) and (last == "they" or is_plural(last))
   var words = copy choice.lead
@@ -262,7 +263,7 @@ fn Mention.as_liking(self, choice: Choice) -> (List<Text>, Size)? {
   if is_liked and choice.as_predicate(verb) is some(said) {
     (words + said, left)
   } else {
-    (words + [verbs.wish], left)
+    (words + [signals.wish], left)
   }
 }
 
@@ -290,7 +291,7 @@ fn Mention.left_out(self) -> (List<Text>, Size)? {
   if is_object or is_a_name { return none }
   if is_subject { return (@before + ["i"], @after.size) }
   size = Tangent { ..things, follows_parts: true }.size_in(@after, start: 0)
-  (@before[..start] + [verbs.wish], @after.size - size)
+  (@before[..start] + [signals.wish], @after.size - size)
 }
 
 fn is_a_verb(word: Text) -> Bool {

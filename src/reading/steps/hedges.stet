@@ -4,6 +4,7 @@ import /src/reading/lists
 import /src/reading/reading { content_of, negatives }
 import /src/reading/sentences { first_link, is_article, is_verb_form, link_of }
 import /src/reading/tangents { Tangent }
+import /src/words/signals
 import /src/words/vocabulary { is_among }
 import ./contests
 import ./inversions
@@ -38,7 +39,7 @@ pub fn plainly(sentence: [Text]) -> List<Text> {
     } else if not only_asks and begins_a_deed(near, words[at..]) {
       if without_hedge(near, words[at..]) is some(kept) {
         plain.truncate(max(plain.size - near.size, 0))
-        plain.append(kept + ["can", verbs.denied])  // The link shows where the subject ends.
+        plain.append(kept + ["can", signals.denied])  // The link shows where the subject ends.
         (next, follows_a_deed) = (at + things.size_in(rest), false)
         continue
       }
@@ -169,7 +170,7 @@ fn shares_a_hedge(before: [Text], is_plain: Bool) -> Bool {
   }
 
   for at in reverse 0..start {
-    if before[at] == verbs.denied { return true }
+    if before[at] == signals.denied { return true }
     if begins_with_a_hedge(before[at..]) { return link_of(before.get(at - 1) else "") != :being }
     if before[at] == "but" { break }
   }

@@ -7,6 +7,7 @@ import /src/reading/lists
 import /src/reading/reading { content_of, determiners }
 import /src/reading/sentences { Link, first_link, is_verb_form, link_of }
 import /src/words/english { is_plural, singular }
+import /src/words/signals
 import /src/words/vocabulary { is_among, is_common_animal, is_known_look, is_look }
 import ./becomings
 import ./verbs
@@ -49,15 +50,15 @@ pub fn plainly(spoken: [Text], typed: Typed) -> List<Text> {
       is_being = verbs.is_becoming(link)
         and (rest.first() == "can" or becomings.are_looks(rest, may_guess: false))
       follows = if is_being { :being } else { link_of(link) }
-    } else if link == "with" and verbs.is_marked(rest.first() else "") {
+    } else if link == "with" and signals.is_marked(rest.first() else "") {
       follows = :has  // "with a fear of cats and a tail"
     }
   }
 }
 
 fn way_in(piece: [Text]) -> (Text, Way)? {
-  at = try piece.find_where(word => verbs.is_marked(word))
-  (piece[at], try ways.read_from([singular(verbs.unmarked(piece[at]))] + piece[at + 1..]))
+  at = try piece.find_where(word => signals.is_marked(word))
+  (piece[at], try ways.read_from([singular(signals.unmarked(piece[at]))] + piece[at + 1..]))
 }
 
 // Keeps "a big, dark cave" and "black and white cats" in one piece.
@@ -66,7 +67,7 @@ fn with_looks_joined(words: [Text]) -> List<Text> {
   for at, word in words {
     if at < next { continue }
     if not (is_in_thing and word is "," | "and" and joins_looks(plain, words[at + 1..])) {
-      is_in_thing = verbs.is_marked(word) or (is_in_thing and link_of(word) is none)
+      is_in_thing = signals.is_marked(word) or (is_in_thing and link_of(word) is none)
       plain.push(word)
     } else if word == "and" and words.get(at + 1) is some(right) and plain.pop() is some(left) {
       plain.push("{left}-and-{right}")
@@ -100,7 +101,7 @@ fn without_description(words: [Text]) -> [Text] {
     first = rest.first() else break
     piece = rest[..first_link(rest)]
     is_verb = is_verb_form(first) or link_of(first) is some(:has | :being | :can)
-    goes_back = piece.any(later => verbs.is_marked(later) or later is "it" | "he" | "she")
+    goes_back = piece.any(later => signals.is_marked(later) or later is "it" | "he" | "she")
       or if is_verb {
         is_with or is_plural(first) or first is "has" | "is"
       } else {

@@ -5,24 +5,10 @@ import /src/reading/clauses { is_about_asking }
 import /src/reading/reading { content_of, determiners, prepositions }
 import /src/reading/sentences { is_article, is_verb_form, link_of }
 import /src/words/english { is_plural, singular }
+import /src/words/signals
 import /src/words/vocabulary { is_among, is_common_animal, is_known_part }
 import ./modifiers
 import ./wishes
-
-// No typed word has this in it.
-const mark = "_"
-
-// Stands for all of "wants to fly", as a verb that gives no tale.
-pub const wish = "{mark}wish"
-
-// Stands for all of "never lost its tail", as a verb that isn't understood.
-pub const denied = "{mark}denied"
-
-pub fn is_marked(word: Str) -> Bool { word.starts_with(mark) }
-
-pub fn marked(verb: Str) -> Text { "{mark}{verb}" }
-
-pub fn unmarked(word: Str) -> Str { word.trim_prefix(mark) }
 
 // What lies around a piece, which is the words between two links and has one verb at most.
 data Context {
@@ -52,7 +38,7 @@ pub fn with_marks(sentence: [Text]) -> List<Text> {
       has_verb: link_of(closer) is some(link)
         and (link != :also or context.has_verb or piece.any(is_verb_form)),
       follows_a_mark: link_of(closer) == :also
-        and (context.follows_a_mark or piece.any(word => is_marked(word))),
+        and (context.follows_a_mark or piece.any(word => signals.is_marked(word))),
     }
   }
 }
@@ -73,7 +59,7 @@ fn with_mark(piece: [Text], context: Context) -> List<Text>? {
   for at in 0..min(piece.size, longest_subject) {
     if with_fear(piece[..at], piece[at..], context) is some(words) { return words }
     if is_able_to_do(piece[..at], piece[at..], context) {
-      return piece[..at] + [marked("do")] + piece[at + 1..]
+      return piece[..at] + [signals.marked("do")] + piece[at + 1..]
     }
 
     (verb, rest) = verb_at(piece[at..]) else continue
@@ -82,7 +68,7 @@ fn with_mark(piece: [Text], context: Context) -> List<Text>? {
     if piece[at] == "like" and may_compare(subject, rest, context) { continue }
     denial: List<Text> = if means_stop(piece[at]) { ["not"] } else { [] }
     is_ability = verb == "like" and link_of(context.opener else "") == :can  // "Can't" is no hate.
-    return before + denial + [marked(if is_ability { "love" } else { verb })] + rest
+    return before + denial + [signals.marked(if is_ability { "love" } else { verb })] + rest
   }
 
   none
@@ -109,11 +95,13 @@ fn with_fear(lead: [Text], words: [Text], context: Context) -> List<Text>? {
 
   _ = try subject_in(before, context, "fear", is_a_state: true)
   if ways.read_from(["fear"] + thing) is not none {
-    return before + [marked(if is_noun and context.is_singular { "fears" } else { "fear" })] + thing
+    return before
+      + [signals.marked(if is_noun and context.is_singular { "fears" } else { "fear" })]
+      + thing
   }
 
   // "Everything" is no thing to fear, and no look or part either.
-  if is_noun { before + [wish] } else { lead + words[..1] }
+  if is_noun { before + [signals.wish] } else { lead + words[..1] }
 }
 
 pub fn is_a_fear(word: Text) -> Bool { singular(word) is "fear" | "phobia" | "dread" | "terror" }
@@ -206,7 +194,7 @@ fn subject_in(before: [Text], context: Context, verb: Text, is_a_state: Bool) ->
   start =
     (before.find_last_where(word => is_about_asking(word) or word is "think" | "come") else -1) + 1
   subject = sentences.without_lead_in(before[start..])
-  if subject.any(word => is_among(word, prepositions) or is_marked(word)) { return none }
+  if subject.any(word => is_among(word, prepositions) or signals.is_marked(word)) { return none }
   if subject.last() is some(last) and is_among(last, determiners) { return none }
   name = content_of(subject)
   noun = name.last() else {
@@ -273,7 +261,7 @@ pub fn with_subjects_apart(clause: [Text]) -> List<Text> {
   var plain = List<Text>(), start: Size = 0
   for at, word in clause {
     if link_of(word) is not none { start = at + 1 }
-    if is_marked(word) and start <= at {
+    if signals.is_marked(word) and start <= at {
       subject = clause[start..at]
       if is_becoming(clause.get(at - 1) else "")
           or subject.any(

@@ -5,6 +5,7 @@ import /src/reading/reading { content_of, determiners, negatives }
 import /src/reading/sentences { Link, link_of, pronouns }
 import /src/reading/tangents { Tangent }
 import /src/words/english { is_plural }
+import /src/words/signals
 import /src/words/vocabulary { is_among }
 import ./inversions
 import ./verbs
@@ -221,7 +222,7 @@ fn Lead.skip_wish(edit self, words: [Text], says_one: Bool = false) -> Size {
     return size
   }
 
-  @go_on([verbs.wish])
+  @go_on([signals.wish])
 
   // After "Sam wants to hear about zebras", "it" is no longer the last animal.
   if clauses.may_name_an_animal(words[..size]) { @go_on(["animals"]) }
@@ -239,7 +240,7 @@ fn Lead.add_deed(edit self, liking: Text, deed: [Text]) {
 
       // Elsewhere, "like" is found to be a verb just as it is in "likes being".
       is_in_doubt = @is_listed() or vocabulary.is_known_part(@last_word())
-      @go_on([if is_in_doubt { verbs.marked(verb) } else { verb }])
+      @go_on([if is_in_doubt { signals.marked(verb) } else { verb }])
       @go_on(["being"])
     }
     else => @add_verb(liking, deed)
@@ -270,7 +271,7 @@ fn Lead.add_verb(edit self, liking: Text, deed: [Text]) {
   form = if is_plain { verb } else { english.with_s(verb) }
   if needs_can { @go_on(["can"]) }
   @go_on([
-    if needs_mark or (may_be_a_noun and form == "flies") { verbs.marked(form) } else { form },
+    if needs_mark or (may_be_a_noun and form == "flies") { signals.marked(form) } else { form },
   ])
 }
 

@@ -7,18 +7,13 @@ import /src/reading/reading { determiners, prepositions }
 import /src/reading/sentences { first_link, is_verb_form, link_of }
 import /src/reading/tangents { Tangent }
 import /src/words/english { is_plural, singular }
+import /src/words/signals
 import /src/words/vocabulary { is_among, is_known_part }
 import ./verbs { is_pronoun }
 import ./with_verbs { Context, Doing }
 
 pub fn plainly(sentence: [Text]) -> List<Text> {
   with_doings(with_living(with_games_joined(sentence)))
-}
-
-pub fn is_one_word(word: Text) -> Bool { word.has(' ') }
-
-pub fn opened(words: [Text]) -> List<Text> {
-  words.flat_map(word => word.words().map(part => "{part}"))
 }
 
 // To play hide and seek is one thing.
@@ -53,7 +48,7 @@ fn with_living(sentence: [Text]) -> List<Text> {
       }
 
       if not asks_where and is_only_living(plain[at..]) {
-        if plain.get(at - 1) != "to" { plain[at] = verbs.marked(plain[at]) }
+        if plain.get(at - 1) != "to" { plain[at] = signals.marked(plain[at]) }
         plain.push(as_one_word(first_of(rest[1..=size])))
       }
 
@@ -90,7 +85,7 @@ fn is_living(before: Text, word: Text) -> Bool {
 fn is_company(words: [Text]) -> Bool {
   piece = words[..first_link(words)]
   noun = piece[..piece.find_where(word => is_among(word, prepositions)) else piece.size].last()
-  noun is some(last) and not is_known_part(last) and not verbs.is_marked(piece[0])
+  noun is some(last) and not is_known_part(last) and not signals.is_marked(piece[0])
 }
 
 // Returns how many of the first `size` words come before another clause's. `before` is the word
@@ -108,7 +103,7 @@ fn size_of_company(words: [Text], size: Size, before: Text) -> Size {
       and singular(word) != "fly"
       and verbs.begins_with_a_verb(words[at..])
     begins_a_clause = is_pronoun(word) and verbs.begins_with_a_verb(words[at + 1..])
-    if is_main_verb or begins_a_clause or verbs.is_marked(word) { return at }
+    if is_main_verb or begins_a_clause or signals.is_marked(word) { return at }
   }
 
   size
@@ -136,9 +131,13 @@ fn first_of(company: [Text]) -> List<Text> {
 }
 
 fn as_one_word(words: [Text]) -> Text {
-  said =
+  said: List<Text> =
     words.map(word => if word is "his" | "her" | "their" and words.size > 1 { "its" } else { word })
-  if said.first() == "no" { "without {said[1..].join(" ")}" } else { "with {said.join(" ")}" }
+  if said.first() == "no" {
+    signals.joined("without", said[1..])
+  } else {
+    signals.joined("with", said)
+  }
 }
 
 // Doing something with a thing.
@@ -169,14 +168,14 @@ fn with_doings(sentence: [Text]) -> List<Text> {
 
 // english.singular gets these two wrong.
 fn marked_verb(word: Text) -> Text {
-  verbs.marked(if word is "goes" { "go" } else if word is "uses" { "use" } else { word })
+  signals.marked(if word is "goes" { "go" } else if word is "uses" { "use" } else { word })
 }
 
 // Nothing follows in "has a ball to play with".
 fn begins_a_thing(words: [Text]) -> Bool {
   first = words.first() else return false
   link_of(first) is none | some(:which)
-    and not verbs.is_marked(first)
+    and not signals.is_marked(first)
     and first is not "why" | "how"
 }
 
@@ -188,7 +187,7 @@ fn things_in(words: [Text], doing: Doing, opener: Text) -> (List<Text>, Size) {
 
   tangent = Tangent {
     lists_deeds: false,
-    is_of_one: is_plural(verbs.unmarked(doing.verb)),
+    is_of_one: is_plural(signals.unmarked(doing.verb)),
     follows_parts: false,
   }
 

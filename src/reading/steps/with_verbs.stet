@@ -5,6 +5,7 @@ import /src/reading/clauses { is_about_asking }
 import /src/reading/reading { content_of, determiners, prepositions }
 import /src/reading/sentences { is_article, is_verb_form, link_of }
 import /src/words/english { is_plural, singular }
+import /src/words/signals
 import /src/words/vocabulary { is_among, is_common_animal, is_known_look, is_known_part }
 import ./favourite_things
 import ./verbs { is_pronoun, longest_subject }
@@ -51,11 +52,11 @@ fn may_be_a_subject(word: Text) -> Bool {
 // Whatever is said before one of these, its "with" is never an owner's.
 pub fn takes_things(verb: Text) -> Bool {
   is_playing(verb)
-    or is_among(verbs.unmarked(verb), "fight fights fighting fought build builds building built")
+    or is_among(signals.unmarked(verb), "fight fights fighting fought build builds building built")
 }
 
 pub fn is_playing(verb: Text) -> Bool {
-  is_among(verbs.unmarked(verb), "play plays playing played")
+  is_among(signals.unmarked(verb), "play plays playing played")
 }
 
 // `thing` is all that follows the "with" after the piece.
@@ -126,7 +127,7 @@ fn Context.is_verb_at(self, piece: [Text], at: Size) -> Bool {
   require at < piece.size
 
   (before, word, is_last) = (piece[..at], piece[at], at + 1 == piece.size)
-  if verbs.is_marked(word) { return true }
+  if signals.is_marked(word) { return true }
   if ends_within_a_noun(before) { return is_last and takes_things(word) }  // "has a fight"
   if takes_things(word) { return true }
   opener = link_of(@opener)
@@ -164,7 +165,7 @@ fn Context.needs_mark(self, piece: [Text], at: Size) -> Bool {
   (before, verb) = (piece[..at], piece[at])
   name = content_of(before)
   is_verb_form(verb)
-    and not verbs.is_marked(verb)
+    and not signals.is_marked(verb)
     and before.last() != "to"
     and not ends_within_a_noun(before)
     and ways.read_from([singular(verb)] + piece[at + 1..]) is none
