@@ -1,8 +1,9 @@
 // Finds the other animals' parts that a knack names, as "bite the cat's tail" does.
 import /src/mythology { Feature }
 import /src/reading/lists
-import /src/reading/sentences { find_owner, is_article, is_verb_form }
+import /src/reading/sentences { find_owner }
 import /src/words/english { is_plural }
+import /src/words/grammar { is_a_preposition, is_article, is_verb_form }
 import /src/words/vocabulary { is_common_animal, is_known_part, is_look }
 import ./phrases { Phrase }
 import ./ways { Owned }
@@ -30,7 +31,7 @@ fn pieces_of(phrase: Phrase) -> List<List<Text>> {
   var pieces = List<List<Text>>(), piece = List<Text>()
   for at, word in words {
     is_verb = at == 0 or (words[at - 1] == "to" and is_verb_form(word))
-    stands_alone = is_verb or ways.is_a_preposition(word) or word is "with" | "without"
+    stands_alone = is_verb or is_a_preposition(word) or word is "with" | "without"
     begins_a_noun = (is_article(word) or word == "its") and words.get(at - 1) != "of"
     if stands_alone or begins_a_noun { pieces.push(replace(edit piece, [])) }
     if stands_alone { pieces.push([word]) } else { piece.push(word) }

@@ -4,6 +4,7 @@ import /src/mythology { Feature }
 import /src/names/aliases
 import /src/names/capitals { Capitals }
 import /src/words/english
+import /src/words/grammar { is_a_preposition }
 import /src/words/vocabulary { Cause, Knack, Look, Part, is_among }
 import ./deeds
 import ./ownership
@@ -176,7 +177,7 @@ pub fn Phrase.own_needs(self, animal: Str) -> List<Feature> {
     is_part = if at < thing {
       Part.from_name(word) is not none or is_own
     } else {
-      is_own and ways.is_a_preposition(words.get(at - 2) else "")  // "with fleas in its fur"
+      is_own and is_a_preposition(words.get(at - 2) else "")  // "with fleas in its fur"
     }
 
     if is_part and word != @stem { stems.push(word) }

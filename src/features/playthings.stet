@@ -1,7 +1,8 @@
 // Reads back what a knack is done with, such as the gills of "breathe with gills". Nobody can tell
 // whether that's a part, so the knack takes it as if it were, and no answer says that it is.
 import /src/mythology { Feature }
-import /src/reading/reading { content_of }
+import /src/reading/reading
+import /src/words/grammar { content_of, is_a_preposition }
 import /src/words/vocabulary { is_known_part, is_look }
 import ./ownership
 import ./phrases { Phrase }
@@ -46,7 +47,7 @@ pub fn possible_parts(phrase: Phrase, animal: Str) -> List<Feature> {
 
   own = thing_of(ownership.without_borrowed(phrase)) else return []
   if own.any(word => word.ends_with("'s") or word is "my" | "your" | "our") { return [] }
-  end = own.find_where(ways.is_a_preposition) else own.size
+  end = own.find_where(is_a_preposition) else own.size
   words = content_of(own[..end]) + own[end..].filter(word => is_known_part(word))
   var parts = List<Phrase>(), looks = List<Text>()
   for at, word in words {

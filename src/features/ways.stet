@@ -3,11 +3,12 @@
 import /src/mythology { Feature }
 import /src/names/capitals { Capitals }
 import /src/reading/lists
-import /src/reading/reading { determiners, prepositions }
+import /src/reading/reading
 import /src/reading/sentences
-import /src/reading/steps/modifiers { directions }
+import /src/reading/steps/modifiers
 import /src/reading/steps/with_phrases
 import /src/words/english { the }
+import /src/words/grammar { determiners, is_a_preposition, is_article }
 import /src/words/signals
 import /src/words/vocabulary { Cause, is_adjective, is_among, is_known_part, set_of }
 import ./phrases
@@ -117,7 +118,7 @@ fn without_first_amounts(words: [Text]) -> [Text] {
 pub fn without_last_amounts(words: [Text]) -> [Text] {
   var rest = words
   while rest.last() is some(last)
-      and (amounts.has(last) or sentences.is_article(last) or last == "either")
+      and (amounts.has(last) or is_article(last) or last == "either")
       and (last != "well" or rest.size == 1) {
     rest = rest[..rest.size - 1]
   }
@@ -145,10 +146,6 @@ fn is_a_thing(words: [Text], place: Text) -> Bool {
   not (is_adverb or not_things.has(first) or is_a_preposition(first))
     and not words.all(word => word == "own" or is_among(word, determiners))
 }
-
-const place_words: Set<Text> = set_of("{prepositions} {directions}")
-
-pub fn is_a_preposition(word: Text) -> Bool { word != "round" and place_words.has(word) }
 
 // Finds "its tail", "the cat's claws" or "the claws of the cat", and where it begins.
 pub fn part_in(thing: [Text]) -> (Size, Owned)? {

@@ -9,6 +9,7 @@ import /src/telling/lives
 import /src/telling/lore/losses
 import /src/telling/teller { Question }
 import /src/words/english
+import /src/words/grammar { content_of }
 import /src/words/vocabulary { Knack, Part }
 import ./capitals { Capitals }
 
@@ -387,7 +388,7 @@ pub fn Names.known_in(self, noun: [Text]) -> Text? {
   while reading.animal_named(words) is some(name) {
     meaning = animal_meant_by(name)
     if @by_meaning.has(meaning) or known_animals.has(meaning) { return name }
-    if not (vocabulary.is_look(words[0]) or reading.content_of(words[..1]).is_empty()) { break }
+    if not (vocabulary.is_look(words[0]) or content_of(words[..1]).is_empty()) { break }
     words = words[1..]
   }
 
@@ -492,7 +493,7 @@ fn usual_name(name: Str) -> Text {
   meaning = animal_meant_by(name)
   if pet_names.any(((_, usual)) => usual == meaning) { return meaning }
   words = name.replace("-", " ").words().map(word => "{word}")
-  if reading.content_of(words) == words { words.join(" ") } else { name }
+  if content_of(words) == words { words.join(" ") } else { name }
 }
 
 // A plural doesn't show which of these endings its singular has. "Flibbies" may be a flibbie's or
@@ -531,7 +532,7 @@ fn with_same_ending(name: Str) -> Text {
 
 // Returns the name as it would have been read with spaces.
 fn without_hyphens(name: Str) -> Text {
-  var words = reading.content_of(name.replace("-", " ").words().map(word => "{word}"))
+  var words = content_of(name.replace("-", " ").words().map(word => "{word}"))
   last = words.pop() else return name
 
   // An earlier version saved "snow-geese" as it was, and took the s off "praying-mantis".

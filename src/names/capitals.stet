@@ -3,9 +3,10 @@
 import unicode
 import /src/features/phrases { Phrase }
 import /src/features/ways
-import /src/reading/reading { determiners }
-import /src/reading/sentences { link_of }
+import /src/reading/reading
+import /src/reading/sentences
 import /src/words/english
+import /src/words/grammar { determiners, is_a_preposition, link_of }
 import /src/words/vocabulary { is_among }
 
 // Words that have capitals, such as "Africa", by their singulars in lower case.
@@ -35,7 +36,7 @@ pub fn Capitals.add(edit self, text: Str) {
 }
 
 fn stays_small(word: Text) -> Bool {
-  is_among(word, determiners) or ways.is_a_preposition(word) or is_among(word, "and of own upon")
+  is_among(word, determiners) or is_a_preposition(word) or is_among(word, "and of own upon")
 }
 
 pub fn has_any(text: Str) -> Bool { text.bytes.any(byte => byte is 'A'..='Z' or byte > 127) }

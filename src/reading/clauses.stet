@@ -1,10 +1,11 @@
 // Cuts a sentence at each question and introduction, and sets aside the words that only lead up to
 // them.
 import /src/words/english
+import /src/words/grammar { is_about_asking, is_article, is_verb_form, link_of }
 import /src/words/signals
 import /src/words/vocabulary { is_among }
 import ./lists
-import ./sentences { is_article, link_of }
+import ./sentences
 import ./steps/favourite_animals
 import ./steps/inversions
 import ./steps/namings
@@ -16,14 +17,6 @@ pub type Kind = statement | question | yes_or_no | whereabouts | introduction | 
 // The words leave out the "why" or the "this is" that opened the clause.
 // A clause that `only_asks` is a yes-or-no question, or is within one.
 pub data Clause { kind: Kind, words: List<Text>, only_asks: Bool = false }
-
-// Words that are about the asking, or the people in the room, and not about any animal.
-const asking_words = """
-  i i'd i'm me you we us tell know knows wonder wonders wondered wondering ask asks asked explain
-  want wants says said idea reason question questions story stories tale bedtime please hello hi hey
-  yes thanks mum mummy mom mommy dad daddy grandma granny grandpa grandad sister brother teacher
-  friend
-  """
 
 // "How fast is it?" asks for a measure, and not for a tale.
 const measures = "many much fast old far high heavy strong often deep"
@@ -100,13 +93,13 @@ fn with_name_apart(clause: Clause) -> List<Clause> {
   ].filter(word => link_of(word) is none)
 
   // "A wug flies" has a verb, and "fruit flies" hasn't.
-  has_verb = name.any(is_article)
-    and name.any(word => sentences.is_verb_form(word) and english.is_plural(word))
+  has_verb =
+    name.any(is_article) and name.any(word => is_verb_form(word) and english.is_plural(word))
   if has_verb or (end < words.size and link_of(words[end]) != :also) { return [clause] }
   end_of_list = lists.end_of_names(words, first: end)
   var rest = copy words[end_of_list..]
   while rest.first() is some(first) and link_of(first) == :also { _ = rest.remove(0) }
-  if rest.first() is some(first) and (link_of(first) is not none or sentences.is_verb_form(first)) {
+  if rest.first() is some(first) and (link_of(first) is not none or is_verb_form(first)) {
     rest.insert(0, "it")
   }
 
@@ -191,8 +184,6 @@ fn states_a_feature(words: [Text], is_set_apart: Bool) -> Bool {
 fn is_known_feature(word: Text) -> Bool {
   vocabulary.is_known_part(word) or vocabulary.is_known_adjective(word) or vocabulary.is_verb(word)
 }
-
-pub fn is_about_asking(word: Text) -> Bool { is_among(word, asking_words) or word == signals.wish }
 
 fn is_small_talk(word: Text) -> Bool {
   is_about_asking(word) or is_among(word, "can could do would a about to")

@@ -1,9 +1,12 @@
 // Tells a list of animals, such as "zebras and tigers", from the other things that "and" can join.
 import /src/words/english { is_plural }
+import /src/words/grammar {
+  first_link, is_about_asking, is_article, is_verb_form, link_of, pronouns,
+}
 import /src/words/signals
 import /src/words/vocabulary { is_adjective, is_among, is_common_animal, is_known_part }
 import ./clauses
-import ./sentences { find_owner, is_article, link_of, pronouns }
+import ./sentences { find_owner }
 import ./steps/verbs
 
 // The words of a name, with its article and its owner's "'s" but nothing else around it.
@@ -31,14 +34,11 @@ fn is_only_a_name(words: [Text], next: [Text], verb: Text?) -> Bool {
   last = name[name.size - 1]
   if find_owner(name) is some(at) {
     return at == name.size - 1
-      or (is_known_part(last) and find_owner(next[..sentences.first_link(next)]) is not none)
+      or (is_known_part(last) and find_owner(next[..first_link(next)]) is not none)
   }
 
-  has_verb = name[1..].any(word => if verb is none {
-    sentences.is_verb_form(word)
-  } else {
-    vocabulary.is_verb(word)
-  })
+  has_verb =
+    name[1..].any(word => if verb is none { is_verb_form(word) } else { vocabulary.is_verb(word) })
 
   if has_verb or name[..name.size - 1].any(word => is_plural(word) or is_among(word, pronouns)) {
     return false
@@ -76,9 +76,7 @@ fn is_listed(item: [Text], last: [Text], has_and: Bool) -> Bool {
   (some(noun), some(last_noun)) = (item.last(), last.last()) else return false
   if is_among(last[0], pronouns) or is_among(item[0], pronouns) { return false }
   is_parent = item.size > 1 and item[item.size - 2] is "mummy" | "mommy" | "daddy"  // "mummy bears"
-  if (item.any(clauses.is_about_asking) and not is_parent) or item[1..].any(is_article) {
-    return false
-  }
+  if (item.any(is_about_asking) and not is_parent) or item[1..].any(is_article) { return false }
 
   if find_owner(item) is not none { return true }
   if item[..item.size - 1].any(is_plural) { return false }
@@ -98,7 +96,7 @@ pub fn end_of_names(words: [Text], first: Size) -> Size {
   has_articles = words.first() is some(word) and is_article(word)
   var at = first, end = first, has_and = false
   while words.get(at) is some(joint) and link_of(joint) == :also {
-    item = words[at + 1..][..sentences.first_link(words[at + 1..])]
+    item = words[at + 1..][..first_link(words[at + 1..])]
     has_and = has_and or joint == "and"
     at += 1 + item.size
     if item.is_empty() { continue }
@@ -115,7 +113,7 @@ fn is_another_name(item: [Text], has_article: Bool) -> Bool {
   if item.first() is some(first) and is_article(first) != has_article { return false }
   match item.filter(word => not is_article(word))[..] {
     [noun] => is_common_animal(noun) or (is_only_a_noun(noun) and (has_article or is_plural(noun)))
-    [word, noun] => is_common_animal(noun) and not sentences.is_verb_form(word)
+    [word, noun] => is_common_animal(noun) and not is_verb_form(word)
     else => false
   }
 }
@@ -137,13 +135,13 @@ fn is_a_pet(owned: [Text], owner: Str) -> Bool {
   }
 
   noun = owned.last() else return false
-  is_common_animal(noun) or (clauses.is_about_asking(owner) and not owned.any(is_known_part))
+  is_common_animal(noun) or (is_about_asking(owner) and not owned.any(is_known_part))
 }
 
 // Returns the words after the "and" or comma that these begin with, unless they start a new clause.
 pub fn next_item(words: [Text]) -> [Text]? {
   rest = words[try words.find_where(word => link_of(word) != :also)..]
-  end = sentences.first_link(rest)
+  end = first_link(rest)
   item = rest[..end]
   has_verb = rest.get(end) is some(link) and link_of(link) is some(:has | :being | :can)
   if item.is_empty() or has_verb or begins_list(item) or end_of_new_animal(item) is not none {
@@ -173,7 +171,7 @@ pub fn is_comparison(piece: [Text], joint: Text) -> Bool {
   )
   noun = name.last() else return false
   is_animal = is_only_a_noun(noun)
-    and not sentences.is_verb_form(noun)
+    and not is_verb_form(noun)
     and not signals.is_marked(name[0])
     and (name[0] == "the" or (is_plural(noun) and (name.size == 1 or is_common_animal(noun))))
   is_animal and match piece {

@@ -5,11 +5,15 @@ import /src/names/aliases { Names }
 import /src/names/capitals { Typed }
 import /src/telling/teller { Question }
 import /src/words/english
+import /src/words/grammar {
+  Link, conjunctions, content_of, determiners, fillers, intensifiers, is_about_asking, is_article,
+  is_doing, is_verb_form, link_of, negatives, prepositions, pronouns,
+}
 import /src/words/signals { ContestVerb, Rival }
 import /src/words/vocabulary { is_adjective, is_among, is_known_adjective, is_known_part }
 import ./clauses { Clause }
 import ./lists
-import ./sentences { Link, link_of, pronouns }
+import ./sentences
 import ./steps/becomings
 import ./steps/contests
 import ./steps/favourite_animals
@@ -22,23 +26,8 @@ import ./steps/verbs
 import ./steps/wishes
 import ./steps/with_phrases
 
-pub const determiners = "a an the my our its his her their some"
-
-pub const fillers = """
-  actually again almost already also always any both couple definitely did do does dozens each
-  either even ever every exactly hundreds just kind loads lot lots lovely many maybe millions most
-  mostly much nearly now of often oh ok okay only pair perhaps probably sometimes sort still
-  thousands today too usually well yes yesterday yet
-  """
-
 const vague_counts =
   "lots lot loads many much pair couple several few dozens hundreds thousands millions"
-
-pub const negatives = "no not never neither zero 0"
-pub const prepositions = "on in at like for over under around from to as than because when"
-
-pub const conjunctions =
-  "after although before by if into since though unless until whenever whether while"
 
 const verbs_with_objects =
   "bite build bury carry chase chew eat fear give hate hunt lay lick like love make"
@@ -213,10 +202,10 @@ pub fn animal_named(words: [Text]) -> Text? {
 
 // "The giraffe the tallest" does, and "Peter the rabbit" doesn't.
 fn names_two_things(words: [Text]) -> Bool {
-  before = words[..words.find_last_where(sentences.is_article) else 0]
+  before = words[..words.find_last_where(is_article) else 0]
   match content_of(before)[..] {
     [] => false
-    [word] => is_known_part(word) or before.any(sentences.is_article)
+    [word] => is_known_part(word) or before.any(is_article)
     else => true
   }
 }
@@ -230,15 +219,6 @@ pub fn is_only_a_part(words: [Text]) -> Bool {
 }
 
 fn is_muddle(subject: [Text]) -> Bool { subject.any(word => is_among(word, never_in_names)) }
-
-// Leaves out the words that say nothing about which animal or feature is meant.
-pub fn content_of(words: [Text]) -> List<Text> {
-  words.filter(word => {
-    not [determiners, pronouns, fillers, negatives, sentences.intensifiers].any(
-      list => is_among(word, list)
-    )
-  })
-}
 
 fn Reader.read_clause(edit self, clause: Clause) {
   if clause.kind == :lead_up {
@@ -405,7 +385,7 @@ fn Reader.read_piece(edit self, spoken: [Text], opener: Text?) {
   }
 
   // As in "it has wings, Mummy, and a tail".
-  if follows_and and @verb != :can and spoken is [word] and clauses.is_about_asking(word) { return }
+  if follows_and and @verb != :can and spoken is [word] and is_about_asking(word) { return }
   if @is_in_aside {
     if not @ends_aside(spoken) { return @skip_aside() }
     @is_in_aside = false
@@ -429,7 +409,7 @@ fn Reader.start_of_aside(self, piece: [Text], opener: Text?) -> Size? {
   content = content_of(piece)
   first = try content.first()
   if content[..] is ["use" | "uses" | "used", "to" | "for", ..] { return 0 }
-  is_knack = sentences.is_verb_form(first)
+  is_knack = is_verb_form(first)
   if opener is some(word) and link_of(word) == :which {
     return if @is_within_part or not is_knack { 0 } else { none }
   }
@@ -452,10 +432,10 @@ fn Reader.skip_aside(edit self) {
 // Whether the words after an "and" plainly go back to the animal.
 fn Reader.ends_aside(self, piece: [Text]) -> Bool {
   first = piece.first() else return false
-  if sentences.is_verb_form(first) { return @topic.form == :many and english.is_plural(first) }
+  if is_verb_form(first) { return @topic.form == :many and english.is_plural(first) }
   is_known_part(first)
     or is_adjective(first)
-    or [determiners, pronouns, negatives, vague_counts, sentences.intensifiers].any(
+    or [determiners, pronouns, negatives, vague_counts, intensifiers].any(
       list => is_among(first, list)
     )
 }
@@ -496,7 +476,7 @@ fn Reader.denial_goes_on(self, rest: [Text], denies_verb: Bool) -> Bool {
   last_joint = rest.first_where(word => word != "," and link_of(word) is not none) else return false
   if not (last_joint is "or" | "nor" or (last_joint == "and" and denies_verb)) { return false }
   item = lists.next_item(rest) else return false
-  if item.first() is some(first) and sentences.is_verb_form(first) {
+  if item.first() is some(first) and is_verb_form(first) {
     // "Penguins can't fly and eat fish" needn't deny the fish.
     return @verb == :can
       and not english.is_plural(first)
@@ -619,7 +599,7 @@ fn Reader.read_name(edit self, words: [Text]) {
   @is_plural = content_of(words).last() is some(noun)
     and (english.is_plural(noun)
       or (english.is_own_plural(noun) and not @sounds_singular and words[0] is not "a" | "an"))
-  @has_name = not @animals.is_empty() and (@is_plural or words.any(sentences.is_article))
+  @has_name = not @animals.is_empty() and (@is_plural or words.any(is_article))
 }
 
 // Reads "a big flibber", or "a cat and a dog".
@@ -650,7 +630,7 @@ fn Reader.read_label(edit self, words: [Text], needs_feature: Bool = true) {
   if needs_feature and is_only_a_part(content) { return @note_part(@split_noun(content, words)) }
   name = content.find_where(word => not is_known_adjective(word)) else return
   if name == 0 and needs_feature { return }
-  article: Text = if sentences.is_article(words[0]) { words[0] } else { "the" }
+  article: Text = if is_article(words[0]) { words[0] } else { "the" }
   @read_name([article] + content[name..])
   @adjectives.extend(content[..name])
 }
@@ -662,8 +642,8 @@ fn Reader.read_features(edit self, piece: [Text]) {
   if words.has(signals.denied) { return @skip_denial() }
   if words.first() == "to" { _ = words.remove(0) }
   if signals.is_joined(words.first() else "") { return }
-  if words.first() is some(first) and (@verb == :can or sentences.is_verb_form(first)) {
-    if not sentences.is_verb_form(first) and @is_another_object(piece, first) { return }
+  if words.first() is some(first) and (@verb == :can or is_verb_form(first)) {
+    if not is_verb_form(first) and @is_another_object(piece, first) { return }
     @is_listing_objects = words.size > 1 and @has_objects(plain_verb(first))
     @describe(phrases.body)
     phrase = knack_in(piece[piece.find(first) else panic("it came from the piece")..])
@@ -684,7 +664,7 @@ fn Reader.read_features(edit self, piece: [Text]) {
   // Where an animal is, what it's like and what it's doing aren't features.
   if @verb == :being
       and words.first() is some(first)
-      and (sentences.is_doing(first) or (first != "as" and is_among(first, prepositions))) {
+      and (is_doing(first) or (first != "as" and is_among(first, prepositions))) {
     return
   }
 
@@ -735,7 +715,7 @@ fn Reader.read_wish(edit self) {
   @describe(phrases.body)
   @has_feature = true
   @is_negated = false
-  @animals.retain(animal => not clauses.is_about_asking(animal))
+  @animals.retain(animal => not is_about_asking(animal))
 }
 
 // Unless the clause has a feature too, it isn't understood, and "it" is then nobody.
@@ -752,7 +732,7 @@ fn one_side_of(piece: [Text]) -> List<Text> {
   noun = piece.get(at - 1) else return piece
   if is_among(noun, fillers) { return piece }
   after = piece[at + 1..]
-  if after.first() is some(next) and sentences.is_article(next) { return piece[..at] }
+  if after.first() is some(next) and is_article(next) { return piece[..at] }
   holds_a_part = after.any(is_known_part)
     and (english.singular(noun) is "coat" | "fleece" | "patch"
       or not (is_known_part(noun) or is_adjective(noun) or is_among(noun, asides)))
@@ -764,7 +744,7 @@ fn one_side_of(piece: [Text]) -> List<Text> {
 fn looks_among(words: [Text], piece: [Text]) -> List<Text> {
   last = words.last() else return []
   lead = piece[..piece.find(words[0]) else 0]  // "such a"
-  is_picked_out = lead.any(sentences.is_article) or words[0] == "half"
+  is_picked_out = lead.any(is_article) or words[0] == "half"
   is_noun = vocabulary.is_common_animal(last)
     or last is "animal" | "creature"
     or english.is_plural(last)
@@ -808,7 +788,7 @@ fn Reader.note_uncontested(edit self, take part: Phrase, verb: ContestVerb) {
 }
 
 fn plain_verb(word: Text) -> Text {
-  if sentences.is_verb_form(word) { english.singular(signals.unmarked(word)) } else { word }
+  if is_verb_form(word) { english.singular(signals.unmarked(word)) } else { word }
 }
 
 // Reads "flies", "run so fast" or "wag their tails".

@@ -1,6 +1,9 @@
 // Cuts a line into sentences of plain lower-case words, and turns questions into statements.
 import unicode
 import /src/words/english
+import /src/words/grammar {
+  determiners, first_link, intensifiers, is_article, is_doing, is_verb_form, link_of, prepositions,
+}
 import /src/words/signals
 import /src/words/vocabulary { is_among }
 import ./lists
@@ -10,31 +13,10 @@ import ./steps/lacks
 import ./steps/with_phrases
 import ./steps/wordings
 
-// The words that join one piece of a sentence to the next.
-pub type Link = has | being | can | having | which | also
-
-pub table link_of(word: Str) -> Link? {
-  "has" or "have" or "had" or "get" or "gets" or "got" or "grow" or "grew" => :has
-  "is" or "are" or "was" or "were" or "turn" or "turned" or "become" => :being
-  "can" or "could" or "learn" or "learned" or "learnt" => :can
-  "with" or "covered" or ":"             => :having
-  "that" or "which" or "who"             => :which
-  "and" or "but" or "or" or "nor" or "," => :also
-  else                                   => none
-}
-
 const lead_ins: List<Text> = [
   "please", "so", "and", "but", "then", "tell me", "tell us", "about", "what about", "imagine",
   "i have", "there is", "this is",
 ]
-
-pub const pronouns = "it he she they its his her their"
-
-// Words that only add emphasis to an adjective.
-pub const intensifiers = """
-  so very really such extremely quite rather all bright light deep absolutely amazingly awfully
-  completely fairly incredibly kinda partly slightly somewhat sorta terribly totally
-  """
 
 // Each sentence is a list of words, in which a comma and a colon count as words.
 pub fn split(line: Str) -> List<List<Text>> {
@@ -204,12 +186,6 @@ pub fn find_owner(words: [Text]) -> Size? {
   if is_owner { at } else { none }
 }
 
-pub fn first_link(words: [Text]) -> Size {
-  words.find_where(word => link_of(word) is not none) else words.size
-}
-
-pub fn is_article(word: Text) -> Bool { word is "a" | "an" | "the" | "my" | "our" }
-
 // Returns the position of the first link, other than one between adjectives, as in "a big, hairy
 // flibber".
 pub fn end_of_name(words: [Text]) -> Size {
@@ -242,10 +218,10 @@ fn with_being(words: [Text], verb: Text) -> List<Text> {
     if at == 0 or is_article(words[at - 1]) { continue }  // "the deep sea fish"
 
     // As in "the wug blue on its back", and not in "the spots on the leopard black".
-    if is_among(word, reading.prepositions) and not vocabulary.is_look(words[end - 1]) {
+    if is_among(word, prepositions) and not vocabulary.is_look(words[end - 1]) {
       is_look = vocabulary.is_known_look(words[at - 1]) and at > 1 and not is_article(words[at - 2])
       if is_look { return words[..at - 1] + [verb] + words[at - 1..] }
-      if is_among(words[end - 2], reading.determiners) { return words[..at] + [verb] + words[at..] }
+      if is_among(words[end - 2], determiners) { return words[..at] + [verb] + words[at..] }
     }
 
     is_shade = vocabulary.is_shade(word) and at + 2 == end
@@ -267,13 +243,6 @@ fn begins_a_doing(words: [Text], at: Size) -> Bool {
   is_doing(word) and not is_in_name
 }
 
-// As "eating", "chasing" and "swimming" are. "Glowing" is a look.
-pub fn is_doing(word: Text) -> Bool {
-  root = word.strip_suffix("ing") else return false
-  roots: List<Text> = [root, "{root}e", root.first_bytes(max(root.size - 1, 0))]
-  roots.any(verb => vocabulary.is_verb(verb)) and not vocabulary.is_known_adjective(word)
-}
-
 // Finds where the subject ends in "the polar bear swims". A verb that isn't known can only be
 // found after a name of one word, and only if the sentence is sure to have one.
 fn with_can(words: [Text], has_verb: Bool) -> List<Text> {
@@ -291,5 +260,3 @@ fn with_can(words: [Text], has_verb: Bool) -> List<Text> {
 
   words[..name + 1 + verb] + ["can"] + words[name + 1 + verb..]
 }
-
-pub fn is_verb_form(word: Text) -> Bool { vocabulary.is_verb(english.singular(word)) }

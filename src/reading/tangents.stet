@@ -1,8 +1,11 @@
 // Finds where a sentence comes back from words that give no tale, such as what an animal wants.
 import /src/words/english { is_plural }
+import /src/words/grammar {
+  conjunctions, content_of, determiners, first_link, is_its, link_of, longest_subject, pronouns,
+}
 import /src/words/vocabulary { is_among }
-import ./reading { conjunctions, content_of }
-import ./sentences { first_link, link_of }
+import ./reading
+import ./sentences
 import ./steps/contests
 import ./steps/verbs
 
@@ -64,9 +67,7 @@ pub fn Tangent.ends_before(self, words: [Text], joint: Text, has_a_clause: Bool 
 fn is_aside(word: Text) -> Bool {
   word == "then"
     or (content_of([word]).is_empty()
-      and not [helping_verbs, sentences.pronouns, reading.determiners].any(
-        list => is_among(word, list)
-      ))
+      and not [helping_verbs, pronouns, determiners].any(list => is_among(word, list)))
 }
 
 // As "the zorb is pink" and "zorbs eat jam" have, and "some flies" hasn't.
@@ -78,9 +79,9 @@ pub fn has_a_subject(words: [Text]) -> Bool {
     return not (verb is "has" | "is" and is_plural(words[end - 1]))
   }
 
-  for at in 1..min(end, verbs.longest_subject) {
-    if is_among(words[at], helping_verbs) { return true }  // "but wolves do not"
-    is_a_noun = words[at] is "fly" | "flies" or contests.is_its(words[at - 1])  // "its roar"
+  for at in 1..min(end, longest_subject) {
+    if is_among(words[at], helping_verbs) { return true }              // "but wolves do not"
+    is_a_noun = words[at] is "fly" | "flies" or is_its(words[at - 1])  // "its roar"
     if not is_a_noun and verbs.begins_with_a_verb(words[at..end]) { return true }
   }
 

@@ -1,9 +1,13 @@
 // Tells getting a look, as in "get so fast", from getting a part, as in "get wings".
 import /src/features/phrases
 import /src/reading/lists
-import /src/reading/reading { content_of, determiners, fillers, prepositions }
-import /src/reading/sentences { first_link, link_of }
+import /src/reading/reading
+import /src/reading/sentences
 import /src/words/english { is_plural }
+import /src/words/grammar {
+  content_of, determiners, fillers, first_link, intensifiers, is_article, is_becoming, is_verb_form,
+  link_of, prepositions,
+}
 import /src/words/signals
 import /src/words/vocabulary { is_among, is_look }
 import ./verbs
@@ -56,7 +60,7 @@ pub fn are_looks(words: [Text], may_guess: Bool) -> Bool {
     if rest.get(end) is not some(link) or link_of(link) != :also { return true }
     rest = rest[end..]
     next = lists.next_item(rest) else return true
-    if sentences.is_verb_form(next[0]) { return true }
+    if is_verb_form(next[0]) { return true }
     rest = rest[rest.find_where(word => link_of(word) != :also) else panic("it has an item")..]
   }
 }
@@ -77,7 +81,7 @@ fn is_a_look(item: [Text], may_guess: Bool) -> Bool {
 
 fn is_only_before_looks(word: Text) -> Bool {
   is_among(word, "too much even ever")
-    or (is_among(word, sentences.intensifiers) and not is_among(word, "such all bright light deep"))
+    or (is_among(word, intensifiers) and not is_among(word, "such all bright light deep"))
 }
 
 fn is_a_part(word: Text) -> Bool {
@@ -91,6 +95,6 @@ fn as_asked_with_is(words: [Text]) -> List<Text>? {
   rest = words[at + 1..]
   said = rest[..first_link(rest)]
   first = try rest.first()
-  is_no_look = sentences.is_article(first) or first == "and" or said.has("than")
+  is_no_look = is_article(first) or first == "and" or said.has("than")
   if words[at] == "become" and is_no_look { ["is"] + words[1..at] + rest } else { none }
 }

@@ -1,13 +1,17 @@
 // Finds where a child says who won a part from whom. Each part that's won becomes "got its wings
 // from", and then one word that names the other animal, which only the reader opens again.
-import /src/features/ways { is_a_preposition }
+import /src/features/ways
 import /src/names/aliases { Names }
-import /src/reading/clauses { is_about_asking }
+import /src/reading/clauses
 import /src/reading/lists
-import /src/reading/reading { content_of, determiners, negatives }
-import /src/reading/sentences { is_verb_form, link_of }
+import /src/reading/reading
+import /src/reading/sentences
 import /src/reading/tangents { Tangent }
 import /src/words/english { is_plural, singular }
+import /src/words/grammar {
+  content_of, determiners, is_a_preposition, is_about_asking, is_article, is_doing, is_its,
+  is_pronoun, is_verb_form, link_of, longest_subject, negatives,
+}
 import /src/words/signals { ContestVerb, Rival }
 import /src/words/vocabulary { is_among, is_known_part, is_look }
 import ./favourite_animals
@@ -65,7 +69,7 @@ pub fn plainly(sentence: [Text], told: Names, it: Text?) -> List<Text> {
 
 // Whether the verb after these words tells of a deed, as it doesn't after "never" or "tried to".
 fn has_happened(before: [Text]) -> Bool {
-  near = before.last_items(verbs.longest_subject)
+  near = before.last_items(longest_subject)
   start = (near.find_last_where(word => link_of(word) is not none or word is "why" | "how") else -1)
   last = near.last_where(word => not content_of([word]).is_empty()) else ""
   last != "to"
@@ -75,7 +79,7 @@ fn has_happened(before: [Text]) -> Bool {
 
 fn Wording.after(self, before: [Text]) -> Wording {
   follows_its_part =
-    before is [.., link, subject] and link_of(link) == :which and verbs.is_pronoun(subject)
+    before is [.., link, subject] and link_of(link) == :which and is_pronoun(subject)
   Wording { ..self, follows_its_part }
 }
 
@@ -148,7 +152,7 @@ fn Wording.item_at(
   if is_same { return none }
   if owner is some(animal)
       and not after.first_items(1).has(@verb.joint)
-      and not part.first_items(1).any(sentences.is_article) {
+      and not part.first_items(1).any(is_article) {
     return (Item { part, animal }, without_tail(after))
   }
 
@@ -162,7 +166,7 @@ pub fn end_of_piece(words: [Text]) -> Size {
     joins_looks = link_of(word) == :also
       and is_look(words.get(at - 1) else "")
       and not content_of(words[at + 1..].first_items(1)).is_empty()
-      and not words[..at].last_items(verbs.longest_subject).any(is_a_preposition)
+      and not words[..at].last_items(longest_subject).any(is_a_preposition)
     if word is "why" | "how" or wording_at(words[at..]) is not none { return at }
     if link_of(word) is not none and not joins_looks { return at }
   }
@@ -183,7 +187,7 @@ fn end_of_noun(words: [Text]) -> Size {
       or before.ends_with("'s")
       or content_of([before]).is_empty()
     if awaits_a_noun { continue }
-    if word == "back" or verbs.is_pronoun(word) or words[at..] is ["long", "ago", ..] { return at }
+    if word == "back" or is_pronoun(word) or words[at..] is ["long", "ago", ..] { return at }
     if is_among(word, times) and not words[at..].first_items(3).any(is_known_part) { return at }
     if singular(word) != "fly" and verbs.begins_with_a_verb(words[at..]) { return at }
   }
@@ -205,7 +209,7 @@ fn owned_in(said: [Text], after: [Text]) -> (Text, List<Text>)? {
   if may_be_a_look and not said.any(word => word.ends_with("'s")) { return none }
 
   // As in "two of the spider's legs".
-  start = said.find_last_where(sentences.is_article) else 0
+  start = said.find_last_where(is_article) else 0
   share = if said.get(start - 1) == "of" { said[..start] } else { said[..0] }
   words = lists.without_keepers(said[share.size..])
   at = try sentences.find_owner(words)
@@ -223,8 +227,6 @@ fn as_one_piece(words: [Text]) -> List<Text> {
   words.filter(word => link_of(word) is none and word != "own")
 }
 
-pub fn is_its(word: Text) -> Bool { word is "its" | "his" | "her" | "their" }
-
 // "Wings", "gills" and "its zorble" are, but not "the race", "its roar", "its fear of claws" or
 // the "power" before "to fly".
 fn is_a_part(words: [Text], after: [Text], is_listed: Bool = false) -> Bool {
@@ -233,7 +235,7 @@ fn is_a_part(words: [Text], after: [Text], is_listed: Bool = false) -> Bool {
   for at, word in words {
     if verbs.begins_with_a_verb(words[at..])
         or is_among(word, negatives)
-        or verbs.is_pronoun(word)
+        or is_pronoun(word)
         or favourite_animals.is_favourite(word)
         or word.ends_with("'s") {
       return false
@@ -243,7 +245,7 @@ fn is_a_part(words: [Text], after: [Text], is_listed: Bool = false) -> Bool {
   if content.any(is_known_part) { return is_known_part(noun) }
   is_something_else = is_look(noun)
     or singular(noun) == "body"
-    or sentences.is_doing(noun)
+    or is_doing(noun)
     or vocabulary.is_common_animal(noun)
     or is_about_asking(noun)
     or words.find("of") is some(at) and content.has(words.get(at - 1) else "")
@@ -292,7 +294,7 @@ fn Wording.animal_after(
   if may_be_a_verb or is_about_asking(singular(noun)) { return none }
 
   // Only so many words are tried, so that a long line is read in linear time.
-  (try told.known_in(named.last_items(verbs.longest_subject)), left)
+  (try told.known_in(named.last_items(longest_subject)), left)
 }
 
 const nobody = "me us itself themselves nobody somebody someone everybody everyone"
@@ -324,7 +326,7 @@ fn without_tail(words: [Text]) -> [Text] {
       words.get(words.size - rest.size - 1) is some(before) and is_among(before, determiners)
     if end_of_piece(rest.first_items(2)) == 0
         or (not is_noun and is_verb_form(word))
-        or (verbs.is_pronoun(word) and verbs.begins_with_a_verb(rest[1..]))
+        or (is_pronoun(word) and verbs.begins_with_a_verb(rest[1..]))
         or (rest.size == words.size and verbs.begins_with_a_verb(rest)) {
       break
     }

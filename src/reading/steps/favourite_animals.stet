@@ -1,7 +1,10 @@
 // Reads "my pet is a dog" and "the zebra is my favourite", which only say which animal is meant.
-import /src/reading/reading { content_of, fillers, prepositions }
-import /src/reading/sentences { first_link, is_article, link_of }
+import /src/reading/reading
+import /src/reading/sentences
 import /src/words/english { is_plural, singular }
+import /src/words/grammar {
+  content_of, fillers, first_link, is_article, is_doing, link_of, prepositions,
+}
 import /src/words/vocabulary { is_among, is_common_animal, is_known_part }
 import ./modifiers
 
@@ -61,7 +64,7 @@ fn is_bare_name(words: [Text], may_guess: Bool) -> Bool {
   noun = words.last() else return false
   says_more = content_of(words).size < words.size
     or is_known_part(noun)
-    or sentences.is_doing(words[0])
+    or is_doing(words[0])
     or words.any(word => is_among(word, prepositions) or word == "named")
   is_noun =
     is_plural(noun) or is_common_animal(noun) or (may_guess and not vocabulary.is_look(noun))

@@ -2,11 +2,15 @@
 // if it's an animal, is left for favourite_animals.stet to introduce. "Its biggest fear is mice" is
 // read in the same way.
 import /src/features/ways
-import /src/reading/clauses { is_about_asking }
-import /src/reading/reading { content_of, determiners, negatives }
-import /src/reading/sentences { is_article, link_of }
+import /src/reading/clauses
+import /src/reading/reading
+import /src/reading/sentences
 import /src/reading/tangents { Tangent }
 import /src/words/english { is_plural, singular }
+import /src/words/grammar {
+  content_of, determiners, fillers, first_link, is_about_asking, is_article, is_verb_form, link_of,
+  negatives, pronouns,
+}
 import /src/words/signals
 import /src/words/vocabulary { is_among, is_common_animal, is_known_look }
 import ./favourite_animals { is_favourite }
@@ -222,7 +226,7 @@ fn start_of_thing(words: [Text], may_list: Bool) -> Size {
   item = words[earlier..start - 1]
   is_listed = not item.is_empty()
     and link_of(words.get(earlier - 1) else "") is none | some(:also)
-    and not item.any(word => vocabulary.is_known_part(word) or is_among(word, sentences.pronouns))
+    and not item.any(word => vocabulary.is_known_part(word) or is_among(word, pronouns))
     and not tangents.has_a_subject(item)
   if is_listed { earlier } else { start }
 }
@@ -295,7 +299,7 @@ fn Mention.left_out(self) -> (List<Text>, Size)? {
 }
 
 fn is_a_verb(word: Text) -> Bool {
-  sentences.is_verb_form(word) or ways.kind_of(singular(word)) is not none
+  is_verb_form(word) or ways.kind_of(singular(word)) is not none
 }
 
 fn Choice.is_a_fear(self) -> Bool { @kind is ["fear" | "fears"] }
@@ -306,7 +310,7 @@ fn Choice.is_asked(self) -> Bool { @order is :asked_owner_first | :asked_thing_f
 fn Choice.is_denied(self) -> Bool {
   is_yes_or_no = @is_asked() and not @lead.any(word => word is "why" | "how")
   said = if @order is :owner_first | :asked_owner_first {
-    @thing[..sentences.first_link(@thing)]
+    @thing[..first_link(@thing)]
   } else {
     @thing[..]
   }
@@ -326,7 +330,7 @@ fn Choice.named(self) -> [Text] {
   words
 }
 
-fn is_filler(word: Text) -> Bool { word is "really" | "not" or is_among(word, reading.fillers) }
+fn is_filler(word: Text) -> Bool { word is "really" | "not" or is_among(word, fillers) }
 
 // Returns "loves pizza", unless the words only say what the favourite is like or is called.
 fn Choice.as_predicate(self, verb: Text) -> List<Text>? {
@@ -409,7 +413,7 @@ fn Choice.is_of_an_animal(self) -> Bool {
   if @order == :asked_thing_first or @is_a_fear() { return false }
   if @order == :thing_first { return @lead.last() != "did" }  // "how did it become my favourite"
   if @kind.any(word => is_an_animal(word) or word.ends_with("'s")) { return true }
-  name = @thing[..sentences.first_link(@thing)]
+  name = @thing[..first_link(@thing)]
   if @order != :owner_first or name.all(word => vocabulary.is_look(word) or is_filler(word)) {
     return false
   }

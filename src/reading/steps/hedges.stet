@@ -1,15 +1,18 @@
 // Leaves out any losing or winning that's denied or only possible, as in "never lost its tail" or
 // "might win the pig's wings". It becomes one word, which the reader doesn't understand.
 import /src/reading/lists
-import /src/reading/reading { content_of, negatives }
-import /src/reading/sentences { first_link, is_article, is_verb_form, link_of }
+import /src/reading/reading
+import /src/reading/sentences
 import /src/reading/tangents { Tangent }
+import /src/words/grammar {
+  content_of, first_link, is_article, is_its, is_pronoun, is_verb_form, link_of, negatives,
+}
 import /src/words/signals
 import /src/words/vocabulary { is_among }
 import ./contests
 import ./inversions
 import ./lacks
-import ./verbs { is_pronoun }
+import ./verbs
 import ./wishes
 
 // Only this much around a verb is searched, so that a long line is read in linear time.
@@ -48,7 +51,7 @@ pub fn plainly(sentence: [Text]) -> List<Text> {
     } else if follows_a_deed and begins_an_exception(rest) {
       next = at + things.size_in(rest, start: 2)
       continue
-    } else if verbs.begins_with_a_verb(rest) and not near.last_items(1).any(contests.is_its) {
+    } else if verbs.begins_with_a_verb(rest) and not near.last_items(1).any(is_its) {
       follows_a_deed = false
     }
 

@@ -1,16 +1,17 @@
 // Finds where a yes-or-no question begins, by a verb that comes before its subject, and where one
 // about a home does.
-import /src/reading/clauses { is_about_asking }
-import /src/reading/reading { fillers, prepositions }
-import /src/reading/sentences { is_article, link_of }
+import /src/reading/clauses
+import /src/reading/reading
+import /src/reading/sentences
 import /src/words/english { is_plural }
+import /src/words/grammar {
+  content_of, fillers, first_link, is_about_asking, is_article, is_verb_form, link_of,
+  longest_subject, prepositions, pronouns,
+}
 import /src/words/vocabulary { is_among, is_common_animal }
 
 // "Will" and "would" have become "did" by now.
 pub const opening_verbs = "do does did is are was were has have can could"
-
-// As much of a question as it takes to see that it has a subject.
-const longest_subject = 12
 
 // `before` is what the clause has had so far, and `is_why` says that a word such as "why" opened
 // it.
@@ -51,17 +52,11 @@ pub fn opens_where(before: [Text], words: [Text]) -> Bool {
 pub fn dweller_in(words: [Text]) -> [Text]? {
   verb = try words.first_items(longest_subject).find_where(word => word is "live" | "lives")
   rest = words[verb + 1..]
-  if reading.content_of(rest[..sentences.first_link(rest)]).is_empty() {
-    words[..verb]
-  } else {
-    none
-  }
+  if content_of(rest[..first_link(rest)]).is_empty() { words[..verb] } else { none }
 }
 
 fn is_any_verb(word: Text) -> Bool {
-  is_among(word, opening_verbs)
-    or link_of(word) is some(:has | :being | :can)
-    or sentences.is_verb_form(word)
+  is_among(word, opening_verbs) or link_of(word) is some(:has | :being | :can) or is_verb_form(word)
 }
 
 fn is_preamble(word: Text) -> Bool {
@@ -73,7 +68,7 @@ fn is_preamble(word: Text) -> Bool {
 
 // "The pig pink" does, after "and is". "The size of a cat" is said of an earlier subject.
 fn begins_with_a_subject(words: [Text], verb: Text) -> Bool {
-  piece = words[..sentences.first_link(words)]
+  piece = words[..first_link(words)]
   first = piece.first() else return false
   has_verb = words.get(piece.size) is some(link) and completes(link, verb)
   if first is "it" | "he" | "she" | "they" | "you" { return has_verb or piece.size > 1 }
@@ -81,7 +76,7 @@ fn begins_with_a_subject(words: [Text], verb: Text) -> Bool {
 
   // In a list, it's the last name that has something said of it.
   is_listed = words[piece.size..] is ["and" | ",", next, ..]
-    and not is_among(next, sentences.pronouns)
+    and not is_among(next, pronouns)
     and may_be_a_name
     and piece.size <= 3
     and not piece.any(vocabulary.is_known_part)

@@ -1,12 +1,16 @@
 // Reads "lost its arms and legs" as "has no arms and no legs". Losing reaches to the end of its
 // list, as a "has no" that's typed doesn't.
 import /src/features/ways
-import /src/reading/clauses { is_about_asking }
+import /src/reading/clauses
 import /src/reading/lists
-import /src/reading/reading { content_of, determiners, is_only_a_part, negatives }
-import /src/reading/sentences { link_of }
+import /src/reading/reading { is_only_a_part }
+import /src/reading/sentences
 import /src/reading/tangents
 import /src/words/english { is_plural }
+import /src/words/grammar {
+  content_of, determiners, is_a_preposition, is_about_asking, is_its, is_pronoun, link_of,
+  longest_subject, negatives,
+}
 import /src/words/vocabulary { is_among, is_known_part }
 import ./contests
 import ./verbs
@@ -31,7 +35,7 @@ pub fn plainly(sentence: [Text]) -> List<Text> {
 
 // "The snake that" does, and "I made up a snake that" doesn't.
 fn ends_in_a_subject(words: [Text]) -> Bool {
-  near = words.last_items(verbs.longest_subject)
+  near = words.last_items(longest_subject)
   at = near.find_last_where(word => word is not "has" | "have" | "had") else return false
   link_of(near[at]) == :which
     and not near[..at].any(
@@ -96,11 +100,11 @@ fn Losses.lead_for(edit self, spoken: [Text]) -> (List<Text>, [Text])? {
 
   // As in "and the cow its horns".
   end_of_name = if item is ["the", _, _, ..] { 2 } else { lists.end_of_new_animal(item) else 0 }
-  if end_of_name > 0 and item.get(end_of_name) is some(word) and contests.is_its(word) {
+  if end_of_name > 0 and item.get(end_of_name) is some(word) and is_its(word) {
     return (item[..end_of_name] + denial, words[end_of_name..])
   }
 
-  if @has_strayed and not item.first_items(1).any(contests.is_its) {
+  if @has_strayed and not item.first_items(1).any(is_its) {
     return if verbs.begins_with_a_verb(item) { none } else { ([], words) }
   }
 
@@ -116,7 +120,7 @@ const other_verbs = """
 
 // "Its sting" and "legs in a fight" are, but not "sings", "grows wings" or "zorbs eat jam".
 fn is_an_item(words: [Text]) -> Bool {
-  end = words.find_where(word => ways.is_a_preposition(word) or tangents.opens_a_clause(word))
+  end = words.find_where(word => is_a_preposition(word) or tangents.opens_a_clause(word))
   noun = words[..end else words.size]
   if noun.any(word => is_among(word, negatives) or is_among(word, "do does did")) { return false }
   if is_only_a_part(noun) { return true }
@@ -126,9 +130,9 @@ fn is_an_item(words: [Text]) -> Bool {
     return false
   }
 
-  for at, word in words.first_items(min(noun.size + 1, verbs.longest_subject)) {
+  for at, word in words.first_items(min(noun.size + 1, longest_subject)) {
     if is_among(words.get(at - 1) else "", determiners) { continue }
-    if verbs.begins_with_a_verb(words[at..]) or verbs.is_pronoun(word) { return false }
+    if verbs.begins_with_a_verb(words[at..]) or is_pronoun(word) { return false }
   }
 
   [first, next, ..] = noun else return true

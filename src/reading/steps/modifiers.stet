@@ -1,11 +1,13 @@
 // Turns the many words for how much, and for where, into the "very" and "on" that the reader skips.
 // A knack keeps its words, as in "climb up trees", and so does a name.
 import /src/reading/lists
-import /src/reading/reading { content_of, determiners, prepositions }
-import /src/reading/sentences {
-  Link, first_link, intensifiers, is_article, is_verb_form, link_of, pronouns,
-}
+import /src/reading/reading
+import /src/reading/sentences
 import /src/words/english { is_plural }
+import /src/words/grammar {
+  content_of, determiners, directions, first_link, intensifiers, is_verb_form, link_of,
+  prepositions, pronouns,
+}
 import /src/words/vocabulary { is_among, is_common_animal, is_known_part, is_look }
 import ./becomings
 
@@ -169,11 +171,6 @@ fn is_plain_word(word: Text) -> Bool {
 
 // Where.
 
-// Each may be a look or a part too, as in "round ears" and "soft down".
-pub const directions = """
-  above across along anywhere behind below beneath beside between by down everywhere here inside
-  into near off out outside round there through underneath up
-  """
 const locations = "on in at over under around from to"
 
 // As in "sticking out" and "running all the way down".

@@ -1,7 +1,10 @@
 // Takes a pet's or a person's own name out of a statement, before it can be read as a feature.
-import /src/reading/clauses { is_about_asking }
-import /src/reading/sentences { is_article, link_of }
+import /src/reading/clauses
+import /src/reading/sentences
 import /src/words/english
+import /src/words/grammar {
+  first_link, is_about_asking, is_article, is_verb_form, link_of, pronouns,
+}
 import /src/words/vocabulary { is_among }
 
 // Turns each "the wug's name is Bob" into "the wug's is named". A person becomes "I", who is no
@@ -30,9 +33,7 @@ fn naming_in(words: [Text], follows_a_name: Bool) -> Naming? {
   if words.find_where(is_name) is some(at) and at + 1 < words.size {
     (before, rest) = (words[..at], words[at + 1..])
     if before is [.., "has" | "with", "the"] { return Naming { owner: before[..at - 2], rest } }
-    if before is ["the"] and sentences.first_link(rest) == rest.size {
-      return Naming { owner: [], rest }
-    }
+    if before is ["the"] and first_link(rest) == rest.size { return Naming { owner: [], rest } }
   }
 
   verb = try words.find_where(word => link_of(word) == :being)
@@ -45,7 +46,7 @@ fn naming_in(words: [Text], follows_a_name: Bool) -> Naming? {
   // "Bob is its name"
   if rest.find_where(is_name) is some(at)
       and rest[..at].any(is_possessive)
-      and sentences.first_link(rest) > at {
+      and first_link(rest) > at {
     return Naming { owner: rest[..at], rest: rest[at + 1..] }
   }
 
@@ -75,13 +76,13 @@ fn as_subject(owner: [Text]) -> List<Text> {
   if is_among(last, people) or is_about_asking(last.trim_suffix("'s")) { return ["i"] }
 
   // As in "its funny name".
-  at = words.find_last_where(word => word.ends_with("'s") or is_among(word, sentences.pronouns))
+  at = words.find_last_where(word => word.ends_with("'s") or is_among(word, pronouns))
   if at is some(end) and not vocabulary.is_common_animal(last) { words[..=end] } else { words }
 }
 
 // What runs on after the name, as in "Bob has wings" or "Bob it has wings".
 fn after_name(words: [Text]) -> List<Text> {
-  end = sentences.first_link(words)
+  end = first_link(words)
   if end < words.size and words.get(end - 1) is some("it" | "he" | "she" | "they") {
     return ["and"] + words[end - 1..]
   }
@@ -91,8 +92,5 @@ fn after_name(words: [Text]) -> List<Text> {
 
 // Whether a word shows that what follows "Bob and" isn't just another name.
 fn says_more(word: Text) -> Bool {
-  link_of(word) is not none
-    or english.is_plural(word)
-    or sentences.is_verb_form(word)
-    or word is "a" | "an"
+  link_of(word) is not none or english.is_plural(word) or is_verb_form(word) or word is "a" | "an"
 }

@@ -4,9 +4,13 @@ import /src/features/ways { Owned, Way }
 import /src/names/capitals { Typed }
 import /src/reading/clauses
 import /src/reading/lists
-import /src/reading/reading { content_of, determiners }
-import /src/reading/sentences { Link, first_link, is_verb_form, link_of }
+import /src/reading/reading
+import /src/reading/sentences
 import /src/words/english { is_plural, singular }
+import /src/words/grammar {
+  Link, content_of, determiners, first_link, is_a_preposition, is_about_asking, is_becoming,
+  is_verb_form, link_of,
+}
 import /src/words/signals
 import /src/words/vocabulary { is_among, is_common_animal, is_known_look, is_look }
 import ./becomings
@@ -47,8 +51,8 @@ pub fn plainly(spoken: [Text], typed: Typed) -> List<Text> {
     if link_of(link) == :also { is_denied = false } else { head = none }
     if link_of(link) is some(:has | :being) {
       // To get afraid, or so fast, is to be so.
-      is_being = verbs.is_becoming(link)
-        and (rest.first() == "can" or becomings.are_looks(rest, may_guess: false))
+      is_being =
+        is_becoming(link) and (rest.first() == "can" or becomings.are_looks(rest, may_guess: false))
       follows = if is_being { :being } else { link_of(link) }
     } else if link == "with" and signals.is_marked(rest.first() else "") {
       follows = :has  // "with a fear of cats and a tail"
@@ -137,7 +141,7 @@ fn as_item(head: Head, joint: Text, words: [Text], typed: Typed) -> List<Text>? 
   // As in "the wug that lives in Peru and Chad has wings".
   ends_a_subject = is_named and head.is_in_subject and not is_plural(thing.last() else "")
   if (joint == "," and is_last and lead.is_empty() and not is_named)
-      or thing.any(word => is_among(singular(word), not_items) or clauses.is_about_asking(word))
+      or thing.any(word => is_among(singular(word), not_items) or is_about_asking(word))
       or lists.is_comparison(piece, joint)
       or (begins_a_subject(words) and not ends_a_subject) {
     return none
@@ -160,7 +164,7 @@ fn as_item(head: Head, joint: Text, words: [Text], typed: Typed) -> List<Text>? 
 // however they're typed.
 fn is_a_place(words: [Text], head: Head, typed: Typed) -> Bool {
   piece = words[..first_link(words)]
-  name = content_of(piece[..piece.find_where(ways.is_a_preposition) else piece.size])
+  name = content_of(piece[..piece.find_where(is_a_preposition) else piece.size])
   head.way.place is "in" | "on" | "under"
     and typed.has_name(piece)
     and name.last() is some(last)

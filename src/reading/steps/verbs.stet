@@ -1,10 +1,14 @@
 // Marks the words that are only verbs in some places, as "rolls" is in "the pig rolls in the mud"
 // and isn't in "the pig has rolls of fat". A marked word is then read as any known verb is.
 import /src/features/ways { Kind }
-import /src/reading/clauses { is_about_asking }
-import /src/reading/reading { content_of, determiners, prepositions }
-import /src/reading/sentences { is_article, is_verb_form, link_of }
+import /src/reading/clauses
+import /src/reading/reading
+import /src/reading/sentences
 import /src/words/english { is_plural, singular }
+import /src/words/grammar {
+  content_of, determiners, first_link, is_about_asking, is_article, is_becoming, is_pronoun,
+  is_verb_form, link_of, longest_subject, prepositions, pronouns,
+}
 import /src/words/signals
 import /src/words/vocabulary { is_among, is_common_animal, is_known_part }
 import ./modifiers
@@ -49,11 +53,6 @@ fn is_said_of_one(subject: [Text], verb: Text) -> Bool {
     or (is_becoming(verb)
       and not subject.any(word => word == "they" or (is_plural(word) and word != "does")))
 }
-
-pub fn is_becoming(word: Text) -> Bool { word is "get" | "gets" | "got" | "become" }
-
-// Only this much is searched for a verb, so that a long line is read in linear time.
-pub const longest_subject = 12
 
 fn with_mark(piece: [Text], context: Context) -> List<Text>? {
   for at in 0..min(piece.size, longest_subject) {
@@ -147,7 +146,7 @@ pub fn begins_with_a_verb(words: [Text]) -> Bool {
   opening = words.first_items(longest_subject)
   is_verb_form(first)
     or link_of(first) is some(:has | :being | :can)
-    or verb_at(opening[..sentences.first_link(opening)]) is not none
+    or verb_at(opening[..first_link(opening)]) is not none
     or after_fear(opening) is not none
     or wishes.start_of_deed(opening) is not none
 }
@@ -214,8 +213,6 @@ fn subject_in(before: [Text], context: Context, verb: Text, is_a_state: Bool) ->
 
 const comparing_verbs = "act appear behave feel go goe look looked move seem sound taste"
 
-pub fn is_pronoun(word: Text) -> Bool { word is "it" | "he" | "she" | "they" }
-
 // Whether "like" may be as it is in "the wug yodels like a goat", and not in "wugs like cheese".
 fn may_compare(subject: [Text], thing: [Text], context: Context) -> Bool {
   // "birds like owls eat mice"
@@ -265,7 +262,7 @@ pub fn with_subjects_apart(clause: [Text]) -> List<Text> {
       subject = clause[start..at]
       if is_becoming(clause.get(at - 1) else "")
           or subject.any(
-            earlier => is_among(earlier, sentences.pronouns) or not content_of([earlier]).is_empty()
+            earlier => is_among(earlier, pronouns) or not content_of([earlier]).is_empty()
           ) {
         plain.push("can")
       }

@@ -1,10 +1,14 @@
 // Reads "likes to fly" as "flies", and "likes to be" as "likes being". What an animal hates, wants
 // or doesn't like to do is a wish, which gives no tale.
-import /src/reading/clauses { is_about_asking }
-import /src/reading/reading { content_of, determiners, negatives }
-import /src/reading/sentences { Link, link_of, pronouns }
+import /src/reading/clauses
+import /src/reading/reading
+import /src/reading/sentences
 import /src/reading/tangents { Tangent }
 import /src/words/english { is_plural }
+import /src/words/grammar {
+  Link, content_of, determiners, first_link, is_about_asking, link_of, longest_subject, negatives,
+  pronouns,
+}
 import /src/words/signals
 import /src/words/vocabulary { is_among }
 import ./inversions
@@ -151,7 +155,7 @@ fn Lead.begin_clause(edit self, is_why: Bool) {
 }
 
 // The words since the latest link, or the last few, so that a long line is read in linear time.
-fn Lead.subject(self) -> [Text] { @words[@piece..].last_items(verbs.longest_subject) }
+fn Lead.subject(self) -> [Text] { @words[@piece..].last_items(longest_subject) }
 
 // The subject's last word, or a helping verb. "Would" has become "did" by now.
 fn Lead.last_word(self) -> Text { @subject().last_where(word => not is_adverb(word)) else "" }
@@ -280,8 +284,8 @@ fn Lead.add_verb(edit self, liking: Text, deed: [Text]) {
 fn is_unknown(deed: [Text]) -> Bool {
   require not deed.is_empty()
 
-  rest = deed[1..].first_items(verbs.longest_subject)
-  said = rest[..sentences.first_link(rest)]
+  rest = deed[1..].first_items(longest_subject)
+  said = rest[..first_link(rest)]
   if said.find_where(word => word is "why" | "how") is some(at)
       and rest.get(at + 1) is some(next)
       and next != "to" {

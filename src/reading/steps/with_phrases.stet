@@ -3,13 +3,17 @@
 // word, which only a knack opens again.
 import /src/features/ways
 import /src/reading/clauses
-import /src/reading/reading { determiners, prepositions }
-import /src/reading/sentences { first_link, is_verb_form, link_of }
+import /src/reading/reading
+import /src/reading/sentences
 import /src/reading/tangents { Tangent }
 import /src/words/english { is_plural, singular }
+import /src/words/grammar {
+  content_of, determiners, first_link, is_a_preposition, is_about_asking, is_its, is_pronoun,
+  is_verb_form, link_of, prepositions,
+}
 import /src/words/signals
 import /src/words/vocabulary { is_among, is_known_part }
-import ./verbs { is_pronoun }
+import ./verbs
 import ./with_verbs { Context, Doing }
 
 pub fn plainly(sentence: [Text]) -> List<Text> {
@@ -119,7 +123,7 @@ fn runs_on(words: [Text]) -> Bool {
 fn is_only_living(words: [Text]) -> Bool {
   words.first() is some("live" | "lives")
     and first_link(words) == words.size
-    and not words.any(word => ways.is_a_preposition(word) or word is "underground" | "underwater")
+    and not words.any(word => is_a_preposition(word) or word is "underground" | "underwater")
 }
 
 // Only the first of a list is told of, as it is for any other knack.
@@ -239,8 +243,6 @@ fn goes_on(words: [Text], tangent: Tangent, opener: Text) -> Bool {
   not (has_verb or tangent.ends_before(words[1..], link))
 }
 
-fn is_its(word: Text) -> Bool { word is "its" | "his" | "her" | "their" }
-
 // "Its paws" and "sharp claws" are, but not "its hair brush", "my hair" or "the cat's tail". A
 // plaything, such as wool, is only one after "its".
 fn is_own_part(item: [Text], doing: Doing) -> Bool {
@@ -259,8 +261,8 @@ fn is_own_part(item: [Text], doing: Doing) -> Bool {
 }
 
 fn ends_a_noun(word: Text) -> Bool {
-  reading.content_of([word]).is_empty()
-    or ways.is_a_preposition(word)
+  content_of([word]).is_empty()
+    or is_a_preposition(word)
     or vocabulary.is_known_look(word)
     or ["ed", "ing", "ly", "made"].any(ending => word.ends_with(ending))
 }
@@ -270,7 +272,7 @@ fn as_told(item: [Text]) -> List<Text>? {
   words = ways.without_last_amounts(item)
     .filter(word => not is_among(word, ", so very really too also please"))
   last = try words.last()
-  if words[0] == "their" and clauses.is_about_asking(singular(last)) {
+  if words[0] == "their" and is_about_asking(singular(last)) {
     words[..words.size - 1] + [singular(last)]
   } else {
     words

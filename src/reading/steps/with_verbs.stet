@@ -1,14 +1,18 @@
 // Finds the verb that a "with" belongs to, as in "plays with balls". After a noun, as in "a monster
 // with horns", there's none.
 import /src/features/ways
-import /src/reading/clauses { is_about_asking }
-import /src/reading/reading { content_of, determiners, prepositions }
-import /src/reading/sentences { is_article, is_verb_form, link_of }
+import /src/reading/clauses
+import /src/reading/reading
+import /src/reading/sentences
 import /src/words/english { is_plural, singular }
+import /src/words/grammar {
+  content_of, determiners, first_link, is_about_asking, is_article, is_becoming, is_doing,
+  is_pronoun, is_verb_form, link_of, longest_subject, prepositions,
+}
 import /src/words/signals
 import /src/words/vocabulary { is_among, is_common_animal, is_known_look, is_known_part }
 import ./favourite_things
-import ./verbs { is_pronoun, longest_subject }
+import ./verbs
 
 // The reader will only take the verb for one if it's marked, and `unmarked_at` is where it is.
 pub data Doing { verb: Text, unmarked_at: Size? = none }
@@ -94,7 +98,7 @@ pub fn Context.doing_in(self, piece: [Text], thing: [Text]) -> Doing? {
 
   // "The tiger cubs with stripes" has no verb.
   may_describe = thing.first() is not some("its" | "his" | "her" | "their")
-    and thing[..sentences.first_link(thing)].any(is_known_part)
+    and thing[..first_link(thing)].any(is_known_part)
   if not (@is_asked(piece) or (@is_first() and not may_describe)) { return none }
   guess = try @guess_after_subject(piece)
   Doing { verb: piece[guess], unmarked_at: guess }
@@ -131,10 +135,10 @@ fn Context.is_verb_at(self, piece: [Text], at: Size) -> Bool {
   if ends_within_a_noun(before) { return is_last and takes_things(word) }  // "has a fight"
   if takes_things(word) { return true }
   opener = link_of(@opener)
-  if sentences.is_doing(word) {
+  if is_doing(word) {
     // "Are swimming monsters" has none.
     is_a_name = piece[0] is "a" | "an" or piece.last_items(1).any(favourite_things.is_an_animal)
-    is_being = opener == :being or (verbs.is_becoming(@opener) and piece[0] == "so")
+    is_being = opener == :being or (is_becoming(@opener) and piece[0] == "so")
     return is_last or (is_being and not is_a_name)
   }
 
