@@ -8,7 +8,7 @@ import /src/reading/sentences
 import /src/reading/steps/modifiers
 import /src/reading/steps/with_phrases
 import /src/words/english { the }
-import /src/words/grammar { determiners, is_a_preposition, is_article }
+import /src/words/grammar { determiners, is_a_preposition, is_article, is_its }
 import /src/words/signals
 import /src/words/vocabulary { Cause, is_adjective, is_among, is_known_part, set_of }
 import ./phrases
@@ -149,7 +149,7 @@ fn is_a_thing(words: [Text], place: Text) -> Bool {
 
 // Finds "its tail", "the cat's claws" or "the claws of the cat", and where it begins.
 pub fn part_in(thing: [Text]) -> (Size, Owned)? {
-  if thing.find_where(word => word is "its" | "his" | "her" | "their") is some(at) {
+  if thing.find_where(is_its) is some(at) {
     return (at, Owned { owner: none, noun: try noun_in(thing[at + 1..], thing[at] == "their") })
   }
 

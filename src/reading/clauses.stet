@@ -1,7 +1,7 @@
 // Cuts a sentence at each question and introduction, and sets aside the words that only lead up to
 // them.
 import /src/words/english
-import /src/words/grammar { is_about_asking, is_article, is_verb_form, link_of }
+import /src/words/grammar { is_about_asking, is_article, is_verb_form, is_why_or_how, link_of }
 import /src/words/signals
 import /src/words/vocabulary { is_among }
 import ./lists
@@ -76,7 +76,7 @@ fn without_animal_called(words: [Text]) -> List<Text> {
   before = words[..if is_article(words[start]) { start } else { at - 1 }]
   rest = words[at + 1..]
   name = if rest.first() is some(first) and is_article(first) { rest[1..] } else { rest }
-  opening = before[(before.find_last_where(word => word is "why" | "how") else -1) + 1..]
+  opening = before[(before.find_last_where(is_why_or_how) else -1) + 1..]
   is_subject = not opening.is_empty()
     and opening.all(word => is_among(word, "is was has does did can could not"))
   before + if is_subject { ["a"] + name } else { ["this", "is", "a"] + name }

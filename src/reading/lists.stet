@@ -1,7 +1,8 @@
 // Tells a list of animals, such as "zebras and tigers", from the other things that "and" can join.
 import /src/words/english { is_plural }
 import /src/words/grammar {
-  first_link, is_about_asking, is_article, is_verb_form, link_of, pronouns,
+  first_link, is_about_asking, is_article, is_do, is_verb_form, is_verb_link, link_of,
+  may_echo_a_verb, pronouns,
 }
 import /src/words/signals
 import /src/words/vocabulary { is_adjective, is_among, is_common_animal, is_known_part }
@@ -143,7 +144,7 @@ pub fn next_item(words: [Text]) -> [Text]? {
   rest = words[try words.find_where(word => link_of(word) != :also)..]
   end = first_link(rest)
   item = rest[..end]
-  has_verb = rest.get(end) is some(link) and link_of(link) is some(:has | :being | :can)
+  has_verb = rest.get(end) is some(link) and is_verb_link(link)
   if item.is_empty() or has_verb or begins_list(item) or end_of_new_animal(item) is not none {
     return none
   }
@@ -154,7 +155,7 @@ pub fn next_item(words: [Text]) -> [Text]? {
 // Returns where a sentence turns to comparing another animal, as with "but not the horse", "and so
 // do zebras" or "but the pig doesn't".
 pub fn start_of_comparison(words: [Text]) -> Size? {
-  verb = try words.find_where(word => link_of(word) is some(:has | :being | :can))
+  verb = try words.find_where(is_verb_link)
   for at in verb + 1..words.size {
     if link_of(words[at]) != :also { continue }
     rest = words[at + 1..]
@@ -167,7 +168,7 @@ pub fn start_of_comparison(words: [Text]) -> Size? {
 
 pub fn is_comparison(piece: [Text], joint: Text) -> Bool {
   name = piece.filter(
-    word => not is_helping_verb(word) and not is_among(word, "so neither not too either")
+    word => not may_echo_a_verb(word) and not is_among(word, "so neither not too either")
   )
   noun = name.last() else return false
   is_animal = is_only_a_noun(noun)
@@ -175,15 +176,11 @@ pub fn is_comparison(piece: [Text], joint: Text) -> Bool {
     and not signals.is_marked(name[0])
     and (name[0] == "the" or (is_plural(noun) and (name.size == 1 or is_common_animal(noun))))
   is_animal and match piece {
-    ["so" | "neither", verb, ..] => is_helping_verb(verb)
+    ["so" | "neither", verb, ..] => may_echo_a_verb(verb)
     ["not", next, ..] => next == "the" or is_common_animal(noun)
-    [first, ..] if is_helping_verb(first) => joint == "nor"
-    else => piece.get(name.size) is some("do" | "does" | "did")
+    [first, ..] if may_echo_a_verb(first) => joint == "nor"
+    else => is_do(piece.get(name.size) else "")
   }
-}
-
-fn is_helping_verb(word: Text) -> Bool {
-  is_among(word, "do does did is are was were has have can")
 }
 
 // If the words after an "and" turn to another animal's part, as "the pig's tail so curly" does,

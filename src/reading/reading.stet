@@ -7,7 +7,7 @@ import /src/telling/teller { Question }
 import /src/words/english
 import /src/words/grammar {
   Link, conjunctions, content_of, determiners, fillers, intensifiers, is_about_asking, is_article,
-  is_doing, is_verb_form, link_of, negatives, prepositions, pronouns,
+  is_doing, is_its, is_verb_form, is_verb_link, link_of, negatives, prepositions, pronouns,
 }
 import /src/words/signals { ContestVerb, Rival }
 import /src/words/vocabulary { is_adjective, is_among, is_known_adjective, is_known_part }
@@ -284,7 +284,7 @@ fn Reader.read_where(edit self, words: [Text]) {
 // If a question's subject is "they", returns the words that follow it.
 fn after_they(question: [Text]) -> [Text]? {
   at = try question.find_where(word => {
-    not (word == "not" or is_among(word, fillers) or link_of(word) is some(:has | :being | :can))
+    not (word == "not" or is_among(word, fillers) or is_verb_link(word))
   })
 
   if question[at] == "they" { question[at + 1..] } else { none }
@@ -341,7 +341,7 @@ fn Reader.read_sentence(edit self, words: [Text]) {
     }
 
     // Words between two verbs are the second one's subject, unless it's the one that was awaited.
-    is_before_verb = link is :has | :being | :can
+    is_before_verb = is_verb_link(word)
       and content_of(piece).first() is some(first)
       and not signals.is_marked(first)
     is_set_apart = follows_and or opener is some(":" | "that" | "which" | "who")
@@ -805,7 +805,7 @@ fn knack_in(words: [Text]) -> Phrase {
 
 fn as_told_after_a_verb(words: [Text]) -> List<Text> {
   rest = words.filter(word => not is_among(word, "so very really too also well"))
-  owner = rest.find_where(word => word is "its" | "his" | "her" | "their") else return rest
+  owner = rest.find_where(is_its) else return rest
 
   // Adjectives are left out, since "wag its long tail" would use a look that has no origin yet.
   noun = rest[owner + 1..].first_where(word => not is_adjective(word)) else return rest[..owner]

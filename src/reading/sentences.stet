@@ -2,7 +2,8 @@
 import unicode
 import /src/words/english
 import /src/words/grammar {
-  determiners, first_link, intensifiers, is_article, is_doing, is_verb_form, link_of, prepositions,
+  determiners, first_link, intensifiers, is_article, is_doing, is_verb_form, is_verb_link, link_of,
+  prepositions,
 }
 import /src/words/signals
 import /src/words/vocabulary { is_among }
@@ -247,7 +248,7 @@ fn begins_a_doing(words: [Text], at: Size) -> Bool {
 // found after a name of one word, and only if the sentence is sure to have one.
 fn with_can(words: [Text], has_verb: Bool) -> List<Text> {
   end = first_link(words)
-  if words.get(end) is some(word) and link_of(word) is some(:has | :being | :can) { return words }
+  if words.get(end) is some(word) and is_verb_link(word) { return words }
   name = words[..end].find_where(word => not is_among(word, "a an the my not")) else return words
   after = words[name + 1..end]
   verb = if has_verb and after.count(word => not signals.is_joined(word)) == 1 {

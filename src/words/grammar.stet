@@ -18,8 +18,29 @@ pub table link_of(word: Str) -> Link? {
   else                                   => none
 }
 
+// Whether the word is a link such as "has", "is" or "can", which comes after a subject.
+pub fn is_verb_link(word: Text) -> Bool { link_of(word) is some(:has | :being | :can) }
+
 pub fn first_link(words: [Text]) -> Size {
   words.find_where(word => link_of(word) is not none) else words.size
+}
+
+// Returns where the last piece begins.
+pub fn start_of_piece(words: [Text]) -> Size {
+  claim result <= words.size
+
+  (words.find_last_where(word => link_of(word) is not none) else -1) + 1
+}
+
+pub fn is_why_or_how(word: Text) -> Bool { word is "why" | "how" }
+
+// Until a sentence is cut into clauses, a "why" or a "how" may end a piece too.
+pub fn is_break(word: Text) -> Bool { link_of(word) is not none or is_why_or_how(word) }
+
+pub fn after_last_break(words: [Text]) -> Size {
+  claim result <= words.size
+
+  (words.find_last_where(is_break) else -1) + 1
 }
 
 // Only this much is searched for a verb, so that a long line is read in linear time.
@@ -29,6 +50,7 @@ pub const longest_subject = 12
 
 pub const pronouns = "it he she they its his her their"
 
+// Leaves out those that own something, which `is_its` has.
 pub fn is_pronoun(word: Text) -> Bool { word is "it" | "he" | "she" | "they" }
 
 pub fn is_its(word: Text) -> Bool { word is "its" | "his" | "her" | "their" }
@@ -49,6 +71,22 @@ pub fn is_doing(word: Text) -> Bool {
 }
 
 pub fn is_becoming(word: Text) -> Bool { word is "get" | "gets" | "got" | "become" }
+
+pub fn is_do(word: Text) -> Bool { word is "do" | "does" | "did" }
+
+// "Will", "would" and the like aren't here, since the first steps turn them into "did".
+fn is_helping_verb(word: Text) -> Bool {
+  is_do(word) or is_among(word, "is are was were has have had can could")
+}
+
+// "Had the pig wings" isn't taken for a yes-or-no question.
+pub fn may_open_a_question(word: Text) -> Bool { is_helping_verb(word) and word != "had" }
+
+// "Have" may only be more of a list, as in "wants to fly and have wings".
+pub fn is_sure_helping_verb(word: Text) -> Bool { is_helping_verb(word) and word != "have" }
+
+// As "does" does in "and so does the horse". "So could" and "so had" aren't read that way.
+pub fn may_echo_a_verb(word: Text) -> Bool { is_helping_verb(word) and word is not "had" | "could" }
 
 // Words for where and when.
 
@@ -84,12 +122,13 @@ pub const intensifiers = """
   completely fairly incredibly kinda partly slightly somewhat sorta terribly totally
   """
 
-// Leaves out the words that say nothing about which animal or feature is meant.
-pub fn content_of(words: [Text]) -> List<Text> {
-  words.filter(word => {
-    not [determiners, pronouns, fillers, negatives, intensifiers].any(list => is_among(word, list))
-  })
-}
+const little_words: Set<Text> =
+  set_of("{determiners} {pronouns} {fillers} {negatives} {intensifiers}")
+
+// Whether the word says nothing about which animal or feature is meant.
+pub fn is_little_word(word: Text) -> Bool { little_words.has(word) }
+
+pub fn content_of(words: [Text]) -> List<Text> { words.filter(word => not is_little_word(word)) }
 
 // Words that are about the asking, or the people in the room, and not about any animal.
 const asking_words = """

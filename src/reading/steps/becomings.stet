@@ -5,8 +5,8 @@ import /src/reading/reading
 import /src/reading/sentences
 import /src/words/english { is_plural }
 import /src/words/grammar {
-  content_of, determiners, fillers, first_link, intensifiers, is_article, is_becoming, is_verb_form,
-  link_of, prepositions,
+  content_of, determiners, fillers, first_link, intensifiers, is_article, is_becoming, is_do,
+  is_verb_form, is_verb_link, link_of, prepositions,
 }
 import /src/words/signals
 import /src/words/vocabulary { is_among, is_look }
@@ -37,7 +37,7 @@ pub fn is_a_getting(words: [Text], at: Size) -> Bool {
   if words[at] != "got" { return is_among(words[at], getting) }
   before =
     words[..at].last_where(word => not is_among(word, fillers) and word != "not") else return true
-  helper = words[..at].find_last_where(word => link_of(word) is some(:has | :being | :can)) else 0
+  helper = words[..at].find_last_where(is_verb_link) else 0
   not (before.ends_with("'s")
     or (is_among(words[helper], "has have had is do does")
       and (helper == 0 or words[helper] == before)))
@@ -90,8 +90,8 @@ fn is_a_part(word: Text) -> Bool {
 
 // "Did it become a bird" and "did it become bigger than a cat" tell no more than they do with "is".
 fn as_asked_with_is(words: [Text]) -> List<Text>? {
-  if words.first() is not some("do" | "does" | "did") { return none }
-  at = try words.find_where(word => link_of(word) is some(:has | :being | :can))
+  if not is_do(words.first() else "") { return none }
+  at = try words.find_where(is_verb_link)
   rest = words[at + 1..]
   said = rest[..first_link(rest)]
   first = try rest.first()

@@ -9,8 +9,9 @@ import /src/reading/sentences
 import /src/reading/tangents { Tangent }
 import /src/words/english { is_plural, singular }
 import /src/words/grammar {
-  content_of, determiners, is_a_preposition, is_about_asking, is_article, is_doing, is_its,
-  is_pronoun, is_verb_form, link_of, longest_subject, negatives,
+  after_last_break, content_of, determiners, is_a_preposition, is_about_asking, is_article,
+  is_break, is_doing, is_its, is_little_word, is_pronoun, is_verb_form, is_verb_link, is_why_or_how,
+  link_of, longest_subject, negatives,
 }
 import /src/words/signals { ContestVerb, Rival }
 import /src/words/vocabulary { is_among, is_known_part, is_look }
@@ -54,9 +55,7 @@ pub fn plainly(sentence: [Text], told: Names, it: Text?) -> List<Text> {
       continue
     }
 
-    if word is "why" | "how" or link_of(word) is some(:has | :being | :can) {
-      is_able = link_of(word) == :can
-    }
+    if is_why_or_how(word) or is_verb_link(word) { is_able = link_of(word) == :can }
 
     // Past the sentence's first subject, "it" may be that.
     if link_of(word) is some(:also | :which) { last = none }
@@ -70,11 +69,12 @@ pub fn plainly(sentence: [Text], told: Names, it: Text?) -> List<Text> {
 // Whether the verb after these words tells of a deed, as it doesn't after "never" or "tried to".
 fn has_happened(before: [Text]) -> Bool {
   near = before.last_items(longest_subject)
-  start = (near.find_last_where(word => link_of(word) is not none or word is "why" | "how") else -1)
-  last = near.last_where(word => not content_of([word]).is_empty()) else ""
+  last = near.last_where(word => not is_little_word(word)) else ""
   last != "to"
     and link_of(last) != :can
-    and not near[start + 1..].any(word => is_among(word, negatives) or word is "almost" | "nearly")
+    and not near[after_last_break(near)..].any(
+      word => is_among(word, negatives) or word is "almost" | "nearly"
+    )
 }
 
 fn Wording.after(self, before: [Text]) -> Wording {
@@ -107,7 +107,7 @@ fn Wording.reworded(self, words: [Text], told: Names, it: Text?) -> (List<Text>,
 
   if items.all(item => item.animal is none) { return none }
   said = items.map(item => @as_read(item)).join(["and"])
-  runs_on = rest.first() is some(word) and link_of(word) is none and word is not "why" | "how"
+  runs_on = rest.first() is some(word) and not is_break(word)
   (if runs_on { said + [","] } else { said }, rest)
 }
 
@@ -167,7 +167,7 @@ pub fn end_of_piece(words: [Text]) -> Size {
       and is_look(words.get(at - 1) else "")
       and not content_of(words[at + 1..].first_items(1)).is_empty()
       and not words[..at].last_items(longest_subject).any(is_a_preposition)
-    if word is "why" | "how" or wording_at(words[at..]) is not none { return at }
+    if is_why_or_how(word) or wording_at(words[at..]) is not none { return at }
     if link_of(word) is not none and not joins_looks { return at }
   }
 
@@ -185,7 +185,7 @@ fn end_of_noun(words: [Text]) -> Size {
     awaits_a_noun = vocabulary.is_known_look(before)
       or vocabulary.count_in(before) is not none
       or before.ends_with("'s")
-      or content_of([before]).is_empty()
+      or is_little_word(before)
     if awaits_a_noun { continue }
     if word == "back" or is_pronoun(word) or words[at..] is ["long", "ago", ..] { return at }
     if is_among(word, times) and not words[at..].first_items(3).any(is_known_part) { return at }
@@ -197,8 +197,7 @@ fn end_of_noun(words: [Text]) -> Size {
 
 // Whether the words are the subject of what comes `next`, as in "and its tail is long".
 fn begins_a_clause(words: [Text], next: [Text]) -> Bool {
-  has_verb =
-    link_of(next.first() else "") is some(:has | :being | :can) or wording_at(next) is not none
+  has_verb = is_verb_link(next.first() else "") or wording_at(next) is not none
   has_verb and not (words.first() is some(first) and is_known_part(first))
 }
 

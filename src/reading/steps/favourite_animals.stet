@@ -3,7 +3,7 @@ import /src/reading/reading
 import /src/reading/sentences
 import /src/words/english { is_plural, singular }
 import /src/words/grammar {
-  content_of, fillers, first_link, is_article, is_doing, link_of, prepositions,
+  content_of, fillers, first_link, is_article, is_doing, is_little_word, link_of, prepositions,
 }
 import /src/words/vocabulary { is_among, is_common_animal, is_known_part }
 import ./modifiers
@@ -36,8 +36,7 @@ fn size_of_mine(words: [Text]) -> Size? {
 
 // Whether there's more of the name, as there is after the "pet" of "my pet dog".
 fn goes_on(words: [Text]) -> Bool {
-  next =
-    words.first_where(word => word == "of" or not content_of([word]).is_empty()) else return false
+  next = words.first_where(word => word == "of" or not is_little_word(word)) else return false
   link_of(next) is none and next != "of" and not is_among(next, prepositions)
 }
 
@@ -84,7 +83,7 @@ pub fn without_mine(statement: [Text]) -> List<Text> {
       plain.push(word)
     }
 
-    follows_is = link_of(word) == :being or (follows_is and content_of([word]).is_empty())
+    follows_is = link_of(word) == :being or (follows_is and is_little_word(word))
   }
 
   plain

@@ -8,8 +8,8 @@ import /src/reading/sentences
 import /src/reading/tangents { Tangent }
 import /src/words/english { is_plural, singular }
 import /src/words/grammar {
-  content_of, determiners, fillers, first_link, is_about_asking, is_article, is_verb_form, link_of,
-  negatives, pronouns,
+  after_last_break, content_of, determiners, fillers, first_link, is_about_asking, is_article,
+  is_break, is_its, is_verb_form, is_why_or_how, link_of, negatives, pronouns,
 }
 import /src/words/signals
 import /src/words/vocabulary { is_among, is_common_animal, is_known_look }
@@ -74,14 +74,6 @@ fn find_mention(words: [Text]) -> Size? {
   none
 }
 
-fn is_break(word: Text) -> Bool { link_of(word) is not none or word is "why" | "how" }
-
-fn start_of_piece(words: [Text]) -> Size {
-  claim result <= words.size
-
-  (words.find_last_where(is_break) else -1) + 1
-}
-
 // Returns where the words get past any "I think" or "did".
 fn end_of_lead_up(words: [Text]) -> Size {
   claim result <= words.size
@@ -98,7 +90,7 @@ fn mention_in(before: [Text], later: [Text], last_owner: [Text]) -> Mention {
   var size = near.find_where(word => is_break(word) or tangents.opens_a_clause(word)) else near.size
   if later is ["food", "and" | "or", "drink", verb, ..] and link_of(verb) == :being { size = 3 }
   (kind, after) = (later[..size], later[size..])
-  start = start_of_piece(before)
+  start = after_last_break(before)
   piece = before[start..]
   end = piece.find_last_where(is_possessive) else end_of_plural_owner(piece) else {
     // As in "the favourite food of pandas", or the second of "its favourite toy and favourite
@@ -217,7 +209,7 @@ fn without_one_of(words: [Text]) -> [Text] {
 fn start_of_thing(words: [Text], may_list: Bool) -> Size {
   claim result <= words.size
 
-  start = start_of_piece(words)
+  start = after_last_break(words)
   piece = words[start..]
   lead = max(end_of_lead_up(piece), (piece.find_last_where(is_about_asking) else -1) + 1)
   if lead > 0 or not may_list or piece.is_empty() { return start + lead }
@@ -273,7 +265,7 @@ fn Mention.as_liking(self, choice: Choice) -> (List<Text>, Size)? {
 
 // Nothing is told of "its favourite toy has wheels", or of "it has a favourite toy".
 fn Mention.left_out(self) -> (List<Text>, Size)? {
-  start = start_of_piece(@before)
+  start = after_last_break(@before)
   piece = without_one_of(@before[start..])
   is_subject = link_of(@after.first() else "") is some(:has | :can)
   is_object = if @before[..start] is [.., verb, "with"]
@@ -308,7 +300,7 @@ fn Choice.is_asked(self) -> Bool { @order is :asked_owner_first | :asked_thing_f
 
 // "Isn't jam its favourite?" is answered as "is it?" is.
 fn Choice.is_denied(self) -> Bool {
-  is_yes_or_no = @is_asked() and not @lead.any(word => word is "why" | "how")
+  is_yes_or_no = @is_asked() and not @lead.any(is_why_or_how)
   said = if @order is :owner_first | :asked_owner_first {
     @thing[..first_link(@thing)]
   } else {
@@ -391,7 +383,7 @@ pub fn is_an_animal(word: Text) -> Bool {
 fn is_a_person(owner: [Text], kind: [Text]) -> Bool {
   name = owner.map(word => "{word.trim_suffix("'s")}")
   last = name.last() else return false
-  if is_an_animal(last) or last is "its" | "his" | "her" | "their" | "whose" { return false }
+  if is_an_animal(last) or is_its(last) or last == "whose" { return false }
 
   // "My friend Sam" is, and "my baby wug" isn't.
   titles =

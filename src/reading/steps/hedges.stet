@@ -5,7 +5,8 @@ import /src/reading/reading
 import /src/reading/sentences
 import /src/reading/tangents { Tangent }
 import /src/words/grammar {
-  content_of, first_link, is_article, is_its, is_pronoun, is_verb_form, link_of, negatives,
+  content_of, first_link, is_article, is_do, is_its, is_little_word, is_pronoun, is_verb_form,
+  is_verb_link, is_why_or_how, link_of, may_open_a_question, negatives, start_of_piece,
 }
 import /src/words/signals
 import /src/words/vocabulary { is_among }
@@ -35,7 +36,7 @@ pub fn plainly(sentence: [Text]) -> List<Text> {
     if at < next { continue }
     said = plain.last_items(max(plain.size - clause, 0))
     (near, rest) = (said.last_items(reach), shape[at..])
-    if word is "why" | "how" {
+    if is_why_or_how(word) {
       (clause, is_why, only_asks, follows_a_deed) = (plain.size + 1, true, false, false)
     } else if inversions.opens_yes_or_no(said, words[at..], is_why) {
       (clause, is_why, only_asks, follows_a_deed) = (plain.size, false, true, false)
@@ -92,7 +93,7 @@ fn without_hedge(before: [Text], words: [Text]) -> List<Text>? {
   if is_hedged_ahead(before, is_plain) {
     name = before[..before.find_where(word => link_of(word) is some(:which | :having)) else 0]
     is_its_own =
-      name is [_, "not", ..] and not name[2..].any(word => is_verb_form(word) or is_helping(word))
+      name is [_, "not", ..] and not name[2..].any(word => is_verb_form(word) or is_verb_link(word))
     return if is_its_own { before[..1] + before[2..] } else { before }
   }
 
@@ -118,12 +119,12 @@ fn begins_with_a_hedge(words: [Text]) -> Bool {
 fn is_hedged_ahead(before: [Text], is_plain: Bool) -> Bool {
   subject = match before {
     ["might", ..] => before[1..]
-    [verb, "not", ..] if is_among(verb, inversions.opening_verbs) => before[2..]
+    [verb, "not", ..] if may_open_a_question(verb) => before[2..]
     ["no" | "neither", next, ..] if names_something(next) and link_of(next) is none => before[1..]
     else => return false
   }
 
-  end = (subject.find_last_where(word => not is_helping(word)) else -1) + 1
+  end = (subject.find_last_where(word => not is_verb_link(word)) else -1) + 1
   if is_plain and before[0] is not "no" | "neither" {
     return not subject.has("but") and link_of(subject.get(end - 1) else "") != :which
   }
@@ -154,7 +155,7 @@ fn find_hedge(words: [Text]) -> Size? {
     goes_back = if link_of(link) == :which {
       before.get(start - 2) is some("think" | "believe" | "true")
     } else {
-      is_helping(link) and not has_a_subject(piece)
+      is_verb_link(link) and not has_a_subject(piece)
     }
 
     if not goes_back { return none }
@@ -168,9 +169,7 @@ fn shares_a_hedge(before: [Text], is_plain: Bool) -> Bool {
   (piece, joint) = (before[start..], before.get(start - 1) else return false)
   goes_on =
     joint is "or" | "nor" or (is_plain and joint is "and" | "," and not is_described(before))
-  if not goes_on or has_a_subject(piece) or piece.any(word => word is "do" | "does" | "did") {
-    return false
-  }
+  if not goes_on or has_a_subject(piece) or piece.any(is_do) { return false }
 
   for at in reverse 0..start {
     if before[at] == signals.denied { return true }
@@ -189,30 +188,22 @@ fn begins_an_exception(words: [Text]) -> Bool {
     and (begins_with_a_hedge(words[1..]) or hedge == "no")
     and not verbs.begins_with_a_verb(words[2..])
     and not is_pronoun(next)
-    and link_of(words.get(piece.size + 1) else "") is not some(:has | :being | :can)
+    and not is_verb_link(words.get(piece.size + 1) else "")
     and not lists.is_comparison(piece, joint)
-}
-
-fn start_of_piece(words: [Text]) -> Size {
-  claim result <= words.size
-
-  (words.find_last_where(word => link_of(word) is not none) else -1) + 1
 }
 
 fn is_described(words: [Text]) -> Bool {
   words.any(word => link_of(word) is some(:which | :having))
 }
 
-fn is_helping(word: Text) -> Bool { link_of(word) is some(:has | :being | :can) }
-
 fn has_a_subject(piece: [Text]) -> Bool {
   piece.any(word => is_pronoun(word) or names_something(word))
 }
 
 // These only say when or how, as in "might one day" or "never once".
-const little_words = "be been day later might once one soon then"
+const words_of_time = "be been day later might once one soon then"
 
 fn names_something(word: Text) -> Bool {
   is_adverb = word.ends_with("ly") and not word.ends_with("fly")
-  not (content_of([word]).is_empty() or is_adverb or is_among(word, little_words))
+  not (is_little_word(word) or is_adverb or is_among(word, words_of_time))
 }

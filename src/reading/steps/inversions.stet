@@ -5,19 +5,16 @@ import /src/reading/reading
 import /src/reading/sentences
 import /src/words/english { is_plural }
 import /src/words/grammar {
-  content_of, fillers, first_link, is_about_asking, is_article, is_verb_form, link_of,
-  longest_subject, prepositions, pronouns,
+  content_of, fillers, first_link, is_about_asking, is_article, is_pronoun, is_verb_form,
+  is_verb_link, link_of, longest_subject, may_open_a_question, prepositions, pronouns,
 }
 import /src/words/vocabulary { is_among, is_common_animal }
-
-// "Will" and "would" have become "did" by now.
-pub const opening_verbs = "do does did is are was were has have can could"
 
 // `before` is what the clause has had so far, and `is_why` says that a word such as "why" opened
 // it.
 pub fn opens_yes_or_no(before: [Text], words: [Text], is_why: Bool) -> Bool {
   verb = words.first() else return false
-  if not is_among(verb, opening_verbs) { return false }
+  if not may_open_a_question(verb) { return false }
   rest = words[1..].first_items(longest_subject)
     .filter(word => word == "of" or (word != "not" and not is_among(word, fillers)))
 
@@ -37,7 +34,7 @@ pub fn opens_yes_or_no(before: [Text], words: [Text], is_why: Bool) -> Bool {
 
   // As in "it has wings can it fly".
   (vocabulary.is_known_part(last) or vocabulary.is_known_adjective(last))
-    and rest.first() is some("it" | "he" | "she" | "they")
+    and is_pronoun(rest.first() else "")
     and begins_with_a_subject(rest, verb)
 }
 
@@ -56,7 +53,7 @@ pub fn dweller_in(words: [Text]) -> [Text]? {
 }
 
 fn is_any_verb(word: Text) -> Bool {
-  is_among(word, opening_verbs) or link_of(word) is some(:has | :being | :can) or is_verb_form(word)
+  may_open_a_question(word) or is_verb_link(word) or is_verb_form(word)
 }
 
 fn is_preamble(word: Text) -> Bool {
@@ -71,7 +68,7 @@ fn begins_with_a_subject(words: [Text], verb: Text) -> Bool {
   piece = words[..first_link(words)]
   first = piece.first() else return false
   has_verb = words.get(piece.size) is some(link) and completes(link, verb)
-  if first is "it" | "he" | "she" | "they" | "you" { return has_verb or piece.size > 1 }
+  if is_pronoun(first) or first == "you" { return has_verb or piece.size > 1 }
   may_be_a_name = is_article(first) or piece.any(is_plural)
 
   // In a list, it's the last name that has something said of it.

@@ -8,8 +8,8 @@ import /src/reading/sentences
 import /src/reading/tangents
 import /src/words/english { is_plural }
 import /src/words/grammar {
-  content_of, determiners, is_a_preposition, is_about_asking, is_its, is_pronoun, link_of,
-  longest_subject, negatives,
+  content_of, determiners, is_a_preposition, is_about_asking, is_do, is_its, is_little_word,
+  is_pronoun, is_why_or_how, link_of, longest_subject, negatives,
 }
 import /src/words/vocabulary { is_among, is_known_part }
 import ./contests
@@ -94,7 +94,7 @@ fn Losses.lead_for(edit self, spoken: [Text]) -> (List<Text>, [Text])? {
   if is_aside or item.first() is some("in" | "on" | "at") { return ([], words) }
   has_verb = words.get(item.size) is some(next)
     and link_of(next) is not some(:also | :which | :having)
-    and next is not "why" | "how"
+    and not is_why_or_how(next)
   if has_verb and not @is_in_subject { return none }
   denial: List<Text> = if @is_wished { ["no"] } else { ["has", "no"] }
 
@@ -122,7 +122,7 @@ const other_verbs = """
 fn is_an_item(words: [Text]) -> Bool {
   end = words.find_where(word => is_a_preposition(word) or tangents.opens_a_clause(word))
   noun = words[..end else words.size]
-  if noun.any(word => is_among(word, negatives) or is_among(word, "do does did")) { return false }
+  if noun.any(word => is_among(word, negatives) or is_do(word)) { return false }
   if is_only_a_part(noun) { return true }
   if content_of(noun).is_empty()
       or lists.begins_list(words)
@@ -138,6 +138,6 @@ fn is_an_item(words: [Text]) -> Bool {
   [first, next, ..] = noun else return true
   has_an_object = is_among(next, determiners) or (is_plural(first) and next != "of")
   is_known_part(first)
-    or content_of([first]).is_empty()
+    or is_little_word(first)
     or not (has_an_object or is_among(first, other_verbs))
 }

@@ -5,8 +5,8 @@ import /src/reading/reading
 import /src/reading/sentences
 import /src/words/english { is_plural }
 import /src/words/grammar {
-  content_of, determiners, directions, first_link, intensifiers, is_verb_form, link_of,
-  prepositions, pronouns,
+  content_of, determiners, directions, first_link, intensifiers, is_little_word, is_verb_form,
+  is_verb_link, link_of, prepositions, pronouns,
 }
 import /src/words/vocabulary { is_among, is_common_animal, is_known_part, is_look }
 import ./becomings
@@ -59,8 +59,7 @@ fn role_of(words: [Text], start: Size, verb: Size) -> Role {
     return if piece.any(is_verb_form) { :knack } else { :subject }
   }
 
-  is_before_verb =
-    rest.get(piece.size) is some(next) and link_of(next) is some(:has | :being | :can)
+  is_before_verb = rest.get(piece.size) is some(next) and is_verb_link(next)
   if is_before_verb and verb != start - 1 { return :subject }
   if link is some(:being | :which) { return :looks }
 
@@ -164,7 +163,7 @@ fn may_be_a_look(word: Text) -> Bool {
 // Whether it could be a look or a noun.
 fn is_plain_word(word: Text) -> Bool {
   link_of(word) is none
-    and not content_of([word]).is_empty()
+    and not is_little_word(word)
     and not is_among(word, prepositions)
     and (word == "round" or not is_among(word, directions))
 }

@@ -3,7 +3,7 @@ import /src/reading/clauses
 import /src/reading/sentences
 import /src/words/english
 import /src/words/grammar {
-  first_link, is_about_asking, is_article, is_verb_form, link_of, pronouns,
+  first_link, is_about_asking, is_article, is_pronoun, is_verb_form, link_of, pronouns,
 }
 import /src/words/vocabulary { is_among }
 
@@ -83,7 +83,7 @@ fn as_subject(owner: [Text]) -> List<Text> {
 // What runs on after the name, as in "Bob has wings" or "Bob it has wings".
 fn after_name(words: [Text]) -> List<Text> {
   end = first_link(words)
-  if end < words.size and words.get(end - 1) is some("it" | "he" | "she" | "they") {
+  if end < words.size and is_pronoun(words.get(end - 1) else "") {
     return ["and"] + words[end - 1..]
   }
 

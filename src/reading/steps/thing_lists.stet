@@ -8,8 +8,8 @@ import /src/reading/reading
 import /src/reading/sentences
 import /src/words/english { is_plural, singular }
 import /src/words/grammar {
-  Link, content_of, determiners, first_link, is_a_preposition, is_about_asking, is_becoming,
-  is_verb_form, link_of,
+  Link, content_of, determiners, first_link, is_a_preposition, is_about_asking, is_becoming, is_its,
+  is_verb_form, is_verb_link, link_of,
 }
 import /src/words/signals
 import /src/words/vocabulary { is_among, is_common_animal, is_known_look, is_look }
@@ -97,14 +97,14 @@ fn joins_looks(before: [Text], after: [Text]) -> Bool {
 // Skips the "with claws" or "that have claws" of a thing, which aren't the animal's own.
 fn without_description(words: [Text]) -> [Text] {
   [link, next, ..] = words else return words
-  is_with = link == "with" and next is not "its" | "his" | "her" | "their"
+  is_with = link == "with" and not is_its(next)
   if not is_with and link_of(link) != :which { return words }
   for at, word in words {
     if link_of(word) != :also { continue }
     rest = words[at + 1..]
     first = rest.first() else break
     piece = rest[..first_link(rest)]
-    is_verb = is_verb_form(first) or link_of(first) is some(:has | :being | :can)
+    is_verb = is_verb_form(first) or is_verb_link(first)
     goes_back = piece.any(later => signals.is_marked(later) or later is "it" | "he" | "she")
       or if is_verb {
         is_with or is_plural(first) or first is "has" | "is"
@@ -120,8 +120,7 @@ fn without_description(words: [Text]) -> [Text] {
 
 fn is_subject(words: [Text]) -> Bool {
   end = first_link(words)
-  not content_of(words[..end]).is_empty()
-    and link_of(words.get(end) else "") is some(:has | :being | :can)
+  not content_of(words[..end]).is_empty() and is_verb_link(words.get(end) else "")
 }
 
 // Each is likelier to be a verb or its subject than to be a thing.

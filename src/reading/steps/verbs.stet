@@ -6,8 +6,9 @@ import /src/reading/reading
 import /src/reading/sentences
 import /src/words/english { is_plural, singular }
 import /src/words/grammar {
-  content_of, determiners, first_link, is_about_asking, is_article, is_becoming, is_pronoun,
-  is_verb_form, link_of, longest_subject, prepositions, pronouns,
+  content_of, determiners, first_link, is_about_asking, is_article, is_becoming, is_break, is_do,
+  is_little_word, is_pronoun, is_verb_form, is_verb_link, link_of, longest_subject, prepositions,
+  pronouns,
 }
 import /src/words/signals
 import /src/words/vocabulary { is_among, is_common_animal, is_known_part }
@@ -28,7 +29,7 @@ data Context {
 pub fn with_marks(sentence: [Text]) -> List<Text> {
   var words = List<Text>(), rest = sentence, context = Context {}
   loop {
-    end = rest.find_where(word => link_of(word) is not none or word is "why" | "how") else rest.size
+    end = rest.find_where(is_break) else rest.size
     context.closer = rest.get(end)
     piece = with_mark(rest[..end], context) else copy rest[..end]
     words.extend(piece)
@@ -145,7 +146,7 @@ pub fn begins_with_a_verb(words: [Text]) -> Bool {
   first = words.first() else return false
   opening = words.first_items(longest_subject)
   is_verb_form(first)
-    or link_of(first) is some(:has | :being | :can)
+    or is_verb_link(first)
     or verb_at(opening[..first_link(opening)]) is not none
     or after_fear(opening) is not none
     or wishes.start_of_deed(opening) is not none
@@ -185,8 +186,7 @@ fn subject_in(before: [Text], context: Context, verb: Text, is_a_state: Bool) ->
   if opener == :having and context.opener != ":" and not is_a_state { return none }
 
   // As in "animals like zebras have stripes".
-  if link_of(context.closer else "") is some(:has | :being | :can)
-      and opener is not some(:which | :being | :has) {
+  if is_verb_link(context.closer else "") and opener is not some(:which | :being | :has) {
     return none
   }
 
@@ -217,7 +217,7 @@ const comparing_verbs = "act appear behave feel go goe look looked move seem sou
 fn may_compare(subject: [Text], thing: [Text], context: Context) -> Bool {
   // "birds like owls eat mice"
   if thing is [first, word, ..] and is_plural(first) and is_verb_form(word) { return true }
-  has_do = subject.any(word => word is "do" | "does" | "did")
+  has_do = subject.any(is_do)
   is_of_one = thing.first() is some("a" | "an")
   name = content_of(subject)
   noun = name.last() else {
@@ -261,9 +261,7 @@ pub fn with_subjects_apart(clause: [Text]) -> List<Text> {
     if signals.is_marked(word) and start <= at {
       subject = clause[start..at]
       if is_becoming(clause.get(at - 1) else "")
-          or subject.any(
-            earlier => is_among(earlier, pronouns) or not content_of([earlier]).is_empty()
-          ) {
+          or subject.any(earlier => is_among(earlier, pronouns) or not is_little_word(earlier)) {
         plain.push("can")
       }
     }

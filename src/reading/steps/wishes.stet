@@ -6,8 +6,8 @@ import /src/reading/sentences
 import /src/reading/tangents { Tangent }
 import /src/words/english { is_plural }
 import /src/words/grammar {
-  Link, content_of, determiners, first_link, is_about_asking, link_of, longest_subject, negatives,
-  pronouns,
+  Link, content_of, determiners, first_link, is_about_asking, is_do, is_little_word, is_why_or_how,
+  link_of, longest_subject, negatives, pronouns,
 }
 import /src/words/signals
 import /src/words/vocabulary { is_among }
@@ -111,8 +111,8 @@ fn may_be_a_verb(word: Text) -> Bool {
 
 // As "really", "sometimes" and "never" are.
 pub fn is_adverb(word: Text) -> Bool {
-  content_of([word]).is_empty()
-    and not [determiners, pronouns, "do does did"].any(list => is_among(word, list))
+  is_little_word(word)
+    and not (is_among(word, determiners) or is_among(word, pronouns) or is_do(word))
 }
 
 // Adds the first of these words.
@@ -120,7 +120,7 @@ fn Lead.go_on(edit self, words: [Text]) {
   require not words.is_empty()
 
   (word, link) = (words[0], link_of(words[0]))
-  if word is "why" | "how" {
+  if is_why_or_how(word) {
     @words.push(word)
     return @begin_clause(is_why: true)
   }
@@ -144,7 +144,7 @@ fn Lead.go_on(edit self, words: [Text]) {
 
 fn may_be_a_subject(word: Text) -> Bool {
   is_among(word, pronouns)
-    or not (content_of([word]).is_empty() or link_of(word) is not none or is_about_asking(word))
+    or not (is_little_word(word) or link_of(word) is not none or is_about_asking(word))
 }
 
 // Any other clause is a yes-or-no question.
@@ -175,7 +175,7 @@ fn Lead.means_doing(self, wording: [Text]) -> Bool {
 
 // As "I want to tell you" and "Sam wants to know" do, whose next words may be what matters.
 fn Lead.leads_up_to(self, verb: Text) -> Bool {
-  subject = @subject().last_where(word => not content_of([word]).is_empty()) else ""
+  subject = @subject().last_where(word => not is_little_word(word)) else ""
   is_among(subject, "i i'd we you to")
     or (not @has_verb and (is_about_asking(subject) or is_about_asking(verb)))
 }
@@ -286,7 +286,7 @@ fn is_unknown(deed: [Text]) -> Bool {
 
   rest = deed[1..].first_items(longest_subject)
   said = rest[..first_link(rest)]
-  if said.find_where(word => word is "why" | "how") is some(at)
+  if said.find_where(is_why_or_how) is some(at)
       and rest.get(at + 1) is some(next)
       and next != "to" {
     return false

@@ -8,8 +8,8 @@ import /src/reading/sentences
 import /src/reading/tangents { Tangent }
 import /src/words/english { is_plural, singular }
 import /src/words/grammar {
-  content_of, determiners, first_link, is_a_preposition, is_about_asking, is_its, is_pronoun,
-  is_verb_form, link_of, prepositions,
+  content_of, determiners, first_link, is_a_preposition, is_about_asking, is_break, is_its,
+  is_little_word, is_pronoun, is_verb_form, is_why_or_how, link_of, prepositions,
 }
 import /src/words/signals
 import /src/words/vocabulary { is_among, is_known_part }
@@ -62,10 +62,10 @@ fn with_living(sentence: [Text]) -> List<Text> {
       continue
     }
 
-    if word is "why" | "how" | "where" { asks_where = word == "where" }
+    if is_why_or_how(word) or word == "where" { asks_where = word == "where" }
     if is_living(plain.last() else "", word) {
       verb = plain.size
-    } else if word is "why" | "how" or link_of(word) == :which or verbs.begins_with_a_verb(rest) {
+    } else if is_why_or_how(word) or link_of(word) == :which or verbs.begins_with_a_verb(rest) {
       verb = none
     }
 
@@ -149,7 +149,7 @@ fn as_one_word(words: [Text]) -> Text {
 fn with_doings(sentence: [Text]) -> List<Text> {
   var plain = List<Text>(), rest = sentence, context = Context()
   loop {
-    end = rest.find_where(word => link_of(word) is not none or word is "why" | "how") else rest.size
+    end = rest.find_where(is_break) else rest.size
     (piece, opener) = (rest[..end], plain.last() else "")
     closer = rest.get(end) else return plain + rest
     rest = rest[end + 1..]
@@ -180,7 +180,7 @@ fn begins_a_thing(words: [Text]) -> Bool {
   first = words.first() else return false
   link_of(first) is none | some(:which)
     and not signals.is_marked(first)
-    and first is not "why" | "how"
+    and not is_why_or_how(first)
 }
 
 // Rewords a "with" and the list after it, and returns how many of these words the list has. The
@@ -261,7 +261,7 @@ fn is_own_part(item: [Text], doing: Doing) -> Bool {
 }
 
 fn ends_a_noun(word: Text) -> Bool {
-  content_of([word]).is_empty()
+  is_little_word(word)
     or is_a_preposition(word)
     or vocabulary.is_known_look(word)
     or ["ed", "ing", "ly", "made"].any(ending => word.ends_with(ending))

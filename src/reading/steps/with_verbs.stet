@@ -6,8 +6,9 @@ import /src/reading/reading
 import /src/reading/sentences
 import /src/words/english { is_plural, singular }
 import /src/words/grammar {
-  content_of, determiners, first_link, is_about_asking, is_article, is_becoming, is_doing,
-  is_pronoun, is_verb_form, link_of, longest_subject, prepositions,
+  content_of, determiners, first_link, is_about_asking, is_article, is_becoming, is_do, is_doing,
+  is_its, is_little_word, is_pronoun, is_verb_form, is_verb_link, link_of, longest_subject,
+  prepositions,
 }
 import /src/words/signals
 import /src/words/vocabulary { is_among, is_common_animal, is_known_look, is_known_part }
@@ -50,7 +51,7 @@ pub fn Context.after(self, piece: [Text], closer: Text) -> Context {
 pub fn Doing.context(self) -> Context { Context { opener: "with", latest: :deed(@verb) } }
 
 fn may_be_a_subject(word: Text) -> Bool {
-  is_pronoun(word) or not (content_of([word]).is_empty() or is_about_asking(word))
+  is_pronoun(word) or not (is_little_word(word) or is_about_asking(word))
 }
 
 // Whatever is said before one of these, its "with" is never an owner's.
@@ -71,7 +72,7 @@ pub fn Context.doing_in(self, piece: [Text], thing: [Text]) -> Doing? {
   }
 
   opener = link_of(@opener)
-  at = piece.find_where(word => not content_of([word]).is_empty()) else {
+  at = piece.find_where(word => not is_little_word(word)) else {
     // As in "plays in the mud and with balls", and not in "can fly, with a zorble on its back".
     :deed(verb) = @latest else return none
     goes_on = opener == :also and (@opener != "," or takes_things(verb))
@@ -97,8 +98,7 @@ pub fn Context.doing_in(self, piece: [Text], thing: [Text]) -> Doing? {
   }
 
   // "The tiger cubs with stripes" has no verb.
-  may_describe = thing.first() is not some("its" | "his" | "her" | "their")
-    and thing[..first_link(thing)].any(is_known_part)
+  may_describe = not is_its(thing.first() else "") and thing[..first_link(thing)].any(is_known_part)
   if not (@is_asked(piece) or (@is_first() and not may_describe)) { return none }
   guess = try @guess_after_subject(piece)
   Doing { verb: piece[guess], unmarked_at: guess }
@@ -113,7 +113,7 @@ fn describes(piece: [Text]) -> Bool {
 fn Context.is_first(self) -> Bool { @latest is :unsaid | :awaited }
 
 fn Context.is_asked(self, piece: [Text]) -> Bool {
-  @latest == :awaited or piece.first() is some("do" | "does" | "did")
+  @latest == :awaited or is_do(piece.first() else "")
 }
 
 // Finds a verb that the teller knows.
@@ -180,7 +180,7 @@ fn Context.needs_mark(self, piece: [Text], at: Size) -> Bool {
 fn is_within_a_subject(thing: [Text]) -> Bool {
   for at in 1..min(thing.size, longest_subject) {
     (before, word) = (thing[at - 1], thing[at])
-    is_verb = link_of(word) is some(:has | :being | :can) or (is_verb_form(word) and at == 1)
+    is_verb = is_verb_link(word) or (is_verb_form(word) and at == 1)
     is_joined = link_of(before) is not none
     if link_of(word) == :which or is_pronoun(word) or (is_joined and (is_verb or word == "the")) {
       return false
