@@ -1,9 +1,10 @@
 // Finds the other animals' parts that a knack names, as "bite the cat's tail" does.
 import /src/mythology { Feature }
 import /src/reading/lists
-import /src/reading/sentences { find_owner }
+import /src/reading/sentences
 import /src/words/english { is_plural }
 import /src/words/grammar { is_a_preposition, is_article, is_verb_form }
+import /src/words/nouns { find_owner, without_keepers }
 import /src/words/vocabulary { is_common_animal, is_known_part, is_look }
 import ./phrases { Phrase }
 import ./ways { Owned }
@@ -25,7 +26,7 @@ pub fn without_borrowed(phrase: Phrase) -> Phrase {
 // of its nose". Returns nothing if no part can be named.
 fn pieces_of(phrase: Phrase) -> List<List<Text>> {
   if phrase.form != :knack { return [] }
-  typed = phrase.noun.words().map(word => "{word}")
+  typed = english.words_of(phrase.noun)
   if not typed.any(word => word.ends_with("'s") or is_known_part(word)) { return [] }
   words = with_plain_owners(typed)
   var pieces = List<List<Text>>(), piece = List<Text>()
@@ -72,7 +73,7 @@ fn needs_of(piece: [Text]) -> List<Feature> {
 // fur" has no owner.
 fn owned_in(piece: [Text]) -> Owned? {
   start = (piece.find_last_where(word => word == "of") else -1) + 1
-  last = lists.without_keepers(piece[start..])
+  last = without_keepers(piece[start..])
   if find_owner(last) is not none { return ways.part_in(last)?.1 }
   is_owner = is_known_part(piece.get(start - 2) else "")
     and not last.any(is_known_part)

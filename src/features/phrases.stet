@@ -93,7 +93,7 @@ pub fn Phrase.way(self) -> Way? {
   kind = try ways.kind_of(verb.trim_suffix("s"))
   typed = try rest
   thing: Text = if capitals.has_any(typed) { unicode.lower(typed) } else { typed }
-  way = try ways.read_from([kind.name] + thing.words().map(word => "{word}"))
+  way = try ways.read_from([kind.name] + english.words_of(thing))
   Way { ..way, capitals: Capitals.of(typed) }
 }
 
@@ -112,7 +112,7 @@ pub spec fn Phrase.is_no_way(self) -> Bool {
 // An earlier version saved "love to dig" as a knack of its own. Returns the "dig" of such a one.
 pub fn Phrase.liked(self) -> Phrase? {
   if @form != :knack { return none }
-  words = (try after_liking(@noun)).words().map(word => "{word}")
+  words = english.words_of(try after_liking(@noun))
   if words.is_empty() { none } else { knack(words) }
 }
 

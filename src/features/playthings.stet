@@ -2,6 +2,7 @@
 // whether that's a part, so the knack takes it as if it were, and no answer says that it is.
 import /src/mythology { Feature }
 import /src/reading/reading
+import /src/words/english
 import /src/words/grammar { content_of, is_a_preposition }
 import /src/words/vocabulary { is_known_part, is_look }
 import ./ownership
@@ -12,7 +13,7 @@ import ./ways { Owned }
 pub fn thing_of(phrase: Phrase) -> List<Text>? {
   if phrase.form != :knack { return none }
   thing = try phrase.noun.cut_text(" with ").1
-  thing.words().map(word => "{word}")
+  english.words_of(thing)
 }
 
 // Another animal's part, and the words that lead up to it, as "the fleas on" do to "the cat's
@@ -29,15 +30,13 @@ pub fn borrowed_by(phrase: Phrase) -> Borrowed? {
   Borrowed { lead: thing[..start], owner, noun }
 }
 
-pub fn Borrowed.words(self) -> List<Text> {
-  @lead + "the {@owner}'s {@noun}".words().map(word => "{word}")
-}
+pub fn Borrowed.words(self) -> List<Text> { @lead + english.words_of("the {@owner}'s {@noun}") }
 
 // Returns the knack with another name for its thing's owner.
 pub fn with_owner(phrase: Phrase, part: Borrowed) -> Phrase {
   claim result.look == ""
 
-  deed = phrase.noun.cut_text(" with ").0.words().map(word => "{word}")
+  deed = english.words_of(phrase.noun.cut_text(" with ").0)
   phrases.knack(deed + ["with"] + part.words())
 }
 

@@ -9,6 +9,7 @@ import /src/reading/steps/modifiers
 import /src/reading/steps/with_phrases
 import /src/words/english { the }
 import /src/words/grammar { determiners, is_a_preposition, is_article, is_its }
+import /src/words/nouns { animal_named, find_owner, without_keepers }
 import /src/words/signals
 import /src/words/vocabulary { Cause, is_adjective, is_among, is_known_part, set_of }
 import ./phrases
@@ -99,7 +100,7 @@ fn read_home(words: [Text]) -> Way? {
 }
 
 fn with_thing(way: Way, spoken: [Text]) -> Way? {
-  thing = lists.without_keepers(without_last_amounts(without_first_amounts(spoken)))
+  thing = without_keepers(without_last_amounts(without_first_amounts(spoken)))
   if not is_a_thing(thing, way.place) { return none }
   (start, part) = part_in(thing) else return Way { ..way, words: thing }
   Way { ..way, words: thing[..start], part }
@@ -157,7 +158,7 @@ pub fn part_in(thing: [Text]) -> (Size, Owned)? {
     return (start_of_noun(thing[..at]), try owned_by(thing[at + 1..], [noun]))
   }
 
-  at = try sentences.find_owner(thing)
+  at = try find_owner(thing)
   start = start_of_noun(thing[..at])
   (start, try owned_by(thing[start..at] + [thing[at].trim_suffix("'s")], thing[at + 1..]))
 }
@@ -170,7 +171,7 @@ fn start_of_noun(words: [Text]) -> Size {
 }
 
 fn owned_by(name: [Text], rest: [Text]) -> Owned? {
-  owner = try reading.animal_named(name)
+  owner = try animal_named(name)
   Owned { owner, noun: try noun_in(rest, name.last_items(1).any(word => english.is_plural(word))) }
 }
 

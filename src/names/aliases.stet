@@ -10,6 +10,7 @@ import /src/telling/lore/losses
 import /src/telling/teller { Question }
 import /src/words/english
 import /src/words/grammar { content_of }
+import /src/words/nouns { animal_named }
 import /src/words/vocabulary { Knack, Part }
 import ./capitals { Capitals }
 
@@ -318,7 +319,7 @@ fn likings_in(mythology: Mythology) -> Map<Text, Text> {
     if deed.is_home() { continue }
     stems[meaning_of(deed.of(gained.animal), deed)] = gained.stem
     if deed.noun.strip_prefix("be ") is some(state) {
-      liking = phrases.knack("like being {state}".words().map(word => "{word}"))
+      liking = phrases.knack(english.words_of("like being {state}"))
       stems[meaning_of(liking.of(gained.animal), liking)] = gained.stem
     }
   }
@@ -385,7 +386,7 @@ pub fn animal_in(way: Way, mythology: Mythology, line: [Question]) -> Text? {
 // dogs" are the Dog, unless there's a Big Dog.
 pub fn Names.known_in(self, noun: [Text]) -> Text? {
   var words = noun
-  while reading.animal_named(words) is some(name) {
+  while animal_named(words) is some(name) {
     meaning = animal_meant_by(name)
     if @by_meaning.has(meaning) or known_animals.has(meaning) { return name }
     if not (vocabulary.is_look(words[0]) or content_of(words[..1]).is_empty()) { break }
@@ -396,7 +397,7 @@ pub fn Names.known_in(self, noun: [Text]) -> Text? {
 }
 
 const known_animals: Set<Text> = Set.of(
-  (vocabulary.common_animals.words().map(name => "{name}") + teller.tricksters + rivals()).map(
+  (english.words_of(vocabulary.common_animals) + teller.tricksters + rivals()).map(
     name => animal_meant_by(name)
   )
 )
@@ -492,7 +493,7 @@ const pet_names: List<(Text, Text)> = [
 fn usual_name(name: Str) -> Text {
   meaning = animal_meant_by(name)
   if pet_names.any(((_, usual)) => usual == meaning) { return meaning }
-  words = name.replace("-", " ").words().map(word => "{word}")
+  words = english.words_of(name.replace("-", " "))
   if content_of(words) == words { words.join(" ") } else { name }
 }
 
@@ -532,7 +533,7 @@ fn with_same_ending(name: Str) -> Text {
 
 // Returns the name as it would have been read with spaces.
 fn without_hyphens(name: Str) -> Text {
-  var words = content_of(name.replace("-", " ").words().map(word => "{word}"))
+  var words = content_of(english.words_of(name.replace("-", " ")))
   last = words.pop() else return name
 
   // An earlier version saved "snow-geese" as it was, and took the s off "praying-mantis".

@@ -7,12 +7,10 @@ import /src/reading/reading
 import /src/reading/sentences
 import /src/words/english
 import /src/words/grammar { determiners, is_a_preposition, link_of }
-import /src/words/vocabulary { is_among }
+import /src/words/vocabulary { is_among, spaces_and_hyphens }
 
 // Words that have capitals, such as "Africa", by their singulars in lower case.
 pub type Capitals { by_word: Map<Text, Text> = Map() }
-
-const spaces_and_hyphens = ascii_set(" -")
 
 pub fn Capitals.new() -> Capitals { Capitals {} }
 

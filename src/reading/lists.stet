@@ -4,10 +4,11 @@ import /src/words/grammar {
   first_link, is_about_asking, is_article, is_do, is_verb_form, is_verb_link, link_of,
   may_echo_a_verb, pronouns,
 }
+import /src/words/nouns { find_owner }
 import /src/words/signals
 import /src/words/vocabulary { is_adjective, is_among, is_common_animal, is_known_part }
 import ./clauses
-import ./sentences { find_owner }
+import ./sentences
 import ./steps/verbs
 
 // The words of a name, with its article and its owner's "'s" but nothing else around it.
@@ -117,26 +118,6 @@ fn is_another_name(item: [Text], has_article: Bool) -> Bool {
     [word, noun] => is_common_animal(noun) and not is_verb_form(word)
     else => false
   }
-}
-
-// Turns "my friend's dog" into "the dog".
-pub fn without_keepers(words: [Text]) -> List<Text> {
-  var rest = words
-  while find_owner(rest) is some(at) and is_a_pet(rest[at + 1..], rest[at].trim_suffix("'s")) {
-    rest = rest[at + 1..]
-  }
-
-  if rest.size < words.size { ["the"] + rest } else { words }
-}
-
-// Whether what is owned is an animal and not a part.
-fn is_a_pet(owned: [Text], owner: Str) -> Bool {
-  if owned.first_where(word => word.ends_with("'s")) is some(next) {
-    return not is_known_part(next.trim_suffix("'s"))
-  }
-
-  noun = owned.last() else return false
-  is_common_animal(noun) or (is_about_asking(owner) and not owned.any(is_known_part))
 }
 
 // Returns the words after the "and" or comma that these begin with, unless they start a new clause.

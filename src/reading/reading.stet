@@ -9,6 +9,9 @@ import /src/words/grammar {
   Link, conjunctions, content_of, determiners, fillers, intensifiers, is_about_asking, is_article,
   is_doing, is_its, is_verb_form, is_verb_link, link_of, negatives, prepositions, pronouns,
 }
+import /src/words/nouns {
+  animal_named, find_owner, is_muddle, is_only_a_part, names_two_things, without_keepers,
+}
 import /src/words/signals { ContestVerb, Rival }
 import /src/words/vocabulary { is_adjective, is_among, is_known_adjective, is_known_part }
 import ./clauses { Clause }
@@ -36,8 +39,6 @@ const verbs_with_objects =
 const verbs_with_objects_unless_able = "drink fight play"
 
 const asides = "called named made"
-const not_animals = "i you we it he she they what where when there this these those"
-const never_in_names = "why how about say says said called name named than because"
 
 // Where the knack that was just read is among the questions, and whether a "with" has gone on to
 // its parts.
@@ -184,41 +185,6 @@ fn Reader.read(edit self, sentence: [Text]) {
 fn Reader.asked(self) -> Int {
   @questions.size + @yes_or_no.size + @doubts.size + @whereabouts.size
 }
-
-// Returns the name of the animal in words such as "the polar bears".
-pub fn animal_named(words: [Text]) -> Text? {
-  is_grammar = words.any(word => {
-    link_of(word) is not none
-      or signals.is_marked(word)
-      or signals.is_joined(word)
-      or [not_animals, prepositions, conjunctions].any(list => is_among(word, list))
-  })
-
-  if is_grammar or is_muddle(words) or names_two_things(words) { return none }
-  var name = content_of(words)
-  last = try name.pop()
-  (name + [english.singular(last)]).join(" ")
-}
-
-// "The giraffe the tallest" does, and "Peter the rabbit" doesn't.
-fn names_two_things(words: [Text]) -> Bool {
-  before = words[..words.find_last_where(is_article) else 0]
-  match content_of(before)[..] {
-    [] => false
-    [word] => is_known_part(word) or before.any(is_article)
-    else => true
-  }
-}
-
-// As "the long tail" is, in a description of some animal.
-pub fn is_only_a_part(words: [Text]) -> Bool {
-  content = content_of(words)
-  content.last() is some(noun)
-    and is_known_part(noun)
-    and content.all(word => is_known_part(word) or is_known_adjective(word))
-}
-
-fn is_muddle(subject: [Text]) -> Bool { subject.any(word => is_among(word, never_in_names)) }
 
 fn Reader.read_clause(edit self, clause: Clause) {
   if clause.kind == :lead_up {
@@ -572,8 +538,8 @@ fn Reader.read_owner(edit self, item: [Text]) -> List<Text> {
 
 // Reads "the wug", "the wug's back" or "its back", and returns what follows the animal.
 fn Reader.read_holder(edit self, item: [Text]) -> List<Text> {
-  words = lists.without_keepers(item)
-  if sentences.find_owner(words) is some(at) {
+  words = without_keepers(item)
+  if find_owner(words) is some(at) {
     @read_name(words[..at] + [words[at].trim_suffix("'s")])
     words[at + 1..]
   } else if words.first_where(word => not is_among(word, fillers)) is some(first)
@@ -620,7 +586,7 @@ fn Reader.read_label(edit self, words: [Text], needs_feature: Bool = true) {
   if words.any(word => link_of(word) is not none) { return }
   if needs_feature and words.first() is not some("a" | "an" | "the") { return }
 
-  if sentences.find_owner(words) is not none {
+  if find_owner(words) is not none {
     @read_subject(words)
     if @topic != phrases.body { @note_part(@topic) }
     return

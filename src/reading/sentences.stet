@@ -166,27 +166,6 @@ fn is_lone_noise(words: [Text]) -> Bool {
     and not english.is_plural(noise)
 }
 
-// Finds "giraffe's" in "the giraffe's long neck", even if its apostrophe or its "'s" was left out.
-pub fn find_owner(words: [Text]) -> Size? {
-  if words.find_where(word => word.ends_with("'s")) is some(at) { return at }
-  part = try words.find_where(vocabulary.is_known_part)
-  at = try words[..part].find_last_where(word => {
-    vocabulary.is_common_animal(word)
-      or (english.is_plural(word) and not is_among(word, "does this"))
-  })
-
-  // With no "s" to go by, only adjectives may come between, since "the cow hurt its leg" has no
-  // owner.
-  between = words[at + 1..part]
-  is_owner = if english.is_plural(words[at]) {
-    not between.has("need")
-  } else {
-    between.all(vocabulary.is_adjective)
-  }
-
-  if is_owner { at } else { none }
-}
-
 // Returns the position of the first link, other than one between adjectives, as in "a big, hairy
 // flibber".
 pub fn end_of_name(words: [Text]) -> Size {

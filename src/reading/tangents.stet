@@ -4,6 +4,7 @@ import /src/words/grammar {
   conjunctions, content_of, determiners, first_link, is_its, is_little_word, is_sure_helping_verb,
   is_verb_link, is_why_or_how, link_of, longest_subject, pronouns,
 }
+import /src/words/nouns { is_only_a_part }
 import /src/words/vocabulary { is_among }
 import ./reading
 import ./sentences
@@ -18,6 +19,9 @@ pub data Tangent {
   // It breaks into a list of parts, as in "has wings, wants to fly, and a long neck".
   follows_parts: Bool,
 }
+
+// A list of things, which any verb after an "and" ends.
+pub const of_things = Tangent { lists_deeds: false, is_of_one: true, follows_parts: false }
 
 // Returns how many of the words belong to the tangent, as those before `start` do.
 pub fn Tangent.size_in(self, words: [Text], start: Size = 1, in_a_clause: Bool = false) -> Size {
@@ -51,8 +55,8 @@ pub fn Tangent.ends_before(self, words: [Text], joint: Text, has_a_clause: Bool 
   (first, rest) = (words[start], words[start..])
   if is_among(first, "it he she they i we you") { return true }
   if not (is_sure_helping_verb(first) or verbs.begins_with_a_verb(rest)) {
-    return has_a_subject(rest)
-      or (@follows_parts and reading.is_only_a_part(rest[..first_link(rest)]))
+    return has_subject_and_verb(rest)
+      or (@follows_parts and is_only_a_part(rest[..first_link(rest)]))
   }
 
   if joint is "or" | "nor" or (first == "flies" and not @is_of_one) { return false }
@@ -71,7 +75,7 @@ fn is_aside(word: Text) -> Bool {
 }
 
 // As "the zorb is pink" and "zorbs eat jam" have, and "some flies" hasn't.
-pub fn has_a_subject(words: [Text]) -> Bool {
+pub fn has_subject_and_verb(words: [Text]) -> Bool {
   end = first_link(words)
   if end == 0 { return false }
   if words.get(end) is some(verb) and is_verb_link(verb) {

@@ -215,7 +215,7 @@ table multiplier(word: Str) -> Int? {
   else       => none
 }
 
-const spaces_and_hyphens = ascii_set(" -")
+pub const spaces_and_hyphens = ascii_set(" -")
 
 // Reads a count such as "8", "twenty-one", "3 million" or "one thousand two hundred".
 pub fn count_in(words: Str) -> Int? {
@@ -256,7 +256,7 @@ fn number_named(word: Str) -> Int? {
 pub fn is_among(word: Str, list: Str) -> Bool { list.words().has(word) }
 
 // For a long list that's searched for every tale in the book.
-pub fn set_of(list: Str) -> Set<Text> { Set.of(list.words().map(word => "{word}")) }
+pub fn set_of(list: Str) -> Set<Text> { Set.of(english.words_of(list)) }
 
 pub fn look_named(word: Str) -> Look? {
   Look.from_name(word) else Look.all.first_where(look => is_among(word, look.synonyms))

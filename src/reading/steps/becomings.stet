@@ -48,7 +48,7 @@ pub fn is_a_getting(words: [Text], at: Size) -> Bool {
 pub fn are_looks(words: [Text], may_guess: Bool) -> Bool {
   match words {
     ["so", "many" | "few", _, ..] => return false
-    ["so", "much", noun, ..] => return not is_a_part(noun)
+    ["so", "much", noun, ..] => return not looks_like_a_part(noun)
     ["so" | "and", ..] => return true  // "So it flies" has become "and it flies" by now.
     else => {}
   }
@@ -70,7 +70,10 @@ fn is_a_look(item: [Text], may_guess: Bool) -> Bool {
   content = content_of(said)
   last = content.last() else return false
   lead = said[..said.find(content[0]) else panic("it came from there")]
-  if content.any(is_a_part) or lead.any(word => is_among(word, determiners)) { return false }
+  if content.any(looks_like_a_part) or lead.any(word => is_among(word, determiners)) {
+    return false
+  }
+
   if is_look(last) and not vocabulary.is_common_animal(last) { return true }
 
   // "Very" shows that the word is a look, and "bright" or "lots of" that it's a part.
@@ -84,7 +87,7 @@ fn is_only_before_looks(word: Text) -> Bool {
     or (is_among(word, intensifiers) and not is_among(word, "such all bright light deep"))
 }
 
-fn is_a_part(word: Text) -> Bool {
+fn looks_like_a_part(word: Text) -> Bool {
   is_plural(word) or vocabulary.is_known_part(word) or phrases.part(word).form != :one
 }
 

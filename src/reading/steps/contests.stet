@@ -13,6 +13,7 @@ import /src/words/grammar {
   is_break, is_doing, is_its, is_little_word, is_pronoun, is_verb_form, is_verb_link, is_why_or_how,
   link_of, longest_subject, negatives,
 }
+import /src/words/nouns { animal_named, find_owner, is_only_a_part, without_keepers }
 import /src/words/signals { ContestVerb, Rival }
 import /src/words/vocabulary { is_among, is_known_part, is_look }
 import ./favourite_animals
@@ -135,14 +136,14 @@ fn Wording.item_at(
   if not is_first and begins_a_clause(said, words[piece.size..]) { return none }
   if @verb == :won and owned_in(said, after) is some((animal, part)) {
     owner = animal
-    return if is_a_part(part, after) { (Item { part, animal }, without_tail(after)) } else { none }
+    return if can_be_won(part, after) { (Item { part, animal }, without_tail(after)) } else { none }
   }
 
   is_same = said is ["it" | "them"] or (said.is_empty() and is_first and @follows_its_part)
   part: List<Text> = if is_same { [signals.same_part] } else { as_one_piece(said) }
   is_listed = not is_first and part.first_items(max(part.size - 1, 0)).all(is_look)  // "and zorble"
   beyond = if after.first() == @verb.joint { after[..0] } else { after }
-  if not (is_same or is_a_part(part, beyond, is_listed)) { return none }
+  if not (is_same or can_be_won(part, beyond, is_listed)) { return none }
 
   if @animal_after(part, without_place(piece[said.size..]), told, it) is some((animal, left)) {
     owner = none
@@ -210,8 +211,8 @@ fn owned_in(said: [Text], after: [Text]) -> (Text, List<Text>)? {
   // As in "two of the spider's legs".
   start = said.find_last_where(is_article) else 0
   share = if said.get(start - 1) == "of" { said[..start] } else { said[..0] }
-  words = lists.without_keepers(said[share.size..])
-  at = try sentences.find_owner(words)
+  words = without_keepers(said[share.size..])
+  at = try find_owner(words)
   name = words[at].trim_suffix("'s")
   var part = as_one_piece(content_of(share) + words[at + 1..])
   is_counted = part.any(word => vocabulary.count_in(word) is not none)
@@ -228,7 +229,7 @@ fn as_one_piece(words: [Text]) -> List<Text> {
 
 // "Wings", "gills" and "its zorble" are, but not "the race", "its roar", "its fear of claws" or
 // the "power" before "to fly".
-fn is_a_part(words: [Text], after: [Text], is_listed: Bool = false) -> Bool {
+fn can_be_won(words: [Text], after: [Text], is_listed: Bool = false) -> Bool {
   content = content_of(words)
   noun = content.last() else return false
   for at, word in words {
@@ -276,11 +277,7 @@ fn Wording.animal_after(
   rest = words[1..]
   name = rest[..end_of_noun(rest)]
   is_it = name is ["it" | "him" | "her" | "them"]
-  named: List<Text> = if is_it {
-    (try it).words().map(word => "{word}")
-  } else {
-    lists.without_keepers(name)
-  }
+  named: List<Text> = if is_it { english.words_of(try it) } else { without_keepers(name) }
 
   left = rest.size - name.size
   if @verb == :won { return (try any_animal(named), left) }
@@ -300,7 +297,7 @@ const nobody = "me us itself themselves nobody somebody someone everybody everyo
 
 fn any_animal(name: [Text]) -> Text? {
   is_no_name = name.any(word => is_among(word, nobody) or word.ends_with("'s"))
-  if is_no_name or reading.is_only_a_part(name) { none } else { reading.animal_named(name) }
+  if is_no_name or is_only_a_part(name) { none } else { animal_named(name) }
 }
 
 // Skips where, when and why a part was won, and whatever is said of the other animal.

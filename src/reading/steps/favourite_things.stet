@@ -22,8 +22,6 @@ import ./with_verbs
 // Only this much around a "favourite" is searched, so that a long line is read in linear time.
 const reach = 32
 
-const things = Tangent { lists_deeds: false, is_of_one: true, follows_parts: false }
-
 // The words around a "favourite". In "why is bamboo the panda's very favourite food", they are "why
 // is bamboo", "the panda's", "very" and "food". `after` is the rest of the sentence.
 data Mention { before: [Text], owner: List<Text>, degree: [Text], kind: [Text], after: [Text] }
@@ -145,7 +143,7 @@ fn is_a_name(words: [Text]) -> Bool {
 fn Mention.choice(self) -> Choice? {
   if @after.first() is some(verb) and link_of(verb) == :being {
     said = @after[1..]
-    size = things.size_in(said)
+    size = tangents.of_things.size_in(said)
     lead = without_one_of(@before)
     return Choice {
       lead,
@@ -161,7 +159,7 @@ fn Mention.choice(self) -> Choice? {
   if link_of(@before[verb]) != :being { return none }
   between = without_one_of(@before[verb + 1..])
   start = start_of_thing(@before[..verb], may_list: @before[verb] is "are" | "were")
-  more = @after[..things.size_in(@after, start: 0)]
+  more = @after[..tangents.of_things.size_in(@after, start: 0)]
   var choice = Choice {
     lead: @before[..start],
     owner: @owner,
@@ -219,7 +217,7 @@ fn start_of_thing(words: [Text], may_list: Bool) -> Size {
   is_listed = not item.is_empty()
     and link_of(words.get(earlier - 1) else "") is none | some(:also)
     and not item.any(word => vocabulary.is_known_part(word) or is_among(word, pronouns))
-    and not tangents.has_a_subject(item)
+    and not tangents.has_subject_and_verb(item)
   if is_listed { earlier } else { start }
 }
 
@@ -286,7 +284,7 @@ fn Mention.left_out(self) -> (List<Text>, Size)? {
 
   if is_object or is_a_name { return none }
   if is_subject { return (@before + ["i"], @after.size) }
-  size = Tangent { ..things, follows_parts: true }.size_in(@after, start: 0)
+  size = Tangent { ..tangents.of_things, follows_parts: true }.size_in(@after, start: 0)
   (@before[..start] + [signals.wish], @after.size - size)
 }
 

@@ -19,8 +19,6 @@ import ./wishes
 // Only this much around a verb is searched, so that a long line is read in linear time.
 const reach = 24
 
-const things = Tangent { lists_deeds: false, is_of_one: true, follows_parts: false }
-
 pub fn plainly(sentence: [Text]) -> List<Text> {
   words = without_might(sentence)
   if not words.any(word => lacks.is_losing(word) or is_winning(word) or word is "lost" | "from") {
@@ -44,13 +42,13 @@ pub fn plainly(sentence: [Text]) -> List<Text> {
       if without_hedge(near, words[at..]) is some(kept) {
         plain.truncate(max(plain.size - near.size, 0))
         plain.append(kept + ["can", signals.denied])  // The link shows where the subject ends.
-        (next, follows_a_deed) = (at + things.size_in(rest), false)
+        (next, follows_a_deed) = (at + tangents.of_things.size_in(rest), false)
         continue
       }
 
       follows_a_deed = true
     } else if follows_a_deed and begins_an_exception(rest) {
-      next = at + things.size_in(rest, start: 2)
+      next = at + tangents.of_things.size_in(rest, start: 2)
       continue
     } else if verbs.begins_with_a_verb(rest) and not near.last_items(1).any(is_its) {
       follows_a_deed = false
@@ -79,7 +77,7 @@ fn begins_a_deed(before: [Text], words: [Text]) -> Bool {
     ["lost", ..] => not before.last_items(1).any(is_article)
     ["get" | "gets" | "got" | "gotten", ..] => {
       near = words.first_items(reach)
-      near[..things.size_in(near)].has("from")
+      near[..tangents.of_things.size_in(near)].has("from")
     }
     [word, ..] => lacks.is_losing(word) or is_winning(word)
     [] => false
@@ -155,7 +153,7 @@ fn find_hedge(words: [Text]) -> Size? {
     goes_back = if link_of(link) == :which {
       before.get(start - 2) is some("think" | "believe" | "true")
     } else {
-      is_verb_link(link) and not has_a_subject(piece)
+      is_verb_link(link) and not mentions_anybody(piece)
     }
 
     if not goes_back { return none }
@@ -169,7 +167,7 @@ fn shares_a_hedge(before: [Text], is_plain: Bool) -> Bool {
   (piece, joint) = (before[start..], before.get(start - 1) else return false)
   goes_on =
     joint is "or" | "nor" or (is_plain and joint is "and" | "," and not is_described(before))
-  if not goes_on or has_a_subject(piece) or piece.any(is_do) { return false }
+  if not goes_on or mentions_anybody(piece) or piece.any(is_do) { return false }
 
   for at in reverse 0..start {
     if before[at] == signals.denied { return true }
@@ -196,7 +194,8 @@ fn is_described(words: [Text]) -> Bool {
   words.any(word => link_of(word) is some(:which | :having))
 }
 
-fn has_a_subject(piece: [Text]) -> Bool {
+// Any word that may be a subject counts, whether or not a verb follows it.
+fn mentions_anybody(piece: [Text]) -> Bool {
   piece.any(word => is_pronoun(word) or names_something(word))
 }
 

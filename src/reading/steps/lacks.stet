@@ -3,7 +3,7 @@
 import /src/features/ways
 import /src/reading/clauses
 import /src/reading/lists
-import /src/reading/reading { is_only_a_part }
+import /src/reading/reading
 import /src/reading/sentences
 import /src/reading/tangents
 import /src/words/english { is_plural }
@@ -11,6 +11,7 @@ import /src/words/grammar {
   content_of, determiners, is_a_preposition, is_about_asking, is_do, is_its, is_little_word,
   is_pronoun, is_why_or_how, link_of, longest_subject, negatives,
 }
+import /src/words/nouns { is_only_a_part }
 import /src/words/vocabulary { is_among, is_known_part }
 import ./contests
 import ./verbs
@@ -114,7 +115,7 @@ fn Losses.lead_for(edit self, spoken: [Text]) -> (List<Text>, [Text])? {
 }
 
 // The reader doesn't know these for verbs, but a child may well go on with one.
-const other_verbs = """
+const unlisted_verbs = """
   find finds found gain gains gained keep keeps kept sprout sprouts sprouted take takes took
   """
 
@@ -139,5 +140,5 @@ fn is_an_item(words: [Text]) -> Bool {
   has_an_object = is_among(next, determiners) or (is_plural(first) and next != "of")
   is_known_part(first)
     or is_little_word(first)
-    or not (has_an_object or is_among(first, other_verbs))
+    or not (has_an_object or is_among(first, unlisted_verbs))
 }

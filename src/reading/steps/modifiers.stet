@@ -203,7 +203,7 @@ fn with_on(piece: [Text], role: Role) -> List<Text> {
     if not is_direction {
       if start < at and is_among(word, locations) { return piece[..start] + ["on"] + rest }
       if at > 0 { break }
-    } else if is_picked_out or is_a_place(piece[..start], word, rest, role, has_lead: start < at) {
+    } else if is_picked_out or says_where(piece[..start], word, rest, role, has_lead: start < at) {
       if start == 0 { return ["on"] }
       return piece[..start] + ["on"] + if rest.first() == "of" { rest[1..] } else { rest }
     }
@@ -231,7 +231,7 @@ fn start_of_place(words: [Text]) -> Size {
 }
 
 // Whether a direction with no "its" or "the" after it says where, going by the words around it.
-fn is_a_place(before: [Text], word: Text, after: [Text], role: Role, has_lead: Bool) -> Bool {
+fn says_where(before: [Text], word: Text, after: [Text], role: Role, has_lead: Bool) -> Bool {
   is_of_looks = role is :looks | :subject_and_looks
   if word == "round" and (is_of_looks or not has_lead or before.is_empty()) { return false }
   last = before.last() else return is_of_looks or has_lead

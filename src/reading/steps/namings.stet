@@ -63,17 +63,19 @@ pub fn begins_a_name(words: [Text]) -> Bool {
   words is ["called" | "named", next, ..] and not is_article(next)
 }
 
-const people = "my mine our ours your yours"
+const peoples_possessives = "my mine our ours your yours"
 
 pub fn is_possessive(word: Text) -> Bool {
-  word.ends_with("'s") or is_among(word, people) or is_among(word, "its his her hers their whose")
+  word.ends_with("'s")
+    or is_among(word, peoples_possessives)
+    or is_among(word, "its his her hers their whose")
 }
 
 fn as_subject(owner: [Text]) -> List<Text> {
   words = owner.filter(word => not is_among(word, "real first last full middle new other"))
   last = words.last() else return []
   if last == "whose" { return words[..words.size - 1] + ["which"] }
-  if is_among(last, people) or is_about_asking(last.trim_suffix("'s")) { return ["i"] }
+  if is_among(last, peoples_possessives) or is_about_asking(last.trim_suffix("'s")) { return ["i"] }
 
   // As in "its funny name".
   at = words.find_last_where(word => word.ends_with("'s") or is_among(word, pronouns))

@@ -38,7 +38,8 @@ pub fn plainly(spoken: [Text], typed: Typed) -> List<Text> {
     } else {
       // As in "Africa, deserts and Asia".
       later = rest[piece.size..]
-      goes_on = head is some(first) and later is [_, _, ..] and is_a_place(later[1..], first, typed)
+      goes_on =
+        head is some(first) and later is [_, _, ..] and is_a_place_name(later[1..], first, typed)
       if not (piece.is_empty() or goes_on) { head = none }
       plain.extend(piece)
     }
@@ -133,7 +134,7 @@ const not_items = """
 fn as_item(head: Head, joint: Text, words: [Text], typed: Typed) -> List<Text>? {
   piece = words[..first_link(words)]
   start = try piece.find_where(word => not is_among(word, "not only just also sometimes"))
-  is_named = is_a_place(words, head, typed)
+  is_named = is_a_place_name(words, head, typed)
   (lead, thing) = (piece[..start], with_owner(without_too(piece[start..], is_named), head.way))
   is_last = link_of(words.get(piece.size) else "") != :also
 
@@ -161,7 +162,7 @@ fn as_item(head: Head, joint: Text, words: [Text], typed: Typed) -> List<Text>? 
 
 // Whether the words begin with a name, in a list of homes. "Spit" and "Tigers" are something else,
 // however they're typed.
-fn is_a_place(words: [Text], head: Head, typed: Typed) -> Bool {
+fn is_a_place_name(words: [Text], head: Head, typed: Typed) -> Bool {
   piece = words[..first_link(words)]
   name = content_of(piece[..piece.find_where(is_a_preposition) else piece.size])
   head.way.place is "in" | "on" | "under"

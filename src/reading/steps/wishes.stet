@@ -135,14 +135,15 @@ fn Lead.go_on(edit self, words: [Text]) {
   }
 
   @words.push(word)
-  @has_subject = @has_subject or may_be_a_subject(word)
+  @has_subject = @has_subject or may_be_in_a_subject(word)
   if link is none { return }
   @piece = @words.size
   if link != :also { @follows = link }
   if not (word is "or" | "nor" or (link == :also and @denies_ahead)) { @is_denied = false }
 }
 
-fn may_be_a_subject(word: Text) -> Bool {
+// "Its" may be, since the subject of "its tail wants to wag" begins there.
+fn may_be_in_a_subject(word: Text) -> Bool {
   is_among(word, pronouns)
     or not (is_little_word(word) or link_of(word) is not none or is_about_asking(word))
 }

@@ -10,6 +10,7 @@ import /src/words/grammar {
   is_its, is_little_word, is_pronoun, is_verb_form, is_verb_link, link_of, longest_subject,
   prepositions,
 }
+import /src/words/nouns { is_only_a_part }
 import /src/words/signals
 import /src/words/vocabulary { is_among, is_common_animal, is_known_look, is_known_part }
 import ./favourite_things
@@ -33,7 +34,7 @@ pub fn Context.after(self, piece: [Text], closer: Text) -> Context {
     none => :unsaid  // "why" or "how"
     some(:has | :being | :having) => :linking
     some(:can) => {
-      has_subject = @latest != :unsaid or link_of(@opener) == :which or piece.any(may_be_a_subject)
+      has_subject = @latest != :unsaid or link_of(@opener) == :which or piece.any(may_name_the_doer)
       if has_subject { :deed(closer) } else { :awaited }
     }
     some(:also | :which) => if @verb_in(piece) is some(at) {
@@ -50,7 +51,8 @@ pub fn Context.after(self, piece: [Text], closer: Text) -> Context {
 
 pub fn Doing.context(self) -> Context { Context { opener: "with", latest: :deed(@verb) } }
 
-fn may_be_a_subject(word: Text) -> Bool {
+// "It" may, and "its" can't.
+fn may_name_the_doer(word: Text) -> Bool {
   is_pronoun(word) or not (is_little_word(word) or is_about_asking(word))
 }
 
@@ -93,9 +95,7 @@ pub fn Context.doing_in(self, piece: [Text], thing: [Text]) -> Doing? {
     return if is_plural(verb) { Doing { verb } } else { none }
   }
 
-  if @latest is :deed(earlier) and not reading.is_only_a_part(piece) {
-    return Doing { verb: earlier }
-  }
+  if @latest is :deed(earlier) and not is_only_a_part(piece) { return Doing { verb: earlier } }
 
   // "The tiger cubs with stripes" has no verb.
   may_describe = not is_its(thing.first() else "") and thing[..first_link(thing)].any(is_known_part)
@@ -147,7 +147,7 @@ fn Context.is_verb_at(self, piece: [Text], at: Size) -> Bool {
   if opener is some(:has | :being | :having) { return false }
 
   // Neither "flies" nor "the fruit fly" has a verb.
-  if not before.any(may_be_a_subject) { return opener == :which or not @is_first() }
+  if not before.any(may_name_the_doer) { return opener == :which or not @is_first() }
   word != "fly"
     or @is_asked(piece)
     or not (before is [.., article, name] and is_article(article) and not is_plural(name))
