@@ -47,7 +47,7 @@ pub fn Conversation.new() -> Conversation { Conversation {} }
 
 // `in_the_book` are the book's animals, if the line needs them.
 pub fn Conversation.understand(edit self, line: Str, in_the_book: [Text] = []) -> Request {
-  words = sentences.split(line).flat_map(sentence => sentence)
+  words = reading.sentences_of(line).flat_map(sentence => sentence)
   match words.join(" ") {
     "quit" | "exit" | "bye" | "goodbye" | "goodnight" | "good night" => return :quit
     "help" | "" => return :help

@@ -1,6 +1,7 @@
 import /src/conversation
 import /src/hearings { heard_in_full }
 import /src/mythology { Mythology }
+import /src/words/vocabulary { is_among }
 
 test "the ways to ask about one feature" {
   expect heard_in_full(

@@ -1,4 +1,4 @@
-// Cuts a line into sentences of plain lower-case words, and turns questions into statements.
+// Cuts a line into sentences of lower-case words, and turns questions into statements.
 import unicode
 import /src/words/english
 import /src/words/grammar {
@@ -22,7 +22,7 @@ const lead_ins: List<Text> = [
 // Each sentence is a list of words, in which a comma and a colon count as words.
 pub fn split(line: Str) -> List<List<Text>> {
   spaced = spaced_out(unicode.lower(line))
-  spaced.split('.').map(sentence => words_of(sentence)).filter(words => not words.is_empty())
+  spaced.split('.').map(sentence => words_in(sentence))
 }
 
 // The same sentences, with their words as they were typed.
@@ -71,18 +71,18 @@ fn is_in_word(c: Char) -> Bool {
 const dashes = ascii_set("-")
 const dashes_and_quotes = ascii_set("-'")
 
-fn words_of(sentence: Str) -> List<Text> {
+fn words_in(sentence: Str) -> List<Text> {
   var words = List<Text>()
   for spoken in sentence.words() {
     word = spoken.trim_chars(dashes_and_quotes)
     if spoken.trim_chars(dashes) == "{word}'" and word.ends_with("s") {
       words.push("{word}'s")  // as in "the zebras' legs"
     } else if word != "" {
-      words.append(wordings.spelled_out(word))
+      words.push(word)
     }
   }
 
-  lacks.plainly(hedges.plainly(wordings.in_plain_words(words)))
+  words
 }
 
 pub fn without_lead_in(words: [Text]) -> [Text] {

@@ -1,7 +1,7 @@
 import ./clauses
 
 fn statements(line: Str) -> List<Text> {
-  split(line)
+  reading.sentences_of(line)
     .flat_map(words => clauses.clauses_of(words))
     .map(clause => as_statement(clause.words).join(" "))
 }

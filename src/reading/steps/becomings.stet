@@ -49,7 +49,7 @@ pub fn are_looks(words: [Text], may_guess: Bool) -> Bool {
   match words {
     ["so", "many" | "few", _, ..] => return false
     ["so", "much", noun, ..] => return not looks_like_a_part(noun)
-    ["so" | "and", ..] => return true  // "So it flies" has become "and it flies" by now.
+    ["so" | "and", ..] => return true  // "get so it flies"
     else => {}
   }
 

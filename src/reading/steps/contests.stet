@@ -30,7 +30,6 @@ fn wording_at(words: [Text]) -> Wording? {
     "won" => Wording { verb: :won, plain: "got" }
     "get" | "gets" => Wording { verb: :got, plain: words[0] }
     "got" | "gotten" => Wording { verb: :got, plain: "got" }
-    // "Lost" has become "has no" by now.
     "has" if words.get(1) == "no" => Wording { verb: :lost, plain: "has", size: 2 }
     else => none
   }
@@ -42,7 +41,7 @@ pub fn may_need_the_book(sentence: [Text]) -> Bool {
 }
 
 // `told` are the animals that the book has, and `it` is the one last talked about.
-pub fn plainly(sentence: [Text], told: Names, it: Text?) -> List<Text> {
+pub fn with_rivals(sentence: [Text], told: Names, it: Text?) -> List<Text> {
   if sentence.first() == "which" { return sentence }  // "Which animal" is no name.
   var plain = List<Text>(), rest = sentence, is_able = false, last = copy it
   while rest.first() is some(word) {
@@ -98,7 +97,7 @@ fn Wording.reworded(self, words: [Text], told: Names, it: Text?) -> (List<Text>,
     start = after.find_where(word => link_of(word) != :also) else break
     if start == 0 { break }
     next = after[start..]
-    if @verb == :lost and next is ["no", ..] { next = next[1..] }  // Each item has one by now.
+    if @verb == :lost and next is ["no", ..] { next = next[1..] }
   }
 
   var later: Text? = none

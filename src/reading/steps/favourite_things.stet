@@ -40,7 +40,7 @@ data Choice {
 // favourite".
 type Order = owner_first | thing_first | asked_owner_first | asked_thing_first
 
-pub fn plainly(sentence: [Text]) -> List<Text> {
+pub fn as_likings(sentence: [Text]) -> List<Text> {
   var plain = List<Text>(), rest = sentence, last_owner = List<Text>()
   while find_mention(rest) is some(at) {
     plain.extend(rest[..at])

@@ -19,7 +19,7 @@ import ./wishes
 // Only this much around a verb is searched, so that a long line is read in linear time.
 const reach = 24
 
-pub fn plainly(sentence: [Text]) -> List<Text> {
+pub fn without_denied_deeds(sentence: [Text]) -> List<Text> {
   words = without_might(sentence)
   if not words.any(word => lacks.is_losing(word) or is_winning(word) or word is "lost" | "from") {
     return words

@@ -104,7 +104,7 @@ fn begins_with_a_subject(words: [Text], verb: Text) -> Bool {
     and (has_verb or piece.size > 2)
 }
 
-// As "got" does in "has the pig got wings". "Able to" has become "can" by now.
+// As "got" does in "has the pig got wings".
 fn completes(link: Text, verb: Text) -> Bool {
   if verb is "has" | "have" { return link is "got" | "had" }
   if link_of(verb) == :being { return link is "covered" | "can" }
@@ -112,7 +112,7 @@ fn completes(link: Text, verb: Text) -> Bool {
 }
 
 // Leaves out what makes no difference to the answer: a "n't", "is it true that" or "do you think".
-pub fn plainly(question: [Text]) -> List<Text> {
+pub fn as_plain_question(question: [Text]) -> List<Text> {
   words = if question.get(1) == "not" { question[..1] + question[2..] } else { copy question }
   if words[..] is ["is", "it", "true", ..] | ["do", "you", "think", ..] {
     return words[if words.get(3) == "that" { 4 } else { 3 }..]

@@ -16,10 +16,9 @@ import /src/words/vocabulary { is_among, is_known_part }
 import ./contests
 import ./verbs
 
-// Every word for losing or lacking has become one of these by now.
 pub fn is_losing(word: Text) -> Bool { word is "lose" | "loses" }
 
-pub fn plainly(sentence: [Text]) -> List<Text> {
+pub fn as_has_no(sentence: [Text]) -> List<Text> {
   var plain = List<Text>()
   for at, words in sentence.split_where(is_losing) {
     if at == 0 {

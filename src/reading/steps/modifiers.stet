@@ -14,7 +14,7 @@ import ./becomings
 // What the words between two links tell of. In "is the wug blue", a subject runs on into its looks.
 type Role = subject | subject_and_looks | looks | parts | knack
 
-pub fn plainly(words: [Text]) -> List<Text> {
+pub fn with_very_and_on(words: [Text]) -> List<Text> {
   var plain = List<Text>(), start: Size = 0, verb: Size = 0
   while start < words.size {
     rest = words[start..]

@@ -21,7 +21,7 @@ import ./verbs
 // come.
 data Head { verb: Text, way: Way, is_denied: Bool, follows: Link?, is_in_subject: Bool }
 
-pub fn plainly(spoken: [Text], typed: Typed) -> List<Text> {
+pub fn with_a_verb_each(spoken: [Text], typed: Typed) -> List<Text> {
   words = with_looks_joined(spoken)
   var plain = List<Text>(), rest = words[..], head: Head? = none
   var is_denied = false, follows: Link? = none

@@ -36,7 +36,7 @@ type Lead {
 }
   claim @clause <= @words.size and @piece <= @words.size
 
-pub fn plainly(sentence: [Text]) -> List<Text> {
+pub fn as_deeds_or_wishes(sentence: [Text]) -> List<Text> {
   var lead = Lead {}, rest = sentence
   while not rest.is_empty() { rest = rest[lead.read(rest)..] }
   lead.words
@@ -158,7 +158,7 @@ fn Lead.begin_clause(edit self, is_why: Bool) {
 // The words since the latest link, or the last few, so that a long line is read in linear time.
 fn Lead.subject(self) -> [Text] { @words[@piece..].last_items(longest_subject) }
 
-// The subject's last word, or a helping verb. "Would" has become "did" by now.
+// The subject's last word, or a helping verb.
 fn Lead.last_word(self) -> Text { @subject().last_where(word => not is_adverb(word)) else "" }
 
 // `wording` is "likes to" or the like.
@@ -239,7 +239,7 @@ fn Lead.add_deed(edit self, liking: Text, deed: [Text]) {
   require not deed.is_empty()
 
   match deed {
-    ["be", "can", ..] => {}  // "Able to" has become "can" by now.
+    ["be", "can", ..] => {}  // "likes to be able to"
     ["be", ..] => {
       verb = if liking.ends_with("d") { "{liking.trim_suffix("d")}s" } else { copy liking }
 

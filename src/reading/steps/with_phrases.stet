@@ -16,7 +16,7 @@ import /src/words/vocabulary { is_among, is_known_part }
 import ./verbs
 import ./with_verbs { Context, Doing }
 
-pub fn plainly(sentence: [Text]) -> List<Text> {
+pub fn joined_or_left_out(sentence: [Text]) -> List<Text> {
   with_doings(with_living(with_games_joined(sentence)))
 }
 
