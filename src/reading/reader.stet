@@ -40,85 +40,110 @@ const verbs_with_objects_unless_able = "drink fight play"
 
 const asides = "called named made"
 
-// Where the knack that was just read is among the questions, and whether a "with" has gone on to
-// its parts.
-data Deed { start: Size, end: Size, has_with: Bool = false }
-
+// The fields are grouped by how long they last.
 pub type Reader {
-  // Who is being talked about. "They" are all of these, and "it" is the last.
-  pub readonly animals: List<Text>,
+  pub readonly subject: Subject,
+  pub readonly found: Found = Found {},
+  clause: ClauseNotes = ClauseNotes {},
+  statement: StatementNotes = StatementNotes {},
+  // Adjectives that are waiting for their noun, as "black" is in "black and white stripes".
+  adjectives: List<Text> = [],
+  // Who the part that's being noted was won from, or lost to.
+  rival: Rival? = none,
+}
+
+// Who is being talked about, which carries on from one line to the next.
+pub data Subject {
+  // "They" are all of these, and "it" is the last.
+  animals: List<Text>,
   // What "they" are instead, after one animal's ears or spots.
-  pub readonly parts: Phrase? = none,
-  // The subject is "giraffes" or "they", and not "the giraffe".
+  parts: Phrase?,
+  // It was "giraffes" or "they", and not "the giraffe". This only lasts for the line.
   is_plural: Bool = false,
-  // The sentence has a word such as "does", which shows that "the sheep" is only one.
+}
+
+// What the line has had so far. A Reading says what each of these is.
+pub data Found {
+  questions: List<Question> = [],
+  yes_or_no: List<Question> = [],
+  doubts: List<Question> = [],
+  whereabouts: List<Text> = [],
+  introduced: Text? = none,
+}
+
+// These begin again with each statement or introduction.
+data ClauseNotes {
+  // The clause wants a yes or a no.
+  only_asks: Bool = false,
+  // It has a word such as "does", which shows that "the sheep" is only one.
   sounds_singular: Bool = false,
-  // The clause was typed with a "can".
+  // It was typed with a "can".
   says_able: Bool = false,
+  // What it has had so far. Only a name such as "the wug" or "wugs" counts, and not "here".
+  has_feature: Bool = false,
+  has_name: Bool = false,
+  // It has said what somebody is called, or that an animal is the child's own.
+  is_naming: Bool = false,
+  // Words of the question have run into the subject, so it has been misread.
+  is_muddled: Bool = false,
+}
+
+// What carries on from one piece of a statement to the next.
+data StatementNotes {
+  // The latest verb, which carries on past each "and". It's none until the subject has been read.
+  verb: Link? = none,
   // What "is long" would be about, which is the whole animal unless a part has just been named.
   topic: Phrase = phrases.body,
   last_part: Phrase? = none,
-  // The latest verb, which carries on past each "and". It's none until the subject has been read.
-  verb: Link? = none,
-  // Adjectives that are waiting for their noun, as "black" is in "black and white stripes".
-  adjectives: List<Text> = [],
   is_negated: Bool = false,
-  // Who the part that's being noted was won from, or lost to.
-  rival: Rival? = none,
   // A part is being gone into, as in "a tail with no fur".
   is_within_part: Bool = false,
+  // What follows an "and" may be more of what a part does, as in "wings that flap and flutter".
+  is_in_aside: Bool = false,
   // What follows an "and" may be more of the same, as in "builds nests and dams".
   is_listing_objects: Bool = false,
   // The latest knack had more than its verb, as "fetch sticks" has.
   follows_an_object: Bool = false,
   deed: Deed? = none,
-  // What follows an "and" may be more of what a part does, as in "wings that flap and flutter".
-  is_in_aside: Bool = false,
-  // Words of the question have run into the subject, so the clause has been misread.
-  is_muddled: Bool = false,
-  // What the clause has had so far. Only a name such as "the wug" or "wugs" counts, and not "here".
-  has_feature: Bool = false,
-  has_name: Bool = false,
-  // It has said what somebody is called, or that an animal is the child's own.
-  is_naming: Bool = false,
-  // The clause wants a yes or a no.
-  only_asks: Bool = false,
-  pub readonly introduced: Text? = none,
-  pub readonly questions: List<Question> = [],
-  pub readonly yes_or_no: List<Question> = [],
-  pub readonly doubts: List<Question> = [],
-  pub readonly whereabouts: List<Text> = [],
 }
 
-pub fn Reader.new(animals: [Text], take parts: Phrase?) -> Reader { Reader { animals, parts } }
+// Where the knack that was just read is among the questions, and whether a "with" has gone on to
+// its parts.
+data Deed { start: Size, end: Size, has_with: Bool = false }
+
+pub fn Reader.new(animals: [Text], take parts: Phrase?) -> Reader {
+  Reader { subject: Subject { animals, parts } }
+}
 
 // How many things the line has asked so far.
 pub fn Reader.asked(self) -> Int {
-  @questions.size + @yes_or_no.size + @doubts.size + @whereabouts.size
+  @found.questions.size + @found.yes_or_no.size + @found.doubts.size + @found.whereabouts.size
 }
 
 pub fn Reader.skip_lead_up(edit self, words: [Text]) {
-  if clauses.may_name_an_animal(words) { @animals.clear() }
+  if clauses.may_name_an_animal(words) { @subject.animals.clear() }
 }
 
 // Whether the clause asks what "they" are like, when that could be an animal or its parts. If so,
 // the doubt is noted, and there's no more to read. Any other question's "they" are animals.
 pub fn Reader.doubts_who_they_are(edit self, clause: Clause, words: [Text]) -> Bool {
-  @is_muddled = false
+  @clause.is_muddled = false
   if clause.kind is not :question | :yes_or_no { return false }
   rest = after_they(words) else return false
-  if @parts is some(phrase) and @animals.last() is some(animal) and asks_for_a_look(words, rest) {
-    @doubts.push(Question { animal, phrase })
+  if @subject.parts is some(phrase)
+      and @subject.animals.last() is some(animal)
+      and asks_for_a_look(words, rest) {
+    @found.doubts.push(Question { animal, phrase })
     return true
   }
 
-  @parts = none
+  @subject.parts = none
   false
 }
 
 // Reads a clause that only has names.
 pub fn Reader.read_introduction(edit self, clause: Clause) {
-  asked_before = @questions.size
+  asked_before = @found.questions.size
   @begin(clause)
   @read_names(clause.words)
   @finish(clause, asked_before)
@@ -126,48 +151,49 @@ pub fn Reader.read_introduction(edit self, clause: Clause) {
 
 // The `words` are the clause's, as a statement.
 pub fn Reader.read_statement(edit self, clause: Clause, words: [Text]) {
-  asked_before = @questions.size
+  asked_before = @found.questions.size
   @begin(clause)
   comparison = lists.start_of_comparison(words)
   @read_pieces(words[..comparison else words.size])
   @describe(phrases.body)
-  if comparison is not none { @animals.clear() }
+  if comparison is not none { @subject.animals.clear() }
   @finish(clause, asked_before)
 }
 
 fn Reader.begin(edit self, clause: Clause) {
-  @is_muddled = false
-  @has_feature = false
-  @has_name = false
-  @is_naming = false
-  @only_asks = clause.only_asks
-  @sounds_singular = clause.words.any(word => is_among(word, "does has is was its"))
-  @says_able = clause.words.any(word => link_of(word) == :can)
+  @clause = ClauseNotes {
+    only_asks: clause.only_asks,
+    sounds_singular: clause.words.any(word => is_among(word, "does has is was its")),
+    says_able: clause.words.any(word => link_of(word) == :can),
+  }
 }
 
 // The clause's own questions are those past the number that were `asked_before`.
 fn Reader.finish(edit self, clause: Clause, asked_before: Size) {
-  if @is_muddled { @questions.truncate(asked_before) }
-  if clause.only_asks { @yes_or_no.append(@questions.split_off(asked_before)) }
+  if @clause.is_muddled { @found.questions.truncate(asked_before) }
+  if clause.only_asks {
+    @found.yes_or_no.append(@found.questions.split_off(asked_before))
+  }
 
   // "The wug is a bird" has no feature, but it does say who is being talked about.
-  is_understood =
-    @has_feature or @is_naming or (@has_name and clause.kind is not :question | :yes_or_no)
-  if @is_muddled or not is_understood {
-    @animals.clear()
-  } else if @is_naming or clause.kind is :introduction | :name {
-    @introduced = @animals.last()
+  is_understood = @clause.has_feature
+    or @clause.is_naming
+    or (@clause.has_name and clause.kind is not :question | :yes_or_no)
+  if @clause.is_muddled or not is_understood {
+    @subject.animals.clear()
+  } else if @clause.is_naming or clause.kind is :introduction | :name {
+    @found.introduced = @subject.animals.last()
   }
 }
 
 // Reads what follows the "where" of "where do moles and whales live".
 pub fn Reader.read_where(edit self, words: [Text]) {
-  @is_muddled = false
-  @parts = none
-  @read_subject(inversions.dweller_in(words) else return @animals.clear())
-  if @is_muddled or @topic != phrases.body { @animals.clear() }
+  @clause.is_muddled = false
+  @subject.parts = none
+  @read_subject(inversions.dweller_in(words) else return @subject.animals.clear())
+  if @clause.is_muddled or @statement.topic != phrases.body { @subject.animals.clear() }
   @adjectives.clear()
-  @whereabouts.extend(@animals)
+  @found.whereabouts.extend(@subject.animals)
 }
 
 // If a question's subject is "they", returns the words that follow it.
@@ -190,30 +216,22 @@ fn asks_for_a_look(question: [Text], rest: [Text]) -> Bool {
 
 // Reads what follows the "about" of "tell me about the cow".
 pub fn Reader.read_about(edit self, words: [Text]) {
-  if @is_muddled { return }
+  if @clause.is_muddled { return }
   animal = animal_named(words) else return
-  @animals = [animal]
-  @parts = none
-  @introduced = animal
+  @subject.animals = [animal]
+  @subject.parts = none
+  @found.introduced = animal
 }
 
 fn Reader.read_pieces(edit self, words: [Text]) {
-  @verb = none
-  @topic = phrases.body
-  @last_part = none
-  @is_negated = false
-  @is_within_part = false
-  @is_listing_objects = false
-  @follows_an_object = false
-  @is_in_aside = false
-  @deed = none
+  @statement = StatementNotes {}
   var start = 0, subject_start = 0, denies_verb = false
 
   // The subject ended at "with" or "that", as in "the cow with spots has horns".
   var awaits_verb = false
   for at, word in words {
     if is_among(word, negatives) {
-      @is_negated = true
+      @statement.is_negated = true
       denies_verb = word == "not" and (at == 0 or link_of(words[at - 1]) != :also)
     }
 
@@ -222,11 +240,11 @@ fn Reader.read_pieces(edit self, words: [Text]) {
     piece = words[start..at]
     opener = words.get(start - 1)
     follows_and = opener is some(joint) and link_of(joint) == :also
-    if @verb is not none { subject_start = start }
+    if @statement.verb is not none { subject_start = start }
     start = at + 1
-    if @verb is not none and follows_and and link == :also and lists.begins_list(piece) {
+    if @statement.verb is not none and follows_and and link == :also and lists.begins_list(piece) {
       @describe(phrases.body)
-      @verb = none
+      @statement.verb = none
     }
 
     // Words between two verbs are the second one's subject, unless it's the one that was awaited.
@@ -235,16 +253,16 @@ fn Reader.read_pieces(edit self, words: [Text]) {
       and not signals.is_marked(first)
     is_set_apart = follows_and or opener is some(":" | "that" | "which" | "who")
     is_awaited = awaits_verb and (not is_set_apart or (follows_and and is_only_a_part(piece)))
-    if @verb is none or (is_before_verb and not is_awaited) {
+    if @statement.verb is none or (is_before_verb and not is_awaited) {
       if link == :also { continue }
-      if @verb is not none and not is_set_apart { @is_muddled = true }
+      if @statement.verb is not none and not is_set_apart { @clause.is_muddled = true }
       @read_subject(words[subject_start..at], verb: word)
-      @describe(@topic)
+      @describe(@statement.topic)
       awaits_verb = link is :having | :which
     } else {
       if is_before_verb {
         awaits_verb = false
-        if names_two_things(piece) { @is_muddled = true }
+        if names_two_things(piece) { @clause.is_muddled = true }
       }
 
       @read_piece(piece, opener)
@@ -254,11 +272,14 @@ fn Reader.read_pieces(edit self, words: [Text]) {
     }
 
     // In "wings that flap and is pink", it can't be the wings that are pink.
-    if @is_in_aside and word is "is" | "was" and @topic.form == :many { @topic = phrases.body }
+    if @statement.is_in_aside and word is "is" | "was" and @statement.topic.form == :many {
+      @statement.topic = phrases.body
+    }
+
     @follow(link)
   }
 
-  if @verb is none {
+  if @statement.verb is none {
     @read_label(words)
   } else {
     @read_piece(words[start..], opener: words[start - 1])
@@ -269,17 +290,20 @@ fn Reader.read_pieces(edit self, words: [Text]) {
 fn Reader.read_piece(edit self, spoken: [Text], opener: Text?) {
   follows_and = opener is some(joint) and link_of(joint) == :also
   if spoken is ["named"] {
-    @is_naming = true
+    @clause.is_naming = true
     return
   }
 
   // As in "it has wings, Mummy, and a tail".
-  if follows_and and @verb != :can and spoken is [word] and is_about_asking(word) { return }
-  if @is_in_aside {
+  if follows_and and @statement.verb != :can and spoken is [word] and is_about_asking(word) {
+    return
+  }
+
+  if @statement.is_in_aside {
     if not @ends_aside(spoken) { return @skip_aside() }
-    @is_in_aside = false
-    @topic = phrases.body
-    @verb = :has
+    @statement.is_in_aside = false
+    @statement.topic = phrases.body
+    @statement.verb = :has
   }
 
   aside = @start_of_aside(spoken, opener)
@@ -287,7 +311,10 @@ fn Reader.read_piece(edit self, spoken: [Text], opener: Text?) {
   // "A wug that likes to paint and draw" goes on as "can paint" does.
   is_plain_verb =
     spoken.first() is some(first) and signals.is_marked(first) and not english.is_plural(first)
-  if is_plain_verb and aside is none and link_of(opener else "") == :which { @verb = :can }
+  if is_plain_verb and aside is none and link_of(opener else "") == :which {
+    @statement.verb = :can
+  }
+
   @read_said(spoken[..aside else spoken.size], follows_and)
   if aside is not none { @skip_aside() }
 }
@@ -300,28 +327,31 @@ fn Reader.start_of_aside(self, piece: [Text], opener: Text?) -> Size? {
   if content[..] is ["use" | "uses" | "used", "to" | "for", ..] { return 0 }
   is_knack = is_verb_form(first)
   if opener is some(word) and link_of(word) == :which {
-    return if @is_within_part or not is_knack { 0 } else { none }
+    return if @statement.is_within_part or not is_knack { 0 } else { none }
   }
 
   doer = try piece.find_where(word => is_among(word, "it he she they i you we"))
   if content_of(piece[doer + 1..]).is_empty() { return none }
   if not content_of(piece[..doer]).is_empty() {
-    return if @verb == :has { doer } else { none }
+    return if @statement.verb == :has { doer } else { none }
   }
 
-  if is_knack or (@verb == :can and not english.is_plural(first)) { none } else { 0 }
+  if is_knack or (@statement.verb == :can and not english.is_plural(first)) { none } else { 0 }
 }
 
 fn Reader.skip_aside(edit self) {
   @describe(phrases.body)
-  @is_in_aside = true
-  @is_negated = false
+  @statement.is_in_aside = true
+  @statement.is_negated = false
 }
 
 // Whether the words after an "and" plainly go back to the animal.
 fn Reader.ends_aside(self, piece: [Text]) -> Bool {
   first = piece.first() else return false
-  if is_verb_form(first) { return @topic.form == :many and english.is_plural(first) }
+  if is_verb_form(first) {
+    return @statement.topic.form == :many and english.is_plural(first)
+  }
+
   is_known_part(first)
     or is_adjective(first)
     or [determiners, pronouns, negatives, vague_counts, intensifiers].any(
@@ -331,14 +361,14 @@ fn Reader.ends_aside(self, piece: [Text]) -> Bool {
 
 // Reads features, which may be another animal's, as in "the cow is round and the pig pink".
 fn Reader.read_said(edit self, piece: [Text], follows_and: Bool) {
-  is_about_looks = @verb == :being or @topic != phrases.body
+  is_about_looks = @statement.verb == :being or @statement.topic != phrases.body
   new_part = if is_about_looks { lists.end_of_new_part(piece) } else { none }
   if follows_and and (new_part else lists.end_of_new_animal(piece)) is some(end) {
     // It's only mentioned, as in "it chases cats and dogs".
-    if content_of(piece[end..]).is_empty() { return @animals.clear() }
-    verb = @verb
+    if content_of(piece[end..]).is_empty() { return @subject.animals.clear() }
+    verb = @statement.verb
     @read_subject(piece[..end])
-    @verb = verb
+    @statement.verb = verb
     return @read_features(piece[end..])
   }
 
@@ -348,14 +378,15 @@ fn Reader.read_said(edit self, piece: [Text], follows_and: Bool) {
 
 // `rest` begins with the link that ends the piece.
 fn Reader.end_piece(edit self, link: Link, rest: [Text], denies_verb: Bool) {
-  if @is_negated {
+  if @statement.is_negated {
     if @denial_goes_on(rest, denies_verb) { return }
     @describe(phrases.body)
-    @is_negated = false
+    @statement.is_negated = false
   }
 
-  @is_within_part =
-    link is :having | :which and @verb == :has and (@last_part else phrases.body) != phrases.body
+  @statement.is_within_part = link is :having | :which
+    and @statement.verb == :has
+    and (@statement.last_part else phrases.body) != phrases.body
 }
 
 // A denial reaches to the end of a list, as in "no legs, arms or wings". It only reaches over "and"
@@ -367,9 +398,9 @@ fn Reader.denial_goes_on(self, rest: [Text], denies_verb: Bool) -> Bool {
   item = lists.next_item(rest) else return false
   if item.first() is some(first) and is_verb_form(first) {
     // "Penguins can't fly and eat fish" needn't deny the fish.
-    return @verb == :can
+    return @statement.verb == :can
       and not english.is_plural(first)
-      and (last_joint != "and" or not @is_plural)
+      and (last_joint != "and" or not @subject.is_plural)
   }
 
   item.first() is not some("only" | "just")
@@ -377,32 +408,32 @@ fn Reader.denial_goes_on(self, rest: [Text], denies_verb: Bool) -> Bool {
 
 fn Reader.follow(edit self, link: Link) {
   if link != :also {
-    @is_listing_objects = false
-    @follows_an_object = false
-    @is_in_aside = false
+    @statement.is_listing_objects = false
+    @statement.follows_an_object = false
+    @statement.is_in_aside = false
   }
 
-  if edit @deed is some(deed) and link == :having { deed.has_with = true }
-  if @deed?.has_with != true or link is not :having | :also { @deed = none }
+  if edit @statement.deed is some(deed) and link == :having { deed.has_with = true }
+  if @statement.deed?.has_with != true or link is not :having | :also { @statement.deed = none }
 
   match link {
     :also => {}
     :which => {
-      @topic = @last_part else phrases.body
-      @verb = :being
+      @statement.topic = @statement.last_part else phrases.body
+      @statement.verb = :being
     }
     :being => {
       @describe(phrases.body)
-      @verb = :being
+      @statement.verb = :being
     }
     :can => {
       @describe(phrases.body)
-      @verb = :can
+      @statement.verb = :can
     }
     :has | :having => {
       @describe(phrases.body)
-      if @verb is not none { @topic = phrases.body }
-      @verb = :has
+      if @statement.verb is not none { @statement.topic = phrases.body }
+      @statement.verb = :has
     }
   }
 }
@@ -411,13 +442,13 @@ fn Reader.follow(edit self, link: Link) {
 // `verb` is the link that follows.
 fn Reader.read_subject(edit self, words: [Text], verb: Text = "") {
   @describe(phrases.body)
-  @topic = phrases.body
-  @last_part = none
-  @verb = none
-  @deed = none
-  if is_muddle(words) or words.any(signals.is_joined) { @is_muddled = true }
+  @statement.topic = phrases.body
+  @statement.last_part = none
+  @statement.verb = none
+  @statement.deed = none
+  if is_muddle(words) or words.any(signals.is_joined) { @clause.is_muddled = true }
   joiner = words.find_last_where(word => link_of(word) == :also) else 0
-  if clauses.may_name_an_animal(words[..joiner]) { @animals.clear() }
+  if clauses.may_name_an_animal(words[..joiner]) { @subject.animals.clear() }
 
   (others, last) = lists.items_in(words)
 
@@ -430,22 +461,22 @@ fn Reader.read_subject(edit self, words: [Text], verb: Text = "") {
   content = content_of(part)
 
   // In "a cat and a dog with spots", only the dog has them.
-  is_alone = not @is_plural and (verb == "with" or link_of(verb) == :which)
-  if not others.is_empty() and not is_alone and not @animals.is_empty() {
+  is_alone = not @subject.is_plural and (verb == "with" or link_of(verb) == :which)
+  if not others.is_empty() and not is_alone and not @subject.animals.is_empty() {
     var animals = List<Text>()
     for item in others + [last] {
       own = content_of(@read_owner(item))
-      if not own.is_empty() and own != content { @is_muddled = true }
-      animals.extend(@animals)
+      if not own.is_empty() and own != content { @clause.is_muddled = true }
+      animals.extend(@subject.animals)
     }
 
-    @animals = animals
-    @is_plural = true
+    @subject.animals = animals
+    @subject.is_plural = true
   }
 
   // "Its ears and tail" doesn't end in an animal.
-  if joiner > 0 and @animals.any(is_known_part) { @is_muddled = true }
-  if not content.is_empty() { @topic = @split_noun(content, piece: part) }
+  if joiner > 0 and @subject.animals.any(is_known_part) { @clause.is_muddled = true }
+  if not content.is_empty() { @statement.topic = @split_noun(content, piece: part) }
 }
 
 // Reads who one item of a subject is about, and returns the words for its part, if it has any.
@@ -476,19 +507,22 @@ fn Reader.read_holder(edit self, item: [Text]) -> List<Text> {
 }
 
 fn Reader.read_pronoun(edit self, pronoun: Text) {
-  if pronoun == "their" { @parts = none }
-  if pronoun == "they" and @parts is some(parts) { @topic = parts }
-  @is_plural = pronoun is "they" | "their"
-  if not @is_plural { @animals = copy @animals.last_items(1) }
+  if pronoun == "their" { @subject.parts = none }
+  if pronoun == "they" and @subject.parts is some(parts) { @statement.topic = parts }
+  @subject.is_plural = pronoun is "they" | "their"
+  if not @subject.is_plural { @subject.animals = copy @subject.animals.last_items(1) }
 }
 
 fn Reader.read_name(edit self, words: [Text]) {
-  @parts = none
-  @animals = if animal_named(words) is some(animal) { [animal] } else { [] }
-  @is_plural = content_of(words).last() is some(noun)
+  @subject.parts = none
+  @subject.animals = if animal_named(words) is some(animal) { [animal] } else { [] }
+  @subject.is_plural = content_of(words).last() is some(noun)
     and (english.is_plural(noun)
-      or (english.is_own_plural(noun) and not @sounds_singular and words[0] is not "a" | "an"))
-  @has_name = not @animals.is_empty() and (@is_plural or words.any(is_article))
+      or (english.is_own_plural(noun)
+        and not @clause.sounds_singular
+        and words[0] is not "a" | "an"))
+  @clause.has_name =
+    not @subject.animals.is_empty() and (@subject.is_plural or words.any(is_article))
 }
 
 // Reads "a big flibber", or "a cat and a dog".
@@ -498,10 +532,10 @@ fn Reader.read_names(edit self, words: [Text]) {
     if name.is_empty() { continue }
     @read_label(name, needs_feature: false)
     @describe(phrases.body)
-    animals.extend(@animals)
+    animals.extend(@subject.animals)
   }
 
-  @animals = animals
+  @subject.animals = animals
 }
 
 // Reads a sentence with no verb, such as "the tiger's stripes" or "a tiny purple dragon".
@@ -511,7 +545,7 @@ fn Reader.read_label(edit self, words: [Text], needs_feature: Bool = true) {
 
   if find_owner(words) is not none {
     @read_subject(words)
-    if @topic != phrases.body { @note_part(@topic) }
+    if @statement.topic != phrases.body { @note_part(@statement.topic) }
     return
   }
 
@@ -531,27 +565,27 @@ fn Reader.read_features(edit self, piece: [Text]) {
   if words.has(signals.denied) { return @skip_denial() }
   if words.first() == "to" { _ = words.remove(0) }
   if signals.is_joined(words.first() else "") { return }
-  if words.first() is some(first) and (@verb == :can or is_verb_form(first)) {
+  if words.first() is some(first) and (@statement.verb == :can or is_verb_form(first)) {
     if not is_verb_form(first) and @is_another_object(piece, first) { return }
-    @is_listing_objects = words.size > 1 and @has_objects(plain_verb(first))
+    @statement.is_listing_objects = words.size > 1 and @has_objects(plain_verb(first))
     @describe(phrases.body)
     phrase = knack_in(piece[piece.find(first) else panic("it came from the piece")..])
-    @follows_an_object = words.size > 1 and phrase.way() is none
-    if @is_negated
-        and not @only_asks
+    @statement.follows_an_object = words.size > 1 and phrase.way() is none
+    if @statement.is_negated
+        and not @clause.only_asks
         and plain_verb(first) == "like"
         and phrase.way() is some(way) {
       return @ask(phrases.knack(Way { ..way, kind: :hate }.as_knack()), is_missing: false)
     }
 
-    start = @questions.size
+    start = @found.questions.size
     @note(phrase)
-    @deed = Deed { start, end: @questions.size }
+    @statement.deed = Deed { start, end: @found.questions.size }
     return
   }
 
   // Where an animal is, what it's like and what it's doing aren't features.
-  if @verb == :being
+  if @statement.verb == :being
       and words.first() is some(first)
       and (is_doing(first) or (first != "as" and is_among(first, prepositions))) {
     return
@@ -575,12 +609,12 @@ fn Reader.read_features(edit self, piece: [Text]) {
       if is_same { @part_last_named() else return } else { @split_noun(words, piece) },
       rival,
     )
-  } else if @verb == :being and not words.any(is_known_part) {
+  } else if @statement.verb == :being and not words.any(is_known_part) {
     @adjectives.append(looks_among(words, piece))
-    @describe(@topic)
+    @describe(@statement.topic)
   } else if words.all(is_adjective) {
     @adjectives.append(words)
-    if @topic != phrases.body { @describe(@topic) }
+    if @statement.topic != phrases.body { @describe(@statement.topic) }
   } else {
     @note_part(@split_noun(words, piece))
   }
@@ -588,30 +622,30 @@ fn Reader.read_features(edit self, piece: [Text]) {
 
 // After any verb, "balls" and "a ball" are. `first` is the first word of the piece that counts.
 fn Reader.is_another_object(self, piece: [Text], first: Text) -> Bool {
-  @is_listing_objects
-    or (@follows_an_object
+  @statement.is_listing_objects
+    or (@statement.follows_an_object
       and (english.is_plural(first)
         or piece.first_items(1).any(word => is_among(word, determiners))))
 }
 
 fn Reader.has_objects(self, verb: Text) -> Bool {
   is_among(verb, verbs_with_objects)
-    or (not @says_able and is_among(verb, verbs_with_objects_unless_able))
+    or (not @clause.says_able and is_among(verb, verbs_with_objects_unless_able))
 }
 
 // A wish is understood, so "it" is still the animal, unless the wish is a person's.
 fn Reader.read_wish(edit self) {
   @describe(phrases.body)
-  @has_feature = true
-  @is_negated = false
-  @animals.retain(animal => not is_about_asking(animal))
+  @clause.has_feature = true
+  @statement.is_negated = false
+  @subject.animals.retain(animal => not is_about_asking(animal))
 }
 
 // Unless the clause has a feature too, it isn't understood, and "it" is then nobody.
 fn Reader.skip_denial(edit self) {
   @describe(phrases.body)
-  @has_name = false
-  @is_negated = false
+  @clause.has_name = false
+  @statement.is_negated = false
 }
 
 // Leaves the lion out of "the head of a lion", the gold out of "horns of gold", and the coat out of
@@ -646,19 +680,22 @@ fn looks_among(words: [Text], piece: [Text]) -> List<Text> {
 fn Reader.note_part(edit self, take part: Phrase) {
   if @adjectives.is_empty() { @note(part) }
   @describe(part)
-  @last_part = part
+  @statement.last_part = part
 }
 
 fn Reader.part_last_named(self) -> Phrase? {
-  asked = @questions.last_where(said => said.phrase.form is not :whole | :knack) else return @parts
+  asked = @found.questions.last_where(said => said.phrase.form is not :whole | :knack)
+    else return @subject.parts
   asked.phrase.bare()
 }
 
 // The plain part is won, and its looks are then the winner's.
 fn Reader.note_prize(edit self, take part: Phrase, rival: Rival) {
-  if rival.verb == :lost { @parts = none }
-  is_alone = @animals.all(animal => aliases.are_one_animal(animal, rival.animal))
-  if @only_asks or @is_negated or is_alone { return @note_uncontested(part, rival.verb) }
+  if rival.verb == :lost { @subject.parts = none }
+  is_alone = @subject.animals.all(animal => aliases.are_one_animal(animal, rival.animal))
+  if @clause.only_asks or @statement.is_negated or is_alone {
+    return @note_uncontested(part, rival.verb)
+  }
 
   @rival = rival
   if not @adjectives.is_empty() { @note(part) }
@@ -668,8 +705,8 @@ fn Reader.note_prize(edit self, take part: Phrase, rival: Rival) {
 
 // Reads the words as if they named no other animal.
 fn Reader.note_uncontested(edit self, take part: Phrase, verb: ContestVerb) {
-  if verb == :got or @only_asks { return @note_part(part) }
-  if verb == :lost and not @is_negated and @adjectives.is_empty() {
+  if verb == :got or @clause.only_asks { return @note_part(part) }
+  if verb == :lost and not @statement.is_negated and @adjectives.is_empty() {
     @ask(part.bare(), is_missing: true)
   }
 
@@ -725,12 +762,21 @@ fn Reader.split_noun(edit self, words: [Text], piece: [Text]) -> Phrase {
     or piece.any(word => is_among(word, vague_counts))
   is_one_each = vocabulary.is_one_each(english.singular(words[end - 1]))
   part = phrases.part(
-    if @is_plural and is_one_each and not is_counted { english.singular(noun) } else { noun }
+    if @subject.is_plural and is_one_each and not is_counted {
+      english.singular(noun)
+    } else {
+      noun
+    }
   )
 
   // If "they" are parts already, there's still only one animal.
-  is_of_one = not @is_plural or @parts is not none
-  @parts = if part.form == :many and is_of_one and not @is_negated { part } else { none }
+  is_of_one = not @subject.is_plural or @subject.parts is not none
+  @subject.parts = if part.form == :many and is_of_one and not @statement.is_negated {
+    part
+  } else {
+    none
+  }
+
   part
 }
 
@@ -751,9 +797,9 @@ fn Reader.describe(edit self, take part: Phrase) {
     for at, word in run {
       is_shade = vocabulary.is_shade(word) and at + 1 < run.size
       if part.form == :whole and phrases.lack_meant_by(word) is some(lacked) {
-        @ask(lacked, is_missing: not @is_negated)
+        @ask(lacked, is_missing: not @statement.is_negated)
       } else if word is "missing" | "gone" | "lost" {
-        if part.form != :whole { @ask(part.bare(), is_missing: not @is_negated) }
+        if part.form != :whole { @ask(part.bare(), is_missing: not @statement.is_negated) }
       } else if not is_shade {
         @note(part.described_as(word))
       }
@@ -763,34 +809,38 @@ fn Reader.describe(edit self, take part: Phrase) {
 
 // "Not pink" isn't a feature, and needs no tale. Nor does what only one part lacks.
 fn Reader.note(edit self, phrase: Phrase) {
-  @has_feature = true
-  is_of_part = @verb == :has and (@is_within_part or @topic != phrases.body)
-  if @is_negated and (is_of_part or (phrase.look != "" and not @only_asks)) { return }
-  @ask(phrase, is_missing: @is_negated and phrase.look == "")
+  @clause.has_feature = true
+  is_of_part =
+    @statement.verb == :has and (@statement.is_within_part or @statement.topic != phrases.body)
+  if @statement.is_negated and (is_of_part or (phrase.look != "" and not @clause.only_asks)) {
+    return
+  }
+
+  @ask(phrase, is_missing: @statement.is_negated and phrase.look == "")
 }
 
 fn Reader.ask(edit self, phrase: Phrase, is_missing: Bool) {
   require not is_missing or phrase.look == ""
 
-  @has_feature = true
-  if @deed is some(deed)
+  @clause.has_feature = true
+  if @statement.deed is some(deed)
       and deed.has_with
       and not is_missing
       and phrase.form is not :whole | :knack {
     for at in deed.start..deed.end {
-      edit knack = @questions.get(at) else panic("no question is dropped within a sentence")
+      edit knack = @found.questions.get(at) else panic("no question is dropped within a sentence")
       knack.done_with.push(phrase)
     }
   }
 
-  for animal in @animals {
+  for animal in @subject.animals {
     rival = @rival else {
-      @questions.push(Question { animal, phrase, is_missing })
+      @found.questions.push(Question { animal, phrase, is_missing })
       continue
     }
 
     if is_missing or aliases.are_one_animal(animal, rival.animal) { continue }
-    @questions.push(
+    @found.questions.push(
       if rival.verb == :lost {
         Question { animal: rival.animal, phrase, loser: animal }
       } else {

@@ -60,14 +60,14 @@ pub fn reading_of(
   reader = line.read()
 
   Reading {
-    questions: with_capitals(with_contests_first(reader.questions), line.spelling),
-    yes_or_no: with_capitals(reader.yes_or_no, line.spelling),
+    questions: with_capitals(with_contests_first(reader.found.questions), line.spelling),
+    yes_or_no: with_capitals(reader.found.yes_or_no, line.spelling),
     as_once_read: with_likings_as_knacks(line),
-    doubts: reader.doubts,
-    whereabouts: reader.whereabouts,
-    introduced: reader.introduced,
-    animals: reader.animals,
-    parts: reader.parts,
+    doubts: reader.found.doubts,
+    whereabouts: reader.found.whereabouts,
+    introduced: reader.found.introduced,
+    animals: reader.subject.animals,
+    parts: reader.subject.parts,
   }
 }
 
@@ -110,7 +110,7 @@ pub fn Line.read(self, skips_wishes: Bool = false) -> Reader {
   for sentence in @sentences {
     // 5. "Won the pig's wings" becomes "got its wings from [won:pig]". It finds a loss by the "has
     // no" of step 4, and leaves a contest that's wished for to step 7.
-    var words = contests.with_rivals(sentence, @animals, it: reader.animals.last())
+    var words = contests.with_rivals(sentence, @animals, it: reader.subject.animals.last())
     if not skips_wishes {
       // 6. "Its favourite food is pizza" becomes "it loves pizza". That may be "it loves to dig",
       // so this comes before step 7.
@@ -192,7 +192,7 @@ pub fn needs_the_book(line: Str) -> Bool {
 fn Line.count_as_animals(edit self, in_the_book: [Text]) {
   if not @sentences.any(words => contests.may_need_the_book(words)) { return }
   @animals = Names.of_animals(in_the_book)
-  asked = @read().questions
+  asked = @read().found.questions
   losers = asked.filter_map(question => question.loser)
   @animals = Names.of_animals(in_the_book + asked.map(question => question.animal) + losers)
 }
@@ -209,7 +209,7 @@ fn with_capitals(questions: [Question], spelling: Typed) -> List<Question> {
 
 fn with_likings_as_knacks(line: Line) -> List<Question> {
   if not line.sentences.any(words => wishes.has_any(words)) { return [] }
-  questions = line.read(skips_wishes: true).questions
+  questions = line.read(skips_wishes: true).found.questions
   has_one = questions.any(asked => not asked.is_missing and asked.phrase.liked() is not none)
   if has_one { questions } else { [] }
 }
