@@ -3,12 +3,11 @@ import ./book
 import ./features/phrases { Phrase }
 import ./mythology { Feature, Mythology, Tale, growth_adds_up }
 import ./names/aliases
+import ./names/animal_names
 import ./reading/reading { Reading }
-import ./reading/sentences
 import ./standing
 import ./telling/teller { Question, are_opposed, replaces_nobody }
 import ./words/english { the }
-import ./words/vocabulary
 
 part proofs/conversation
 
@@ -91,7 +90,7 @@ pub fn respond(edit mythology: Mythology, heard: Reading) -> Text {
   }
 
   for animal in heard.whereabouts {
-    parts.push_unique(standing.whereabouts(mythology, aliases.animal_as_told(mythology, animal)))
+    parts.push_unique(standing.whereabouts(mythology, animal_names.as_told(mythology, animal)))
   }
 
   for doubt in aliases.as_told(mythology, heard.doubts) {

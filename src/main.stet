@@ -5,7 +5,7 @@ import cli
 import io
 import ./book
 import ./conversation { Conversation }
-import ./names/aliases
+import ./names/animal_names
 import ./shelf
 
 // Tells how any animal came to be the way it is. Type a question on each line, or "help".
@@ -29,7 +29,7 @@ fn talk(path: Path) {
       :book => book.collection(shelf.load(path))
       :contents(animal) => {
         mythology = shelf.load(path)
-        book.contents(mythology, animal.map(name => aliases.animal_as_told(mythology, name)))
+        book.contents(mythology, animal.map(name => animal_names.as_told(mythology, name)))
       }
       :help => conversation.help
       :unclear => conversation.puzzled

@@ -1,7 +1,5 @@
 // Finds the other animals' parts that a knack names, as "bite the cat's tail" does.
 import /src/mythology { Feature }
-import /src/reading/lists
-import /src/reading/sentences
 import /src/words/english { is_plural }
 import /src/words/grammar { is_a_preposition, is_article, is_verb_form }
 import /src/words/nouns { find_owner, without_keepers }

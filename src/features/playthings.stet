@@ -1,7 +1,6 @@
 // Reads back what a knack is done with, such as the gills of "breathe with gills". Nobody can tell
 // whether that's a part, so the knack takes it as if it were, and no answer says that it is.
 import /src/mythology { Feature }
-import /src/reading/reading
 import /src/words/english
 import /src/words/grammar { content_of, is_a_preposition }
 import /src/words/vocabulary { is_known_part, is_look }

@@ -2,11 +2,6 @@
 // back from those. So a knack that an earlier version saved is a way of life just as a new one is.
 import /src/mythology { Feature }
 import /src/names/capitals { Capitals }
-import /src/reading/lists
-import /src/reading/reading
-import /src/reading/sentences
-import /src/reading/steps/modifiers
-import /src/reading/steps/with_phrases
 import /src/words/english { the }
 import /src/words/grammar { determiners, is_a_preposition, is_article, is_its }
 import /src/words/nouns { animal_named, find_owner, without_keepers }

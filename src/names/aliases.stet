@@ -6,38 +6,17 @@ import /src/features/ways { Owned, Way }
 import /src/mythology { Feature, Mythology, Tale }
 import /src/reading/reading { Reading }
 import /src/telling/lives
-import /src/telling/lore/losses
 import /src/telling/teller { Question }
 import /src/words/english
-import /src/words/grammar { content_of }
-import /src/words/nouns { animal_named }
-import /src/words/vocabulary { Knack, Part }
+import ./animal_names { AnimalNames }
 import ./capitals { Capitals }
-
-// The names that are in use, by what they mean.
-pub type Names { by_meaning: Map<Text, List<Text>> = Map() }
-
-pub fn Names.of_animals(animals: [Text]) -> Names {
-  var names = Names {}
-  for animal in animals { names.add(animal_meant_by(animal), animal) }
-  names
-}
-
-fn Names.add(edit self, meaning: Str, name: Str) {
-  @by_meaning.get_or_insert(meaning, []).push_unique(name)
-}
-
-// A name is only new if no other has its meaning. An older file may have several for one meaning,
-// and then each keeps its own tales. `usual` is what a new one is called.
-fn Names.settle(edit self, meaning: Str, name: Str, usual: Str) -> Text {
-  names = @by_meaning.get_or_insert(meaning, [usual])
-  if names.has(name) { return name }
-  if names.has(usual) { usual } else { names.min() else panic("a meaning has a name") }
-}
+import ./names { Names }
 
 pub fn as_told(mythology: Mythology, questions: [Question]) -> List<Question> {
   if questions.is_empty() { return [] }
-  var animals = animals_in(mythology), stems = stems_in(mythology), told = List<Question>()
+  var animals = AnimalNames(mythology.animals())
+  var stems = stems_in(mythology)
+  var told = List<Question>()
   has_bodies = mythology.tales.any(tale => tale.story.phrase.noun == "bodies")
   (likings, spellings) = (likings_in(mythology), spellings_in(mythology, questions))
   for question in questions {
@@ -66,8 +45,8 @@ pub fn as_told(mythology: Mythology, questions: [Question]) -> List<Question> {
   // By now the names are those of the whole line, as well as the book's.
   for edit question in told {
     needs = question.phrase.needs(question.animal)
-    borrowed = animals.other_owners(needs, question.animal)
-    question.renamed_needs = borrowed + stems.other_stems(needs + borrowed)
+    borrowed = other_owners(edit animals, needs, question.animal)
+    question.renamed_needs = borrowed + other_stems(stems, needs + borrowed)
   }
 
   told
@@ -77,30 +56,30 @@ pub fn as_told(mythology: Mythology, questions: [Question]) -> List<Question> {
 pub fn by_every_name(mythology: Mythology, phrase: Phrase, animal: Str) -> List<Feature> {
   var features = [phrase.of(animal)] + phrase.needs(animal)
   if phrase.names_an_owner() {
-    var animals = animals_in(mythology)
-    features.append(animals.other_owners(features, animal))
+    var animals = AnimalNames(mythology.animals())
+    features.append(other_owners(edit animals, features, animal))
   }
 
   features + other_names(mythology, features)
 }
 
 // A knack keeps the child's words, so to bite "the kitty's tail" takes the Cat's tail as well.
-fn Names.other_owners(edit self, needs: [Feature], doer: Str) -> List<Feature> {
+fn other_owners(edit animals: AnimalNames, needs: [Feature], doer: Str) -> List<Feature> {
   var found = List<Feature>()
   for need in needs {
     if need.animal == doer { continue }
-    owner = @settle(animal_meant_by(need.animal), need.animal, usual_name(need.animal))
+    owner = animals.settle(need.animal)
     if owner != need.animal { found.push(Feature { ..need, animal: owner }) }
   }
 
   found
 }
 
-fn Names.other_stems(self, features: [Feature]) -> List<Feature> {
+fn other_stems(stems: Names, features: [Feature]) -> List<Feature> {
   var found = List<Feature>()
   for feature in features {
     if is_an_ability(feature) { continue }
-    for stem in @by_meaning.get(stem_meant_by(feature)) else continue {
+    for stem in stems.of(stem_meant_by(feature)) {
       if stem != feature.stem { found.push(Feature { ..feature, stem }) }
     }
   }
@@ -111,36 +90,35 @@ fn Names.other_stems(self, features: [Feature]) -> List<Feature> {
 // `line` is what has been asked so far.
 fn name_as_told(
   question: Question,
-  edit animals: Names,
+  edit animals: AnimalNames,
   mythology: Mythology,
   line: [Question],
 ) -> Text {
-  meaning = animal_meant_by(question.animal)
-  name = animals.settle(meaning, question.animal, usual_name(question.animal))
-  names = animals.by_meaning.get(meaning) else panic("it was just settled")
+  name = animals.settle(question.animal)
+  names = animals.of(question.animal)
   if names.size == 1 { return name }
   first_with_a_tale([name] + names, question, mythology, line) else name
 }
 
 // To the Cat itself, "the kitty's tail" is "its tail".
-fn with_owner_as_told(phrase: Phrase, hero: Str, edit animals: Names) -> Phrase? {
+fn with_owner_as_told(phrase: Phrase, hero: Str, edit animals: AnimalNames) -> Phrase? {
   claim if result is some(renamed) { renamed.look == "" }
 
   way = try phrase.way()
   Owned { owner: some(name), noun } = try way.part else return none
-  told = animals.settle(animal_meant_by(name), name, usual_name(name))
+  told = animals.settle(name)
   part = Owned { owner: if told == hero { none } else { told }, noun }
   way.capitals.given_to(phrases.knack(Way { ..way, part }.as_knack()))
 }
 
 // To play with the kitty's tail is to play with the Cat's. Whoever an animal lives with keeps the
 // name that earlier versions saved.
-fn with_lender_as_told(phrase: Phrase, edit animals: Names) -> Phrase? {
+fn with_lender_as_told(phrase: Phrase, edit animals: AnimalNames) -> Phrase? {
   claim if result is some(renamed) { renamed.look == "" }
 
   part = try playthings.borrowed_by(phrase)
   if phrase.noun.starts_with("live ") { return none }
-  owner = animals.settle(animal_meant_by(part.owner), part.owner, usual_name(part.owner))
+  owner = animals.settle(part.owner)
   if phrase.noun.ends_with(" {owner}'s {part.noun}") { return none }  // "my sister's dolls"
   playthings.with_owner(phrase, Borrowed { ..part, owner })
 }
@@ -195,9 +173,8 @@ fn with_stem_as_told(
   var stem = stems.settle(meaning, typed, usual)
 
   // An older file may have an origin in one wording, and its loss in another.
-  if stems.by_meaning.get(meaning) is some(all)
-      and all.size > 1
-      and (phrase.form != :knack or phrase.way() is not none) {
+  all = stems.of(meaning)
+  if all.size > 1 and (phrase.form != :knack or phrase.way() is not none) {
     stem = stem_with_a_tale([stem] + all, question, mythology, line) else stem
   }
 
@@ -242,9 +219,9 @@ pub fn other_names(mythology: Mythology, features: [Feature]) -> List<Feature> {
     }
   }
 
-  var names = Names {}
+  var names = Names()
   for part in recorded { names.add(stem_meant_by(part), part.stem) }
-  names.other_stems(parts)
+  other_stems(names, parts)
 }
 
 fn is_a_part_of(owners: Set<Text>, feature: Feature) -> Bool {
@@ -365,56 +342,11 @@ fn as_told_of_a_move(mythology: Mythology, question: Question) -> Question? {
   }
 }
 
-pub fn animal_as_told(mythology: Mythology, name: Str) -> Text {
-  var animals = animals_in(mythology)
-  animals.settle(animal_meant_by(name), name, usual_name(name))
-}
-
-// If a way of life's thing is an animal that the teller knows, or that the book or the line has,
-// returns what the tales call it.
-pub fn animal_in(way: Way, mythology: Mythology, line: [Question]) -> Text? {
-  var animals = animals_in(mythology)
-  for question in line {
-    animals.add(animal_meant_by(question.animal), question.animal)
-  }
-
-  name = try animals.known_in(way.first_noun())
-  animals.settle(animal_meant_by(name), name, usual_name(name))
-}
-
-// Returns the name in the words, if it's one of these animals or one that the teller knows. "Big
-// dogs" are the Dog, unless there's a Big Dog.
-pub fn Names.known_in(self, noun: [Text]) -> Text? {
-  var words = noun
-  while animal_named(words) is some(name) {
-    meaning = animal_meant_by(name)
-    if @by_meaning.has(meaning) or known_animals.has(meaning) { return name }
-    if not (vocabulary.is_look(words[0]) or content_of(words[..1]).is_empty()) { break }
-    words = words[1..]
-  }
-
-  none
-}
-
-const known_animals: Set<Text> = Set.of(
-  (english.words_of(vocabulary.common_animals) + teller.tricksters + rivals()).map(
-    name => animal_meant_by(name)
-  )
-)
-
-fn rivals() -> List<Text> {
-  stems =
-    Part.all.map(part => "{part.name}") + Knack.all.map(knack => "to {knack.name}") + ["to swim"]
-  stems.flat_map(stem => losses.rivals_for(stem).without + losses.rivals_for(stem).owners)
-}
-
-pub fn are_one_animal(a: Str, b: Str) -> Bool { animal_meant_by(a) == animal_meant_by(b) }
-
 pub fn are_one_part(a: Str, b: Str) -> Bool { part_meant_by(a) == part_meant_by(b) }
 
 // Whether two features are one, whichever names they go by.
 pub fn mean_the_same(a: Feature, b: Feature) -> Bool {
-  are_one_animal(a.animal, b.animal)
+  animal_names.are_one_animal(a.animal, b.animal)
     and stem_meant_by(a) == stem_meant_by(Feature { ..b, animal: a.animal })
     and a.look == b.look
 }
@@ -425,37 +357,8 @@ pub fn has_same(features: [Feature], feature: Feature) -> Bool {
   features.has(feature) or features.any(other => mean_the_same(other, feature))
 }
 
-// Leaves out each animal that the book or the line has by another name, as it may have the Ladybird
-// as the Ladybug. To bring one in unasked would make two animals of it.
-pub fn without_renamed(animals: [Text], mythology: Mythology, line: [Question]) -> List<Text> {
-  if animals.is_empty() { return [] }
-  var names = Set<Text>()
-  for tale in mythology.tales {
-    if may_be_an_alias(tale.story.hero) { names.add(tale.story.hero) }
-    if may_be_an_alias(tale.story.culprit) { names.add(tale.story.culprit) }
-  }
-
-  for question in line {
-    if may_be_an_alias(question.animal) { names.add(question.animal) }
-  }
-
-  renamed = Set.of(names.filter(name => not animals.has(name)).map(name => animal_meant_by(name)))
-  animals.filter(animal => not renamed.has(animal_meant_by(animal)))
-}
-
-// A quick test, since each contest looks through every name.
-fn may_be_an_alias(name: Str) -> Bool {
-  name.has('-')
-    or name.has(' ')
-    or name.ends_with("ie")
-    or full_name(name) is not none
-    or pet_names.any(((pet, _)) => pet == name)
-}
-
-fn animals_in(mythology: Mythology) -> Names { Names.of_animals(mythology.animals()) }
-
 fn stems_in(mythology: Mythology) -> Names {
-  var names = Names {}
+  var names = Names()
   for tale in mythology.tales {
     for changed in [tale.event.gained, tale.event.lost] {
       // A move's phrase is only of the new home. The old one is named by its own origin.
@@ -467,78 +370,6 @@ fn stems_in(mythology: Mythology) -> Names {
   }
 
   names
-}
-
-table full_name(word: Str) -> Str? {
-  "hippo"   => "hippopotamus"
-  "rhino"   => "rhinoceros"
-  "chimp"   => "chimpanzee"
-  "ladybug" => "ladybird"
-  "trex"    => "t rex"
-  else      => none
-}
-
-const pet_names: List<(Text, Text)> = [
-  ("bunny rabbit", "rabbit"),
-  ("bunny", "rabbit"),
-  ("doggy", "dog"),
-  ("kitty cat", "cat"),
-  ("kitty", "cat"),
-  ("pussy cat", "cat"),
-  ("pussycat", "cat"),
-  ("piggy", "pig"),
-]
-
-// What a new animal is called. A "bird-of-paradise" keeps its hyphens, as it would lose its "of".
-fn usual_name(name: Str) -> Text {
-  meaning = animal_meant_by(name)
-  if pet_names.any(((_, usual)) => usual == meaning) { return meaning }
-  words = english.words_of(name.replace("-", " "))
-  if content_of(words) == words { words.join(" ") } else { name }
-}
-
-// A plural doesn't show which of these endings its singular has. "Flibbies" may be a flibbie's or
-// a flibby's, and "zonkus" may be one animal or several.
-const same_endings: List<(Text, Text)> = [
-  ("ie", "y"),
-  ("oe", "o"),
-  ("use", "u"),
-  ("us", "u"),
-  ("che", "ch"),
-  ("she", "sh"),
-  ("xe", "x"),
-  ("sse", "ss"),
-  ("zze", "zz"),
-]
-
-fn animal_meant_by(name: Str) -> Text {
-  spaced = if name.has('-') { without_hyphens(name) } else { "{name}" }
-  full = with_same_ending(spaced.words().map(word => "{full_name(word) else word}").join(" "))
-  for (pet, usual) in pet_names {
-    if full.strip_suffix(pet) is some(start) and (start == "" or start.ends_with(" ")) {
-      return "{start}{usual}"
-    }
-  }
-
-  full
-}
-
-fn with_same_ending(name: Str) -> Text {
-  for (ending, same) in same_endings {
-    if name.strip_suffix(ending) is some(start) { return "{start}{same}" }
-  }
-
-  name
-}
-
-// Returns the name as it would have been read with spaces.
-fn without_hyphens(name: Str) -> Text {
-  var words = content_of(english.words_of(name.replace("-", " ")))
-  last = words.pop() else return name
-
-  // An earlier version saved "snow-geese" as it was, and took the s off "praying-mantis".
-  whole = if last.size > 3 and not last.ends_with("s") { english.singular("{last}s") } else { last }
-  (words + [english.singular(whole)]).join(" ")
 }
 
 fn meaning_of(feature: Feature, phrase: Phrase) -> Text {
@@ -585,7 +416,11 @@ fn thing_meant_by(way: Way) -> Text {
     .replace("-", " ")
     .words()
     .filter(word => word is not "a" | "an" | "the")
-    .map(word => animal_meant_by(phrases.stem_of(singular_thing(word) else word.trim_suffix("'s"))))
+    .map(
+      word => animal_names.animal_meant_by(
+        phrases.stem_of(singular_thing(word) else word.trim_suffix("'s"))
+      )
+    )
 
   // A "bunny rabbit" has become a "rabbit rabbit".
   words.chunks_by(word => word).map(same => same[0]).join(" ")

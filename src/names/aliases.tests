@@ -1,4 +1,4 @@
-// Asks about one part by several names.
+// Asks about one part by several wordings.
 import random { Rng }
 import /src/book
 import /src/talks { Talk, after, reopened }
@@ -19,20 +19,20 @@ test "the bear doesn't lose its back feet twice" {
   expect talk.titles().sorted() == [won, "How the Zorb Lost Its Back Paws"]
 }
 
-const names: List<Text> = ["back feet", "back paws", "back foot", "back paw"]
+const wordings: List<Text> = ["back feet", "back paws", "back foot", "back paw"]
 const animals: List<Text> = ["bear", "wug", "zorb", "pig", "yak"]
 
 // A reader knows that they're all one part.
 fn plainly(text: Str) -> Text {
   var plain = text.lower_ascii()
-  for name in names { plain = plain.replace(name, "hindfeet") }
+  for name in wordings { plain = plain.replace(name, "hindfeet") }
   plain
 }
 
 fn random_sentence(edit rng: Rng) -> Text {
   var cast = copy animals
   rng.shuffle(edit cast)
-  (one, other, name) = (cast[0], cast[1], names[rng.below(names.size)])
+  (one, other, name) = (cast[0], cast[1], wordings[rng.below(wordings.size)])
   match rng.below(12) {
     0 => "The {one} has its {name}"
     1 => "The {one} has its big {name}"
@@ -81,7 +81,7 @@ fn shows(sentence: Str, animal: Str) -> Bool {
 }
 
 // An earlier version saved the one, and printed the other as its book. The Flea comes to the Bear's
-// back feet too late, and the Pig, the Zorb and the Yak have the part under different names.
+// back feet too late, and the Pig, the Zorb and the Yak have the part under different wordings.
 const back_feet: [u8] = embed "../golden/back-feet.json"
 const back_feet_book: [u8] = embed "../golden/back-feet.txt"
 
@@ -109,7 +109,7 @@ test "by any of its names, a part is got once, lost once and only used between" 
       and uses.all(at => saved.has(titles[at]) or origin < at < loss)
     expect (animal, titles, is_in_order) == (animal, titles, true)
 
-    for name in names {
+    for name in wordings {
       answer = talk.say("Does the {animal} have its {name}?")
       if titles.get(loss) is some(title) {
         expect answer.ends_with(" any more, as you can read in \"{title}\".")
@@ -124,12 +124,12 @@ test "by any of its names, a part is got once, lost once and only used between" 
 
 test "a part is won between two animals that have it under different names" {
   var talk = reopened(back_feet)
-  name = each(names)
+  name = each(wordings)
   won = "How the Zorb Won the Pig's {english.title_case(name)}"
   reply = talk.say("The zorb won the pig's {name}")
   expect reply.starts_with("{won} -") and reply.ends_with(`"How the Zorb Lost Its Back Feet".)`)
   told = talk.titles()
-  for other in names {
+  for other in wordings {
     for line in ["The zorb won the pig's _", "The zorb has its _", "The pig has no _"] {
       expect talk.say(line.replace("_", other)) == reply
     }

@@ -2,8 +2,6 @@
 // apart in it, so capitals only change how a home is shown, and which words in a list are homes.
 import unicode
 import /src/features/phrases { Phrase }
-import /src/features/ways
-import /src/reading/reading
 import /src/reading/sentences
 import /src/words/english
 import /src/words/grammar { determiners, is_a_preposition, link_of }

@@ -9,7 +9,6 @@ import ./sentences
 import ./steps/favourite_animals
 import ./steps/inversions
 import ./steps/namings
-import ./steps/verbs
 
 // An introduction goes on to say something, as in "a flibber with wings", and a name doesn't.
 pub type Kind = statement | question | yes_or_no | whereabouts | introduction | name | lead_up

@@ -7,9 +7,7 @@ import /src/words/grammar {
 import /src/words/nouns { find_owner }
 import /src/words/signals
 import /src/words/vocabulary { is_adjective, is_among, is_common_animal, is_known_part }
-import ./clauses
 import ./sentences
-import ./steps/verbs
 
 // The words of a name, with its article and its owner's "'s" but nothing else around it.
 fn name_in(words: [Text]) -> List<Text> {

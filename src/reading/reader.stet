@@ -1,13 +1,12 @@
 // Finds each feature in a clause, and whose it is, once the steps in reading.stet have reworded it.
 import /src/features/phrases { Phrase }
 import /src/features/ways { Way }
-import /src/names/aliases { Names }
-import /src/names/capitals { Typed }
+import /src/names/animal_names
 import /src/telling/teller { Question }
 import /src/words/english
 import /src/words/grammar {
-  Link, conjunctions, content_of, determiners, fillers, intensifiers, is_about_asking, is_article,
-  is_doing, is_its, is_verb_form, is_verb_link, link_of, negatives, prepositions, pronouns,
+  Link, content_of, determiners, fillers, intensifiers, is_about_asking, is_article, is_doing,
+  is_its, is_verb_form, is_verb_link, link_of, negatives, prepositions, pronouns,
 }
 import /src/words/nouns {
   animal_named, find_owner, is_muddle, is_only_a_part, names_two_things, without_keepers,
@@ -16,18 +15,7 @@ import /src/words/signals { ContestVerb, Rival }
 import /src/words/vocabulary { is_adjective, is_among, is_known_adjective, is_known_part }
 import ./clauses { Clause }
 import ./lists
-import ./sentences
-import ./steps/becomings
-import ./steps/contests
-import ./steps/favourite_animals
-import ./steps/favourite_things
 import ./steps/inversions
-import ./steps/modifiers
-import ./steps/namings
-import ./steps/thing_lists
-import ./steps/verbs
-import ./steps/wishes
-import ./steps/with_phrases
 
 part reader/pieces, reader/subjects, reader/features, reader/questions
 

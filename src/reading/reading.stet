@@ -3,7 +3,7 @@
 // only knows the words that the earlier ones leave, so that order matters. The made-up words among
 // them are listed in words/signals.stet.
 import /src/features/phrases { Phrase }
-import /src/names/aliases { Names }
+import /src/names/animal_names { AnimalNames }
 import /src/names/capitals { Typed }
 import /src/telling/teller { Question }
 import ./clauses { Clause }
@@ -100,7 +100,7 @@ pub data Line {
   spelling: Typed,
   start: Reader,
   // The names that count as animals after "got ... from" or "lost ... to".
-  animals: Names = Names.of_animals([]),
+  animals: AnimalNames = AnimalNames(),
 }
 
 // Steps 5 to 10 take a sentence at a time, since each may change who "it" is. Only an older book
@@ -191,10 +191,10 @@ pub fn needs_the_book(line: Str) -> Bool {
 // line they are.
 fn Line.count_as_animals(edit self, in_the_book: [Text]) {
   if not @sentences.any(words => contests.may_need_the_book(words)) { return }
-  @animals = Names.of_animals(in_the_book)
+  @animals = AnimalNames(in_the_book)
   asked = @read().found.questions
   losers = asked.filter_map(question => question.loser)
-  @animals = Names.of_animals(in_the_book + asked.map(question => question.animal) + losers)
+  @animals = AnimalNames(in_the_book + asked.map(question => question.animal) + losers)
 }
 
 // Any other tale of a part could leave no room for its contest.

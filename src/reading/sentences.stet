@@ -8,11 +8,6 @@ import /src/words/grammar {
 import /src/words/signals
 import /src/words/vocabulary { is_among }
 import ./lists
-import ./reading
-import ./steps/hedges
-import ./steps/lacks
-import ./steps/with_phrases
-import ./steps/wordings
 
 const lead_ins: List<Text> = [
   "please", "so", "and", "but", "then", "tell me", "tell us", "about", "what about", "imagine",

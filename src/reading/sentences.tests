@@ -1,4 +1,5 @@
 import ./clauses
+import ./reading
 
 fn statements(line: Str) -> List<Text> {
   reading.sentences_of(line)

@@ -1,14 +1,11 @@
 // Finds where a sentence comes back from words that give no tale, such as what an animal wants.
 import /src/words/english { is_plural }
 import /src/words/grammar {
-  conjunctions, content_of, determiners, first_link, is_its, is_little_word, is_sure_helping_verb,
-  is_verb_link, is_why_or_how, link_of, longest_subject, pronouns,
+  conjunctions, determiners, first_link, is_its, is_little_word, is_sure_helping_verb, is_verb_link,
+  is_why_or_how, link_of, longest_subject, pronouns,
 }
 import /src/words/nouns { is_only_a_part }
 import /src/words/vocabulary { is_among }
-import ./reading
-import ./sentences
-import ./steps/contests
 import ./steps/verbs
 
 pub data Tangent {

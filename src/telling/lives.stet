@@ -5,6 +5,7 @@ import /src/features/playthings
 import /src/features/ways { Way }
 import /src/mythology { Event, Feature, Mythology, Tale }
 import /src/names/aliases
+import /src/names/animal_names
 import ./teller { Question }
 
 // Returns the animal's way of life that the tale is about, if it's about one.
@@ -157,7 +158,7 @@ pub fn older_knacks_taking(mythology: Mythology, part: Feature) -> List<Feature>
     names_it = phrase.form == :knack
       and is_told_as_a_knack(tale)
       and not tale.event.used.has(part)
-      and (is_a_part or aliases.are_one_animal(hero, part.animal))
+      and (is_a_part or animal_names.are_one_animal(hero, part.animal))
       and (phrase.liked() is not none
         or phrase.names_an_owner()
         or playthings.thing_of(phrase) is not none)

@@ -10,6 +10,7 @@ import /src/mythology {
   a_simple_feature_can_be_gained,
 }
 import /src/names/aliases
+import /src/names/animal_names
 import /src/words/vocabulary { Cause }
 import ./instruments
 import ./lives { Turn }
@@ -271,7 +272,7 @@ fn rng_for(mythology: Mythology, question: Question) -> Rng {
 // Returns the other animal that a way of life is about, if there is one.
 fn named_culprit(mythology: Mythology, question: Question, alongside: [Question]) -> Text? {
   way = try question.phrase.way()
-  animal = try (way.part?.owner else aliases.animal_in(way, mythology, alongside))
+  animal = try (way.part?.owner else animal_names.animal_in(way, mythology, alongside))
   if animal == question.animal { none } else { animal }
 }
 
@@ -392,7 +393,7 @@ fn find_cast(
   rivals = losses.rivals_for(question.phrase.stem)
   if question.is_missing {
     // The winner can't be an animal that the child has just said lacks it too.
-    winners = aliases.without_renamed(rivals.owners, mythology, alongside).filter(other => {
+    winners = animal_names.without_renamed(rivals.owners, mythology, alongside).filter(other => {
       other != asked
         and not alongside.any(
           said => said.is_missing and said.feature() == question.phrase.of(other)
@@ -402,7 +403,7 @@ fn find_cast(
     return Cast { hero: asked, culprit: try rng.choice(winners) }
   }
 
-  losers = aliases.without_renamed(rivals.without, mythology, alongside).filter(other => {
+  losers = animal_names.without_renamed(rivals.without, mythology, alongside).filter(other => {
     other != asked and not is_spoken_for(question.phrase.of(other), mythology, alongside)
   })
 

@@ -1,5 +1,4 @@
 // What the teller knows about bodies. A word that isn't here still gets a tale, of a general kind.
-import /src/reading/steps/verbs
 import ./english
 import ./signals
 

@@ -16,7 +16,7 @@ fn Reader.part_last_named(self) -> Phrase? {
 // The plain part is won, and its looks are then the winner's.
 fn Reader.note_prize(edit self, take part: Phrase, rival: Rival) {
   if rival.verb == :lost { @subject.parts = none }
-  is_alone = @subject.animals.all(animal => aliases.are_one_animal(animal, rival.animal))
+  is_alone = @subject.animals.all(animal => animal_names.are_one_animal(animal, rival.animal))
   if @clause.only_asks or @statement.is_negated or is_alone {
     return @note_uncontested(part, rival.verb)
   }
@@ -96,7 +96,7 @@ fn Reader.ask(edit self, phrase: Phrase, is_missing: Bool) {
       continue
     }
 
-    if is_missing or aliases.are_one_animal(animal, rival.animal) { continue }
+    if is_missing or animal_names.are_one_animal(animal, rival.animal) { continue }
     @found.questions.push(
       if rival.verb == :lost {
         Question { animal: rival.animal, phrase, loser: animal }

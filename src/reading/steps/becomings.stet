@@ -1,8 +1,6 @@
 // Tells getting a look, as in "get so fast", from getting a part, as in "get wings".
 import /src/features/phrases
 import /src/reading/lists
-import /src/reading/reading
-import /src/reading/sentences
 import /src/words/english { is_plural }
 import /src/words/grammar {
   content_of, determiners, fillers, first_link, intensifiers, is_article, is_becoming, is_do,
@@ -10,7 +8,6 @@ import /src/words/grammar {
 }
 import /src/words/signals
 import /src/words/vocabulary { is_among, is_look }
-import ./verbs
 
 const getting = "get gets got gotten getting"
 const growing = "grow grows grew"

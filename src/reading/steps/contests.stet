@@ -1,11 +1,7 @@
 // Finds where a child says who won a part from whom. Each part that's won becomes "got its wings
 // from", and then one word that names the other animal, which only the reader opens again.
-import /src/features/ways
-import /src/names/aliases { Names }
-import /src/reading/clauses
+import /src/names/animal_names { AnimalNames }
 import /src/reading/lists
-import /src/reading/reading
-import /src/reading/sentences
 import /src/reading/tangents { Tangent }
 import /src/words/english { is_plural, singular }
 import /src/words/grammar {
@@ -41,7 +37,7 @@ pub fn may_need_the_book(sentence: [Text]) -> Bool {
 }
 
 // `told` are the animals that the book has, and `it` is the one last talked about.
-pub fn with_rivals(sentence: [Text], told: Names, it: Text?) -> List<Text> {
+pub fn with_rivals(sentence: [Text], told: AnimalNames, it: Text?) -> List<Text> {
   if sentence.first() == "which" { return sentence }  // "Which animal" is no name.
   var plain = List<Text>(), rest = sentence, is_able = false, last = copy it
   while rest.first() is some(word) {
@@ -87,7 +83,7 @@ fn Wording.after(self, before: [Text]) -> Wording {
 data Item { part: List<Text>, animal: Text? = none, awaits: Bool = false }
 
 // Rewords the list that follows the verb, if it has a contest, and returns what comes after it.
-fn Wording.reworded(self, words: [Text], told: Names, it: Text?) -> (List<Text>, [Text])? {
+fn Wording.reworded(self, words: [Text], told: AnimalNames, it: Text?) -> (List<Text>, [Text])? {
   from words
 
   var items = List<Item>(), rest = words, next = words, owner: Text? = none
@@ -123,7 +119,7 @@ fn Wording.item_at(
   self,
   words: [Text],
   edit owner: Text?,
-  told: Names,
+  told: AnimalNames,
   it: Text?,
   is_first: Bool,
 ) -> (Item, [Text])? {
@@ -267,7 +263,7 @@ fn Wording.animal_after(
   self,
   part: [Text],
   words: [Text],
-  told: Names,
+  told: AnimalNames,
   it: Text?,
 ) -> (Text, Size)? {
   claim if result is some((_, left)) { left <= words.size }

@@ -1,6 +1,4 @@
 // Reads "my pet is a dog" and "the zebra is my favourite", which only say which animal is meant.
-import /src/reading/reading
-import /src/reading/sentences
 import /src/words/english { is_plural, singular }
 import /src/words/grammar {
   content_of, fillers, first_link, is_article, is_doing, is_little_word, link_of, prepositions,

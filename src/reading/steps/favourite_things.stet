@@ -2,8 +2,6 @@
 // if it's an animal, is left for favourite_animals.stet to introduce. "Its biggest fear is mice" is
 // read in the same way.
 import /src/features/ways
-import /src/reading/clauses
-import /src/reading/reading
 import /src/reading/sentences
 import /src/reading/tangents { Tangent }
 import /src/words/english { is_plural, singular }
@@ -15,7 +13,6 @@ import /src/words/signals
 import /src/words/vocabulary { is_among, is_common_animal, is_known_look }
 import ./favourite_animals { is_favourite }
 import ./namings { is_possessive }
-import ./verbs
 import ./wishes { is_adverb }
 import ./with_verbs
 

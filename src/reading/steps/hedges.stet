@@ -1,16 +1,13 @@
 // Leaves out any losing or winning that's denied or only possible, as in "never lost its tail" or
 // "might win the pig's wings". It becomes one word, which the reader doesn't understand.
 import /src/reading/lists
-import /src/reading/reading
-import /src/reading/sentences
-import /src/reading/tangents { Tangent }
+import /src/reading/tangents
 import /src/words/grammar {
-  content_of, first_link, is_article, is_do, is_its, is_little_word, is_pronoun, is_verb_form,
-  is_verb_link, is_why_or_how, link_of, may_open_a_question, negatives, start_of_piece,
+  first_link, is_article, is_do, is_its, is_little_word, is_pronoun, is_verb_form, is_verb_link,
+  is_why_or_how, link_of, may_open_a_question, negatives, start_of_piece,
 }
 import /src/words/signals
 import /src/words/vocabulary { is_among }
-import ./contests
 import ./inversions
 import ./lacks
 import ./verbs

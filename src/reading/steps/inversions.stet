@@ -1,8 +1,5 @@
 // Finds where a yes-or-no question begins, by a verb that comes before its subject, and where one
 // about a home does.
-import /src/reading/clauses
-import /src/reading/reading
-import /src/reading/sentences
 import /src/words/english { is_plural }
 import /src/words/grammar {
   content_of, fillers, first_link, is_about_asking, is_article, is_pronoun, is_verb_form,

@@ -1,4 +1,5 @@
 import /src/hearings { heard }
+import /src/reading/reading
 
 test heard {
   "Did you know that cows have spots?"                  => "cow spots"

@@ -1,10 +1,6 @@
 // Reads "lost its arms and legs" as "has no arms and no legs". Losing reaches to the end of its
 // list, as a "has no" that's typed doesn't.
-import /src/features/ways
-import /src/reading/clauses
 import /src/reading/lists
-import /src/reading/reading
-import /src/reading/sentences
 import /src/reading/tangents
 import /src/words/english { is_plural }
 import /src/words/grammar {

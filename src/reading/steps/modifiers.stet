@@ -1,8 +1,6 @@
 // Turns the many words for how much, and for where, into the "very" and "on" that the reader skips.
 // A knack keeps its words, as in "climb up trees", and so does a name.
 import /src/reading/lists
-import /src/reading/reading
-import /src/reading/sentences
 import /src/words/english { is_plural }
 import /src/words/grammar {
   content_of, determiners, directions, first_link, intensifiers, is_little_word, is_verb_form,

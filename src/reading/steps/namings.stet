@@ -1,6 +1,4 @@
 // Takes a pet's or a person's own name out of a statement, before it can be read as a feature.
-import /src/reading/clauses
-import /src/reading/sentences
 import /src/words/english
 import /src/words/grammar {
   first_link, is_about_asking, is_article, is_pronoun, is_verb_form, link_of, pronouns,

@@ -2,10 +2,7 @@
 // grass and eat leaves", and leaves out what's only said of a thing.
 import /src/features/ways { Owned, Way }
 import /src/names/capitals { Typed }
-import /src/reading/clauses
 import /src/reading/lists
-import /src/reading/reading
-import /src/reading/sentences
 import /src/words/english { is_plural, singular }
 import /src/words/grammar {
   Link, content_of, determiners, first_link, is_a_preposition, is_about_asking, is_becoming, is_its,
@@ -14,7 +11,6 @@ import /src/words/grammar {
 import /src/words/signals
 import /src/words/vocabulary { is_among, is_common_animal, is_known_look, is_look }
 import ./becomings
-import ./verbs
 
 // The first of a list. Its `verb` is marked, and as it was typed. It `follows` any earlier
 // "has" or "is". Straight after a "that", it's within a subject whose own verb may be still to

@@ -1,8 +1,6 @@
 // Marks the words that are only verbs in some places, as "rolls" is in "the pig rolls in the mud"
 // and isn't in "the pig has rolls of fat". A marked word is then read as any known verb is.
 import /src/features/ways { Kind }
-import /src/reading/clauses
-import /src/reading/reading
 import /src/reading/sentences
 import /src/words/english { is_plural, singular }
 import /src/words/grammar {

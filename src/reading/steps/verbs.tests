@@ -1,4 +1,5 @@
 import /src/hearings { heard }
+import /src/reading/reading
 
 test "giving, rolling, burying and coming out are read wherever making honey is" {
   form = each(

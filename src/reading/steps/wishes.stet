@@ -1,7 +1,6 @@
 // Reads "likes to fly" as "flies", and "likes to be" as "likes being". What an animal hates, wants
 // or doesn't like to do is a wish, which gives no tale.
 import /src/reading/clauses
-import /src/reading/reading
 import /src/reading/sentences
 import /src/reading/tangents { Tangent }
 import /src/words/english { is_plural }

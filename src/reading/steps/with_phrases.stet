@@ -2,14 +2,12 @@
 // part, as the words after a "with" are. After a home they're left out. Otherwise they're made one
 // word, which only a knack opens again.
 import /src/features/ways
-import /src/reading/clauses
-import /src/reading/reading
 import /src/reading/sentences
 import /src/reading/tangents { Tangent }
 import /src/words/english { is_plural, singular }
 import /src/words/grammar {
-  content_of, determiners, first_link, is_a_preposition, is_about_asking, is_break, is_its,
-  is_little_word, is_pronoun, is_verb_form, is_why_or_how, link_of, prepositions,
+  determiners, first_link, is_a_preposition, is_about_asking, is_break, is_its, is_little_word,
+  is_pronoun, is_verb_form, is_why_or_how, link_of, prepositions,
 }
 import /src/words/signals
 import /src/words/vocabulary { is_among, is_known_part }

@@ -1,9 +1,6 @@
 // Finds the verb that a "with" belongs to, as in "plays with balls". After a noun, as in "a monster
 // with horns", there's none.
 import /src/features/ways
-import /src/reading/clauses
-import /src/reading/reading
-import /src/reading/sentences
 import /src/words/english { is_plural, singular }
 import /src/words/grammar {
   content_of, determiners, first_link, is_about_asking, is_article, is_becoming, is_do, is_doing,

@@ -1,5 +1,4 @@
 // Turns the many ways of saying one thing into the few that the reader knows.
-import /src/reading/sentences
 import /src/words/english
 import /src/words/grammar { is_article, link_of }
 import /src/words/vocabulary { is_among, is_known_adjective, is_known_look, is_known_part }
