@@ -2,7 +2,7 @@
 import unicode
 import unicode/wrapping
 import ./mythology { Mythology, Tale }
-import ./names/aliases
+import ./names/feature_names
 import ./telling/lives
 import ./telling/narration { Story }
 import ./words/english { the }
@@ -82,7 +82,7 @@ pub fn placement(mythology: Mythology, at: Size) -> Text? {
 // Says what became of the feature that was gained in a tale, if it has since been lost.
 pub fn later_loss(mythology: Mythology, tale: Tale) -> Text? {
   gained = try tale.event.gained
-  end = try (aliases.loss_of(mythology, gained)
+  end = try (feature_names.loss_of(mythology, gained)
     else lives.end_of(mythology, gained.animal, tale.story.phrase))
   loss = mythology.tales[end].story
   "But it didn't last, as you can read in \"{loss.title}\"."

@@ -2,8 +2,9 @@
 import ./book
 import ./features/phrases { Phrase }
 import ./mythology { Feature, Mythology, Tale, growth_adds_up }
-import ./names/aliases
 import ./names/animal_names
+import ./names/feature_names
+import ./names/matching
 import ./reading/reading { Reading }
 import ./standing
 import ./telling/teller { Question, are_opposed, replaces_nobody }
@@ -75,17 +76,17 @@ pub fn Conversation.understand(edit self, line: Str, in_the_book: [Text] = []) -
 // then is.
 pub fn respond(edit mythology: Mythology, heard: Reading) -> Text {
   // Only the line's other questions can add a tale.
-  claim adds_only_for(aliases.as_told(old mythology, heard.questions), old mythology, mythology)
+  claim adds_only_for(matching.as_told(old mythology, heard.questions), old mythology, mythology)
   claim if heard.questions.is_empty() { mythology == old mythology }
 
   var parts = List<Text>()
   if not heard.questions.is_empty() {
-    parts.push(tell(edit mythology, aliases.as_told(mythology, heard.questions)))
+    parts.push(tell(edit mythology, matching.as_told(mythology, heard.questions)))
   }
 
   // "Has it no legs?" gets the answer that "has it legs?" does.
   asked_after = heard.yes_or_no.map(question => Question { ..question, is_missing: false })
-  for question in aliases.as_told(mythology, asked_after) {
+  for question in matching.as_told(mythology, asked_after) {
     parts.push_unique(standing.answer(mythology, question))
   }
 
@@ -93,7 +94,7 @@ pub fn respond(edit mythology: Mythology, heard: Reading) -> Text {
     parts.push_unique(standing.whereabouts(mythology, animal_names.as_told(mythology, animal)))
   }
 
-  for doubt in aliases.as_told(mythology, heard.doubts) {
+  for doubt in matching.as_told(mythology, heard.doubts) {
     choice = "{the(doubt.animal)}, or its {doubt.phrase.noun}"
     parts.push_unique(book.wrapped("Do you mean {choice}? Ask again, and name the one you mean."))
   }
@@ -218,8 +219,8 @@ fn reasons_against(mythology: Mythology, contest: Question, loser: Str) -> List<
     (phrase.as_gain(), Question { animal: winner, phrase }),
     (phrase.as_loss(), Question { animal: loser, phrase: phrase.bare(), is_missing: true }),
   ] {
-    others =
-      aliases.other_names(mythology, [asked.feature()]).map(name => asked.with_stem(name.stem))
+    others = feature_names.other_names(mythology, [asked.feature()])
+      .map(name => asked.with_stem(name.stem))
     if ([asked] + others).first_where(one => mythology.tales.any(tale => one.is_answered_by(tale)))
         is some(instead) {
       reason = "But {the(instead.animal)} {deed} another way! What has been told stays true."

@@ -731,7 +731,7 @@ test "a question that is suggested works as typed, and is of what was asked afte
   for (line, can_be_missing) in asked_after {
     opening = "about the {name}"
     :ask(heard) = request("{opening}. {line}") else panic("it's a question")
-    [asked] = aliases.as_told(Mythology(), heard.yes_or_no)[..] else panic("it's of one feature")
+    [asked] = matching.as_told(Mythology(), heard.yes_or_no)[..] else panic("it's of one feature")
     suggested = last_reply([opening, line]).split('"').filter(piece => piece.ends_with("?"))
     expect (line, suggested.size) == (line, if can_be_missing { 2 } else { 1 })
     for at, question in suggested {

@@ -2,7 +2,8 @@
 import ./book
 import ./features/deeds
 import ./mythology { Feature, Mythology, Tale }
-import ./names/aliases
+import ./names/capitals
+import ./names/feature_names
 import ./suggestions
 import ./telling/lives
 import ./telling/teller { Question }
@@ -42,7 +43,7 @@ pub fn whereabouts(mythology: Mythology, animal: Str) -> Text {
   at = lives.home_before(mythology, animal, mythology.tales.size)
     else return book.wrapped("No tale tells yet where {the(animal)} lives.")
   origin = mythology.tales[at]
-  as_shown_in(origin, animal, aliases.with_capitals(origin.story.phrase, mythology).as_predicate())
+  as_shown_in(origin, animal, capitals.as_spelled(origin.story.phrase, mythology).as_predicate())
 }
 
 fn as_shown_in(tale: Tale, animal: Str, verdict: Str) -> Text {
@@ -96,7 +97,7 @@ fn standing_of(mythology: Mythology, question: Question) -> Standing {
     return :lives_elsewhere
   }
 
-  needs = question.needs() + aliases.other_names(mythology, [asked])
+  needs = question.needs() + feature_names.other_names(mythology, [asked])
   loss = mythology.tales.find_where(tale => {
     tale.event.lost is some(lost) and (lost.underlies(asked) or needs.has(lost))
   })
@@ -127,8 +128,8 @@ fn shows(tale: Tale, feature: Feature) -> Bool {
   if is_taken_by_a_lost_knack(tale, feature) { return false }
   is_named = story.phrase.way() is not none or story.phrase.names_an_owner()
   if is_named
-      and aliases.has_same(event.used, feature)
-      and aliases.has_same(story.phrase.sure_needs(story.hero), feature) {
+      and feature_names.has_same(event.used, feature)
+      and feature_names.has_same(story.phrase.sure_needs(story.hero), feature) {
     return true
   }
 
@@ -146,7 +147,7 @@ fn is_taken_by_a_lost_knack(tale: Tale, feature: Feature) -> Bool {
   feature.animal == hero
     and phrase.form == :knack
     and tale.event.lost == phrase.of(hero)
-    and (aliases.has_same(phrase.needs(hero), feature)
+    and (feature_names.has_same(phrase.needs(hero), feature)
       or deeds.stems_used_in(phrase.noun).has(feature.stem))
 }
 
@@ -158,7 +159,7 @@ spec fn takes_away(tale: Tale, question: Question, mythology: Mythology) -> Bool
   tale.event.lost is some(lost)
     and (lost == question.feature()
       or lost == Feature { ..question.feature(), look: "" }
-      or aliases.other_names(mythology, [question.feature()]).has(lost)
+      or feature_names.other_names(mythology, [question.feature()]).has(lost)
       or question.needs().has(lost))
 }
 
@@ -167,7 +168,7 @@ spec fn gives_opposite(tale: Tale, question: Question) -> Bool {
 }
 
 spec fn is_on_record(tale: Tale, feature: Feature) -> Bool {
-  aliases.has_same(tale.event.used, feature)
+  feature_names.has_same(tale.event.used, feature)
     or (tale.event.gained is some(gained) and (gained == feature or gained.is_look_of(feature)))
     or (tale.event.lost is some(lost) and (lost == feature or lost.is_look_of(feature)))
 }

@@ -1,6 +1,6 @@
 // Words the questions that would bring a feature's tales.
 import ./features/phrases { Phrase }
-import ./names/aliases
+import ./names/feature_names
 import ./reading/reading
 import ./telling/teller { Question }
 import ./words/english { the }
@@ -32,7 +32,7 @@ fn in_words(question: Question) -> Text? {
 fn asks_only(line: Str, question: Question) -> Bool {
   reading.reading_of(line).questions[..] is [heard]
     and heard.is_missing == question.is_missing
-    and aliases.mean_the_same(heard.feature(), question.feature())
+    and feature_names.mean_the_same(heard.feature(), question.feature())
 }
 
 fn ways_to_ask_why(who: Str, phrase: Phrase) -> List<Text> {

@@ -1,8 +1,8 @@
 // A feature in words, apart from the animal that has it.
 import unicode
 import /src/mythology { Feature }
-import /src/names/aliases
 import /src/names/capitals { Capitals }
+import /src/names/feature_names
 import /src/words/english
 import /src/words/grammar { is_a_preposition }
 import /src/words/vocabulary { Cause, Knack, Look, Part, is_among }
@@ -132,7 +132,17 @@ fn after_liking(words: Str) -> Str? {
 
 // Liking a thing and hating it are opposites.
 pub fn Phrase.opposes(self, other: Phrase) -> Bool {
-  aliases.hates_what_is_liked(self, other) or aliases.hates_what_is_liked(other, self)
+  hates_what_is_liked(self, other) or hates_what_is_liked(other, self)
+}
+
+fn hates_what_is_liked(hate: Phrase, liking: Phrase) -> Bool {
+  claim if result { hate.way() is not none and liking.way() is not none }
+
+  hate.noun.starts_with("hate")  // A quick test, since each question looks through every tale.
+    and liking.way() is some(liked)
+    and liked.kind == :like
+    and hate.way() is some(hated)
+    and feature_names.thing_meant_by(hated) == feature_names.thing_meant_by(liked)
 }
 
 // The part without its look.

@@ -1,4 +1,4 @@
-import /src/names/aliases
+import /src/names/feature_names
 import ./phrases
 
 fn way_in(words: Str) -> Way? { read_from(words.words().map(word => "{word}")) }
@@ -62,7 +62,7 @@ test "articles, plurals and an animal's other names make no difference" {
     ("fear the kitty's talons", "fear cats's claws"),
   )
   (some(a), some(b)) = (way_in(one), way_in(other)) else panic("both have a thing")
-  expect aliases.are_one_way(a, b)
+  expect feature_names.are_one_way(a, b)
 }
 
 test "a way of life is read back from its knack as it was" (picks: List<u8>, kind: Kind) {

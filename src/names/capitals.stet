@@ -2,10 +2,13 @@
 // apart in it, so capitals only change how a home is shown, and which words in a list are homes.
 import unicode
 import /src/features/phrases { Phrase }
+import /src/mythology { Mythology }
 import /src/reading/sentences
+import /src/telling/teller { Question }
 import /src/words/english
 import /src/words/grammar { determiners, is_a_preposition, link_of }
 import /src/words/vocabulary { is_among, spaces_and_hyphens }
+import ./feature_names
 
 // Words that have capitals, such as "Africa", by their singulars in lower case.
 pub type Capitals { by_word: Map<Text, Text> = Map() }
@@ -110,4 +113,34 @@ pub fn Typed.given_to(self, phrase: Phrase) -> Phrase {
   home = phrase.way() else return phrase
   if home.kind != :live { return phrase }
   (@by_place.get(unicode.lower(home.thing())) else @all).given_to(phrase)
+}
+
+// The capitals that each home has been typed with, for any animal, by what it means.
+pub type Spellings { by_meaning: Map<Text, Capitals> = Map() }
+
+pub fn spellings_in(mythology: Mythology, line: [Question]) -> Spellings {
+  var spellings = Spellings {}
+  for tale in mythology.tales { spellings.add(tale.story.phrase) }
+  for question in line { spellings.add(question.phrase) }
+  spellings
+}
+
+fn Spellings.add(edit self, phrase: Phrase) {
+  if has_any(phrase.noun) and phrase.way() is some(way) {
+    @by_meaning.get_or_insert(feature_names.thing_meant_by(way), Capitals()).add(phrase.noun)
+  }
+}
+
+pub fn Spellings.given_to(self, phrase: Phrase) -> Phrase {
+  claim result == Phrase { ..phrase, noun: result.noun }
+
+  if @by_meaning.is_empty() { return phrase }
+  way = phrase.way() else return phrase
+  (@by_meaning.get(feature_names.thing_meant_by(way)) else return phrase).given_to(phrase)
+}
+
+// Returns a saved home with the capitals that a tale or the line has for it, and anything else as
+// it is.
+pub fn as_spelled(phrase: Phrase, mythology: Mythology, line: [Question] = []) -> Phrase {
+  if phrase.is_home() { spellings_in(mythology, line).given_to(phrase) } else { phrase }
 }

@@ -1,7 +1,7 @@
 // Puts a knack between the origin and the loss of the animal's own parts that a line says it's done
 // with. The knack's tale doesn't name them, so it's still told if earlier tales rule that out.
 import /src/mythology { Event, Feature, Mythology, Window }
-import /src/names/aliases
+import /src/names/feature_names
 import ./teller { Question }
 
 // Returns those parts, wherever on the line they're said.
@@ -42,13 +42,13 @@ fn windows_for(event: Event, mythology: Mythology, knack: Question) -> List<Wind
   if knack.done_with.is_empty() { return [] }
   (parts, least) = (parts_in(knack), knack.least_event())
   if (if knack.is_missing { event.lost } else { event.gained }) == knack.feature() {
-    return (parts + aliases.other_names(mythology, parts)).filter_map(
+    return (parts + feature_names.other_names(mythology, parts)).filter_map(
       part => mythology.window(Event { used: [part] })
     )
   }
 
-  gives_one = event.gained is some(gained) and aliases.has_same(parts, gained)
-  takes_one = event.lost is some(lost) and aliases.has_same(parts, lost)
+  gives_one = event.gained is some(gained) and feature_names.has_same(parts, gained)
+  takes_one = event.lost is some(lost) and feature_names.has_same(parts, lost)
   if not (gives_one or takes_one) { return [] }
 
   // If the knack has no tale yet, it's enough to leave a time for one.

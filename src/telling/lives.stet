@@ -4,13 +4,18 @@ import /src/features/phrases { Phrase }
 import /src/features/playthings
 import /src/features/ways { Way }
 import /src/mythology { Event, Feature, Mythology, Tale }
-import /src/names/aliases
 import /src/names/animal_names
+import /src/names/feature_names
 import ./teller { Question }
 
 // Returns the animal's way of life that the tale is about, if it's about one.
 pub fn way_in(tale: Tale, animal: Str) -> Way? {
   if tale.story.hero == animal { tale.story.phrase.way() } else { none }
+}
+
+// Whether the tale is of this way of life, in any wording.
+pub fn is_of(tale: Tale, animal: Str, way: Way) -> Bool {
+  way_in(tale, animal) is some(told) and feature_names.are_one_way(told, way)
 }
 
 // Returns the position of the first tale in which the way of life is given up, anything that it
@@ -20,16 +25,16 @@ pub fn end_of(mythology: Mythology, animal: Str, phrase: Phrase) -> Size? {
 
   way = try phrase.way()
   needs = way.needs(animal)
-  needed = [phrase.of(animal)] + needs + aliases.other_names(mythology, needs)
+  needed = [phrase.of(animal)] + needs + feature_names.other_names(mythology, needs)
   loss = mythology.tales.find_where(tale => {
     // An older file may have the loss in other words.
     tale.event.lost is some(lost)
-      and (needed.has(lost) or (tale.event.gained is none and aliases.is_of(tale, animal, way)))
+      and (needed.has(lost) or (tale.event.gained is none and is_of(tale, animal, way)))
   })
 
   if way.kind != :live { return loss }
   origin = mythology.tales.find_last_where(
-    tale => tale.event.gained is not none and aliases.is_of(tale, animal, way)
+    tale => tale.event.gained is not none and is_of(tale, animal, way)
   ) else return loss
   for at in origin + 1..(loss else mythology.tales.size) {
     if begins_a_home(mythology.tales[at], animal) { return at }
@@ -152,7 +157,7 @@ fn rivals_of(mythology: Mythology, question: Question) -> List<Feature> {
 // took the tail in "chase the cat's tail" for the chaser's own, and saw no wings in "love to fly"
 // and no gills in "live with gills". A knack may also have another name for the part's owner.
 pub fn older_knacks_taking(mythology: Mythology, part: Feature) -> List<Feature> {
-  is_a_part = not aliases.is_an_ability(part)  // No knack takes another animal's ability.
+  is_a_part = not feature_names.is_an_ability(part)  // No knack takes another animal's ability.
   mythology.tales.filter_map(tale => {
     (hero, phrase) = (tale.story.hero, tale.story.phrase)
     names_it = phrase.form == :knack
@@ -162,7 +167,7 @@ pub fn older_knacks_taking(mythology: Mythology, part: Feature) -> List<Feature>
       and (phrase.liked() is not none
         or phrase.names_an_owner()
         or playthings.thing_of(phrase) is not none)
-      and phrase.needs(hero).any(need => { aliases.mean_the_same(need, part) })
+      and phrase.needs(hero).any(need => { feature_names.mean_the_same(need, part) })
 
     if names_it { phrase.of(hero) } else { none }
   })

@@ -3,7 +3,9 @@ import random { Rng }
 import /src/features/deeds
 import /src/features/phrases { Phrase }
 import /src/mythology { Event, Feature, Mythology }
-import /src/names/aliases
+import /src/names/capitals
+import /src/names/feature_names
+import /src/names/matching
 import /src/words/english { the }
 import /src/words/vocabulary { is_among }
 import ./lives
@@ -178,12 +180,12 @@ fn Scene.use_feature(
 
   phrase = try rng.choice(gains)
   if lives.end_of(@mythology, animal, phrase) is some(end) and end < @at { return none }
-  features = aliases.by_every_name(@mythology, phrase, animal)
+  features = matching.by_every_name(@mythology, phrase, animal)
 
   // The part that this tale is about may be gone by the time that it's mentioned.
-  if features.any(used => aliases.are_one_part(used.stem, @plot.phrase.stem)) { return none }
+  if features.any(used => feature_names.are_one_part(used.stem, @plot.phrase.stem)) { return none }
   if phrase.is_home() and animal == @plot.hero and @plot.phrase.is_home() { return none }
-  if @use(features) { aliases.with_capitals(phrase, @mythology, @line) } else { none }
+  if @use(features) { capitals.as_spelled(phrase, @mythology, @line) } else { none }
 }
 
 // Finds a motive in what has happened to the two of them before.

@@ -9,8 +9,9 @@ import /src/mythology {
   Event, Feature, Mythology, Tale, Window, a_lesser_event_has_room, a_part_can_be_lost,
   a_simple_feature_can_be_gained,
 }
-import /src/names/aliases
 import /src/names/animal_names
+import /src/names/capitals
+import /src/names/feature_names
 import /src/words/vocabulary { Cause }
 import ./instruments
 import ./lives { Turn }
@@ -173,8 +174,8 @@ pub fn opposite_of(mythology: Mythology, question: Question) -> Size? {
 pub fn Question.is_thwarted(self, mythology: Mythology) -> Bool {
   if @loser is none { return false }
   if @prize() is some(prize) {
-    return aliases.loss_of(mythology, prize) is not none
-      or aliases.other_names(mythology, [@feature()])
+    return feature_names.loss_of(mythology, prize) is not none
+      or feature_names.other_names(mythology, [@feature()])
         .any(name => mythology.origin_of(name) is not none)
       or window_for(mythology, self, @least_event(), none) is none
   }
@@ -233,7 +234,7 @@ fn draft(mythology: Mythology, question: Question, alongside: [Question]) -> Dra
         mishap,
         motive: motives.last_resort(is_trick),
         left: among_rivals?.left
-          .map(home => aliases.with_capitals(home, mythology, alongside))
+          .map(home => capitals.as_spelled(home, mythology, alongside))
           ?.way(),
       }
 
@@ -416,7 +417,8 @@ fn is_spoken_for(part: Feature, mythology: Mythology, line: [Question]) -> Bool 
   mythology.tales.any(tale => {
     tale.event.gained is some(gained)
       and (gained.animal == part.animal or tale.story.phrase.names_an_owner())
-      and (part.underlies(gained) or aliases.has_same(tale.story.phrase.needs(gained.animal), part))
+      and (part.underlies(gained)
+        or feature_names.has_same(tale.story.phrase.needs(gained.animal), part))
   })
     or line.any(said => {
       (said.animal == part.animal or said.phrase.names_an_owner())
@@ -543,7 +545,7 @@ fn window_for(mythology: Mythology, question: Question, event: Event, turn: Turn
 
 // What else in a record means that the animal has the feature at that time.
 fn signs_of(mythology: Mythology, feature: Feature) -> List<Feature> {
-  aliases.other_names(mythology, [feature]) + lives.older_knacks_taking(mythology, feature)
+  feature_names.other_names(mythology, [feature]) + lives.older_knacks_taking(mythology, feature)
 }
 
 // Whether the tale's words may have the animal do what takes the feature, or its record has one of
