@@ -4,7 +4,7 @@ import io
 import json
 import ./conversation
 import ./mythology { Mythology }
-import ./names/matching
+import ./older_books
 import ./reading/reading { Reading }
 
 pub fn load(path: Path) -> Mythology {
@@ -39,7 +39,7 @@ pub fn ask(path: Path, heard: Reading) -> Text {
 }
 
 fn respond(edit mythology: Mythology, heard: Reading) -> Text {
-  asked = matching.as_first_answered(mythology, heard)
+  asked = older_books.as_first_answered(mythology, heard)
   conversation.respond(edit mythology, asked)
 }
 

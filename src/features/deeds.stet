@@ -1,4 +1,5 @@
 // Works out from a tale's words what its animals must have, to do what it says that they do.
+import /src/older_books
 import /src/words/english { the }
 import ./phrases
 
@@ -117,7 +118,7 @@ pub fn stems_used_by(animal: Str, other: Str, text: Str) -> List<Text> {
 // Whether anything that's done in the text takes this part or ability, as "flapped its long wings"
 // takes "to flap its wing".
 pub fn takes(text: Str, saved_stem: Str) -> Bool {
-  stem = phrases.without_liking(saved_stem)
+  stem = older_books.without_liking(saved_stem)
   if deeds.any(deed => deed.stems.has(stem)) and stems_used_in(text).has(stem) { return true }
   knack = stem.words().list()
   ["to", verb, ..] = knack[..] else return false

@@ -3,6 +3,7 @@ import unicode
 import /src/mythology { Feature }
 import /src/names/capitals { Capitals }
 import /src/names/feature_names
+import /src/older_books
 import /src/words/english
 import /src/words/grammar { is_a_preposition }
 import /src/words/vocabulary { Cause, Knack, Look, Part, is_among }
@@ -109,27 +110,6 @@ pub spec fn Phrase.is_no_way(self) -> Bool {
   @form != :knack or (@way() returns _ and @way() is none)
 }
 
-// An earlier version saved "love to dig" as a knack of its own. Returns the "dig" of such a one.
-pub fn Phrase.liked(self) -> Phrase? {
-  if @form != :knack { return none }
-  words = english.words_of(try after_liking(@noun))
-  if words.is_empty() { none } else { knack(words) }
-}
-
-// Returns "to dig", for that stem or for "to love to dig".
-pub fn without_liking(stem: Str) -> Text {
-  if stem.strip_prefix("to ") is some(rest) and after_liking(rest) is some(deed) {
-    "to {deed}"
-  } else {
-    stem
-  }
-}
-
-fn after_liking(words: Str) -> Str? {
-  (verb, rest) = words.cut(' ')
-  if verb is "love" | "like" | "likes" { (try rest).strip_prefix("to ") } else { none }
-}
-
 // Liking a thing and hating it are opposites.
 pub fn Phrase.opposes(self, other: Phrase) -> Bool {
   hates_what_is_liked(self, other) or hates_what_is_liked(other, self)
@@ -177,8 +157,8 @@ pub fn Phrase.own_needs(self, animal: Str) -> List<Feature> {
 
   var stems = List<Text>()
   if @look != "" { stems.push(@stem) }
-  plain = without_liking(@stem)
-  own = without_liking(ownership.without_borrowed(self).stem)
+  plain = older_books.without_liking(@stem)
+  own = older_books.without_liking(ownership.without_borrowed(self).stem)
   words = own.words().list()
   thing = words.find_where(word => word is "with" | "without") else words.size
   for at, typed in words {

@@ -4,22 +4,23 @@ import /src/features/phrases { Phrase }
 import /src/features/playthings { Borrowed }
 import /src/features/ways { Owned, Way }
 import /src/mythology { Feature, Mythology }
-import /src/reading/reading { Reading }
-import /src/telling/lives
+import /src/older_books
 import /src/telling/teller { Question }
-import /src/words/english
 import ./animal_names { AnimalNames }
 import ./capitals
 import ./feature_names
 import ./names { Names }
 
+// Returns the questions in the names that the book uses. Every question goes through this before
+// the book is searched for it.
 pub fn as_told(mythology: Mythology, questions: [Question]) -> List<Question> {
   if questions.is_empty() { return [] }
   var animals = AnimalNames(mythology.animals())
   var stems = feature_names.stems_in(mythology)
   var told = List<Question>()
   has_bodies = mythology.tales.any(tale => tale.story.phrase.noun == "bodies")
-  (likings, spellings) = (likings_in(mythology), capitals.spellings_in(mythology, questions))
+  spellings = capitals.spellings_in(mythology, questions)
+  likings = older_books.likings_in(mythology)
   for question in questions {
     animal = name_as_told(question, edit animals, mythology, told)
     var loser: Text? = none
@@ -34,11 +35,11 @@ pub fn as_told(mythology: Mythology, questions: [Question]) -> List<Question> {
       else spelled
     renamed = Question { ..copy question, animal, phrase, loser }
     named = with_stem_as_told(renamed, edit stems, mythology, told)
-    older = if has_bodies { as_told_of_bodies(mythology, named) } else { none }
+    of_bodies = if has_bodies { as_told_of_bodies(mythology, named) } else { none }
     told.push(
-      older
-        else as_told_of_a_move(mythology, named)
-        else as_liked(likings, named, mythology)
+      of_bodies
+        else older_books.as_told_of_a_move(mythology, named)
+        else older_books.as_liked(likings, named, mythology)
         else named
     )
   }
@@ -86,7 +87,7 @@ fn name_as_told(
   name = animals.settle(question.animal)
   names = animals.of(question.animal)
   if names.size == 1 { return name }
-  first_with_a_tale([name] + names, question, mythology, line) else name
+  older_books.name_with_a_tale([name] + names, question, mythology, line) else name
 }
 
 // To the Cat itself, "the kitty's tail" is "its tail".
@@ -130,11 +131,9 @@ fn with_stem_as_told(
   }
 
   var stem = stems.settle(meaning, typed, usual)
-
-  // An older file may have an origin in one wording, and its loss in another.
   all = stems.of(meaning)
   if all.size > 1 and (phrase.form != :knack or phrase.way() is not none) {
-    stem = stem_with_a_tale([stem] + all, question, mythology, line) else stem
+    stem = older_books.stem_with_a_tale([stem] + all, question, mythology, line) else stem
   }
 
   if question.loser is some(loser) {
@@ -144,54 +143,9 @@ fn with_stem_as_told(
   question.with_stem(stem)
 }
 
-// A look or a contest goes by the name of the part's origin, if it has no tale of its own.
-fn stem_with_a_tale(
-  stems: [Text],
-  question: Question,
-  mythology: Mythology,
-  line: [Question],
-) -> Text? {
-  Question { animal, is_missing, .. } = question
-  for asked in [copy question, Question { animal, phrase: question.phrase.bare(), is_missing }] {
-    for stem in stems {
-      reworded = asked.with_stem(stem)
-      if mythology.tales.any(tale => reworded.is_answered_by(tale)) { return stem }
-    }
-  }
-
-  line.first_where(earlier => {
-    stems.has(earlier.phrase.stem)
-      and ((earlier.animal, earlier.is_missing) == (animal, is_missing)
-        or (is_missing and earlier.loser == animal))
-  })?.phrase.stem
-}
-
-// In a file with both a Bunny and a Rabbit, a feature that either has a tale of stays that one's,
-// and so do its looks. `line` is what has been asked so far.
-fn first_with_a_tale(
-  names: [Text],
-  question: Question,
-  mythology: Mythology,
-  line: [Question],
-) -> Text? {
-  steps = question.steps()
-  for step in reverse steps {
-    for name in names {
-      feature = step.phrase.of(name)
-      if mythology.tales.any(tale => tale.event.gained == feature or tale.event.lost == feature)
-          or (step.phrase.way() is some(way)
-            and mythology.tales.any(tale => lives.is_of(tale, name, way)))
-          or line.any(earlier => earlier.steps().any(asked => asked.feature() == feature)) {
-        return name
-      }
-    }
-  }
-
-  none
-}
-
-// An older file may have "Its Round Bodies" or "Its Spotty Bodies", as a look of the body. Those
-// words now mean a round belly and spots, which mustn't get a second origin.
+// "Its Round Bodies" and "Its Spotty Bodies" are saved as looks of the body, but they mean a round
+// belly and spots, which mustn't get a second origin. An older book has them from "pigs have round
+// bodies", and a new one may too, from "the pig has its round bodies".
 fn as_told_of_bodies(mythology: Mythology, question: Question) -> Question? {
   feature = question.feature()
   tale = try mythology.tales.first_where(tale => {
@@ -205,60 +159,5 @@ fn as_told_of_bodies(mythology: Mythology, question: Question) -> Question? {
     none
   } else {
     Question { animal: question.animal, phrase: tale.story.phrase }
-  }
-}
-
-// Returns the stems of an older file's knacks such as "love to dig", by what they now mean. A home
-// is left out, since such a tale has no place among the animal's moves.
-fn likings_in(mythology: Mythology) -> Map<Text, Text> {
-  var stems = Map<Text, Text>()
-  for tale in mythology.tales {
-    (some(deed), some(gained)) = (tale.story.phrase.liked(), tale.event.gained) else continue
-    if deed.is_home() { continue }
-    stems[feature_names.meaning_of(deed.of(gained.animal), deed)] = gained.stem
-    if deed.noun.strip_prefix("be ") is some(state) {
-      liking = phrases.knack(english.words_of("like being {state}"))
-      stems[feature_names.meaning_of(liking.of(gained.animal), liking)] = gained.stem
-    }
-  }
-
-  stems
-}
-
-// Digging mustn't get a second origin beside "Learned to Love to Dig".
-fn as_liked(likings: Map<Text, Text>, question: Question, mythology: Mythology) -> Question? {
-  if likings.is_empty() { return none }
-  feature = question.feature()
-  stem = try likings.get(feature_names.meaning_of(feature, question.phrase))
-  if mythology.origin_of(feature) is not none or mythology.loss_of(feature) is not none {
-    return none
-  }
-
-  question.with_stem(stem)
-}
-
-// A line that an earlier version read otherwise still brings the tales that it got then. That one
-// didn't know these verbs, so it has no tales of them.
-pub fn as_first_answered(mythology: Mythology, heard: Reading) -> Reading {
-  has_tales = not heard.as_once_read.is_empty()
-    and as_told(mythology, heard.as_once_read).all(question => {
-      mythology.tales.any(tale => question.is_answered_by(tale))
-        or (question.phrase.form == :knack
-          and question.phrase.noun.cut(' ').0 is "drink" | "fight" | "play")
-    })
-
-  if has_tales { Reading { ..heard, questions: heard.as_once_read } } else { heard }
-}
-
-// In an older file, the tale in which a home is left may only be recorded as the next one's origin.
-fn as_told_of_a_move(mythology: Mythology, question: Question) -> Question? {
-  if not question.is_missing { return none }
-  end = mythology.tales[try lives.end_of(mythology, question.animal, question.phrase)]
-  is_unrecorded =
-    lives.begins_a_home(end, question.animal) and mythology.loss_of(question.feature()) is none
-  if is_unrecorded {
-    Question { animal: question.animal, phrase: end.story.phrase }
-  } else {
-    none
   }
 }

@@ -2,6 +2,7 @@
 import random { Rng }
 import /src/book
 import /src/talks { Talk, after, reopened }
+import /src/words/english
 
 test "the flea lives on the bear's back feet until its back paws are won" {
   var talk = after(["The wug won the bear's back paws", "The flea lives on the bear's back feet"])

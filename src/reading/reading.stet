@@ -5,6 +5,7 @@
 import /src/features/phrases { Phrase }
 import /src/names/animal_names { AnimalNames }
 import /src/names/capitals { Typed }
+import /src/older_books
 import /src/telling/teller { Question }
 import ./clauses { Clause }
 import ./reader { Reader }
@@ -28,8 +29,7 @@ pub data Reading {
   // The features that call for tales, and those that were only asked after.
   questions: List<Question>,
   yes_or_no: List<Question>,
-  // The questions that an earlier version took the line for, if it found a knack such as "love to
-  // dig" there.
+  // What an earlier version took the line for, which only matters to an older book.
   as_once_read: List<Question>,
   // An animal and its parts, for each "they" that could mean either.
   doubts: List<Question>,
@@ -62,7 +62,7 @@ pub fn reading_of(
   Reading {
     questions: with_capitals(with_contests_first(reader.found.questions), line.spelling),
     yes_or_no: with_capitals(reader.found.yes_or_no, line.spelling),
-    as_once_read: with_likings_as_knacks(line),
+    as_once_read: older_books.as_once_read(line),
     doubts: reader.found.doubts,
     whereabouts: reader.found.whereabouts,
     introduced: reader.found.introduced,
@@ -205,11 +205,4 @@ fn with_contests_first(questions: [Question]) -> List<Question> {
 
 fn with_capitals(questions: [Question], spelling: Typed) -> List<Question> {
   questions.map(asked => Question { ..asked, phrase: spelling.given_to(asked.phrase) })
-}
-
-fn with_likings_as_knacks(line: Line) -> List<Question> {
-  if not line.sentences.any(words => wishes.has_any(words)) { return [] }
-  questions = line.read(skips_wishes: true).found.questions
-  has_one = questions.any(asked => not asked.is_missing and asked.phrase.liked() is not none)
-  if has_one { questions } else { [] }
 }

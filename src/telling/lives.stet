@@ -1,11 +1,10 @@
 // Works out when a way of life lasts. An animal has its homes one at a time, and never likes a
 // thing while it hates it, so those ways are each other's rivals, and have to take turns.
 import /src/features/phrases { Phrase }
-import /src/features/playthings
 import /src/features/ways { Way }
 import /src/mythology { Event, Feature, Mythology, Tale }
-import /src/names/animal_names
 import /src/names/feature_names
+import /src/older_books
 import ./teller { Question }
 
 // Returns the animal's way of life that the tale is about, if it's about one.
@@ -19,7 +18,7 @@ pub fn is_of(tale: Tale, animal: Str, way: Way) -> Bool {
 }
 
 // Returns the position of the first tale in which the way of life is given up, anything that it
-// takes is lost, or the next home begins. An older file's records don't say that a home is left.
+// takes is lost, or the next home begins.
 pub fn end_of(mythology: Mythology, animal: Str, phrase: Phrase) -> Size? {
   claim if result is some(at) { at < mythology.tales.size and phrase.way() is not none }
 
@@ -27,20 +26,13 @@ pub fn end_of(mythology: Mythology, animal: Str, phrase: Phrase) -> Size? {
   needs = way.needs(animal)
   needed = [phrase.of(animal)] + needs + feature_names.other_names(mythology, needs)
   loss = mythology.tales.find_where(tale => {
-    // An older file may have the loss in other words.
+    // An older book may have the loss in other words.
     tale.event.lost is some(lost)
       and (needed.has(lost) or (tale.event.gained is none and is_of(tale, animal, way)))
   })
 
   if way.kind != :live { return loss }
-  origin = mythology.tales.find_last_where(
-    tale => tale.event.gained is not none and is_of(tale, animal, way)
-  ) else return loss
-  for at in origin + 1..(loss else mythology.tales.size) {
-    if begins_a_home(mythology.tales[at], animal) { return at }
-  }
-
-  loss
+  older_books.unrecorded_move(mythology, animal, way, end: loss else mythology.tales.size) else loss
 }
 
 pub fn begins_a_home(tale: Tale, animal: Str) -> Bool {
@@ -87,16 +79,11 @@ pub fn turn_for(mythology: Mythology, question: Question) -> Turn? {
     return if is_told { none } else { Turn { event, first: 0, last: first_rival } }
   }
 
-  // In an older file, other homes may have begun before this one's loss.
   loss = mythology.loss_of(question.feature())
-  var last = loss else tales.size
-  while is_home
-      and loss is not none
-      and home_before(mythology, animal, last) is some(origin)
-      and is_told_as_a_knack(tales[origin]) {
-    invariant if loss is none { last == tales.size }
-
-    last = origin
+  last = if is_home and loss is some(at) {
+    older_books.before_other_homes(mythology, animal, at)
+  } else {
+    loss else tales.size
   }
 
   first = (tales[..last].find_last_where(tale => mentions(tale, rivals)) else -1) + 1
@@ -130,7 +117,7 @@ fn after_home(turn: Turn, mythology: Mythology, animal: Str, home: Phrase) -> Tu
     return Turn { ..turn, first: max(turn.first, end + 1) }
   }
 
-  // A loss that an older file has saved stays the only one on record.
+  // A loss that an older book has saved stays the only one on record.
   var event = copy turn.event
   left = home.of(animal)
   if mythology.loss_of(left) is none { event.lost = left } else { event.used.push(left) }
@@ -151,30 +138,6 @@ fn rivals_of(mythology: Mythology, question: Question) -> List<Feature> {
       and if is_home { told.is_home() } else { told.opposes(question.phrase) }
     if is_rival { told.of(question.animal) } else { none }
   })
-}
-
-// Returns the knacks that take this feature, though their records don't say so. An earlier version
-// took the tail in "chase the cat's tail" for the chaser's own, and saw no wings in "love to fly"
-// and no gills in "live with gills". A knack may also have another name for the part's owner.
-pub fn older_knacks_taking(mythology: Mythology, part: Feature) -> List<Feature> {
-  is_a_part = not feature_names.is_an_ability(part)  // No knack takes another animal's ability.
-  mythology.tales.filter_map(tale => {
-    (hero, phrase) = (tale.story.hero, tale.story.phrase)
-    names_it = phrase.form == :knack
-      and is_told_as_a_knack(tale)
-      and not tale.event.used.has(part)
-      and (is_a_part or animal_names.are_one_animal(hero, part.animal))
-      and (phrase.liked() is not none
-        or phrase.names_an_owner()
-        or playthings.thing_of(phrase) is not none)
-      and phrase.needs(hero).any(need => { feature_names.mean_the_same(need, part) })
-
-    if names_it { phrase.of(hero) } else { none }
-  })
-}
-
-fn is_told_as_a_knack(tale: Tale) -> Bool {
-  tale.story.title.contains(" Learned to ") or tale.story.title.contains(" Power to ")
 }
 
 pub fn mentions(tale: Tale, features: [Feature]) -> Bool {

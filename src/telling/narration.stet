@@ -78,6 +78,13 @@ fn Plot.title(self) -> Text {
   }
 }
 
+// A way of life is kept as a knack's phrase, and earlier versions told it as a knack, with a
+// knack's record. Nothing but the title tells such a "Learned to Live in Trees" from today's "Came
+// to Live in Trees". So this holds for every knack, and for a way of life only in an older book.
+pub fn Story.is_told_as_a_knack(self) -> Bool {
+  @title.contains(" Learned to ") or @title.contains(" Power to ")
+}
+
 fn Plot.how_things_were(self) -> Text {
   had = @phrase.as_predicate(is_past: true)
   if @mishap.cause == :winning {

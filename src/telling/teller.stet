@@ -12,6 +12,7 @@ import /src/mythology {
 import /src/names/animal_names
 import /src/names/capitals
 import /src/names/feature_names
+import /src/older_books
 import /src/words/vocabulary { Cause }
 import ./instruments
 import ./lives { Turn }
@@ -545,7 +546,25 @@ fn window_for(mythology: Mythology, question: Question, event: Event, turn: Turn
 
 // What else in a record means that the animal has the feature at that time.
 fn signs_of(mythology: Mythology, feature: Feature) -> List<Feature> {
-  feature_names.other_names(mythology, [feature]) + lives.older_knacks_taking(mythology, feature)
+  feature_names.other_names(mythology, [feature]) + knacks_taking(mythology, feature)
+}
+
+// Returns the knacks that take this feature, though their records don't say so. A knack keeps the
+// child's words, so its record may have another name for the part or its owner. An older book's may
+// also take the tail in "chase the cat's tail" for the chaser's own.
+fn knacks_taking(mythology: Mythology, part: Feature) -> List<Feature> {
+  is_a_part = not feature_names.is_an_ability(part)  // No knack takes another animal's ability.
+  mythology.tales.filter_map(tale => {
+    (hero, phrase) = (tale.story.hero, tale.story.phrase)
+    names_it = phrase.form == :knack
+      and tale.story.is_told_as_a_knack()
+      and not tale.event.used.has(part)
+      and (is_a_part or animal_names.are_one_animal(hero, part.animal))
+      and (older_books.may_have_unrecorded_needs(phrase) or phrase.names_an_owner())
+      and phrase.needs(hero).any(need => feature_names.mean_the_same(need, part))
+
+    if names_it { phrase.of(hero) } else { none }
+  })
 }
 
 // Whether the tale's words may have the animal do what takes the feature, or its record has one of
