@@ -6,7 +6,6 @@
 // animal_names.without_hyphens reads "praying-manti", and lives.stet allows for a loss that's saved
 // in other words, or that a move can't record again.
 import ./features/phrases { Phrase }
-import ./features/playthings
 import ./features/ways { Way }
 import ./mythology { Mythology }
 import ./names/feature_names
@@ -188,5 +187,5 @@ pub fn before_other_homes(mythology: Mythology, animal: Str, loss: Size) -> Size
 
 // Earlier versions saw no wings in "love to fly", and no gills in "live with gills".
 pub fn may_have_unrecorded_needs(knack: Phrase) -> Bool {
-  liked_deed(knack) is not none or playthings.thing_of(knack) is not none
+  liked_deed(knack) is not none or knack.plaything() is not none
 }

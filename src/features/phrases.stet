@@ -110,6 +110,12 @@ pub spec fn Phrase.is_no_way(self) -> Bool {
   @form != :knack or (@way() returns _ and @way() is none)
 }
 
+// Returns the words after a knack's "with", such as the "gills" of "breathe with gills".
+pub fn Phrase.plaything(self) -> List<Text>? {
+  if @form != :knack { return none }
+  english.words_of(try @noun.cut_text(" with ").1)
+}
+
 // Liking a thing and hating it are opposites.
 pub fn Phrase.opposes(self, other: Phrase) -> Bool {
   hates_what_is_liked(self, other) or hates_what_is_liked(other, self)
@@ -143,11 +149,13 @@ pub fn Phrase.sure_needs(self, animal: Str) -> List<Feature> {
   claim every need in result { need.animal == animal or @names_an_owner() }
 
   if @way() is some(way) { return way.needs(animal) }
-  @own_needs(animal) + ownership.borrowed_needs(self)
+  borrowed = ownership.borrowed_by(self)
+  if borrowed.is_empty() { return @own_needs(animal) }
+  @own_needs(animal) + Set.of(borrowed.flat_map(part => part.needs(animal))).keys()
 }
 
 pub fn Phrase.names_an_owner(self) -> Bool {
-  @way()?.part?.owner is not none or not ownership.borrowed_needs(self).is_empty()
+  @way()?.part?.owner is not none or not ownership.borrowed_by(self).is_empty()
 }
 
 // A long tail takes a tail, and so do tail feathers, and wagging it. Running fast takes legs, and

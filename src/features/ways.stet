@@ -3,10 +3,11 @@
 import /src/mythology { Feature }
 import /src/names/capitals { Capitals }
 import /src/words/english { the }
-import /src/words/grammar { determiners, is_a_preposition, is_article, is_its }
-import /src/words/nouns { animal_named, find_owner, without_keepers }
+import /src/words/grammar { determiners, is_a_preposition, is_article }
+import /src/words/nouns { without_keepers }
 import /src/words/signals
-import /src/words/vocabulary { Cause, is_adjective, is_among, is_known_part, set_of }
+import /src/words/vocabulary { Cause, is_among, set_of }
+import ./ownership { Owned }
 import ./phrases
 
 pub table Kind | past: Str | doing: Str | cause: Cause {
@@ -17,9 +18,6 @@ pub table Kind | past: Str | doing: Str | cause: Cause {
   fear         | "feared"  | "fearing"  | :frightening
   chase        | "chased"  | "chasing"  | :chasing
 }
-
-// A part that has no `owner` is the animal's own.
-pub data Owned { owner: Text?, noun: Text }
 
 // Only a home has a `place`, such as "in" or "underground". The thing is the `words`, and then any
 // part that they lead up to, as in "the fleas on" and "the dog's back". All of that is in lower
@@ -40,6 +38,8 @@ const amounts: Set<Text> = set_of("""
   all also always any best ever just loads lot lots many more most mostly much neither no now of only
   plenty really so some still too very well
   """)
+
+pub fn is_an_amount(word: Text) -> Bool { amounts.has(word) }
 
 // These say how or when, or only point at something.
 const not_things: Set<Text> = set_of("""
@@ -97,7 +97,7 @@ fn read_home(words: [Text]) -> Way? {
 fn with_thing(way: Way, spoken: [Text]) -> Way? {
   thing = without_keepers(without_last_amounts(without_first_amounts(spoken)))
   if not is_a_thing(thing, way.place) { return none }
-  (start, part) = part_in(thing) else return Way { ..way, words: thing }
+  (start, part) = ownership.part_in(thing) else return Way { ..way, words: thing }
   Way { ..way, words: thing[..start], part }
 }
 
@@ -143,48 +143,6 @@ fn is_a_thing(words: [Text], place: Text) -> Bool {
     and not words.all(word => word == "own" or is_among(word, determiners))
 }
 
-// Finds "its tail", "the cat's claws" or "the claws of the cat", and where it begins.
-pub fn part_in(thing: [Text]) -> (Size, Owned)? {
-  if thing.find_where(is_its) is some(at) {
-    return (at, Owned { owner: none, noun: try noun_in(thing[at + 1..], thing[at] == "their") })
-  }
-
-  if thing.find("of") is some(at) and thing[..at].last() is some(noun) and is_known_part(noun) {
-    return (start_of_noun(thing[..at]), try owned_by(thing[at + 1..], [noun]))
-  }
-
-  at = try find_owner(thing)
-  start = start_of_noun(thing[..at])
-  (start, try owned_by(thing[start..at] + [thing[at].trim_suffix("'s")], thing[at + 1..]))
-}
-
-// Returns where the last noun's words begin, as "the old" does in "the fleas on the old".
-fn start_of_noun(words: [Text]) -> Size {
-  claim result <= words.size
-
-  (words.find_last_where(word => word == "of" or is_a_preposition(word)) else -1) + 1
-}
-
-fn owned_by(name: [Text], rest: [Text]) -> Owned? {
-  owner = try animal_named(name)
-  Owned { owner, noun: try noun_in(rest, name.last_items(1).any(word => english.is_plural(word))) }
-}
-
-// Looks are left out, since "its long tail" would use one that may have no origin yet.
-fn noun_in(owned: [Text], has_several_owners: Bool) -> Text? {
-  words = owned[..owned.find_where(is_a_preposition) else owned.size].filter(word => {
-    word != "own" and not is_among(word, determiners) and not amounts.has(word)
-  })
-
-  if words.is_empty() or words.any(word => word.ends_with("'s")) { return none }
-  first = words.find_where(is_known_part)
-  last = words.find_last_where(is_known_part) else words.size - 1
-  start = first else words.find_where(word => not is_adjective(word)) else last
-  noun = words[start..=last].join(" ")
-  is_one_each = vocabulary.is_one_each(english.singular(words[last]))
-  if has_several_owners and is_one_each { english.singular(noun) } else { noun }
-}
-
 // Eating cheese takes all that eating does, and chasing a tail takes that tail, whoever's it is.
 pub fn Way.needs(self, animal: Str) -> List<Feature> {
   claim every need in result { need.animal == animal or @part?.owner is not none }
@@ -192,11 +150,7 @@ pub fn Way.needs(self, animal: Str) -> List<Feature> {
   ability = phrases.knack([@kind.name])
   var needed = ability.own_needs(animal) + [ability.of(animal)]
   if @kind == :like { needed.push(phrases.knack(["love"]).of(animal)) }
-  if @part is some(Owned { owner, noun }) {
-    (part, whose) = (phrases.part(noun), owner else animal)
-    needed.append(part.own_needs(whose) + [part.of(whose)])
-  }
-
+  if @part is some(part) { needed.append(part.needs(animal)) }
   needed
 }
 
@@ -205,18 +159,14 @@ pub fn Way.as_knack(self) -> List<Text> {
   var words: List<Text> = [@kind.name]
   if @place != "" { words.push(@place) }
   words.extend(@words)
-  if @part is some(Owned { owner, noun }) {
-    whose = if owner is some(animal) { "the {animal}'s" } else { "its" }
-    for word in "{whose} {noun}".words() { words.push(word) }
-  }
-
+  if @part is some(part) { words.append(part.words()) }
   words
 }
 
 // "cheese", "the Cat's claws" or "the ground". `own` says whose the animal's own part is.
 pub fn Way.thing(self, own: Str = "its") -> Text {
   if @place is "underground" | "underwater" { return "the {@place.trim_prefix("under")}" }
-  Owned { owner, noun } = @part else return @capitals.put_in(@words.join(" "))
+  Owned { owner, noun, .. } = @part else return @capitals.put_in(@words.join(" "))
   whose: Text = if owner is some(animal) { "{the(animal)}'s" } else { own }
   @capitals.put_in((@words + [whose, noun]).join(" "))
 }

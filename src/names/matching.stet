@@ -1,11 +1,12 @@
 // Finds the name that the mythology already has for an animal or a feature that has several. Saved
 // names never change, so each goes on meaning what it did.
+import /src/features/ownership { Owned }
 import /src/features/phrases { Phrase }
-import /src/features/playthings { Borrowed }
-import /src/features/ways { Owned, Way }
+import /src/features/ways { Way }
 import /src/mythology { Feature, Mythology }
 import /src/older_books
 import /src/telling/teller { Question }
+import /src/words/english
 import ./animal_names { AnimalNames }
 import ./capitals
 import ./feature_names
@@ -95,7 +96,7 @@ fn with_owner_as_told(phrase: Phrase, hero: Str, edit animals: AnimalNames) -> P
   claim if result is some(renamed) { renamed.look == "" }
 
   way = try phrase.way()
-  Owned { owner: some(name), noun } = try way.part else return none
+  Owned { owner: some(name), noun, .. } = try way.part else return none
   told = animals.settle(name)
   part = Owned { owner: if told == hero { none } else { told }, noun }
   way.capitals.given_to(phrases.knack(Way { ..way, part }.as_knack()))
@@ -106,11 +107,12 @@ fn with_owner_as_told(phrase: Phrase, hero: Str, edit animals: AnimalNames) -> P
 fn with_lender_as_told(phrase: Phrase, edit animals: AnimalNames) -> Phrase? {
   claim if result is some(renamed) { renamed.look == "" }
 
-  part = try playthings.borrowed_by(phrase)
+  (lead, part) = try ownership.plaything_of(phrase)
   if phrase.noun.starts_with("live ") { return none }
-  owner = animals.settle(part.owner)
+  owner = animals.settle(try part.owner)
   if phrase.noun.ends_with(" {owner}'s {part.noun}") { return none }  // "my sister's dolls"
-  playthings.with_owner(phrase, Borrowed { ..part, owner })
+  deed = english.words_of(phrase.noun.cut_text(" with ").0)
+  phrases.knack(deed + ["with"] + lead + Owned { ..part, owner }.words())
 }
 
 // `line` is what has been asked so far.

@@ -1,6 +1,7 @@
 // Gives each thing of a way of life its own verb, so that "eats grass and leaves" becomes "eats
 // grass and eat leaves", and leaves out what's only said of a thing.
-import /src/features/ways { Owned, Way }
+import /src/features/ownership { Owned }
+import /src/features/ways { Way }
 import /src/names/capitals { Typed }
 import /src/reading/lists
 import /src/words/english { is_plural, singular }
