@@ -3,6 +3,7 @@
 import random { Rng }
 import ./conversation { Conversation }
 import ./features/deeds
+import ./features/needs
 import ./features/phrases { Phrase }
 import ./mythology { Event, Feature, Mythology, Tale }
 import ./reading/reading
@@ -265,7 +266,7 @@ test "no animal does what takes a part or an ability that it lacks at the time" 
       reply = conversation.tell(edit mythology, questions)
 
       // Being careful about deeds mustn't cost a tale. Only needs that never meet can do that.
-      if reply.starts_with("By the tales") { expect questions[0].phrase.needs("").size > 1 }
+      if reply.starts_with("By the tales") { expect needs.of(questions[0].phrase, "").size > 1 }
     }
   }
 
@@ -371,9 +372,9 @@ fn listed(items: [Text]) -> Text {
 
 // As when the Goat loses its mouth before it gets its teeth, and so can never chew.
 fn needs_never_meet(mythology: Mythology, question: Question) -> Bool {
-  needs = question.phrase.needs(question.animal)
-  last_gain = needs.filter_map(need => mythology.origin_of(need)).max() else return false
-  needs.any(need => mythology.loss_of(need) is some(loss) and loss < last_gain)
+  needed = needs.of(question.phrase, question.animal)
+  last_gain = needed.filter_map(need => mythology.origin_of(need)).max() else return false
+  needed.any(need => mythology.loss_of(need) is some(loss) and loss < last_gain)
 }
 
 fn expect_a_busy_conversation_to_hold(seed: u16) {

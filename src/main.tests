@@ -4,6 +4,7 @@ import server/scenarios {
   CommandResult, becomes_true, check_all_or_nothing, check_concurrent, read_file, run_command,
   start_command, write_file,
 }
+import ./features/needs
 import ./features/phrases
 import ./mythology { Mythology }
 import ./reading/reading
@@ -231,8 +232,8 @@ test "a feature of several words is the same one in any words for its parts" wit
       for other in part.synonyms.words() {
         lines = ["The wug has a tail {part.name}", "The wug has a tail {other}"]
         expect titles_after(lines).size == 1 and titles_after(lines[..].reversed()).size == 1
-        expect phrases.part("tail {other}").needs("wug")
-          == phrases.part("tail {part.name}").needs("wug")
+        expect needs.of(phrases.part("tail {other}"), "wug")
+          == needs.of(phrases.part("tail {part.name}"), "wug")
       }
     }
 

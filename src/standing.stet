@@ -1,6 +1,7 @@
 // Answers a yes-or-no or "where" question, by how things stand after the book's last tale.
 import ./book
 import ./features/deeds
+import ./features/needs
 import ./mythology { Feature, Mythology, Tale }
 import ./names/capitals
 import ./names/feature_names
@@ -23,7 +24,7 @@ pub fn answer(mythology: Mythology, question: Question) -> Text {
     :lives_elsewhere => return whereabouts(mythology, question.animal)
     :ended(at) => ("{phrase.as_denial()} any more", at)
     :lost(at) => {
-      once_had = mythology.tales.any(tale => shows(tale, question.feature()))
+      once_had = mythology.tales.any(tale => is_evidence_of(tale, question.feature()))
       (if once_had { "{phrase.as_denial()} any more" } else { phrase.as_denial() }, at)
     }
     :untold => {
@@ -97,9 +98,9 @@ fn standing_of(mythology: Mythology, question: Question) -> Standing {
     return :lives_elsewhere
   }
 
-  needs = question.needs() + feature_names.other_names(mythology, [asked])
+  needed = question.needs() + feature_names.other_names(mythology, [asked])
   loss = mythology.tales.find_where(tale => {
-    tale.event.lost is some(lost) and (lost.underlies(asked) or needs.has(lost))
+    tale.event.lost is some(lost) and (lost.underlies(asked) or needed.has(lost))
   })
 
   if loss is some(at) { return :lost(at) }
@@ -116,12 +117,13 @@ fn standing_of(mythology: Mythology, question: Question) -> Standing {
     return if mythology.tales[at].event.gained == asked { :has(at) } else { :has_opposite(at) }
   }
 
-  :has(mythology.tales.find_where(tale => shows(tale, asked)) else return :untold)
+  :has(mythology.tales.find_where(tale => is_evidence_of(tale, asked)) else return :untold)
 }
 
 // Whether a reader of the tale can see that the animal had the feature. A record gives what a deed
-// takes to both of the cast, so it doesn't show who has legs when only one of them tramples.
-fn shows(tale: Tale, feature: Feature) -> Bool {
+// takes to both of the cast, so it doesn't show who has legs when only one of them tramples. Any
+// doubt counts against it, so this is too little for placing a tale, which has teller.may_rely_on.
+fn is_evidence_of(tale: Tale, feature: Feature) -> Bool {
   Tale { event, story } = tale
   if event.gained is some(gained) and feature.underlies(gained) { return true }
   if event.lost is some(lost) and feature.underlies(lost) { return true }
@@ -129,13 +131,13 @@ fn shows(tale: Tale, feature: Feature) -> Bool {
   is_named = story.phrase.way() is not none or story.phrase.names_an_owner()
   if is_named
       and feature_names.has_same(event.used, feature)
-      and feature_names.has_same(story.phrase.sure_needs(story.hero), feature) {
+      and feature_names.has_same(needs.surely_of(story.phrase, story.hero), feature) {
     return true
   }
 
   if not event.used.has(feature) { return false }
   is_about_it = event.gained?.animal == feature.animal or event.lost?.animal == feature.animal
-  if is_about_it and story.phrase.sure_needs(feature.animal).has(feature) { return true }
+  if is_about_it and needs.surely_of(story.phrase, feature.animal).has(feature) { return true }
   other = if feature.animal == story.hero { story.culprit } else { story.hero }
   story.paragraphs.any(text => deeds.stems_used_by(feature.animal, other, text).has(feature.stem))
 }
@@ -147,7 +149,7 @@ fn is_taken_by_a_lost_knack(tale: Tale, feature: Feature) -> Bool {
   feature.animal == hero
     and phrase.form == :knack
     and tale.event.lost == phrase.of(hero)
-    and (feature_names.has_same(phrase.needs(hero), feature)
+    and (feature_names.has_same(needs.of(phrase, hero), feature)
       or deeds.stems_used_in(phrase.noun).has(feature.stem))
 }
 

@@ -1,6 +1,5 @@
 // Finds the parts that a knack or a way of life names, and whose they are, as in "bite the cat's
 // tail".
-import /src/mythology { Feature }
 import /src/words/english { is_plural }
 import /src/words/grammar { determiners, is_a_preposition, is_article, is_its, is_verb_form }
 import /src/words/nouns { animal_named, find_owner, without_keepers }
@@ -15,15 +14,6 @@ pub data Owned { owner: Text?, noun: Text, looks: List<Text> = [] }
 pub fn Owned.words(self) -> List<Text> {
   whose = if @owner is some(animal) { "the {animal}'s" } else { "its" }
   english.words_of("{whose} {@noun}")
-}
-
-// The part, with its looks and all that it takes.
-pub fn Owned.needs(self, doer: Str) -> List<Feature> {
-  claim every need in result { need.animal == doer or @owner is not none }
-
-  (part, whose) = (phrases.part(@noun), @owner else doer)
-  looks = @looks.map(look => part.described_as(look).of(whose))
-  part.own_needs(whose) + [part.of(whose)] + looks
 }
 
 // The one part in a thing.

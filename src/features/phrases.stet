@@ -3,13 +3,9 @@ import unicode
 import /src/mythology { Feature }
 import /src/names/capitals { Capitals }
 import /src/names/feature_names
-import /src/older_books
 import /src/words/english
-import /src/words/grammar { is_a_preposition }
-import /src/words/vocabulary { Cause, Knack, Look, Part, is_among }
-import ./deeds
+import /src/words/vocabulary { Cause, Look, Part, is_among }
 import ./ownership
-import ./playthings
 import ./ways { Way }
 
 // How a phrase behaves in a sentence: "is pink", "has a tail", "has horns", "has fur" or "can fly".
@@ -136,60 +132,8 @@ pub fn Phrase.bare(self) -> Phrase { Phrase { ..self, look: "", adjective: "" } 
 
 pub fn Phrase.of(self, animal: Str) -> Feature { Feature { animal, stem: @stem, look: @look } }
 
-// What there must already be, for the animal to have this feature. Only a way of life or a knack
-// that names another animal's part can take something of that animal's.
-pub fn Phrase.needs(self, animal: Str) -> List<Feature> {
-  claim every need in result { need.animal == animal or @names_an_owner() }
-
-  @sure_needs(animal) + playthings.possible_parts(self, animal)
-}
-
-// Leaves out what may only be a plaything.
-pub fn Phrase.sure_needs(self, animal: Str) -> List<Feature> {
-  claim every need in result { need.animal == animal or @names_an_owner() }
-
-  if @way() is some(way) { return way.needs(animal) }
-  borrowed = ownership.borrowed_by(self)
-  if borrowed.is_empty() { return @own_needs(animal) }
-  @own_needs(animal) + Set.of(borrowed.flat_map(part => part.needs(animal))).keys()
-}
-
 pub fn Phrase.names_an_owner(self) -> Bool {
   @way()?.part?.owner is not none or not ownership.borrowed_by(self).is_empty()
-}
-
-// A long tail takes a tail, and so do tail feathers, and wagging it. Running fast takes legs, and
-// being able to run.
-pub fn Phrase.own_needs(self, animal: Str) -> List<Feature> {
-  claim every need in result { need.animal == animal }
-
-  var stems = List<Text>()
-  if @look != "" { stems.push(@stem) }
-  plain = older_books.without_liking(@stem)
-  own = older_books.without_liking(ownership.without_borrowed(self).stem)
-  words = own.words().list()
-  thing = words.find_where(word => word is "with" | "without") else words.size
-  for at, typed in words {
-    word: Text = if @form != :knack and words.size > 1 { stem_of(typed) } else { typed }
-    is_own = words.get(at - 1) == "its"
-    is_part = if at < thing {
-      Part.from_name(word) is not none or is_own
-    } else {
-      is_own and is_a_preposition(words.get(at - 2) else "")  // "with fleas in its fur"
-    }
-
-    if is_part and word != @stem { stems.push(word) }
-  }
-
-  if @form == :knack and words.get(1) is some(verb) {
-    if Knack.from_name(verb)?.part is some(needed) { stems.push(needed.name) }
-    if plain.words().count() > 2 { stems.push("to {verb}") }
-    for stem in deeds.stems_used_in(verb) {
-      if stem != plain { stems.push_unique(stem) }
-    }
-  }
-
-  stems.map(stem => Feature { animal, stem })
 }
 
 // As "tail feathers" are.

@@ -23,42 +23,3 @@ expect part("horn").described_as("one").as_predicate() == "has one horn"
 expect part("legs").described_as("hundred").as_predicate() == "has a hundred legs"
 expect part("fur").as_predicate(is_past: true) == "had fur"
 expect body.described_as("pink").as_predicate() == "is pink"
-
-fn needed(phrase: Phrase) -> List<Text> { phrase.needs("cow").map(feature => feature.stem) }
-
-expect needed(part("tail")).is_empty()
-expect needed(part("tail feathers").described_as("blue")) == ["tail feather", "tail", "feather"]
-expect needed(knack(["run", "fast"])) == ["leg", "to run"]
-expect needed(knack(["wag", "its", "zorbles"])) == ["zorble", "to wag"]
-
-// The teller is proved to have a tale for any feature like these, whatever else has been told.
-test "a known part takes nothing, and a look takes only its part" {
-  for known in Part.all {
-    bare = part(known.usual_noun())
-    expect needed(bare).is_empty()
-    for look in Look.all {
-      phrase = bare.described_as(look.name)
-      expect needed(phrase) == if phrase.look == "" { [] } else { [known.name] }
-    }
-  }
-}
-
-test "a knack takes the parts that it is done with" {
-  (verb, parts) = each(
-    ("fly", "wing"),
-    ("run", "leg"),
-    ("walk", "leg"),
-    ("hop", "leg"),
-    ("leap", "leg"),
-    ("see", "eye"),
-    ("hear", "ear"),
-    ("sniff", "nose"),
-    ("speak", "mouth"),
-    ("sing", "mouth"),
-    ("eat", "mouth"),
-    ("bite", "tooth"),
-    ("chew", "mouth tooth"),
-    ("swim", ""),
-  )
-  expect needed(knack([verb])).join(" ") == parts
-}

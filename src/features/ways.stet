@@ -1,6 +1,5 @@
 // The six ways of life. Each is kept as the words of a knack, such as "live in trees", and is read
 // back from those. So a knack that an earlier version saved is a way of life just as a new one is.
-import /src/mythology { Feature }
 import /src/names/capitals { Capitals }
 import /src/words/english { the }
 import /src/words/grammar { determiners, is_a_preposition, is_article }
@@ -8,7 +7,6 @@ import /src/words/nouns { without_keepers }
 import /src/words/signals
 import /src/words/vocabulary { Cause, is_among, set_of }
 import ./ownership { Owned }
-import ./phrases
 
 pub table Kind | past: Str | doing: Str | cause: Cause {
   live         | "lived"   | "living"   | :settling
@@ -141,17 +139,6 @@ fn is_a_thing(words: [Text], place: Text) -> Bool {
     )
   not (is_adverb or not_things.has(first) or is_a_preposition(first))
     and not words.all(word => word == "own" or is_among(word, determiners))
-}
-
-// Eating cheese takes all that eating does, and chasing a tail takes that tail, whoever's it is.
-pub fn Way.needs(self, animal: Str) -> List<Feature> {
-  claim every need in result { need.animal == animal or @part?.owner is not none }
-
-  ability = phrases.knack([@kind.name])
-  var needed = ability.own_needs(animal) + [ability.of(animal)]
-  if @kind == :like { needed.push(phrases.knack(["love"]).of(animal)) }
-  if @part is some(part) { needed.append(part.needs(animal)) }
-  needed
 }
 
 // The words that it's kept as, such as "fear the cat's claws".

@@ -1,9 +1,10 @@
 // Finds the name that the mythology already has for an animal or a feature that has several. Saved
 // names never change, so each goes on meaning what it did.
+import /src/features/needs
 import /src/features/ownership { Owned }
 import /src/features/phrases { Phrase }
 import /src/features/ways { Way }
-import /src/mythology { Feature, Mythology }
+import /src/mythology { Mythology }
 import /src/older_books
 import /src/telling/teller { Question }
 import /src/words/english
@@ -46,36 +47,8 @@ pub fn as_told(mythology: Mythology, questions: [Question]) -> List<Question> {
   }
 
   // By now the names are those of the whole line, as well as the book's.
-  for edit question in told {
-    needs = question.phrase.needs(question.animal)
-    borrowed = other_owners(edit animals, needs, question.animal)
-    question.renamed_needs = borrowed + feature_names.other_stems(stems, needs + borrowed)
-  }
-
+  for edit question in told { needs.add_other_names(edit question, edit animals, stems) }
   told
-}
-
-// Returns the animal's feature and all that it takes, under every name that the book has for them.
-pub fn by_every_name(mythology: Mythology, phrase: Phrase, animal: Str) -> List<Feature> {
-  var features = [phrase.of(animal)] + phrase.needs(animal)
-  if phrase.names_an_owner() {
-    var animals = AnimalNames(mythology.animals())
-    features.append(other_owners(edit animals, features, animal))
-  }
-
-  features + feature_names.other_names(mythology, features)
-}
-
-// A knack keeps the child's words, so to bite "the kitty's tail" takes the Cat's tail as well.
-fn other_owners(edit animals: AnimalNames, needs: [Feature], doer: Str) -> List<Feature> {
-  var found = List<Feature>()
-  for need in needs {
-    if need.animal == doer { continue }
-    owner = animals.settle(need.animal)
-    if owner != need.animal { found.push(Feature { ..need, animal: owner }) }
-  }
-
-  found
 }
 
 // `line` is what has been asked so far.

@@ -1,5 +1,6 @@
 // Puts a knack between the origin and the loss of the animal's own parts that a line says it's done
 // with. The knack's tale doesn't name them, so it's still told if earlier tales rule that out.
+import /src/features/needs
 import /src/mythology { Event, Feature, Mythology, Window }
 import /src/names/feature_names
 import ./teller { Question }
@@ -12,7 +13,7 @@ pub fn of(knack: Question, line: [Question]) -> List<Feature> {
 // Each part comes with its looks, and all that it takes.
 fn parts_in(knack: Question) -> List<Feature> {
   animal = knack.animal
-  Set.of(knack.done_with.flat_map(part => part.needs(animal) + [part.of(animal)])).keys()
+  Set.of(knack.done_with.flat_map(part => needs.of(part, animal) + [part.of(animal)])).keys()
 }
 
 // Returns the positions in the room that keep the line's knacks and parts in order, as far as any

@@ -1,5 +1,6 @@
 // Works out when a way of life lasts. An animal has its homes one at a time, and never likes a
 // thing while it hates it, so those ways are each other's rivals, and have to take turns.
+import /src/features/needs
 import /src/features/phrases { Phrase }
 import /src/features/ways { Way }
 import /src/mythology { Event, Feature, Mythology, Tale }
@@ -23,8 +24,8 @@ pub fn end_of(mythology: Mythology, animal: Str, phrase: Phrase) -> Size? {
   claim if result is some(at) { at < mythology.tales.size and phrase.way() is not none }
 
   way = try phrase.way()
-  needs = way.needs(animal)
-  needed = [phrase.of(animal)] + needs + feature_names.other_names(mythology, needs)
+  taken = needs.surely_of(phrase, animal)
+  needed = [phrase.of(animal)] + taken + feature_names.other_names(mythology, taken)
   loss = mythology.tales.find_where(tale => {
     // An older book may have the loss in other words.
     tale.event.lost is some(lost)
@@ -121,7 +122,7 @@ fn after_home(turn: Turn, mythology: Mythology, animal: Str, home: Phrase) -> Tu
   var event = copy turn.event
   left = home.of(animal)
   if mythology.loss_of(left) is none { event.lost = left } else { event.used.push(left) }
-  for need in home.needs(animal) { event.used.push_unique(need) }
+  for need in needs.of(home, animal) { event.used.push_unique(need) }
   Turn { ..turn, event, left: home }
 }
 

@@ -1,11 +1,11 @@
 // Weaves the tales already told into a new one, as old grudges and as features put to use.
 import random { Rng }
 import /src/features/deeds
+import /src/features/needs
 import /src/features/phrases { Phrase }
 import /src/mythology { Event, Feature, Mythology }
 import /src/names/capitals
 import /src/names/feature_names
-import /src/names/matching
 import /src/words/english { the }
 import /src/words/vocabulary { is_among }
 import ./lives
@@ -69,7 +69,7 @@ pub fn features_used(
           and cast.has(knack.animal)
           and deeds.takes(words, knack.stem)
           and tale.story.phrase.way() is none {
-        used.append([knack] + tale.story.phrase.needs(knack.animal))
+        used.append([knack] + needs.of(tale.story.phrase, knack.animal))
       }
     }
   }
@@ -180,7 +180,7 @@ fn Scene.use_feature(
 
   phrase = try rng.choice(gains)
   if lives.end_of(@mythology, animal, phrase) is some(end) and end < @at { return none }
-  features = matching.by_every_name(@mythology, phrase, animal)
+  features = needs.to_recall(@mythology, phrase, animal)
 
   // The part that this tale is about may be gone by the time that it's mentioned.
   if features.any(used => feature_names.are_one_part(used.stem, @plot.phrase.stem)) { return none }

@@ -3,6 +3,7 @@ import fnv
 import random { Rng }
 import unicode
 import /src/features/deeds
+import /src/features/needs
 import /src/features/phrases { Phrase }
 import /src/features/ways { Way }
 import /src/mythology {
@@ -33,7 +34,7 @@ pub data Question {
   loser: Text? = none,
   // The animal's own parts that the line says a knack is done with.
   done_with: List<Phrase> = [],
-  // What the phrase takes, where the book has other names for it.
+  // What the phrase takes, where the book has other names for it. Only `needs_of` reads this.
   renamed_needs: List<Feature> = [],
 } where not is_missing or phrase.look == ""
 
@@ -109,7 +110,19 @@ pub fn Question.with_stem(self, stem: Str) -> Question {
   Question { ..self, phrase: Phrase { ..@phrase, stem } }
 }
 
-pub fn Question.needs(self) -> List<Feature> { @phrase.needs(@animal) + @renamed_needs }
+// All that the question's feature takes, under every name that the book and the line have for it.
+pub fn Question.needs(self) -> List<Feature> { @needs_of(@animal) }
+
+// The same, if it were this animal's, as it may be either's in a contest.
+fn Question.needs_of(self, animal: Str) -> List<Feature> {
+  needs.of(@phrase, animal) + @renamed_needs
+}
+
+// The least that a contest for the feature does.
+fn Question.contest(self, winner: Str, loser: Str) -> Event {
+  used = needs.of(@phrase, loser) + @needs_of(winner)
+  Event { gained: @phrase.of(winner), lost: @phrase.of(loser), used }
+}
 
 // If the question is of a contest between two named animals, returns what the loser loses.
 pub fn Question.prize(self) -> Feature? {
@@ -131,11 +144,8 @@ pub fn Question.is_answered_by(self, tale: Tale) -> Bool {
 
 // What any tale that answers the question has to do, and no more.
 pub fn Question.least_event(self) -> Event {
+  if @prize() is some(prize) { return @contest(winner: @animal, loser: prize.animal) }
   used = @needs()
-  if @prize() is some(prize) {
-    return Event { gained: @feature(), lost: prize, used: @phrase.needs(prize.animal) + used }
-  }
-
   if @is_missing { Event { lost: @feature(), used } } else { Event { gained: @feature(), used } }
 }
 
@@ -419,7 +429,7 @@ fn is_spoken_for(part: Feature, mythology: Mythology, line: [Question]) -> Bool 
     tale.event.gained is some(gained)
       and (gained.animal == part.animal or tale.story.phrase.names_an_owner())
       and (part.underlies(gained)
-        or feature_names.has_same(tale.story.phrase.needs(gained.animal), part))
+        or feature_names.has_same(needs.of(tale.story.phrase, gained.animal), part))
   })
     or line.any(said => {
       (said.animal == part.animal or said.phrase.names_an_owner())
@@ -453,17 +463,15 @@ fn event_of(
   claim if mishap.is_passive and mishap.cause != :winning { result == least }
   claim if mishap.is_passive and mishap.cause == :winning {
     result is some(made)
-      and made.used
-        == phrase.needs(cast.hero) + (phrase.needs(cast.culprit) + question.renamed_needs)
+      and made.used == needs.of(phrase, cast.hero) + question.needs_of(cast.culprit)
   }
 
   claim if result is some(made) {
     if mishap.cause == :winning {
       made.gained == phrase.of(cast.culprit)
         and made.lost == phrase.of(cast.hero)
-        and (every need in phrase.needs(cast.hero) { made.used.has(need) })
-        and (every need in phrase.needs(cast.culprit) { made.used.has(need) })
-        and (every need in question.renamed_needs { made.used.has(need) })
+        and (every need in needs.of(phrase, cast.hero) { made.used.has(need) })
+        and (every need in question.needs_of(cast.culprit) { made.used.has(need) })
     } else {
       made.gained == least.gained
         and made.lost == least.lost
@@ -471,16 +479,19 @@ fn event_of(
     }
   }
 
-  asked = question.phrase
   var event = if mishap.cause == :winning {
-    used = asked.needs(cast.hero) + (asked.needs(cast.culprit) + question.renamed_needs)
-    Event { gained: asked.of(cast.culprit), lost: asked.of(cast.hero), used }
+    question.contest(winner: cast.culprit, loser: cast.hero)
   } else {
     copy least
   }
 
   if not mishap.is_passive {
-    done = try memories.features_used(mythology, [cast.hero, cast.culprit], asked, mishap.script())
+    done = try memories.features_used(
+      mythology,
+      [cast.hero, cast.culprit],
+      question.phrase,
+      mishap.script(),
+    )
     for feature in done { event.used.push_unique(feature) }
   }
 
@@ -520,12 +531,9 @@ fn window_for(mythology: Mythology, question: Question, event: Event, turn: Turn
   if phrase.way() is not none { return window }
   if event.gained is some(gained) {
     signs = signs_of(mythology, gained)
-    span = try mythology.window(Event {
-      gained,
-      used: phrase.needs(gained.animal) + question.renamed_needs,
-    })
+    span = try mythology.window(Event { gained, used: question.needs_of(gained.animal) })
 
-    if mythology.tales[span.first..span.last].find_where(tale => shows(tale, gained, signs))
+    if mythology.tales[span.first..span.last].find_where(tale => may_rely_on(tale, gained, signs))
         is some(at) {
       window.last = min(window.last, span.first + at)
     }
@@ -533,10 +541,10 @@ fn window_for(mythology: Mythology, question: Question, event: Event, turn: Turn
 
   if event.lost is some(lost) {
     signs = signs_of(mythology, lost)
-    span =
-      try mythology.window(Event { lost, used: phrase.needs(lost.animal) + question.renamed_needs })
-    if mythology.tales[span.first..span.last].find_last_where(tale => shows(tale, lost, signs))
-        is some(at) {
+    span = try mythology.window(Event { lost, used: question.needs_of(lost.animal) })
+    if mythology.tales[span.first..span.last].find_last_where(
+      tale => may_rely_on(tale, lost, signs)
+    ) is some(at) {
       window.first = max(window.first, span.first + at + 1)
     }
   }
@@ -561,15 +569,16 @@ fn knacks_taking(mythology: Mythology, part: Feature) -> List<Feature> {
       and not tale.event.used.has(part)
       and (is_a_part or animal_names.are_one_animal(hero, part.animal))
       and (older_books.may_have_unrecorded_needs(phrase) or phrase.names_an_owner())
-      and phrase.needs(hero).any(need => feature_names.mean_the_same(need, part))
+      and needs.of(phrase, hero).any(need => feature_names.mean_the_same(need, part))
 
     if names_it { phrase.of(hero) } else { none }
   })
 }
 
 // Whether the tale's words may have the animal do what takes the feature, or its record has one of
-// the feature's `signs`. No deed takes a look.
-fn shows(tale: Tale, feature: Feature, signs: [Feature]) -> Bool {
+// the feature's `signs`. No deed takes a look. A tale must never be left out here, so any doubt
+// counts, as it doesn't in standing.is_evidence_of.
+fn may_rely_on(tale: Tale, feature: Feature, signs: [Feature]) -> Bool {
   if not signs.is_empty() and lives.mentions(tale, signs) { return true }
   feature.look == ""
     and (tale.story.hero == feature.animal or tale.story.culprit == feature.animal)
@@ -658,13 +667,13 @@ spec fn Question.robs_nobody(
       and not lives.is_moving_from(lost, self, mythology) {
     (every tale in mythology.tales {
       if tale.event.gained is some(gained) {
-        not lost.underlies(gained) and not tale.story.phrase.needs(gained.animal).has(lost)
+        not lost.underlies(gained) and not needs.of(tale.story.phrase, gained.animal).has(lost)
       }
     })
       and (every other in alongside {
         other.is_missing
           or (not lost.underlies(other.feature())
-            and not other.phrase.needs(other.animal).has(lost))
+            and not needs.of(other.phrase, other.animal).has(lost))
       })
   } else {
     true

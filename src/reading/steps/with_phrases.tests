@@ -1,3 +1,4 @@
+import /src/features/needs
 import /src/hearings { heard }
 import /src/reading/reading
 
@@ -86,7 +87,7 @@ test heard {
 
 test "whoever an animal lives with isn't known to be its part" {
   [asked] = reading.reading_of("The wug lives with its mummy").questions[..] else panic("it's one")
-  expect asked.phrase.sure_needs("wug").map(need => need.stem) == ["to live"]
+  expect needs.surely_of(asked.phrase, "wug").map(need => need.stem) == ["to live"]
 }
 
 // Each deed, and the same with an "s".

@@ -1,24 +1,66 @@
-// Has random conversations about knacks with things, and follows each thing through the book's
-// titles and words.
+// Checks what features take. For knacks with things, it has random conversations, and follows each
+// thing through the book's titles and words.
 import random { Rng }
 import /src/mythology { Mythology }
 import /src/talks { Talk, after, reopened }
 
-// `told` is how tales put the knack, and the `owner` has the part that it's done with.
-data Knack { said: Text, told: Text, part: Text, owner: Text = "wug" }
+fn stems_needed_by(phrase: Phrase) -> List<Text> { of(phrase, "cow").map(feature => feature.stem) }
 
-const knacks: List<Knack> = [
-  Knack { said: "breathe with gills", told: "breathe with gills", part: "gills" },
-  Knack { said: "swim with its big gills", told: "swim with its big gills", part: "big gills" },
-  Knack { said: "play with wool", told: "play with wool", part: "wool" },
-  Knack { said: "build with a zorble", told: "build with a zorble", part: "zorble" },
-  Knack {
+expect stems_needed_by(phrases.part("tail")).is_empty()
+
+expect stems_needed_by(phrases.part("tail feathers").described_as("blue"))
+  == ["tail feather", "tail", "feather"]
+
+expect stems_needed_by(phrases.knack(["run", "fast"])) == ["leg", "to run"]
+expect stems_needed_by(phrases.knack(["wag", "its", "zorbles"])) == ["zorble", "to wag"]
+
+// The teller is proved to have a tale for any feature like these, whatever else has been told.
+test "a known part takes nothing, and a look takes only its part" {
+  for known in Part.all {
+    bare = phrases.part(known.usual_noun())
+    expect stems_needed_by(bare).is_empty()
+    for look in vocabulary.Look.all {
+      phrase = bare.described_as(look.name)
+      expect stems_needed_by(phrase) == if phrase.look == "" { [] } else { [known.name] }
+    }
+  }
+}
+
+test "a knack takes the parts that it is done with" {
+  (verb, parts) = each(
+    ("fly", "wing"),
+    ("run", "leg"),
+    ("walk", "leg"),
+    ("hop", "leg"),
+    ("leap", "leg"),
+    ("see", "eye"),
+    ("hear", "ear"),
+    ("sniff", "nose"),
+    ("speak", "mouth"),
+    ("sing", "mouth"),
+    ("eat", "mouth"),
+    ("bite", "tooth"),
+    ("chew", "mouth tooth"),
+    ("swim", ""),
+  )
+  expect stems_needed_by(phrases.knack([verb])).join(" ") == parts
+}
+
+// `told` is how tales put the knack, and the `owner` has the part that it's done with.
+data Doing { said: Text, told: Text, part: Text, owner: Text = "wug" }
+
+const knacks: List<Doing> = [
+  Doing { said: "breathe with gills", told: "breathe with gills", part: "gills" },
+  Doing { said: "swim with its big gills", told: "swim with its big gills", part: "big gills" },
+  Doing { said: "play with wool", told: "play with wool", part: "wool" },
+  Doing { said: "build with a zorble", told: "build with a zorble", part: "zorble" },
+  Doing {
     said: "fight with lots of barbs all day",
     told: "fight with lots of barbs all day",
     part: "barbs",
   },
-  Knack { said: "live with fleas", told: "live with fleas", part: "fleas" },
-  Knack {
+  Doing { said: "live with fleas", told: "live with fleas", part: "fleas" },
+  Doing {
     said: "play with kitties' tails",
     told: "play with the cat's tail",
     part: "tail",
@@ -26,9 +68,9 @@ const knacks: List<Knack> = [
   },
 ]
 
-fn Knack.noun(self) -> Text { @part.trim_prefix("big ") }
+fn Doing.noun(self) -> Text { @part.trim_prefix("big ") }
 
-fn Knack.expect_only_while_had(self, mythology: Mythology) {
+fn Doing.expect_only_while_had(self, mythology: Mythology) {
   titles = mythology.tales.map(tale => tale.story.title.lower_ascii())
   origin = titles.find_where(title => {
     title == "how the {@owner} got its {@part}"
@@ -50,7 +92,7 @@ fn Knack.expect_only_while_had(self, mythology: Mythology) {
 
 test "nothing is done with a part before it's gained or after it's gone" (seed: u16) {
   set_time_limit(120s)
-  var talk = Talk {}, rng = random.new(seed), asked = List<Knack>()
+  var talk = Talk {}, rng = random.new(seed), asked = List<Doing>()
   for turn in 0..25 {
     knack = knacks[rng.below(knacks.size)]
     line = match rng.below(8) {
@@ -101,7 +143,7 @@ test "a saved knack falls while its thing is had, too" (seed: u8) {
   var talk = reopened(live_with_gills)
   for n in 0..Int(seed) % 8 { _ = talk.say_lower("The zorb has a wibble{n}") }
   _ = talk.say_lower("The fish has no gills. The fish has gills")
-  Knack { said: "", told: "live with gills", part: "gills", owner: "fish" }.expect_only_while_had(
+  Doing { said: "", told: "live with gills", part: "gills", owner: "fish" }.expect_only_while_had(
     talk.mythology
   )
 }
