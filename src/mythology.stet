@@ -16,6 +16,12 @@ pub data Tale { event: Event, story: Story }
 // The positions from `first` to `last`, including both.
 pub data Window { first: Int, last: Int }
 
+// Returns the positions that are in both, if there are any.
+pub fn Window.overlap(self, other: Window) -> Window? {
+  (first, last) = (max(@first, other.first), min(@last, other.last))
+  if first <= last { Window { first, last } } else { none }
+}
+
 pub type Mythology { pub readonly tales: List<Tale> }
   claim every tale in @tales { tale.event.is_possible() }
   // allow(slow-guard): loading 1,000 tales takes 30 ms, and that is a very long book already.

@@ -30,8 +30,7 @@ pub fn narrowed(
   var window = room, is_in_order = true
   for said in line {
     for wanted in windows_for(event, mythology, knack: said) {
-      (first, last) = (max(window.first, wanted.first), min(window.last, wanted.last))
-      if first <= last { window = Window { first, last } } else { is_in_order = false }
+      if window.overlap(wanted) is some(both) { window = both } else { is_in_order = false }
     }
   }
 

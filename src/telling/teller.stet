@@ -499,8 +499,7 @@ fn event_of(
 }
 
 // Returns the positions at which the event fits the other tales' words, as well as their records.
-// The words can show more: any verb at all, and in a file from an earlier version, listed deeds
-// too. Only the tales in which the feature could have been had are read.
+// The words can show more: any verb at all, and in an older book, listed deeds too.
 fn window_for(mythology: Mythology, question: Question, event: Event, turn: Turn?) -> Window? {
   // The words always leave room for an event that needs nothing else, unless it's a contest.
   claim if turn is some(among) {
@@ -520,36 +519,41 @@ fn window_for(mythology: Mythology, question: Question, event: Event, turn: Turn
       and every at in window.first..=window.last { mythology.has_room(event, at) }
   }
 
-  phrase = question.phrase
   var window = try mythology.window(event)
-  if turn is some(Turn { first, last, .. }) {
-    window = Window { first: max(window.first, first), last: min(window.last, last) }
-    return if window.first <= window.last { window } else { none }
-  }
+  if turn is some(Turn { first, last, .. }) { return window.overlap(Window { first, last }) }
 
   // No deed takes a way of life.
-  if phrase.way() is not none { return window }
+  if question.phrase.way() is not none { return window }
   if event.gained is some(gained) {
-    signs = signs_of(mythology, gained)
-    span = try mythology.window(Event { gained, used: question.needs_of(gained.animal) })
-
-    if mythology.tales[span.first..span.last].find_where(tale => may_rely_on(tale, gained, signs))
-        is some(at) {
-      window.last = min(window.last, span.first + at)
-    }
+    window = try window.overlap(try room_to_change(mythology, question, gained, is_loss: false))
   }
 
   if event.lost is some(lost) {
-    signs = signs_of(mythology, lost)
-    span = try mythology.window(Event { lost, used: question.needs_of(lost.animal) })
-    if mythology.tales[span.first..span.last].find_last_where(
-      tale => may_rely_on(tale, lost, signs)
-    ) is some(at) {
-      window.first = max(window.first, span.first + at + 1)
-    }
+    window = try window.overlap(try room_to_change(mythology, question, lost, is_loss: true))
   }
 
-  if window.first <= window.last { window } else { none }
+  window
+}
+
+// Returns where the feature could be gained before any tale relies on it, or else lost after they
+// all have. Only the tales in which it could have been had are read.
+fn room_to_change(
+  mythology: Mythology,
+  question: Question,
+  feature: Feature,
+  is_loss: Bool,
+) -> Window? {
+  used = question.needs_of(feature.animal)
+  change = if is_loss { Event { lost: feature, used } } else { Event { gained: feature, used } }
+  span = try mythology.window(change)
+  (tales, signs) = (mythology.tales[span.first..span.last], signs_of(mythology, feature))
+  if is_loss {
+    last_use = tales.find_last_where(tale => may_rely_on(tale, feature, signs)) else return span
+    Window { ..span, first: span.first + last_use + 1 }
+  } else {
+    first_use = tales.find_where(tale => may_rely_on(tale, feature, signs)) else return span
+    Window { ..span, last: span.first + first_use }
+  }
 }
 
 // What else in a record means that the animal has the feature at that time.
