@@ -97,7 +97,7 @@ pub fn likings_in(mythology: Mythology) -> Map<Text, Text> {
     if deed.is_home() { continue }
     stems[feature_names.meaning_of(deed.of(gained.animal), deed)] = gained.stem
     if deed.noun.strip_prefix("be ") is some(state) {
-      liking = phrases.knack(english.words_of("like being {state}"))
+      liking = phrases.knack(["like", "being"] + english.words_of(state))
       stems[feature_names.meaning_of(liking.of(gained.animal), liking)] = gained.stem
     }
   }

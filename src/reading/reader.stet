@@ -149,6 +149,8 @@ fn Reader.begin(edit self, clause: Clause) {
 
 // The clause's own questions are those past the number that were `asked_before`.
 fn Reader.finish(edit self, clause: Clause, asked_before: Size) {
+  require asked_before <= @found.questions.size
+
   if @clause.is_muddled { @found.questions.truncate(asked_before) }
   if clause.only_asks {
     @found.yes_or_no.append(@found.questions.split_off(asked_before))
