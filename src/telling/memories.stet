@@ -113,6 +113,8 @@ fn Scene.use_if_had(edit self, features: [Feature]) {
 
 // Records what the deeds in these words take, or returns false if they can't be done at this time.
 fn Scene.admit(edit self, words: Str) -> Bool {
+  claim @elaborates(old self)
+
   @use(
     features_used(@mythology, [@plot.hero, @plot.culprit], @plot.phrase, words) else return false
   )
@@ -132,6 +134,7 @@ pub fn Scene.draw_on_the_past(
   has_past = @plot.mishap.cause != :winning and rng.below(5) > 0
   old_score = if has_past { @old_score(edit rng) } else { none }
   if (old_score else @first_admitted(everyday)) is some(motive) { @plot.motive = motive }
+  prove @elaborates(old self)
 
   @plot.setting = rng.choice(@landmarks()) else ""
   if @way_of_life(edit rng) is some(words) { @plot.setting.add(" {words}") }
@@ -144,6 +147,7 @@ pub fn Scene.draw_on_the_past(
     if grip is some(part) { @plot.grip = " with its {part.words()}" }
   }
 
+  prove @elaborates(old self)
   if @plot.grip == "" and @reaction(edit rng) is some(words) and @admit(words) {
     @plot.reaction = words
   }

@@ -194,6 +194,7 @@ pub fn Question.is_thwarted(self, mythology: Mythology) -> Bool {
   @phrase.look != "" and mythology.origin_of(@phrase.bare().of(@animal)) is none
 }
 
+// Makes up a tale for the question, and picks its place. Returns none if there's no time for one.
 fn draft(mythology: Mythology, question: Question, alongside: [Question]) -> Draft? {
   claim if result is none { question.has_no_time(mythology) }
   claim if result is not none {
@@ -210,53 +211,150 @@ fn draft(mythology: Mythology, question: Question, alongside: [Question]) -> Dra
 
   if question.is_thwarted(mythology) { return none }
   var rng = rng_for(mythology, question)
-  among_rivals = lives.turn_for(mythology, question)
-  least = among_rivals?.event else question.least_event()
-  named = named_culprit(mythology, question, alongside)
-  reserved = question.at_stake(alongside)
-  choices = candidates(mythology, question, named, edit rng)
-  for tried, mishap in choices {
-    invariant if tried == choices.size { question.has_no_time(mythology) }
+  brief = Brief(mythology, question, alongside)
+  Plan { mishap, cast, event, window } =
+    try (brief.usual_plan(edit rng) else brief.plan_of_last_resort(edit rng))
 
-    for tries in 0..tries_per_mishap {
-      invariant if tries > 0 and tried == choices.size - 1 { question.has_no_time(mythology) }
+  // The later of two draws, since a late tale has more of a past to draw on.
+  at = max(rng.between(window.first, window.last), rng.between(window.first, window.last))
+  if brief.turn is not none {
+    proof a_lesser_event_has_room(mythology, brief.least, event, at)
+  }
 
-      cast = find_cast(mythology, question, alongside, named, mishap, edit rng) else break
-      event = event_of(mythology, question, least, cast, mishap) else continue
-      is_contest = mishap.cause == :winning
-      if is_contest and question.prize() is none and stands_in(event, alongside) { continue }
-      if not mishap.is_passive and memories.takes_any(event.used, reserved) { break }
-      room = window_for(mythology, question, event, among_rivals) else continue
-      (window, is_in_order) = instruments.narrowed(room, event, mythology, alongside)
-      if not (is_in_order or mishap.is_passive) { continue }
+  Draft { at, tale: brief.put_in_words(mishap, cast, event, at, edit rng) }
+}
 
-      // The later of two draws, since a late tale has more of a past to draw on.
-      at = max(rng.between(window.first, window.last), rng.between(window.first, window.last))
-      if among_rivals is not none {
-        proof a_lesser_event_has_room(mythology, least, event, at)
+// What any tale for a question has to fit. `line` is all that was asked along with it.
+type Brief {
+  mythology: read Mythology,
+  question: read Question,
+  line: [Question],
+  // When the tale may fall, if it's of a way of life that has rivals.
+  turn: Turn?,
+  // What its record must have, whichever mishap is told.
+  least: Event,
+  // The animal that a way of life is about, which has to be the culprit.
+  named: Text?,
+  // The parts that no deed in it may take.
+  reserved: List<Feature>,
+}
+  claim lives.turn_for(@mythology, @question) returns _
+    and @turn == lives.turn_for(@mythology, @question)
+  claim if @turn is some(turn) {
+    @least == turn.event
+  } else {
+    @question.least_event() returns _ and @least == @question.least_event()
+  }
+
+fn Brief.new(mythology: Mythology, question: Question, line: [Question]) -> Brief {
+  turn = lives.turn_for(mythology, question)
+  Brief {
+    mythology,
+    question,
+    line,
+    least: turn?.event else question.least_event(),
+    turn,
+    named: named_culprit(mythology, question, line),
+    reserved: question.at_stake(line),
+  }
+}
+
+// A tale that has no words yet, and may go anywhere in its window.
+data Plan { mishap: Mishap, cast: Cast, event: Event, window: Window }
+
+// What came of trying a mishap with one cast.
+type Attempt = fits(Plan) | try_another_cast | try_another_mishap
+
+// Returns the first of the usual mishaps that fits, with some cast.
+fn Brief.usual_plan(self, edit rng: Rng) -> Plan? {
+  claim if result is some(plan) { @is_met_by(plan) }
+
+  for mishap in candidates(@mythology, @question, @named, edit rng) {
+    for _ in 0..tries_per_mishap {
+      match @attempt(mishap, edit rng) {
+        :fits(plan) => return plan
+        :try_another_cast => continue
+        :try_another_mishap => break
       }
-
-      turn = mythology.tales.size
-      is_trick = rng.below(5) < 3
-      plot = Plot {
-        hero: cast.hero,
-        culprit: cast.culprit,
-        phrase: question.phrase,
-        mishap,
-        motive: motives.last_resort(is_trick),
-        left: among_rivals?.left
-          .map(home => capitals.as_spelled(home, mythology, alongside))
-          ?.way(),
-      }
-
-      var scene = Scene { mythology, at, plot, event, line: alongside, reserved }
-      everyday = motives.everyday(is_trick, is_contest, turn)
-      scene.draw_on_the_past(edit rng, everyday, done_with: instruments.of(question, alongside))
-      return Draft { at, tale: Tale { event: scene.event, story: scene.plot.narrate(turn) } }
     }
   }
 
   none
+}
+
+fn Brief.attempt(self, mishap: Mishap, edit rng: Rng) -> Attempt {
+  claim if result is :fits(plan) and @question.is_suited_by(mishap) { @is_met_by(plan) }
+
+  // A contest may have nobody to play the other side.
+  cast = find_cast(@mythology, @question, @line, @named, mishap, edit rng)
+    else return :try_another_mishap
+
+  // A deed in the mishap may take the very thing that's being gained or lost.
+  event = event_of(@mythology, @question, @least, cast, mishap) else return :try_another_cast
+
+  // A contest that nobody asked for mustn't take the place of one that the line names.
+  if mishap.cause == :winning and @question.prize() is none and stands_in(event, @line) {
+    return :try_another_cast
+  }
+
+  // Only a named contest reserves any parts, and it has no other cast.
+  if memories.takes_any(event.used, @reserved) { return :try_another_mishap }
+
+  // There may be no time at which both animals have all that the mishap takes.
+  room = window_for(@mythology, @question, event, @turn) else return :try_another_cast
+
+  // Or none that keeps the line's knacks in order with the parts that they're done with.
+  (window, is_in_order) = instruments.narrowed(room, event, @mythology, @line)
+  if is_in_order { :fits(Plan { mishap, cast, event, window }) } else { :try_another_cast }
+}
+
+// The last resort takes nothing of its cast, so one try is enough. It has to be told if there's any
+// time for it, even at the cost of the line's other contests, or of its knacks' order.
+fn Brief.plan_of_last_resort(self, edit rng: Rng) -> Plan? {
+  claim if result is some(plan) { @is_met_by(plan) }
+  claim if result is none and @question.is_thwarted(@mythology) returns _ {
+    @question.has_no_time(@mythology)
+  }
+
+  mishap = last_resort_for(@question)
+  cast = try find_cast(@mythology, @question, @line, @named, mishap, edit rng)
+  event = try event_of(@mythology, @question, @least, cast, mishap)
+  room = try window_for(@mythology, @question, event, @turn)
+  (window, _) = instruments.narrowed(room, event, @mythology, @line)
+  Plan { mishap, cast, event, window }
+}
+
+// The tale's record also gets whatever its words draw on from the tales before it.
+fn Brief.put_in_words(
+  self,
+  mishap: Mishap,
+  cast: Cast,
+  event: Event,
+  at: Size,
+  edit rng: Rng,
+) -> Tale {
+  require at <= @mythology.tales.size
+  claim (result.story.hero, result.story.culprit) == (cast.hero, cast.culprit)
+  claim result.story.phrase == @question.phrase
+  claim (result.event.gained, result.event.lost) == (event.gained, event.lost)
+  claim every feature in event.used { result.event.used.has(feature) }
+  claim if @mythology.has_room(event, at) { @mythology.has_room(result.event, at) }
+
+  told = @mythology.tales.size
+  is_trick = rng.below(5) < 3
+  plot = Plot {
+    hero: cast.hero,
+    culprit: cast.culprit,
+    phrase: @question.phrase,
+    mishap,
+    motive: motives.last_resort(is_trick),
+    left: @turn?.left.map(home => capitals.as_spelled(home, @mythology, @line))?.way(),
+  }
+
+  var scene = Scene { mythology: @mythology, at, plot, event, line: @line, reserved: @reserved }
+  everyday = motives.everyday(is_trick, mishap.cause == :winning, told)
+  scene.draw_on_the_past(edit rng, everyday, done_with: instruments.of(@question, @line))
+  Tale { event: scene.event, story: scene.plot.narrate(told) }
 }
 
 // Whether the event gives a part that the line says was won, or takes one that it says was lost.
@@ -288,73 +386,50 @@ fn named_culprit(mythology: Mythology, question: Question, alongside: [Question]
   if animal == question.animal { none } else { animal }
 }
 
-// The mishaps that could answer the question, in the order to try them.
+// The usual mishaps that could answer the question, in the order to try them.
 fn candidates(
   mythology: Mythology,
   question: Question,
   named: Text?,
   edit rng: Rng,
 ) -> List<Mishap> {
-  // The last resort asks for nothing but the feature's own needs.
-  claim result.last() is some(last)
-    and last.is_passive
-    and (last.cause == :winning) == (question.prize() is not none)
-    and (last.cause is :losing | :giving_up) == question.is_missing
+  claim every mishap in result { question.is_suited_by(mishap) }
 
-  claim every mishap in result {
-    if mishap.cause == :winning {
-      question.phrase.look == "" and question.phrase.way() is none
-    } else {
-      (mishap.cause is :losing | :giving_up) == question.is_missing and question.prize() is none
-    }
-  }
-
-  if question.prize() is not none {
-    return freshest(mythology, :winning, edit rng) + [mishaps.last_resort_for_contest]
-  }
-
+  if question.prize() is not none { return freshest(mythology, :winning, edit rng) }
   if question.phrase.way() is some(way) {
-    return candidates_for_way(mythology, way, question.is_missing, named is not none, edit rng)
+    if question.is_missing { return freshest(mythology, :giving_up, edit rng) }
+    return freshest(mythology, way.kind.cause, edit rng, named is not none and way.part is none)
   }
 
   if question.is_missing {
-    return freshest(mythology, :winning, edit rng)
-      + freshest(mythology, :losing, edit rng)
-      + [mishaps.last_resort_for_loss]
+    return freshest(mythology, :winning, edit rng) + freshest(mythology, :losing, edit rng)
   }
 
   fitting = freshest(mythology, question.phrase.cause(), edit rng)
-  if question.phrase.look != "" { return fitting + [mishaps.last_resort_for_look] }
-  contests: List<Mishap> = if rng.below(5) < 2 {
-    freshest(mythology, :winning, edit rng)
-  } else {
-    []
-  }
-
-  is_knack = question.phrase.form == :knack
-  contests
-    + fitting
-    + [if is_knack { mishaps.last_resort_for_knack } else { mishaps.last_resort_for_part }]
+  may_be_won = question.phrase.look == "" and rng.below(5) < 2
+  if may_be_won { freshest(mythology, :winning, edit rng) + fitting } else { fitting }
 }
 
-fn candidates_for_way(
-  mythology: Mythology,
-  way: Way,
-  is_missing: Bool,
-  is_about_culprit: Bool,
-  edit rng: Rng,
-) -> List<Mishap> {
-  claim result.last() is some(last) and last.is_passive
-  claim every mishap in result {
-    mishap.cause != :winning and (mishap.cause is :losing | :giving_up) == is_missing
+fn last_resort_for(question: Question) -> Mishap {
+  // It asks for nothing but the feature's own needs.
+  claim result.is_passive
+    and (result.cause == :winning) == (question.prize() is not none)
+    and (result.cause is :losing | :giving_up) == question.is_missing
+  claim question.is_suited_by(result)
+
+  phrase = question.phrase
+  if question.prize() is not none { return mishaps.last_resort_for_contest }
+  if phrase.way() is not none {
+    return if question.is_missing {
+      mishaps.last_resort_for_giving_up
+    } else {
+      mishaps.last_resort_for_way
+    }
   }
 
-  if is_missing {
-    return freshest(mythology, :giving_up, edit rng) + [mishaps.last_resort_for_giving_up]
-  }
-
-  freshest(mythology, way.kind.cause, edit rng, is_about_culprit and way.part is none)
-    + [mishaps.last_resort_for_way]
+  if question.is_missing { return mishaps.last_resort_for_loss }
+  if phrase.look != "" { return mishaps.last_resort_for_look }
+  if phrase.form == :knack { mishaps.last_resort_for_knack } else { mishaps.last_resort_for_part }
 }
 
 // The mishaps of one kind, with those that have been told least often first.
@@ -470,7 +545,7 @@ fn event_of(
     if mishap.cause == :winning {
       made.gained == phrase.of(cast.culprit)
         and made.lost == phrase.of(cast.hero)
-        and (every need in needs.of(phrase, cast.hero) { made.used.has(need) })
+        and (every need in question.needs_of(cast.hero) { made.used.has(need) })
         and (every need in question.needs_of(cast.culprit) { made.used.has(need) })
     } else {
       made.gained == least.gained
@@ -611,6 +686,39 @@ pub spec fn Question.has_no_contest(self, mythology: Mythology) -> Bool {
 
 pub spec fn Question.has_no_time(self, mythology: Mythology) -> Bool {
   @is_ruled_out(mythology) or @is_crowded_out(mythology) or @has_no_contest(mythology)
+}
+
+// Whether the plan's tale would answer the question, and fit anywhere in its window.
+spec fn Brief.is_met_by(self, plan: Plan) -> Bool {
+  Plan { mishap, cast, event, window } = plan
+  (question, phrase) = (@question, @question.phrase)
+  window.first <= window.last
+    and (every at in window.first..=window.last { @mythology.has_room(event, at) })
+    and (@turn is not some(turn) or (turn.first <= window.first and window.last <= turn.last))
+    and (every need in @least.used { event.used.has(need) })
+    and question.is_suited_by(mishap)
+    and if mishap.cause == :winning {
+      (event.gained, event.lost) == (some(phrase.of(cast.culprit)), some(phrase.of(cast.hero)))
+        and cast.hero != cast.culprit
+        and question.animal == (if question.is_missing { cast.hero } else { cast.culprit })
+        and question.robs_nobody(event, @mythology, @line)
+        and if question.prize() is some(prize) {
+          event.lost == prize
+        } else {
+          not stands_in(event, @line)
+        }
+    } else {
+      (event.gained, event.lost) == (@least.gained, @least.lost) and cast.hero == question.animal
+    }
+}
+
+// Whether the mishap is of the right kind. Only a plain part or a knack is won.
+spec fn Question.is_suited_by(self, mishap: Mishap) -> Bool {
+  if mishap.cause == :winning {
+    @phrase.look == "" and @phrase.way() is none
+  } else {
+    (mishap.cause is :losing | :giving_up) == @is_missing and @prize() is none
+  }
 }
 
 // As a long neck and a short one are, on the same animal.
