@@ -5,7 +5,6 @@ import unicode
 import /src/features/deeds
 import /src/features/needs
 import /src/features/phrases { Phrase }
-import /src/features/ways { Way }
 import /src/mythology {
   Event, Feature, Mythology, Tale, Window, a_lesser_event_has_room, a_part_can_be_lost,
   a_simple_feature_can_be_gained,
