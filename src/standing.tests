@@ -1,6 +1,9 @@
+import random
+import server/scenarios { read_file }
 import ./features/phrases
 import ./mythology { Event }
 import ./reading/reading
+import ./runs { gains, last_reply, losses, saved_titles, titles_after, with_tool }
 import ./talks { after }
 import ./telling/narration { Story }
 
@@ -156,4 +159,157 @@ test "eating grass shows the cow's mouth, and having stopped eating meat doesn't
   _ = talk.say("Why do cows eat grass?")
   expect talk.say("Do cows have a mouth?")
     == `The Cow has a mouth, as you can read in "How the Cow Came to Eat Grass".`
+}
+
+test "asking whether snakes have legs doesn't give them any" with scenarios {
+  with_tool(() => {
+    expect last_reply(["Do snakes have legs?"])
+      == "No tale tells yet whether the Snake has legs. Try asking: "
+        + `"Why does the Snake have legs?" "Why does the Snake have no legs?"`
+    expect read_file("mythology.json") is none
+    _ = last_reply(["Do snakes have legs?", "Why does it have no legs?"])
+    [loss] = saved_titles()[..] else panic("there is one tale")
+    expect loss.ends_with("the Snake's Legs")
+    for line in ["Don't snakes have legs?", "Did the snake ever have legs?"] {
+      expect last_reply([line]) == "The Snake has no legs any more, as you can read in \"{loss}\"."
+    }
+
+    expect saved_titles() == [loss]
+  })
+}
+
+test "the wug can fly until it loses its wings" with scenarios {
+  with_tool(() => {
+    reply = last_reply(["The wug can fly.", "Can the wug fly?"])
+    [origin] = saved_titles()[..] else panic("there is one tale")
+    expect reply == "The Wug can fly, as you can read in \"{origin}\"."
+    later = last_reply(["The wug has no wings.", "Can the wug fly?"])
+    [loss] = saved_titles().filter(title => title != origin)[..] else panic("there is one more")
+    expect loss.ends_with("Wings")
+    expect later == "The Wug can't fly any more, as you can read in \"{loss}\"."
+  })
+}
+
+test "a yes-or-no question is answered for each animal, and a lead-up isn't one" with scenarios {
+  (fast, neck) = ("How the Cheetah Got Fast", "How the Giraffe Got Its Long Neck")
+  with_tool(() => {
+    _ = last_reply(["Why is the cheetah fast?", "Why does the giraffe have a long neck?"])
+    expect last_reply(["Is the cheetah slow?"])
+      == "The Cheetah isn't slow, as you can read in \"{fast}\"."
+    expect last_reply(["Do giraffes and zebras have necks?"])
+      == "The Giraffe has a neck, as you can read in \"{neck}\". No tale tells yet whether the "
+        + "Zebra has a neck. Try asking: "
+        + `"Why does the Zebra have a neck?" "Why does the Zebra have no neck?"`
+    expect last_reply(["Do you know why pigs are pink?"]).starts_with("How the Pig Got Pink")
+    expect saved_titles() == [fast, neck, "How the Pig Got Pink"]
+  })
+}
+
+// `_` is where a "n't" may go.
+const yes_or_no: List<(Text, Text)> = [
+  ("do_ polar bears have long tails", "has a long tail"),
+  ("does_ the polar bear fly", "can fly"),
+  ("did_ the polar bear ever have wings", "has wings"),
+  ("is_ the polar bear pink", "is pink"),
+  ("are_ polar bears' ears big", "has big ears"),
+  ("was_ the polar bear really so slow", "is slow"),
+  ("were_ polar bears covered in spots", "has spots"),
+  ("has_ the polar bear got a beak", "has a beak"),
+  ("have_ polar bears got horns", "has horns"),
+  ("ca_ polar bears swim", "can swim"),
+  ("could_ the polar bear sing", "can sing"),
+  ("would_ polar bears bite", "can bite"),
+  ("is_ it true that polar bears have fins", "has fins"),
+  ("do_ you think that polar bears are blue", "is blue"),
+  ("does_ the polar bear have no legs", "has legs"),
+  ("is_ the polar bear not green", "is green"),
+  ("is_ the polar bear blind", "can see"),
+]
+
+test "no yes-or-no question saves anything, however it's led up to or denied" with scenarios {
+  lead_up = each("", "So ", "Mummy, ", "Mummy ", "Well, ", "Can you tell me, ", "Please tell me ")
+  with_tool(() => {
+    for (form, meaning) in yes_or_no {
+      for question in [form.replace("ca_", "can").replace("_", ""), form.replace("_", "n't")] {
+        reply = last_reply(["{lead_up}{question}?"])
+        expect (question, reply.cut('.').0)
+          == (question, "No tale tells yet whether the Polar Bear {meaning}")
+      }
+    }
+
+    expect read_file("mythology.json") is none
+  })
+}
+
+test "a line makes the same book with a yes-or-no question as without" with scenarios {
+  question = each(
+    "can it fly",
+    "doesn't it have a beak",
+    "do frogs and gorillas and guinea pigs have tails",
+    "is the hippopotamus pink",
+    "has the pig got wings",
+  )
+  told = "why does the hippo have a tail"
+  with_tool(() => {
+    _ = titles_after([told])
+    book = read_file("mythology.json")
+    for joint in ["? ", ", ", " and ", ", but Mummy, "] {
+      for line in ["{told}{joint}{question}", "{question}{joint}{told}"] {
+        _ = titles_after([line])
+        expect (line, read_file("mythology.json") == book) == (line, true)
+      }
+    }
+  })
+}
+
+test "a yes or a no is what a reader of the titles would answer" (seed: u8) with scenarios {
+  set_time_limit(120s)
+  animals = ["the Wug", "the Frog", "the Pig", "the Bat"]
+  remarks = ["has a long tail", "has a short tail", "has no tail", "has wings", "has no wings"][..]
+    + ["can fly", "can't fly"]
+  var rng = random.new(seed)
+  with_tool(() => {
+    titles = titles_after(List.filled_by(8, _ => {
+      "{animals[rng.below(animals.size)]} {remarks[rng.below(remarks.size)]}"
+    }))
+      .map(title => title.cut(' ').1 else "")
+      .map(title => "{title}")
+    saved = read_file("mythology.json")
+    who = animals[rng.below(animals.size)]
+    flying = gains(titles, who, "Power to Fly")
+    for (question, yes, shown_by, ruled_out_by) in [
+      ("Has _ got a tail", "has a tail", gains(titles, who, "Tail"), losses(titles, who, "Tail")),
+      (
+        "Is _'s tail long",
+        "has a long tail",
+        gains(titles, who, "Long Tail"),
+        losses(titles, who, "Tail") + gains(titles, who, "Short Tail"),
+      ),
+      (
+        "Does _ have wings",
+        "has wings",
+        gains(titles, who, "Wings") + flying,
+        losses(titles, who, "Wings"),
+      ),
+      (
+        "Can _ fly",
+        "can fly",
+        gains(titles, who, "Power to Fly"),
+        losses(titles, who, "Power to Fly") + losses(titles, who, "Wings"),
+      ),
+    ] {
+      reply = last_reply([question.replace("_", who)])
+      (verdict, named) = reply.cut_text(", as you can read in ")
+      says_yes = verdict == english.capitalized("{who} {yes}")
+      if not ruled_out_by.is_empty() {
+        expect not says_yes and ruled_out_by.any(title => named == "\"{title}\".")
+      } else if shown_by.first() is some(title) {
+        expect says_yes and named == "\"{title}\"."
+      } else {
+        expect reply.starts_with("No tale tells yet whether {who} {yes}.")
+      }
+    }
+
+    expect read_file("mythology.json") == saved
+  })
 }

@@ -1,8 +1,11 @@
 // Asks about one part by several wordings.
 import random { Rng }
+import server/scenarios
 import /src/book
+import /src/runs { last_reply, losses, saved_titles, titles_after, with_tool }
 import /src/talks { Talk, after, reopened }
 import /src/words/english
+import /src/words/vocabulary
 
 test "the flea lives on the bear's back feet until its back paws are won" {
   var talk = after(["The wug won the bear's back paws", "The flea lives on the bear's back feet"])
@@ -167,12 +170,47 @@ test "a name that's new on the line counts as one that the book has" (n: u8) {
   expect after([line]).endings() == ["Foot", "Paws"]
 }
 
-test "the T. rex, the trex and the t-rex have one tale of their tiny arms" {
-  var talk = Talk {}
-  title = "How the T Rex Got Its Tiny Arms"
-  told = talk.say("Why does the T. rex have tiny arms?")
-  expect told.starts_with("{title} -")
-  expect talk.say("Why does the trex have small arms?") == told
-  expect talk.say("Why does the t-rex have little arms?") == told
-  expect talk.titles() == [title]
+test "asking in other words brings no second origin" with scenarios {
+  (first, second) = each(
+    ("Why do dormice have big eyes?", "Why does the dormouse have big eyes?"),
+    ("Why do hippos have big mouths?", "Why does the hippopotamus have a big mouth?"),
+    ("The flibbie is pink", "Why are flibbies pink?"),
+    ("The wug has back paws", "The wug has back feet"),
+  )
+  with_tool(() => { expect titles_after([first, second]).size == 1 })
+}
+
+test "a feature of several words is the same one in any words for its parts" with scenarios {
+  with_tool(() => {
+    for part in vocabulary.Part.all {
+      for other in part.synonyms.words() {
+        lines = ["The wug has a tail {part.name}", "The wug has a tail {other}"]
+        expect titles_after(lines).size == 1 and titles_after(lines[..].reversed()).size == 1
+        expect needs.of(phrases.part("tail {other}"), "wug")
+          == needs.of(phrases.part("tail {part.name}"), "wug")
+      }
+    }
+
+    expect titles_after(["The wug can eat a fish", "The wug eats fish", "Wugs eat the fish"]).size
+      == 1
+  })
+}
+
+test "a snake has one body, and a bear one coat" with scenarios {
+  (long, coat, big) =
+    ("How the Snake Got Long", "How the Bear Got Its Thick Coat", "How the Elephant Got Big")
+  with_tool(() => {
+    for (line, title) in [
+      ("Why do snakes have long bodies?", long),
+      ("Why is the snake long?", long),
+      ("Why do bears have thick coats?", coat),
+      ("The bear has a coat of thick fur", coat),
+      ("Why is the elephant such a big animal?", big),
+    ] {
+      reply = last_reply([line])
+      expect reply.starts_with("{title} ---") and reply.count("And that is how") == 1
+    }
+
+    expect saved_titles() == [coat, big, long]
+  })
 }

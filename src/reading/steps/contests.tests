@@ -1,5 +1,7 @@
+import server/scenarios { run_command }
 import /src/hearings { heard }
 import /src/reading/reading
+import /src/runs { last_reply, saved_titles, titles_for, with_tool }
 
 fn heard_with_a_book(line: Str) -> Text { heard(line, in_the_book: ["yak", "wug", "mummy"]) }
 
@@ -203,4 +205,78 @@ test "in any jumble, the word for the other animal is never told, and only parts
       expect (said, words.has('['), asked.loser is none or is_part) == (said, false, true)
     }
   }
+}
+
+test "each wording of a contest brings its one tale" with scenarios {
+  with_tool(() => {
+    for line in [
+      "The wug won the pig's wings",
+      "The wug won its wings from the pig",
+      "The wug got its wings from the pig",
+      "The pig lost its wings to the wug",
+      "How did the wug get its wings from the pig?",
+      "Why did the pig lose its wings to the wug?",
+    ] {
+      expect (line, titles_for(line)) == (line, ["How the Wug Won the Pig's Wings"])
+    }
+
+    expect saved_titles().size == 1 and not last_reply(["book"]).contains("Worm")
+    expect last_reply(["help"]).contains("won the pig's wings")
+  })
+}
+
+test "a named contest gives the winner the part, and takes it from the loser" with scenarios {
+  with_tool(() => {
+    title = "How the Cow Won the Rabbit's Horns"
+    expect titles_for("How did the bunny lose its horns to the cow?") == [title]
+    expect last_reply(["Does the cow have horns?"])
+      == "The Cow has horns, as you can read in \"{title}\"."
+    expect last_reply(["Does the rabbit have horns?"])
+      == "The Rabbit has no horns any more, as you can read in \"{title}\"."
+    expect last_reply(["about the cow"]) == "1. {title}"
+  })
+}
+
+test "each part on a line is a contest of its own" with scenarios {
+  with_tool(() => {
+    line = "I made up a flibber. It got its tail from the fox and its ears from the rabbit."
+    expect titles_for(line).sorted()
+      == ["How the Flibber Won the Fox's Tail", "How the Flibber Won the Rabbit's Ears"]
+    expect titles_for("Zebras won their stripes from horses")
+      == ["How the Zebra Won the Horse's Stripes"]
+    expect saved_titles().size == 3
+  })
+}
+
+test "a look is the winner's, and comes after the contest" with scenarios {
+  with_tool(() => {
+    titles = titles_for("The wug got its blue wings and horns from the pig")
+    expect titles.filter(title => title.ends_with("Wings"))
+      == ["How the Wug Won the Pig's Wings", "How the Wug Got Its Blue Wings"]
+    expect titles.has("How the Wug Won the Pig's Horns") and saved_titles().size == 3
+    expect not last_reply(["book"]).contains("Pig's wings were as blue")
+  })
+}
+
+test "an invented animal can be got from once the book has it" with scenarios {
+  with_tool(() => {
+    expect titles_for("The wug won the zorb's horns") == ["How the Wug Won the Zorb's Horns"]
+    expect titles_for("The flibber got its tail from the zorb")
+      == ["How the Flibber Won the Zorb's Tail"]
+    expect saved_titles().size == 2
+  })
+}
+
+test "the mud is no loser, and a race is no part" with scenarios {
+  with_tool(() => {
+    expect titles_for("The leopard got its spots from the mud") == ["How the Leopard Got Its Spots"]
+    expect titles_for("The wug won the race") == [] and saved_titles().size == 1
+  })
+}
+
+test "wings from its mummy are just wings" with scenarios {
+  with_tool(() => {
+    expect run_command("", input: "The wug got its wings from its mummy")
+      == run_command("other", input: "The wug has wings")
+  })
 }
