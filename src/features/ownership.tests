@@ -122,3 +122,15 @@ test "such a part isn't won away unasked" {
   lines: List<Text> = if each(true, false) { [deed, wugs] } else { ["{wugs} {deed}"] }
   expect not after(lines).titles().any(title => title.ends_with("Won the Rabbit's Horns"))
 }
+
+test "the crab bites the cat's tail while the cat has it, and has none of its own" {
+  lines: List<Text> = ["The crab can bite the cat's tail", "The cat has a tail"]
+  (bite, won) = ("How the Crab Learned to Bite the Cat's Tail", "How the Dog Won the Cat's Tail")
+  expect after(lines).titles()[1..] == [bite]
+
+  var talk = after(["The dog won the cat's tail"] + lines)
+  expect talk.titles()[1..] == [bite, won] and talk.titles()[0].starts_with("How the Cat ")
+  expect talk.say("Can the crab bite the cat's tail?")
+    == "The Crab can't bite the cat's tail any more, as you can read in \"{won}\"."
+  expect talk.say("Does the crab have a tail?").starts_with("No tale tells yet")
+}

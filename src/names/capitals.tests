@@ -1,7 +1,7 @@
 import random
 import /src/hearings { heard }
 import /src/reading/reading
-import /src/talks { Talk }
+import /src/talks { Talk, after }
 
 fn homes_in(line: Str) -> Text {
   homes = reading.reading_of(line).questions.filter(asked => asked.phrase.is_home())
@@ -137,4 +137,28 @@ test "a home that was saved small has its capital in the new tales of a line tha
   expect texts.count(text => text.contains("africa")) == 1
   expect texts.any(text => text.contains("At that time the Wug lived in Africa."))
   expect texts.any(text => text.contains("left its home in Africa,"))
+}
+
+test "Africa keeps its capital, and a line in capitals has none" {
+  var talk = Talk {}
+  africa = talk.say("Why do lions live in Africa?")
+  expect not africa.contains("africa") and africa.contains("came to live in Africa.")
+  expect talk.say("why do lions live in africa") == africa
+  expect talk.say("Where does the lion live?").starts_with("The Lion lives in Africa,")
+  expect talk.say("Why do lions live in the zoo?").contains("left its home in Africa,")
+  expect talk.say("WHY DO MOLES LIVE IN HOLES?").contains("came to live in holes.")
+  expect talk.titles().size == 3
+}
+
+test "a second place is a second home" {
+  var talk = after(["Why do elephants live in Africa and Asia?"])
+  expect talk.titles()
+    == ["How the Elephant Came to Live in Africa", "How the Elephant Came to Live in Asia"]
+  _ = talk.say("Why do tigers live in India, China and Russia?")
+  expect talk.titles().filter(title => title.contains("Tiger"))
+    == ["India", "China", "Russia"][..].map(place => "How the Tiger Came to Live in {place}")
+  camel = talk.say("Why do camels live in Africa and spit?")
+  expect camel.contains("How the Camel Came to Live in Africa -")
+    and camel.contains("How the Camel Learned to Spit -")
+  expect talk.titles().size == 7
 }

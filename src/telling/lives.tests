@@ -45,18 +45,6 @@ test "the cow stops eating meat and comes to eat grass, and has a mouth for both
   expect talk.titles().size == 3 and talk.titles()[0] == "How the Cow Got Its Mouth"
 }
 
-test "giving milk and the like are knacks, and so is eating with no thing" {
-  (line, title) = each(
-    ("Why do cows give milk?", "How the Cow Learned to Give Milk"),
-    ("Why do pigs roll in the mud?", "How the Pig Learned to Roll in the Mud"),
-    ("Why do squirrels bury nuts?", "How the Squirrel Learned to Bury Nuts"),
-    ("Why do owls come out at night?", "How the Owl Learned to Come Out at Night"),
-    ("The wug can eat", "How the Wug Learned to Eat"),
-    ("The wug is scared", "How the Wug Got Scared"),
-  )
-  expect after([line]).titles() == [title]
-}
-
 test "the wug likes cheese in any words, and can't also hate it" {
   var talk = after(["The wug has wings and likes cheese, and lives in a cave."])
   expect talk.titles().sorted()[..2]
@@ -256,171 +244,4 @@ test "a home that no tale mentions is answered with the one that's had, even if 
   expect talk.say("Does the wug live in its zorble?").starts_with("The Wug doesn't live in its")
   _ = talk.say("The wug lives in a cave")
   expect talk.say("Does the wug live in its zorble?").starts_with("The Wug lives in a cave,")
-}
-
-test "to like to do a thing is to do it, and to hate or want to is no tale" {
-  var talk = after(["The wug has wings and likes to fly"])
-  expect talk.mythology.tales.map(tale => tale.event.gained?.stem else "") == ["wing", "to fly"]
-  expect talk.say("Does the wug like to fly?").starts_with("The Wug can fly,")
-  carrots = talk.say("Why do rabbits like to eat carrots?")
-  expect carrots.starts_with("How the Rabbit Came to Eat Carrots -")
-  expect talk.say("Why do rabbits love to eat carrots?") == carrots
-  for (animal, wish) in [("Zorb", "hates to swim"), ("Blip", "wants to fly")] {
-    reply = talk.say("The {animal} has a long neck and {wish}")
-    expect reply.starts_with("How the {animal} Got Its Long Neck -")
-  }
-
-  _ = talk.say("Why don't cats like to swim?")
-  expect talk.titles().size == 5
-}
-
-expect after(["Why do dogs love to dig?"]).mythology == after(["Why do dogs dig?"]).mythology
-
-test "an animal's favourite is a liking, and a person's is no tale" {
-  var talk = Talk {}
-  pizza = talk.say("I made up a wug. Its favourite food is pizza.")
-  expect talk.titles() == ["How the Wug Came to Like Pizza"]
-  expect talk.say("Pizza is the wug's favourite food") == pizza
-  expect talk.say("Why does the wug love pizza?") == pizza
-  bamboo = talk.say("Why is bamboo the panda's favourite food?")
-  expect bamboo.starts_with("How the Panda Came to Like Bamboo -")
-  _ = talk.say("My favourite colour is blue")
-  _ = talk.say("My sister's favourite animal is the zebra")
-  expect talk.titles().size == 2
-  _ = talk.say("It has stripes")
-  expect talk.mythology.origin_of(Feature { animal: "zebra", stem: "stripe" }) is not none
-  expect talk.titles().size == 3
-}
-
-test "a fear is no part, and nor is whoever an animal lives with" {
-  var talk = Talk {}
-  fear = talk.say("Why do elephants have a fear of mice?")
-  expect talk.titles() == ["How the Elephant Came to Fear Mice"]
-  expect talk.say("Why are elephants terrified of mice?") == fear
-  cave = talk.say("The wug lives in a cave with its mummy")
-  expect cave.starts_with("How the Wug Came to Live in a Cave -")
-  people = talk.say("Why do dogs live with people?")
-  expect people.starts_with("How the Dog Learned to Live With People -")
-  expect talk.say("Where do dogs live?") == "No tale tells yet where the Dog lives."
-  expect talk.titles().size == 3
-}
-
-test "Africa keeps its capital, and a line in capitals has none" {
-  var talk = Talk {}
-  africa = talk.say("Why do lions live in Africa?")
-  expect not africa.contains("africa") and africa.contains("came to live in Africa.")
-  expect talk.say("why do lions live in africa") == africa
-  expect talk.say("Where does the lion live?").starts_with("The Lion lives in Africa,")
-  expect talk.say("Why do lions live in the zoo?").contains("left its home in Africa,")
-  expect talk.say("WHY DO MOLES LIVE IN HOLES?").contains("came to live in holes.")
-  expect talk.titles().size == 3
-}
-
-test "playing and drinking are understood on their own" {
-  var talk = Talk {}
-  milk = talk.say("Why do cats drink milk?")
-  expect milk.starts_with("How the Cat Learned to Drink Milk -")
-  expect talk.say("Why do cats love to drink milk?") == milk
-  expect talk.say("Does the cat drink milk?").ends_with(`"How the Cat Learned to Drink Milk".`)
-  expect talk.say("Why do pigs play in mud?").starts_with("How the Pig Learned to Play in Mud -")
-  expect talk.say("The wug has wings and plays").contains("How the Wug Learned to Play -")
-  expect talk.titles().size == 4
-}
-
-test "what an animal likes to do is a knack, whether or not the verb is known" {
-  var talk = Talk {}
-  paint = "How the Wug Learned to Paint -"
-  expect talk.say("The wug likes to paint and has wings").contains(paint)
-  expect talk.mythology.origin_of(Feature { animal: "wug", stem: "wing" }) is not none
-  expect talk.say("The wug loves to paint").starts_with(paint)
-  expect talk.say("The wug can paint").starts_with(paint)
-  expect talk.say("Why do dogs love to fetch sticks?")
-    .starts_with("How the Dog Learned to Fetch Sticks -")
-  expect talk.say("Why do rabbits like to eat carrots?")
-    .starts_with("How the Rabbit Came to Eat Carrots -")
-  _ = talk.say("The zorb wants to paint")
-  expect talk.titles().size == 4
-}
-
-test "to do something with a thing is one knack" {
-  var talk = Talk {}
-  balls = talk.say("Why do dogs like to play with balls?")
-  expect talk.titles() == ["How the Dog Learned to Play With Balls"]
-  expect talk.say("Why do dogs play with balls?") == balls
-  expect talk.say("Do dogs play with balls?")
-    == `The Dog can play with balls, as you can read in "How the Dog Learned to Play With Balls".`
-  for line in [
-    "Why do cats play with wool?",
-    "Why do cats fight with dogs?",
-    "Why does my dog play with me?",
-    "Why do birds build nests with twigs?",
-  ] {
-    _ = talk.say(line)
-  }
-
-  expect talk.titles().sorted() == [
-    "How the Bird Learned to Build Nests With Twigs",
-    "How the Cat Learned to Fight With Dogs",
-    "How the Cat Learned to Play With Wool",
-    "How the Dog Learned to Play With Balls",
-    "How the Dog Learned to Play With Me",
-  ]
-  expect talk.say("Does the cat have wool?").starts_with("No tale tells yet")
-}
-
-test "a part that the teller knows still gets its own tale" {
-  talk = after([
-    "Why do dogs dig with their paws?",
-    "Why do cats play with their tails?",
-    "The wug is a monster with horns",
-  ])
-  gains = talk.mythology.tales.filter_map(tale => tale.event.gained)
-  expect talk.titles().size == 5
-  expect gains.map(gain => "{gain.animal} {gain.stem}").sorted()
-    == ["cat tail", "cat to play", "dog foot", "dog to dig", "wug horn"]
-}
-
-test "the wug plays with toys, and is no Wug Play" {
-  var talk = after(["Why do cats drink milk?", "Why do pigs play in mud?"])
-  toys = talk.say("The wug plays with toys")
-  expect toys.starts_with("How the Wug Learned to Play With Toys -")
-  expect talk.say("I made up a wug. It likes to play with toys.") == toys
-  expect talk.titles().size == 3
-}
-
-test "the fish breathes with gills while it has them" (seed: u8) {
-  var talk = after(List.filled_by(Int(seed) % 8, n => "The wug has a zorble{n}"))
-  breathing = "How the Fish Learned to Breathe With Gills"
-  expect talk.say("Why do fish breathe with gills?").starts_with("{breathing} -")
-  expect talk.say("Do fish have gills?").starts_with("No tale tells yet")
-  _ = talk.say("Why do fish have gills?")
-  _ = talk.say("Why do fish have no gills?")
-  expect talk.titles().filter(title => title.ends_with("Gills"))
-    == ["How the Fish Got Its Gills", breathing, "How the Fish Lost Its Gills"]
-  expect talk.say("Why do fish breathe with their gills?").starts_with("{breathing} -")
-}
-
-test "to like to be stroked is to like being stroked" {
-  var talk = Talk {}
-  (stroked, title) =
-    (talk.say("Why do dogs love to be stroked?"), "How the Dog Came to Like Being Stroked")
-  expect talk.titles() == [title]
-  expect talk.say("Why do dogs like being stroked?") == stroked
-  expect talk.say("Does the dog like to be stroked?")
-    == "The Dog likes being stroked, as you can read in \"{title}\"."
-  _ = talk.say("Why don't dogs like to be washed?")
-  expect talk.titles().size == 1
-}
-
-test "a second place is a second home" {
-  var talk = after(["Why do elephants live in Africa and Asia?"])
-  expect talk.titles()
-    == ["How the Elephant Came to Live in Africa", "How the Elephant Came to Live in Asia"]
-  _ = talk.say("Why do tigers live in India, China and Russia?")
-  expect talk.titles().filter(title => title.contains("Tiger"))
-    == ["India", "China", "Russia"][..].map(place => "How the Tiger Came to Live in {place}")
-  camel = talk.say("Why do camels live in Africa and spit?")
-  expect camel.contains("How the Camel Came to Live in Africa -")
-    and camel.contains("How the Camel Learned to Spit -")
-  expect talk.titles().size == 7
 }

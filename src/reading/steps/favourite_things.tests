@@ -1,4 +1,6 @@
 import /src/hearings { heard }
+import /src/mythology { Feature }
+import /src/talks { Talk }
 
 // Each has the favourite for "_" and its thing for "@", and then what the line means.
 const forms: List<(Text, Text)> = [
@@ -109,4 +111,20 @@ test heard {
   "It has a favourite toy and wings"                             => "yak wings"
   "My favourite toy is a wug. It has wings"                      => "wug wings"
   "Mum's favourite pet is a cat and her favourite colour is red" => ""
+}
+
+test "an animal's favourite is a liking, and a person's is no tale" {
+  var talk = Talk {}
+  pizza = talk.say("I made up a wug. Its favourite food is pizza.")
+  expect talk.titles() == ["How the Wug Came to Like Pizza"]
+  expect talk.say("Pizza is the wug's favourite food") == pizza
+  expect talk.say("Why does the wug love pizza?") == pizza
+  bamboo = talk.say("Why is bamboo the panda's favourite food?")
+  expect bamboo.starts_with("How the Panda Came to Like Bamboo -")
+  _ = talk.say("My favourite colour is blue")
+  _ = talk.say("My sister's favourite animal is the zebra")
+  expect talk.titles().size == 2
+  _ = talk.say("It has stripes")
+  expect talk.mythology.origin_of(Feature { animal: "zebra", stem: "stripe" }) is not none
+  expect talk.titles().size == 3
 }

@@ -1,5 +1,6 @@
 import /src/hearings { heard }
 import /src/reading/reading
+import /src/talks { Talk, after }
 
 test "giving, rolling, burying and coming out are read wherever making honey is" {
   form = each(
@@ -229,4 +230,27 @@ test heard {
 // The test of marks found the like of these.
 test "no mark gets into a part after \"its\"" {
   expect not heard(each("its likes to come has", "its do likes to come is")).has('_')
+}
+
+test "giving milk and the like are knacks, and so is eating with no thing" {
+  (line, title) = each(
+    ("Why do cows give milk?", "How the Cow Learned to Give Milk"),
+    ("Why do pigs roll in the mud?", "How the Pig Learned to Roll in the Mud"),
+    ("Why do squirrels bury nuts?", "How the Squirrel Learned to Bury Nuts"),
+    ("Why do owls come out at night?", "How the Owl Learned to Come Out at Night"),
+    ("The wug can eat", "How the Wug Learned to Eat"),
+    ("The wug is scared", "How the Wug Got Scared"),
+  )
+  expect after([line]).titles() == [title]
+}
+
+test "playing and drinking are understood on their own" {
+  var talk = Talk {}
+  milk = talk.say("Why do cats drink milk?")
+  expect milk.starts_with("How the Cat Learned to Drink Milk -")
+  expect talk.say("Why do cats love to drink milk?") == milk
+  expect talk.say("Does the cat drink milk?").ends_with(`"How the Cat Learned to Drink Milk".`)
+  expect talk.say("Why do pigs play in mud?").starts_with("How the Pig Learned to Play in Mud -")
+  expect talk.say("The wug has wings and plays").contains("How the Wug Learned to Play -")
+  expect talk.titles().size == 4
 }

@@ -1,4 +1,6 @@
 import /src/hearings { heard }
+import /src/mythology { Feature }
+import /src/talks { Talk, after }
 
 // Each has a plain verb for "_", or one that ends in "s" for "@".
 const forms: List<Text> = [
@@ -164,4 +166,49 @@ test heard {
   "The wug lives in a cave because it wants to hide"         => "wug live in a cave"
   "The wug is too small to want to fly"                      => "wug small body"
   "I would like to know, does it fly?"                       => "yak fly?"
+}
+
+test "to like to do a thing is to do it, and to hate or want to is no tale" {
+  var talk = after(["The wug has wings and likes to fly"])
+  expect talk.mythology.tales.map(tale => tale.event.gained?.stem else "") == ["wing", "to fly"]
+  expect talk.say("Does the wug like to fly?").starts_with("The Wug can fly,")
+  carrots = talk.say("Why do rabbits like to eat carrots?")
+  expect carrots.starts_with("How the Rabbit Came to Eat Carrots -")
+  expect talk.say("Why do rabbits love to eat carrots?") == carrots
+  for (animal, wish) in [("Zorb", "hates to swim"), ("Blip", "wants to fly")] {
+    reply = talk.say("The {animal} has a long neck and {wish}")
+    expect reply.starts_with("How the {animal} Got Its Long Neck -")
+  }
+
+  _ = talk.say("Why don't cats like to swim?")
+  expect talk.titles().size == 5
+}
+
+expect after(["Why do dogs love to dig?"]).mythology == after(["Why do dogs dig?"]).mythology
+
+test "what an animal likes to do is a knack, whether or not the verb is known" {
+  var talk = Talk {}
+  paint = "How the Wug Learned to Paint -"
+  expect talk.say("The wug likes to paint and has wings").contains(paint)
+  expect talk.mythology.origin_of(Feature { animal: "wug", stem: "wing" }) is not none
+  expect talk.say("The wug loves to paint").starts_with(paint)
+  expect talk.say("The wug can paint").starts_with(paint)
+  expect talk.say("Why do dogs love to fetch sticks?")
+    .starts_with("How the Dog Learned to Fetch Sticks -")
+  expect talk.say("Why do rabbits like to eat carrots?")
+    .starts_with("How the Rabbit Came to Eat Carrots -")
+  _ = talk.say("The zorb wants to paint")
+  expect talk.titles().size == 4
+}
+
+test "to like to be stroked is to like being stroked" {
+  var talk = Talk {}
+  (stroked, title) =
+    (talk.say("Why do dogs love to be stroked?"), "How the Dog Came to Like Being Stroked")
+  expect talk.titles() == [title]
+  expect talk.say("Why do dogs like being stroked?") == stroked
+  expect talk.say("Does the dog like to be stroked?")
+    == "The Dog likes being stroked, as you can read in \"{title}\"."
+  _ = talk.say("Why don't dogs like to be washed?")
+  expect talk.titles().size == 1
 }

@@ -1,6 +1,7 @@
 import /src/features/needs
 import /src/hearings { heard }
 import /src/reading/reading
+import /src/talks { Talk, after }
 
 // Each has "live" for "_", or "lives" for "@", with all that follows it.
 const forms: List<Text> = [
@@ -233,3 +234,62 @@ test "no \"with\" ever gets into a name or a part" (picks: List<u8>) {
 }
 
 expect heard("Its baby playing with balls is small") == ""
+
+test "a fear is no part, and nor is whoever an animal lives with" {
+  var talk = Talk {}
+  fear = talk.say("Why do elephants have a fear of mice?")
+  expect talk.titles() == ["How the Elephant Came to Fear Mice"]
+  expect talk.say("Why are elephants terrified of mice?") == fear
+  cave = talk.say("The wug lives in a cave with its mummy")
+  expect cave.starts_with("How the Wug Came to Live in a Cave -")
+  people = talk.say("Why do dogs live with people?")
+  expect people.starts_with("How the Dog Learned to Live With People -")
+  expect talk.say("Where do dogs live?") == "No tale tells yet where the Dog lives."
+  expect talk.titles().size == 3
+}
+
+test "to do something with a thing is one knack" {
+  var talk = Talk {}
+  balls = talk.say("Why do dogs like to play with balls?")
+  expect talk.titles() == ["How the Dog Learned to Play With Balls"]
+  expect talk.say("Why do dogs play with balls?") == balls
+  expect talk.say("Do dogs play with balls?")
+    == `The Dog can play with balls, as you can read in "How the Dog Learned to Play With Balls".`
+  for line in [
+    "Why do cats play with wool?",
+    "Why do cats fight with dogs?",
+    "Why does my dog play with me?",
+    "Why do birds build nests with twigs?",
+  ] {
+    _ = talk.say(line)
+  }
+
+  expect talk.titles().sorted() == [
+    "How the Bird Learned to Build Nests With Twigs",
+    "How the Cat Learned to Fight With Dogs",
+    "How the Cat Learned to Play With Wool",
+    "How the Dog Learned to Play With Balls",
+    "How the Dog Learned to Play With Me",
+  ]
+  expect talk.say("Does the cat have wool?").starts_with("No tale tells yet")
+}
+
+test "a part that the teller knows still gets its own tale" {
+  talk = after([
+    "Why do dogs dig with their paws?",
+    "Why do cats play with their tails?",
+    "The wug is a monster with horns",
+  ])
+  gains = talk.mythology.tales.filter_map(tale => tale.event.gained)
+  expect talk.titles().size == 5
+  expect gains.map(gain => "{gain.animal} {gain.stem}").sorted()
+    == ["cat tail", "cat to play", "dog foot", "dog to dig", "wug horn"]
+}
+
+test "the wug plays with toys, and is no Wug Play" {
+  var talk = after(["Why do cats drink milk?", "Why do pigs play in mud?"])
+  toys = talk.say("The wug plays with toys")
+  expect toys.starts_with("How the Wug Learned to Play With Toys -")
+  expect talk.say("I made up a wug. It likes to play with toys.") == toys
+  expect talk.titles().size == 3
+}
