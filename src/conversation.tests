@@ -1,12 +1,7 @@
 import ./mythology { Event, Tale }
-import ./talks { after, titles_in }
+import ./talks { after, features_in, request, titles_in }
 
 fn last_reply(lines: [Text]) -> Text { after(lines).replies[lines.size - 1] }
-
-fn request(line: Str) -> Request {
-  var chat = Conversation()
-  chat.understand(line)
-}
 
 test "a description brings a tale for each feature" {
   expect titles_in(last_reply(["A wug is pink and has big ears and spots"])).sorted()
@@ -336,17 +331,6 @@ test "no part gets both of two everyday opposites, whichever comes first" {
 expect after(["The wug has big ears. They are floppy."]).origins()
   == ["wug has big ears", "wug has floppy ears"]
 
-// Returns all that the lines ask about, once they have been read in turn.
-fn features_in(lines: [Str]) -> List<Text> {
-  var chat = Conversation(), heard = List<Text>()
-  for line in lines {
-    :ask(understood) = chat.understand(line) else continue
-    heard.append(understood.questions.map(asked => "{asked.animal} {asked.phrase.as_predicate()}"))
-  }
-
-  heard
-}
-
 test "after one animal's parts they are the parts, and after several animals they are the animals" {
   joint = each(". ", " and ", ", ", "\n")
   (opening, meaning) = each(
@@ -362,105 +346,6 @@ test "after one animal's parts they are the parts, and after several animals the
     typed = "{opening.replace("_", noun)}{joint}they are blue"
     expect features_in(typed.lines()).last() == meaning.replace("_", noun)
   }
-}
-
-test "a name doesn't become a body part" {
-  expect after(["I made up a flibber. Its name is Bob. It has wings."]).origins()
-    == ["flibber has wings"]
-  expect after([each("The wug's name is Bob", "My name is Sam")]).mythology.tales.is_empty()
-}
-
-// Some of these are also parts, looks or knacks.
-const pet_names: List<Text> = [
-  "Bob", "Spike", "Fluffy", "Fly", "Big Ears", "Bob the Great", "Tiger",
-]
-
-// Each is said after a sentence about the Cow, and tells the name of the animal that's beside it.
-const namings: List<(Text, Text)> = [
-  ("Its name is _", "cow"),
-  ("It's name is _", "cow"),
-  ("Her name's _", "cow"),
-  ("Its real name was _", "cow"),
-  ("It is called _", "cow"),
-  ("It has the name _", "cow"),
-  ("_ is its name", "cow"),
-  ("The wug's name is _", "wug"),
-  ("The polar bears name is _", "polar bear"),
-  ("The wug's names _", "wug"),
-  ("The wug's nickname is _", "wug"),
-  ("The name of the wug is _", "wug"),
-  ("_ is the wug's name", "wug"),
-  ("The wug is named _", "wug"),
-  ("My friend's dog's name is _", "dog"),
-  ("The wugs' names are _ and Sue", "wug"),
-  ("I made up a wug, its name is _", "wug"),
-  ("I made up a wug whose name is _", "wug"),
-  ("I made up a wug named _", "wug"),
-]
-
-test "an animal's name gives no tale, and it is then that animal" {
-  (form, animal) = each(namings)
-  for name in pet_names {
-    naming = form.replace("_", name)
-    for rest in [
-      "\nIt has a zorble",
-      ". It has a zorble",
-      " and it has a zorble",
-      ", why does it have a zorble",
-    ] {
-      typed = "{cow_horns}\n{naming}{rest}"
-      expect (typed, features_in(typed.lines()))
-        == (typed, ["cow has horns", "{animal} has a zorble"])
-    }
-  }
-}
-
-test "a person's name gives no tale, and the rest of the line is still read" {
-  form = each(
-    "My name is _",
-    "Hello, my name's _",
-    "_ is my name",
-    "My sister's name is _",
-    "Your name is _",
-  )
-  for name in pet_names {
-    naming = form.replace("_", name)
-    expect features_in([cow_horns, naming, "She has a zorble"]) == ["cow has horns"]
-    for joint in [". ", " and ", ", "] {
-      expect features_in(["{naming}{joint}the wug has wings"]) == ["wug has wings"]
-      expect features_in(["The wug has wings{joint}{naming}"]) == ["wug has wings"]
-    }
-  }
-}
-
-test "what is said beside a name still counts" {
-  line = each(
-    "The wug has a horn that is called Bob and a tail",
-    "The wug has a horn and a tail and the name Bob",
-    "The wug whose name is Bob has a horn and a tail",
-    "The wug has a horn, Mummy, and its name is Bob it has a tail",
-    "The wug has a horn and a tail and its name is Bob and mine is Sam",
-  )
-  expect features_in([line]) == ["wug has a horn", "wug has a tail"]
-}
-
-test "asking about a name gives it no look" {
-  for name in pet_names {
-    expect features_in(["Why is the wug's name {name}?"]).is_empty()
-  }
-
-  expect features_in(["How did the wug get its name?"]) == ["wug has a name"]
-}
-
-test "names and stray words leave just the wings and the horn" {
-  told = after([
-    "My name is Sam.",
-    "I made up a flibber. Its name is Bob. It has wings that flap.",
-    "The wug's name is Ted.",
-    "It has a horn it uses to dig.",
-  ])
-  expect told.origins() == ["flibber has wings", "wug has a horn"]
-  expect told.mythology.tales.size == 2
 }
 
 test "after the giraffe's spots, it's giraffes that have long necks" {
@@ -537,230 +422,6 @@ test features_in {
   ["Wugs have spots", "Why are they fast?"]                       => ["wug has spots", "wug is fast"]
   ["The wug has a tail", "Why are they fast?"]                    => ["wug has a tail", "wug is fast"]
   ["The wug has spots", "Why are their legs long? They are fast"] => ["wug has spots", "wug has long legs", "wug is fast"]
-}
-
-test "each way to ask how the cheetah got fast brings the one tale" {
-  told = after([
-    "Why is the cheetah fast?",
-    "How did the cheetah get so fast?",
-    "How did it get fast?",
-    "How did the cheetah become so fast?",
-    "How did the cheetah get to be so fast?",
-  ])
-  for reply in told.replies { expect titles_in(reply) == ["How the Cheetah Got Fast"] }
-  expect told.mythology.tales.size == 1
-}
-
-test "a nose gets wet, a giraffe tall and a lion brave" {
-  told = after([
-    "How did the dog's nose get wet?",
-    "Why is the dog's nose wet?",
-    "How did the giraffe get to be so tall?",
-    "How did the lion get brave?",
-  ])
-  expect told.replies.map(reply => titles_in(reply).join(", ")) == [
-    "How the Dog Got Its Wet Nose",
-    "How the Dog Got Its Wet Nose",
-    "How the Giraffe Got Tall",
-    "How the Lion Got Brave",
-  ]
-  expect told.mythology.tales.size == 3
-}
-
-test "zorbles, wool and a shell are still parts to get" {
-  told = after([
-    "How did the wug get zorbles?",
-    "How did the sheep get wool?",
-    "How did the turtle get a shell?",
-  ])
-  expect told.origins() == ["sheep has wool", "turtle has a shell", "wug has zorbles"]
-  expect told.mythology.tales.size == 3
-}
-
-test "the stripes are the Zebra's, and not the Favourite Animal's" {
-  told = after([
-    "My favourite animal is the zebra. Why does it have stripes?",
-    "My pet is a dog. It has floppy ears.",
-    "My new animal is a wug. It has wings.",
-    "Tigers are my favorite animal. Why do they have claws?",
-  ])
-  expect told.origins()
-    == ["dog has floppy ears", "tiger has claws", "wug has wings", "zebra has stripes"]
-  expect told.mythology.tales.size == 4
-}
-
-expect request("The zebra is my favourite animal") == request("My animal is a zebra")
-
-// What a child may call the animal that she means.
-const my_animals: List<Text> = [
-  "my animal",
-  "my pet",
-  "my pets",
-  "my favourite",
-  "my favorites",
-  "my favourite animal",
-  "my very favorite animals",
-  "my new pet",
-  "my big, wibbly pet",
-  "my made-up animal",
-  "my sister's best pet",
-  "my favourite animal of all",
-  "my favourite animal in the world",
-  "my favourite bird",
-  "one of my favourite animals",
-]
-
-test "whatever a child calls her animal, on either side of the verb, it is only introduced" {
-  mine = each(my_animals)
-  for (named, be, name) in [
-    ("a wug", "is", "wug"),
-    ("the polar bear", "is", "polar bear"),
-    ("zebras", "are", "zebra"),
-    ("sheep", "are", "sheep"),
-    ("flies", "are", "fly"),
-  ] {
-    for line in ["{mine} {be} {named}", "{named} {be} {mine}"] {
-      expect (line, request(line)) == (line, request("My animal is a {name}"))
-      for rest in [
-        "\nIt has a zorble",
-        ". Why do they have a zorble?",
-        " and it has a zorble",
-        ", why does it have a zorble?",
-        " with a zorble",
-      ] {
-        typed = "{cow_horns}\nMummy, {line}{rest}"
-        expect (typed, features_in(typed.lines()))
-          == (typed, ["cow has horns", "{name} has a zorble"])
-      }
-    }
-  }
-}
-
-test features_in {
-  ["My favourite animals are zebras and wugs. They are big"] => ["zebra is big", "wug is big"]
-  ["My pets are a cat, a wug and a dog, and they are big"]   => ["cat is big", "wug is big", "dog is big"]
-  ["Zebras and wugs are my favourites. They are big"]        => ["zebra is big", "wug is big"]
-  ["My pet is a dog and the cat is big"]                     => ["cat is big"]
-  ["My pet is a dog called Rex. It is big"]                  => ["dog is big"]
-  ["My pet is called a wug. It is big"]                      => ["wug is big"]
-  ["My pet is a big dog"]                                    => ["dog is big"]
-  ["My pet's a dog. It is big"]                              => ["dog is big"]
-  ["My favourite animal is probably okapi. It is big"]       => ["okapi is big"]
-  ["The zebra's my favourite. It is big"]                    => ["zebra is big"]
-  ["The blue whale is my favourite. It is big"]              => ["blue whale is big"]
-  ["The wug has wings and is my new pet"]                    => ["wug has wings"]
-  ["My pet is brave"]                                        => ["pet is brave"]
-  ["My pet has wings"]                                       => ["pet has wings"]
-  ["My puppet is a big wug"]                                 => ["puppet is big"]
-  ["The wug is a big pet"]                                   => ["wug is big"]
-}
-
-test "words for how much and where leave just the look or the part" {
-  told = after([
-    "The wug is super fast.",
-    "It is a little bit blue.",
-    "It has big teeth sticking out.",
-    "It has spikes running down its back.",
-    "It has spots everywhere.",
-    "The flibber is little and has round ears.",
-  ])
-  expect told.origins() == [
-    "flibber has round ears",
-    "flibber is little",
-    "wug has big teeth",
-    "wug has spikes",
-    "wug has spots",
-    "wug is blue",
-    "wug is fast",
-  ]
-  expect titles_in(told.replies[5]).sorted()
-    == ["How the Flibber Got Its Round Ears", "How the Flibber Got Little"]
-  expect told.mythology.tales.size == 7
-}
-
-test "the panda's patches are the same round its eyes as anywhere" {
-  told = after([
-    "Why does the panda have black patches round its eyes?",
-    "Why does the panda have black patches?",
-  ])
-  expect told.origins() == ["panda has black patches", "panda has patches"]
-  expect titles_in(told.replies[0]).size == 2 and told.replies[1] == told.replies[0]
-  expect told.mythology.tales.size == 2
-}
-
-test features_in {
-  ["The wug is a bit slow"]                    => ["wug is slow"]
-  ["The dragon has spikes down its back"]      => ["dragon has spikes"]
-  ["The wug has horns coming out of its head"] => ["wug has horns"]
-}
-
-// Each is a yes-or-no question, and whether it's of what can be lost.
-const asked_after: List<(Text, Bool)> = [
-  ("Does it have horns?", true),
-  ("Doesn't it have a tail?", true),
-  ("Has it got no zorble?", true),
-  ("Does it have wool?", true),
-  ("Does it have tail feathers?", true),
-  ("Is it spotty?", true),
-  ("Is its sting gone?", true),
-  ("Can it fly?", true),
-  ("Is it blind?", true),
-  ("Can it yodel?", true),
-  ("Can it wag its tail?", true),
-  ("Did it learn to spike spike?", true),
-  ("Can it climb up trees?", true),
-  ("Is it able to say hello?", true),
-  ("Does it live in a cave?", true),
-  ("Does it eat jam?", true),
-  ("Does it like a bath?", true),
-  ("Does it hate mud?", true),
-  ("Is it afraid of the cat's claws?", true),
-  ("Does it chase its tail?", true),
-  ("Is it round?", false),
-  ("Is it super brave?", false),
-  ("Is it not pink?", false),
-  ("Does it have a long neck?", false),
-  ("Does it have a hundred legs?", false),
-  ("Is its nose wet?", false),
-  ("Is its zorby blue?", false),
-]
-
-test "a question that is suggested works as typed, and is of what was asked after" {
-  // Some of these names have a verb, a part or a look in them, or another name.
-  name = each("cow", "polar bear", "sheep", "fruit fly", "bunny", "t. rex", "big foot", "ßig émü")
-  for (line, can_be_missing) in asked_after {
-    opening = "about the {name}"
-    :ask(heard) = request("{opening}. {line}") else panic("it's a question")
-    [asked] = matching.as_told(Mythology(), heard.yes_or_no)[..] else panic("it's of one feature")
-    suggested = last_reply([opening, line]).split('"').filter(piece => piece.ends_with("?"))
-    expect (line, suggested.size) == (line, if can_be_missing { 2 } else { 1 })
-    for at, question in suggested {
-      tales = after([question]).mythology.tales
-      event = (tales.last() else panic("{question} brings no tale")).event
-      expect (question, if at == 0 { event.gained } else { event.lost })
-        == (question, some(asked.feature()))
-      expect question.contains(english.title_case(asked.animal)) or question.contains(asked.animal)
-    }
-  }
-}
-
-test "whatever a jumble asks after, what is suggested asks for just that" (picks: List<u8>) {
-  words = """
-    is does can has got no not and the a its it cow wug's polar bear fly sting spike long two tail
-    zorby zorbles yodel super down round so with wet body my pet say moo
-    """.words()
-    .list()
-  line = "Does " + picks.first_items(8).map(pick => words[Int(pick) % words.size]).join(" ")
-  for opening in ["Does", "Is", "Can"] {
-    for asked in reading.reading_of(line.replace("Does", opening), ["yak"]).yes_or_no {
-      reply = standing.answer(Mythology(), asked)
-      for at, question in reply.split('"').filter(piece => piece.ends_with("?")) {
-        understood = reading.reading_of(question, ["zorb"]).questions
-        expect understood.map(one => (one.feature(), one.is_missing))
-          == [(asked.feature(), at == 1)]
-      }
-    }
-  }
 }
 
 fn won(winner: Str, loser: Str, phrase: Phrase = phrases.part("wings")) -> List<Question> {

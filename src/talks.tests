@@ -1,7 +1,7 @@
 // A conversation for tests to have.
 import json
 import ./book
-import ./conversation { Conversation }
+import ./conversation { Conversation, Request }
 import ./mythology { Mythology }
 
 // The `replies` are as they would be printed.
@@ -61,4 +61,20 @@ pub fn titles_in(reply: Str) -> List<Text> {
   }
 
   found
+}
+
+pub fn request(line: Str) -> Request {
+  var chat = Conversation()
+  chat.understand(line)
+}
+
+// Returns all that the lines ask about, once they have been read in turn.
+pub fn features_in(lines: [Str]) -> List<Text> {
+  var chat = Conversation(), heard = List<Text>()
+  for line in lines {
+    :ask(understood) = chat.understand(line) else continue
+    heard.append(understood.questions.map(asked => "{asked.animal} {asked.phrase.as_predicate()}"))
+  }
+
+  heard
 }

@@ -1,5 +1,6 @@
 import /src/hearings
 import /src/reading/reading
+import /src/talks { after, titles_in }
 import /src/telling/teller { Question }
 
 // What the line calls for, asks after and leaves in doubt, once the Yak's spots have been told of.
@@ -159,4 +160,42 @@ test "they mean the same with a \"like\" or a fear in them" {
     "scared of dogs and teeth",
   )
   expect (rest, meaning("How did it get so {rest}?")) == (rest, meaning("Why is it so {rest}?"))
+}
+
+test "each way to ask how the cheetah got fast brings the one tale" {
+  told = after([
+    "Why is the cheetah fast?",
+    "How did the cheetah get so fast?",
+    "How did it get fast?",
+    "How did the cheetah become so fast?",
+    "How did the cheetah get to be so fast?",
+  ])
+  for reply in told.replies { expect titles_in(reply) == ["How the Cheetah Got Fast"] }
+  expect told.mythology.tales.size == 1
+}
+
+test "a nose gets wet, a giraffe tall and a lion brave" {
+  told = after([
+    "How did the dog's nose get wet?",
+    "Why is the dog's nose wet?",
+    "How did the giraffe get to be so tall?",
+    "How did the lion get brave?",
+  ])
+  expect told.replies.map(reply => titles_in(reply).join(", ")) == [
+    "How the Dog Got Its Wet Nose",
+    "How the Dog Got Its Wet Nose",
+    "How the Giraffe Got Tall",
+    "How the Lion Got Brave",
+  ]
+  expect told.mythology.tales.size == 3
+}
+
+test "zorbles, wool and a shell are still parts to get" {
+  told = after([
+    "How did the wug get zorbles?",
+    "How did the sheep get wool?",
+    "How did the turtle get a shell?",
+  ])
+  expect told.origins() == ["sheep has wool", "turtle has a shell", "wug has zorbles"]
+  expect told.mythology.tales.size == 3
 }

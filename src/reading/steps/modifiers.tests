@@ -1,4 +1,5 @@
 import /src/hearings { heard_in_full }
+import /src/talks { after, features_in, titles_in }
 
 // These lists come from how children talk, and not from the teller's.
 fn heard_of_the_yak(line: Str) -> Text { heard_in_full(line, "yak") }
@@ -174,4 +175,43 @@ test "the same words are still looks, parts, names and knacks where they say no 
     ("The wug has legs and runs super fast", "wug has legs; wug can run super fast"),
   )
   expect heard_of_the_yak(line) == meaning
+}
+
+test "words for how much and where leave just the look or the part" {
+  told = after([
+    "The wug is super fast.",
+    "It is a little bit blue.",
+    "It has big teeth sticking out.",
+    "It has spikes running down its back.",
+    "It has spots everywhere.",
+    "The flibber is little and has round ears.",
+  ])
+  expect told.origins() == [
+    "flibber has round ears",
+    "flibber is little",
+    "wug has big teeth",
+    "wug has spikes",
+    "wug has spots",
+    "wug is blue",
+    "wug is fast",
+  ]
+  expect titles_in(told.replies[5]).sorted()
+    == ["How the Flibber Got Its Round Ears", "How the Flibber Got Little"]
+  expect told.mythology.tales.size == 7
+}
+
+test "the panda's patches are the same round its eyes as anywhere" {
+  told = after([
+    "Why does the panda have black patches round its eyes?",
+    "Why does the panda have black patches?",
+  ])
+  expect told.origins() == ["panda has black patches", "panda has patches"]
+  expect titles_in(told.replies[0]).size == 2 and told.replies[1] == told.replies[0]
+  expect told.mythology.tales.size == 2
+}
+
+test features_in {
+  ["The wug is a bit slow"]                    => ["wug is slow"]
+  ["The dragon has spikes down its back"]      => ["dragon has spikes"]
+  ["The wug has horns coming out of its head"] => ["wug has horns"]
 }
