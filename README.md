@@ -1,12 +1,17 @@
 # How the Cow Got Round
 
-Describe any animal, real or invented, and get an origin tale for each of its features. All the
-tales belong to one growing mythology, in which earlier events stay true.
+This is a storyteller for children, which runs in a terminal. Ask why any animal, real or invented,
+has its long neck or its spots, and it makes up a tale of how that came about. All the tales belong
+to one growing mythology, in which earlier events stay true. Asking again brings the same tale, and
+no animal uses a tail before the tale in which it got one.
+
+## Running it
+Build the program and start it:
 
     stet build -o tmp/cow
     tmp/cow
 
-Then type a line at a time:
+Then type these lines, one at a time:
 
     How did the cow get round?
     Why does the frog have no tail?
@@ -14,7 +19,16 @@ Then type a line at a time:
     Why does the cow have a belly?
     contents
 
-Each question brings its tales. The belly was asked about last, but it had to happen first:
+Each of the first four brings its tales. In a new mythology, the first one begins like this:
+
+    How the Cow Got Round
+    ---------------------
+    Long ago, when the rivers were still deciding where to go, the Cow was not a
+    bit round. One year the Goat, who was kind but never careful, forgot the
+    Cow's birthday until the very day.
+
+`contents` lists the tales in mythical order, which is the order in which they happened. The belly
+was asked about last, but it had to come before the Cow got round:
 
     1. How the Cow Got Its Belly
     2. How the Cow Got Round
@@ -23,127 +37,60 @@ Each question brings its tales. The belly was asked about last, but it had to ha
     5. How the Snorgle Won the Crow's Spots
     6. How the Snorgle Got Its Blue Spots
 
-`book` prints the whole collection in that order, and `about the cow` lists one animal's tales.
-There's also `help` and `quit`.
+`book` prints every tale in that order, and `about the cow` lists one animal's tales. `help` shows
+what you can say, and `quit` stops the program.
 
-You can ask about several animals at once, as in "Why do zebras and tigers have stripes?", or
-introduce your own: "I made up a flibber. It has wings." "My pet is a dog" and "The zebra is my
-favourite animal" introduce one too. Words that only lead up to "why" or "how" are skipped, as in
-"Mummy, can you tell me why...".
+The tales are kept in mythology.json, in the current folder, and `tmp/cow other.json` keeps a
+separate mythology. If the file can't be read or saved, the program says so and exits with 1. A book
+that an earlier version saved, called an older book below, still opens and grows.
 
-A yes-or-no question, such as "Can penguins fly?", saves nothing. The teller says how things stand
-at the end of the book and names the tale that shows it, or says that no tale tells yet. It then
-quotes a question to type for the feature's origin, and for a whole part or an ability, another for
-its loss.
+**A tale can't be taken back, even if its line was misread.** It's saved before it's shown, and
+every later tale has to fit it. So try a doubtful line in another file first.
+
+## What you can ask
+You can ask a question or make a statement, about one animal or several. A feature is any of the
+first four things in this table.
+
+| You can tell of | For example | The tale is |
+|-|-|-|
+| a part, or the lack of one | Why does the cow have horns? | How the Cow Got Its Horns |
+| a look | I made up a flibber. It is pink. | How the Flibber Got Pink |
+| a knack, or the lack of one | Why do dogs play with balls? | How the Dog Learned to Play With Balls |
+| a way of life | Why do dogs chase cats? | How the Dog Came to Chase Cats |
+| a contest for a part | The wug won the pig's wings. | How the Wug Won the Pig's Wings |
+
+A way of life is where an animal lives, or what it eats, likes, hates, fears or chases. An animal
+has one home at a time, so a new one is a move from the last. If a line gives the opposite of what
+has been told, such as a short neck after a long one, the teller says so and tells the earlier tale
+again.
+
+A yes-or-no question, such as "Can penguins fly?", saves nothing, and nor does "Where does the whale
+live?" The teller says how things stand at the end of the book and names the tale that shows it, or
+says that no tale tells yet.
 
 A knack or a way of life that's only known from its loss is no sign that the animal can do anything
-else, or has any part. After "Why can't ostriches fly like other birds?", nobody can tell whether
-the Ostrich flies at all, or has wings. Unless something else in the book shows it, no tale tells
-yet.
+else, or has any part. After "Why can't ostriches fly like other birds?", no tale tells yet whether
+the Ostrich flies at all, or has wings.
 
-## Who won it from whom
-Each of these brings "How the Wug Won the Pig's Wings", and so does its question, with "how did" or
-"why did":
+NOTES.md has the fine points of how each wording is read.
 
-    The wug won the pig's wings.
-    The wug won its wings from the pig.
-    The wug got its wings from the pig.
-    The pig lost its wings to the wug.
+## Limits
+The teller only knows some English. If it can't follow a line, it says that it didn't catch that,
+and saves nothing. It can also misread a line, and then it does save a tale. These are its known
+limits:
 
-Any two animals will do, real or invented. Each part is a contest of its own, as in "its wings and
-horns from the pig" or "its tail from the fox and its ears from the rabbit". A look or a count is
-the winner's, and gets its own tale after the plain part is won. This is only for parts, and not for
-abilities or ways of life.
+- "No fur on their faces" and "can't fly very well" take the whole feature away, so the animal loses
+  all its fur, or can't fly at all.
+- Small talk after a tale, such as "It was funny", gives that tale's animal a feature.
+- A stray word can become a name. "Max the dog has spots" is about the Max Dog, and "The pig may
+  lose its tail" is about the Pig May.
+- "Used to live on land" gives today's home, and "climb tree trunks" shows that the climber has a
+  trunk.
+- "Why do dogs fetch sticks?" and "Why do dogs go woof?" aren't understood.
+- A comparison, such as "Why is the elephant bigger than the mouse?", isn't understood either.
+- The teller can't know that the sea is water, so different words are different homes.
 
-With "won", any name is an animal's. After "got ... from" or "lost ... to", the teller can't tell an
-invented animal from the mud or the wind. There it must be an animal that the teller knows or the
-book has, so the last line above only works once the book has the Wug. Otherwise the words name no
-second animal, and the teller picks who else is in the tale, as it does for any other wording, such
-as "took its wings from" or "got the pig's wings".
-
-What has been told stays true. If the Wug already got its wings another way, or the Pig lost its
-own, the teller says so and tells that tale again.
-
-"The snake lost its arms and legs" loses both. Losing or winning that's said with "not", "n't",
-"never", "almost", "nearly" or "might" brings no tale, and is answered like any sentence that isn't
-understood.
-
-## Ways of life
-You can ask how an animal lives, too:
-
-| Say that it | How the Wug Came to... |
-|-|-|
-| lives in, on or under something, or underground or underwater | Live in Trees |
-| eats something | Eat Cheese |
-| likes or loves it, or it's its favourite | Like Mud |
-| hates it, or doesn't like it | Hate Baths |
-| fears it, has a fear of it, or is afraid, scared, frightened or terrified of it | Fear the Dark |
-| chases it | Chase Cats |
-
-If the thing is an animal that the teller knows or the book has, that's the culprit. If it's a part,
-such as "the cat's claws" or "its tail", the way of life lasts only while the owner has that part.
-"Why don't cows eat meat?" tells how the Cow stopped, for good. Liking and hating one thing are
-opposites, so the second is refused.
-
-"Its favourite food is pizza" is a liking for pizza, and a person's favourite gets no tale. "Likes
-to fly" and "loves to fly" just mean "flies". The teller needn't know the verb, so "likes to paint"
-is "can paint". "Likes to be stroked" is a liking for being stroked. What an animal hates to do,
-wants to do or doesn't like to do gets no tale.
-
-An animal has one home at a time, and a new one is a move from the last. The teller can't know that
-the sea is water, so different words are different homes: a whale that lives in the sea will leave
-it to live in water. "Where does the whale live?" gives its home at the end of the book, and saves
-nothing. If it has a home, so does a yes-or-no question about another that no tale mentions for it.
-
-A home keeps the capitals that it was typed with, as in "Why do lions live in Africa?", and is one
-home however it's typed. A line that's all in capitals counts as having none. The teller can't know
-that a word typed small is the name of a place, so "why do lions live in africa" is saved with
-"africa", unless another tale already has that home with its capital. A capital is only remembered
-once a tale of that home is saved with it.
-
-In a list of homes, a word with a capital is another home, so "Why do elephants live in Africa and
-Asia?" gives two, and so a move. Typed small, "asia" can't be told from a verb, such as the one in
-"live in Africa and spit", and is taken for one. Say "in africa and in asia" if you leave the
-capitals out.
-
-"Why do dogs live with people?" tells of a knack, and of no home. After a home, whoever the animal
-lives with is skipped.
-
-In an older book, a tale such as "How the Dog Learned to Chase Cats" is still that one origin, and
-each saved home ends when the next begins. "How the Dog Learned to Love to Dig" is the origin of its
-digging, and the line that brought it still does.
-
-## Doing something with a thing
-"Why do dogs play with balls?" tells of one knack, "How the Dog Learned to Play With Balls". A body
-part that the teller knows gets its own tale, so "Why do dogs dig with their paws?" brings the
-origins of the digging and of the paws. That line's new tales put the digging after the paws are got
-and before they're lost, unless tales already told rule that out. After "play", that also takes a
-word such as "its" or "their", so wool is no part of the Cat.
-
-The teller can't know that gills are a part and twigs aren't, so "Why do fish breathe with gills?"
-is one knack too. Ask "Why do fish have gills?" for the part. If a tale gives the animal that thing
-as a part, or takes it away, the knack comes while it has it.
-
-Any knack may name another animal's part, as "The crab can bite the cat's tail" does. It comes while
-the Cat has its tail, and ends when that's lost. It says nothing of whether the Crab has one.
-
-## What the teller can't follow
-An animal's name never holds a word such as why, say, called, than, because, if or in. So the teller
-can't follow "Why is the elephant bigger than the mouse?" It says that it didn't catch that, and
-saves nothing.
-
-"How did the cheetah get so fast?" brings the same tale as "Why is the cheetah fast?", and so does a
-question with "become" or "get to be". With only an unknown word after "get", nobody can tell "get
-brave" from "get fluff". The teller takes the word as a part if it's a plural, and otherwise as a
-look, so ask "How did the wug get its fluff?" if you mean a part.
-
-After "Why does the cheetah have spots?", nobody can tell whether "Why are they so fast?" means the
-spots or the cheetah. So after one animal's parts, a "why are they" question saves nothing, and the
-teller asks you to name what you mean. A statement, such as "They are floppy", stays with the parts.
-
-## Saving
-The tales are kept in mythology.json, in the current folder. `tmp/cow other.json` keeps a separate
-mythology. If the file can't be read or saved, the program says so and exits with 1.
+A question takes about 40 ms with 1,000 tales in the file, and 3 s with 10,000.
 
 ## What's proved
 Each tale carries a record of what is gained, lost and used in it. The proofs are about those
@@ -151,6 +98,8 @@ records, and not the tale's words. They begin once a line has been read, and its
 features have been matched to those in the book. Reading and matching are only tested. Where the
 records have two names for a part, such as "back feet" and "back paws", the proofs count two parts,
 and keeping them in step is only tested.
+
+`stet prove` checks the proofs, and `stet test --scripts` runs the tests.
 
 In every mythology, it's proved that:
 - No feature has two origins.
@@ -209,48 +158,56 @@ Each question that the teller suggests is first read back, and is only shown if 
 that animal's feature. If no wording does, as can happen after a misread line, none is suggested.
 
 ## What's only tested
-- That a tale's words agree with its record. Long random conversations, with lists of animals and
-  several features to a line, are read back from their words alone. The teller knows the parts in
-  src/vocabulary.stet, and src/deeds.stet lists the deeds that take one. Any other verb is only
-  known to take itself, so an animal that can't count has never "counted", but one that can't cook
-  may have "baked".
-- That an animal never has two homes at once, that a move names the right one, and that a way of
-  life is only refused its turn if it's a home in a part. Random conversations are read back for
-  these too. When an older book's ways of life end is only tested on examples.
-- What each feature takes, that a curly tail calls for a tail's tale too, which features are ways of
-  life or homes, and which are opposites. The proofs take those on trust.
-- Which parts a knack such as "breathe with gills" or "bite the cat's tail" takes, whose they are,
-  and that a thing isn't said to be a part. Random conversations are read back for these.
-- That a named contest is only refused if the earlier tales' records or words stand against it, that
-  it comes before the line's other tales, and which names count as animals. Random conversations
-  with contests are read back from their words too.
-- Which animal is the culprit, outside a named contest, and the answer to "where".
-- That a line's knack falls between the origin and the loss of the parts that it's done with.
-- That a part is got once, lost once and only used between, by any of its names. Random
-  conversations are read back for this, from new books and from an older one.
-- That each wording of a home brings that home's tale after any number of moves, and that a home
-  keeps its capitals. Both are tried on random conversations.
-- Understanding English, such as which animal a feature is meant for, and knowing that two
-  wordings mean one animal or one feature, in a file from an earlier version too. A sentence can
-  be misread, and its tale then stays in the book.
-- That a reply shows the line's tales or says why there are none, that a page has all of its tale's
-  words, and that each command prints what it should.
-- The words of a yes-or-no answer, and finding a feature that a tale shows but doesn't give, as
-  flying shows wings and trampling shows legs, and a lost knack shows nothing.
-- Saving, with crashes, and with two runs at once.
+Many of these are tried on long random conversations, whose books are then read back.
 
-A question takes about 40 ms with 1,000 tales in the file, and 3 s with 10,000.
+- Understanding English is only tested. That includes which animal a feature is meant for, and
+  whether two wordings mean one animal or one feature, in an older book too.
+- It's only tested that a tale's words agree with its record. The teller knows the parts in
+  src/words/vocabulary.stet, and src/features/deeds.stet lists the deeds that take one. Any other
+  verb is only known to take itself, so an animal that can't count has never "counted", but one that
+  can't cook may have "baked".
+- The proofs take on trust what each feature takes, that a curly tail calls for a tail's tale too,
+  which features are ways of life or homes, and which are opposites.
+- Tests show that an animal never has two homes at once, that a move names the right one, and that a
+  way of life is only refused its turn if it's a home in a part. They also show that each wording of
+  a home brings its tale after any number of moves, and that a home keeps its capitals. When an
+  older book's ways of life end is only tested on examples.
+- Tests show which parts a knack such as "breathe with gills" or "bite the cat's tail" takes, whose
+  they are, and that a thing isn't said to be a part. They also show that a line's knack falls
+  between the origin and the loss of the parts that it's done with.
+- Tests show that a part is got once, lost once and only used between, by any of its names.
+- Tests show that a named contest is only refused if the earlier tales' records or words stand
+  against it, that it comes before the line's other tales, and which names count as animals. Which
+  animal is the culprit in any other tale is only tested too.
+- The words of a yes-or-no answer are only tested, and so is the answer to "where". So is finding a
+  feature that a tale shows but doesn't give, as flying shows wings and trampling shows legs, while
+  a lost knack shows nothing.
+- Tests show that a reply has the line's tales or says why there are none, that a page has all of
+  its tale's words, and that each command prints what it should.
+- Saving is only tested, with crashes and with two runs at once.
 
 ## Where things are
-src/mythology.stet has the rules, and src/teller.stet makes up tales and places them. A line is read
-by src/sentences.stet, src/clauses.stet and src/reading.stet, in that order, with help from
-src/wordings.stet, src/preferences.stet, src/wishes.stet, src/company.stet, src/doings.stet,
-src/tangents.stet, src/verbs.stet, src/things.stet, src/inversions.stet, src/modifiers.stet,
-src/becomings.stet, src/favourites.stet, src/namings.stet, src/hedges.stet, src/lacks.stet and
-src/contests.stet, and src/aliases.stet then matches its names to those already told. src/ways.stet
-has the ways of life, src/lives.stet when each lasts, and src/capitals.stet how a home is spelled.
-src/playthings.stet finds the parts that a knack is done with, and src/ownership.stet those that are
-another animal's. src/instruments.stet keeps a knack in order with the animal's own.
-src/standing.stet answers yes-or-no questions, with src/suggestions.stet. To add a mishap, put it in
-one of the lists in src/lore/, and its deeds in src/deeds.stet. The claims are beside the code, with
-some of their lemmas in src/proofs/.
+src/main.stet reads each line, and src/conversation.stet works out what it asks for and replies. A
+line goes through the first three of these folders in turn, and all of them use the last two.
+
+| Folder in src/ | What it does | Where to start |
+|-|-|-|
+| reading/ | It turns a line into questions. Each file in steps/ rewords one kind of wording. | reading.stet lists every step, in order. |
+| names/ | It finds the name that the book already has for an animal or a feature. | matching.stet |
+| telling/ | It makes up each tale, and finds it a place among the others. | teller.stet |
+| features/ | It says what a feature is, and what else it takes, as flying takes wings. | phrases.stet, needs.stet |
+| words/ | It has the shared word lists, and the made-up words that the steps leave. | grammar.stet, signals.stet |
+
+The other files in src/ each do one job:
+- mythology.stet holds the tales in order, and refuses one that contradicts another.
+- standing.stet answers yes-or-no and "where" questions, and suggestions.stet says what to ask.
+- book.stet lays the tales out for reading, and shelf.stet saves them.
+- older_books.stet has what only an older book needs, and golden/ has such books for the tests.
+
+To add a mishap, put it in one of the lists in src/telling/lore/, and its deeds in
+src/features/deeds.stet.
+
+The claims are beside the code, and a module's tests are in the .tests file of the same name. The
+tests share hearings.tests to see how a line is read, talks.tests to have a conversation, and
+runs.tests to run the whole program. continuity.tests and lifetimes.tests read back long random
+conversations, and the scripts in test/ try the built program.
